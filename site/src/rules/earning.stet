@@ -2,17 +2,19 @@
 // definition that the least and the most are proved against.
 import ./history { Employer }
 import ./job { Stint, full_month }
-import ./range { Range }
 import ./specialty { Specialty }
 
 // The specialties whose credit is being counted. A month has only one month of credit to give, and
 // work in the specialties that are `ahead` takes its share first.
 pub data Target { wanted: List<Specialty>, ahead: List<Specialty> = [] }
 
-pub spec fn covers(stint: Stint, month: Int) -> Bool { stint.start <= month <= stint.end }
+pub spec fn covers(reading: [Stint], index: Size, month: Int) -> Bool {
+  index < reading.size and reading[index].start <= month <= reading[index].end
+}
 
-pub spec fn stint_load(stint: Stint, month: Int, wanted: [Specialty]) -> Int {
-  if covers(stint, month) and wanted.has(stint.specialty) { stint.load } else { 0 }
+pub spec fn job_load(reading: [Stint], index: Size, month: Int, wanted: [Specialty]) -> Int {
+  is_counted = covers(reading, index, month) and wanted.has(reading[index].specialty)
+  if is_counted { reading[index].load } else { 0 }
 }
 
 // In a month with a placement, the placements count and their agency doesn't.
@@ -22,10 +24,10 @@ pub spec fn employer_load(
   month: Int,
   wanted: [Specialty],
 ) -> Int {
-  if employer.placements.any(index => covers(reading[index], month)) {
-    employer.placements.sum(index => stint_load(reading[index], month, wanted))
+  if employer.placements.any(index => covers(reading, index, month)) {
+    employer.placements.sum(index => job_load(reading, index, month, wanted))
   } else {
-    stint_load(reading[employer.own], month, wanted)
+    job_load(reading, employer.own, month, wanted)
   }
 }
 
@@ -38,6 +40,13 @@ pub spec fn earned_in(reading: [Stint], employers: [Employer], month: Int, targe
   min(left, load(reading, employers, month, target.wanted))
 }
 
-pub spec fn earned(reading: [Stint], employers: [Employer], months: Range, target: Target) -> Int {
-  range_list(months.low, months.high + 1).sum(month => earned_in(reading, employers, month, target))
+// The credit from the month `from` up to, but not including, the month `to`.
+pub spec fn earned(
+  reading: [Stint],
+  employers: [Employer],
+  from: Int,
+  to: Int,
+  target: Target,
+) -> Int {
+  range_list(from, to).sum(month => earned_in(reading, employers, month, target))
 }

@@ -103,3 +103,10 @@ pub fn Job.given(self, fact: Fact) -> Job? {
     else => none
   }
 }
+
+// Whether the job's length ties its end to its start, as in "six months in 2019". No one month of
+// such a job may be sure, and yet six of them are.
+pub fn Job.slides(self) -> Bool {
+  not @start.is_exact()
+    and (@length.low > @end.low - @start.high + 1 or @length.high < @end.high - @start.low + 1)
+}

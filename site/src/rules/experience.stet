@@ -1,0 +1,97 @@
+// The least and the most credit that a history earns over many months.
+import ./credit
+import ./earning { Target }
+import ./history { History }
+import ./job { Job, Stint, full_month }
+import ./range { Range }
+
+// How many arrangements of overlapping sliding jobs are tried. Past that, the answer is still
+// safe, but may be wider than it needs to be.
+const max_arrangements = 400
+
+// Whether every reading that the wording supports earns an amount that's within `bounds`.
+pub spec fn holds_every_reading(
+  bounds: Range,
+  history: History,
+  from: Int,
+  to: Int,
+  target: Target,
+) -> Bool {
+  every reading: List<Stint> {
+    if history.allows(reading) {
+      bounds.low <= earning.earned(reading, history.employers, from, to, target) <= bounds.high
+    }
+  }
+}
+
+pub fn over(history: History, months: Range, target: Target) -> Range {
+  claim 0 <= result.low and result.high <= months.count() * full_month
+  claim holds_every_reading(result, history, months.low, months.high + 1, target)
+
+  // The months are cut wherever no sliding job crosses, so that each piece has few to arrange.
+  sliding = history.jobs.filter(job => job.slides())
+  var total = Range.exactly(0), from = months.low
+  for month in months.low..months.high {
+    invariant months.low <= from <= month
+    invariant 0 <= total.low and total.high <= (from - months.low) * full_month
+    invariant holds_every_reading(total, history, months.low, from, target)
+
+    if sliding.any(job => job.may_cover(month) and job.may_cover(month + 1)) { continue }
+    total = total.plus(arranged(history, Range(from, month), target, max_arrangements))
+    from = month + 1
+  }
+
+  total.plus(arranged(history, Range(from, months.high), target, max_arrangements))
+}
+
+// Tries each start of a sliding job, and keeps the least and the most of what they give.
+fn arranged(history: History, months: Range, target: Target, budget: Int) -> Range {
+  claim 0 <= result.low and result.high <= months.count() * full_month
+  claim holds_every_reading(result, history, months.low, months.high + 1, target)
+
+  index = history.jobs.find_where(job => is_worth_arranging(job, months, budget))
+    else return month_by_month(history, months, target)
+  starts = history.jobs[index].start
+  var found: Range? = none
+  for start in starts.low..=starts.high {
+    invariant if found is some(bounds) {
+      0 <= bounds.low and bounds.high <= months.count() * full_month
+    }
+
+    invariant every reading: List<Stint> {
+      if history.allows(reading) and reading[index].start < start {
+        found is some(bounds)
+          and bounds.low
+            <= earning.earned(reading, history.employers, months.low, months.high + 1, target)
+            <= bounds.high
+      }
+    }
+
+    pinned = history.given(index, :start(start)) else continue
+    credit = arranged(pinned, months, target, budget / starts.count())
+    found = credit.hull(found else credit)
+  }
+
+  found else panic("a job always has a start that fits")
+}
+
+fn is_worth_arranging(job: Job, months: Range, budget: Int) -> Bool {
+  job.slides()
+    and job.start.count() <= budget
+    and job.start.low <= months.high
+    and months.low <= job.end.high
+}
+
+fn month_by_month(history: History, months: Range, target: Target) -> Range {
+  claim 0 <= result.low and result.high <= months.count() * full_month
+  claim holds_every_reading(result, history, months.low, months.high + 1, target)
+
+  var total = Range.exactly(0)
+  for month in months.low..=months.high {
+    invariant holds_every_reading(total, history, months.low, month, target)
+
+    total = total.plus(credit.in_month(history, month, target))
+  }
+
+  total
+}
