@@ -28,11 +28,15 @@ pub fn over(history: History, months: Range, target: Target) -> Range {
   claim 0 <= result.low and result.high <= months.count() * full_month
   claim holds_every_reading(result, history, months.low, months.high + 1, target)
 
+  // Nothing is earned before the first job.
+  first = (history.first_month() else months.high).clamp(months.low, months.high)
+  proof earns_nothing_early(history, months.low, first, target)
+
   // The months are cut wherever no sliding job crosses, so that each piece has few to arrange.
   sliding = history.jobs.filter(job => job.slides())
-  var total = Range.exactly(0), from = months.low
-  for month in months.low..months.high {
-    invariant months.low <= from <= month
+  var total = Range.exactly(0), from = first
+  for month in first..months.high {
+    invariant first <= from <= month
     invariant 0 <= total.low and total.high <= (from - months.low) * full_month
     invariant holds_every_reading(total, history, months.low, from, target)
 
@@ -94,4 +98,20 @@ fn month_by_month(history: History, months: Range, target: Target) -> Range {
   }
 
   total
+}
+
+proof fn earns_nothing_early(history: History, from: Int, to: Int, target: Target) {
+  require from == to or every job in history.jobs { to <= job.start.low }
+  claim holds_every_reading(Range.exactly(0), history, from, to, target)
+
+  prove every reading: List<Stint> {
+    every month in from..to {
+      if history.allows(reading) {
+        earning.earned_in(reading, history.employers, month, target) == 0
+      }
+    }
+  } by {
+    prove every index in 0..reading.size { not earning.covers(reading, index, month) }
+    prove earning.load(reading, history.employers, month, target.wanted) == 0
+  }
 }

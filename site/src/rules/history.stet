@@ -62,3 +62,5 @@ pub fn History.given(self, index: Size, fact: Fact) -> History? {
   jobs[index] = try @jobs[index].given(fact)
   History { jobs, employers: @employers }
 }
+
+pub fn History.first_month(self) -> Int? { @jobs.map(job => job.start.low).min() }

@@ -1,0 +1,87 @@
+// Experience by specialty. The specialties take their shares of each month in turn.
+import ./earning { Target }
+import ./experience
+import ./history { Employer, History }
+import ./job { Stint, full_month }
+import ./range { Range }
+import ./specialty { Specialty }
+
+pub data Line { target: Target, credit: Range }
+
+// Gives a line for each group of specialties. Where jobs overlap, earlier groups are served first.
+pub fn lines(history: History, months: Range, groups: [List<Specialty>]) -> List<Line> {
+  claim result.size == groups.size
+  claim every index in 0..groups.size {
+    every it in result[index].target.wanted { groups[index].has(it) }
+  }
+
+  claim every line in result {
+    experience.holds_every_reading(line.credit, history, months.low, months.high + 1, line.target)
+  }
+
+  // On any reading, all the lines together get no more than one month from a calendar month.
+  claim every reading: List<Stint> {
+    every month: Int {
+      if history.allows(reading) {
+        result.sum(line => earning.earned_in(reading, history.employers, month, line.target))
+          <= full_month
+      }
+    }
+  }
+
+  var found = List<Line>(), ahead = List<Specialty>()
+  for group in groups {
+    invariant every reading: List<Stint> {
+      every month: Int {
+        if history.allows(reading) {
+          found.sum(line => earning.earned_in(reading, history.employers, month, line.target))
+            == min(full_month, earning.load(reading, history.employers, month, ahead))
+        }
+      }
+    }
+
+    target = Target { wanted: group.filter(it => not ahead.has(it)), ahead: copy ahead }
+    found.push(Line { target, credit: experience.over(history, months, target) })
+    ahead.extend(target.wanted)
+    prove every reading: List<Stint> {
+      every month: Int {
+        if history.allows(reading) {
+          earning.earned_in(reading, history.employers, month, target)
+              + min(full_month, earning.load(reading, history.employers, month, target.ahead))
+            == min(full_month, earning.load(reading, history.employers, month, ahead))
+        }
+      }
+    } by {
+      loads_add_up(reading, history.employers, month, target, ahead)
+    }
+  }
+
+  found
+}
+
+// The work in two separate sets of specialties adds up to the work in both.
+proof fn loads_add_up(
+  reading: [Stint],
+  employers: [Employer],
+  month: Int,
+  target: Target,
+  both: [Specialty],
+) {
+  require every stint in reading { stint.load >= 0 }
+  require every it: Specialty {
+    both.has(it) == (target.wanted.has(it) or target.ahead.has(it))
+      and not (target.wanted.has(it) and target.ahead.has(it))
+  }
+
+  spec wanted = earning.load(reading, employers, month, target.wanted)
+  spec ahead = earning.load(reading, employers, month, target.ahead)
+  claim wanted >= 0
+    and ahead >= 0
+    and wanted + ahead == earning.load(reading, employers, month, both)
+
+  prove every employer in employers {
+    earning.employer_load(reading, employer, month, both)
+      == earning.employer_load(reading, employer, month, target.wanted)
+        + earning.employer_load(reading, employer, month, target.ahead)
+  }
+}

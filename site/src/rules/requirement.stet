@@ -1,0 +1,82 @@
+// What a posting asks for, and whether a history meets it.
+import json { Json }
+import ./earning { Target }
+import ./experience
+import ./history { History }
+import ./job { Stint, full_month }
+import ./range { Range }
+import ./specialty { Specialty }
+
+pub type Months = Int where 1 <= it <= 600, "Ask for 1 to 600 months."
+pub type Years = Int where 1 <= it <= 50, "Look back 1 to 50 years."
+
+// With no specialties, any nursing will do.
+pub data Requirement {
+  months: Months,
+  specialties: List<Specialty> = [],
+  within_years: Years? = none,
+}
+
+pub Requirement is Json
+
+// Months are numbered from the year 0, so that 12 * 2020 is January 2020.
+pub type Month = Int where 1 <= it <= 12 * 10_000
+
+pub type Verdict = met | open | not_met
+
+pub data Judgment { credit: Range, verdict: Verdict }
+
+pub fn Requirement.wanted(self) -> List<Specialty> {
+  if @specialties.is_empty() { specialty.nursing } else { @specialties }
+}
+
+pub fn Requirement.first_month(self, this_month: Month) -> Int {
+  if @within_years is some(years) { max(0, this_month - 12 * years) } else { 0 }
+}
+
+spec fn Requirement.is_met_by(self, reading: [Stint], history: History, this_month: Month) -> Bool {
+  target = Target { wanted: @wanted() }
+  earning.earned(reading, history.employers, @first_month(this_month), this_month, target)
+    >= @months * full_month
+}
+
+// Only the months before `this_month` count. `has_undated_work` says that there's work which may be
+// wanted, and which the history leaves out because it has no dates.
+pub fn Requirement.judge(
+  self,
+  history: History,
+  this_month: Month,
+  has_undated_work: Bool,
+) -> Judgment {
+  claim experience.holds_every_reading(
+    result.credit,
+    history,
+    @first_month(this_month),
+    this_month,
+    Target { wanted: @wanted() },
+  )
+  claim (result.verdict == :met) == (result.credit.low >= @months * full_month)
+  claim (result.verdict == :not_met)
+    == (result.credit.high < @months * full_month and not has_undated_work)
+
+  // Nobody is put forward who may fall short, and nobody is turned down who may qualify.
+  claim every reading: List<Stint> {
+    if history.allows(reading) {
+      (if result.verdict == :met { @is_met_by(reading, history, this_month) })
+        and (if result.verdict == :not_met { not @is_met_by(reading, history, this_month) })
+    }
+  }
+
+  months = Range(@first_month(this_month), this_month - 1)
+  credit = experience.over(history, months, Target { wanted: @wanted() })
+  needed = @months * full_month
+  verdict: Verdict = if credit.low >= needed {
+    :met
+  } else if credit.high >= needed or has_undated_work {
+    :open
+  } else {
+    :not_met
+  }
+
+  Judgment { credit, verdict }
+}
