@@ -1,0 +1,187 @@
+// Reads when a job began and ended, as in "summer 2019 – present".
+import ../rules/range { Range }
+import ./date { Date }
+import ./tokens { Found, Token, is_at, skip, text_at }
+
+// A period that's `within` one date, such as "summer 2019", both began and ended in it.
+pub type Shape = from_to | within | ongoing | open_ended
+
+pub const any_length = Range(1, 1200)
+
+pub data Period { shape: Shape, start: Range, end: Range, length: Range = any_length }
+
+// A month that's short by no more than this many days counts as whole.
+const days_of_grace = 3
+
+const connectors = "- to through thru until till til"
+
+pub fn read(tokens: [Token], at: Int, this_month: Int) -> Found<Period>? {
+  first = try date.read(tokens, at, this_month / 12)
+  closed = with_short_year(tokens, at, this_month / 12)
+
+  // By itself, "2010-11" is two years, but in "2010-11 to 2012-03" it's November.
+  with_end(tokens, first, this_month) else closed else without_end(tokens, first, this_month)
+}
+
+fn with_end(tokens: [Token], first: Found<Date>, this_month: Int) -> Found<Period>? {
+  is_between =
+    text_at(tokens, first.first - 1) == "between" and text_at(tokens, first.next) == "and"
+  at = if is_between { first.next + 1 } else { skip(tokens, first.next, connectors) }
+  if at == first.next { return none }
+
+  now_at = skip(tokens, at, "the")
+  if is_at(tokens, now_at, "present current currently now today ongoing date") {
+    period = up_to_now(:ongoing, first.value, try first.value.year, this_month)
+    return Found { value: period, first: first.first, next: now_at + 1 }
+  }
+
+  last = try date.read(tokens, at, this_month / 12)
+  end_year = try last.value.year
+
+  // In "Nov–Feb 2020", November is in the year before.
+  wraps = first.value.offsets.low > last.value.offsets.high
+  start_year = first.value.year else (if wraps { end_year - 1 } else { end_year })
+  Found {
+    value: from_to(first.value, start_year, last.value, end_year),
+    first: first.first,
+    next: last.next,
+  }
+}
+
+// Reads "2019–21".
+fn with_short_year(tokens: [Token], at: Int, this_year: Int) -> Found<Period>? {
+  if text_at(tokens, at).size != 4
+      or not is_at(tokens, at + 1, "- /")
+      or is_at(tokens, at + 3, "- / hours hrs weeks months") {
+    return none
+  }
+
+  first = try text_at(tokens, at).to_int()
+  last = try date.short_year(tokens, at + 2, this_year)
+  if last <= first { return none }
+  period = Period { shape: :from_to, start: year_months(first), end: year_months(last) }
+  Found { value: period, first: at, next: at + 3 }
+}
+
+fn year_months(year: Int) -> Range { Range(12 * year, 12 * year + 11) }
+
+// One date, whose meaning comes from the words around it.
+fn without_end(tokens: [Token], found: Found<Date>, this_month: Int) -> Found<Period>? {
+  year = try found.value.year
+  before = found.first - 1
+  if found.value.is_doubtful and text_at(tokens, before) != "since" { return none }
+
+  if text_at(tokens, before) == "since" {
+    return Found {
+      value: up_to_now(:ongoing, found.value, year, this_month),
+      first: before,
+      next: found.next,
+    }
+  }
+
+  has_loose_dash = text_at(tokens, found.next) == "-"
+    and (found.next + 1 == tokens.size or is_at(tokens, found.next + 1, "? ) ,"))
+  if has_loose_dash or has_any(tokens[..found.first], "from started starting began hired joined") {
+    return Found {
+      value: up_to_now(:open_ended, found.value, year, this_month),
+      first: found.first,
+      next: found.next,
+    }
+  }
+
+  // With only an end, there's no telling how long the job was.
+  if has_any(tokens[..found.first], "until till through left ended before") { return none }
+
+  months = found.value.months_in(year)
+  length = if found.value.day is none { any_length } else { Range(0, 1) }
+  end = Range(months.low + length.low - 1, months.high)
+  Found {
+    value: Period { shape: :within, start: months, end, length },
+    first: found.first,
+    next: found.next,
+  }
+}
+
+fn has_any(tokens: [Token], words: Str) -> Bool {
+  words.words().list().any(word => tokens.any(token => token.text == word))
+}
+
+fn up_to_now(shape: Shape, first: Date, year: Int, this_month: Int) -> Period {
+  start = start_months(first, year)
+  earliest_end = if shape == :ongoing { this_month } else { min(start.low, this_month) }
+  Period { shape, start, end: Range(earliest_end, this_month) }
+}
+
+fn from_to(first: Date, start_year: Int, last: Date, end_year: Int) -> Period {
+  if first.day is some(first_day) and last.day is some(last_day) {
+    return by_days(
+      first.months_in(start_year).low,
+      first_day,
+      last.months_in(end_year).low,
+      last_day,
+    )
+  }
+
+  Period {
+    shape: :from_to,
+    start: start_months(first, start_year),
+    end: end_months(last, end_year),
+  }
+}
+
+// A month that was only partly worked may or may not count.
+fn start_months(first: Date, year: Int) -> Range {
+  is_partial = (first.day else 1) - 1 > days_of_grace
+  first.months_in(year).plus(Range(0, if is_partial { 1 } else { 0 }))
+}
+
+fn end_months(last: Date, year: Int) -> Range {
+  is_partial = 30 - (last.day else 30) > days_of_grace
+  last.months_in(year).plus(Range(if is_partial { -1 } else { 0 }, 0))
+}
+
+// January 15 to April 14 touches four months, but is three long. So the length is counted in days,
+// and those months are put where most of the work was.
+fn by_days(first_month: Int, first_day: Int, last_month: Int, last_day: Int) -> Period {
+  if (last_month, last_day) < (first_month, first_day) {
+    return Period {
+      shape: :from_to,
+      start: Range.exactly(first_month),
+      end: Range.exactly(min(last_month, first_month - 1)),
+    }
+  }
+
+  days = 30 * (last_month - first_month) + min(last_day, 30) - min(first_day, 30) + 1
+  length = Range((days + days_of_grace) / 30, max(1, (days - days_of_grace).ceil_div(30)))
+  start = if first_day > 15 and first_month + length.high <= last_month {
+    first_month + 1
+  } else {
+    first_month
+  }
+
+  Period {
+    shape: :from_to,
+    start: Range.exactly(start),
+    end: length.plus(Range.exactly(start - 1)),
+    length,
+  }
+}
+
+// The lengths that the dates allow, or none if they run backward.
+pub fn Period.possible_lengths(self) -> Range? {
+  @length.overlap(Range(@end.low - @start.high + 1, @end.high - @start.low + 1))
+}
+
+// Whether the dates allow a job of this length.
+pub fn Period.fits(self, length: Range) -> Bool { @possible_lengths()?.overlap(length) is not none }
+
+// Takes in a length that's written beside the dates. If the two disagree, either may be right.
+pub fn Period.lasting(self, length: Range) -> Period {
+  possible = @possible_lengths() else return self
+  if possible.overlap(length) is some(both) { return Period { ..self, length: both } }
+
+  // A job that's too long for its one date began in it.
+  end = @start.plus(length).plus(Range.exactly(-1))
+  if @shape == :within { return Period { ..self, end, length } }
+  Period { ..self, end: @end.hull(end), length: possible.hull(length) }
+}
