@@ -1,0 +1,161 @@
+// Reads how much of full time a job was, as in "0.6 FTE", "24 hrs/wk" or "per diem".
+import ../rules/job { full_month }
+import ../rules/range { Range }
+import ./tokens { Found, Token, hundredths_at, is_at, skip, text_at }
+
+// A week is 40 hours, but three 12-hour shifts are full time for a nurse.
+const load_of_an_hour = full_month / 40
+pub const full_time_hours = 36
+
+pub const full_time = Range.exactly(full_month)
+pub const part_time_hours = Range(12, 32)
+pub const per_diem_hours = Range(2, 24)
+
+// Words such as "part-time" are `vague`, and give way to a figure that's written beside them.
+pub data Hours { load: Range, is_vague: Bool = false }
+
+fn capped(load: Int) -> Int {
+  if load >= full_time_hours * load_of_an_hour { full_month } else { load }
+}
+
+pub fn load_of(weekly_hours: Int) -> Int { capped(weekly_hours * load_of_an_hour) }
+
+// Gives "full time", "24 h a week" or "12–32 h a week".
+pub fn describe(load: Range) -> Text {
+  if load == full_time { return "full time" }
+  if load.is_exact() { return "{weekly_hours(load.low)} h a week" }
+  "{weekly_hours(load.low)}–{weekly_hours(load.high)} h a week"
+}
+
+fn weekly_hours(load: Int) -> Text {
+  (F64(load) / F64(load_of_an_hour)).to_fixed(1).trim_suffix(".0")
+}
+
+// What several mentions of hours in one job come to.
+pub fn combine(mentions: [Hours]) -> Range? {
+  has_figure = mentions.any(it => not it.is_vague and it.load.low < full_month)
+  var load: Range? = none
+  for it in mentions {
+    if not (it.is_vague and has_figure) { load = it.load.hull(load else it.load) }
+  }
+
+  load
+}
+
+pub fn read(tokens: [Token], at: Int) -> Found<Hours>? {
+  in_words(tokens, at) else after_fte(tokens, at) else in_figures(tokens, at)
+}
+
+fn in_words(tokens: [Token], at: Int) -> Found<Hours>? {
+  part_time = Hours {
+    load: Range(load_of(part_time_hours.low), load_of(part_time_hours.high)),
+    is_vague: true,
+  }
+
+  per_diem = Hours {
+    load: Range(load_of(per_diem_hours.low), load_of(per_diem_hours.high)),
+    is_vague: true,
+  }
+
+  second_at = skip(tokens, at + 1, "- /")
+  (hours, next) = match (text_at(tokens, at), text_at(tokens, second_at)) {
+    ("full", "time") | ("f", "t") => (Hours { load: full_time }, second_at + 1)
+    ("half", "time") => (Hours { load: Range.exactly(full_month / 2) }, second_at + 1)
+    ("part", "time") | ("p", "t") | ("weekends", "only") | ("weekend", "option") =>
+      (part_time, second_at + 1)
+    ("per", "diem") | ("as", "needed") => (per_diem, second_at + 1)
+    // On a ward, PRN is also said of medicines.
+    ("prn", "medication" | "medications" | "meds" | "orders" | "pain") => return none
+    ("prn" | "casual" | "perdiem", _) => (per_diem, at + 1)
+    ("fulltime", _) => (Hours { load: full_time }, at + 1)
+    ("parttime" | "weekends", _) => (part_time, at + 1)
+    ("ft", _) if tokens[at].is_capitals => (Hours { load: full_time }, at + 1)
+    ("pt", _) if tokens[at].is_capitals => (part_time, at + 1)
+    else => return none
+  }
+
+  Found { value: hours, first: at, next }
+}
+
+// Reads "FTE 0.6".
+fn after_fte(tokens: [Token], at: Int) -> Found<Hours>? {
+  if text_at(tokens, at) != "fte" { return none }
+  figure_at = skip(tokens, at + 1, ": = of")
+  fte = try hundredths_at(tokens, figure_at)
+  next = skip(tokens, figure_at + 1, "%")
+  found(Range.exactly(if next > figure_at + 1 { fte / 10 } else { fte * 10 }), at, next)
+}
+
+// Reads a figure, or two with a dash between them, and then what they count.
+fn in_figures(tokens: [Token], at: Int) -> Found<Hours>? {
+  first = try hundredths_at(tokens, at)
+  second = if is_at(tokens, at + 1, "- to") { hundredths_at(tokens, at + 2) } else { none }
+  amount = Range.exactly(first).hull(Range.exactly(second else first))
+  unit_at = if second is none { at + 1 } else { at + 3 }
+
+  if is_at(tokens, unit_at, "fte") { return found(scaled(amount, 10, 1), at, unit_at + 1) }
+  if is_at(tokens, unit_at, "%") and is_at(tokens, unit_at + 1, "fte time") {
+    return found(scaled(amount, 1, 10), at, unit_at + 2)
+  }
+
+  if is_at(tokens, unit_at, "h hr hrs hour hours") { return by_hours(tokens, amount, at, unit_at) }
+  by_shifts(tokens, Range.exactly(first), at, at + 1) else by_shifts(tokens, amount, at, unit_at)
+}
+
+fn by_hours(tokens: [Token], hours: Range, first: Int, unit_at: Int) -> Found<Hours>? {
+  load = scaled(hours, load_of_an_hour, 100)
+  if per_week(tokens, load, unit_at + 1) is some((weekly, next)) {
+    return found(weekly, first, next)
+  }
+
+  // A bare "24 hrs" is taken as weekly, but "12 hr shifts" and "30 hours of CE" aren't.
+  is_bare = is_at(tokens, unit_at, "hrs hours")
+    and tokens.get(unit_at + 1)?.kind != :word
+    and not is_at(tokens, unit_at + 1, "/")
+  if is_bare and hours.high <= 60 * 100 { found(load, first, unit_at + 1) } else { none }
+}
+
+// Reads "3x12", "two 12-hour shifts a week" or "2 shifts a month". A shift is 8 to 12 hours.
+fn by_shifts(tokens: [Token], shifts: Range, first: Int, from: Int) -> Found<Hours>? {
+  length_at = skip(tokens, from, "x")
+  length = if is_at(tokens, length_at, "8 10 12") {
+    text_at(tokens, length_at).to_int()
+  } else {
+    none
+  }
+
+  noun_at = if length is none { from } else { skip(tokens, length_at + 1, "- s h hr hour") }
+  after = skip(tokens, noun_at, "shift shifts day days night nights")
+  load = scaled(
+    Range(shifts.low * (length else 8), shifts.high * (length else 12)),
+    load_of_an_hour,
+    100,
+  )
+
+  if after == from { return none }
+  if per_week(tokens, load, after) is some((weekly, next)) { return found(weekly, first, next) }
+  is_shorthand = length_at > from and length is not none and not is_at(tokens, after, "week weeks")
+  if is_shorthand { found(load, first, after) } else { none }
+}
+
+// Reads "a week", "/month" or "biweekly", and gives what the load is each week.
+fn per_week(tokens: [Token], load: Range, from: Int) -> (Range, Int)? {
+  at = skip(tokens, from, ". / a per each")
+  match text_at(tokens, at) {
+    "week" | "wk" if at > from => (load, at + 1)
+    "weekly" => (load, at + 1)
+    "biweekly" | "fortnight" => (scaled(load, 1, 2), at + 1)
+    "pay" if is_at(tokens, at + 1, "period") => (scaled(load, 1, 2), at + 2)
+    "month" | "mo" if at > from => (scaled(load, 12, 52), at + 1)
+    "monthly" => (scaled(load, 12, 52), at + 1)
+    else => none
+  }
+}
+
+fn scaled(amount: Range, times: Int, divisor: Int) -> Range {
+  Range(amount.low * times / divisor, amount.high * times / divisor)
+}
+
+fn found(load: Range, first: Int, next: Int) -> Found<Hours> {
+  Found { value: Hours { load: Range(capped(load.low), capped(load.high)) }, first, next }
+}
