@@ -1,5 +1,6 @@
 // Cuts a line into words, numbers and marks.
 import unicode
+import ../rules/range { Range }
 
 pub type Kind = word | number | mark
 
@@ -9,6 +10,8 @@ pub data Token { kind: Kind, text: Text, is_capitals: Bool, start: Size, end: Si
 
 // Something that was read from the tokens from `first` up to, but not including, `next`.
 pub data Found<T> { value: T, first: Int, next: Int }
+
+pub fn Found.span(self) -> Range { Range(@first, @next - 1) }
 
 pub fn of(line: Str) -> List<Token> {
   var tokens = List<Token>(), start = 0

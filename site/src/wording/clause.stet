@@ -1,0 +1,137 @@
+// A line of a history, or the part of a line that's about one job, with all that was read in it.
+import ../rules/range { Range }
+import ./hours { Hours }
+import ./length
+import ./period { Period }
+import ./terms
+import ./tokens { Found, Token, is_at }
+import ./vocabulary { Term }
+
+// Where some words are. Lines count from 1, and `start` and `end` are offsets in the line's bytes.
+pub data Place { line: Size, start: Size, end: Size }
+
+// Something that was read, with the words that it was read from.
+pub data Quote<T> { value: T, text: Text, place: Place }
+
+pub data Clause {
+  line: Size,
+  depth: Size,  // How far in its words begin.
+  is_bullet: Bool,
+  text: Text,
+  title: Text,  // The text without its dates and hours.
+  words: List<Text>,
+  periods: List<Quote<Period>>,
+  length: Quote<Range>?,
+  hours: List<Quote<Hours>>,
+  terms: List<Quote<Term>>,
+}
+
+// Reads the tokens `part` of the line `text`.
+pub fn read(
+  text: Str,
+  line: Size,
+  part: [Token],
+  depth: Size,
+  is_bullet: Bool,
+  this_month: Int,
+) -> Clause {
+  periods = tokens.find_all(part, at => period.read(part, at, this_month))
+  dated = periods.map(it => it.span())
+  weights = tokens.find_all(part, at => if is_in(dated, at) { none } else { hours.read(part, at) })
+  weighed = dated + weights.map(it => it.span())
+  lengths =
+    tokens.find_all(part, at => if is_in(weighed, at) { none } else { length.read(part, at) })
+
+  Clause {
+    line,
+    depth,
+    is_bullet,
+    text: written(text, part),
+    title: title(text, part, weighed + lengths.map(it => it.span())),
+    words: part.filter(token => token.kind == :word).map(token => copy token.text),
+    periods: quotes(periods, text, line, part),
+    length: quotes(lengths, text, line, part).first(),
+    hours: quotes(weights, text, line, part),
+    terms: quotes(tokens.find_all(part, at => terms.read(part, at)), text, line, part),
+  }
+}
+
+fn is_in(spans: [Range], at: Int) -> Bool { spans.any(span => span.has(at)) }
+
+fn written(text: Str, part: [Token]) -> Str {
+  if part.is_empty() { "" } else { text[part[0].start..part[part.size - 1].end] }
+}
+
+fn quotes<T: Copy + Owned>(
+  all: [Found<T>],
+  text: Str,
+  line: Size,
+  part: [Token],
+) -> List<Quote<T>> {
+  all.map(found => Quote {
+    value: found.value,
+    text: written(text, part[found.first..found.next]),
+    place: Place { line, start: part[found.first].start, end: part[found.next - 1].end },
+  })
+}
+
+fn title(text: Str, part: [Token], taken: [Range]) -> Text {
+  var pieces = List<Text>(), from = 0
+  for at in 0..=part.size {
+    if at < part.size and not is_in(taken, at) { continue }
+    piece = written(text, without_loose_ends(part[from..at]))
+    if not piece.is_empty() { pieces.push(piece) }
+    from = at + 1
+  }
+
+  joined = pieces.join(", ").replace("\t", " ")
+  if joined.count("(") > joined.count(")") { "{joined})" } else { joined }
+}
+
+// Taking the dates out of "ICU nurse from 2019 to 2021 (nights)" leaves words and marks dangling.
+fn without_loose_ends(part: [Token]) -> [Token] {
+  glue = "from in for between during and then since about"
+  var from = 0, to = part.size
+  while from < to
+      and (is_at(part, from, glue) or (part[from].kind == :mark and part[from].text != "(")) {
+    from += 1
+  }
+
+  while from < to
+      and (is_at(part, to - 1, glue) or (part[to - 1].kind == :mark and part[to - 1].text != ")")) {
+    to -= 1
+  }
+
+  part[from..to]
+}
+
+pub fn Clause.is_dated(self) -> Bool { not @periods.is_empty() }
+
+pub fn Clause.has(self, term: Term) -> Bool { @terms.any(it => it.value == term) }
+
+pub fn Clause.has_unit(self) -> Bool { @terms.any(it => it.value is :unit(_)) }
+
+pub fn Clause.has_role(self) -> Bool { @has(:nurse) or @has(:other_role) or @has(:leave) }
+
+pub fn Clause.has_agency(self) -> Bool { @terms.any(it => it.value is :agency | :named_agency(_)) }
+
+// Whether any of `choices`, which has spaces between them, is one of the clause's words.
+pub fn Clause.says(self, choices: Str) -> Bool { choices.words().list().any(it => @words.has(it)) }
+
+const duty_verbs = """
+  provided providing provide provides cared managed managing precepted floated administered
+  assessed monitored coordinated collaborated educated led trained mentored supervised
+  served performed maintained participated responsible promoted transferred moved switched received
+  earned awarded completed implemented developed reduced improved delivered titrated took
+  """
+
+// Whether it opens as a line about a job's duties does.
+pub fn Clause.is_duty(self) -> Bool {
+  first = @words.first() else return false
+  duty_verbs.words().list().has(first)
+}
+
+// Whether it's a sentence, and not a heading such as "ICU Nurse, Mercy Hospital".
+pub fn Clause.is_prose(self) -> Bool {
+  @is_duty() or @words.size > 14 or (@words.size > 6 and @text.ends_with("."))
+}

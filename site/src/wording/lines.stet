@@ -1,0 +1,79 @@
+// Cuts a history into clauses, so that each is about one job at most.
+import ./clause { Clause }
+import ./period
+import ./tokens { Token, is_at, text_at }
+
+const tab_width = 4
+
+// Blank lines give no clauses.
+pub fn clauses(text: Str, this_month: Int) -> List<Clause> {
+  var all = List<Clause>()
+  for index, line in text.lines() {
+    whole = tokens.of(line)
+    from = after_bullet(whole)
+    if from == whole.size { continue }
+
+    margin = line[..whole[from].start]
+    depth = margin.char_count() + (tab_width - 1) * margin.count("\t")
+    for part in parts(whole[from..], this_month) {
+      all.push(clause.read(line, index + 1, part, depth, from > 0, this_month))
+    }
+  }
+
+  all
+}
+
+// A bullet is any mark that can't begin a date or a name, or a number such as "1.".
+fn after_bullet(line: [Token]) -> Int {
+  is_numbered = line.size > 2
+    and line[0].kind == :number
+    and line[0].text.size <= 2
+    and is_at(line, 1, ". )")
+    and line[1].end < line[2].start
+  if is_numbered { return 2 }
+  if line.size > 1 and line[0].text == "o" and not line[0].is_capitals { return 1 }
+  line.find_where(token => token.kind != :mark or "('~\"".contains(token.text)) else line.size
+}
+
+// A line with several periods is cut between each two, unless they're both one job's, as in
+// "2015–2017 and 2019–2020".
+fn parts(line: [Token], this_month: Int) -> List<[Token]> {
+  periods = tokens.find_all(line, at => period.read(line, at, this_month))
+  leads_with_dates = periods.first()?.first == 0
+  var found = List<[Token]>(), from = 0
+  for index in 1..periods.size {
+    (after, before) = (periods[index - 1].next, periods[index].first)
+    if tokens.skip(line, after, ", ; & / and again in from") >= before { continue }
+    cut = cut_between(line, after, before, leads_with_dates)
+    found.push(line[from..cut])
+    from = cut
+  }
+
+  found.push(line[from..])
+  found
+}
+
+// Words stay with the dates before them on a line that leads with its dates, and otherwise go with
+// the dates after them.
+fn cut_between(line: [Token], after: Int, before: Int, leads_with_dates: Bool) -> Int {
+  var stop: Int? = none, turn: Int? = none, pause: Int? = none
+  for at in after..before {
+    if ends_sentence(line, at) { stop = at + 1 }
+    if text_at(line, at) == "then" and turn is none { turn = at }
+    is_pause = is_at(line, at, ", : | and") and not is_in_parentheses(line[..at])
+    if is_pause and (leads_with_dates or pause is none) { pause = at + 1 }
+  }
+
+  stop else turn else pause else (if leads_with_dates { before } else { after })
+}
+
+fn ends_sentence(line: [Token], at: Int) -> Bool {
+  is_abbreviation =
+    is_at(line, at - 1, "st mt ft dr med ctr hosp univ approx") or text_at(line, at - 1).size == 1
+  text_at(line, at) == ";"
+    or (text_at(line, at) == "." and (line[at - 1].kind != :word or not is_abbreviation))
+}
+
+fn is_in_parentheses(before: [Token]) -> Bool {
+  before.count(token => token.text == "(") > before.count(token => token.text == ")")
+}
