@@ -1,0 +1,51 @@
+// A position as it's written: the lines that head it, and the notes under them.
+import ../rules/range { Range }
+import ../wording/clause { Clause, Quote }
+import ../wording/period { Period }
+import ../wording/vocabulary { Term }
+
+// A heading with two periods gives two entries, which differ in their `dates`.
+pub data Entry { heading: List<Clause>, notes: List<Clause> = [], dates: Quote<Period>? = none }
+  where heading.size > 0
+
+pub fn Entry.line(self) -> Size { @heading[0].line }
+
+pub fn Entry.last_line(self) -> Size { (@notes.last() else @heading[@heading.size - 1]).line }
+
+pub fn Entry.depth(self) -> Size { @heading[0].depth }
+
+pub fn Entry.text(self) -> Text { @heading.map(it => copy it.text).join(" ") }
+
+pub fn Entry.title(self) -> Text {
+  titles = @heading.map(it => copy it.title).filter(title => not title.is_empty())
+  if titles.is_empty() { "The job on line {@line()}" } else { titles.join(", ") }
+}
+
+pub fn Entry.has(self, term: Term) -> Bool { @heading.any(it => it.has(term)) }
+
+pub fn Entry.has_unit(self) -> Bool { @heading.any(it => it.has_unit()) }
+
+pub fn Entry.has_role(self) -> Bool { @heading.any(it => it.has_role()) }
+
+pub fn Entry.has_agency(self) -> Bool { @heading.any(it => it.has_agency()) }
+
+pub fn Entry.has_hours(self) -> Bool { @heading.any(it => not it.hours.is_empty()) }
+
+pub fn Entry.says(self, choices: Str) -> Bool { @heading.any(it => it.says(choices)) }
+
+pub fn Entry.length(self) -> Quote<Range>? { @heading.filter_map(it => copy it.length).first() }
+
+pub fn Entry.agency_names(self) -> List<Text> {
+  @heading.flat_map(it => it.terms.filter_map(term => if term.value is :named_agency(name) {
+    some(copy name)
+  } else {
+    none
+  }))
+}
+
+// What the dates and the length say together, or none if there are no dates or they run backward.
+pub fn Entry.period(self) -> Period? {
+  written = try @dates?.value
+  if written.possible_lengths() is none { return none }
+  if @length() is some(length) { written.lasting(length.value) } else { written }
+}

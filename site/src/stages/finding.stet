@@ -1,0 +1,133 @@
+// The first stage finds the positions, and sets aside the lines that aren't about one.
+import ../wording/clause { Clause }
+import ./entry { Entry }
+import ./headings
+
+pub type Reason = other_section | credential | repeated | dated_note | no_job
+
+pub data Skipped { line: Size, text: Text, reason: Reason }
+
+pub data Findings { entries: List<Entry> = [], skipped: List<Skipped> = [] }
+
+const work_sections = "experience employment history positions"
+
+const other_sections = """
+  education certifications certification licenses licensure credentials skills summary objective
+  profile references awards honors memberships affiliations volunteer volunteering rotations
+  languages publications
+  """
+
+const section_filler = """
+  and work professional nursing relevant clinical travel career key other additional prior rn
+  """
+
+pub fn find(clauses: [Clause]) -> Findings {
+  var found = Findings {}, work = List<Clause>(), is_work = true
+  for clause in clauses {
+    if is_section_title(clause) {
+      is_work = not clause.says(other_sections)
+    } else if is_work {
+      work.push(clause)
+    } else {
+      found.skip([clause], :other_section)
+    }
+  }
+
+  groups = headings.gather(work)
+  for index, heading in groups { found.add(heading, groups.get(index + 1)?.first()) }
+  found.skipped.sort_by(it => it.line)
+  found
+}
+
+fn is_section_title(clause: Clause) -> Bool {
+  sections = "{work_sections} {other_sections}"
+  known = "{sections} {section_filler}"
+  not clause.is_bullet
+    and not clause.is_dated()
+    and clause.says(sections)
+    and clause.words.all(word => known.words().list().has(word))
+}
+
+fn Findings.skip(edit self, clauses: [Clause], reason: Reason) {
+  for clause in clauses {
+    @skipped.push(Skipped { line: clause.line, text: clause.text, reason })
+  }
+}
+
+fn Findings.add(edit self, heading: [Clause], next: read Clause?) {
+  periods = heading.flat_map(it => copy it.periods)
+  entry = Entry { heading, dates: periods.first() }
+  if is_credential(entry) { return @skip(heading, :credential) }
+
+  if is_position(entry, @entries, next) {
+    if periods.is_empty() { return @entries.push(entry) }
+
+    // A job that's pasted twice would otherwise double its part-time hours.
+    if @entries.any(other => other.text() == entry.text()) { return @skip(heading, :repeated) }
+    for dates in periods { @entries.push(Entry { ..entry, dates }) }
+  } else if @entries.last_where(other => other.depth() <= entry.depth()) is some(owner) {
+    owner_heading = copy owner.heading
+    for edit other in @entries {
+      if other.heading == owner_heading { other.notes.extend(heading) }
+    }
+
+    if entry.dates is not none { @skip(heading, :dated_note) }
+  } else {
+    @skip(heading, :no_job)
+  }
+}
+
+fn is_credential(entry: Entry) -> Bool {
+  is_span = entry.dates is some(dates) and dates.value.shape != :within
+  if entry.heading.any(it => it.is_prose()) and not entry.heading[0].has(:letters) { return false }
+  if entry.has(:paperwork) {
+    return not (entry.has(:facility) and entry.has_role() and is_span)
+  }
+
+  entry.has(:letters)
+    and not entry.has(:facility)
+    and not entry.has_agency()
+    and not ((entry.has_unit() or entry.has_role()) and is_span)
+}
+
+fn is_position(entry: Entry, earlier: [Entry], next: read Clause?) -> Bool {
+  first = entry.heading[0]
+  is_specific = entry.has(:facility) or entry.length() is not none
+  parent = earlier.last_where(other => other.depth() < entry.depth())
+
+  if parent?.has_agency() == true {
+    return if entry.dates is none {
+      is_specific and not first.is_prose()
+    } else {
+      is_specific or not first.is_duty()
+    }
+  }
+
+  names_work = entry.has_role() or entry.has_unit()
+  if parent is not none {
+    return entry.dates is not none and (names_work or is_specific) and not first.is_duty()
+  }
+
+  // A lone date with nothing about work beside it, as in "Updated May 2026", isn't a job.
+  if entry.dates is some(dates) {
+    return dates.value.shape != :within or names_work or is_specific or entry.has_agency()
+  }
+
+  is_undated_position(entry, next)
+}
+
+fn is_undated_position(entry: Entry, next: read Clause?) -> Bool {
+  first = entry.heading[0]
+  if first.is_duty() or entry.says("experience") { return false }
+
+  names_work = entry.has_role() or entry.has_unit()
+  if first.is_prose() {
+    return names_work and (entry.says("worked") or entry.length() is not none)
+  }
+
+  heads_a_list = next is some(below) and below.depth > entry.depth() and below.is_dated()
+  is_company = not entry.agency_names().is_empty() or entry.says("agency staffing")
+  is_company
+    or (heads_a_list and (entry.has(:facility) or entry.has_agency()))
+    or (names_work and (entry.has(:facility) or entry.length() is not none or entry.says("at")))
+}

@@ -1,0 +1,87 @@
+// Gathers the lines that head one job. Its title, employer and dates may each have their own line,
+// in any order.
+import ../wording/clause { Clause }
+
+const max_lines = 4
+
+// Every clause ends up in one group, in order. One that heads nothing is a group by itself.
+pub fn gather(clauses: [Clause]) -> List<List<Clause>> {
+  var groups = List<List<Clause>>(), from = 0
+  for at in 1..=clauses.size {
+    if at < clauses.size and continues(clauses[at - 1], clauses[at]) { continue }
+    groups.append(gather_run(clauses[from..at]))
+    from = at
+  }
+
+  groups
+}
+
+fn continues(above: Clause, below: Clause) -> Bool {
+  below.line == above.line + 1
+    and below.depth == above.depth
+    and not below.is_bullet
+    and not above.is_prose()
+    and not below.is_prose()
+}
+
+// Jobs in a run of lines are laid out alike, so the first shows how many lines precede the dates.
+fn gather_run(run: [Clause]) -> List<List<Clause>> {
+  leads_with_dates = run[0].is_dated() and run[0].title.is_empty()
+  var groups = List<List<Clause>>(), from = 0, usual_lead: Int? = none
+  for at, clause in run {
+    if not clause.is_dated() { continue }
+    is_unusual = clause.title.is_empty() and not leads_with_dates
+    most = if is_unusual { max_lines - 1 } else { usual_lead else (max_lines - 1) }
+    lead = lead_size(run[max(from, at - most)..at], clause)
+    usual_lead = usual_lead else lead
+    add_undated(edit groups, run[from..at - lead])
+    groups.push(run[at - lead..at + 1].list())
+    from = at + 1
+  }
+
+  add_undated(edit groups, run[from..])
+  groups
+}
+
+// How many of the lines just above a dated one are part of its heading.
+fn lead_size(above: [Clause], dated: Clause) -> Int {
+  var group: List<Clause> = [dated], size = 0
+  for clause in reverse above {
+    if not fits(group, clause) or heads_placements(clause, group) { break }
+    group.push(clause)
+    if names_a_job(clause) or (size == 0 and dated.title.is_empty()) { size = group.size - 1 }
+  }
+
+  size
+}
+
+fn names_a_job(clause: Clause) -> Bool {
+  clause.has_role() or clause.has_unit() or clause.has_agency() or clause.has(:facility)
+}
+
+// An agency's name above a hospital's is the heading of a list of placements.
+fn heads_placements(clause: Clause, below: [Clause]) -> Bool {
+  is_company =
+    clause.terms.any(it => it.value is :named_agency(_)) or clause.says("agency staffing")
+  is_company and below.any(it => it.has(:facility))
+}
+
+fn add_undated(edit groups: List<List<Clause>>, clauses: [Clause]) {
+  for clause in clauses {
+    if edit groups.last() is some(group) and fits(group, clause) {
+      group.push(clause)
+    } else {
+      groups.push([clause])
+    }
+  }
+}
+
+// A heading has one title and one hospital, so a second of either begins another job.
+fn fits(group: [Clause], clause: Clause) -> Bool {
+  is_placement = clause.length is not none and not clause.title.is_empty()
+  group.size < max_lines
+    and not is_placement
+    and not clause.has(:paperwork)
+    and not (clause.has_role() and group.any(it => it.has_role()))
+    and not (clause.has(:facility) and group.any(it => it.has(:facility)))
+}
