@@ -93,7 +93,7 @@ fn is_credential(entry: Entry) -> Bool {
 fn is_position(entry: Entry, earlier: [Entry], next: read Clause?) -> Bool {
   first = entry.heading[0]
   is_specific = entry.has(:facility) or entry.length() is not none
-  parent = earlier.last_where(other => other.depth() < entry.depth())
+  parent: read Entry? = earlier.last_where(other => other.depth() < entry.depth())
 
   if parent?.has_agency() == true {
     return if entry.dates is none {

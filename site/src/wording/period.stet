@@ -172,8 +172,8 @@ pub fn Period.possible_lengths(self) -> Range? {
   @length.overlap(Range(@end.low - @start.high + 1, @end.high - @start.low + 1))
 }
 
-// Whether the dates allow a job of this length.
-pub fn Period.fits(self, length: Range) -> Bool { @possible_lengths()?.overlap(length) is not none }
+// From its earliest start to its latest end.
+pub fn Period.months(self) -> Range { Range(@start.low, max(@start.low, @end.high)) }
 
 // Takes in a length that's written beside the dates. If the two disagree, either may be right.
 pub fn Period.lasting(self, length: Range) -> Period {
