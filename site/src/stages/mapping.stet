@@ -1,0 +1,71 @@
+// The third stage maps a position's unit names to the specialties that it could be in.
+import ../rules/specialty { Specialty }
+import ../wording/clause { Clause, Quote }
+import ./entry { Entry }
+
+// `named` has the specialties that the words point to, and `possible` has all that they leave open.
+pub data Mapping { possible: List<Specialty>, named: List<Specialty>, words: List<Text> }
+
+pub fn map(entry: Entry, parent: read Entry?) -> Mapping {
+  role = if entry.has_role() { entry } else { parent else entry }
+  if not role.has(:nurse) and role.has_role() {
+    words = role.heading.flat_map(it => it.terms.filter(term => term.value is :other_role | :leave))
+    return Mapping {
+      possible: [:not_nursing],
+      named: [:not_nursing],
+      words: words.map(it => copy it.text),
+    }
+  }
+
+  var mapping = stated(entry) else stated(parent else entry) else unstated(entry)
+  is_nursing = role.has(:nurse) or entry.has_unit() or parent?.has_unit() == true
+  if not is_nursing or role.has(:other_role) or role.has(:leave) {
+    mapping.possible.push(:not_nursing)
+  }
+
+  mapping
+}
+
+// A note may name the unit by its size, as in "24-bed ICU", or tell of a move to another.
+fn stated(entry: Entry) -> Mapping? {
+  var units = units_in(entry.heading)
+  if units.is_empty() {
+    units = units_in(entry.notes.filter(note => note.says("bed")))
+  }
+
+  if units.is_empty() { return none }
+  units.append(units_in(entry.notes.filter(tells_of_a_move)))
+
+  var named = distinct(units)
+  if entry.has(:childrens) and named.has(:icu) { named.push_unique(:picu) }
+  Mapping { possible: copy named, named, words: units.map(it => copy it.text) }
+}
+
+fn tells_of_a_move(note: Clause) -> Bool {
+  text = note.text.lower_ascii()
+  note.is_dated() or ["transferred to", "moved to", "switched to"].any(it => text.contains(it))
+}
+
+// A unit in the notes is only a hint, as in "took admissions from the ER".
+fn unstated(entry: Entry) -> Mapping {
+  Mapping { possible: specialty.nursing, named: distinct(units_in(entry.notes)), words: [] }
+}
+
+fn units_in(clauses: [Clause]) -> List<Quote<Specialty>> {
+  clauses.flat_map(clause => clause.terms.filter_map(term => match term.value {
+    :unit(value) => some(Quote { value, text: term.text, place: term.place })
+    else => none
+  }))
+}
+
+fn distinct(units: [Quote<Specialty>]) -> List<Specialty> {
+  var found = List<Specialty>()
+  for unit in units { found.push_unique(unit.value) }
+  found
+}
+
+// Gives "ICU", "Med-surg or Telemetry" or "Unit not stated".
+pub fn describe(possible: [Specialty]) -> Text {
+  if possible.size >= specialty.nursing.size { return "Unit not stated" }
+  possible.map(it => "{it.label}").join(" or ")
+}
