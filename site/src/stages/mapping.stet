@@ -64,8 +64,10 @@ fn distinct(units: [Quote<Specialty>]) -> List<Specialty> {
   found
 }
 
+pub fn is_stated(possible: [Specialty]) -> Bool { possible.size < specialty.nursing.size }
+
 // Gives "ICU", "Med-surg or Telemetry" or "Unit not stated".
 pub fn describe(possible: [Specialty]) -> Text {
-  if possible.size >= specialty.nursing.size { return "Unit not stated" }
+  if not is_stated(possible) { return "Unit not stated" }
   possible.map(it => "{it.label}").join(" or ")
 }

@@ -1,0 +1,32 @@
+// What the recruiter is working on, and all that follows from it.
+import locale
+import ./examples
+import ./report/breakdown
+import ./rules/requirement { Month, Requirement }
+import ./stages/conversion
+import ./wording/calendar
+
+pub var this_month = current_month()
+pub var text: Text = examples.traveler
+
+pub live conversion = conversion.convert(@text, @this_month)
+pub live history = @conversion.history
+pub live is_empty = @conversion.positions.is_empty() and @conversion.undated.is_empty()
+
+pub live total = Requirement { months: 1 }.judge(@history, @this_month, false).credit
+pub live breakdown = breakdown.rows(@history, [], @this_month)
+
+pub fn set_text(new_text: Str) { @text = new_text }
+
+fn current_month() -> Month {
+  today = locale.local_date(Clock.now()) else panic("the clock is out of range")
+  calendar.month_of(today.year, today.month)
+}
+
+// A tab may be left open past the end of a month.
+task follow_the_calendar {
+  loop {
+    await sleep(1h)
+    @this_month = current_month()
+  }
+}

@@ -1,0 +1,5 @@
+.meter { position: relative; height: 0.8rem; min-width: 3rem }
+.meter span { position: absolute; inset-block: 0; left: 0; border-radius: 3px }
+
+.specialties :global(th:nth-child(2)) { width: 50% }
+.specialties :global(tbody tr:last-child) { font-weight: 650 }
