@@ -60,6 +60,7 @@ main {
   padding: 1rem 1.25rem;
   border: 1px solid var(--border);
   border-radius: 0.8rem;
+  --background: var(--card);
   background: var(--card);
 }
 

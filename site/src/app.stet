@@ -2,6 +2,7 @@
 import icons { Icon }
 import ./desk
 import ./views/editor { Editor }
+import ./views/positions { Positions }
 import ./views/specialties { Specialties }
 
 view Page() {
@@ -20,6 +21,7 @@ view Page() {
           <p class="empty">"There are no positions yet."</p>
         } else {
           <Specialties/>
+          <Positions/>
         }
       </div>
     </main>

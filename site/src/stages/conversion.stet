@@ -34,6 +34,7 @@ pub data Conversion {
   positions: List<Position>,
   undated: List<Undated>,
   skipped: List<Skipped>,
+  entries: List<Entry>,
 }
 
 pub fn convert(text: Str, this_month: Int) -> Conversion {
@@ -58,7 +59,13 @@ pub fn convert(text: Str, this_month: Int) -> Conversion {
   }
 
   agencies = sources.map(index => sources.find(try parents[index]))
-  Conversion { history: History(jobs, agencies), positions, undated, skipped: findings.skipped }
+  Conversion {
+    history: History(jobs, agencies),
+    positions,
+    undated,
+    skipped: findings.skipped,
+    entries,
+  }
 }
 
 fn position_of(index: Int, entries: [Entry], parents: [Int?]) -> Position {

@@ -1,18 +1,63 @@
-// Where the history is pasted.
+// Where the history is pasted. The field is see-through, and a copy of its text behind it carries
+// the line numbers and the highlights.
 import ../desk
+import ../report/highlights
+import ../wording/hours
+
+// Puts the caret at the end of a line, which counts from 1.
+pub fn show_line(number: Size) {
+  Window.focus("history")
+  Window.place_caret("history", desk.text.lines().first_items(number).join("\n"))
+  Window.scroll_into_view("line-{number}")
+}
 
 pub view Editor() {
+  live lines = highlights.of(desk.text, desk.conversion.entries)
+
   <section class="panel editor" aria-labelledby="editor-title">
     <header><h2 id="editor-title">"Work history"</h2></header>
     <div class="sheet">
-      <textarea
-        id="history"
-        aria-label="Paste a work history"
-        spellcheck="false"
-        placeholder="Paste a work history here."
-        value={desk.text}
-        on.input={desk.set_text(value)}
-      ></textarea>
+      <div class="layers">
+        <ol aria-hidden="true">
+          for index, line in @lines key index {
+            <li id="line-{index + 1}">
+              for at, piece in line key at {
+                if piece.ink == :plain {
+                  "{piece.text}"
+                } else {
+                  <mark class="ink-{piece.ink.name}">{piece.text}</mark>
+                }
+              }
+            </li>
+          }
+        </ol>
+        <textarea
+          id="history"
+          aria-label="Paste a work history"
+          spellcheck="false"
+          placeholder="Paste a work history here."
+          value={desk.text}
+          on.input={desk.set_text(value)}
+        ></textarea>
+      </div>
     </div>
+    <Stages/>
   </section>
+}
+
+// What each stage did. Its color is the one that its words have in the text.
+view Stages() {
+  live all = desk.conversion.positions + desk.conversion.undated.map(it => copy it.position)
+  live nested = @all.count(it => it.kind == :placement)
+  live mapped = @all.count(it => not it.mapping.words.is_empty())
+  live weighted = @all.count(it => it.weight.load != hours.full_time)
+
+  <ol class="stages" aria-label="Stages">
+    <li><mark class="ink-dates">"Found"</mark>" {@all.size.with_noun("position", "positions")}"</li>
+    <li>
+      <mark class="ink-agency">"Nested"</mark>" {@nested.with_noun("placement", "placements")}"
+    </li>
+    <li><mark class="ink-unit">"Mapped"</mark>" {@mapped} of {@all.size} units"</li>
+    <li><mark class="ink-hours">"Weighted"</mark>" {@weighted} part-time"</li>
+  </ol>
 }

@@ -1,0 +1,10 @@
+.positions :global(td) { vertical-align: top; white-space: normal }
+.positions small { display: block; color: var(--muted-foreground) }
+
+.placed { padding-left: 0.7rem; border-left: 2px solid var(--border) }
+
+.skipped { margin-top: 1rem; font-size: 0.9rem }
+.skipped h3 { font: 600 0.9rem var(--font-sans) }
+.skipped ul { max-height: 14rem; margin: 0.35rem 0 0; padding: 0; overflow-y: auto; list-style: none; overflow-wrap: anywhere }
+
+.positions :global(th:nth-child(-n + 2)) { width: 31% }

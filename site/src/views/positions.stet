@@ -1,0 +1,118 @@
+// How each position was read, beside the words that it was read from.
+import fields
+import extra/data_table
+import ../desk
+import ../rules/job { Job }
+import ../stages/conversion { Position }
+import ../stages/finding { Reason }
+import ../stages/mapping
+import ../wording/calendar
+import ../wording/hours
+import ./editor
+
+data Row {
+  key: Text,
+  line: Int,
+  is_placement: Bool,
+  title: Text,
+  dates: Text,
+  unit: Text,
+  hours: Text,
+  date_words: Text,
+  unit_words: Text,
+  hours_words: Text,
+}
+
+Row is fields.Fields
+
+const columns = [
+  data_table.column("title", "Position", sortable: false),
+  data_table.column("dates", "Dates", sortable: false),
+  data_table.column("unit", "Specialty", sortable: false),
+  data_table.column("hours", "Hours", sortable: false),
+]
+
+fn row_of(position: Position, job: Job) -> Row {
+  has_hours = position.kind is :job | :placement
+  Row {
+    key: position.key,
+    line: position.line,
+    is_placement: position.kind == :placement,
+    title: position.title,
+    dates: "{calendar.describe(job.start)} to {calendar.describe(job.end)}",
+    unit: mapping.describe(job.specialties),
+    hours: if has_hours {
+      hours.describe(job.load)
+    } else {
+      "{hours.describe(job.load)} between placements"
+    },
+    date_words: quoted(position.date_words, "no dates of its own"),
+    unit_words: quoted(position.mapping.words, ""),
+    hours_words: quoted(position.weight.words, if has_hours { "assumed" } else { "" }),
+  }
+}
+
+fn quoted(words: [Text], otherwise: Str) -> Text {
+  if words.is_empty() { otherwise } else { words.map(it => "“{it}”").join(", ") }
+}
+
+pub view Positions() {
+  live rows = List.filled_by(
+    desk.history.jobs.size,
+    at => row_of(desk.conversion.positions[at], desk.history.jobs[at]),
+  )
+  live table = data_table.table(@rows, it => copy it.key, columns, is_paged: false)
+
+  <section class="panel positions" aria-labelledby="positions-title">
+    <header><h2 id="positions-title">"How it was read"</h2></header>
+    <data_table.Table
+      table={@table}
+      label="Positions"
+      empty="No position has dates yet."
+      class="in-pane"
+    >
+      view cell(row, field) {
+        match field {
+          "title" => <div class.placed={row.is_placement}>
+            <span>{row.title}</span><small><LineLink number={row.line}/></small>
+          </div>
+          "dates" => <div><span>{row.dates}</span><small>{row.date_words}</small></div>
+          "unit" => <div><span>{row.unit}</span><small>{row.unit_words}</small></div>
+          else => <div><span>{row.hours}</span><small>{row.hours_words}</small></div>
+        }
+      }
+    </data_table.Table>
+    <SkippedLines/>
+  </section>
+}
+
+pub view LineLink(number: Int) {
+  <button class="link" on.click={editor.show_line(number)}>"Line {number}"</button>
+}
+
+table explain(reason: Reason) -> Str {
+  :other_section => "isn't in a section on work"
+  :credential    => "reads as a degree, a license or an award"
+  :repeated      => "repeats an earlier position"
+  :dated_note    => "reads as a note on the job above"
+  :no_job        => "names no job"
+}
+
+view SkippedLines() {
+  skipped = desk.conversion.skipped
+
+  if not skipped.is_empty() {
+    <div class="skipped">
+      <h3>"Not counted as positions"</h3>
+      <ul>
+        for index, it in skipped key index {
+          <li>
+            <LineLink number={it.line}/>
+            " “{it.text}” "
+            <span class="muted">"{explain(it.reason)}."</span>
+          </li>
+        }
+      </ul>
+    </div>
+  }
+}

@@ -1,0 +1,44 @@
+import test_tabs { css }
+import ../reading_back { open_with }
+
+with test_tabs
+
+const history = """
+  Ana Ruiz
+  Travel RN, Aya, 2020 - 2021
+    - Mercy CVICU, summer 2020 (13 weeks)
+  RN, Banner Hospital, Jan 2018 - fall 2019, part-time
+  BSN, 2016
+  """
+
+test "each position is shown as it was read, beside its own words" {
+  tab = open_with(history)
+  expect tab.texts(css(".positions td span")) == [
+    "Travel RN, Aya", "Jan–Dec 2020 to Jan–Dec 2021", "Unit not stated",
+    "0–40 h a week between placements",
+    "Mercy CVICU", "Jun 2020 to Aug 2020", "ICU", "full time",
+    "RN, Banner Hospital", "Jan 2018 to Sep–Nov 2019", "Unit not stated", "12–32 h a week",
+  ]
+  expect tab.texts(css(".positions td small"))[4..8]
+    == ["Line 3", "“summer 2020”, “13 weeks”", "“CVICU”", "assumed"]
+  expect tab.texts(css(".placed span")) == ["Mercy CVICU"]
+}
+
+test "the stages say what they did, and the words that they read are marked" {
+  tab = open_with(history)
+  expect tab.texts(css(".stages li"))
+    == ["Found 3 positions", "Nested 1 placement", "Mapped 1 of 3 units", "Weighted 1 part-time"]
+  expect tab.texts(css(".layers .ink-dates"))
+    == ["2020 - 2021", "summer 2020", "13 weeks", "Jan 2018 - fall 2019"]
+  expect tab.texts(css(".layers .ink-hours")) == ["part-time"]
+}
+
+test "a line that isn't counted is listed with the reason, and leads back to the text" {
+  tab = open_with(history)
+  expect tab.texts(css(".skipped li")) == [
+    "Line 1 “Ana Ruiz” names no job.",
+    "Line 5 “BSN, 2016” reads as a degree, a license or an award.",
+  ]
+  tab.click("Line 5")
+  expect tab.is_focused("Paste a work history")
+}
