@@ -12,7 +12,7 @@ test "a pasted history is added up by specialty, with each month counted once" {
 
 test "work with no unit counts as nursing, and may be in any specialty" {
   tab = open_with("ICU RN, Jan-Dec 2020\nRN, 4 West, Jan-Jun 2021")
-  expect specialties(tab) == ["ICU 12 18", "Some other unit 0 6", "All nursing 18 18"]
+  expect specialties(tab) == ["ICU 12 18", "Other units 0 6", "All nursing 18 18"]
 }
 
 test "a current job counts through last month" {

@@ -5,13 +5,15 @@ import ../rules/range { Range }
 import ../rules/specialty { Specialty }
 import ../stages/mapping
 
-// The row with no specialty is for work whose unit wasn't stated.
+// The row with no specialty is for all the nursing that has no row of its own.
 pub data Row { label: Text, specialty: Specialty?, credit: Range }
 
 // Where jobs overlap, the specialties that are `served_first` take their share of the month, and
 // then the others do, from the one with the most work down.
 pub fn rows(history: History, served_first: [Specialty], this_month: Int) -> List<Row> {
-  others = specialty.nursing.filter(it => not served_first.has(it) and is_named(history, it))
+  others = specialty.nursing.filter(
+    it => it != :other_nursing and not served_first.has(it) and is_named(history, it)
+  )
   order = served_first + others.sorted_by(it => -size_of(history, it))
   groups = order.map(it => List.filled(1, it)) + [specialty.nursing]
 
@@ -20,7 +22,7 @@ pub fn rows(history: History, served_first: [Specialty], this_month: Int) -> Lis
     if order.get(index) is some(specialty) {
       found.push(Row { label: specialty.label, specialty, credit: line.credit })
     } else if line.credit.high > 0 {
-      found.push(Row { label: "Some other unit", specialty: none, credit: line.credit })
+      found.push(Row { label: "Other units", specialty: none, credit: line.credit })
     }
   }
 

@@ -72,17 +72,19 @@ fn position_of(index: Int, entries: [Entry], parents: [Int?]) -> Position {
   entry = entries[index]
   parent: read Entry? = entries.get(parents[index] else -1)
   repeats = entries[..index].count(other => other.text() == entry.text())
+  under = children(index, entries, parents)
+  kind = if parent is none { kind_of(entry, under) } else { Kind.placement }
   Position {
     key: "{repeats} {entry.text()}",
-    kind: if parent is none {
-      kind_of(entry, children(index, entries, parents))
-    } else {
-      :placement
-    },
+    kind,
     title: entry.title(),
     line: entry.line(),
     date_words: [entry.dates?.text, entry.length()?.text].filter_map(it => copy it),
-    mapping: mapping.map(entry, parent),
+    mapping: if kind is :agency | :heading {
+      mapping.map_agency(entry, under)
+    } else {
+      mapping.map(entry, parent)
+    },
     weight: weighting.weigh(entry, parent),
   }
 }

@@ -33,6 +33,12 @@ test "the months between an agency's placements count only toward the most" {
   expect months("Travel ICU RN, Aya, Jan-Dec 2020") == (12.0, 12.0)
 }
 
+test "an agency that names no unit may have had more work in its placements' units" {
+  text = "Aya, Jan-Dec 2020\n- Mercy ICU, Jan-Mar 2020"
+  expect months(text, [:icu]) == (3.0, 12.0)
+  expect months(text, [:nicu]) == (0.0, 0.0)
+}
+
 test "a part-time agency and its placement aren't added together" {
   expect months("Aya, ICU, 0.5 FTE, Jan-Dec 2020\n- Mercy, Jan-Dec 2020") == (6.0, 6.0)
   expect months("Mercy ICU via Aya, 0.5 FTE, Jan-Dec 2020\nAya, 0.5 FTE, Jan-Dec 2020")

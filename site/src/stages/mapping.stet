@@ -26,6 +26,16 @@ pub fn map(entry: Entry, parent: read Entry?) -> Mapping {
   mapping
 }
 
+// An agency that names no unit is taken to have placed the nurse in the units of its listed
+// placements, or in some other that earns only general credit.
+pub fn map_agency(entry: Entry, placements: [Entry]) -> Mapping {
+  own = map(entry, none)
+  if is_stated(own.possible) or not placements.all(it => it.has_unit()) { return own }
+  var possible = distinct(units_in(placements.flat_map(it => copy it.heading) + entry.notes))
+  possible.push_unique(:other_nursing)
+  Mapping { ..own, possible }
+}
+
 // A note may name the unit by its size, as in "24-bed ICU", or tell of a move to another.
 fn stated(entry: Entry) -> Mapping? {
   var units = units_in(entry.heading)

@@ -14,7 +14,7 @@ const history = """
 test "each position is shown as it was read, beside its own words" {
   tab = open_with(history)
   expect tab.texts(css(".positions td span")) == [
-    "Travel RN, Aya", "Jan–Dec 2020 to Jan–Dec 2021", "Unit not stated",
+    "Travel RN, Aya", "Jan–Dec 2020 to Jan–Dec 2021", "ICU or Other nursing",
     "0–40 h a week between placements",
     "Mercy CVICU", "Jun 2020 to Aug 2020", "ICU", "full time",
     "RN, Banner Hospital", "Jan 2018 to Sep–Nov 2019", "Unit not stated", "12–32 h a week",
