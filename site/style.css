@@ -14,20 +14,25 @@ body { background: var(--desk) }
 /* An element that's tinted takes its colors from --hue, which is its specialty's. */
 .tinted {
   --chroma: 0.13;
-  --solid: light-dark(oklch(0.56 var(--chroma) var(--hue)), oklch(0.72 var(--chroma) var(--hue)));
-  --pale: color-mix(in oklab, var(--solid) 16%, transparent);
-  --hatch: repeating-linear-gradient(
-    135deg,
-    color-mix(in oklab, var(--solid) 60%, transparent) 0 1.5px,
-    var(--pale) 1.5px 5px
-  );
+  --solid: light-dark(oklch(0.58 var(--chroma) var(--hue)), oklch(0.72 var(--chroma) var(--hue)));
 }
 
 .tinted.gray { --chroma: 0 }
 
+.is-met { --solid: var(--success-mark); --word: var(--success); --wash: var(--success-soft) }
+.is-open { --solid: var(--warning-mark); --word: var(--warning); --wash: var(--warning-soft) }
+.is-not_met { --solid: var(--destructive); --word: var(--destructive); --wash: var(--destructive-soft) }
+
 /* Everywhere on the page, solid is sure and hatched is only possible. */
 .sure { background: var(--solid) }
-.maybe { background: var(--hatch) }
+
+.maybe {
+  background: repeating-linear-gradient(
+    135deg,
+    color-mix(in oklab, var(--solid) 65%, transparent) 0 1.5px,
+    color-mix(in oklab, var(--solid) 16%, transparent) 1.5px 5px
+  );
+}
 
 .page { max-width: 100rem; margin-inline: auto; padding: 0 1.5rem 3rem }
 
@@ -73,7 +78,7 @@ main {
   margin-bottom: 0.65rem;
 }
 
-.panel h2 { font-size: 1.15rem }
+.panel > header h2 { font: 700 1.2rem/1.3 var(--font-heading) }
 
 .footnote { margin: 0.65rem 0 0; color: var(--muted-foreground); font-size: 0.86rem }
 

@@ -1,8 +1,11 @@
 // Turns a loosely dated work history into months of experience by specialty.
 import icons { Icon }
+import widgets/toasts
+import widgets/tooltips
 import ./desk
 import ./views/editor { Editor }
 import ./views/positions { Positions }
+import ./views/posting { Posting }
 import ./views/specialties { Specialties }
 
 view Page() {
@@ -17,6 +20,7 @@ view Page() {
     <main>
       <Editor/>
       <div class="results">
+        <Posting/>
         if desk.is_empty {
           <p class="empty">"There are no positions yet."</p>
         } else {
@@ -25,5 +29,7 @@ view Page() {
         }
       </div>
     </main>
+    <toasts.ToastList/>
+    <tooltips.Tooltips/>
   </div>
 }

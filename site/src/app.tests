@@ -16,5 +16,6 @@ test "work with no unit counts as nursing, and may be in any specialty" {
 }
 
 test "a current job counts through last month" {
-  expect specialties(open_with("NICU RN, Jan 2027 - present")) == ["NICU 2 2", "All nursing 2 2"]
+  expect specialties(open_with("NICU RN, Jan 2027 - present"))
+    == ["ICU 0 0", "NICU 2 2", "All nursing 2 2"]
 }

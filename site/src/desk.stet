@@ -1,7 +1,9 @@
 // What the recruiter is working on, and all that follows from it.
 import locale
 import ./examples
+import ./postings
 import ./report/breakdown
+import ./report/verdict
 import ./rules/requirement { Month, Requirement }
 import ./stages/conversion
 import ./wording/calendar
@@ -14,7 +16,14 @@ pub live history = @conversion.history
 pub live is_empty = @conversion.positions.is_empty() and @conversion.undated.is_empty()
 
 pub live total = Requirement { months: 1 }.judge(@history, @this_month, false).credit
-pub live breakdown = breakdown.rows(@history, [], @this_month)
+pub live breakdown = breakdown.rows(@history, postings.current.specialties, @this_month)
+
+pub live judgments = postings.all.map(
+  requirement => verdict.judge(requirement, @history, @conversion.undated, @this_month)
+)
+
+pub live judgment = @judgments[postings.selected]
+pub live uncounted = verdict.uncounted(postings.current, @conversion.undated)
 
 pub fn set_text(new_text: Str) { @text = new_text }
 

@@ -11,3 +11,11 @@ pub fn open_with(history: Str) -> BrowserTab {
 pub fn specialties(tab: BrowserTab) -> List<Text> {
   tab.texts(css(".specialties tbody td")).chunks(4).list().map(row => "{row[0]} {row[2]} {row[3]}")
 }
+
+// The verdict on the selected posting, with its figure.
+pub fn outcome(tab: BrowserTab) -> Text { tab.texts(css(".outcome h2")).join("") }
+
+pub fn ask_for(tab: BrowserTab, months: Str) {
+  tab.type("Months needed", months)
+  tab.press("enter")
+}

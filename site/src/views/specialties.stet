@@ -44,5 +44,8 @@ pub view Specialties() {
         }
       }
     </data_table.Table>
+    <p class="footnote">
+      "These are full-time months over the whole career. Where jobs overlap, a month goes first to the posting's specialties, and other work gets what's left of it."
+    </p>
   </section>
 }

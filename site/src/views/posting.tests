@@ -1,0 +1,87 @@
+import test_tabs { css, open_tab, role }
+import ../reading_back { ask_for, open_with, outcome, specialties }
+
+with test_tabs
+
+test "a requirement is met only when the lowest reading meets it" {
+  tab = open_with("ICU RN, summer 2019 - Dec 2020")
+  expect outcome(tab) == "Not met 17–19 months"
+  expect tab.is_visible("Even the highest reading gives only 19 of the 36 needed.")
+  ask_for(tab, "19")
+  expect outcome(tab) == "Not settled 17–19 months"
+  ask_for(tab, "18")
+  expect outcome(tab) == "Not settled 17–19 months"
+  ask_for(tab, "17")
+  expect outcome(tab) == "Met 17–19 months"
+}
+
+test "the gauge draws the least, the most and what's needed on one scale" {
+  tab = open_with("ICU RN, summer 2019 - Dec 2020")
+  ask_for(tab, "40")
+  styles =
+    [".sure", ".maybe", ".needle"].map(part => tab.attribute(css(".gauge {part}"), "style") else "")
+  expect styles == ["width: 34%;", "width: 38%;", "left: 80%;"]
+}
+
+test "months that make no sense leave the posting as it was" {
+  tab = open_with("ICU RN, Jan-Dec 2020")
+  for typed in ["0", "", "1.5", "9999"] {
+    ask_for(tab, typed)
+    expect outcome(tab) == "Not met 12 months" and tab.is_visible("Needs 36")
+  }
+}
+
+test "only recent months count when the posting says so" {
+  tab = open_with("ICU RN, Jan 2020 - Dec 2025")
+  expect outcome(tab) == "Met 72 months"
+  tab.type("Worked", "In the last 2 years")
+  expect outcome(tab) == "Not met 10 months"  // March to December 2025.
+  tab.type("Worked", "At any time")
+  expect outcome(tab) == "Met 72 months"
+}
+
+test "a specialty can be added by a unit's name, and with none any nursing counts" {
+  tab = open_with("ICU RN, Jan-Dec 2020\nER RN, Jan-Jun 2021\nNICU RN, Jul 2021")
+  tab.type("In any of these specialties", "ED")
+  tab.click(role(:option, "Emergency"))
+  expect outcome(tab) == "Not met 18 months"
+  tab.press_in("In any of these specialties", "backspace")
+  tab.press_in("In any of these specialties", "backspace")
+  expect outcome(tab) == "Not met 19 months"
+}
+
+test "each posting has its own verdict, and its specialty is served first" {
+  tab = open_with("ICU RN, Jan 2018 - Dec 2021\nER RN, Jan 2018 - Dec 2021, 0.25 FTE")
+  expect tab.count(css("[role=tab] .is-met")) == 1 and tab.count(css("[role=tab] .is-not_met")) == 2
+  expect specialties(tab) == ["ICU 48 48", "Emergency 0 0", "All nursing 48 48"]
+  tab.click(css("[role=tab]", text: "24 mo Emergency"))
+  expect outcome(tab) == "Not met 12 months"
+  expect specialties(tab) == ["Emergency 12 12", "ICU 36 36", "All nursing 48 48"]
+}
+
+test "a position with no dates keeps the verdict open if it might count" {
+  expect outcome(open_with("ICU RN, Jan-Dec 2020\nICU RN at Banner")) == "Not settled 12 months"
+  expect outcome(open_with("ICU RN, Jan-Dec 2020\nER RN at Banner")) == "Not met 12 months"
+}
+
+test "postings are added, removed, brought back and remembered" {
+  tab = open_tab("/")
+  tab.click("Add posting")
+  ask_for(tab, "6")
+  tab.reload()
+  tab.click("Remove this posting")
+  expect tab.texts(css("[role=tab]"))
+    == ["12 mo Med-surg or Telemetry", "24 mo Emergency", "6 mo any nursing"]
+  tab.click("Undo")
+  expect tab.texts(css("[role=tab][aria-selected=true]")) == ["36 mo ICU"]
+}
+
+test "a posting that's selected in one tab can be removed in another" {
+  (first, second) = (open_tab("/"), open_tab("/"))
+  first.click(css("[role=tab]", text: "24 mo Emergency"))
+  second.click("Remove this posting")
+  second.click("Remove this posting")
+  expect second.is_disabled("Remove this posting")
+  ask_for(first, "5")
+  expect second.texts(css("[role=tab]")) == ["5 mo Emergency"]
+}
