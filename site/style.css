@@ -13,6 +13,7 @@ body { background: var(--desk) }
 
 /* An element that's tinted takes its colors from --hue, which is its specialty's. */
 .tinted {
+  --hue: 205;
   --chroma: 0.13;
   --solid: light-dark(oklch(0.58 var(--chroma) var(--hue)), oklch(0.72 var(--chroma) var(--hue)));
 }

@@ -7,6 +7,7 @@ import ./views/editor { Editor }
 import ./views/positions { Positions }
 import ./views/posting { Posting }
 import ./views/specialties { Specialties }
+import ./views/timeline { Chart }
 
 view Page() {
   <div class="page">
@@ -24,6 +25,7 @@ view Page() {
         if desk.is_empty {
           <p class="empty">"There are no positions yet."</p>
         } else {
+          <Chart/>
           <Specialties/>
           <Positions/>
         }

@@ -2,10 +2,10 @@
 pub table Specialty | label: Str           | hue: Int {
   icu               | "ICU"                | 255
   step_down         | "Step-down"          | 195
-  telemetry         | "Telemetry"          | 150
-  med_surg          | "Med-surg"           | 85
+  telemetry         | "Telemetry"          | 165
+  med_surg          | "Med-surg"           | 135
   emergency         | "Emergency"          | 28
-  operating_room    | "Operating room"     | 170
+  operating_room    | "Operating room"     | 180
   pacu              | "PACU"               | 305
   cath_lab          | "Cath lab"           | 5
   labor_delivery    | "Labor and delivery" | 345
@@ -18,7 +18,7 @@ pub table Specialty | label: Str           | hue: Int {
   dialysis          | "Dialysis"           | 210
   rehab             | "Rehab"              | 110
   long_term_care    | "Long-term care"     | 70
-  home_health       | "Home health"        | 140
+  home_health       | "Home health"        | 85
   hospice           | "Hospice"            | 240
   clinic            | "Clinic"             | 45
   other_nursing     | "Other nursing"      | 100

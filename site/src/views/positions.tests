@@ -21,7 +21,7 @@ test "each position is shown as it was read, beside its own words" {
   ]
   expect tab.texts(css(".positions td small"))[4..8]
     == ["Line 3", "“summer 2020”, “13 weeks”", "“CVICU”", "assumed"]
-  expect tab.texts(css(".placed span")) == ["Mercy CVICU"]
+  expect tab.texts(css(".positions .placed span")) == ["Mercy CVICU"]
 }
 
 test "the stages say what they did, and the words that they read are marked" {

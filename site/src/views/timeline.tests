@@ -1,0 +1,56 @@
+import test_tabs { BrowserTab, css }
+import ../reading_back { open_with }
+
+with test_tabs
+
+// The words of each stretch that a lane draws.
+fn drawn(tab: BrowserTab, lane: Str) -> List<Text> {
+  stretches = ".timeline {lane} .track > div"
+  List.filled_by(
+    tab.count(css(stretches)),
+    at => tab.attribute(css("{stretches}:nth-child({at + 1})"), "aria-label") else "",
+  )
+}
+
+// The header and the years come before the first position's lane.
+fn position(number: Int) -> Text { ".lane:nth-child({number + 2})" }
+
+test "a bar is placed by its dates, and is as tall as its hours" {
+  tab = open_with("ICU RN, Jul 2020 - Mar 2021, part-time")
+  expect tab.texts(css(".years span")) == ["2020", "2021"]
+  expect tab.attribute(css(".job .bar"), "style") == "left: 25%; width: 37.5%;"
+  expect tab.attribute(css(".job .sure"), "style") == "height: 30%;"
+  expect tab.attribute(css(".job .maybe"), "style") == "height: 80%;"
+}
+
+test "a vague start is drawn as unsure, and an overlap earns one month" {
+  tab = open_with("ICU RN, summer 2019 - Dec 2019\nER RN, Nov 2019 - Feb 2020, 0.5 FTE")
+  expect drawn(tab, position(1)) == ["Jun–Jul 2019: 0–40 h a week", "Aug–Dec 2019: full time"]
+  expect drawn(tab, ".earned") == [
+    "Jun–Jul 2019: 0–100% of each month",
+    "Aug–Dec 2019: 100% of each month",
+    "Jan–Feb 2020: 50% of each month",
+    "Nov–Dec 2019: the jobs add up to more than full time",
+  ]
+  expect drawn(tab, ".toward")
+    == ["Jun–Jul 2019: 0–100% of each month", "Aug–Dec 2019: 100% of each month"]
+}
+
+test "a placement is drawn under its agency, which makes way for it" {
+  tab = open_with("Mercy ICU via Aya, Apr-Jun 2020\nTele RN, 2018\nAya, Jan-Dec 2020")
+  expect tab.texts(css(".job .name span")) == ["Tele RN", "Aya", "Mercy ICU via Aya"]
+  expect drawn(tab, position(2)) == ["Jan–Mar 2020: 0–40 h a week", "Jul–Dec 2020: 0–40 h a week"]
+  expect drawn(tab, position(3)) == ["Apr–Jun 2020: full time"]
+}
+
+test "months that are too long ago, or still to come, earn nothing toward a posting" {
+  tab = open_with("ICU RN, Jan 2025 - Dec 2027")
+  tab.type("Worked", "In the last year")
+  expect drawn(tab, ".toward")
+    == ["Jan 2025–Feb 2026: too long ago for this posting", "Mar 2026–Feb 2027: 100% of each month"]
+}
+
+test "there's no timeline for a job that hasn't begun" {
+  expect open_with("ICU RN, Jan-Dec 2028").count(css(".timeline")) == 0
+  expect open_with("ICU RN, Jan-Dec 2026").count(css(".timeline")) == 1
+}
