@@ -1,4 +1,5 @@
 // What the wording says about one job, and so which versions of that job could be true.
+import json { Json }
 import ./range { Range }
 import ./specialty { Specialty }
 
@@ -75,6 +76,7 @@ pub fn Job.is_surely_in(self, wanted: [Specialty]) -> Bool {
 
 // Something that the candidate could say about a job.
 pub type Fact = start(Int) | end(Int) | load(Int) | specialty(Specialty)
+pub Fact is Json
 
 pub spec fn Fact.is_true_of(self, stint: Stint) -> Bool {
   match self {
