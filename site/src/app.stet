@@ -6,6 +6,7 @@ import ./desk
 import ./views/editor { Editor }
 import ./views/positions { Positions }
 import ./views/posting { Posting }
+import ./views/questions { Questions }
 import ./views/specialties { Specialties }
 import ./views/timeline { Chart }
 
@@ -26,6 +27,7 @@ view Page() {
           <p class="empty">"There are no positions yet."</p>
         } else {
           <Chart/>
+          <Questions/>
           <Specialties/>
           <Positions/>
         }

@@ -2,17 +2,23 @@
 import locale
 import ./examples
 import ./postings
+import ./report/answers { Answer }
 import ./report/breakdown
+import ./report/questions
 import ./report/verdict
+import ./rules/job { Fact }
 import ./rules/requirement { Month, Requirement }
 import ./stages/conversion
 import ./wording/calendar
 
 pub var this_month = current_month()
 pub var text: Text = examples.traveler
+var given = List<Answer>()
 
 pub live conversion = conversion.convert(@text, @this_month)
-pub live history = @conversion.history
+live answered = answers.apply(@conversion, @given)
+pub live history = @answered.history
+pub live answers = @answered.used
 pub live is_empty = @conversion.positions.is_empty() and @conversion.undated.is_empty()
 
 pub live total = Requirement { months: 1 }.judge(@history, @this_month, false).credit
@@ -25,7 +31,18 @@ pub live judgments = postings.all.map(
 pub live judgment = @judgments[postings.selected]
 pub live uncounted = verdict.uncounted(postings.current, @conversion.undated)
 
-pub fn set_text(new_text: Str) { @text = new_text }
+pub live questions =
+  questions.find(@history, postings.current, @this_month, not @uncounted.is_empty())
+
+// Answers about positions that are no longer in the text go with them.
+pub fn set_text(new_text: Str) {
+  @text = new_text
+  @given = @answers.map(it => copy it.answer)
+}
+
+pub fn answer(position: Str, fact: Fact) { @given.push(Answer { position, fact }) }
+
+pub fn take_back(answer: Answer) { @given.retain(it => it != answer) }
 
 fn current_month() -> Month {
   today = locale.local_date(Clock.now()) else panic("the clock is out of range")

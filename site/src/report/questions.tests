@@ -1,4 +1,3 @@
-import ../rules/specialty { Specialty }
 import ../stages/conversion
 
 const this_month = 12 * 2027
