@@ -79,7 +79,11 @@ main {
   margin-bottom: 0.65rem;
 }
 
-.panel > header h2 { font: 700 1.2rem/1.3 var(--font-heading) }
+.panel > header h2 { margin: 0; font: 700 1.2rem/1.3 var(--font-heading) }
+
+.panel table :is(tr, th, td) { --row-background: var(--card) }
+
+.tools { display: flex; gap: 0.3rem }
 
 .footnote { margin: 0.65rem 0 0; color: var(--muted-foreground); font-size: 0.86rem }
 

@@ -3,8 +3,9 @@ import icons { Icon }
 import widgets/toasts
 import widgets/tooltips
 import ./desk
+import ./examples
 import ./views/editor { Editor }
-import ./views/positions { Positions }
+import ./views/positions { Positions, SkippedLines }
 import ./views/posting { Posting }
 import ./views/questions { Questions }
 import ./views/specialties { Specialties }
@@ -24,7 +25,7 @@ view Page() {
       <div class="results">
         <Posting/>
         if desk.is_empty {
-          <p class="empty">"There are no positions yet."</p>
+          <NoPositions/>
         } else {
           <Chart/>
           <Questions/>
@@ -36,4 +37,24 @@ view Page() {
     <toasts.ToastList/>
     <tooltips.Tooltips/>
   </div>
+}
+
+view NoPositions() {
+  <section class="panel">
+    <div class="empty">
+      <Icon name={icons.clipboard_paste}/>
+      <h2>
+        if desk.text.is_blank() {
+          "Paste a work history to begin"
+        } else {
+          "No positions were found"
+        }
+      </h2>
+      <p>
+        "A résumé or your own notes will do. Give each job its dates, as in “ICU RN, Mercy Hospital, summer 2019 – 2021, part-time”."
+      </p>
+      <button on.click={editor.replace_history(examples.all[0].text)}>"Show an example"</button>
+    </div>
+    <SkippedLines/>
+  </section>
 }

@@ -1,5 +1,7 @@
 // What the recruiter is working on, and all that follows from it.
+import json { Json }
 import locale
+import storage
 import ./examples
 import ./postings
 import ./report/answers { Answer }
@@ -11,12 +13,19 @@ import ./rules/requirement { Month, Requirement }
 import ./stages/conversion
 import ./wording/calendar
 
+pub data Candidate { text: Text, answers: List<Answer> = [] }
+pub Candidate is Json
+
+// A history is someone's personal data, so it's kept only as long as this tab is. That also lets
+// each tab hold a different candidate.
+live store = storage.slot("candidate", Candidate { text: examples.all[0].text }, area: :session)
+
 pub var this_month = current_month()
-pub var text: Text = examples.traveler
-var given = List<Answer>()
+pub live candidate = @store.value
+pub live text = @candidate.text
 
 pub live conversion = conversion.convert(@text, @this_month)
-live answered = answers.apply(@conversion, @given)
+live answered = answers.apply(@conversion, @candidate.answers)
 pub live history = @answered.history
 pub live answers = @answered.used
 pub live is_empty = @conversion.positions.is_empty() and @conversion.undated.is_empty()
@@ -34,15 +43,22 @@ pub live uncounted = verdict.uncounted(postings.current, @conversion.undated)
 pub live questions =
   questions.find(@history, postings.current, @this_month, not @uncounted.is_empty())
 
+pub fn open(new_candidate: Candidate) { @store.set(new_candidate) }
+
 // Answers about positions that are no longer in the text go with them.
 pub fn set_text(new_text: Str) {
-  @text = new_text
-  @given = @answers.map(it => copy it.answer)
+  @store.change(it => it.text = new_text)
+  still_used = @answers.map(it => copy it.answer)
+  @store.change(it => it.answers = copy still_used)
 }
 
-pub fn answer(position: Str, fact: Fact) { @given.push(Answer { position, fact }) }
+pub fn answer(position: Str, fact: Fact) {
+  @store.change(it => it.answers.push(Answer { position, fact }))
+}
 
-pub fn take_back(answer: Answer) { @given.retain(it => it != answer) }
+pub fn take_back(answer: Answer) {
+  @store.change(it => it.answers.retain(other => other != answer))
+}
 
 fn current_month() -> Month {
   today = locale.local_date(Clock.now()) else panic("the clock is out of range")

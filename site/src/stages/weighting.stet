@@ -8,6 +8,10 @@ import ./entry { Entry }
 pub data Weight { load: Range, words: List<Text> }
 
 pub fn weigh(entry: Entry, parent: read Entry?) -> Weight {
+  if entry.has(:leave) and not entry.has(:nurse) {
+    return Weight { load: hours.full_time, words: [] }
+  }
+
   (labels, remarks) = (entry.notes.filter(is_label), entry.notes.filter(note => not is_label(note)))
   usual = stated(entry.heading + labels)
     else stated((parent else entry).heading)

@@ -1,6 +1,10 @@
 // Where the history is pasted. The field is see-through, and a copy of its text behind it carries
 // the line numbers and the highlights.
-import ../desk
+import icons { Icon }
+import widgets/menus
+import widgets/toasts
+import ../desk { Candidate }
+import ../examples
 import ../report/highlights
 import ../wording/hours
 
@@ -11,11 +15,41 @@ pub fn show_line(number: Size) {
   Window.scroll_into_view("line-{number}")
 }
 
+// Replaces the history, and offers the old one back if it had any of the recruiter's own work in
+// it.
+pub action replace_history(text: Text) {
+  overlap if running
+
+  before = copy desk.candidate
+  desk.open(Candidate { text })
+  if text.is_empty() { Window.focus("history") }
+  is_example = before.answers.is_empty() and examples.all.any(it => it.text == before.text)
+  if is_example or before.text.is_blank() { return }
+
+  notice = if text.is_empty() { "Cleared the history." } else { "Replaced the history." }
+  if await toasts.show_with_button(notice, "Undo") { desk.open(before) }
+}
+
 pub view Editor() {
   live lines = highlights.of(desk.text, desk.conversion.entries)
 
   <section class="panel editor" aria-labelledby="editor-title">
-    <header><h2 id="editor-title">"Work history"</h2></header>
+    <header>
+      <h2 id="editor-title">"Work history"</h2>
+      <div class="tools">
+        <menus.Menu class="ghost small">
+          view label() { "Examples" <Icon name={icons.chevron_down}/> }
+          for example in examples.all key example.title {
+            <menus.MenuItem on.click={replace_history(example.text)}>
+              {example.title}
+            </menus.MenuItem>
+          }
+        </menus.Menu>
+        <button class="small" disabled={desk.text.is_empty()} on.click={replace_history("")}>
+          <Icon name={icons.eraser}/>"Clear"
+        </button>
+      </div>
+    </header>
     <div class="sheet">
       <div class="layers">
         <ol aria-hidden="true">

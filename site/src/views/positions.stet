@@ -98,21 +98,29 @@ table explain(reason: Reason) -> Str {
   :no_job        => "names no job"
 }
 
-view SkippedLines() {
-  skipped = desk.conversion.skipped
+pub view SkippedLines() {
+  (undated, skipped) = (desk.conversion.undated, desk.conversion.skipped)
 
-  if not skipped.is_empty() {
-    <div class="skipped">
-      <h3>"Not counted as positions"</h3>
-      <ul>
-        for index, it in skipped key index {
-          <li>
-            <LineLink number={it.line}/>
-            " “{it.text}” "
-            <span class="muted">"{explain(it.reason)}."</span>
-          </li>
-        }
-      </ul>
-    </div>
-  }
+  if undated.is_empty() and skipped.is_empty() { return }
+  <div class="skipped">
+    <h3>"Not counted"</h3>
+    <ul>
+      for it in undated key it.position.key {
+        <li>
+          <LineLink number={it.position.line}/>
+          " “{it.position.title}” "
+          <span class="warning">
+            if it.runs_backward { "has dates that run backward." } else { "needs dates." }
+          </span>
+        </li>
+      }
+      for index, it in skipped key index {
+        <li>
+          <LineLink number={it.line}/>
+          " “{it.text}” "
+          <span class="muted">"{explain(it.reason)}."</span>
+        </li>
+      }
+    </ul>
+  </div>
 }

@@ -22,7 +22,7 @@
   background: var(--wash);
 }
 
-.outcome h2 { font: 400 1.6rem/1.2 var(--font-heading) }
+.outcome h2 { margin: 0; font: 400 1.6rem/1.2 var(--font-heading) }
 .outcome strong { margin-right: 0.3rem; color: var(--word); font-weight: 700 }
 .outcome h2 span { white-space: nowrap }
 .outcome p { margin: 0.2rem 0 0; font-size: 0.93rem }

@@ -1,5 +1,5 @@
 .questions { outline: none; container-type: inline-size }
-.questions h3 { font: 650 0.97rem/1.35 var(--font-sans) }
+.questions h3 { margin: 0; font: 650 0.97rem/1.35 var(--font-sans) }
 .questions p { margin: 0 }
 
 .standing { display: flex; align-items: center; gap: 0.35rem; font-weight: 600 }

@@ -57,6 +57,7 @@ view PositionLane(lane: Lane, axis: Range) {
   about = match position.kind {
     :agency => "Agency, between its placements"
     :heading => "Heading, with no dates of its own"
+    _ if job.specialties == [:not_nursing] => "Not RN work, so it earns nothing"
     :job | :placement => "{mapping.describe(job.specialties)} · {hours.describe(job.load)}"
   }
 

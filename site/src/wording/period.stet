@@ -29,13 +29,13 @@ fn with_end(tokens: [Token], first: Found<Date>, this_month: Int) -> Found<Perio
   at = if is_between { first.next + 1 } else { skip(tokens, first.next, connectors) }
   if at == first.next { return none }
 
-  now_at = skip(tokens, at, "the")
-  if is_at(tokens, now_at, "present current currently now today ongoing date") {
+  last_at = skip(tokens, at, "the")
+  if is_at(tokens, last_at, "present current currently now today ongoing date") {
     period = up_to_now(:ongoing, first.value, try first.value.year, this_month)
-    return Found { value: period, first: first.first, next: now_at + 1 }
+    return Found { value: period, first: first.first, next: last_at + 1 }
   }
 
-  last = try date.read(tokens, at, this_month / 12)
+  last = try date.read(tokens, last_at, this_month / 12)
   end_year = try last.value.year
 
   // In "Nov–Feb 2020", November is in the year before.

@@ -32,6 +32,7 @@ test "two dates make a period, and both of its months count" {
     expect (text, dates(text)[..]) == (text, "Jan 2020 to Dec 2020, 12-12")
   }
 
+  expect dates("from May 2020 until the end of 2020") == "May 2020 to Sep–Dec 2020, 5-8"
   expect dates("Nov–Feb 2020") == "Nov 2019 to Feb 2020, 4-4"
   expect dates("summer 2019 - early 2021") == "Jun–Aug 2019 to Jan–Apr 2021, 18-23"
 }
