@@ -45,6 +45,11 @@ test "a part-time agency and its placement aren't added together" {
     == (6.0, 6.0)
 }
 
+test "work that was on and off is unsure, though its placements aren't" {
+  expect months("ICU RN, Jan-Dec 2020, on and off") == (0.0, 12.0)
+  expect months("Aya, short contracts, Jan-Dec 2020\n- Mercy ICU, Jan-Mar 2020") == (3.0, 12.0)
+}
+
 test "a placement with only a length was sometime in its agency's dates" {
   expect months("Aya, Jan-Dec 2020\n- Mercy ICU, 26 weeks", [:icu]) == (6.0, 12.0)
 }

@@ -14,12 +14,18 @@ pub fn weigh(entry: Entry, parent: read Entry?) -> Weight {
 
   (labels, remarks) = (entry.notes.filter(is_label), entry.notes.filter(note => not is_label(note)))
   usual = stated(entry.heading + labels)
-    else stated((parent else entry).heading)
+    else inherited(parent)
     else Weight { load: hours.full_time, words: [] }
 
   // A remark such as "went part-time in 2019" may be about only some of the job.
   other = stated(remarks) else return usual
   Weight { load: usual.load.hull(other.load), words: usual.words + other.words }
+}
+
+// An agency's work may be on and off while each of its placements is steady.
+fn inherited(parent: read Entry?) -> Weight? {
+  weight = try stated((try parent).heading)
+  if weight.load.low > 0 { weight } else { none }
 }
 
 // Whether a note is about the whole job, as "Part-time, nights" is.

@@ -43,47 +43,76 @@ pub fn combine(mentions: [Hours]) -> Range? {
 }
 
 pub fn read(tokens: [Token], at: Int) -> Found<Hours>? {
-  in_words(tokens, at) else after_fte(tokens, at) else in_figures(tokens, at)
+  in_words(tokens, at) else after_label(tokens, at) else in_figures(tokens, at)
 }
+
+fn loosely(weekly_hours: Range) -> Hours {
+  Hours { load: Range(load_of(weekly_hours.low), load_of(weekly_hours.high)), is_vague: true }
+}
+
+const part_time = loosely(part_time_hours)
+const per_diem = loosely(per_diem_hours)
+
+// Whatever the hours were while the work lasted, it may have lasted for little of the period.
+const on_and_off = Hours { load: Range(0, full_month) }
+
+// A phrase is written without its hyphens and slashes.
+const phrases: List<(Hours, Str)> = [
+  (Hours { load: full_time }, "full time, fulltime, f t, ft"),
+  (Hours { load: Range.exactly(full_month / 2) }, "half time"),
+  (part_time, "part time, parttime, p t, pt, weekends only, weekend option, job share, baylor"),
+  (
+    per_diem,
+    "per diem, perdiem, prn, casual, as needed, on call, every other weekend, once a week",
+  ),
+  (
+    on_and_off,
+    "on and off, off and on, intermittent, intermittently, seasonal, summers, contracts",
+  ),
+]
 
 fn in_words(tokens: [Token], at: Int) -> Found<Hours>? {
-  part_time = Hours {
-    load: Range(load_of(part_time_hours.low), load_of(part_time_hours.high)),
-    is_vague: true,
+  word = text_at(tokens, at)
+  if word is "ft" | "pt" and not tokens[at].is_capitals { return none }
+
+  // On a ward, PRN is also said of medicines.
+  if word == "prn" and is_at(tokens, at + 1, "medication medications meds orders pain") {
+    return none
   }
 
-  per_diem = Hours {
-    load: Range(load_of(per_diem_hours.low), load_of(per_diem_hours.high)),
-    is_vague: true,
+  for (hours, list) in phrases {
+    for phrase in list.split_text(", ") {
+      if after_phrase(tokens, at, phrase) is some(next) {
+        return Found { value: hours, first: at, next }
+      }
+    }
   }
 
-  second_at = skip(tokens, at + 1, "- /")
-  (hours, next) = match (text_at(tokens, at), text_at(tokens, second_at)) {
-    ("full", "time") | ("f", "t") => (Hours { load: full_time }, second_at + 1)
-    ("half", "time") => (Hours { load: Range.exactly(full_month / 2) }, second_at + 1)
-    ("part", "time") | ("p", "t") | ("weekends", "only") | ("weekend", "option") =>
-      (part_time, second_at + 1)
-    ("per", "diem") | ("as", "needed") => (per_diem, second_at + 1)
-    // On a ward, PRN is also said of medicines.
-    ("prn", "medication" | "medications" | "meds" | "orders" | "pain") => return none
-    ("prn" | "casual" | "perdiem", _) => (per_diem, at + 1)
-    ("fulltime", _) => (Hours { load: full_time }, at + 1)
-    ("parttime" | "weekends", _) => (part_time, at + 1)
-    ("ft", _) if tokens[at].is_capitals => (Hours { load: full_time }, at + 1)
-    ("pt", _) if tokens[at].is_capitals => (part_time, at + 1)
-    else => return none
-  }
-
-  Found { value: hours, first: at, next }
+  none
 }
 
-// Reads "FTE 0.6".
-fn after_fte(tokens: [Token], at: Int) -> Found<Hours>? {
+fn after_phrase(tokens: [Token], from: Int, phrase: Str) -> Int? {
+  var at = from
+  for word in phrase.words() {
+    if at > from { at = skip(tokens, at, "- /") }
+    if text_at(tokens, at) != word { return none }
+    at += 1
+  }
+
+  at
+}
+
+// Reads "FTE 0.6" or "Hours: 24".
+fn after_label(tokens: [Token], at: Int) -> Found<Hours>? {
+  figure_at = skip(tokens, at + 1, "per week / : = of")
+  figure = Range.exactly(try hundredths_at(tokens, figure_at))
+  if text_at(tokens, at) == "hours" and text_at(tokens, figure_at - 1) == ":" {
+    return in_figures(tokens, figure_at) else by_hours(tokens, figure, at, figure_at)
+  }
+
   if text_at(tokens, at) != "fte" { return none }
-  figure_at = skip(tokens, at + 1, ": = of")
-  fte = try hundredths_at(tokens, figure_at)
   next = skip(tokens, figure_at + 1, "%")
-  found(Range.exactly(if next > figure_at + 1 { fte / 10 } else { fte * 10 }), at, next)
+  found(if next > figure_at + 1 { scaled(figure, 1, 10) } else { scaled(figure, 10, 1) }, at, next)
 }
 
 // Reads a figure, or two with a dash between them, and then what they count.
@@ -98,10 +127,24 @@ fn in_figures(tokens: [Token], at: Int) -> Found<Hours>? {
     return found(scaled(amount, 1, 10), at, unit_at + 2)
   }
 
+  // A share that stands by itself, as in "nights, 0.6" or "(50%)", is a share of full time.
+  if is_at(tokens, unit_at, "%") and stands_alone(tokens, at, unit_at + 1) {
+    return found(scaled(amount, 1, 10), at, unit_at + 1)
+  }
+
+  if amount.high < 100 and stands_alone(tokens, at, unit_at) and tokens[at].text.has('.') {
+    return found(scaled(amount, 10, 1), at, unit_at)
+  }
+
   if is_at(tokens, unit_at, "h hr hrs hour hours") { return by_hours(tokens, amount, at, unit_at) }
   by_shifts(tokens, Range.exactly(first), at, at + 1) else by_shifts(tokens, amount, at, unit_at)
 }
 
+fn stands_alone(tokens: [Token], first: Int, next: Int) -> Bool {
+  tokens.get(first - 1)?.kind != :word and tokens.get(next)?.kind != :word
+}
+
+// `unit_at` is the last token before any "a week".
 fn by_hours(tokens: [Token], hours: Range, first: Int, unit_at: Int) -> Found<Hours>? {
   load = scaled(hours, load_of_an_hour, 100)
   if per_week(tokens, load, unit_at + 1) is some((weekly, next)) {
@@ -109,9 +152,12 @@ fn by_hours(tokens: [Token], hours: Range, first: Int, unit_at: Int) -> Found<Ho
   }
 
   // A bare "24 hrs" is taken as weekly, but "12 hr shifts" and "30 hours of CE" aren't.
-  is_bare = is_at(tokens, unit_at, "hrs hours")
-    and tokens.get(unit_at + 1)?.kind != :word
-    and not is_at(tokens, unit_at + 1, "/")
+  is_bare = if tokens.get(unit_at + 1)?.kind == :word {
+    hours.low > 12 * 100 and is_at(tokens, unit_at + 1, "days nights evenings")
+  } else {
+    not is_at(tokens, unit_at + 1, "/")
+  }
+
   if is_bare and hours.high <= 60 * 100 { found(load, first, unit_at + 1) } else { none }
 }
 

@@ -13,6 +13,12 @@ test "a figure gives an exact share of a 40-hour week" {
     "24 hrs/wk",
     "24 hours per week",
     "(24 hrs)",
+    "24h",
+    "24 hrs nights",
+    "Hours: 24/week",
+    "Hours per week: 24",
+    "nights, 0.6",
+    "RN (60%)",
     "2x12",
     "two 12-hour shifts a week",
     "48 hours per pay period",
@@ -32,6 +38,9 @@ test "36 hours is full time, and nothing is more" {
 
 test "vague hours give a range" {
   expect load_in("part time") == Range(300, 800)
+  expect load_in("every other weekend") == Range(50, 600)
+  expect load_in("36 hrs/wk, on and off") == Range(0, 1000)
+  expect load_in("three 13-week contracts") == Range(0, 1000)
   expect load_in("PRN") == Range(50, 600)
   expect load_in("24-32 hours/week") == Range(600, 800)
   expect load_in("2 shifts a week") == Range(400, 600)
@@ -47,7 +56,8 @@ test "what isn't the job's hours is passed over" {
     "Ft. Worth",
     "30 hours of CE",
     "10 weeks",
-    "2 x 12 week contracts",
+    "2 x 12 week rotations",
+    "cut falls by 50%",
   ] {
     expect (text, load_in(text)) == (text, none)
   }
