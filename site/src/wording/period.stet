@@ -24,18 +24,16 @@ pub fn read(tokens: [Token], at: Int, this_month: Int) -> Found<Period>? {
 }
 
 fn with_end(tokens: [Token], first: Found<Date>, this_month: Int) -> Found<Period>? {
-  is_between =
-    text_at(tokens, first.first - 1) == "between" and text_at(tokens, first.next) == "and"
-  at = if is_between { first.next + 1 } else { skip(tokens, first.next, connectors) }
-  if at == first.next { return none }
-
-  last_at = skip(tokens, at, "the")
+  last_at = try after_connector(tokens, first)
   if is_at(tokens, last_at, "present current currently now today ongoing date") {
     period = up_to_now(:ongoing, first.value, try first.value.year, this_month)
     return Found { value: period, first: first.first, next: last_at + 1 }
   }
 
-  last = try date.read(tokens, last_at, this_month / 12)
+  // A misspelled month, as in "Jan 2020 – Febuary 2021", leaves at least its year.
+  is_misspelled = first.value.offsets.is_exact() and tokens.get(last_at)?.kind == :word
+  last = try (date.read(tokens, last_at, this_month / 12)
+    else if is_misspelled { date.read(tokens, last_at + 1, this_month / 12) } else { none })
   end_year = try last.value.year
 
   // In "Nov–Feb 2020", November is in the year before.
@@ -46,6 +44,22 @@ fn with_end(tokens: [Token], first: Found<Date>, this_month: Int) -> Found<Perio
     first: first.first,
     next: last.next,
   }
+}
+
+// Where the second date would begin, if what follows the first can join two.
+fn after_connector(tokens: [Token], first: Found<Date>) -> Int? {
+  at = first.next
+  if is_at(tokens, first.first - 1, "between") and is_at(tokens, at, "and") { return at + 1 }
+
+  label_at = skip(tokens, at, ", ; |")
+  if is_at(tokens, label_at, "end") and is_at(tokens, label_at + 1, "date :") {
+    return skip(tokens, label_at + 1, "date :")
+  }
+
+  // Two columns of a spreadsheet have only a tab between them.
+  is_next_column = tokens.get(at)?.kind == :number and first.value.year is not none
+  after = skip(tokens, at, connectors)
+  if after > at or is_next_column { skip(tokens, after, "the") } else { none }
 }
 
 // Reads "2019–21".
@@ -81,13 +95,16 @@ fn without_end(tokens: [Token], found: Found<Date>, this_month: Int) -> Found<Pe
 
   has_loose_dash = text_at(tokens, found.next) == "-"
     and (found.next + 1 == tokens.size or is_at(tokens, found.next + 1, "? ) ,"))
-  if has_loose_dash or has_any(tokens[..found.first], "from started starting began hired joined") {
+  if has_loose_dash
+      or has_any(tokens[..found.first], "from start started starting began hired joined") {
     return Found {
       value: up_to_now(:open_ended, found.value, year, this_month),
       first: found.first,
       next: found.next,
     }
   }
+
+  if is_at(tokens, found.next + 1, "street avenue ave road rd blvd drive lane") { return none }
 
   // With only an end, there's no telling how long the job was.
   if has_any(tokens[..found.first], "until till through left ended before") { return none }

@@ -28,11 +28,14 @@ test "two dates make a period, and both of its months count" {
     "2020-01 -- 2020-12",
     "between Jan 2020 and Dec 2020",
     "Jan 20 - Dec 20",
+    "01/2020\t12/2020",
+    "Start date: 1/2020, End date: 12/2020",
   ] {
     expect (text, dates(text)[..]) == (text, "Jan 2020 to Dec 2020, 12-12")
   }
 
   expect dates("from May 2020 until the end of 2020") == "May 2020 to Sep–Dec 2020, 5-8"
+  expect dates("Jan 2020 - Febuary 2021") == "Jan 2020 to Jan–Dec 2021, 13-24"
   expect dates("Nov–Feb 2020") == "Nov 2019 to Feb 2020, 4-4"
   expect dates("summer 2019 - early 2021") == "Jun–Aug 2019 to Jan–Apr 2021, 18-23"
 }
@@ -53,6 +56,7 @@ test "one date holds the whole job, unless the words say that it's the start" {
   expect dates("May 2026 –") == "May 2026 to May 2026–Jan 2027, 1-9"
   expect dates("joined Mercy in May 2026") == "May 2026 to May 2026–Jan 2027, 1-9"
   expect dates("until 2019") == "none"
+  expect dates("2020 Main Street") == "none"
   expect dates("3/12 shifts") == "none"
 }
 
