@@ -60,6 +60,23 @@ test "an agency with no dates earns nothing of its own" {
 
 test "a leave is taken out of the job around it" {
   expect months("ICU RN, Jan-Dec 2020\nMaternity leave, Mar-Jun 2020") == (8.0, 8.0)
+  expect months("ICU RN, Jan-Dec 2020\n- Took maternity leave Mar-Jun 2020") == (8.0, 8.0)
+  expect months("ICU RN, Jan-Dec 2020\nTook 3 months of leave") == (9.0, 9.0)
+}
+
+test "a move to another unit ends the months in the first" {
+  text = "Mercy Hospital, Jan-Dec 2020: med-surg, then ICU from July 2020"
+  expect months(text, [:med_surg]) == (6.0, 11.0)
+}
+
+test "a placement that runs past its agency's dates isn't added to them" {
+  expect months("Aya, 0.5 FTE, Jan-Dec 2020\nMercy ICU, 0.5 FTE, Jul 2020 - Feb 2021") == (4.0, 7.0)
+}
+
+test "a title or a certificate doesn't hide an RN's job" {
+  expect months("Assistant Nurse Manager, ICU, Jan-Dec 2020") == (12.0, 12.0)
+  expect months("ICU RN, Banner, Jan-Dec 2020, CCRN certification") == (12.0, 12.0)
+  expect months("Critical Care Nurse certification, Jan-Dec 2020") == (0.0, 0.0)
 }
 
 test "work that isn't an RN's earns nothing, and work that may not be is unsure" {
@@ -72,6 +89,8 @@ test "work that isn't an RN's earns nothing, and work that may not be is unsure"
 test "a unit is sure only when the wording makes it so" {
   expect units("RN, CVICU, 2019-2020\n- Took admissions from the ER") == ["ICU"]
   expect units("RN, 4 West, 2019-2020\n- Took admissions from the ER") == ["Unit not stated"]
+  expect units("RN, Mercy, 2019-2020, floated to the ICU") == ["Unit not stated"]
+  expect units("RN, Mercy, 2019-2020, non-ICU") == ["Unit not stated"]
   expect units("RN, 2019-2020\n- 24-bed surgical ICU") == ["ICU"]
   expect units("Tele RN, 2019-2020\n- Transferred to ICU") == ["Telemetry or ICU"]
   expect units("ICU RN, Seattle Children's, 2019-2020") == ["ICU or PICU"]

@@ -2,6 +2,8 @@
 import ../rules/range { Range }
 import ../wording/clause { Clause, Quote }
 import ../wording/period { Period }
+import ../wording/terms
+import ../wording/tokens { Token }
 import ../wording/vocabulary { Term }
 
 // A heading with two periods gives two entries, which differ in their `dates`.
@@ -34,6 +36,16 @@ pub fn Entry.has_hours(self) -> Bool { @heading.any(it => not it.hours.is_empty(
 pub fn Entry.says(self, choices: Str) -> Bool { @heading.any(it => it.says(choices)) }
 
 pub fn Entry.length(self) -> Quote<Range>? { @heading.filter_map(it => copy it.length).first() }
+
+// Whether its title is no more than "ICU" or "then ICU RN", and so names no employer of its own.
+pub fn Entry.names_only_a_unit(self) -> Bool {
+  title = tokens.of(@title())
+  named =
+    tokens.find_all(title, at => terms.read(title, at)).filter(it => it.value is :unit(_) | :nurse)
+  @has_unit() and named.sum(it => word_count(title[it.first..it.next])) == word_count(title)
+}
+
+fn word_count(part: [Token]) -> Int { part.count(it => it.kind == :word) }
 
 pub fn Entry.agency_names(self) -> List<Text> {
   @heading.flat_map(it => it.terms.filter_map(term => if term.value is :named_agency(name) {

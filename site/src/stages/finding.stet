@@ -81,7 +81,9 @@ fn is_credential(entry: Entry) -> Bool {
   is_span = entry.dates is some(dates) and dates.value.shape != :within
   if entry.heading.any(it => it.is_prose()) and not entry.heading[0].has(:letters) { return false }
   if entry.has(:paperwork) {
-    return not (entry.has(:facility) and entry.has_role() and is_span)
+    return not (entry.has_role()
+      and is_span
+      and (entry.has(:facility) or has_paperwork_last(entry)))
   }
 
   entry.has(:letters)
@@ -90,7 +92,17 @@ fn is_credential(entry: Entry) -> Bool {
     and not ((entry.has_unit() or entry.has_role()) and is_span)
 }
 
+// In "ICU RN, 2018–2021, CCRN certification", the dates are the job's.
+fn has_paperwork_last(entry: Entry) -> Bool {
+  dates = entry.dates?.place else return false
+  entry.has_unit() and entry.heading.all(clause => clause.terms.all(term => {
+    term.value != :paperwork or (term.place.line, term.place.start) > (dates.line, dates.start)
+  }))
+}
+
 fn is_position(entry: Entry, earlier: [Entry], next: read Clause?) -> Bool {
+  if entry.has(:leave) and (entry.dates is not none or entry.length() is not none) { return true }
+
   first = entry.heading[0]
   is_specific = entry.has(:facility) or entry.length() is not none
   parent: read Entry? = earlier.last_where(other => other.depth() < entry.depth())
@@ -129,5 +141,8 @@ fn is_undated_position(entry: Entry, next: read Clause?) -> Bool {
   is_company = not entry.agency_names().is_empty() or entry.says("agency staffing")
   is_company
     or (heads_a_list and (entry.has(:facility) or entry.has_agency()))
-    or (names_work and (entry.has(:facility) or entry.length() is not none or entry.says("at")))
+    or (names_work
+      and (entry.has(:facility)
+        or entry.length() is not none
+        or entry.says("at now present since")))
 }

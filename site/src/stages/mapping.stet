@@ -38,12 +38,9 @@ pub fn map_agency(entry: Entry, placements: [Entry]) -> Mapping {
 
 // A note may name the unit by its size, as in "24-bed ICU", or tell of a move to another.
 fn stated(entry: Entry) -> Mapping? {
-  var units = units_in(entry.heading)
-  if units.is_empty() {
-    units = units_in(entry.notes.filter(note => note.says("bed")))
-  }
-
-  if units.is_empty() { return none }
+  sized = entry.notes.filter(note => note.says("bed") and note.has_unit())
+  if not entry.has_unit() and sized.is_empty() { return none }
+  var units = units_in(entry.heading + if entry.has_unit() { [] } else { sized })
   units.append(units_in(entry.notes.filter(tells_of_a_move)))
 
   var named = distinct(units)
@@ -58,12 +55,16 @@ fn tells_of_a_move(note: Clause) -> Bool {
 
 // A unit in the notes is only a hint, as in "took admissions from the ER".
 fn unstated(entry: Entry) -> Mapping {
-  Mapping { possible: specialty.nursing, named: distinct(units_in(entry.notes)), words: [] }
+  Mapping {
+    possible: specialty.nursing,
+    named: distinct(units_in(entry.heading + entry.notes)),
+    words: [],
+  }
 }
 
 fn units_in(clauses: [Clause]) -> List<Quote<Specialty>> {
   clauses.flat_map(clause => clause.terms.filter_map(term => match term.value {
-    :unit(value) => some(Quote { value, text: term.text, place: term.place })
+    :unit(value) | :aside(value) => some(Quote { value, text: term.text, place: term.place })
     else => none
   }))
 }

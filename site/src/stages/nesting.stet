@@ -59,7 +59,7 @@ fn indented_under(index: Int, entries: [Entry]) -> Int? {
 fn adopts(parent: Entry, child: Entry) -> Bool {
   outer = parent.period() else return parent.dates is none
   inner = child.period() else return true
-  outer.months().overlap(inner.months()) is not none
+  shared_months(outer, inner) > 0
     and (parent.has_agency() or not parent.has_unit() or not child.has_hours())
 }
 
@@ -72,8 +72,8 @@ fn is_named_by(parent: Entry, child: Entry) -> Bool {
   inner = child.period() else return true
 
   // One placement often ends in the month that the next begins.
-  shared = outer.months().overlap(inner.months())?.count() else 0
-  rank(outer, parent) > rank(inner, child) and (shared > 1 or holds(outer, inner))
+  rank(outer, parent) > rank(inner, child)
+    and (shared_months(outer, inner) > 1 or holds(outer, inner))
 }
 
 // The words that follow "via" or "through" in its title.
@@ -89,21 +89,36 @@ fn agents(entry: Entry) -> List<Text> {
   found
 }
 
-// Where one of the two has no dates, all there is to go on is that it's next in the list.
+// Where there's no indent and no name, the sign is that it's next in the list.
 fn listed_after(index: Int, entries: [Entry], parents: [Int?]) -> Int? {
   if index == 0 or entries[index].line() > entries[index - 1].last_line() + 1 { return none }
   at = parents[index - 1] else (index - 1)
   (parent, child) = (entries[at], entries[index])
-  is_listed = parent.has_agency() and not parent.has(:facility) and could_be_placed(parent, child)
-  if is_listed and (parent.dates is none or child.dates is none) { at } else { none }
+  is_placed = parent.has_agency()
+    and not parent.has(:facility)
+    and could_be_placed(parent, child)
+    and (parent.dates is none or child.dates is none)
+  is_undated_leave = child.has(:leave) and child.dates is none
+  if is_placed or is_undated_leave or is_move_within(parent, child) { at } else { none }
 }
 
-// A job that falls inside an agency's dates is taken for a placement, and a leave for part of the
-// job around it.
+// As in "Mercy Hospital, 2015–2020: med-surg, then ICU from 2018".
+fn is_move_within(parent: Entry, child: Entry) -> Bool {
+  outer = parent.period() else return false
+  inner = child.period() else return false
+  parent.has(:facility)
+    and child.names_only_a_unit()
+    and not child.has_hours()
+    and holds(outer, inner)
+}
+
+// A job that's mostly inside an agency's dates is taken for a placement, and a leave for part of
+// the job around it.
 fn surrounds(parent: Entry, child: Entry) -> Bool {
   outer = parent.period() else return false
   inner = child.period() else return false
-  if not holds(outer, inner) or rank(outer, parent) <= rank(inner, child) { return false }
+  is_mostly_inside = holds(outer, inner) or 2 * shared_months(outer, inner) > inner.months().count()
+  if not is_mostly_inside or rank(outer, parent) <= rank(inner, child) { return false }
   if child.has(:leave) { return true }
   parent.has_agency()
     and not parent.has(:facility)
@@ -121,10 +136,14 @@ fn is_part_time(entry: Entry) -> Bool {
   entry.heading.any(clause => clause.hours.any(it => it.value.load != hours.full_time))
 }
 
+fn shared_months(outer: Period, inner: Period) -> Int {
+  outer.months().overlap(inner.months())?.count() else 0
+}
+
 fn holds(outer: Period, inner: Period) -> Bool {
   inner.start.high >= outer.start.low
     and inner.end.low <= outer.end.high
-    and outer.months().overlap(inner.months()) is not none
+    and shared_months(outer, inner) > 0
 }
 
 // A parent outranks its child by being longer. Of two with the same dates, the placement is the one

@@ -19,7 +19,22 @@ pub fn read(tokens: [Token], at: Int) -> Found<Term>? {
     word_at = next_word(tokens, word_at + 1)
   }
 
-  best
+  found = try best
+  if found.value is :unit(specialty) and is_in_passing(tokens, at) {
+    Found { ..found, value: :aside(specialty) }
+  } else {
+    found
+  }
+}
+
+fn is_in_passing(tokens: [Token], unit_at: Int) -> Bool {
+  var at = unit_at - 1
+  while is_at(tokens, at, "- to in into the") { at -= 1 }
+  is_at(
+    tokens,
+    at,
+    "no not non some occasional occasionally floated floating floats trained shadowed",
+  )
 }
 
 // Steps over the mark inside a phrase. A dash with spaces round it parts two phrases.

@@ -4,9 +4,10 @@ import ../rules/specialty { Specialty }
 
 pub type Term =
   | unit(Specialty)
-  | nurse       // An RN's title.
-  | other_role  // Work that isn't an RN's.
-  | leave       // Time away from a job.
+  | aside(Specialty)  // A unit that's named in passing, as in "floated to ICU".
+  | nurse             // An RN's title.
+  | other_role        // Work that isn't an RN's.
+  | leave             // Time away from a job.
   | facility
   | childrens  // A children's hospital, where "ICU" may mean the PICU.
   | named_agency(Text)
@@ -66,6 +67,7 @@ fn unit_names(specialty: Specialty) -> Str {
       outpatient, ambulatory, urgent care, primary care, family practice, clinic nurse, clinic rn
       """
     :other_nursing => """
+      assistant nurse manager, assistant manager, assistant head nurse,
       school nurse, case manager, case management, nurse manager, nurse educator,
       nurse practitioner, instructor, utilization review, telehealth, endoscopy, wound care,
       public health, flight nurse, corrections
