@@ -4,14 +4,32 @@ import widgets/toasts
 import widgets/tooltips
 import ./desk
 import ./examples
+import ./postings
+import ./report/summary
 import ./views/editor { Editor }
+import ./views/help { Help }
 import ./views/positions { Positions, SkippedLines }
 import ./views/posting { Posting }
 import ./views/questions { Questions }
 import ./views/specialties { Specialties }
 import ./views/timeline { Chart }
 
+action copy_summary() {
+  skip if running
+
+  text = summary.write(
+    desk.conversion, postings.current, desk.judgment, desk.breakdown, desk.questions, desk.answers,
+  )
+  if await Clipboard.write(text) {
+    toasts.show("Copied the verdict, the months and the questions.", kind: :success)
+  } else {
+    toasts.show("This browser wouldn't copy it.", kind: :error)
+  }
+}
+
 view Page() {
+  var is_helping = false
+
   <div class="page">
     <header class="masthead">
       <span class="logo"><Icon name={icons.chart_no_axes_gantt}/></span>
@@ -19,6 +37,14 @@ view Page() {
         <h1>"Work Histories to Experience"</h1>
         <p>"Paste a nurse's history, and see the least and the most that its wording supports."</p>
       </hgroup>
+      <div class="tools">
+        <button class="ghost" on.click={@is_helping = true}>
+          <Icon name={icons.book_open}/>"How it counts"
+        </button>
+        <button class="primary" disabled={desk.is_empty} on.click={copy_summary()}>
+          <Icon name={icons.clipboard_copy}/>"Copy summary"
+        </button>
+      </div>
     </header>
     <main>
       <Editor/>
@@ -34,6 +60,7 @@ view Page() {
         }
       </div>
     </main>
+    if @is_helping { <Help on.close={@is_helping = false}/> }
     <toasts.ToastList/>
     <tooltips.Tooltips/>
   </div>

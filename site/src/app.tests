@@ -1,4 +1,4 @@
-import test_tabs { open_tab }
+import test_tabs { css, open_tab }
 import ./reading_back { open_with, specialties }
 
 with test_tabs
@@ -18,4 +18,45 @@ test "work with no unit counts as nursing, and may be in any specialty" {
 test "a current job counts through last month" {
   expect specialties(open_with("NICU RN, Jan 2027 - present"))
     == ["ICU 0 0", "NICU 2 2", "All nursing 2 2"]
+}
+
+test "the summary that's copied has the verdict, the months, the answers and the questions" {
+  tab = open_with("ICU RN, Mercy, summer 2018 - spring 2021\nER RN at Banner")
+  tab.click(css(".choices > button", text: "Jun 2018"))
+  tab.click("Copy summary")
+  expect tab.copied() == """
+    Needs 36 months of ICU
+    Not settled: 34–36 months. The lowest reading falls short of the 36 needed, and the highest reaches them.
+
+    By specialty, over the whole career
+    - ICU: 34–36 months
+
+    Not counted, for want of dates
+    - ER RN at Banner
+
+    Answers so far
+    - ICU RN, Mercy: began Jun 2018
+
+    Questions to ask
+    - ICU RN, Mercy: Which was the last month?
+    """
+}
+
+test "the help opens and closes" {
+  tab = open_tab("/")
+  tab.click("How it counts")
+  expect tab.has_text(css("dialog"), "Part-time is 12 to 32 hours, and per diem 2 to 24.")
+  tab.press("escape")
+  expect tab.count(css("dialog")) == 0
+}
+
+test "the page fits a phone" {
+  tab = open_tab("/")
+  tab.resize(360, 740)
+  expect not tab.overflows_horizontally(css("html"))
+}
+
+test "nothing that's pressed at random breaks the page" {
+  set_time_limit(120s)
+  open_tab("/").run_random_steps(60)
 }

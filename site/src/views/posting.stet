@@ -127,6 +127,11 @@ view Needs(requirement: Requirement) {
   </div>
 }
 
+fn show_questions() {
+  Window.focus("questions")
+  Window.scroll_to("questions")
+}
+
 view Outcome() {
   judgment = desk.judgment
 
@@ -136,7 +141,15 @@ view Outcome() {
         <strong>{verdict.title(judgment.verdict)}</strong>" "
         <span>{figures.months(judgment.credit)}</span>
       </h2>
-      <p>{verdict.explain(judgment, postings.current, desk.uncounted.size)}</p>
+      <p>
+        "{verdict.explain(judgment, postings.current, desk.uncounted.size)} "
+        if judgment.verdict == :open {
+          count = desk.uncounted.size + desk.questions.size
+          <button class="link" on.click={show_questions()}>
+            "See {count.with_noun("question", "questions")}"
+          </button>
+        }
+      </p>
     </div>
     <Gauge credit={judgment.credit} months={postings.current.months}/>
   </div>

@@ -81,6 +81,8 @@ test "missing and backward dates are asked for" {
   tab = open_with("ICU RN at Banner\nICU RN, Mercy, 2021 - 2019")
   expect tab.texts(css(".open h3"))
     == ["When did it begin and end?", "These dates run backward. What should they be?"]
+  tab.click("See 2 questions")
+  expect tab.is_focused(css("#questions"))
   tab.click("Edit line 2")
   expect tab.is_focused("Paste a work history")
 }

@@ -1,0 +1,47 @@
+// Says how the page reads and counts, including each thing that it assumes.
+import widgets/dialog
+import ../wording/hours { full_time_hours, part_time_hours, per_diem_hours }
+
+pub view Help(on.close) {
+  <dialog.Dialog class="help" aria-labelledby="help-title" on.close={on.close()}>
+    <header>
+      <h2 id="help-title">"How it counts"</h2>
+      <button on.click={on.close()}>"Close"</button>
+    </header>
+    <ul>
+      <li>"No calendar month earns more than one month of credit in all."</li>
+      <li>"A requirement is met only when the lowest reading meets it."</li>
+      <li>"An agency and its own placements are never counted twice."</li>
+    </ul>
+    <dl>
+      <dt>"Dates"</dt>
+      <dd>
+        "A job's first and last months both count, so Jan–Dec 2020 is 12 months. With exact days, its length is counted from those. A current job counts through last month."
+      </dd>
+      <dt>"Loose dates"</dt>
+      <dd>
+        "Summer is June to August, and early is January to April. A bare year is any of its months, and winter 2019 is either of that year's winters."
+      </dd>
+      <dt>"Hours"</dt>
+      <dd>
+        "Work is weighted by its share of 40 hours a week, and {full_time_hours} or more is full time. Part-time is {part_time_hours.low} to {part_time_hours.high} hours, and per diem {per_diem_hours.low} to {per_diem_hours.high}. A job that gives no hours is assumed to be full time. If you know better, write the hours on its line."
+      </dd>
+      <dt>"Agencies"</dt>
+      <dd>
+        "Indent a placement under its agency, or write “via” and the agency's name. The months between listed placements count only toward the most. An agency that lists none counts as an ordinary job."
+      </dd>
+      <dt>"Units"</dt>
+      <dd>
+        "A job that names two units, or none, could be in any that fits. Work as an aide, a tech, an LPN or a student earns nothing, and nor does a leave."
+      </dd>
+      <dt>"Misreadings"</dt>
+      <dd>
+        "The page goes by keywords and layout, and can be wrong. Look over “How it was read” before you rely on a verdict, and reword any line that it missed."
+      </dd>
+      <dt>"Privacy"</dt>
+      <dd>
+        "Nothing is sent anywhere. A history is kept until its tab is closed, and postings stay in this browser."
+      </dd>
+    </dl>
+  </dialog.Dialog>
+}
