@@ -54,6 +54,7 @@ test "the page fits a phone" {
   tab = open_tab("/")
   tab.resize(360, 740)
   expect not tab.overflows_horizontally(css("html"))
+  expect not tab.overflows_horizontally(css(".specialties div:has(> table)"))
 }
 
 test "nothing that's pressed at random breaks the page" {

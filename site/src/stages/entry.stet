@@ -20,7 +20,10 @@ pub fn Entry.text(self) -> Text { @heading.map(it => copy it.text).join(" ") }
 
 pub fn Entry.title(self) -> Text {
   titles = @heading.map(it => copy it.title).filter(title => not title.is_empty())
-  if titles.is_empty() { "The job on line {@line()}" } else { titles.join(", ") }
+  if titles.is_empty() { return "The job on line {@line()}" }
+  title = titles.join(", ")
+  initial = title.first_chars(1)
+  "{initial.upper_ascii()}{title[initial.size..]}"
 }
 
 pub fn Entry.has(self, term: Term) -> Bool { @heading.any(it => it.has(term)) }

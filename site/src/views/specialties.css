@@ -3,3 +3,7 @@
 
 .specialties :global(th:nth-child(2)) { width: 50% }
 .specialties :global(tbody tr:last-child) { font-weight: 650 }
+
+/* On a phone, the bars give up their room so that the figures stay in view. */
+.specialties :global(table) { min-width: 0 !important; table-layout: auto }
+.specialties :global(:is(th, td)) { min-width: 0; max-width: none; white-space: nowrap }

@@ -88,12 +88,17 @@ fn title(text: Str, part: [Token], taken: [Range]) -> Text {
   if joined.count("(") > joined.count(")") { "{joined})" } else { joined }
 }
 
+// A sentence's title begins where it gets to the job.
+const storytelling = "i he she they was were has have had been also says worked moved to the as"
+
 // Taking the dates out of "ICU nurse from 2019 to 2021 (nights)" leaves words and marks dangling.
 fn without_loose_ends(part: [Token]) -> [Token] {
   glue = "from in for between during and then since about"
   var from = 0, to = part.size
   while from < to
-      and (is_at(part, from, glue) or (part[from].kind == :mark and part[from].text != "(")) {
+      and (is_at(part, from, glue)
+        or is_at(part, from, storytelling)
+        or (part[from].kind == :mark and part[from].text != "(")) {
     from += 1
   }
 

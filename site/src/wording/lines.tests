@@ -6,6 +6,7 @@ test "a line's title is what's left without its dates and hours" {
   expect titles("ICU RN, Mercy Hospital (Jan–Apr 2020), 0.6 FTE") == ["ICU RN, Mercy Hospital"]
   expect titles("2019 – 2021 | RN (ICU)") == ["RN (ICU)"]
   expect titles("Mercy (ICU, 13 weeks)") == ["Mercy (ICU)"]
+  expect titles("She was per diem in the ED at Northside in 2019.") == ["ED at Northside"]
   expect titles("ICU nurse from 2019 to 2021") == ["ICU nurse"]
 }
 
