@@ -66,7 +66,7 @@ fn jobs_that_matter(history: History, requirement: Requirement, this_month: Mont
     found.extend(employer.placements.filter(it => is_wanted or history.jobs[it].may_be_in(wanted)))
   }
 
-  found.filter(it => history.jobs[it].possible_months()?.overlap(months) is not none)
+  found.filter(it => history.jobs[it].may_cover(months))
 }
 
 fn possible_answers(job: Job, topic: Topic) -> List<Fact> {

@@ -38,7 +38,11 @@ pub fn of(history: History, requirement: Requirement, this_month: Month) -> Time
     overlaps: runs(
       worked,
       month => Range.exactly(
-        if credit.load(history, month, specialty.nursing).low > full_month { full_month } else { 0 }
+        if credit.load(history, Range.exactly(month), specialty.nursing).low > full_month {
+          full_month
+        } else {
+          0
+        }
       ),
     ),
     toward_posting: runs(worked, month => if month < first_counted {
@@ -54,10 +58,16 @@ fn lanes(history: History, months: Range) -> List<Lane> {
   var found = List<Lane>()
   for employer in history.employers {
     placements = employer.placements.map(index => copy history.jobs[index])
-    own = runs(months, month => worked(history.jobs[employer.own], placements, month))
+    own = runs(
+      months,
+      month => worked(history.jobs[employer.own], placements, Range.exactly(month)),
+    )
     found.push(Lane { job: employer.own, runs: own })
     for job in employer.placements {
-      found.push(Lane { job, runs: runs(months, month => worked(history.jobs[job], [], month)) })
+      found.push(Lane {
+        job,
+        runs: runs(months, month => worked(history.jobs[job], [], Range.exactly(month))),
+      })
     }
   }
 
@@ -65,7 +75,7 @@ fn lanes(history: History, months: Range) -> List<Lane> {
 }
 
 // An agency's lane is left empty where a placement takes its place.
-fn worked(job: Job, placements: [Job], month: Int) -> Range {
+fn worked(job: Job, placements: [Job], month: Range) -> Range {
   if not job.may_cover(month) or placements.any(it => it.surely_covers(month)) {
     return Range.exactly(0)
   }

@@ -6,16 +6,29 @@ import ./range { Range }
 import ./specialty { Specialty }
 
 pub fn in_month(history: History, month: Int, target: Target) -> Range {
+  in_each(history, Range.exactly(month), target)
+}
+
+// Bounds that hold for each one of `months`. They're as close as they can be if no job may begin or
+// end partway through.
+pub fn in_each(history: History, months: Range, target: Target) -> Range {
   // No calendar month earns more than one month.
   claim 0 <= result.low and result.high <= full_month
   claim every reading: List<Stint> {
-    if history.allows(reading) {
-      result.has(earning.earned_in(reading, history.employers, month, target))
+    every month in months.low..=months.high {
+      if history.allows(reading) {
+        result.has(earning.earned_in(reading, history.employers, month, target))
+      }
     }
   }
 
-  wanted = load(history, month, target.wanted)
-  ahead = load(history, month, target.ahead)
+  wanted = load(history, months, target.wanted)
+  ahead = if target.ahead.is_empty() {
+    Range.exactly(0)
+  } else {
+    load(history, months, target.ahead)
+  }
+
   Range(
     min(wanted.low, full_month - min(full_month, ahead.high)),
     min(wanted.high, full_month - min(full_month, ahead.low)),
@@ -23,28 +36,37 @@ pub fn in_month(history: History, month: Int, target: Target) -> Range {
 }
 
 // All the work in a month, which passes one month where jobs overlap.
-pub fn load(history: History, month: Int, wanted: [Specialty]) -> Range {
+pub fn load(history: History, months: Range, wanted: [Specialty]) -> Range {
   claim result.low >= 0
   claim every reading: List<Stint> {
-    if history.allows(reading) {
-      result.has(earning.load(reading, history.employers, month, wanted))
+    every month in months.low..=months.high {
+      if history.allows(reading) {
+        result.has(earning.load(reading, history.employers, month, wanted))
+      }
     }
   }
 
   var total = Range.exactly(0)
   for employer in history.employers {
-    total = total.plus(employer_load(history, employer, month, wanted))
+    total = total.plus(employer_load(history, employer, months, wanted))
   }
 
   total
 }
 
-fn employer_load(history: History, employer: Employer, month: Int, wanted: [Specialty]) -> Range {
+fn employer_load(
+  history: History,
+  employer: Employer,
+  months: Range,
+  wanted: [Specialty],
+) -> Range {
   proved require history.employers.has(employer)
   claim result.low >= 0
   claim every reading: List<Stint> {
-    if history.allows(reading) {
-      result.has(earning.employer_load(reading, employer, month, wanted))
+    every month in months.low..=months.high {
+      if history.allows(reading) {
+        result.has(earning.employer_load(reading, employer, month, wanted))
+      }
     }
   }
 
@@ -56,28 +78,33 @@ fn employer_load(history: History, employer: Employer, month: Int, wanted: [Spec
 
   jobs = history.jobs
   placed = Range(
-    employer.placements.sum(index => least_load(jobs[index], month, wanted)),
-    employer.placements.sum(index => most_load(jobs[index], month, wanted)),
+    employer.placements.sum(index => least_load(jobs[index], months, wanted)),
+    employer.placements.sum(index => most_load(jobs[index], months, wanted)),
   )
-  if employer.placements.any(index => jobs[index].surely_covers(month)) { return placed }
+  if employer.placements.any(index => jobs[index].surely_covers(months)) { return placed }
 
   // The month went either to the agency or to a placement that may have reached into it.
-  var least = least_load(jobs[employer.own], month, wanted)
-  for index in employer.placements {
-    if jobs[index].may_cover(month) { least = min(least, lightest_load(jobs[index], wanted)) }
+  var least = least_load(jobs[employer.own], months, wanted)
+  for at, index in employer.placements {
+    invariant 0 <= least <= least_load(jobs[employer.own], months, wanted)
+    invariant every earlier in employer.placements[..at] {
+      if jobs[earlier].may_cover(months) { least <= lightest_load(jobs[earlier], wanted) }
+    }
+
+    if jobs[index].may_cover(months) { least = min(least, lightest_load(jobs[index], wanted)) }
   }
 
-  Range(least, max(most_load(jobs[employer.own], month, wanted), placed.high))
+  Range(least, max(most_load(jobs[employer.own], months, wanted), placed.high))
 }
 
 fn lightest_load(job: Job, wanted: [Specialty]) -> Int {
   if job.is_surely_in(wanted) { job.load.low } else { 0 }
 }
 
-fn least_load(job: Job, month: Int, wanted: [Specialty]) -> Int {
-  if job.surely_covers(month) { lightest_load(job, wanted) } else { 0 }
+fn least_load(job: Job, months: Range, wanted: [Specialty]) -> Int {
+  if job.surely_covers(months) { lightest_load(job, wanted) } else { 0 }
 }
 
-fn most_load(job: Job, month: Int, wanted: [Specialty]) -> Int {
-  if job.may_cover(month) and job.may_be_in(wanted) { job.load.high } else { 0 }
+fn most_load(job: Job, months: Range, wanted: [Specialty]) -> Int {
+  if job.may_cover(months) and job.may_be_in(wanted) { job.load.high } else { 0 }
 }

@@ -6,7 +6,7 @@ const icu = Target { wanted: [:icu] }
 
 test "two full-time jobs earn one month between them" {
   history = side_by_side([exact_job(1, 6, :icu), exact_job(4, 9, :emergency)])
-  expect load(history, 5, specialty.nursing) == Range.exactly(2000)
+  expect load(history, Range.exactly(5), specialty.nursing) == Range.exactly(2000)
   expect in_month(history, 5, any_nursing) == Range.exactly(1000)
   expect in_month(history, 10, any_nursing) == Range.exactly(0)
 }

@@ -5,9 +5,13 @@ import ./history { History }
 import ./job { Job, Stint, full_month }
 import ./range { Range }
 
-// How many arrangements of overlapping sliding jobs are tried. Past that, the answer is still
-// safe, but may be wider than it needs to be.
-const max_arrangements = 400
+// How many arrangements of overlapping sliding jobs are tried. Past that, the answer is still safe,
+// but may be wider than it needs to be. A longer history gets fewer, since each costs more and
+// there are more questions to try it for. A job that's somewhere in one year always gets its
+// twelve.
+fn max_arrangements(history: History) -> Int {
+  (150_000 / history.jobs.size.clamp(1, 100).pow(3)).clamp(12, 400)
+}
 
 // Whether every reading that the wording supports earns an amount that's within `bounds`.
 pub spec fn holds_every_reading(
@@ -32,7 +36,7 @@ pub fn over(history: History, months: Range, target: Target) -> Range {
   first = (history.first_month() else months.high).clamp(months.low, months.high)
   proof earns_nothing_early(history, months.low, first, target)
 
-  // The months are cut wherever no sliding job crosses, so that each piece has few to arrange.
+  // The months are cut around the sliding jobs, so that each piece has few to arrange.
   sliding = history.jobs.filter(job => job.slides())
   var total = Range.exactly(0), from = first
   for month in first..months.high {
@@ -40,12 +44,18 @@ pub fn over(history: History, months: Range, target: Target) -> Range {
     invariant 0 <= total.low and total.high <= (from - months.low) * full_month
     invariant holds_every_reading(total, history, months.low, from, target)
 
-    if sliding.any(job => job.may_cover(month) and job.may_cover(month + 1)) { continue }
-    total = total.plus(arranged(history, Range(from, month), target, max_arrangements))
+    if not is_edge(sliding, month) { continue }
+    total = total.plus(arranged(history, Range(from, month), target, max_arrangements(history)))
     from = month + 1
   }
 
-  total.plus(arranged(history, Range(from, months.high), target, max_arrangements))
+  total.plus(arranged(history, Range(from, months.high), target, max_arrangements(history)))
+}
+
+// Whether a sliding job ends or begins after this month, while none goes on across.
+fn is_edge(sliding: [Job], month: Int) -> Bool {
+  sliding.any(job => job.end.high == month or job.start.low == month + 1)
+    and not sliding.any(job => job.start.low <= month < job.end.high)
 }
 
 // Tries each start of a sliding job, and keeps the least and the most of what they give.
@@ -54,7 +64,7 @@ fn arranged(history: History, months: Range, target: Target, budget: Int) -> Ran
   claim holds_every_reading(result, history, months.low, months.high + 1, target)
 
   index = history.jobs.find_where(job => is_worth_arranging(job, months, budget))
-    else return month_by_month(history, months, target)
+    else return in_steps(history, months, target)
   starts = history.jobs[index].start
   var found: Range? = none
   for start in starts.low..=starts.high {
@@ -80,24 +90,50 @@ fn arranged(history: History, months: Range, target: Target, budget: Int) -> Ran
 }
 
 fn is_worth_arranging(job: Job, months: Range, budget: Int) -> Bool {
-  job.slides()
-    and job.start.count() <= budget
-    and job.start.low <= months.high
-    and months.low <= job.end.high
+  job.may_cover(months) and job.slides() and job.start.count() <= budget
 }
 
-fn month_by_month(history: History, months: Range, target: Target) -> Range {
+// Goes from one month where some job may begin or end to the next.
+fn in_steps(history: History, months: Range, target: Target) -> Range {
   claim 0 <= result.low and result.high <= months.count() * full_month
   claim holds_every_reading(result, history, months.low, months.high + 1, target)
 
-  var total = Range.exactly(0)
-  for month in months.low..=months.high {
-    invariant holds_every_reading(total, history, months.low, month, target)
+  var total = Range.exactly(0), from = months.low
+  while from <= months.high {
+    invariant months.low <= from <= months.high + 1
+    invariant 0 <= total.low and total.high <= (from - months.low) * full_month
+    invariant holds_every_reading(total, history, months.low, from, target)
 
-    total = total.plus(credit.in_month(history, month, target))
+    var last = months.high
+    for job in history.jobs { last = job.steady_until(from, last) }
+    total = total.plus(steady(history, Range(from, last), target))
+    from = last + 1
   }
 
   total
+}
+
+fn steady(history: History, months: Range, target: Target) -> Range {
+  claim 0 <= result.low and result.high <= months.count() * full_month
+  claim holds_every_reading(result, history, months.low, months.high + 1, target)
+
+  each = credit.in_each(history, months, target)
+  prove every reading: List<Stint> {
+    if history.allows(reading) {
+      each.low * months.count()
+        <= earning.earned(reading, history.employers, months.low, months.high + 1, target)
+        <= each.high * months.count()
+    }
+  } by {
+    sum_bounds(
+      range_list(months.low, months.high + 1),
+      month => earning.earned_in(reading, history.employers, month, target),
+      each.low,
+      each.high,
+    )
+  }
+
+  Range(each.low * months.count(), each.high * months.count())
 }
 
 proof fn earns_nothing_early(history: History, from: Int, to: Int, target: Target) {

@@ -27,6 +27,12 @@ test "sliding jobs in different years don't use up each other's arrangements" {
   expect over(side_by_side(jobs), Range(0, 200), icu) == in_months(27, 27)
 }
 
+test "with too many sliding jobs to arrange, the bounds are wider but still hold" {
+  vague = job(Range(1, 60), Range(1, 60), [:icu], length: Range.exactly(3))
+  bounds = over(side_by_side(List.filled(5, vague)), Range(1, 60), icu)
+  expect bounds == in_months(3, 60)  // The five could come to 15 at the most.
+}
+
 // The rest compares the bounds with a model that tries every reading of a small history.
 type Small = Int where 0 <= it <= 2
 type Units = just_icu | just_emergency | either

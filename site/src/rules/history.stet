@@ -58,9 +58,9 @@ pub fn History.given(self, index: Size, fact: Fact) -> History? {
       == (@allows(reading) and fact.is_true_of(reading[index]))
   }
 
-  var jobs = @jobs
+  var jobs = copy @jobs
   jobs[index] = try @jobs[index].given(fact)
-  History { jobs, employers: @employers }
+  History { jobs, employers: copy @employers }
 }
 
 pub fn History.first_month(self) -> Int? { @jobs.map(job => job.start.low).min() }

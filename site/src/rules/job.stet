@@ -58,15 +58,25 @@ pub fn Job.of(
   }
 }
 
-// The months that every version of the job covers, if there are any.
-pub fn Job.sure_months(self) -> Range? { Range.between(@start.high, @end.low) }
+// Whether every version of the job covers all of these months.
+pub fn Job.surely_covers(self, months: Range) -> Bool {
+  @start.high <= months.low and months.high <= @end.low
+}
 
-// The months that some version covers.
-pub fn Job.possible_months(self) -> Range? { Range.between(@start.low, @end.high) }
+// Whether some version covers any of them.
+pub fn Job.may_cover(self, months: Range) -> Bool {
+  @start.low <= months.high and months.low <= @end.high
+}
 
-pub fn Job.surely_covers(self, month: Int) -> Bool { @start.high <= month <= @end.low }
+// The last month, up to `limit`, that the job covers just as it does `month`.
+pub fn Job.steady_until(self, month: Int, limit: Int) -> Int {
+  var last = limit
+  for edge in [@start.low - 1, @start.high - 1, @end.low, @end.high] {
+    if month <= edge < last { last = edge }
+  }
 
-pub fn Job.may_cover(self, month: Int) -> Bool { @start.low <= month <= @end.high }
+  last
+}
 
 pub fn Job.may_be_in(self, wanted: [Specialty]) -> Bool { @specialties.any(it => wanted.has(it)) }
 

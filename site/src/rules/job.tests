@@ -8,8 +8,8 @@ fn six_months_in_a_year() -> Job {
 test "a known length narrows the start and the end" {
   job = six_months_in_a_year()
   expect job.start == Range(1, 7) and job.end == Range(6, 12)
-  expect job.sure_months() is none
-  expect job.possible_months() == Range(1, 12)
+  expect not job.surely_covers(Range.exactly(6))
+  expect job.may_cover(Range(12, 20)) and not job.may_cover(Range(13, 20))
 }
 
 test "dates that can't hold the length make no job" {
@@ -17,7 +17,7 @@ test "dates that can't hold the length make no job" {
 }
 
 test "knowing the start of a job of known length settles its end" {
-  expect six_months_in_a_year().given(:start(3))?.sure_months() == Range(3, 8)
+  expect six_months_in_a_year().given(:start(3))?.end == Range.exactly(8)
 }
 
 test "a fact that the wording rules out is refused" {
