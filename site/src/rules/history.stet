@@ -21,6 +21,17 @@ pub fn History.new(take jobs: List<Job>, agencies: [Int?]) -> History {
       and every placement in employer.placements { agencies[placement] == some(employer.own) }
   }
 
+  // No job is listed twice.
+  claim every at in 1..result.employers.size {
+    result.employers[at - 1].own < result.employers[at].own
+  }
+
+  claim every employer in result.employers {
+    every at in 1..employer.placements.size {
+      employer.placements[at - 1] < employer.placements[at]
+    }
+  }
+
   var employers = List<Employer>()
   for own, agency in agencies {
     if agency is none {

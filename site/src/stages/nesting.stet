@@ -16,7 +16,7 @@ pub fn nest(entries: [Entry]) -> List<Int?> {
   for index in 0..entries.size {
     invariant parents.size == entries.size and is_one_level(parents)
 
-    if parent_of(index, entries, parents) is some(parent) and 0 <= parent < entries.size {
+    if parent_of(index, entries, parents) is some(parent) {
       top = parents[parent] else parent
       attach(edit parents, index, top)
     }
