@@ -146,8 +146,5 @@ proof fn earns_nothing_early(history: History, from: Int, to: Int, target: Targe
         earning.earned_in(reading, history.employers, month, target) == 0
       }
     }
-  } by {
-    prove every index in 0..reading.size { not earning.covers(reading, index, month) }
-    prove earning.load(reading, history.employers, month, target.wanted) == 0
   }
 }

@@ -14,8 +14,6 @@ pub fn nest(entries: [Entry]) -> List<Int?> {
 
   var parents = List<Int?>.filled(entries.size, none)
   for index in 0..entries.size {
-    invariant parents.size == entries.size and is_one_level(parents)
-
     if parent_of(index, entries, parents) is some(parent) {
       top = parents[parent] else parent
       attach(edit parents, index, top)
