@@ -71,10 +71,15 @@ fn employer_load(
   }
 
   // An agency and its placements are never added together.
-  claim result.high <= max(
-    history.jobs[employer.own].load.high,
-    employer.placements.sum(index => history.jobs[index].load.high),
-  )
+  claim result.high
+    <= max(
+      history.jobs[employer.own].load.high,
+      employer.placements.sum(index => if history.jobs[index].may_cover(months) {
+        history.jobs[index].load.high
+      } else {
+        0
+      }),
+    )
 
   jobs = history.jobs
   placed = Range(
