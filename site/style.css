@@ -87,7 +87,7 @@ main {
 
 .footnote { margin: 0.65rem 0 0; color: var(--muted-foreground); font-size: 0.86rem }
 
-.long-menu { max-height: min(20rem, 60dvh); overflow-y: auto }
+.long-menu [role="menu"] { max-height: min(20rem, 60dvh); overflow-y: auto }
 
 @media (max-width: 62rem) {
   .page { padding-inline: 0.65rem }

@@ -15,6 +15,18 @@ test "work with no unit counts as nursing, and may be in any specialty" {
   expect specialties(tab) == ["ICU 12 18", "Other units 0 6", "All nursing 18 18"]
 }
 
+test "of the specialties that the posting doesn't ask for, the larger is served first" {
+  tab = open_with("PACU RN, Jan-Dec 2020, 0.25 FTE\nNICU RN, Jan-Dec 2020")
+  expect specialties(tab) == ["ICU 0 0", "NICU 12 12", "PACU 0 0", "All nursing 12 12"]
+}
+
+test "a specialty's bar draws its least and its most against all nursing" {
+  tab = open_with("ICU RN, summer 2019 - Dec 2019\nER RN, Jan-Mar 2020")
+  icu = ".meter[style*='--hue: 255']"
+  expect tab.attribute(css("{icu} .sure"), "style") == "width: 50%;"
+  expect tab.attribute(css("{icu} .maybe"), "style") == "width: 70%;"
+}
+
 test "a current job counts through last month" {
   expect specialties(open_with("NICU RN, Jan 2027 - present"))
     == ["ICU 0 0", "NICU 2 2", "All nursing 2 2"]

@@ -42,3 +42,10 @@ test "a line that isn't counted is listed with the reason, and leads back to the
   tab.click("Line 5")
   expect tab.is_focused("Paste a work history")
 }
+
+test "a long history has a row for every position" {
+  tab = open_with("")
+  jobs = List.filled_by(40, at => "ICU RN, Jan-Dec {1980 + at}")
+  tab.paste("Paste a work history", jobs.join("\n"))
+  expect tab.count(css(".positions td button")) == 40
+}

@@ -13,6 +13,7 @@ test "a requirement is met only when the lowest reading meets it" {
   expect outcome(tab) == "Not settled 17–19 months"
   ask_for(tab, "17")
   expect outcome(tab) == "Met 17–19 months"
+  expect tab.is_visible("Even the lowest reading gives 17, with 17 needed.")
 }
 
 test "the gauge draws the least, the most and what's needed on one scale" {
@@ -61,6 +62,8 @@ test "each posting has its own verdict, and its specialty is served first" {
 
 test "a position with no dates keeps the verdict open if it might count" {
   expect outcome(open_with("ICU RN, Jan-Dec 2020\nICU RN at Banner")) == "Not settled 12 months"
+  tab = open_with("ICU RN, summer 2020 - Dec 2020\nICU RN at Banner")
+  expect tab.has_text(css(".outcome p"), "Only 5 of the 36 needed are sure, and 1 position can't")
   expect outcome(open_with("ICU RN, Jan-Dec 2020\nER RN at Banner")) == "Not met 12 months"
 }
 

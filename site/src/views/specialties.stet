@@ -8,6 +8,8 @@ import ../rules/range { Range }
 data Line { label: Text, hue: Int?, least: Text, most: Text, credit: Range }
 Line is fields.Fields
 
+const total_label = "All nursing"
+
 const columns = [
   data_table.column("label", "Specialty", sortable: false),
   data_table.column("bar", "Range", sortable: false, has_data: false),
@@ -21,7 +23,7 @@ fn line(label: Str, hue: Int?, credit: Range) -> Line {
 
 pub view Specialties() {
   live lines = desk.breakdown.map(row => line(row.label, row.specialty?.hue, row.credit))
-    + [line("All nursing", none, desk.total)]
+    + [line(total_label, none, desk.total)]
   live table = data_table.table(@lines, it => copy it.label, columns, is_paged: false)
   live scale = max(1, desk.total.high)
 
@@ -33,6 +35,7 @@ pub view Specialties() {
           <div
             class="meter tinted"
             class.gray={row.hue is none}
+            class.total={row.label == total_label}
             style.--hue={row.hue else 0}
             aria-hidden="true"
           >

@@ -18,6 +18,7 @@ fn position(number: Int) -> Text { ".lane:nth-child({number + 2})" }
 test "a bar is placed by its dates, and is as tall as its hours" {
   tab = open_with("ICU RN, Jul 2020 - Mar 2021, part-time")
   expect tab.texts(css(".years span")) == ["2020", "2021"]
+  expect tab.attribute(css(".years span", text: "2021"), "style") == "left: 50%;"
   expect tab.attribute(css(".job .bar"), "style") == "left: 25%; width: 37.5%;"
   expect tab.attribute(css(".job .sure"), "style") == "height: 30%;"
   expect tab.attribute(css(".job .maybe"), "style") == "height: 80%;"
@@ -26,6 +27,7 @@ test "a bar is placed by its dates, and is as tall as its hours" {
 test "a vague start is drawn as unsure, and an overlap earns one month" {
   tab = open_with("ICU RN, summer 2019 - Dec 2019\nER RN, Nov 2019 - Feb 2020, 0.5 FTE")
   expect drawn(tab, position(1)) == ["Jun–Jul 2019: 0–40 h a week", "Aug–Dec 2019: full time"]
+  expect tab.texts(css(".credit small")) == ["6–8 months", "5–7 months of ICU"]
   expect drawn(tab, ".earned") == [
     "Jun–Jul 2019: 0–100% of each month",
     "Aug–Dec 2019: 100% of each month",
