@@ -63,3 +63,10 @@ test "the phone call's months are those worked out by hand" {
   expect outcome(tab) == "Not settled 29–34 months"
   expect tab.texts(css(".open h3"))[0] == "When did it begin and end?"
 }
+
+test "the page still works when the browser can't save" {
+  tab = open_tab("/")
+  tab.set_storage_full(true)
+  tab.type("Paste a work history", "ICU RN, Jan-Dec 2020")
+  expect outcome(tab) == "Not met 12 months"
+}
