@@ -22,7 +22,12 @@ body { background: var(--desk) }
 
 .is-met { --solid: var(--success-mark); --word: var(--success); --wash: var(--success-soft) }
 .is-open { --solid: var(--warning-mark); --word: var(--warning); --wash: var(--warning-soft) }
-.is-not_met { --solid: var(--destructive); --word: var(--destructive); --wash: var(--destructive-soft) }
+
+.is-not_met {
+  --solid: var(--destructive);
+  --word: var(--destructive);
+  --wash: var(--destructive-soft);
+}
 
 /* Everywhere on the page, solid is sure and hatched is only possible. */
 .sure { background: var(--solid) }
@@ -37,7 +42,14 @@ body { background: var(--desk) }
 
 .page { max-width: 100rem; margin-inline: auto; padding: 0 1.5rem 3rem }
 
-.masthead { display: flex; flex-wrap: wrap; align-items: center; gap: 0.5rem 0.85rem; padding-block: 1.1rem }
+.masthead {
+  display: flex;
+  flex-wrap: wrap;
+  align-items: center;
+  gap: 0.5rem 0.85rem;
+  padding-block: 1.1rem;
+}
+
 .masthead hgroup { flex: 1 1 16rem }
 .masthead h1 { font-size: 1.45rem; line-height: 1.2 }
 .masthead p { margin: 0; color: var(--muted-foreground); font-size: 0.93rem }

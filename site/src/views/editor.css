@@ -54,7 +54,13 @@
   field-sizing: fixed;
 }
 
-mark { padding: 0; border-radius: 3px; background: var(--ink); box-shadow: 0 0 0 1.5px var(--ink); color: inherit }
+mark {
+  padding: 0;
+  border-radius: 3px;
+  background: var(--ink);
+  box-shadow: 0 0 0 1.5px var(--ink);
+  color: inherit;
+}
 
 .ink-dates { --ink: light-dark(#fdeaa8, #564713) }
 .ink-agency { --ink: light-dark(#e6dcfb, #45356e) }

@@ -2,7 +2,13 @@
 .help header { display: flex; align-items: center; justify-content: space-between }
 .help h2 { margin: 0; font: 700 1.4rem var(--font-heading) }
 
-.help ul { margin-block: 1rem; padding: 0.75rem 1rem 0.75rem 2rem; border-radius: 0.6rem; background: var(--selected); font-weight: 600 }
+.help ul {
+  margin-block: 1rem;
+  padding: 0.75rem 1rem 0.75rem 2rem;
+  border-radius: 0.6rem;
+  background: var(--selected);
+  font-weight: 600;
+}
 
 .help dl { display: grid; grid-template-columns: 6.5rem 1fr; gap: 0.7rem 1rem; margin: 0 }
 .help dt { color: var(--foreground); font-weight: 650 }

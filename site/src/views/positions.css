@@ -5,6 +5,14 @@
 
 .skipped { margin-top: 1rem; font-size: 0.9rem }
 .skipped h3 { font: 600 0.9rem var(--font-sans) }
-.skipped ul { max-height: 14rem; margin: 0.35rem 0 0; padding: 0; overflow-y: auto; list-style: none; overflow-wrap: anywhere }
+
+.skipped ul {
+  max-height: 14rem;
+  margin: 0.35rem 0 0;
+  padding: 0;
+  overflow-y: auto;
+  list-style: none;
+  overflow-wrap: anywhere;
+}
 
 .positions :global(th:nth-child(-n + 2)) { width: 31% }

@@ -27,10 +27,36 @@
 .outcome h2 span { white-space: nowrap }
 .outcome p { margin: 0.2rem 0 0; font-size: 0.93rem }
 
-.gauge { position: relative; height: 1.3rem; margin: 1.4rem 0 0.4rem; border-radius: 4px; background: var(--card) }
-.gauge > span { position: absolute; inset-block: 0; left: 0; border-radius: 4px; transition: width 0.25s, left 0.25s }
-.gauge > .needle { inset-block: -0.35rem; width: 2px; margin-left: -1px; background: var(--foreground) }
-.needle b { position: absolute; bottom: 100%; translate: -50%; font-size: 0.8rem; white-space: nowrap }
+.gauge {
+  position: relative;
+  height: 1.3rem;
+  margin: 1.4rem 0 0.4rem;
+  border-radius: 4px;
+  background: var(--card);
+}
+
+.gauge > span {
+  position: absolute;
+  inset-block: 0;
+  left: 0;
+  border-radius: 4px;
+  transition: width 0.25s, left 0.25s;
+}
+
+.gauge > .needle {
+  inset-block: -0.35rem;
+  width: 2px;
+  margin-left: -1px;
+  background: var(--foreground);
+}
+
+.needle b {
+  position: absolute;
+  bottom: 100%;
+  translate: -50%;
+  font-size: 0.8rem;
+  white-space: nowrap;
+}
 
 @media (prefers-reduced-motion) {
   .gauge > span { transition: none }

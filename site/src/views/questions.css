@@ -33,8 +33,22 @@
 .choices { display: flex; flex-wrap: wrap; gap: 0.3rem }
 .choices .is-met, .choices .is-not_met { border-color: var(--solid); background: var(--wash) }
 
-.answers { margin-top: 0.6rem; padding: 0.65rem 0.5rem 0.4rem 0.85rem; border-radius: 0.6rem; background: var(--selected) }
-.answers li { display: flex; align-items: center; justify-content: space-between; gap: 0.5rem; margin: 0; font-size: 0.93rem }
+.answers {
+  margin-top: 0.6rem;
+  padding: 0.65rem 0.5rem 0.4rem 0.85rem;
+  border-radius: 0.6rem;
+  background: var(--selected);
+}
+
+.answers li {
+  display: flex;
+  align-items: center;
+  justify-content: space-between;
+  gap: 0.5rem;
+  margin: 0;
+  font-size: 0.93rem;
+}
+
 .answers button { flex: none }
 
 @container (width < 36rem) {
