@@ -67,11 +67,10 @@ view Ask(question: Question) {
       aria-label="{position.title}: {asking.wording(question, position)}"
     >
       for index, choice in likely key index {
-        // The next question moves up under the pointer, so a second click mustn't answer it.
         <button
           class="small is-{choice.judgment.verdict.name}"
           data-tip="{verdict.title(choice.judgment.verdict)}, with {figures.months(choice.judgment.credit)}"
-          on.click={if event.click_count <= 1 { desk.answer(position.key, choice.fact) }}
+          on.click={desk.answer(position.key, choice.fact)}
         >
           <ChoiceLabel choice={choice}/>
         </button>
@@ -111,7 +110,7 @@ view Answers() {
             <button
               class="ghost small"
               aria-label="Take back {position.title}: {said}"
-              on.click={if event.click_count <= 1 { desk.take_back(used.answer) }}
+              on.click={desk.take_back(used.answer)}
             >
               <Icon name={icons.undo_2}/>"Take back"
             </button>
