@@ -11,14 +11,12 @@ Paste a résumé or your own notes. The page finds the positions, nests placemen
 
 It's written in Stet, whose pages are experimental. It has been tried only in Chromium.
 
-## Open questions
+## How it counts
 
-The brief leaves these open, and this is what the page does today.
-
-- **Does a named month count in full?** Yes, so Jan–Dec 2020 is 12 months on every reading. A stricter reader would say that it could be just over 10.
-- **Is a job that gives no hours full time?** Yes, and the page marks it "assumed". An agency that lists no placements counts as one such job.
-- **Which specialty gets a month that two jobs share?** The selected posting's. The others get what's left, the largest first, so the table can change with the posting. Each posting is judged by itself.
-- **What do "part-time" and "per diem" mean?** 12 to 32 and 2 to 24 hours of a 40-hour week, where 36 or more is full time.
+- **A named month counts in full,** so Jan–Dec 2020 is 12 months on every reading.
+- **A job that gives no hours is full time,** and the page marks it "assumed". An agency that lists no placements counts as one such job.
+- **A month that two jobs share goes first to the selected posting's specialty.** The others get what's left, the largest first, so the table can change with the posting. Each posting is judged by itself.
+- **Part-time is 12 to 32 hours, and per diem 2 to 24,** of a 40-hour week. 36 or more is full time.
 
 ## The rules, and what's proved
 
