@@ -1,5 +1,5 @@
 // Which parts of a résumé are work.
-import ./judging { converted, expect_outcome }
+import ./judging { converted, expect_outcome, pick }
 
 const summary = "PROFESSIONAL SUMMARY\nICU nurse since 2015."
 const job = "ICU RN, Mercy Hospital, Jan 2020 - Dec 2023"
@@ -30,4 +30,89 @@ test "the jobs after one job's own skills are counted, and volunteering isn't" {
   expect_outcome(text, "Met, 36 months")
   expect converted(text).skipped.map(it => (it.line, it.reason))
     == [(4, :other_section), (8, :other_section)]
+}
+
+// Each of these is 48 months in an ICU.
+const layouts: [Str] = [
+  job,
+  "- {job}",
+  "Staff ICU RN, Mercy Hospital, Jan 2020 - Dec 2023.",
+  "ICU RN at Kaiser Permanente, 01/2020 - 12/2023",
+  "ICU RN, Texas Health, Jan 2023 - present",
+  "ICU RN, BSN, University of Utah, Jan 2020 - Dec 2023",
+  "Certified ICU Nurse\nMercy Hospital\nJan 2020 - Dec 2023",
+  "Jan 2020 - Dec 2023\nRegistered Nurse, ICU\nKaiser Permanente",
+  "Kaiser Permanente\nICU RN, Jan 2020 - Dec 2023",
+  "Mercy Hospital\n  ICU RN, Jan 2020 - Dec 2023",
+]
+
+const unpaid_headings: [Str] = [
+  "Volunteering", "Volunteer Experience", "Community Volunteer Work", "Volunteer Activities",
+  "Clinical Rotations", "Student Rotation Experience",
+]
+
+const work_headings: [Str] = [
+  "Experience", "Related experience", "Acute Care Work", "Hospital Employment", "Job History",
+  "Professional Background", "Recent Assignments", "Emergency and Critical Care Experience",
+  "Summary of Experience", "Licenses and Work History",
+]
+
+const other_headings: [Str] = [
+  "Summary", "Skills", "Education", "Licenses", "Certifications", "Awards", "Academic Background",
+  "Career Highlights", "Where I've Been", "Hospital Roles",
+]
+
+// Whatever may come above a heading. None of it is work.
+const openings: [Str] = [
+  "Ana Ruiz",
+  summary,
+  "Profile\nICU nurse at Mercy Hospital since 2015.",
+  "Experience Summary\nDedicated ICU nurse at Mercy Hospital from 2010 to 2016, skilled in\nvents.",
+  "Skills:\nVents, telemetry, dialysis",
+  "Education\nRN to BSN, Western Governors University, 2012 - 2016",
+  "Educational Background\nRN Diploma, Mercy Hospital School of Nursing, 2010 - 2013",
+  "Licenses\nRegistered Nurse, Oregon, 2015 - present\nRN, Texas Board of Nursing, 2016 - present",
+  "Certifications\nCritical Care Registered Nurse (CCRN), AACN, 2015 - present",
+  "Volunteering\nICU RN, Harbor Hospital, Jan 2010 - Dec 2015",
+  "Clinical Rotations\nICU RN, Harbor Hospital, Jan 2010 - Dec 2015",
+]
+
+type Style = plain | capitals | colon
+
+// A history in which `heading` is over `section`.
+fn under(opening: u8, heading: Str, style: Style, section: Str) -> Text {
+  styled = match style {
+    :plain => "{heading}"
+    :capitals => heading.upper_ascii()
+    :colon => "{heading}:"
+  }
+
+  "{pick(openings, opening)}\n\n{styled}\n{section}"
+}
+
+test "an RN's job is counted under any heading but volunteering or rotations, and nothing else is" (
+  opening: u8,
+  heading: u8,
+  style: Style,
+  layout: u8,
+) {
+  text = under(opening, pick(work_headings + other_headings, heading), style, pick(layouts, layout))
+  expect_outcome(text, "Met, 48 months")
+  expect converted(text).positions.filter(it => it.kind != :heading).size == 1
+}
+
+test "under a heading about work, a job needs no title" (opening: u8, heading: u8, style: Style) {
+  section = "Mercy Hospital, ICU, Jan 2020 - Dec 2023"
+  expect_outcome(under(opening, pick(work_headings, heading), style, section), "Met, 48 months")
+}
+
+test "nothing is counted under volunteering or rotations" (
+  opening: u8,
+  heading: u8,
+  style: Style,
+  layout: u8,
+) {
+  section = "{pick(layouts, layout)}\nSkills:\n- Vents\nICU RN, Bay Hospital, 2016 - 2019"
+  text = under(opening, pick(unpaid_headings, heading), style, section)
+  expect converted(text).entries == []
 }
