@@ -23,8 +23,7 @@ pub fn outcome(text: Str) -> Text {
 
 // A failure shows the history.
 pub fn expect_outcome(text: Str, expected: Str) {
-  found = outcome(text)
-  if found != expected { panic("this is {found}, and should be {expected}:\n{text}") }
+  expect "{text} is {outcome(text)}" == "{text} is {expected}"
 }
 
 // Lets a generated number choose from a list.

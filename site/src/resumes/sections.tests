@@ -47,8 +47,14 @@ const layouts: [Str] = [
 ]
 
 const unpaid_headings: [Str] = [
-  "Volunteering", "Volunteer Experience", "Community Volunteer Work", "Volunteer Activities",
-  "Clinical Rotations", "Student Rotation Experience",
+  "Volunteering",
+  "Volunteer Experience",
+  "Community Volunteer Work",
+  "Volunteer Activities",
+  "Volunteer Experience & Service",
+  "Volunteering Abroad",
+  "Clinical Rotations",
+  "Student Rotation Experience",
 ]
 
 const work_headings: [Str] = [
@@ -115,4 +121,32 @@ test "nothing is counted under volunteering or rotations" (
   section = "{pick(layouts, layout)}\nSkills:\n- Vents\nICU RN, Bay Hospital, 2016 - 2019"
   text = under(opening, pick(unpaid_headings, heading), style, section)
   expect converted(text).entries == []
+}
+
+test "work doesn't begin again without an RN's title, an employer, a start and an end" {
+  for line in [
+    "Mercy Hospital, ICU, Jan 2020 - Dec 2023",
+    "ICU RN, Jan 2020 - Dec 2023",
+    "Staff ICU RN, Mercy Hospital, 2020",
+    "ICU RN, Mercy Hospital, Jan 2020 -",
+    "Critical Care Registered Nurse (CCRN), AACN, 2015 - present",
+    "Registered Nurse, State of Oregon, 2015 - present",
+  ] {
+    expect_outcome("SKILLS\n- Vents\n{line}", "Not met, 0 months")
+  }
+}
+
+test "a summary's sentences and a license stay set aside, even after a job" {
+  expect_outcome("SUMMARY\n{job}\nICU nurse since 2015.", "Met, 48 months")
+  expect_outcome("SUMMARY\n\nStrong ICU background\nICU nurse since 2015.", "Not met, 0 months")
+  expect_outcome("LICENSES\n{job}\nRN, Oregon, 2015 - present", "Met, 48 months")
+}
+
+test "a list of skills isn't part of the heading below it" {
+  expect_outcome("Skills:\nVents, telemetry\n{job}", "Met, 48 months")
+}
+
+test "a heading about work still gives its unit, or gathers an agency's list" {
+  expect_outcome("ICU EXPERIENCE\nRN, Mercy Hospital, Jan 2020 - Dec 2023", "Met, 48 months")
+  expect_outcome("Aya, Jan-Dec 2020\n\nAssignments:\nMercy ICU, 13 weeks", "Not met, 3–12 months")
 }

@@ -10,6 +10,11 @@ import ../wording/vocabulary { Term }
 pub data Entry { heading: List<Clause>, notes: List<Clause> = [], dates: Quote<Period>? = none }
   where heading.size > 0
 
+// The entry for a heading's first period.
+pub fn Entry.new(heading: [Clause]) -> Entry {
+  Entry { heading, dates: heading.flat_map(it => copy it.periods).first() }
+}
+
 pub fn Entry.line(self) -> Size { @heading[0].line }
 
 pub fn Entry.last_line(self) -> Size { (@notes.last() else @heading[@heading.size - 1]).line }
@@ -31,6 +36,8 @@ pub fn Entry.has(self, term: Term) -> Bool { @heading.any(it => it.has(term)) }
 pub fn Entry.has_unit(self) -> Bool { @heading.any(it => it.has_unit()) }
 
 pub fn Entry.has_role(self) -> Bool { @heading.any(it => it.has_role()) }
+
+pub fn Entry.has_rn_title(self) -> Bool { @heading.any(it => it.has_rn_title()) }
 
 pub fn Entry.has_agency(self) -> Bool { @heading.any(it => it.has_agency()) }
 

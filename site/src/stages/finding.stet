@@ -1,7 +1,9 @@
 // The first stage finds the positions, and sets aside the lines that aren't about one.
 import ../wording/clause { Clause }
+import ./credentials { is_credential }
 import ./entry { Entry }
 import ./headings
+import ./sections
 
 pub type Reason = other_section | credential | repeated | dated_note | no_job
 
@@ -9,43 +11,15 @@ pub data Skipped { line: Size, text: Text, reason: Reason }
 
 pub data Findings { entries: List<Entry> = [], skipped: List<Skipped> = [] }
 
-const work_sections = "experience employment history positions"
-
-const other_sections = """
-  education certifications certification licenses licensure credentials skills summary objective
-  profile references awards honors memberships affiliations volunteer volunteering rotations
-  languages publications
-  """
-
-const section_filler = """
-  and work professional nursing relevant clinical travel career key other additional prior rn
-  """
-
 pub fn find(clauses: [Clause]) -> Findings {
-  var found = Findings {}, work = List<Clause>(), is_work = true
-  for clause in clauses {
-    if is_section_title(clause) {
-      is_work = not clause.says(other_sections)
-    } else if is_work {
-      work.push(clause)
-    } else {
-      found.skip([clause], :other_section)
-    }
-  }
+  var found = Findings {}
+  (work, others) = sections.split(clauses)
+  found.skip(others, :other_section)
 
   groups = headings.gather(work)
   for index, heading in groups { found.add(heading, groups.get(index + 1)?.first()) }
   found.skipped.sort_by(it => it.line)
   found
-}
-
-fn is_section_title(clause: Clause) -> Bool {
-  sections = "{work_sections} {other_sections}"
-  known = "{sections} {section_filler}"
-  not clause.is_bullet
-    and not clause.is_dated()
-    and clause.says(sections)
-    and clause.words.all(word => known.words().list().has(word))
 }
 
 fn Findings.skip(edit self, clauses: [Clause], reason: Reason) {
@@ -56,7 +30,7 @@ fn Findings.skip(edit self, clauses: [Clause], reason: Reason) {
 
 fn Findings.add(edit self, heading: [Clause], next: read Clause?) {
   periods = heading.flat_map(it => copy it.periods)
-  entry = Entry { heading, dates: periods.first() }
+  entry = Entry(heading)
   if is_credential(entry) { return @skip(heading, :credential) }
 
   if is_position(entry, @entries, next) {
@@ -75,29 +49,6 @@ fn Findings.add(edit self, heading: [Clause], next: read Clause?) {
   } else {
     @skip(heading, :no_job)
   }
-}
-
-fn is_credential(entry: Entry) -> Bool {
-  is_span = entry.dates is some(dates) and dates.value.shape != :within
-  if entry.heading.any(it => it.is_prose()) and not entry.heading[0].has(:letters) { return false }
-  if entry.has(:paperwork) {
-    return not (entry.has_role()
-      and is_span
-      and (entry.has(:facility) or has_paperwork_last(entry)))
-  }
-
-  entry.has(:letters)
-    and not entry.has(:facility)
-    and not entry.has_agency()
-    and not ((entry.has_unit() or entry.has_role()) and is_span)
-}
-
-// In "ICU RN, 2018–2021, CCRN certification", the dates are the job's.
-fn has_paperwork_last(entry: Entry) -> Bool {
-  dates = entry.dates?.place else return false
-  entry.has_unit() and entry.heading.all(clause => clause.terms.all(term => {
-    term.value != :paperwork or (term.place.line, term.place.start) > (dates.line, dates.start)
-  }))
 }
 
 fn is_position(entry: Entry, earlier: [Entry], next: read Clause?) -> Bool {

@@ -2,7 +2,7 @@
 // in any order.
 import ../wording/clause { Clause }
 
-const max_lines = 4
+pub const max_lines = 4
 
 // Every clause ends up in one group, in order. One that heads nothing is a group by itself.
 pub fn gather(clauses: [Clause]) -> List<List<Clause>> {

@@ -118,7 +118,22 @@ pub fn Clause.has_unit(self) -> Bool { @terms.any(it => it.value is :unit(_)) }
 
 pub fn Clause.has_role(self) -> Bool { @has(:nurse) or @has(:other_role) or @has(:leave) }
 
+// Some titles, such as "nurse manager", are read as a unit.
+pub fn Clause.has_rn_title(self) -> Bool { @has(:nurse) or (@has_unit() and @says("nurse rn")) }
+
 pub fn Clause.has_agency(self) -> Bool { @terms.any(it => it.value is :agency | :named_agency(_)) }
+
+// The words of its title that aren't part of a phrase that the page knows, as they're written.
+pub fn Clause.unknown_words(self) -> List<Text> {
+  all = tokens.of(@title)
+  known = tokens.find_all(all, at => terms.read(all, at)).map(it => it.span())
+  var found = List<Text>()
+  for at, token in all {
+    if token.kind == :word and not is_in(known, at) { found.push(@title[token.start..token.end]) }
+  }
+
+  found
+}
 
 // Whether any of `choices`, which has spaces between them, is one of the clause's words.
 pub fn Clause.says(self, choices: Str) -> Bool { choices.words().list().any(it => @words.has(it)) }

@@ -1,0 +1,46 @@
+// Tells a degree, a license or an award from a job.
+import ./entry { Entry }
+
+pub fn is_credential(entry: Entry) -> Bool {
+  is_span = entry.dates is some(dates) and dates.value.shape != :within
+  if entry.heading.any(it => it.is_prose()) and not entry.heading[0].has(:letters) { return false }
+  if entry.has(:paperwork) {
+    return not (entry.has_role()
+      and is_span
+      and (entry.has(:facility) or has_paperwork_last(entry)))
+  }
+
+  entry.has(:letters)
+    and not entry.has(:facility)
+    and not entry.has_agency()
+    and not ((entry.has_unit() or entry.has_role()) and is_span)
+}
+
+// In "ICU RN, 2018–2021, CCRN certification", the dates are the job's.
+fn has_paperwork_last(entry: Entry) -> Bool {
+  dates = entry.dates?.place else return false
+  entry.has_unit() and entry.heading.all(clause => clause.terms.all(term => {
+    term.value != :paperwork or (term.place.line, term.place.start) > (dates.line, dates.start)
+  }))
+}
+
+// Outside a section on work, an entry gets less benefit of the doubt. `is_expected` says that the
+// section is one that lists credentials.
+pub fn may_be_credential(entry: Entry, is_expected: Bool) -> Bool {
+  if is_credential(entry) or (entry.has(:paperwork) and not has_paperwork_last(entry)) { return true }
+  if not is_expected { return false }
+  if entry.says("member course year") { return true }
+  if entry.has(:facility) or entry.has_agency() { return false }
+  entry.says("board association society program certified")
+    or (not entry.has_unit() and (entry.has(:letters) or entry.says("department")))
+}
+
+// These follow an RN's title on a license or a certificate, where a job would have its employer.
+pub const issuer_words = """
+  state board nursing active compact multistate certified licensed aacn ancc bcen alabama alaska
+  arizona arkansas california colorado connecticut delaware florida georgia hawaii idaho illinois
+  indiana iowa kansas kentucky louisiana maine maryland massachusetts michigan minnesota mississippi
+  missouri montana nebraska nevada new hampshire jersey mexico york north south carolina dakota ohio
+  oklahoma oregon pennsylvania rhode island tennessee texas utah vermont virginia washington west
+  wisconsin wyoming
+  """

@@ -1,0 +1,221 @@
+// Tells the lines about work from a résumé's other sections.
+import ../wording/clause { Clause }
+import ../wording/tokens { is_among }
+import ./credentials
+import ./entry { Entry }
+import ./headings
+
+// Volunteering and rotations are `unpaid`.
+type Topic = work | summary | credentials | unpaid | other
+
+// A section on another topic `is_work` once a job has turned up in it.
+data Section { topic: Topic, is_work: Bool, title: Clause? = none }
+
+const work_words = "experience employment history positions work background assignments"
+const unpaid_words = "volunteer volunteering voluntary rotation rotations practicum clinicals"
+const school_words = "education educational academic school student"
+const summary_words = "summary objective profile"
+
+const credential_words = """
+  education certifications certification licenses licensure credentials awards honors memberships
+  affiliations
+  """
+
+// A line that has one of these, and nothing else but filler, is a title wherever it is.
+const usual_titles = """
+  experience employment history positions {summary_words} {credential_words} skills references
+  volunteer volunteering rotations languages publications
+  """
+
+const title_filler = """
+  and work professional nursing relevant clinical travel career key other additional prior rn
+  activities service
+  """
+
+const max_title_words = 6
+
+// Gives the lines that are about work, and those that aren't. A section's title is in neither.
+pub fn split(clauses: [Clause]) -> (List<Clause>, List<Clause>) {
+  var work = List<Clause>(), others = List<Clause>()
+  var section = Section { topic: :work, is_work: true }
+  for at, clause in clauses {
+    if opened_by(clauses, at, section) is some(next) {
+      is_only_title = not next.is_work or not is_part_of_a_job(clauses, at, section)
+      section = next
+      if is_only_title { continue }
+    } else if not section.is_work and is_unknown_title(clauses, at, section) {
+      section = Section { topic: :other, is_work: false, title: clause }
+    }
+
+    if not section.is_work and section.topic != :unpaid {
+      section.is_work = begins_a_job(clauses[at..], section.topic)
+    }
+
+    if section.is_work and not stays_aside(clauses[at..], section.topic) {
+      work.push(clause)
+    } else {
+      others.push(clause)
+    }
+  }
+
+  (work, others)
+}
+
+// The section that the line is the title of, if it says what that's about.
+fn opened_by(clauses: [Clause], at: Int, current: Section) -> Section? {
+  title = clauses[at]
+  if not is_usual_title(title) and not is_free_title(clauses, at, current) { return none }
+
+  is_work = title.says(work_words) and not title.says(unpaid_words) and not title.says(school_words)
+
+  // A volunteer's own "Skills:" doesn't end the volunteering.
+  is_label = title.text.ends_with(":") and not follows_a_gap(clauses, at)
+  if current.topic == :unpaid and is_label and not is_work { return current }
+  Section { topic: topic_of(title, is_work), is_work, title }
+}
+
+fn topic_of(title: Clause, is_work: Bool) -> Topic {
+  if title.says(unpaid_words) { return :unpaid }
+  if title.says(summary_words) { return :summary }
+  if title.says(credential_words) or title.says(school_words) { return :credentials }
+  if is_work { :work } else { :other }
+}
+
+fn is_usual_title(clause: Clause) -> Bool {
+  not clause.is_bullet
+    and not clause.is_dated()
+    and clause.says(usual_titles)
+    and clause.words.all(word => is_among(word, usual_titles) or is_among(word, title_filler))
+}
+
+// A title in the writer's own words, such as "Healthcare Experience", has to look like one.
+fn is_free_title(clauses: [Clause], at: Int, current: Section) -> Bool {
+  clause = clauses[at]
+  if not could_be_title(clauses, at, current) { return false }
+
+  // Among jobs, "Hospital Volunteer" or "Work-Study Student" is just the title of one.
+  if clause.words.last() == "student" { return false }
+  if clause.says(unpaid_words) and not clause.says(work_words) {
+    return stands_apart(clauses, at) and (not current.is_work or clause.says("volunteering rotations"))
+  }
+
+  clause.says(work_words)
+    and (stands_apart(clauses, at)
+      or clause.text.words().list().all(word => word.size < 4 or word[0] is not 'a'..='z')
+      or begins_a_job(clauses[at + 1..], current.topic))
+}
+
+// A line such as "Career Highlights" ends the section above, though it may not begin work.
+fn is_unknown_title(clauses: [Clause], at: Int, current: Section) -> Bool {
+  clause = clauses[at]
+  if not could_be_title(clauses, at, current) or not stands_apart(clauses, at) { return false }
+  if clause.has(:letters) or clause.has(:paperwork) { return false }
+  is_styled_alike = is_in_capitals(clause) or not is_in_capitals(current.title else clause)
+  clause.says("career roles jobs professional nursing") or (clause.terms.is_empty() and is_styled_alike)
+}
+
+// The first line of a section that isn't work is never the title of the next.
+fn could_be_title(clauses: [Clause], at: Int, current: Section) -> Bool {
+  clause = clauses[at]
+  is_first = at > 0 and not current.is_work and current.title?.line == clauses[at - 1].line
+  not (is_first or clause.is_bullet or clause.is_dated() or clause.is_duty())
+    and clause.length is none
+    and clause.words.size <= max_title_words
+    and not clause.text.ends_with(".")
+    and not clause.text.trim_suffix(":").has(':')
+}
+
+fn stands_apart(clauses: [Clause], at: Int) -> Bool {
+  follows_a_gap(clauses, at) or is_in_capitals(clauses[at])
+}
+
+fn follows_a_gap(clauses: [Clause], at: Int) -> Bool {
+  at == 0 or clauses[at].line > clauses[at - 1].line + 1
+}
+
+fn is_in_capitals(clause: Clause) -> Bool { clause.text == clause.text.upper_ascii() }
+
+// A title that begins work may also be an agency's "Assignments:", or say something that the job
+// below it doesn't, as "ICU Experience" may. It's then read with the jobs.
+fn is_part_of_a_job(clauses: [Clause], at: Int, current: Section) -> Bool {
+  title = clauses[at]
+  if is_usual_title(title) { return false }
+  is_label = title.says("assignments") and title.text.ends_with(":")
+  if current.is_work and (is_label or not stands_apart(clauses, at)) { return true }
+  below = first_entry(clauses[at + 1..]) else return false
+  (title.has_unit() and not below.has_unit())
+    or (title.has_role() and not below.has_role())
+    or (title.has_agency() and below.depth() > title.depth)
+}
+
+// Whether the lines open with an RN's title, an employer, a start and an end.
+fn begins_a_job(clauses: [Clause], topic: Topic) -> Bool {
+  entry = first_entry(clauses) else return false
+  if not is_rn_job(entry, topic) { return false }
+
+  // The last line of a list of skills would otherwise be taken for part of the job's heading.
+  first = clauses[0]
+  if first.is_dated() or first.has_role() or first.has(:facility) or first.has_agency() { return true }
+  rest = first_entry(clauses[1..]) else return true
+  is_its_unit = first.has_unit() and not rest.has_unit() and not first.text.has(',')
+  is_its_unit or not is_rn_job(rest, topic)
+}
+
+fn is_rn_job(entry: Entry, topic: Topic) -> Bool {
+  entry.has_rn_title()
+    and entry.dates?.value.shape is some(:from_to | :ongoing)
+    and names_an_employer(entry)
+    and not entry.heading[0].is_duty()
+    and not belongs_to(topic, entry)
+}
+
+// Once work has begun in a summary or among licenses, their own lines still aren't jobs.
+fn stays_aside(clauses: [Clause], topic: Topic) -> Bool {
+  first = clauses[0]
+  if topic is :work | :other or not first.is_dated() or not first.has_rn_title() { return false }
+  entry = first_entry(clauses) else return false
+  belongs_to(topic, entry)
+    or (not names_an_employer(entry) and entry.says(credentials.issuer_words))
+}
+
+fn belongs_to(topic: Topic, entry: Entry) -> Bool {
+  credentials.may_be_credential(entry, topic == :credentials)
+    or (topic == :summary and entry.heading.any(is_sentence))
+}
+
+// A heading may have one of these signs, as "ICU RN at Mercy" has, but not two.
+fn is_sentence(clause: Clause) -> Bool {
+  links = clause.words.count(word => is_among(word, "at in from since with for as who i am is was has have"))
+  links + (if clause.text.ends_with(".") { 1 } else { 0 }) >= 2
+}
+
+// The heading that the lines open with. An employer may have the line above it to itself.
+fn first_entry(clauses: [Clause]) -> Entry? {
+  near = clauses[..min(clauses.size, headings.max_lines + 1)]
+  groups = headings.gather(near[..near.find_where(is_usual_title) else near.size])
+  first = Entry(try groups.first())
+  second = Entry(groups.get(1) else return first)
+  name = first.heading[0]
+  is_its_employer = first.heading.size == 1
+    and not (name.is_bullet or name.is_dated() or name.has_role() or name.text.ends_with("."))
+    and second.line() == name.line + 1
+    and not names_an_employer(second)
+  if is_its_employer { Entry(first.heading + second.heading) } else { first }
+}
+
+const title_words = """
+  the and for from since title position job role employer unit department dates staff senior lead
+  clinical float pool iii day days night nights shift adult medical surgical cardiac experienced
+  dedicated compassionate skilled
+  """
+
+// Any word that isn't part of a title or of a license is taken for an employer's name.
+fn names_an_employer(entry: Entry) -> Bool {
+  if entry.has(:facility) or entry.has_agency() or entry.says("university college") { return true }
+  words = entry.heading.flat_map(it => it.unknown_words()).map(it => it.lower_ascii())
+  words.any(word => {
+    // Two letters may be a state, as in "RN, TX".
+    is_name = word.size > 2 or (entry.has_unit() and not is_among(word, "a i ii at in of to"))
+    is_name and not is_among(word, title_words) and not is_among(word, credentials.issuer_words)
+  })
+}
