@@ -1,5 +1,5 @@
 // Whose work a job was.
-import ./judging { expect_outcome }
+import ./judging { expect_outcome, judged, pick }
 
 test "a therapist's or a PCA's years in an ICU earn nothing" {
   text = """
@@ -8,4 +8,62 @@ test "a therapist's or a PCA's years in an ICU earn nothing" {
     ICU RN, Mercy Hospital, Jan 2020 - Dec 2020
     """
   expect_outcome(text, "Not met, 12 months")
+}
+
+const dates = "Jan 2020 - Dec 2021"
+
+const other_titles: [Str] = [
+  "Aide", "Certified nursing assistant", "LPN", "PCA", "Patient Care Associate",
+  "Respiratory Therapist", "Occupational therapist", "Physiotherapist", "Clinical Pharmacist",
+  "Registrar", "Health Unit Coordinator", "Senior Preceptorship", "Student Nurse Preceptorship",
+  "Student RN",
+]
+
+const rn_titles: [Str] = [
+  "RN", "Registered Nurse", "RN Preceptor", "RN and student preceptor", "Student Nurse Preceptor",
+  "RN, preceptor for student nurses", "RN Preceptorship Coordinator", "RN (led the preceptorship)",
+  "RN, PCA pump trainer",
+]
+
+// Each is a way to give a title to two years in an ICU.
+const layouts: [Str] = [
+  "TITLE, ICU, Mercy Hospital, {dates}",
+  "ICU TITLE, Mercy Hospital, {dates}",
+  "TITLE\nMercy Hospital, ICU\n{dates}",
+  "Mercy Hospital, ICU, {dates}\nTITLE",
+  "TITLE, Aya, {dates}\n  - Mercy Hospital ICU, {dates}",
+  "TITLE\n  - Mercy Hospital ICU, {dates}",
+  "Title: TITLE\nEmployer: Mercy Hospital\nCity: Portland\nUnit: ICU\n{dates}",
+  "ER RN, Bay Hospital, 2022 - 2023\nTITLE\nMercy Hospital, ICU, {dates}",
+]
+
+test "a title that isn't an RN's earns nothing, however the job is laid out" (
+  title: u8,
+  layout: u8,
+) {
+  text = pick(layouts, layout).replace("TITLE", pick(other_titles, title))
+  expect_outcome(text, "Not met, 0 months")
+}
+
+test "such a title doesn't help to meet a posting from below the heading, either" (title: u8) {
+  for margin in ["  ", "- "] {
+    text = "Mercy Hospital, ICU, {dates}\n{margin}{pick(other_titles, title)}"
+    expect judged(text).credit.low == 0
+  }
+}
+
+test "an RN loses nothing, even one who precepts" (title: u8, layout: u8) {
+  text = pick(layouts, layout).replace("TITLE", pick(rn_titles, title))
+  expect_outcome(text, "Met, 24 months")
+}
+
+test "precepting isn't taken out of the RN's job that it's under" {
+  for line in [
+    "Preceptor",
+    "Preceptorship program, 2021",
+    "Preceptor for student nurses, {dates}",
+    "Student preceptorship coordinator, {dates}",
+  ] {
+    expect_outcome("ICU RN, Mercy Hospital, {dates}\n- {line}", "Met, 24 months")
+  }
 }
