@@ -44,11 +44,15 @@ These are only tested too:
 - Any name beside the title is taken for the employer, except a state's or a board's. Under education or licenses, an RN at a university with no unit or hospital is taken for a degree.
 - Volunteering and rotations last until the next heading. One that the page doesn't know has to follow a blank line or be in capitals, and be in capitals if theirs is. A charity's name that's laid out like that ends the section too.
 
+**Titles.** Work as an aide, a tech, an LPN, a PCA or patient care associate, a therapist, a pharmacist, a registrar, a health unit coordinator or a student earns nothing, and nor does a student's preceptorship. An RN who precepts loses nothing.
+
+- A job with both kinds of title, such as "CNA, then RN" or "RN Preceptorship", counts only toward the most. So does one whose only title is a non-RN's, in a bullet or an indent just below the heading.
+
 ## Other things that it does
 
 - The current month and the future earn nothing. With exact days, a job's length is counted from those, with three days' grace. Dates in figures have the month first.
 - The months between an agency's listed placements count only toward the most. If the agency names no unit, they're in one of its placements' units or in "Other nursing".
-- A leave is taken out of the job around it. Work as an aide, a tech, an LPN or a student earns nothing.
+- A leave is taken out of the job around it.
 - A position with no dates, or with dates that run backward, is left out of the figures. If it might count, the verdict can't be Not met.
 - Placements that give a length but no dates may have overlapped, as far as the page knows. So three of 13 weeks have a least of 3 months until their starts are answered. With many such jobs, or vague placements, the range can be wider than it needs to be, but never narrower.
 - The least is rounded down to a tenth of a month and the most up. An exact figure is rounded down.

@@ -16,7 +16,7 @@ const other_titles: [Str] = [
   "Aide", "Certified nursing assistant", "LPN", "PCA", "Patient Care Associate",
   "Respiratory Therapist", "Occupational therapist", "Physiotherapist", "Clinical Pharmacist",
   "Registrar", "Health Unit Coordinator", "Senior Preceptorship", "Student Nurse Preceptorship",
-  "Student RN",
+  "Student RN", "Student Mentor",
 ]
 
 const rn_titles: [Str] = [

@@ -67,7 +67,8 @@ fn is_position(entry: Entry, earlier: [Entry], next: read Clause?) -> Bool {
   }
 
   names_work = entry.has_role() or entry.has_unit()
-  if parent is not none {
+  if parent is some(job) {
+    if job.has_rn_title() and entry.says("preceptorship") { return false }
     return entry.dates is not none and (names_work or is_specific) and not first.is_duty()
   }
 
@@ -91,7 +92,7 @@ fn is_undated_position(entry: Entry, next: read Clause?) -> Bool {
   heads_a_list = next is some(below) and below.depth > entry.depth() and below.is_dated()
   is_company = not entry.agency_names().is_empty() or entry.says("agency staffing")
   is_company
-    or (heads_a_list and (entry.has(:facility) or entry.has_agency()))
+    or (heads_a_list and (entry.has(:facility) or entry.has_agency() or first.is_other_title()))
     or (names_work
       and (entry.has(:facility)
         or entry.length() is not none

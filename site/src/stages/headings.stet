@@ -34,8 +34,13 @@ fn gather_run(run: [Clause]) -> List<List<Clause>> {
     most = if is_unusual { max_lines - 1 } else { usual_lead else (max_lines - 1) }
     lead = lead_size(run[max(from, at - most)..at], clause)
     usual_lead = usual_lead else lead
-    add_undated(edit groups, run[from..at - lead])
-    groups.push(run[at - lead..at + 1].list())
+
+    // A title between two jobs goes to the first, if that has none.
+    is_spare = groups.last()?.any(it => it.has_role()) else true
+    title_at = if is_spare { other_title_above(run[from..at + 1]) } else { none }
+    first = min(at - lead, from + (title_at else (at - from)))
+    add_undated(edit groups, run[from..first])
+    groups.push(run[first..at + 1].list())
     from = at + 1
   }
 
@@ -53,6 +58,14 @@ fn lead_size(above: [Clause], dated: Clause) -> Int {
   }
 
   size
+}
+
+// Where the last of the lines has a title that isn't an RN's, however many come between. If that
+// were left out of the heading, the job would be taken for an RN's.
+fn other_title_above(lines: [Clause]) -> Int? {
+  at = try lines.find_last_where(it => it.has_role() or it.has_rn_title())
+  is_one_job = lines[at..].count(it => it.has(:facility)) <= 1
+  if lines[at].is_other_title() and is_one_job { at } else { none }
 }
 
 fn names_a_job(clause: Clause) -> Bool {

@@ -7,7 +7,7 @@ import ./entry { Entry }
 pub data Mapping { possible: List<Specialty>, named: List<Specialty>, words: List<Text> }
 
 pub fn map(entry: Entry, parent: read Entry?) -> Mapping {
-  role = if entry.has_role() { entry } else { parent else entry }
+  role = if entry.has_role() or entry.has_rn_title() { entry } else { parent else entry }
   if not role.has(:nurse) and role.has_role() {
     words = role.heading.flat_map(it => it.terms.filter(term => term.value is :other_role | :leave))
     return Mapping {
@@ -19,12 +19,17 @@ pub fn map(entry: Entry, parent: read Entry?) -> Mapping {
 
   var mapping = stated(entry) else stated(parent else entry) else unstated(entry)
   is_nursing = role.has(:nurse) or entry.has_unit() or parent?.has_unit() == true
-  if not is_nursing or role.has(:other_role) or role.has(:leave) {
+
+  // A job with no title in its heading may have it on the next line.
+  has_other_title = not role.has_rn_title() and (opens_with_title(entry) or opens_with_title(role))
+  if not is_nursing or has_other_title or role.has(:other_role) or role.has(:leave) {
     mapping.possible.push(:not_nursing)
   }
 
   mapping
 }
+
+fn opens_with_title(entry: Entry) -> Bool { entry.notes.first()?.is_other_title() == true }
 
 // An agency that names no unit is taken to have placed the nurse in the units of its listed
 // placements, or in some other that earns only general credit.

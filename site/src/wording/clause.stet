@@ -135,6 +135,15 @@ pub fn Clause.unknown_words(self) -> List<Text> {
   found
 }
 
+// Whether it's a title such as "Respiratory therapist", and doesn't just speak of someone's.
+pub fn Clause.is_other_title(self) -> Bool {
+  @has(:other_role)
+    and not @is_duty()
+    and @unknown_words().all(word => not is_lowercase(word) or word is "nursing" | "care")
+}
+
+fn is_lowercase(word: Str) -> Bool { word[0] is 'a'..='z' }
+
 // Whether any of `choices`, which has spaces between them, is one of the clause's words.
 pub fn Clause.says(self, choices: Str) -> Bool { choices.words().list().any(it => @words.has(it)) }
 

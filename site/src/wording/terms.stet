@@ -1,5 +1,5 @@
 // Finds the vocabulary's phrases in a line.
-import ./tokens { Found, Token, is_at, text_at }
+import ./tokens { Found, Token, is_at, skip, text_at }
 import ./vocabulary { Term }
 
 const longest_phrase = 4
@@ -10,7 +10,9 @@ pub fn read(tokens: [Token], at: Int) -> Found<Term>? {
   for count in 0..longest_phrase {
     if tokens.get(word_at)?.kind != :word { break }
     phrase = if count == 0 { copy tokens[word_at].text } else { "{phrase} {tokens[word_at].text}" }
-    if vocabulary.terms.get(phrase) is some(term) and is_meant(phrase, tokens, at) {
+    if vocabulary.terms.get(phrase) is some(term)
+        and is_meant(phrase, tokens, at)
+        and not (term == :other_role and is_about_precepting(tokens, at)) {
       best = Found { value: term, first: at, next: word_at + 1 }
     }
 
@@ -49,7 +51,34 @@ fn next_word(tokens: [Token], at: Int) -> Int {
 
 fn is_meant(phrase: Str, tokens: [Token], at: Int) -> Bool {
   if vocabulary.need_capitals.has(phrase) and not tokens[at].is_capitals { return false }
+
+  // On a ward, PCA is also patient-controlled analgesia.
+  if phrase == "pca" {
+    return not is_at(tokens, at + 1, "pump pumps infusion infusions analgesia")
+  }
+
   phrase != "or" or not is_oregon(tokens, at)
+}
+
+// In "student preceptor" or "ICU RN, preceptorship program", the nurse isn't the student.
+fn is_about_precepting(tokens: [Token], at: Int) -> Bool {
+  after = skip(tokens, at, "student nurse rn preceptorship")
+  runs_it = is_at(tokens, after - 1, "preceptorship") and is_at(tokens, after, "coordinator lead")
+  if after > at and (is_at(tokens, after, "preceptor") or runs_it) { return true }
+
+  if is_at(tokens, at, "preceptorship") {
+    is_one_title = is_at(tokens, at - 1, "rn nurse") and tokens.get(at + 1)?.kind != :word
+    return not is_one_title and tokens[..at].any(it => it.text is "rn" | "nurse")
+  }
+
+  // "Precepted student" at the start of a line may be the student's own title.
+  for before in reverse 0..at {
+    if tokens[before].kind != :word { break }
+    if is_at(tokens, before, "preceptor") { return true }
+    if before > 0 and is_at(tokens, before, "precepted precepting precepts") { return true }
+  }
+
+  false
 }
 
 // "Portland, OR" is a place, while "Staff Nurse, OR" and "Mercy Hospital, OR" are units.

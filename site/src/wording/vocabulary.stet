@@ -97,7 +97,8 @@ const other_terms: List<(Term, Str)> = [
       nurse extern, student nurse, nurse tech, nurse technician, nurse aide, nurse s aide,
       nurse assistant, practical nurse, vocational nurse, rn student, nurse apprentice, barista,
       server, waitress, waiter, bartender, cashier, retail, sales, teacher, nanny, receptionist,
-      recruiter
+      recruiter, pca, patient care associate, therapist, physiotherapist, psychotherapist,
+      pharmacist, registrar, health unit coordinator, preceptorship, student rn
       """,
   ),
   (
