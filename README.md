@@ -44,8 +44,9 @@ These are only tested too:
 - Any name beside the title is taken for the employer, except a state's or a board's. Under education or licenses, an RN at a university with no unit or hospital is taken for a degree.
 - Volunteering and rotations last until the next heading. One that the page doesn't know has to follow a blank line or be in capitals, and be in capitals if theirs is. A charity's name that's laid out like that ends the section too.
 
-**Titles.** Work as an aide, a tech, an LPN, a PCA or patient care associate, a therapist, a pharmacist, a registrar, a health unit coordinator or a student earns nothing, and nor does a student's preceptorship. An RN who precepts loses nothing.
+**Titles.** Work as an aide, a tech, an LPN, a PCA or patient care associate, a therapist, a pharmacist, a registrar, a health unit coordinator or a student earns nothing, and nor does a student's preceptorship. An RN who precepts loses nothing. A position with a unit and no title that the page knows, its own or its agency's, counts as RN work, and "How it was read" marks it "RN assumed".
 
+- A title that the page doesn't know, such as "Dietitian", is the same as none, so look at each position that has the mark.
 - A job with both kinds of title, such as "CNA, then RN" or "RN Preceptorship", counts only toward the most. So does one whose only title is a non-RN's, in a bullet or an indent just below the heading.
 
 ## Other things that it does

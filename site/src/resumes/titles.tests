@@ -1,5 +1,5 @@
 // Whose work a job was.
-import ./judging { expect_outcome, judged, pick }
+import ./judging { converted, expect_outcome, judged, pick }
 
 test "a therapist's or a PCA's years in an ICU earn nothing" {
   text = """
@@ -65,5 +65,18 @@ test "precepting isn't taken out of the RN's job that it's under" {
     "Student preceptorship coordinator, {dates}",
   ] {
     expect_outcome("ICU RN, Mercy Hospital, {dates}\n- {line}", "Met, 24 months")
+  }
+}
+
+fn assumed(text: Str) -> List<Bool> {
+  converted(text).positions.map(it => it.mapping.is_rn_assumed)
+}
+
+test "RN work is assumed where there's a unit and no title, the job's own or its agency's" {
+  expect assumed("Dietitian, ICU, Mercy Hospital, {dates}") == [true]
+  expect assumed("Aya, {dates}\n- Mercy ICU, 2020\n- ER RN, Banner, 2021") == [false, true, false]
+  expect assumed("Travel RN, Aya, {dates}\n- Mercy ICU, 2020") == [false, false]
+  for title in ["Nurse Manager, ICU", "School nurse", "PCA, ICU", "Acme"] {
+    expect (title, assumed("{title}, {dates}")) == (title, [false])
   }
 }

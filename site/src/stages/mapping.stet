@@ -4,7 +4,12 @@ import ../wording/clause { Clause, Quote }
 import ./entry { Entry }
 
 // `named` has the specialties that the words point to, and `possible` has all that they leave open.
-pub data Mapping { possible: List<Specialty>, named: List<Specialty>, words: List<Text> }
+pub data Mapping {
+  possible: List<Specialty>,
+  named: List<Specialty>,
+  words: List<Text>,
+  is_rn_assumed: Bool = false,  // It counts as an RN's work only because it names a unit.
+}
 
 pub fn map(entry: Entry, parent: read Entry?) -> Mapping {
   role = if entry.has_role() or entry.has_rn_title() { entry } else { parent else entry }
@@ -24,6 +29,8 @@ pub fn map(entry: Entry, parent: read Entry?) -> Mapping {
   has_other_title = not role.has_rn_title() and (opens_with_title(entry) or opens_with_title(role))
   if not is_nursing or has_other_title or role.has(:other_role) or role.has(:leave) {
     mapping.possible.push(:not_nursing)
+  } else {
+    mapping.is_rn_assumed = not role.has_rn_title()
   }
 
   mapping

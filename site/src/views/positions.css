@@ -1,5 +1,6 @@
 .positions :global(td) { vertical-align: top; white-space: normal }
 .positions small { display: block; color: var(--muted-foreground) }
+.positions small.warning { color: var(--warning) }
 
 .placed { padding-left: 0.7rem; border-left: 2px solid var(--border) }
 

@@ -14,6 +14,7 @@ data Row {
   key: Text,
   line: Int,
   is_placement: Bool,
+  is_rn_assumed: Bool,
   title: Text,
   dates: Text,
   unit: Text,
@@ -38,6 +39,7 @@ fn row_of(position: Position, job: Job) -> Row {
     key: position.key,
     line: position.line,
     is_placement: position.kind == :placement,
+    is_rn_assumed: position.mapping.is_rn_assumed,
     title: position.title,
     dates: "{calendar.describe(job.start)} to {calendar.describe(job.end)}",
     unit: mapping.describe(job.specialties),
@@ -75,6 +77,7 @@ pub view Positions() {
         match field {
           "title" => <div class.placed={row.is_placement}>
             <span>{row.title}</span><small><LineLink number={row.line}/></small>
+            if row.is_rn_assumed { <small class="warning">"RN assumed"</small> }
           </div>
           "dates" => <div><span>{row.dates}</span><small>{row.date_words}</small></div>
           "unit" => <div><span>{row.unit}</span><small>{row.unit_words}</small></div>

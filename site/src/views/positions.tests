@@ -1,5 +1,5 @@
 import test_tabs { css }
-import ../reading_back { open_with }
+import ../reading_back { ask_for, open_with, outcome }
 
 with test_tabs
 
@@ -22,6 +22,14 @@ test "each position is shown as it was read, beside its own words" {
   expect tab.texts(css(".positions td small"))[4..8]
     == ["Line 3", "“summer 2020”, “13 weeks”", "“CVICU”", "assumed"]
   expect tab.texts(css(".positions .placed span")) == ["Mercy CVICU"]
+}
+
+test "a job with a unit but no title is counted, and marked as assumed to be an RN's" {
+  tab = open_with("Mercy Hospital, ICU, Jan 2020 - Dec 2021")
+  ask_for(tab, "24")
+  expect outcome(tab) == "Met 24 months" and tab.is_visible("RN assumed")
+  tab.type("Paste a work history", "RN, Mercy Hospital, ICU, Jan 2020 - Dec 2021")
+  expect outcome(tab) == "Met 24 months" and not tab.is_visible("RN assumed")
 }
 
 test "the stages say what they did, and the words that they read are marked" {
