@@ -1,5 +1,5 @@
 // Agencies that the page doesn't know by name.
-import ./judging { converted, expect_outcome }
+import ./judging { converted, expect_outcome, judged, outcome, pick }
 
 test "the months between an unknown agency's placements count only toward the most" {
   text = """
@@ -9,4 +9,75 @@ test "the months between an unknown agency's placements count only toward the mo
     """
   expect_outcome(text, "Not settled, 6–24 months")
   expect not converted(text).positions.any(it => it.mapping.is_rn_assumed)
+}
+
+const names: [Str] = [
+  "Aya",
+  "Summit Staffing",
+  "Jackson Nurse Professionals",
+  "Lumen",
+  "GQR Global",
+]
+
+const hospitals: [Str] = ["Mercy Hospital", "Banner Medical Center", "ICU RN, County Hospital"]
+const margins: [Str] = ["- ", "  - ", "  ", "\t"]
+const endings: [Str] = ["", ", 36 hrs/wk", ", full time, nights"]
+
+// Other work in the same years, around the agency's.
+const surroundings: [Str] = [
+  "",
+  "Travel nursing, 2020 - 2023\n",
+  "ER RN, Stability Partners, 2020 - 2023\n    - Bay Hospital, Jan - Mar 2020\n\n",
+]
+
+type Quarter = Int where 0 <= it < 8
+
+const quarters: [Str] = ["Jan - Mar", "Apr - Jun", "Jul - Sep", "Oct - Dec"]
+
+test "whatever an agency is called, only its placements are sure" (
+  first: Quarter,
+  others: List<Quarter>,
+  name: u8,
+  hospital: u8,
+  margin: u8,
+  ending: u8,
+  around: u8,
+) {
+  worked = Set.of([first] + others)
+  var text = "{pick(surroundings, around)}ICU RN, {pick(names, name)}, Jan 2021 - Dec 2022"
+  for quarter in worked {
+    dates = "{quarters[quarter % 4]} {2021 + quarter / 4}"
+    text.add("\n{pick(margins, margin)}{pick(hospitals, hospital)}, {dates}{pick(endings, ending)}")
+  }
+
+  credit = judged(text).credit
+  expect credit.low == 3000 * worked.size and credit.high >= 24_000
+}
+
+test "an unknown agency's list is read just as a known one's" (name: u8) {
+  for list in [
+    "Jan 2021 - Dec 2022\n- Mercy Hospital, Jan - Mar 2021, per diem",
+    "Jan 2021 - Dec 2022\n- Banner, Oct - Dec 2022\n- Mercy Hospital, Jan - Mar 2021",
+    "Jan 2021 - Dec 2022\n- Bay Hospital, 13 weeks\n- Mercy Hospital, Jan - Mar 2021",
+    "Jan 2021 - Dec 2022\n- Completed a contract at Mercy Hospital, Jan - Mar 2021",
+    "Jan 2021 - Dec 2022\n  Mercy Hospital\n  Jan - Mar 2021",
+    "Jan 2021 - Dec 2022\n- Mercy Hospital, Jan - Mar 2021\nBanner ER, Oct - Dec 2022",
+    "0.5 FTE, Jan 2021 - Dec 2022\n- Mercy Hospital, Jan 2021 - Dec 2022, 0.5 FTE",
+    "\n- Mercy Hospital, Jan - Mar 2021",
+  ] {
+    expect_outcome("ICU RN, {pick(names, name)}, {list}", outcome("ICU RN, Aya, {list}"))
+  }
+}
+
+test "a hospital's job isn't an agency, and nor is one that lists no hospital in its own time" {
+  for (employer, line) in [
+    ("Mercy Hospital", "Mercy Hospital North, Jan - Mar 2021"),
+    ("Kaiser", "Charge nurse, Jan - Mar 2021"),
+    ("Kaiser", "Precepted new hires at Mercy Hospital, 2021"),
+    ("Kaiser", "Daisy Award, Mercy Hospital, 2021"),
+    ("Kaiser", "30-bed unit in a teaching hospital"),
+    ("Kaiser", "ER RN, Mercy Hospital, 2018 - 2019"),
+  ] {
+    expect_outcome("ICU RN, {employer}, Jan 2021 - Dec 2022\n- {line}", "Met, 24 months")
+  }
 }
