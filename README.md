@@ -49,6 +49,11 @@ These are only tested too:
 - A title that the page doesn't know, such as "Dietitian", is the same as none, so look at each position that has the mark.
 - A job with both kinds of title, such as "CNA, then RN" or "RN Preceptorship", counts only toward the most. So does one whose only title is a non-RN's, in a bullet or an indent just below the heading.
 
+**Agencies.** A position whose heading names no hospital, and which has a dated hospital indented under it, is an agency, whatever its name.
+
+- A hospital is known by a word such as hospital, medical center, clinic, regional or memorial. So "Banner" alone doesn't make an unknown name an agency, and an agency with such a word in its name is taken for a hospital. A health system that lists its own hospitals is taken for an agency.
+- The hospital's dates have to touch the position's, and its line can't be a duty or an award.
+
 ## Other things that it does
 
 - The current month and the future earn nothing. With exact days, a job's length is counted from those, with three days' grace. Dates in figures have the month first.

@@ -49,7 +49,7 @@ pub fn convert(text: Str, this_month: Int) -> Conversion {
   for index, entry in entries {
     position = position_of(index, entries, parents)
     if period_of(index, entries, parents) is some(period)
-        and job_of(period, position) is some(job) {
+        and job_of(period, position, entry) is some(job) {
       jobs.push(job)
       positions.push(position)
       sources.push(index)
@@ -70,7 +70,7 @@ pub fn convert(text: Str, this_month: Int) -> Conversion {
 
 fn position_of(index: Int, entries: [Entry], parents: [Int?]) -> Position {
   entry = entries[index]
-  parent: read Entry? = entries.get(parents[index] else -1)
+  parent: read Entry? = entries.get(inner_agency(index, entries) else parents[index] else -1)
   repeats = entries[..index].count(other => other.text() == entry.text())
   under = children(index, entries, parents)
   kind = if parent is none { kind_of(entry, under) } else { Kind.placement }
@@ -87,6 +87,13 @@ fn position_of(index: Int, entries: [Entry], parents: [Int?]) -> Position {
     },
     weight: weighting.weigh(entry, parent),
   }
+}
+
+// Where one agency is under another, its placements still take their unit or title from it.
+fn inner_agency(index: Int, entries: [Entry]) -> Int? {
+  at = try nesting.indented_under(index, entries)
+  agency = entries[at]
+  if agency.lists_hospitals and (agency.has_unit() or agency.has(:other_role)) { at } else { none }
 }
 
 fn children(index: Int, entries: [Entry], parents: [Int?]) -> List<Entry> {
@@ -120,8 +127,10 @@ fn period_of(index: Int, entries: [Entry], parents: [Int?]) -> Period? {
   Period { shape: :from_to, start: Range.exactly(start), end: Range.exactly(end) }
 }
 
-fn job_of(period: Period, position: Position) -> Job? {
+fn job_of(period: Period, position: Position, entry: Entry) -> Job? {
   load = match position.kind {
+    // An agency that's under another still has months between its own placements.
+    :placement if entry.lists_hospitals => Range(0, position.weight.load.high)
     :job | :placement => position.weight.load
     :agency => Range(0, position.weight.load.high)
     :heading => Range.exactly(0)

@@ -7,7 +7,12 @@ import ../wording/tokens { Token }
 import ../wording/vocabulary { Term }
 
 // A heading with two periods gives two entries, which differ in their `dates`.
-pub data Entry { heading: List<Clause>, notes: List<Clause> = [], dates: Quote<Period>? = none }
+pub data Entry {
+  heading: List<Clause>,
+  notes: List<Clause> = [],
+  dates: Quote<Period>? = none,
+  lists_hospitals: Bool = false,  // That makes it an agency, whatever its name.
+}
   where heading.size > 0
 
 // The entry for a heading's first period.
@@ -39,7 +44,9 @@ pub fn Entry.has_role(self) -> Bool { @heading.any(it => it.has_role()) }
 
 pub fn Entry.has_rn_title(self) -> Bool { @heading.any(it => it.has_rn_title()) }
 
-pub fn Entry.has_agency(self) -> Bool { @heading.any(it => it.has_agency()) }
+pub fn Entry.has_agency(self) -> Bool { @lists_hospitals or @heading.any(it => it.has_agency()) }
+
+pub fn Entry.has_hospital(self) -> Bool { @has(:facility) or @has(:childrens) }
 
 pub fn Entry.has_hours(self) -> Bool { @heading.any(it => not it.hours.is_empty()) }
 

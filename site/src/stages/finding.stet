@@ -17,7 +17,7 @@ pub fn find(clauses: [Clause]) -> Findings {
   found.skip(others, :other_section)
 
   groups = headings.gather(work)
-  for index, heading in groups { found.add(heading, groups.get(index + 1)?.first()) }
+  for index, heading in groups { found.add(heading, groups[index + 1..]) }
   found.skipped.sort_by(it => it.line)
   found
 }
@@ -28,12 +28,13 @@ fn Findings.skip(edit self, clauses: [Clause], reason: Reason) {
   }
 }
 
-fn Findings.add(edit self, heading: [Clause], next: read Clause?) {
+fn Findings.add(edit self, heading: [Clause], below: [List<Clause>]) {
   periods = heading.flat_map(it => copy it.periods)
-  entry = Entry(heading)
+  var entry = Entry(heading)
   if is_credential(entry) { return @skip(heading, :credential) }
 
-  if is_position(entry, @entries, next) {
+  if is_position(entry, @entries, below) {
+    entry.lists_hospitals = lists_hospitals(entry, below)
     if periods.is_empty() { return @entries.push(entry) }
 
     // A job that's pasted twice would otherwise double its part-time hours.
@@ -51,7 +52,33 @@ fn Findings.add(edit self, heading: [Clause], next: read Clause?) {
   }
 }
 
-fn is_position(entry: Entry, earlier: [Entry], next: read Clause?) -> Bool {
+// Whether it names no hospital, and has one indented under it with dates that touch its own.
+fn lists_hospitals(entry: Entry, below: [List<Clause>]) -> Bool {
+  if entry.has_hospital() or entry.has(:leave) { return false }
+  spans = entry.heading.flat_map(it => it.periods.map(period => period.value.months()))
+  for heading in below {
+    other = Entry(heading)
+    if other.depth() <= entry.depth() {
+      // A label or a sentence may come between an agency and its list.
+      is_a_job = other.has_role() or other.has_agency() or other.has_hospital()
+      if other.dates is not none or (is_a_job and not heading[0].is_prose()) { break }
+    } else if is_dated_hospital(other) {
+      months = other.period()?.months() else continue
+      if spans.is_empty() or spans.any(span => span.overlap(months) is not none) { return true }
+    }
+  }
+
+  false
+}
+
+fn is_dated_hospital(entry: Entry) -> Bool {
+  entry.dates is not none
+    and entry.has_hospital()
+    and not is_credential(entry)
+    and (entry.has(:placement) or not entry.heading[0].is_duty())
+}
+
+fn is_position(entry: Entry, earlier: [Entry], below: [List<Clause>]) -> Bool {
   if entry.has(:leave) and (entry.dates is not none or entry.length() is not none) { return true }
 
   first = entry.heading[0]
@@ -77,10 +104,10 @@ fn is_position(entry: Entry, earlier: [Entry], next: read Clause?) -> Bool {
     return dates.value.shape != :within or names_work or is_specific or entry.has_agency()
   }
 
-  is_undated_position(entry, next)
+  is_undated_position(entry, below)
 }
 
-fn is_undated_position(entry: Entry, next: read Clause?) -> Bool {
+fn is_undated_position(entry: Entry, below: [List<Clause>]) -> Bool {
   first = entry.heading[0]
   if first.is_duty() or entry.says("experience") { return false }
 
@@ -89,10 +116,14 @@ fn is_undated_position(entry: Entry, next: read Clause?) -> Bool {
     return names_work and (entry.says("worked") or entry.length() is not none)
   }
 
-  heads_a_list = next is some(below) and below.depth > entry.depth() and below.is_dated()
+  heads_a_list =
+    below.first()?.first() is some(next) and next.depth > entry.depth() and next.is_dated()
+  names_an_employer =
+    entry.has_rn_title() and not first.unknown_words().is_empty() and not first.text.ends_with(":")
   is_company = not entry.agency_names().is_empty() or entry.says("agency staffing")
   is_company
     or (heads_a_list and (entry.has(:facility) or entry.has_agency() or first.is_other_title()))
+    or (heads_a_list and names_an_employer and lists_hospitals(entry, below))
     or (names_work
       and (entry.has(:facility)
         or entry.length() is not none

@@ -46,7 +46,7 @@ fn parent_of(index: Int, entries: [Entry], parents: [Int?]) -> Int? {
 }
 
 // A heading with several periods is several entries, and any of them may be the parent.
-fn indented_under(index: Int, entries: [Entry]) -> Int? {
+pub fn indented_under(index: Int, entries: [Entry]) -> Int? {
   child = entries[index]
   above = try entries[..index].last_where(it => it.depth() < child.depth())
   entries.find_where(it => it.heading == above.heading and adopts(it, child))
@@ -127,6 +127,7 @@ fn surrounds(parent: Entry, child: Entry) -> Bool {
 fn could_be_placed(agency: Entry, child: Entry) -> Bool {
   is_side_job = is_part_time(child) and not is_part_time(agency) and not child.has(:placement)
   is_another_agency = child.agency_names().any(name => not agency.agency_names().has(name))
+    or (child.lists_hospitals and agency.lists_hospitals)
   not (is_side_job or is_another_agency or child.says("staff permanent") or child.has(:other_role))
 }
 
