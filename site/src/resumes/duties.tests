@@ -1,5 +1,5 @@
 // The lines below a job's heading.
-import ./judging { expect_outcome }
+import ./judging { converted, expect_outcome, judged, outcome, pick }
 
 const job = "ICU RN, Mercy Hospital, Jan 2020 - Dec 2021"
 
@@ -18,4 +18,63 @@ test "a line about hours alone gives the hours, and any other lowers only the le
   expect_outcome("{job}\n- Worked as needed", "Not met, 1.2–14.4 months")
   expect_outcome("{job}\n- Went PT in 2021", "Not settled, 7.2–24 months")
   expect_outcome("{job}\n- Relief charge PRN", "Not settled, 1.2–24 months")
+}
+
+const headings: [Str] = [
+  job,
+  "ICU RN\nMercy Hospital\nJan 2020 - Dec 2021",
+  "Mercy Hospital, ICU, Jan 2020 - Dec 2021",
+  "RN, Kaiser, Jan 2020 - Dec 2021",
+  "Travel ICU RN, Aya, Jan 2020 - Dec 2021",
+  "ICU RN, Mercy Hospital, 2018 - 2021, per diem\n- Went part-time in 2019",
+]
+
+// These say nothing of how much the nurse worked.
+const plain_duties: [Str] = [
+  "Charge nurse as needed", "On-call for the ECMO team", "Assisted with codes as needed",
+  "Intermittent catheterizations", "Monitored PT/INR", "Referrals to OT, speech and PT",
+  "Rounded with the pharmacist", "Oriented new tech hires", "Worked with a respiratory therapist",
+]
+
+// These may leave the least in doubt.
+const doubtful_duties: [Str] = [
+  "Relief charge PRN", "Taught classes 4 hrs/wk", "Scheduled the part-time staff",
+  "Responded to ER codes", "Covered for a manager on leave", "Took transfers from a 20-bed ER",
+  "ER throughput committee",
+]
+
+// A paste from a PDF often loses its bullets.
+const margins: [Str] = ["- ", "  • ", "  ", ""]
+
+test "a duty never lowers the most, so it can't turn a verdict into Not met" (
+  heading: u8,
+  margin: u8,
+  duties: List<(u8, Bool)>,
+) {
+  (above, indent) = (pick(headings, heading), pick(margins, margin))
+  var text = "{above}"
+  for (duty, is_dated) in duties {
+    text.add("\n{indent}{pick(plain_duties + doubtful_duties, duty)}")
+
+    // With dates and no indent, a line is a job of its own.
+    if is_dated and not indent.is_empty() { text.add(", Jan 2020 - Dec 2021") }
+  }
+
+  expect judged(text).credit.high >= judged(above).credit.high
+}
+
+test "a duty that says nothing of hours changes neither its job nor the next" (
+  heading: u8,
+  margin: u8,
+  duty: u8,
+) {
+  (above, below) = (pick(headings, heading), "ICU RN\nBay Hospital\nJan 2010 - Dec 2010")
+  line = "{pick(margins, margin)}{pick(plain_duties, duty)}"
+  expect_outcome("{above}\n{line}\n{below}", outcome("{above}\n{below}"))
+}
+
+test "a line about nothing but hours and shifts gives the hours" (margin: u8) {
+  for line in ["As needed", "On-call, nights", "Status: per diem", "PRN, 12-hour night shifts"] {
+    expect_outcome("{job}\n{pick(margins, margin)}{line}", "Not met, 1.2–14.4 months")
+  }
 }
