@@ -54,6 +54,10 @@ These are only tested too:
 - A hospital is known by a word such as hospital, medical center, clinic, regional or memorial. So "Banner" alone doesn't make an unknown name an agency, and an agency with such a word in its name is taken for a hospital. A health system that lists its own hospitals is taken for an agency.
 - The hospital's dates have to touch the position's, and its line can't be a duty or an award.
 
+**Hours and duties.** Below a job's heading, "as needed", "on call" and "intermittent" give hours only on a line that speaks of nothing but the job's hours, its shift or when they changed. On any other line below it, the remaining words and figures for hours may lower the least, but never the most, and "PT" in a list with OT or INR isn't hours. In the heading, they all give hours.
+
+- A line is about hours alone if all its words are on a short list. So "Worked on-call shifts" makes a job per diem, and "Part-time while in school" lowers only the least.
+
 ## Other things that it does
 
 - The current month and the future earn nothing. With exact days, a job's length is counted from those, with three days' grace. Dates in figures have the month first.

@@ -1,5 +1,6 @@
 // Marks the words that were read, to show behind the pasted text.
 import ../stages/entry { Entry }
+import ../stages/weighting
 import ../wording/clause { Clause, Place }
 
 pub type Ink = plain | dates | agency | unit | hours
@@ -15,8 +16,9 @@ pub fn of(text: Str, entries: [Entry]) -> List<List<Piece>> {
 }
 
 fn marks_of(entry: Entry) -> List<(Place, Ink)> {
+  (schedule, duties) = weighting.sort_notes(entry.notes)
   entry.heading.flat_map(heading_marks)
-    + (entry.heading + entry.notes).flat_map(it => it.hours.map(hours => (hours.place, Ink.hours)))
+    + (entry.heading + schedule + duties).flat_map(it => it.hours.map(hours => (hours.place, Ink.hours)))
 }
 
 fn heading_marks(clause: Clause) -> List<(Place, Ink)> {

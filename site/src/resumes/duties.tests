@@ -78,3 +78,15 @@ test "a line about nothing but hours and shifts gives the hours" (margin: u8) {
     expect_outcome("{job}\n{pick(margins, margin)}{line}", "Not met, 1.2–14.4 months")
   }
 }
+
+test "the end of a duty that wraps isn't a line about hours" {
+  expect_outcome("{job}\n- Served as charge nurse and preceptor\n  as needed", "Met, 24 months")
+}
+
+test "PT beside overtime is still part-time, and a heading's hours are never in doubt" {
+  expect_outcome("{job}\n- PT, no OT", "Not settled, 7.2–24 months")
+  expect_outcome("{job}, as needed", "Not met, 1.2–14.4 months")
+  expect_outcome("ICU RN, Jan 2020 - Dec 2021\nMercy Hospital, on call", "Not met, 1.2–14.4 months")
+  expect_outcome("ICU RN, Jan 2020 - Dec 2021\nKaiser (on call)", "Not met, 1.2–14.4 months")
+  expect_outcome("Per diem ICU nurse\nKaiser\nJan 2020 - Dec 2021", "Not met, 1.2–14.4 months")
+}

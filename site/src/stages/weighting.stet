@@ -12,14 +12,38 @@ pub fn weigh(entry: Entry, parent: read Entry?) -> Weight {
     return Weight { load: hours.full_time, words: [] }
   }
 
-  (labels, remarks) = (entry.notes.filter(is_label), entry.notes.filter(note => not is_label(note)))
-  usual = stated(entry.heading + labels)
+  (schedule, duties) = sort_notes(entry.notes)
+  var weight = stated(entry.heading + schedule.filter(is_label))
     else inherited(parent)
     else Weight { load: hours.full_time, words: [] }
 
-  // A remark such as "went part-time in 2019" may be about only some of the job.
-  other = stated(remarks) else return usual
-  Weight { load: usual.load.hull(other.load), words: usual.words + other.words }
+  // A remark such as "went part-time in 2019" may be about only some of the job. The hours of a duty,
+  // as in "relief charge PRN", may not be the job's at all.
+  weight.allow(schedule.filter(note => not is_label(note)))
+  for duty in duties { weight.allow([duty]) }
+  weight
+}
+
+// Widens it to take in any hours that the notes give.
+fn Weight.allow(edit self, notes: [Clause]) {
+  other = stated(notes) else return
+  @load = @load.hull(other.load)
+  @words.extend(other.words)
+}
+
+// Gives the notes that are only about hours, and the others without their doubtful words for hours.
+pub fn sort_notes(notes: [Clause]) -> (List<Clause>, List<Clause>) {
+  var schedule = List<Clause>(), duties = List<Clause>()
+  for note in notes {
+    is_wrapped = duties.last() is some(duty) and note.continues(duty)
+    if note.is_only_about_hours() and not is_wrapped {
+      schedule.push(note)
+    } else {
+      duties.push(Clause { ..note, hours: note.hours.filter(it => not it.value.is_doubtful) })
+    }
+  }
+
+  (schedule, duties)
 }
 
 // An agency's work may be on and off while each of its placements is steady.

@@ -41,6 +41,12 @@ test "the stages say what they did, and the words that they read are marked" {
   expect tab.texts(css(".layers .ink-hours")) == ["part-time"]
 }
 
+test "a duty's words aren't shown as hours unless they were read as hours" {
+  tab = open_with("ICU RN, Mercy, 2020 - 2021\n- Charge nurse as needed\n- PT/OT rounds PRN")
+  expect tab.texts(css(".layers .ink-hours")) == ["PRN"]
+  expect tab.texts(css(".positions td span")).last() == "2–40 h a week"
+}
+
 test "a line that isn't counted is listed with the reason, and leads back to the text" {
   tab = open_with(history)
   expect tab.texts(css(".skipped li")) == [

@@ -1,10 +1,11 @@
 // A line of a history, or the part of a line that's about one job, with all that was read in it.
 import ../rules/range { Range }
+import ./calendar
 import ./hours { Hours }
 import ./length
 import ./period { Period }
 import ./terms
-import ./tokens { Found, Token, is_at }
+import ./tokens { Found, Token, is_among, is_at }
 import ./vocabulary { Term }
 
 // Where some words are. Lines count from 1, and `start` and `end` are offsets in the line's bytes.
@@ -142,7 +143,7 @@ pub fn Clause.is_other_title(self) -> Bool {
     and @unknown_words().all(word => not is_lowercase(word) or word is "nursing" | "care")
 }
 
-fn is_lowercase(word: Str) -> Bool { word[0] is 'a'..='z' }
+fn is_lowercase(text: Str) -> Bool { text.get(0) is some('a'..='z') }
 
 // Whether any of `choices`, which has spaces between them, is one of the clause's words.
 pub fn Clause.says(self, choices: Str) -> Bool { choices.words().list().any(it => @words.has(it)) }
@@ -158,6 +159,31 @@ const duty_verbs = """
 pub fn Clause.is_duty(self) -> Bool {
   first = @words.first() else return false
   duty_verbs.words().list().has(first)
+}
+
+const schedule_words = """
+  i he she it this was is a an the and or but then only mostly mainly of on in at to as for from
+  since until till through after before between during about around now currently later first last
+  initially originally early mid late spring summer fall winter work worked working works went going
+  go became changed switched moved dropped reduced cut increased returned transitioned converted
+  started stayed remained hired employed down up back job position role status type basis employment
+  schedule scheduled hours hour hr hrs h fte per week weekly wk month months year years shift shifts
+  day days night nights evening evenings weekend weekends weekday weekdays overnight overnights
+  rotating noc am pm p s x average averaged averaging
+  """
+
+// Whether it speaks of nothing but a job's hours, its shift or when they changed.
+pub fn Clause.is_only_about_hours(self) -> Bool {
+  tokens.of(@title).all(token => {
+    token.kind != :word
+      or is_among(token.text, schedule_words)
+      or calendar.offset_named(token.text) is not none
+  })
+}
+
+// Whether it's the rest of the sentence on the line above.
+pub fn Clause.continues(self, above: Clause) -> Bool {
+  @line == above.line + 1 and not @is_bullet and is_lowercase(@text) and not above.text.ends_with(".")
 }
 
 // Whether it's a sentence, and not a heading such as "ICU Nurse, Mercy Hospital".

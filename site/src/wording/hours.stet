@@ -12,7 +12,8 @@ pub const part_time_hours = Range(12, 32)
 pub const per_diem_hours = Range(2, 24)
 
 // Words such as "part-time" are `vague`, and give way to a figure that's written beside them.
-pub data Hours { load: Range, is_vague: Bool = false }
+// Words such as "as needed" are as often said of a duty, and so are `doubtful` below a heading.
+pub data Hours { load: Range, is_vague: Bool = false, is_doubtful: Bool = false }
 
 fn capped(load: Int) -> Int {
   if load >= full_time_hours * load_of_an_hour { full_month } else { load }
@@ -61,14 +62,10 @@ const phrases: List<(Hours, Str)> = [
   (Hours { load: full_time }, "full time, fulltime, f t, ft"),
   (Hours { load: Range.exactly(full_month / 2) }, "half time"),
   (part_time, "part time, parttime, p t, pt, weekends only, weekend option, job share, baylor"),
-  (
-    per_diem,
-    "per diem, perdiem, prn, casual, as needed, on call, every other weekend, once a week",
-  ),
-  (
-    on_and_off,
-    "on and off, off and on, intermittent, intermittently, seasonal, summers, contracts",
-  ),
+  (per_diem, "per diem, perdiem, prn, casual, every other weekend, once a week"),
+  (Hours { ..per_diem, is_doubtful: true }, "as needed, on call"),
+  (on_and_off, "on and off, off and on, seasonal, summers, contracts"),
+  (Hours { ..on_and_off, is_doubtful: true }, "intermittent, intermittently"),
 ]
 
 fn in_words(tokens: [Token], at: Int) -> Found<Hours>? {
@@ -80,6 +77,10 @@ fn in_words(tokens: [Token], at: Int) -> Found<Hours>? {
     return none
   }
 
+  if word == "pt" and is_listed_with_ot_or_inr(tokens, at) {
+    return Found { value: Hours { ..part_time, is_doubtful: true }, first: at, next: at + 1 }
+  }
+
   for (hours, list) in phrases {
     for phrase in list.split_text(", ") {
       if after_phrase(tokens, at, phrase) is some(next) {
@@ -89,6 +90,20 @@ fn in_words(tokens: [Token], at: Int) -> Found<Hours>? {
   }
 
   none
+}
+
+// There PT is physical therapy or a blood test. In "PT, no OT", it's part-time with no overtime.
+fn is_listed_with_ot_or_inr(tokens: [Token], pt_at: Int) -> Bool {
+  joints = "/ , & + - and or"
+  for at, token in tokens {
+    if token.text is not ("ot" | "inr") { continue }
+    (first, last) = (min(at, pt_at), max(at, pt_at))
+    if last == first + 1 or (is_at(tokens, first + 1, joints) and is_at(tokens, last - 1, joints)) {
+      return true
+    }
+  }
+
+  false
 }
 
 fn after_phrase(tokens: [Token], from: Int, phrase: Str) -> Int? {
