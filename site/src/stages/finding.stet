@@ -1,5 +1,6 @@
 // The first stage finds the positions, and sets aside the lines that aren't about one.
 import ../wording/clause { Clause }
+import ../wording/hours
 import ./credentials { is_credential }
 import ./entry { Entry }
 import ./headings
@@ -75,7 +76,7 @@ fn is_dated_hospital(entry: Entry) -> Bool {
   entry.dates is not none
     and entry.has_hospital()
     and not is_credential(entry)
-    and (entry.has(:placement) or not entry.heading[0].is_duty())
+    and (entry.has(:placement) or not entry.heading[0].describes_a_duty())
 }
 
 fn is_position(entry: Entry, earlier: [Entry], below: [List<Clause>]) -> Bool {
@@ -89,14 +90,14 @@ fn is_position(entry: Entry, earlier: [Entry], below: [List<Clause>]) -> Bool {
     return if entry.dates is none {
       is_specific and not first.is_prose()
     } else {
-      is_specific or not first.is_duty()
+      is_specific or not is_duty_at_an_agency(first)
     }
   }
 
   names_work = entry.has_role() or entry.has_unit()
   if parent is some(job) {
     if job.has_rn_title() and entry.says("preceptorship") { return false }
-    return entry.dates is not none and (names_work or is_specific) and not first.is_duty()
+    return entry.dates is not none and (names_work or is_specific) and not first.describes_a_duty()
   }
 
   // A lone date with nothing about work beside it, as in "Updated May 2026", isn't a job.
@@ -105,6 +106,13 @@ fn is_position(entry: Entry, earlier: [Entry], below: [List<Clause>]) -> Bool {
   }
 
   is_undated_position(entry, below)
+}
+
+// Under an agency, "Banner, per diem" is a placement, and "Relief charge PRN" isn't.
+fn is_duty_at_an_agency(clause: Clause) -> Bool {
+  is_part_time = clause.hours.any(it => it.value.load != hours.full_time)
+  clause.describes_a_duty()
+    or (is_part_time and not clause.has_unit() and headings.is_remark(clause))
 }
 
 fn is_undated_position(entry: Entry, below: [List<Clause>]) -> Bool {

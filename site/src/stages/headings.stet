@@ -53,6 +53,7 @@ fn lead_size(above: [Clause], dated: Clause) -> Int {
   var group: List<Clause> = [dated], size = 0
   for clause in reverse above {
     if not fits(group, clause) or heads_placements(clause, group) { break }
+    if is_remark(clause) and group.any(it => it.has_role()) { break }
     group.push(clause)
     if names_a_job(clause) or (size == 0 and dated.title.is_empty()) { size = group.size - 1 }
   }
@@ -81,12 +82,24 @@ fn heads_placements(clause: Clause, below: [Clause]) -> Bool {
 
 fn add_undated(edit groups: List<List<Clause>>, clauses: [Clause]) {
   for clause in clauses {
-    if edit groups.last() is some(group) and fits(group, clause) {
+    if edit groups.last() is some(group) and fits(group, clause) and not is_remark(clause) {
       group.push(clause)
     } else {
       groups.push([clause])
     }
   }
+}
+
+// A duty that has lost its bullet isn't part of the heading beside it. Hours on a line of the heading
+// follow an employer or a title, as in "Kaiser (on call)".
+pub fn is_remark(clause: Clause) -> Bool {
+  if clause.describes_a_duty() { return true }
+  if clause.hours.is_empty() or clause.is_only_about_hours() { return false }
+  if clause.has_role() or clause.has_agency() or clause.has(:facility) { return false }
+  is_set_off = [",", "(", "|", ":", " - ", " – "].any(mark => clause.text.contains(mark))
+  clause.says("ot inr")
+    or clause.has_lowercase_word()
+    or (not is_set_off and clause.hours.any(it => it.value.is_doubtful))
 }
 
 // A heading has one title and one hospital, so a second of either begins another job.

@@ -50,7 +50,7 @@ pub fn map_agency(entry: Entry, placements: [Entry]) -> Mapping {
 
 // A note may name the unit by its size, as in "24-bed ICU", or tell of a move to another.
 fn stated(entry: Entry) -> Mapping? {
-  sized = entry.notes.filter(note => note.says("bed") and note.has_unit())
+  sized = entry.notes.filter(note => note.says("bed") and note.has_unit() and not is_about_another_unit(note))
   if not entry.has_unit() and sized.is_empty() { return none }
   var units = units_in(entry.heading + if entry.has_unit() { [] } else { sized })
   units.append(units_in(entry.notes.filter(tells_of_a_move)))
@@ -58,6 +58,12 @@ fn stated(entry: Entry) -> Mapping? {
   var named = distinct(units)
   if entry.has(:childrens) and named.has(:icu) { named.push_unique(:picu) }
   Mapping { possible: copy named, named, words: units.map(it => copy it.text) }
+}
+
+// As in "Took transfers from a 20-bed ER".
+fn is_about_another_unit(note: Clause) -> Bool {
+  words = note.words.filter(word => word is not ("a" | "an" | "the")).join(" ")
+  words.contains("from bed") or words.contains("floated to bed")
 }
 
 fn tells_of_a_move(note: Clause) -> Bool {

@@ -139,8 +139,13 @@ pub fn Clause.unknown_words(self) -> List<Text> {
 // Whether it's a title such as "Respiratory therapist", and doesn't just speak of someone's.
 pub fn Clause.is_other_title(self) -> Bool {
   @has(:other_role)
-    and not @is_duty()
+    and not @describes_a_duty()
     and @unknown_words().all(word => not is_lowercase(word) or word is "nursing" | "care")
+}
+
+// Whether it has a word that a name or a title would have capitalized.
+pub fn Clause.has_lowercase_word(self) -> Bool {
+  @unknown_words().any(word => is_lowercase(word) and not is_among(word, schedule_words))
 }
 
 fn is_lowercase(text: Str) -> Bool { text.get(0) is some('a'..='z') }
@@ -160,6 +165,33 @@ pub fn Clause.is_duty(self) -> Bool {
   first = @words.first() else return false
   duty_verbs.words().list().has(first)
 }
+
+// These end as a duty's verb does, but tell of the job itself.
+const job_openers = """
+  worked started joined hired employed placed assigned contracted returned volunteered interned
+  traveled certified licensed advanced experienced
+  """
+
+// Below a job's heading, more is a duty than `is_duty` knows: "Responded to ER codes", "Preceptor
+// for ER nurses" or "ER committee".
+pub fn Clause.describes_a_duty(self) -> Bool {
+  if @is_duty() or (@says("committee council liaison champion") and not @has_rn_title()) { return true }
+  is_relief = @says("charge") and @hours.any(it => it.value.is_doubtful)
+  if is_relief and not @has_unit() and not @has(:facility) { return true }
+
+  // A line that names a place may be a job there.
+  if @unknown_words().any(word => is_name(word) and not @title.starts_with(word)) { return false }
+
+  all = tokens.of(@title)
+  lead = all[..tokens.find_all(all, at => terms.read(all, at)).first()?.first else all.size]
+  opener = lead.first()?.text else return false
+  is_verb = opener.ends_with("ed") and not is_among(opener, job_openers)
+  (is_verb or lead.any(it => it.text is "with" | "alongside" | "for"))
+    and not lead.any(it => it.text == "as")
+    and all.any(it => is_lowercase(@title[it.start..it.end]) and not is_among(it.text, "days nights"))
+}
+
+fn is_name(word: Str) -> Bool { not is_lowercase(word) and word != word.upper_ascii() }
 
 const schedule_words = """
   i he she it this was is a an the and or but then only mostly mainly of on in at to as for from

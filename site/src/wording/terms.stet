@@ -22,6 +22,12 @@ pub fn read(tokens: [Token], at: Int) -> Found<Term>? {
   }
 
   found = try best
+
+  // Someone else was on leave.
+  if found.value == :leave and tokens.any(it => it.text is "covered" | "covering" | "coverage") {
+    return none
+  }
+
   if found.value is :unit(specialty) and is_in_passing(tokens, at) {
     Found { ..found, value: :aside(specialty) }
   } else {
