@@ -1,5 +1,5 @@
 // A start and an end that are labeled, or are on two lines.
-import ./judging { expect_outcome }
+import ./judging { converted, expect_outcome, outcome, pick }
 
 const form = "Employer: Mercy Hospital\nTitle: RN\nUnit: ICU"
 
@@ -7,4 +7,54 @@ test "an end date on a form, or on its own line, ends the job" {
   expect_outcome("{form}\nStart date: 01/2020\nEnd date: 12/2021", "Met, 24 months")
   expect_outcome("{form}\nFrom: 01/2020 To: 12/2021", "Met, 24 months")
   expect_outcome("ICU RN, Mercy Hospital, Jan 2020 -\nDec 2021", "Met, 24 months")
+}
+
+const starts: [Str] = ["01/2020", "Jan 2020", "2020", "summer 2019", "1/6/2020", "2020-03", "3/19"]
+const ends: [Str] = ["12/2021", "December 2021", "2022", "end of 2021", "Apr 4, 2022", "Present"]
+const breaks: [Str] = [" ", ", ", "\t", " | ", "\n", "\r\n", " \n  "]
+
+const labels: [Str] = [
+  "Start date: FIRST;End date: LAST",
+  "Start: FIRST;End: LAST",
+  "START DATE FIRST;END DATE LAST",
+  "Start FIRST;End LAST",
+  "Start date - FIRST;End date - LAST",
+  "From: FIRST;To: LAST",
+  "From FIRST;To LAST",
+  "End date: LAST;Start date: FIRST",
+]
+
+const dashes: [Str] = ["FIRST -\nLAST", "FIRST–\nLAST", "FIRST — \r\n    LAST"]
+
+// Two jobs with no gap between them, so that a lost line would show in either.
+const layouts: [Str] = [
+  "{form}\nDATES\n{form}\n2010 - 2012",
+  "ICU RN, Mercy Hospital, DATES\nER RN, Bay Hospital, 2010 - 2012",
+  "DATES\nICU RN\nMercy Hospital\n2010 - 2012\nER RN\nBay Hospital",
+  "SKILLS\n- Vents\nICU RN, Mercy Hospital\nDATES\nPart-time",
+]
+
+test "a period means the same however its ends are labeled or its line is broken" (
+  start: u8,
+  end: u8,
+  wording: u8,
+  gap: u8,
+  layout: u8,
+) {
+  (first, last) = (pick(starts, start), pick(ends, end))
+  written = pick(labels + dashes, wording).replace(";", pick(breaks, gap))
+  text =
+    pick(layouts, layout).replace("DATES", written.replace("FIRST", first).replace("LAST", last))
+  plain = pick(layouts, layout).replace("DATES", "{first} - {last}")
+  expect_outcome(text, outcome(plain))
+  expect converted(text).history == converted(plain).history
+}
+
+test "a date on the next line is the end only if it's alone or labeled" {
+  for next in ["Dec 2021 Daisy Award", "Graduated 2021", "\nDec 2021", "End date:"] {
+    history = converted("ICU RN, Mercy Hospital, Jan 2020 -\n{next}").history
+    expect (next, history.jobs[0].end.high) == (next, 12 * 2027)
+  }
+
+  expect converted("ICU RN, 2020\n2021\nER RN").positions[0].date_words == ["2020"]
 }
