@@ -10,9 +10,21 @@ pub data Piece { text: Text, ink: Ink }
 // Gives each line of `text` in pieces.
 pub fn of(text: Str, entries: [Entry]) -> List<List<Piece>> {
   marks = entries.flat_map(marks_of).group_by(((place, _)) => place.line)
-  var lines = List<List<Piece>>()
-  for line in text.split('\n') { lines.push(pieces(line, marks.get(lines.size + 1) else [])) }
+  var lines = List<List<Piece>>(), carried = List<(Place, Ink)>()
+  for line in text.split('\n') {
+    here = carried + (marks.get(lines.size + 1) else [])
+    lines.push(pieces(line, here))
+    carried = here.filter_map(((place, ink)) => (try past(line, place), ink))
+  }
+
   lines
+}
+
+// The part of a place that's on the next line.
+fn past(line: Str, place: Place) -> Place? {
+  size = line.size + 1
+  if place.end <= size { return none }
+  Place { line: place.line + 1, start: max(0, place.start - size), end: place.end - size }
 }
 
 fn marks_of(entry: Entry) -> List<(Place, Ink)> {
@@ -38,10 +50,11 @@ fn heading_marks(clause: Clause) -> List<(Place, Ink)> {
 fn pieces(line: Str, marks: [(Place, Ink)]) -> List<Piece> {
   var found = List<Piece>(), from = 0
   for (place, ink) in marks.sorted_by(((place, _)) => place.start) {
-    if place.start < from { continue }
+    if place.start < from or place.start >= line.size { continue }
+    end = min(place.end, line.size)
     found.push(Piece { text: line[from..place.start], ink: :plain })
-    found.push(Piece { text: line[place.start..place.end], ink })
-    from = place.end
+    found.push(Piece { text: line[place.start..end], ink })
+    from = end
   }
 
   found.push(Piece { text: line[from..], ink: :plain })

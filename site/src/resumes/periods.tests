@@ -21,7 +21,9 @@ const labels: [Str] = [
   "Start date - FIRST;End date - LAST",
   "From: FIRST;To: LAST",
   "From FIRST;To LAST",
+  "From date: FIRST;To date: LAST",
   "End date: LAST;Start date: FIRST",
+  "To: LAST;From: FIRST",
 ]
 
 const dashes: [Str] = ["FIRST -\nLAST", "FIRST–\nLAST", "FIRST — \r\n    LAST"]
@@ -57,4 +59,10 @@ test "a date on the next line is the end only if it's alone or labeled" {
   }
 
   expect converted("ICU RN, 2020\n2021\nER RN").positions[0].date_words == ["2020"]
+}
+
+test "each label may have a bullet" {
+  expect_outcome("- ICU RN, Mercy, start: 01/2020\n- End: 12/2021", "Met, 24 months")
+  expect converted("{form}\n• Start date: 01/2020\n• End date: 12/2021").history
+    == converted("{form}\n• 01/2020 - 12/2021").history
 }

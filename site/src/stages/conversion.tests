@@ -1,3 +1,4 @@
+import ../report/highlights
 import ../rules/earning { Target }
 import ../rules/experience
 import ../rules/specialty { Specialty }
@@ -107,7 +108,7 @@ const pieces = [
   "\n", "\n- ", "\n    ", "\n\n", ", ", " - ", "/", ".", "(", ")", "'", " to ", "via ", "since ",
   "RN ", "ICU ", "OR ", "Aya ", "Hospital ", "CNA ", "leave ", "Education", "2019", "2021", "12",
   "3", "0", "999", "Jan ", "winter ", "present", " weeks", " years", " FTE", " hrs/wk", "x", "PRN ",
-  "é", "%",
+  "é", "%", "Start: ", "End ", "Skills:", "Work ", "\r\n",
 ]
 
 type Piece = Int where 0 <= it < pieces.size
@@ -119,6 +120,8 @@ test "no jumble of a history's words breaks the stages" (picks: List<Piece>) {
   expect conversion.positions.size == employers.sum(employer => 1 + employer.placements.size)
   expect Set.of(conversion.positions.map(it => copy it.key)).size == conversion.positions.size
   expect months(text).0 <= months(text).1
+  marked = highlights.of(text, conversion.entries)
+  expect marked.map(line => line.map(it => copy it.text).join("")).join("\n") == text
 }
 
 test "no text at all breaks them" (text: Text) { _ = convert(text, this_month) }

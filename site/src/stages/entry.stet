@@ -22,7 +22,7 @@ pub fn Entry.new(heading: [Clause]) -> Entry {
 
 pub fn Entry.line(self) -> Size { @heading[0].line }
 
-pub fn Entry.last_line(self) -> Size { (@notes.last() else @heading[@heading.size - 1]).line }
+pub fn Entry.last_line(self) -> Size { (@notes.last() else @heading[@heading.size - 1]).last_line }
 
 pub fn Entry.depth(self) -> Size { @heading[0].depth }
 

@@ -17,7 +17,7 @@ pub fn gather(clauses: [Clause]) -> List<List<Clause>> {
 }
 
 fn continues(above: Clause, below: Clause) -> Bool {
-  below.line == above.line + 1
+  below.line == above.last_line + 1
     and below.depth == above.depth
     and not below.is_bullet
     and not above.is_prose()

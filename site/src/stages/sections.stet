@@ -130,7 +130,7 @@ fn stands_apart(clauses: [Clause], at: Int) -> Bool {
 }
 
 fn follows_a_gap(clauses: [Clause], at: Int) -> Bool {
-  at == 0 or clauses[at].line > clauses[at - 1].line + 1
+  at == 0 or clauses[at].line > clauses[at - 1].last_line + 1
 }
 
 fn is_in_capitals(clause: Clause) -> Bool { clause.text == clause.text.upper_ascii() }

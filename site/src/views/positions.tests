@@ -41,6 +41,15 @@ test "the stages say what they did, and the words that they read are marked" {
   expect tab.texts(css(".layers .ink-hours")) == ["part-time"]
 }
 
+test "dates on two lines are marked on both, and later lines keep their numbers" {
+  tab = open_with("RN, Mercy\nStart date: 01/2020\nEnd date: 12/2021, ICU\n\nBSN, 2016")
+  expect tab.texts(css(".layers .ink-dates")) == ["Start date: 01/2020", "End date: 12/2021"]
+  expect tab.texts(css(".layers .ink-unit")) == ["ICU"]
+  expect tab.texts(css(".positions td span"))
+    == ["RN, Mercy, ICU", "Jan 2020 to Dec 2021", "ICU", "full time"]
+  expect tab.texts(css(".skipped li button")) == ["Line 5"]
+}
+
 test "a duty's words aren't shown as hours unless they were read as hours" {
   tab = open_with("ICU RN, Mercy, 2020 - 2021\n- Charge nurse as needed\n- PT/OT rounds PRN")
   expect tab.texts(css(".layers .ink-hours")) == ["PRN"]

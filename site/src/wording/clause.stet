@@ -9,6 +9,7 @@ import ./tokens { Found, Token, is_among, is_at }
 import ./vocabulary { Term }
 
 // Where some words are. Lines count from 1, and `start` and `end` are offsets in the line's bytes.
+// Where a period is broken over two lines, they run on past the first line's end.
 pub data Place { line: Size, start: Size, end: Size }
 
 // Something that was read, with the words that it was read from.
@@ -16,6 +17,7 @@ pub data Quote<T> { value: T, text: Text, place: Place }
 
 pub data Clause {
   line: Size,
+  last_line: Size,
   depth: Size,  // How far in its words begin.
   is_bullet: Bool,
   text: Text,
@@ -45,6 +47,7 @@ pub fn read(
 
   Clause {
     line,
+    last_line: line + text.count("\n"),
     depth,
     is_bullet,
     text: written(text, part),
@@ -59,8 +62,9 @@ pub fn read(
 
 fn is_in(spans: [Range], at: Int) -> Bool { spans.any(span => span.has(at)) }
 
-fn written(text: Str, part: [Token]) -> Str {
-  if part.is_empty() { "" } else { text[part[0].start..part[part.size - 1].end] }
+fn written(text: Str, part: [Token]) -> Text {
+  if part.is_empty() { return "" }
+  text[part[0].start..part[part.size - 1].end].lines().map(it => "{it.trim()}").join(" ")
 }
 
 fn quotes<T: Copy + Owned>(
@@ -215,7 +219,7 @@ pub fn Clause.is_only_about_hours(self) -> Bool {
 
 // Whether it's the rest of the sentence on the line above.
 pub fn Clause.continues(self, above: Clause) -> Bool {
-  @line == above.line + 1 and not @is_bullet and is_lowercase(@text) and not above.text.ends_with(".")
+  @line == above.last_line + 1 and not @is_bullet and is_lowercase(@text) and not above.text.ends_with(".")
 }
 
 // Whether it's a sentence, and not a heading such as "ICU Nurse, Mercy Hospital".

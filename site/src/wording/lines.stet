@@ -7,8 +7,14 @@ const tab_width = 4
 
 // Blank lines give no clauses.
 pub fn clauses(text: Str, this_month: Int) -> List<Clause> {
-  var all = List<Clause>()
-  for index, line in text.lines() {
+  rows = text.split('\n').list()
+  var all = List<Clause>(), next = 0
+  while next < rows.size {
+    index = next
+    is_broken = index + 1 < rows.size and splits_a_period(rows[index], rows[index + 1], this_month)
+    next += if is_broken { 2 } else { 1 }
+
+    line = rows[index..next].join("\n")
     whole = tokens.of(line)
     from = after_bullet(whole)
     if from == whole.size { continue }
@@ -21,6 +27,22 @@ pub fn clauses(text: Str, this_month: Int) -> List<Clause> {
   }
 
   all
+}
+
+// Whether a period begins on one line and ends on the next, so that the two are read as one.
+fn splits_a_period(above: Str, below: Str, this_month: Int) -> Bool {
+  rest = tokens.of(below)
+  is_labeled = is_at(rest, after_bullet(rest), "start end from to")
+  is_alone = period.after_end(rest, 0, this_month) is some(next)
+    and tokens.skip(rest, next, ". , )") == rest.size
+  if not is_labeled and not is_alone { return false }
+
+  both = tokens.of("{above}\n{below}")
+  seam = both.size - rest.size
+  (is_labeled or is_at(both, seam - 1, "-"))
+    and tokens
+      .find_all(both, at => period.read(both, at, this_month))
+      .any(it => it.first < seam < it.next)
 }
 
 // A bullet is any mark that can't begin a date or a name, or a number such as "1.".

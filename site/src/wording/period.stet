@@ -14,8 +14,55 @@ pub data Period { shape: Shape, start: Range, end: Range, length: Range = any_le
 const days_of_grace = 3
 
 const connectors = "- to through thru until till til"
+const between_labels = ", ; | - • *"
+const present_words = "present current currently now today ongoing date"
 
 pub fn read(tokens: [Token], at: Int, this_month: Int) -> Found<Period>? {
+  start_first(tokens, at, this_month)
+    else end_first(tokens, at, this_month)
+    else unlabeled(tokens, at, this_month)
+}
+
+// Where an end that stands by itself stops, as in "Dec 2021" or "Present".
+pub fn after_end(tokens: [Token], at: Int, this_month: Int) -> Int? {
+  if is_at(tokens, at, present_words) {
+    at + 1
+  } else {
+    date.read(tokens, at, this_month / 12)?.next
+  }
+}
+
+// Reads "Start date: 1/2020, End date: 12/2021" or "From: 1/2020 To: 12/2021".
+fn start_first(tokens: [Token], at: Int, this_month: Int) -> Found<Period>? {
+  first = try date.read(tokens, try after_label(tokens, at, "start from"), this_month / 12)
+  last_at = try after_label(tokens, skip(tokens, first.next, between_labels), "end to")
+  found = try up_to(tokens, first, last_at, this_month)
+
+  // A bare "from" is as often a word of a sentence as a label.
+  if is_at(tokens, at, "from") and first.first == at + 1 {
+    found
+  } else {
+    Found { ..found, first: at }
+  }
+}
+
+// Reads "End date: 12/2021, Start date: 1/2020".
+fn end_first(tokens: [Token], at: Int, this_month: Int) -> Found<Period>? {
+  if is_at(tokens, at, "to") and not is_at(tokens, at + 1, ":") { return none }
+  last_at = try after_label(tokens, at, "end to")
+  label_at = skip(tokens, try after_end(tokens, last_at, this_month), between_labels)
+  first = try date.read(tokens, try after_label(tokens, label_at, "start from"), this_month / 12)
+  Found { value: try up_to(tokens, first, last_at, this_month)?.value, first: at, next: first.next }
+}
+
+// With no colon, "to date" is an end and not a label.
+fn after_label(tokens: [Token], at: Int, labels: Str) -> Int? {
+  if not is_at(tokens, at, labels) { return none }
+  is_to_date = is_at(tokens, at, "to") and not is_at(tokens, at + 2, ":")
+  skip(tokens, at + 1, if is_to_date { ": -" } else { "date : -" })
+}
+
+fn unlabeled(tokens: [Token], at: Int, this_month: Int) -> Found<Period>? {
   first = try date.read(tokens, at, this_month / 12)
   closed = with_short_year(tokens, at, this_month / 12)
 
@@ -24,8 +71,11 @@ pub fn read(tokens: [Token], at: Int, this_month: Int) -> Found<Period>? {
 }
 
 fn with_end(tokens: [Token], first: Found<Date>, this_month: Int) -> Found<Period>? {
-  last_at = try after_connector(tokens, first)
-  if is_at(tokens, last_at, "present current currently now today ongoing date") {
+  up_to(tokens, first, try after_connector(tokens, first), this_month)
+}
+
+fn up_to(tokens: [Token], first: Found<Date>, last_at: Int, this_month: Int) -> Found<Period>? {
+  if is_at(tokens, last_at, present_words) {
     period = up_to_now(:ongoing, first.value, try first.value.year, this_month)
     return Found { value: period, first: first.first, next: last_at + 1 }
   }
