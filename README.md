@@ -40,7 +40,7 @@ These are only tested too:
 
 **Sections.** A heading with the word experience, work, employment, history, background, assignments or positions begins work, unless it's about volunteering, school or rotations. In any section but volunteering or rotations, work also begins again at a position that has an RN's title, an employer, a start and an end (or "present"). A summary's sentences, degrees and licenses stay set aside.
 
-- A heading is a line of up to six words with no dates. A job that lacks one of those four parts doesn't begin work again, so it's listed as not counted.
+- A heading that begins work is a line of up to six words, with no dates or bullet. Under any other, a job that lacks one of those four parts doesn't begin work again, so it's listed as not counted.
 - Any name beside the title is taken for the employer, except a state's or a board's. Under education or licenses, an RN at a university with no unit or hospital is taken for a degree.
 - Volunteering and rotations last until the next heading. One that the page doesn't know has to follow a blank line or be in capitals, and be in capitals if theirs is. A charity's name that's laid out like that ends the section too.
 

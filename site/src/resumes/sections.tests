@@ -64,8 +64,18 @@ const work_headings: [Str] = [
 ]
 
 const other_headings: [Str] = [
-  "Summary", "Skills", "Education", "Licenses", "Certifications", "Awards", "Academic Background",
-  "Career Highlights", "Where I've Been", "Hospital Roles",
+  "Summary",
+  "Skills",
+  "Education",
+  "Licenses",
+  "Certifications",
+  "Awards",
+  "Academic Background",
+  "Career Highlights",
+  "Where I've Been",
+  "Hospital Roles",
+  "Work Experience (10 years)",
+  "Nursing Experience and Other Related Work Since Graduation",
 ]
 
 // Whatever may come above a heading. None of it is work.
@@ -77,6 +87,9 @@ const openings: [Str] = [
   "Skills:\nVents, telemetry, dialysis",
   "Education\nRN to BSN, Western Governors University, 2012 - 2016",
   "Educational Background\nRN Diploma, Mercy Hospital School of Nursing, 2010 - 2013",
+  "Education\nMSN, Critical Care Nurse Specialist, Duke University, 2012 - 2016",
+  "Education\nRegistered Nurse Program, Mercy Hospital, 2012 - 2016",
+  "Objective\nHardworking ICU nurse, 2015 - present.",
   "Licenses\nRegistered Nurse, Oregon, 2015 - present\nRN, Texas Board of Nursing, 2016 - present",
   "Certifications\nCritical Care Registered Nurse (CCRN), AACN, 2015 - present",
   "Volunteering\nICU RN, Harbor Hospital, Jan 2010 - Dec 2015",
@@ -139,7 +152,17 @@ test "work doesn't begin again without an RN's title, an employer, a start and a
 test "a summary's sentences and a license stay set aside, even after a job" {
   expect_outcome("SUMMARY\n{job}\nICU nurse since 2015.", "Met, 48 months")
   expect_outcome("SUMMARY\n\nStrong ICU background\nICU nurse since 2015.", "Not met, 0 months")
+  expect_outcome("SUMMARY\nCalm.\nStrong Work Ethic\nICU nurse since 2015.", "Not met, 0 months")
   expect_outcome("LICENSES\n{job}\nRN, Oregon, 2015 - present", "Met, 48 months")
+}
+
+test "a heading is known without a blank line above it, or by its capitals" {
+  untitled = "Mercy Hospital, ICU, Jan 2020 - Dec 2023"
+  expect_outcome("{summary}\nRelated experience\n{untitled}", "Met, 48 months")
+  expect_outcome("VOLUNTEER\nFood bank, 2019\nCareer Highlights\n{job}", "Met, 48 months")
+  expect_outcome("VOLUNTEER\nFood bank, 2019\n\nCRITICAL CARE\n{job}", "Met, 48 months")
+  expect_outcome("VOLUNTEER\nFood bank, 2019\n\nRed Cross\n{job}", "Not met, 0 months")
+  expect_outcome("VOLUNTEER\n\nRelief Work, Haiti, 2019\n\n{job}", "Not met, 0 months")
 }
 
 test "a list of skills isn't part of the heading below it" {

@@ -71,7 +71,10 @@ fn opened_by(clauses: [Clause], at: Int, current: Section) -> Section? {
   // A volunteer's own "Skills:" doesn't end the volunteering.
   is_label = title.text.ends_with(":") and not follows_a_gap(clauses, at)
   if current.topic == :unpaid and is_label and not is_work { return current }
-  Section { topic: topic_of(title, is_work), is_work, title }
+
+  // "ICU experience" may be just a line of a summary, whose sentences go on below it.
+  is_unsure = current.topic == :summary and not is_usual_title(title) and not stands_apart(clauses, at)
+  Section { topic: if is_unsure and is_work { :summary } else { topic_of(title, is_work) }, is_work, title }
 }
 
 fn topic_of(title: Clause, is_work: Bool) -> Topic {
@@ -102,16 +105,27 @@ fn is_free_title(clauses: [Clause], at: Int, current: Section) -> Bool {
   clause.says(work_words)
     and (stands_apart(clauses, at)
       or clause.text.words().list().all(word => word.size < 4 or word[0] is not 'a'..='z')
-      or begins_a_job(clauses[at + 1..], current.topic))
+      or (clause.words.size <= 3 and is_among(clause.words.last() else "", work_words)))
 }
 
 // A line such as "Career Highlights" ends the section above, though it may not begin work.
 fn is_unknown_title(clauses: [Clause], at: Int, current: Section) -> Bool {
   clause = clauses[at]
-  if not could_be_title(clauses, at, current) or not stands_apart(clauses, at) { return false }
-  if clause.has(:letters) or clause.has(:paperwork) { return false }
+  if current.topic == :unpaid and ends_unpaid_work(clauses, at) { return true }
+  if not could_be_title(clauses, at, current) or clause.has(:letters) or clause.has(:paperwork) { return false }
+  if clause.says("career roles jobs") { return true }
   is_styled_alike = is_in_capitals(clause) or not is_in_capitals(current.title else clause)
-  clause.says("career roles jobs professional nursing") or (clause.terms.is_empty() and is_styled_alike)
+  stands_apart(clauses, at) and (clause.says("professional nursing") or (clause.terms.is_empty() and is_styled_alike))
+}
+
+// No job begins work again under volunteering, so there even "Experience (10 years)" or "CRITICAL
+// CARE" has to be taken for a title.
+fn ends_unpaid_work(clauses: [Clause], at: Int) -> Bool {
+  clause = clauses[at]
+  if not follows_a_gap(clauses, at) or clause.says(unpaid_words) { return false }
+  if clause.is_dated() { return clause.says(work_words) and is_in_capitals(clause) and not clause.has_role() }
+  (clause.says(work_words) and not clause.text.ends_with("."))
+    or (clause.has_unit() and is_in_capitals(clause) and not clause.has_role())
 }
 
 // The first line of a section that isn't work is never the title of the next.
@@ -183,10 +197,10 @@ fn belongs_to(topic: Topic, entry: Entry) -> Bool {
     or (topic == :summary and entry.heading.any(is_sentence))
 }
 
-// A heading may have one of these signs, as "ICU RN at Mercy" has, but not two.
+// A heading may have a linking word, as "ICU RN at Mercy" has, or end in a period, but not both.
 fn is_sentence(clause: Clause) -> Bool {
   links = clause.words.count(word => is_among(word, "at in from since with for as who i am is was has have"))
-  links + (if clause.text.ends_with(".") { 1 } else { 0 }) >= 2
+  links >= 2 or (clause.text.ends_with(".") and (links == 1 or clause.text.contains(" nurse")))
 }
 
 // The heading that the lines open with. An employer may have the line above it to itself.
