@@ -31,9 +31,17 @@ const headings: [Str] = [
 
 // These say nothing of how much the nurse worked.
 const plain_duties: [Str] = [
-  "Charge nurse as needed", "On-call for the ECMO team", "Assisted with codes as needed",
-  "Intermittent catheterizations", "Monitored PT/INR", "Referrals to OT, speech and PT",
-  "Rounded with the pharmacist", "Oriented new tech hires", "Worked with a respiratory therapist",
+  "Charge nurse as needed",
+  "On-call for the ECMO team",
+  "Assisted with codes as needed",
+  "Intermittent catheterizations",
+  "Monitored PT/INR",
+  "Referrals to OT, speech and PT",
+  "Rounded with the pharmacist",
+  "Oriented new tech hires",
+  "Worked with a respiratory therapist",
+  "PCA and epidural management",
+  "PCA super user",
 ]
 
 // These may leave the least in doubt.

@@ -16,7 +16,7 @@ const other_titles: [Str] = [
   "Aide", "Certified nursing assistant", "LPN", "PCA", "Patient Care Associate",
   "Respiratory Therapist", "Occupational therapist", "Physiotherapist", "Clinical Pharmacist",
   "Registrar", "Health Unit Coordinator", "Senior Preceptorship", "Student Nurse Preceptorship",
-  "Student RN", "Student Mentor",
+  "Student RN", "Student Mentor", "Registered respiratory therapist",
 ]
 
 const rn_titles: [Str] = [
@@ -46,7 +46,7 @@ test "a title that isn't an RN's earns nothing, however the job is laid out" (
 }
 
 test "such a title doesn't help to meet a posting from below the heading, either" (title: u8) {
-  for margin in ["  ", "- "] {
+  for margin in ["  ", "- ", "- Served as a "] {
     text = "Mercy Hospital, ICU, {dates}\n{margin}{pick(other_titles, title)}"
     expect judged(text).credit.low == 0
   }

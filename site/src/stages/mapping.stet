@@ -36,7 +36,11 @@ pub fn map(entry: Entry, parent: read Entry?) -> Mapping {
   mapping
 }
 
-fn opens_with_title(entry: Entry) -> Bool { entry.notes.first()?.is_other_title() == true }
+// As in "PCA" or "Served as a PCA".
+fn opens_with_title(entry: Entry) -> Bool {
+  note = entry.notes.first() else return false
+  note.is_other_title() or (note.has(:other_role) and [" as a ", " as an "].any(it => note.text.contains(it)))
+}
 
 // An agency that names no unit is taken to have placed the nurse in the units of its listed
 // placements, or in some other that earns only general credit.

@@ -140,11 +140,13 @@ pub fn Clause.unknown_words(self) -> List<Text> {
   found
 }
 
+const trades = "nursing care patient respiratory physical occupational speech"
+
 // Whether it's a title such as "Respiratory therapist", and doesn't just speak of someone's.
 pub fn Clause.is_other_title(self) -> Bool {
   @has(:other_role)
     and not @describes_a_duty()
-    and @unknown_words().all(word => not is_lowercase(word) or word is "nursing" | "care")
+    and @unknown_words().all(word => not is_lowercase(word) or is_among(word, trades))
 }
 
 // Whether it has a word that a name or a title would have capitalized.
@@ -173,7 +175,7 @@ pub fn Clause.is_duty(self) -> Bool {
 // These end as a duty's verb does, but tell of the job itself.
 const job_openers = """
   worked started joined hired employed placed assigned contracted returned volunteered interned
-  traveled certified licensed advanced experienced
+  traveled registered certified licensed advanced experienced
   """
 
 // Below a job's heading, more is a duty than `is_duty` knows: "Responded to ER codes", "Preceptor

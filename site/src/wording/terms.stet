@@ -1,5 +1,5 @@
 // Finds the vocabulary's phrases in a line.
-import ./tokens { Found, Token, is_at, skip, text_at }
+import ./tokens { Found, Token, is_among, is_at, skip, text_at }
 import ./vocabulary { Term }
 
 const longest_phrase = 4
@@ -60,7 +60,8 @@ fn is_meant(phrase: Str, tokens: [Token], at: Int) -> Bool {
 
   // On a ward, PCA is also patient-controlled analgesia.
   if phrase == "pca" {
-    return not is_at(tokens, at + 1, "pump pumps infusion infusions analgesia")
+    return not is_at(tokens, at + 1, "infusion infusions")
+      and not tokens.any(it => is_among(it.text, "pump pumps analgesia epidural epidurals user"))
   }
 
   phrase != "or" or not is_oregon(tokens, at)
