@@ -75,6 +75,8 @@ test "a hospital's job isn't an agency, and nor is one that lists no hospital in
     ("Kaiser", "Charge nurse, Jan - Mar 2021"),
     ("Kaiser", "Precepted new hires at Mercy Hospital, 2021"),
     ("Kaiser", "Daisy Award, Mercy Hospital, 2021"),
+    ("Kaiser", "Employee of the month, Mercy Hospital, May 2021"),
+    ("Kaiser", "Hospital-wide sepsis project, 2021"),
     ("Kaiser", "30-bed unit in a teaching hospital"),
     ("Kaiser", "ER RN, Mercy Hospital, 2018 - 2019"),
   ] {

@@ -42,6 +42,8 @@ const plain_duties: [Str] = [
   "Worked with a respiratory therapist",
   "PCA and epidural management",
   "PCA super user",
+  "On call for hospital codes",
+  "Floats to other hospital units as needed",
 ]
 
 // These may leave the least in doubt.

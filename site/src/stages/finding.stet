@@ -76,6 +76,8 @@ fn is_dated_hospital(entry: Entry) -> Bool {
   entry.dates is not none
     and entry.has_hospital()
     and not is_credential(entry)
+    and not entry.says("wide employee")  // "Hospital-wide project" or "Employee of the month".
+    and not is_hours_of_a_duty(entry.heading[0])
     and (entry.has(:placement) or not entry.heading[0].describes_a_duty())
 }
 
@@ -86,11 +88,12 @@ fn is_position(entry: Entry, earlier: [Entry], below: [List<Clause>]) -> Bool {
   is_specific = entry.has(:facility) or entry.length() is not none
   parent: read Entry? = earlier.last_where(other => other.depth() < entry.depth())
 
+  if parent is not none and is_hours_of_a_duty(first) { return false }
   if parent?.has_agency() == true {
     return if entry.dates is none {
       is_specific and not first.is_prose()
     } else {
-      is_specific or not is_duty_at_an_agency(first)
+      is_specific or not first.describes_a_duty()
     }
   }
 
@@ -108,11 +111,11 @@ fn is_position(entry: Entry, earlier: [Entry], below: [List<Clause>]) -> Bool {
   is_undated_position(entry, below)
 }
 
-// Under an agency, "Banner, per diem" is a placement, and "Relief charge PRN" isn't.
-fn is_duty_at_an_agency(clause: Clause) -> Bool {
-  is_part_time = clause.hours.any(it => it.value.load != hours.full_time)
-  clause.describes_a_duty()
-    or (is_part_time and not clause.has_unit() and headings.is_remark(clause))
+// Under a job, "Banner, per diem" is a placement, and "Relief charge PRN" isn't.
+fn is_hours_of_a_duty(clause: Clause) -> Bool {
+  clause.hours.any(it => it.value.load != hours.full_time)
+    and not (clause.has_unit() or clause.names_a_hospital() or clause.length is not none)
+    and headings.is_remark(clause)
 }
 
 fn is_undated_position(entry: Entry, below: [List<Clause>]) -> Bool {

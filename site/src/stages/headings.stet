@@ -95,7 +95,7 @@ fn add_undated(edit groups: List<List<Clause>>, clauses: [Clause]) {
 pub fn is_remark(clause: Clause) -> Bool {
   if clause.describes_a_duty() { return true }
   if clause.hours.is_empty() or clause.is_only_about_hours() { return false }
-  if clause.has_role() or clause.has_agency() or clause.has(:facility) { return false }
+  if clause.has_role() or clause.has_agency() or clause.names_a_hospital() { return false }
   is_set_off = [",", "(", "|", ":", " - ", " – "].any(mark => clause.text.contains(mark))
   clause.says("ot inr")
     or clause.has_lowercase_word()

@@ -149,6 +149,11 @@ pub fn Clause.is_other_title(self) -> Bool {
     and @unknown_words().all(word => not is_lowercase(word) or is_among(word, trades))
 }
 
+// "Codes across the hospital" names none, unless it's in a history that has no capitals.
+pub fn Clause.names_a_hospital(self) -> Bool {
+  @terms.any(it => it.value == :facility and (not is_lowercase(it.text) or is_lowercase(@text)))
+}
+
 // Whether it has a word that a name or a title would have capitalized.
 pub fn Clause.has_lowercase_word(self) -> Bool {
   @unknown_words().any(word => is_lowercase(word) and not is_among(word, schedule_words))
