@@ -27,11 +27,18 @@ fn has_paperwork_last(entry: Entry) -> Bool {
 // Outside a section on work, an entry gets less benefit of the doubt. `is_expected` says that the
 // section is one that lists credentials.
 pub fn may_be_credential(entry: Entry, is_expected: Bool) -> Bool {
-  if is_credential(entry) or (entry.has(:paperwork) and not has_paperwork_last(entry)) { return true }
+  if is_credential(entry) or (entry.has(:paperwork) and not has_paperwork_last(entry)) {
+    return true
+  }
+
   if not is_expected { return false }
-  if entry.says("member course year") or (entry.says("program") and not entry.has_unit()) { return true }
+  if entry.says("member course year") or (entry.says("program") and not entry.has_unit()) {
+    return true
+  }
+
   if entry.has(:facility) or entry.has_agency() { return false }
-  opens_with_a_degree = entry.heading[0].words.first() is some("adn" | "asn" | "bsn" | "msn" | "dnp")
+  opens_with_a_degree =
+    entry.heading[0].words.first() is some("adn" | "asn" | "bsn" | "msn" | "dnp")
   opens_with_a_degree
     or entry.says("board association society program certified")
     or (entry.has(:letters) and entry.says("practitioner"))

@@ -12,8 +12,7 @@ pub data Entry {
   notes: List<Clause> = [],
   dates: Quote<Period>? = none,
   lists_hospitals: Bool = false,  // That makes it an agency, whatever its name.
-}
-  where heading.size > 0
+} where heading.size > 0
 
 // The entry for a heading's first period.
 pub fn Entry.new(heading: [Clause]) -> Entry {

@@ -90,8 +90,8 @@ fn add_undated(edit groups: List<List<Clause>>, clauses: [Clause]) {
   }
 }
 
-// A duty that has lost its bullet isn't part of the heading beside it. Hours on a line of the heading
-// follow an employer or a title, as in "Kaiser (on call)".
+// A duty that has lost its bullet isn't part of the heading beside it. Hours on a line of the
+// heading follow an employer or a title, as in "Kaiser (on call)".
 pub fn is_remark(clause: Clause) -> Bool {
   if clause.describes_a_duty() { return true }
   if clause.hours.is_empty() or clause.is_only_about_hours() { return false }

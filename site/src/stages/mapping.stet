@@ -39,7 +39,8 @@ pub fn map(entry: Entry, parent: read Entry?) -> Mapping {
 // As in "PCA" or "Served as a PCA".
 fn opens_with_title(entry: Entry) -> Bool {
   note = entry.notes.first() else return false
-  note.is_other_title() or (note.has(:other_role) and [" as a ", " as an "].any(it => note.text.contains(it)))
+  note.is_other_title()
+    or (note.has(:other_role) and [" as a ", " as an "].any(it => note.text.contains(it)))
 }
 
 // An agency that names no unit is taken to have placed the nurse in the units of its listed
@@ -54,7 +55,9 @@ pub fn map_agency(entry: Entry, placements: [Entry]) -> Mapping {
 
 // A note may name the unit by its size, as in "24-bed ICU", or tell of a move to another.
 fn stated(entry: Entry) -> Mapping? {
-  sized = entry.notes.filter(note => note.says("bed") and note.has_unit() and not is_about_another_unit(note))
+  sized = entry.notes.filter(
+    note => note.says("bed") and note.has_unit() and not is_about_another_unit(note)
+  )
   if not entry.has_unit() and sized.is_empty() { return none }
   var units = units_in(entry.heading + if entry.has_unit() { [] } else { sized })
   units.append(units_in(entry.notes.filter(tells_of_a_move)))

@@ -73,8 +73,13 @@ fn opened_by(clauses: [Clause], at: Int, current: Section) -> Section? {
   if current.topic == :unpaid and is_label and not is_work { return current }
 
   // "ICU experience" may be just a line of a summary, whose sentences go on below it.
-  is_unsure = current.topic == :summary and not is_usual_title(title) and not stands_apart(clauses, at)
-  Section { topic: if is_unsure and is_work { :summary } else { topic_of(title, is_work) }, is_work, title }
+  is_unsure =
+    current.topic == :summary and not is_usual_title(title) and not stands_apart(clauses, at)
+  Section {
+    topic: if is_unsure and is_work { :summary } else { topic_of(title, is_work) },
+    is_work,
+    title,
+  }
 }
 
 fn topic_of(title: Clause, is_work: Bool) -> Topic {
@@ -99,7 +104,8 @@ fn is_free_title(clauses: [Clause], at: Int, current: Section) -> Bool {
   // Among jobs, "Hospital Volunteer" or "Work-Study Student" is just the title of one.
   if clause.words.last() == "student" { return false }
   if clause.says(unpaid_words) and not clause.says(work_words) {
-    return stands_apart(clauses, at) and (not current.is_work or clause.says("volunteering rotations"))
+    return stands_apart(clauses, at)
+      and (not current.is_work or clause.says("volunteering rotations"))
   }
 
   clause.says(work_words)
@@ -112,10 +118,14 @@ fn is_free_title(clauses: [Clause], at: Int, current: Section) -> Bool {
 fn is_unknown_title(clauses: [Clause], at: Int, current: Section) -> Bool {
   clause = clauses[at]
   if current.topic == :unpaid and ends_unpaid_work(clauses, at) { return true }
-  if not could_be_title(clauses, at, current) or clause.has(:letters) or clause.has(:paperwork) { return false }
+  if not could_be_title(clauses, at, current) or clause.has(:letters) or clause.has(:paperwork) {
+    return false
+  }
+
   if clause.says("career roles jobs") { return true }
   is_styled_alike = is_in_capitals(clause) or not is_in_capitals(current.title else clause)
-  stands_apart(clauses, at) and (clause.says("professional nursing") or (clause.terms.is_empty() and is_styled_alike))
+  stands_apart(clauses, at)
+    and (clause.says("professional nursing") or (clause.terms.is_empty() and is_styled_alike))
 }
 
 // No job begins work again under volunteering, so there even "Experience (10 years)" or "CRITICAL
@@ -123,7 +133,10 @@ fn is_unknown_title(clauses: [Clause], at: Int, current: Section) -> Bool {
 fn ends_unpaid_work(clauses: [Clause], at: Int) -> Bool {
   clause = clauses[at]
   if not follows_a_gap(clauses, at) or clause.says(unpaid_words) { return false }
-  if clause.is_dated() { return clause.says(work_words) and is_in_capitals(clause) and not clause.has_role() }
+  if clause.is_dated() {
+    return clause.says(work_words) and is_in_capitals(clause) and not clause.has_role()
+  }
+
   (clause.says(work_words) and not clause.text.ends_with("."))
     or (clause.has_unit() and is_in_capitals(clause) and not clause.has_role())
 }
@@ -169,7 +182,10 @@ fn begins_a_job(clauses: [Clause], topic: Topic) -> Bool {
 
   // The last line of a list of skills would otherwise be taken for part of the job's heading.
   first = clauses[0]
-  if first.is_dated() or first.has_role() or first.has(:facility) or first.has_agency() { return true }
+  if first.is_dated() or first.has_role() or first.has(:facility) or first.has_agency() {
+    return true
+  }
+
   rest = first_entry(clauses[1..]) else return true
   is_its_unit = first.has_unit() and not rest.has_unit() and not first.text.has(',')
   is_its_unit or not is_rn_job(rest, topic)
@@ -199,7 +215,9 @@ fn belongs_to(topic: Topic, entry: Entry) -> Bool {
 
 // A heading may have a linking word, as "ICU RN at Mercy" has, or end in a period, but not both.
 fn is_sentence(clause: Clause) -> Bool {
-  links = clause.words.count(word => is_among(word, "at in from since with for as who i am is was has have"))
+  links = clause.words.count(
+    word => is_among(word, "at in from since with for as who i am is was has have")
+  )
   links >= 2 or (clause.text.ends_with(".") and (links == 1 or clause.text.contains(" nurse")))
 }
 

@@ -17,8 +17,8 @@ pub fn weigh(entry: Entry, parent: read Entry?) -> Weight {
     else inherited(parent)
     else Weight { load: hours.full_time, words: [] }
 
-  // A remark such as "went part-time in 2019" may be about only some of the job. The hours of a duty,
-  // as in "relief charge PRN", may not be the job's at all.
+  // A remark such as "went part-time in 2019" may be about only some of the job. The hours of a
+  // duty, as in "relief charge PRN", may not be the job's at all.
   weight.allow(schedule.filter(note => not is_label(note)))
   for duty in duties { weight.allow([duty]) }
   weight

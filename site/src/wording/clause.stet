@@ -186,7 +186,10 @@ const job_openers = """
 // Below a job's heading, more is a duty than `is_duty` knows: "Responded to ER codes", "Preceptor
 // for ER nurses" or "ER committee".
 pub fn Clause.describes_a_duty(self) -> Bool {
-  if @is_duty() or (@says("committee council liaison champion") and not @has_rn_title()) { return true }
+  if @is_duty() or (@says("committee council liaison champion") and not @has_rn_title()) {
+    return true
+  }
+
   is_relief = @says("charge") and @hours.any(it => it.value.is_doubtful)
   if is_relief and not @has_unit() and not @has(:facility) { return true }
 
@@ -199,7 +202,9 @@ pub fn Clause.describes_a_duty(self) -> Bool {
   is_verb = opener.ends_with("ed") and not is_among(opener, job_openers)
   (is_verb or lead.any(it => it.text is "with" | "alongside" | "for"))
     and not lead.any(it => it.text == "as")
-    and all.any(it => is_lowercase(@title[it.start..it.end]) and not is_among(it.text, "days nights"))
+    and all.any(
+      it => is_lowercase(@title[it.start..it.end]) and not is_among(it.text, "days nights")
+    )
 }
 
 fn is_name(word: Str) -> Bool { not is_lowercase(word) and word != word.upper_ascii() }
@@ -226,7 +231,10 @@ pub fn Clause.is_only_about_hours(self) -> Bool {
 
 // Whether it's the rest of the sentence on the line above.
 pub fn Clause.continues(self, above: Clause) -> Bool {
-  @line == above.last_line + 1 and not @is_bullet and is_lowercase(@text) and not above.text.ends_with(".")
+  @line == above.last_line + 1
+    and not @is_bullet
+    and is_lowercase(@text)
+    and not above.text.ends_with(".")
 }
 
 // Whether it's a sentence, and not a heading such as "ICU Nurse, Mercy Hospital".

@@ -71,7 +71,9 @@ pub fn text_at(tokens: [Token], at: Int) -> Str {
 }
 
 // Whether the token is one of `choices`, which has spaces between them.
-pub fn is_at(tokens: [Token], at: Int, choices: Str) -> Bool { is_among(text_at(tokens, at), choices) }
+pub fn is_at(tokens: [Token], at: Int, choices: Str) -> Bool {
+  is_among(text_at(tokens, at), choices)
+}
 
 pub fn is_among(text: Str, choices: Str) -> Bool {
   for choice in choices.words() {
