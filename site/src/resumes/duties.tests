@@ -42,6 +42,8 @@ const plain_duties: [Str] = [
   "Worked with a respiratory therapist",
   "PCA and epidural management",
   "PCA super user",
+  "Made student assignments",
+  "Teaches student nurses",
   "On call for hospital codes",
   "Floats to other hospital units as needed",
 ]
@@ -99,4 +101,9 @@ test "PT beside overtime is still part-time, and a heading's hours are never in 
   expect_outcome("ICU RN, Jan 2020 - Dec 2021\nMercy Hospital, on call", "Not met, 1.2–14.4 months")
   expect_outcome("ICU RN, Jan 2020 - Dec 2021\nKaiser (on call)", "Not met, 1.2–14.4 months")
   expect_outcome("Per diem ICU nurse\nKaiser\nJan 2020 - Dec 2021", "Not met, 1.2–14.4 months")
+}
+
+test "two duties in a row don't make a placement" {
+  duties = "  Responded to ER codes\n  On call for hospital codes, Jan 2020 - Dec 2021"
+  expect_outcome("Travel ICU RN, Aya, Jan 2020 - Dec 2021\n{duties}", "Met, 24 months")
 }

@@ -53,7 +53,7 @@ fn lead_size(above: [Clause], dated: Clause) -> Int {
   var group: List<Clause> = [dated], size = 0
   for clause in reverse above {
     if not fits(group, clause) or heads_placements(clause, group) { break }
-    if is_remark(clause) and group.any(it => it.has_role()) { break }
+    if is_remark(clause) and group.any(it => it.has_role() or is_remark(it)) { break }
     group.push(clause)
     if names_a_job(clause) or (size == 0 and dated.title.is_empty()) { size = group.size - 1 }
   }

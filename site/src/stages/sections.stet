@@ -111,7 +111,9 @@ fn is_free_title(clauses: [Clause], at: Int, current: Section) -> Bool {
   clause.says(work_words)
     and (stands_apart(clauses, at)
       or clause.text.words().list().all(word => word.size < 4 or word[0] is not 'a'..='z')
-      or (clause.words.size <= 3 and is_among(clause.words.last() else "", work_words)))
+      or (not current.is_work
+        and clause.words.size <= 3
+        and is_among(clause.words.last() else "", work_words)))
 }
 
 // A line such as "Career Highlights" ends the section above, though it may not begin work.

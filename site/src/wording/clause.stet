@@ -183,6 +183,12 @@ const job_openers = """
   traveled registered certified licensed advanced experienced
   """
 
+const other_verbs = """
+  made taught gave ran oversaw held built teach teaches supervise supervises assist assists respond
+  responds orient orients cover covers precept precepts collaborate collaborates coordinate
+  coordinates delegate delegates floats
+  """
+
 // Below a job's heading, more is a duty than `is_duty` knows: "Responded to ER codes", "Preceptor
 // for ER nurses" or "ER committee".
 pub fn Clause.describes_a_duty(self) -> Bool {
@@ -199,7 +205,8 @@ pub fn Clause.describes_a_duty(self) -> Bool {
   all = tokens.of(@title)
   lead = all[..tokens.find_all(all, at => terms.read(all, at)).first()?.first else all.size]
   opener = lead.first()?.text else return false
-  is_verb = opener.ends_with("ed") and not is_among(opener, job_openers)
+  is_verb =
+    is_among(opener, other_verbs) or (opener.ends_with("ed") and not is_among(opener, job_openers))
   (is_verb or lead.any(it => it.text is "with" | "alongside" | "for"))
     and not lead.any(it => it.text == "as")
     and all.any(
