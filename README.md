@@ -32,6 +32,7 @@ It's also proved that an answer keeps just the readings that agree with it.
 
 These are only tested too:
 
+- That an RN's job isn't lost under a heading, that a title which isn't an RN's never helps to meet a posting, and that a duty never lowers the most. The tests in site/src/resumes draw these from lists of wordings and layouts, so other wordings may be misread.
 - That the least and the most are no wider than they need to be. Small histories with no placements are compared with a model that tries every reading.
 - That the questions go on until the requirement is settled.
 - Which months a look back covers, the rounding of figures, and all that the page draws and saves.
@@ -53,6 +54,7 @@ These are only tested too:
 
 - A hospital is known by a word such as hospital, medical center, clinic, regional or memorial. So "Banner" alone doesn't make an unknown name an agency, and an agency with such a word in its name is taken for a hospital. A health system that lists its own hospitals is taken for an agency.
 - The hospital's dates have to touch the position's, and its line can't be a duty or an award.
+- An agency that's nested under another has no sure months of its own, but it's then a placement beside its own placements. If both are part-time, the most can be too high.
 
 **Hours and duties.** Below a job's heading, "as needed", "on call" and "intermittent" give hours only on a line that speaks of nothing but the job's hours, its shift or when they changed. On any other line below it, the remaining words and figures for hours may lower the least, but never the most, and "PT" in a list with OT or INR isn't hours. In the heading, they all give hours.
 
@@ -80,6 +82,7 @@ These are only tested too:
 |-|-|
 | wording/ | Reads dates, lengths, hours and phrases from a line |
 | stages/ | Finds, nests, maps and weights the positions |
+| resumes/ | Tests that go from a pasted résumé to its verdict |
 | rules/ | Counts the months. earning.stet defines what a reading earns, and the rest is proved against it |
 | report/ | Works out the timeline, the questions and the summary |
 | views/, app.stet, desk.stet, postings.stet | The page and its state |
