@@ -2,22 +2,23 @@
 import ../report/figures
 import ../report/verdict
 import ../rules/requirement { Judgment, Requirement }
+import ../rules/specialty { Specialty }
 import ../stages/conversion { Conversion }
 
 const this_month = 12 * 2027
 
 pub fn converted(text: Str) -> Conversion { conversion.convert(text, this_month) }
 
-// The posting is 24 months of ICU, at any time.
-pub fn judged(text: Str) -> Judgment {
+// The posting is 24 months, at any time.
+pub fn judged(text: Str, specialties: [Specialty] = [:icu]) -> Judgment {
   found = converted(text)
-  posting = Requirement { months: 24, specialties: [:icu] }
+  posting = Requirement { months: 24, specialties }
   verdict.judge(posting, found.history, found.undated, this_month)
 }
 
 // Gives "Not settled, 6–24 months".
-pub fn outcome(text: Str) -> Text {
-  judgment = judged(text)
+pub fn outcome(text: Str, specialties: [Specialty] = [:icu]) -> Text {
+  judgment = judged(text, specialties)
   "{verdict.title(judgment.verdict)}, {figures.months(judgment.credit)}"
 }
 
@@ -28,3 +29,12 @@ pub fn expect_outcome(text: Str, expected: Str) {
 
 // Lets a generated number choose from a list.
 pub fn pick(choices: [Str], number: u8) -> Str { choices[Int(number) % choices.size] }
+
+// This alone is 12 months, so any other line that's counted shows in the figure.
+pub const year = "EXPERIENCE\nICU RN, Mercy Hospital, Jan 2020 - Dec 2020"
+
+// Here the posting is 24 months in any specialty. `listed` has the lines under "Not counted".
+pub fn expect_nursing(text: Str, expected: Str, listed: [Int]) {
+  found = (outcome(text, specialties: []), converted(text).skipped.map(it => Int(it.line)))
+  expect (text, found) == (text, ("{expected}", listed.list()))
+}
