@@ -4,6 +4,7 @@ import ../report/verdict
 import ../rules/requirement { Judgment, Requirement }
 import ../rules/specialty { Specialty }
 import ../stages/conversion { Conversion }
+import ../stages/finding { Reason }
 
 const this_month = 12 * 2027
 
@@ -37,4 +38,20 @@ pub const year = "EXPERIENCE\nICU RN, Mercy Hospital, Jan 2020 - Dec 2020"
 pub fn expect_nursing(text: Str, expected: Str, listed: [Int]) {
   found = (outcome(text, specialties: []), converted(text).skipped.map(it => Int(it.line)))
   expect (text, found) == (text, ("{expected}", listed.list()))
+}
+
+// Putting `added` between `above` and `below` leaves every job as it was, and so every figure and
+// verdict of every posting. Each of its dated lines is listed, with one of `reasons`.
+pub fn expect_set_aside(above: Str, added: Str, below: Str, reasons: [Reason]) {
+  text = "{above}{added}\n{below}"
+  (before, after) = (converted("{above}{below}"), converted(text))
+  expect (text, after.history.jobs) == (text, before.history.jobs)
+  expect (text, after.history.employers) == (text, before.history.employers)
+  expect (text, after.undated.size) == (text, before.undated.size)
+
+  for index, line in added.lines() {
+    number = above.count("\n") + 1 + index
+    is_listed = after.skipped.any(it => it.line == number and reasons.has(it.reason))
+    expect (text, is_listed or not line.contains("20")) == (text, true)
+  }
 }
