@@ -32,18 +32,24 @@ It's also proved that an answer keeps just the readings that agree with it.
 
 These are only tested too:
 
-- That an RN's job isn't lost under a heading, that a title which isn't an RN's never helps to meet a posting, and that a duty never lowers the most. The tests in site/src/resumes draw these from lists of wordings and layouts, so other wordings may be misread.
+- That an RN's job that names a unit, a hospital or an agency isn't lost under a heading, that a title which isn't an RN's never helps to meet a posting, and that a duty never lowers the most. The tests in site/src/resumes draw these from lists of wordings and layouts, so other wordings may be misread.
 - That the least and the most are no wider than they need to be. Small histories with no placements are compared with a model that tries every reading.
 - That the questions go on until the requirement is settled.
 - Which months a look back covers, the rounding of figures, and all that the page draws and saves.
 
 ## How it reads, and where that stops
 
-**Sections.** A heading with the word experience, work, employment, history, background, assignments or positions begins work, unless it's about volunteering, school or rotations. In any section but volunteering or rotations, work also begins again at a position that has an RN's title, an employer, a start and an end (or "present"). A summary's sentences, degrees and licenses stay set aside.
+**Sections.** A heading with the word experience, work, employment, history, background, assignments or positions begins work, unless it's about volunteering, school or rotations. In any section but volunteering or rotations, work also begins again at a position that has an RN's title, an employer, a start and an end (or "present"). A summary's sentences stay set aside.
 
 - A heading that begins work is a line of up to six words, with no dates or bullet. Under any other, a job that lacks one of those four parts doesn't begin work again, so it's listed as not counted.
-- Any name beside the title is taken for the employer, except a state's or a board's. Under education or licenses, an RN at a university with no unit or hospital is taken for a degree.
+- Any name beside the title is taken for the employer, except a state's or a board's.
 - Volunteering and rotations last until the next heading. One that the page doesn't know has to follow a blank line or be in capitals, and be in capitals if theirs is. A charity's name that's laid out like that ends the section too.
+
+**Licenses and degrees.** Under a heading on licenses, certifications or education, a position that names no unit, no hospital and no agency is set aside, with the lines under it, even after a job has turned up there. A heading that also begins work, such as "Licenses and Work History", doesn't have this rule. "Education and Experience" does, since a heading about school never begins work.
+
+- So "RN, Kaiser" is set aside there too, even with "24-bed ICU" in a bullet, and a degree or a license that names a unit or a hospital can still count. A course on the next line, such as "Pediatric Advanced Life Support", gives no unit, but it's known only by words such as support, course or program.
+- A job there keeps its notes, its leaves and what's indented under its agency or its hospital. A placement that isn't indented has to name a unit or a hospital itself. Hospitals under a degree don't make it an agency.
+- The list lasts until the next heading. One that the page doesn't know has to follow a blank line, and a school's name of several words that's laid out like that can end the list early.
 
 **Titles.** Work as an aide, a tech, an LPN, a PCA or patient care associate, a therapist, a pharmacist, a registrar, a health unit coordinator or a student earns nothing, and nor does a student's preceptorship. An RN who precepts loses nothing. A position with a unit and no title that the page knows, its own or its agency's, counts as RN work, and "How it was read" marks it "RN assumed".
 

@@ -1,4 +1,5 @@
 // Licenses and degrees that are written like an RN's job.
+import ../stages/finding { Reason }
 import ./judging { expect_nursing, expect_set_aside, outcome, pick, year }
 
 test "a license or a degree isn't a job" {
@@ -72,6 +73,8 @@ const jobs: [Str] = [
   "Jan 2014 - Dec 2015\nRegistered Nurse\nCounty Hospital\n",
 ]
 
+const reasons: [Reason] = [:other_section, :credential, :no_workplace]
+
 test "no license or degree changes a figure, however it's written" (
   heading: u8,
   job: u8,
@@ -81,7 +84,7 @@ test "no license or degree changes a figure, however it's written" (
   added = ([first] + others).map(it => it.written(pick(layouts, first.layout))).join("\n")
   title = "{year}\n\n{pick(headings, heading)}\n"
   for above in ["{title}", "{title}{pick(jobs, job)}\n"] {
-    expect_set_aside(above, added, "", [:other_section, :credential])
+    expect_set_aside(above, added, "", reasons)
   }
 }
 
@@ -92,6 +95,63 @@ test "a job keeps its months with a license right above or below it" (
 ) {
   (title, added) = ("{year}\n\n{pick(headings, heading)}\n", license.written(layouts[0]))
   expect outcome("{title}{pick(jobs, job)}", specialties: []) == "Met, 36 months"
-  expect_set_aside(title, added, pick(jobs, job), [:other_section, :credential])
-  expect_set_aside("{title}{pick(jobs, job)}", added, "", [:other_section, :credential])
+  expect_set_aside(title, added, pick(jobs, job), reasons)
+  expect_set_aside("{title}{pick(jobs, job)}", added, "", reasons)
+}
+
+const kaiser = "RN, Kaiser, Jan 2018 - Dec 2019"
+
+test "a job that names only its employer is set aside under those headings, and no others" {
+  expect_nursing("{year}\n\nLICENSES\n{kaiser}", "Not met, 12 months", [5])
+  expect_nursing("{year}\nLicenses: {kaiser}", "Not met, 12 months", [3])
+  for heading in ["Licenses and Work History", "Awards", "Skills", "School Nurse Experience"] {
+    expect_nursing("{year}\n\n{heading}\n{kaiser}", "Met, 36 months", [])
+  }
+}
+
+test "the list ends at the next heading, and not at a name or a certificate" {
+  above = "{year}\n\nLicenses\nER RN, Bay Hospital, Jan - Jun 2010"
+  for heading in ["Related Experience", "Career Highlights", "Where I've Been"] {
+    expect outcome("{above}\n\n{heading}\n{kaiser}", specialties: []) == "Met, 42 months"
+  }
+
+  for line in ["CMSRN", "\nCPR", "\nGalen", "\nNew York", "\nBasic Life Support\n"] {
+    expect outcome("{above}\n{line}\n{kaiser}", specialties: []) == "Not met, 18 months"
+  }
+}
+
+test "a license doesn't begin work for the lines below it" {
+  below = "RN, Texas BON, 2019 - present\nBay Hospital, ER, Jan 2018 - Dec 2019"
+  expect_nursing("{year}\n\nLICENSES\n{below}", "Not met, 12 months", [5, 6])
+}
+
+test "a job among licenses keeps its hours, its leave and its placements" {
+  for job in [
+    "ICU RN, Kaiser, Jan 2018 - Dec 2019\n- Went part-time in 2019",
+    "ICU RN, Kaiser, Jan 2018 - Dec 2019\n- Per diem while in school, 2019",
+    "ICU RN, Kaiser, Jan 2018 - Dec 2019\nMaternity leave, Mar - Jun 2019",
+    "Travel RN, Aya, Jan 2018 - Dec 2019\n- Banner, Jan - Mar 2018",
+    "RN, Lumen, Jan 2018 - Dec 2019\n- Mercy Hospital, Jan - Mar 2018",
+  ] {
+    expect (job, outcome("Certifications:\n- ACLS\n{job}", specialties: []))
+      == (job, outcome(job, specialties: []))
+  }
+}
+
+test "a degree's clinicals don't make it an agency" {
+  degree = "Registered Nurse, Chamberlain, 2016 - 2019\n- Mercy Hospital ICU, Jan - May 2019"
+  expect_nursing("{year}\n\nEDUCATION\n{degree}", "Not met, 12 months", [5, 6])
+  expect_nursing("{year}\n\nEducation and Training\n{degree}", "Not met, 12 months", [5, 6])
+}
+
+test "a license on several lines is set aside whole" {
+  above = "{year}\n\nLicensure\n{jobs[0]}\n"
+  for added in [
+    "unrestricted\nRN, valid 06/2019 - 06/2027",
+    "Galen, Louisville\nProfessional Nurse, 2016 - 2019",
+    "Professional Nurse\n#884213, NLC\n2019 - present",
+    "evening cohort, part-time\nRN, 2016 - 2019",
+  ] {
+    expect_set_aside(above, added, "", reasons)
+  }
 }

@@ -1,4 +1,5 @@
 // Tells a degree, a license or an award from a job.
+import ../wording/clause { Clause }
 import ./entry { Entry }
 
 pub fn is_credential(entry: Entry) -> Bool {
@@ -44,6 +45,25 @@ pub fn may_be_credential(entry: Entry, is_expected: Bool) -> Bool {
     or (entry.has(:letters) and entry.says("practitioner"))
     or (not entry.has_unit() and (entry.has(:letters) or entry.says("department")))
 }
+
+// Under licenses, certifications or education, a job has to name a unit, a hospital or an agency.
+pub fn names_no_workplace(heading: [Clause]) -> Bool {
+  heading[0].listed_under is not none and heading.all(line => {
+    is_named = line.has_unit() or line.has(:facility) or line.has(:childrens) or line.has_agency()
+    not is_named or is_course(line)
+  })
+}
+
+// "Pediatric Advanced Life Support" doesn't give a unit to the license beside it.
+pub fn is_course(line: Clause) -> Bool {
+  not (line.is_dated() or line.has_role())
+    and (line.says(course_words) or (line.has(:letters) and not line.says("university college")))
+}
+
+const course_words = """
+  support resuscitation course courses coursework curriculum program training certified provider
+  concentration focus capstone clinicals
+  """
 
 // These follow an RN's title on a license or a certificate, where a job would have its employer.
 pub const issuer_words = """

@@ -12,6 +12,7 @@ pub data Entry {
   notes: List<Clause> = [],
   dates: Quote<Period>? = none,
   lists_hospitals: Bool = false,  // That makes it an agency, whatever its name.
+  skipped_to: Size = 0,           // Lines that were set aside right below it leave no gap.
 } where heading.size > 0
 
 // The entry for a heading's first period.
@@ -21,7 +22,9 @@ pub fn Entry.new(heading: [Clause]) -> Entry {
 
 pub fn Entry.line(self) -> Size { @heading[0].line }
 
-pub fn Entry.last_line(self) -> Size { (@notes.last() else @heading[@heading.size - 1]).last_line }
+pub fn Entry.last_line(self) -> Size {
+  max(@skipped_to, (@notes.last() else @heading[@heading.size - 1]).last_line)
+}
 
 pub fn Entry.depth(self) -> Size { @heading[0].depth }
 

@@ -4,23 +4,55 @@ import ../wording/hours
 import ./credentials { is_credential }
 import ./entry { Entry }
 import ./headings
+import ./lookalikes { Lookalike, Setting }
 import ./sections
 
-pub type Reason = other_section | credential | repeated | dated_note | no_job
+pub type Reason =
+  | other_section
+  | credential
+  | no_workplace
+  | under_skipped
+  | repeated
+  | dated_note
+  | no_job
 
 pub data Skipped { line: Size, text: Text, reason: Reason }
 
 pub data Findings { entries: List<Entry> = [], skipped: List<Skipped> = [] }
 
-pub fn find(clauses: [Clause]) -> Findings {
+pub fn find(take clauses: List<Clause>) -> Findings {
   var found = Findings {}
   (work, others) = sections.split(clauses)
   found.skip(others, :other_section)
 
   groups = headings.gather(work)
-  for index, heading in groups { found.add(heading, groups[index + 1..]) }
+  block_starts = lookalikes.block_starts(work)
+  var latest: Lookalike? = none
+  for index, heading in groups {
+    (entry, below) = (Entry(heading), groups[index + 1..])
+    block_start = block_starts.last_where(line => line <= entry.line()) else 0
+    setting = Setting { jobs: found.entries, below, block_start }
+
+    if latest is some(above) and above.takes_along(entry, setting) {
+      found.pass_over(entry, :under_skipped)
+    } else if lookalikes.of(entry, setting) is some(lookalike) {
+      found.pass_over(entry, lookalike.reason)
+      latest = lookalike
+    } else {
+      found.add(heading, below)
+      latest = none
+    }
+  }
+
   found.skipped.sort_by(it => it.line)
   found
+}
+
+fn Findings.pass_over(edit self, entry: Entry, reason: Reason) {
+  @skip(entry.heading, reason)
+  for edit job in @entries {
+    if job.last_line() + 1 == entry.line() { job.skipped_to = entry.last_line() }
+  }
 }
 
 fn Findings.skip(edit self, clauses: [Clause], reason: Reason) {
@@ -54,7 +86,7 @@ fn Findings.add(edit self, heading: [Clause], below: [List<Clause>]) {
 }
 
 // Whether it names no hospital, and has one indented under it with dates that touch its own.
-fn lists_hospitals(entry: Entry, below: [List<Clause>]) -> Bool {
+pub fn lists_hospitals(entry: Entry, below: [List<Clause>]) -> Bool {
   if entry.has_hospital() or entry.has(:leave) { return false }
   spans = entry.heading.flat_map(it => it.periods.map(period => period.value.months()))
   for heading in below {
@@ -81,7 +113,7 @@ fn is_dated_hospital(entry: Entry) -> Bool {
     and (entry.has(:placement) or not entry.heading[0].describes_a_duty())
 }
 
-fn is_position(entry: Entry, earlier: [Entry], below: [List<Clause>]) -> Bool {
+pub fn is_position(entry: Entry, earlier: [Entry], below: [List<Clause>]) -> Bool {
   if entry.has(:leave) and (entry.dates is not none or entry.length() is not none) { return true }
 
   first = entry.heading[0]

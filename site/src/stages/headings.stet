@@ -1,15 +1,16 @@
 // Gathers the lines that head one job. Its title, employer and dates may each have their own line,
 // in any order.
 import ../wording/clause { Clause }
+import ./credentials
 
 pub const max_lines = 4
 
-// Every clause ends up in one group, in order. One that heads nothing is a group by itself.
+// Every clause ends up in one group. One that heads nothing is a group by itself.
 pub fn gather(clauses: [Clause]) -> List<List<Clause>> {
   var groups = List<List<Clause>>(), from = 0
   for at in 1..=clauses.size {
     if at < clauses.size and continues(clauses[at - 1], clauses[at]) { continue }
-    groups.append(gather_run(clauses[from..at]))
+    groups.append(gather_run(clauses[from..at], clauses.get(at)))
     from = at
   }
 
@@ -24,9 +25,60 @@ fn continues(above: Clause, below: Clause) -> Bool {
     and not below.is_prose()
 }
 
+// The jobs are gathered as if the licenses among them weren't there.
+fn gather_run(run: [Clause], next: read Clause?) -> List<List<Clause>> {
+  // A last line with a job indented under it is that job's employer.
+  heads_a_list = next is some(line) and is_job_under(run[run.size - 1], line)
+  end = if heads_a_list { run.size - 1 } else { run.size }
+
+  var others = List<Clause>(), groups = List<List<Clause>>()
+  for at, clause in run {
+    if is_no_job(clause) and not has_more_lines(others, clause, run[min(at + 1, end)..end]) {
+      groups.push([clause])
+    } else {
+      others.push(clause)
+    }
+  }
+
+  groups.append(gather_jobs(others))
+  groups.sort_by(it => it[it.size - 1].line)
+  groups
+}
+
+fn is_job_under(above: Clause, line: Clause) -> Bool {
+  line.line == above.last_line + 1 and line.depth > above.depth and line.is_dated() and names_a_job(line) and not (line.describes_a_duty() or is_no_job(line))
+}
+
+// Whether a line has dates and a name, and would be set aside if it were a heading by itself.
+fn is_no_job(line: Clause) -> Bool {
+  line.is_dated() and credentials.names_no_workplace([line]) and not line.unknown_words().is_empty()
+}
+
+// Whether a heading goes on above or below its dated line. It does if the jobs around it would
+// leave over a title, a unit or an employer.
+fn has_more_lines(above: [Clause], dated: Clause, below: [Clause]) -> Bool {
+  if above.last()?.is_dated() == false
+      and gather_jobs(above).last() is some(group)
+      and is_left_for(dated, group) {
+    return true
+  }
+
+  if below.first()?.is_dated() != false { return false }
+
+  // What's between two such lines goes to the first, unless that has a license's own words.
+  gives_way = dated.says(credentials.issuer_words)
+  gather_jobs(below.filter(it => gives_way or not is_no_job(it))).any(it => is_left_for(dated, it))
+}
+
+fn is_left_for(dated: Clause, group: [Clause]) -> Bool {
+  is_spare = not group.any(it => it.is_dated())
+  has_two_units = group.count(it => it.has_unit() and not (it.has_role() or it.is_dated())) > 1
+  has_two_units or (is_spare and group.any(it => names_a_job(it) and fits([dated], it)))
+}
+
 // Jobs in a run of lines are laid out alike, so the first shows how many lines precede the dates.
-fn gather_run(run: [Clause]) -> List<List<Clause>> {
-  leads_with_dates = run[0].is_dated() and run[0].title.is_empty()
+fn gather_jobs(run: [Clause]) -> List<List<Clause>> {
+  leads_with_dates = run.first() is some(first) and first.is_dated() and first.title.is_empty()
   var groups = List<List<Clause>>(), from = 0, usual_lead: Int? = none
   for at, clause in run {
     if not clause.is_dated() { continue }

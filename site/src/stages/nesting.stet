@@ -139,7 +139,7 @@ fn shared_months(outer: Period, inner: Period) -> Int {
   outer.months().overlap(inner.months())?.count() else 0
 }
 
-fn holds(outer: Period, inner: Period) -> Bool {
+pub fn holds(outer: Period, inner: Period) -> Bool {
   inner.start.high >= outer.start.low
     and inner.end.low <= outer.end.high
     and shared_months(outer, inner) > 0

@@ -1,9 +1,10 @@
 // Tells the lines about work from a résumé's other sections.
-import ../wording/clause { Clause }
+import ../wording/clause { Clause, Listing, is_lowercase }
 import ../wording/tokens { is_among }
 import ./credentials
 import ./entry { Entry }
 import ./headings
+import ./lookalikes
 
 // Volunteering and rotations are `unpaid`.
 type Topic = work | summary | credentials | unpaid | other
@@ -32,17 +33,33 @@ const title_filler = """
   activities service
   """
 
+const education_words = "education educational academic"
+
+const license_words = """
+  license licenses licence licences licensure licensing certification certifications certificate
+  certificates credentials
+  """
+
+// With these, a line on licenses or education is still just a title.
+const listing_filler = """
+  {education_words} {license_words} {title_filler} state active current held board registration
+  registrations training continuing qualifications skills awards honors memberships affiliations
+  """
+
 const max_title_words = 6
 
 // Gives the lines that are about work, and those that aren't. A section's title is in neither.
-pub fn split(clauses: [Clause]) -> (List<Clause>, List<Clause>) {
+pub fn split(take clauses: List<Clause>) -> (List<Clause>, List<Clause>) {
+  mark_listings(edit clauses)
   var work = List<Clause>(), others = List<Clause>()
-  var section = Section { topic: :work, is_work: true }
+  var section = Section { topic: :work, is_work: true }, credential: Clause? = none
   for at, clause in clauses {
     if opened_by(clauses, at, section) is some(next) {
       is_only_title = not next.is_work or not is_part_of_a_job(clauses, at, section)
       section = next
       if is_only_title { continue }
+    } else if section.is_work and is_listing_title(clauses, at) {
+      continue
     } else if not section.is_work and is_unknown_title(clauses, at, section) {
       section = Section { topic: :other, is_work: false, title: clause }
     }
@@ -51,14 +68,89 @@ pub fn split(clauses: [Clause]) -> (List<Clause>, List<Clause>) {
       section.is_work = begins_a_job(clauses[at..], section.topic)
     }
 
-    if section.is_work and not stays_aside(clauses[at..], section.topic) {
-      work.push(clause)
-    } else {
+    if not section.is_work or is_note_on(clause, credential) {
       others.push(clause)
+    } else if stays_aside(clauses[at..], section.topic) {
+      others.push(clause)
+      credential = if clause.listed_under is none { none } else { clause }
+    } else {
+      work.push(clause)
+      credential = none
     }
   }
 
   (work, others)
+}
+
+// A degree's "Part-time" isn't about the job above the degree.
+fn is_note_on(clause: Clause, credential: read Clause?) -> Bool {
+  credential is some(above)
+    and clause.listed_under is not none
+    and clause.depth > above.depth
+    and not (clause.is_dated() or clause.has_role() or clause.has(:facility))
+}
+
+// Marks the lines under each heading on licenses, certifications or education. A job that turns up
+// there doesn't end the list.
+fn mark_listings(edit clauses: List<Clause>) {
+  var section = Section { topic: :work, is_work: true }, listing: Listing? = none
+  for at in 0..clauses.size {
+    opened = opened_by(clauses, at, section) else opened_by_name(clauses, at, section, listing)
+    if opened is some(next) {
+      listing = if next.is_work { none } else { listing_of(clauses[at]) }
+      section = next
+    }
+
+    is_labeled = clauses[at].is_labeled("education {license_words}")
+    clauses[at].listed_under = if is_labeled {
+      listing else listing_of(clauses[at])
+    } else {
+      listing
+    }
+  }
+}
+
+fn listing_of(title: Clause) -> Listing? {
+  if title.says(education_words) { return :education }
+  if title.says(license_words) { :licenses } else { none }
+}
+
+// The section that a title such as "State Licenses" or "Career Highlights" opens.
+fn opened_by_name(clauses: [Clause], at: Int, current: Section, listing: Listing?) -> Section? {
+  is_title = is_listing_title(clauses, at)
+    or (not current.is_work
+      and is_unknown_title(clauses, at, current)
+      and (listing is none or not could_be_listed(clauses, at)))
+  if is_title {
+    Section { topic: :other, is_work: false, title: clauses[at] }
+  } else {
+    none
+  }
+}
+
+fn is_listing_title(clauses: [Clause], at: Int) -> Bool {
+  title = clauses[at]
+  listing_of(title) is not none
+    and not (title.is_bullet or title.is_dated())
+    and title.words.all(word => is_among(word, listing_filler))
+    and (stands_apart(clauses, at) or title.text.ends_with(":") or title.words.size == 1)
+}
+
+// "CPR", a state or the name of a school is laid out like a title, but is part of the list.
+fn could_be_listed(clauses: [Clause], at: Int) -> Bool {
+  line = clauses[at]
+  if line.says("career roles jobs") { return false }
+  not follows_a_gap(clauses, at)
+    or (line.words.size == 1 and (line.text.size <= 6 or not is_in_capitals(line)))
+    or line.words.any(word => word != "nursing" and is_among(word, credentials.issuer_words))
+    or line.has_role()
+    or credentials.is_course(line)
+    or first_entry(clauses[at..])?.dates is not none
+    or (clauses.get(at + 1) is some(next) and next.is_dated() and not has_a_name(next))
+}
+
+fn has_a_name(line: Clause) -> Bool {
+  line.unknown_words().any(word => not (is_lowercase(word) or is_among(word.lower_ascii(), "registered professional")))
 }
 
 // The section that the line is the title of, if it says what that's about.
@@ -158,7 +250,7 @@ fn stands_apart(clauses: [Clause], at: Int) -> Bool {
   follows_a_gap(clauses, at) or is_in_capitals(clauses[at])
 }
 
-fn follows_a_gap(clauses: [Clause], at: Int) -> Bool {
+pub fn follows_a_gap(clauses: [Clause], at: Int) -> Bool {
   at == 0 or clauses[at].line > clauses[at - 1].last_line + 1
 }
 
@@ -181,6 +273,10 @@ fn is_part_of_a_job(clauses: [Clause], at: Int, current: Section) -> Bool {
 fn begins_a_job(clauses: [Clause], topic: Topic) -> Bool {
   entry = first_entry(clauses) else return false
   if not is_rn_job(entry, topic) { return false }
+  if credentials.names_no_workplace(entry.heading) {
+    below = headings.gather(near_start(clauses[entry.heading.size..]))
+    if not lookalikes.is_listed_agency(entry, below) { return false }
+  }
 
   // The last line of a list of skills would otherwise be taken for part of the job's heading.
   first = clauses[0]
@@ -225,8 +321,7 @@ fn is_sentence(clause: Clause) -> Bool {
 
 // The heading that the lines open with. An employer may have the line above it to itself.
 fn first_entry(clauses: [Clause]) -> Entry? {
-  near = clauses[..min(clauses.size, headings.max_lines + 1)]
-  groups = headings.gather(near[..near.find_where(is_usual_title) else near.size])
+  groups = headings.gather(near_start(clauses))
   first = Entry(try groups.first())
   second = Entry(groups.get(1) else return first)
   name = first.heading[0]
@@ -235,6 +330,12 @@ fn first_entry(clauses: [Clause]) -> Entry? {
     and second.line() == name.line + 1
     and not names_an_employer(second)
   if is_its_employer { Entry(first.heading + second.heading) } else { first }
+}
+
+// Enough of the lines to hold a heading, short of the next section.
+fn near_start(clauses: [Clause]) -> [Clause] {
+  near = clauses[..min(clauses.size, headings.max_lines + 1)]
+  near[..near.find_where(is_usual_title) else near.size]
 }
 
 const title_words = """

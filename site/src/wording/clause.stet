@@ -15,6 +15,9 @@ pub data Place { line: Size, start: Size, end: Size }
 // Something that was read, with the words that it was read from.
 pub data Quote<T> { value: T, text: Text, place: Place }
 
+// What a heading over a line says that it lists. Certifications go with licenses.
+pub type Listing = licenses | education
+
 pub data Clause {
   line: Size,
   last_line: Size,
@@ -27,6 +30,7 @@ pub data Clause {
   length: Quote<Range>?,
   hours: List<Quote<Hours>>,
   terms: List<Quote<Term>>,
+  listed_under: Listing? = none,  // This is set once the sections are known.
 }
 
 // Reads the tokens `part` of the line `text`.
@@ -159,10 +163,16 @@ pub fn Clause.has_lowercase_word(self) -> Bool {
   @unknown_words().any(word => is_lowercase(word) and not is_among(word, schedule_words))
 }
 
-fn is_lowercase(text: Str) -> Bool { text.get(0) is some('a'..='z') }
+pub fn is_lowercase(text: Str) -> Bool { text.get(0) is some('a'..='z') }
 
 // Whether any of `choices`, which has spaces between them, is one of the clause's words.
 pub fn Clause.says(self, choices: Str) -> Bool { choices.words().list().any(it => @words.has(it)) }
+
+// Whether its first word is one of `choices`, and is followed by a colon.
+pub fn Clause.is_labeled(self, choices: Str) -> Bool {
+  (label, rest) = @text.cut(':')
+  rest is not none and is_among(label.trim().lower_ascii(), choices)
+}
 
 const duty_verbs = """
   provided providing provide provides cared managed managing precepted floated administered
