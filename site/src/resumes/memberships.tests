@@ -1,5 +1,6 @@
 // Memberships, and seats on committees.
-import ./judging { expect_nursing, year }
+import ./judging { expect_nursing, expect_outcome, expect_set_aside, outcome, pick, year }
+import ../stages/finding { Reason }
 
 test "a membership or a seat on a council isn't a job, under any heading or none" {
   lines = """
@@ -16,4 +17,116 @@ test "an RN who works for an association, or sits on a committee, loses nothing"
   expect_nursing("{year}\n{visiting}", "Met, 24 months", [])
   untitled = "Mercy Hospital, ICU, Jan 2020 - Dec 2021"
   expect_nursing("{untitled}\n- Member of the sepsis committee", "Met, 24 months", [])
+}
+
+const seats: [Str] = [
+  "Member, AACN",
+  "AACN membership",
+  "American Association of Critical-Care Nurses",
+  "Emergency Nurses Association",
+  "Treasurer, Oncology Nursing Society",
+  "Chair, ICU Practice Council, Mercy Hospital",
+  "ER throughput committee",
+  "Staffing Committee, County Hospital",
+  "Fellow and member, American College of Critical Care",
+]
+
+const periods: [Str] = ["2018 - present", "Jan 2019 - Dec 2021", "since 2015", "2016"]
+
+const one_line: [Str] = ["SEAT, DATES", "DATES: SEAT", "SEAT (DATES), 4 hours a month"]
+
+const several_lines: [Str] = [
+  "- SEAT, DATES",
+  "SEAT\nDATES",
+  "DATES\nSEAT",
+  "SEAT\nMember, DATES",
+  "SEAT, DATES\n- 2 hours a week",
+  "SEAT, DATES\n  - ICU chapter lead, 2019 - 2020",
+  "SEAT, DATES\nLed the meetings for 2 hours a week",
+]
+
+// Jobs with a title and without, in each layout of a heading.
+const jobs: [Str] = [
+  "ICU RN, Mercy Hospital, DATES\n",
+  "Mercy Hospital, ICU, DATES\n- Part-time\n",
+  "ER RN\nMercy Hospital, DATES\n",
+  "Mercy Hospital, DATES\nER RN\n",
+  "RN\nKaiser\nDATES\n",
+  "DATES\nTele RN\nMercy Hospital\n",
+  "Mercy Hospital\n  ICU RN, DATES\n",
+  "Travel ICU RN, Aya, DATES\n  - Bay Hospital, 13 weeks\n",
+]
+
+const headings: [Str] = ["", "PROFESSIONAL ORGANIZATIONS\n", "Leadership\n", "Memberships\n"]
+
+const reasons: [Reason] = [:other_section, :credential, :under_skipped]
+
+data Membership { seat: u8, period: u8 }
+
+fn written(memberships: [Membership], layout: Str) -> Text {
+  memberships
+    .map(
+      it => layout.replace("SEAT", pick(seats, it.seat)).replace("DATES", pick(periods, it.period))
+    )
+    .join("\n")
+}
+
+test "no list of memberships changes a figure, however it's written" (
+  job: u8,
+  heading: u8,
+  layout: u8,
+  first: Membership,
+  others: List<Membership>,
+) {
+  above = "{pick(jobs, job).replace("DATES", "Jan - Dec 2020")}\n{pick(headings, heading)}"
+  expect_set_aside(
+    above,
+    written([first] + others, pick(one_line + several_lines, layout)),
+    "",
+    reasons,
+  )
+}
+
+test "a membership takes nothing from the jobs right above and below it" (
+  job: u8,
+  layout: u8,
+  first: Membership,
+  others: List<Membership>,
+) {
+  added = written([first] + others, pick(one_line, layout))
+  later = pick(jobs, job).replace("DATES", "Jan - Dec 2020")
+  earlier = pick(jobs, job).replace("DATES", "Jan - Dec 2019")
+  expect_set_aside("", added, later + earlier, reasons)
+  expect_set_aside(later, added, earlier, reasons)
+  expect_set_aside(later + earlier, added, "", reasons)
+}
+
+test "a job at an association counts as one anywhere else, if it has an RN's title" (employer: u8) {
+  name =
+    pick(["Visiting Nurses Association", "Good Samaritan Society", "Council on Aging"], employer)
+  for layout in [
+    "ICU RN, NAME, DATES",
+    "ICU RN\nNAME, DATES",
+    "NAME, DATES\nICU RN",
+    "NAME\nICU RN\nDATES",
+    "NAME\n  ICU RN, DATES",
+    "ICU, NAME, DATES\n  Registered Nurse",
+  ] {
+    text = ["Jan - Dec 2020", "Jan - Dec 2019"].map(it => layout.replace("DATES", it)).join("\n")
+    expect_outcome(text.replace("NAME", name), outcome(text.replace("NAME", "Kaiser")))
+  }
+}
+
+const duties: [Str] = [
+  "Member of the sepsis committee", "Code team member", "Member, AACN",
+  "Served on the practice council", "Active in the state association",
+]
+
+test "such a word in a duty takes nothing from its job or the next" (duty: u8, margin: u8) {
+  line = "{pick(["- ", "  ", ""], margin)}{pick(duties, duty)}"
+  for layout in ["Mercy Hospital, ICU, DATES", "Mercy Hospital, ICU\nDATES", "DATES\nKaiser ICU"] {
+    jobs_with_duty =
+      ["2020", "2021"].map(it => "{layout.replace("DATES", "Jan - Dec {it}")}\n{line}")
+    expect_outcome(jobs_with_duty.join("\n"), "Met, 24 months")
+  }
 }
