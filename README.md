@@ -51,6 +51,12 @@ These are only tested too:
 - A job there keeps its notes, its leaves and what's indented under its agency or its hospital. A placement that isn't indented has to name a unit or a hospital itself. Hospitals under a degree don't make it an agency.
 - The list lasts until the next heading. One that the page doesn't know has to follow a blank line, and a school's name of several words that's laid out like that can end the list early.
 
+**Memberships.** Under any heading or none, a position is set aside, with the lines under it, if it has no RN's title and its own heading has the word member, membership, association, society, committee or council. "Nurses" isn't a title, and nor is the "Nurse" of "Nurse Practice Council" or "Association of Nurse Practitioners". An RN who works for an association loses nothing, and nor does a job with such a word in one of its duties.
+
+- Only those six words are known, and not their plurals. So "AACN, 2018 - present" counts toward the most, and a job with no title in Council Bluffs is set aside.
+- "Nurse" or "RN" anywhere else in the heading is a title, as in "Member, Visiting Nurse Association". So is one on the line beside it that no other job has a use for.
+- With no bullet, a line just below a job's heading is that job's duty. So "Mercy Hospital, 2019 - 2021" over "Chair, ICU Practice Council" counts toward the most.
+
 **Titles.** Work as an aide, a tech, an LPN, a PCA or patient care associate, a therapist, a pharmacist, a registrar, a health unit coordinator or a student earns nothing, and nor does a student's preceptorship. An RN who precepts loses nothing. A position with a unit and no title that the page knows, its own or its agency's, counts as RN work, and "How it was read" marks it "RN assumed".
 
 - A title that the page doesn't know, such as "Dietitian", is the same as none, so look at each position that has the mark.

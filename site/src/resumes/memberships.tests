@@ -28,6 +28,9 @@ const seats: [Str] = [
   "Chair, ICU Practice Council, Mercy Hospital",
   "ER throughput committee",
   "Staffing Committee, County Hospital",
+  "Co-chair, Nurse Practice Council",
+  "American Association of Nurse Practitioners",
+  "Texas Hospital Association",
   "Fellow and member, American College of Critical Care",
 ]
 
@@ -40,6 +43,8 @@ const several_lines: [Str] = [
   "SEAT\nDATES",
   "DATES\nSEAT",
   "SEAT\nMember, DATES",
+  "Bay Hospital\n  SEAT, DATES",
+  "SEAT\n  Critical Care Chapter, DATES",
   "SEAT, DATES\n- 2 hours a week",
   "SEAT, DATES\n  - ICU chapter lead, 2019 - 2020",
   "SEAT, DATES\nLed the meetings for 2 hours a week",
@@ -59,7 +64,7 @@ const jobs: [Str] = [
 
 const headings: [Str] = ["", "PROFESSIONAL ORGANIZATIONS\n", "Leadership\n", "Memberships\n"]
 
-const reasons: [Reason] = [:other_section, :credential, :under_skipped]
+const reasons: [Reason] = [:other_section, :membership, :under_skipped]
 
 data Membership { seat: u8, period: u8 }
 
@@ -110,7 +115,7 @@ test "a job at an association counts as one anywhere else, if it has an RN's tit
     "NAME, DATES\nICU RN",
     "NAME\nICU RN\nDATES",
     "NAME\n  ICU RN, DATES",
-    "ICU, NAME, DATES\n  Registered Nurse",
+    "ICU, NAME, DATES\n  Charge RN",
   ] {
     text = ["Jan - Dec 2020", "Jan - Dec 2019"].map(it => layout.replace("DATES", it)).join("\n")
     expect_outcome(text.replace("NAME", name), outcome(text.replace("NAME", "Kaiser")))
@@ -129,4 +134,28 @@ test "such a word in a duty takes nothing from its job or the next" (duty: u8, m
       ["2020", "2021"].map(it => "{layout.replace("DATES", "Jan - Dec {it}")}\n{line}")
     expect_outcome(jobs_with_duty.join("\n"), "Met, 24 months")
   }
+}
+
+test "a job's hours and its sentence are its own, whatever else they mention" {
+  went = "- Went part-time in June 2020 to chair the council"
+  expect_nursing("{year}\n{went}", "Not met, 3.6–12 months", [3])
+  seat = "- Emergency Nurses Association, 2018 - present"
+  expect_nursing("{year}\n{seat}\n- Part-time", "Not met, 3.6–9.6 months", [3])
+  expect_nursing("{year}\nMember, AACN (2016), 4 hours a month", "Not met, 12 months", [3])
+  notes = "She worked in the ICU from Jan 2020 to Dec 2021 and was a member of the code team."
+  expect_nursing(notes, "Met, 24 months", [])
+}
+
+test "a membership with no dates doesn't leave the verdict open" {
+  expect_nursing("{year}\n\nMember, ICU Council, Mercy Hospital", "Not met, 12 months", [4])
+}
+
+test "an agency's placement may be at a society, but a seat isn't a placement" {
+  agency = "Travel ICU RN, Aya, Jan 2020 - Dec 2021"
+  expect_nursing(
+    "{agency}\n- Good Samaritan Society, Jan - Mar 2020",
+    "Not settled, 3–24 months",
+    [],
+  )
+  expect_nursing("{agency}\n- Practice Council, Mercy Hospital, 2020", "Met, 24 months", [2])
 }

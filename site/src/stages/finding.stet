@@ -5,12 +5,14 @@ import ./credentials { is_credential }
 import ./entry { Entry }
 import ./headings
 import ./lookalikes { Lookalike, Setting }
+import ./memberships { is_membership }
 import ./sections
 
 pub type Reason =
   | other_section
   | credential
   | no_workplace
+  | membership
   | under_skipped
   | repeated
   | dated_note
@@ -107,7 +109,7 @@ pub fn lists_hospitals(entry: Entry, below: [List<Clause>]) -> Bool {
 fn is_dated_hospital(entry: Entry) -> Bool {
   entry.dates is not none
     and entry.has_hospital()
-    and not is_credential(entry)
+    and not (is_credential(entry) or is_membership(entry.heading))
     and not entry.says("wide employee")  // "Hospital-wide project" or "Employee of the month".
     and not is_hours_of_a_duty(entry.heading[0])
     and (entry.has(:placement) or not entry.heading[0].describes_a_duty())
@@ -159,8 +161,9 @@ fn is_undated_position(entry: Entry, below: [List<Clause>]) -> Bool {
     return names_work and (entry.says("worked") or entry.length() is not none)
   }
 
-  heads_a_list =
-    below.first()?.first() is some(next) and next.depth > entry.depth() and next.is_dated()
+  heads_a_list = below.first_where(it => not is_membership(it))?.first() is some(next)
+    and next.depth > entry.depth()
+    and next.is_dated()
   names_an_employer =
     entry.has_rn_title() and not first.unknown_words().is_empty() and not first.text.ends_with(":")
   is_company = not entry.agency_names().is_empty() or entry.says("agency staffing")

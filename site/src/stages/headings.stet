@@ -2,6 +2,7 @@
 // in any order.
 import ../wording/clause { Clause }
 import ./credentials
+import ./memberships
 
 pub const max_lines = 4
 
@@ -23,9 +24,10 @@ fn continues(above: Clause, below: Clause) -> Bool {
     and not below.is_bullet
     and not above.is_prose()
     and not below.is_prose()
+    and not memberships.heads_a_list(above)
 }
 
-// The jobs are gathered as if the licenses among them weren't there.
+// The jobs are gathered as if the licenses and memberships among them weren't there.
 fn gather_run(run: [Clause], next: read Clause?) -> List<List<Clause>> {
   // A last line with a job indented under it is that job's employer.
   heads_a_list = next is some(line) and is_job_under(run[run.size - 1], line)
@@ -33,8 +35,10 @@ fn gather_run(run: [Clause], next: read Clause?) -> List<List<Clause>> {
 
   var others = List<Clause>(), groups = List<List<Clause>>()
   for at, clause in run {
-    if is_no_job(clause) and not has_more_lines(others, clause, run[min(at + 1, end)..end]) {
-      groups.push([clause])
+    from = others.size - if is_under_its_name(others, clause) { 1 } else { 0 }
+    if is_no_job(clause) and not has_more_lines(others[..from], clause, run[min(at + 1, end)..end]) {
+      groups.push(others[from..] + [clause])
+      others.truncate(from)
     } else {
       others.push(clause)
     }
@@ -45,13 +49,18 @@ fn gather_run(run: [Clause], next: read Clause?) -> List<List<Clause>> {
   groups
 }
 
+// As "Member, 2019" is under "Emergency Nurses Association".
+fn is_under_its_name(above: [Clause], line: Clause) -> Bool {
+  above.last() is some(name) and not name.is_dated() and memberships.is_title(name) and memberships.is_membership([line])
+}
+
 fn is_job_under(above: Clause, line: Clause) -> Bool {
   line.line == above.last_line + 1 and line.depth > above.depth and line.is_dated() and names_a_job(line) and not (line.describes_a_duty() or is_no_job(line))
 }
 
 // Whether a line has dates and a name, and would be set aside if it were a heading by itself.
 fn is_no_job(line: Clause) -> Bool {
-  line.is_dated() and credentials.names_no_workplace([line]) and not line.unknown_words().is_empty()
+  line.is_dated() and (credentials.names_no_workplace([line]) or memberships.is_membership([line])) and not line.unknown_words().is_empty()
 }
 
 // Whether a heading goes on above or below its dated line. It does if the jobs around it would
@@ -65,8 +74,8 @@ fn has_more_lines(above: [Clause], dated: Clause, below: [Clause]) -> Bool {
 
   if below.first()?.is_dated() != false { return false }
 
-  // What's between two such lines goes to the first, unless that has a license's own words.
-  gives_way = dated.says(credentials.issuer_words)
+  // What's between two such lines goes to the first, unless that has words that no job would.
+  gives_way = dated.says(credentials.issuer_words) or dated.says(memberships.seat_words)
   gather_jobs(below.filter(it => gives_way or not is_no_job(it))).any(it => is_left_for(dated, it))
 }
 
@@ -106,8 +115,9 @@ fn lead_size(above: [Clause], dated: Clause) -> Int {
   for clause in reverse above {
     if not fits(group, clause) or heads_placements(clause, group) { break }
     if is_remark(clause) and group.any(it => it.has_role() or is_remark(it)) { break }
+    names_a_seat = memberships.is_title(clause) and not group.any(names_a_job)
     group.push(clause)
-    if names_a_job(clause) or (size == 0 and dated.title.is_empty()) { size = group.size - 1 }
+    if names_a_job(clause) or names_a_seat or (size == 0 and dated.title.is_empty()) { size = group.size - 1 }
   }
 
   size
@@ -134,12 +144,17 @@ fn heads_placements(clause: Clause, below: [Clause]) -> Bool {
 
 fn add_undated(edit groups: List<List<Clause>>, clauses: [Clause]) {
   for clause in clauses {
-    if edit groups.last() is some(group) and fits(group, clause) and not is_remark(clause) {
+    if edit groups.last() is some(group) and fits(group, clause) and (not is_remark(clause) or is_its_seat(group, clause)) {
       group.push(clause)
     } else {
       groups.push([clause])
     }
   }
+}
+
+// A seat on a committee reads like a duty, but may be all that some dates are about.
+fn is_its_seat(group: [Clause], clause: Clause) -> Bool {
+  group.all(it => it.title.is_empty()) and memberships.is_membership([clause])
 }
 
 // A duty that has lost its bullet isn't part of the heading beside it. Hours on a line of the

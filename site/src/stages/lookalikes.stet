@@ -3,6 +3,7 @@ import ../wording/clause { Clause }
 import ./credentials { is_credential }
 import ./entry { Entry }
 import ./finding { Reason }
+import ./memberships { seat_words }
 import ./nesting
 import ./sections
 
@@ -29,7 +30,7 @@ fn Setting.is_position(self, entry: Entry) -> Bool { finding.is_position(entry, 
 
 pub fn of(entry: Entry, setting: Setting) -> Lookalike? {
   reason = try reason_against(entry, setting)
-  if entry.has(:leave) or (is_a_note(entry, setting) and not setting.is_position(entry)) {
+  if entry.has(:leave) or (is_a_note(entry, reason, setting) and not setting.is_position(entry)) {
     return none
   }
 
@@ -37,12 +38,29 @@ pub fn of(entry: Entry, setting: Setting) -> Lookalike? {
 }
 
 fn reason_against(entry: Entry, setting: Setting) -> Reason? {
+  if is_membership(entry, setting) { return :membership }
   if not credentials.names_no_workplace(entry.heading) { return none }
   if is_credential(entry) { return :credential }
 
   // An agency's placement, or a title under its hospital's name, needn't name the employer again.
   has_employer = employer_of(entry, setting)?.heading[0].listed_under is not none
   if has_employer or is_listed_agency(entry, setting.below) { none } else { :no_workplace }
+}
+
+fn is_membership(entry: Entry, setting: Setting) -> Bool {
+  if not memberships.is_membership(entry.heading, is_after_a_job: setting.is_inside_a_job()) { return false }
+  if entry.says(seat_words) { return true }
+
+  // An association may issue a certificate, or be where an RN or her agency's placement was.
+  is_placement = employer_of(entry, setting)?.has_rn_title() == true and not entry.says("council")
+  not (is_credential(entry) or is_placement or has_title_below(entry, setting.below))
+}
+
+// Whether an RN's title is indented under it, with no employer of its own.
+fn has_title_below(entry: Entry, below: [List<Clause>]) -> Bool {
+  next = Entry(below.first() else return false)
+  is_short = next.dates is none and next.heading[0].unknown_words().size <= 1
+  next.depth() > entry.depth() and next.has_rn_title() and (is_short or not sections.names_an_employer(next))
 }
 
 // The agency or the hospital that it's indented under, within whose dates it falls.
@@ -65,14 +83,13 @@ pub fn is_listed_agency(entry: Entry, below: [List<Clause>]) -> Bool {
 }
 
 // Whether it's a duty or a change of hours, which belongs to its job, or else does no harm there.
-fn is_a_note(entry: Entry, setting: Setting) -> Bool {
+fn is_a_note(entry: Entry, reason: Reason, setting: Setting) -> Bool {
   (first, is_inside) = (entry.heading[0], setting.is_inside_a_job())
-  if first.is_duty() or (entry.has_hours() and (is_inside or first.is_only_about_hours())) {
-    return true
-  }
+  has_job_hours = entry.has_hours() and reason != :membership and (is_inside or first.is_only_about_hours())
+  if first.is_duty() or has_job_hours { return true }
 
-  entry.dates is none
-    and (is_inside or first.is_bullet or not (entry.has_hours() or is_credential(entry)))
+  is_harmless = reason == :no_workplace and not entry.has_hours()
+  entry.dates is none and (is_inside or first.is_bullet or is_harmless)
 }
 
 // Whether a later line is about it, and so mustn't become a note on the job above. Inside a job,
@@ -82,7 +99,8 @@ pub fn Lookalike.takes_along(self, entry: Entry, setting: Setting) -> Bool {
   is_position = setting.is_position(entry)
   is_after_a_gap = setting.block_start > @entry.line()
   if entry.depth() > @entry.depth() {
-    return not (is_position and (is_after_a_gap or entry.has_rn_title() or entry.has_agency()))
+    is_own_job = entry.has_rn_title() or entry.has_agency() or (entry.has_hospital() and @reason == :membership)
+    return not (is_position and (is_after_a_gap or is_own_job))
   }
 
   not (@is_inside_a_job or is_position or entry.dates is not none)

@@ -5,6 +5,7 @@ import ./credentials
 import ./entry { Entry }
 import ./headings
 import ./lookalikes
+import ./memberships
 
 // Volunteering and rotations are `unpaid`.
 type Topic = work | summary | credentials | unpaid | other
@@ -272,7 +273,7 @@ fn is_part_of_a_job(clauses: [Clause], at: Int, current: Section) -> Bool {
 // Whether the lines open with an RN's title, an employer, a start and an end.
 fn begins_a_job(clauses: [Clause], topic: Topic) -> Bool {
   entry = first_entry(clauses) else return false
-  if not is_rn_job(entry, topic) { return false }
+  if not is_rn_job(entry, topic) or memberships.is_membership(entry.heading) { return false }
   if credentials.names_no_workplace(entry.heading) {
     below = headings.gather(near_start(clauses[entry.heading.size..]))
     if not lookalikes.is_listed_agency(entry, below) { return false }
@@ -345,7 +346,7 @@ const title_words = """
   """
 
 // Any word that isn't part of a title or of a license is taken for an employer's name.
-fn names_an_employer(entry: Entry) -> Bool {
+pub fn names_an_employer(entry: Entry) -> Bool {
   if entry.has(:facility) or entry.has_agency() or entry.says("university college") { return true }
   words = entry.heading.flat_map(it => it.unknown_words()).map(it => it.lower_ascii())
   words.any(word => {
