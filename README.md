@@ -57,6 +57,12 @@ These are only tested too:
 - "Nurse" or "RN" anywhere else in the heading is a title, as in "Member, Visiting Nurse Association". So is one on the line beside it that no other job has a use for.
 - With no bullet, a line just below a job's heading is that job's duty. So "Mercy Hospital, 2019 - 2021" over "Chair, ICU Practice Council" counts toward the most.
 
+**Summaries.** Where a history has a heading that begins work, the sentences above the first such heading are a summary's, and are set aside. So is a line that opens with "Summary:", "Profile:" or "Objective:", wherever it is, with any lines that it wraps onto. A position above the first heading that isn't written as a sentence still counts, with its notes. So do a recruiter's notes in sentences, where there's no such heading.
+
+- A sentence has two linking words, such as at, since or with, or one and a period, or a word such as seeking or she. A line with an employer, and dates that a comma sets off, is a heading instead. So a bare "ICU nurse since 2015" still counts, and "ER RN at County from 2019 to 2021" doesn't.
+- Only those three labels are known, and not "Professional Summary:" in front of a sentence.
+- A short remark among notes, such as "Strong ICU background", is a heading that begins work if any dates follow it.
+
 **Titles.** Work as an aide, a tech, an LPN, a PCA or patient care associate, a therapist, a pharmacist, a registrar, a health unit coordinator or a student earns nothing, and nor does a student's preceptorship. An RN who precepts loses nothing. A position with a unit and no title that the page knows, its own or its agency's, counts as RN work, and "How it was read" marks it "RN assumed".
 
 - A title that the page doesn't know, such as "Dietitian", is the same as none, so look at each position that has the mark.

@@ -25,6 +25,9 @@ const sentences: [Str] = [
   "Worked in the ICU from 2012 to 2015. Then the ER from 2015 to 2019.",
   "Compassionate ICU nurse since 2015\nwho thrives under pressure.",
   "Dedicated nurse with a calm manner and a long record in\nICU, 2015 - present.",
+  "She worked ICU 2015-2019.",
+  "Experienced ICU RN since 2015!",
+  "Hardworking ICU nurse, 2015 - present.",
   "- Travel nurse with Aya since 2018.",
 ]
 
@@ -45,7 +48,7 @@ const work_headings: [Str] = [
   "\nLicenses and Work History",
 ]
 
-const reasons: [Reason] = [:other_section]
+const reasons: [Reason] = [:other_section, :summary]
 
 test "no sentence above the first heading on work changes a figure" (
   top: u8,
@@ -74,7 +77,8 @@ test "no line that's labeled as a summary changes a figure, wherever it is" (
   words: u8,
   place: u8,
 ) {
-  added = pick(["Summary: ", "PROFILE: ", "- Objective: "], label) + pick(sentences + [job], words)
+  added = pick(["Summary: ", "PROFILE: ", "- Objective: "], label)
+    + pick(sentences + [job, "a job to grow in"], words)
   lines = history.lines().map(it => "{it}\n")
   at = Int(place) % (lines.size + 1)
   expect_set_aside(lines[..at].join(""), added, lines[at..].join(""), reasons)
@@ -83,7 +87,10 @@ test "no line that's labeled as a summary changes a figure, wherever it is" (
 test "a position above the first heading counts as it would with no heading" {
   for position in [
     "ER nurse, County Hospital, Jan 2021 - Dec 2021.",
-    "ER RN at County Hospital, Jan 2021 - Dec 2021",
+    "ER nurse, Kaiser, Jan 2021 - Dec 2021.",
+    "ER RN at County Hospital, Jan 2021 - Dec 2021.",
+    "ER RN, Center for Women at County Hospital, Gary, IN, from Jan 2021 to Dec 2021",
+    "ER RN at County Hospital, Jan 2021 - Dec 2021\nprovided care for adults.",
     "ER RN at County Hospital in Portland\nJan 2021 - Dec 2021",
     "ER RN\nCounty Hospital\nFrom Jan 2021 to Dec 2021.",
     "ER RN, County Hospital, Jan 2021 - Dec 2021\n- Worked per diem for most of the year.",
@@ -93,4 +100,11 @@ test "a position above the first heading counts as it would with no heading" {
     expect (position, outcome("{position}\n\n{year}", specialties: []))
       == (position, outcome("{position}\n\n{job}", specialties: []))
   }
+}
+
+test "notes count unless a heading on work is below them" {
+  notes = "She worked in the ER at County from Jan 2021 to Dec 2021."
+  expect_nursing("{year}\n{notes}", "Met, 24 months", [])
+  expect_nursing("{notes}\n\n{job}\n\nWants night work", "Met, 24 months", [])
+  expect_nursing("{notes}\n\n{job}\n\nEDUCATION\nBSN, 2016", "Met, 24 months", [6])
 }

@@ -6,13 +6,14 @@ import ./entry { Entry }
 import ./headings
 import ./lookalikes { Lookalike, Setting }
 import ./memberships { is_membership }
-import ./sections
+import ./sections { Split }
 
 pub type Reason =
   | other_section
   | credential
   | no_workplace
   | membership
+  | summary
   | under_skipped
   | repeated
   | dated_note
@@ -24,7 +25,8 @@ pub data Findings { entries: List<Entry> = [], skipped: List<Skipped> = [] }
 
 pub fn find(take clauses: List<Clause>) -> Findings {
   var found = Findings {}
-  (work, others) = sections.split(clauses)
+  Split { work, summary, others } = sections.split(clauses)
+  found.skip(summary, :summary)
   found.skip(others, :other_section)
 
   groups = headings.gather(work)

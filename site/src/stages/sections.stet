@@ -6,6 +6,7 @@ import ./entry { Entry }
 import ./headings
 import ./lookalikes
 import ./memberships
+import ./summaries
 
 // Volunteering and rotations are `unpaid`.
 type Topic = work | summary | credentials | unpaid | other
@@ -49,12 +50,26 @@ const listing_filler = """
 
 const max_title_words = 6
 
-// Gives the lines that are about work, and those that aren't. A section's title is in neither.
-pub fn split(take clauses: List<Clause>) -> (List<Clause>, List<Clause>) {
+// `summary` has a summary's lines that stand among the work. A section's title is in none of these.
+pub data Split { work: List<Clause>, summary: List<Clause>, others: List<Clause> }
+
+pub fn split(take clauses: List<Clause>) -> Split {
   mark_listings(edit clauses)
-  var work = List<Clause>(), others = List<Clause>()
+  is_summary = summaries.find(clauses, first_work_heading(clauses))
+  var work = List<Clause>(), summary = List<Clause>(), others = List<Clause>()
   var section = Section { topic: :work, is_work: true }, credential: Clause? = none
   for at, clause in clauses {
+    if is_summary[at] and not is_usual_title(clause) {
+      if section.is_work { summary.push(clause) } else { others.push(clause) }
+
+      // The lines around it are read as if it weren't there.
+      if edit work.last() is some(above) and above.last_line + 1 == clause.line {
+        above.last_line = clause.last_line
+      }
+
+      continue
+    }
+
     if opened_by(clauses, at, section) is some(next) {
       is_only_title = not next.is_work or not is_part_of_a_job(clauses, at, section)
       section = next
@@ -80,8 +95,25 @@ pub fn split(take clauses: List<Clause>) -> (List<Clause>, List<Clause>) {
     }
   }
 
-  (work, others)
+  Split { work, summary, others }
 }
+
+// A remark at the end of some notes, such as "Wants night work", is no such heading, and nor is the
+// label on an agency's list.
+fn first_work_heading(clauses: [Clause]) -> Int? {
+  var section = Section { topic: :work, is_work: true }
+  for at, title in clauses {
+    section = opened_by(clauses, at, section) else continue
+    if not section.is_work { continue }
+    is_remark = summaries.is_sentence(title) or not clauses[at..].any(it => it.is_dated())
+    is_label = labels_assignments(title) and at > 0 and clauses[at - 1].has_agency() and not follows_a_gap(clauses, at)
+    if is_usual_title(title) or not (is_remark or is_label) { return at }
+  }
+
+  none
+}
+
+fn labels_assignments(title: Clause) -> Bool { title.says("assignments") and title.text.ends_with(":") }
 
 // A degree's "Part-time" isn't about the job above the degree.
 fn is_note_on(clause: Clause, credential: read Clause?) -> Bool {
@@ -147,10 +179,10 @@ fn could_be_listed(clauses: [Clause], at: Int) -> Bool {
     or line.has_role()
     or credentials.is_course(line)
     or first_entry(clauses[at..])?.dates is not none
-    or (clauses.get(at + 1) is some(next) and next.is_dated() and not has_a_name(next))
+    or (clauses.get(at + 1) is some(next) and next.is_dated() and not has_own_name(next))
 }
 
-fn has_a_name(line: Clause) -> Bool {
+fn has_own_name(line: Clause) -> Bool {
   line.unknown_words().any(word => not (is_lowercase(word) or is_among(word.lower_ascii(), "registered professional")))
 }
 
@@ -262,8 +294,7 @@ fn is_in_capitals(clause: Clause) -> Bool { clause.text == clause.text.upper_asc
 fn is_part_of_a_job(clauses: [Clause], at: Int, current: Section) -> Bool {
   title = clauses[at]
   if is_usual_title(title) { return false }
-  is_label = title.says("assignments") and title.text.ends_with(":")
-  if current.is_work and (is_label or not stands_apart(clauses, at)) { return true }
+  if current.is_work and (labels_assignments(title) or not stands_apart(clauses, at)) { return true }
   below = first_entry(clauses[at + 1..]) else return false
   (title.has_unit() and not below.has_unit())
     or (title.has_role() and not below.has_role())
@@ -309,15 +340,7 @@ fn stays_aside(clauses: [Clause], topic: Topic) -> Bool {
 
 fn belongs_to(topic: Topic, entry: Entry) -> Bool {
   credentials.may_be_credential(entry, topic == :credentials)
-    or (topic == :summary and entry.heading.any(is_sentence))
-}
-
-// A heading may have a linking word, as "ICU RN at Mercy" has, or end in a period, but not both.
-fn is_sentence(clause: Clause) -> Bool {
-  links = clause.words.count(
-    word => is_among(word, "at in from since with for as who i am is was has have")
-  )
-  links >= 2 or (clause.text.ends_with(".") and (links == 1 or clause.text.contains(" nurse")))
+    or (topic == :summary and entry.heading.any(summaries.is_sentence))
 }
 
 // The heading that the lines open with. An employer may have the line above it to itself.
@@ -336,7 +359,7 @@ fn first_entry(clauses: [Clause]) -> Entry? {
 // Enough of the lines to hold a heading, short of the next section.
 fn near_start(clauses: [Clause]) -> [Clause] {
   near = clauses[..min(clauses.size, headings.max_lines + 1)]
-  near[..near.find_where(is_usual_title) else near.size]
+  near[..near.find_where(it => is_usual_title(it) or summaries.is_labeled(it)) else near.size]
 }
 
 const title_words = """

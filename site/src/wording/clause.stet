@@ -210,7 +210,7 @@ pub fn Clause.describes_a_duty(self) -> Bool {
   if is_relief and not @has_unit() and not @has(:facility) { return true }
 
   // A line that names a place may be a job there.
-  if @unknown_words().any(word => is_name(word) and not @title.starts_with(word)) { return false }
+  if @has_a_name() { return false }
 
   all = tokens.of(@title)
   lead = all[..tokens.find_all(all, at => terms.read(all, at)).first()?.first else all.size]
@@ -222,6 +222,11 @@ pub fn Clause.describes_a_duty(self) -> Bool {
     and all.any(
       it => is_lowercase(@title[it.start..it.end]) and not is_among(it.text, "days nights")
     )
+}
+
+// Its first word would have a capital anyway.
+pub fn Clause.has_a_name(self) -> Bool {
+  @unknown_words().any(word => is_name(word) and not @title.starts_with(word))
 }
 
 fn is_name(word: Str) -> Bool { not is_lowercase(word) and word != word.upper_ascii() }
