@@ -79,6 +79,10 @@ These are only tested too:
 - A line is about hours alone if all its words are on a short list. So "Worked on-call shifts" makes a job per diem, and "Part-time while in school" lowers only the least.
 - A duty that has dates, or has lost its bullet, is told from a heading by how it opens, as with a verb in the past tense. One that opens with a unit or a title, such as "ER code team, 2021", is read as a spell in that work, and can still lower the most.
 
+**Baylor.** Next to the word plan, program, shift, shifts, weekend or weekends, "Baylor" means part-time. Otherwise, followed by Scott, University, College, St, Medical, Health or Hospital, it's part of the employer's name. Anywhere else it could be either, so it stays in the name and may lower the least, but never the most.
+
+- A comma or a spaced dash parts two words, so "Baylor, weekends" could be either. "Baylor Medical ICU" is taken for the employer.
+
 **Dates on two lines.** A start and an end that are labeled (Start and End, with or without "date", or From and To) are one period, on one line or on two in a row. So are a date with a dash at the end of a line and a date that's alone on the next.
 
 - Nothing else may come between the two, not even a blank line. A start whose end isn't found may have run until today.

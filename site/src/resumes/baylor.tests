@@ -57,7 +57,7 @@ test "where it could be either, the most is an employer's and the least allows f
   text = pick(layouts, layout)
   either = judged(text.replace("NAME", "Baylor")).credit
   employer = judged(text.replace("NAME", "Tyler")).credit
-  schedule = judged(text.replace("NAME", "Tyler, Baylor plan")).credit
+  schedule = judged(text.replace("NAME", "Tyler, part-time")).credit
   expect either.high == employer.high
   expect either.low == min(employer.low, schedule.low)
 }
@@ -68,4 +68,12 @@ test "beside a word for a schedule, it's part-time" {
       expect_outcome("ICU RN, Mercy Hospital, {words}, {dates}", "Not met, 7.2–19.2 months")
     }
   }
+}
+
+test "below a heading, the word alone lowers only the least" {
+  job = "ICU RN, Mercy Hospital, {dates}"
+  expect_outcome("{job}\n- Baylor", "Not settled, 7.2–24 months")
+  expect_outcome("{job}\n- Trained new hires at Baylor", "Not settled, 7.2–24 months")
+  expect_outcome("{job}\n- Trained new hires at Baylor Scott & White", "Met, 24 months")
+  expect_outcome("{job}\n- Baylor weekends", "Not met, 7.2–19.2 months")
 }

@@ -13,9 +13,10 @@ pub fn weigh(entry: Entry, parent: read Entry?) -> Weight {
   }
 
   (schedule, duties) = sort_notes(entry.notes)
-  var weight = stated(entry.heading + schedule.filter(is_label))
-    else inherited(parent)
-    else Weight { load: hours.full_time, words: [] }
+  own = entry.heading + schedule.filter(is_label)
+  var weight = stated(own) else inherited(parent) else Weight { load: hours.full_time, words: [] }
+  weight.doubt(own)
+  if stated(own) is none and parent is some(employer) { weight.doubt(employer.heading) }
 
   // A remark such as "went part-time in 2019" may be about only some of the job. The hours of a
   // duty, as in "relief charge PRN", may not be the job's at all.
@@ -26,9 +27,19 @@ pub fn weigh(entry: Entry, parent: read Entry?) -> Weight {
 
 // Widens it to take in any hours that the notes give.
 fn Weight.allow(edit self, notes: [Clause]) {
+  @doubt(notes)
   other = stated(notes) else return
   @load = @load.hull(other.load)
   @words.extend(other.words)
+}
+
+// Lowers the least to what it would be if the clauses' possible hours were hours.
+fn Weight.doubt(edit self, clauses: [Clause]) {
+  possible = clauses.flat_map(it => copy it.possible_hours)
+  if possible.is_empty() { return }
+  other = hours.combine((clauses.flat_map(it => copy it.hours) + possible).map(it => it.value)) else return
+  @load = Range(min(@load.low, other.low), @load.high)
+  @words.extend(possible.map(it => copy it.text))
 }
 
 // Gives the notes that are only about hours, and the others without their doubtful words for hours.

@@ -29,6 +29,7 @@ pub data Clause {
   periods: List<Quote<Period>>,
   length: Quote<Range>?,
   hours: List<Quote<Hours>>,
+  possible_hours: List<Quote<Hours>>,  // These may be a name instead, and so stay in the title.
   terms: List<Quote<Term>>,
   listed_under: Listing? = none,  // This is set once the sections are known.
 }
@@ -60,6 +61,7 @@ pub fn read(
     periods: quotes(periods, text, line, part),
     length: quotes(lengths, text, line, part).first(),
     hours: quotes(weights, text, line, part),
+    possible_hours: quotes(tokens.find_all(part, at => hours.read_possible(part, at)), text, line, part),
     terms: quotes(tokens.find_all(part, at => terms.read(part, at)), text, line, part),
   }
 }
@@ -239,7 +241,7 @@ const schedule_words = """
   started stayed remained hired employed down up back job position role status type basis employment
   schedule scheduled hours hour hr hrs h fte per week weekly wk month months year years shift shifts
   day days night nights evening evenings weekend weekends weekday weekdays overnight overnights
-  rotating noc am pm p s x average averaged averaging
+  rotating noc am pm p s x average averaged averaging baylor
   """
 
 // Whether it speaks of nothing but a job's hours, its shift or when they changed.

@@ -1,7 +1,7 @@
 // Reads how much of full time a job was, as in "0.6 FTE", "24 hrs/wk" or "per diem".
 import ../rules/job { full_month }
 import ../rules/range { Range }
-import ./tokens { Found, Token, hundredths_at, is_at, skip, text_at }
+import ./tokens { Found, Token, hundredths_at, is_among, is_at, skip, text_at }
 
 // A week is 40 hours, but three 12-hour shifts are full time for a nurse.
 const load_of_an_hour = full_month / 40
@@ -61,7 +61,7 @@ const on_and_off = Hours { load: Range(0, full_month) }
 const phrases: List<(Hours, Str)> = [
   (Hours { load: full_time }, "full time, fulltime, f t, ft"),
   (Hours { load: Range.exactly(full_month / 2) }, "half time"),
-  (part_time, "part time, parttime, p t, pt, weekends only, weekend option, job share, baylor"),
+  (part_time, "part time, parttime, p t, pt, weekends only, weekend option, job share"),
   (per_diem, "per diem, perdiem, prn, casual, every other weekend, once a week"),
   (Hours { ..per_diem, is_doubtful: true }, "as needed, on call"),
   (on_and_off, "on and off, off and on, seasonal, summers, contracts"),
@@ -81,6 +81,10 @@ fn in_words(tokens: [Token], at: Int) -> Found<Hours>? {
     return Found { value: Hours { ..part_time, is_doubtful: true }, first: at, next: at + 1 }
   }
 
+  if baylor_at(tokens, at) == :schedule {
+    return Found { value: part_time, first: at, next: at + 1 }
+  }
+
   for (hours, list) in phrases {
     for phrase in list.split_text(", ") {
       if after_phrase(tokens, at, phrase) is some(next) {
@@ -90,6 +94,33 @@ fn in_words(tokens: [Token], at: Int) -> Found<Hours>? {
   }
 
   none
+}
+
+// The Baylor plan is weekend work, and Baylor is also a large employer.
+type Baylor = schedule | employer | either
+
+// Reads a word that may be hours, or may be part of the employer's name.
+pub fn read_possible(tokens: [Token], at: Int) -> Found<Hours>? {
+  if baylor_at(tokens, at) != :either { return none }
+  Found { value: part_time, first: at, next: at + 1 }
+}
+
+fn baylor_at(tokens: [Token], at: Int) -> Baylor? {
+  if text_at(tokens, at) != "baylor" { return none }
+  schedule = "plan program shift shifts weekend weekends"
+  if is_at(tokens, at - 1, schedule) or is_at(tokens, at + 1, schedule) { return :schedule }
+
+  // In "Night shift (Baylor Health)", the name is the nearer word.
+  (before, after) = (beside(tokens, at, -1), beside(tokens, at, 1))
+  if is_among(after, "scott university college st medical health hospital") { return :employer }
+  if is_among(before, schedule) or is_among(after, schedule) { :schedule } else { :either }
+}
+
+// The token one `step` away, or the next if a mark joins the two. A comma or a spaced dash doesn't.
+fn beside(tokens: [Token], at: Int, step: Int) -> Str {
+  mark = tokens.get(at + step) else return ""
+  is_hyphen = mark.text == "-" and (mark.end == tokens[at].start or mark.start == tokens[at].end)
+  text_at(tokens, at + if is_hyphen or mark.text is "/" | "(" { 2 * step } else { step })
 }
 
 // There PT is physical therapy or a blood test. In "PT, no OT", it's part-time with no overtime.
