@@ -36,7 +36,8 @@ fn gather_run(run: [Clause], next: read Clause?) -> List<List<Clause>> {
   var others = List<Clause>(), groups = List<List<Clause>>()
   for at, clause in run {
     from = others.size - if is_under_its_name(others, clause) { 1 } else { 0 }
-    if is_no_job(clause) and not has_more_lines(others[..from], clause, run[min(at + 1, end)..end]) {
+    if is_no_job(clause)
+        and not has_more_lines(others[..from], clause, run[min(at + 1, end)..end]) {
       groups.push(others[from..] + [clause])
       others.truncate(from)
     } else {
@@ -51,16 +52,25 @@ fn gather_run(run: [Clause], next: read Clause?) -> List<List<Clause>> {
 
 // As "Member, 2019" is under "Emergency Nurses Association".
 fn is_under_its_name(above: [Clause], line: Clause) -> Bool {
-  above.last() is some(name) and not name.is_dated() and memberships.is_title(name) and memberships.is_membership([line])
+  above.last() is some(name)
+    and not name.is_dated()
+    and memberships.is_title(name)
+    and memberships.is_membership([line])
 }
 
 fn is_job_under(above: Clause, line: Clause) -> Bool {
-  line.line == above.last_line + 1 and line.depth > above.depth and line.is_dated() and names_a_job(line) and not (line.describes_a_duty() or is_no_job(line))
+  line.line == above.last_line + 1
+    and line.depth > above.depth
+    and line.is_dated()
+    and names_a_job(line)
+    and not (line.describes_a_duty() or is_no_job(line))
 }
 
 // Whether a line has dates and a name, and would be set aside if it were a heading by itself.
 fn is_no_job(line: Clause) -> Bool {
-  line.is_dated() and (credentials.names_no_workplace([line]) or memberships.is_membership([line])) and not line.unknown_words().is_empty()
+  line.is_dated()
+    and (credentials.names_no_workplace([line]) or memberships.is_membership([line]))
+    and not line.unknown_words().is_empty()
 }
 
 // Whether a heading goes on above or below its dated line. It does if the jobs around it would
@@ -117,7 +127,9 @@ fn lead_size(above: [Clause], dated: Clause) -> Int {
     if is_remark(clause) and group.any(it => it.has_role() or is_remark(it)) { break }
     names_a_seat = memberships.is_title(clause) and not group.any(names_a_job)
     group.push(clause)
-    if names_a_job(clause) or names_a_seat or (size == 0 and dated.title.is_empty()) { size = group.size - 1 }
+    if names_a_job(clause) or names_a_seat or (size == 0 and dated.title.is_empty()) {
+      size = group.size - 1
+    }
   }
 
   size
@@ -144,7 +156,9 @@ fn heads_placements(clause: Clause, below: [Clause]) -> Bool {
 
 fn add_undated(edit groups: List<List<Clause>>, clauses: [Clause]) {
   for clause in clauses {
-    if edit groups.last() is some(group) and fits(group, clause) and (not is_remark(clause) or is_its_seat(group, clause)) {
+    if edit groups.last() is some(group)
+        and fits(group, clause)
+        and (not is_remark(clause) or is_its_seat(group, clause)) {
       group.push(clause)
     } else {
       groups.push([clause])

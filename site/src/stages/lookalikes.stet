@@ -34,7 +34,11 @@ pub fn of(entry: Entry, setting: Setting) -> Lookalike? {
     return none
   }
 
-  Lookalike { entry, reason, is_inside_a_job: entry.heading[0].is_bullet or setting.is_inside_a_job() }
+  Lookalike {
+    entry,
+    reason,
+    is_inside_a_job: entry.heading[0].is_bullet or setting.is_inside_a_job(),
+  }
 }
 
 fn reason_against(entry: Entry, setting: Setting) -> Reason? {
@@ -48,7 +52,10 @@ fn reason_against(entry: Entry, setting: Setting) -> Reason? {
 }
 
 fn is_membership(entry: Entry, setting: Setting) -> Bool {
-  if not memberships.is_membership(entry.heading, is_after_a_job: setting.is_inside_a_job()) { return false }
+  if not memberships.is_membership(entry.heading, is_after_a_job: setting.is_inside_a_job()) {
+    return false
+  }
+
   if entry.says(seat_words) { return true }
 
   // An association may issue a certificate, or be where an RN or her agency's placement was.
@@ -60,14 +67,20 @@ fn is_membership(entry: Entry, setting: Setting) -> Bool {
 fn has_title_below(entry: Entry, below: [List<Clause>]) -> Bool {
   next = Entry(below.first() else return false)
   is_short = next.dates is none and next.heading[0].unknown_words().size <= 1
-  next.depth() > entry.depth() and next.has_rn_title() and (is_short or not sections.names_an_employer(next))
+  next.depth() > entry.depth()
+    and next.has_rn_title()
+    and (is_short or not sections.names_an_employer(next))
 }
 
 // The agency or the hospital that it's indented under, within whose dates it falls.
 fn employer_of(entry: Entry, setting: Setting) -> read Entry? {
-  parent = try setting.jobs.last_where(it => it.depth() < entry.depth() and it.line() >= setting.block_start)
+  parent = try setting.jobs.last_where(
+    it => it.depth() < entry.depth() and it.line() >= setting.block_start
+  )
   if parent.has_role() and not parent.has_agency() { return none }
-  if parent.period() is some(outer) and entry.period() is some(inner) and not nesting.holds(outer, inner) {
+  if parent.period() is some(outer)
+      and entry.period() is some(inner)
+      and not nesting.holds(outer, inner) {
     return none
   }
 
@@ -85,7 +98,8 @@ pub fn is_listed_agency(entry: Entry, below: [List<Clause>]) -> Bool {
 // Whether it's a duty or a change of hours, which belongs to its job, or else does no harm there.
 fn is_a_note(entry: Entry, reason: Reason, setting: Setting) -> Bool {
   (first, is_inside) = (entry.heading[0], setting.is_inside_a_job())
-  has_job_hours = entry.has_hours() and reason != :membership and (is_inside or first.is_only_about_hours())
+  has_job_hours =
+    entry.has_hours() and reason != :membership and (is_inside or first.is_only_about_hours())
   if first.is_duty() or has_job_hours { return true }
 
   is_harmless = reason == :no_workplace and not entry.has_hours()
@@ -99,7 +113,9 @@ pub fn Lookalike.takes_along(self, entry: Entry, setting: Setting) -> Bool {
   is_position = setting.is_position(entry)
   is_after_a_gap = setting.block_start > @entry.line()
   if entry.depth() > @entry.depth() {
-    is_own_job = entry.has_rn_title() or entry.has_agency() or (entry.has_hospital() and @reason == :membership)
+    is_own_job = entry.has_rn_title()
+      or entry.has_agency()
+      or (entry.has_hospital() and @reason == :membership)
     return not (is_position and (is_after_a_gap or is_own_job))
   }
 

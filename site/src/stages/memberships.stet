@@ -21,7 +21,9 @@ pub fn is_membership(heading: [Clause], is_after_a_job: Bool = false) -> Bool {
       job.any(it => it.has_unit() or it.has(:facility) or it.has_agency())
         or (is_worded_as_a_duty(line) and job.any(it => not it.title.is_empty()))
     } else {
-      at == 0 and is_after_a_job and job.any(it => it.has_unit() or (is_worded_as_a_duty(line) and not it.title.is_empty()))
+      at == 0
+        and is_after_a_job
+        and job.any(it => it.has_unit() or (is_worded_as_a_duty(line) and not it.title.is_empty()))
     }
 
     if not is_duty { return true }
@@ -34,7 +36,9 @@ fn has_rn_title(line: Clause) -> Bool {
   if not line.has_rn_title() { return false }
   all = tokens.of(line.title)
   for at in 0..all.size {
-    if is_at(all, at, "rn") or (is_at(all, at, "nurse") and not is_in_a_name(all, at)) { return true }
+    if is_at(all, at, "rn") or (is_at(all, at, "nurse") and not is_in_a_name(all, at)) {
+      return true
+    }
   }
 
   not line.says("nurse")  // It's written as "R.N."
@@ -46,7 +50,8 @@ fn is_in_a_name(line: [Token], at: Int) -> Bool {
   if is_at(line, at - 1, "registered") { return false }
   rest = line[at + 1..]
   name = rest[..rest.find_where(it => it.kind != :word) else rest.size]
-  is_at(name, name.size - 1, "committee council") and not name.any(it => is_among(it.text, "and at for on with"))
+  is_at(name, name.size - 1, "committee council")
+    and not name.any(it => is_among(it.text, "and at for on with"))
 }
 
 // As "Member" or "Emergency Nurses Association" is, on a line of its own.
@@ -55,7 +60,8 @@ pub fn is_title(line: Clause) -> Bool {
 }
 
 fn is_worded_as_a_duty(line: Clause) -> Bool {
-  line.unknown_words().any(word => is_lowercase(word) and not is_among(word, "{words} of the and for on"))
+  line.unknown_words()
+    .any(word => is_lowercase(word) and not is_among(word, "{words} of the and for on"))
 }
 
 // As in "She worked in the ICU in 2020, and was a member of the sepsis committee", or "Went
@@ -77,5 +83,7 @@ fn ends_in_a_duty(line: Clause) -> Bool {
 // As "Professional Organizations" does. It isn't part of the first one's heading.
 pub fn heads_a_list(line: Clause) -> Bool {
   topics = "organizations associations societies committees leadership involvement activities"
-  line.says(topics) and not line.is_dated() and line.words.all(word => is_among(word, "{topics} professional nursing community and"))
+  line.says(topics)
+    and not line.is_dated()
+    and line.words.all(word => is_among(word, "{topics} professional nursing community and"))
 }

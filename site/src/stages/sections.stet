@@ -106,14 +106,19 @@ fn first_work_heading(clauses: [Clause]) -> Int? {
     section = opened_by(clauses, at, section) else continue
     if not section.is_work { continue }
     is_remark = summaries.is_sentence(title) or not clauses[at..].any(it => it.is_dated())
-    is_label = labels_assignments(title) and at > 0 and clauses[at - 1].has_agency() and not follows_a_gap(clauses, at)
+    is_label = labels_assignments(title)
+      and at > 0
+      and clauses[at - 1].has_agency()
+      and not follows_a_gap(clauses, at)
     if is_usual_title(title) or not (is_remark or is_label) { return at }
   }
 
   none
 }
 
-fn labels_assignments(title: Clause) -> Bool { title.says("assignments") and title.text.ends_with(":") }
+fn labels_assignments(title: Clause) -> Bool {
+  title.says("assignments") and title.text.ends_with(":")
+}
 
 // A degree's "Part-time" isn't about the job above the degree.
 fn is_note_on(clause: Clause, credential: read Clause?) -> Bool {
@@ -183,7 +188,9 @@ fn could_be_listed(clauses: [Clause], at: Int) -> Bool {
 }
 
 fn has_own_name(line: Clause) -> Bool {
-  line.unknown_words().any(word => not (is_lowercase(word) or is_among(word.lower_ascii(), "registered professional")))
+  line.unknown_words().any(
+    word => not (is_lowercase(word) or is_among(word.lower_ascii(), "registered professional"))
+  )
 }
 
 // The section that the line is the title of, if it says what that's about.
@@ -294,7 +301,10 @@ fn is_in_capitals(clause: Clause) -> Bool { clause.text == clause.text.upper_asc
 fn is_part_of_a_job(clauses: [Clause], at: Int, current: Section) -> Bool {
   title = clauses[at]
   if is_usual_title(title) { return false }
-  if current.is_work and (labels_assignments(title) or not stands_apart(clauses, at)) { return true }
+  if current.is_work and (labels_assignments(title) or not stands_apart(clauses, at)) {
+    return true
+  }
+
   below = first_entry(clauses[at + 1..]) else return false
   (title.has_unit() and not below.has_unit())
     or (title.has_role() and not below.has_role())

@@ -22,7 +22,8 @@ pub fn find(clauses: [Clause], work_at: Int?) -> List<Bool> {
     if sections.follows_a_gap(clauses, at) { block_at = at }
 
     is_a_note = job_at is some(job) and is_note_on(clauses[job], passage[0], job >= block_at)
-    is_opening = at < (work_at else 0) and not is_a_note and is_prose(passage, clauses.get(at + passage.size))
+    is_opening =
+      at < (work_at else 0) and not is_a_note and is_prose(passage, clauses.get(at + passage.size))
     is_summary = is_labeled(passage[0]) or is_opening
     if not is_summary and not is_a_note and passage.any(dates_a_job) { job_at = at }
     found.grow_by(passage.size, is_summary)
@@ -42,7 +43,8 @@ fn goes_on(above: Clause, below: Clause) -> Bool {
   if below.line == above.line { return true }
   if below.line > above.last_line + 1 or below.is_bullet or is_labeled(below) { return false }
   if is_among(above.text.cut_last(' ').1 else "", "{links} a an the of and to") {
-    return is_lowercase(below.text) or ((below.is_dated() or has_a_stop(below)) and not is_heading(below))
+    return is_lowercase(below.text)
+      or ((below.is_dated() or has_a_stop(below)) and not is_heading(below))
   }
 
   is_begun = is_labeled(above) or (above.says(links) and not is_heading(above))
@@ -69,12 +71,16 @@ fn is_heading(line: Clause) -> Bool {
   before = line.text.cut_text(dates.text).0.trim().trim_suffix("from").trim()
   is_set_off = before.is_empty() or [",", "|", "(", "-", "–"].any(mark => before.ends_with(mark))
   names_an_employer = line.has(:facility) or line.has_agency() or line.has_a_name()
-  is_set_off and names_an_employer and plain_words(line) <= 1 and not line.says("am is was has have")
+  is_set_off
+    and names_an_employer
+    and plain_words(line) <= 1
+    and not line.says("am is was has have")
 }
 
 // How many of its words are neither names nor links.
 fn plain_words(line: Clause) -> Int {
-  line.unknown_words().count(word => is_lowercase(word) and not is_among(word, "at in for from of and"))
+  line.unknown_words()
+    .count(word => is_lowercase(word) and not is_among(word, "at in for from of and"))
 }
 
 fn has_a_stop(line: Clause) -> Bool { line.text.ends_with(".") or line.text.ends_with("!") }

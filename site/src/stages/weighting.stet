@@ -37,7 +37,8 @@ fn Weight.allow(edit self, notes: [Clause]) {
 fn Weight.doubt(edit self, clauses: [Clause]) {
   possible = clauses.flat_map(it => copy it.possible_hours)
   if possible.is_empty() { return }
-  other = hours.combine((clauses.flat_map(it => copy it.hours) + possible).map(it => it.value)) else return
+  other = hours.combine((clauses.flat_map(it => copy it.hours) + possible).map(it => it.value))
+    else return
   @load = Range(min(@load.low, other.low), @load.high)
   @words.extend(possible.map(it => copy it.text))
 }

@@ -61,7 +61,12 @@ pub fn read(
     periods: quotes(periods, text, line, part),
     length: quotes(lengths, text, line, part).first(),
     hours: quotes(weights, text, line, part),
-    possible_hours: quotes(tokens.find_all(part, at => hours.read_possible(part, at)), text, line, part),
+    possible_hours: quotes(
+      tokens.find_all(part, at => hours.read_possible(part, at)),
+      text,
+      line,
+      part,
+    ),
     terms: quotes(tokens.find_all(part, at => terms.read(part, at)), text, line, part),
   }
 }
