@@ -108,7 +108,8 @@ const pieces = [
   "\n", "\n- ", "\n    ", "\n\n", ", ", " - ", "/", ".", "(", ")", "'", " to ", "via ", "since ",
   "RN ", "ICU ", "OR ", "Aya ", "Hospital ", "CNA ", "leave ", "Education", "2019", "2021", "12",
   "3", "0", "999", "Jan ", "winter ", "present", " weeks", " years", " FTE", " hrs/wk", "x", "PRN ",
-  "é", "%", "Start: ", "End ", "Skills:", "Work ", "\r\n",
+  "é", "%", "Start: ", "End ", "Skills:", "Work ", "\r\n", "Licenses", "Experience", "Member ",
+  "Council ", "Summary: ", "Baylor ", "Kaiser ",
 ]
 
 type Piece = Int where 0 <= it < pieces.size
@@ -122,6 +123,18 @@ test "no jumble of a history's words breaks the stages" (picks: List<Piece>) {
   expect months(text).0 <= months(text).1
   marked = highlights.of(text, conversion.entries)
   expect marked.map(line => line.map(it => copy it.text).join("")).join("\n") == text
+}
+
+test "every dated line is either a position or listed as not counted" (picks: List<Piece>) {
+  text = picks.map(pick => "{pieces[pick]}").join("")
+  conversion = convert(text, this_month)
+  for line in lines.clauses(text, this_month).filter(it => it.is_dated()) {
+    is_position = conversion.entries.any(
+      entry => entry.heading.any(it => (it.line, it.text[..]) == (line.line, line.text[..]))
+    )
+    is_listed = conversion.skipped.any(it => (it.line, it.text[..]) == (line.line, line.text[..]))
+    expect is_position or is_listed
+  }
 }
 
 test "no text at all breaks them" (text: Text) { _ = convert(text, this_month) }

@@ -24,7 +24,7 @@ pub view Help(on.close) {
       </dd>
       <dt>"Hours"</dt>
       <dd>
-        "Work is weighted by its share of 40 hours a week, and {full_time_hours} or more is full time. Part-time is {part_time_hours.low} to {part_time_hours.high} hours, and per diem {per_diem_hours.low} to {per_diem_hours.high}. A job that gives no hours is assumed to be full time. If you know better, write the hours on its line. Below a heading, hours on a line that speaks of anything else never lower the most."
+        "Work is weighted by its share of 40 hours a week, and {full_time_hours} or more is full time. Part-time is {part_time_hours.low} to {part_time_hours.high} hours, and per diem {per_diem_hours.low} to {per_diem_hours.high}. A job that gives no hours is assumed to be full time. If you know better, write the hours on its line. Below a heading, hours on a line that speaks of anything else never lower the most. “Baylor plan” is part-time, “Baylor Scott & White” is an employer, and “Baylor” alone lowers only the least."
       </dd>
       <dt>"Agencies"</dt>
       <dd>
@@ -33,6 +33,10 @@ pub view Help(on.close) {
       <dt>"Units"</dt>
       <dd>
         "A job that names two units, or none, could be in any that fits. Work as an aide, a PCA, a tech, an LPN, a therapist or a student earns nothing, and nor does a leave. A job with a unit but no title counts as an RN's, and is marked “RN assumed”."
+      </dd>
+      <dt>"Not jobs"</dt>
+      <dd>
+        "Under licenses, certifications or education, a job has to name a unit, a hospital or an agency. A membership or a seat on a committee with no RN's title earns nothing, and nor do the sentences above the first heading on work. Each is listed under “Not counted”."
       </dd>
       <dt>"Misreadings"</dt>
       <dd>

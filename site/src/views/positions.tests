@@ -1,5 +1,5 @@
 import test_tabs { css }
-import ../reading_back { ask_for, open_with, outcome }
+import ../reading_back { ask_for, open_with, outcome, specialties }
 
 with test_tabs
 
@@ -64,6 +64,36 @@ test "a line that isn't counted is listed with the reason, and leads back to the
   ]
   tab.click("Line 5")
   expect tab.is_focused("Paste a work history")
+}
+
+test "a summary, a membership and a license are each listed with their own reason" {
+  tab = open_with("""
+    ICU nurse since 2015.
+
+    EXPERIENCE
+    ICU RN, Mercy Hospital, Jan 2020 - Dec 2020
+    Member, AACN, 2018 - present
+    - Chapter lead, 2019
+    Certifications:
+    ER RN, Kaiser, Jan - Jun 2018
+    RN, Texas BON, 2017 - present
+    """)
+  expect specialties(tab) == ["ICU 12 12", "Emergency 6 6", "All nursing 18 18"]
+  expect tab.texts(css(".skipped li")) == [
+    "Line 1 “ICU nurse since 2015.” reads as part of a summary.",
+    "Line 5 “Member, AACN, 2018 - present” reads as a membership or a seat on a committee, and has no RN's title.",
+    "Line 6 “Chapter lead, 2019” is under a line that isn't counted.",
+    "Line 9 “RN, Texas BON, 2017 - present” is under licenses, certifications or education, and names no unit, hospital or agency.",
+  ]
+}
+
+test "Baylor stays in an employer's name, and is marked as hours only where it may be" {
+  tab = open_with("ICU RN, Baylor Scott & White, Jan - Dec 2020\nER RN, Baylor, Jan - Dec 2021")
+  expect tab.texts(css(".positions td span")) == [
+    "ICU RN, Baylor Scott & White", "Jan 2020 to Dec 2020", "ICU", "full time",
+    "ER RN, Baylor", "Jan 2021 to Dec 2021", "Emergency", "12–40 h a week",
+  ]
+  expect tab.texts(css(".layers .ink-hours")) == ["Baylor"]
 }
 
 test "a long history has a row for every position" {
