@@ -61,7 +61,7 @@ These are only tested too:
 
 - A sentence has two linking words, such as at, since or with, or one and a period, or a word such as seeking or she. A line with an employer, and dates that a comma sets off, is a heading instead. So a bare "ICU nurse since 2015" still counts, and "ER RN at County from 2019 to 2021" doesn't.
 - Only those three labels are known, and not "Professional Summary:" in front of a sentence.
-- A short remark among notes, such as "Strong ICU background", is a heading that begins work if any dates follow it.
+- A short remark among notes, such as "Strong ICU background", is a heading that begins work if its words are capitalized, or if a position that isn't a sentence is just below it.
 
 **Titles.** Work as an aide, a tech, an LPN, a PCA or patient care associate, a therapist, a pharmacist, a registrar, a health unit coordinator or a student earns nothing, and nor does a student's preceptorship. An RN who precepts loses nothing. A position with a unit and no title that the page knows, its own or its agency's, counts as RN work, and "How it was read" marks it "RN assumed".
 

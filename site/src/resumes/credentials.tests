@@ -104,6 +104,7 @@ const kaiser = "RN, Kaiser, Jan 2018 - Dec 2019"
 test "a job that names only its employer is set aside under those headings, and no others" {
   expect_nursing("{year}\n\nLICENSES\n{kaiser}", "Not met, 12 months", [5])
   expect_nursing("{year}\nLicenses: {kaiser}", "Not met, 12 months", [3])
+  expect_nursing("{year}\n\nActive RN License\n\n{kaiser}", "Met, 36 months", [4])
   for heading in ["Licenses and Work History", "Awards", "Skills", "School Nurse Experience"] {
     expect_nursing("{year}\n\n{heading}\n{kaiser}", "Met, 36 months", [])
   }

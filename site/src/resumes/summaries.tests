@@ -44,6 +44,7 @@ const work_headings: [Str] = [
   "EXPERIENCE",
   "\nWork History",
   "Healthcare Experience",
+  "\nRelated experience",
   "\nTravel Assignments:",
   "\nLicenses and Work History",
 ]
@@ -106,5 +107,13 @@ test "notes count unless a heading on work is below them" {
   notes = "She worked in the ER at County from Jan 2021 to Dec 2021."
   expect_nursing("{year}\n{notes}", "Met, 24 months", [])
   expect_nursing("{notes}\n\n{job}\n\nWants night work", "Met, 24 months", [])
+  expect_nursing("{notes}\n\n{job}\n\nWants night work\n\nMember, AACN, 2018", "Met, 24 months", [
+    7,
+  ])
+  expect_nursing(
+    "{notes}\n\nStrong ER background\n\n{notes.replace("2021", "2020")}",
+    "Met, 24 months",
+    [],
+  )
   expect_nursing("{notes}\n\n{job}\n\nEDUCATION\nBSN, 2016", "Met, 24 months", [6])
 }

@@ -92,7 +92,8 @@ fn has_more_lines(above: [Clause], dated: Clause, below: [Clause]) -> Bool {
 fn is_left_for(dated: Clause, group: [Clause]) -> Bool {
   is_spare = not group.any(it => it.is_dated())
   has_two_units = group.count(it => it.has_unit() and not (it.has_role() or it.is_dated())) > 1
-  has_two_units or (is_spare and group.any(it => names_a_job(it) and fits([dated], it)))
+  heading = [dated]
+  has_two_units or (is_spare and group.any(it => names_a_job(it) and fits(heading, it)))
 }
 
 // Jobs in a run of lines are laid out alike, so the first shows how many lines precede the dates.

@@ -98,14 +98,15 @@ pub fn split(take clauses: List<Clause>) -> Split {
   Split { work, summary, others }
 }
 
-// A remark at the end of some notes, such as "Wants night work", is no such heading, and nor is the
+// A remark among some notes, such as "Wants night work", is no such heading, and nor is the
 // label on an agency's list.
 fn first_work_heading(clauses: [Clause]) -> Int? {
   var section = Section { topic: :work, is_work: true }
   for at, title in clauses {
     section = opened_by(clauses, at, section) else continue
     if not section.is_work { continue }
-    is_remark = summaries.is_sentence(title) or not clauses[at..].any(it => it.is_dated())
+    is_remark = summaries.is_sentence(title)
+      or not (is_capitalized(title) or near_start(clauses[at + 1..]).any(dates_a_position))
     is_label = labels_assignments(title)
       and at > 0
       and clauses[at - 1].has_agency()
@@ -114,6 +115,10 @@ fn first_work_heading(clauses: [Clause]) -> Int? {
   }
 
   none
+}
+
+fn dates_a_position(line: Clause) -> Bool {
+  line.is_dated() and not (summaries.is_sentence(line) or memberships.is_membership([line]))
 }
 
 fn labels_assignments(title: Clause) -> Bool {
@@ -166,11 +171,13 @@ fn opened_by_name(clauses: [Clause], at: Int, current: Section, listing: Listing
   }
 }
 
+// "Active RN License" is a license, and not a title over some.
 fn is_listing_title(clauses: [Clause], at: Int) -> Bool {
   title = clauses[at]
   listing_of(title) is not none
     and not (title.is_bullet or title.is_dated())
     and title.words.all(word => is_among(word, listing_filler))
+    and not (title.says("active current") and title.says("license certification"))
     and (stands_apart(clauses, at) or title.text.ends_with(":") or title.words.size == 1)
 }
 
@@ -242,7 +249,7 @@ fn is_free_title(clauses: [Clause], at: Int, current: Section) -> Bool {
 
   clause.says(work_words)
     and (stands_apart(clauses, at)
-      or clause.text.words().list().all(word => word.size < 4 or word[0] is not 'a'..='z')
+      or is_capitalized(clause)
       or (not current.is_work
         and clause.words.size <= 3
         and is_among(clause.words.last() else "", work_words)))
@@ -292,6 +299,10 @@ fn stands_apart(clauses: [Clause], at: Int) -> Bool {
 
 pub fn follows_a_gap(clauses: [Clause], at: Int) -> Bool {
   at == 0 or clauses[at].line > clauses[at - 1].last_line + 1
+}
+
+fn is_capitalized(clause: Clause) -> Bool {
+  clause.text.words().list().all(word => word.size < 4 or not is_lowercase(word))
 }
 
 fn is_in_capitals(clause: Clause) -> Bool { clause.text == clause.text.upper_ascii() }
