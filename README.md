@@ -32,7 +32,8 @@ It's also proved that an answer keeps just the readings that agree with it.
 
 These are only tested too:
 
-- That an RN's job that names a unit, a hospital or an agency isn't lost under a heading, that a title which isn't an RN's never helps to meet a posting, and that a duty never lowers the most. The tests in site/src/resumes draw these from lists of wordings and layouts, so other wordings may be misread.
+- That an RN's job that names a unit, a hospital or an agency isn't lost under a heading, that a title which isn't an RN's never helps to meet a posting, that a duty never lowers the most, and that adding a license, a degree, a membership or a summary that's set aside changes no figure. The tests in site/src/resumes draw these from lists of wordings and layouts, so other wordings may be misread.
+- That every dated line is either a position or listed under "Not counted".
 - That the least and the most are no wider than they need to be. Small histories with no placements are compared with a model that tries every reading.
 - That the questions go on until the requirement is settled.
 - Which months a look back covers, the rounding of figures, and all that the page draws and saves.
@@ -49,6 +50,7 @@ These are only tested too:
 
 - So "RN, Kaiser" is set aside there too, even with "24-bed ICU" in a bullet, and a degree or a license that names a unit or a hospital can still count. A course on the next line, such as "Pediatric Advanced Life Support", gives no unit, but it's known only by words such as support, course or program.
 - A job there keeps its notes, its leaves and what's indented under its agency or its hospital. A placement that isn't indented has to name a unit or a hospital itself. Hospitals under a degree don't make it an agency.
+- Where jobs there are laid out differently, with no blank line between them, one can lose its hospital or its unit to the job before, and is then set aside.
 - The list lasts until the next heading. One that the page doesn't know has to follow a blank line, and a school's name of several words that's laid out like that can end the list early.
 
 **Memberships.** Under any heading or none, a position is set aside, with the lines under it, if it has no RN's title and its own heading has the word member, membership, association, society, committee or council. "Nurses" isn't a title, and nor is the "Nurse" of "Nurse Practice Council" or "Association of Nurse Practitioners". An RN who works for an association loses nothing, and nor does a job with such a word in one of its duties.

@@ -159,3 +159,9 @@ test "an agency's placement may be at a society, but a seat isn't a placement" {
   )
   expect_nursing("{agency}\n- Practice Council, Mercy Hospital, 2020", "Met, 24 months", [2])
 }
+
+test "a title on its own line is the association's, even below a job that's all on one" {
+  job = "Home Health RN\nAmerican Heart Association, Jan 2021 - Dec 2021"
+  expect_nursing("{year}\n{job}", "Met, 24 months", [])
+  expect_nursing("{year}\nCharge nurse\nMember, AACN, 2018 - present", "Not met, 12 months", [4])
+}

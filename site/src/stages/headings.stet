@@ -68,9 +68,22 @@ fn is_job_under(above: Clause, line: Clause) -> Bool {
 
 // Whether a line has dates and a name, and would be set aside if it were a heading by itself.
 fn is_no_job(line: Clause) -> Bool {
-  line.is_dated()
-    and (credentials.names_no_workplace([line]) or memberships.is_membership([line]))
-    and not line.unknown_words().is_empty()
+  line.is_dated() and is_aside_alone(line) and not line.unknown_words().is_empty()
+}
+
+fn is_aside_alone(line: Clause) -> Bool {
+  credentials.names_no_workplace([line]) or memberships.is_membership([line])
+}
+
+// Whether it has words that a job's heading seldom would, such as "Member" or "Board".
+fn gives_way(line: Clause) -> Bool {
+  line.says(credentials.issuer_words) or line.says(memberships.seat_words)
+}
+
+// Whether it needs the line above it to be a job, and the job before has no room for that line.
+fn needs_the_line_above(dated: Clause, above: [Clause], before: [Clause]) -> Bool {
+  line = above.last() else return false
+  is_aside_alone(dated) and not (gives_way(dated) or is_remark(line) or fits(before, line))
 }
 
 // Whether a heading goes on above or below its dated line. It does if the jobs around it would
@@ -84,9 +97,9 @@ fn has_more_lines(above: [Clause], dated: Clause, below: [Clause]) -> Bool {
 
   if below.first()?.is_dated() != false { return false }
 
-  // What's between two such lines goes to the first, unless that has words that no job would.
-  gives_way = dated.says(credentials.issuer_words) or dated.says(memberships.seat_words)
-  gather_jobs(below.filter(it => gives_way or not is_no_job(it))).any(it => is_left_for(dated, it))
+  // What's between two such lines goes to the first, unless that gives way.
+  gather_jobs(below.filter(it => gives_way(dated) or not is_no_job(it)))
+    .any(it => is_left_for(dated, it))
 }
 
 fn is_left_for(dated: Clause, group: [Clause]) -> Bool {
@@ -102,7 +115,8 @@ fn gather_jobs(run: [Clause]) -> List<List<Clause>> {
   var groups = List<List<Clause>>(), from = 0, usual_lead: Int? = none
   for at, clause in run {
     if not clause.is_dated() { continue }
-    is_unusual = clause.title.is_empty() and not leads_with_dates
+    is_unusual = (clause.title.is_empty() and not leads_with_dates)
+      or (groups.last() is some(before) and needs_the_line_above(clause, run[from..at], before))
     most = if is_unusual { max_lines - 1 } else { usual_lead else (max_lines - 1) }
     lead = lead_size(run[max(from, at - most)..at], clause)
     usual_lead = usual_lead else lead
