@@ -57,7 +57,7 @@ These are only tested too:
 
 - Only those six words are known, and not their plurals. So "AACN, 2018 - present" counts toward the most, and a job with no title in Council Bluffs is set aside.
 - "Nurse" or "RN" anywhere else in the heading is a title, as in "Member, Visiting Nurse Association". So is one on the line beside it that no other job has a use for.
-- With no bullet, a line just below a job's heading is that job's duty. So "Mercy Hospital, 2019 - 2021" over "Chair, ICU Practice Council" counts toward the most.
+- A line with no dates just below a job's heading is that job's duty, even with no bullet. So "Mercy Hospital, 2019 - 2021" over "Chair, ICU Practice Council" counts toward the most.
 
 **Summaries.** Where a history has a heading that begins work, the sentences above the first such heading are a summary's, and are set aside. So is a line that opens with "Summary:", "Profile:" or "Objective:", wherever it is, with any lines that it wraps onto. A position above the first heading that isn't written as a sentence still counts, with its notes. So do a recruiter's notes in sentences, where there's no such heading.
 
