@@ -1,11 +1,20 @@
 // Judges a converted history against a posting, and puts the result in words.
+import ../rules/earning { Target }
+import ../rules/experience
 import ../rules/history { History }
+import ../rules/job { Stint, full_month }
 import ../rules/requirement { Judgment, Month, Requirement, Verdict }
 import ../stages/conversion { Undated }
 import ./figures
 
+spec fn might_count(requirement: Requirement, undated: Undated) -> Bool {
+  any work in undated.position.mapping.possible { requirement.accepts(work) }
+}
+
 // The positions with no usable dates that might count toward the requirement.
 pub fn uncounted(requirement: Requirement, undated: [Undated]) -> List<Undated> {
+  claim result == undated.filter(it => might_count(requirement, it))
+
   wanted = requirement.wanted()
   undated.filter(it => it.position.mapping.possible.any(specialty => wanted.has(specialty)))
 }
@@ -16,6 +25,26 @@ pub fn judge(
   undated: [Undated],
   this_month: Month,
 ) -> Judgment {
+  claim experience.holds_every_reading(
+    result.credit,
+    history,
+    requirement.first_month(this_month),
+    this_month,
+    Target { wanted: requirement.wanted() },
+  )
+  claim (result.verdict == :met) == (result.credit.low >= requirement.months * full_month)
+  claim (result.verdict == :not_met)
+    == (result.credit.high < requirement.months * full_month
+      and every it in undated { not might_count(requirement, it) })
+
+  // The verdict that the page shows puts nobody forward who may fall short, and turns nobody down
+  // who may qualify.
+  claim every reading: List<Stint> {
+    if history.allows(reading) and result.verdict != :open {
+      requirement.is_met_by(reading, history, this_month) == (result.verdict == :met)
+    }
+  }
+
   requirement.judge(history, this_month, not uncounted(requirement, undated).is_empty())
 }
 

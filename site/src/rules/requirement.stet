@@ -26,15 +26,32 @@ pub type Verdict = met | open | not_met
 
 pub data Judgment { credit: Range, verdict: Verdict }
 
+pub spec fn Requirement.accepts(self, work: Specialty) -> Bool {
+  @specialties.has(work) or (@specialties.size == 0 and work != :not_nursing)
+}
+
 pub fn Requirement.wanted(self) -> List<Specialty> {
+  claim every work: Specialty { result.has(work) == @accepts(work) }
+
   if @specialties.is_empty() { specialty.nursing } else { @specialties }
 }
 
 pub fn Requirement.first_month(self, this_month: Month) -> Int {
+  // A look back of one year covers last month and the eleven before it.
+  claim 0 <= result < this_month
+  claim every month in 0..this_month {
+    (result <= month) == (if @within_years is some(years) { (this_month - 1 - month) / 12 < years })
+  }
+
   if @within_years is some(years) { max(0, this_month - 12 * years) } else { 0 }
 }
 
-spec fn Requirement.is_met_by(self, reading: [Stint], history: History, this_month: Month) -> Bool {
+pub spec fn Requirement.is_met_by(
+  self,
+  reading: [Stint],
+  history: History,
+  this_month: Month,
+) -> Bool {
   target = Target { wanted: @wanted() }
   earning.earned(reading, history.employers, @first_month(this_month), this_month, target)
     >= @months * full_month
