@@ -79,6 +79,9 @@ pub fn explain(judgment: Judgment, requirement: Requirement, uncounted_positions
     :met if is_exact => "The history gives {least}, with {needed}."
     :met => "Even the lowest reading gives {least}, with {needed}."
     :not_met if is_exact => "The history gives only {most} of the {needed}."
+    // The most is rounded up, and "only 24 of the 24 needed" would make no sense.
+    :not_met if most == "{requirement.months}" =>
+      "Even the highest reading falls just short of the {needed}."
     :not_met => "Even the highest reading gives only {most} of the {needed}."
     :open if uncounted_positions > 0 => {
       others = uncounted_positions.with_noun("position", "positions")
