@@ -58,15 +58,11 @@ pub fn Question.can_give(self, verdict: Verdict) -> Bool {
 fn jobs_that_matter(history: History, requirement: Requirement, this_month: Month) -> List<Size> {
   months = Range(requirement.first_month(this_month), this_month - 1)
   wanted = requirement.wanted()
-  var found = List<Size>()
-  for employer in history.employers {
-    own = history.jobs[employer.own]
-    is_wanted = own.may_be_in(wanted) and own.load.high > 0
-    if is_wanted { found.push(employer.own) }
-    found.extend(employer.placements.filter(it => is_wanted or history.jobs[it].may_be_in(wanted)))
-  }
-
-  found.filter(it => history.jobs[it].may_cover(months))
+  is_wanted = history.jobs.map(job => job.may_be_in(wanted) and job.load.high > 0)
+  history.in_order(history.employers).filter(job => {
+    history.jobs[job].may_cover(months)
+      and (is_wanted[job] or history.tree.above[job].any(agency => is_wanted[agency]))
+  })
 }
 
 fn possible_answers(job: Job, topic: Topic) -> List<Fact> {

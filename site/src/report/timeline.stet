@@ -55,23 +55,13 @@ pub fn of(history: History, requirement: Requirement, this_month: Month) -> Time
 }
 
 fn lanes(history: History, months: Range) -> List<Lane> {
-  var found = List<Lane>()
-  for employer in history.employers {
-    placements = employer.placements.map(index => copy history.jobs[index])
-    own = runs(
-      months,
-      month => worked(history.jobs[employer.own], placements, Range.exactly(month)),
-    )
-    found.push(Lane { job: employer.own, runs: own })
-    for job in employer.placements {
-      found.push(Lane {
-        job,
-        runs: runs(months, month => worked(history.jobs[job], [], Range.exactly(month))),
-      })
+  history.in_order(history.employers).map(job => {
+    placements = history.tree.descendants(job).map(index => copy history.jobs[index])
+    Lane {
+      job,
+      runs: runs(months, month => worked(history.jobs[job], placements, Range.exactly(month))),
     }
-  }
-
-  found
+  })
 }
 
 // An agency's lane is left empty where a placement takes its place.

@@ -46,7 +46,7 @@ pub fn expect_set_aside(above: Str, added: Str, below: Str, reasons: [Reason]) {
   text = "{above}{added}\n{below}"
   (before, after) = (converted("{above}{below}"), converted(text))
   expect (text, after.history.jobs) == (text, before.history.jobs)
-  expect (text, after.history.employers) == (text, before.history.employers)
+  expect (text, after.history.tree) == (text, before.history.tree)
   expect (text, after.undated.size) == (text, before.undated.size)
 
   for index, line in added.lines() {

@@ -37,3 +37,10 @@ test "a placement in another unit takes the month from its agency's unit" {
   history = History([exact_job(1, 12, :icu), exact_job(3, 6, :emergency)], [none, 0])
   expect in_month(history, 4, icu) == Range.exactly(0)
 }
+
+test "an agency under another gives way to its placement, and the outer one gives way to both" {
+  (outer, inner) = (exact_job(1, 12, :icu, load: 200), exact_job(3, 6, :icu, load: 300))
+  history = History([outer, inner, exact_job(5, 8, :icu, load: 400)], [none, 0, 1])
+  expect [2, 4, 6, 8, 10].map(month => in_month(history, month, icu))
+    == [200, 300, 400, 400, 200].map(Range.exactly)
+}

@@ -23,7 +23,7 @@ pub spec fn holds_every_reading(
 ) -> Bool {
   every reading: List<Stint> {
     if history.allows(reading) {
-      bounds.low <= earning.earned(reading, history.employers, from, to, target) <= bounds.high
+      bounds.low <= earning.earned(reading, history.tree, from, to, target) <= bounds.high
     }
   }
 }
@@ -76,7 +76,7 @@ fn arranged(history: History, months: Range, target: Target, budget: Int) -> Ran
       if history.allows(reading) and reading[index].start < start {
         found is some(bounds)
           and bounds.low
-            <= earning.earned(reading, history.employers, months.low, months.high + 1, target)
+            <= earning.earned(reading, history.tree, months.low, months.high + 1, target)
             <= bounds.high
       }
     }
@@ -121,13 +121,13 @@ fn steady(history: History, months: Range, target: Target) -> Range {
   prove every reading: List<Stint> {
     if history.allows(reading) {
       each.low * months.count()
-        <= earning.earned(reading, history.employers, months.low, months.high + 1, target)
+        <= earning.earned(reading, history.tree, months.low, months.high + 1, target)
         <= each.high * months.count()
     }
   } by {
     sum_bounds(
       range_list(months.low, months.high + 1),
-      month => earning.earned_in(reading, history.employers, month, target),
+      month => earning.earned_in(reading, history.tree, month, target),
       each.low,
       each.high,
     )
@@ -142,9 +142,7 @@ proof fn earns_nothing_early(history: History, from: Int, to: Int, target: Targe
 
   prove every reading: List<Stint> {
     every month in from..to {
-      if history.allows(reading) {
-        earning.earned_in(reading, history.employers, month, target) == 0
-      }
+      if history.allows(reading) { earning.earned_in(reading, history.tree, month, target) == 0 }
     }
   }
 }

@@ -1,54 +1,29 @@
 // A whole work history: its jobs, and which of them are placements under another.
 import ./job { Fact, Job, Stint }
+import ./tree { Tree }
 
-// A job that stands by itself, with the placements under it if it's an agency. Both are given by
-// their places in the history's list of jobs.
-pub data Employer { own: Size, placements: List<Size> }
-
-pub type History { pub readonly jobs: List<Job>, pub readonly employers: List<Employer> }
-  claim every employer in @employers {
-    employer.own < @jobs.size and every placement in employer.placements { placement < @jobs.size }
-  }
+// `employers` has the jobs that stand by themselves, and `placements` has those that are directly
+// under each job. Both give places in `jobs`.
+pub type History {
+  pub readonly jobs: List<Job>,
+  pub readonly tree: Tree,
+  pub readonly employers: List<Int>,
+  pub readonly placements: List<List<Int>>,
+}
+  claim @tree.above.size == @jobs.size and @placements.size == @jobs.size
+  // Each job is listed just once: under its own agency, or with none, as an employer.
+  claim @employers == @tree.listed_under(none)
+  claim every own in 0..@jobs.size { @placements[own] == @tree.listed_under(own) }
 
 // `agencies` says, for each job, which job it's a placement under.
 pub fn History.new(take jobs: List<Job>, agencies: [Int?]) -> History {
   require agencies.size == jobs.size
   claim result.jobs == old jobs
+  claim every job in 0..agencies.size { result.tree.follows(job, agencies[job]) }
 
-  // A placement is never an employer in its own right, and is only ever under its own agency.
-  claim every employer in result.employers {
-    agencies[employer.own] is none
-      and every placement in employer.placements { agencies[placement] == some(employer.own) }
-  }
-
-  // No job is listed twice.
-  claim every at in 1..result.employers.size {
-    result.employers[at - 1].own < result.employers[at].own
-  }
-
-  claim every employer in result.employers {
-    every at in 1..employer.placements.size {
-      employer.placements[at - 1] < employer.placements[at]
-    }
-  }
-
-  var employers = List<Employer>()
-  for own, agency in agencies {
-    if agency is none {
-      employers.push(Employer { own, placements: placements_of(own, agencies) })
-    }
-  }
-
-  History { jobs, employers }
-}
-
-fn placements_of(own: Int, agencies: [Int?]) -> List<Size> {
-  var placements = List<Size>()
-  for index, agency in agencies {
-    if agency == some(own) { placements.push(index) }
-  }
-
-  placements
+  tree = Tree(agencies)
+  placements = List.filled_by(jobs.size, own => tree.children(own))
+  History { jobs, employers: tree.children(none), placements, tree }
 }
 
 // A *reading* picks one version of each job. This says whether the wording supports it.
@@ -60,9 +35,7 @@ pub spec fn History.allows(self, reading: [Stint]) -> Bool {
 // The history once a fact about one job is known, or none if the wording rules that fact out.
 pub fn History.given(self, index: Size, fact: Fact) -> History? {
   require index < @jobs.size
-  claim if result is some(known) {
-    known.employers == @employers and known.jobs.size == @jobs.size
-  }
+  claim if result is some(known) { known.tree == @tree and known.jobs.size == @jobs.size }
 
   claim every reading: List<Stint> {
     (result is some(known) and known.allows(reading))
@@ -71,7 +44,12 @@ pub fn History.given(self, index: Size, fact: Fact) -> History? {
 
   var jobs = copy @jobs
   jobs[index] = try @jobs[index].given(fact)
-  History { jobs, employers: copy @employers }
+  History { ..copy self, jobs }
+}
+
+// Gives each of `jobs`, followed by all that's under it.
+pub fn History.in_order(self, jobs: [Int]) -> List<Size> {
+  jobs.flat_map(job => [Size(job)] + @in_order(@placements[job]))
 }
 
 pub fn History.first_month(self) -> Int? { @jobs.map(job => job.start.low).min() }

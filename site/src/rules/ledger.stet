@@ -1,10 +1,11 @@
 // Experience by specialty. The specialties take their shares of each month in turn.
 import ./earning { Target }
 import ./experience
-import ./history { Employer, History }
+import ./history { History }
 import ./job { Stint, full_month }
 import ./range { Range }
 import ./specialty { Specialty }
+import ./tree { Tree }
 
 pub data Line { target: Target, credit: Range }
 
@@ -23,7 +24,7 @@ pub fn lines(history: History, months: Range, groups: [List<Specialty>]) -> List
   claim every reading: List<Stint> {
     every month: Int {
       if history.allows(reading) {
-        result.sum(line => earning.earned_in(reading, history.employers, month, line.target))
+        result.sum(line => earning.earned_in(reading, history.tree, month, line.target))
           <= full_month
       }
     }
@@ -34,8 +35,8 @@ pub fn lines(history: History, months: Range, groups: [List<Specialty>]) -> List
     invariant every reading: List<Stint> {
       every month: Int {
         if history.allows(reading) {
-          found.sum(line => earning.earned_in(reading, history.employers, month, line.target))
-            == min(full_month, earning.load(reading, history.employers, month, ahead))
+          found.sum(line => earning.earned_in(reading, history.tree, month, line.target))
+            == min(full_month, earning.load(reading, history.tree, month, ahead))
         }
       }
     }
@@ -46,13 +47,13 @@ pub fn lines(history: History, months: Range, groups: [List<Specialty>]) -> List
     prove every reading: List<Stint> {
       every month: Int {
         if history.allows(reading) {
-          earning.earned_in(reading, history.employers, month, target)
-              + min(full_month, earning.load(reading, history.employers, month, target.ahead))
-            == min(full_month, earning.load(reading, history.employers, month, ahead))
+          earning.earned_in(reading, history.tree, month, target)
+              + min(full_month, earning.load(reading, history.tree, month, target.ahead))
+            == min(full_month, earning.load(reading, history.tree, month, ahead))
         }
       }
     } by {
-      loads_add_up(reading, history.employers, month, target, ahead)
+      loads_add_up(reading, history.tree, month, target, ahead)
     }
   }
 
@@ -60,28 +61,20 @@ pub fn lines(history: History, months: Range, groups: [List<Specialty>]) -> List
 }
 
 // The work in two separate sets of specialties adds up to the work in both.
-proof fn loads_add_up(
-  reading: [Stint],
-  employers: [Employer],
-  month: Int,
-  target: Target,
-  both: [Specialty],
-) {
+proof fn loads_add_up(reading: [Stint], tree: Tree, month: Int, target: Target, both: [Specialty]) {
   require every stint in reading { stint.load >= 0 }
   require every it: Specialty {
     both.has(it) == (target.wanted.has(it) or target.ahead.has(it))
       and not (target.wanted.has(it) and target.ahead.has(it))
   }
 
-  spec wanted = earning.load(reading, employers, month, target.wanted)
-  spec ahead = earning.load(reading, employers, month, target.ahead)
-  claim wanted >= 0
-    and ahead >= 0
-    and wanted + ahead == earning.load(reading, employers, month, both)
+  spec wanted = earning.load(reading, tree, month, target.wanted)
+  spec ahead = earning.load(reading, tree, month, target.ahead)
+  claim wanted >= 0 and ahead >= 0 and wanted + ahead == earning.load(reading, tree, month, both)
 
-  prove every employer in employers {
-    earning.employer_load(reading, employer, month, both)
-      == earning.employer_load(reading, employer, month, target.wanted)
-        + earning.employer_load(reading, employer, month, target.ahead)
+  prove every index in 0..reading.size {
+    earning.job_load(reading, tree, index, month, both)
+      == earning.job_load(reading, tree, index, month, target.wanted)
+        + earning.job_load(reading, tree, index, month, target.ahead)
   }
 }

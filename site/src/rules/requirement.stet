@@ -53,7 +53,7 @@ pub spec fn Requirement.is_met_by(
   this_month: Month,
 ) -> Bool {
   target = Target { wanted: @wanted() }
-  earning.earned(reading, history.employers, @first_month(this_month), this_month, target)
+  earning.earned(reading, history.tree, @first_month(this_month), this_month, target)
     >= @months * full_month
 }
 

@@ -117,8 +117,8 @@ type Piece = Int where 0 <= it < pieces.size
 test "no jumble of a history's words breaks the stages" (picks: List<Piece>) {
   text = picks.map(pick => "{pieces[pick]}").join("")
   conversion = convert(text, this_month)
-  employers = conversion.history.employers
-  expect conversion.positions.size == employers.sum(employer => 1 + employer.placements.size)
+  listed = conversion.history.in_order(conversion.history.employers)
+  expect listed.sorted() == List.filled_by(conversion.positions.size, at => Size(at))
   expect Set.of(conversion.positions.map(it => copy it.key)).size == conversion.positions.size
   expect months(text).0 <= months(text).1
   marked = highlights.of(text, conversion.entries)
