@@ -77,12 +77,33 @@ fn versions(of: Job) -> List<Stint> {
   found
 }
 
-// Hands out each month's credit, first to the emergency room if that's ahead, and counts the ICU's.
-fn model(first: Stint, second: Stint, other: Stint, is_placed: Bool, is_behind: Bool) -> Int {
-  Range(1, 6).values().sum(month => {
-    is_replaced = is_placed and second.start <= month <= second.end
-    stints: List<Stint> = if is_replaced { [second, other] } else { [first, second, other] }
-    working = stints.filter(it => it.start <= month <= it.end)
+// Every way that three jobs can be under each other.
+type Layout = apart | one_placed | both_placed | in_a_chain
+
+table agencies(layout: Layout) -> List<Int?> {
+  :apart       => [none, none, none]
+  :one_placed  => [none, 0, none]
+  :both_placed => [none, 0, 0]
+  :in_a_chain  => [none, 0, 1]
+}
+
+const span = Range(1, 6)
+
+// Hands out each month's credit, first to the emergency room if that's ahead, and gives the ICU's.
+fn model(stints: [Stint; 3], layout: Layout, is_behind: Bool) -> List<Int> {
+  span.values().map(month => {
+    is_on = stints.map(it => it.start <= month <= it.end)
+    var working = List<Stint>()
+    is_first_replaced = match layout {
+      :apart => false
+      :one_placed => is_on[1]
+      :both_placed | :in_a_chain => is_on[1] or is_on[2]
+    }
+
+    if is_on[0] and not is_first_replaced { working.push(stints[0]) }
+    if is_on[1] and not (layout == :in_a_chain and is_on[2]) { working.push(stints[1]) }
+    if is_on[2] { working.push(stints[2]) }
+
     var left = 1000
     if is_behind {
       for it in working.filter(it => it.specialty == :emergency) { left -= min(left, it.load) }
@@ -92,28 +113,50 @@ fn model(first: Stint, second: Stint, other: Stint, is_placed: Bool, is_behind: 
   })
 }
 
-test "the bounds are those of the lowest and the highest reading" (
-  first: Sketch,
-  second: Sketch,
-  other: Sketch,
-  is_placed: Bool,
-  is_behind: Bool,
-) {
-  history = History(
-    [first.job(), second.job(), other.job()],
-    [none, if is_placed { 0 } else { none }, none],
-  )
-  var totals = List<Int>()
-  for a in versions(first.job()) {
-    for b in versions(second.job()) {
-      for c in versions(other.job()) { totals.push(model(a, b, c, is_placed, is_behind)) }
+fn extremes(amounts: [Int]) -> Range { Range(amounts.min() else 0, amounts.max() else 0) }
+
+// Gives the page's bounds, and what the model earns in each month of each reading.
+fn compared(sketches: [Sketch; 3], layout: Layout, is_behind: Bool) -> (Range, List<List<Int>>) {
+  jobs = sketches.map(it => it.job())
+  var readings = List<List<Int>>()
+  for a in versions(jobs[0]) {
+    for b in versions(jobs[1]) {
+      for c in versions(jobs[2]) { readings.push(model([a, b, c], layout, is_behind)) }
     }
   }
 
-  truth = Range(totals.min() else 0, totals.max() else 0)
   target = Target { wanted: [:icu], ahead: if is_behind { [:emergency] } else { [] } }
-  bounds = over(history, Range(1, 6), target)
+  (over(History(jobs, agencies(layout)), span, target), readings)
+}
 
-  // A vague placement may help in one month and hurt in another, so there the bounds may be wider.
-  if is_placed { expect bounds.hull(truth) == bounds } else { expect bounds == truth }
+test "with no vague dates on a placement, the bounds are the lowest and the highest reading" (
+  drawn: [Sketch; 3],
+  layout: Layout,
+  is_behind: Bool,
+) {
+  set_time_limit(120s)
+  var sketches = drawn
+  for at, agency in agencies(layout) {
+    if agency is not none {
+      sketches[at] = Sketch { ..drawn[at], start_slack: 0, end_slack: 0 }
+    }
+  }
+
+  (bounds, readings) = compared(sketches, layout, is_behind)
+  expect bounds == extremes(readings.map(it => it.sum()))
+}
+
+// A vague placement may help in one month and hurt in another, though no one reading does both.
+test "with them, the bounds are no wider than each month's lowest and highest reading" (
+  sketches: [Sketch; 3],
+  layout: Layout,
+  is_behind: Bool,
+) {
+  set_time_limit(120s)
+  (bounds, readings) = compared(sketches, layout, is_behind)
+  expect bounds.hull(extremes(readings.map(it => it.sum()))) == bounds
+
+  var widest = Range.exactly(0)
+  for at in 0..span.count() { widest = widest.plus(extremes(readings.map(it => it[at]))) }
+  expect widest.hull(bounds) == widest
 }

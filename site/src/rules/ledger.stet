@@ -12,8 +12,14 @@ pub data Line { target: Target, credit: Range }
 // Gives a line for each group of specialties. Where jobs overlap, earlier groups are served first.
 pub fn lines(history: History, months: Range, groups: [List<Specialty>]) -> List<Line> {
   claim result.size == groups.size
+
+  // A line counts all of its group that no earlier one has, and comes after just those.
   claim every index in 0..groups.size {
-    every it in result[index].target.wanted { groups[index].has(it) }
+    every it: Specialty {
+      is_earlier = groups[..index].any(group => group.has(it))
+      result[index].target.ahead.has(it) == is_earlier
+        and result[index].target.wanted.has(it) == (groups[index].has(it) and not is_earlier)
+    }
   }
 
   claim every line in result {
@@ -31,7 +37,8 @@ pub fn lines(history: History, months: Range, groups: [List<Specialty>]) -> List
   }
 
   var found = List<Line>(), ahead = List<Specialty>()
-  for group in groups {
+  for at, group in groups {
+    invariant every it: Specialty { ahead.has(it) == groups[..at].any(other => other.has(it)) }
     invariant every reading: List<Stint> {
       every month: Int {
         if history.allows(reading) {
