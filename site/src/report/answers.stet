@@ -1,7 +1,7 @@
 // What the candidate has said since, laid over what the history says.
 import json { Json }
 import ../rules/history { History }
-import ../rules/job { Fact }
+import ../rules/job { Fact, Stint }
 import ../rules/range { Range }
 import ../stages/conversion { Conversion, Position }
 import ../wording/calendar
@@ -16,10 +16,66 @@ pub data Used { job: Size, answer: Answer }
 
 pub data Answered { history: History, used: List<Used> }
 
+// Whether the answer is true of the position that it names, if there still is one.
+spec fn Answer.is_true_in(self, reading: [Stint], positions: [Position]) -> Bool {
+  every job, position in positions {
+    if position.key == @position { job < reading.size and @fact.is_true_of(reading[job]) }
+  }
+}
+
 // An answer that the wording rules out is passed over.
 pub fn apply(conversion: Conversion, answers: [Answer]) -> Answered {
+  spec positions = conversion.positions
+  claim result.history.tree == conversion.history.tree
+  claim every it in result.used {
+    answers.has(it.answer) and positions[it.job].key == it.answer.position
+  }
+
+  // What's left is just the readings that agree with the answers that were used.
+  claim every reading: List<Stint> {
+    result.history.allows(reading)
+      == (conversion.history.allows(reading)
+        and every it in result.used { it.answer.is_true_in(reading, positions) })
+  }
+
+  // True answers never rule out the truth, and each is used if its position is still there.
+  claim every truth: List<Stint> {
+    if conversion.history.allows(truth)
+        and every it in answers { it.is_true_in(truth, positions) } {
+      result.history.allows(truth) and every answer in answers {
+        if positions.any(it => it.key == answer.position) {
+          result.used.any(it => it.answer == answer)
+        }
+      }
+    }
+  }
+
   var history = copy conversion.history, used = List<Used>()
-  for answer in answers {
+  for at, answer in answers {
+    invariant history.tree == conversion.history.tree
+    invariant every it in used {
+      answers.has(it.answer)
+        and it.job < positions.size
+        and positions[it.job].key == it.answer.position
+    }
+
+    invariant every reading: List<Stint> {
+      history.allows(reading)
+        == (conversion.history.allows(reading)
+          and every it in used { it.answer.is_true_in(reading, positions) })
+    }
+
+    invariant every truth: List<Stint> {
+      if conversion.history.allows(truth)
+          and every it in answers { it.is_true_in(truth, positions) } {
+        every earlier in answers[..at] {
+          if positions.any(it => it.key == earlier.position) {
+            used.any(it => it.answer == earlier)
+          }
+        }
+      }
+    }
+
     job = conversion.positions.find_where(it => it.key == answer.position) else continue
     history = history.given(job, answer.fact) else continue
     used.push(Used { job, answer })

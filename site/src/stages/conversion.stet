@@ -5,7 +5,8 @@ import ../rules/range { Range }
 import ../wording/lines
 import ../wording/period { Period }
 import ./entry { Entry }
-import ./finding { Skipped }
+import ./finding { Findings, Skipped }
+import ./keys
 import ./mapping { Mapping }
 import ./nesting
 import ./weighting { Weight }
@@ -29,53 +30,101 @@ pub data Position {
 pub data Undated { position: Position, runs_backward: Bool }
 
 // `positions` has one item for each of the history's jobs, in the same order.
-pub data Conversion {
-  history: History,
-  positions: List<Position>,
-  undated: List<Undated>,
-  skipped: List<Skipped>,
-  entries: List<Entry>,
+pub type Conversion {
+  pub readonly history: History,
+  pub readonly positions: List<Position>,
+  pub readonly undated: List<Undated>,
+  pub readonly skipped: List<Skipped>,
+  pub readonly entries: List<Entry>,
 }
+  claim @positions.size == @history.jobs.size
+  claim every later in 0..@positions.size {
+    every earlier in 0..later { @positions[earlier].key != @positions[later].key }
+  }
+
+// A position as it was read. It has no job if its dates are missing or run backward, and its key
+// may still be another's too.
+data Draft { position: Position, job: Job?, parent: Int?, has_dates: Bool }
 
 pub fn convert(text: Str, this_month: Int) -> Conversion {
   findings = finding.find(lines.clauses(text, this_month))
   entries = findings.entries
   parents = nesting.nest(entries)
+  drafts = List.filled_by(entries.size, index => {
+    position = position_of(index, entries, parents)
+    job = if period_of(index, entries, parents) is some(period) {
+      job_of(period, position, entries[index])
+    } else {
+      none
+    }
 
+    Draft { position, job, parent: parents[index], has_dates: entries[index].dates is not none }
+  })
+
+  assemble(drafts, findings)
+}
+
+fn assemble(drafts: [Draft], take findings: Findings) -> Conversion {
+  // Each position is either counted, beside its own job, or listed as needing dates.
+  spec dated = range_list(0, drafts.size).filter(at => drafts[at].job is not none)
+  spec others = range_list(0, drafts.size).filter(at => drafts[at].job is none)
+  claim result.positions.size == dated.size and result.undated.size == others.size
+  claim every index, at in dated {
+    drafts[at].job == result.history.jobs[index] and drafts[at].became(result.positions[index])
+  }
+
+  claim every index, at in others { drafts[at].became(result.undated[index].position) }
+
+  unique = keys.of(drafts.map(it => copy it.position.key))
   var jobs = List<Job>()
   var positions = List<Position>()
   var undated = List<Undated>()
   var sources = List<Int>()
-  for index, entry in entries {
-    position = position_of(index, entries, parents)
-    if period_of(index, entries, parents) is some(period)
-        and job_of(period, position, entry) is some(job) {
+  for at, draft in drafts {
+    invariant sources == range_list(0, at).filter(it => drafts[it].job is not none)
+    invariant jobs.size == sources.size and positions.size == sources.size
+    invariant every index, source in sources {
+      0 <= source < at
+        and drafts[source].job == jobs[index]
+        and drafts[source].became(positions[index])
+        and positions[index].key == unique[source]
+    }
+
+    invariant undated.size == range_list(0, at).filter(it => drafts[it].job is none).size
+    invariant every index, source in range_list(0, at).filter(it => drafts[it].job is none) {
+      drafts[source].became(undated[index].position)
+    }
+
+    invariant every later in 0..positions.size {
+      every earlier in 0..later { positions[earlier].key != positions[later].key }
+    }
+
+    position = Position { ..draft.position, key: unique[at] }
+    if draft.job is some(job) {
       jobs.push(job)
       positions.push(position)
-      sources.push(index)
+      sources.push(at)
     } else {
-      undated.push(Undated { position, runs_backward: entry.dates is not none })
+      undated.push(Undated { position, runs_backward: draft.has_dates })
     }
   }
 
-  agencies = sources.map(index => sources.find(try parents[index]))
-  Conversion {
-    history: History(jobs, agencies),
-    positions,
-    undated,
-    skipped: findings.skipped,
-    entries,
-  }
+  agencies = sources.map(at => sources.find(try drafts[at].parent))
+  Findings { entries, skipped } = take findings
+  Conversion { history: History(jobs, agencies), positions, undated, skipped, entries }
+}
+
+spec fn Draft.became(self, position: Position) -> Bool {
+  position == Position { ..@position, key: position.key }
 }
 
 fn position_of(index: Int, entries: [Entry], parents: [Int?]) -> Position {
   entry = entries[index]
   parent: read Entry? = entries.get(inner_agency(index, entries) else parents[index] else -1)
-  repeats = entries[..index].count(other => other.text() == entry.text())
   under = children(index, entries, parents)
   kind = if parent is none { kind_of(entry, under) } else { Kind.placement }
   Position {
-    key: "{repeats} {entry.text()}",
+    key: key_of(entry, parent),
     kind,
     title: entry.title(),
     line: entry.line(),
@@ -86,6 +135,15 @@ fn position_of(index: Int, entries: [Entry], parents: [Int?]) -> Position {
       mapping.map(entry, parent)
     },
     weight: weighting.weigh(entry, parent),
+  }
+}
+
+// With no dates, two placements can be worded alike, and only their agencies tell them apart.
+fn key_of(entry: Entry, parent: read Entry?) -> Text {
+  if entry.dates is none and parent is some(agency) {
+    "{agency.text()}\n{entry.text()}"
+  } else {
+    entry.text()
   }
 }
 

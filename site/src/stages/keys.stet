@@ -1,0 +1,38 @@
+// The keys by which an answer finds its position.
+
+// Puts in front of each name how often it has come before.
+pub fn of(names: [Text]) -> List<Text> {
+  claim result.size == names.size
+  claim every later in 0..names.size {
+    every earlier in 0..later { result[earlier] != result[later] }
+  }
+
+  // A key depends on no other name, so it outlasts edits to other lines.
+  claim every at in 0..names.size {
+    result[at] == "{names[..at].count_of(names[at])} {names[at]}"
+  }
+
+  prove every later in 0..names.size {
+    every earlier in 0..later {
+      "{names[..earlier].count_of(names[earlier])} {names[earlier]}"
+        != "{names[..later].count_of(names[later])} {names[later]}"
+    }
+  } by {
+    prove if names[earlier] == names[later] {
+      names[..earlier].count_of(names[earlier]) < names[..later].count_of(names[later])
+    }
+
+    reads_back(names[..earlier].count_of(names[earlier]), names[earlier])
+    reads_back(names[..later].count_of(names[later]), names[later])
+  }
+
+  List.filled_by(names.size, at => "{names[..at].count(it => it == names[at])} {names[at]}")
+}
+
+// Both parts can be read back from a key, so two keys are alike only if both parts are.
+proof fn reads_back(repeats: Size, name: Str) {
+  claim "{repeats} {name}".cut(' ').0.to_int() == Int(repeats)
+  claim "{repeats} {name}".cut(' ').1 == name
+}
+
+expect of(["a", "b", "a", "0 a"]) == ["0 a", "0 b", "1 a", "0 0 a"]
