@@ -83,3 +83,41 @@ test "a hospital's job isn't an agency, and nor is one that lists no hospital in
     expect_outcome("ICU RN, {employer}, Jan 2021 - Dec 2022\n- {line}", "Met, 24 months")
   }
 }
+
+const half_time = "0.5 FTE, Jan 2020 - Dec 2020"
+
+test "an agency under another isn't added to its own placement" {
+  for lines in [
+    "  - Cross Country Nurses, Travel ICU RN, YEAR\n    - Mercy Hospital, ICU, YEAR",
+    "  - Cross Country Nurses, Travel ICU RN, YEAR\n    - Banner, ICU, YEAR",
+    "  - Lumen, YEAR\n    - Summit Staffing, YEAR\n      - Mercy Hospital, YEAR",
+    "  - Cross Country, ICU RN, YEAR\nMercy Hospital, ICU, YEAR",
+    "  - Lumen, ICU RN, YEAR\n\nMercy Hospital via Lumen, YEAR",
+    "  - Mercy Hospital, ICU, YEAR\n    - MICU, Jul 2020 - Dec 2020",
+  ] {
+    text = "Aya Healthcare, Travel ICU RN, YEAR\n{lines}".replace("YEAR", half_time)
+    expect_outcome(text, "Not met, 6 months")
+  }
+}
+
+test "a placement takes its hours, its unit and its dates from the nearest agency that gives them" {
+  year = "Jan 2020 - Dec 2020"
+  for (outer, inner, placement, expected) in [
+    ("ICU RN, {year}", "0.5 FTE, {year}", "{year}", "6"),
+    ("ER RN, 0.5 FTE, {year}", "ICU, {year}", "{year}", "6"),
+    ("ICU RN", "{year}", "13 weeks", "3–12"),
+    ("ICU Tech, {year}", "{year}", "{year}", "0"),
+  ] {
+    text = "Aya, {outer}\n  - Cross Country, {inner}\n    - Mercy Hospital, {placement}"
+    expect_outcome(text, "Not met, {expected} months")
+  }
+}
+
+test "a move within a placement ends the months in its first unit" {
+  text = """
+    Aya, Travel RN, Jan 2020 - Dec 2021
+      - Mercy Hospital, ICU, Jan 2020 - Dec 2021
+        - ER, Jan 2021 - Dec 2021
+    """
+  expect_outcome(text, "Not met, 12 months")
+}

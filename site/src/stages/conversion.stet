@@ -2,6 +2,7 @@
 import ../rules/history { History }
 import ../rules/job { Job }
 import ../rules/range { Range }
+import ../rules/tree { Tree }
 import ../wording/lines
 import ../wording/period { Period }
 import ./entry { Entry }
@@ -13,12 +14,13 @@ import ./weighting { Weight }
 
 // An `agency` may or may not have had work between its placements. A `heading` has no dates, and
 // only gathers what's under it.
-pub type Kind = job | agency | heading | placement
+pub type Kind = job | agency | heading
 
 // `key` tells a position from the others, and stays the same when other lines are edited.
 pub data Position {
   key key: Text,
   kind: Kind,
+  depth: Size,  // How many positions it's under.
   title: Text,
   line: Size,
   date_words: List<Text>,
@@ -48,19 +50,8 @@ data Draft { position: Position, job: Job?, parent: Int?, has_dates: Bool }
 
 pub fn convert(text: Str, this_month: Int) -> Conversion {
   findings = finding.find(lines.clauses(text, this_month))
-  entries = findings.entries
-  parents = nesting.nest(entries)
-  drafts = List.filled_by(entries.size, index => {
-    position = position_of(index, entries, parents)
-    job = if period_of(index, entries, parents) is some(period) {
-      job_of(period, position, entries[index])
-    } else {
-      none
-    }
-
-    Draft { position, job, parent: parents[index], has_dates: entries[index].dates is not none }
-  })
-
+  tree = nesting.nest(findings.entries)
+  drafts = List.filled_by(findings.entries.size, index => draft_of(index, findings.entries, tree))
   assemble(drafts, findings)
 }
 
@@ -118,78 +109,64 @@ spec fn Draft.became(self, position: Position) -> Bool {
   position == Position { ..@position, key: position.key }
 }
 
-fn position_of(index: Int, entries: [Entry], parents: [Int?]) -> Position {
+fn draft_of(index: Int, entries: [Entry], tree: Tree) -> Draft {
   entry = entries[index]
-  parent: read Entry? = entries.get(inner_agency(index, entries) else parents[index] else -1)
-  under = children(index, entries, parents)
-  kind = if parent is none { kind_of(entry, under) } else { Kind.placement }
+  above = tree.above[index].map(at => copy entries[at])
+  under = tree.descendants(index).map(at => copy entries[at])
+  position = position_of(entry, above, under)
+  job = if period_of(entry, above, under) is some(period) { job_of(period, position) } else { none }
+  Draft { position, job, parent: tree.parent(index), has_dates: entry.dates is not none }
+}
+
+// `above` has all that the entry is under, the nearest first, and `under` has all that's under it.
+fn position_of(entry: Entry, above: [Entry], under: [Entry]) -> Position {
+  kind = kind_of(entry, above, under)
   Position {
-    key: key_of(entry, parent),
+    key: key_of(entry, above),
     kind,
+    depth: above.size,
     title: entry.title(),
     line: entry.line(),
     date_words: [entry.dates?.text, entry.length()?.text].filter_map(it => copy it),
-    mapping: if kind is :agency | :heading {
-      mapping.map_agency(entry, under)
+    mapping: if kind == :job {
+      mapping.map(entry, above)
     } else {
-      mapping.map(entry, parent)
+      mapping.map_agency(entry, above, under)
     },
-    weight: weighting.weigh(entry, parent),
+    weight: weighting.weigh(entry, above),
   }
 }
 
 // With no dates, two placements can be worded alike, and only their agencies tell them apart.
-fn key_of(entry: Entry, parent: read Entry?) -> Text {
-  if entry.dates is none and parent is some(agency) {
-    "{agency.text()}\n{entry.text()}"
-  } else {
-    entry.text()
-  }
+fn key_of(entry: Entry, above: [Entry]) -> Text {
+  if entry.dates is not none { return entry.text() }
+  (above.map(it => it.text()) + [entry.text()]).join("\n")
 }
 
-// Where one agency is under another, its placements still take their unit or title from it.
-fn inner_agency(index: Int, entries: [Entry]) -> Int? {
-  at = try nesting.indented_under(index, entries)
-  agency = entries[at]
-  if agency.lists_hospitals and (agency.has_unit() or agency.has(:other_role)) { at } else { none }
-}
-
-fn children(index: Int, entries: [Entry], parents: [Int?]) -> List<Entry> {
-  var found = List<Entry>()
-  for at, entry in entries {
-    if parents[at] == some(index) { found.push(entry) }
-  }
-
-  found
-}
-
-fn kind_of(entry: Entry, under: [Entry]) -> Kind {
+fn kind_of(entry: Entry, above: [Entry], under: [Entry]) -> Kind {
   if under.all(it => it.has(:leave)) { return :job }
-  if entry.dates is none { return :heading }
+  if entry.dates is none and above.all(it => it.dates is none) { return :heading }
   if entry.has_agency() or under.any(it => it.has(:placement)) { :agency } else { :job }
 }
 
 // A placement with no dates was sometime in its agency's, and a heading spans what's under it.
-fn period_of(index: Int, entries: [Entry], parents: [Int?]) -> Period? {
-  entry = entries[index]
+fn period_of(entry: Entry, above: [Entry], under: [Entry]) -> Period? {
   if entry.dates is not none { return entry.period() }
 
-  if parents[index] is some(parent) {
-    months = (try entries[parent].period()).months()
+  if above.first_where(it => it.dates is not none) is some(agency) {
+    months = (try agency.period()).months()
     sometime = Period { shape: :from_to, start: months, end: months }
     return if entry.length() is some(length) { sometime.lasting(length.value) } else { sometime }
   }
 
-  spans = children(index, entries, parents).filter_map(it => it.period()?.months())
+  spans = under.filter_map(it => it.period()?.months())
   (start, end) = (try spans.map(it => it.low).min(), try spans.map(it => it.high).max())
   Period { shape: :from_to, start: Range.exactly(start), end: Range.exactly(end) }
 }
 
-fn job_of(period: Period, position: Position, entry: Entry) -> Job? {
+fn job_of(period: Period, position: Position) -> Job? {
   load = match position.kind {
-    // An agency that's under another still has months between its own placements.
-    :placement if entry.lists_hospitals => Range(0, position.weight.load.high)
-    :job | :placement => position.weight.load
+    :job => position.weight.load
     :agency => Range(0, position.weight.load.high)
     :heading => Range.exactly(0)
   }

@@ -11,8 +11,11 @@ pub data Mapping {
   is_rn_assumed: Bool = false,  // It counts as an RN's work only because it names a unit.
 }
 
-pub fn map(entry: Entry, parent: read Entry?) -> Mapping {
-  role = if entry.has_role() or entry.has_rn_title() { entry } else { parent else entry }
+// What the entry doesn't say comes from the nearest that does, of those that it's under.
+pub fn map(entry: Entry, above: [Entry]) -> Mapping {
+  titled = above.find_where(has_title) else (above.size - 1)
+  sources = above[..if has_title(entry) { 0 } else { titled + 1 }]
+  role = sources.last() else entry
   if not role.has(:nurse) and role.has_role() {
     words = role.heading.flat_map(it => it.terms.filter(term => term.value is :other_role | :leave))
     return Mapping {
@@ -22,11 +25,12 @@ pub fn map(entry: Entry, parent: read Entry?) -> Mapping {
     }
   }
 
-  var mapping = stated(entry) else stated(parent else entry) else unstated(entry)
-  is_nursing = role.has(:nurse) or entry.has_unit() or parent?.has_unit() == true
+  var mapping = stated(entry) else above.filter_map(stated).first() else unstated(entry)
+  is_nursing = role.has(:nurse) or entry.has_unit() or above.any(it => it.has_unit())
 
   // A job with no title in its heading may have it on the next line.
-  has_other_title = not role.has_rn_title() and (opens_with_title(entry) or opens_with_title(role))
+  has_other_title =
+    not role.has_rn_title() and (opens_with_title(entry) or sources.any(opens_with_title))
   if not is_nursing or has_other_title or role.has(:other_role) or role.has(:leave) {
     mapping.possible.push(:not_nursing)
   } else {
@@ -35,6 +39,8 @@ pub fn map(entry: Entry, parent: read Entry?) -> Mapping {
 
   mapping
 }
+
+fn has_title(entry: Entry) -> Bool { entry.has_role() or entry.has_rn_title() }
 
 // As in "PCA" or "Served as a PCA".
 fn opens_with_title(entry: Entry) -> Bool {
@@ -45,8 +51,8 @@ fn opens_with_title(entry: Entry) -> Bool {
 
 // An agency that names no unit is taken to have placed the nurse in the units of its listed
 // placements, or in some other that earns only general credit.
-pub fn map_agency(entry: Entry, placements: [Entry]) -> Mapping {
-  own = map(entry, none)
+pub fn map_agency(entry: Entry, above: [Entry], placements: [Entry]) -> Mapping {
+  own = map(entry, above)
   if is_stated(own.possible) or not placements.all(it => it.has_unit()) { return own }
   var possible = distinct(units_in(placements.flat_map(it => copy it.heading) + entry.notes))
   possible.push_unique(:other_nursing)

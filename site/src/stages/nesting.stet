@@ -1,55 +1,106 @@
 // The second stage puts each placement under its agency. A spell in another unit, or a leave, goes
 // under its job in the same way.
+import ../rules/tree { Tree }
 import ../wording/hours
 import ../wording/period { Period }
 import ../wording/tokens
 import ./entry { Entry }
 
-// Gives, for each entry, the entry that it's under.
-pub fn nest(entries: [Entry]) -> List<Int?> {
-  claim result.size == entries.size
+// What shows that an entry is under another, from the plainest sign to the weakest.
+type Sign = indent | name | order | dates
 
-  // Nothing is under a placement, so every entry is counted in one place.
-  claim is_one_level(result)
+// All the entries that a sign points to, the closest fit first.
+data Link { sign: Sign, candidates: List<Int> }
 
-  var parents = List<Int?>.filled(entries.size, none)
+pub fn nest(entries: [Entry]) -> Tree {
+  claim result.above.size == entries.size
+
+  var links = List<Link>(), closest = List<Int?>.filled(entries.size, none)
   for index in 0..entries.size {
-    if parent_of(index, entries, parents) is some(parent) {
-      top = parents[parent] else parent
-      attach(edit parents, index, top)
+    links.push(link_of(index, entries, closest))
+    closest[index] = links[index].candidates.first()
+  }
+
+  // What a line points to may itself be a placement, even of an agency that's listed later.
+  rough = Tree(closest)
+  Tree(List.filled_by(entries.size, index => {
+    holders = holders_of(entries[index], links[index], entries, closest)
+    innermost(holders, rough).first()
+  }))
+}
+
+fn link_of(index: Int, entries: [Entry], parents: [Int?]) -> Link {
+  child = entries[index]
+  for sign in Sign.all {
+    found: List<Int> = match sign {
+      :indent => indented_under(index, entries)
+      :name => places(entries, it => is_named_by(it, child))
+      :order => if listed_after(index, entries, parents) is some(at) { [at] } else { [] }
+      :dates => places(entries, it => surrounds(it, child))
+    }
+
+    if not found.is_empty() {
+      return Link { sign, candidates: found.sorted_by(at => fit(entries[at])) }
     }
   }
 
-  parents
+  Link { sign: :dates, candidates: [] }
 }
 
-pub spec fn is_one_level(parents: [Int?]) -> Bool {
-  every parent in parents {
-    if parent is some(at) { 0 <= at < parents.size and parents[at] is none }
+fn places(entries: [Entry], is_wanted: fn(Entry) -> Bool) -> List<Int> {
+  List.filled_by(entries.size, at => at).filter(at => is_wanted(entries[at]))
+}
+
+// The shortest fits best. A tie is settled by the words, so that their order doesn't matter.
+fn fit(entry: Entry) -> (Bool, (Int, Bool, Bool), Text) {
+  period = entry.period() else return (true, (0, false, false), entry.text())
+  (false, rank(period, entry), entry.text())
+}
+
+fn holders_of(child: Entry, link: Link, entries: [Entry], closest: [Int?]) -> List<Int> {
+  if link.sign == :indent { return link.candidates }
+  link.candidates.map(at => holder(at, child, entries, closest))
+}
+
+// Leaves out each that has another of them under it.
+pub fn innermost(candidates: [Int], tree: Tree) -> List<Int> {
+  var found = List<Int>()
+  for at in candidates {
+    if not candidates.any(other => tree.is_under(other, at)) { found.push_unique(at) }
   }
+
+  found
 }
 
-// Whatever was under the child moves with it.
-fn attach(edit parents: List<Int?>, child: Int, parent: Int) {
-  if child == parent { return }
-  parents = parents.map(it => if it == some(child) { some(parent) } else { it })
-  parents[child] = parent
+// Goes up from an entry to the first that can hold the child. Only an indent puts one placement
+// under another, unless that's an agency in its own right.
+fn holder(from: Int, child: Entry, entries: [Entry], parents: [Int?]) -> Int {
+  var at = from
+
+  // The limit is for entries that point to each other.
+  for _ in entries {
+    parent = parents[at] else break
+    if is_inner_agency(entries[at], entries[parent], child) { break }
+    at = parent
+  }
+
+  at
 }
 
-// The plainest sign is tried first.
-fn parent_of(index: Int, entries: [Entry], parents: [Int?]) -> Int? {
-  child = entries[index]
-  indented_under(index, entries)
-    else entries.find_where(it => is_named_by(it, child))
-    else listed_after(index, entries, parents)
-    else entries.find_where(it => surrounds(it, child))
+// "Travel RN, Banner" under Aya has a word for an agency, but is only a placement.
+fn is_inner_agency(inner: Entry, outer: Entry, child: Entry) -> Bool {
+  names = agents(child) + ["agency staffing"]
+  not inner.has_hospital()
+    and (inner.lists_hospitals
+      or inner.agency_names().any(name => not outer.agency_names().has(name))
+      or names.any(name => inner.says(name) and not outer.says(name)))
 }
 
 // A heading with several periods is several entries, and any of them may be the parent.
-pub fn indented_under(index: Int, entries: [Entry]) -> Int? {
+fn indented_under(index: Int, entries: [Entry]) -> List<Int> {
   child = entries[index]
-  above = try entries[..index].last_where(it => it.depth() < child.depth())
-  entries.find_where(it => it.heading == above.heading and adopts(it, child))
+  above = entries[..index].last_where(it => it.depth() < child.depth()) else return []
+  places(entries, it => it.heading == above.heading and adopts(it, child))
 }
 
 // An agency takes whatever is indented under it. A hospital takes only what's part of that job, and
@@ -90,7 +141,7 @@ fn agents(entry: Entry) -> List<Text> {
 // Where there's no indent and no name, the sign is that it's next in the list.
 fn listed_after(index: Int, entries: [Entry], parents: [Int?]) -> Int? {
   if index == 0 or entries[index].line() > entries[index - 1].last_line() + 1 { return none }
-  at = parents[index - 1] else (index - 1)
+  at = holder(index - 1, entries[index], entries, parents)
   (parent, child) = (entries[at], entries[index])
   is_placed = parent.has_agency()
     and not parent.has(:facility)

@@ -3,7 +3,7 @@ import ./finding
 
 // Gives each entry's parent, or -1 for one that stands by itself.
 fn parents(text: Str) -> List<Int> {
-  nest(finding.find(lines.clauses(text, 12 * 2027)).entries).map(parent => parent else -1)
+  nest(finding.find(lines.clauses(text, 12 * 2027)).entries).above.map(it => it.first() else -1)
 }
 
 test "what's indented under an agency is its placement" {
@@ -58,4 +58,9 @@ test "a unit or a leave within a job is under it, but a second job isn't" {
     Maternity leave, Mar-Aug 2016
     """
   expect parents(text) == [-1, 0, -1, 0]
+}
+
+test "a placement that only sounds like an agency takes no others" {
+  text = "Sutter ER, 2020\nTravel RN, Banner, 2019-2020\nAya, 2019-2022"
+  expect parents(text) == [2, 2, -1]
 }

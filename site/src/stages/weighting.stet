@@ -7,16 +7,23 @@ import ./entry { Entry }
 // With no `words`, the hours weren't stated and full time is assumed.
 pub data Weight { load: Range, words: List<Text> }
 
-pub fn weigh(entry: Entry, parent: read Entry?) -> Weight {
+// With no hours of its own, an entry has those of the nearest that gives any, of those that it's
+// under.
+pub fn weigh(entry: Entry, above: [Entry]) -> Weight {
   if entry.has(:leave) and not entry.has(:nurse) {
     return Weight { load: hours.full_time, words: [] }
   }
 
   (schedule, duties) = sort_notes(entry.notes)
   own = entry.heading + schedule.filter(is_label)
-  var weight = stated(own) else inherited(parent) else Weight { load: hours.full_time, words: [] }
+  nearest = above.find_where(it => it.has_hours()) else (above.size - 1)
+  var weight = stated(own)
+    else inherited(above.get(nearest))
+    else Weight { load: hours.full_time, words: [] }
   weight.doubt(own)
-  if stated(own) is none and parent is some(employer) { weight.doubt(employer.heading) }
+  if stated(own) is none {
+    for employer in above[..nearest + 1] { weight.doubt(employer.heading) }
+  }
 
   // A remark such as "went part-time in 2019" may be about only some of the job. The hours of a
   // duty, as in "relief charge PRN", may not be the job's at all.

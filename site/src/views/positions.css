@@ -2,7 +2,11 @@
 .positions small { display: block; color: var(--muted-foreground) }
 .positions small.warning { color: var(--warning) }
 
-.placed { padding-left: 0.7rem; border-left: 2px solid var(--border) }
+.placed {
+  margin-left: calc((var(--depth) - 1) * 0.7rem);
+  padding-left: 0.7rem;
+  border-left: 2px solid var(--border);
+}
 
 .skipped { margin-top: 1rem; font-size: 0.9rem }
 .skipped h3 { font: 600 0.9rem var(--font-sans) }

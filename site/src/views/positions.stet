@@ -13,7 +13,7 @@ import ./editor
 data Row {
   key: Text,
   line: Int,
-  is_placement: Bool,
+  depth: Int,
   is_rn_assumed: Bool,
   title: Text,
   dates: Text,
@@ -34,11 +34,11 @@ const columns = [
 ]
 
 fn row_of(position: Position, job: Job) -> Row {
-  has_hours = position.kind is :job | :placement
+  has_hours = position.kind == :job
   Row {
     key: position.key,
     line: position.line,
-    is_placement: position.kind == :placement,
+    depth: position.depth,
     is_rn_assumed: position.mapping.is_rn_assumed,
     title: position.title,
     dates: "{calendar.describe(job.start)} to {calendar.describe(job.end)}",
@@ -75,7 +75,7 @@ pub view Positions() {
     >
       view cell(row, field) {
         match field {
-          "title" => <div class.placed={row.is_placement}>
+          "title" => <div class.placed={row.depth > 0} style.--depth={row.depth}>
             <span>{row.title}</span><small><LineLink number={row.line}/></small>
             if row.is_rn_assumed { <small class="warning">"RN assumed"</small> }
           </div>

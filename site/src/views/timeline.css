@@ -36,7 +36,7 @@
 .name small { color: var(--muted-foreground); font-size: 0.78rem; font-weight: 400 }
 
 .placed .name {
-  margin-left: 0.3rem;
+  margin-left: calc(0.3rem + (var(--depth) - 1) * 0.7rem);
   padding-left: 0.7rem;
   border-left: 2px solid var(--border);
   border-radius: 0;

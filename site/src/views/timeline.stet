@@ -58,15 +58,16 @@ view PositionLane(lane: Lane, axis: Range) {
     :agency => "Agency, between its placements"
     :heading => "Heading, with no dates of its own"
     _ if job.specialties == [:not_nursing] => "Not RN work, so it earns nothing"
-    :job | :placement => "{mapping.describe(job.specialties)} · {hours.describe(job.load)}"
+    :job => "{mapping.describe(job.specialties)} · {hours.describe(job.load)}"
   }
 
   <div
     class="lane job tinted"
     class.gray={hue_of(job) is none}
-    class.placed={position.kind == :placement}
+    class.placed={position.depth > 0}
     class.unpaid={job.specialties == [:not_nursing]}
     style.--hue={hue_of(job) else 0}
+    style.--depth={position.depth}
   >
     <button class="plain name" data-tip={position.title} on.click={editor.show_line(position.line)}>
       <span>{position.title}</span><small>{about}</small>
