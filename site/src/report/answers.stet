@@ -84,9 +84,14 @@ pub fn apply(conversion: Conversion, answers: [Answer]) -> Answered {
   Answered { history, used }
 }
 
+pub fn denies_a_leave(fact: Fact, position: Position) -> Bool {
+  position.kind is :possible_leave(first_month) and fact == :end(first_month - 1)
+}
+
 // The answer as a choice among others, such as "Jun 2019" or "24 h".
-pub fn label(fact: Fact) -> Text {
+pub fn label(fact: Fact, position: Position) -> Text {
   match fact {
+    _ if denies_a_leave(fact, position) => "No leave"
     :start(month) | :end(month) => calendar.name(month)
     :load(0) => "None"
     :load(load) if load == hours.full_time.low => "Full time"
@@ -98,6 +103,7 @@ pub fn label(fact: Fact) -> Text {
 // The answer by itself, such as "began Jun 2019".
 pub fn describe(fact: Fact, position: Position) -> Text {
   match fact {
+    _ if denies_a_leave(fact, position) => "no leave from this job"
     :start(month) => "began {calendar.name(month)}"
     :end(month) => "ended {calendar.name(month)}"
     :load(0) if position.kind == :agency => "no work between placements"

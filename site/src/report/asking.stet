@@ -13,6 +13,7 @@ pub fn wording(question: Question, position: Position) -> Str {
   is_agency = position.kind == :agency
   match question.topic {
     :start => "Which was the first month?"
+    :end if position.kind is :possible_leave(_) => "Which was the last month away from this job?"
     :end => "Which was the last month?"
     :hours if is_agency => "How many hours a week, between the listed placements?"
     :hours => "How many hours a week, on average?"
@@ -30,10 +31,12 @@ pub fn about_dates(undated: Undated) -> Str {
 }
 
 // Gives "Met if Jun 2019 to Jul 2019. Not met if Aug 2019.", or else how far it could move things.
-pub fn stakes(question: Question) -> Text {
+pub fn stakes(question: Question, position: Position) -> Text {
   decided = [Verdict.met, :not_met].filter(it => question.can_give(it))
   if not decided.is_empty() {
-    return decided.map(it => "{verdict.title(it)} if {answers_giving(question, it)}.").join(" ")
+    return decided
+      .map(it => "{verdict.title(it)} if {answers_giving(question, position, it)}.")
+      .join(" ")
   }
 
   (gain, loss) = (Range.exactly(question.gain), Range.exactly(question.loss))
@@ -42,31 +45,38 @@ pub fn stakes(question: Question) -> Text {
   "It counts together with the other answers."
 }
 
-fn answers_giving(question: Question, outcome: Verdict) -> Text {
+fn answers_giving(question: Question, position: Position, outcome: Verdict) -> Text {
   if question.topic != :unit {
     stretches = question.choices.chunks_by(it => it.judgment.verdict)
-    return stretches.filter(it => it[0].judgment.verdict == outcome).map(from_to).join(" or ")
+    return stretches
+      .filter(it => it[0].judgment.verdict == outcome)
+      .map(it => from_to(it, position))
+      .join(" or ")
   }
 
   giving = question.choices.filter(it => it.judgment.verdict == outcome)
   others = question.choices.filter(it => it.judgment.verdict != outcome)
   if giving.size > others.size + 2 and not others.is_empty() {
-    "anything but {any_of(others)}"
+    "anything but {any_of(others, position)}"
   } else {
-    any_of(giving)
+    any_of(giving, position)
   }
 }
 
-fn any_of(choices: [Choice]) -> Text { choices.map(it => answers.label(it.fact)).join(" or ") }
+fn any_of(choices: [Choice], position: Position) -> Text {
+  choices.map(it => answers.label(it.fact, position)).join(" or ")
+}
 
-fn from_to(choices: [Choice]) -> Text {
-  (first, last) = (in_a_sentence(choices[0]), in_a_sentence(choices[choices.size - 1]))
+fn from_to(choices: [Choice], position: Position) -> Text {
+  first = in_a_sentence(choices[0], position)
+  last = in_a_sentence(choices[choices.size - 1], position)
   if choices.size == 1 { first } else { "{first} to {last}" }
 }
 
-fn in_a_sentence(choice: Choice) -> Text {
-  label = answers.label(choice.fact)
-  if choice.fact is :load(_) { label.lower_ascii() } else { label }
+fn in_a_sentence(choice: Choice, position: Position) -> Text {
+  label = answers.label(choice.fact, position)
+  is_plain = choice.fact is :load(_) or answers.denies_a_leave(choice.fact, position)
+  if is_plain { label.lower_ascii() } else { label }
 }
 
 const most_buttons = 12

@@ -13,8 +13,9 @@ import ./nesting
 import ./weighting { Weight }
 
 // An `agency` may or may not have had work between its placements. A `heading` has no dates, and
-// only gathers what's under it.
-pub type Kind = job | agency | heading
+// only gathers what's under it. A `possible_leave` is what a leave took from the job that it's
+// under, which may be none of its months.
+pub type Kind = job | agency | heading | possible_leave(first_month: Int)
 
 // `key` tells a position from the others, and stays the same when other lines are edited.
 pub data Position {
@@ -50,8 +51,16 @@ data Draft { position: Position, job: Job?, parent: Int?, has_dates: Bool }
 
 pub fn convert(text: Str, this_month: Int) -> Conversion {
   findings = finding.find(lines.clauses(text, this_month))
-  tree = nesting.nest(findings.entries)
-  drafts = List.filled_by(findings.entries.size, index => draft_of(index, findings.entries, tree))
+  entries = findings.entries
+  nested = nesting.nest(entries)
+  var drafts = List.filled_by(entries.size, index => draft_of(index, entries, nested.tree))
+  for index, parents in nested.parents {
+    if not entries[index].has(:leave) { continue }
+    for job in parents.possible {
+      drafts.push(possible_leave(entries[index], job, entries, nested.tree))
+    }
+  }
+
   assemble(drafts, findings)
 }
 
@@ -118,6 +127,28 @@ fn draft_of(index: Int, entries: [Entry], tree: Tree) -> Draft {
   Draft { position, job, parent: tree.parent(index), has_dates: entry.dates is not none }
 }
 
+fn possible_leave(leave: Entry, from: Int, entries: [Entry], tree: Tree) -> Draft {
+  above = entries[from..from + 1]
+  whole = period_of(leave, above, []) else panic("a leave is only matched with jobs by their dates")
+  position = Position {
+    ..position_of(leave, above, []),
+    key: "{entries[from].text()}\n{leave.text()}",
+    kind: :possible_leave(whole.start.low),
+    depth: tree.depth(from) + 1,
+    title: "{leave.title()}, from {entries[from].title()}",
+    mapping: Mapping { possible: [:not_nursing], named: [], words: [] },
+  }
+
+  // If it ends before it begins, the job went on as usual.
+  period = Period {
+    ..whole,
+    end: Range(whole.start.low - 1, whole.end.high),
+    length: Range(0, whole.length.high),
+  }
+
+  Draft { job: job_of(period, position), position, parent: from, has_dates: true }
+}
+
 // `above` has all that the entry is under, the nearest first, and `under` has all that's under it.
 fn position_of(entry: Entry, above: [Entry], under: [Entry]) -> Position {
   kind = kind_of(entry, above, under)
@@ -166,7 +197,7 @@ fn period_of(entry: Entry, above: [Entry], under: [Entry]) -> Period? {
 
 fn job_of(period: Period, position: Position) -> Job? {
   load = match position.kind {
-    :job => position.weight.load
+    :job | :possible_leave(_) => position.weight.load
     :agency => Range(0, position.weight.load.high)
     :heading => Range.exactly(0)
   }

@@ -50,6 +50,9 @@ pub fn Entry.has_agency(self) -> Bool { @lists_hospitals or @heading.any(it => i
 
 pub fn Entry.has_hospital(self) -> Bool { @has(:facility) or @has(:childrens) }
 
+// With an RN's title too, it may be a job that had a leave in it.
+pub fn Entry.is_only_a_leave(self) -> Bool { @has(:leave) and not @has(:nurse) }
+
 pub fn Entry.has_hours(self) -> Bool { @heading.any(it => not it.hours.is_empty()) }
 
 pub fn Entry.says(self, choices: Str) -> Bool { @heading.any(it => it.says(choices)) }

@@ -74,8 +74,10 @@ fn Findings.add(edit self, heading: [Clause], below: [List<Clause>]) {
     entry.lists_hospitals = lists_hospitals(entry, below)
     if periods.is_empty() { return @entries.push(entry) }
 
-    // A job that's pasted twice would otherwise double its part-time hours.
-    if @entries.any(other => other.text() == entry.text()) { return @skip(heading, :repeated) }
+    // A job that's pasted twice would otherwise double its part-time hours. One leave may well be
+    // written under each of two jobs.
+    is_repeated = @entries.any(other => other.text() == entry.text())
+    if is_repeated and not entry.is_only_a_leave() { return @skip(heading, :repeated) }
     for dates in periods { @entries.push(Entry { ..entry, dates }) }
   } else if @entries.last_where(other => other.depth() <= entry.depth()) is some(owner) {
     owner_heading = copy owner.heading

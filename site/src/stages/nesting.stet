@@ -5,6 +5,7 @@ import ../wording/hours
 import ../wording/period { Period }
 import ../wording/tokens
 import ./entry { Entry }
+import ./leaves
 
 // What shows that an entry is under another, from the plainest sign to the weakest.
 type Sign = indent | name | order | dates
@@ -12,8 +13,14 @@ type Sign = indent | name | order | dates
 // All the entries that a sign points to, the closest fit first.
 data Link { sign: Sign, candidates: List<Int> }
 
-pub fn nest(entries: [Entry]) -> Tree {
-  claim result.above.size == entries.size
+// The entries that one is directly under, and those that it only may be.
+pub data Parents { sure: List<Int> = [], possible: List<Int> = [] }
+
+// In the `tree`, each entry is under the first of its sure parents.
+pub data Nesting { tree: Tree, parents: List<Parents> }
+
+pub fn nest(entries: [Entry]) -> Nesting {
+  claim result.tree.above.size == entries.size and result.parents.size == entries.size
 
   var links = List<Link>(), closest = List<Int?>.filled(entries.size, none)
   for index in 0..entries.size {
@@ -23,17 +30,28 @@ pub fn nest(entries: [Entry]) -> Tree {
 
   // What a line points to may itself be a placement, even of an agency that's listed later.
   rough = Tree(closest)
-  Tree(List.filled_by(entries.size, index => {
-    holders = holders_of(entries[index], links[index], entries, closest)
-    innermost(holders, rough).first()
-  }))
+  var parents = List.filled_by(entries.size, index => {
+    Parents { sure: innermost(holders_of(entries[index], links[index], entries, closest), rough) }
+  })
+
+  // The leaves are placed once the jobs have been.
+  jobs = tree_of(parents)
+  for index in places(entries, it => it.has(:leave)) {
+    parents[index] = leaves.parents_of(index, parents[index].sure, entries, jobs)
+  }
+
+  Nesting { tree: tree_of(parents), parents }
 }
+
+fn tree_of(parents: [Parents]) -> Tree { Tree(parents.map(it => it.sure.first())) }
 
 fn link_of(index: Int, entries: [Entry], parents: [Int?]) -> Link {
   child = entries[index]
   for sign in Sign.all {
     found: List<Int> = match sign {
       :indent => indented_under(index, entries)
+      // With no indent, a leave that has dates is matched with every job that they reach.
+      _ if child.has(:leave) and child.dates is not none => []
       :name => places(entries, it => is_named_by(it, child))
       :order => if listed_after(index, entries, parents) is some(at) { [at] } else { [] }
       :dates => places(entries, it => surrounds(it, child))
@@ -47,7 +65,7 @@ fn link_of(index: Int, entries: [Entry], parents: [Int?]) -> Link {
   Link { sign: :dates, candidates: [] }
 }
 
-fn places(entries: [Entry], is_wanted: fn(Entry) -> Bool) -> List<Int> {
+pub fn places(entries: [Entry], is_wanted: fn(Entry) -> Bool) -> List<Int> {
   List.filled_by(entries.size, at => at).filter(at => is_wanted(entries[at]))
 }
 
@@ -163,7 +181,7 @@ fn is_move_within(parent: Entry, child: Entry) -> Bool {
 
 // A job that's mostly inside an agency's dates is taken for a placement, and a leave for part of
 // the job around it.
-fn surrounds(parent: Entry, child: Entry) -> Bool {
+pub fn surrounds(parent: Entry, child: Entry) -> Bool {
   outer = parent.period() else return false
   inner = child.period() else return false
   is_mostly_inside = holds(outer, inner) or 2 * shared_months(outer, inner) > inner.months().count()

@@ -3,7 +3,8 @@ import ./finding
 
 // Gives each entry's parent, or -1 for one that stands by itself.
 fn parents(text: Str) -> List<Int> {
-  nest(finding.find(lines.clauses(text, 12 * 2027)).entries).above.map(it => it.first() else -1)
+  nest(finding.find(lines.clauses(text, 12 * 2027)).entries).tree.above
+    .map(it => it.first() else -1)
 }
 
 test "what's indented under an agency is its placement" {

@@ -10,9 +10,7 @@ pub data Weight { load: Range, words: List<Text> }
 // With no hours of its own, an entry has those of the nearest that gives any, of those that it's
 // under.
 pub fn weigh(entry: Entry, above: [Entry]) -> Weight {
-  if entry.has(:leave) and not entry.has(:nurse) {
-    return Weight { load: hours.full_time, words: [] }
-  }
+  if entry.is_only_a_leave() { return Weight { load: hours.full_time, words: [] } }
 
   (schedule, duties) = sort_notes(entry.notes)
   own = entry.heading + schedule.filter(is_label)

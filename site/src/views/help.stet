@@ -34,6 +34,10 @@ pub view Help(on.close) {
       <dd>
         "A job that names two units, or none, could be in any that fits. Work as an aide, a PCA, a tech, an LPN, a therapist or a student earns nothing, and nor does a leave. A job with a unit but no title counts as an RN's, and is marked “RN assumed”."
       </dd>
+      <dt>"Leaves"</dt>
+      <dd>
+        "A leave is taken out of the job that it's indented under, or else the one job around it. If it overlaps several jobs, or only the edge of one, it lowers just the least, and the page asks about each."
+      </dd>
       <dt>"Not jobs"</dt>
       <dd>
         "Under licenses, certifications or education, a job has to name a unit, a hospital or an agency. A membership or a seat on a committee with no RN's title earns nothing, and nor do the sentences above the first heading on work. Each is listed under “Not counted”."

@@ -34,7 +34,7 @@ const columns = [
 ]
 
 fn row_of(position: Position, job: Job) -> Row {
-  has_hours = position.kind == :job
+  has_hours = position.kind is :job | :possible_leave(_)
   Row {
     key: position.key,
     line: position.line,

@@ -8,6 +8,7 @@ import ../report/asking
 import ../report/figures
 import ../report/questions { Choice, Question }
 import ../report/verdict
+import ../stages/conversion { Position }
 import ./editor
 import ./posting { VerdictIcon }
 
@@ -59,7 +60,7 @@ view Ask(question: Question) {
     <div>
       <h3>{asking.wording(question, position)}</h3>
       <p class="about">{position.title}</p>
-      <p class="stakes">{asking.stakes(question)}</p>
+      <p class="stakes">{asking.stakes(question, position)}</p>
     </div>
     <div
       class="choices"
@@ -72,7 +73,7 @@ view Ask(question: Question) {
           data-tip="{verdict.title(choice.judgment.verdict)}, with {figures.months(choice.judgment.credit)}"
           on.click={desk.answer(position.key, choice.fact)}
         >
-          <ChoiceLabel choice={choice}/>
+          <ChoiceLabel choice={choice} position={position}/>
         </button>
       }
       if not others.is_empty() {
@@ -83,7 +84,7 @@ view Ask(question: Question) {
           }
           for index, choice in others key index {
             <menus.MenuItem on.click={desk.answer(position.key, choice.fact)}>
-              <ChoiceLabel choice={choice}/>
+              <ChoiceLabel choice={choice} position={position}/>
             </menus.MenuItem>
           }
         </menus.Menu>
@@ -92,8 +93,8 @@ view Ask(question: Question) {
   </li>
 }
 
-view ChoiceLabel(choice: Choice) {
-  "{answers.label(choice.fact)}"
+view ChoiceLabel(choice: Choice, position: Position) {
+  "{answers.label(choice.fact, position)}"
   if choice.judgment.verdict != :open { <VerdictIcon of={choice.judgment.verdict}/> }
 }
 

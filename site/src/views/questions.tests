@@ -86,3 +86,17 @@ test "missing and backward dates are asked for" {
   tab.click("Edit line 2")
   expect tab.is_focused("Paste a work history")
 }
+
+test "a leave that may be from either of two jobs is asked about" {
+  tab = open_with(
+    "ER RN, per diem, 2019 - 2022\nICU RN, Jan 2020 - Dec 2021\nLeave, Mar - May 2021"
+  )
+  ask_for(tab, "24")
+  expect tab.texts(css(".open h3")) == ["Which was the last month away from this job?"]
+  expect stakes(tab) == ["Met if no leave. Not met if Mar 2021 to May 2021."]
+  choose(tab, 1, "No leave")
+  expect outcome(tab) == "Met 24 months"
+  tab.click("Take back Leave, from ICU RN: no leave from this job")
+  choose(tab, 1, "May 2021")
+  expect outcome(tab) == "Not met 21 months"
+}

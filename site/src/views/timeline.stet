@@ -57,6 +57,7 @@ view PositionLane(lane: Lane, axis: Range) {
   about = match position.kind {
     :agency => "Agency, between its placements"
     :heading => "Heading, with no dates of its own"
+    :possible_leave(_) => "A leave that may have been from this job"
     _ if job.specialties == [:not_nursing] => "Not RN work, so it earns nothing"
     :job => "{mapping.describe(job.specialties)} · {hours.describe(job.load)}"
   }

@@ -1,0 +1,39 @@
+// Which jobs a leave is taken out of.
+import ./judging { expect_outcome }
+
+const icu = "ICU RN, Mercy Hospital, Jan 2020 - Dec 2021"
+const side_job = "ER RN, County Hospital, per diem, Jan 2019 - Dec 2022"
+const leave = "Maternity leave Mar 2021 - May 2021"
+const agency = "Aya, Travel ICU RN, Jan 2020 - Dec 2021"
+
+test "a leave with two jobs around it may be from either, in any order" {
+  for lines in [[side_job, icu, leave], [icu, side_job, leave], [leave, side_job, icu]] {
+    expect_outcome(lines.join("\n"), "Not settled, 21–24 months")
+  }
+}
+
+test "a leave that's indented under a job is from just that one" {
+  expect_outcome("{side_job}\n{icu}\n- {leave}", "Not met, 21 months")
+  expect_outcome("{icu}\n{side_job}\n- {leave}", "Met, 24 months")
+  expect_outcome("{side_job}\n- {leave}\n{icu}\n- {leave}", "Not met, 21 months")
+}
+
+test "a leave is taken out of a placement, and not just its agency" {
+  margin = each("", "  - ", "    - ")
+  expect_outcome("{agency}\n  - {icu}\n{margin}{leave}", "Not met, 21 months")
+}
+
+test "an agency's leave with no dates may have been during a placement" {
+  expect_outcome("{agency}\n  - {icu}\nTook 3 months of leave", "Not settled, 21–24 months")
+}
+
+test "a leave that runs past the end of a job may have taken its last months" {
+  expect_outcome("{icu}\nMaternity leave Nov 2021 - May 2022", "Not settled, 22–24 months")
+  expect_outcome("{icu}\nMaternity leave Aug 2019 - Feb 2020", "Not settled, 22–24 months")
+}
+
+test "a break takes nothing from the jobs on each side, or from one that's within it" {
+  for dates in ["Dec 2021 - Dec 2022", "Jan 2019 - Jan 2020", "2019 - 2023"] {
+    expect_outcome("{icu}\nCareer break, {dates}", "Met, 24 months")
+  }
+}
