@@ -93,6 +93,7 @@ test "an agency under another isn't added to its own placement" {
     "  - Lumen, YEAR\n    - Summit Staffing, YEAR\n      - Mercy Hospital, YEAR",
     "  - Cross Country, ICU RN, YEAR\nMercy Hospital, ICU, YEAR",
     "  - Lumen, ICU RN, YEAR\n\nMercy Hospital via Lumen, YEAR",
+    "  - Lumen, ICU RN, YEAR\n  - Mercy Hospital via Lumen, YEAR",
     "  - Mercy Hospital, ICU, YEAR\n    - MICU, Jul 2020 - Dec 2020",
   ] {
     text = "Aya Healthcare, Travel ICU RN, YEAR\n{lines}".replace("YEAR", half_time)
@@ -120,4 +121,18 @@ test "a move within a placement ends the months in its first unit" {
         - ER, Jan 2021 - Dec 2021
     """
   expect_outcome(text, "Not met, 12 months")
+}
+
+test "a job within the dates of two agencies may be either's, whichever comes first" {
+  (aya, amn) =
+    ("Aya, ICU RN, 0.5 FTE, Jan 2020 - Dec 2021", "AMN, ER RN, 0.5 FTE, Jan 2020 - Dec 2021")
+  for agencies in ["{aya}\n{amn}", "{amn}\n{aya}"] {
+    expect_outcome("{agencies}\nICU RN, Mercy Hospital, {half_time}", "Not met, 6–18 months")
+  }
+}
+
+test "a placement that runs through two spells with its agency is added to neither" {
+  spells = "Aya, ICU RN, 0.5 FTE, Jan 2019 - Dec 2019 and Jan 2020 - Dec 2020"
+  expect_outcome("{spells}\n- Mercy Hospital, Jul 2019 - Jun 2020", "Not met, 6–12 months")
+  expect_outcome("{spells}\n- Mercy Hospital, 13 weeks", "Not met, 1.5–12 months")
 }

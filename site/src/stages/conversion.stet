@@ -9,13 +9,15 @@ import ./entry { Entry }
 import ./finding { Findings, Skipped }
 import ./keys
 import ./mapping { Mapping }
-import ./nesting
+import ./nesting { Nesting }
 import ./weighting { Weight }
 
-// An `agency` may or may not have had work between its placements. A `heading` has no dates, and
-// only gathers what's under it. A `possible_leave` is what a leave took from the job that it's
-// under, which may be none of its months.
-pub type Kind = job | agency | heading | possible_leave(first_month: Int)
+pub type Kind =
+  | job
+  | agency  // It may or may not have had work between its placements.
+  | heading  // It has no dates, and only gathers what's under it.
+  | possible_leave(first_month: Int)  // What a leave took from the job above, which may be nothing.
+  | spillover  // A placement that's counted under another spell with its agency.
 
 // `key` tells a position from the others, and stays the same when other lines are edited.
 pub data Position {
@@ -53,8 +55,12 @@ pub fn convert(text: Str, this_month: Int) -> Conversion {
   findings = finding.find(lines.clauses(text, this_month))
   entries = findings.entries
   nested = nesting.nest(entries)
-  var drafts = List.filled_by(entries.size, index => draft_of(index, entries, nested.tree))
+  var drafts = List.filled_by(entries.size, index => draft_of(index, entries, nested))
   for index, parents in nested.parents {
+    for spell in parents.sure.filter(it => it != parents.sure[0]) {
+      if spillover(drafts[index], spell, nested.tree) is some(draft) { drafts.push(draft) }
+    }
+
     if not entries[index].has(:leave) { continue }
     for job in parents.possible {
       drafts.push(possible_leave(entries[index], job, entries, nested.tree))
@@ -118,20 +124,35 @@ spec fn Draft.became(self, position: Position) -> Bool {
   position == Position { ..@position, key: position.key }
 }
 
-fn draft_of(index: Int, entries: [Entry], tree: Tree) -> Draft {
-  entry = entries[index]
+fn draft_of(index: Int, entries: [Entry], nested: Nesting) -> Draft {
+  (entry, tree) = (entries[index], nested.tree)
   above = tree.above[index].map(at => copy entries[at])
   under = tree.descendants(index).map(at => copy entries[at])
-  position = position_of(entry, above, under)
+
+  // An agency has no sure months if it so much as may have a placement.
+  kind = kind_of(entry, above, nested.possible_children(index).map(at => copy entries[at]))
+  position = position_of(entry, kind, above, under)
   job = if period_of(entry, above, under) is some(period) { job_of(period, position) } else { none }
   Draft { position, job, parent: tree.parent(index), has_dates: entry.dates is not none }
+}
+
+// A placement that runs into another spell with its agency takes those months from that spell too,
+// and doesn't earn them again.
+fn spillover(placement: Draft, spell: Int, tree: Tree) -> Draft? {
+  whole = try placement.job
+  Draft {
+    position: Position { ..placement.position, kind: :spillover, depth: tree.depth(spell) + 1 },
+    job: Job.of(whole.start, whole.end, whole.length, Range.exactly(0), [:not_nursing]),
+    parent: spell,
+    has_dates: true,
+  }
 }
 
 fn possible_leave(leave: Entry, from: Int, entries: [Entry], tree: Tree) -> Draft {
   above = entries[from..from + 1]
   whole = period_of(leave, above, []) else panic("a leave is only matched with jobs by their dates")
   position = Position {
-    ..position_of(leave, above, []),
+    ..position_of(leave, :job, above, []),
     key: "{entries[from].text()}\n{leave.text()}",
     kind: :possible_leave(whole.start.low),
     depth: tree.depth(from) + 1,
@@ -150,8 +171,7 @@ fn possible_leave(leave: Entry, from: Int, entries: [Entry], tree: Tree) -> Draf
 }
 
 // `above` has all that the entry is under, the nearest first, and `under` has all that's under it.
-fn position_of(entry: Entry, above: [Entry], under: [Entry]) -> Position {
-  kind = kind_of(entry, above, under)
+fn position_of(entry: Entry, kind: Kind, above: [Entry], under: [Entry]) -> Position {
   Position {
     key: key_of(entry, above),
     kind,
@@ -199,7 +219,7 @@ fn job_of(period: Period, position: Position) -> Job? {
   load = match position.kind {
     :job | :possible_leave(_) => position.weight.load
     :agency => Range(0, position.weight.load.high)
-    :heading => Range.exactly(0)
+    :heading | :spillover => Range.exactly(0)
   }
 
   Job.of(period.start, period.end, period.length, load, position.mapping.possible)

@@ -16,8 +16,16 @@ data Link { sign: Sign, candidates: List<Int> }
 // The entries that one is directly under, and those that it only may be.
 pub data Parents { sure: List<Int> = [], possible: List<Int> = [] }
 
+pub fn Parents.all(self) -> List<Int> { @sure + @possible }
+
 // In the `tree`, each entry is under the first of its sure parents.
 pub data Nesting { tree: Tree, parents: List<Parents> }
+
+pub fn Nesting.possible_children(self, parent: Int) -> List<Int> {
+  List
+    .filled_by(@parents.size, at => at)
+    .filter(at => @parents[at].sure.has(parent) or @parents[at].possible.has(parent))
+}
 
 pub fn nest(entries: [Entry]) -> Nesting {
   claim result.tree.above.size == entries.size and result.parents.size == entries.size
@@ -31,13 +39,15 @@ pub fn nest(entries: [Entry]) -> Nesting {
   // What a line points to may itself be a placement, even of an agency that's listed later.
   rough = Tree(closest)
   var parents = List.filled_by(entries.size, index => {
-    Parents { sure: innermost(holders_of(entries[index], links[index], entries, closest), rough) }
+    (child, link) = (entries[index], links[index])
+    holders = innermost(holders_of(child, link, entries, closest), rough)
+    choose(holders, link.sign, child, entries, rough)
   })
 
   // The leaves are placed once the jobs have been.
   jobs = tree_of(parents)
   for index in places(entries, it => it.has(:leave)) {
-    parents[index] = leaves.parents_of(index, parents[index].sure, entries, jobs)
+    parents[index] = leaves.parents_of(index, parents[index].all(), entries, jobs)
   }
 
   Nesting { tree: tree_of(parents), parents }
@@ -76,8 +86,32 @@ fn fit(entry: Entry) -> (Bool, (Int, Bool, Bool), Text) {
 }
 
 fn holders_of(child: Entry, link: Link, entries: [Entry], closest: [Int?]) -> List<Int> {
-  if link.sign == :indent { return link.candidates }
-  link.candidates.map(at => holder(at, child, entries, closest))
+  if link.sign != :indent {
+    return link.candidates.map(at => holder(at, child, entries, closest))
+  }
+
+  // In one list, "Mercy via Aya" is under the "Aya" beside it.
+  if agents(child).is_empty() { return link.candidates }
+  link.candidates + places(entries, it => is_named_by(it, child)).filter(at => {
+    closest[at] is some(outer)
+      and link.candidates.has(outer)
+      and is_inner_agency(entries[at], entries[outer], child)
+  })
+}
+
+fn choose(holders: [Int], sign: Sign, child: Entry, entries: [Entry], tree: Tree) -> Parents {
+  if holders.size <= 1 { return Parents { sure: holders } }
+
+  // A job within the dates of two agencies could be either's, so it's only under what both are.
+  if sign == :dates {
+    shared = tree.above[holders[0]].filter(at => holders.all(it => tree.is_under(it, at)))
+    return Parents { sure: innermost(shared, tree), possible: holders }
+  }
+
+  // Otherwise they're spells with one agency. The earliest earns the least in a look back.
+  if child.dates is not none { return Parents { sure: holders } }
+  spells = holders.sorted_by(at => entries[at].period()?.start.low else 0)
+  Parents { sure: spells[..1], possible: spells[1..] }
 }
 
 // Leaves out each that has another of them under it.

@@ -34,7 +34,7 @@ const columns = [
 ]
 
 fn row_of(position: Position, job: Job) -> Row {
-  has_hours = position.kind is :job | :possible_leave(_)
+  has_hours = position.kind is not (:agency | :heading)
   Row {
     key: position.key,
     line: position.line,
@@ -42,7 +42,11 @@ fn row_of(position: Position, job: Job) -> Row {
     is_rn_assumed: position.mapping.is_rn_assumed,
     title: position.title,
     dates: "{calendar.describe(job.start)} to {calendar.describe(job.end)}",
-    unit: mapping.describe(job.specialties),
+    unit: if position.kind == :spillover {
+      "Counted once, above"
+    } else {
+      mapping.describe(job.specialties)
+    },
     hours: if has_hours {
       hours.describe(job.load)
     } else {
