@@ -38,6 +38,8 @@ const samples = [
   "Aya, 2019-2020\n- Banner ICU, 13 weeks\n- ER, fall 2019",
   "RN, ICU/ER, early 2019, PRN",
   "Travel ICU RN, Jan-Dec 2021\n- ER, 2021",
+  "ICU RN, Jan 2019 - Apr 2020\nMaternity leave, Feb - Sep 2020",
+  "ICU RN, Aya, Jan-Dec 2022\n- AMN, spring 2022 - Oct 2022\n  - ER, Bay Hospital, summer 2022",
 ]
 
 type Sample = Int where 0 <= it < samples.size

@@ -43,7 +43,7 @@ fn row_of(position: Position, job: Job) -> Row {
     title: position.title,
     dates: "{calendar.describe(job.start)} to {calendar.describe(job.end)}",
     unit: if position.kind == :spillover {
-      "Counted once, above"
+      "Counted in its other spell"
     } else {
       mapping.describe(job.specialties)
     },

@@ -1,0 +1,90 @@
+// Whole careers whose truth is known, from the résumé to the verdict.
+import random
+import ../report/breakdown
+import ../report/verdict
+import ../rules/range { Range }
+import ../rules/requirement { Judgment, Requirement }
+import ./drawing { now }
+import ./judging { converted, pick }
+
+const postings: List<Requirement> = [
+  Requirement { months: 24 },
+  Requirement { months: 12, specialties: [:icu] },
+  Requirement { months: 6, specialties: [:icu], within_years: 3 },
+  Requirement { months: 6, specialties: [:emergency, :telemetry] },
+]
+
+fn judgments(text: Str) -> List<Judgment> {
+  found = converted(text)
+  postings.map(it => verdict.judge(it, found.history, found.undated, now))
+}
+
+fn joined(blocks: [Text], is_spaced: Bool) -> Text {
+  blocks.join(if is_spaced { "\n\n" } else { "\n" })
+}
+
+test "the truth lies between the least and the most, and no verdict is false" (
+  seed: u32,
+  is_spaced: Bool,
+) {
+  set_time_limit(120s)
+  drawn = drawing.career(seed)
+  text = joined(drawn.blocks(), is_spaced)
+  for at, judgment in judgments(text) {
+    truth = drawn.truth(postings[at].specialties, postings[at].within_years)
+    expect (text, judgment.credit) == (text, judgment.credit.hull(Range.exactly(truth)))
+    expect judgment.verdict != if truth >= 1000 * postings[at].months { :not_met } else { :met }
+  }
+}
+
+test "a career that's written with nothing vague gives just the truth" (
+  seed: u32,
+  is_spaced: Bool,
+) {
+  set_time_limit(120s)
+  drawn = drawing.career(seed, is_plain: true)
+  text = joined(drawn.blocks(), is_spaced)
+  truths = postings.map(it => Range.exactly(drawn.truth(it.specialties, it.within_years)))
+  expect (text, judgments(text).map(it => it.credit)) == (text, truths)
+
+  // The table shares out the total, and gives all of the ICU's months to the ICU.
+  rows = breakdown.rows(converted(text).history, [:icu], now)
+  expect rows[0].credit == truths[1] and rows.sum(it => it.credit.high) == truths[0].high
+}
+
+test "the order of separate jobs changes nothing" (seed: u32, is_spaced: Bool) {
+  set_time_limit(120s)
+  var blocks = drawing.career(seed).blocks(), dice = random.new(seed)
+  before = judgments(joined(blocks, is_spaced))
+  dice.shuffle(edit blocks)
+  text = joined(blocks, is_spaced)
+  expect (text, judgments(text)) == (text, before)
+}
+
+const headings: [Str] = [
+  "Aya, ICU RN", "AMN, ER RN", "Summit Staffing", "Travel RN, Banner ICU", "Aya, Sutter ER",
+  "ICU RN, Mercy Hospital", "ER RN, Bay Hospital via Aya", "Staff RN, ICU, County Hospital",
+  "Maternity leave",
+]
+
+type Half = Int where 0 <= it < 6
+data Line { heading: u8, from: Half, to: Half, is_part_time: Bool }
+
+fn Line.text(self) -> Text {
+  (first, last) = (min(@from, @to), max(@from, @to))
+  dates =
+    "{["Jan", "Jul"][first % 2]} {2023 + first / 2} - {["Jun", "Dec"][last % 2]} {2023 + last / 2}"
+  "{pick(headings, @heading)}, {dates}{if @is_part_time { ", 0.3 FTE" } else { "" }}"
+}
+
+test "with no indents to go by, the order of dated lines changes nothing" (
+  drawn: [Line; 5],
+  seed: u32,
+) {
+  set_time_limit(120s)
+  var lines = drawn.map(it => it.text()), dice = random.new(seed)
+  before = judgments(lines.join("\n"))
+  dice.shuffle(edit lines)
+  text = lines.join("\n")
+  expect (text, judgments(text)) == (text, before)
+}
