@@ -28,14 +28,22 @@ pub fn career(seed: u32, is_plain: Bool = false) -> Career {
     first = writer.between(now - 72, now - 2)
     last = min(now, first + writer.between(0, 40))
     is_agency = not is_plain and writer.one_in(3)
-    drawn.jobs.push(if is_agency { writer.agency(first, last, at, true) } else { writer.job(first, last, "Staff RN") })
+    drawn.jobs.push(
+      if is_agency {
+        writer.agency(first, last, at, true)
+      } else {
+        writer.job(first, last, "Staff RN")
+      }
+    )
     if writer.one_in(2) { drawn.left.push(at) }
   }
 
   // The leave is surely from the job that it's drawn in, and maybe from the others around it.
   from = writer.between(0, drawn.jobs.size - 1)
   job = copy drawn.jobs[from]
-  if not is_plain and writer.leave_in(job.first, job.last) is some(leave) and is_clear_of_edges(job, leave) {
+  if not is_plain
+      and writer.leave_in(job.first, job.last) is some(leave)
+      and is_clear_of_edges(job, leave) {
     drawn.left.push(from)
     drawn.left.retain(at => is_clear_of_edges(drawn.jobs[at], leave))
     drawn.leave = leave
@@ -46,7 +54,9 @@ pub fn career(seed: u32, is_plain: Bool = false) -> Career {
 
 // Nobody lists a job as beginning or ending in a month that she was on leave from it.
 fn is_clear_of_edges(job: Spell, leave: Spell) -> Bool {
-  not leave.has(job.first) and not leave.has(job.last) and job.under.all(it => is_clear_of_edges(it, leave))
+  not leave.has(job.first)
+    and not leave.has(job.last)
+    and job.under.all(it => is_clear_of_edges(it, leave))
 }
 
 fn Writer.between(edit self, low: Int, high: Int) -> Int { low + @dice.below(high - low + 1) }
@@ -62,10 +72,12 @@ const units: [(Specialty, Str)] = [
   (:icu, "ICU"), (:icu, "CVICU"), (:emergency, "ER"), (:telemetry, "Tele"),
 ]
 
-// Each wording, with the least and the most of full time that it can mean. The first five are exact.
+// Each wording, with the least and the most of full time that it can mean. The first five are
+// exact.
 const schedules: [(Str, Int, Int)] = [
-  ("full time", 1000, 1000), ("36 hrs/wk", 1000, 1000), ("0.5 FTE", 500, 500), ("0.3 FTE", 300, 300),
-  ("24 hours a week", 600, 600), ("part-time", 300, 800), ("per diem", 50, 600), ("16-24 hrs/wk", 400, 600),
+  ("full time", 1000, 1000), ("36 hrs/wk", 1000, 1000), ("0.5 FTE", 500, 500),
+  ("0.3 FTE", 300, 300), ("24 hours a week", 600, 600), ("part-time", 300, 800),
+  ("per diem", 50, 600), ("16-24 hrs/wk", 400, 600),
 ]
 
 fn Writer.job(edit self, first: Int, last: Int, title: Str) -> Spell {
@@ -87,7 +99,9 @@ fn Writer.agency(edit self, first: Int, last: Int, number: Int, is_outer: Bool) 
     start = @between(first, min(last, now - 1))
     end = @between(start, last)
     is_agency = is_outer and at == 0 and @one_in(2)
-    agency.under.push(if is_agency { @agency(start, end, number, false) } else { @job(start, end, "RN") })
+    agency.under.push(
+      if is_agency { @agency(start, end, number, false) } else { @job(start, end, "RN") }
+    )
   }
 
   if @one_in(2) { agency.share = 0 }  // There was no work between the placements.

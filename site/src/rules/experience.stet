@@ -63,8 +63,8 @@ fn arranged(history: History, months: Range, target: Target, budget: Int) -> Ran
   claim 0 <= result.low and result.high <= months.count() * full_month
   claim holds_every_reading(result, history, months.low, months.high + 1, target)
 
-  index = history.jobs.find_where(job => is_worth_arranging(job, months, budget))
-    else return in_steps(history, months, target)
+  index =
+    next_to_arrange(history, months, target, budget) else return in_steps(history, months, target)
   starts = history.jobs[index].start
   var found: Range? = none
   for start in starts.low..=starts.high {
@@ -89,8 +89,24 @@ fn arranged(history: History, months: Range, target: Target, budget: Int) -> Ran
   found else panic("a job always has a start that fits")
 }
 
-fn is_worth_arranging(job: Job, months: Range, budget: Int) -> Bool {
-  job.may_cover(months) and job.slides() and job.start.count() <= budget
+// The budget may not reach every sliding job, so the choice goes by what they are, and not by the
+// order that they're listed in.
+fn next_to_arrange(history: History, months: Range, target: Target, budget: Int) -> Size? {
+  claim if result is some(index) { index < history.jobs.size }
+
+  var found = List<Size>()
+  for index, job in history.jobs {
+    if job.may_cover(months) and job.slides() and job.start.count() <= budget { found.push(index) }
+  }
+
+  found.min_by(index => turn(history.jobs[index], history.tree.depth(index), target))
+}
+
+// Those that can change the figures go first, and of those, the cheapest. The rest settles ties.
+fn turn(job: Job, depth: Int, target: Target) -> (Bool, List<Int>) {
+  matters = depth > 0 or job.may_be_in(target.wanted) or job.may_be_in(target.ahead)
+  ranges = [job.load, job.length, job.start, job.end].flat_map(it => [-it.low, -it.high])
+  (not matters, [job.start.count(), -depth] + ranges + job.specialties.map(it => Int(it)).sorted())
 }
 
 // Goes from one month where some job may begin or end to the next.

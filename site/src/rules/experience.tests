@@ -37,6 +37,12 @@ test "with too many sliding jobs to arrange, the bounds are wider but still hold
 type Small = Int where 0 <= it <= 2
 type Units = just_icu | just_emergency | either
 
+table specialties_of(units: Units) -> List<Specialty> {
+  :just_icu       => [:icu]
+  :just_emergency => [:emergency]
+  :either         => [:icu, :emergency]
+}
+
 data Sketch {
   start: Small,
   start_slack: Small,
@@ -49,16 +55,10 @@ data Sketch {
 
 fn Sketch.job(self) -> Job {
   end = @start + @length
-  specialties: List<Specialty> = match @units {
-    :just_icu => [:icu]
-    :just_emergency => [:emergency]
-    :either => [:icu, :emergency]
-  }
-
   job(
     Range(@start, @start + @start_slack),
     Range(end, end + @end_slack),
-    specialties,
+    specialties_of(@units),
     load: if @is_part_time { Range(300, 700) } else { Range.exactly(1000) },
     length: if @is_length_known { Range.exactly(@length + 1) } else { Range(1, 9) },
   )
@@ -159,4 +159,24 @@ test "with them, the bounds are no wider than each month's lowest and highest re
   var widest = Range.exactly(0)
   for at in 0..span.count() { widest = widest.plus(extremes(readings.map(it => it[at]))) }
   expect widest.hull(bounds) == widest
+}
+
+type Length = Int where 1 <= it <= 6
+
+test "which sliding jobs get arranged doesn't depend on their order" (
+  drawn: [(Length, Small, Units); 4],
+) {
+  set_time_limit(120s)
+  jobs = drawn.map(
+    ((length, hours, units)) => job(
+      Range(1, 12),
+      Range(1, 12),
+      specialties_of(units),
+      load: Range.exactly(300 + 300 * hours),
+      length: Range.exactly(length),
+    )
+  )
+
+  expect over(side_by_side(jobs), Range(1, 12), icu)
+    == over(side_by_side(jobs.reversed()), Range(1, 12), icu)
 }
