@@ -136,3 +136,14 @@ test "a placement that runs through two spells with its agency is added to neith
   expect_outcome("{spells}\n- Mercy Hospital, Jul 2019 - Jun 2020", "Not met, 6–12 months")
   expect_outcome("{spells}\n- Mercy Hospital, 13 weeks", "Not met, 1.5–12 months")
 }
+
+test "an agency that only may have a placement could have been in any unit" {
+  text = "RN, Aya, Jan 2020 - Dec 2021\nRN, AMN, Jan 2020 - Dec 2021\nER RN, Bay Hospital, Jan - Mar 2020"
+  expect_outcome(text, "Not settled, 0–24 months")
+}
+
+test "a job with no dates doesn't come between a later agency and its placement" {
+  text = "ER RN, Bay Hospital\n\nAya, ICU RN, {half_time}\n- Mercy Hospital, {half_time}"
+  expect converted(text).undated.size == 1
+  expect_outcome(text, "Not met, 6 months")
+}

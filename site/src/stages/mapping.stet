@@ -53,7 +53,8 @@ fn opens_with_title(entry: Entry) -> Bool {
 // placements, or in some other that earns only general credit.
 pub fn map_agency(entry: Entry, above: [Entry], placements: [Entry]) -> Mapping {
   own = map(entry, above)
-  if is_stated(own.possible) or not placements.all(it => it.has_unit()) { return own }
+  are_units_listed = not placements.is_empty() and placements.all(it => it.has_unit())
+  if is_stated(own.possible) or not are_units_listed { return own }
   var possible = distinct(units_in(placements.flat_map(it => copy it.heading) + entry.notes))
   possible.push_unique(:other_nursing)
   Mapping { ..own, possible }
