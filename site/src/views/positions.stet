@@ -63,10 +63,8 @@ fn quoted(words: [Text], otherwise: Str) -> Text {
 }
 
 pub view Positions() {
-  live rows = List.filled_by(
-    desk.history.jobs.size,
-    at => row_of(desk.conversion.positions[at], desk.history.jobs[at]),
-  )
+  live rows = desk.history.in_order(desk.history.employers)
+    .map(at => row_of(desk.conversion.positions[at], desk.history.jobs[at]))
   live table = data_table.table(@rows, it => copy it.key, columns, is_paged: false)
 
   <section class="panel positions" aria-labelledby="positions-title">

@@ -102,3 +102,9 @@ test "a long history has a row for every position" {
   tab.paste("Paste a work history", jobs.join("\n"))
   expect tab.count(css(".positions td button")) == 40
 }
+
+test "each position is listed below the one that it's under" {
+  tab = open_with("ER RN, 2019 - 2022\nICU RN, 2020 - 2023\nLeave, Mar - May 2021")
+  expect tab.texts(css(".positions tbody td:first-child div > span"))
+    == ["ER RN", "Leave, from ER RN", "ICU RN", "Leave, from ICU RN", "Leave"]
+}

@@ -56,3 +56,10 @@ test "there's no timeline for a job that hasn't begun" {
   expect open_with("ICU RN, Jan-Dec 2028").count(css(".timeline")) == 0
   expect open_with("ICU RN, Jan-Dec 2026").count(css(".timeline")) == 1
 }
+
+test "an agency makes way for the placements of an agency that's under it" {
+  tab = open_with("Aya, Jan-Dec 2020\n- AMN, Apr-Jun 2020\n  - Mercy Hospital, Jun-Aug 2020")
+  expect drawn(tab, position(1)) == ["Jan–Mar 2020: 0–40 h a week", "Sep–Dec 2020: 0–40 h a week"]
+  expect drawn(tab, position(2)) == ["Apr–May 2020: 0–40 h a week"]
+  expect drawn(tab, position(3)) == ["Jun–Aug 2020: full time"]
+}
