@@ -20,23 +20,33 @@ It's written in Stet, whose pages are experimental. It has been tried only in Ch
 
 ## The rules, and what's proved
 
-A *reading* picks one start, end, share of full time and specialty for each position, from those that the page took its wording to allow.
+A *reading* picks one start, end, share of full time and specialty for each position, from those that the page took its wording to allow. The proofs begin once the positions have been read and nested, and end with the verdict and the text of each figure.
 
 1. **No calendar month earns more than one month of total credit.** It's proved that the most for a month is never over one month, and that on any reading the specialties' shares of a month add up to no more than one. The specialties' "Most" figures come from different readings, so that column can add up to more than the total.
-2. **A requirement is marked met only when the lowest reading satisfies it.** It's proved that every reading falls between the least and the most, that Met means that every reading satisfies the requirement, and that Not met means that none does.
-3. **An agency and its own placements are never counted twice.** It's proved that, once a placement is nested, it's listed only once and only under its agency, and that in any month the two earn no more than the greater of the agency's share and the placements'.
+2. **A requirement is marked met only when the lowest reading satisfies it.** It's proved that every reading falls between the least and the most, and that the verdict is Met just when the least is enough. It's Not met just when the most isn't, and no position without usable dates may be in a wanted specialty.
+3. **An agency and its own placements are never counted twice.** On a reading, a job earns nothing in a month that's covered by anything under it, at any depth. It's proved that the least is never more than such a reading earns, and that the most for a month takes the greater of an agency's share and its placements', at every level. Recognizing a placement as its agency's is only tested.
 
-It's also proved that an answer keeps just the readings that agree with it.
+These are proved too:
 
-**Reading the text is only tested.** That covers finding positions, dates, hours and units, and recognizing a placement as its agency's. It goes by English keywords and layout, so a misread line can give a wrong verdict. The page marks the words that it used, shows how it read each position, and lists the dated lines that it set aside.
+- **No position is lost once it's been read.** Each is either counted or listed as needing dates, and each that's counted is in the figures just once.
+- **An answer reaches just the position that it names,** since no two that are counted have the same key. What's left is just the readings that agree with the answers that were used. If the answers are all true of some reading, that reading is kept, and none whose position is still there is passed over.
+- **What a posting asks for:** which specialties count, and which months a look back covers.
+- **The rounding.** The least is rounded down to a tenth of a month and the most up, and an exact figure is rounded down. So the least never seems to reach a requirement that it misses.
+
+**Reading the text is only tested.** That covers finding positions, dates, hours and units, and matching a placement with its agency or a leave with its job. It goes by English keywords and layout, so a misread line can give a wrong verdict. The page marks the words that it used, shows how it read each position, and lists the dated lines that it set aside.
 
 These are only tested too:
 
+- That a career's true months lie between the least and the most, and equal both if nothing is vague. Careers of up to four jobs, with placements, agencies under agencies and leaves, are drawn and written as résumés.
+- That the order of separate jobs changes no posting's figures or verdict.
 - That an RN's job that names a unit, a hospital or an agency isn't lost under a heading, that a title which isn't an RN's never helps to meet a posting, that a duty never lowers the most, and that adding a license, a degree, a membership or a summary that's set aside changes no figure. The tests in site/src/resumes draw these from lists of wordings and layouts, so other wordings may be misread.
 - That every dated line is either a position or listed under "Not counted".
-- That the least and the most are no wider than they need to be. Small histories with no placements are compared with a model that tries every reading.
+- That the least and the most are no wider than they need to be. Histories of three jobs, nested in every way, are compared with a model that tries every reading. They match it unless a placement's dates are vague, and are then no wider than taking each month's lowest and highest reading.
 - That the questions go on until the requirement is settled.
-- Which months a look back covers, the rounding of figures, and all that the page draws and saves.
+- That an answer stays with its position when other lines are edited.
+- Which rows the table of specialties has, the sentences around the figures, and all that the page draws and saves.
+
+None of the three rules rests on a check at run time.
 
 ## How it reads, and where that stops
 
@@ -74,7 +84,14 @@ These are only tested too:
 
 - A hospital is known by a word such as hospital, medical center, clinic, regional or memorial. So "Banner" alone doesn't make an unknown name an agency, and an agency with such a word in its name is taken for a hospital. A health system that lists its own hospitals is taken for an agency.
 - The hospital's dates have to touch the position's, and its line can't be a duty or an award.
-- An agency that's nested under another has no sure months of its own, but it's then a placement beside its own placements. If both are part-time, the most can be too high.
+- An agency may be under another. A placement takes any title, unit, hours or dates that it lacks from the nearest one that gives them.
+- A job with no indent and no "via", within the dates of two separate agencies, could be either's or neither's. So it stands by itself, neither agency has sure months, and the most counts all three. Indent it to say whose it is.
+- A placement that runs through two spells with its agency is shown under both, and counted once. One with no dates is taken to be in the earliest, so a look back may miss it.
+
+**Leaves.** A leave that's indented under a job is taken out of that job and its placements, and no other. With no indent, it's taken out of the one job around it. If it overlaps several jobs, or only the edge of one, it lowers just the least, and the page asks how long the nurse was away from each.
+
+- A job that ends in the month that a leave begins, begins in the month that it ends, or lies within a longer break, loses nothing.
+- A leave with a length and no dates belongs to the job just above it. If that has placements, the least takes it out of each until the questions are answered. After a blank line it's listed as needing dates and lowers nothing, so a Met may not allow for it.
 
 **Hours and duties.** Below a job's heading, "as needed", "on call" and "intermittent" give hours only on a line that speaks of nothing but the job's hours, its shift or when they changed. On any other line below it, the remaining words and figures for hours may lower the least, but never the most, and "PT" in a list with OT or INR isn't hours. In the heading, they all give hours.
 
@@ -93,11 +110,9 @@ These are only tested too:
 
 - The current month and the future earn nothing. With exact days, a job's length is counted from those, with three days' grace. Dates in figures have the month first.
 - The months between an agency's listed placements count only toward the most. If the agency names no unit, they're in one of its placements' units or in "Other nursing".
-- A leave is taken out of the job around it.
 - A position with no dates, or with dates that run backward, is left out of the figures. If it might count, the verdict can't be Not met.
 - Placements that give a length but no dates may have overlapped, as far as the page knows. So three of 13 weeks have a least of 3 months until their starts are answered. With many such jobs, or vague placements, the range can be wider than it needs to be, but never narrower.
-- The least is rounded down to a tenth of a month and the most up. An exact figure is rounded down.
-- An answer is dropped when its position's heading is edited. A history lasts as long as its tab, and postings stay in the browser.
+- An answer is dropped when its position's heading is edited, or for a placement with no dates, its agency's. A history lasts as long as its tab, and postings stay in the browser.
 - The figures are worked out again at each key. A long résumé takes about a fifth of a second, and a contrived one with 22 vague positions took a second and a half.
 
 ## The code
@@ -106,7 +121,7 @@ These are only tested too:
 |-|-|
 | wording/ | Reads dates, lengths, hours and phrases from a line |
 | stages/ | Finds, nests, maps and weights the positions |
-| resumes/ | Tests that go from a pasted résumé to its verdict |
+| resumes/ | Tests that go from a pasted résumé to its verdict. drawing.tests draws whole careers |
 | rules/ | Counts the months. earning.stet defines what a reading earns, and the rest is proved against it |
 | report/ | Works out the timeline, the questions and the summary |
 | views/, app.stet, desk.stet, postings.stet | The page and its state |
