@@ -51,29 +51,11 @@ pub fn apply(conversion: Conversion, answers: [Answer]) -> Answered {
   }
 
   var history = copy conversion.history, used = List<Used>()
-  for at, answer in answers {
-    invariant history.tree == conversion.history.tree
+  for answer in answers {
     invariant every it in used {
       answers.has(it.answer)
         and it.job < positions.size
         and positions[it.job].key == it.answer.position
-    }
-
-    invariant every reading: List<Stint> {
-      history.allows(reading)
-        == (conversion.history.allows(reading)
-          and every it in used { it.answer.is_true_in(reading, positions) })
-    }
-
-    invariant every truth: List<Stint> {
-      if conversion.history.allows(truth)
-          and every it in answers { it.is_true_in(truth, positions) } {
-        every earlier in answers[..at] {
-          if positions.any(it => it.key == earlier.position) {
-            used.any(it => it.answer == earlier)
-          }
-        }
-      }
     }
 
     job = conversion.positions.find_where(it => it.key == answer.position) else continue

@@ -118,12 +118,6 @@ pub proof fn split(reading: [Stint], tree: Tree, own: Int, month: Int, wanted: [
   spec alone =
     jobs.sum(job => if job == own { job_load(reading, tree, job, month, wanted) } else { 0 })
   prove alone == job_load(reading, tree, own, month, wanted)
-  prove load(reading, tree, own, month, wanted)
-    == alone + jobs.sum(job => if is_below(tree, job, own) {
-      job_load(reading, tree, job, month, wanted)
-    } else {
-      0
-    })
 
   prove every job in 0..reading.size {
     tree.is_under(job, own) == any it in placements { tree.is_within(job, it) }

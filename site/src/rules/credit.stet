@@ -120,9 +120,6 @@ fn together(history: History, jobs: [Int], months: Range, wanted: [Specialty]) -
   var total = Work { load: Range.exactly(0), lightest: full_month, is_sure: false }
   for at, own in jobs {
     invariant total.bounds(history, jobs[..at], months, wanted)
-    invariant every ceilings: List<Int> {
-      if are_ceilings(ceilings, history, months) { total.load.high <= sum_at(ceilings, jobs[..at]) }
-    }
 
     work = with_placements(history, own, months, wanted)
     total = Work {

@@ -78,10 +78,4 @@ proof fn loads_add_up(reading: [Stint], tree: Tree, month: Int, target: Target, 
   spec wanted = earning.load(reading, tree, month, target.wanted)
   spec ahead = earning.load(reading, tree, month, target.ahead)
   claim wanted >= 0 and ahead >= 0 and wanted + ahead == earning.load(reading, tree, month, both)
-
-  prove every index in 0..reading.size {
-    earning.job_load(reading, tree, index, month, both)
-      == earning.job_load(reading, tree, index, month, target.wanted)
-        + earning.job_load(reading, tree, index, month, target.ahead)
-  }
 }

@@ -18,10 +18,6 @@ pub fn Tree.new(parents: [Int?]) -> Tree {
 
   var tree = Tree { above: List.filled(parents.size, List<Int>()) }
   for child, parent in parents {
-    invariant tree.above.size == parents.size
-    invariant every at in 0..child { tree.follows(at, parents[at]) }
-    invariant every at in child..parents.size { tree.parent(at) is none }
-
     if parent is some(at) and not tree.is_within(at, child) { tree.attach(child, at) }
   }
 

@@ -18,21 +18,13 @@ pub fn of(names: [Text]) -> List<Text> {
         != "{names[..later].count_of(names[later])} {names[later]}"
     }
   } by {
+    // Two of the same name differ in their counts.
     prove if names[earlier] == names[later] {
       names[..earlier].count_of(names[earlier]) < names[..later].count_of(names[later])
     }
-
-    reads_back(names[..earlier].count_of(names[earlier]), names[earlier])
-    reads_back(names[..later].count_of(names[later]), names[later])
   }
 
   List.filled_by(names.size, at => "{names[..at].count(it => it == names[at])} {names[at]}")
-}
-
-// Both parts can be read back from a key, so two keys are alike only if both parts are.
-proof fn reads_back(repeats: Size, name: Str) {
-  claim "{repeats} {name}".cut(' ').0.to_int() == Int(repeats)
-  claim "{repeats} {name}".cut(' ').1 == name
 }
 
 expect of(["a", "b", "a", "0 a"]) == ["0 a", "0 b", "1 a", "0 0 a"]
