@@ -23,6 +23,12 @@ pub fn in_each(history: History, months: Range, target: Target) -> Range {
     }
   }
 
+  claim every ceilings: List<Int> {
+    if are_ceilings(ceilings, history, months) {
+      result.high <= sum_at(ceilings, history.employers)
+    }
+  }
+
   wanted = load(history, months, target.wanted)
   ahead = if target.ahead.is_empty() {
     Range.exactly(0)

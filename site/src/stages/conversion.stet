@@ -81,6 +81,14 @@ fn assemble(drafts: [Draft], take findings: Findings) -> Conversion {
 
   claim every index, at in others { drafts[at].became(result.undated[index].position) }
 
+  // Leaving out the undated doesn't part a placement from its agency.
+  claim every index, at in dated {
+    result.history.tree.follows(
+      index,
+      if drafts[at].parent is some(agency) { dated.find(agency) } else { none },
+    )
+  }
+
   unique = keys.of(drafts.map(it => copy it.position.key))
   var jobs = List<Job>()
   var positions = List<Position>()
