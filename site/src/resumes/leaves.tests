@@ -37,3 +37,13 @@ test "a break takes nothing from the jobs on each side, or from one that's withi
     expect_outcome("{icu}\nCareer break, {dates}", "Met, 24 months")
   }
 }
+
+test "a leave that can't be dated may have been from any job" {
+  expect_outcome("{icu}\n\nTook 6 months of leave", "Not settled, 18–24 months")
+  expect_outcome("Maternity leave, 6 months\n{icu}", "Not settled, 18–24 months")
+  for line in ["Maternity leave, Jun 2021 - Mar 2021", "Took maternity leave", "Leave, 90 days"] {
+    expect_outcome("{icu}\n\n{line}", "Not settled, 0–24 months")
+    expect_outcome("{icu}\n- {line}", "Not settled, 0–24 months")
+    expect_outcome("{icu}\n{side_job}\n- {line}", "Met, 24 months")
+  }
+}
