@@ -46,7 +46,7 @@ pub fn career(seed: u32, is_plain: Bool = false) -> Career {
       and is_clear_of_edges(job, leave) {
     drawn.left.push(from)
     drawn.left.retain(at => is_clear_of_edges(drawn.jobs[at], leave))
-    drawn.leave = leave
+    drawn.leave = Spell { ..leave, line: writer.loosely(leave) }
   }
 
   drawn
@@ -128,6 +128,16 @@ fn Writer.leave_in(edit self, start: Int, end: Int) -> Spell? {
   last = @between(first, min(first + 5, end - 1))
   line = "Maternity leave, {month_name(first)} - {month_name(last)}"
   Spell { first, last, share: 0, unit: :not_nursing, line }
+}
+
+// With no dates that fit, a leave would be taken for the job's just above, so it follows a gap.
+fn Writer.loosely(edit self, leave: Spell) -> Text {
+  match @dice.below(6) {
+    0 => "\nTook {leave.last - leave.first + 1} months of leave"
+    1 => "\nMaternity leave, {month_name(leave.first)} - {month_name(leave.last - 12)}"
+    2 => "\nMedical leave"
+    else => leave.line
+  }
 }
 
 fn Writer.dates(edit self, first: Int, last: Int) -> Text {
