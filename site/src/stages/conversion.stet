@@ -158,7 +158,10 @@ fn spillover(placement: Draft, spell: Int, tree: Tree) -> Draft? {
 
 fn possible_leave(leave: Entry, from: Int, entries: [Entry], tree: Tree) -> Draft {
   above = entries[from..from + 1]
-  whole = period_of(leave, above, []) else panic("a leave is only matched with jobs by their dates")
+
+  // Dates that run backward say no more than none do.
+  dated = if leave.period() is none { Entry { ..leave, dates: none } } else { leave }
+  whole = period_of(dated, above, []) else panic("a leave is only matched with jobs by their dates")
   position = Position {
     ..position_of(leave, :job, above, []),
     key: "{entries[from].text()}\n{leave.text()}",

@@ -4,6 +4,7 @@ import ../wording/hours
 import ./credentials { is_credential }
 import ./entry { Entry }
 import ./headings
+import ./leaves
 import ./lookalikes { Lookalike, Setting }
 import ./memberships { is_membership }
 import ./sections { Split }
@@ -120,7 +121,7 @@ fn is_dated_hospital(entry: Entry) -> Bool {
 }
 
 pub fn is_position(entry: Entry, earlier: [Entry], below: [List<Clause>]) -> Bool {
-  if entry.has(:leave) and (entry.dates is not none or entry.length() is not none) { return true }
+  if leaves.tells_of_a_leave(entry) { return true }
 
   first = entry.heading[0]
   is_specific = entry.has(:facility) or entry.length() is not none

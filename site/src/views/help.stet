@@ -36,7 +36,7 @@ pub view Help(on.close) {
       </dd>
       <dt>"Leaves"</dt>
       <dd>
-        "A leave is taken out of the job that it's indented under, or else the one job around it. If it overlaps several jobs, or only the edge of one, it lowers just the least, and the page asks about each."
+        "A leave is taken out of the job that it's indented under, or else the one job around it. If it overlaps several jobs, or only the edge of one, or can't be dated, it lowers just the least, and the page asks about each."
       </dd>
       <dt>"Not jobs"</dt>
       <dd>
