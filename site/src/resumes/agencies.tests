@@ -147,3 +147,12 @@ test "a job with no dates doesn't come between a later agency and its placement"
   expect converted(text).undated.size == 1
   expect_outcome(text, "Not met, 6 months")
 }
+
+test "a placement with no dates isn't taken to be in its agency's first spell" {
+  text = """
+    Aya, ICU RN, Jan 2019 - Dec 2019 and Jan 2025 - Dec 2025
+    - Mercy Hospital, 26 weeks
+    Staff ICU RN, Bay Hospital, Jan 2025 - Jun 2026
+    """
+  expect_outcome(text, "Not settled, 18–30 months")
+}
