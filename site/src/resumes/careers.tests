@@ -61,6 +61,28 @@ test "the order of separate jobs changes nothing" (seed: u32, is_spaced: Bool) {
   expect (text, judgments(text)) == (text, before)
 }
 
+test "no verdict is false, whichever of its agency's spells a placement was in" {
+  (placed_in, staff_in) = (each(2019, 2025), each(2019, 2022, 2025))
+  staff = "Staff ICU RN, Bay Hospital, Jan - Jun {staff_in}"
+  later = each(
+    " and Jan - Dec 2025\n- Mercy Hospital ICU",
+    " and Jan - Dec 2025\n\nMercy Hospital ICU via Aya",
+    "\nAya, ER RN, Jan - Dec 2025\n\nMercy Hospital ICU via Aya",
+  )
+  text = "{staff}\n\nAya, ER RN, Jan - Dec 2019{later}, 52 weeks"
+  found = converted(text)
+  for years in [3, 10] {
+    is_staff_counted = staff_in != placed_in and staff_in >= 2027 - years
+    truth =
+      (if placed_in >= 2027 - years { 12 } else { 0 }) + (if is_staff_counted { 6 } else { 0 })
+    for months in [6, 12, 18] {
+      posting = Requirement { months, specialties: [:icu], within_years: years }
+      given = verdict.judge(posting, found.history, found.undated, now).verdict
+      expect given != if truth >= months { :not_met } else { :met }
+    }
+  }
+}
+
 const headings: [Str] = [
   "Aya, ICU RN", "AMN, ER RN", "Summit Staffing", "Travel RN, Banner ICU", "Aya, Sutter ER",
   "ICU RN, Mercy Hospital", "ER RN, Bay Hospital via Aya", "Staff RN, ICU, County Hospital",
