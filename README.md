@@ -86,7 +86,7 @@ None of the three rules rests on a check at run time.
 - The hospital's dates have to touch the position's, and its line can't be a duty or an award.
 - An agency may be under another. A placement takes any title, unit, hours or dates that it lacks from the nearest one that gives them.
 - A job with no indent and no "via", within the dates of two separate agencies, could be either's or neither's. So it stands by itself, neither agency has sure months, and the most counts all three. Indent it to say whose it is.
-- A placement that runs through two spells with its agency is shown under both, and counted once. One with no dates is taken to be in the earliest, so a look back may miss it.
+- A placement that runs through two spells with its agency is shown under both, and counted once. One with no dates could be in either, so it's listed as needing dates.
 
 **Leaves.** A leave that's indented under a job is taken out of that job and its placements, and no other. With no indent, it's taken out of the one job around it. If it overlaps several jobs, or only the edge of one, it lowers just the least, and the page asks how long the nurse was away from each.
 

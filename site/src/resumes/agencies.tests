@@ -134,7 +134,7 @@ test "a job within the dates of two agencies may be either's, whichever comes fi
 test "a placement that runs through two spells with its agency is added to neither" {
   spells = "Aya, ICU RN, 0.5 FTE, Jan 2019 - Dec 2019 and Jan 2020 - Dec 2020"
   expect_outcome("{spells}\n- Mercy Hospital, Jul 2019 - Jun 2020", "Not met, 6–12 months")
-  expect_outcome("{spells}\n- Mercy Hospital, 13 weeks", "Not met, 1.5–12 months")
+  expect_outcome("{spells}\n- Mercy Hospital, 13 weeks", "Not settled, 0–12 months")
 }
 
 test "an agency that only may have a placement could have been in any unit" {

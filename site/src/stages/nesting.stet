@@ -39,9 +39,9 @@ pub fn nest(entries: [Entry]) -> Nesting {
   // What a line points to may itself be a placement, even of an agency that's listed later.
   rough = Tree(closest)
   var parents = List.filled_by(entries.size, index => {
-    (child, link) = (entries[index], links[index])
-    holders = innermost(holders_of(child, link, entries, closest), rough)
-    choose(holders, link.sign, child, entries, rough)
+    link = links[index]
+    holders = innermost(holders_of(entries[index], link, entries, closest), rough)
+    choose(holders, link.sign, index, entries, rough)
   })
 
   // The leaves are placed once the jobs have been.
@@ -99,7 +99,7 @@ fn holders_of(child: Entry, link: Link, entries: [Entry], closest: [Int?]) -> Li
   })
 }
 
-fn choose(holders: [Int], sign: Sign, child: Entry, entries: [Entry], tree: Tree) -> Parents {
+fn choose(holders: [Int], sign: Sign, child: Int, entries: [Entry], tree: Tree) -> Parents {
   if holders.size <= 1 { return Parents { sure: holders } }
 
   // A job within the dates of two agencies could be either's, so it's only under what both are.
@@ -108,8 +108,13 @@ fn choose(holders: [Int], sign: Sign, child: Entry, entries: [Entry], tree: Tree
     return Parents { sure: innermost(shared, tree), possible: holders }
   }
 
-  // Otherwise they're spells with one agency. The earliest earns the least in a look back.
-  if child.dates is not none { return Parents { sure: holders } }
+  // Otherwise they're spells with one agency, and only dates can say which it was in.
+  if entries[child].dates is not none { return Parents { sure: holders } }
+  if tree.descendants(child).all(at => entries[at].dates is none) {
+    return Parents { possible: holders }
+  }
+
+  // It only gathers placements that have dates of their own, and has no sure months itself.
   spells = holders.sorted_by(at => entries[at].period()?.start.low else 0)
   Parents { sure: spells[..1], possible: spells[1..] }
 }
