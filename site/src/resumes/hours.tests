@@ -1,0 +1,21 @@
+// A job's hours, from the résumé to the verdict.
+import ./judging { expect_outcome }
+
+const dates = "Jan 2020 - Dec 2021"
+const job = "ICU RN, Mercy Hospital, {dates}"
+
+test "a placement or a spell has the hours that are written below the heading that it's under" {
+  expect_outcome(
+    "Aya, ICU RN, {dates}\n- Per diem\n- Mercy Hospital, {dates}",
+    "Not met, 1.2–14.4 months",
+  )
+  expect_outcome("{job}\n- Part-time\n- Charge nurse, {dates}", "Not met, 7.2–19.2 months")
+}
+
+test "a spell in a job that was on and off was too, and a per diem contract isn't full time" {
+  expect_outcome("{job}, on and off\n- Charge nurse, {dates}", "Not settled, 0–24 months")
+  expect_outcome(
+    "Aya, ICU RN, per diem contracts, {dates}\n- Mercy Hospital, {dates}",
+    "Not met, 1.2–14.4 months",
+  )
+}
