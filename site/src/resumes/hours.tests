@@ -1,5 +1,5 @@
 // A job's hours, from the résumé to the verdict.
-import ./judging { expect_outcome }
+import ./judging { expect_outcome, outcome }
 
 const dates = "Jan 2020 - Dec 2021"
 const job = "ICU RN, Mercy Hospital, {dates}"
@@ -18,4 +18,22 @@ test "a spell in a job that was on and off was too, and a per diem contract isn'
     "Aya, ICU RN, per diem contracts, {dates}\n- Mercy Hospital, {dates}",
     "Not met, 1.2–14.4 months",
   )
+}
+
+test "what fills a job's dates and gives no hours changes nothing, however the job's are given" {
+  hours = each(
+    ", HOURS",
+    "\nHOURS",
+    "\n- HOURS",
+    "\n- Went HOURS in 2021",
+    "\n- Relief charge, HOURS",
+  ).replace("HOURS", each("part-time", "PRN", "0.5 FTE", "16-24 hrs/wk"))
+  for (heading, list) in [
+    ("{job}", "\n- Charge nurse, {dates}"),
+    ("Aya, ICU RN, {dates}", "\n- Mercy Hospital, {dates}"),
+    ("Aya, ICU RN, {dates}", "\n\nMercy Hospital via Aya, {dates}"),
+    ("Aya, ICU RN, {dates}", "\n- AMN, {dates}\n  - Mercy Hospital, {dates}"),
+  ] {
+    expect_outcome("{heading}{hours}{list}", outcome("{heading}{hours}"))
+  }
 }
