@@ -132,7 +132,7 @@ pub fn is_position(entry: Entry, earlier: [Entry], below: [List<Clause>]) -> Boo
     return if entry.dates is none {
       is_specific and not first.is_prose()
     } else {
-      is_specific or not first.describes_a_duty()
+      is_specific or not (first.describes_a_duty() or is_change_of_hours(first))
     }
   }
 
@@ -148,6 +148,11 @@ pub fn is_position(entry: Entry, earlier: [Entry], below: [List<Clause>]) -> Boo
   }
 
   is_undated_position(entry, below)
+}
+
+// As in "Went part-time in 2021". With nothing but dates and hours, a line may be a placement.
+fn is_change_of_hours(clause: Clause) -> Bool {
+  not clause.hours.is_empty() and not clause.title.is_empty() and clause.is_only_about_hours()
 }
 
 // Under a job, "Banner, per diem" is a placement, and "Relief charge PRN" isn't.

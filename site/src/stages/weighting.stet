@@ -7,21 +7,14 @@ import ./entry { Entry }
 // With no `words`, the hours weren't stated and full time is assumed.
 pub data Weight { load: Range, words: List<Text> }
 
-// With no hours of its own, an entry has those of the nearest that gives any, of those that it's
-// under.
+// With no hours of its own, an entry has those of what it's under. `above` has the nearest first.
 pub fn weigh(entry: Entry, above: [Entry]) -> Weight {
-  if entry.is_only_a_leave() { return Weight { load: hours.full_time, words: [] } }
+  if entry.is_only_a_leave() { return assumed() }
 
   (schedule, duties) = sort_notes(entry.notes)
   own = entry.heading + schedule.filter(is_label)
-  nearest = above.find_where(it => it.has_hours()) else (above.size - 1)
-  var weight = stated(own)
-    else inherited(above.get(nearest))
-    else Weight { load: hours.full_time, words: [] }
+  var weight = stated(own) else inherited(entry, above)
   weight.doubt(own)
-  if stated(own) is none {
-    for employer in above[..nearest + 1] { weight.doubt(employer.heading) }
-  }
 
   // A remark such as "went part-time in 2019" may be about only some of the job. The hours of a
   // duty, as in "relief charge PRN", may not be the job's at all.
@@ -63,10 +56,23 @@ pub fn sort_notes(notes: [Clause]) -> (List<Clause>, List<Clause>) {
   (schedule, duties)
 }
 
-// An agency's work may be on and off while each of its placements is steady.
-fn inherited(parent: read Entry?) -> Weight? {
-  weight = try stated((try parent).heading)
-  if weight.load.low > 0 { weight } else { none }
+fn assumed() -> Weight { Weight { load: hours.full_time, words: [] } }
+
+fn inherited(entry: Entry, above: [Entry]) -> Weight {
+  if above.is_empty() { return assumed() }
+
+  // An agency's work may be on and off while each of its placements is steady.
+  is_placement = above[0].has_agency() or entry.has_hospital() or entry.has(:placement)
+  employers = if is_placement { above.map(steady) } else { above.list() }
+  weigh(employers[0], employers[1..])
+}
+
+fn steady(entry: Entry) -> Entry {
+  Entry { ..entry, heading: entry.heading.map(without_gaps), notes: entry.notes.map(without_gaps) }
+}
+
+fn without_gaps(clause: Clause) -> Clause {
+  Clause { ..clause, hours: clause.hours.filter(it => it.value.load.low > 0) }
 }
 
 // Whether a note is about the whole job, as "Part-time, nights" is.
