@@ -107,3 +107,10 @@ test "two duties in a row don't make a placement" {
   duties = "  Responded to ER codes\n  On call for hospital codes, Jan 2020 - Dec 2021"
   expect_outcome("Travel ICU RN, Aya, Jan 2020 - Dec 2021\n{duties}", "Met, 24 months")
 }
+
+test "a job's note isn't lost to the leave or the spell on the line above it" {
+  expect_outcome("{job}\n- Maternity leave, Mar - Apr 2021\n- Part-time", "Not met, 6.6–22 months")
+  spell = "- Charge nurse, Jan - Dec 2020"
+  expect_outcome("{job}\n{spell}\n- Went part-time in 2021", "Not settled, 7.2–24 months")
+  expect_outcome("{job}\n{spell}\n- Moved to the ER in 2021", "Not settled, 0–24 months")
+}
