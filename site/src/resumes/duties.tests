@@ -114,3 +114,20 @@ test "a job's note isn't lost to the leave or the spell on the line above it" {
   expect_outcome("{job}\n{spell}\n- Went part-time in 2021", "Not settled, 7.2–24 months")
   expect_outcome("{job}\n{spell}\n- Moved to the ER in 2021", "Not settled, 0–24 months")
 }
+
+test "a leave or a spell that's put above a job's note never raises the least" (heading: u8) {
+  note = each("Per diem", "Went PT in 2021", "Relief charge PRN", "Transferred to the ER")
+  for (margin, line) in [
+    ("- ", "Charge nurse, Mar - Apr 2021"),
+    ("  • ", "RN preceptor, 2020"),
+    ("- ", "Medical leave, Mar - Apr 2021"),
+    ("  ", "Took 2 months of leave"),
+    ("", "Maternity leave, Mar - Apr 2021"),
+  ] {
+    // The last heading's dates are vague, and a spell may rightly show that it lasted longer.
+    above = "{pick(headings[..headings.size - 1], heading)}\n{margin}"
+    (without, with_line) = ("{above}{note}", "{above}{line}\n{margin}{note}")
+    least = judged(with_line).credit.low
+    expect (with_line, least) == (with_line, min(least, judged(without).credit.low))
+  }
+}
