@@ -10,6 +10,7 @@ import ../wording/vocabulary { Term }
 pub data Entry {
   heading: List<Clause>,
   notes: List<Clause> = [],
+  possible_notes: List<Clause> = [],  // These follow a leave or a spell, and may be the job's.
   dates: Quote<Period>? = none,
   lists_hospitals: Bool = false,  // That makes it an agency, whatever its name.
   skipped_to: Size = 0,           // Lines that were set aside right below it leave no gap.

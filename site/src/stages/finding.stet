@@ -82,14 +82,28 @@ fn Findings.add(edit self, heading: [Clause], below: [List<Clause>]) {
     for dates in periods { @entries.push(Entry { ..entry, dates }) }
   } else if @entries.last_where(other => other.depth() <= entry.depth()) is some(owner) {
     owner_heading = copy owner.heading
+    job_heading = copy job_around(owner, entry, @entries)?.heading
     for edit other in @entries {
       if other.heading == owner_heading { other.notes.extend(heading) }
+      if other.heading == job_heading { other.possible_notes.extend(heading) }
     }
 
     if entry.dates is not none { @skip(heading, :dated_note) }
   } else {
     @skip(heading, :no_job)
   }
+}
+
+// A note that's level with the leave or the spell above it may be about the job that those are in.
+// Under an agency, one that follows a placement is the placement's.
+fn job_around(owner: Entry, note: Entry, entries: [Entry]) -> read Entry? {
+  if note.depth() > owner.depth() { return none }
+  if owner.is_only_a_leave() {
+    return entries.last_where(it => it.depth() <= owner.depth() and not it.is_only_a_leave())
+  }
+
+  job = try entries.last_where(it => it.depth() < owner.depth() and it.line() < owner.line())
+  if job.has_agency() or owner.has_hospital() { none } else { job }
 }
 
 // Whether it names no hospital, and has one indented under it with dates that touch its own.

@@ -198,7 +198,8 @@ pub fn is_remark(clause: Clause) -> Bool {
     or (not is_set_off and clause.hours.any(it => it.value.is_doubtful))
 }
 
-// A heading has one title and one hospital, so a second of either begins another job.
+// A heading has one title and one hospital, so a second of either begins another job. A leave
+// has no hours.
 fn fits(group: [Clause], clause: Clause) -> Bool {
   is_placement = clause.length is not none and not clause.title.is_empty()
   group.size < max_lines
@@ -206,4 +207,5 @@ fn fits(group: [Clause], clause: Clause) -> Bool {
     and not clause.has(:paperwork)
     and not (clause.has_role() and group.any(it => it.has_role()))
     and not (clause.has(:facility) and group.any(it => it.has(:facility)))
+    and (clause.hours.is_empty() or not group.any(it => it.has(:leave)))
 }

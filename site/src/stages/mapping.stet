@@ -25,7 +25,7 @@ pub fn map(entry: Entry, above: [Entry]) -> Mapping {
     }
   }
 
-  var mapping = stated(entry) else above.filter_map(stated).first() else unstated(entry)
+  var mapping = nearest_stated([copy entry] + above) else unstated(entry)
   is_nursing = role.has(:nurse) or entry.has_unit() or above.any(it => it.has_unit())
 
   // A job with no title in its heading may have it on the next line.
@@ -60,6 +60,25 @@ pub fn map_agency(entry: Entry, above: [Entry], placements: [Entry]) -> Mapping 
   Mapping { ..own, possible }
 }
 
+// A job that takes its unit from what it's under may still tell of a move from there.
+fn nearest_stated(entries: [Entry]) -> Mapping? {
+  var mapping = try entries.filter_map(stated).first()
+  for entry in entries {
+    if stated(entry) is not none { break }
+    for unit in moves(entry) {
+      mapping.possible.push_unique(unit.value)
+      mapping.named.push_unique(unit.value)
+      mapping.words.push(unit.text)
+    }
+  }
+
+  mapping
+}
+
+fn moves(entry: Entry) -> List<Quote<Specialty>> {
+  units_in((entry.notes + entry.possible_notes).filter(tells_of_a_move))
+}
+
 // A note may name the unit by its size, as in "24-bed ICU", or tell of a move to another.
 fn stated(entry: Entry) -> Mapping? {
   sized = entry.notes.filter(
@@ -67,7 +86,7 @@ fn stated(entry: Entry) -> Mapping? {
   )
   if not entry.has_unit() and sized.is_empty() { return none }
   var units = units_in(entry.heading + if entry.has_unit() { [] } else { sized })
-  units.append(units_in(entry.notes.filter(tells_of_a_move)))
+  units.append(moves(entry))
 
   var named = distinct(units)
   if entry.has(:childrens) and named.has(:icu) { named.push_unique(:picu) }

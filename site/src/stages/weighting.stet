@@ -20,6 +20,9 @@ pub fn weigh(entry: Entry, above: [Entry]) -> Weight {
   // duty, as in "relief charge PRN", may not be the job's at all.
   weight.allow(schedule.filter(note => not is_label(note)))
   for duty in duties { weight.allow([duty]) }
+
+  (possible_schedule, possible_duties) = sort_notes(entry.possible_notes)
+  for note in possible_schedule + possible_duties { weight.doubt([note.doubted()]) }
   weight
 }
 

@@ -126,6 +126,11 @@ fn without_loose_ends(part: [Token]) -> [Token] {
   part[from..to]
 }
 
+// The clause with hours that may lower the least, but never the most.
+pub fn Clause.doubted(self) -> Clause {
+  Clause { ..self, hours: [], possible_hours: @hours + @possible_hours }
+}
+
 pub fn Clause.is_dated(self) -> Bool { not @periods.is_empty() }
 
 pub fn Clause.has(self, term: Term) -> Bool { @terms.any(it => it.value == term) }
