@@ -156,3 +156,25 @@ test "a placement with no dates isn't taken to be in its agency's first spell" {
     """
   expect_outcome(text, "Not settled, 18–30 months")
 }
+
+test "a placement isn't added to its agency for being as long, or for running past it" {
+  agency = "Aya, ICU RN, 0.5 FTE, Jan 2020 - Dec 2021"
+  for (placement, expected) in [
+    ("Mercy Hospital ICU via Aya, Dec 2019 - Jan 2022", "13"),
+    ("Mercy Hospital ICU via Aya, Dec 2021 - Mar 2022", "2–13.5"),
+    ("Aya, Banner ICU, Jan 2020 - Dec 2021", "12"),
+    ("Travel RN, Banner ICU, Jan 2020 - Dec 2021", "12"),
+  ] {
+    expect_outcome("{agency}\n\n{placement}, 0.5 FTE", "Not met, {expected} months")
+  }
+}
+
+test "an agency that gives its length, or is called Regional, still has placements" {
+  placement = "ER RN, Mercy Hospital, Jan 2020 - Dec 2020"
+  for agency in [
+    "Aya, Jan 2020 - Dec 2021 · 2 yrs",
+    "Regional Nurse Staffing, Jan 2020 - Dec 2021",
+  ] {
+    expect_outcome("ICU RN, {agency}\n\n{placement}", "Not met, 0–12 months")
+  }
+}
