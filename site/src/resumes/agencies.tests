@@ -1,4 +1,5 @@
 // Agencies that the page doesn't know by name.
+import ../rules/range { Range }
 import ./judging { converted, expect_outcome, judged, outcome, pick }
 
 test "the months between an unknown agency's placements count only toward the most" {
@@ -177,4 +178,34 @@ test "an agency that gives its length, or is called Regional, still has placemen
   ] {
     expect_outcome("ICU RN, {agency}\n\n{placement}", "Not met, 0–12 months")
   }
+}
+
+const companies: [Str] = ["Aya", "Aya Healthcare", "Summit Staffing", "Regional Nurse Staffing"]
+
+fn over_quarters(first: Int, last: Int) -> Text {
+  "{quarters[first % 4][..3]} {2021 + first / 4} - {quarters[last % 4][6..]} {2021 + last / 4}"
+}
+
+// Each is half time, so a month that's counted for both shows in the figure.
+test "no month counts for both an agency and its placement, however the two are written" (
+  name: u8,
+  wording: u8,
+  ends: [Quarter; 2],
+  gives_a_length: Bool,
+  is_first: Bool,
+) {
+  (first, last) = (min(min(ends[0], ends[1]), 5), max(max(ends[0], ends[1]), 2))
+  company = pick(companies, name)
+  length = if gives_a_length { " (12 months)" } else { "" }
+  agency = "ICU RN, {company}, 0.5 FTE, {over_quarters(2, 5)}{length}"
+
+  // Only one that's within its agency's dates can do without the agency's name.
+  named: [Str] = ["Mercy Hospital ICU via NAME", "ICU RN, Banner through NAME"]
+  unnamed: [Str] = ["ICU RN, Mercy Hospital", "Travel RN, Banner ICU", "NAME, Banner ICU"]
+  heading = pick(if 2 <= first and last <= 5 { named + unnamed } else { named.list() }, wording)
+  placement = "{heading.replace("NAME", company)}, 0.5 FTE, {over_quarters(first, last)}"
+
+  text = if is_first { "{placement}\n\n{agency}" } else { "{agency}\n\n{placement}" }
+  worked = Range(1500 * (last - first + 1), 1500 * (max(last, 5) - min(first, 2) + 1))
+  expect (text, judged(text).credit) == (text, worked)
 }
