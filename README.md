@@ -82,8 +82,9 @@ None of the three rules rests on a check at run time.
 
 **Agencies.** A position whose heading names no hospital, and which has a dated hospital indented under it, is an agency, whatever its name.
 
-- A hospital is known by a word such as hospital, medical center, clinic, regional or memorial. So "Banner" alone doesn't make an unknown name an agency, and an agency with such a word in its name is taken for a hospital. A health system that lists its own hospitals is taken for an agency.
+- A hospital is known by a word such as hospital, medical center, clinic, regional or memorial. So "Banner" alone doesn't make an unknown name an agency, and an agency with such a word in its name is taken for a hospital, unless it has "Regional" and "Staffing". A health system that lists its own hospitals is taken for an agency.
 - The hospital's dates have to touch the position's, and its line can't be a duty or an award.
+- A job that says "via" or "through" an agency is its placement, even if it runs past the agency's dates.
 - An agency may be under another. A placement takes any title, unit, hours or dates that it lacks from the nearest one that gives them.
 - A job with no indent and no "via", within the dates of two separate agencies, could be either's or neither's. So it stands by itself, neither agency has sure months, and the most counts all three. Indent it to say whose it is.
 - A placement that runs through two spells with its agency is shown under both, and counted once. One with no dates could be in either, so it's listed as needing dates.

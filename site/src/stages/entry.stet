@@ -51,6 +51,13 @@ pub fn Entry.has_agency(self) -> Bool { @lists_hospitals or @heading.any(it => i
 
 pub fn Entry.has_hospital(self) -> Bool { @has(:facility) or @has(:childrens) }
 
+// A staffing firm may have a hospital's word in its name, as "Regional Nurse Staffing" has.
+pub fn Entry.is_at_a_facility(self) -> Bool {
+  facilities = @heading.flat_map(it => it.terms.filter(term => term.value == :facility))
+  not (facilities.is_empty()
+    or (@says("staffing") and facilities.all(it => it.text.lower_ascii() == "regional")))
+}
+
 // With an RN's title too, it may be a job that had a leave in it.
 pub fn Entry.is_only_a_leave(self) -> Bool { @has(:leave) and not @has(:nurse) }
 

@@ -80,8 +80,8 @@ pub fn places(entries: [Entry], is_wanted: fn(Entry) -> Bool) -> List<Int> {
 }
 
 // The shortest fits best. A tie is settled by the words, so that their order doesn't matter.
-fn fit(entry: Entry) -> (Bool, (Int, Bool, Bool), Text) {
-  period = entry.period() else return (true, (0, false, false), entry.text())
+fn fit(entry: Entry) -> (Bool, Rank, Text) {
+  period = entry.period() else return (true, (0, false, false, false), entry.text())
   (false, rank(period, entry), entry.text())
 }
 
@@ -171,15 +171,30 @@ fn adopts(parent: Entry, child: Entry) -> Bool {
 
 // The child says "via Aya", or repeats the agency's name, and the two share some time.
 fn is_named_by(parent: Entry, child: Entry) -> Bool {
-  has_its_name = child.agency_names().any(name => parent.agency_names().has(name))
-    or agents(child).any(word => parent.says(word))
-  if not has_its_name or parent.has(:facility) or not agents(parent).is_empty() { return false }
+  is_via = agents(child).any(word => parent.says(word))
+  has_its_name = is_via or child.agency_names().any(name => parent.agency_names().has(name))
+  if not has_its_name or parent.is_at_a_facility() or not agents(parent).is_empty() { return false }
   outer = parent.period() else return parent.dates is none and child.dates is not none
   inner = child.period() else return true
 
-  // One placement often ends in the month that the next begins.
-  rank(outer, parent) > rank(inner, child)
-    and (shared_months(outer, inner) > 1 or holds(outer, inner))
+  // One placement often ends in the month that the next begins, and the parent may be one.
+  shared = shared_months(outer, inner)
+  if is_via and shared > (if names_only_a_company(parent) { 0 } else { 1 }) { return true }
+  rank(outer, parent) > rank(inner, child) and (shared > 1 or holds(outer, inner))
+}
+
+// "Travel RN, Aya Healthcare" does, and "Aya, Banner ICU" names a place as well.
+fn names_only_a_company(entry: Entry) -> Bool {
+  names = entry.heading
+    .flat_map(it => it.unknown_words())
+    .filter(
+      word => not tokens.is_among(word.lower_ascii(), "healthcare health nurses nursing inc llc")
+    )
+
+  if not entry.agency_names().is_empty() { return names.is_empty() }
+
+  // A firm that the page doesn't know has one word for its name, which may be "Regional".
+  entry.says("staffing") and names.size <= if entry.has(:facility) { 0 } else { 1 }
 }
 
 // The words that follow "via" or "through" in its title.
@@ -201,7 +216,7 @@ fn listed_after(index: Int, entries: [Entry], parents: [Int?]) -> Int? {
   at = holder(index - 1, entries[index], entries, parents)
   (parent, child) = (entries[at], entries[index])
   is_placed = parent.has_agency()
-    and not parent.has(:facility)
+    and not parent.is_at_a_facility()
     and could_be_placed(parent, child)
     and (parent.dates is none or child.dates is none)
   is_undated_leave = child.has(:leave) and child.dates is none
@@ -226,9 +241,12 @@ pub fn surrounds(parent: Entry, child: Entry) -> Bool {
   is_mostly_inside = holds(outer, inner) or 2 * shared_months(outer, inner) > inner.months().count()
   if not is_mostly_inside or rank(outer, parent) <= rank(inner, child) { return false }
   if child.has(:leave) { return true }
+
+  // "Aya, 2021 (13 weeks)" is a placement itself, and so is "Banner via Aya".
   parent.has_agency()
-    and not parent.has(:facility)
-    and parent.length() is none
+    and not parent.is_at_a_facility()
+    and (parent.length() is none or outer.shape != :within)
+    and agents(parent).is_empty()
     and could_be_placed(parent, child)
 }
 
@@ -253,12 +271,15 @@ pub fn holds(outer: Period, inner: Period) -> Bool {
     and shared_months(outer, inner) > 0
 }
 
+type Rank = (Int, Bool, Bool, Bool)
+
 // A parent outranks its child by being longer. Of two with the same dates, the placement is the one
-// that says so or names a hospital.
-fn rank(period: Period, entry: Entry) -> (Int, Bool, Bool) {
+// that says so or names a hospital, or failing that, some other place.
+fn rank(period: Period, entry: Entry) -> Rank {
   (
     period.months().count(),
-    not entry.has(:facility) and not entry.has(:placement),
+    not entry.is_at_a_facility() and not entry.has(:placement),
     entry.has_agency(),
+    names_only_a_company(entry),
   )
 }
