@@ -37,3 +37,12 @@ test "what fills a job's dates and gives no hours changes nothing, however the j
     expect_outcome("{heading}{hours}{list}", outcome("{heading}{hours}"))
   }
 }
+
+test "a line under a job isn't a second job just because it gives hours" {
+  expect_outcome("{job}, 0.5 FTE\n- Charge nurse, ICU, {dates}, 0.5 FTE", "Not met, 12 months")
+  expect_outcome("{job}\n- ER, Jan 2021 - Dec 2021, full time", "Not met, 12 months")
+  expect_outcome(
+    "ICU RN, Lumen, {dates}\n- Assignment, Banner ICU, {dates}, 0.5 FTE",
+    "Not met, 12 months",
+  )
+}
