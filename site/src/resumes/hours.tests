@@ -46,3 +46,11 @@ test "a line under a job isn't a second job just because it gives hours" {
     "Not met, 12 months",
   )
 }
+
+test "saying a job's hours again on a line under it changes nothing" {
+  hours = each("full time", "36 hrs/wk", "0.5 FTE", "part-time", "per diem")
+  above = each("{job}, {hours}", "{job}\n- {hours}", "ICU RN, Lumen, {dates}, {hours}")
+  for line in ["Charge nurse, {dates}", "ER, Jan - Dec 2021", "Banner ICU, Mar - May 2020"] {
+    expect_outcome("{above}\n- {line}, {hours}", outcome("{above}\n- {line}"))
+  }
+}
