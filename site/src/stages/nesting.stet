@@ -6,6 +6,7 @@ import ../wording/period { Period }
 import ../wording/tokens
 import ./entry { Entry }
 import ./leaves
+import ./weighting
 
 // What shows that an entry is under another, from the plainest sign to the weakest.
 type Sign = indent | name | order | dates
@@ -160,13 +161,19 @@ fn indented_under(index: Int, entries: [Entry]) -> List<Int> {
   places(entries, it => it.heading == above.heading and adopts(it, child))
 }
 
-// An agency takes whatever is indented under it. A hospital takes only what's part of that job, and
-// a line with hours of its own is a second job.
+// An agency takes whatever is indented under it. A hospital takes only what's part of that job.
 fn adopts(parent: Entry, child: Entry) -> Bool {
   outer = parent.period() else return parent.dates is none
   inner = child.period() else return true
   shared_months(outer, inner) > 0
-    and (parent.has_agency() or not parent.has_unit() or not child.has_hours())
+    and (parent.has_agency() or not parent.has_unit() or not is_second_job(child, parent))
+}
+
+// It has part-time hours of its own. The job's own hours, or full time, leave no room for a second.
+fn is_second_job(child: Entry, job: Entry) -> Bool {
+  is_part_time(child)
+    and not child.has(:placement)
+    and weighting.weigh(child, []).load != weighting.weigh(job, []).load
 }
 
 // The child says "via Aya", or repeats the agency's name, and the two share some time.
