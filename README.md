@@ -112,6 +112,7 @@ None of the three rules rests on a check at run time.
 
 ## Other things that it does
 
+- A job whose heading has the same words, dates and hours as an earlier one is counted once, with the notes of both. If it's reworded, it's a second job.
 - The current month and the future earn nothing. With exact days, a job's length is counted from those, with three days' grace. Dates in figures have the month first.
 - The months between an agency's listed placements count only toward the most. If the agency names no unit, they're in one of its placements' units or in "Other nursing".
 - A position with no dates, or with dates that run backward, is left out of the figures. If it might count, the verdict can't be Not met.

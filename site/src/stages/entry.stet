@@ -39,6 +39,30 @@ pub fn Entry.title(self) -> Text {
   "{initial.upper_ascii()}{title[initial.size..]}"
 }
 
+// Whether the headings say the same, whatever their order, their marks and their way with dates.
+pub fn Entry.is_same_as(self, other: Entry) -> Bool {
+  @periods() == other.periods()
+    and @loads() == other.loads()
+    and (@dates is not none or @length()?.value == other.length()?.value)
+    and @title_words() == other.title_words()
+}
+
+fn Entry.periods(self) -> List<Period> {
+  @heading.flat_map(it => it.periods.map(dates => dates.value))
+}
+
+fn Entry.loads(self) -> List<Range> {
+  @heading.flat_map(it => it.hours.map(hours => hours.value.load))
+}
+
+fn Entry.title_words(self) -> List<Text> {
+  @heading
+    .flat_map(it => tokens.of(it.title))
+    .filter(it => it.kind != :mark)
+    .map(it => copy it.text)
+    .sorted()
+}
+
 pub fn Entry.has(self, term: Term) -> Bool { @heading.any(it => it.has(term)) }
 
 pub fn Entry.has_unit(self) -> Bool { @heading.any(it => it.has_unit()) }

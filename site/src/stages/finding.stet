@@ -24,6 +24,10 @@ pub data Skipped { line: Size, text: Text, reason: Reason }
 
 pub data Findings { entries: List<Entry> = [], skipped: List<Skipped> = [] }
 
+// What follows a repeated heading is read as if it followed the original, which is at `original` in
+// the entries. `depth` is the repeat's own.
+data Repeat { original: Int, depth: Size }
+
 pub fn find(take clauses: List<Clause>) -> Findings {
   var found = Findings {}
   Split { work, summary, others } = sections.split(clauses)
@@ -32,7 +36,7 @@ pub fn find(take clauses: List<Clause>) -> Findings {
 
   groups = headings.gather(work)
   block_starts = lookalikes.block_starts(work)
-  var latest: Lookalike? = none
+  var latest: Lookalike? = none, repeat: Repeat? = none
   for index, heading in groups {
     (entry, below) = (Entry(heading), groups[index + 1..])
     block_start = block_starts.last_where(line => line <= entry.line()) else 0
@@ -44,7 +48,7 @@ pub fn find(take clauses: List<Clause>) -> Findings {
       found.pass_over(entry, lookalike.reason)
       latest = lookalike
     } else {
-      found.add(heading, below)
+      found.add(heading, below, edit repeat)
       latest = none
     }
   }
@@ -66,23 +70,29 @@ fn Findings.skip(edit self, clauses: [Clause], reason: Reason) {
   }
 }
 
-fn Findings.add(edit self, heading: [Clause], below: [List<Clause>]) {
+fn Findings.add(edit self, heading: [Clause], below: [List<Clause>], edit repeat: Repeat?) {
   periods = heading.flat_map(it => copy it.periods)
   var entry = Entry(heading)
   if is_credential(entry) { return @skip(heading, :credential) }
 
-  if is_position(entry, @entries, below) {
+  above = @entries[..if repeat is some(it) { it.original + 1 } else { @entries.size }]
+  if is_position(entry, above, below) {
+    // A job that's pasted twice would otherwise double its part-time hours. One leave may well be
+    // written under each of two jobs, and an agency may list two placements alike.
+    may_repeat = (repeat is some(it) and entry.depth() > it.depth)
+      or (entry.dates is not none and not entry.is_only_a_leave())
+    if may_repeat and @entries.find_where(it => it.is_same_as(entry)) is some(original) {
+      repeat = Repeat { original, depth: min(entry.depth(), repeat?.depth else entry.depth()) }
+      return @skip(heading, :repeated)
+    }
+
+    repeat = none
     entry.lists_hospitals = lists_hospitals(entry, below)
     if periods.is_empty() { return @entries.push(entry) }
-
-    // A job that's pasted twice would otherwise double its part-time hours. One leave may well be
-    // written under each of two jobs.
-    is_repeated = @entries.any(other => other.text() == entry.text())
-    if is_repeated and not entry.is_only_a_leave() { return @skip(heading, :repeated) }
     for dates in periods { @entries.push(Entry { ..entry, dates }) }
-  } else if @entries.last_where(other => other.depth() <= entry.depth()) is some(owner) {
+  } else if above.last_where(other => other.depth() <= entry.depth()) is some(owner) {
     owner_heading = copy owner.heading
-    job_heading = copy job_around(owner, entry, @entries)?.heading
+    job_heading = copy job_around(owner, entry, above)?.heading
     for edit other in @entries {
       if other.heading == owner_heading { other.notes.extend(heading) }
       if other.heading == job_heading { other.possible_notes.extend(heading) }
