@@ -54,3 +54,20 @@ test "saying a job's hours again on a line under it changes nothing" {
     expect_outcome("{above}\n- {line}, {hours}", outcome("{above}\n- {line}"))
   }
 }
+
+test "a figure that's only a limit, or one of two, isn't taken as exact" {
+  expect_outcome("{job}, up to 36 hours a week", "Not settled, 1.2–24 months")
+  expect_outcome("{job}, at least 20 hours a week", "Not settled, 12–24 months")
+  expect_outcome("{job}, 24 or 36 hours a week", "Not settled, 14.4–24 months")
+  expect_outcome("{job}, nights (12 hours)", "Not settled, 7.2–24 months")
+  expect_outcome(
+    "ICU RN, Mercy Hospital, 2019 - 2021, less than 2.5 years",
+    "Not settled, 14–30 months",
+  )
+}
+
+test "a job that gives its hours isn't assumed to be full time" {
+  expect_outcome("{job}, 36 hours every other week", "Not met, 10.8 months")
+  expect_outcome("{job}, 0.625 FTE", "Not met, 15 months")
+  expect_outcome("{job}, twice a month", "Not settled, 1.2–24 months")
+}
