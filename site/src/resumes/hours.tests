@@ -1,5 +1,6 @@
 // A job's hours, from the résumé to the verdict.
-import ./judging { expect_outcome, outcome }
+import ../rules/range { Range }
+import ./judging { expect_outcome, judged, outcome }
 
 const dates = "Jan 2020 - Dec 2021"
 const job = "ICU RN, Mercy Hospital, {dates}"
@@ -70,4 +71,65 @@ test "a job that gives its hours isn't assumed to be full time" {
   expect_outcome("{job}, 36 hours every other week", "Not met, 10.8 months")
   expect_outcome("{job}, 0.625 FTE", "Not met, 15 months")
   expect_outcome("{job}, twice a month", "Not settled, 1.2–24 months")
+}
+
+fn expect_to_allow(text: Str, truth: Int) {
+  credit = judged(text).credit
+  expect (text, credit) == (text, credit.hull(Range.exactly(truth)))
+}
+
+type WeeklyHours = Int where 4 <= it <= 32
+
+test "any true account of the hours leaves the truth between the least and the most" (
+  hours: WeeklyHours,
+  is_below: Bool,
+) {
+  (fewer, more, share) = (hours - 2, hours + 8, (25 * hours).zero_pad(3))
+  accounts: List<Text> = [
+    "up to {more} hours a week",
+    "less than {more} hrs/wk",
+    "no more than {more} hours weekly",
+    "<{more} hrs/wk",
+    "{more} hours a week or less",
+    "at least {fewer} hours a week",
+    "more than {fewer} hrs/wk",
+    "{fewer}+ hours a week",
+    "{fewer} or more hours a week",
+    "{hours} or {more} hours a week",
+    "between {fewer} and {more} hours a week",
+    "{hours}/{more} hrs/wk",
+    "{2 * hours} hours every other week",
+    "{2 * hours} hours every 2 weeks",
+    "{2 * hours} hours bi-weekly",
+    "{2 * hours} hrs/pp",
+    "{52 * hours} hours a year",
+    "{hours} hpw",
+    "0.{share} FTE",
+    "0,{share} FTE",
+    "{hours}/40 time",
+    "a few shifts a month",
+    "some weekends each year",
+  ]
+  for account in accounts {
+    expect_to_allow("{job}{if is_below { "\n- " } else { ", " }}{account}", 24 * 25 * hours)
+  }
+}
+
+type Months = Int where 16 <= it <= 34
+
+test "so does any true account of a job's length" (months: Months) {
+  (fewer, more) = (months - 2, months + 2)
+  accounts: List<Text> = [
+    "less than {more} months",
+    "under {more} months",
+    "up to {more} months",
+    "over {fewer} months",
+    "at least {fewer} months",
+    "more than {fewer} months",
+    "{months} or {more} months",
+    "over 1 year",
+  ]
+  for account in accounts {
+    expect_to_allow("ICU RN, Mercy Hospital, 2019 - 2021, {account}", 1000 * months)
+  }
 }
