@@ -29,7 +29,7 @@ pub data Clause {
   periods: List<Quote<Period>>,
   length: Quote<Range>?,
   hours: List<Quote<Hours>>,
-  possible_hours: List<Quote<Hours>>,  // These may be a name instead, and so stay in the title.
+  possible_hours: List<Quote<Hours>>,  // These may not be hours, and so stay in the title.
   terms: List<Quote<Term>>,
   listed_under: Listing? = none,  // This is set once the sections are known.
 }
@@ -62,7 +62,11 @@ pub fn read(
     length: quotes(lengths, text, line, part).first(),
     hours: quotes(weights, text, line, part),
     possible_hours: quotes(
-      tokens.find_all(part, at => hours.read_possible(part, at)),
+      tokens.find_all(part, at => if is_in(weighed, at) {
+        none
+      } else {
+        hours.read_possible(part, at)
+      }),
       text,
       line,
       part,

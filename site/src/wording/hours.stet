@@ -1,7 +1,8 @@
 // Reads how much of full time a job was, as in "0.6 FTE", "24 hrs/wk" or "per diem".
 import ../rules/job { full_month }
 import ../rules/range { Range }
-import ./tokens { Found, Token, hundredths_at, is_among, is_at, skip, text_at }
+import ./limits
+import ./tokens { Found, Token, thousandths_at, is_among, is_at, skip, text_at }
 
 // A week is 40 hours, but three 12-hour shifts are full time for a nurse.
 const load_of_an_hour = full_month / 40
@@ -44,7 +45,10 @@ pub fn combine(mentions: [Hours]) -> Range? {
 }
 
 pub fn read(tokens: [Token], at: Int) -> Found<Hours>? {
-  in_words(tokens, at) else after_label(tokens, at) else in_figures(tokens, at)
+  if in_words(tokens, at) is some(words) { return words }
+  var figure = try (after_label(tokens, at) else in_figures(tokens, at))
+  figure.value.load = limits.widen(figure.value.load, any_hours.load, tokens, at, figure.next)
+  figure
 }
 
 fn loosely(weekly_hours: Range) -> Hours {
@@ -53,6 +57,8 @@ fn loosely(weekly_hours: Range) -> Hours {
 
 const part_time = loosely(part_time_hours)
 const per_diem = loosely(per_diem_hours)
+
+const any_hours = Hours { load: Range(per_diem.load.low, full_month) }
 
 // Whatever the hours were while the work lasted, it may have lasted for little of the period.
 const on_and_off = Hours { load: Range(0, full_month) }
@@ -99,10 +105,30 @@ fn in_words(tokens: [Token], at: Int) -> Found<Hours>? {
 // The Baylor plan is weekend work, and Baylor is also a large employer.
 type Baylor = schedule | employer | either
 
-// Reads a word that may be hours, or may be part of the employer's name.
+// Reads a word that may be hours, or may be part of the employer's name. It also finds hours that
+// `read` can't put a figure on, so that they aren't taken for full time.
 pub fn read_possible(tokens: [Token], at: Int) -> Found<Hours>? {
-  if baylor_at(tokens, at) != :either { return none }
-  Found { value: part_time, first: at, next: at + 1 }
+  if baylor_at(tokens, at) == :either { return Found { value: part_time, first: at, next: at + 1 } }
+  Found { value: any_hours, first: at, next: try after_a_rate(tokens, at) }
+}
+
+const counted =
+  "h hr hrs hour hours shift shifts day days night nights weekend weekends times once twice"
+
+// Where words such as "twice a month", "hours per year" or "3/4 time" end.
+fn after_a_rate(tokens: [Token], at: Int) -> Int? {
+  if is_at(tokens, at, "hpw") { return at + 1 }
+  if tokens[at].kind == :number and is_at(tokens, at + 1, "time") { return at + 2 }
+  if not is_at(tokens, at, counted) or not is_at(tokens, at + 1, "/ a per each every") {
+    return none
+  }
+
+  period_at = skip(tokens, at + 2, "other few two three four 2 3 4 6")
+  if is_at(tokens, period_at, "week weeks wk month months mo quarter year yr") {
+    period_at + 1
+  } else {
+    none
+  }
 }
 
 fn baylor_at(tokens: [Token], at: Int) -> Baylor? {
@@ -151,35 +177,46 @@ fn after_phrase(tokens: [Token], from: Int, phrase: Str) -> Int? {
 // Reads "FTE 0.6" or "Hours: 24".
 fn after_label(tokens: [Token], at: Int) -> Found<Hours>? {
   figure_at = skip(tokens, at + 1, "per week / : = of")
-  figure = Range.exactly(try hundredths_at(tokens, figure_at))
+  figure = Range.exactly(try thousandths_at(tokens, figure_at))
   if text_at(tokens, at) == "hours" and text_at(tokens, figure_at - 1) == ":" {
     return in_figures(tokens, figure_at) else by_hours(tokens, figure, at, figure_at)
   }
 
   if text_at(tokens, at) != "fte" { return none }
   next = skip(tokens, figure_at + 1, "%")
-  found(if next > figure_at + 1 { scaled(figure, 1, 10) } else { scaled(figure, 10, 1) }, at, next)
+  by_share(if next > figure_at + 1 { scaled(figure, 1, 100) } else { figure }, at, next)
 }
 
-// Reads a figure, or two with a dash between them, and then what they count.
-fn in_figures(tokens: [Token], at: Int) -> Found<Hours>? {
-  first = try hundredths_at(tokens, at)
-  second = if is_at(tokens, at + 1, "- to") { hundredths_at(tokens, at + 2) } else { none }
-  amount = Range.exactly(first).hull(Range.exactly(second else first))
-  unit_at = if second is none { at + 1 } else { at + 3 }
+// "40 FTE" may be the staff that the nurse managed, and "FTE 50" may be half time.
+fn by_share(load: Range, first: Int, next: Int) -> Found<Hours> {
+  if load.high < 2 * full_month { return found(load, first, next) }
+  Found { value: Hours { ..any_hours, is_doubtful: true }, first, next }
+}
 
-  if is_at(tokens, unit_at, "fte") { return found(scaled(amount, 10, 1), at, unit_at + 1) }
+// Reads a figure, or two as in "24-32" or "24 or 32", and then what they count.
+fn in_figures(tokens: [Token], at: Int) -> Found<Hours>? {
+  first = try thousandths_at(tokens, at)
+  second = if is_at(tokens, at + 1, "- to or and /") {
+    thousandths_at(tokens, at + 2)
+  } else {
+    none
+  }
+
+  amount = Range.exactly(first).hull(Range.exactly(second else first))
+  unit_at = limits.skip(tokens, if second is none { at + 1 } else { at + 3 })
+
+  if is_at(tokens, unit_at, "fte") { return by_share(amount, at, unit_at + 1) }
   if is_at(tokens, unit_at, "%") and is_at(tokens, unit_at + 1, "fte time") {
-    return found(scaled(amount, 1, 10), at, unit_at + 2)
+    return found(scaled(amount, 1, 100), at, unit_at + 2)
   }
 
   // A share that stands by itself, as in "nights, 0.6" or "(50%)", is a share of full time.
   if is_at(tokens, unit_at, "%") and stands_alone(tokens, at, unit_at + 1) {
-    return found(scaled(amount, 1, 10), at, unit_at + 1)
+    return found(scaled(amount, 1, 100), at, unit_at + 1)
   }
 
-  if amount.high < 100 and stands_alone(tokens, at, unit_at) and tokens[at].text.has('.') {
-    return found(scaled(amount, 10, 1), at, unit_at)
+  if amount.high < full_month and stands_alone(tokens, at, unit_at) and tokens[at].text.has('.') {
+    return found(amount, at, unit_at)
   }
 
   if is_at(tokens, unit_at, "h hr hrs hour hours") { return by_hours(tokens, amount, at, unit_at) }
@@ -190,21 +227,26 @@ fn stands_alone(tokens: [Token], first: Int, next: Int) -> Bool {
   tokens.get(first - 1)?.kind != :word and tokens.get(next)?.kind != :word
 }
 
+const longest_shift = 12_000  // Figures are in thousandths.
+
 // `unit_at` is the last token before any "a week".
 fn by_hours(tokens: [Token], hours: Range, first: Int, unit_at: Int) -> Found<Hours>? {
-  load = scaled(hours, load_of_an_hour, 100)
+  load = scaled(hours, load_of_an_hour, 1000)
   if per_week(tokens, load, unit_at + 1) is some((weekly, next)) {
     return found(weekly, first, next)
   }
 
   // A bare "24 hrs" is taken as weekly, but "12 hr shifts" and "30 hours of CE" aren't.
   is_bare = if tokens.get(unit_at + 1)?.kind == :word {
-    hours.low > 12 * 100 and is_at(tokens, unit_at + 1, "days nights evenings")
+    hours.low > longest_shift and is_at(tokens, unit_at + 1, "days nights evenings")
   } else {
     not is_at(tokens, unit_at + 1, "/")
   }
 
-  if is_bare and hours.high <= 60 * 100 { found(load, first, unit_at + 1) } else { none }
+  if not is_bare or hours.high > 60_000 { return none }
+
+  // "Nights (12 hours)" may give the length of a shift.
+  found(if hours.high <= longest_shift { load.hull(full_time) } else { load }, first, unit_at + 1)
 }
 
 // Reads "3x12", "two 12-hour shifts a week" or "2 shifts a month". A shift is 8 to 12 hours.
@@ -221,7 +263,7 @@ fn by_shifts(tokens: [Token], shifts: Range, first: Int, from: Int) -> Found<Hou
   load = scaled(
     Range(shifts.low * (length else 8), shifts.high * (length else 12)),
     load_of_an_hour,
-    100,
+    1000,
   )
 
   if after == from { return none }
@@ -232,11 +274,14 @@ fn by_shifts(tokens: [Token], shifts: Range, first: Int, from: Int) -> Found<Hou
 
 // Reads "a week", "/month" or "biweekly", and gives what the load is each week.
 fn per_week(tokens: [Token], load: Range, from: Int) -> (Range, Int)? {
-  at = skip(tokens, from, ". / a per each")
+  at = skip(tokens, from, ". / a per each every")
   match text_at(tokens, at) {
     "week" | "wk" if at > from => (load, at + 1)
     "weekly" => (load, at + 1)
-    "biweekly" | "fortnight" => (scaled(load, 1, 2), at + 1)
+    "biweekly" | "fortnight" | "pp" => (scaled(load, 1, 2), at + 1)
+    "bi" if is_at(tokens, at + 2, "weekly") => (scaled(load, 1, 2), at + 3)
+    "other" | "two" | "2" if at > from and is_at(tokens, at + 1, "week weeks") =>
+      (scaled(load, 1, 2), at + 2)
     "pay" if is_at(tokens, at + 1, "period") => (scaled(load, 1, 2), at + 2)
     "month" | "mo" if at > from => (scaled(load, 12, 52), at + 1)
     "monthly" => (scaled(load, 12, 52), at + 1)

@@ -1,9 +1,11 @@
 // Reads how long a job lasted, in months, as in "13 weeks" or "2 yrs 3 mos".
 import ../rules/range { Range }
-import ./tokens { Found, Token, hundredths_at, is_at, skip }
+import ./limits
+import ./period { any_length }
+import ./tokens { Found, Token, thousandths_at, is_at, skip }
 
 pub fn read(tokens: [Token], at: Int) -> Found<Range>? {
-  found = try (if is_at(tokens, at + 1, "- to") {
+  found = try (if is_at(tokens, at + 1, "- to or") {
     from_to(tokens, at) else one(tokens, at)
   } else {
     one(tokens, at)
@@ -19,29 +21,29 @@ pub fn read(tokens: [Token], at: Int) -> Found<Range>? {
   }
 
   if is_at(tokens, at - 1, "x every") { return none }
-  found
+  Found { ..found, value: limits.widen(found.value, any_length, tokens, at, found.next) }
 }
 
 // Reads "6–8 months".
 fn from_to(tokens: [Token], at: Int) -> Found<Range>? {
-  low = try in_months(try hundredths_at(tokens, at), tokens, at + 3)
-  high = try in_months(try hundredths_at(tokens, at + 2), tokens, at + 3)
+  low = try in_months(try thousandths_at(tokens, at), tokens, at + 3)
+  high = try in_months(try thousandths_at(tokens, at + 2), tokens, at + 3)
   Found { value: low.hull(high), first: at, next: at + 4 }
 }
 
 fn one(tokens: [Token], at: Int) -> Found<Range>? {
-  count = try hundredths_at(tokens, at)
-  unit_at = skip(tokens, at + 1, "-")
+  count = try thousandths_at(tokens, at)
+  unit_at = skip(tokens, limits.skip(tokens, at + 1), "-")
   months = try in_months(count, tokens, unit_at)
 
   more_at = skip(tokens, unit_at + 1, "and ,")
   if is_years(tokens, unit_at)
       and is_months(tokens, more_at + 1)
-      and hundredths_at(tokens, more_at) is some(more) {
-    return Found { value: rounded(12 * count + more, 100), first: at, next: more_at + 2 }
+      and thousandths_at(tokens, more_at) is some(more) {
+    return Found { value: rounded(12 * count + more, 1000), first: at, next: more_at + 2 }
   }
 
-  is_rough = is_at(tokens, at - 1, "about around approx approximately roughly almost nearly over ~")
+  is_rough = is_at(tokens, at - 1, "about around approx approximately roughly almost nearly ~")
   length = if is_rough { Range(max(0, months.low - 1), months.high + 1) } else { months }
   Found { value: length, first: at, next: unit_at + 1 }
 }
@@ -50,15 +52,15 @@ fn is_years(tokens: [Token], at: Int) -> Bool { is_at(tokens, at, "year years yr
 
 fn is_months(tokens: [Token], at: Int) -> Bool { is_at(tokens, at, "month months mo mos") }
 
-fn in_months(hundredths: Int, tokens: [Token], unit_at: Int) -> Range? {
-  if hundredths == 0 { return none }
-  if is_at(tokens, unit_at, "week weeks wk wks") { return rounded(3 * hundredths, 1300) }
-  if is_months(tokens, unit_at) { return rounded(hundredths, 100) }
+fn in_months(thousandths: Int, tokens: [Token], unit_at: Int) -> Range? {
+  if thousandths == 0 { return none }
+  if is_at(tokens, unit_at, "week weeks wk wks") { return rounded(3 * thousandths, 13_000) }
+  if is_months(tokens, unit_at) { return rounded(thousandths, 1000) }
   if not is_years(tokens, unit_at) { return none }
 
   // People round to whole years, so "2 years" may be half a year either way.
-  months = rounded(12 * hundredths, 100)
-  if hundredths % 100 == 0 { months.plus(Range(-6, 6)) } else { months }
+  months = rounded(12 * thousandths, 1000)
+  if thousandths % 1000 == 0 { months.plus(Range(-6, 6)) } else { months }
 }
 
 fn rounded(amount: Int, divisor: Int) -> Range { Range(amount / divisor, amount.ceil_div(divisor)) }

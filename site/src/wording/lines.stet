@@ -45,7 +45,7 @@ fn splits_a_period(above: Str, below: Str, this_month: Int) -> Bool {
       .any(it => it.first < seam < it.next)
 }
 
-// A bullet is any mark that can't begin a date or a name, or a number such as "1.".
+// A bullet is any mark that can't begin a date, a figure or a name, or a number such as "1.".
 fn after_bullet(line: [Token]) -> Int {
   is_numbered = line.size > 2
     and line[0].kind == :number
@@ -54,7 +54,7 @@ fn after_bullet(line: [Token]) -> Int {
     and line[1].end < line[2].start
   if is_numbered { return 2 }
   if line.size > 1 and line[0].text == "o" and not line[0].is_capitals { return 1 }
-  line.find_where(token => token.kind != :mark or "('~\"".contains(token.text)) else line.size
+  line.find_where(token => token.kind != :mark or "('~<≤\"".contains(token.text)) else line.size
 }
 
 // A line with several periods is cut between each two, unless they're both one job's, as in

@@ -44,7 +44,7 @@ fn first_piece(text: Str, is_glued: Bool) -> (Kind, Str) {
     fraction = digits(after)
     is_date =
       after[fraction.size..].strip_prefix(".").map(more => not digits(more).is_empty()) else false
-    if whole.size <= 2 and 1 <= fraction.size <= 2 and not is_date {
+    if whole.size <= 2 and 1 <= fraction.size <= 3 and not is_date {
       return (:number, text[..whole.size + 1 + fraction.size])
     }
   }
@@ -94,13 +94,13 @@ const spelled_out = [
   "one", "two", "three", "four", "five", "six", "seven", "eight", "nine", "ten", "eleven", "twelve",
 ]
 
-// Reads a number below 1,000, such as "24", ".6" or "two", in hundredths.
-pub fn hundredths_at(tokens: [Token], at: Int) -> Int? {
+// Reads a number below 1,000, such as "24", ".6" or "two", in thousandths.
+pub fn thousandths_at(tokens: [Token], at: Int) -> Int? {
   text = text_at(tokens, at)
-  if spelled_out.find(text) is some(index) { return (index + 1) * 100 }
+  if spelled_out.find(text) is some(index) { return (index + 1) * 1000 }
   (whole, fraction) = text.cut('.')
   if tokens.get(at)?.kind != :number or whole.size > 3 { return none }
-  "{whole}{(fraction else "").pad_end(2, '0')}".to_int()
+  "{whole}{(fraction else "").pad_end(3, '0')}".to_int()
 }
 
 // Tries `read` at each token from left to right, and goes on after whatever it finds.
@@ -125,9 +125,10 @@ test "a line is cut into words, numbers and marks" {
   expect of("Jan.19").size == 3
 }
 
-test "a number is read in hundredths" {
+test "a number is read in thousandths" {
   tokens = of("24 .6 0.75 two 2019 x")
-  expect [0, 1, 2, 3, 4, 5].map(at => hundredths_at(tokens, at)) == [2400, 60, 75, 200, none, none]
+  expect [0, 1, 2, 3, 4, 5].map(at => thousandths_at(tokens, at))
+    == [24_000, 600, 750, 2000, none, none]
 }
 
 test "every token can be found again in its line" (line: Text) {
