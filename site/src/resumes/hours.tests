@@ -133,3 +133,9 @@ test "so does any true account of a job's length" (months: Months) {
     expect_to_allow("ICU RN, Mercy Hospital, 2019 - 2021, {account}", 1000 * months)
   }
 }
+
+test "hours that changed partway through aren't taken for the whole job's" {
+  expect_outcome("{job}, 0.8 FTE then per diem", "Not met, 1.2–19.2 months")
+  expect_outcome("{job}, 32 hrs/wk\n- Later went per diem", "Not met, 1.2–19.2 months")
+  expect_outcome("{job}\n- Part-time at first", "Not settled, 7.2–24 months")
+}
