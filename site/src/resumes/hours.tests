@@ -139,3 +139,23 @@ test "hours that changed partway through aren't taken for the whole job's" {
   expect_outcome("{job}, 32 hrs/wk\n- Later went per diem", "Not met, 1.2–19.2 months")
   expect_outcome("{job}\n- Part-time at first", "Not settled, 7.2–24 months")
 }
+
+// Each wording, with the least and the most of full time that it can mean.
+const schedules: [(Str, Int, Int)] = [
+  ("full time", 1000, 1000), ("0.8 FTE", 800, 800), ("20 hrs/wk", 500, 500),
+  ("part-time", 300, 800), ("per diem", 50, 600),
+]
+
+test "a change of hours may have come in any month" {
+  (earlier, later) = (schedules[each(0..schedules.size)], schedules[each(0..schedules.size)])
+  for wording in [
+    ", EARLIER, then LATER", ", initially EARLIER, now LATER", "\n- EARLIER, later LATER",
+    ", EARLIER\n- Switched to LATER", ", LATER\n- EARLIER at first", "\n- EARLIER\n- Went LATER",
+  ] {
+    text = job + wording.replace("EARLIER", earlier.0).replace("LATER", later.0)
+    for months in [1, 23] {
+      expect_to_allow(text, months * earlier.1 + (24 - months) * later.1)
+      expect_to_allow(text, months * earlier.2 + (24 - months) * later.2)
+    }
+  }
+}
