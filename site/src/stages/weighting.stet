@@ -1,7 +1,7 @@
 // The fourth stage weights a position by its share of full time.
 import ../rules/range { Range }
 import ../wording/clause { Clause }
-import ../wording/hours
+import ../wording/hours { Hours }
 import ./entry { Entry }
 
 // With no `words`, the hours weren't stated and full time is assumed.
@@ -80,13 +80,26 @@ fn without_gaps(clause: Clause) -> Clause {
 
 // Whether a note is about the whole job, as "Part-time, nights" is.
 fn is_label(note: Clause) -> Bool {
-  note.words.size <= 6 and not note.is_dated() and not note.is_prose()
+  note.words.size <= 6 and not (note.is_dated() or note.is_prose() or tells_of_a_change(note))
 }
+
+const change_words = """
+  then later first initially originally now before after until went became changed switched moved
+  dropped reduced cut increased returned transitioned converted started
+  """
+
+fn tells_of_a_change(clause: Clause) -> Bool { clause.says(change_words) }
 
 fn stated(clauses: [Clause]) -> Weight? {
   mentions = clauses.flat_map(it => copy it.hours)
+
+  // In "0.8 FTE, then per diem", the figure doesn't say what per diem came to.
+  has_changed = clauses.any(it => not it.hours.is_empty() and tells_of_a_change(it))
   Weight {
-    load: try hours.combine(mentions.map(it => it.value)),
+    load: try hours.combine(mentions.map(it => Hours {
+      ..it.value,
+      is_vague: it.value.is_vague and not has_changed,
+    })),
     words: mentions.map(it => copy it.text),
   }
 }
