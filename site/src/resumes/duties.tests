@@ -131,3 +131,21 @@ test "a leave or a spell that's put above a job's note never raises the least" (
     expect (with_line, least) == (with_line, min(least, judged(without).credit.low))
   }
 }
+
+const unnamed = "RN, Mercy Hospital, Jan 2020 - Dec 2021"
+
+test "a duty that speaks of beds and an ICU doesn't make the job an ICU's" {
+  for duty in [
+    "Coordinated bed placement for the ICU",
+    "Transferred patients to a 20-bed ICU",
+    "400-bed hospital with a busy ICU",
+  ] {
+    expect_outcome("{unnamed}\n- {duty}", "Not settled, 0–24 months")
+  }
+}
+
+test "a job that began in another unit or role wasn't all an ICU RN's" {
+  for line in ["Started in med-surg", "Started as a CNA", "Promoted from patient care tech"] {
+    expect_outcome("{job}\n- {line}", "Not settled, 0–24 months")
+  }
+}
