@@ -149,3 +149,30 @@ test "a job that began in another unit or role wasn't all an ICU RN's" {
     expect_outcome("{job}\n- {line}", "Not settled, 0–24 months")
   }
 }
+
+test "a note makes a unit sure just when it gives the size of the nurse's own" {
+  unit = each("24-bed ICU", "24 bed surgical ICU", "12-bed Level I trauma ICU")
+  for (note, is_hers) in [
+    ("UNIT", true),
+    ("Cared for patients in a UNIT", true),
+    ("Charge nurse on a busy UNIT", true),
+    ("Assigned to a UNIT", true),
+    ("Busy UNIT in a 400-bed hospital", true),
+    ("Escorted patients to the UNIT", false),
+    ("Took admissions from a busy UNIT", false),
+    ("Worked next to the UNIT", false),
+    ("Hospital with a UNIT", false),
+    ("Ordered supplies for the UNIT", false),
+    ("Kept a bed free, and called the UNIT", false),
+  ] {
+    expected = if is_hers { "Met, 24 months" } else { "Not settled, 0–24 months" }
+    expect_outcome("{unnamed}\n- {note.replace("UNIT", unit)}", expected)
+  }
+}
+
+test "no note that she began elsewhere leaves all of the months sure" {
+  before = each("in the ER", "on telemetry", "as an LPN", "as a nurse extern")
+  for opener in ["Started", "Began", "Hired", "Initially worked", "Originally"] {
+    expect_outcome("{job}\n- {opener} {before}", "Not settled, 0–24 months")
+  }
+}
