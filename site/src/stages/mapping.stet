@@ -1,6 +1,8 @@
 // The third stage maps a position's unit names to the specialties that it could be in.
 import ../rules/specialty { Specialty }
 import ../wording/clause { Clause, Quote }
+import ../wording/terms
+import ../wording/tokens { is_among, is_at }
 import ./entry { Entry }
 
 // `named` has the specialties that the words point to, and `possible` has all that they leave open.
@@ -29,8 +31,11 @@ pub fn map(entry: Entry, above: [Entry]) -> Mapping {
   is_nursing = role.has(:nurse) or entry.has_unit() or above.any(it => it.has_unit())
 
   // A job with no title in its heading may have it on the next line.
-  has_other_title =
-    not role.has_rn_title() and (opens_with_title(entry) or sources.any(opens_with_title))
+  has_other_title = (not role.has_rn_title()
+      and (opens_with_title(entry) or sources.any(opens_with_title)))
+    or (entry.notes + entry.possible_notes).any(
+      it => it.has(:other_role) and tells_of_its_start(it)
+    )
   if not is_nursing or has_other_title or role.has(:other_role) or role.has(:leave) {
     mapping.possible.push(:not_nursing)
   } else {
@@ -81,9 +86,7 @@ fn moves(entry: Entry) -> List<Quote<Specialty>> {
 
 // A note may name the unit by its size, as in "24-bed ICU", or tell of a move to another.
 fn stated(entry: Entry) -> Mapping? {
-  sized = entry.notes.filter(
-    note => note.says("bed") and note.has_unit() and not is_about_another_unit(note)
-  )
+  sized = entry.notes.filter(gives_its_size)
   if not entry.has_unit() and sized.is_empty() { return none }
   var units = units_in(entry.heading + if entry.has_unit() { [] } else { sized })
   units.append(moves(entry))
@@ -93,15 +96,40 @@ fn stated(entry: Entry) -> Mapping? {
   Mapping { possible: copy named, named, words: units.map(it => copy it.text) }
 }
 
-// As in "Took transfers from a 20-bed ER".
-fn is_about_another_unit(note: Clause) -> Bool {
-  words = note.words.filter(word => word is not ("a" | "an" | "the")).join(" ")
-  words.contains("from bed") or words.contains("floated to bed")
+const links = "in on of at to from for with and"
+
+// "Worked in a 24-bed ICU" and "ICU, 24-bed" do. "Took transfers from a 20-bed ER" and "400-bed
+// hospital with an ICU" don't.
+fn gives_its_size(note: Clause) -> Bool {
+  all = tokens.of(note.text)
+  for unit in tokens.find_all(all, at => terms.read(all, at)).filter(it => it.value is :unit(_)) {
+    if unit.first == 0 and note.says("bed") { return true }
+
+    link = all[..unit.first].find_last_where(it => is_among(it.text, ", ; {links}")) else -1
+    phrase = all[link + 1..unit.first]
+    is_sized = phrase.any(it => it.kind == :number) and phrase.any(it => it.text == "bed")
+    is_elsewhere = is_at(all, link, "to from for with and") and not is_at(all, link - 1, "assigned")
+    if is_sized and not is_elsewhere { return true }
+  }
+
+  false
 }
 
 fn tells_of_a_move(note: Clause) -> Bool {
   text = note.text.lower_ascii()
-  note.is_dated() or ["transferred to", "moved to", "switched to"].any(it => text.contains(it))
+  note.is_dated()
+    or tells_of_its_start(note)
+    or ["transferred to", "moved to", "switched to"].any(it => text.contains(it))
+}
+
+// As in "Started in med-surg" or "Promoted from CNA", and not "Started IVs for the ER".
+fn tells_of_its_start(note: Clause) -> Bool {
+  match note.words {
+    ["initially" | "originally", ..] => true
+    ["started" | "began" | "hired", "in" | "on" | "as" | "into", ..] => true
+    ["promoted" | "transferred" | "moved" | "switched", "from", ..] => true
+    else => false
+  }
 }
 
 // A unit in the notes is only a hint, as in "took admissions from the ER".
