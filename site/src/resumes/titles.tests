@@ -80,3 +80,11 @@ test "RN work is assumed where there's a unit and no title, the job's own or its
     expect (title, assumed("{title}, {dates}")) == (title, [false])
   }
 }
+
+test "an aide's or an LPN's years earn nothing when the title has periods" {
+  for title in ["C.N.A.", "L.P.N.", "Surgical Technologist"] {
+    expect_outcome("{title}, ICU, Mercy Hospital, {dates}", "Not met, 0 months")
+  }
+
+  expect_outcome("Nurse Intern, ICU, Mercy Hospital, {dates}", "Not settled, 0–24 months")
+}
