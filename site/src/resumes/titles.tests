@@ -1,4 +1,5 @@
 // Whose work a job was.
+import ../wording/vocabulary
 import ./judging { converted, expect_outcome, judged, pick }
 
 test "a therapist's or a PCA's years in an ICU earn nothing" {
@@ -87,4 +88,12 @@ test "an aide's or an LPN's years earn nothing when the title has periods" {
   }
 
   expect_outcome("Nurse Intern, ICU, Mercy Hospital, {dates}", "Not settled, 0–24 months")
+}
+
+test "every title of three letters means the same with periods" {
+  for title, term in vocabulary.terms {
+    if term != :other_role or title.size != 3 { continue }
+    dotted = title.upper_ascii().bytes.map(letter => "{Char(letter)}.").join("")
+    expect_outcome("{dotted}, ICU, Mercy Hospital, {dates}", "Not met, 0 months")
+  }
 }
