@@ -78,7 +78,7 @@ None of the three rules rests on a check at run time.
 **Titles.** Work as an aide, a tech, an LPN, a PCA or patient care associate, a therapist, a pharmacist, a registrar, a health unit coordinator or a student earns nothing, and nor does a student's preceptorship. An RN who precepts loses nothing. A position with a unit and no title that the page knows, its own or its agency's, counts as RN work, and "How it was read" marks it "RN assumed".
 
 - A title that the page doesn't know, such as "Dietitian", is the same as none, so look at each position that has the mark.
-- A job with both kinds of title, such as "CNA, then RN" or "RN Preceptorship", counts only toward the most. So does one whose only title is a non-RN's, in a bullet or an indent just below the heading.
+- A job with both kinds of title, such as "CNA, then RN", "Nurse Intern" or "RN Preceptorship", counts only toward the most. So does one whose only title is a non-RN's, in a bullet or an indent just below the heading.
 
 **Agencies.** A position whose heading names no hospital, and which has a dated hospital indented under it, is an agency, whatever its name.
 

@@ -98,7 +98,8 @@ const other_terms: List<(Term, Str)> = [
       nurse assistant, practical nurse, vocational nurse, rn student, nurse apprentice, barista,
       server, waitress, waiter, bartender, cashier, retail, sales, teacher, nanny, receptionist,
       recruiter, pca, patient care associate, therapist, physiotherapist, psychotherapist,
-      pharmacist, registrar, health unit coordinator, preceptorship, student rn
+      pharmacist, registrar, health unit coordinator, preceptorship, student rn, technologist, intern,
+      c n a, p c t, l p n, l v n, e m t, p c a
       """,
   ),
   (
