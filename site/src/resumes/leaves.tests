@@ -47,3 +47,8 @@ test "a leave that can't be dated may have been from any job" {
     expect_outcome("{icu}\n{side_job}\n- {line}", "Met, 24 months")
   }
 }
+
+test "a job that included a leave wasn't all leave" {
+  text = "Mercy Hospital ICU, Jan 2020 - Dec 2022, including 3 months of leave"
+  expect_outcome(text, "Met, 33 months")
+}
