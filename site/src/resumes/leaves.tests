@@ -1,5 +1,5 @@
 // Which jobs a leave is taken out of.
-import ./judging { expect_outcome }
+import ./judging { expect_outcome, outcome }
 
 const icu = "ICU RN, Mercy Hospital, Jan 2020 - Dec 2021"
 const side_job = "ER RN, County Hospital, per diem, Jan 2019 - Dec 2022"
@@ -51,4 +51,12 @@ test "a leave that can't be dated may have been from any job" {
 test "a job that included a leave wasn't all leave" {
   text = "Mercy Hospital ICU, Jan 2020 - Dec 2022, including 3 months of leave"
   expect_outcome(text, "Met, 33 months")
+}
+
+test "a leave means the same at the end of its job's line as on the line below" {
+  job = each(icu, "Mercy Hospital ICU, 2020 - 2022", "Jan 2020 - Dec 2021: ICU, Kaiser, 0.5 FTE")
+  away = each("3 months of leave", "a 12-week maternity leave", "medical leave")
+  for wording in [", including AWAY", " (includes AWAY)", ", minus AWAY", "; incl. AWAY"] {
+    expect_outcome(job + wording.replace("AWAY", away), outcome("{job}\n- Took {away}"))
+  }
 }
