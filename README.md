@@ -92,7 +92,7 @@ None of the three rules rests on a check at run time.
 **Leaves.** A leave that's indented under a job is taken out of that job and its placements, and no other. With no indent, it's taken out of the one job around it. If it overlaps several jobs, or only the edge of one, it lowers just the least, and the page asks how long the nurse was away from each.
 
 - A job that ends in the month that a leave begins, begins in the month that it ends, or lies within a longer break, loses nothing.
-- A leave with a length and no dates belongs to the job just above it. If that has placements, the least takes it out of each until the questions are answered. After a blank line, it may be from any job, and the least takes it out of each.
+- A leave with a length and no dates belongs to the job just above it, or to the job whose line goes on with "including". If that has placements, the least takes it out of each until the questions are answered. After a blank line, it may be from any job, and the least takes it out of each.
 - A leave with no length and no dates, or with dates that run backward, may have lasted for all of the job that it's under, or of any job if it's under none. It lowers only the least, and is listed as needing dates.
 
 **Hours and duties.** Below a job's heading, "as needed", "on call" and "intermittent" give hours only on a line that speaks of nothing but the job's hours, its shift or when they changed. On any other line below it, the remaining words and figures for hours may lower the least, but never the most, and "PT" in a list with OT or INR isn't hours. In the heading, they all give hours.

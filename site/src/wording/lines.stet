@@ -1,7 +1,8 @@
 // Cuts a history into clauses, so that each is about one job at most.
 import ./clause { Clause }
 import ./period
-import ./tokens { Token, is_at, text_at }
+import ./terms
+import ./tokens { Token, is_among, is_at, text_at }
 
 const tab_width = 4
 
@@ -71,8 +72,21 @@ fn parts(line: [Token], this_month: Int) -> List<[Token]> {
     from = cut
   }
 
+  if periods.last() is some(last) and included_leave(line, last.next) is some(at) {
+    return found + [line[from..at], line[at + 1..]]
+  }
+
   found.push(line[from..])
   found
+}
+
+// Where a job's line goes on to a leave, as in "2019–2021, including 3 months of leave".
+fn included_leave(line: [Token], after: Int) -> Int? {
+  at = after
+    + try line[after..].find_where(it => is_among(it.text, "including includes incl minus"))
+  rest = line[at + 1..]
+  found = tokens.find_all(rest, from => terms.read(rest, from))
+  if found is [only] and only.value == :leave { at } else { none }
 }
 
 // Words stay with the dates before them on a line that leads with its dates, and otherwise go with
