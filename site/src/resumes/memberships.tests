@@ -165,3 +165,9 @@ test "a title on its own line is the association's, even below a job that's all 
   expect_nursing("{year}\n{job}", "Met, 24 months", [])
   expect_nursing("{year}\nCharge nurse\nMember, AACN, 2018 - present", "Not met, 12 months", [4])
 }
+
+test "several committees aren't a job, and nor is being a member of a nurse association" {
+  for seat in ["Critical Care Committees", "Member, Visiting Nurse Association"] {
+    expect_nursing("{year}\n\n{seat}, Jan 2021 - Dec 2022", "Not met, 12 months", [4])
+  }
+}

@@ -117,3 +117,9 @@ test "notes count unless a heading on work is below them" {
   )
   expect_nursing("{notes}\n\n{job}\n\nEDUCATION\nBSN, 2016", "Met, 24 months", [6])
 }
+
+test "a summary isn't a job for having a longer label, or no period" {
+  expect_nursing("Professional Summary: ICU nurse since 2015.\n{job}", "Not met, 12 months", [1])
+  expect_nursing("ICU nurse since 2015\n{year}", "Not met, 12 months", [1])
+  expect_nursing("ICU nurse since 2025\nBay Hospital\n{year}", "Met, 25–36 months", [])
+}
