@@ -31,6 +31,11 @@ const seats: [Str] = [
   "Co-chair, Nurse Practice Council",
   "American Association of Nurse Practitioners",
   "Texas Hospital Association",
+  "Member, Visiting Nurse Association",
+  "Oncology Nurse Society membership",
+  "ICU Practice Councils",
+  "Sepsis and ER Committees",
+  "State Emergency Associations",
   "Fellow and member, American College of Critical Care",
 ]
 

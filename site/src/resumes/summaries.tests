@@ -29,6 +29,8 @@ const sentences: [Str] = [
   "Experienced ICU RN since 2015!",
   "Hardworking ICU nurse, 2015 - present.",
   "- Travel nurse with Aya since 2018.",
+  "ICU nurse since 2015",
+  "Experienced critical care RN since May 2012",
 ]
 
 const tops: [Str] = [
@@ -78,8 +80,17 @@ test "no line that's labeled as a summary changes a figure, wherever it is" (
   words: u8,
   place: u8,
 ) {
-  added = pick(["Summary: ", "PROFILE: ", "- Objective: "], label)
-    + pick(sentences + [job, "a job to grow in"], words)
+  added = pick(
+    [
+      "Summary: ",
+      "PROFILE: ",
+      "- Objective: ",
+      "Professional Summary: ",
+      "Career objective: ",
+      "Summary of Qualifications: ",
+    ],
+    label,
+  ) + pick(sentences + [job, "a job to grow in"], words)
   lines = history.lines().map(it => "{it}\n")
   at = Int(place) % (lines.size + 1)
   expect_set_aside(lines[..at].join(""), added, lines[at..].join(""), reasons)
