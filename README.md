@@ -65,14 +65,14 @@ None of the three rules rests on a check at run time.
 
 **Memberships.** Under any heading or none, a position is set aside, with the lines under it, if it has no RN's title and its own heading has the word member, membership, association, society, committee or council. "Nurses" isn't a title, and nor is the "Nurse" of "Nurse Practice Council" or "Association of Nurse Practitioners". An RN who works for an association loses nothing, and nor does a job with such a word in one of its duties.
 
-- Only those six words are known, and not their plurals. So "AACN, 2018 - present" counts toward the most, and a job with no title in Council Bluffs is set aside.
-- "Nurse" or "RN" anywhere else in the heading is a title, as in "Member, Visiting Nurse Association". So is one on the line beside it that no other job has a use for.
+- Only those six words are known, and the plurals of the last four. So "AACN, 2018 - present" counts toward the most, and a job with no title in Council Bluffs is set aside.
+- "Nurse" or "RN" anywhere else in the heading is a title, as in "Visiting Nurse Association", unless that's where she's a member. So is one on the line beside it that no other job has a use for.
 - A line with no dates just below a job's heading is that job's duty, even with no bullet. So "Mercy Hospital, 2019 - 2021" over "Chair, ICU Practice Council" counts toward the most.
 
 **Summaries.** Where a history has a heading that begins work, the sentences above the first such heading are a summary's, and are set aside. So is a line that opens with "Summary:", "Profile:" or "Objective:", wherever it is, with any lines that it wraps onto. A position above the first heading that isn't written as a sentence still counts, with its notes. So do a recruiter's notes in sentences, where there's no such heading.
 
-- A sentence has two linking words, such as at, since or with, or one and a period, or a word such as seeking or she. A line with an employer, and dates that a comma sets off, is a heading instead. So a bare "ICU nurse since 2015" still counts, and "ER RN at County from 2019 to 2021" doesn't.
-- Only those three labels are known, and not "Professional Summary:" in front of a sentence.
+- A sentence has two linking words, such as at, since or with, or one and a period, or a word such as seeking or she. A line with an employer, and dates that a comma sets off, is a heading instead. So "ER RN at County from 2019 to 2021" is set aside. So is "ICU nurse since 2015", with no employer on its line or hospital on the next.
+- Only those three labels are known, alone or with a word such as professional or career.
 - A short remark among notes, such as "Strong ICU background", is a heading that begins work if its words are capitalized, or if a position that isn't a sentence is just below it.
 
 **Titles.** Work as an aide, a tech, an LPN, a PCA or patient care associate, a therapist, a pharmacist, a registrar, a health unit coordinator or a student earns nothing, and nor does a student's preceptorship. An RN who precepts loses nothing. A position with a unit and no title that the page knows, its own or its agency's, counts as RN work, and "How it was read" marks it "RN assumed".

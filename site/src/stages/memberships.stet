@@ -3,9 +3,9 @@ import ../wording/clause { Clause, is_lowercase }
 import ../wording/tokens { Token, is_among, is_at }
 
 // These are never part of an employer's name, as "association" may be.
-pub const seat_words = "member membership committee"
+pub const seat_words = "member membership committee committees"
 
-const words = "{seat_words} association society council"
+const words = "{seat_words} association associations society societies council councils"
 
 // Whether a heading has one of the words and no RN's title. A duty that has lost its bullet may be
 // the first of its lines, if it `is_after_a_job`, or the last.
@@ -50,8 +50,14 @@ fn is_in_a_name(line: [Token], at: Int) -> Bool {
   if is_at(line, at - 1, "registered") { return false }
   rest = line[at + 1..]
   name = rest[..rest.find_where(it => it.kind != :word) else rest.size]
-  is_at(name, name.size - 1, "committee council")
-    and not name.any(it => is_among(it.text, "and at for on with"))
+
+  // With no word for a member, "Visiting Nurse Association" may be an employer.
+  is_a_member = line.any(it => is_among(it.text, seat_words))
+  is_at(
+    name,
+    name.size - 1,
+    if is_a_member { words } else { "committee committees council councils" },
+  ) and not name.any(it => is_among(it.text, "and at for on with"))
 }
 
 // As "Member" or "Emergency Nurses Association" is, on a line of its own.

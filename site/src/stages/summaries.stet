@@ -1,6 +1,7 @@
 // Finds a summary that has no heading of its own.
 import ../wording/clause { Clause, is_lowercase }
 import ../wording/tokens { is_among }
+import ./entry { Entry }
 import ./sections
 
 const links = "at in from since with for as who i am is was has have"
@@ -11,7 +12,14 @@ pub fn is_sentence(clause: Clause) -> Bool {
   count >= 2 or (clause.text.ends_with(".") and (count == 1 or clause.text.contains(" nurse")))
 }
 
-pub fn is_labeled(clause: Clause) -> Bool { clause.is_labeled("summary profile objective") }
+const labels = "summary profile objective"
+const label_filler = "professional career personal executive clinical nursing of qualifications"
+
+pub fn is_labeled(clause: Clause) -> Bool {
+  (label, rest) = clause.text.cut(':')
+  words = tokens.of(label).filter(it => not is_among(it.text, label_filler))
+  rest is not none and words is [only] and is_among(only.text, labels)
+}
 
 // Says of each clause whether it's a summary's. `work_at` is the first heading that begins work.
 pub fn find(clauses: [Clause], work_at: Int?) -> List<Bool> {
@@ -54,6 +62,15 @@ fn goes_on(above: Clause, below: Clause) -> Bool {
 fn is_prose(passage: [Clause], next: read Clause?) -> Bool {
   (first, last) = (passage[0], passage[passage.size - 1])
   if last.line > first.line or first.says("seeking looking who she he my") { return true }
+
+  // With no employer on its line or the next, "ICU nurse since 2015" sums up the jobs below.
+  is_over_employer = next is some(below)
+    and below.line == last.line + 1
+    and below.has(:facility)
+    and not (below.is_dated() or is_sentence(below))
+  is_bare =
+    first.says("since") and first.has_rn_title() and not sections.names_an_employer(Entry(passage))
+  if is_bare and not is_over_employer { return true }
 
   // "ER RN at County in Salem" may have its dates on the next line.
   is_over_dates = next is some(line) and line.is_dated() and line.title.is_empty()
