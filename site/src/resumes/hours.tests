@@ -159,3 +159,11 @@ test "a change of hours may have come in any month" {
     }
   }
 }
+
+const earlier_job = "ER RN, Bay Hospital, Jan 2018 - Dec 2019"
+
+test "the jobs under a heading on per diem work aren't surely full time" {
+  for heading in ["PER DIEM EXPERIENCE", "Per diem:", "Per diem"] {
+    expect_outcome("{earlier_job}\n\n{heading}\n{job}", "Not settled, 1.2–24 months")
+  }
+}
