@@ -167,3 +167,17 @@ test "the jobs under a heading on per diem work aren't surely full time" {
     expect_outcome("{earlier_job}\n\n{heading}\n{job}", "Not settled, 1.2–24 months")
   }
 }
+
+test "hours over a list of jobs allow the truth for each, and take nothing from the job above" {
+  (hours, share) = each(("Per diem", 50), ("PART-TIME", 300), ("PRN", 50))
+  heading = each("{hours} Experience", "{hours} positions:", "Additional {hours} Work", "{hours}:")
+  for layout in ["ICU RN, NAME, DATES\n", "- ICU RN, NAME, DATES\n", "ICU RN\nNAME\nDATES\n\n"] {
+    list = [("Mercy Hospital", 2020), ("Alder Hospital", 2021)].map(
+      ((name, year)) => layout.replace("NAME", name).replace("DATES", "Jan - Dec {year}")
+    )
+    later = "\nSTAFF EXPERIENCE\nICU RN, County Hospital, Jan - Dec 2023"
+    text = "{earlier_job}\n\n{heading}\n{list.join("")}{later}"
+    expect (text, judged(text).credit) == (text, Range(12_000 + 24 * share, 36_000))
+    expect (text, judged(text, specialties: [:emergency]).credit) == (text, Range.exactly(24_000))
+  }
+}
