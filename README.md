@@ -101,6 +101,7 @@ None of the three rules rests on a check at run time.
 - "Up to", "at least" and their like leave the other end of the hours, or of a length, open. A rate that the page can't put a figure on, such as "twice a month", lowers the least to 2 hours a week. A bare "12 hours" or less may be a week's or a shift's.
 - Hours that changed, as in "0.8 FTE, then per diem" or "Later went part-time", may have been either for any of the job.
 - A job with no unit in its heading is surely in one that a note gives the size of, as in "24-bed ICU", unless that follows to, from, for or with. After "Started in med-surg" or "Started as a CNA", none of the job is surely in its heading's unit.
+- Hours that follow a blank line and head some jobs, as in "Per Diem Experience" or "Part-time:", lower the least of each one until the next section.
 - A line is about hours alone if all its words are on a short list. So "Worked on-call shifts" makes a job per diem, and "Part-time while in school" lowers only the least.
 - A line that's level with a leave or a spell just above it may be about that or about the whole job. So its hours, or a move that it tells of, lower the job's least too. Under an agency, one that follows a placement is just the placement's.
 - A duty that has dates, or has lost its bullet, is told from a heading by how it opens, as with a verb in the past tense. One that opens with a unit or a title, such as "ER code team, 2021", is read as a spell in that work, and can still lower the most.

@@ -1,5 +1,6 @@
 // Tells the lines about work from a résumé's other sections.
 import ../wording/clause { Clause, Listing, is_lowercase }
+import ../wording/hours
 import ../wording/tokens { is_among }
 import ./credentials
 import ./entry { Entry }
@@ -55,6 +56,7 @@ pub data Split { work: List<Clause>, summary: List<Clause>, others: List<Clause>
 
 pub fn split(take clauses: List<Clause>) -> Split {
   mark_listings(edit clauses)
+  hand_down_hours(edit clauses)
   is_summary = summaries.find(clauses, first_work_heading(clauses))
   var work = List<Clause>(), summary = List<Clause>(), others = List<Clause>()
   var section = Section { topic: :work, is_work: true }, credential: Clause? = none
@@ -151,6 +153,41 @@ fn mark_listings(edit clauses: List<Clause>) {
       listing
     }
   }
+}
+
+// Hours over some jobs, as in "Per Diem Experience" or "Part-time:", may be those of each one until
+// the next section. With no colon and no word for work, they may be just the next job's.
+fn hand_down_hours(edit clauses: List<Clause>) {
+  for at in 0..clauses.size {
+    if not labels_hours(clauses, at) { continue }
+    given = clauses[at].doubted().possible_hours
+    is_a_title = clauses[at].says(work_words) or clauses[at].text.ends_with(":")
+    var has_jobs = false
+    for below in at + 1..clauses.size {
+      is_next_title = opened_by(clauses, below, Section { topic: :work, is_work: true }) is not none
+      if is_next_title
+          or labels_hours(clauses, below)
+          or (not is_a_title and follows_a_gap(clauses, below)) {
+        break
+      }
+
+      if not clauses[below].is_dated() { continue }
+      clauses[below].possible_hours.extend(given)
+      has_jobs = true
+    }
+
+    // They're then no longer a note on the job above.
+    if has_jobs { clauses[at].hours = [] }
+  }
+}
+
+fn labels_hours(clauses: [Clause], at: Int) -> Bool {
+  line = clauses[at]
+  line.hours.any(it => it.value.load != hours.full_time)
+    and follows_a_gap(clauses, at)
+    and not (line.is_bullet or line.is_dated())
+    and tokens.of(line.title)
+      .all(it => it.kind == :mark or is_among(it.text, "{work_words} {title_filler} jobs"))
 }
 
 fn listing_of(title: Clause) -> Listing? {
