@@ -66,3 +66,18 @@ test "each label may have a bullet" {
   expect converted("{form}\n• Start date: 01/2020\n• End date: 12/2021").history
     == converted("{form}\n• 01/2020 - 12/2021").history
 }
+
+const job = "ICU RN, Mercy Hospital"
+
+test "a job whose end can't be read may have run until today" {
+  for end in ["- Presnt", "- Dec 2201", "- end of Dec 2021", "onwards", "(current)"] {
+    expect_outcome("{job}, Jan 2020 {end}", "Not settled, 1–84 months")
+  }
+
+  expect_outcome("{job}, Jan 202 - Dec 2021", "Not settled, 0 months")
+}
+
+test "a job that has ended since doesn't run until today" {
+  expect_outcome("{job}, since Jan 2020, left in 2021", "Not settled, 1–84 months")
+  expect_outcome("She hasn't worked in the ICU at Mercy since 2019.", "Not settled, 0 months")
+}
