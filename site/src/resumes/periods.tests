@@ -1,5 +1,5 @@
 // A start and an end that are labeled, or are on two lines.
-import ./judging { converted, expect_outcome, outcome, pick }
+import ./judging { converted, expect_outcome, judged, outcome, pick }
 
 const form = "Employer: Mercy Hospital\nTitle: RN\nUnit: ICU"
 
@@ -80,4 +80,35 @@ test "a job whose end can't be read may have run until today" {
 test "a job that has ended since doesn't run until today" {
   expect_outcome("{job}, since Jan 2020, left in 2021", "Not settled, 1–84 months")
   expect_outcome("She hasn't worked in the ICU at Mercy since 2019.", "Not settled, 0 months")
+}
+
+// Each is true of a job from January 2020 through December 2021, if only as a slip of the pen.
+const true_starts: [Str] = [
+  "Jan 2020", "01/2020", "1-Jan-2020", "start of Jan 2020", "Jan 202", "2020-1",
+]
+
+const joints: [Str] = [" - ", "–", " to ", " -> ", " ~ ", "? - ", " until "]
+
+const true_ends: [Str] = [
+  "Dec 2021",
+  "31-Dec-2021",
+  "the end of Dec 2021",
+  "Dec. 31, '21",
+  "2021-12",
+  "Dec 2201",
+  "Dec",
+  "??",
+  "TBD",
+  "unknown",
+  "2021ish",
+]
+
+test "however its dates are mangled, two years are never Not met, nor more than two for sure" {
+  (start, end) = (true_starts[each(0..true_starts.size)], true_ends[each(0..true_ends.size)])
+  dates = "{start}{joints[each(0..joints.size)]}{end}"
+  for text in ["{job}, {dates}", "{job}\n{dates}", "{dates}, {job}"] {
+    judgment = judged(text)
+    expect (text, judgment.verdict == :not_met) == (text, false)
+    expect (text, judgment.credit.low) == (text, min(judgment.credit.low, 24_000))
+  }
 }
