@@ -112,7 +112,7 @@ None of the three rules rests on a check at run time.
 
 **Dates on two lines.** A start and an end that are labeled (Start and End, with or without "date", or From and To) are one period, on one line or on two in a row. So are a date with a dash at the end of a line and a date that's alone on the next.
 
-- Nothing else may come between the two, not even a blank line. A start whose end isn't found may have run until today.
+- Nothing else may come between the two, not even a blank line. A start whose end isn't found, or can't be read, may have run until today. An end whose start can't be read is listed as needing dates.
 
 ## Other things that it does
 

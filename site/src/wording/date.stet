@@ -78,10 +78,9 @@ fn in_figures(tokens: [Token], at: Int, this_year: Int) -> Found<Date>? {
   has_three_parts = is_joint(tokens, at + 3) and tokens[at + 3].text == tokens[at + 1].text
 
   if long_year(tokens, at, this_year) is some(year) {
-    // In "2019-03/2020" the month belongs to what follows.
-    if tokens[at + 2].text.size != 2 or (text_at(tokens, at + 3) == "/" and not has_three_parts) {
-      return none
-    }
+    // In "2019-03/2020" or "2019-3 months", the number belongs to what follows.
+    is_a_count = is_at(tokens, at + 3, "year years yr yrs month months mo mos week weeks wk wks x")
+    if is_a_count or (text_at(tokens, at + 3) == "/" and not has_three_parts) { return none }
 
     month = try small_number(tokens, at + 2, 12)
     day = if has_three_parts { small_number(tokens, at + 4, 31) } else { none }
@@ -227,14 +226,16 @@ fn part_of_year(tokens: [Token], at: Int) -> Found<Date>? {
 fn has_year_soon(tokens: [Token], at: Int) -> Bool {
   other = skip(tokens, at, "- to through thru until")
   if calendar.offset_named(text_at(tokens, other)) is none {
-    return has_four_digits(tokens, skip(tokens, at, ","))
+    return looks_like_a_year(tokens, skip(tokens, at, ","))
   }
 
   other_day = skip(tokens, other + 1, ".")
   small_number(tokens, other_day, 31) is not none
-    and has_four_digits(tokens, skip(tokens, other_day + 1, "st nd rd th ,"))
+    and looks_like_a_year(tokens, skip(tokens, other_day + 1, "st nd rd th ,"))
 }
 
-fn has_four_digits(tokens: [Token], at: Int) -> Bool {
-  text_at(tokens, at).size == 4 and tokens[at].kind == :number
+// As "2020" and "'20" do.
+fn looks_like_a_year(tokens: [Token], at: Int) -> Bool {
+  (digits_at, size) = if text_at(tokens, at) == "'" { (at + 1, 2) } else { (at, 4) }
+  text_at(tokens, digits_at).size == size and tokens[digits_at].kind == :number
 }

@@ -1,7 +1,10 @@
 // Reads when a job began and ended, as in "summer 2019 – present".
 import ../rules/range { Range }
+import ./calendar
 import ./date { Date }
-import ./tokens { Found, Token, is_at, skip, text_at }
+import ./hours
+import ./terms
+import ./tokens { Found, Token, is_among, is_at, skip, text_at }
 
 // A period that's `within` one date, such as "summer 2019", both began and ended in it.
 pub type Shape = from_to | within | ongoing | open_ended
@@ -13,7 +16,7 @@ pub data Period { shape: Shape, start: Range, end: Range, length: Range = any_le
 // A month that's short by no more than this many days counts as whole.
 const days_of_grace = 3
 
-const connectors = "- to through thru until till til"
+const connectors = "- > to through thru until till til"
 const between_labels = ", ; | - • *"
 const present_words = "present current currently now today ongoing date"
 
@@ -67,7 +70,65 @@ fn unlabeled(tokens: [Token], at: Int, this_month: Int) -> Found<Period>? {
   closed = with_short_year(tokens, at, this_month / 12)
 
   // By itself, "2010-11" is two years, but in "2010-11 to 2012-03" it's November.
-  with_end(tokens, first, this_month) else closed else without_end(tokens, first, this_month)
+  with_end(tokens, first, this_month)
+    else closed
+    else with_unread_end(tokens, first, this_month)
+    else without_end(tokens, first, this_month)
+}
+
+// A start whose end can't be read, as in "Jan 2020 – Presnt", may have run until today.
+fn with_unread_end(tokens: [Token], first: Found<Date>, this_month: Int) -> Found<Period>? {
+  if first.value.is_doubtful { return none }
+  period = up_to_now(:open_ended, first.value, try first.value.year, this_month)
+  Found { value: period, first: first.first, next: try after_unread_end(tokens, first) }
+}
+
+fn after_unread_end(tokens: [Token], first: Found<Date>) -> Int? {
+  from = skip(tokens, first.next, "? ish")
+  if is_at(tokens, from, "+ onward onwards") { return from + 1 }
+  if is_at(tokens, from, "(")
+      and is_at(tokens, from + 1, present_words)
+      and is_at(tokens, from + 2, ")") {
+    return from + 3
+  }
+
+  at = skip(tokens, from, "~ {connectors}")
+  if at == from { return none }
+
+  // In "2019 – 13 weeks", the figure isn't part of a date.
+  next =
+    tokens[at..].find_where(it => not is_part_of_a_date(it)).map(it => at + it) else tokens.size
+  if tokens[at..next].any(
+    it => is_month(it.text) or it.text == "?" or (it.kind == :number and it.text.size == 4)
+  ) {
+    return next
+  }
+
+  // A word by itself may be an end, but not in "2019 – Banner, ICU" or "May 2019 – ICU".
+  is_one_word = tokens.get(at)?.kind == :word and tokens.get(at + 1)?.kind != :word
+  is_a_name = (first.first == 0 and not first.value.offsets.is_exact() and is_at(tokens, from, "-"))
+    or terms.read(tokens, at) is not none
+    or hours.read(tokens, at) is not none
+  if is_one_word and not is_a_name { at + 1 } else { none }
+}
+
+fn is_month(word: Str) -> Bool { calendar.offset_named(word) is not none }
+
+fn is_part_of_a_date(token: Token) -> Bool {
+  token.kind == :number
+    or is_month(token.text)
+    or is_among(token.text, "- / . , ' ? ~ > the start beginning middle end of or ish {connectors}")
+}
+
+// Whether the date ends a period whose start can't be read, as in "Jan 202 – Dec 2021".
+fn follows_an_unread_start(tokens: [Token], first: Int) -> Bool {
+  var at = first - 1
+  while at >= 0 and is_part_of_a_date(tokens[at]) { at -= 1 }
+
+  // A "~" between the two has been read as part of the date.
+  before = tokens[at + 1..first + 1]
+  before.find_where(it => is_month(it.text)) is some(month)
+    and before[month..].any(it => is_among(it.text, "~ {connectors}"))
 }
 
 fn with_end(tokens: [Token], first: Found<Date>, this_month: Int) -> Found<Period>? {
@@ -136,8 +197,18 @@ fn without_end(tokens: [Token], found: Found<Date>, this_month: Int) -> Found<Pe
   if found.value.is_doubtful and text_at(tokens, before) != "since" { return none }
 
   if text_at(tokens, before) == "since" {
+    // "Hasn't worked there since 2019" gives an end, and no start.
+    phrase = tokens[..before].find_last_where(it => it.text is "," | ";" | ".") else 0
+    if has_any(tokens[phrase..before], "not hasn haven") { return none }
+
+    has_ended = has_any(tokens[found.next..], "left ended resigned quit until")
     return Found {
-      value: up_to_now(:ongoing, found.value, year, this_month),
+      value: up_to_now(
+        if has_ended { :open_ended } else { :ongoing },
+        found.value,
+        year,
+        this_month,
+      ),
       first: before,
       next: found.next,
     }
@@ -157,7 +228,10 @@ fn without_end(tokens: [Token], found: Found<Date>, this_month: Int) -> Found<Pe
   if is_at(tokens, found.next + 1, "street avenue ave road rd blvd drive lane") { return none }
 
   // With only an end, there's no telling how long the job was.
-  if has_any(tokens[..found.first], "until till through left ended before") { return none }
+  if has_any(tokens[..found.first], "until till through left ended before")
+      or follows_an_unread_start(tokens, found.first) {
+    return none
+  }
 
   months = found.value.months_in(year)
   length = if found.value.day is none { any_length } else { Range(0, 1) }
