@@ -112,3 +112,9 @@ test "however its dates are mangled, two years are never Not met, nor more than 
     expect (text, judgment.credit.low) == (text, min(judgment.credit.low, 24_000))
   }
 }
+
+test "a date that's one of two may be either" {
+  expect_outcome("{job}, Jan/Feb 2020 - Dec 2021", "Not settled, 23–24 months")
+  expect_outcome("{job}, Jan 2020 - Nov or Dec 2021", "Not settled, 23–24 months")
+  expect_outcome("{job}, Jan 2020 - 2020 or 2021", "Not settled, 1–24 months")
+}
