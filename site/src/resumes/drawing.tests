@@ -152,12 +152,14 @@ fn month_name(month: Int) -> Text {
 
 fn Writer.date(edit self, month: Int) -> Text {
   (year, offset) = (month / 12, month % 12)
-  match @dice.below(if @is_plain { 2 } else { 10 }) {
+  match @dice.below(if @is_plain { 2 } else { 12 }) {
     1 => "{(offset + 1).zero_pad(2)}/{year}"
     2 => "{year}"
     3 => "{["winter", "spring", "summer", "fall"][(offset + 1) % 12 / 3]} {year}"
     4 => "{["early", "mid", "late"][offset / 4]} {year}"
     5 => "Q{offset / 3 + 1} {year}"
+    6 => "{month_name(month)[..3]}{[" or ", "/"][@dice.below(2)]}{month_name(month + 1)}"
+    7 => "{month_name(month - 2)} or {month_name(month)}"
     else => month_name(month)
   }
 }
