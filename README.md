@@ -118,6 +118,7 @@ None of the three rules rests on a check at run time.
 
 - A job whose heading has the same words, dates and hours as an earlier one is counted once, with the notes of both. If it's reworded, it's a second job.
 - The current month and the future earn nothing. With exact days, a job's length is counted from those, with three days' grace. Dates in figures have the month first.
+- "Jan or Feb 2020", "spring/summer 2019" and "2019 or 2020" are any month from the first through the second.
 - The months between an agency's listed placements count only toward the most. If the agency names no unit, they're in one of its placements' units or in "Other nursing".
 - A position with no dates, or with dates that run backward, is left out of the figures. If it might count, the verdict can't be Not met.
 - Placements that give a length but no dates may have overlapped, as far as the page knows. So three of 13 weeks have a least of 3 months until their starts are answered. With many such jobs, or vague placements, the range can be wider than it needs to be, but never narrower.

@@ -18,6 +18,30 @@ const whole_year = Range(0, 11)
 pub fn Date.months_in(self, year: Int) -> Range { @offsets.plus(Range.exactly(12 * year)) }
 
 pub fn read(tokens: [Token], at: Int, this_year: Int) -> Found<Date>? {
+  first = try read_one(tokens, at, this_year)
+  with_alternative(tokens, first, this_year) else first
+}
+
+// Reads on through "2019 or 2020", "Jan or Feb 2020" or "spring/summer 2019".
+fn with_alternative(tokens: [Token], first: Found<Date>, this_year: Int) -> Found<Date>? {
+  joint = try tokens.get(first.next)
+  is_or = joint.text == "or" and not joint.is_capitals
+  if not is_or and not (joint.text == "/" and first.value.year is none) { return none }
+  second = try read_one(tokens, first.next + 1, this_year)
+  year = try second.value.year
+
+  // In "Dec/Jan 2020", December is in the year before.
+  wraps = first.value.offsets.low > second.value.offsets.high
+  years_apart = (first.value.year else (if wraps { year - 1 } else { year })) - year
+  offsets = second.value.offsets.hull(first.value.months_in(years_apart))
+  Found {
+    value: Date { ..second.value, offsets, day: none },
+    first: first.first,
+    next: second.next,
+  }
+}
+
+fn read_one(tokens: [Token], at: Int, this_year: Int) -> Found<Date>? {
   from = skip(tokens, at, "about around approx approximately roughly circa ~")
   is_rough = from > at
   start = if is_rough { skip(tokens, from, ".") } else { from }
