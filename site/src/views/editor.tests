@@ -1,4 +1,4 @@
-import test_tabs { css, open_tab }
+import test_tabs { css, open_tab, wait }
 import ../reading_back { ask_for, open_with, outcome, specialties }
 
 with test_tabs
@@ -69,4 +69,15 @@ test "the page still works when the browser can't save" {
   tab.set_storage_full(true)
   tab.type("Paste a work history", "ICU RN, Jan-Dec 2020")
   expect outcome(tab) == "Not met 12 months"
+}
+
+test "undoing a clear doesn't lose what was pasted since" {
+  tab = open_with("ICU RN, Jan-Dec 2020")
+  tab.click("Clear")
+  tab.type("Paste a work history", "ICU RN, Jan-Jun 2021")
+  tab.click("Undo")
+  expect outcome(tab) == "Not met 12 months"
+  wait(1s)
+  tab.click("Undo")
+  expect outcome(tab) == "Not met 6 months"
 }
