@@ -81,3 +81,20 @@ test "undoing a clear doesn't lose what was pasted since" {
   tab.click("Undo")
   expect outcome(tab) == "Not met 6 months"
 }
+
+test "whichever control replaces a recruiter's own history offers it back" {
+  tab = open_with("ICU RN, Jan-Dec 2020")
+  tab.click("Clear")
+  tab.type("Paste a work history", "ICU RN, Jan-Jun 2021")
+  for control in each(["Undo"].list(), ["Clear"].list(), ["Examples", "A full résumé"].list()) {
+    tab.click(control)
+  }
+
+  expect outcome(tab) != "Not met 6 months"
+
+  // F8 goes to the newest toast's button.
+  wait(1s)
+  tab.press("f8")
+  tab.press("enter")
+  expect outcome(tab) == "Not met 6 months"
+}
