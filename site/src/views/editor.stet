@@ -16,18 +16,21 @@ pub fn show_line(number: Size) {
 }
 
 // Replaces the history, and offers the old one back if it had any of the recruiter's own work in
-// it.
+// it. An undo does the same, since something may have been pasted in the meantime.
 pub action replace_history(text: Text) {
   overlap if running
 
-  before = copy desk.candidate
-  desk.open(Candidate { text })
   if text.is_empty() { Window.focus("history") }
-  is_example = before.answers.is_empty() and examples.all.any(it => it.text == before.text)
-  if is_example or before.text.is_blank() { return }
-
-  notice = if text.is_empty() { "Cleared the history." } else { "Replaced the history." }
-  if await toasts.show_with_button(notice, "Undo") { desk.open(before) }
+  var next = Candidate { text }
+  loop {
+    before = copy desk.candidate
+    notice = if next.text.is_empty() { "Cleared the history." } else { "Replaced the history." }
+    desk.open(next)
+    is_example = before.answers.is_empty() and examples.all.any(it => it.text == before.text)
+    if is_example or before.text.is_blank() { return }
+    if not await toasts.show_with_button(notice, "Undo") { return }
+    next = before
+  }
 }
 
 pub view Editor() {
