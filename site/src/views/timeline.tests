@@ -63,3 +63,10 @@ test "an agency makes way for the placements of an agency that's under it" {
   expect drawn(tab, position(2)) == ["Apr–May 2020: 0–40 h a week"]
   expect drawn(tab, position(3)) == ["Jun–Aug 2020: full time"]
 }
+
+test "the keyboard can find out what each month earns" {
+  tab = open_with("ICU RN, Jan-Dec 2020, 0.5 FTE")
+  tab.focus(css(".job .name"))
+  tab.press("tab")
+  expect tab.is_focused(css(".earned .bar"))
+}
