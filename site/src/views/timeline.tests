@@ -70,3 +70,11 @@ test "the keyboard can find out what each month earns" {
   tab.press("tab")
   expect tab.is_focused(css(".earned .bar"))
 }
+
+// A position's bars are left out, since "How it was read" has their dates and hours.
+test "the keyboard can reach every other tooltip" {
+  tab = open_with("ICU RN, summer 2019 - 2025\nER RN, Jan-Dec 2020")
+  tab.type("Worked", "In the last 3 years")
+  expect tab.count(css(".capped[data-tip]")) == 1 and tab.count(css(".too-early")) == 1
+  expect tab.count(css("[data-tip]:not(button, [tabindex='0'], .job .bar)")) == 0
+}
