@@ -82,6 +82,7 @@ view PositionLane(lane: Lane, axis: Range) {
   </div>
 }
 
+// Only their tooltips say what each month earns, so these stretches take the focus.
 view CreditLanes(chart: Timeline) {
   <div class="lane credit earned tinted">
     <div class="name"><span>"All nursing"</span><small>{figures.months(desk.total)}</small></div>
@@ -90,6 +91,7 @@ view CreditLanes(chart: Timeline) {
       for run in chart.overlaps key run.months.low {
         <Stretch
           class="capped"
+          tabindex="0"
           months={run.months}
           axis={chart.months}
           label="the jobs add up to more than full time"
@@ -106,6 +108,7 @@ view CreditLanes(chart: Timeline) {
       if chart.too_early is some(months) {
         <Stretch
           class="too-early"
+          tabindex="0"
           months={months}
           axis={chart.months}
           label="too long ago for this posting"
@@ -122,11 +125,11 @@ view CreditBar(run: Run, axis: Range) {
   (least, most) = (run.share.low * 100 / full_month, (run.share.high * 100).ceil_div(full_month))
   share = if run.share.is_exact() { "{least}%" } else { "{least}–{most}%" }
 
-  <Bar run={run} axis={axis} label="{share} of each month"/>
+  <Bar run={run} axis={axis} label="{share} of each month" tabindex="0"/>
 }
 
-view Bar(run: Run, axis: Range, label: Str) {
-  <Stretch class="bar" months={run.months} axis={axis} label={label}>
+view Bar(run: Run, axis: Range, label: Str, ...div) {
+  <Stretch class="bar" months={run.months} axis={axis} label={label} ...>
     <span class="maybe" style.height="{figures.percent(run.share.high, full_month)}%"></span>
     <span class="sure" style.height="{figures.percent(run.share.low, full_month)}%"></span>
   </Stretch>
