@@ -100,3 +100,20 @@ test "a leave that may be from either of two jobs is asked about" {
   choose(tab, 1, "May 2021")
   expect outcome(tab) == "Not met 21 months"
 }
+
+const field = "Paste a work history"
+
+fn answered() -> BrowserTab {
+  tab = open_with("\nICU RN, summer 2019 - Dec 2020")
+  ask_for(tab, "18")
+  choose(tab, 1, "Jun 2019")
+  tab
+}
+
+test "an answer outlasts the first letter of a job that's typed just below" {
+  tab = answered()
+  tab.press_in(field, "ctrl+end")
+  tab.paste(field, "\nE")
+  tab.paste(field, "R RN, 2015")
+  expect outcome(tab) == "Met 19 months"
+}
