@@ -117,3 +117,13 @@ test "an answer outlasts the first letter of a job that's typed just below" {
   tab.paste(field, "R RN, 2015")
   expect outcome(tab) == "Met 19 months"
 }
+
+test "an answer outlasts whatever is typed beside its line and rubbed out, a key at a time" {
+  set_time_limit(120s)
+  tab = answered()
+  tab.press_in(field, each("ctrl+home", "ctrl+end"))
+  typed = each("\nER RN, 2015", "\n- 20 hrs", "\nSkills")
+  for char in typed.chars { tab.paste(field, "{char}") }
+  for _ in typed.chars { tab.press("backspace") }
+  expect outcome(tab) == "Met 19 months"
+}
