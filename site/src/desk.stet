@@ -11,6 +11,7 @@ import ./report/verdict
 import ./rules/job { Fact }
 import ./rules/requirement { Month, Requirement }
 import ./stages/conversion
+import ./stages/keys
 import ./wording/calendar
 
 pub data Candidate { text: Text, answers: List<Answer> = [] }
@@ -45,11 +46,13 @@ pub live questions =
 
 pub fn open(new_candidate: Candidate) { @store.set(new_candidate) }
 
-// Answers about positions that are no longer in the text go with them.
+// An answer goes when its position's words do. It's kept while they're only read differently, as
+// when a half-typed line below is taken for part of the heading.
 pub fn set_text(new_text: Str) {
-  @store.change(it => it.text = new_text)
-  still_used = @answers.map(it => copy it.answer)
-  @store.change(it => it.answers = copy still_used)
+  @store.change(it => {
+    it.text = new_text
+    it.answers.retain(answer => keys.is_written_in(answer.position, new_text))
+  })
 }
 
 pub fn answer(position: Str, fact: Fact) {

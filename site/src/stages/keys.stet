@@ -27,4 +27,11 @@ pub fn of(names: [Text]) -> List<Text> {
   List.filled_by(names.size, at => "{names[..at].count(it => it == names[at])} {names[at]}")
 }
 
+// Whether each word of the key's name is somewhere in the text.
+pub fn is_written_in(key: Str, text: Str) -> Bool {
+  (key.cut(' ').1 else "").words().list().all(word => text.contains(word))
+}
+
+expect is_written_in("7 Aya\nICU RN, 2019", "- ICU RN,\n2019\nAya")
+expect not is_written_in("0 ICU RN, 2019", "ICU RN, 2020")
 expect of(["a", "b", "a", "0 a"]) == ["0 a", "0 b", "1 a", "0 0 a"]
