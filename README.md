@@ -20,7 +20,7 @@ It's written in Stet, whose pages are experimental. It has been tried only in Ch
 
 ## The rules, and what's proved
 
-A *reading* picks one start, end, share of full time and specialty for each position, from those that the page took its wording to allow. The proofs begin once the positions have been read and nested, and end with the verdict and the text of the least and the most.
+A *reading* picks one start, end, share of full time and specialty for each position, from those that the page took its wording to allow. The proofs begin once each position has been read, nested and given its ranges of dates, hours and units. They end with the verdict and the text of the least and the most. The verdict's words, and the state that passes all this to the page, are only tested.
 
 1. **No calendar month earns more than one month of total credit.** It's proved that the most for a month is never over one month, and that on any reading the specialties' shares of a month add up to no more than one. The specialties' "Most" figures come from different readings, so that column can add up to more than the total.
 2. **A requirement is marked met only when the lowest reading satisfies it.** It's proved that every reading falls between the least and the most, and that the verdict is Met just when the least is enough. It's Not met just when the most isn't, and no position without usable dates may be in a wanted specialty.

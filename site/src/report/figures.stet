@@ -51,6 +51,14 @@ pub fn most(credit: Range) -> Text {
 
 // Gives "24" or "18.5–24".
 pub fn span(credit: Range) -> Text {
+  spec shown = rounded(credit)
+  claim result.bytes
+    == if credit.low == credit.high {
+      written(shown.low)
+    } else {
+      written(shown.low) + "–".bytes + written(shown.high)
+    }
+
   if credit.is_exact() { least(credit) } else { "{least(credit)}–{most(credit)}" }
 }
 

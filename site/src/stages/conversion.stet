@@ -52,6 +52,10 @@ pub type Conversion {
 data Draft { position: Position, job: Job?, parent: Int?, has_dates: Bool }
 
 pub fn convert(text: Str, this_month: Int) -> Conversion {
+  // Every position that was found is counted, or is listed as needing dates.
+  claim every entry in result.entries { result.lists(entry.line()) }
+  claim result.positions.size + result.undated.size >= result.entries.size
+
   findings = finding.find(lines.clauses(text, this_month))
   entries = findings.entries
   nested = nesting.nest(entries)
@@ -70,6 +74,10 @@ pub fn convert(text: Str, this_month: Int) -> Conversion {
   assemble(drafts, findings)
 }
 
+spec fn Conversion.lists(self, line: Size) -> Bool {
+  (any it in @positions { it.line == line }) or (any it in @undated { it.position.line == line })
+}
+
 fn assemble(drafts: [Draft], take findings: Findings) -> Conversion {
   // Each position is either counted, beside its own job, or listed as needing dates.
   spec dated = range_list(0, drafts.size).filter(at => drafts[at].job is not none)
@@ -80,6 +88,9 @@ fn assemble(drafts: [Draft], take findings: Findings) -> Conversion {
   }
 
   claim every index, at in others { drafts[at].became(result.undated[index].position) }
+
+  claim every draft in drafts { result.lists(draft.position.line) }
+  claim result.entries == old findings.entries
 
   // Leaving out the undated doesn't part a placement from its agency.
   claim every index, at in dated {
@@ -133,6 +144,8 @@ spec fn Draft.became(self, position: Position) -> Bool {
 }
 
 fn draft_of(index: Int, entries: [Entry], nested: Nesting) -> Draft {
+  claim result.position.line == entries[index].line()
+
   (entry, tree) = (entries[index], nested.tree)
   above = tree.above[index].map(at => copy entries[at])
   under = tree.descendants(index).map(at => copy entries[at])
@@ -183,6 +196,8 @@ fn possible_leave(leave: Entry, from: Int, entries: [Entry], tree: Tree) -> Draf
 
 // `above` has all that the entry is under, the nearest first, and `under` has all that's under it.
 fn position_of(entry: Entry, kind: Kind, above: [Entry], under: [Entry]) -> Position {
+  claim result.line == entry.line()
+
   Position {
     key: key_of(entry, above),
     kind,
