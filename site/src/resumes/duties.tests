@@ -44,6 +44,7 @@ const plain_duties: [Str] = [
   "PCA super user",
   "Made student assignments",
   "Teaches student nurses",
+  "Intern teaching",
   "On call for hospital codes",
   "Floats to other hospital units as needed",
 ]

@@ -181,3 +181,14 @@ test "hours over a list of jobs allow the truth for each, and take nothing from 
     expect (text, judged(text, specialties: [:emergency]).credit) == (text, Range.exactly(24_000))
   }
 }
+
+test "hours after a blank line may still be those of the job above" {
+  for below in [earlier_job, "- Daisy Award, 2021"] {
+    expect_outcome("{job}\n\nPer diem\n{below}", "Not settled, 1.2–24 months")
+  }
+}
+
+test "a first shift isn't a change of hours, and not every number is a share of time" {
+  expect_outcome("{job}\n- Part-time, first shift", "Not met, 7.2–19.2 months")
+  expect_outcome("{job}\n- Named a 3 time winner", "Met, 24 months")
+}

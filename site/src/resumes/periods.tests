@@ -118,3 +118,8 @@ test "a date that's one of two may be either" {
   expect_outcome("{job}, Jan 2020 - Nov or Dec 2021", "Not settled, 23–24 months")
   expect_outcome("{job}, Jan 2020 - 2020 or 2021", "Not settled, 1–24 months")
 }
+
+test "a name or a remark after a dash isn't an end" {
+  expect_outcome("ICU RN - Summer 2019 - Banner", "Not met, 1–3 months")
+  expect converted("Updated May 2026 - draft").positions.is_empty()
+}

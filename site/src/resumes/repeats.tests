@@ -29,3 +29,8 @@ test "pasting a job again changes no job, whatever its punctuation" (turn: u8, a
   expect (text, converted(text).history) == (text, converted(history).history)
   expect converted(text).undated.is_empty()
 }
+
+test "what's new under a repeated job goes under the original" {
+  text = "{job}\nER RN, Bay Hospital, 2015 - 2016\n{job}\n- Took 3 months of leave"
+  expect_outcome(text, "Not met, 21 months")
+}
