@@ -86,10 +86,22 @@ fn Findings.add(edit self, heading: [Clause], below: [List<Clause>], edit repeat
       return @skip(heading, :repeated)
     }
 
-    repeat = none
     entry.lists_hospitals = lists_hospitals(entry, below)
-    if periods.is_empty() { return @entries.push(entry) }
-    for dates in periods { @entries.push(Entry { ..entry, dates }) }
+    added = if periods.is_empty() {
+      [copy entry].list()
+    } else {
+      periods.map(dates => Entry { ..entry, dates })
+    }
+
+    if edit repeat is some(it) and entry.depth() > it.depth {
+      for next in added {
+        it.original += 1
+        @entries.insert(it.original, next)
+      }
+    } else {
+      repeat = none
+      @entries.append(added)
+    }
   } else if above.last_where(other => other.depth() <= entry.depth()) is some(owner) {
     owner_heading = copy owner.heading
     job_heading = copy job_around(owner, entry, above)?.heading

@@ -176,8 +176,11 @@ fn hand_down_hours(edit clauses: List<Clause>) {
       has_jobs = true
     }
 
-    // They're then no longer a note on the job above.
-    if has_jobs { clauses[at].hours = [] }
+    if not has_jobs { continue }
+
+    // A title isn't a note on the job above, and any other line only may be.
+    clauses[at].hours = []
+    clauses[at].possible_hours = if is_a_title { [] } else { given }
   }
 }
 

@@ -84,11 +84,13 @@ fn is_label(note: Clause) -> Bool {
 }
 
 const change_words = """
-  then later first initially originally now before after until went became changed switched moved
+  then later initially originally now before after until went became changed switched moved
   dropped reduced cut increased returned transitioned converted started
   """
 
-fn tells_of_a_change(clause: Clause) -> Bool { clause.says(change_words) }
+fn tells_of_a_change(clause: Clause) -> Bool {
+  clause.says(change_words) or (clause.says("first") and not clause.says("shift"))
+}
 
 fn stated(clauses: [Clause]) -> Weight? {
   mentions = clauses.flat_map(it => copy it.hours)

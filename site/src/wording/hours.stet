@@ -118,7 +118,8 @@ const counted =
 // Where words such as "twice a month", "hours per year" or "3/4 time" end.
 fn after_a_rate(tokens: [Token], at: Int) -> Int? {
   if is_at(tokens, at, "hpw") { return at + 1 }
-  if tokens[at].kind == :number and is_at(tokens, at + 1, "time") { return at + 2 }
+  is_a_fraction = is_at(tokens, at - 1, "/") and tokens[at].kind == :number
+  if is_a_fraction and is_at(tokens, at + 1, "time") { return at + 2 }
   if not is_at(tokens, at, counted) or not is_at(tokens, at + 1, "/ a per each every") {
     return none
   }

@@ -2,8 +2,6 @@
 import ../rules/range { Range }
 import ./calendar
 import ./date { Date }
-import ./hours
-import ./terms
 import ./tokens { Found, Token, is_among, is_at, skip, text_at }
 
 // A period that's `within` one date, such as "summer 2019", both began and ended in it.
@@ -104,12 +102,13 @@ fn after_unread_end(tokens: [Token], first: Found<Date>) -> Int? {
     return next
   }
 
-  // A word by itself may be an end, but not in "2019 – Banner, ICU" or "May 2019 – ICU".
-  is_one_word = tokens.get(at)?.kind == :word and tokens.get(at + 1)?.kind != :word
-  is_a_name = (first.first == 0 and not first.value.offsets.is_exact() and is_at(tokens, from, "-"))
-    or terms.read(tokens, at) is not none
-    or hours.read(tokens, at) is not none
-  if is_one_word and not is_a_name { at + 1 } else { none }
+  // Any other word may be a name, as in "May 2019 – Banner".
+  word = text_at(tokens, at)
+  is_an_end = is_among(word, "tbd tba unknown pres curr")
+    or (word.size <= 8
+      and ["pres", "pers", "cur"].any(it => word.starts_with(it))
+      and word.ends_with("t"))
+  if is_an_end { at + 1 } else { none }
 }
 
 fn is_month(word: Str) -> Bool { calendar.offset_named(word) is not none }

@@ -64,6 +64,11 @@ fn is_meant(phrase: Str, tokens: [Token], at: Int) -> Bool {
       and not tokens.any(it => is_among(it.text, "pump pumps analgesia epidural epidurals user"))
   }
 
+  // "Intern teaching" is a duty.
+  if phrase == "intern" {
+    return tokens.get(at + 1)?.kind != :word or is_at(tokens, at - 1, "nurse")
+  }
+
   phrase != "or" or not is_oregon(tokens, at)
 }
 
