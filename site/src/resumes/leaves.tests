@@ -60,3 +60,9 @@ test "a leave means the same at the end of its job's line as on the line below" 
     expect_outcome(job + wording.replace("AWAY", away), outcome("{job}\n- Took {away}"))
   }
 }
+
+test "a leave is known by its other names" {
+  for name in ["On FMLA", "LOA", "Furloughed"] {
+    expect_outcome("{icu}\n- {name} Mar 2021 - May 2021", "Not met, 21 months")
+  }
+}
