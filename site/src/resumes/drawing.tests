@@ -122,11 +122,13 @@ fn Writer.spell(edit self, first: Int, last: Int, heading: Str) -> Spell {
   Spell { first, last, share: 25 * @between(least / 25, most / 25), unit, line }
 }
 
+const leave_names: [Str] = ["Maternity leave", "Sabbatical", "FMLA", "Medical LOA", "Furlough"]
+
 fn Writer.leave_in(edit self, start: Int, end: Int) -> Spell? {
   if end - start < 2 { return none }
   first = @between(start + 1, end - 1)
   last = @between(first, min(first + 5, end - 1))
-  line = "Maternity leave, {month_name(first)} - {month_name(last)}"
+  line = "{leave_names[@dice.below(leave_names.size)]}, {month_name(first)} - {month_name(last)}"
   Spell { first, last, share: 0, unit: :not_nursing, line }
 }
 
