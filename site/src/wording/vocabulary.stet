@@ -105,7 +105,8 @@ const other_terms: List<(Term, Str)> = [
   (
     :leave,
     """
-      leave, maternity leave, career break, sabbatical, time off, unemployed, stay at home
+      leave, maternity leave, career break, sabbatical, time off, unemployed, stay at home, fmla,
+      loa, furlough, furloughed
       """,
   ),
   (
