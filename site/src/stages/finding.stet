@@ -24,9 +24,9 @@ pub data Skipped { line: Size, text: Text, reason: Reason }
 
 pub data Findings { entries: List<Entry> = [], skipped: List<Skipped> = [] }
 
-// What follows a repeated heading is read as if it followed the original, which is at `original` in
-// the entries. `depth` is the repeat's own.
-data Repeat { original: Int, depth: Size }
+// What follows a repeated heading is read as if it followed the entry at `last`. That's the
+// original, or the latest to be put under it. `depth` is the repeated heading's own.
+data Repeat { last: Int, depth: Size }
 
 pub fn find(take clauses: List<Clause>) -> Findings {
   var found = Findings {}
@@ -75,14 +75,18 @@ fn Findings.add(edit self, heading: [Clause], below: [List<Clause>], edit repeat
   var entry = Entry(heading)
   if is_credential(entry) { return @skip(heading, :credential) }
 
-  above = @entries[..if repeat is some(it) { it.original + 1 } else { @entries.size }]
+  above = @entries[..if repeat is some(it) { it.last + 1 } else { @entries.size }]
   if is_position(entry, above, below) {
     // A job that's pasted twice would otherwise double its part-time hours. One leave may well be
     // written under each of two jobs, and an agency may list two placements alike.
     may_repeat = (repeat is some(it) and entry.depth() > it.depth)
       or (entry.dates is not none and not entry.is_only_a_leave())
     if may_repeat and @entries.find_where(it => it.is_same_as(entry)) is some(original) {
-      repeat = Repeat { original, depth: min(entry.depth(), repeat?.depth else entry.depth()) }
+      repeat = Repeat {
+        last: original,
+        depth: min(entry.depth(), repeat?.depth else entry.depth()),
+      }
+
       return @skip(heading, :repeated)
     }
 
@@ -95,8 +99,8 @@ fn Findings.add(edit self, heading: [Clause], below: [List<Clause>], edit repeat
 
     if edit repeat is some(it) and entry.depth() > it.depth {
       for next in added {
-        it.original += 1
-        @entries.insert(it.original, next)
+        it.last += 1
+        @entries.insert(it.last, next)
       }
     } else {
       repeat = none

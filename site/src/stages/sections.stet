@@ -156,7 +156,7 @@ fn mark_listings(edit clauses: List<Clause>) {
 }
 
 // Hours over some jobs, as in "Per Diem Experience" or "Part-time:", may be those of each one until
-// the next section. With no colon and no word for work, they may be just the next job's.
+// the next section. With no colon and no word for work, they reach only to the next blank line.
 fn hand_down_hours(edit clauses: List<Clause>) {
   for at in 0..clauses.size {
     if not labels_hours(clauses, at) { continue }
