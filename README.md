@@ -11,6 +11,34 @@ Paste a résumé or your own notes. The page finds the positions, nests placemen
 
 It's written in Stet, whose pages are experimental. It has been tried only in Chromium.
 
+## Open questions for the owner
+
+The spec says that a requirement is met only on the lowest reading, and is silent on what these wordings mean. Each has been tried. The page can't tell them from ordinary résumés by keywords, so the alternative would also unsettle histories that it now reads rightly.
+
+**These can give a false Met.**
+
+| Wording | What the page does | The alternative |
+|-|-|-|
+| No hours, or only a word that it doesn't know, such as "weekends", "contingent" or "part-" and "time" on two lines | Full time, marked "assumed" | Ask for the hours of every such job |
+| A unit with no title that it knows: "Dietitian, ICU", or the second job under "LPN Experience" | RN work, marked "RN assumed" | Count it only toward the most |
+| An agency that it doesn't know, over a placement with no hospital's word ("Lumen" over "Banner"), or one named like a hospital ("Memorial Nurses Agency") | An ordinary job. If the placement gives part-time hours, **the two can be added together** | Take any job with a dated name under it for an agency |
+| One part-time job under two titles: "ICU RN" and "Charge Nurse", with the same hospital and dates | Two jobs, added together | Take the greater for the least |
+| "Jan 15 - Mar 20" or "1/15 - 3/20" | January 2015 to March 2020 | List it as needing dates, along with every "1/20 - 12/21" |
+| A unit in an employer's name or a remark: "Critical Care Staffing", "wants ICU" | The job's unit | Ask for the unit |
+| "Transferred to another unit", with none named | No move | Ask for the unit after any move |
+| A leave in a summary or under Education, or on a line with the word "coverage" | Not a leave, and listed under "Not counted" if it has dates | Lower the least of the jobs that it overlaps |
+| A charity's name that's laid out like a heading, or a license or a degree that names a unit or a hospital | What follows is paid work | Count work outside a section on work only toward the most |
+
+**These can give a false Not met.**
+
+| Wording | What the page does | The alternative |
+|-|-|-|
+| A job that's set aside: under Skills, Education or Volunteering, in a sentence above the first heading, or with no title in Council Bluffs | Lists it under "Not counted", and still says Not met | Say Not settled while any line with a wanted unit and dates is set aside |
+| "ER code team, 2021" under an ICU job, or "Worked on-call shifts" | A spell in the ER, or a per diem job | Lower only the least |
+| A heading with no title, and "Maternity leave" on its next line | All leave | Count it toward the most |
+
+**These are safe, but ask more than they should.** "AACN, 2018 - present" counts toward the most. A health system that lists its hospitals has no sure months between them. And a leave with no dates can take a long career's least to 0, until its dates are written in. Is that acceptable, or should the least just be lowered by the leave's length?
+
 ## How it counts
 
 - **A named month counts in full,** so Jan–Dec 2020 is 12 months on every reading.
@@ -40,10 +68,11 @@ These are only tested too:
 - That a career's true months lie between the least and the most, and equal both if nothing is vague. Careers of up to four jobs, with placements, agencies under agencies and leaves, are drawn and written as résumés.
 - That the order of separate jobs changes no posting's figures or verdict.
 - That an RN's job that names a unit, a hospital or an agency isn't lost under a heading, that a title which isn't an RN's never helps to meet a posting, that a duty never lowers the most, and that adding a license, a degree, a membership or a summary that's set aside changes no figure. The tests in site/src/resumes draw these from lists of wordings and layouts, so other wordings may be misread.
+- That a true account of a job's hours, length or dates never gives a false verdict, that an agency and a placement with no indent share no month, and that pasting a job again changes nothing. These are drawn from lists of wordings too.
 - That every dated line is either a position or listed under "Not counted".
 - That the least and the most are no wider than they need to be. Histories of three jobs, nested in every way, are compared with a model that tries every reading. They match it unless a placement's dates are vague, and are then no wider than taking each month's lowest and highest reading.
 - That the questions go on until the requirement is settled.
-- That an answer stays with its position when other lines are edited.
+- That an answer stays with its position when other lines are edited, and that whatever replaces a history offers it back.
 - Which rows the table of specialties has, the sentences around the figures, and all that the page draws and saves.
 
 None of the three rules rests on a check at run time.
@@ -123,7 +152,7 @@ None of the three rules rests on a check at run time.
 - A position with no dates, or with dates that run backward, is left out of the figures. If it might count, the verdict can't be Not met.
 - Placements that give a length but no dates may have overlapped, as far as the page knows. So three of 13 weeks have a least of 3 months until their starts are answered. With many such jobs, or vague placements, the range can be wider than it needs to be, but never narrower.
 - An answer is used only while its position's heading reads as it did, and for a placement with no dates, its agency's too. It's dropped once any of their words is gone from the history. A history lasts as long as its tab, and postings stay in the browser.
-- The figures are worked out again at each key. A long résumé takes about a fifth of a second, and a contrived one with 22 vague positions took a second and a half.
+- The figures are worked out again at each key. A long résumé takes about a fifth of a second, ten placements with no dates about half a second, and a contrived one with 25 vague positions two or three seconds.
 
 ## The code
 
