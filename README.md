@@ -13,7 +13,7 @@ It's written in Stet, whose pages are experimental. It has been tried only in Ch
 
 ## Open questions for the owner
 
-The spec says that a requirement is met only on the lowest reading, and is silent on what these wordings mean. Each has been tried. The page can't tell them from ordinary résumés by keywords, so the alternative would also unsettle histories that it now reads rightly.
+The spec says that a requirement is met only on the lowest reading, and is silent on what these wordings mean. Most of the alternatives would also unsettle ordinary histories that the page now reads rightly, so they're left for you to choose.
 
 **These can give a false Met.**
 

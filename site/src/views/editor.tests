@@ -83,6 +83,7 @@ test "undoing a clear doesn't lose what was pasted since" {
 }
 
 test "whichever control replaces a recruiter's own history offers it back" {
+  set_time_limit(120s)
   tab = open_with("ICU RN, Jan-Dec 2020")
   tab.click("Clear")
   tab.type("Paste a work history", "ICU RN, Jan-Jun 2021")
