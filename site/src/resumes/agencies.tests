@@ -209,3 +209,13 @@ test "no month counts for both an agency and its placement, however the two are 
   worked = Range(1500 * (last - first + 1), 1500 * (max(last, 5) - min(first, 2) + 1))
   expect (text, judged(text).credit) == (text, worked)
 }
+
+test "an unknown agency, or one named like a hospital, isn't added to its own placement" {
+  years = "Jan 2020 - Dec 2021"
+  for text in [
+    "ICU RN, Lumen, 0.6 FTE, {years}\n  - Banner, ICU, 0.5 FTE, {years}",
+    "ICU RN, Memorial Nurses Agency, 0.5 FTE, {years}\nICU RN, Mercy Hospital via Memorial Nurses Agency, 0.5 FTE, {years}",
+  ] {
+    expect_outcome(text, "Not met, 12 months")
+  }
+}
