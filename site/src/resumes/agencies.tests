@@ -219,3 +219,61 @@ test "an unknown agency, or one named like a hospital, isn't added to its own pl
     expect_outcome(text, "Not met, 12 months")
   }
 }
+
+const shares: [Str] = ["0.25 FTE", "0.5 FTE", "24 hrs/wk", "part-time", "per diem"]
+
+test "under anything but a hospital, an indented position earns just its own hours" (
+  outer: u8,
+  inner: u8,
+  margin: u8,
+) {
+  year = "Jan 2020 - Dec 2020"
+  for employer in ["Lumen", "Kaiser Permanente", "GQR Global", "Children's Care Agency"] {
+    position = "Banner, ICU, {pick(shares, inner)}, {year}"
+    text = "ICU RN, {employer}, {pick(shares, outer)}, {year}\n{pick(margins, margin)}{position}"
+    expect (text, judged(text).credit) == (text, judged(position).credit)
+  }
+}
+
+const hospital_words: [Str] = [
+  "Memorial Nurses", "Regional Medical", "Clinic", "St. Luke's Hospital", "Children's Care",
+  "Tri-County Medical Center", "Hospital & Home",
+]
+
+test "a name that ends in Agency or Staffing is read just as any other agency's" (
+  name: u8,
+  ending: u8,
+  quarter: Quarter,
+) {
+  company = "{pick(hospital_words, name)} {pick(["Agency", "Staffing", "Staffing Inc"], ending)}"
+  dates = over_quarters(quarter, quarter)
+  for list in [
+    "\nICU RN, Mercy Hospital via NAME, 0.5 FTE, {dates}",
+    "\nER RN, Mercy Hospital, 0.5 FTE, {dates}",
+    "\nMercy Hospital, 13 weeks",
+    "\n- Banner, 0.25 FTE, ER, {dates}",
+    "\n\nICU RN, Banner through NAME, 0.5 FTE, Jun 2022 - Sep 2022",
+  ] {
+    text = "ICU RN, NAME, 0.5 FTE, {over_quarters(2, 5)}{list}"
+    (named, plain) = (text.replace("NAME", company), text.replace("NAME", "Summit Staffing"))
+    expect (named, judged(named)) == (named, judged(plain))
+  }
+}
+
+test "a hospital is still one beside an agency's name, and can have a second job under it" {
+  second = "ICU RN, 0.25 FTE, Jan 2020 - Dec 2020"
+  for heading in ["Mercy Hospital", "Seattle Children's Hospital"] {
+    text = "ICU RN, {heading}, {half_time}\n- {second}"
+    expect (text, judged(text, specialties: []).credit) == (text, Range.exactly(9000))
+  }
+
+  expect_outcome("Mercy Hospital\n  ICU RN, {half_time}\n    - {second}", "Not met, 9 months")
+  for employer in [
+    "Mercy Hospital via Summit Staffing", "Mercy Hospital (Summit Staffing)",
+    "Mercy Hospital - Summit Staffing", "Mercy Hospital\tSummit Staffing", "Mercy Hospital agency",
+    "Mercy Hospital Agency RN", "Mercy Hospital Staffing Office",
+  ] {
+    text = "ICU RN, {employer}, {half_time}\nICU RN, Bay Hospital, {half_time}"
+    expect_outcome(text, "Not met, 12 months")
+  }
+}
