@@ -21,7 +21,6 @@ The spec says that a requirement is met only on the lowest reading, and is silen
 |-|-|-|
 | No hours, or only a word that it doesn't know, such as "weekends", "contingent" or "part-" and "time" on two lines | Full time, marked "assumed" | Ask for the hours of every such job |
 | A unit with no title that it knows: "Dietitian, ICU", or the second job under "LPN Experience" | RN work, marked "RN assumed" | Count it only toward the most |
-| An agency that it doesn't know, over a placement with no hospital's word ("Lumen" over "Banner"), or one named like a hospital ("Memorial Nurses Agency") | An ordinary job. If the placement gives part-time hours, **the two can be added together** | Take any job with a dated name under it for an agency |
 | One part-time job under two titles: "ICU RN" and "Charge Nurse", with the same hospital and dates | Two jobs, added together | Take the greater for the least |
 | "Jan 15 - Mar 20" or "1/15 - 3/20" | January 2015 to March 2020 | List it as needing dates, along with every "1/20 - 12/21" |
 | A unit in an employer's name or a remark: "Critical Care Staffing", "wants ICU" | The job's unit | Ask for the unit |
@@ -111,7 +110,8 @@ None of the three rules rests on a check at run time.
 
 **Agencies.** A position whose heading names no hospital, and which has a dated hospital indented under it, is an agency, whatever its name.
 
-- A hospital is known by a word such as hospital, medical center, clinic, regional or memorial. So "Banner" alone doesn't make an unknown name an agency, and an agency with such a word in its name is taken for a hospital, unless it has "Regional" and "Staffing". A health system that lists its own hospitals is taken for an agency.
+- A hospital is known by a word such as hospital, medical center, clinic, regional or memorial. So "Banner" alone doesn't make an unknown name an agency. A health system that lists its own hospitals is taken for an agency.
+- A name that ends in Agency or Staffing is an agency's, whatever else is in it. A comma, a tab, a bracket or a word such as via parts two names. An agency that has a hospital's word and ends in some other way, such as "Memorial Nurse Partners", is taken for a hospital, unless it has "Regional" and "Staffing".
 - The hospital's dates have to touch the position's, and its line can't be a duty or an award.
 - A job that says "via" or "through" an agency is its placement, even if it runs past the agency's dates.
 - An agency may be under another. A placement takes any title, unit, hours or dates that it lacks from the nearest one that gives them.
@@ -126,7 +126,7 @@ None of the three rules rests on a check at run time.
 
 **Hours and duties.** Below a job's heading, "as needed", "on call" and "intermittent" give hours only on a line that speaks of nothing but the job's hours, its shift or when they changed. On any other line below it, the remaining words and figures for hours may lower the least, but never the most, and "PT" in a list with OT or INR isn't hours. In the heading, they all give hours.
 
-- A dated line that's indented under a job is a spell in it, unless it gives part-time hours that differ from the job's. Then it's a second job.
+- A dated line that's indented under a job, and shares a month with it, is part of that job. Only under a hospital can it be a second job, which it is if it gives part-time hours that differ from the job's. So a real second job that's indented under "Kaiser" takes its months from that job.
 - "Up to", "at least" and their like leave the other end of the hours, or of a length, open. A rate that the page can't put a figure on, such as "twice a month", lowers the least to 2 hours a week. A bare "12 hours" or less may be a week's or a shift's.
 - Hours that changed, as in "0.8 FTE, then per diem" or "Later went part-time", may have been either for any of the job.
 - A job with no unit in its heading is surely in one that a note gives the size of, as in "24-bed ICU", unless that follows to, from, for or with. After "Started in med-surg" or "Started as a CNA", none of the job is surely in its heading's unit.

@@ -75,7 +75,7 @@ pub fn Entry.has_agency(self) -> Bool { @lists_hospitals or @heading.any(it => i
 
 pub fn Entry.has_hospital(self) -> Bool { @has(:facility) or @has(:childrens) }
 
-// A staffing firm may have a hospital's word in its name, as "Regional Nurse Staffing" has.
+// A staffing firm may have a hospital's word in its name, as "Regional Staffing Partners" has.
 pub fn Entry.is_at_a_facility(self) -> Bool {
   facilities = @heading.flat_map(it => it.terms.filter(term => term.value == :facility))
   not (facilities.is_empty()

@@ -2,10 +2,12 @@
 // under its job in the same way.
 import ../rules/tree { Tree }
 import ../wording/hours
+import ../wording/names
 import ../wording/period { Period }
 import ../wording/tokens
 import ./entry { Entry }
 import ./leaves
+import ./sections
 import ./weighting
 
 // What shows that an entry is under another, from the plainest sign to the weakest.
@@ -147,26 +149,44 @@ fn holder(from: Int, child: Entry, entries: [Entry], parents: [Int?]) -> Int {
 
 // "Travel RN, Banner" under Aya has a word for an agency, but is only a placement.
 fn is_inner_agency(inner: Entry, outer: Entry, child: Entry) -> Bool {
-  names = agents(child) + ["agency staffing"]
+  words = agents(child) + ["agency staffing"]
   not inner.has_hospital()
     and (inner.lists_hospitals
       or inner.agency_names().any(name => not outer.agency_names().has(name))
-      or names.any(name => inner.says(name) and not outer.says(name)))
+      or words.any(word => inner.says(word) and not outer.says(word)))
 }
 
 // A heading with several periods is several entries, and any of them may be the parent.
 fn indented_under(index: Int, entries: [Entry]) -> List<Int> {
-  child = entries[index]
-  above = entries[..index].last_where(it => it.depth() < child.depth()) else return []
-  places(entries, it => it.heading == above.heading and adopts(it, child))
+  above = outdented_from(index, entries) else return []
+  is_a_hospital = is_a_hospitals(above, entries)
+  places(
+    entries,
+    it => it.heading == entries[above].heading and adopts(it, entries[index], is_a_hospital),
+  )
 }
 
-// An agency takes whatever is indented under it. A hospital takes only what's part of that job.
-fn adopts(parent: Entry, child: Entry) -> Bool {
+fn outdented_from(index: Int, entries: [Entry]) -> Int? {
+  entries[..index].find_last_where(it => it.depth() < entries[index].depth())
+}
+
+// Whether a job is a hospital's own. One that names no employer has the one that it's indented
+// under.
+fn is_a_hospitals(index: Int, entries: [Entry]) -> Bool {
+  job = entries[index]
+  if sections.names_an_employer(job) or job.has_hospital() {
+    return job.has_hospital() and not job.has_agency()
+  }
+
+  is_a_hospitals(outdented_from(index, entries) else return false, entries)
+}
+
+// A hospital takes only what's part of that job. Any other takes whatever is indented under it.
+fn adopts(parent: Entry, child: Entry, is_a_hospital: Bool) -> Bool {
   outer = parent.period() else return parent.dates is none
   inner = child.period() else return true
   shared_months(outer, inner) > 0
-    and (parent.has_agency() or not parent.has_unit() or not is_second_job(child, parent))
+    and not (is_a_hospital and parent.has_unit() and is_second_job(child, parent))
 }
 
 // It has part-time hours of its own. The job's own hours, or full time, leave no room for a second.
@@ -192,16 +212,22 @@ fn is_named_by(parent: Entry, child: Entry) -> Bool {
 
 // "Travel RN, Aya Healthcare" does, and "Aya, Banner ICU" names a place as well.
 fn names_only_a_company(entry: Entry) -> Bool {
-  names = entry.heading
+  words = entry.heading
     .flat_map(it => it.unknown_words())
     .filter(
       word => not tokens.is_among(word.lower_ascii(), "healthcare health nurses nursing inc llc")
     )
 
-  if not entry.agency_names().is_empty() { return names.is_empty() }
+  if not entry.agency_names().is_empty() { return words.is_empty() }
 
-  // A firm that the page doesn't know has one word for its name, which may be "Regional".
-  entry.says("staffing") and names.size <= if entry.has(:facility) { 0 } else { 1 }
+  title = entry.title()
+  line = tokens.of(title)
+  if names.of_agencies(title, line, []).first() is some(name) {
+    return words.all(word => title[line[name.low].start..line[name.high].end].contains(word))
+  }
+
+  // Any other firm has one word for its name, as "Staffing Solutions" has.
+  entry.says("staffing") and words.size <= if entry.has(:facility) { 0 } else { 1 }
 }
 
 // The words that follow "via" or "through" in its title.

@@ -3,6 +3,7 @@ import ../rules/range { Range }
 import ./calendar
 import ./hours { Hours }
 import ./length
+import ./names
 import ./period { Period }
 import ./terms
 import ./tokens { Found, Token, is_among, is_at }
@@ -71,11 +72,20 @@ pub fn read(
       line,
       part,
     ),
-    terms: quotes(tokens.find_all(part, at => terms.read(part, at)), text, line, part),
+    terms: quotes(terms_in(text, part, weighed), text, line, part),
   }
 }
 
-fn is_in(spans: [Range], at: Int) -> Bool { spans.any(span => span.has(at)) }
+// A name that ends in Agency or Staffing is an agency's, even with a hospital's word in it.
+fn terms_in(text: Str, part: [Token], taken: [Range]) -> List<Found<Term>> {
+  agencies = names.of_agencies(text, part, taken)
+  tokens.find_all(part, at => terms.read(part, at)).map(it => {
+    is_an_agency = it.value is :facility | :childrens and is_in(agencies, it.first)
+    if is_an_agency { Found { ..it, value: Term.agency } } else { copy it }
+  })
+}
+
+pub fn is_in(spans: [Range], at: Int) -> Bool { spans.any(span => span.has(at)) }
 
 fn written(text: Str, part: [Token]) -> Text {
   if part.is_empty() { return "" }
