@@ -277,3 +277,23 @@ test "a hospital is still one beside an agency's name, and can have a second job
     expect_outcome(text, "Not met, 12 months")
   }
 }
+
+test "a job within two agencies' dates is the nearer one's, and has its unit" {
+  traveler = """
+    Travel ICU RN, Aya Healthcare, Jan 2020 - Dec 2022
+    Mercy Hospital, Mar 2020 - Jun 2020
+    County Hospital, Mar 2021 - Jun 2021
+
+    Travel ICU RN, Cross Country Nurses, Jan 2021 - Dec 2023
+    Harbor Hospital, Aug 2021 - Nov 2021
+    Cedar Hospital, Mar 2023 - Jun 2023
+    """
+  expect outcome(traveler, months: 12) == "Met, 16–48 months"
+
+  side_by_side = """
+    Aya Healthcare, Travel ICU RN, 0.5 FTE, Jan 2020 - Dec 2020
+    Cross Country Nurses, Travel ICU RN, 0.5 FTE, Jan 2020 - Dec 2020
+    Mercy Hospital, ICU, 0.25 FTE, Mar 2020 - Aug 2020, travel contract
+    """
+  expect outcome(side_by_side, months: 12) == "Not met, 7.5–10.5 months"
+}

@@ -1,7 +1,7 @@
 // Helpers for the tests in this folder, which go from a pasted history to its verdict.
 import ../report/figures
 import ../report/verdict
-import ../rules/requirement { Judgment, Requirement }
+import ../rules/requirement { Judgment, Months, Requirement }
 import ../rules/specialty { Specialty }
 import ../stages/conversion { Conversion }
 import ../stages/finding { Reason }
@@ -10,16 +10,16 @@ const this_month = 12 * 2027
 
 pub fn converted(text: Str) -> Conversion { conversion.convert(text, this_month) }
 
-// The posting is 24 months, at any time.
-pub fn judged(text: Str, specialties: [Specialty] = [:icu]) -> Judgment {
+// The posting takes work at any time.
+pub fn judged(text: Str, specialties: [Specialty] = [:icu], months: Months = 24) -> Judgment {
   found = converted(text)
-  posting = Requirement { months: 24, specialties }
+  posting = Requirement { months, specialties }
   verdict.judge(posting, found.history, found.undated, this_month)
 }
 
 // Gives "Not settled, 6–24 months".
-pub fn outcome(text: Str, specialties: [Specialty] = [:icu]) -> Text {
-  judgment = judged(text, specialties)
+pub fn outcome(text: Str, specialties: [Specialty] = [:icu], months: Months = 24) -> Text {
+  judgment = judged(text, specialties, months)
   "{verdict.title(judgment.verdict)}, {figures.months(judgment.credit)}"
 }
 
