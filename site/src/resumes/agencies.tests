@@ -1,5 +1,7 @@
 // Agencies that the page doesn't know by name.
+import random
 import ../rules/range { Range }
+import ../rules/specialty { Specialty }
 import ./judging { converted, expect_outcome, judged, outcome, pick }
 
 test "the months between an unknown agency's placements count only toward the most" {
@@ -296,4 +298,47 @@ test "a job within two agencies' dates is the nearer one's, and has its unit" {
     Mercy Hospital, ICU, 0.25 FTE, Mar 2020 - Aug 2020, travel contract
     """
   expect outcome(side_by_side, months: 12) == "Not met, 7.5–10.5 months"
+}
+
+const rivals: [Str] = [
+  "Aya, ICU RN, 0.5 FTE, Jan 2020 - Dec 2022",
+  "AMN, ER RN, 0.25 FTE, Jan 2021 - Dec 2022",
+  "Trustaff, Tele RN, 0.3 FTE, Jul 2020 - Jun 2023",
+]
+
+// An indent leaves no doubt whose a placement is.
+test "a job within several agencies' dates counts as if it were indented under the nearest" (
+  seed: u32,
+  drawn: [(Quarter, u8); 3],
+) {
+  var agencies = rivals.list(), dice = random.new(seed)
+  dice.shuffle(edit agencies)
+
+  // The first gap is above all the agencies.
+  var gaps = List.filled(agencies.size + 1, List<Text>())
+  for at, (quarter, gap) in drawn {
+    employer = ["Mercy Hospital", "ICU RN, Bay Hospital", "County Hospital, ER"][at]
+    gaps[Int(gap) % gaps.size].push("{employer}, {over_quarters(quarter, quarter)}")
+  }
+
+  var flat = copy gaps[0], indented = List<Text>()
+  for at, agency in agencies {
+    undated: List<Text> = if gaps[at + 1].is_empty() { [] } else { ["Alder Clinic, 13 weeks"] }
+    placements = (if at == 0 { copy gaps[0] } else { [] }) + gaps[at + 1] + undated
+    flat += ["{agency}"] + gaps[at + 1] + undated
+    indented += ["{agency}"] + placements.map(it => "- {it}")
+  }
+
+  (text, plain) = (flat.join("\n"), indented.join("\n"))
+  for wanted in [[Specialty.icu].list(), [Specialty.emergency].list(), specialty.nursing] {
+    expect (text, judged(text, wanted)) == (text, judged(plain, wanted))
+  }
+}
+
+test "a job within two spells with the nearer agency is added to neither" {
+  aya = "Aya, ER RN, 0.5 FTE, Jan 2019 - Dec 2021"
+  for spells in ["2019 - 2020 and 2020 - 2021", "2019 - 2020\nAMN, ICU RN, 0.5 FTE, 2020 - 2021"] {
+    text = "{aya}\nAMN, ICU RN, 0.5 FTE, {spells}\nMercy Hospital, Jan - Dec 2020"
+    expect_outcome(text, "Not met, 6–18 months")
+  }
 }
