@@ -65,7 +65,7 @@ These are proved too:
 These are only tested too:
 
 - That a career's true months lie between the least and the most, and equal both if nothing is vague. Careers of up to four jobs, with placements, agencies under agencies and leaves, are drawn and written as résumés.
-- That the order of separate jobs changes no posting's figures or verdict.
+- That the order of separate jobs changes no posting's figures or verdict, except by which of two agencies is nearer to a job.
 - That an RN's job that names a unit, a hospital or an agency isn't lost under a heading, that a title which isn't an RN's never helps to meet a posting, that a duty never lowers the most, and that adding a license, a degree, a membership or a summary that's set aside changes no figure. The tests in site/src/resumes draw these from lists of wordings and layouts, so other wordings may be misread.
 - That a true account of a job's hours, length or dates never gives a false verdict, that an agency and a placement with no indent share no month, and that pasting a job again changes nothing. These are drawn from lists of wordings too.
 - That every dated line is either a position or listed under "Not counted".
@@ -115,7 +115,7 @@ None of the three rules rests on a check at run time.
 - The hospital's dates have to touch the position's, and its line can't be a duty or an award.
 - A job that says "via" or "through" an agency is its placement, even if it runs past the agency's dates.
 - An agency may be under another. A placement takes any title, unit, hours or dates that it lacks from the nearest one that gives them.
-- A job with no indent and no "via", within the dates of two separate agencies, could be either's or neither's. So it stands by itself, neither agency has sure months, and the most counts all three. Indent it to say whose it is.
+- A job with no indent and no "via", within the dates of two separate agencies, is the placement of the nearest of them above it, or with none above, of the first below. So the order of the list matters, and the other agency is still added to it. Indent it to say whose it is.
 - A placement that runs through two spells with its agency is shown under both, and counted once. One with no dates could be in either, so it's listed as needing dates.
 
 **Leaves.** A leave that's indented under a job is taken out of that job and its placements, and no other. With no indent, it's taken out of the one job around it. If it overlaps several jobs, or only the edge of one, it lowers just the least, and the page asks how long the nurse was away from each.

@@ -126,12 +126,12 @@ test "a move within a placement ends the months in its first unit" {
   expect_outcome(text, "Not met, 12 months")
 }
 
-test "a job within the dates of two agencies may be either's, whichever comes first" {
+test "a job within the dates of two agencies is added to the farther one alone" {
   (aya, amn) =
     ("Aya, ICU RN, 0.5 FTE, Jan 2020 - Dec 2021", "AMN, ER RN, 0.5 FTE, Jan 2020 - Dec 2021")
-  for agencies in ["{aya}\n{amn}", "{amn}\n{aya}"] {
-    expect_outcome("{agencies}\nICU RN, Mercy Hospital, {half_time}", "Not met, 6–18 months")
-  }
+  job = "ICU RN, Mercy Hospital, {half_time}"
+  expect_outcome("{aya}\n{amn}\n{job}", "Not met, 18 months")
+  expect_outcome("{amn}\n{aya}\n{job}", "Not met, 6–12 months")
 }
 
 test "a placement that runs through two spells with its agency is added to neither" {
@@ -140,7 +140,7 @@ test "a placement that runs through two spells with its agency is added to neith
   expect_outcome("{spells}\n- Mercy Hospital, 13 weeks", "Not settled, 0–12 months")
 }
 
-test "an agency that only may have a placement could have been in any unit" {
+test "an agency with no unit and no placement of its own could have been in any unit" {
   text = "RN, Aya, Jan 2020 - Dec 2021\nRN, AMN, Jan 2020 - Dec 2021\nER RN, Bay Hospital, Jan - Mar 2020"
   expect_outcome(text, "Not settled, 0–24 months")
 }
@@ -323,7 +323,7 @@ test "a job within several agencies' dates counts as if it were indented under t
 
   var flat = copy gaps[0], indented = List<Text>()
   for at, agency in agencies {
-    undated: List<Text> = if gaps[at + 1].is_empty() { [] } else { ["Alder Clinic, 13 weeks"] }
+    undated: List<Text> = if gaps[at + 1].is_empty() { [] } else { ["RN, Alder Clinic, 13 weeks"] }
     placements = (if at == 0 { copy gaps[0] } else { [] }) + gaps[at + 1] + undated
     flat += ["{agency}"] + gaps[at + 1] + undated
     indented += ["{agency}"] + placements.map(it => "- {it}")

@@ -99,14 +99,36 @@ fn Line.text(self) -> Text {
   "{pick(headings, @heading)}, {dates}{if @is_part_time { ", 0.3 FTE" } else { "" }}"
 }
 
-test "with no indents to go by, the order of dated lines changes nothing" (
+fn Line.could_be_an_agency(self) -> Bool {
+  ["Aya,", "AMN", "Summit", "Travel"].any(name => @text().starts_with(name))
+}
+
+fn Line.halves(self) -> Range { Range.exactly(@from).hull(Range.exactly(@to)) }
+
+fn Line.lies_mostly_within(self, other: Line) -> Bool {
+  2 * (@halves().overlap(other.halves())?.count() else 0) > @halves().count()
+}
+
+test "with no indents to go by, the order of dated lines only says which agency is the nearer" (
   drawn: [Line; 5],
   seed: u32,
 ) {
   set_time_limit(120s)
   var lines = drawn.map(it => it.text()), dice = random.new(seed)
   before = judgments(lines.join("\n"))
-  dice.shuffle(edit lines)
+  agencies = drawn.filter(it => it.could_be_an_agency())
+  is_contested = drawn.any(
+    line => agencies.count(it => it.text() != line.text() and line.lies_mostly_within(it)) > 1
+  )
+
+  // Where a line is within two agencies' dates, none may be moved past an agency.
+  var from = 0
+  for at in 0..=drawn.size {
+    if at < drawn.size and not (is_contested and drawn[at].could_be_an_agency()) { continue }
+    dice.shuffle(edit lines[from..at])
+    from = at + 1
+  }
+
   text = lines.join("\n")
   expect (text, judgments(text)) == (text, before)
 }

@@ -70,9 +70,12 @@ fn link_of(index: Int, entries: [Entry], parents: [Int?]) -> Link {
       :dates => places(entries, it => surrounds(it, child))
     }
 
-    if not found.is_empty() {
-      return Link { sign, candidates: found.sorted_by(at => fit(entries[at])) }
+    if found.is_empty() { continue }
+    if sign == :dates {
+      return Link { sign, candidates: found.sorted_by(at => distance(at, index)) }
     }
+
+    return Link { sign, candidates: found.sorted_by(at => fit(entries[at])) }
   }
 
   Link { sign: :dates, candidates: [] }
@@ -81,6 +84,9 @@ fn link_of(index: Int, entries: [Entry], parents: [Int?]) -> Link {
 pub fn places(entries: [Entry], is_wanted: fn(Entry) -> Bool) -> List<Int> {
   List.filled_by(entries.size, at => at).filter(at => is_wanted(entries[at]))
 }
+
+// All that's above an entry in the list is nearer than anything below it.
+fn distance(at: Int, from: Int) -> (Bool, Int) { (at > from, (at - from).abs()) }
 
 // The shortest fits best. A tie is settled by the words, so that their order doesn't matter.
 fn fit(entry: Entry) -> (Bool, Rank, Text) {
@@ -105,10 +111,10 @@ fn holders_of(child: Entry, link: Link, entries: [Entry], closest: [Int?]) -> Li
 fn choose(holders: [Int], sign: Sign, child: Int, entries: [Entry], tree: Tree) -> Parents {
   if holders.size <= 1 { return Parents { sure: holders } }
 
-  // A job within the dates of two agencies could be either's, so it's only under what both are.
+  // A job within the dates of two agencies is the nearer one's, in each of its spells there.
   if sign == :dates {
-    shared = tree.above[holders[0]].filter(at => holders.all(it => tree.is_under(it, at)))
-    return Parents { sure: innermost(shared, tree), possible: holders }
+    in_turn = holders.sorted_by(at => distance(at, child))
+    return Parents { sure: in_turn.filter(at => is_same_agency(entries[at], entries[in_turn[0]])) }
   }
 
   // Otherwise they're spells with one agency, and only dates can say which it was in.
@@ -120,6 +126,10 @@ fn choose(holders: [Int], sign: Sign, child: Int, entries: [Entry], tree: Tree) 
   // It only gathers placements that have dates of their own, and has no sure months itself.
   spells = holders.sorted_by(at => entries[at].period()?.start.low else 0)
   Parents { sure: spells[..1], possible: spells[1..] }
+}
+
+fn is_same_agency(one: Entry, other: Entry) -> Bool {
+  one.heading == other.heading or one.agency_names().any(name => other.agency_names().has(name))
 }
 
 // Leaves out each that has another of them under it.

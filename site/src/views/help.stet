@@ -28,7 +28,7 @@ pub view Help(on.close) {
       </dd>
       <dt>"Agencies"</dt>
       <dd>
-        "Indent a placement under its agency, or write “via” and the agency's name. A job that names no hospital, with a dated hospital indented under it, is an agency whatever its name. The months between listed placements count only toward the most. An agency that lists none counts as an ordinary job."
+        "Indent a placement under its agency, or write “via” and the agency's name. A job that names no hospital, with a dated hospital indented under it, is an agency whatever its name. A job within two agencies' dates is the placement of the nearest above it, or else the first below. The months between listed placements count only toward the most. An agency that lists none counts as an ordinary job."
       </dd>
       <dt>"Units"</dt>
       <dd>
