@@ -33,7 +33,7 @@ The spec says that a requirement is met only on the lowest reading, and is silen
 | Wording | What the page does | The alternative |
 |-|-|-|
 | A job that's set aside: under Skills, Education or Volunteering, in a sentence above the first heading, or with no title in Council Bluffs | Lists it under "Not counted", and still says Not met | Say Not settled while any line with a wanted unit and dates is set aside |
-| "ER code team, 2021" under an ICU job, or "Worked on-call shifts" | A spell in the ER, or a per diem job | Lower only the least |
+| "ER code team, 2021" under an ICU job | A spell in the ER | Lower only the least |
 | A heading with no title, and "Maternity leave" on its next line | All leave | Count it toward the most |
 
 **These are safe, but ask more than they should.** "AACN, 2018 - present" counts toward the most. A health system that lists its hospitals has no sure months between them. And a leave with no dates can take a long career's least to 0, until its dates are written in. Is that acceptable, or should the least just be lowered by the leave's length?
@@ -66,7 +66,7 @@ These are only tested too:
 
 - That a career's true months lie between the least and the most, and equal both if nothing is vague. Careers of up to four jobs, with placements, agencies under agencies and leaves, are drawn and written as résumés.
 - That the order of separate jobs changes no posting's figures or verdict, except by which of two agencies is nearer to a job.
-- That an RN's job that names a unit, a hospital or an agency isn't lost under a heading, that a title which isn't an RN's never helps to meet a posting, that a duty never lowers the most, and that adding a license, a degree, a membership or a summary that's set aside changes no figure. The tests in site/src/resumes draw these from lists of wordings and layouts, so other wordings may be misread.
+- That an RN's job that names a unit, a hospital or an agency isn't lost under a heading, that a title which isn't an RN's never helps to meet a posting, that a duty, call or weekends never lower the most, and that adding a license, a degree, a membership or a summary that's set aside changes no figure. The tests in site/src/resumes draw these from lists of wordings and layouts, so other wordings may be misread.
 - That a true account of a job's hours, length or dates never gives a false verdict, that an agency and a placement with no indent share no month, and that pasting a job again changes nothing. These are drawn from lists of wordings too.
 - That every dated line is either a position or listed under "Not counted".
 - That the least and the most are no wider than they need to be. Histories of three jobs, nested in every way, are compared with a model that tries every reading. They match it unless a placement's dates are vague, and are then no wider than taking each month's lowest and highest reading.
@@ -124,16 +124,22 @@ None of the three rules rests on a check at run time.
 - A leave with a length and no dates belongs to the job just above it, or to the job whose line goes on with "including". If that has placements, the least takes it out of each until the questions are answered. After a blank line, it may be from any job, and the least takes it out of each.
 - A leave with no length and no dates, or with dates that run backward, may have lasted for all of the job that it's under, or of any job if it's under none. It lowers only the least, and is listed as needing dates.
 
-**Hours and duties.** Below a job's heading, "as needed", "on call" and "intermittent" give hours only on a line that speaks of nothing but the job's hours, its shift or when they changed. On any other line below it, the remaining words and figures for hours may lower the least, but never the most, and "PT" in a list with OT or INR isn't hours. In the heading, they all give hours.
+**Hours and duties.** Below a job's heading, "as needed" and "intermittent" give hours only on a line that speaks of nothing but the job's hours, its shift or when they changed. On any other line below it, the remaining words and figures for hours may lower the least, but never the most, and "PT" in a list with OT or INR isn't hours. In the heading, they all give hours, and so does "on call".
 
 - A dated line that's indented under a job, and shares a month with it, is part of that job. Only under a hospital can it be a second job, which it is if it gives part-time hours that differ from the job's. So a real second job that's indented under "Kaiser" takes its months from that job.
 - "Up to", "at least" and their like leave the other end of the hours, or of a length, open. A rate that the page can't put a figure on, such as "twice a month", lowers the least to 2 hours a week. A bare "12 hours" or less may be a week's or a shift's.
 - Hours that changed, as in "0.8 FTE, then per diem" or "Later went part-time", may have been either for any of the job.
 - A job with no unit in its heading is surely in one that a note gives the size of, as in "24-bed ICU", unless that follows to, from, for or with. After "Started in med-surg" or "Started as a CNA", none of the job is surely in its heading's unit.
 - Hours that follow a blank line and head some jobs, as in "Per Diem Experience" or "Part-time:", lower the least of each one until the next section.
-- A line is about hours alone if all its words are on a short list. So "Worked on-call shifts" makes a job per diem, and "Part-time while in school" lowers only the least.
+- A line is about hours alone if all its words are on a short list. So "Worked as needed" makes a job per diem, and "Part-time while in school" lowers only the least.
 - A line that's level with a leave or a spell just above it may be about that or about the whole job. So its hours, or a move that it tells of, lower the job's least too. Under an agency, one that follows a placement is just the placement's.
 - A duty that has dates, or has lost its bullet, is told from a heading by how it opens, as with a verb in the past tense. One that opens with a unit or a title, such as "ER code team, 2021", is read as a spell in that work, and can still lower the most.
+
+**Call and weekends.** "Every other weekend" anywhere, and "on call" below a heading, with any figure for that call, may lower the least but never the most. Where the job says that it's full time, or gives no hours and its agency says so, they change nothing, unless the line tells of a change of hours. So a job that really was just every other weekend is Not settled until its hours are answered.
+
+- A figure is the call's if it's on the same line, and is joined to "on call" or is a count of hours or shifts that follows it. So "24 hrs/wk, on call" gives the job's hours, and so does a figure on the next line. A count of nights that's short of full time is the call's on either side.
+- A change is known by a word such as then, later, went or switched, or by "since" or "from" with a date.
+- A dated position with these words, in a unit that the job around it doesn't name, may be a job on the side. Indented under a hospital, it's a second job. Within a full-time agency's dates, it stands by itself and the agency has no sure months.
 
 **Baylor.** Next to the word plan, program, shift, shifts, weekend or weekends, "Baylor" means part-time. Otherwise, followed by Scott, University, College, St, Medical, Health or Hospital, it's part of the employer's name. Anywhere else it could be either, so it stays in the name and may lower the least, but never the most.
 

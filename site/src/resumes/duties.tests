@@ -87,7 +87,7 @@ test "a duty that says nothing of hours changes neither its job nor the next" (
 }
 
 test "a line about nothing but hours and shifts gives the hours" (margin: u8) {
-  for line in ["As needed", "On-call, nights", "Status: per diem", "PRN, 12-hour night shifts"] {
+  for line in ["As needed", "As needed, nights", "Status: per diem", "PRN, 12-hour night shifts"] {
     expect_outcome("{job}\n{pick(margins, margin)}{line}", "Not met, 1.2–14.4 months")
   }
 }

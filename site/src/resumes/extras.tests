@@ -142,3 +142,9 @@ test "weekends in another unit may be a job on the side" {
   expect_outcome("ICU RN, Aya, {dates}\n{side_job}", "Not settled, 0–24 months")
   expect_outcome("ICU RN, Aya, {dates}\n{side_job}, full-time", "Not met, 0 months")
 }
+
+test "a line that opens with call isn't the employer of the heading above it" {
+  spell = "- Charge nurse, Jan - Dec 2021\n  On Call Rotation: 1 night per week"
+  expect_outcome("{job}, 0.5 FTE\n{spell}", "Not met, 8.4–12 months")
+  expect_outcome("ICU RN, {dates}\nOn call, Mercy Hospital", "Not met, 1.2–14.4 months")
+}

@@ -3,6 +3,7 @@ import ../wording/clause { Clause }
 import ../wording/hours
 import ./credentials { is_credential }
 import ./entry { Entry }
+import ./extras
 import ./headings
 import ./leaves
 import ./lookalikes { Lookalike, Setting }
@@ -91,6 +92,8 @@ fn Findings.add(edit self, heading: [Clause], below: [List<Clause>], edit repeat
     }
 
     entry.lists_hospitals = lists_hospitals(entry, below)
+    is_under_a_job = above.last_where(it => it.depth() < entry.depth())?.dates is not none
+    entry.heading = extras.read_heading(heading, is_under_a_job)
     added = if periods.is_empty() {
       [copy entry].list()
     } else {

@@ -60,7 +60,7 @@ pub fn map_agency(entry: Entry, above: [Entry], placements: [Entry]) -> Mapping 
   own = map(entry, above)
   are_units_listed = not placements.is_empty() and placements.all(it => it.has_unit())
   if is_stated(own.possible) or not are_units_listed { return own }
-  var possible = distinct(units_in(placements.flat_map(it => copy it.heading) + entry.notes))
+  var possible = units_named(placements.flat_map(it => copy it.heading) + entry.notes)
   possible.push_unique(:other_nursing)
   Mapping { ..own, possible }
 }
@@ -136,7 +136,7 @@ fn tells_of_its_start(note: Clause) -> Bool {
 fn unstated(entry: Entry) -> Mapping {
   Mapping {
     possible: specialty.nursing,
-    named: distinct(units_in(entry.heading + entry.notes)),
+    named: units_named(entry.heading + entry.notes),
     words: [],
   }
 }
@@ -147,6 +147,8 @@ fn units_in(clauses: [Clause]) -> List<Quote<Specialty>> {
     else => none
   }))
 }
+
+pub fn units_named(clauses: [Clause]) -> List<Specialty> { distinct(units_in(clauses)) }
 
 fn distinct(units: [Quote<Specialty>]) -> List<Specialty> {
   var found = List<Specialty>()

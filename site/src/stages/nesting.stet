@@ -1,11 +1,13 @@
 // The second stage puts each placement under its agency. A spell in another unit, or a leave, goes
 // under its job in the same way.
+import ../rules/range { Range }
 import ../rules/tree { Tree }
 import ../wording/hours
 import ../wording/names
 import ../wording/period { Period }
 import ../wording/tokens
 import ./entry { Entry }
+import ./extras
 import ./leaves
 import ./sections
 import ./weighting
@@ -109,16 +111,16 @@ fn holders_of(child: Entry, link: Link, entries: [Entry], closest: [Int?]) -> Li
 }
 
 fn choose(holders: [Int], sign: Sign, child: Int, entries: [Entry], tree: Tree) -> Parents {
-  if holders.size <= 1 { return Parents { sure: holders } }
-
   // A job within the dates of two agencies is the nearer one's, in each of its spells there.
-  if sign == :dates {
-    in_turn = holders.sorted_by(at => distance(at, child))
-    return Parents { sure: in_turn.filter(at => is_same_agency(entries[at], entries[in_turn[0]])) }
+  if sign == :dates and holders.min_by(at => distance(at, child)) is some(nearest) {
+    spells = [nearest]
+      + holders.filter(at => at != nearest and is_same_agency(entries[at], entries[nearest]))
+    is_in_doubt = may_be_a_side_job(entries[child], entries[nearest])
+    return if is_in_doubt { Parents { possible: spells } } else { Parents { sure: spells } }
   }
 
   // Otherwise they're spells with one agency, and only dates can say which it was in.
-  if entries[child].dates is not none { return Parents { sure: holders } }
+  if holders.size <= 1 or entries[child].dates is not none { return Parents { sure: holders } }
   if tree.descendants(child).all(at => entries[at].dates is none) {
     return Parents { possible: holders }
   }
@@ -126,6 +128,13 @@ fn choose(holders: [Int], sign: Sign, child: Int, entries: [Entry], tree: Tree) 
   // It only gathers placements that have dates of their own, and has no sure months itself.
   spells = holders.sorted_by(at => entries[at].period()?.start.low else 0)
   Parents { sure: spells[..1], possible: spells[1..] }
+}
+
+// Beside a full-time agency, adding the two together can't earn more than the agency alone.
+fn may_be_a_side_job(child: Entry, agency: Entry) -> Bool {
+  extras.may_be_on_the_side(child, agency)
+    and not child.has(:placement)
+    and usual_load(agency).has(hours.full_time.low)
 }
 
 fn is_same_agency(one: Entry, other: Entry) -> Bool {
@@ -201,10 +210,11 @@ fn adopts(parent: Entry, child: Entry, is_a_hospital: Bool) -> Bool {
 
 // It has part-time hours of its own. The job's own hours, or full time, leave no room for a second.
 fn is_second_job(child: Entry, job: Entry) -> Bool {
-  is_part_time(child)
-    and not child.has(:placement)
-    and weighting.weigh(child, []).load != weighting.weigh(job, []).load
+  has_own_hours = is_part_time(child) and usual_load(child) != usual_load(job)
+  (has_own_hours or extras.may_be_on_the_side(child, job)) and not child.has(:placement)
 }
+
+fn usual_load(entry: Entry) -> Range { weighting.weigh(extras.without(entry), []).load }
 
 // The child says "via Aya", or repeats the agency's name, and the two share some time.
 fn is_named_by(parent: Entry, child: Entry) -> Bool {
@@ -301,7 +311,9 @@ fn could_be_placed(agency: Entry, child: Entry) -> Bool {
 }
 
 fn is_part_time(entry: Entry) -> Bool {
-  entry.heading.any(clause => clause.hours.any(it => it.value.load != hours.full_time))
+  entry.heading.any(
+    clause => clause.hours.any(it => it.value.topic == :job and it.value.load != hours.full_time)
+  )
 }
 
 fn shared_months(outer: Period, inner: Period) -> Int {

@@ -3,6 +3,7 @@ import ../rules/range { Range }
 import ../wording/clause { Clause }
 import ../wording/hours { Hours }
 import ./entry { Entry }
+import ./extras
 
 // With no `words`, the hours weren't stated and full time is assumed.
 pub data Weight { load: Range, words: List<Text> }
@@ -11,9 +12,21 @@ pub data Weight { load: Range, words: List<Text> }
 pub fn weigh(entry: Entry, above: [Entry]) -> Weight {
   if entry.is_only_a_leave() { return assumed() }
 
+  employers = inherited(entry, above)
+  if not extras.are_in(entry) { return as_written(entry, employers) }
+
+  // Call and weekends may lower the least, and have no say in the most.
+  var weight = as_written(extras.without(entry), employers)
+  doubted = as_written(extras.in_doubt(entry, above), employers)
+  weight.load = Range(min(weight.load.low, doubted.load.low), weight.load.high)
+  for word in doubted.words { weight.words.push_unique(word) }
+  weight
+}
+
+fn as_written(entry: Entry, employers: Weight) -> Weight {
   (schedule, duties) = sort_notes(entry.notes)
   own = entry.heading + schedule.filter(is_label)
-  var weight = stated(own) else inherited(entry, above)
+  var weight = stated(own) else employers
   weight.doubt(own)
 
   // A remark such as "went part-time in 2019" may be about only some of the job. The hours of a
@@ -88,7 +101,7 @@ const change_words = """
   dropped reduced cut increased returned transitioned converted started
   """
 
-fn tells_of_a_change(clause: Clause) -> Bool {
+pub fn tells_of_a_change(clause: Clause) -> Bool {
   clause.says(change_words) or (clause.says("first") and not clause.says("shift"))
 }
 

@@ -24,7 +24,7 @@ pub view Help(on.close) {
       </dd>
       <dt>"Hours"</dt>
       <dd>
-        "Work is weighted by its share of 40 hours a week, and {full_time_hours} or more is full time. Part-time is {part_time_hours.low} to {part_time_hours.high} hours, and per diem {per_diem_hours.low} to {per_diem_hours.high}. A job that gives no hours is assumed to be full time. If you know better, write the hours on its line. Below a heading, hours on a line that speaks of anything else never lower the most. “Baylor plan” is part-time, “Baylor Scott & White” is an employer, and “Baylor” alone lowers only the least."
+        "Work is weighted by its share of 40 hours a week, and {full_time_hours} or more is full time. Part-time is {part_time_hours.low} to {part_time_hours.high} hours, and per diem {per_diem_hours.low} to {per_diem_hours.high}. A job that gives no hours is assumed to be full time. If you know better, write the hours on its line. Below a heading, hours on a line that speaks of anything else never lower the most. Nor does “every other weekend”, or “on call” below a heading, and they take nothing from a job that says it's full time. “Baylor plan” is part-time, “Baylor Scott & White” is an employer, and “Baylor” alone lowers only the least."
       </dd>
       <dt>"Agencies"</dt>
       <dd>

@@ -1,6 +1,7 @@
 // A line of a history, or the part of a line that's about one job, with all that was read in it.
 import ../rules/range { Range }
 import ./calendar
+import ./call
 import ./hours { Hours }
 import ./length
 import ./names
@@ -48,6 +49,9 @@ pub fn read(
   dated = periods.map(it => it.span())
   weights = tokens.find_all(part, at => if is_in(dated, at) { none } else { hours.read(part, at) })
   weighed = dated + weights.map(it => it.span())
+  possible =
+    tokens.find_all(part, at => if is_in(weighed, at) { none } else { hours.read_possible(part, at) })
+  calls = weights.filter(it => it.value.topic == :call)
   lengths =
     tokens.find_all(part, at => if is_in(weighed, at) { none } else { length.read(part, at) })
 
@@ -61,17 +65,8 @@ pub fn read(
     words: part.filter(token => token.kind == :word).map(token => copy token.text),
     periods: quotes(periods, text, line, part),
     length: quotes(lengths, text, line, part).first(),
-    hours: quotes(weights, text, line, part),
-    possible_hours: quotes(
-      tokens.find_all(part, at => if is_in(weighed, at) {
-        none
-      } else {
-        hours.read_possible(part, at)
-      }),
-      text,
-      line,
-      part,
-    ),
+    hours: quotes(call.mark(part, weights, calls), text, line, part),
+    possible_hours: quotes(call.mark(part, possible, calls), text, line, part),
     terms: quotes(terms_in(text, part, weighed), text, line, part),
   }
 }

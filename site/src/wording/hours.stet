@@ -12,9 +12,12 @@ pub const full_time = Range.exactly(full_month)
 pub const part_time_hours = Range(12, 32)
 pub const per_diem_hours = Range(2, 24)
 
+// Call and weekends may be all of a job's hours, or may come on top of them.
+pub type Topic = job | call | weekends
+
 // Words such as "part-time" are `vague`, and give way to a figure that's written beside them.
 // Words such as "as needed" are as often said of a duty, and so are `doubtful` below a heading.
-pub data Hours { load: Range, is_vague: Bool = false, is_doubtful: Bool = false }
+pub data Hours { load: Range, is_vague: Bool = false, is_doubtful: Bool = false, topic: Topic = :job }
 
 fn capped(load: Int) -> Int {
   if load >= full_time_hours * load_of_an_hour { full_month } else { load }
@@ -68,8 +71,10 @@ const phrases: List<(Hours, Str)> = [
   (Hours { load: full_time }, "full time, fulltime, f t, ft"),
   (Hours { load: Range.exactly(full_month / 2) }, "half time"),
   (part_time, "part time, parttime, p t, pt, weekends only, weekend option, job share"),
-  (per_diem, "per diem, perdiem, prn, casual, every other weekend, once a week"),
-  (Hours { ..per_diem, is_doubtful: true }, "as needed, on call"),
+  (per_diem, "per diem, perdiem, prn, casual, once a week"),
+  (Hours { ..per_diem, is_doubtful: true }, "as needed"),
+  (Hours { ..per_diem, is_doubtful: true, topic: :call }, "on call"),
+  (Hours { ..per_diem, topic: :weekends }, "every other weekend"),
   (on_and_off, "on and off, off and on, seasonal, summers, contracts"),
   (Hours { ..on_and_off, is_doubtful: true }, "intermittent, intermittently"),
 ]
@@ -112,7 +117,7 @@ pub fn read_possible(tokens: [Token], at: Int) -> Found<Hours>? {
   Found { value: any_hours, first: at, next: try after_a_rate(tokens, at) }
 }
 
-const counted =
+pub const counted =
   "h hr hrs hour hours shift shifts day days night nights weekend weekends times once twice"
 
 // Where words such as "twice a month", "hours per year" or "3/4 time" end.
