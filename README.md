@@ -21,7 +21,6 @@ The spec says that a requirement is met only on the lowest reading, and is silen
 |-|-|-|
 | No hours, or only a word that it doesn't know, such as "weekends", "contingent" or "part-" and "time" on two lines | Full time, marked "assumed" | Ask for the hours of every such job |
 | A unit with no title that it knows: "Dietitian, ICU", or the second job under "LPN Experience" | RN work, marked "RN assumed" | Count it only toward the most |
-| One part-time job under two titles: "ICU RN" and "Charge Nurse", with the same hospital and dates | Two jobs, added together | Take the greater for the least |
 | "Jan 15 - Mar 20" or "1/15 - 3/20" | January 2015 to March 2020 | List it as needing dates, along with every "1/20 - 12/21" |
 | A unit in an employer's name or a remark: "Critical Care Staffing", "wants ICU" | The job's unit | Ask for the unit |
 | "Transferred to another unit", with none named | No move | Ask for the unit after any move |
@@ -67,7 +66,7 @@ These are only tested too:
 - That a career's true months lie between the least and the most, and equal both if nothing is vague. Careers of up to four jobs, with placements, agencies under agencies and leaves, are drawn and written as résumés.
 - That the order of separate jobs changes no posting's figures or verdict, except by which of two agencies is nearer to a job.
 - That an RN's job that names a unit, a hospital or an agency isn't lost under a heading, that a title which isn't an RN's never helps to meet a posting, that a duty, call or weekends never lower the most, and that adding a license, a degree, a membership or a summary that's set aside changes no figure. The tests in site/src/resumes draw these from lists of wordings and layouts, so other wordings may be misread.
-- That a true account of a job's hours, length or dates never gives a false verdict, that an agency and a placement with no indent share no month, and that pasting a job again changes nothing. These are drawn from lists of wordings too.
+- That a true account of a job's hours, length or dates never gives a false verdict, that an agency and a placement with no indent share no month, that pasting a job again changes nothing, and that a second title never raises the least. These are drawn from lists of wordings too.
 - That every dated line is either a position or listed under "Not counted".
 - That the least and the most are no wider than they need to be. Histories of three jobs, nested in every way, are compared with a model that tries every reading. They match it unless a placement's dates are vague, and are then no wider than taking each month's lowest and highest reading.
 - That the questions go on until the requirement is settled.
@@ -135,6 +134,11 @@ None of the three rules rests on a check at run time.
 - A line that's level with a leave or a spell just above it may be about that or about the whole job. So its hours, or a move that it tells of, lower the job's least too. Under an agency, one that follows a placement is just the placement's.
 - A duty that has dates, or has lost its bullet, is told from a heading by how it opens, as with a verb in the past tense. One that opens with a unit or a title, such as "ER code team, 2021", is read as a spell in that work, and can still lower the most.
 
+**One job under two titles.** Where two part-time jobs have the same hospital, unit and hours, and one's dates lie within the other's, that one counts only toward the most, and the page asks how many hours it added. With equal dates, just one of them does. A leave under it may be from the other too.
+
+- The hospital is known by its name, without its town, or by the name above it if it gives none. "Mercy" and "Mercy Hosp." are "Mercy Hospital", and "Mercy Medical Center" isn't. Units are the same if their specialties are, as the MICU's and the SICU's are.
+- The two are still added together if either names no employer, if only one names its unit, if their hours are given differently, as "part-time" and "0.5 FTE" are, or if their dates only overlap.
+
 **Call and weekends.** "Every other weekend" anywhere, and "on call" below a heading, with any figure for that call, may lower the least but never the most. Where the job says that it's full time, or gives no hours and its agency says so, they change nothing, unless the line tells of a change of hours. So a job that really was just every other weekend is Not settled until its hours are answered.
 
 - A figure is the call's if it's on the same line, and is joined to "on call" or is a count of hours or shifts that follows it. So "24 hrs/wk, on call" gives the job's hours, and so does a figure on the next line. A count of nights that's short of full time is the call's on either side.
@@ -151,7 +155,7 @@ None of the three rules rests on a check at run time.
 
 ## Other things that it does
 
-- A job whose heading has the same words, dates and hours as an earlier one is counted once, with the notes of both. If it's reworded, it's a second job.
+- A job whose heading has the same words, dates and hours as an earlier one is counted once, with the notes of both. If it's reworded, it's another job, or a second title.
 - The current month and the future earn nothing. With exact days, a job's length is counted from those, with three days' grace. Dates in figures have the month first.
 - "Jan or Feb 2020", "spring/summer 2019" and "2019 or 2020" are any month from the first through the second.
 - The months between an agency's listed placements count only toward the most. If the agency names no unit, they're in one of its placements' units or in "Other nursing".

@@ -91,6 +91,9 @@ pub fn describe(fact: Fact, position: Position) -> Text {
     :load(0) if position.kind == :agency => "no work between placements"
     :load(load) if position.kind == :agency =>
       "{hours.describe(Range.exactly(load))} between placements"
+    :load(0) if position.kind == :second_title => "no hours on top of the other job"
+    :load(load) if position.kind == :second_title =>
+      "{hours.describe(Range.exactly(load))} on top of the other job"
     :load(load) => hours.describe(Range.exactly(load))
     :specialty(specialty) => specialty.label
   }

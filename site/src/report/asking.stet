@@ -16,6 +16,8 @@ pub fn wording(question: Question, position: Position) -> Str {
     :end if position.kind is :possible_leave(_) => "Which was the last month away from this job?"
     :end => "Which was the last month?"
     :hours if is_agency => "How many hours a week, between the listed placements?"
+    :hours if position.kind == :second_title =>
+      "How many hours a week, on top of the other job in that unit?"
     :hours => "How many hours a week, on average?"
     :unit if is_agency => "Which unit was it, between the listed placements?"
     :unit => "Which unit was it, mainly?"

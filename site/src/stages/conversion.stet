@@ -10,6 +10,7 @@ import ./finding { Findings, Skipped }
 import ./keys
 import ./mapping { Mapping }
 import ./nesting { Nesting }
+import ./twins
 import ./weighting { Weight }
 
 pub type Kind =
@@ -17,6 +18,7 @@ pub type Kind =
   | agency  // It may or may not have had work between its placements.
   | heading  // It has no dates, and only gathers what's under it.
   | possible_leave(first_month: Int)  // What a leave took from the job above, which may be nothing.
+  | second_title  // It may be a job of its own, or only part of another at the same hospital.
   | spillover  // A placement that's counted under another spell with its agency.
 
 // `key` tells a position from the others, and stays the same when other lines are edited.
@@ -59,14 +61,28 @@ pub fn convert(text: Str, this_month: Int) -> Conversion {
   findings = finding.find(lines.clauses(text, this_month))
   entries = findings.entries
   nested = nesting.nest(entries)
-  var drafts = List.filled_by(entries.size, index => draft_of(index, entries, nested))
+  written = List.filled_by(entries.size, index => draft_of(index, entries, nested))
+  originals = twins.find(entries, written.map(it => copy it.position), nested.tree)
+  var drafts = List.filled_by(entries.size, index => if originals[index] is none {
+    copy written[index]
+  } else {
+    second_title(written[index])
+  })
+
   for index, parents in nested.parents {
     for spell in parents.sure.filter(it => it != parents.sure[0]) {
       if spillover(drafts[index], spell, nested.tree) is some(draft) { drafts.push(draft) }
     }
 
     if not entries[index].has(:leave) { continue }
-    for job in parents.possible {
+
+    // A leave under a second title may be from the first one too.
+    var jobs = copy parents.possible
+    for original in parents.all().filter_map(it => originals[it]) {
+      if not parents.sure.has(original) { jobs.push_unique(original) }
+    }
+
+    for job in jobs {
       drafts.push(possible_leave(entries[index], job, entries, nested.tree))
     }
   }
@@ -157,6 +173,15 @@ fn draft_of(index: Int, entries: [Entry], nested: Nesting) -> Draft {
   Draft { position, job, parent: tree.parent(index), has_dates: entry.dates is not none }
 }
 
+fn second_title(draft: Draft) -> Draft {
+  whole = draft.job else return draft
+  Draft {
+    ..draft,
+    position: Position { ..draft.position, kind: :second_title },
+    job: Job.of(whole.start, whole.end, whole.length, Range(0, whole.load.high), whole.specialties),
+  }
+}
+
 // A placement that runs into another spell with its agency takes those months from that spell too,
 // and doesn't earn them again.
 fn spillover(placement: Draft, spell: Int, tree: Tree) -> Draft? {
@@ -244,7 +269,7 @@ fn period_of(entry: Entry, above: [Entry], under: [Entry]) -> Period? {
 fn job_of(period: Period, position: Position) -> Job? {
   load = match position.kind {
     :job | :possible_leave(_) => position.weight.load
-    :agency => Range(0, position.weight.load.high)
+    :agency | :second_title => Range(0, position.weight.load.high)
     :heading | :spillover => Range.exactly(0)
   }
 

@@ -423,7 +423,7 @@ fn near_start(clauses: [Clause]) -> [Clause] {
   near[..near.find_where(it => is_usual_title(it) or summaries.is_labeled(it)) else near.size]
 }
 
-const title_words = """
+pub const title_words = """
   the and for from since title position job role employer unit department dates staff senior lead
   clinical float pool iii day days night nights shift adult medical surgical cardiac experienced
   dedicated compassionate skilled

@@ -5,8 +5,9 @@ import ../wording/hours { Hours }
 import ./entry { Entry }
 import ./extras
 
-// With no `words`, the hours weren't stated and full time is assumed.
-pub data Weight { load: Range, words: List<Text> }
+// With no `words`, the hours weren't stated and full time is assumed. `given` is the load
+// before any remark or doubt has widened it.
+pub data Weight { load: Range, given: Range, words: List<Text> }
 
 // With no hours of its own, an entry has those of what it's under. `above` has the nearest first.
 pub fn weigh(entry: Entry, above: [Entry]) -> Weight {
@@ -72,7 +73,9 @@ pub fn sort_notes(notes: [Clause]) -> (List<Clause>, List<Clause>) {
   (schedule, duties)
 }
 
-fn assumed() -> Weight { Weight { load: hours.full_time, words: [] } }
+fn assumed() -> Weight {
+  Weight { load: hours.full_time, given: hours.full_time, words: [] }
+}
 
 fn inherited(entry: Entry, above: [Entry]) -> Weight {
   if above.is_empty() { return assumed() }
@@ -110,11 +113,10 @@ fn stated(clauses: [Clause]) -> Weight? {
 
   // In "0.8 FTE, then per diem", the figure doesn't say what per diem came to.
   has_changed = clauses.any(it => not it.hours.is_empty() and tells_of_a_change(it))
-  Weight {
-    load: try hours.combine(mentions.map(it => Hours {
-      ..it.value,
-      is_vague: it.value.is_vague and not has_changed,
-    })),
-    words: mentions.map(it => copy it.text),
-  }
+  load = try hours.combine(mentions.map(it => Hours {
+    ..it.value,
+    is_vague: it.value.is_vague and not has_changed,
+  }))
+
+  Weight { load, given: load, words: mentions.map(it => copy it.text) }
 }

@@ -26,6 +26,10 @@ pub view Help(on.close) {
       <dd>
         "Work is weighted by its share of 40 hours a week, and {full_time_hours} or more is full time. Part-time is {part_time_hours.low} to {part_time_hours.high} hours, and per diem {per_diem_hours.low} to {per_diem_hours.high}. A job that gives no hours is assumed to be full time. If you know better, write the hours on its line. Below a heading, hours on a line that speaks of anything else never lower the most. Nor does “every other weekend”, or “on call” below a heading, and they take nothing from a job that says it's full time. “Baylor plan” is part-time, “Baylor Scott & White” is an employer, and “Baylor” alone lowers only the least."
       </dd>
+      <dt>"Two titles"</dt>
+      <dd>
+        "Where two part-time jobs have the same hospital, unit and hours, one that lies within the other's dates counts only toward the most."
+      </dd>
       <dt>"Agencies"</dt>
       <dd>
         "Indent a placement under its agency, or write “via” and the agency's name. A job that names no hospital, with a dated hospital indented under it, is an agency whatever its name. A job within two agencies' dates is the placement of the nearest above it, or else the first below. The months between listed placements count only toward the most. An agency that lists none counts as an ordinary job."

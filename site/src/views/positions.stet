@@ -47,7 +47,9 @@ fn row_of(position: Position, job: Job) -> Row {
     } else {
       mapping.describe(job.specialties)
     },
-    hours: if has_hours {
+    hours: if position.kind == :second_title {
+      "{hours.describe(job.load)} on top of the other job in that unit"
+    } else if has_hours {
       hours.describe(job.load)
     } else {
       "{hours.describe(job.load)} between placements"

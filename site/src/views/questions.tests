@@ -101,6 +101,22 @@ test "a leave that may be from either of two jobs is asked about" {
   expect outcome(tab) == "Not met 21 months"
 }
 
+test "a part-time job that may be another's second title is asked about" {
+  job = "Mercy Hospital, 0.5 FTE, Jan 2020 - Dec 2021"
+  tab = open_with("ICU RN, {job}\nCharge Nurse, ICU, {job}")
+  ask_for(tab, "24")
+  expect outcome(tab) == "Not settled 12–24 months"
+  expect tab.is_visible("0–20 h a week on top of the other job in that unit")
+  expect tab.texts(css(".open h3"))
+    == ["How many hours a week, on top of the other job in that unit?"]
+  expect stakes(tab) == ["Met if 20 h. Not met if none to 19 h."]
+  choose(tab, 1, "None")
+  expect outcome(tab) == "Not met 12 months"
+  tab.click("Take back ICU RN, Mercy Hospital: no hours on top of the other job")
+  choose(tab, 1, "20 h")
+  expect outcome(tab) == "Met 24 months"
+}
+
 const field = "Paste a work history"
 
 fn answered() -> BrowserTab {
