@@ -97,3 +97,15 @@ test "every title of three letters means the same with periods" {
     expect_outcome("{dotted}, ICU, Mercy Hospital, {dates}", "Not met, 0 months")
   }
 }
+
+test "no job under a heading on LPN work earns an RN's months" {
+  text = """
+    LPN EXPERIENCE
+    ICU, Mercy Hospital, Jan 2016 - Dec 2017
+    ICU, County Hospital, Jan 2018 - Dec 2019
+
+    RN EXPERIENCE
+    ICU, Harbor Hospital, Jan 2020 - Dec 2020
+    """
+  expect_outcome(text, "Not met, 12 months")
+}
