@@ -109,3 +109,58 @@ test "no job under a heading on LPN work earns an RN's months" {
     """
   expect_outcome(text, "Not met, 12 months")
 }
+
+const section_headings: [Str] = [
+  "LPN Experience", "CNA WORK HISTORY", "Nursing Assistant Experience:", "Experience as an LPN",
+  "Employment (Respiratory Therapist)", "ICU Tech Positions", "LPN Assignments:", "LVN Roles",
+]
+
+const next_headings: [Str] = [
+  "RN EXPERIENCE",
+  "Experience",
+  "Acute Care Experience",
+  "Registered Nurse Positions",
+  "RN Roles",
+]
+
+// Each is a year in an ICU, with no title.
+const untitled: [Str] = [
+  "ICU, NAME, Jan - Dec YEAR",
+  "- NAME ICU, Jan - Dec YEAR",
+  "NAME, ICU\nJan - Dec YEAR\n",
+  "NAME\n  ICU, Jan - Dec YEAR",
+  "Aya, Jan - Dec YEAR\n\nAssignments:\n  - NAME ICU, Jan - Dec YEAR",
+]
+
+test "a section's title is that of each job in it that has none, and of no other" (
+  heading: u8,
+  next: u8,
+  layout: u8,
+  has_own_title: [Bool; 3],
+) {
+  job = pick(untitled, layout).replace("NAME", "Mercy Hospital")
+  var text = "{job.replace("YEAR", "2010")}\n\n{pick(section_headings, heading)}"
+  for at, is_an_rn in has_own_title {
+    text.add(
+      "\n{job.replace("YEAR", "{2012 + 2 * at}").replace("ICU", if is_an_rn { "ICU RN" } else { "ICU" })}"
+    )
+  }
+
+  text.add("\n\n{pick(next_headings, next)}")
+  for year in ["2020", "2022"] { text.add("\n{job.replace("YEAR", year)}") }
+  months = 36 + 12 * has_own_title.count(it => it)
+  expect_outcome(text, "Met, {months} months")
+}
+
+test "a section's title reaches no job above it, and is kept from an RN's agency elsewhere" {
+  lpn = "LPN Experience\nICU, Mercy Hospital, 2016 - 2017\nICU, Bay Hospital, Jan - Dec 2020"
+  expect_outcome("ICU, Harbor Hospital, Jan - Dec 2022\n{lpn}", "Not met, 12 months")
+  expect_outcome("{lpn}\n\nRN Experience\nICU RN, Aya, 0.5 FTE, {dates}", "Not met, 12 months")
+}
+
+test "under a heading with both kinds of title, a job with none counts only toward the most" {
+  jobs = "ICU, Mercy Hospital, Jan - Dec 2018\nICU, Bay Hospital, Jan - Dec 2019"
+  expect_outcome("RN and LPN Experience\n{jobs}", "Not settled, 0–24 months")
+  agency = "ICU RN, Aya, {dates}\nMercy Hospital, Jan - Dec 2020"
+  expect_outcome("RN and LPN Experience\n{agency}", "Not settled, 12–24 months")
+}
