@@ -20,7 +20,7 @@ The spec says that a requirement is met only on the lowest reading, and is silen
 | Wording | What the page does | The alternative |
 |-|-|-|
 | No hours, or only a word that it doesn't know, such as "weekends", "contingent" or "part-" and "time" on two lines | Full time, marked "assumed" | Ask for the hours of every such job |
-| A unit with no title that it knows: "Dietitian, ICU", or the second job under "LPN Experience" | RN work, marked "RN assumed" | Count it only toward the most |
+| A unit with no title that it knows: "Dietitian, ICU" | RN work, marked "RN assumed" | Count it only toward the most |
 | "Jan 15 - Mar 20" or "1/15 - 3/20" | January 2015 to March 2020 | List it as needing dates, along with every "1/20 - 12/21" |
 | A unit in an employer's name or a remark: "Critical Care Staffing", "wants ICU" | The job's unit | Ask for the unit |
 | "Transferred to another unit", with none named | No move | Ask for the unit after any move |
@@ -102,9 +102,10 @@ None of the three rules rests on a check at run time.
 - Only those three labels are known, alone or with a word such as professional or career.
 - A short remark among notes, such as "Strong ICU background", is a heading that begins work if its words are capitalized, or if a position that isn't a sentence is just below it.
 
-**Titles.** Work as an aide, a tech, an LPN, a PCA or patient care associate, a therapist, a pharmacist, a registrar, a health unit coordinator or a student earns nothing, and nor does a student's preceptorship. An RN who precepts loses nothing. A position with a unit and no title that the page knows, its own or its agency's, counts as RN work, and "How it was read" marks it "RN assumed".
+**Titles.** Work as an aide, a tech, an LPN, a PCA or patient care associate, a therapist, a pharmacist, a registrar, a health unit coordinator or a student earns nothing, and nor does a student's preceptorship. An RN who precepts loses nothing. A position with a unit and no title that the page knows, its own, its agency's or its section's, counts as RN work, and "How it was read" marks it "RN assumed".
 
 - A title that the page doesn't know, such as "Dietitian", is the same as none, so look at each position that has the mark.
+- Under a section heading with a title that isn't an RN's, such as "LPN Experience", every job with no title of its own has that one, until the next section. One that's under a titled job or agency in that section has that title instead. The heading needs a word for work, such as experience or roles, so a bare "LPN" or "REGISTERED NURSE" neither begins a section nor ends one.
 - A job with both kinds of title, such as "CNA, then RN", "Nurse Intern" or "RN Preceptorship", counts only toward the most. So does one whose only title is a non-RN's, in a bullet or an indent just below the heading.
 
 **Agencies.** A position whose heading names no hospital, and which has a dated hospital indented under it, is an agency, whatever its name.

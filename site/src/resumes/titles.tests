@@ -164,3 +164,7 @@ test "under a heading with both kinds of title, a job with none counts only towa
   agency = "ICU RN, Aya, {dates}\nMercy Hospital, Jan - Dec 2020"
   expect_outcome("RN and LPN Experience\n{agency}", "Not settled, 12–24 months")
 }
+
+test "a remark about other work gives no title to the jobs below it" {
+  expect_outcome("Has CNA experience\n\nICU, Mercy Hospital, {dates}", "Met, 24 months")
+}

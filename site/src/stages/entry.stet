@@ -71,6 +71,22 @@ pub fn Entry.has_role(self) -> Bool { @heading.any(it => it.has_role()) }
 
 pub fn Entry.has_rn_title(self) -> Bool { @heading.any(it => it.has_rn_title()) }
 
+pub fn Entry.has_title(self) -> Bool { @has_role() or @has_rn_title() }
+
+// Whether it has no title but its section's, and none of the others in that section has one for it.
+pub fn Entry.takes_its_sections_title(self, others: [Entry]) -> Bool {
+  titles = @heading[0].section_titles
+  not titles.is_empty()
+    and not @has_title()
+    and not others.any(it => it.has_title() and it.heading[0].section_titles == titles)
+}
+
+pub fn Entry.with_its_sections_title(self) -> Entry {
+  var titled = copy self
+  titled.heading[0].terms.extend(@heading[0].section_titles)
+  titled
+}
+
 pub fn Entry.has_agency(self) -> Bool { @lists_hospitals or @heading.any(it => it.has_agency()) }
 
 pub fn Entry.has_hospital(self) -> Bool { @has(:facility) or @has(:childrens) }

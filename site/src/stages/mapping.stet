@@ -15,8 +15,10 @@ pub data Mapping {
 
 // What the entry doesn't say comes from the nearest that does, of those that it's under.
 pub fn map(entry: Entry, above: [Entry]) -> Mapping {
-  titled = above.find_where(has_title) else (above.size - 1)
-  sources = above[..if has_title(entry) { 0 } else { titled + 1 }]
+  if entry.takes_its_sections_title(above) { return map(entry.with_its_sections_title(), above) }
+
+  titled = above.find_where(it => it.has_title()) else (above.size - 1)
+  sources = above[..if entry.has_title() { 0 } else { titled + 1 }]
   role = sources.last() else entry
   if not role.has(:nurse) and role.has_role() {
     words = role.heading.flat_map(it => it.terms.filter(term => term.value is :other_role | :leave))
@@ -44,8 +46,6 @@ pub fn map(entry: Entry, above: [Entry]) -> Mapping {
 
   mapping
 }
-
-fn has_title(entry: Entry) -> Bool { entry.has_role() or entry.has_rn_title() }
 
 // As in "PCA" or "Served as a PCA".
 fn opens_with_title(entry: Entry) -> Bool {

@@ -307,7 +307,10 @@ fn could_be_placed(agency: Entry, child: Entry) -> Bool {
   is_side_job = is_part_time(child) and not is_part_time(agency) and not child.has(:placement)
   is_another_agency = child.agency_names().any(name => not agency.agency_names().has(name))
     or (child.lists_hospitals and agency.lists_hospitals)
-  not (is_side_job or is_another_agency or child.says("staff permanent") or child.has(:other_role))
+  has_other_role = child.has(:other_role)
+    or (child.takes_its_sections_title([])
+      and child.heading[0].section_titles != agency.heading[0].section_titles)
+  not (is_side_job or is_another_agency or child.says("staff permanent") or has_other_role)
 }
 
 fn is_part_time(entry: Entry) -> Bool {

@@ -1,7 +1,8 @@
 // Tells the lines about work from a résumé's other sections.
-import ../wording/clause { Clause, Listing, is_lowercase }
+import ../wording/clause { Clause, Listing, Quote, is_lowercase }
 import ../wording/hours
 import ../wording/tokens { is_among }
+import ../wording/vocabulary { Term }
 import ./credentials
 import ./entry { Entry }
 import ./headings
@@ -60,6 +61,7 @@ pub fn split(take clauses: List<Clause>) -> Split {
   is_summary = summaries.find(clauses, first_work_heading(clauses))
   var work = List<Clause>(), summary = List<Clause>(), others = List<Clause>()
   var section = Section { topic: :work, is_work: true }, credential: Clause? = none
+  var titles = List<Quote<Term>>()
   for at, clause in clauses {
     if is_summary[at] and not is_usual_title(clause) {
       if section.is_work { summary.push(clause) } else { others.push(clause) }
@@ -72,11 +74,17 @@ pub fn split(take clauses: List<Clause>) -> Split {
       continue
     }
 
+    is_over_jobs = is_over_new_jobs(clauses, at, section)
+    if is_over_jobs { titles = titles_for_jobs(clause) }
+
+    // Once "LPN Experience" has given its title to the jobs, it has nothing more to say of them.
+    is_spent =
+      is_over_jobs and not (titles.is_empty() or clause.has_rn_title() or clause.is_dated())
     if opened_by(clauses, at, section) is some(next) {
-      is_only_title = not next.is_work or not is_part_of_a_job(clauses, at, section)
+      is_only_title = not next.is_work or is_spent or not is_part_of_a_job(clauses, at, section)
       section = next
       if is_only_title { continue }
-    } else if section.is_work and is_listing_title(clauses, at) {
+    } else if section.is_work and (is_spent or is_listing_title(clauses, at)) {
       continue
     } else if not section.is_work and is_unknown_title(clauses, at, section) {
       section = Section { topic: :other, is_work: false, title: clause }
@@ -92,12 +100,36 @@ pub fn split(take clauses: List<Clause>) -> Split {
       others.push(clause)
       credential = if clause.listed_under is none { none } else { clause }
     } else {
-      work.push(clause)
+      work.push(Clause { ..clause, section_titles: titles })
       credential = none
     }
   }
 
   Split { work, summary, others }
+}
+
+// Whether the line begins a section, as "LPN Experience" or "RN Roles" does. An agency's
+// "Assignments:" doesn't, and nor does a remark such as "Has CNA experience".
+fn is_over_new_jobs(clauses: [Clause], at: Int, current: Section) -> Bool {
+  line = clauses[at]
+  if line.says("has have had she he no some") { return false }
+  if opened_by(clauses, at, current) is not none {
+    return is_usual_title(line)
+      or ((line.has_role() or not labels_assignments(line))
+        and (stands_apart(clauses, at) or is_among(line.words.last() else "", work_words)))
+  }
+
+  if not current.is_work and is_unknown_title(clauses, at, current) { return true }
+  line.has_role()
+    and line.says("experience jobs roles")
+    and stands_apart(clauses, at)
+    and not (line.is_bullet or line.is_prose() or line.has(:facility))
+}
+
+// The titles that a section gives to its jobs, if one of them isn't an RN's.
+fn titles_for_jobs(title: Clause) -> List<Quote<Term>> {
+  if not title.has(:other_role) { return [] }
+  title.terms.filter(it => it.value is :other_role | :nurse)
 }
 
 // A remark among some notes, such as "Wants night work", is no such heading, and nor is the

@@ -33,7 +33,9 @@ pub data Clause {
   hours: List<Quote<Hours>>,
   possible_hours: List<Quote<Hours>>,  // These may not be hours, and so stay in the title.
   terms: List<Quote<Term>>,
-  listed_under: Listing? = none,  // This is set once the sections are known.
+  // These are set once the sections are known.
+  listed_under: Listing? = none,
+  section_titles: List<Quote<Term>> = [],  // As "LPN" is, under "LPN Experience".
 }
 
 // Reads the tokens `part` of the line `text`.
