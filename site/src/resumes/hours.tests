@@ -192,3 +192,7 @@ test "a first shift isn't a change of hours, and not every number is a share of 
   expect_outcome("{job}\n- Part-time, first shift", "Not met, 7.2–19.2 months")
   expect_outcome("{job}\n- Named a 3 time winner", "Met, 24 months")
 }
+
+test "a contingent job isn't full time" {
+  expect_outcome("ICU RN (Contingent), Mercy Hospital, {dates}", "Not met, 1.2–14.4 months")
+}
