@@ -196,3 +196,27 @@ test "a first shift isn't a change of hours, and not every number is a share of 
 test "a contingent job isn't full time" {
   expect_outcome("ICU RN (Contingent), Mercy Hospital, {dates}", "Not met, 1.2–14.4 months")
 }
+
+test "wherever a heading says contingent, it means what per diem would" {
+  for heading in [
+    "WORD ICU RN, Mercy Hospital, {dates}",
+    "{job} | WORD",
+    "{job}, WORD, 0.3 FTE",
+    "{job}\nWORD",
+    "WORD Charge Nurse\nMercy Hospital ICU\n{dates}",
+    "ICU RN, {dates}\nKaiser (WORD)",
+    "ICU RN, Aya, WORD, {dates}\n- Mercy Hospital, {dates}",
+    "{job}\n- ER RN, WORD, {dates}",
+  ] {
+    expect_outcome(
+      heading.replace("WORD", "Contingent"),
+      outcome(heading.replace("WORD", "Per diem")),
+    )
+  }
+}
+
+test "below a heading, contingent says nothing of the job's hours" {
+  for line in ["- Trained contingent staff", "Oversees contingent staff", "- Contingent"] {
+    expect_outcome("{job}\n{line}", "Met, 24 months")
+  }
+}
