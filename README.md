@@ -19,7 +19,7 @@ The spec says that a requirement is met only on the lowest reading, and is silen
 
 | Wording | What the page does | The alternative |
 |-|-|-|
-| No hours, or only a word that it doesn't know, such as "weekends", "contingent" or "part-" and "time" on two lines | Full time, marked "assumed" | Ask for the hours of every such job |
+| No hours, or only a word that it doesn't know, such as "weekends", or "part-" and "time" on two lines | Full time, marked "assumed" | Ask for the hours of every such job |
 | A unit with no title that it knows: "Dietitian, ICU" | RN work, marked "RN assumed" | Count it only toward the most |
 | "Jan 15 - Mar 20" or "1/15 - 3/20" | January 2015 to March 2020 | List it as needing dates, along with every "1/20 - 12/21" |
 | A unit in an employer's name or a remark: "Critical Care Staffing", "wants ICU" | The job's unit | Ask for the unit |
@@ -124,7 +124,7 @@ None of the three rules rests on a check at run time.
 - A leave with a length and no dates belongs to the job just above it, or to the job whose line goes on with "including". If that has placements, the least takes it out of each until the questions are answered. After a blank line, it may be from any job, and the least takes it out of each.
 - A leave with no length and no dates, or with dates that run backward, may have lasted for all of the job that it's under, or of any job if it's under none. It lowers only the least, and is listed as needing dates.
 
-**Hours and duties.** Below a job's heading, "as needed" and "intermittent" give hours only on a line that speaks of nothing but the job's hours, its shift or when they changed. On any other line below it, the remaining words and figures for hours may lower the least, but never the most, and "PT" in a list with OT or INR isn't hours. In the heading, they all give hours, and so does "on call".
+**Hours and duties.** Below a job's heading, "as needed" and "intermittent" give hours only on a line that speaks of nothing but the job's hours, its shift or when they changed. On any other line below it, the remaining words and figures for hours may lower the least, but never the most, and "PT" in a list with OT or INR isn't hours. In the heading, they all give hours, and so does "on call". "Contingent" means per diem there, and nothing in a bullet or an indent below it.
 
 - A dated line that's indented under a job, and shares a month with it, is part of that job. Only under a hospital can it be a second job, which it is if it gives part-time hours that differ from the job's. So a real second job that's indented under "Kaiser" takes its months from that job.
 - "Up to", "at least" and their like leave the other end of the hours, or of a length, open. A rate that the page can't put a figure on, such as "twice a month", lowers the least to 2 hours a week. A bare "12 hours" or less may be a week's or a shift's.

@@ -315,7 +315,9 @@ fn could_be_placed(agency: Entry, child: Entry) -> Bool {
 
 fn is_part_time(entry: Entry) -> Bool {
   entry.heading.any(
-    clause => clause.hours.any(it => it.value.topic == :job and it.value.load != hours.full_time)
+    clause => clause.hours.any(
+      it => it.value.topic is :job | :status and it.value.load != hours.full_time
+    )
   )
 }
 

@@ -59,9 +59,11 @@ fn Weight.doubt(edit self, clauses: [Clause]) {
 }
 
 // Gives the notes that are only about hours, and the others without their doubtful words for hours.
+// Neither keeps a word that gives hours only in a heading.
 pub fn sort_notes(notes: [Clause]) -> (List<Clause>, List<Clause>) {
   var schedule = List<Clause>(), duties = List<Clause>()
-  for note in notes {
+  for written in notes {
+    note = Clause { ..written, hours: written.hours.filter(it => it.value.topic != :status) }
     is_wrapped = duties.last() is some(duty) and note.continues(duty)
     if note.is_only_about_hours() and not is_wrapped {
       schedule.push(note)

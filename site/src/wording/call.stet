@@ -15,8 +15,9 @@ pub fn mark(line: [Token], mentions: [Found<Hours>], calls: [Found<Hours>]) -> L
 fn is_for(call: Found<Hours>, mention: Found<Hours>, line: [Token]) -> Bool {
   words = line[mention.first..mention.next]
   is_a_count = words.any(it => is_among(it.text, "{hours.counted} x hpw needed"))
-  is_apart = line[min(call.next, mention.next)..max(call.first, mention.first)]
-    .any(it => is_among(it.text, ", ; . | / - + & and or but plus with then"))
+  is_apart = line[min(call.next, mention.next)..max(call.first, mention.first)].any(
+    it => is_among(it.text, ", ; . | / - + & and or but plus with then")
+  )
 
   if mention.value.load == hours.full_time { return is_a_count and not is_apart }
   if mention.first > call.first { return is_a_count or not is_apart }

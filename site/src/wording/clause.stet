@@ -51,8 +51,12 @@ pub fn read(
   dated = periods.map(it => it.span())
   weights = tokens.find_all(part, at => if is_in(dated, at) { none } else { hours.read(part, at) })
   weighed = dated + weights.map(it => it.span())
-  possible =
-    tokens.find_all(part, at => if is_in(weighed, at) { none } else { hours.read_possible(part, at) })
+  possible = tokens.find_all(part, at => if is_in(weighed, at) {
+    none
+  } else {
+    hours.read_possible(part, at)
+  })
+
   calls = weights.filter(it => it.value.topic == :call)
   lengths =
     tokens.find_all(part, at => if is_in(weighed, at) { none } else { length.read(part, at) })

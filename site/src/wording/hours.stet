@@ -12,12 +12,18 @@ pub const full_time = Range.exactly(full_month)
 pub const part_time_hours = Range(12, 32)
 pub const per_diem_hours = Range(2, 24)
 
-// Call and weekends may be all of a job's hours, or may come on top of them.
-pub type Topic = job | call | weekends
+// Call and weekends may be all of a job's hours, or may come on top of them. "Contingent" is about
+// the job only in its heading.
+pub type Topic = job | call | weekends | status
 
 // Words such as "part-time" are `vague`, and give way to a figure that's written beside them.
 // Words such as "as needed" are as often said of a duty, and so are `doubtful` below a heading.
-pub data Hours { load: Range, is_vague: Bool = false, is_doubtful: Bool = false, topic: Topic = :job }
+pub data Hours {
+  load: Range,
+  is_vague: Bool = false,
+  is_doubtful: Bool = false,
+  topic: Topic = :job,
+}
 
 fn capped(load: Int) -> Int {
   if load >= full_time_hours * load_of_an_hour { full_month } else { load }
@@ -75,6 +81,7 @@ const phrases: List<(Hours, Str)> = [
   (Hours { ..per_diem, is_doubtful: true }, "as needed"),
   (Hours { ..per_diem, is_doubtful: true, topic: :call }, "on call"),
   (Hours { ..per_diem, topic: :weekends }, "every other weekend"),
+  (Hours { ..per_diem, topic: :status }, "contingent"),
   (on_and_off, "on and off, off and on, seasonal, summers, contracts"),
   (Hours { ..on_and_off, is_doubtful: true }, "intermittent, intermittently"),
 ]
