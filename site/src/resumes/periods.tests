@@ -123,3 +123,15 @@ test "a name or a remark after a dash isn't an end" {
   expect_outcome("ICU RN - Summer 2019 - Banner", "Not met, 1–3 months")
   expect converted("Updated May 2026 - draft").positions.is_empty()
 }
+
+test "a period whose numbers may be days is listed as needing dates" {
+  text = "{job}, Jan 15 - Mar 20"
+  expect_outcome(text, "Not settled, 0 months")
+  expect converted(text).undated.map(it => (it.position.line, it.runs_backward)) == [(1, false)]
+
+  for dates in ["Jan '15 - Mar '20", "1/15 - 3/20"] {
+    expect_outcome("{job}, {dates}", "Met, 63 months")
+  }
+
+  expect_outcome("{job}, Jan 15 - Mar 20, 2021", "Not met, 2–3 months")
+}
