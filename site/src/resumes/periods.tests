@@ -135,3 +135,61 @@ test "a period whose numbers may be days is listed as needing dates" {
 
   expect_outcome("{job}, Jan 15 - Mar 20, 2021", "Not met, 2–3 months")
 }
+
+type Day = Int where 1 <= it <= 31
+
+const months: [Str] = ["Jan", "February", "Mar.", "may", "Sept", "DEC"]
+const days: [Str] = ["MONTH DAY", "MONTH DAYth", "DAY MONTH"]
+
+test "days with no year earn nothing and hide no job, however they're written" (
+  drawn: [(u8, Day, u8); 2],
+  wording: u8,
+  layout: u8,
+) {
+  written = drawn.map(
+    ((month, day, order)) => pick(days, order)
+      .replace("MONTH", pick(months, month))
+      .replace("DAY", "{day}")
+  )
+  dates = pick(
+    labels + dashes + ["FIRST - LAST", "FIRST to LAST", "between FIRST and LAST"],
+    wording,
+  )
+    .replace(";", "\n")
+    .replace("FIRST", written[0])
+    .replace("LAST", written[1])
+  text = pick(["{job}, DATES", "ICU RN\nKaiser\nDATES", "SKILLS\n{job}\nDATES"], layout)
+    .replace("DATES", dates)
+  expect_outcome(text, "Not settled, 0 months")
+  expect (text, converted(text).undated.map(it => it.runs_backward)) == (text, [false])
+}
+
+test "a number is still a year if it's past 31, or the other end says that it is" {
+  for (dates, expected) in [
+    ("Jan 98 - Dec 01", "48"),
+    ("Jan 20 - Dec 2021", "24"),
+    ("Jan 2020 - Dec 21", "24"),
+    ("Jan '20 - Dec 21", "24"),
+    ("Jan 25 - present", "24"),
+  ] {
+    expect_outcome("{job}, {dates}", "Met, {expected} months")
+  }
+}
+
+test "a placement with days and no year is still its agency's" {
+  for list in ["Aya, DATES\n- ", "Aya, DATES\n", "Lumen, DATES\n- "] {
+    text = "ICU RN, {list.replace("DATES", "Jan 2020 - Dec 2021")}Mercy Hospital, Jan 15 - Mar 20"
+    expect_outcome(text, "Not settled, 0–24 months")
+  }
+}
+
+test "an agency with days and no year still has its placements" {
+  (year, agency) = ("Jan 2018 - Dec 2018", "ICU RN, Aya, 0.5 FTE, Jan 15 - Mar 20")
+  for text in [
+    "{agency}\n- Mercy Hospital, {year}",
+    "{agency}\n\nMercy Hospital via Aya, {year}",
+    "ICU RN, AMN, 0.5 FTE, {year}\n- {agency}\n  - Mercy Hospital, {year}",
+  ] {
+    expect_outcome(text, "Not settled, 6 months")
+  }
+}
