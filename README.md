@@ -21,7 +21,6 @@ The spec says that a requirement is met only on the lowest reading, and is silen
 |-|-|-|
 | No hours, or only a word that it doesn't know, such as "weekends", or "part-" and "time" on two lines | Full time, marked "assumed" | Ask for the hours of every such job |
 | A unit with no title that it knows: "Dietitian, ICU" | RN work, marked "RN assumed" | Count it only toward the most |
-| "Jan 15 - Mar 20" or "1/15 - 3/20" | January 2015 to March 2020 | List it as needing dates, along with every "1/20 - 12/21" |
 | A unit in an employer's name or a remark: "Critical Care Staffing", "wants ICU" | The job's unit | Ask for the unit |
 | "Transferred to another unit", with none named | No move | Ask for the unit after any move |
 | A leave in a summary or under Education, or on a line with the word "coverage" | Not a leave, and listed under "Not counted" if it has dates | Lower the least of the jobs that it overlaps |
@@ -158,6 +157,7 @@ None of the three rules rests on a check at run time.
 
 - A job whose heading has the same words, dates and hours as an earlier one is counted once, with the notes of both. If it's reworded, it's another job, or a second title.
 - The current month and the future earn nothing. With exact days, a job's length is counted from those, with three days' grace. Dates in figures have the month first.
+- A period is listed as needing dates if each end is a month's name and a bare number up to 31, and nothing else in it gives a year. So "Jan 20 - Dec 21" has to be rewritten even where years were meant. "Jan '15 - Mar '20", "1/15 - 3/20", "Jan 15 - Mar 2020" and "Jan 15 - present" are months and years, even where days were meant.
 - "Jan or Feb 2020", "spring/summer 2019" and "2019 or 2020" are any month from the first through the second.
 - The months between an agency's listed placements count only toward the most. If the agency names no unit, they're in one of its placements' units or in "Other nursing".
 - A position with no dates, or with dates that run backward, is left out of the figures. If it might count, the verdict can't be Not met.

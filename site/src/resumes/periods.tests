@@ -189,7 +189,12 @@ test "an agency with days and no year still has its placements" {
     "{agency}\n- Mercy Hospital, {year}",
     "{agency}\n\nMercy Hospital via Aya, {year}",
     "ICU RN, AMN, 0.5 FTE, {year}\n- {agency}\n  - Mercy Hospital, {year}",
+    "ICU RN, AMN, 0.5 FTE, {year}\n- {agency}\n  - Summit Staffing, 12 months\n    - Mercy Hospital, {year}",
   ] {
     expect_outcome(text, "Not settled, 6 months")
   }
+}
+
+test "a line of dates that ends in a period isn't a sentence" {
+  expect_outcome("SKILLS\n{job}\nStart date: Jan 1st\nEnd date: 1 Mar.", "Not settled, 0 months")
 }

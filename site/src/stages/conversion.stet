@@ -49,8 +49,8 @@ pub type Conversion {
     every earlier in 0..later { @positions[earlier].key != @positions[later].key }
   }
 
-// A position as it was read. It has no job if its dates are missing or run backward, and its key
-// may still be another's too.
+// A position as it was read. It has no job if its dates can't be counted, and its key may still be
+// another's too.
 data Draft { position: Position, job: Job?, parent: Int?, has_dates: Bool }
 
 pub fn convert(text: Str, this_month: Int) -> Conversion {
@@ -170,7 +170,12 @@ fn draft_of(index: Int, entries: [Entry], nested: Nesting) -> Draft {
   kind = kind_of(entry, above, nested.possible_children(index).map(at => copy entries[at]))
   position = position_of(entry, kind, above, under)
   job = if period_of(entry, above, under) is some(period) { job_of(period, position) } else { none }
-  Draft { position, job, parent: tree.parent(index), has_dates: entry.dates is not none }
+
+  // Whatever has dates that can't be counted doesn't come between it and an agency further up.
+  parent = tree.above[index].first_where(
+    at => entries[at].dates is none or entries[at].period() is not none
+  )
+  Draft { position, job, parent, has_dates: not entry.is_undated() }
 }
 
 fn second_title(draft: Draft) -> Draft {
@@ -247,7 +252,7 @@ fn key_of(entry: Entry, above: [Entry]) -> Text {
 
 fn kind_of(entry: Entry, above: [Entry], under: [Entry]) -> Kind {
   if under.all(it => it.has(:leave)) { return :job }
-  if entry.dates is none and above.all(it => it.dates is none) { return :heading }
+  if entry.dates is none and above.all(it => it.is_undated()) { return :heading }
   if entry.has_agency() or under.any(it => it.has(:placement)) { :agency } else { :job }
 }
 
@@ -255,7 +260,7 @@ fn kind_of(entry: Entry, above: [Entry], under: [Entry]) -> Kind {
 fn period_of(entry: Entry, above: [Entry], under: [Entry]) -> Period? {
   if entry.dates is not none { return entry.period() }
 
-  if above.first_where(it => it.dates is not none) is some(agency) {
+  if above.first_where(it => not it.is_undated()) is some(agency) {
     months = (try agency.period()).months()
     sometime = Period { shape: :from_to, start: months, end: months }
     return if entry.length() is some(length) { sometime.lasting(length.value) } else { sometime }

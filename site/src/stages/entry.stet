@@ -125,7 +125,10 @@ pub fn Entry.agency_names(self) -> List<Text> {
   }))
 }
 
-// What the dates and the length say together, or none if there are no dates or they run backward.
+// Days with no year say no more of when it was than no dates do.
+pub fn Entry.is_undated(self) -> Bool { @dates?.value.shape is none | some(:yearless) }
+
+// What the dates and the length say together, or none if there are no dates that can be counted.
 pub fn Entry.period(self) -> Period? {
   written = try @dates?.value
   if written.possible_lengths() is none { return none }

@@ -138,7 +138,9 @@ fn job_around(owner: Entry, note: Entry, entries: [Entry]) -> read Entry? {
 // Whether it names no hospital, and has one indented under it with dates that touch its own.
 pub fn lists_hospitals(entry: Entry, below: [List<Clause>]) -> Bool {
   if entry.has_hospital() or entry.has(:leave) { return false }
-  spans = entry.heading.flat_map(it => it.periods.map(period => period.value.months()))
+  spans = entry.heading
+    .flat_map(it => it.periods.filter(period => period.value.shape != :yearless))
+    .map(period => period.value.months())
   for heading in below {
     other = Entry(heading)
     if other.depth() <= entry.depth() {
@@ -146,6 +148,7 @@ pub fn lists_hospitals(entry: Entry, below: [List<Clause>]) -> Bool {
       is_a_job = other.has_role() or other.has_agency() or other.has_hospital()
       if other.dates is not none or (is_a_job and not heading[0].is_prose()) { break }
     } else if is_dated_hospital(other) {
+      if other.is_undated() { return true }
       months = other.period()?.months() else continue
       if spans.is_empty() or spans.any(span => span.overlap(months) is not none) { return true }
     }

@@ -202,7 +202,7 @@ fn is_a_hospitals(index: Int, entries: [Entry]) -> Bool {
 
 // A hospital takes only what's part of that job. Any other takes whatever is indented under it.
 fn adopts(parent: Entry, child: Entry, is_a_hospital: Bool) -> Bool {
-  outer = parent.period() else return parent.dates is none
+  outer = parent.period() else return parent.is_undated()
   inner = child.period() else return true
   shared_months(outer, inner) > 0
     and not (is_a_hospital and parent.has_unit() and is_second_job(child, parent))
@@ -221,7 +221,7 @@ fn is_named_by(parent: Entry, child: Entry) -> Bool {
   is_via = agents(child).any(word => parent.says(word))
   has_its_name = is_via or child.agency_names().any(name => parent.agency_names().has(name))
   if not has_its_name or parent.is_at_a_facility() or not agents(parent).is_empty() { return false }
-  outer = parent.period() else return parent.dates is none and child.dates is not none
+  outer = parent.period() else return parent.is_undated() and not child.is_undated()
   inner = child.period() else return true
 
   // One placement often ends in the month that the next begins, and the parent may be one.
@@ -271,7 +271,7 @@ fn listed_after(index: Int, entries: [Entry], parents: [Int?]) -> Int? {
   is_placed = parent.has_agency()
     and not parent.is_at_a_facility()
     and could_be_placed(parent, child)
-    and (parent.dates is none or child.dates is none)
+    and (parent.dates is none or child.is_undated())
   is_undated_leave = child.has(:leave) and child.dates is none
   if is_placed or is_undated_leave or is_move_within(parent, child) { at } else { none }
 }

@@ -20,7 +20,7 @@ pub view Help(on.close) {
       </dd>
       <dt>"Loose dates"</dt>
       <dd>
-        "Summer is June to August, and early is January to April. A bare year is any of its months, and winter 2019 is either of that year's winters."
+        "Summer is June to August, and early is January to April. A bare year is any of its months, and winter 2019 is either of that year's winters. “Jan 15 – Mar 20” may be days, so it's listed as needing dates."
       </dd>
       <dt>"Hours"</dt>
       <dd>

@@ -288,5 +288,6 @@ pub fn Clause.continues(self, above: Clause) -> Bool {
 
 // Whether it's a sentence, and not a heading such as "ICU Nurse, Mercy Hospital".
 pub fn Clause.is_prose(self) -> Bool {
+  if @periods is [only] and only.text.size + 1 >= @text.size { return false }  // It's all dates.
   @is_duty() or @words.size > 14 or (@words.size > 6 and @text.ends_with("."))
 }

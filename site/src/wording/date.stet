@@ -5,8 +5,15 @@ import ./tokens { Found, Token, is_at, skip, text_at }
 
 // `offsets` counts months from the January of `year`. The year may be left to the other end of a
 // period, as in "Jan–Apr 2020". A date such as "3/19" or "Mar 19" `is_doubtful`, since by itself it
-// may be no date at all.
-pub data Date { year: Int?, offsets: Range, day: Int? = none, is_doubtful: Bool = false }
+// may be no date at all. One that `is_bare` has just a month's name and a number that could be a
+// day.
+pub data Date {
+  year: Int?,
+  offsets: Range,
+  day: Int? = none,
+  is_doubtful: Bool = false,
+  is_bare: Bool = false,
+}
 
 const first_year = 1960
 
@@ -177,14 +184,25 @@ fn with_year(tokens: [Token], part: Found<Date>, this_year: Int) -> Found<Date> 
     }
   }
 
-  // With no year after it, the number in "Mar 19" may be the year.
-  if part.value.offsets.is_exact()
-      and short_year(tokens, after, this_year) is some(year)
-      and part.value.day is none {
-    return Found { ..part, value: Date { ..part.value, year, is_doubtful: true }, next: after + 1 }
+  if part.value.day is not none {
+    date = Date { ..part.value, is_bare: true }
+    return Found { ..part, value: date, next: skip(tokens, part.next, ".") }
   }
 
-  part
+  if not part.value.offsets.is_exact() { return part }
+
+  number_at = if is_hyphenated { part.next + 1 } else { after }
+  is_bare = text_at(tokens, number_at) == "00" or small_number(tokens, number_at, 31) is not none
+  next = skip(tokens, number_at + 1, "st nd rd th")
+
+  // With no year after it, the number in "Mar 19" may be the year.
+  if next == after + 1 and short_year(tokens, after, this_year) is some(year) {
+    return Found { ..part, value: Date { ..part.value, year, is_doubtful: true, is_bare }, next }
+  }
+
+  // In "Jan-3/2020", the number begins another date.
+  if not is_bare or is_at(tokens, next, "/") { return part }
+  Found { ..part, value: Date { ..part.value, is_bare }, next }
 }
 
 // "Winter 2019" may be the one that began in 2018 or the one that began in 2019, and

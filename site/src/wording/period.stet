@@ -4,8 +4,9 @@ import ./calendar
 import ./date { Date }
 import ./tokens { Found, Token, is_among, is_at, skip, text_at }
 
-// A period that's `within` one date, such as "summer 2019", both began and ended in it.
-pub type Shape = from_to | within | ongoing | open_ended
+// A period that's `within` one date, such as "summer 2019", both began and ended in it. One that's
+// `yearless`, such as "Jan 15 – Mar 20", can't be counted, and has its months in the year 0.
+pub type Shape = from_to | within | ongoing | open_ended | yearless
 
 pub const any_length = Range(1, 1200)
 
@@ -144,6 +145,13 @@ fn up_to(tokens: [Token], first: Found<Date>, last_at: Int, this_month: Int) -> 
   is_misspelled = first.value.offsets.is_exact() and tokens.get(last_at)?.kind == :word
   last = try (date.read(tokens, last_at, this_month / 12)
     else if is_misspelled { date.read(tokens, last_at + 1, this_month / 12) } else { none })
+  if first.value.is_bare and last.value.is_bare {
+    period = Period { shape: :yearless, start: first.value.offsets, end: last.value.offsets }
+    return Found { value: period, first: first.first, next: last.next }
+  }
+
+  // In "Jan 5 – Mar 2020", the start may have lost its year.
+  if first.value.is_bare and first.value.year is none and first.value.day is none { return none }
   end_year = try last.value.year
 
   // In "Nov–Feb 2020", November is in the year before.
@@ -307,8 +315,9 @@ fn by_days(first_month: Int, first_day: Int, last_month: Int, last_day: Int) -> 
   }
 }
 
-// The lengths that the dates allow, or none if they run backward.
+// The lengths that the dates allow, or none if they run backward or have no year.
 pub fn Period.possible_lengths(self) -> Range? {
+  if @shape == :yearless { return none }
   @length.overlap(Range(@end.low - @start.high + 1, @end.high - @start.low + 1))
 }
 

@@ -27,7 +27,7 @@ test "two dates make a period, and both of its months count" {
     "01/2020 to 12/2020",
     "2020-01 -- 2020-12",
     "between Jan 2020 and Dec 2020",
-    "Jan 20 - Dec 20",
+    "Jan '20 - Dec 20",
     "01/2020\t12/2020",
     "Start date: 1/2020, End date: 12/2020",
   ] {
