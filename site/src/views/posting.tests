@@ -88,3 +88,41 @@ test "a posting that's selected in one tab can be removed in another" {
   ask_for(first, "5")
   expect second.texts(css("[role=tab]")) == ["5 mo Emergency"]
 }
+
+test "a Not met quotes the job that was set aside, and so does its summary" {
+  tab = open_with("""
+    EXPERIENCE
+    ICU RN, Mercy Hospital, Jan 2020 - Dec 2020
+
+    SKILLS
+    ICU RN, Jan 2021 - Dec 2021
+
+    EDUCATION
+    BSN, State University, 2015 - 2019
+    """)
+  quote = "“ICU RN, Jan 2021 - Dec 2021” isn't in a section on work."
+  ask_for(tab, "24")
+  expect outcome(tab) == "Not met 12 months"
+  expect tab.texts(css(".outcome li")) == ["Line 5 {quote}"]
+  tab.click("Copy summary")
+  expect tab.copied() == """
+    Needs 24 months of ICU
+    Not met: 12 months. The history gives only 12 of the 24 needed.
+
+    Set aside, with dates and a unit that this posting wants
+    - {quote}
+
+    By specialty, over the whole career
+    - ICU: 12 months
+    """
+
+  ask_for(tab, "12")
+  expect outcome(tab) == "Met 12 months" and tab.count(css(".outcome li")) == 0
+  tab.click("Copy summary")
+  expect tab.copied()?.contains("2021") == false
+
+  tab.click(css("[role=tab]", text: "24 mo Emergency"))
+  expect outcome(tab) == "Not met 0 months" and tab.count(css(".outcome li")) == 0
+  tab.click("Copy summary")
+  expect tab.copied()?.contains("2021") == false
+}
