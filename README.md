@@ -56,6 +56,7 @@ These are proved too:
 - **No position is lost once it's been read.** Each is either counted or listed as needing dates, and each that's counted is in the figures just once.
 - **An answer reaches just the position that it names,** since no two that are counted have the same key. What's left is just the readings that agree with the answers that were used. If the answers are all true of some reading, that reading is kept, and none whose position is still there is passed over.
 - **What a posting asks for:** which specialties count, and which months a look back covers.
+- **What a Not met quotes.** Of the dated passages that were set aside, it's just those that name a wanted unit, and no other verdict quotes any. Finding those passages and their units is only tested.
 - **The rounding.** The least is rounded down to a tenth of a month and the most up, and an exact figure is rounded down. So the least never seems to reach a requirement that it misses.
 
 **Reading the text is only tested.** That covers finding positions, dates, hours and units, and matching a placement with its agency or a leave with its job. It goes by English keywords and layout, so a misread line can give a wrong verdict. The page marks the words that it used, shows how it read each position, and lists the dated lines that it set aside.
@@ -156,6 +157,7 @@ None of the three rules rests on a check at run time.
 ## Other things that it does
 
 - A job whose heading has the same words, dates and hours as an earlier one is counted once, with the notes of both. If it's reworded, it's another job, or a second title.
+- Beside a Not met, and in its copied summary, the page quotes each position or line that was set aside, has dates and names a unit that the posting wants. The verdict stays. It quotes them however long ago they were, and whatever their title. One that names no unit is listed only under "Not counted".
 - The current month and the future earn nothing. With exact days, a job's length is counted from those, with three days' grace. Dates in figures have the month first.
 - A period is listed as needing dates if each end is a month's name and a bare number up to 31, and nothing else in it gives a year. So "Jan 20 - Dec 21" has to be rewritten even where years were meant. "Jan '15 - Mar '20", "1/15 - 3/20", "Jan 15 - Mar 2020" and "Jan 15 - present" are months and years, even where days were meant.
 - "Jan or Feb 2020", "spring/summer 2019" and "2019 or 2020" are any month from the first through the second.

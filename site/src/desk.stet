@@ -6,12 +6,14 @@ import ./examples
 import ./postings
 import ./report/answers { Answer }
 import ./report/breakdown
+import ./report/left_out
 import ./report/questions
 import ./report/verdict
 import ./rules/job { Fact }
 import ./rules/requirement { Month, Requirement }
 import ./stages/conversion
 import ./stages/keys
+import ./stages/passages
 import ./wording/calendar
 
 pub data Candidate { text: Text, answers: List<Answer> = [] }
@@ -40,6 +42,8 @@ pub live judgments = postings.all.map(
 
 pub live judgment = @judgments[postings.selected]
 pub live uncounted = verdict.uncounted(postings.current, @conversion.undated)
+pub live set_aside =
+  left_out.to_quote(passages.of(@conversion.skipped), postings.current, @judgment.verdict)
 
 pub live questions =
   questions.find(@history, postings.current, @this_month, not @uncounted.is_empty())

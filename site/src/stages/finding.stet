@@ -21,7 +21,7 @@ pub type Reason =
   | dated_note
   | no_job
 
-pub data Skipped { line: Size, text: Text, reason: Reason }
+pub data Skipped { line: Size, text: Text, reason: Reason, clause: Clause }
 
 pub data Findings { entries: List<Entry> = [], skipped: List<Skipped> = [] }
 
@@ -67,7 +67,7 @@ fn Findings.pass_over(edit self, entry: Entry, reason: Reason) {
 
 fn Findings.skip(edit self, clauses: [Clause], reason: Reason) {
   for clause in clauses {
-    @skipped.push(Skipped { line: clause.line, text: clause.text, reason })
+    @skipped.push(Skipped { line: clause.line, text: clause.text, reason, clause })
   }
 }
 

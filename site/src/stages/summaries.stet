@@ -47,7 +47,7 @@ fn passage_end(clauses: [Clause], from: Int) -> Int {
   end
 }
 
-fn goes_on(above: Clause, below: Clause) -> Bool {
+pub fn goes_on(above: Clause, below: Clause) -> Bool {
   if below.line == above.line { return true }
   if below.line > above.last_line + 1 or below.is_bullet or is_labeled(below) { return false }
   if is_among(above.text.cut_last(' ').1 else "", "{links} a an the of and to") {

@@ -44,7 +44,7 @@ pub view Help(on.close) {
       </dd>
       <dt>"Not jobs"</dt>
       <dd>
-        "Under licenses, certifications or education, a job has to name a unit, a hospital or an agency. A membership or a seat on a committee with no RN's title earns nothing, and nor do the sentences above the first heading on work. Each is listed under “Not counted”."
+        "Under licenses, certifications or education, a job has to name a unit, a hospital or an agency. A membership or a seat on a committee with no RN's title earns nothing, and nor do the sentences above the first heading on work. Each is listed under “Not counted”, and a Not met quotes any that has dates and names a wanted unit."
       </dd>
       <dt>"Misreadings"</dt>
       <dd>

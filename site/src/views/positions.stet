@@ -2,6 +2,7 @@
 import fields
 import extra/data_table
 import ../desk
+import ../report/left_out
 import ../rules/job { Job }
 import ../stages/conversion { Position }
 import ../stages/finding { Reason }
@@ -97,16 +98,12 @@ pub view LineLink(number: Int) {
   <button class="link" on.click={editor.show_line(number)}>"Line {number}"</button>
 }
 
-table explain(reason: Reason) -> Str {
-  :other_section => "isn't in a section on work"
-  :credential    => "reads as a degree, a license or an award"
-  :no_workplace  => "is under licenses, certifications or education, and names no unit, hospital or agency"
-  :membership    => "reads as a membership or a seat on a committee, and has no RN's title"
-  :summary       => "reads as part of a summary"
-  :under_skipped => "is under a line that isn't counted"
-  :repeated      => "repeats an earlier position"
-  :dated_note    => "reads as a note on the job above"
-  :no_job        => "names no job"
+pub view SkippedLine(number: Int, text: Str, reason: Reason) {
+  <li>
+    <LineLink number={number}/>
+    " “{text}” "
+    <span class="muted">"{left_out.explain(reason)}."</span>
+  </li>
 }
 
 pub view SkippedLines() {
@@ -126,11 +123,7 @@ pub view SkippedLines() {
         </li>
       }
       for index, it in skipped key index {
-        <li>
-          <LineLink number={it.line}/>
-          " “{it.text}” "
-          <span class="muted">"{explain(it.reason)}."</span>
-        </li>
+        <SkippedLine number={it.line} text={it.text} reason={it.reason}/>
       }
     </ul>
   </div>

@@ -27,6 +27,10 @@
 .outcome h2 span { white-space: nowrap }
 .outcome p { margin: 0.2rem 0 0; font-size: 0.93rem }
 
+.set-aside { grid-column: 1 / -1; font-size: 0.9rem }
+.set-aside h3 { margin: 0; font: 600 0.9rem var(--font-sans) }
+.set-aside ul { margin: 0.25rem 0 0; padding: 0; list-style: none; overflow-wrap: anywhere }
+
 .gauge {
   position: relative;
   height: 1.3rem;

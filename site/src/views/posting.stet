@@ -7,12 +7,14 @@ import widgets/toasts
 import ../desk
 import ../postings
 import ../report/figures
+import ../report/left_out
 import ../report/verdict
 import ../rules/job { full_month }
 import ../rules/range { Range }
 import ../rules/requirement { Requirement, Verdict }
 import ../rules/specialty { Specialty }
 import ../wording/vocabulary { Term }
+import ./positions { SkippedLine }
 
 action remove_posting() {
   overlap if running
@@ -152,6 +154,18 @@ view Outcome() {
       </p>
     </div>
     <Gauge credit={judgment.credit} months={postings.current.months}/>
+    if not desk.set_aside.is_empty() { <SetAside/> }
+  </div>
+}
+
+view SetAside() {
+  <div class="set-aside">
+    <h3>{left_out.title}</h3>
+    <ul>
+      for index, it in desk.set_aside key index {
+        <SkippedLine number={it.line} text={it.text} reason={it.reason}/>
+      }
+    </ul>
   </div>
 }
 

@@ -1,0 +1,67 @@
+// Puts the lines that were set aside back together, since a job's unit and its dates may each have
+// their own line.
+import ../rules/specialty { Specialty }
+import ../wording/clause { Clause }
+import ./entry { Entry }
+import ./finding { Reason, Skipped }
+import ./headings
+import ./mapping
+import ./sections
+import ./summaries
+
+// A position or a line that was set aside and has dates, with the units that it names.
+pub data Passage { line: Size, text: Text, reason: Reason, units: List<Specialty> }
+
+pub fn of(skipped: [Skipped]) -> List<Passage> {
+  clauses = skipped.map(it => copy it.clause)
+  var found = List<Passage>(), from = 0
+  for at in 1..=clauses.size {
+    if at < clauses.size and not sections.follows_a_gap(clauses, at) { continue }
+    groups = gather(clauses[from..at])
+    for index, group in groups {
+      dated = group.heading.first_where(it => it.is_dated()) else continue
+      lines = with_its_unit(group, groups[..index], groups[index + 1..])
+      found.push(Passage {
+        line: lines[0].line,
+        text: lines.map(it => copy it.text).join(" "),
+        reason: skipped[clauses.find(dated) else panic("every line was set aside")].reason,
+        units: mapping.units_named(lines),
+      })
+    }
+
+    from = at
+  }
+
+  found
+}
+
+// Gathers each heading, and each sentence that wraps.
+fn gather(block: [Clause]) -> List<Entry> {
+  var groups = List<List<Clause>>()
+  for group in headings.gather(block) {
+    if edit groups.last() is some(above)
+        and above.last() is some(line)
+        and line.line < group[0].line
+        and summaries.goes_on(line, group[0]) {
+      above.extend(group)
+    } else {
+      groups.push(group)
+    }
+  }
+
+  groups.map(it => Entry(it))
+}
+
+// A job may have its unit on the line that it's indented under, or in its notes. A degree's notes
+// give it none.
+fn with_its_unit(job: Entry, above: [Entry], below: [Entry]) -> List<Clause> {
+  if job.has_unit() { return job.heading }
+
+  parent = above.last_where(it => it.depth() < job.depth())
+  if parent is some(it) and it.dates is none and it.has_unit() { return it.heading + job.heading }
+
+  end = below.find_where(it => it.depth() <= job.depth() or it.dates is not none) else below.size
+  is_work = job.has_rn_title() or job.has_hospital()
+  notes = below[..end].filter(it => it.has_unit() and (is_work or it.has_rn_title()))
+  job.heading + notes.flat_map(it => copy it.heading)
+}
