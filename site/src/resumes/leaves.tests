@@ -1,5 +1,5 @@
 // Which jobs a leave is taken out of.
-import ./judging { expect_outcome, outcome }
+import ./judging { converted, expect_outcome, outcome }
 
 const icu = "ICU RN, Mercy Hospital, Jan 2020 - Dec 2021"
 const side_job = "ER RN, County Hospital, per diem, Jan 2019 - Dec 2022"
@@ -65,4 +65,10 @@ test "a leave is known by its other names" {
   for name in ["On FMLA", "LOA", "Furloughed"] {
     expect_outcome("{icu}\n- {name} Mar 2021 - May 2021", "Not met, 21 months")
   }
+}
+
+test "a leave on the line below a job with no title doesn't wipe the job out" {
+  text = "Mercy Hospital, ICU, Jan 2020 - Dec 2021\nMaternity leave"
+  expect_outcome(text, "Not settled, 0–24 months")
+  expect converted(text).undated.map(it => it.position.line) == [2]
 }
