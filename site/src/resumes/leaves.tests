@@ -1,5 +1,5 @@
 // Which jobs a leave is taken out of.
-import ./judging { converted, expect_outcome, outcome }
+import ./judging { converted, expect_outcome, outcome, pick }
 
 const icu = "ICU RN, Mercy Hospital, Jan 2020 - Dec 2021"
 const side_job = "ER RN, County Hospital, per diem, Jan 2019 - Dec 2022"
@@ -71,4 +71,48 @@ test "a leave on the line below a job with no title doesn't wipe the job out" {
   text = "Mercy Hospital, ICU, Jan 2020 - Dec 2021\nMaternity leave"
   expect_outcome(text, "Not settled, 0–24 months")
   expect converted(text).undated.map(it => it.position.line) == [2]
+}
+
+const layouts: [Str] = [
+  "Mercy Hospital, ICU TITLE, DATES",
+  "Mercy Hospital\nICU TITLE\nDATES",
+  "DATES\nICU TITLE, Kaiser",
+  "ICU TITLE, Aya, DATES\nPart-time",
+  "Kaiser TITLE, DATES",
+]
+
+const leaves: [Str] = [
+  "Maternity leave",
+  "FMLA",
+  "Medical leave of absence",
+  "Sabbatical, 3 months",
+  "Maternity leave, Mar - May 2021",
+]
+
+test "a leave means the same beside a job with no title as beside one with a title" (
+  layout: u8,
+  away: u8,
+  around: u8,
+) {
+  job = pick(layouts, layout).replace("DATES", "Jan 2020 - Dec 2021")
+  text = pick(
+    [
+      "JOB\nAWAY",
+      "JOB\nAWAY\nCounty Hospital, ICU TITLE\nJan 2023 - Dec 2023",
+      "JOB\nAWAY\nLPN\nCounty Hospital, ICU, Jan 2023 - Dec 2023",
+      "ER RN, Bay Hospital, 2015 - 2016\n- Triage\nAWAY\nCounty Hospital, ICU TITLE, 2023 - 2025",
+    ],
+    around,
+  )
+    .replace("JOB", job)
+    .replace("AWAY", pick(leaves, away))
+  (untitled, titled) = (text.replace(" TITLE", ""), text.replace("TITLE", "RN"))
+  expect_outcome(untitled, outcome(titled))
+  expect (untitled, converted(untitled).undated.size) == (untitled, converted(titled).undated.size)
+}
+
+test "a leave's own dates may still be on the line above or below it" {
+  for lines in ["DATES\nMaternity leave", "Maternity leave\nDATES", "Raising twins, DATES\nLeave"] {
+    expect_outcome("{icu}\n\n{lines.replace("DATES", "Mar - May 2021")}", "Not met, 21 months")
+  }
 }
