@@ -32,7 +32,6 @@ The spec says that a requirement is met only on the lowest reading, and is silen
 |-|-|-|
 | A job that's set aside: under Skills, Education or Volunteering, in a sentence above the first heading, or with no title in Council Bluffs | Lists it under "Not counted", and still says Not met | Say Not settled while any line with a wanted unit and dates is set aside |
 | "ER code team, 2021" under an ICU job | A spell in the ER | Lower only the least |
-| A heading with no title, and "Maternity leave" on its next line | All leave | Count it toward the most |
 
 **These are safe, but ask more than they should.** "AACN, 2018 - present" counts toward the most. A health system that lists its hospitals has no sure months between them. And a leave with no dates can take a long career's least to 0, until its dates are written in. Is that acceptable, or should the least just be lowered by the leave's length?
 
@@ -122,6 +121,7 @@ None of the three rules rests on a check at run time.
 
 - A job that ends in the month that a leave begins, begins in the month that it ends, or lies within a longer break, loses nothing.
 - A leave with a length and no dates belongs to the job just above it, or to the job whose line goes on with "including". If that has placements, the least takes it out of each until the questions are answered. After a blank line, it may be from any job, and the least takes it out of each.
+- A leave on the line below a job is a leave from it, whether or not the job has a title. So "Mercy Hospital, Mar - May 2021" over "Maternity leave" is a job with an undated leave. A leave takes the dates beside it as its own only if they name no workplace, or are below it and name no unit.
 - A leave with no length and no dates, or with dates that run backward, may have lasted for all of the job that it's under, or of any job if it's under none. It lowers only the least, and is listed as needing dates.
 
 **Hours and duties.** Below a job's heading, "as needed" and "intermittent" give hours only on a line that speaks of nothing but the job's hours, its shift or when they changed. On any other line below it, the remaining words and figures for hours may lower the least, but never the most, and "PT" in a list with OT or INR isn't hours. In the heading, they all give hours, and so does "on call". "Contingent" means per diem there, and nothing in a bullet or an indent below it.

@@ -116,3 +116,8 @@ test "a leave's own dates may still be on the line above or below it" {
     expect_outcome("{icu}\n\n{lines.replace("DATES", "Mar - May 2021")}", "Not met, 21 months")
   }
 }
+
+test "a leave isn't the title of a job with no dates on the line below it" {
+  expect converted("{icu}\nMaternity leave\nCounty Hospital, ICU").undated.size == 2
+  expect converted("{icu}\n{leave}\nCounty Hospital, ICU").undated.size == 1
+}

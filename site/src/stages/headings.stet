@@ -121,8 +121,8 @@ fn gather_jobs(run: [Clause]) -> List<List<Clause>> {
     lead = lead_size(run[max(from, at - most)..at], clause)
     usual_lead = usual_lead else lead
 
-    // A title between two jobs goes to the first, if that has none.
-    is_spare = groups.last()?.any(it => it.has_role()) else true
+    // A title between two jobs goes to the first, if that has none and no leave has ended it.
+    is_spare = (groups.last()?.any(it => it.has_role()) else true) or run[from..at].any(is_a_leave)
     title_at = if is_spare { other_title_above(run[from..at + 1]) } else { none }
     first = min(at - lead, from + (title_at else (at - from)))
     add_undated(edit groups, run[from..first])
@@ -173,12 +173,23 @@ fn add_undated(edit groups: List<List<Clause>>, clauses: [Clause]) {
   for clause in clauses {
     if edit groups.last() is some(group)
         and fits(group, clause)
+        and not (is_a_leave(clause) and group.any(names_a_place))
         and (not is_remark(clause) or is_its_seat(group, clause)) {
       group.push(clause)
     } else {
       groups.push([clause])
     }
   }
+}
+
+// With a title too, it may be the heading of a job that had a leave in it.
+fn is_a_leave(line: Clause) -> Bool {
+  line.has(:leave) and not (line.has(:nurse) or line.has(:other_role))
+}
+
+// "Kaiser, 2020 – 2021" does. With "Raising twins, 2021" or bare dates, a leave below is its name.
+fn names_a_place(line: Clause) -> Bool {
+  names_a_job(line) or not (line.is_only_about_hours() or line.has_lowercase_word())
 }
 
 // A seat on a committee reads like a duty, but may be all that some dates are about.
@@ -199,7 +210,7 @@ pub fn is_remark(clause: Clause) -> Bool {
 }
 
 // A heading has one title and one hospital, so a second of either begins another job. A leave
-// has no hours.
+// has no hours, and isn't the title of a job in some unit.
 fn fits(group: [Clause], clause: Clause) -> Bool {
   is_placement = clause.length is not none and not clause.title.is_empty()
   group.size < max_lines
@@ -207,5 +218,7 @@ fn fits(group: [Clause], clause: Clause) -> Bool {
     and not clause.has(:paperwork)
     and not (clause.has_role() and group.any(it => it.has_role()))
     and not (clause.has(:facility) and group.any(it => it.has(:facility)))
+    and not (is_a_leave(clause) and group.any(it => it.has_unit()))
+    and not (clause.has_unit() and group.any(is_a_leave))
     and (clause.hours.is_empty() or not group.any(it => it.has(:leave)))
 }

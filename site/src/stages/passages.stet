@@ -57,7 +57,7 @@ fn gather(block: [Clause]) -> List<Entry> {
 fn with_its_unit(job: Entry, above: [Entry], below: [Entry]) -> List<Clause> {
   if job.has_unit() { return job.heading }
 
-  parent = above.last_where(it => it.depth() < job.depth())
+  parent: read Entry? = above.last_where(it => it.depth() < job.depth())
   if parent is some(it) and it.dates is none and it.has_unit() { return it.heading + job.heading }
 
   end = below.find_where(it => it.depth() <= job.depth() or it.dates is not none) else below.size
