@@ -126,3 +126,25 @@ test "a Not met quotes the job that was set aside, and so does its summary" {
   tab.click("Copy summary")
   expect tab.copied()?.contains("2021") == false
 }
+
+// Each is the end of an icon's path, which draws what's inside its circle.
+const tick = "M16 9l-5.5 5.5L8 12"
+const question_mark = "2-3 3-3 3M12 17h.01"
+const cross = "M15 9l-6 6M9 9l6 6"
+
+test "a posting's tab has the mark, the color and the name of its own verdict" {
+  job = "Mercy Hospital, ICU, Jan 2020 - Dec 2021"
+  icon = "[role=tab][aria-selected=true] .verdict-icon"
+  for (history, verdict, class, mark) in [
+    ("{job}", "Met", "is-met", tick),
+    ("{job}\nMaternity leave", "Not settled", "is-open", question_mark),
+    ("{job}, 0.5 FTE", "Not met", "is-not_met", cross),
+  ] {
+    tab = open_with(history)
+    ask_for(tab, "24")
+    expect outcome(tab).starts_with(verdict)
+    expect tab.attribute(css("{icon}.{class}"), "aria-label") == "{verdict}"
+    drawn = tab.attribute(css("{icon} path"), "d") else ""
+    expect (verdict, drawn.ends_with(mark)) == (verdict, true)
+  }
+}
