@@ -247,7 +247,8 @@ test "a name that ends in Agency or Staffing is read just as any other agency's"
   ending: u8,
   quarter: Quarter,
 ) {
-  company = "{pick(hospital_words, name)} {pick(["Agency", "Staffing", "Staffing Inc"], ending)}"
+  company =
+    "{pick(hospital_words, name)} {pick(["Agency", "agency", "Staffing", "Staffing Inc"], ending)}"
   dates = over_quarters(quarter, quarter)
   for list in [
     "\nICU RN, Mercy Hospital via NAME, 0.5 FTE, {dates}",
@@ -272,7 +273,7 @@ test "a hospital is still one beside an agency's name, and can have a second job
   expect_outcome("Mercy Hospital\n  ICU RN, {half_time}\n    - {second}", "Not met, 9 months")
   for employer in [
     "Mercy Hospital via Summit Staffing", "Mercy Hospital (Summit Staffing)",
-    "Mercy Hospital - Summit Staffing", "Mercy Hospital\tSummit Staffing", "Mercy Hospital agency",
+    "Mercy Hospital - Summit Staffing", "Mercy Hospital\tSummit Staffing", "Mercy Hospital, agency",
     "Mercy Hospital Agency RN", "Mercy Hospital Staffing Office",
   ] {
     text = "ICU RN, {employer}, {half_time}\nICU RN, Bay Hospital, {half_time}"

@@ -1,6 +1,6 @@
 // Finds where the names in a line begin and end. Each is given as a span of the line's tokens.
 import ../rules/range { Range }
-import ./clause { is_in, is_lowercase }
+import ./clause { is_in }
 import ./terms
 import ./tokens { Token, is_at }
 
@@ -34,12 +34,11 @@ pub fn of_agencies(text: Str, line: [Token], taken: [Range]) -> List<Range> {
   runs(text, line).filter_map(run => {
     last = try run.values().last_where(at => is_at(line, at, "agency staffing"))
 
-    // Neither "Mercy Hospital agency" nor "Mercy Hospital Staffing Office" is such a name.
-    is_a_remark = is_lowercase(text[line[last].start..]) and text != text.lower_ascii()
+    // Neither "Mercy Hospital Agency RN" nor "Mercy Hospital Staffing Office" is such a name.
     is_its_end = last == run.high
       or is_at(line, last + 1, "inc llc")
       or is_in(taken, last + 1)
       or terms.read(line, last + 1)?.value is some(:unit(_))
-    if is_its_end and not is_a_remark and last > run.low { Range(run.low, last) } else { none }
+    if is_its_end and last > run.low { Range(run.low, last) } else { none }
   })
 }
