@@ -11,29 +11,40 @@ Paste a résumé or your own notes. The page finds the positions, nests placemen
 
 It's written in Stet, whose pages are experimental. It has been tried only in Chromium.
 
-## Open questions for the owner
+## Limits
 
-The spec says that a requirement is met only on the lowest reading, and is silent on what these wordings mean. Most of the alternatives would also unsettle ordinary histories that the page now reads rightly, so they're left for you to choose.
+Where the wording can't settle a reading, the page keeps to a simple rule. These are the ones most likely to mislead, and "How it reads, and where that stops" has the rest.
 
 **These can give a false Met.**
 
-| Wording | What the page does | The alternative |
-|-|-|-|
-| No hours, or only a word that it doesn't know, such as "weekends", or "part-" and "time" on two lines | Full time, marked "assumed" | Ask for the hours of every such job |
-| A unit with no title that it knows: "Dietitian, ICU" | RN work, marked "RN assumed" | Count it only toward the most |
-| A unit in an employer's name or a remark: "Critical Care Staffing", "wants ICU" | The job's unit | Ask for the unit |
-| "Transferred to another unit", with none named | No move | Ask for the unit after any move |
-| A leave in a summary or under Education, or on a line with the word "coverage" | Not a leave, and listed under "Not counted" if it has dates | Lower the least of the jobs that it overlaps |
-| A charity's name that's laid out like a heading, or a license or a degree that names a unit or a hospital | What follows is paid work | Count work outside a section on work only toward the most |
+| Wording | What the page does |
+|-|-|
+| No hours, or only a word that it doesn't know, such as "weekends", or "part-" and "time" on two lines | Full time, marked "assumed" |
+| A unit with no title that it knows: "Dietitian, ICU" | RN work, marked "RN assumed" |
+| A unit in an employer's name or a remark: "Critical Care Staffing", "wants ICU" | The job's unit |
+| "Transferred to another unit", with none named | No move |
+| A leave in a summary or under Education, or on a line with the word "coverage" | Not a leave, and listed under "Not counted" if it has dates |
+| A charity's name that's laid out like a heading, or a license or a degree that names a unit or a hospital | What follows is paid work |
+| An agency that it doesn't know, with a placement that has no indent and no "via", or one named like a hospital, as "Memorial Nurse Partners" is | An ordinary job, so part-time hours can be added to its placement's |
+| A job within two agencies' dates that's listed nearer to the wrong one | The nearer one's placement, with that one's unit |
+| One part-time job under two titles, with its hospital, unit or hours given differently | Two jobs, added together |
+| "1/15 - 3/20", where days were meant | January 2015 to March 2020 |
 
 **These can give a false Not met.**
 
-| Wording | What the page does | The alternative |
-|-|-|-|
-| A job that's set aside: under Skills, Education or Volunteering, in a sentence above the first heading, or with no title in Council Bluffs | Lists it under "Not counted", and still says Not met | Say Not settled while any line with a wanted unit and dates is set aside |
-| "ER code team, 2021" under an ICU job | A spell in the ER | Lower only the least |
+| Wording | What the page does |
+|-|-|
+| A job that's set aside: under Skills, Education or Volunteering, in a sentence above the first heading, or with no title in Council Bluffs | Still says Not met, and quotes the job beside that if it has dates and a wanted unit |
+| "ER code team, 2021" under an ICU job | A spell in the ER |
+| A second job that's indented under an employer with no hospital's word, such as "Kaiser" | Part of that job, so it takes that job's months |
+| "On call" in a job's heading | A per diem job |
 
-**These are safe, but ask more than they should.** "AACN, 2018 - present" counts toward the most. A health system that lists its hospitals has no sure months between them. And a leave with no dates can take a long career's least to 0, until its dates are written in. Is that acceptable, or should the least just be lowered by the leave's length?
+**These are safe, but ask more than they need to.**
+
+- "AACN, 2018 - present" counts toward the most.
+- A health system that lists its hospitals has no sure months between them.
+- A leave with no dates can take a long career's least to 0, until its dates are written in.
+- A leave that may be from either of two jobs lowers the least of both, until the questions are answered.
 
 ## How it counts
 
@@ -66,6 +77,7 @@ These are only tested too:
 - That the order of separate jobs changes no posting's figures or verdict, except by which of two agencies is nearer to a job.
 - That an RN's job that names a unit, a hospital or an agency isn't lost under a heading, that a title which isn't an RN's never helps to meet a posting, that a duty, call or weekends never lower the most, and that adding a license, a degree, a membership or a summary that's set aside changes no figure. The tests in site/src/resumes draw these from lists of wordings and layouts, so other wordings may be misread.
 - That a true account of a job's hours, length or dates never gives a false verdict, that an agency and a placement with no indent share no month, that pasting a job again changes nothing, and that a second title never raises the least. These are drawn from lists of wordings too.
+- That a job within several agencies' dates counts as if it were indented under the nearest, that days with no year earn nothing, and that a leave means the same beside a job with no title.
 - That every dated line is either a position or listed under "Not counted".
 - That the least and the most are no wider than they need to be. Histories of three jobs, nested in every way, are compared with a model that tries every reading. They match it unless a placement's dates are vague, and are then no wider than taking each month's lowest and highest reading.
 - That the questions go on until the requirement is settled.
@@ -142,7 +154,7 @@ None of the three rules rests on a check at run time.
 
 **Call and weekends.** "Every other weekend" anywhere, and "on call" below a heading, with any figure for that call, may lower the least but never the most. Where the job says that it's full time, or gives no hours and its agency says so, they change nothing, unless the line tells of a change of hours. So a job that really was just every other weekend is Not settled until its hours are answered.
 
-- A figure is the call's if it's on the same line, and is joined to "on call" or is a count of hours or shifts that follows it. So "24 hrs/wk, on call" gives the job's hours, and so does a figure on the next line. A count of nights that's short of full time is the call's on either side.
+- A figure is the call's if it's on the same line, and is joined to "on call" or is a count of hours or shifts that follows it. So "24 hrs/wk, on call" gives the job's hours, and so does a figure on the next line or beside "every other weekend". A count of nights that's short of full time is the call's on either side.
 - A change is known by a word such as then, later, went or switched, or by "since" or "from" with a date.
 - A dated position with these words, in a unit that the job around it doesn't name, may be a job on the side. Indented under a hospital, it's a second job. Within a full-time agency's dates, it stands by itself and the agency has no sure months.
 
@@ -171,7 +183,7 @@ None of the three rules rests on a check at run time.
 
 | In site/src | |
 |-|-|
-| wording/ | Reads dates, lengths, hours and phrases from a line |
+| wording/ | Reads dates, lengths, hours, names and phrases from a line |
 | stages/ | Finds, nests, maps and weights the positions |
 | resumes/ | Tests that go from a pasted résumé to its verdict. drawing.tests draws whole careers |
 | rules/ | Counts the months. earning.stet defines what a reading earns, and the rest is proved against it |
