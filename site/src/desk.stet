@@ -42,6 +42,7 @@ pub live judgments = postings.all.map(
 
 pub live judgment = @judgments[postings.selected]
 pub live uncounted = verdict.uncounted(postings.current, @conversion.undated)
+
 pub live set_aside =
   left_out.to_quote(passages.of(@conversion.skipped), postings.current, @judgment.verdict)
 

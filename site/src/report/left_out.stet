@@ -7,9 +7,8 @@ pub const title = "Set aside, with dates and a unit that this posting wants"
 
 pub fn to_quote(all: [Passage], requirement: Requirement, verdict: Verdict) -> List<Passage> {
   // A Not met passes over nothing that names a wanted unit, and no other verdict quotes any.
-  claim result == all.filter(
-    it => verdict == :not_met and any unit in it.units { requirement.accepts(unit) }
-  )
+  claim result
+    == all.filter(it => verdict == :not_met and any unit in it.units { requirement.accepts(unit) })
 
   wanted = requirement.wanted()
   all.filter(it => verdict == :not_met and it.units.any(unit => wanted.has(unit)))

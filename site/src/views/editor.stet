@@ -84,8 +84,9 @@ pub view Editor() {
 
 // What each stage did. Its color is the one that its words have in the text.
 view Stages() {
-  live all = desk.conversion.positions.filter(it => it.kind is :job | :agency | :heading | :second_title)
-    + desk.conversion.undated.map(it => copy it.position)
+  live all = desk.conversion.positions.filter(
+    it => it.kind is :job | :agency | :heading | :second_title
+  ) + desk.conversion.undated.map(it => copy it.position)
   live nested = @all.count(it => it.depth > 0)
   live mapped = @all.count(it => not it.mapping.words.is_empty())
   live weighted = @all.count(it => it.weight.load != hours.full_time)

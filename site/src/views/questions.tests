@@ -106,6 +106,7 @@ test "a part-time job that may be another's second title is asked about" {
   tab = open_with("ICU RN, {job}\nCharge Nurse, ICU, {job}")
   ask_for(tab, "24")
   expect outcome(tab) == "Not settled 12–24 months"
+  expect tab.is_visible("May be another job's second title")
   expect tab.is_visible("0–20 h a week on top of the other job in that unit")
   expect tab.texts(css(".open h3"))
     == ["How many hours a week, on top of the other job in that unit?"]

@@ -58,7 +58,7 @@ view PositionLane(lane: Lane, axis: Range) {
     :agency => "Agency, between its placements"
     :heading => "Heading, with no dates of its own"
     :possible_leave(_) => "A leave that may have been from this job"
-    :second_title => "May be another job's second title · {hours.describe(job.load)}"
+    :second_title => "May be another job's second title"
     :spillover => "Counted in its other spell"
     _ if job.specialties == [:not_nursing] => "Not RN work, so it earns nothing"
     :job => "{mapping.describe(job.specialties)} · {hours.describe(job.load)}"
