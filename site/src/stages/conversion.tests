@@ -2,6 +2,7 @@ import ../report/highlights
 import ../rules/earning { Target }
 import ../rules/experience
 import ../rules/specialty { Specialty }
+import ./passages
 
 const this_month = 12 * 2027
 
@@ -105,11 +106,63 @@ test "a position with no dates, or with backward ones, is kept out of the count"
 }
 
 const pieces = [
-  "\n", "\n- ", "\n    ", "\n\n", ", ", " - ", "/", ".", "(", ")", "'", " to ", "via ", "since ",
-  "RN ", "ICU ", "OR ", "Aya ", "Hospital ", "CNA ", "leave ", "Education", "2019", "2021", "12",
-  "3", "0", "999", "Jan ", "winter ", "present", " weeks", " years", " FTE", " hrs/wk", "x", "PRN ",
-  "é", "%", "Start: ", "End ", "Skills:", "Work ", "\r\n", "Licenses", "Experience", "Member ",
-  "Council ", "Summary: ", "Baylor ", "Kaiser ",
+  "\n",
+  "\n- ",
+  "\n    ",
+  "\n\n",
+  ", ",
+  " - ",
+  "/",
+  ".",
+  "(",
+  ")",
+  "'",
+  " to ",
+  "via ",
+  "since ",
+  "RN ",
+  "ICU ",
+  "OR ",
+  "Aya ",
+  "Hospital ",
+  "CNA ",
+  "leave ",
+  "Education",
+  "2019",
+  "2021",
+  "12",
+  "3",
+  "0",
+  "999",
+  "Jan ",
+  "winter ",
+  "present",
+  " weeks",
+  " years",
+  " FTE",
+  " hrs/wk",
+  "x",
+  "PRN ",
+  "é",
+  "%",
+  "Start: ",
+  "End ",
+  "Skills:",
+  "Work ",
+  "\r\n",
+  "Licenses",
+  "Experience",
+  "Member ",
+  "Council ",
+  "Summary: ",
+  "Baylor ",
+  "Kaiser ",
+  "on call ",
+  "every other weekend ",
+  "Agency ",
+  "LPN ",
+  "Contingent ",
+  "0.5 FTE ",
 ]
 
 type Piece = Int where 0 <= it < pieces.size
@@ -134,6 +187,16 @@ test "every dated line is either a position or listed as not counted" (picks: Li
     )
     is_listed = conversion.skipped.any(it => (it.line, it.text[..]) == (line.line, line.text[..]))
     expect is_position or is_listed
+  }
+}
+
+test "every dated line that's set aside is in a passage that a Not met could quote" (
+  picks: List<Piece>,
+) {
+  skipped = convert(picks.map(pick => "{pieces[pick]}").join(""), this_month).skipped
+  found = passages.of(skipped)
+  for line in skipped.filter(it => it.clause.is_dated()) {
+    expect found.any(it => it.text.contains(line.text))
   }
 }
 
