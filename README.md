@@ -53,6 +53,31 @@ Where the wording can't settle a reading, the page keeps to a simple rule. These
 - **A month that two jobs share goes first to the selected posting's specialty.** The others get what's left, the largest first, so the table can change with the posting. Each posting is judged by itself.
 - **Part-time is 12 to 32 hours, and per diem 2 to 24,** of a 40-hour week. 36 or more is full time.
 
+## Correcting a reading
+
+Press Correct beside a position, or Count it beside something that was set aside. The pasted text stays as it is, and the figures, the questions and the verdicts are what they'd be if it had plainly said so. Each correction is marked beside what was read, is listed under the verdict and in the summary, and can be taken back by itself. The order in which they're made makes no difference.
+
+Two rules always hold. The figures follow exactly the corrections that the summary lists, each on the position that it was made for. And the three rules below hold, whatever is corrected.
+
+| Correction | What it does |
+|-|-|
+| Dates | A start and an end, each a month or a year, or "present" for the end, replace the written dates and any length. An end before the start is refused. One of the two that isn't touched stays as it was read, even if that's "summer 2019" |
+| Specialty | One or more, which may include "Not RN work", overrule the unit, the title and the notes. Several mean any one of them |
+| Hours | Full time, part-time, per diem or 1 to 40 a week overrule all that its heading and notes say of hours |
+| What it's under | It stands by itself, or is the placement of another position, whatever their dates. Nothing goes under itself, under what's under it, or under a leave |
+| Count it | What was set aside becomes a position, with its notes and what's indented under it |
+| Leave it out | It goes to "Not counted", with all that's under it. A Not met quotes it if it has dates and a wanted unit, its own or its agency's |
+
+A leave can be given dates, or the job that it's from, or be left out.
+
+- **Only a change is a correction.** To vouch for what was only assumed, pick it: "Full time" in place of "As read", or the box under the specialty.
+- **A placement takes its agency's corrected unit and hours,** if it has none of its own. With no title of its own it takes the corrected title too, so under "Not RN work" it earns nothing.
+- **A specialty or hours never changes what's under what.** After any other correction, positions nest by the usual rules, except one whose place was corrected. So a position that's picked as an agency also takes the jobs within its dates that stood by themselves, as any agency does. Its placement is under its other spells too, where they share a month.
+- **A position that's left out keeps its other corrections.** What went with it comes back if it's made to stand by itself.
+- **An answer that a correction rules out isn't used** while that correction stands.
+- **Corrections are kept as answers are.** One is used only while its heading reads as it did, and one that names another position needs both. Anything with no dates also needs the heading that it's written under, and so does a leave that's written twice.
+- **One that can't be followed is listed as not in use,** and is in neither the count nor the summary. That happens to the hours of a line that's no longer counted, for example.
+
 ## The rules, and what's proved
 
 A *reading* picks one start, end, share of full time and specialty for each position, from those that the page took its wording to allow. The proofs begin once each position has been read, nested and given its ranges of dates, hours and units. They end with the verdict and the text of the least and the most. The verdict's words, and the state that passes all this to the page, are only tested.
