@@ -5,10 +5,13 @@ import ../rules/range { Range }
 import ../rules/tree { Tree }
 import ../wording/lines
 import ../wording/period { Period }
+import ./correcting
+import ./corrections { Change, Correction }
 import ./entry { Entry }
 import ./finding { Findings, Skipped }
 import ./keys
 import ./mapping { Mapping }
+import ./naming
 import ./nesting { Nesting }
 import ./twins
 import ./weighting { Weight }
@@ -21,9 +24,11 @@ pub type Kind =
   | second_title  // It may be a job of its own, or only part of another at the same hospital.
   | spillover  // A placement that's counted under another spell with its agency.
 
-// `key` tells a position from the others, and stays the same when other lines are edited.
+// `key` tells a position from the others, and stays the same when other lines are edited. `source`
+// is its entry's key, which a spillover or a possible leave shares with the position that it copies.
 pub data Position {
   key key: Text,
+  source: Text,
   kind: Kind,
   depth: Size,  // How many positions it's under.
   title: Text,
@@ -31,6 +36,7 @@ pub data Position {
   date_words: List<Text>,
   mapping: Mapping,
   weight: Weight,
+  changes: List<Change>,
 }
 
 // A position that can't be counted until its dates are mended.
@@ -53,14 +59,23 @@ pub type Conversion {
 // another's too.
 data Draft { position: Position, job: Job?, parent: Int?, has_dates: Bool }
 
-pub fn convert(text: Str, this_month: Int) -> Conversion {
+pub fn convert(text: Str, this_month: Int, corrections: [Correction] = []) -> Conversion {
   // Every position that was found is counted, or is listed as needing dates.
   claim every entry in result.entries { result.lists(entry.line()) }
   claim result.positions.size + result.undated.size >= result.entries.size
 
-  findings = finding.find(lines.clauses(text, this_month))
-  entries = findings.entries
-  nested = nesting.nest(entries)
+  var findings = finding.find(lines.clauses(text, this_month))
+  nested = nesting.nest(findings.entries)
+  naming.name(edit findings.entries, nested)
+  corrected = correcting.apply(findings, nested, corrections)
+  assemble(drafts_of(corrected.findings.entries, corrected.nested), corrected.findings)
+}
+
+// There's one for each entry, and after those come the copies.
+fn drafts_of(entries: [Entry], nested: Nesting) -> List<Draft> {
+  claim result.size >= entries.size
+  claim every at, entry in entries { result[at].position.line == entry.line() }
+
   written = List.filled_by(entries.size, index => draft_of(index, entries, nested))
   originals = twins.find(entries, written.map(it => copy it.position), nested.tree)
   var drafts = List.filled_by(entries.size, index => if originals[index] is none {
@@ -87,7 +102,7 @@ pub fn convert(text: Str, this_month: Int) -> Conversion {
     }
   }
 
-  assemble(drafts, findings)
+  drafts
 }
 
 spec fn Conversion.lists(self, line: Size) -> Bool {
@@ -230,6 +245,7 @@ fn position_of(entry: Entry, kind: Kind, above: [Entry], under: [Entry]) -> Posi
 
   Position {
     key: key_of(entry, above),
+    source: entry.key,
     kind,
     depth: above.size,
     title: entry.title(),
@@ -241,6 +257,7 @@ fn position_of(entry: Entry, kind: Kind, above: [Entry], under: [Entry]) -> Posi
       mapping.map_agency(entry, above, under)
     },
     weight: weighting.weigh(entry, above),
+    changes: entry.changes,
   }
 }
 

@@ -1,10 +1,12 @@
 // A position as it's written: the lines that head it, and the notes under them.
 import ../rules/range { Range }
+import ../rules/specialty { Specialty }
 import ../wording/clause { Clause, Quote }
 import ../wording/period { Period }
 import ../wording/terms
 import ../wording/tokens { Token }
 import ../wording/vocabulary { Term }
+import ./corrections { Change }
 
 // A heading with two periods gives two entries, which differ in their `dates`.
 pub data Entry {
@@ -14,6 +16,8 @@ pub data Entry {
   dates: Quote<Period>? = none,
   lists_hospitals: Bool = false,  // That makes it an agency, whatever its name.
   skipped_to: Size = 0,           // Lines that were set aside right below it leave no gap.
+  key: Text = "",  // A correction finds it by this.
+  changes: List<Change> = [],  // The corrections that are in use on it.
 } where heading.size > 0
 
 // The entry for a heading's first period.
@@ -133,4 +137,20 @@ pub fn Entry.period(self) -> Period? {
   written = try @dates?.value
   if written.possible_lengths() is none { return none }
   if @length() is some(length) { written.lasting(length.value) } else { written }
+}
+
+pub fn Entry.corrected_specialties(self) -> List<Specialty>? {
+  for change in @changes {
+    if change is :specialty(given) { return given }
+  }
+
+  none
+}
+
+pub fn Entry.corrected_load(self) -> Range? {
+  for change in @changes {
+    if change is :hours(schedule) { return schedule.load() }
+  }
+
+  none
 }

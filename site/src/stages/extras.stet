@@ -96,6 +96,7 @@ fn is_a_change(line: Clause) -> Bool {
 fn says_full_time(entries: [Entry]) -> Bool {
   entries
       .filter_map(entry => {
+        if entry.corrected_load() is some(load) { return load }
         (schedule, duties) = weighting.sort_notes(entry.notes)
         notes = (schedule + duties.filter(has_extras)).filter(
           it => not (it.is_dated() or is_a_change(it))

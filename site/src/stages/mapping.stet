@@ -1,8 +1,9 @@
 // The third stage maps a position's unit names to the specialties that it could be in.
 import ../rules/specialty { Specialty }
-import ../wording/clause { Clause, Quote }
+import ../wording/clause { Clause, Place, Quote }
 import ../wording/terms
 import ../wording/tokens { is_among, is_at }
+import ../wording/vocabulary { Term }
 import ./entry { Entry }
 
 // `named` has the specialties that the words point to, and `possible` has all that they leave open.
@@ -11,16 +12,43 @@ pub data Mapping {
   named: List<Specialty>,
   words: List<Text>,
   is_rn_assumed: Bool = false,  // It counts as an RN's work only because it names a unit.
+  is_corrected: Bool = false,  // It comes from a correction, its own or its agency's.
 }
 
 // What the entry doesn't say comes from the nearest that does, of those that it's under.
 pub fn map(entry: Entry, above: [Entry]) -> Mapping {
-  if entry.takes_its_sections_title(above) { return map(entry.with_its_sections_title(), above) }
+  corrected(entry) else as_written(entry, above.map(reworded))
+}
+
+fn corrected(entry: Entry) -> Mapping? {
+  given = try entry.corrected_specialties()
+  Mapping { possible: copy given, named: given, words: [], is_corrected: true }
+}
+
+// The entry with the title and the units that its corrected specialty stands for, and no others.
+fn reworded(entry: Entry) -> Entry {
+  given = entry.corrected_specialties() else return entry
+  said = given.flat_map(it => if it == :not_nursing {
+    [Term.other_role].list()
+  } else {
+    [Term.nurse, :unit(it)].list()
+  })
+
+  place = Place { line: entry.line(), start: 0, end: 0 }
+  line = Clause { ..entry.heading[0], terms: said.map(value => Quote { value, text: "", place }) }
+  Entry { ..entry, heading: [line], notes: [], possible_notes: [] }
+}
+
+fn as_written(entry: Entry, above: [Entry]) -> Mapping {
+  if entry.takes_its_sections_title(above) {
+    return as_written(entry.with_its_sections_title(), above)
+  }
 
   titled = above.find_where(it => it.has_title()) else (above.size - 1)
   sources = above[..if entry.has_title() { 0 } else { titled + 1 }]
   role = sources.last() else entry
   if not role.has(:nurse) and role.has_role() {
+    if corrected(role) is some(given) { return given }
     words = role.heading.flat_map(it => it.terms.filter(term => term.value is :other_role | :leave))
     return Mapping {
       possible: [:not_nursing],
@@ -39,7 +67,7 @@ pub fn map(entry: Entry, above: [Entry]) -> Mapping {
       it => it.has(:other_role) and tells_of_its_start(it)
     )
   if not is_nursing or has_other_title or role.has(:other_role) or role.has(:leave) {
-    mapping.possible.push(:not_nursing)
+    mapping.possible.push_unique(:not_nursing)
   } else {
     mapping.is_rn_assumed = not role.has_rn_title()
   }
@@ -56,8 +84,11 @@ fn opens_with_title(entry: Entry) -> Bool {
 
 // An agency that names no unit is taken to have placed the nurse in the units of its listed
 // placements, or in some other that earns only general credit.
-pub fn map_agency(entry: Entry, above: [Entry], placements: [Entry]) -> Mapping {
+pub fn map_agency(entry: Entry, above: [Entry], under: [Entry]) -> Mapping {
   own = map(entry, above)
+  if own.is_corrected { return own }
+
+  placements = under.map(reworded)
   are_units_listed = not placements.is_empty() and placements.all(it => it.has_unit())
   if is_stated(own.possible) or not are_units_listed { return own }
   var possible = units_named(placements.flat_map(it => copy it.heading) + entry.notes)
@@ -86,6 +117,8 @@ fn moves(entry: Entry) -> List<Quote<Specialty>> {
 
 // A note may name the unit by its size, as in "24-bed ICU", or tell of a move to another.
 fn stated(entry: Entry) -> Mapping? {
+  if corrected(entry) is some(given) { return given }
+
   sized = entry.notes.filter(gives_its_size)
   if not entry.has_unit() and sized.is_empty() { return none }
   var units = units_in(entry.heading + if entry.has_unit() { [] } else { sized })

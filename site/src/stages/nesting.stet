@@ -185,7 +185,7 @@ fn indented_under(index: Int, entries: [Entry]) -> List<Int> {
   )
 }
 
-fn outdented_from(index: Int, entries: [Entry]) -> Int? {
+pub fn outdented_from(index: Int, entries: [Entry]) -> Int? {
   entries[..index].find_last_where(it => it.depth() < entries[index].depth())
 }
 
@@ -265,7 +265,7 @@ fn agents(entry: Entry) -> List<Text> {
 
 // Where there's no indent and no name, the sign is that it's next in the list.
 fn listed_after(index: Int, entries: [Entry], parents: [Int?]) -> Int? {
-  if index == 0 or entries[index].line() > entries[index - 1].last_line() + 1 { return none }
+  if not follows_closely(index, entries) { return none }
   at = holder(index - 1, entries[index], entries, parents)
   (parent, child) = (entries[at], entries[index])
   is_placed = parent.has_agency()
@@ -274,6 +274,10 @@ fn listed_after(index: Int, entries: [Entry], parents: [Int?]) -> Int? {
     and (parent.dates is none or child.is_undated())
   is_undated_leave = child.has(:leave) and child.dates is none
   if is_placed or is_undated_leave or is_move_within(parent, child) { at } else { none }
+}
+
+pub fn follows_closely(index: Int, entries: [Entry]) -> Bool {
+  index > 0 and entries[index].line() <= entries[index - 1].last_line() + 1
 }
 
 // As in "Mercy Hospital, 2015–2020: med-surg, then ICU from 2018".

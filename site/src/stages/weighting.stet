@@ -6,11 +6,16 @@ import ./entry { Entry }
 import ./extras
 
 // With no `words`, the hours weren't stated and full time is assumed. `given` is the load
-// before any remark or doubt has widened it.
-pub data Weight { load: Range, given: Range, words: List<Text> }
+// before any remark or doubt has widened it. One that `is_corrected` comes from a correction, its own
+// or its agency's, and needs no words.
+pub data Weight { load: Range, given: Range, words: List<Text>, is_corrected: Bool = false }
 
 // With no hours of its own, an entry has those of what it's under. `above` has the nearest first.
 pub fn weigh(entry: Entry, above: [Entry]) -> Weight {
+  if entry.corrected_load() is some(load) {
+    return Weight { load, given: load, words: [], is_corrected: true }
+  }
+
   if entry.is_only_a_leave() { return assumed() }
 
   employers = inherited(entry, above)

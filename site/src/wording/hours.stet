@@ -64,8 +64,8 @@ fn loosely(weekly_hours: Range) -> Hours {
   Hours { load: Range(load_of(weekly_hours.low), load_of(weekly_hours.high)), is_vague: true }
 }
 
-const part_time = loosely(part_time_hours)
-const per_diem = loosely(per_diem_hours)
+pub const part_time = loosely(part_time_hours)
+pub const per_diem = loosely(per_diem_hours)
 
 const any_hours = Hours { load: Range(per_diem.load.low, full_month) }
 

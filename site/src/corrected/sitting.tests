@@ -1,0 +1,47 @@
+// Helpers for the tests in this folder, which correct a history and look at its verdict.
+import ../report/figures
+import ../report/verdict
+import ../rules/requirement { Months, Requirement }
+import ../rules/specialty { Specialty }
+import ../stages/conversion { Conversion }
+import ../stages/corrections { Change, Correction, Topic }
+
+pub const now = 12 * 2027
+
+// A history that's being corrected. Its positions are named by the lines that they begin on.
+pub data Sitting { text: Text, made: List<Correction> = [] }
+
+pub fn Sitting.new(text: Str) -> Sitting { Sitting { text } }
+
+pub fn Sitting.converted(self) -> Conversion { conversion.convert(@text, now, @made) }
+
+// `spell` picks among the positions on one line.
+pub fn Sitting.key(self, line: Int, spell: Int = 0) -> Text {
+  conversion.convert(@text, now).entries.filter(it => it.line() == line)[spell].key
+}
+
+pub fn Sitting.correct(edit self, line: Int, change: Change, spell: Int = 0) {
+  @made = corrections.make(@made, Correction { position: @key(line, spell), change })
+}
+
+pub fn Sitting.take_back(edit self, line: Int, topic: Topic) {
+  @made = corrections.take_back(@made, @key(line), topic)
+}
+
+// Gives "Not settled, 6–24 months".
+pub fn Sitting.outcome(self, specialties: [Specialty] = [:icu], months: Months = 24) -> Text {
+  found = @converted()
+  judgment = verdict.judge(Requirement { months, specialties }, found.history, found.undated, now)
+  "{verdict.title(judgment.verdict)}, {figures.months(judgment.credit)}"
+}
+
+pub const dietitian = """
+  Dietitian, ICU, Mercy Hospital, Jan 2020 - Dec 2021
+  ICU RN, County Hospital, weekends, Jan 2022 - Dec 2023
+  """
+
+pub const traveler = """
+  Travel RN, Aya Healthcare, Jan 2020 - Dec 2021
+    - Mercy Hospital, Jan 2020 - Dec 2020
+    - County Hospital, ER, Jan 2021 - Dec 2021
+  """

@@ -1,0 +1,52 @@
+// What the recruiter has said in place of what the page read.
+import json { Json }
+import ../rules/range { Range }
+import ../rules/specialty { Specialty }
+import ../wording/hours
+
+pub type Specialties = List<Specialty> where it.size > 0
+pub type WeeklyHours = Int where 1 <= it <= 40
+
+pub type Schedule = full_time | part_time | per_diem | weekly(WeeklyHours)
+pub Schedule is Json
+
+pub fn Schedule.load(self) -> Range {
+  match self {
+    :full_time => hours.full_time
+    :part_time => hours.part_time.load
+    :per_diem => hours.per_diem.load
+    :weekly(count) => Range.exactly(hours.load_of(count))
+  }
+}
+
+pub type Change = specialty(Specialties) | hours(Schedule)
+pub Change is Json
+
+// A position has at most one correction on each of these.
+pub type Topic = specialty | hours
+
+pub table Change.topic(self) -> Topic {
+  :specialty(_) => :specialty
+  :hours(_) => :hours
+}
+
+// `position` is an entry's key, so a correction is no longer used once its heading is edited.
+pub data Correction { position: Text, change: Change }
+pub Correction is Json
+
+pub fn Correction.is_about(self, position: Str, topic: Topic) -> Bool {
+  @position == position and @change.topic() == topic
+}
+
+pub fn find(all: [Correction], position: Str, topic: Topic) -> Change? {
+  all.first_where(it => it.is_about(position, topic))?.change
+}
+
+// The new one takes the place of any that the position had on the same topic.
+pub fn make(all: [Correction], new: Correction) -> List<Correction> {
+  take_back(all, new.position, new.change.topic()) + [new]
+}
+
+pub fn take_back(all: [Correction], position: Str, topic: Topic) -> List<Correction> {
+  all.filter(it => not it.is_about(position, topic))
+}

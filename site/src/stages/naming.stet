@@ -1,0 +1,34 @@
+// Gives each entry the key by which a correction finds it. A key comes from the text alone, so no
+// correction can move another to a different position.
+import ./entry { Entry }
+import ./keys
+import ./nesting { Nesting }
+
+pub fn name(edit entries: List<Entry>, nested: Nesting) {
+  unique = keys.of(List.filled_by(entries.size, at => name_of(at, entries, nested)))
+  for at, key in unique { entries[at].key = key }
+}
+
+// Placements with no dates, and leaves, are often worded alike. Only what they're written under
+// tells them apart.
+fn name_of(at: Int, entries: [Entry], nested: Nesting) -> Text {
+  entry = entries[at]
+  above = if entry.is_only_a_leave() {
+    is_plain = entry.dates is not none and entries.count(it => it.text() == entry.text()) == 1
+    job = (if is_plain { none } else { job_above(at, entries) }) else return entry.text()
+    [job] + if entries[job].dates is none { nested.tree.above[job] } else { [] }
+  } else if entry.dates is none {
+    nested.tree.above[at] + nested.parents[at].possible.first_items(1)
+  } else {
+    []
+  }
+
+  (above.map(it => entries[it].text()) + [entry.text()]).join("\n")
+}
+
+// The job that a leave is indented under, or else the one that it follows with no gap.
+fn job_above(leave: Int, entries: [Entry]) -> Int? {
+  if nesting.outdented_from(leave, entries) is some(job) { return job }
+  if not nesting.follows_closely(leave, entries) { return none }
+  entries[..leave].find_last_where(it => not it.is_only_a_leave())
+}
