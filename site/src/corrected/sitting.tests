@@ -1,15 +1,18 @@
 // Helpers for the tests in this folder, which correct a history and look at its verdict.
+import ../report/answers { Answer }
 import ../report/figures
 import ../report/verdict
+import ../rules/job { Fact }
+import ../rules/range { Range }
 import ../rules/requirement { Months, Requirement }
 import ../rules/specialty { Specialty }
 import ../stages/conversion { Conversion }
-import ../stages/corrections { Change, Correction, Topic }
+import ../stages/corrections { Change, Correction, Dates, Topic }
 
 pub const now = 12 * 2027
 
 // A history that's being corrected. Its positions are named by the lines that they begin on.
-pub data Sitting { text: Text, made: List<Correction> = [] }
+pub data Sitting { text: Text, made: List<Correction> = [], answers: List<Answer> = [] }
 
 pub fn Sitting.new(text: Str) -> Sitting { Sitting { text } }
 
@@ -28,12 +31,24 @@ pub fn Sitting.take_back(edit self, line: Int, topic: Topic) {
   @made = corrections.take_back(@made, @key(line), topic)
 }
 
+// `at` is the position's place among those that are counted now.
+pub fn Sitting.answer(edit self, at: Int, fact: Fact) {
+  @answers.push(Answer { position: @converted().positions[at].key, fact })
+}
+
 // Gives "Not settled, 6–24 months".
 pub fn Sitting.outcome(self, specialties: [Specialty] = [:icu], months: Months = 24) -> Text {
   found = @converted()
-  judgment = verdict.judge(Requirement { months, specialties }, found.history, found.undated, now)
+  history = answers.apply(found, @answers).history
+  judgment = verdict.judge(Requirement { months, specialties }, history, found.undated, now)
   "{verdict.title(judgment.verdict)}, {figures.months(judgment.credit)}"
 }
+
+pub fn month(year: Int, number: Int) -> Range { Range.exactly(12 * year + number - 1) }
+
+pub fn year(number: Int) -> Range { Range(12 * number, 12 * number + 11) }
+
+pub fn dates(start: Range, end: Range?) -> Change { :dates(Dates { start, end }) }
 
 pub const dietitian = """
   Dietitian, ICU, Mercy Hospital, Jan 2020 - Dec 2021

@@ -1,6 +1,9 @@
+import json { Json }
+
 // The whole numbers from `low` to `high`, with both included. Whatever a history leaves vague is
 // one of these: a date, a length, a share of full time, and so the experience that they add up to.
 pub data Range { low: Int, high: Int } where low <= high
+pub Range is Json
 
 pub fn Range.new(low: Int, high: Int) -> Range { Range { low, high } }
 

@@ -56,8 +56,8 @@ pub type Conversion {
   }
 
 // A position as it was read. It has no job if its dates can't be counted, and its key may still be
-// another's too.
-data Draft { position: Position, job: Job?, parent: Int?, has_dates: Bool }
+// another's too. `sources` has its entry's key, and for a copy, that of the entry that it's under.
+data Draft { position: Position, job: Job?, parent: Int?, has_dates: Bool, sources: List<Text> }
 
 pub fn convert(text: Str, this_month: Int, corrections: [Correction] = []) -> Conversion {
   // Every position that was found is counted, or is listed as needing dates.
@@ -67,8 +67,20 @@ pub fn convert(text: Str, this_month: Int, corrections: [Correction] = []) -> Co
   var findings = finding.find(lines.clauses(text, this_month))
   nested = nesting.nest(findings.entries)
   naming.name(edit findings.entries, nested)
-  corrected = correcting.apply(findings, nested, corrections)
-  assemble(drafts_of(corrected.findings.entries, corrected.nested), corrected.findings)
+  var as_read = drafts_of(findings.entries, nested)
+  unique = keys.of(as_read.map(it => copy it.position.key))
+  for at, key in unique { as_read[at].position.key = key }
+  if corrections.is_empty() { return assemble(as_read, findings) }
+
+  corrected = correcting.apply(findings, corrections, this_month)
+  drafts = drafts_of(corrected.findings.entries, corrected.nested)
+  assemble(drafts.map(it => it.keyed_as(as_read)), corrected.findings)
+}
+
+// A position keeps the key that it was read with, so that no correction moves an answer.
+fn Draft.keyed_as(self, as_read: [Draft]) -> Draft {
+  key = as_read.first_where(it => it.sources == @sources)?.position.key else keys.joined(@sources)
+  Draft { ..self, position: Position { ..@position, key } }
 }
 
 // There's one for each entry, and after those come the copies.
@@ -86,7 +98,7 @@ fn drafts_of(entries: [Entry], nested: Nesting) -> List<Draft> {
 
   for index, parents in nested.parents {
     for spell in parents.sure.filter(it => it != parents.sure[0]) {
-      if spillover(drafts[index], spell, nested.tree) is some(draft) { drafts.push(draft) }
+      if spillover(drafts[index], spell, entries, nested.tree) is some(draft) { drafts.push(draft) }
     }
 
     if not entries[index].has(:leave) { continue }
@@ -131,7 +143,7 @@ fn assemble(drafts: [Draft], take findings: Findings) -> Conversion {
     )
   }
 
-  unique = keys.of(drafts.map(it => copy it.position.key))
+  unique = keys.settled(drafts.map(it => copy it.position.key))
   var jobs = List<Job>()
   var positions = List<Position>()
   var undated = List<Undated>()
@@ -190,7 +202,7 @@ fn draft_of(index: Int, entries: [Entry], nested: Nesting) -> Draft {
   parent = tree.above[index].first_where(
     at => entries[at].dates is none or entries[at].period() is not none
   )
-  Draft { position, job, parent, has_dates: not entry.is_undated() }
+  Draft { position, job, parent, has_dates: not entry.is_undated(), sources: [entry.key] }
 }
 
 fn second_title(draft: Draft) -> Draft {
@@ -204,13 +216,14 @@ fn second_title(draft: Draft) -> Draft {
 
 // A placement that runs into another spell with its agency takes those months from that spell too,
 // and doesn't earn them again.
-fn spillover(placement: Draft, spell: Int, tree: Tree) -> Draft? {
+fn spillover(placement: Draft, spell: Int, entries: [Entry], tree: Tree) -> Draft? {
   whole = try placement.job
   Draft {
     position: Position { ..placement.position, kind: :spillover, depth: tree.depth(spell) + 1 },
     job: Job.of(whole.start, whole.end, whole.length, Range.exactly(0), [:not_nursing]),
     parent: spell,
     has_dates: true,
+    sources: [entries[spell].key, placement.position.source],
   }
 }
 
@@ -236,7 +249,7 @@ fn possible_leave(leave: Entry, from: Int, entries: [Entry], tree: Tree) -> Draf
     length: Range(0, whole.length.high),
   }
 
-  Draft { job: job_of(period, position), position, parent: from, has_dates: true }
+  Draft { job: job_of(period, position), position, parent: from, has_dates: true, sources: [entries[from].key, leave.key] }
 }
 
 // `above` has all that the entry is under, the nearest first, and `under` has all that's under it.

@@ -1,5 +1,6 @@
 // Lays the recruiter's corrections over the entries, so that the later stages read them as if the
 // history had plainly said so.
+import ../wording/clause { Clause, Place, Quote }
 import ./corrections { Correction, Topic }
 import ./entry { Entry }
 import ./finding { Findings }
@@ -8,8 +9,12 @@ import ./nesting { Nesting }
 // Each entry has the corrections that were used on it.
 pub data Corrected { findings: Findings, nested: Nesting }
 
-// `nested` is how the entries nest as they were read.
-pub fn apply(take findings: Findings, nested: Nesting, all: [Correction]) -> Corrected {
+pub fn apply(take findings: Findings, all: [Correction], this_month: Int) -> Corrected {
+  as_read = copy findings.entries
+  for edit entry in findings.entries { redate(edit entry, all, this_month) }
+  find_agencies(edit findings.entries, as_read)
+  nested = nesting.nest(findings.entries)
+
   // These come after the nesting, so that they never change what's under what.
   for edit entry in findings.entries {
     if entry.is_only_a_leave() { continue }
@@ -22,4 +27,40 @@ pub fn apply(take findings: Findings, nested: Nesting, all: [Correction]) -> Cor
 
 fn correct(edit entry: Entry, topic: Topic, all: [Correction]) {
   if corrections.find(all, entry.key, topic) is some(change) { entry.changes.push(change) }
+}
+
+// The heading stays as it is, since that's how the spells of one job know each other.
+fn redate(edit entry: Entry, all: [Correction], this_month: Int) {
+  some(:dates(dates)) = corrections.find(all, entry.key, :dates) else return
+  place = Place { line: entry.line(), start: 0, end: 0 }
+  entry.dates = Quote { value: dates.period(this_month), text: "", place }
+  entry.changes.push(:dates(dates))
+}
+
+// A name that the page doesn't know is an agency's only by the hospitals under it, and a correction
+// can change those. The first reading went by the notes too, so it stands where none has.
+fn find_agencies(edit entries: List<Entry>, as_read: [Entry]) {
+  for at in 0..entries.size {
+    before = as_read.find_where(it => it.key == entries[at].key)
+    is_one = lists_hospitals(at, entries)
+    if before is some(read) and lists_hospitals(read, as_read) == is_one { continue }
+    entries[at].lists_hospitals = is_one
+  }
+}
+
+fn lists_hospitals(at: Int, entries: [Entry]) -> Bool {
+  entry = entries[at]
+  rest = entries[at..]
+  end = rest.find_where(it => it.depth() <= entry.depth() and it.heading != entry.heading)
+  below = rest[..end else rest.size].filter(it => it.heading != entry.heading)
+  spells = entries.filter(it => it.heading == entry.heading)
+  headings = below.map(it => with_dates(it, [copy it]))
+  finding.lists_hospitals(Entry(with_dates(entry, spells)), headings)
+}
+
+// The entry's heading, as if it gave the dates that these spells have now.
+fn with_dates(entry: Entry, spells: [Entry]) -> List<Clause> {
+  var heading = entry.heading.map(it => Clause { ..it, periods: [] })
+  heading[0].periods = spells.filter_map(it => copy it.dates)
+  heading
 }

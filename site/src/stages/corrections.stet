@@ -3,6 +3,18 @@ import json { Json }
 import ../rules/range { Range }
 import ../rules/specialty { Specialty }
 import ../wording/hours
+import ../wording/period { Period }
+
+// The months in which it may have begun and ended. With no end, it runs to the present.
+pub data Dates { start: Range, end: Range? }
+pub Dates is Json
+
+pub fn Dates.period(self, this_month: Int) -> Period {
+  match @end {
+    some(end) => Period { shape: :from_to, start: @start, end }
+    none => Period { shape: :ongoing, start: @start, end: Range.exactly(this_month) }
+  }
+}
 
 pub type Specialties = List<Specialty> where it.size > 0
 pub type WeeklyHours = Int where 1 <= it <= 40
@@ -19,13 +31,14 @@ pub fn Schedule.load(self) -> Range {
   }
 }
 
-pub type Change = specialty(Specialties) | hours(Schedule)
+pub type Change = dates(Dates) | specialty(Specialties) | hours(Schedule)
 pub Change is Json
 
 // A position has at most one correction on each of these.
-pub type Topic = specialty | hours
+pub type Topic = dates | specialty | hours
 
 pub table Change.topic(self) -> Topic {
+  :dates(_) => :dates
   :specialty(_) => :specialty
   :hours(_) => :hours
 }

@@ -6,7 +6,7 @@ import ../wording/period { Period }
 import ../wording/terms
 import ../wording/tokens { Token }
 import ../wording/vocabulary { Term }
-import ./corrections { Change }
+import ./corrections { Change, Topic }
 
 // A heading with two periods gives two entries, which differ in their `dates`.
 pub data Entry {
@@ -109,7 +109,10 @@ pub fn Entry.has_hours(self) -> Bool { @heading.any(it => not it.hours.is_empty(
 
 pub fn Entry.says(self, choices: Str) -> Bool { @heading.any(it => it.says(choices)) }
 
-pub fn Entry.length(self) -> Quote<Range>? { @heading.filter_map(it => copy it.length).first() }
+pub fn Entry.length(self) -> Quote<Range>? {
+  if @is_corrected_in(:dates) { return none }
+  @heading.filter_map(it => copy it.length).first()
+}
 
 // Whether its title is no more than "ICU" or "then ICU RN", and so names no employer of its own.
 pub fn Entry.names_only_a_unit(self) -> Bool {
@@ -138,6 +141,8 @@ pub fn Entry.period(self) -> Period? {
   if written.possible_lengths() is none { return none }
   if @length() is some(length) { written.lasting(length.value) } else { written }
 }
+
+pub fn Entry.is_corrected_in(self, topic: Topic) -> Bool { @changes.any(it => it.topic() == topic) }
 
 pub fn Entry.corrected_specialties(self) -> List<Specialty>? {
   for change in @changes {

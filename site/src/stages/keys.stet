@@ -27,6 +27,26 @@ pub fn of(names: [Text]) -> List<Text> {
   List.filled_by(names.size, at => "{names[..at].count(it => it == names[at])} {names[at]}")
 }
 
+// The keys as they are, unless two are alike.
+pub fn settled(wanted: [Text]) -> List<Text> {
+  claim result.size == wanted.size
+  claim every later in 0..wanted.size {
+    every earlier in 0..later { result[earlier] != result[later] }
+  }
+
+  for later, key in wanted {
+    if wanted[..later].has(key) { return of(wanted) }
+  }
+
+  wanted.list()
+}
+
+// A key that's made of some others. It's unlike any that `of` gives, and has all of their words.
+pub fn joined(parts: [Text]) -> Text {
+  counts = parts.map(it => "{it.cut(' ').0}+")
+  "{counts.join("")} {parts.map(it => "{it.cut(' ').1 else ""}").join("\n")}"
+}
+
 // Whether each word of the key's name is somewhere in the text.
 pub fn is_written_in(key: Str, text: Str) -> Bool {
   (key.cut(' ').1 else "").words().list().all(word => text.contains(word))
@@ -35,3 +55,5 @@ pub fn is_written_in(key: Str, text: Str) -> Bool {
 expect is_written_in("7 Aya\nICU RN, 2019", "- ICU RN,\n2019\nAya")
 expect not is_written_in("0 ICU RN, 2019", "ICU RN, 2020")
 expect of(["a", "b", "a", "0 a"]) == ["0 a", "0 b", "1 a", "0 0 a"]
+expect joined(["1 Aya", "0 Leave"]) == "1+0+ Aya\nLeave"
+expect settled(["1 a", "0 b"]) == ["1 a", "0 b"]
