@@ -27,6 +27,14 @@ pub fn Sitting.correct(edit self, line: Int, change: Change, spell: Int = 0) {
   @made = corrections.make(@made, Correction { position: @key(line, spell), change })
 }
 
+pub fn Sitting.put(edit self, line: Int, under: Int) { @correct(line, :under(@key(under))) }
+
+// The line of what each position is under, or 0 if it stands by itself.
+pub fn Sitting.parents(self) -> List<Int> {
+  found = @converted()
+  found.history.tree.above.map(it => it.first().map(at => Int(found.positions[at].line)) else 0)
+}
+
 pub fn Sitting.take_back(edit self, line: Int, topic: Topic) {
   @made = corrections.take_back(@made, @key(line), topic)
 }

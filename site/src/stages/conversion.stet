@@ -25,7 +25,8 @@ pub type Kind =
   | spillover  // A placement that's counted under another spell with its agency.
 
 // `key` tells a position from the others, and stays the same when other lines are edited. `source`
-// is its entry's key, which a spillover or a possible leave shares with the position that it copies.
+// is its entry's key, which a spillover or a possible leave shares with the position that it
+// copies.
 pub data Position {
   key key: Text,
   source: Text,
@@ -101,7 +102,7 @@ fn drafts_of(entries: [Entry], nested: Nesting) -> List<Draft> {
       if spillover(drafts[index], spell, entries, nested.tree) is some(draft) { drafts.push(draft) }
     }
 
-    if not entries[index].has(:leave) { continue }
+    if not entries[index].nests_as_a_leave() { continue }
 
     // A leave under a second title may be from the first one too.
     var jobs = copy parents.possible
@@ -198,11 +199,15 @@ fn draft_of(index: Int, entries: [Entry], nested: Nesting) -> Draft {
   position = position_of(entry, kind, above, under)
   job = if period_of(entry, above, under) is some(period) { job_of(period, position) } else { none }
 
-  // Whatever has dates that can't be counted doesn't come between it and an agency further up.
-  parent = tree.above[index].first_where(
-    at => entries[at].dates is none or entries[at].period() is not none
-  )
+  // Whatever can't be counted doesn't come between it and an agency further up.
+  parent = tree.above[index].first_where(at => can_be_counted(at, entries, tree))
   Draft { position, job, parent, has_dates: not entry.is_undated(), sources: [entry.key] }
+}
+
+fn can_be_counted(index: Int, entries: [Entry], tree: Tree) -> Bool {
+  if entries[index].dates is not none { return entries[index].period() is not none }
+  above = tree.above[index].map(at => copy entries[at])
+  period_of(entries[index], above, tree.descendants(index).map(at => copy entries[at])) is not none
 }
 
 fn second_title(draft: Draft) -> Draft {
@@ -249,7 +254,13 @@ fn possible_leave(leave: Entry, from: Int, entries: [Entry], tree: Tree) -> Draf
     length: Range(0, whole.length.high),
   }
 
-  Draft { job: job_of(period, position), position, parent: from, has_dates: true, sources: [entries[from].key, leave.key] }
+  Draft {
+    job: job_of(period, position),
+    position,
+    parent: from,
+    has_dates: true,
+    sources: [entries[from].key, leave.key],
+  }
 }
 
 // `above` has all that the entry is under, the nearest first, and `under` has all that's under it.
@@ -281,7 +292,7 @@ fn key_of(entry: Entry, above: [Entry]) -> Text {
 }
 
 fn kind_of(entry: Entry, above: [Entry], under: [Entry]) -> Kind {
-  if under.all(it => it.has(:leave)) { return :job }
+  if under.all(it => it.nests_as_a_leave()) { return :job }
   if entry.dates is none and above.all(it => it.is_undated()) { return :heading }
   if entry.has_agency() or under.any(it => it.has(:placement)) { :agency } else { :job }
 }

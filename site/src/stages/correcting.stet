@@ -1,9 +1,11 @@
 // Lays the recruiter's corrections over the entries, so that the later stages read them as if the
 // history had plainly said so.
+import ../rules/tree { Tree }
 import ../wording/clause { Clause, Place, Quote }
-import ./corrections { Correction, Topic }
+import ./corrections { Change, Correction, Topic }
 import ./entry { Entry }
 import ./finding { Findings }
+import ./placing
 import ./nesting { Nesting }
 
 // Each entry has the corrections that were used on it.
@@ -12,8 +14,12 @@ pub data Corrected { findings: Findings, nested: Nesting }
 pub fn apply(take findings: Findings, all: [Correction], this_month: Int) -> Corrected {
   as_read = copy findings.entries
   for edit entry in findings.entries { redate(edit entry, all, this_month) }
+  move(edit findings.entries, all)
   find_agencies(edit findings.entries, as_read)
   nested = nesting.nest(findings.entries)
+  for at in placing.picked_agencies(nested.parents, findings.entries) {
+    findings.entries[at].lists_hospitals = true
+  }
 
   // These come after the nesting, so that they never change what's under what.
   for edit entry in findings.entries {
@@ -37,6 +43,23 @@ fn redate(edit entry: Entry, all: [Correction], this_month: Int) {
   entry.changes.push(:dates(dates))
 }
 
+// Edits to the text can bring back a correction that closes a circle. The last one in the text then
+// isn't used.
+fn move(edit entries: List<Entry>, all: [Correction]) {
+  picked = entries.map(entry => {
+    some(:under(key)) = corrections.find(all, entry.key, :place) else return none
+    entries.find_where(it => it.key == key and not it.is_only_a_leave())
+  })
+
+  tree = Tree(picked)
+  for at in 0..entries.size {
+    is_alone = corrections.find(all, entries[at].key, :place) == some(Change.alone)
+    if tree.parent(at) is not none or (is_alone and not entries[at].is_only_a_leave()) {
+      correct(edit entries[at], :place, all)
+    }
+  }
+}
+
 // A name that the page doesn't know is an agency's only by the hospitals under it, and a correction
 // can change those. The first reading went by the notes too, so it stands where none has.
 fn find_agencies(edit entries: List<Entry>, as_read: [Entry]) {
@@ -52,7 +75,11 @@ fn lists_hospitals(at: Int, entries: [Entry]) -> Bool {
   entry = entries[at]
   rest = entries[at..]
   end = rest.find_where(it => it.depth() <= entry.depth() and it.heading != entry.heading)
-  below = rest[..end else rest.size].filter(it => it.heading != entry.heading)
+  below = rest[..end else rest.size].filter(it => {
+    it.heading != entry.heading
+      and (not it.is_corrected_in(:place) or it.picked_parent() == entry.key)
+  })
+
   spells = entries.filter(it => it.heading == entry.heading)
   headings = below.map(it => with_dates(it, [copy it]))
   finding.lists_hospitals(Entry(with_dates(entry, spells)), headings)

@@ -31,16 +31,18 @@ pub fn Schedule.load(self) -> Range {
   }
 }
 
-pub type Change = dates(Dates) | specialty(Specialties) | hours(Schedule)
+// `under` has the key of a placement's agency, or of the job that a leave is from.
+pub type Change = dates(Dates) | specialty(Specialties) | hours(Schedule) | alone | under(Text)
 pub Change is Json
 
 // A position has at most one correction on each of these.
-pub type Topic = dates | specialty | hours
+pub type Topic = dates | specialty | hours | place
 
 pub table Change.topic(self) -> Topic {
-  :dates(_) => :dates
-  :specialty(_) => :specialty
-  :hours(_) => :hours
+  :dates(_)           => :dates
+  :specialty(_)       => :specialty
+  :hours(_)           => :hours
+  :alone or :under(_) => :place
 }
 
 // `position` is an entry's key, so a correction is no longer used once its heading is edited.

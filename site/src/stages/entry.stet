@@ -16,8 +16,8 @@ pub data Entry {
   dates: Quote<Period>? = none,
   lists_hospitals: Bool = false,  // That makes it an agency, whatever its name.
   skipped_to: Size = 0,           // Lines that were set aside right below it leave no gap.
-  key: Text = "",  // A correction finds it by this.
-  changes: List<Change> = [],  // The corrections that are in use on it.
+  key: Text = "",                 // A correction finds it by this.
+  changes: List<Change> = [],     // The corrections that are in use on it.
 } where heading.size > 0
 
 // The entry for a heading's first period.
@@ -143,6 +143,20 @@ pub fn Entry.period(self) -> Period? {
 }
 
 pub fn Entry.is_corrected_in(self, topic: Topic) -> Bool { @changes.any(it => it.topic() == topic) }
+
+// The key of what it was put under.
+pub fn Entry.picked_parent(self) -> Text? {
+  for change in @changes {
+    if change is :under(key) { return key }
+  }
+
+  none
+}
+
+// With an RN's title too, it's a job once its place has been corrected.
+pub fn Entry.nests_as_a_leave(self) -> Bool {
+  @has(:leave) and (@is_only_a_leave() or not @is_corrected_in(:place))
+}
 
 pub fn Entry.corrected_specialties(self) -> List<Specialty>? {
   for change in @changes {

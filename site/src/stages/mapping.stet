@@ -12,7 +12,7 @@ pub data Mapping {
   named: List<Specialty>,
   words: List<Text>,
   is_rn_assumed: Bool = false,  // It counts as an RN's work only because it names a unit.
-  is_corrected: Bool = false,  // It comes from a correction, its own or its agency's.
+  is_corrected: Bool = false,   // It comes from a correction, its own or its agency's.
 }
 
 // What the entry doesn't say comes from the nearest that does, of those that it's under.

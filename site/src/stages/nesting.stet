@@ -9,11 +9,12 @@ import ../wording/tokens
 import ./entry { Entry }
 import ./extras
 import ./leaves
+import ./placing
 import ./sections
 import ./weighting
 
 // What shows that an entry is under another, from the plainest sign to the weakest.
-type Sign = indent | name | order | dates
+pub type Sign = indent | name | order | dates
 
 // All the entries that a sign points to, the closest fit first.
 data Link { sign: Sign, candidates: List<Int> }
@@ -35,30 +36,41 @@ pub fn Nesting.possible_children(self, parent: Int) -> List<Int> {
 pub fn nest(entries: [Entry]) -> Nesting {
   claim result.tree.above.size == entries.size and result.parents.size == entries.size
 
-  var links = List<Link>(), closest = List<Int?>.filled(entries.size, none)
-  for index in 0..entries.size {
-    links.push(link_of(index, entries, closest))
+  // When a job is moved, the next one in its list stays where it was, but a leave goes by where
+  // that job is now.
+  var links = List<Link>(), closest = List<Int?>.filled(entries.size, none), moved = copy closest
+  for index, entry in entries {
+    links.push(link_of(index, entries, if entry.has(:leave) { moved } else { closest }))
     closest[index] = links[index].candidates.first()
+    moved[index] = if entry.is_corrected_in(:place) {
+      placing.picked(entry, entries)
+    } else {
+      closest[index]
+    }
   }
 
   // What a line points to may itself be a placement, even of an agency that's listed later.
   rough = Tree(closest)
   var parents = List.filled_by(entries.size, index => {
-    link = links[index]
-    holders = innermost(holders_of(entries[index], link, entries, closest), rough)
-    choose(holders, link.sign, index, entries, rough)
+    (entry, link) = (entries[index], links[index])
+    holders = holders_of(entry, link, entries, if entry.has(:leave) { moved } else { closest })
+    choose(innermost(holders, rough), link.sign, index, entries, rough)
   })
+
+  placing.overrule(edit parents, entries)
 
   // The leaves are placed once the jobs have been.
   jobs = tree_of(parents)
-  for index in places(entries, it => it.has(:leave)) {
+  for index in places(entries, it => it.nests_as_a_leave()) {
     parents[index] = leaves.parents_of(index, parents[index].all(), entries, jobs)
   }
+
+  placing.untangle(edit parents, entries)
 
   Nesting { tree: tree_of(parents), parents }
 }
 
-fn tree_of(parents: [Parents]) -> Tree { Tree(parents.map(it => it.sure.first())) }
+pub fn tree_of(parents: [Parents]) -> Tree { Tree(parents.map(it => it.sure.first())) }
 
 fn link_of(index: Int, entries: [Entry], parents: [Int?]) -> Link {
   child = entries[index]
@@ -110,7 +122,7 @@ fn holders_of(child: Entry, link: Link, entries: [Entry], closest: [Int?]) -> Li
   })
 }
 
-fn choose(holders: [Int], sign: Sign, child: Int, entries: [Entry], tree: Tree) -> Parents {
+pub fn choose(holders: [Int], sign: Sign, child: Int, entries: [Entry], tree: Tree) -> Parents {
   // A job within the dates of two agencies is the nearer one's, in each of its spells there.
   if sign == :dates and holders.min_by(at => distance(at, child)) is some(nearest) {
     spells = [nearest]
@@ -135,6 +147,13 @@ fn may_be_a_side_job(child: Entry, agency: Entry) -> Bool {
   extras.may_be_on_the_side(child, agency)
     and not child.has(:placement)
     and usual_load(agency).has(hours.full_time.low)
+}
+
+// Whether `other` is one more spell with the same agency, and not a placement that names it.
+pub fn is_another_spell(agency: Entry, other: Entry) -> Bool {
+  agency.heading == other.heading
+    or (is_same_agency(agency, other)
+      and [copy agency, copy other].all(it => not it.is_at_a_facility() and agents(it).is_empty()))
 }
 
 fn is_same_agency(one: Entry, other: Entry) -> Bool {
@@ -325,7 +344,7 @@ fn is_part_time(entry: Entry) -> Bool {
   )
 }
 
-fn shared_months(outer: Period, inner: Period) -> Int {
+pub fn shared_months(outer: Period, inner: Period) -> Int {
   outer.months().overlap(inner.months())?.count() else 0
 }
 

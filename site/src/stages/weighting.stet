@@ -6,8 +6,8 @@ import ./entry { Entry }
 import ./extras
 
 // With no `words`, the hours weren't stated and full time is assumed. `given` is the load
-// before any remark or doubt has widened it. One that `is_corrected` comes from a correction, its own
-// or its agency's, and needs no words.
+// before any remark or doubt has widened it. One that `is_corrected` comes from a correction, its
+// own or its agency's, and needs no words.
 pub data Weight { load: Range, given: Range, words: List<Text>, is_corrected: Bool = false }
 
 // With no hours of its own, an entry has those of what it's under. `above` has the nearest first.
