@@ -13,7 +13,6 @@ import ./rules/job { Fact }
 import ./rules/requirement { Month, Requirement }
 import ./stages/conversion
 import ./stages/keys
-import ./stages/passages
 import ./wording/calendar
 
 pub data Candidate { text: Text, answers: List<Answer> = [] }
@@ -44,7 +43,7 @@ pub live judgment = @judgments[postings.selected]
 pub live uncounted = verdict.uncounted(postings.current, @conversion.undated)
 
 pub live set_aside =
-  left_out.to_quote(passages.of(@conversion.skipped), postings.current, @judgment.verdict)
+  left_out.to_quote(@conversion.passages(), postings.current, @judgment.verdict)
 
 pub live questions =
   questions.find(@history, postings.current, @this_month, not @uncounted.is_empty())

@@ -1,6 +1,7 @@
 // Helpers for the tests in this folder, which correct a history and look at its verdict.
 import ../report/answers { Answer }
 import ../report/figures
+import ../report/left_out
 import ../report/verdict
 import ../rules/job { Fact }
 import ../rules/range { Range }
@@ -50,6 +51,12 @@ pub fn Sitting.outcome(self, specialties: [Specialty] = [:icu], months: Months =
   history = answers.apply(found, @answers).history
   judgment = verdict.judge(Requirement { months, specialties }, history, found.undated, now)
   "{verdict.title(judgment.verdict)}, {figures.months(judgment.credit)}"
+}
+
+// The lines that a Not met would quote.
+pub fn Sitting.quoted(self, specialties: [Specialty] = [:icu]) -> List<Int> {
+  posting = Requirement { months: 24, specialties }
+  left_out.to_quote(@converted().passages(), posting, :not_met).map(it => Int(it.line))
 }
 
 pub fn month(year: Int, number: Int) -> Range { Range.exactly(12 * year + number - 1) }

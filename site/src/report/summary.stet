@@ -1,7 +1,6 @@
 // The findings as plain text, to paste into an email or a candidate's file.
 import ../rules/requirement { Judgment, Requirement }
 import ../stages/conversion { Conversion }
-import ../stages/passages
 import ./answers { Used }
 import ./asking
 import ./breakdown { Row }
@@ -34,11 +33,11 @@ pub fn write(
     "- {position.title}: {answers.describe(it.answer.fact, position)}"
   })
 
-  set_aside = left_out.to_quote(passages.of(conversion.skipped), requirement, judgment.verdict)
+  set_aside = left_out.to_quote(conversion.passages(), requirement, judgment.verdict)
 
   [
     section("Needs {verdict.describe(requirement)}", outcome),
-    section(left_out.title, set_aside.map(it => "- “{it.text}” {left_out.explain(it.reason)}.")),
+    section(left_out.title, set_aside.map(it => "- “{it.text}” {left_out.explain(it.reason, recruiter: "me")}.")),
     section(
       "By specialty, over the whole career",
       rows.map(row => "- {row.label}: {figures.months(row.credit)}"),

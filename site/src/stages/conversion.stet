@@ -5,14 +5,15 @@ import ../rules/range { Range }
 import ../rules/tree { Tree }
 import ../wording/lines
 import ../wording/period { Period }
-import ./correcting
+import ./correcting { Arranged }
 import ./corrections { Change, Correction }
 import ./entry { Entry }
-import ./finding { Findings, Skipped }
+import ./finding { Findings, Reason, Skipped }
 import ./keys
 import ./mapping { Mapping }
 import ./naming
 import ./nesting { Nesting }
+import ./passages { Passage }
 import ./twins
 import ./weighting { Weight }
 
@@ -43,6 +44,10 @@ pub data Position {
 // A position that can't be counted until its dates are mended.
 pub data Undated { position: Position, runs_backward: Bool }
 
+// A position that the recruiter left out, or that went with one. `passage` is how a Not met would
+// quote it, and is none if it has no dates.
+pub data LeftOut { position: Position, text: Text, reason: Reason, passage: Passage? }
+
 // `positions` has one item for each of the history's jobs, in the same order.
 pub type Conversion {
   pub readonly history: History,
@@ -50,6 +55,7 @@ pub type Conversion {
   pub readonly undated: List<Undated>,
   pub readonly skipped: List<Skipped>,
   pub readonly entries: List<Entry>,
+  pub readonly left_out: List<LeftOut> = [],
 }
   claim @positions.size == @history.jobs.size
   claim every later in 0..@positions.size {
@@ -73,9 +79,24 @@ pub fn convert(text: Str, this_month: Int, corrections: [Correction] = []) -> Co
   for at, key in unique { as_read[at].position.key = key }
   if corrections.is_empty() { return assemble(as_read, findings) }
 
-  corrected = correcting.apply(findings, corrections, this_month)
-  drafts = drafts_of(corrected.findings.entries, corrected.nested)
-  assemble(drafts.map(it => it.keyed_as(as_read)), corrected.findings)
+  corrected = correcting.apply(findings.entries, corrections, this_month)
+  drafts = drafts_of(corrected.kept.entries, corrected.kept.nested).map(it => it.keyed_as(as_read))
+  var converted = assemble(drafts, Findings { ..findings, entries: corrected.kept.entries })
+  converted.left_out = corrected.left_out.map(at => left_out(at, corrected.whole))
+  converted
+}
+
+fn left_out(index: Int, whole: Arranged) -> LeftOut {
+  entry = whole.entries[index]
+  position = draft_of(index, whole.entries, whole.nested).position
+  reason: Reason = if entry.is_corrected_in(:leave_out) { :left_out } else { :under_left_out }
+  passage = passages.of_position(entry, position.mapping, reason)
+  LeftOut { position, text: entry.text(), reason, passage }
+}
+
+// All that was set aside or left out and has dates, in the order of its lines.
+pub fn Conversion.passages(self) -> List<Passage> {
+  (passages.of(@skipped) + @left_out.filter_map(it => copy it.passage)).sorted_by(it => it.line)
 }
 
 // A position keeps the key that it was read with, so that no correction moves an answer.

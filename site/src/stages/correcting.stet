@@ -4,31 +4,44 @@ import ../rules/tree { Tree }
 import ../wording/clause { Clause, Place, Quote }
 import ./corrections { Change, Correction, Topic }
 import ./entry { Entry }
-import ./finding { Findings }
+import ./finding
+import ./leaving_out
 import ./placing
 import ./nesting { Nesting }
 
 // Each entry has the corrections that were used on it.
-pub data Corrected { findings: Findings, nested: Nesting }
+pub data Arranged { entries: List<Entry>, nested: Nesting }
 
-pub fn apply(take findings: Findings, all: [Correction], this_month: Int) -> Corrected {
-  as_read = copy findings.entries
-  for edit entry in findings.entries { redate(edit entry, all, this_month) }
-  move(edit findings.entries, all)
-  find_agencies(edit findings.entries, as_read)
-  nested = nesting.nest(findings.entries)
-  for at in placing.picked_agencies(nested.parents, findings.entries) {
-    findings.entries[at].lists_hospitals = true
+// `whole` is how things stood before the entries at `left_out` were taken from it.
+pub data Corrected { kept: Arranged, whole: Arranged, left_out: List<Int> }
+
+pub fn apply(as_read: [Entry], all: [Correction], this_month: Int) -> Corrected {
+  var entries = as_read.list()
+  for edit entry in entries {
+    redate(edit entry, all, this_month)
+    correct(edit entry, :leave_out, all)
   }
 
+  move(edit entries, all)
+  whole = arrange(entries, as_read, all)
+  left_out = leaving_out.find(whole.entries, whole.nested)
+  if left_out.is_empty() { return Corrected { kept: copy whole, whole, left_out } }
+  Corrected { kept: arrange(leaving_out.without(entries, left_out), as_read, all), whole, left_out }
+}
+
+fn arrange(take entries: List<Entry>, as_read: [Entry], all: [Correction]) -> Arranged {
+  find_agencies(edit entries, as_read)
+  nested = nesting.nest(entries)
+  for at in placing.picked_agencies(nested.parents, entries) { entries[at].lists_hospitals = true }
+
   // These come after the nesting, so that they never change what's under what.
-  for edit entry in findings.entries {
+  for edit entry in entries {
     if entry.is_only_a_leave() { continue }
     correct(edit entry, :specialty, all)
     correct(edit entry, :hours, all)
   }
 
-  Corrected { findings, nested }
+  Arranged { entries, nested }
 }
 
 fn correct(edit entry: Entry, topic: Topic, all: [Correction]) {

@@ -20,6 +20,8 @@ pub type Reason =
   | repeated
   | dated_note
   | no_job
+  | left_out
+  | under_left_out
 
 pub data Skipped { line: Size, text: Text, reason: Reason, clause: Clause }
 

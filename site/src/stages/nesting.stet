@@ -19,8 +19,9 @@ pub type Sign = indent | name | order | dates
 // All the entries that a sign points to, the closest fit first.
 data Link { sign: Sign, candidates: List<Int> }
 
-// The entries that one is directly under, and those that it only may be.
-pub data Parents { sure: List<Int> = [], possible: List<Int> = [] }
+// The entries that one is directly under, and those that it only may be. A leave's `named` has the
+// jobs that it's written under or was put under, whether or not it takes anything from them.
+pub data Parents { sure: List<Int> = [], possible: List<Int> = [], named: List<Int> = [] }
 
 pub fn Parents.all(self) -> List<Int> { @sure + @possible }
 
@@ -62,7 +63,8 @@ pub fn nest(entries: [Entry]) -> Nesting {
   // The leaves are placed once the jobs have been.
   jobs = tree_of(parents)
   for index in places(entries, it => it.nests_as_a_leave()) {
-    parents[index] = leaves.parents_of(index, parents[index].all(), entries, jobs)
+    named = parents[index].all()
+    parents[index] = Parents { ..leaves.parents_of(index, named, entries, jobs), named }
   }
 
   placing.untangle(edit parents, entries)

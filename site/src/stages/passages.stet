@@ -5,7 +5,7 @@ import ../wording/clause { Clause }
 import ./entry { Entry }
 import ./finding { Reason, Skipped }
 import ./headings
-import ./mapping
+import ./mapping { Mapping }
 import ./sections
 import ./summaries
 
@@ -33,6 +33,17 @@ pub fn of(skipped: [Skipped]) -> List<Passage> {
   }
 
   found
+}
+
+// A position that was left out has the units that it was counted in, and any that it only names.
+pub fn of_position(entry: Entry, mapped: Mapping, reason: Reason) -> Passage? {
+  if entry.dates is none { return none }
+  var units = copy mapped.named
+  if not entry.is_corrected_in(:specialty) {
+    for unit in mapping.units_named(entry.heading) { units.push_unique(unit) }
+  }
+
+  Passage { line: entry.line(), text: entry.text(), reason, units }
 }
 
 // Gathers each heading, and each sentence that wraps.

@@ -46,7 +46,7 @@ fn cut_circles(edit parents: List<Parents>, moved: [Int], as_found: [Parents]) {
     List.filled_by(parents.size, at => if moved.has(at) { copy parents[at] } else { Parents {} })
 
   for at in 0..parents.size {
-    if moved.has(at) or parents[at].all().is_empty() { continue }
+    if moved.has(at) or parents[at] == Parents {} { continue }
     tree = nesting.tree_of(settled)
     for parent in parents[at].sure {
       if ([parent] + found.above[parent]).first_where(it => not tree.is_within(it, at))
@@ -55,6 +55,7 @@ fn cut_circles(edit parents: List<Parents>, moved: [Int], as_found: [Parents]) {
       }
     }
 
+    settled[at].named = parents[at].named
     settled[at].possible = parents[at].possible.filter(it => not tree.is_within(it, at))
   }
 
