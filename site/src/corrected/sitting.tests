@@ -21,7 +21,13 @@ pub fn Sitting.converted(self) -> Conversion { conversion.convert(@text, now, @m
 
 // `spell` picks among the positions on one line.
 pub fn Sitting.key(self, line: Int, spell: Int = 0) -> Text {
-  conversion.convert(@text, now).entries.filter(it => it.line() == line)[spell].key
+  found = @converted()
+  all = (
+    found.entries.map(it => (it.line(), copy it.key))
+      + found.left_out.map(it => (it.position.line, copy it.position.source))
+      + found.skipped.filter_map(it => some((it.line, try copy it.key)))
+  )
+  all.filter(it => it.0 == line).sorted()[spell].1
 }
 
 pub fn Sitting.correct(edit self, line: Int, change: Change, spell: Int = 0) {
@@ -74,4 +80,15 @@ pub const traveler = """
   Travel RN, Aya Healthcare, Jan 2020 - Dec 2021
     - Mercy Hospital, Jan 2020 - Dec 2020
     - County Hospital, ER, Jan 2021 - Dec 2021
+  """
+
+pub const skills = """
+  EXPERIENCE
+  ICU RN, Mercy Hospital, Jan 2020 - Dec 2020
+
+  SKILLS
+  ICU RN, Jan 2021 - Dec 2021
+
+  EDUCATION
+  BSN, State University, 2015 - 2019
   """

@@ -7,6 +7,7 @@ import ../wording/lines
 import ../wording/period { Period }
 import ./correcting { Arranged }
 import ./corrections { Change, Correction }
+import ./counting
 import ./entry { Entry }
 import ./finding { Findings, Reason, Skipped }
 import ./keys
@@ -71,17 +72,20 @@ pub fn convert(text: Str, this_month: Int, corrections: [Correction] = []) -> Co
   claim every entry in result.entries { result.lists(entry.line()) }
   claim result.positions.size + result.undated.size >= result.entries.size
 
-  var findings = finding.find(lines.clauses(text, this_month))
+  clauses = lines.clauses(text, this_month)
+  var findings = finding.find(clauses)
+  var asides = counting.asides(findings.skipped)
   nested = nesting.nest(findings.entries)
-  naming.name(edit findings.entries, nested)
+  naming.name(edit findings, nested, edit asides)
   var as_read = drafts_of(findings.entries, nested)
   unique = keys.of(as_read.map(it => copy it.position.key))
   for at, key in unique { as_read[at].position.key = key }
   if corrections.is_empty() { return assemble(as_read, findings) }
 
-  corrected = correcting.apply(findings.entries, corrections, this_month)
+  counted = counting.apply(findings, asides, corrections, clauses)
+  corrected = correcting.apply(counted.entries, findings.entries, corrections, this_month)
   drafts = drafts_of(corrected.kept.entries, corrected.kept.nested).map(it => it.keyed_as(as_read))
-  var converted = assemble(drafts, Findings { ..findings, entries: corrected.kept.entries })
+  var converted = assemble(drafts, Findings { ..counted, entries: corrected.kept.entries })
   converted.left_out = corrected.left_out.map(at => left_out(at, corrected.whole))
   converted
 }

@@ -15,8 +15,13 @@ pub data Arranged { entries: List<Entry>, nested: Nesting }
 // `whole` is how things stood before the entries at `left_out` were taken from it.
 pub data Corrected { kept: Arranged, whole: Arranged, left_out: List<Int> }
 
-pub fn apply(as_read: [Entry], all: [Correction], this_month: Int) -> Corrected {
-  var entries = as_read.list()
+// `entries` has those that were read, and any that have been counted since.
+pub fn apply(
+  take entries: List<Entry>,
+  as_read: [Entry],
+  all: [Correction],
+  this_month: Int,
+) -> Corrected {
   for edit entry in entries {
     redate(edit entry, all, this_month)
     correct(edit entry, :leave_out, all)

@@ -32,18 +32,27 @@ pub fn Schedule.load(self) -> Range {
 }
 
 // `under` has the key of a placement's agency, or of the job that a leave is from.
-pub type Change = dates(Dates) | specialty(Specialties) | hours(Schedule) | alone | under(Text) | leave_out
+pub type Change =
+  | dates(Dates)
+  | specialty(Specialties)
+  | hours(Schedule)
+  | alone
+  | under(Text)
+  | count
+  | leave_out
+
 pub Change is Json
 
 // A position has at most one correction on each of these.
-pub type Topic = dates | specialty | hours | place | leave_out
+pub type Topic = dates | specialty | hours | place | count | leave_out
 
 pub table Change.topic(self) -> Topic {
   :dates(_)           => :dates
   :specialty(_)       => :specialty
   :hours(_)           => :hours
   :alone or :under(_) => :place
-  :leave_out => :leave_out
+  :count              => :count
+  :leave_out          => :leave_out
 }
 
 // `position` is an entry's key, so a correction is no longer used once its heading is edited.

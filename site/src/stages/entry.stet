@@ -25,6 +25,12 @@ pub fn Entry.new(heading: [Clause]) -> Entry {
   Entry { heading, dates: heading.flat_map(it => copy it.periods).first() }
 }
 
+// An entry for each of the heading's periods, or just this one if it has none.
+pub fn Entry.spells(self) -> List<Entry> {
+  periods = @heading.flat_map(it => copy it.periods)
+  if periods.is_empty() { [copy self] } else { periods.map(dates => Entry { ..self, dates }) }
+}
+
 pub fn Entry.line(self) -> Size { @heading[0].line }
 
 pub fn Entry.last_line(self) -> Size {

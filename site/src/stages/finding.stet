@@ -23,7 +23,8 @@ pub type Reason =
   | left_out
   | under_left_out
 
-pub data Skipped { line: Size, text: Text, reason: Reason, clause: Clause }
+// A line that can be counted has the `key` by which a correction finds it.
+pub data Skipped { line: Size, text: Text, reason: Reason, clause: Clause, key: Text? = none }
 
 pub data Findings { entries: List<Entry> = [], skipped: List<Skipped> = [] }
 
@@ -37,27 +38,35 @@ pub fn find(take clauses: List<Clause>) -> Findings {
   found.skip(summary, :summary)
   found.skip(others, :other_section)
 
-  groups = headings.gather(work)
-  block_starts = lookalikes.block_starts(work)
+  found.read(headings.gather(work), lookalikes.block_starts(work))
+  found.skipped.sort_by(it => it.line)
+  found
+}
+
+// Takes the heading for a position, whatever it says, and reads what's below it as usual.
+pub fn as_a_position(heading: [Clause], below: [List<Clause>], is_under_a_job: Bool) -> Findings {
+  var found = Findings { entries: spells_of(heading, below, is_under_a_job) }
+  found.read(below, [heading[0].line])
+  found
+}
+
+fn Findings.read(edit self, groups: [List<Clause>], block_starts: [Size]) {
   var latest: Lookalike? = none, repeat: Repeat? = none
   for index, heading in groups {
     (entry, below) = (Entry(heading), groups[index + 1..])
     block_start = block_starts.last_where(line => line <= entry.line()) else 0
-    setting = Setting { jobs: found.entries, below, block_start }
+    setting = Setting { jobs: @entries, below, block_start }
 
     if latest is some(above) and above.takes_along(entry, setting) {
-      found.pass_over(entry, :under_skipped)
+      @pass_over(entry, :under_skipped)
     } else if lookalikes.of(entry, setting) is some(lookalike) {
-      found.pass_over(entry, lookalike.reason)
+      @pass_over(entry, lookalike.reason)
       latest = lookalike
     } else {
-      found.add(heading, below, edit repeat)
+      @add(heading, below, edit repeat)
       latest = none
     }
   }
-
-  found.skipped.sort_by(it => it.line)
-  found
 }
 
 fn Findings.pass_over(edit self, entry: Entry, reason: Reason) {
@@ -74,8 +83,7 @@ fn Findings.skip(edit self, clauses: [Clause], reason: Reason) {
 }
 
 fn Findings.add(edit self, heading: [Clause], below: [List<Clause>], edit repeat: Repeat?) {
-  periods = heading.flat_map(it => copy it.periods)
-  var entry = Entry(heading)
+  entry = Entry(heading)
   if is_credential(entry) { return @skip(heading, :credential) }
 
   above = @entries[..if repeat is some(it) { it.last + 1 } else { @entries.size }]
@@ -93,15 +101,7 @@ fn Findings.add(edit self, heading: [Clause], below: [List<Clause>], edit repeat
       return @skip(heading, :repeated)
     }
 
-    entry.lists_hospitals = lists_hospitals(entry, below)
-    is_under_a_job = above.last_where(it => it.depth() < entry.depth())?.dates is not none
-    entry.heading = extras.read_heading(heading, is_under_a_job)
-    added = if periods.is_empty() {
-      [copy entry].list()
-    } else {
-      periods.map(dates => Entry { ..entry, dates })
-    }
-
+    added = spells_of(heading, below, is_indented_under_a_job(entry, above))
     if edit repeat is some(it) and entry.depth() > it.depth {
       for next in added {
         it.last += 1
@@ -123,6 +123,17 @@ fn Findings.add(edit self, heading: [Clause], below: [List<Clause>], edit repeat
   } else {
     @skip(heading, :no_job)
   }
+}
+
+pub fn is_indented_under_a_job(entry: Entry, above: [Entry]) -> Bool {
+  above.last_where(it => it.depth() < entry.depth())?.dates is not none
+}
+
+fn spells_of(heading: [Clause], below: [List<Clause>], is_under_a_job: Bool) -> List<Entry> {
+  var entry = Entry(heading)
+  entry.lists_hospitals = lists_hospitals(entry, below)
+  entry.heading = extras.read_heading(heading, is_under_a_job)
+  entry.spells()
 }
 
 // A note that's level with the leave or the spell above it may be about the job that those are in.

@@ -1,12 +1,26 @@
 // Gives each entry the key by which a correction finds it. A key comes from the text alone, so no
 // correction can move another to a different position.
+import ./counting { Aside }
 import ./entry { Entry }
+import ./finding { Findings }
 import ./keys
 import ./nesting { Nesting }
 
-pub fn name(edit entries: List<Entry>, nested: Nesting) {
-  unique = keys.of(List.filled_by(entries.size, at => name_of(at, entries, nested)))
-  for at, key in unique { entries[at].key = key }
+// The positions are named first, so that a line which repeats one doesn't take its key.
+pub fn name(edit findings: Findings, nested: Nesting, edit asides: List<Aside>) {
+  names = List.filled_by(findings.entries.size, at => name_of(at, findings.entries, nested))
+  unique = keys.of(names + asides.flat_map(aside => aside.spells.map(_ => copy aside.name)))
+  for at in 0..names.size { findings.entries[at].key = unique[at] }
+
+  var next = names.size
+  for edit aside in asides {
+    for edit spell in aside.spells {
+      spell.key = unique[next]
+      next += 1
+    }
+  }
+
+  counting.mark(edit findings.skipped, asides)
 }
 
 // Placements with no dates, and leaves, are often worded alike. Only what they're written under

@@ -9,27 +9,38 @@ import ./mapping { Mapping }
 import ./sections
 import ./summaries
 
-// A position or a line that was set aside and has dates, with the units that it names.
-pub data Passage { line: Size, text: Text, reason: Reason, units: List<Specialty> }
+// A position or a line that was set aside and has dates, with the units that it names. A correction
+// finds it by `key`.
+pub data Passage { line: Size, text: Text, reason: Reason, units: List<Specialty>, key: Text? }
 
-pub fn of(skipped: [Skipped]) -> List<Passage> {
+// The lines that were set aside, as headings and sentences, from one gap to the next.
+pub fn blocks(skipped: [Skipped]) -> List<List<Entry>> {
   clauses = skipped.map(it => copy it.clause)
-  var found = List<Passage>(), from = 0
+  var found = List<List<Entry>>(), from = 0
   for at in 1..=clauses.size {
     if at < clauses.size and not sections.follows_a_gap(clauses, at) { continue }
-    groups = gather(clauses[from..at])
+    found.push(gather(clauses[from..at]))
+    from = at
+  }
+
+  found
+}
+
+pub fn of(skipped: [Skipped]) -> List<Passage> {
+  var found = List<Passage>()
+  for groups in blocks(skipped) {
     for index, group in groups {
       dated = group.heading.first_where(it => it.is_dated()) else continue
+      own = skipped.first_where(it => it.clause == dated) else panic("every line was set aside")
       lines = with_its_unit(group, groups[..index], groups[index + 1..])
       found.push(Passage {
         line: lines[0].line,
         text: lines.map(it => copy it.text).join(" "),
-        reason: skipped[clauses.find(dated) else panic("every line was set aside")].reason,
+        reason: own.reason,
         units: mapping.units_named(lines),
+        key: own.key,
       })
     }
-
-    from = at
   }
 
   found
@@ -43,7 +54,7 @@ pub fn of_position(entry: Entry, mapped: Mapping, reason: Reason) -> Passage? {
     for unit in mapping.units_named(entry.heading) { units.push_unique(unit) }
   }
 
-  Passage { line: entry.line(), text: entry.text(), reason, units }
+  Passage { line: entry.line(), text: entry.text(), reason, units, key: entry.key }
 }
 
 // Gathers each heading, and each sentence that wraps.
@@ -68,11 +79,16 @@ fn gather(block: [Clause]) -> List<Entry> {
 fn with_its_unit(job: Entry, above: [Entry], below: [Entry]) -> List<Clause> {
   if job.has_unit() { return job.heading }
 
-  parent: read Entry? = above.last_where(it => it.depth() < job.depth())
-  if parent is some(it) and it.dates is none and it.has_unit() { return it.heading + job.heading }
+  if unit_above(job, above) is some(parent) { return parent.heading + job.heading }
 
   end = below.find_where(it => it.depth() <= job.depth() or it.dates is not none) else below.size
   is_work = job.has_rn_title() or job.has_hospital()
   notes = below[..end].filter(it => it.has_unit() and (is_work or it.has_rn_title()))
   job.heading + notes.flat_map(it => copy it.heading)
+}
+
+// The line with no dates that gives its unit to a job that's indented under it.
+pub fn unit_above(job: Entry, above: [Entry]) -> read Entry? {
+  parent = try above.last_where(it => it.depth() < job.depth())
+  if not job.has_unit() and parent.dates is none and parent.has_unit() { parent } else { none }
 }

@@ -23,6 +23,7 @@ pub type Listing = licenses | education
 pub data Clause {
   line: Size,
   last_line: Size,
+  start: Size,  // Where it is in its line, which may have several.
   depth: Size,  // How far in its words begin.
   is_bullet: Bool,
   text: Text,
@@ -64,6 +65,7 @@ pub fn read(
   Clause {
     line,
     last_line: line + text.count("\n"),
+    start: part.first()?.start else 0,
     depth,
     is_bullet,
     text: written(text, part),
@@ -145,6 +147,9 @@ fn without_loose_ends(part: [Token]) -> [Token] {
 pub fn Clause.doubted(self) -> Clause {
   Clause { ..self, hours: [], possible_hours: @hours + @possible_hours }
 }
+
+// Whether the two are the same words of the text, whatever the stages have marked on them since.
+pub fn Clause.is_at(self, other: Clause) -> Bool { @line == other.line and @start == other.start }
 
 pub fn Clause.is_dated(self) -> Bool { not @periods.is_empty() }
 
