@@ -2,6 +2,7 @@
 import ../report/answers { Answer }
 import ../report/figures
 import ../report/left_out
+import ../report/summary
 import ../report/verdict
 import ../rules/job { Fact }
 import ../rules/range { Range }
@@ -57,6 +58,13 @@ pub fn Sitting.outcome(self, specialties: [Specialty] = [:icu], months: Months =
   history = answers.apply(found, @answers).history
   judgment = verdict.judge(Requirement { months, specialties }, history, found.undated, now)
   "{verdict.title(judgment.verdict)}, {figures.months(judgment.credit)}"
+}
+
+// For 24 months of ICU, and without the table and the questions.
+pub fn Sitting.summary(self) -> Text {
+  (found, posting) = (@converted(), Requirement { months: 24, specialties: [:icu] })
+  judgment = verdict.judge(posting, found.history, found.undated, now)
+  summary.write(found, posting, judgment, [], [], [])
 }
 
 // The lines that a Not met would quote.

@@ -4,6 +4,7 @@ import ../stages/conversion { Conversion }
 import ./answers { Used }
 import ./asking
 import ./breakdown { Row }
+import ./changes
 import ./figures
 import ./left_out
 import ./questions { Question }
@@ -18,9 +19,12 @@ pub fn write(
   used: [Used],
 ) -> Text {
   uncounted = verdict.uncounted(requirement, conversion.undated)
-  outcome: List<Text> = [
+  corrected = changes.in_use(conversion)
+  var outcome: List<Text> = [
     "{verdict.title(judgment.verdict)}: {figures.months(judgment.credit)}. {verdict.explain(judgment, requirement, uncounted.size)}",
   ]
+  if not corrected.is_empty() { outcome.push(changes.count(corrected)) }
+
   about_dates = if judgment.verdict == :open { uncounted } else { [] }
   to_ask = about_dates.map(it => "- {it.position.title}: {asking.about_dates(it)}")
     + open.map(question => {
@@ -37,6 +41,7 @@ pub fn write(
 
   [
     section("Needs {verdict.describe(requirement)}", outcome),
+    section("My corrections", corrected.map(it => "- {it.name}, {it.text()}")),
     section(left_out.title, set_aside.map(it => "- “{it.text}” {left_out.explain(it.reason, recruiter: "me")}.")),
     section(
       "By specialty, over the whole career",

@@ -5,9 +5,9 @@ import ../rules/range { Range }
 import ../rules/tree { Tree }
 import ../wording/lines
 import ../wording/period { Period }
-import ./correcting { Arranged }
+import ./correcting { Arranged, Corrected }
 import ./corrections { Change, Correction }
-import ./counting
+import ./counting { Aside }
 import ./entry { Entry }
 import ./finding { Findings, Reason, Skipped }
 import ./keys
@@ -45,11 +45,23 @@ pub data Position {
 // A position that can't be counted until its dates are mended.
 pub data Undated { position: Position, runs_backward: Bool }
 
+// An entry as a position, with all that a correction can change. `dates` are its own, and `parents`
+// and `possible_parents` have the keys of the entries that it's directly under.
+pub data Reading {
+  position: Position,
+  is_leave: Bool,
+  dates: Period?,
+  parents: List<Text>,
+  possible_parents: List<Text>,
+  set_aside_as: Reason? = none,
+}
+
 // A position that the recruiter left out, or that went with one. `passage` is how a Not met would
 // quote it, and is none if it has no dates.
 pub data LeftOut { position: Position, text: Text, reason: Reason, passage: Passage? }
 
-// `positions` has one item for each of the history's jobs, in the same order.
+// `positions` has one item for each of the history's jobs, in the same order. `readings` has one for
+// each entry, even if it's left out, and `as_read` has the same entries with no corrections.
 pub type Conversion {
   pub readonly history: History,
   pub readonly positions: List<Position>,
@@ -57,6 +69,8 @@ pub type Conversion {
   pub readonly skipped: List<Skipped>,
   pub readonly entries: List<Entry>,
   pub readonly left_out: List<LeftOut> = [],
+  pub readonly readings: List<Reading> = [],
+  pub readonly as_read: List<Reading> = [],
 }
   claim @positions.size == @history.jobs.size
   claim every later in 0..@positions.size {
@@ -77,25 +91,70 @@ pub fn convert(text: Str, this_month: Int, corrections: [Correction] = []) -> Co
   var asides = counting.asides(findings.skipped)
   nested = nesting.nest(findings.entries)
   naming.name(edit findings, nested, edit asides)
-  var as_read = drafts_of(findings.entries, nested)
-  unique = keys.of(as_read.map(it => copy it.position.key))
-  for at, key in unique { as_read[at].position.key = key }
-  if corrections.is_empty() { return assemble(as_read, findings) }
+  var written = drafts_of(findings.entries, nested)
+  unique = keys.of(written.map(it => copy it.position.key))
+  for at, key in unique { written[at].position.key = key }
+  as_read = readings_of(written, findings.entries, nested)
+  if corrections.is_empty() {
+    return Conversion { ..assemble(written, findings), readings: copy as_read, as_read }
+  }
 
   counted = counting.apply(findings, asides, corrections, clauses)
-  corrected = correcting.apply(counted.entries, findings.entries, corrections, this_month)
-  drafts = drafts_of(corrected.kept.entries, corrected.kept.nested).map(it => it.keyed_as(as_read))
-  var converted = assemble(drafts, Findings { ..counted, entries: corrected.kept.entries })
-  converted.left_out = corrected.left_out.map(at => left_out(at, corrected.whole))
-  converted
+  Corrected { kept, whole, left_out } =
+    correcting.apply(counted.entries, findings.entries, corrections, this_month)
+  drafts = drafts_of(kept.entries, kept.nested).map(it => it.keyed_as(written))
+  gone = left_out.map(at => reading_of(at, whole))
+  Conversion {
+    ..assemble(drafts, Findings { entries: kept.entries, skipped: counted.skipped }),
+    left_out: left_out.map(at => left_out_of(at, whole)),
+    readings: readings_of(drafts, kept.entries, kept.nested) + gone,
+    as_read: as_read + as_counted(counted.entries, asides),
+  }
 }
 
-fn left_out(index: Int, whole: Arranged) -> LeftOut {
-  entry = whole.entries[index]
-  position = draft_of(index, whole.entries, whole.nested).position
+fn readings_of(drafts: [Draft], entries: [Entry], nested: Nesting) -> List<Reading> {
+  List.filled_by(entries.size, at => with_parents(drafts[at].position, at, entries, nested))
+}
+
+fn reading_of(at: Int, all: Arranged) -> Reading {
+  with_parents(draft_of(at, all.entries, all.nested).position, at, all.entries, all.nested)
+}
+
+fn with_parents(position: Position, at: Int, entries: [Entry], nested: Nesting) -> Reading {
+  Reading {
+    position,
+    is_leave: entries[at].is_only_a_leave(),
+    dates: entries[at].period(),
+    parents: nested.parents[at].sure.map(it => copy entries[it].key),
+    possible_parents: nested.parents[at].possible.map(it => copy entries[it].key),
+  }
+}
+
+// How what was set aside reads once it's counted, before anything else is corrected.
+fn as_counted(entries: [Entry], asides: [Aside]) -> List<Reading> {
+  reasons = entries.map(entry => asides.first_where(it => it.gives(entry))?.reason)
+  if reasons.all(it => it is none) { return [] }
+
+  all = Arranged { entries, nested: nesting.nest(entries) }
+  List.filled_by(entries.size, at => at).filter_map(at => {
+    reason = try reasons[at]
+    Reading { ..reading_of(at, all), set_aside_as: reason }
+  })
+}
+
+fn left_out_of(index: Int, whole: Arranged) -> LeftOut {
+  (entry, position) = (whole.entries[index], reading_of(index, whole).position)
   reason: Reason = if entry.is_corrected_in(:leave_out) { :left_out } else { :under_left_out }
   passage = passages.of_position(entry, position.mapping, reason)
   LeftOut { position, text: entry.text(), reason, passage }
+}
+
+pub fn Conversion.reading(self, key: Str) -> read Reading? {
+  @readings.first_where(it => it.position.source == key)
+}
+
+pub fn Conversion.first_reading(self, key: Str) -> read Reading? {
+  @as_read.first_where(it => it.position.source == key)
 }
 
 // All that was set aside or left out and has dates, in the order of its lines.

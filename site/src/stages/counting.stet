@@ -20,6 +20,8 @@ fn Aside.heading(self) -> [Clause] { @spells[0].heading }
 
 fn Aside.has(self, line: Clause) -> Bool { @heading().any(it => it.is_at(line)) }
 
+pub fn Aside.gives(self, entry: Entry) -> Bool { @spells.any(it => it.key == entry.key) }
+
 pub fn asides(skipped: [Skipped]) -> List<Aside> {
   var found = List<Aside>()
   for block in passages.blocks(skipped) {

@@ -47,6 +47,9 @@ pub fn joined(parts: [Text]) -> Text {
   "{counts.join("")} {parts.map(it => "{it.cut(' ').1 else ""}").join("\n")}"
 }
 
+// The last line of a key's name, which is its position's own heading.
+pub fn heading(key: Str) -> Text { (key.cut(' ').1 else "").lines().last() else "" }
+
 // Whether each word of the key's name is somewhere in the text.
 pub fn is_written_in(key: Str, text: Str) -> Bool {
   (key.cut(' ').1 else "").words().list().all(word => text.contains(word))

@@ -10,6 +10,8 @@ import ./extras
 // own or its agency's, and needs no words.
 pub data Weight { load: Range, given: Range, words: List<Text>, is_corrected: Bool = false }
 
+pub fn Weight.is_assumed(self) -> Bool { @words.is_empty() and not @is_corrected }
+
 // With no hours of its own, an entry has those of what it's under. `above` has the nearest first.
 pub fn weigh(entry: Entry, above: [Entry]) -> Weight {
   if entry.corrected_load() is some(load) {

@@ -1,0 +1,118 @@
+// Puts the recruiter's corrections in words, each beside what the page had read.
+import ../rules/range { Range }
+import ../stages/conversion { Conversion, Reading }
+import ../stages/corrections { Change, Correction, Schedule, Topic }
+import ../stages/keys
+import ../stages/mapping
+import ../wording/calendar
+import ../wording/hours
+import ../wording/period { Period }
+import ./left_out
+
+// `name` is its position's.
+pub data InUse { correction: Correction, name: Text, was: Text, now: Text }
+
+// These are read off the positions themselves, so they're just those that the figures follow.
+pub fn in_use(conversion: Conversion) -> List<InUse> {
+  conversion.readings.sorted_by(it => it.position.line).flat_map(reading => {
+    key = reading.position.source
+    read = conversion.first_reading(key) else panic("every entry was read")
+    reading.position.changes.sorted_by(it => Int(it.topic())).map(change => InUse {
+      correction: Correction { position: key, change },
+      name: name(key, conversion),
+      was: as_read(change.topic(), read, conversion),
+      now: describe(change, reading.is_leave, conversion),
+    })
+  })
+}
+
+pub fn InUse.text(self) -> Text {
+  "{title(@correction.change.topic())}: read as {@was}; now {@now}"
+}
+
+pub fn count(all: [InUse]) -> Text {
+  "{all.size.with_noun("correction is", "corrections are")} in use."
+}
+
+pub table title(topic: Topic) -> Str {
+  :dates               => "dates"
+  :specialty           => "specialty"
+  :hours               => "hours"
+  :place               => "what it's under"
+  :count or :leave_out => "whether it counts"
+}
+
+// Gives "ICU RN, Mercy (line 3)". Two that share a line are told apart by their written dates.
+pub fn name(key: Str, conversion: Conversion) -> Text {
+  position = conversion.first_reading(key)?.position else return "“{keys.heading(key)}”"
+  is_shared = conversion.as_read.count(it => it.position.line == position.line) > 1
+  dates = if is_shared { position.date_words.first_items(1) } else { [] }
+  "{position.title} (line {position.line}{dates.map(it => ", {it}").join("")})"
+}
+
+pub fn as_read(topic: Topic, reading: Reading, conversion: Conversion) -> Text {
+  position = reading.position
+  match topic {
+    :dates => {
+      words = position.date_words.map(it => "“{it}”").join(", ")
+      read = reading.dates.map(it => from_to(it)) else "having no usable dates"
+      if words.is_empty() { read } else { "{read} ({words})" }
+    }
+    :specialty => {
+      units = mapping.describe(position.mapping.possible)
+      if position.mapping.is_rn_assumed { "{units}, RN assumed" } else { units }
+    }
+    :hours => {
+      load = hours.describe(position.weight.load)
+      if position.weight.is_assumed() { "{load}, assumed" } else { load }
+    }
+    :place => place(reading, conversion)
+    :count => {
+      reason = reading.set_aside_as else panic("only what was set aside can be counted")
+      "set aside, since it {left_out.explain(reason)}"
+    }
+    :leave_out => if reading.is_leave { "a leave" } else { "a position" }
+  }
+}
+
+fn place(reading: Reading, conversion: Conversion) -> Text {
+  link = if reading.is_leave { "from" } else { "under" }
+  (sure, possible) = (
+    reading.parents.map(it => name(it, conversion)).join(" and "),
+    reading.possible_parents.map(it => name(it, conversion)).join(" or "),
+  )
+  if not sure.is_empty() { return "{link} {sure}" }
+  if not possible.is_empty() { return "possibly {link} {possible}" }
+  if reading.is_leave { "from no job" } else { "standing by itself" }
+}
+
+pub fn describe(change: Change, is_leave: Bool, conversion: Conversion) -> Text {
+  match change {
+    :dates(dates) => "{date(dates.start)} to {dates.end.map(it => date(it)) else "present"}"
+    :specialty(all) => all.map(it => "{it.label}").join(" or ")
+    :hours(given) => schedule(given)
+    :alone => "standing by itself"
+    :under(key) => "{if is_leave { "from" } else { "under" }} {name(key, conversion)}"
+    :count => "counted"
+    :leave_out => "left out"
+  }
+}
+
+pub fn schedule(given: Schedule) -> Text {
+  match given {
+    :full_time => "full time"
+    :part_time => "part-time"
+    :per_diem => "per diem"
+    :weekly(count) => "{count} h a week"
+  }
+}
+
+fn from_to(period: Period) -> Text {
+  "{date(period.start)} to {if period.shape == :ongoing { "present" } else { date(period.end) }}"
+}
+
+// Gives "Jun 2019", "2019" or "Jun–Aug 2019".
+pub fn date(months: Range) -> Text {
+  is_a_year = months.low % 12 == 0 and months.count() == 12
+  if is_a_year { "{months.low / 12}" } else { calendar.describe(months) }
+}
