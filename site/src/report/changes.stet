@@ -1,12 +1,11 @@
 // Puts the recruiter's corrections in words, each beside what the page had read.
 import ../rules/range { Range }
 import ../stages/conversion { Conversion, Reading }
-import ../stages/corrections { Change, Correction, Schedule, Topic }
+import ../stages/corrections { Change, Correction, Dates, Schedule, Topic }
 import ../stages/keys
 import ../stages/mapping
 import ../wording/calendar
 import ../wording/hours
-import ../wording/period { Period }
 import ./left_out
 
 // `name` is its position's.
@@ -88,7 +87,7 @@ fn place(reading: Reading, conversion: Conversion) -> Text {
 
 pub fn describe(change: Change, is_leave: Bool, conversion: Conversion) -> Text {
   match change {
-    :dates(dates) => "{date(dates.start)} to {dates.end.map(it => date(it)) else "present"}"
+    :dates(dates) => from_to(dates)
     :specialty(all) => all.map(it => "{it.label}").join(" or ")
     :hours(given) => schedule(given)
     :alone => "standing by itself"
@@ -107,9 +106,9 @@ pub fn schedule(given: Schedule) -> Text {
   }
 }
 
-fn from_to(period: Period) -> Text {
-  "{date(period.start)} to {if period.shape == :ongoing { "present" } else { date(period.end) }}"
-}
+fn from_to(dates: Dates) -> Text { "{date(dates.start)} to {end(dates)}" }
+
+pub fn end(dates: Dates) -> Text { dates.end.map(it => date(it)) else "present" }
 
 // Gives "Jun 2019", "2019" or "Jun–Aug 2019".
 pub fn date(months: Range) -> Text {

@@ -6,7 +6,7 @@ import ../rules/tree { Tree }
 import ../wording/lines
 import ../wording/period { Period }
 import ./correcting { Arranged, Corrected }
-import ./corrections { Change, Correction }
+import ./corrections { Change, Correction, Dates }
 import ./counting { Aside }
 import ./entry { Entry }
 import ./finding { Findings, Reason, Skipped }
@@ -50,7 +50,7 @@ pub data Undated { position: Position, runs_backward: Bool }
 pub data Reading {
   position: Position,
   is_leave: Bool,
-  dates: Period?,
+  dates: Dates?,
   parents: List<Text>,
   possible_parents: List<Text>,
   set_aside_as: Reason? = none,
@@ -124,7 +124,7 @@ fn with_parents(position: Position, at: Int, entries: [Entry], nested: Nesting) 
   Reading {
     position,
     is_leave: entries[at].is_only_a_leave(),
-    dates: entries[at].period(),
+    dates: entries[at].period().map(it => Dates.of(it)),
     parents: nested.parents[at].sure.map(it => copy entries[it].key),
     possible_parents: nested.parents[at].possible.map(it => copy entries[it].key),
   }

@@ -9,6 +9,11 @@ import ../wording/period { Period }
 pub data Dates { start: Range, end: Range? }
 pub Dates is Json
 
+pub fn Dates.of(period: Period) -> Dates {
+  is_ongoing = period.shape == :ongoing and period.end.is_exact()
+  Dates { start: period.start, end: if is_ongoing { none } else { period.end } }
+}
+
 pub fn Dates.period(self, this_month: Int) -> Period {
   match @end {
     some(end) => Period { shape: :from_to, start: @start, end }

@@ -29,6 +29,16 @@ pub fn read(tokens: [Token], at: Int, this_year: Int) -> Found<Date>? {
   with_alternative(tokens, first, this_year) else first
 }
 
+// Reads a text that's nothing but one month or one year, such as "Mar 2020", "3/2020" or "2020".
+pub fn month_or_year(text: Str, this_year: Int) -> Range? {
+  all = tokens.of(text)
+  found = try read(all, 0, this_year)
+  date = found.value
+  is_plain = found.next == all.size and date.day is none and not (date.is_doubtful or date.is_bare)
+  if not is_plain or not (date.offsets.is_exact() or date.offsets == whole_year) { return none }
+  date.months_in(try date.year)
+}
+
 // Reads on through "2019 or 2020", "Jan or Feb 2020" or "spring/summer 2019".
 fn with_alternative(tokens: [Token], first: Found<Date>, this_year: Int) -> Found<Date>? {
   joint = try tokens.get(first.next)

@@ -17,7 +17,7 @@ const days_of_grace = 3
 
 const connectors = "- > to through thru until till til"
 const between_labels = ", ; | - • *"
-const present_words = "present current currently now today ongoing date"
+pub const present_words = "present current currently now today ongoing date"
 
 pub fn read(tokens: [Token], at: Int, this_month: Int) -> Found<Period>? {
   start_first(tokens, at, this_month)
