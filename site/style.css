@@ -72,7 +72,7 @@ main {
   gap: 1rem;
 }
 
-.results { display: grid; grid-template-columns: minmax(0, 1fr); gap: 1rem }
+.results { display: grid; grid-template-columns: minmax(0, 1fr); gap: 1rem; outline: none }
 
 .panel {
   padding: 1rem 1.25rem;

@@ -6,6 +6,8 @@ import ./desk
 import ./examples
 import ./postings
 import ./report/summary
+import ./views/correcting { CorrectionDialog }
+import ./views/corrections { Corrections }
 import ./views/editor { Editor }
 import ./views/help { Help }
 import ./views/positions { Positions, SkippedLines }
@@ -48,8 +50,9 @@ view Page() {
     </header>
     <main>
       <Editor/>
-      <div class="results">
+      <div class="results" tabindex="-1">
         <Posting/>
+        <Corrections/>
         if desk.is_empty {
           <NoPositions/>
         } else {
@@ -61,6 +64,7 @@ view Page() {
       </div>
     </main>
     if @is_helping { <Help on.close={@is_helping = false}/> }
+    <CorrectionDialog/>
     <toasts.ToastList/>
     <tooltips.Tooltips/>
   </div>
@@ -73,6 +77,8 @@ view NoPositions() {
       <h2>
         if desk.text.is_blank() {
           "Paste a work history to begin"
+        } else if not desk.conversion.left_out.is_empty() {
+          "Every position is left out"
         } else {
           "No positions were found"
         }

@@ -19,7 +19,8 @@ pub fn explain(reason: Reason, recruiter: Str = "you") -> Text {
   match reason {
     :other_section => "isn't in a section on work"
     :credential => "reads as a degree, a license or an award"
-    :no_workplace => "is under licenses, certifications or education, and names no unit, hospital or agency"
+    :no_workplace =>
+      "is under licenses, certifications or education, and names no unit, hospital or agency"
     :membership => "reads as a membership or a seat on a committee, and has no RN's title"
     :summary => "reads as part of a summary"
     :under_skipped => "is under a line that isn't counted"

@@ -42,7 +42,10 @@ pub fn write(
   [
     section("Needs {verdict.describe(requirement)}", outcome),
     section("My corrections", corrected.map(it => "- {it.name}, {it.text()}")),
-    section(left_out.title, set_aside.map(it => "- “{it.text}” {left_out.explain(it.reason, recruiter: "me")}.")),
+    section(
+      left_out.title,
+      set_aside.map(it => "- “{it.text}” {left_out.explain(it.reason, recruiter: "me")}."),
+    ),
     section(
       "By specialty, over the whole career",
       rows.map(row => "- {row.label}: {figures.months(row.credit)}"),

@@ -60,8 +60,8 @@ pub data Reading {
 // quote it, and is none if it has no dates.
 pub data LeftOut { position: Position, text: Text, reason: Reason, passage: Passage? }
 
-// `positions` has one item for each of the history's jobs, in the same order. `readings` has one for
-// each entry, even if it's left out, and `as_read` has the same entries with no corrections.
+// `positions` has one item for each of the history's jobs, in the same order. `readings` has one
+// for each entry, even if it's left out, and `as_read` has the same entries with no corrections.
 pub type Conversion {
   pub readonly history: History,
   pub readonly positions: List<Position>,

@@ -4,6 +4,7 @@ import ../rules/range { Range }
 import ../rules/specialty { Specialty }
 import ../wording/hours
 import ../wording/period { Period }
+import ./keys
 
 // The months in which it may have begun and ended. With no end, it runs to the present.
 pub data Dates { start: Range, end: Range? }
@@ -66,6 +67,12 @@ pub Correction is Json
 
 pub fn Correction.is_about(self, position: Str, topic: Topic) -> Bool {
   @position == position and @change.topic() == topic
+}
+
+// Whether the words of each heading that it names are still somewhere in the text.
+pub fn Correction.is_written_in(self, text: Str) -> Bool {
+  keys.is_written_in(@position, text)
+    and if @change is :under(other) { keys.is_written_in(other, text) } else { true }
 }
 
 pub fn find(all: [Correction], position: Str, topic: Topic) -> Change? {

@@ -26,7 +26,7 @@ pub action replace_history(text: Text) {
     before = copy desk.candidate
     notice = if next.text.is_empty() { "Cleared the history." } else { "Replaced the history." }
     desk.open(next)
-    is_example = before.answers.is_empty() and examples.all.any(it => it.text == before.text)
+    is_example = examples.all.any(it => before == Candidate { text: it.text })
     if is_example or before.text.is_blank() { return }
     if not await toasts.show_with_button(notice, "Undo") { return }
     next = before
@@ -88,7 +88,7 @@ view Stages() {
     it => it.kind is :job | :agency | :heading | :second_title
   ) + desk.conversion.undated.map(it => copy it.position)
   live nested = @all.count(it => it.depth > 0)
-  live mapped = @all.count(it => not it.mapping.words.is_empty())
+  live mapped = @all.count(it => it.mapping.is_corrected or not it.mapping.words.is_empty())
   live weighted = @all.count(it => it.weight.load != hours.full_time)
 
   <ol class="stages" aria-label="Stages">

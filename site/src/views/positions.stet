@@ -9,10 +9,12 @@ import ../stages/finding { Reason }
 import ../stages/mapping
 import ../wording/calendar
 import ../wording/hours
+import ./correcting { CorrectButton }
 import ./editor
 
 data Row {
   key: Text,
+  source: Text,
   line: Int,
   depth: Int,
   is_rn_assumed: Bool,
@@ -32,12 +34,14 @@ const columns = [
   data_table.column("dates", "Dates", sortable: false),
   data_table.column("unit", "Specialty", sortable: false),
   data_table.column("hours", "Hours", sortable: false),
+  data_table.actions_column("Corrections", width: 104),
 ]
 
 fn row_of(position: Position, job: Job) -> Row {
   has_hours = position.kind is not (:agency | :heading)
   Row {
     key: position.key,
+    source: position.source,
     line: position.line,
     depth: position.depth,
     is_rn_assumed: position.mapping.is_rn_assumed,
@@ -86,7 +90,8 @@ pub view Positions() {
           </div>
           "dates" => <div><span>{row.dates}</span><small>{row.date_words}</small></div>
           "unit" => <div><span>{row.unit}</span><small>{row.unit_words}</small></div>
-          else => <div><span>{row.hours}</span><small>{row.hours_words}</small></div>
+          "hours" => <div><span>{row.hours}</span><small>{row.hours_words}</small></div>
+          else => <CorrectButton position={row.source}/>
         }
       }
     </data_table.Table>

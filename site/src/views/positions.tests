@@ -100,7 +100,7 @@ test "a long history has a row for every position" {
   tab = open_with("")
   jobs = List.filled_by(40, at => "ICU RN, Jan-Dec {1980 + at}")
   tab.paste("Paste a work history", jobs.join("\n"))
-  expect tab.count(css(".positions td button")) == 40
+  expect tab.count(css(".positions td button.link")) == 40
 }
 
 test "each position is listed below the one that it's under" {

@@ -65,3 +65,5 @@
 @media (prefers-reduced-motion) {
   .gauge > span { transition: none }
 }
+
+.outcome .in-use { font-weight: 600 }

@@ -1,20 +1,19 @@
 // What each posting needs, and whether the history meets it.
 import icons { Icon }
-import text_search
-import widgets/combobox
 import widgets/tabs
 import widgets/toasts
 import ../desk
 import ../postings
+import ../report/changes
 import ../report/figures
 import ../report/left_out
 import ../report/verdict
 import ../rules/job { full_month }
 import ../rules/range { Range }
 import ../rules/requirement { Requirement, Verdict }
-import ../rules/specialty { Specialty }
-import ../wording/vocabulary { Term }
+import ../rules/specialty
 import ./positions { SkippedLine }
+import ./units { UnitPicker }
 
 action remove_posting() {
   overlap if running
@@ -67,17 +66,7 @@ pub view VerdictIcon(of: Verdict) {
   </span>
 }
 
-fn option(specialty: Specialty) -> combobox.Option {
-  combobox.Option { value: specialty.name, label: specialty.label }
-}
-
 view Needs(requirement: Requirement) {
-  var search = ""
-  live matches = specialty.nursing.filter(
-    it => text_search.contains(it.label, @search)
-      or vocabulary.terms.get(@search.lower_ascii()) == some(Term.unit(it))
-  )
-
   <div class="needs">
     <label class="months">
       "Months needed"
@@ -91,17 +80,12 @@ view Needs(requirement: Requirement) {
     </label>
     <div class="units">
       <label for="units">"In any of these specialties"</label>
-      <combobox.MultiSelect
+      <UnitPicker
         id="units"
-        placeholder={if requirement.specialties.is_empty() { "Any nursing" } else { "Add…" }}
-        chosen={requirement.specialties.map(option)}
-        options={@matches.map(option)}
-        no_options="No specialty has that name."
-        on.search={@search = value}
-        on.change={postings.replace_current(Requirement {
-          ..requirement,
-          specialties: value.filter_map(it => Specialty.from_name(it.value)),
-        })}
+        chosen={requirement.specialties}
+        choices={specialty.nursing}
+        with_none="Any nursing"
+        on.change={postings.replace_current(Requirement { ..requirement, specialties: value })}
       />
     </div>
     <label>
@@ -152,6 +136,7 @@ view Outcome() {
           </button>
         }
       </p>
+      if not desk.corrected.is_empty() { <p class="in-use">{changes.count(desk.corrected)}</p> }
     </div>
     <Gauge credit={judgment.credit} months={postings.current.months}/>
     if not desk.set_aside.is_empty() { <SetAside/> }
