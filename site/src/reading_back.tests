@@ -34,9 +34,9 @@ pub fn paste_over(tab: BrowserTab, history: Str) {
   tab.paste("Paste a work history", history)
 }
 
-// Gives the cells of the last position in "How it was read", without its button.
+// Gives the cells of the last position in "How it was read".
 pub fn last_row(tab: BrowserTab) -> List<Text> {
-  cells = tab.texts(css(".positions tbody td:has(> div > span)"))
+  cells = tab.texts(css(".positions tbody td"))
   cells[cells.size - 4..].list()
 }
 

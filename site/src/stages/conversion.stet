@@ -358,7 +358,11 @@ fn position_of(entry: Entry, kind: Kind, above: [Entry], under: [Entry]) -> Posi
     depth: above.size,
     title: entry.title(),
     line: entry.line(),
-    date_words: [entry.dates?.text, entry.length()?.text].filter_map(it => copy it),
+    date_words: if entry.is_corrected_in(:dates) {
+      []
+    } else {
+      [entry.dates?.text, entry.length()?.text].filter_map(it => copy it)
+    },
     mapping: if kind == :job {
       mapping.map(entry, above)
     } else {

@@ -9,6 +9,6 @@
 
 .field, .dates { display: grid; grid-template-columns: minmax(0, 1fr); gap: 0.375rem 0.75rem }
 .dates { grid-template-columns: repeat(2, minmax(0, 1fr)) }
-.dates small { grid-column: 1 / -1 }
+.dates :is(small, p) { grid-column: 1 / -1 }
 
 .leave-out { margin-right: auto }

@@ -21,6 +21,16 @@ pub view CorrectButton(position: Str, label: Str = "Correct") {
   </button>
 }
 
+pub view CountButton(position: Str, text: Str) {
+  <button
+    class="ghost small"
+    aria-label="Count it: {text}"
+    on.click={desk.set_corrections(form.count(position, desk.conversion, desk.made))}
+  >
+    <Icon name={icons.plus}/>"Count it"
+  </button>
+}
+
 pub view CorrectionDialog() {
   live subject = if @chosen is some(key) {
     form.subject(key, desk.conversion, desk.text, desk.made, desk.this_month)
@@ -41,6 +51,13 @@ fn capitalized(text: Str) -> Text {
   "{initial.upper_ascii()}{text[initial.size..]}"
 }
 
+// The rows that a position has in "How it was read", and those that say it needs dates.
+fn listings(key: Str) -> List<List<Text>> {
+  [desk.conversion.positions, desk.conversion.undated.map(it => copy it.position)].map(
+    all => all.filter(it => it.source == key).map(it => copy it.key)
+  )
+}
+
 view Correcting(subject: Subject) {
   var draft = subject.form()
   var refusal: Refusal? = none
@@ -58,8 +75,12 @@ view Correcting(subject: Subject) {
       all = corrections.make(all, Correction { position: @key, change: :leave_out })
     }
 
+    (position, before) = (copy @key, listings(@key))
     desk.set_corrections(all)
     @chosen = none
+
+    // The focus can't go back to a button that has gone with its row.
+    if listings(position) != before { Window.focus("corrections") }
   }
 
   <dialog.Dialog class="correcting" aria-labelledby="correcting-title" on.close={@chosen = none}>
@@ -67,13 +88,10 @@ view Correcting(subject: Subject) {
       <h2 id="correcting-title">"Correct {changes.name(@key, desk.conversion)}"</h2>
       <DateFields subject={subject} draft={edit @draft} refusal={@refusal}/>
       if not subject.now.is_leave {
-        <SpecialtyField subject={subject} draft={edit @draft}/>
+        <SpecialtyField subject={subject} draft={edit @draft} refusal={@refusal}/>
         <HoursField subject={subject} draft={edit @draft}/>
       }
       <PlaceField subject={subject} draft={edit @draft}/>
-      if @refusal is some(reason) {
-        <p id="refusal" class="alert danger" role="alert">{form.explain(reason)}</p>
-      }
       <footer>
         if not @is_left_out {
           <button type="button" class="leave-out" on.click={save(true)}>"Leave it out"</button>
@@ -89,6 +107,10 @@ table field_of(refusal: Refusal) -> Str {
   :bad_start            => "corrected-start"
   :bad_end or :backward => "corrected-end"
   :no_specialty         => "corrected-units"
+}
+
+view Refused(reason: Refusal) {
+  <p class="alert danger" role="alert">{form.explain(reason)}</p>
 }
 
 view DateFields(subject: Subject, edit draft: Form, refusal: Refusal?) {
@@ -115,13 +137,14 @@ view DateFields(subject: Subject, edit draft: Form, refusal: Refusal?) {
         value={edit @draft.end}
       />
     </label>
+    if refusal is some(reason) and reason != :no_specialty { <Refused reason={reason}/> }
     <small id="dates-hint">
       "Give a month or a year, such as Mar 2020 or 2020. The end may be “present”. Read as {changes.as_read(:dates, read, desk.conversion)}."
     </small>
   </div>
 }
 
-view SpecialtyField(subject: Subject, edit draft: Form) {
+view SpecialtyField(subject: Subject, edit draft: Form, refusal: Refusal?) {
   is_usual = form.are_alike(@draft.specialties, subject.usual_specialties())
 
   <div class="field">
@@ -133,6 +156,7 @@ view SpecialtyField(subject: Subject, edit draft: Form) {
       with_none="Choose…"
       on.change={@draft.specialties = value}
     />
+    if refusal is some(:no_specialty) { <Refused reason={:no_specialty}/> }
     <small>
       "Several mean that it was any one of them. Read as {changes.as_read(:specialty, subject.work, desk.conversion)}."
     </small>

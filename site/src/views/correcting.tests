@@ -1,6 +1,8 @@
 import test_tabs { css, open_tab }
-import ../corrected/sitting { dietitian }
-import ../reading_back { correct, in_use, last_row, open_for_24, outcome, paste_over, press }
+import ../corrected/sitting { dietitian, skills, traveler }
+import ../reading_back {
+  ask_for, correct, in_use, last_row, open_for_24, outcome, paste_over, press,
+}
 
 with test_tabs
 
@@ -114,4 +116,120 @@ test "a history that was saved before there were corrections opens, with its ans
   tab.store(:session, "candidate", `{"text":"` + heading + `","answers":[` + answer + `]}`)
   tab.reload()
   expect outcome(tab) == "Not met 19 months"
+}
+
+test "a corrected value is marked beside what was read, and a placement that follows it says so" {
+  tab = open_for_24(dietitian)
+  correct(tab, first, [("End", "2022"), ("Specialty", "PACU"), ("Hours", "Part-time")])
+  paste_over(tab, dietitian.lines()[0])
+  expect last_row(tab) == [
+    "Dietitian, ICU, Mercy Hospital Line 1 Correct",
+    "Jan 2020 to Jan–Dec 2022 Your correction. Read as Jan 2020 to Dec 2021 (“Jan 2020 - Dec 2021”).",
+    "PACU Your correction. Read as ICU, RN assumed.",
+    "12–32 h a week Your correction. Read as full time, assumed.",
+  ]
+
+  paste_over(tab, traveler)
+  correct(tab, aya, [("Hours", "20 h a week")])
+  expect last_row(tab)[3] == "20 h a week follows your correction"
+  correct(tab, "County Hospital, ER (line 3)", [("What it's under", "Standing by itself")])
+  expect last_row(tab)[0].ends_with("Your correction: standing by itself. Read as under {aya}.")
+}
+
+test "a position that needs dates is given them, and backward ones are refused" {
+  set_time_limit(120s)
+  tab = open_for_24("ICU RN, Mercy Hospital, Jan 20 - Dec 21")
+  mercy = "ICU RN, Mercy Hospital (line 1)"
+  expect outcome(tab) == "Not settled 0 months" and tab.is_visible("needs dates.")
+  press(tab, "Give dates {mercy}")
+  expect (tab.value("Start"), tab.value("End")) == ("", "")
+  tab.press("escape")
+  correct(tab, mercy, [("Start", "Jan 2022"), ("End", "Dec 2021")])
+  expect tab.texts(css("dialog [role=alert]")) == ["The end is before the start."]
+  expect tab.is_focused("End") and outcome(tab) == "Not settled 0 months" and in_use(tab) == ""
+  tab.type("Start", "2020")
+  tab.press("enter")
+  expect outcome(tab) == "Not settled 13–24 months" and not tab.is_visible("needs dates.")
+  expect tab.is_focused(css("#corrections"))
+  expect tab.texts(css(".open h3")) == ["Which was the first month?"]
+  tab.click(css(".choices > button", text: "Jan 2020"))
+  expect outcome(tab) == "Met 24 months" and tab.count(css(".answers li")) == 1
+  correct(tab, mercy, [("Start", "Mar 2020")])
+  expect outcome(tab) == "Not met 22 months" and tab.count(css(".answers li")) == 0
+}
+
+test "a line is counted from beside the verdict, where a position that's left out is quoted" {
+  tab = open_for_24(skills)
+  tab.click(css(".outcome button", text: "Count it"))
+  expect outcome(tab) == "Met 24 months"
+  expect tab.texts(css(".skipped .said"))
+    == ["Line 8 “BSN, State University, 2015 - 2019” isn't in a section on work."]
+  expect last_row(tab)[0].contains("Your correction: counted. Read as set aside")
+
+  press(tab, "Correct ICU RN, Mercy Hospital (line 2)")
+  tab.click("Leave it out")
+  expect outcome(tab) == "Not met 12 months"
+  expect tab.texts(css(".outcome .said"))
+    == ["Line 2 “ICU RN, Mercy Hospital, Jan 2020 - Dec 2020” was left out by you."]
+  press(tab, "Count it: ICU RN, Mercy Hospital, Jan 2020 - Dec 2020 (line 2)")
+  expect outcome(tab) == "Met 24 months" and in_use(tab) == "1 correction is in use."
+}
+
+const aya = "Travel RN, Aya Healthcare (line 1)"
+
+test "a correction can be taken back when no position is left" {
+  set_time_limit(120s)
+  tab = open_for_24(traveler)
+  ask_for(tab, "12")
+  expect outcome(tab) == "Not settled 0–12 months"
+  correct(tab, aya, [("Specialty", "ICU")])
+  expect outcome(tab) == "Met 12 months" and last_row(tab)[2] == "Emergency “ER”"
+  correct(tab, aya, [("Hours", "20 h a week")])
+  expect outcome(tab) == "Not met 6 months"
+  press(tab, "Correct {aya}")
+  tab.click("Leave it out")
+  expect tab.is_visible("Every position is left out") and tab.is_focused(css("#corrections"))
+  expect tab.texts(css(".skipped .said .link")) == ["Line 1", "Line 2", "Line 3"]
+  press(tab, "Take back {aya}: left out")
+  expect outcome(tab) == "Not met 6 months" and in_use(tab) == "2 corrections are in use."
+}
+
+test "a leave is given dates, and then left out" {
+  tab = open_for_24("ICU RN, Mercy Hospital, Jan 2020 - Mar 2022\nMaternity leave")
+  expect outcome(tab) == "Not settled 0–27 months"
+  tab.click(css(".skipped button", text: "Correct"))
+  expect tab.texts(css("dialog label")) == ["Start", "End", "Which job it's from"]
+  tab.type("Start", "Jun 2021")
+  tab.type("End", "Aug 2021")
+  tab.click("Save")
+  expect outcome(tab) == "Met 24 months" and tab.count(css(".skipped")) == 0
+  press(tab, "Correct Maternity leave (line 2)")
+  tab.click("Leave it out")
+  expect outcome(tab) == "Met 27 months"
+}
+
+test "every field is reached by keyboard, and the dialog fits a phone" {
+  set_time_limit(120s)
+  tab = open_for_24(dietitian)
+  tab.resize(360, 740)
+  expect tab.texts(css(".positions .warning")) == ["RN assumed"]
+  press(tab, "Correct {first}")
+  box = tab.bounding_box(css("dialog"))
+  expect box.x >= 0 and box.x + box.width <= 360 and not tab.overflows_horizontally(css("dialog"))
+  for label in ["End", "Specialty", "I've confirmed this"] {
+    tab.press("tab")
+    expect tab.is_focused(label)
+  }
+
+  tab.press("space")
+  tab.press("tab")
+  tab.press("down")
+  for label in ["What it's under", "Leave it out", "Cancel", "Save"] {
+    tab.press("tab")
+    expect tab.is_focused(label)
+  }
+
+  tab.press("enter")
+  expect tab.texts(css(".corrections b")) == ["ICU", "full time"]
+  expect tab.count(css(".positions .warning")) == 0 and not tab.overflows_horizontally(css("html"))
 }

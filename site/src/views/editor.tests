@@ -26,7 +26,7 @@ test "clearing can be undone, answers and all" {
 test "text with no positions gets no verdict, and is explained" {
   tab = open_with("Dear recruiter")
   expect tab.is_visible("No positions were found") and outcome(tab) == ""
-  expect tab.texts(css(".skipped li")) == ["Line 1 “Dear recruiter” names no job."]
+  expect tab.texts(css(".skipped .said")) == ["Line 1 “Dear recruiter” names no job."]
 }
 
 test "the traveler's ICU months are those worked out by hand" {

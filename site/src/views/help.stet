@@ -24,7 +24,7 @@ pub view Help(on.close) {
       </dd>
       <dt>"Hours"</dt>
       <dd>
-        "Work is weighted by its share of 40 hours a week, and {full_time_hours} or more is full time. Part-time is {part_time_hours.low} to {part_time_hours.high} hours, and per diem {per_diem_hours.low} to {per_diem_hours.high}. A job that gives no hours is assumed to be full time. If you know better, write the hours on its line. Below a heading, hours on a line that speaks of anything else never lower the most. Nor does “every other weekend”, or “on call” below a heading, and they take nothing from a job that says it's full time. “Baylor plan” is part-time, “Baylor Scott & White” is an employer, and “Baylor” alone lowers only the least."
+        "Work is weighted by its share of 40 hours a week, and {full_time_hours} or more is full time. Part-time is {part_time_hours.low} to {part_time_hours.high} hours, and per diem {per_diem_hours.low} to {per_diem_hours.high}. A job that gives no hours is assumed to be full time. If you know better, correct them. Below a heading, hours on a line that speaks of anything else never lower the most. Nor does “every other weekend”, or “on call” below a heading, and they take nothing from a job that says it's full time. “Baylor plan” is part-time, “Baylor Scott & White” is an employer, and “Baylor” alone lowers only the least."
       </dd>
       <dt>"Two titles"</dt>
       <dd>
@@ -48,7 +48,11 @@ pub view Help(on.close) {
       </dd>
       <dt>"Misreadings"</dt>
       <dd>
-        "The page goes by keywords and layout, and can be wrong. Look over “How it was read” before you rely on a verdict, and reword any line that it missed."
+        "The page goes by keywords and layout, and can be wrong. Look over “How it was read” before you rely on a verdict, and correct what it got wrong."
+      </dd>
+      <dt>"Corrections"</dt>
+      <dd>
+        "Press Correct to change a position's dates, specialty or hours, to say what it's under, or to leave it out. Press Count it to make a position of something that was set aside. The text stays as it is, and the figures are what they'd be if it had plainly said so. Each correction is listed under the verdict and in the summary, and can be taken back. It's used only while its position's heading reads as it did."
       </dd>
       <dt>"Privacy"</dt>
       <dd>

@@ -2,6 +2,8 @@
 .positions small { display: block; color: var(--muted-foreground) }
 .positions small.warning { color: var(--warning) }
 
+.source { display: flex; align-items: center; gap: 0.5rem; margin-top: 0.25rem }
+
 .placed {
   margin-left: calc((var(--depth) - 1) * 0.7rem);
   padding-left: 0.7rem;
@@ -20,4 +22,10 @@
   overflow-wrap: anywhere;
 }
 
-.positions :global(th:nth-child(-n + 2)) { width: 31% }
+.positions :global(th:nth-child(-n + 2)) { width: 28% }
+
+small.mine { display: block; color: var(--muted-foreground); font-weight: 400 }
+.mine b { color: var(--primary-text); font-weight: 600 }
+
+.aside { display: flex; flex-wrap: wrap; align-items: center; justify-content: end; margin: 0 }
+.said { flex: 1 1 14rem; padding-block: 0.15rem }

@@ -5,11 +5,12 @@ import ../desk
 import ../report/left_out
 import ../rules/job { Job }
 import ../stages/conversion { Position }
+import ../stages/corrections { Topic }
 import ../stages/finding { Reason }
 import ../stages/mapping
 import ../wording/calendar
 import ../wording/hours
-import ./correcting { CorrectButton }
+import ./correcting { CorrectButton, CountButton }
 import ./editor
 
 data Row {
@@ -18,6 +19,7 @@ data Row {
   line: Int,
   depth: Int,
   is_rn_assumed: Bool,
+  is_a_copy: Bool,
   title: Text,
   dates: Text,
   unit: Text,
@@ -34,8 +36,9 @@ const columns = [
   data_table.column("dates", "Dates", sortable: false),
   data_table.column("unit", "Specialty", sortable: false),
   data_table.column("hours", "Hours", sortable: false),
-  data_table.actions_column("Corrections", width: 104),
 ]
+
+const inherited = "follows your correction"
 
 fn row_of(position: Position, job: Job) -> Row {
   has_hours = position.kind is not (:agency | :heading)
@@ -45,6 +48,7 @@ fn row_of(position: Position, job: Job) -> Row {
     line: position.line,
     depth: position.depth,
     is_rn_assumed: position.mapping.is_rn_assumed,
+    is_a_copy: position.kind is :spillover | :possible_leave(_),
     title: position.title,
     dates: "{calendar.describe(job.start)} to {calendar.describe(job.end)}",
     unit: if position.kind == :spillover {
@@ -60,8 +64,14 @@ fn row_of(position: Position, job: Job) -> Row {
       "{hours.describe(job.load)} between placements"
     },
     date_words: quoted(position.date_words, "no dates of its own"),
-    unit_words: quoted(position.mapping.words, ""),
-    hours_words: quoted(position.weight.words, if has_hours { "assumed" } else { "" }),
+    unit_words: quoted(
+      position.mapping.words,
+      if position.mapping.is_corrected { inherited } else { "" },
+    ),
+    hours_words: quoted(
+      position.weight.words,
+      if position.weight.is_corrected { inherited } else if has_hours { "assumed" } else { "" },
+    ),
   }
 }
 
@@ -85,13 +95,16 @@ pub view Positions() {
       view cell(row, field) {
         match field {
           "title" => <div class.placed={row.depth > 0} style.--depth={row.depth}>
-            <span>{row.title}</span><small><LineLink number={row.line}/></small>
+            <span>{row.title}</span>
+            <div class="source">
+              <small><LineLink number={row.line}/></small><CorrectButton position={row.source}/>
+            </div>
             if row.is_rn_assumed { <small class="warning">"RN assumed"</small> }
+            <Marks position={row.source} topics={[:place, :count]}/>
           </div>
-          "dates" => <div><span>{row.dates}</span><small>{row.date_words}</small></div>
-          "unit" => <div><span>{row.unit}</span><small>{row.unit_words}</small></div>
-          "hours" => <div><span>{row.hours}</span><small>{row.hours_words}</small></div>
-          else => <CorrectButton position={row.source}/>
+          "dates" => <Value row={row} topic={:dates} value={row.dates} words={row.date_words}/>
+          "unit" => <Value row={row} topic={:specialty} value={row.unit} words={row.unit_words}/>
+          else => <Value row={row} topic={:hours} value={row.hours} words={row.hours_words}/>
         }
       }
     </data_table.Table>
@@ -103,32 +116,85 @@ pub view LineLink(number: Int) {
   <button class="link" on.click={editor.show_line(number)}>"Line {number}"</button>
 }
 
-pub view SkippedLine(number: Int, text: Str, reason: Reason) {
-  <li>
-    <LineLink number={number}/>
-    " “{text}” "
-    <span class="muted">"{left_out.explain(reason)}."</span>
+// Marks each of the position's corrections on these topics, beside what the page had read.
+view Marks(position: Str, topics: [Topic]) {
+  for topic in topics {
+    it = desk.corrected.first_where(one => one.correction.is_about(position, topic)) else continue
+    <small class="mine">
+      <b>
+        if topic is :dates | :specialty | :hours {
+          "Your correction."
+        } else {
+          "Your correction: {it.now}."
+        }
+      </b>
+      " Read as {it.was}."
+    </small>
+  }
+}
+
+view Value(row: Row, topic: Topic, value: Str, words: Str) {
+  is_mine = not (row.is_a_copy and topic != :dates)
+    and desk.corrected.any(it => it.correction.is_about(row.source, topic))
+
+  <div>
+    <span>{value}</span>
+    if is_mine { <Marks position={row.source} topics={[topic]}/> } else { <small>{words}</small> }
+  </div>
+}
+
+// `position` is the key by which it can be counted, and corrected if it was left out.
+pub view SkippedLine(number: Int, text: Str, reason: Reason, position: Text?) {
+  <li class="aside">
+    <div class="said">
+      <LineLink number={number}/>
+      " “{text}” "
+      <span class="muted">"{left_out.explain(reason)}."</span>
+    </div>
+    if position is some(key) {
+      reading = desk.conversion.reading(key)
+
+      // A leave can't stand by itself, so it comes back only with its job.
+      if not (reason == :under_left_out and reading?.is_leave == true) {
+        <CountButton position={key} text="{text} (line {number})"/>
+      }
+      if reading is not none and reason is :left_out | :under_left_out {
+        <CorrectButton position={key}/>
+      }
+    }
   </li>
 }
 
 pub view SkippedLines() {
   (undated, skipped) = (desk.conversion.undated, desk.conversion.skipped)
 
-  if undated.is_empty() and skipped.is_empty() { return }
+  if undated.is_empty() and skipped.is_empty() and desk.conversion.left_out.is_empty() { return }
   <div class="skipped">
     <h3>"Not counted"</h3>
     <ul>
       for it in undated key it.position.key {
-        <li>
-          <LineLink number={it.position.line}/>
-          " “{it.position.title}” "
-          <span class="warning">
-            if it.runs_backward { "has dates that run backward." } else { "needs dates." }
-          </span>
+        <li class="aside">
+          <div class="said">
+            <LineLink number={it.position.line}/>
+            " “{it.position.title}” "
+            <span class="warning">
+              if it.runs_backward { "has dates that run backward." } else { "needs dates." }
+            </span>
+            <Marks position={it.position.source} topics={Topic.all}/>
+          </div>
+          <CorrectButton position={it.position.source}/>
         </li>
       }
-      for index, it in skipped key index {
-        <SkippedLine number={it.line} text={it.text} reason={it.reason}/>
+      for it in desk.conversion.left_out key it.position.source {
+        <SkippedLine
+          number={it.position.line}
+          text={it.text}
+          reason={it.reason}
+          position={it.position.source}
+        />
+      }
+      for it in skipped key "{it.line} {it.clause.start}" {
+        <SkippedLine number={it.line} text={it.text} reason={it.reason} position={it.key}/>
       }
     </ul>
   </div>

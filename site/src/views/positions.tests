@@ -47,7 +47,7 @@ test "dates on two lines are marked on both, and later lines keep their numbers"
   expect tab.texts(css(".layers .ink-unit")) == ["ICU"]
   expect tab.texts(css(".positions td span"))
     == ["RN, Mercy, ICU", "Jan 2020 to Dec 2021", "ICU", "full time"]
-  expect tab.texts(css(".skipped li button")) == ["Line 5"]
+  expect tab.texts(css(".skipped li button.link")) == ["Line 5"]
 }
 
 test "a duty's words aren't shown as hours unless they were read as hours" {
@@ -58,7 +58,7 @@ test "a duty's words aren't shown as hours unless they were read as hours" {
 
 test "a line that isn't counted is listed with the reason, and leads back to the text" {
   tab = open_with(history)
-  expect tab.texts(css(".skipped li")) == [
+  expect tab.texts(css(".skipped .said")) == [
     "Line 1 “Ana Ruiz” names no job.",
     "Line 5 “BSN, 2016” reads as a degree, a license or an award.",
   ]
@@ -79,7 +79,7 @@ test "a summary, a membership and a license are each listed with their own reaso
     RN, Texas BON, 2017 - present
     """)
   expect specialties(tab) == ["ICU 12 12", "Emergency 6 6", "All nursing 18 18"]
-  expect tab.texts(css(".skipped li")) == [
+  expect tab.texts(css(".skipped .said")) == [
     "Line 1 “ICU nurse since 2015.” reads as part of a summary.",
     "Line 5 “Member, AACN, 2018 - present” reads as a membership or a seat on a committee, and has no RN's title.",
     "Line 6 “Chapter lead, 2019” is under a line that isn't counted.",

@@ -148,7 +148,7 @@ view SetAside() {
     <h3>{left_out.title}</h3>
     <ul>
       for index, it in desk.set_aside key index {
-        <SkippedLine number={it.line} text={it.text} reason={it.reason}/>
+        <SkippedLine number={it.line} text={it.text} reason={it.reason} position={it.key}/>
       }
     </ul>
   </div>

@@ -103,7 +103,7 @@ test "a Not met quotes the job that was set aside, and so does its summary" {
   quote = "“ICU RN, Jan 2021 - Dec 2021” isn't in a section on work."
   ask_for(tab, "24")
   expect outcome(tab) == "Not met 12 months"
-  expect tab.texts(css(".outcome li")) == ["Line 5 {quote}"]
+  expect tab.texts(css(".outcome .said")) == ["Line 5 {quote}"]
   tab.click("Copy summary")
   expect tab.copied() == """
     Needs 24 months of ICU

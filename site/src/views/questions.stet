@@ -9,6 +9,7 @@ import ../report/figures
 import ../report/questions { Choice, Question }
 import ../report/verdict
 import ../stages/conversion { Position }
+import ./correcting { CorrectButton }
 import ./editor
 import ./posting { VerdictIcon }
 
@@ -34,12 +35,13 @@ pub view Questions() {
             <div>
               <h3>{asking.about_dates(undated)}</h3>
               <p class="about">{undated.position.title}</p>
-              <p class="stakes">"It isn't counted until its dates are in the history."</p>
+              <p class="stakes">"It isn't counted until it has dates."</p>
             </div>
             <div class="choices">
               <button class="small" on.click={editor.show_line(undated.position.line)}>
                 "Edit line {undated.position.line}"
               </button>
+              <CorrectButton position={undated.position.source} label="Give dates"/>
             </div>
           </li>
         }
