@@ -79,3 +79,10 @@ test "a leave that's said to be from an agency stays when a placement goes" {
   it.correct(2, :leave_out)
   expect it.outcome() == "Not met, 23 months"
 }
+
+test "of two that each read as under the other, the lower one goes alone" {
+  var it = Sitting("Mercy Hospital, Jan - Jun 2020\n- ICU RN, Aya, Mar 2020 - Mar 2021")
+  expect it.parents() == [2, 0]
+  it.correct(1, :leave_out)
+  expect left_out(it) == [1]
+}

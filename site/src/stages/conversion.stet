@@ -121,12 +121,13 @@ fn reading_of(at: Int, all: Arranged) -> Reading {
 }
 
 fn with_parents(position: Position, at: Int, entries: [Entry], nested: Nesting) -> Reading {
+  parents = nested.parents_above(at)
   Reading {
     position,
     is_leave: entries[at].is_only_a_leave(),
     dates: entries[at].period().map(it => Dates.of(it)),
-    parents: nested.parents[at].sure.map(it => copy entries[it].key),
-    possible_parents: nested.parents[at].possible.map(it => copy entries[it].key),
+    parents: parents.sure.map(it => copy entries[it].key),
+    possible_parents: parents.possible.map(it => copy entries[it].key),
   }
 }
 

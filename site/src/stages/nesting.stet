@@ -34,6 +34,16 @@ pub fn Nesting.possible_children(self, parent: Int) -> List<Int> {
     .filter(at => @parents[at].sure.has(parent) or @parents[at].possible.has(parent))
 }
 
+// An entry's parents, without any that the tree has put under it to break a circle.
+pub fn Nesting.parents_above(self, child: Int) -> Parents {
+  all = @parents[child]
+  Parents {
+    sure: all.sure.filter(it => not @tree.is_within(it, child)),
+    possible: all.possible.filter(it => not @tree.is_within(it, child)),
+    named: all.named.filter(it => not @tree.is_within(it, child)),
+  }
+}
+
 pub fn nest(entries: [Entry]) -> Nesting {
   claim result.tree.above.size == entries.size and result.parents.size == entries.size
 

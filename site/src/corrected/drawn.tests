@@ -1,0 +1,211 @@
+// The rules that must hold, tried with drawn corrections of drawn histories.
+import random
+import ../report/changes
+import ../report/form
+import ../rules/range { Range }
+import ../rules/specialty { Specialty }
+import ../stages/conversion { Conversion }
+import ../stages/corrections { Change, Correction, Dates, Schedule }
+import ../wording/lines
+import ./sitting { Sitting, now }
+
+const headings: [Str] = [
+  "Travel RN, Aya", "ICU RN, Aya", "AMN, ER RN", "Summit Staffing", "ICU RN, Lumen", "ICU",
+  "ICU RN, Mercy Hospital", "Mercy Hospital", "ER RN, Bay Hospital via Aya", "CNA, County Hospital",
+  "Staff RN, County Hospital", "Maternity leave", "ICU RN, on leave", "Member, AACN", "BSN",
+  "Transferred to ICU", "Part-time", "On call", "ICU nurse at County.", "SKILLS", "EXPERIENCE",
+]
+
+const periods: [Str] = [
+  "", "", ", 13 weeks", ", 2020", ", 2019 - 2022", ", Jan - Jun 2020", ", Mar 2020 - Mar 2021",
+  ", 2021 - present", ", 2019 and 2021", ", 2022 - 2019", ", Jan 20 - Dec 21", ", 2020, 0.5 FTE",
+]
+
+const margins: [Str] = ["\n", "\n", "\n", "\n\n", "\n- ", "\n- ", "\n    - ", "; "]
+
+fn one_of<T: Copy + Owned>(edit dice: random.Rng, choices: [T]) -> T {
+  choices[dice.below(choices.size)]
+}
+
+fn history(edit dice: random.Rng) -> Text {
+  var text = ""
+  for _ in 0..2 + dice.below(7) {
+    for choices in [margins, headings, periods] { text.add(choices[dice.below(choices.size)]) }
+  }
+
+  text
+}
+
+fn some_dates(edit dice: random.Rng) -> Dates {
+  start = 12 * 2019 + dice.below(36)
+  end = start + dice.below(24)
+  Dates {
+    start: one_of(edit dice, [Range.exactly(start), sitting.year(start / 12)]),
+    end: one_of(edit dice, [some(Range.exactly(end)), sitting.year(end / 12), none]),
+  }
+}
+
+// Makes corrections as the page would offer them, and now and then takes one back.
+fn drawn(seed: u32) -> Sitting {
+  var dice = random.new(seed)
+  var it = Sitting(history(edit dice))
+  for _ in 0..1 + dice.below(7) {
+    found = it.converted()
+    asides = found.skipped.filter_map(line => copy line.key)
+    if not asides.is_empty() and dice.below(3) == 0 {
+      it.made = form.count(one_of(edit dice, asides), found, it.made)
+    } else if not it.made.is_empty() and dice.below(8) == 0 {
+      _ = it.made.remove(dice.below(it.made.size))
+    } else if not found.readings.is_empty() {
+      reading = one_of(edit dice, found.readings)
+      position = reading.position.source
+      var offered = [Change.dates(some_dates(edit dice)), :leave_out].list()
+      places = form.places(position, found)
+      if not places.is_empty() { offered.grow_by(2, :under(one_of(edit dice, places))) }
+      if not reading.is_leave {
+        units: List<Specialty> = one_of(edit dice, [[Specialty.icu].list(), [:pacu, :not_nursing]])
+        schedule = one_of(edit dice, [Schedule.full_time, :per_diem, :weekly(20)])
+        offered.extend([:alone, :specialty(units), :hours(schedule)])
+      }
+
+      change = one_of(edit dice, offered)
+      it.made = corrections.make(it.made, Correction { position, change })
+      expect (it, listed(it).has(Correction { position, change })) == (it, true)
+    }
+  }
+
+  it
+}
+
+fn listed(it: Sitting) -> List<Correction> {
+  changes.in_use(it.converted()).map(one => copy one.correction)
+}
+
+test "the figures follow just the corrections that the summary lists, in any order" (seed: u32) {
+  set_time_limit(120s)
+  it = drawn(seed)
+  var same = Sitting { text: it.text, made: listed(it) }, dice = random.new(seed)
+  expect same.made.all(one => it.made.has(one))
+  dice.shuffle(edit same.made)
+  expect (it, same.converted()) == (it, it.converted())
+  expect same.summary() == it.summary()
+}
+
+test "each that's listed counts as it says, on its own position" (seed: u32) {
+  set_time_limit(120s)
+  it = drawn(seed)
+  found = it.converted()
+  for one in listed(it) { expect (it, one, is_followed(one, found)) == (it, one, true) }
+}
+
+fn job_for(key: Str, found: Conversion) -> Int? {
+  found.positions.find_where(
+    it => it.source == key and it.kind is not (:spillover | :possible_leave(_))
+  )
+}
+
+fn is_followed(one: Correction, found: Conversion) -> Bool {
+  is_left_out = found.left_out.any(it => it.position.source == one.position)
+  if one.change is :under(key) and found.reading(one.position)?.is_leave == true {
+    return is_left_out or is_taken_only_from(key, one.position, found)
+  }
+
+  is_listed = found.undated.any(it => it.position.source == one.position)
+  at = job_for(one.position, found)
+    else return is_left_out or (is_listed and one.change is not (:dates(_) | :leave_out))
+
+  (job, tree, kind) = (found.history.jobs[at], found.history.tree, found.positions[at].kind)
+  match one.change {
+    :dates(dates) => {
+      end = dates.end else Range.exactly(now)
+      (job.start.low, job.end.high) == (dates.start.low, end.high)
+        and job.start.high == min(dates.start.high, end.high)
+        and job.end.low == max(dates.start.low, end.low)
+    }
+    :specialty(given) => job.specialties == given
+    :hours(given) => match kind {
+      :job => job.load == given.load()
+      :heading => job.load == Range.exactly(0)
+      else => job.load == Range(0, given.load().high)
+    }
+    :alone => tree.parent(at) is none
+    :under(key) => {
+      parent =
+        job_for(key, found) else return not found.left_out.any(it => it.position.source == key)
+      tree.parent(at) == parent and found.positions[parent].kind != :job
+    }
+    :count => not is_left_out
+    :leave_out => false
+  }
+}
+
+// A leave with no dates is drawn under the job as one that may have been taken. A second title's
+// leave may be the first one's too.
+fn is_taken_only_from(job: Str, leave: Str, found: Conversion) -> Bool {
+  from = job_for(job, found) else return true
+  if found.positions.any(it => it.kind == :second_title) { return true }
+  tree = found.history.tree
+  rows = List
+    .filled_by(found.positions.size, at => at)
+    .filter(at => found.positions[at].source == leave and tree.parent(at) is not none)
+  rows.all(at => tree.is_under(at, from))
+    and not (rows.is_empty() and found.reading(job)?.dates is not none)
+}
+
+test "a position is counted under all that it's shown under, so the two are never added" (
+  seed: u32,
+) {
+  set_time_limit(120s)
+  it = drawn(seed)
+  found = it.converted()
+  for reading in found.readings {
+    key = reading.position.source
+    if job_for(key, found) is none { continue }
+
+    // It's counted once, and is under its agency's other spells as a spillover.
+    for parent in reading.parents {
+      is_its_own = parent == reading.parents[0] and reading.position.depth > 0
+      agency = (if is_its_own { nearest_counted(parent, found) } else { job_for(parent, found) })
+        else continue
+      is_under = found.history.tree.descendants(agency).any(at => found.positions[at].source == key)
+      expect (it, is_under) == (it, true)
+    }
+  }
+}
+
+fn nearest_counted(key: Str, found: Conversion) -> Int? {
+  job_for(key, found) else nearest_counted(try found.reading(key)?.parents.first(), found)
+}
+
+test "a specialty or hours never changes what's under what" (seed: u32) {
+  set_time_limit(120s)
+  it = drawn(seed)
+  rest = Sitting {
+    ..it,
+    made: it.made.filter(one => one.change is not (:specialty(_) | :hours(_))),
+  }
+
+  places = [copy it, rest].map(
+    one => one.converted().readings.map(reading => copy reading.parents + reading.possible_parents)
+  )
+  expect (it, places[0]) == (it, places[1])
+}
+
+test "no dated line is lost, and no answer's key goes to another position" (seed: u32) {
+  set_time_limit(120s)
+  it = drawn(seed)
+  (found, before) = (it.converted(), Sitting(it.text).converted())
+  for line in lines.clauses(it.text, now).filter(one => one.is_dated()) {
+    is_shown = found.entries.any(entry => entry.heading.any(one => one.is_at(line)))
+      or found.skipped.any(one => one.clause.is_at(line) and one.key is not none)
+      or found.left_out.any(one => one.text.contains(line.text))
+    expect (it, is_shown) == (it, true)
+  }
+
+  for position in found.positions {
+    was = before.positions.first_where(one => one.key == position.key) else continue
+    expect (it, was.source) == (it, position.source)
+  }
+
+  expect Set.of(found.readings.map(one => copy one.position.source)).size == found.readings.size
+}
