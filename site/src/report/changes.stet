@@ -8,21 +8,55 @@ import ../wording/calendar
 import ../wording/hours
 import ./left_out
 
-// `name` is its position's.
-pub data InUse { correction: Correction, name: Text, was: Text, now: Text }
+// `line` and `name` are its position's.
+pub data InUse { correction: Correction, line: Size, name: Text, was: Text, now: Text }
 
 // These are read off the positions themselves, so they're just those that the figures follow.
 pub fn in_use(conversion: Conversion) -> List<InUse> {
-  conversion.readings.sorted_by(it => it.position.line).flat_map(reading => {
-    key = reading.position.source
-    read = conversion.first_reading(key) else panic("every entry was read")
-    reading.position.changes.sorted_by(it => Int(it.topic())).map(change => InUse {
-      correction: Correction { position: key, change },
-      name: name(key, conversion),
-      was: as_read(change.topic(), read, conversion),
-      now: describe(change, reading.is_leave, conversion),
-    })
-  })
+  claim every it in result {
+    any reading in conversion.readings { carries(reading, it.correction) }
+  }
+
+  claim every reading in conversion.readings { are_listed(reading, result) }
+
+  var all = List<InUse>()
+  for at, reading in conversion.readings {
+    invariant every it in all {
+      any one in conversion.readings { carries(one, it.correction) }
+    }
+
+    invariant every one in conversion.readings[..at] { are_listed(one, all) }
+
+    all.append(reading.position.changes.map(change => described(change, reading, conversion)))
+  }
+
+  all.sorted_by(it => (it.line, it.correction.position[..], Int(it.correction.change.topic())))
+}
+
+spec fn carries(reading: Reading, correction: Correction) -> Bool {
+  reading.position.source == correction.position and reading.position.changes.has(correction.change)
+}
+
+spec fn are_listed(reading: Reading, all: [InUse]) -> Bool {
+  every change in reading.position.changes {
+    any it in all {
+      it.correction == Correction { position: reading.position.source, change }
+    }
+  }
+}
+
+fn described(change: Change, reading: Reading, conversion: Conversion) -> InUse {
+  claim result.correction == Correction { position: reading.position.source, change }
+
+  key = reading.position.source
+  read = conversion.first_reading(key) else panic("every entry was read")
+  InUse {
+    correction: Correction { position: key, change },
+    line: reading.position.line,
+    name: name(key, conversion),
+    was: as_read(change.topic(), read, conversion),
+    now: describe(change, reading.is_leave, conversion),
+  }
 }
 
 pub fn InUse.text(self) -> Text {

@@ -144,6 +144,11 @@ fn Subject.chosen_specialties(self, form: Form) -> Change? {
 
 // A date that's left as the form gave it keeps its months, even if those are a season's.
 fn Subject.typed_dates(self, form: Form, this_month: Int) -> Dates? {
+  // No dates are saved that end before they start.
+  claim if succeeds and result is some(dates) {
+    dates.start.low <= (dates.end?.high else this_month)
+  }
+
   if @dates is none and form.start.is_blank() and form.end.is_blank() { return none }
 
   given = [@now.dates, @dates].filter_map(it => it)

@@ -3,6 +3,7 @@ import ../rules/history { History }
 import ../rules/job { Job }
 import ../rules/range { Range }
 import ../rules/tree { Tree }
+import ../wording/clause { Clause }
 import ../wording/lines
 import ../wording/period { Period }
 import ./correcting { Arranged, Corrected }
@@ -81,34 +82,68 @@ pub type Conversion {
 // another's too. `sources` has its entry's key, and for a copy, that of the entry that it's under.
 data Draft { position: Position, job: Job?, parent: Int?, has_dates: Bool, sources: List<Text> }
 
+// A history as it reads with no corrections. The drafts have their final keys.
+data Written {
+  findings: Findings,
+  asides: List<Aside>,
+  drafts: List<Draft>,
+  readings: List<Reading>,
+}
+
 pub fn convert(text: Str, this_month: Int, corrections: [Correction] = []) -> Conversion {
-  // Every position that was found is counted, or is listed as needing dates.
+  // Every position that was found or counted, and not left out, is in the figures or is listed as
+  // needing dates.
   claim every entry in result.entries { result.lists(entry.line()) }
   claim result.positions.size + result.undated.size >= result.entries.size
 
   clauses = lines.clauses(text, this_month)
+  written = as_written(clauses)
+  if not corrections.is_empty() {
+    return as_corrected(written, clauses, corrections, this_month)
+  }
+
+  Written { findings, drafts, readings, .. } = take written
+  Conversion { ..assemble(drafts, findings), readings: copy readings, as_read: readings }
+}
+
+spec fn begin_with(drafts: [Draft], entries: [Entry]) -> Bool {
+  drafts.size >= entries.size
+    and every at, entry in entries { drafts[at].position.line == entry.line() }
+}
+
+fn as_written(clauses: [Clause]) -> Written {
+  claim begin_with(result.drafts, result.findings.entries)
+
   var findings = finding.find(clauses)
   var asides = counting.asides(findings.skipped)
   nested = nesting.nest(findings.entries)
   naming.name(edit findings, nested, edit asides)
-  var written = drafts_of(findings.entries, nested)
-  unique = keys.of(written.map(it => copy it.position.key))
-  for at, key in unique { written[at].position.key = key }
-  as_read = readings_of(written, findings.entries, nested)
-  if corrections.is_empty() {
-    return Conversion { ..assemble(written, findings), readings: copy as_read, as_read }
-  }
 
-  counted = counting.apply(findings, asides, corrections, clauses)
+  named = drafts_of(findings.entries, nested)
+  unique = keys.of(named.map(it => copy it.position.key))
+  drafts = List.filled_by(named.size, at => named[at].with_key(unique[at]))
+  Written { readings: readings_of(drafts, findings.entries, nested), findings, asides, drafts }
+}
+
+fn as_corrected(
+  written: Written,
+  clauses: [Clause],
+  all: [Correction],
+  this_month: Int,
+) -> Conversion {
+  claim every entry in result.entries { result.lists(entry.line()) }
+  claim result.positions.size + result.undated.size >= result.entries.size
+
+  counted = counting.apply(written.findings, written.asides, all, clauses)
   Corrected { kept, whole, left_out } =
-    correcting.apply(counted.entries, findings.entries, corrections, this_month)
-  drafts = drafts_of(kept.entries, kept.nested).map(it => it.keyed_as(written))
-  gone = left_out.map(at => reading_of(at, whole))
+    correcting.apply(counted.entries, written.findings.entries, all, this_month)
+  drafts = drafts_of(kept.entries, kept.nested).map(it => it.with_key(it.key_in(written.drafts)))
   Conversion {
     ..assemble(drafts, Findings { entries: kept.entries, skipped: counted.skipped }),
     left_out: left_out.map(at => left_out_of(at, whole)),
-    readings: readings_of(drafts, kept.entries, kept.nested) + gone,
-    as_read: as_read + as_counted(counted.entries, asides),
+    readings: readings_of(drafts, kept.entries, kept.nested)
+      + left_out.map(at => reading_of(at, whole)),
+    as_read: written.readings + as_counted(counted.entries, written.asides),
   }
 }
 
@@ -164,15 +199,17 @@ pub fn Conversion.passages(self) -> List<Passage> {
 }
 
 // A position keeps the key that it was read with, so that no correction moves an answer.
-fn Draft.keyed_as(self, as_read: [Draft]) -> Draft {
-  key = as_read.first_where(it => it.sources == @sources)?.position.key else keys.joined(@sources)
+fn Draft.key_in(self, written: [Draft]) -> Text {
+  written.first_where(it => it.sources == @sources)?.position.key else keys.joined(@sources)
+}
+
+fn Draft.with_key(self, key: Str) -> Draft {
   Draft { ..self, position: Position { ..@position, key } }
 }
 
 // There's one for each entry, and after those come the copies.
 fn drafts_of(entries: [Entry], nested: Nesting) -> List<Draft> {
-  claim result.size >= entries.size
-  claim every at, entry in entries { result[at].position.line == entry.line() }
+  claim begin_with(result, entries)
 
   written = List.filled_by(entries.size, index => draft_of(index, entries, nested))
   originals = twins.find(entries, written.map(it => copy it.position), nested.tree)
@@ -218,6 +255,7 @@ fn assemble(drafts: [Draft], take findings: Findings) -> Conversion {
 
   claim every index, at in others { drafts[at].became(result.undated[index].position) }
 
+  claim result.positions.size + result.undated.size == drafts.size
   claim every draft in drafts { result.lists(draft.position.line) }
   claim result.entries == old findings.entries
 

@@ -81,9 +81,27 @@ pub fn find(all: [Correction], position: Str, topic: Topic) -> Change? {
 
 // The new one takes the place of any that the position had on the same topic.
 pub fn make(all: [Correction], new: Correction) -> List<Correction> {
+  claim every it: Correction {
+    result.has(it)
+      == (it == new or (all.has(it) and not it.is_about(new.position, new.change.topic())))
+  }
+
   take_back(all, new.position, new.change.topic()) + [new]
 }
 
 pub fn take_back(all: [Correction], position: Str, topic: Topic) -> List<Correction> {
+  claim every it: Correction {
+    result.has(it) == (all.has(it) and not it.is_about(position, topic))
+  }
+
   all.filter(it => not it.is_about(position, topic))
+}
+
+// Taking a correction back leaves the others just as they'd be if it had never been made.
+pub proof fn leaves_no_trace(all: [Correction], new: Correction) {
+  spec topic = new.change.topic()
+  claim every it: Correction {
+    take_back(make(all, new), new.position, topic).has(it)
+      == take_back(all, new.position, topic).has(it)
+  }
 }

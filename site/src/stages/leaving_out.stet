@@ -8,7 +8,8 @@ pub fn find(entries: [Entry], nested: Nesting) -> List<Int> {
 
   all = List.filled_by(entries.size, at => at)
   loop {
-    next = all.filter(at => not gone.has(at) and goes_along(entries[at], nested.parents_above(at), gone))
+    next =
+      all.filter(at => not gone.has(at) and goes_along(entries[at], nested.parents_above(at), gone))
     if next.is_empty() { return gone.sorted() }
     gone.append(next)
   }

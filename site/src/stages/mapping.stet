@@ -17,7 +17,16 @@ pub data Mapping {
 
 // What the entry doesn't say comes from the nearest that does, of those that it's under.
 pub fn map(entry: Entry, above: [Entry]) -> Mapping {
+  claim follows_its_correction(result, entry)
+
   corrected(entry) else as_written(entry, above.map(reworded))
+}
+
+// A corrected specialty overrules the unit, the title, the notes and the agency.
+pub spec fn follows_its_correction(mapping: Mapping, entry: Entry) -> Bool {
+  if entry.corrected_specialties() is some(given) {
+    mapping.possible == given and mapping.is_corrected and not mapping.is_rn_assumed
+  }
 }
 
 fn corrected(entry: Entry) -> Mapping? {
@@ -85,6 +94,8 @@ fn opens_with_title(entry: Entry) -> Bool {
 // An agency that names no unit is taken to have placed the nurse in the units of its listed
 // placements, or in some other that earns only general credit.
 pub fn map_agency(entry: Entry, above: [Entry], under: [Entry]) -> Mapping {
+  claim follows_its_correction(result, entry)
+
   own = map(entry, above)
   if own.is_corrected { return own }
 

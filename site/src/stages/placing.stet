@@ -8,6 +8,8 @@ pub fn picked(entry: Entry, entries: [Entry]) -> Int? {
 }
 
 pub fn overrule(edit parents: List<Parents>, entries: [Entry]) {
+  claim parents.size == old parents.size
+
   moved = nesting.places(entries, it => it.is_corrected_in(:place))
   if moved.is_empty() { return }
 
@@ -27,6 +29,8 @@ pub fn overrule(edit parents: List<Parents>, entries: [Entry]) {
 
 // Placing the leaves may have closed another circle.
 pub fn untangle(edit parents: List<Parents>, entries: [Entry]) {
+  claim parents.size == old parents.size
+
   moved = nesting.places(entries, it => it.is_corrected_in(:place))
   if not moved.is_empty() { cut_circles(edit parents, moved, copy parents) }
 }

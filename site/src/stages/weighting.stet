@@ -14,6 +14,9 @@ pub fn Weight.is_assumed(self) -> Bool { @words.is_empty() and not @is_corrected
 
 // With no hours of its own, an entry has those of what it's under. `above` has the nearest first.
 pub fn weigh(entry: Entry, above: [Entry]) -> Weight {
+  // Corrected hours overrule the heading, the notes and the agency.
+  claim if entry.corrected_load() is some(load) { result.load == load }
+
   if entry.corrected_load() is some(load) {
     return Weight { load, given: load, words: [], is_corrected: true }
   }
