@@ -2,7 +2,7 @@
 
 A web page that turns a nurse's loosely dated work history into months of experience by specialty.
 
-Paste a résumé or your own notes. The page finds the positions, nests placements under their agency, maps unit names to specialties and weights part-time work. It draws the timeline, and gives the least and the most that the wording supports. Set what a posting needs, and it says Met, Not met or Not settled. If it isn't settled, it lists the questions to ask, and each answer that you pick narrows the figures. There's no server, and nothing is sent anywhere.
+Paste a résumé or your own notes. The page finds the positions, nests placements under their agency, maps unit names to specialties and weights part-time work. It draws the timeline, and gives the least and the most that the wording supports. Set what a posting needs, and it says Met, Not met or Not settled. If it isn't settled, it lists the questions to ask, and each answer that you pick narrows the figures. Where it has misread something, you can correct that without touching the text. There's no server, and nothing is sent anywhere.
 
     stet run --watch    # serves it at http://127.0.0.1:8080
     stet prove          # proves the rules
@@ -13,7 +13,7 @@ It's written in Stet, whose pages are experimental. It has been tried only in Ch
 
 ## Limits
 
-Where the wording can't settle a reading, the page keeps to a simple rule. These are the ones most likely to mislead, and "How it reads, and where that stops" has the rest.
+Where the wording can't settle a reading, the page keeps to a simple rule. These are the ones most likely to mislead, and "How it reads, and where that stops" has the rest. Most can be put right with a correction.
 
 **These can give a false Met.**
 
@@ -43,7 +43,7 @@ Where the wording can't settle a reading, the page keeps to a simple rule. These
 
 - "AACN, 2018 - present" counts toward the most.
 - A health system that lists its hospitals has no sure months between them.
-- A leave with no dates can take a long career's least to 0, until its dates are written in.
+- A leave with no dates can take a long career's least to 0, until it's given dates.
 - A leave that may be from either of two jobs lowers the least of both, until the questions are answered.
 
 ## How it counts
@@ -74,6 +74,8 @@ A leave can be given dates, or the job that it's from, or be left out.
 - **A placement takes its agency's corrected unit and hours,** if it has none of its own. With no title of its own it takes the corrected title too, so under "Not RN work" it earns nothing.
 - **A specialty or hours never changes what's under what.** After any other correction, positions nest by the usual rules, except one whose place was corrected. So a position that's picked as an agency also takes the jobs within its dates that stood by themselves, as any agency does. Its placement is under its other spells too, where they share a month.
 - **A position that's left out keeps its other corrections.** What went with it comes back if it's made to stand by itself.
+- **Counting a line reads nothing else again** but what's under it. That's what's indented under it, and any lines with no dates straight below it, unless it's a bullet or a job's duty. A repeat that's counted is another job, so it may be added to the original and to its placements.
+- **A leave goes with the job that it's shown under,** when that's left out. One that was said to be from an agency stays with the agency.
 - **An answer that a correction rules out isn't used** while that correction stands.
 - **Corrections are kept as answers are.** One is used only while its heading reads as it did, and one that names another position needs both. Anything with no dates also needs the heading that it's written under, and so does a leave that's written twice.
 - **One that can't be followed is listed as not in use,** and is in neither the count nor the summary. That happens to the hours of a line that's no longer counted, for example.
@@ -88,10 +90,11 @@ A *reading* picks one start, end, share of full time and specialty for each posi
 
 These are proved too:
 
-- **No position is lost once it's been read.** Each is either counted or listed as needing dates, and each that's counted is in the figures just once.
+- **No position is lost once it's been read and corrected.** Each that isn't left out is either counted or listed as needing dates, and each that's counted is in the figures just once. That one which is left out is listed, and that a correction loses no other, is only tested.
 - **An answer reaches just the position that it names,** since no two that are counted have the same key. What's left is just the readings that agree with the answers that were used. If the answers are all true of some reading, that reading is kept, and none whose position is still there is passed over.
 - **What a posting asks for:** which specialties count, and which months a look back covers.
 - **What a Not met quotes.** Of the dated passages that were set aside, it's just those that name a wanted unit, and no other verdict quotes any. Finding those passages and their units is only tested.
+- **Parts of how a correction is followed.** A position that carries a corrected specialty or hours is mapped and weighted by just those, whatever its text and its agency say. The list that the page and the summary show has just the corrections that the positions carry. Making or taking back a correction changes no other, and the form never gives dates that end before they start. Getting each correction to its position, and from there into the figures, is only tested.
 - **The rounding.** The least is rounded down to a tenth of a month and the most up, and an exact figure is rounded down. So the least never seems to reach a requirement that it misses.
 
 **Reading the text is only tested.** That covers finding positions, dates, hours and units, and matching a placement with its agency or a leave with its job. It goes by English keywords and layout, so a misread line can give a wrong verdict. The page marks the words that it used, shows how it read each position, and lists the dated lines that it set aside.
@@ -103,10 +106,11 @@ These are only tested too:
 - That an RN's job that names a unit, a hospital or an agency isn't lost under a heading, that a title which isn't an RN's never helps to meet a posting, that a duty, call or weekends never lower the most, and that adding a license, a degree, a membership or a summary that's set aside changes no figure. The tests in site/src/resumes draw these from lists of wordings and layouts, so other wordings may be misread.
 - That a true account of a job's hours, length or dates never gives a false verdict, that an agency and a placement with no indent share no month, that pasting a job again changes nothing, and that a second title never raises the least. These are drawn from lists of wordings too.
 - That a job within several agencies' dates counts as if it were indented under the nearest, that days with no year earn nothing, and that a leave means the same beside a job with no title.
-- That every dated line is either a position or listed under "Not counted".
+- That every dated line is either a position or listed under "Not counted", whatever is corrected.
+- That the figures follow just the corrections that the summary lists, in any order, that each counts as it says, that a specialty or hours never changes the nesting, and that a position is counted under what it's shown under. The tests in site/src/corrected draw histories and corrections for these, and compare corrected dates, specialties, hours and leavings out with a text that plainly says the same.
 - That the least and the most are no wider than they need to be. Histories of three jobs, nested in every way, are compared with a model that tries every reading. They match it unless a placement's dates are vague, and are then no wider than taking each month's lowest and highest reading.
 - That the questions go on until the requirement is settled.
-- That an answer stays with its position when other lines are edited, and that whatever replaces a history offers it back.
+- That an answer or a correction stays with its position when other lines are edited, and that whatever replaces a history offers it back.
 - Which rows the table of specialties has, the sentences around the figures, and all that the page draws and saves.
 
 None of the three rules rests on a check at run time.
@@ -196,7 +200,7 @@ None of the three rules rests on a check at run time.
 - A job whose heading has the same words, dates and hours as an earlier one is counted once, with the notes of both. If it's reworded, it's another job, or a second title.
 - Beside a Not met, and in its copied summary, the page quotes each position or line that was set aside, has dates and names a unit that the posting wants. The verdict stays. It quotes them however long ago they were, and whatever their title. One that names no unit is listed only under "Not counted".
 - The current month and the future earn nothing. With exact days, a job's length is counted from those, with three days' grace. Dates in figures have the month first.
-- A period is listed as needing dates if each end is a month's name and a bare number up to 31, and nothing else in it gives a year. So "Jan 20 - Dec 21" has to be rewritten even where years were meant. "Jan '15 - Mar '20", "1/15 - 3/20", "Jan 15 - Mar 2020" and "Jan 15 - present" are months and years, even where days were meant.
+- A period is listed as needing dates if each end is a month's name and a bare number up to 31, and nothing else in it gives a year. So "Jan 20 - Dec 21" has to be corrected or rewritten even where years were meant. "Jan '15 - Mar '20", "1/15 - 3/20", "Jan 15 - Mar 2020" and "Jan 15 - present" are months and years, even where days were meant.
 - "Jan or Feb 2020", "spring/summer 2019" and "2019 or 2020" are any month from the first through the second.
 - The months between an agency's listed placements count only toward the most. If the agency names no unit, they're in one of its placements' units or in "Other nursing".
 - A position with no dates, or with dates that run backward, is left out of the figures. If it might count, the verdict can't be Not met.
@@ -209,10 +213,11 @@ None of the three rules rests on a check at run time.
 | In site/src | |
 |-|-|
 | wording/ | Reads dates, lengths, hours, names and phrases from a line |
-| stages/ | Finds, nests, maps and weights the positions |
+| stages/ | Finds, nests, maps and weights the positions. correcting.stet lays the corrections over them |
 | resumes/ | Tests that go from a pasted résumé to its verdict. drawing.tests draws whole careers |
+| corrected/ | Tests that correct a history |
 | rules/ | Counts the months. earning.stet defines what a reading earns, and the rest is proved against it |
-| report/ | Works out the timeline, the questions and the summary |
+| report/ | Works out the timeline, the questions, the summary and the form for a correction |
 | views/, app.stet, desk.stet, postings.stet | The page and its state |
 
-It uses Stet's look, data table, tabs, menus, MultiSelect, dialog, toasts, tooltips and icons. It leaves out `code_view`'s `CodeField`, which doesn't wrap lines, since pasted paragraphs need to wrap. It leaves out `panes`, since the results scroll with the page and stack on a phone, and `uploads`, since résumés come as PDF or Word files that it can't read.
+It uses Stet's look, data table, tabs, menus, MultiSelect, dialog, toasts, tooltips and icons. It leaves out `code_view`'s `CodeField`, which doesn't wrap lines, since pasted paragraphs need to wrap. It leaves out `panes`, since the results scroll with the page and stack on a phone, and `uploads`, since résumés come as PDF or Word files that it can't read. A correction is made in a dialog and not in the table's cells, since positions under "Not counted" have no row.
