@@ -220,4 +220,4 @@ None of the three rules rests on a check at run time.
 | report/ | Works out the timeline, the questions, the summary and the form for a correction |
 | views/, app.stet, desk.stet, postings.stet | The page and its state |
 
-It uses Stet's look, data table, tabs, menus, MultiSelect, dialog, toasts, tooltips and icons. It leaves out `code_view`'s `CodeField`, which doesn't wrap lines, since pasted paragraphs need to wrap. It leaves out `panes`, since the results scroll with the page and stack on a phone, and `uploads`, since résumés come as PDF or Word files that it can't read. A correction is made in a dialog and not in the table's cells, since positions under "Not counted" have no row.
+It uses Stet's look, data table, tabs, menus, MultiSelect, dialog, toasts, tooltips and icons. It leaves out `code_view`'s `CodeField`, which doesn't wrap lines, since pasted paragraphs need to wrap. It leaves out `panes`, since the results scroll with the page and stack on a phone, and `uploads`, since résumés come as PDF or Word files that it can't read. It leaves out the data table's `grid` too: a correction is made in a dialog, since positions under "Not counted" have no row.
