@@ -53,6 +53,17 @@ Where the wording can't settle a reading, the page keeps to a simple rule. These
 - **A month that two jobs share goes first to the selected posting's specialty.** The others get what's left, the largest first, so the table can change with the posting. Each posting is judged by itself.
 - **Part-time is 12 to 32 hours, and per diem 2 to 24,** of a 40-hour week. 36 or more is full time.
 
+## Counting a related unit at half
+
+Each posting has a second list, "Counts at half", which starts empty and is kept with it. Work in one of those specialties earns half of what it would if the posting wanted it, and that's added to the months in the wanted ones. So a full-time month earns half a month, and a month at 20 hours a week earns a quarter. The look back, the verdict, "Toward this posting" and the questions all take it in, and the tab and the summary name it.
+
+Two rules always hold. A posting with nothing at half is judged by its wanted specialties alone. And adding a specialty at half never lowers that posting's least or most, and changes no other posting.
+
+- **The list never has "Not RN work" or a wanted specialty.** One that becomes wanted leaves it. While a posting takes any nursing, the list is kept, but is hidden and has no effect.
+- **A shared month goes to the wanted work first, and what's left of it is halved.** So 20 hours of ICU beside full-time step-down earn three quarters of a month, and two full-time step-down jobs earn half.
+- **A position that needs dates, or was set aside,** is asked about or quoted just as one in a wanted specialty is.
+- **"Months by specialty" takes no notice of the list.** Nothing in it is halved or served sooner, so where jobs overlap, a specialty's row may have less than the work that was halved.
+
 ## Correcting a reading
 
 Press Correct beside a position, or Count it beside something that was set aside. The pasted text stays as it is, and the figures, the questions and the verdicts are what they'd be if it had plainly said so. Each correction is marked beside what was read, is listed under the verdict and in the summary, and can be taken back by itself. The order in which they're made makes no difference.
