@@ -7,35 +7,50 @@ import ./range { Range }
 import ./specialty { Specialty }
 
 pub fn in_month(history: History, month: Int, target: Target) -> Range {
-  in_each(history, Range.exactly(month), target)
-}
-
-// Bounds that hold for each one of `months`. They're as close as they can be if no job may begin or
-// end partway through.
-pub fn in_each(history: History, months: Range, target: Target) -> Range {
   // No calendar month earns more than one month.
   claim 0 <= result.low and result.high <= full_month
   claim every reading: List<Stint> {
+    if history.allows(reading) {
+      result.has(earning.earned_in(reading, history.tree, month, target))
+    }
+  }
+
+  doubled_in_each(history, Range.exactly(month), target).halved()
+}
+
+// Bounds on twice the credit of each one of `months`. They're closest if no job may begin or end
+// partway through.
+pub fn doubled_in_each(history: History, months: Range, target: Target) -> Range {
+  // No calendar month earns more than one month.
+  claim 0 <= result.low and result.high <= 2 * full_month
+  claim every reading: List<Stint> {
     every month in months.low..=months.high {
       if history.allows(reading) {
-        result.has(earning.earned_in(reading, history.tree, month, target))
+        result.has(earning.doubled_in(reading, history.tree, month, target))
       }
     }
   }
 
   claim every ceilings: List<Int> {
     if are_ceilings(ceilings, history, months) {
-      result.high <= sum_at(ceilings, history.employers)
+      result.high <= 2 * sum_at(ceilings, history.employers)
     }
   }
 
-  wanted = load(history, months, target.wanted)
   ahead = if target.ahead.is_empty() {
     Range.exactly(0)
   } else {
     load(history, months, target.ahead)
   }
 
+  // Wanted work is in both shares, and work at half is in just one.
+  in_full = share(load(history, months, target.wanted), ahead)
+  if target.at_half.is_empty() { return in_full.plus(in_full) }
+  in_full.plus(share(load(history, months, target.wanted + target.at_half), ahead))
+}
+
+// What some work gets of a month, once the work that's ahead has been served.
+fn share(wanted: Range, ahead: Range) -> Range {
   Range(
     min(wanted.low, full_month - min(full_month, ahead.high)),
     min(wanted.high, full_month - min(full_month, ahead.low)),

@@ -44,3 +44,28 @@ test "an agency under another gives way to its placement, and the outer one give
   expect [2, 4, 6, 8, 10].map(month => in_month(history, month, icu))
     == [200, 300, 400, 400, 200].map(Range.exactly)
 }
+
+test "work at half earns half of what the wanted work leaves it" {
+  target = Target { wanted: [:icu], at_half: [:step_down, :telemetry] }
+  for (icu_load, step_down, telemetry, expected) in [
+    (0, 1000, 0, 500),
+    (0, 500, 0, 250),
+    (0, 1000, 1000, 500),
+    (300, 400, 0, 500),
+    (500, 1000, 0, 750),
+    (1000, 1000, 0, 1000),
+  ] {
+    history = side_by_side([
+      exact_job(1, 6, :icu, load: icu_load),
+      exact_job(1, 6, :step_down, load: step_down),
+      exact_job(1, 6, :telemetry, load: telemetry),
+    ])
+    expect in_month(history, 1, target) == Range.exactly(expected)
+  }
+}
+
+test "a placement at half takes the month from its agency's wanted unit" {
+  history = History([exact_job(1, 12, :icu), exact_job(3, 6, :step_down)], [none, 0])
+  expect in_month(history, 4, Target { wanted: [:icu], at_half: [:step_down] })
+    == Range.exactly(500)
+}

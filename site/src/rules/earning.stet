@@ -5,8 +5,13 @@ import ./specialty { Specialty }
 import ./tree { Tree }
 
 // The specialties whose credit is being counted. A month has only one month of credit to give, and
-// work in the specialties that are `ahead` takes its share first.
-pub data Target { wanted: List<Specialty>, ahead: List<Specialty> = [] }
+// work in the specialties that are `ahead` takes its share first. Work in those that are `at_half`
+// earns half of what it would add if they were wanted.
+pub data Target {
+  wanted: List<Specialty>,
+  ahead: List<Specialty> = [],
+  at_half: List<Specialty> = [],
+}
 
 pub spec fn covers(reading: [Stint], index: Int, month: Int) -> Bool {
   0 <= index < reading.size and reading[index].start <= month <= reading[index].end
@@ -37,12 +42,24 @@ pub spec fn load(reading: [Stint], tree: Tree, month: Int, wanted: [Specialty]) 
   range_list(0, reading.size).sum(index => job_load(reading, tree, index, month, wanted))
 }
 
-pub spec fn earned_in(reading: [Stint], tree: Tree, month: Int, target: Target) -> Int {
+// Twice a month's credit, which is a whole number even where the credit isn't.
+pub spec fn doubled_in(reading: [Stint], tree: Tree, month: Int, target: Target) -> Int {
   left = full_month - min(full_month, load(reading, tree, month, target.ahead))
-  min(left, load(reading, tree, month, target.wanted))
+  in_full = min(left, load(reading, tree, month, target.wanted))
+  if_wanted = min(left, load(reading, tree, month, target.wanted + target.at_half)) - in_full
+  2 * in_full + if_wanted
 }
 
-// The credit from the month `from` up to, but not including, the month `to`.
+pub spec fn earned_in(reading: [Stint], tree: Tree, month: Int, target: Target) -> Int {
+  doubled_in(reading, tree, month, target) / 2
+}
+
+pub spec fn doubled(reading: [Stint], tree: Tree, from: Int, to: Int, target: Target) -> Int {
+  range_list(from, to).sum(month => doubled_in(reading, tree, month, target))
+}
+
+// The credit from the month `from` up to, but not including, the month `to`. It's halved just
+// once, so that no rounding builds up from month to month.
 pub spec fn earned(reading: [Stint], tree: Tree, from: Int, to: Int, target: Target) -> Int {
-  range_list(from, to).sum(month => earned_in(reading, tree, month, target))
+  doubled(reading, tree, from, to, target) / 2
 }

@@ -32,6 +32,22 @@ pub fn over(history: History, months: Range, target: Target) -> Range {
   claim 0 <= result.low and result.high <= months.count() * full_month
   claim holds_every_reading(result, history, months.low, months.high + 1, target)
 
+  doubled_over(history, months, target).halved()
+}
+
+// From here on, credit is counted double, so that work at half adds up exactly.
+spec fn holds_doubled(bounds: Range, history: History, from: Int, to: Int, target: Target) -> Bool {
+  every reading: List<Stint> {
+    if history.allows(reading) {
+      bounds.low <= earning.doubled(reading, history.tree, from, to, target) <= bounds.high
+    }
+  }
+}
+
+fn doubled_over(history: History, months: Range, target: Target) -> Range {
+  claim 0 <= result.low and result.high <= months.count() * 2 * full_month
+  claim holds_doubled(result, history, months.low, months.high + 1, target)
+
   // Nothing is earned before the first job.
   first = (history.first_month() else months.high).clamp(months.low, months.high)
   proof earns_nothing_early(history, months.low, first, target)
@@ -41,8 +57,8 @@ pub fn over(history: History, months: Range, target: Target) -> Range {
   var total = Range.exactly(0), from = first
   for month in first..months.high {
     invariant first <= from <= month
-    invariant 0 <= total.low and total.high <= (from - months.low) * full_month
-    invariant holds_every_reading(total, history, months.low, from, target)
+    invariant 0 <= total.low and total.high <= (from - months.low) * 2 * full_month
+    invariant holds_doubled(total, history, months.low, from, target)
 
     if not is_edge(sliding, month) { continue }
     total = total.plus(arranged(history, Range(from, month), target, max_arrangements(history)))
@@ -60,8 +76,8 @@ fn is_edge(sliding: [Job], month: Int) -> Bool {
 
 // Tries each start of a sliding job, and keeps the least and the most of what they give.
 fn arranged(history: History, months: Range, target: Target, budget: Int) -> Range {
-  claim 0 <= result.low and result.high <= months.count() * full_month
-  claim holds_every_reading(result, history, months.low, months.high + 1, target)
+  claim 0 <= result.low and result.high <= months.count() * 2 * full_month
+  claim holds_doubled(result, history, months.low, months.high + 1, target)
 
   index =
     next_to_arrange(history, months, target, budget) else return in_steps(history, months, target)
@@ -69,14 +85,14 @@ fn arranged(history: History, months: Range, target: Target, budget: Int) -> Ran
   var found: Range? = none
   for start in starts.low..=starts.high {
     invariant if found is some(bounds) {
-      0 <= bounds.low and bounds.high <= months.count() * full_month
+      0 <= bounds.low and bounds.high <= months.count() * 2 * full_month
     }
 
     invariant every reading: List<Stint> {
       if history.allows(reading) and reading[index].start < start {
         found is some(bounds)
           and bounds.low
-            <= earning.earned(reading, history.tree, months.low, months.high + 1, target)
+            <= earning.doubled(reading, history.tree, months.low, months.high + 1, target)
             <= bounds.high
       }
     }
@@ -103,6 +119,7 @@ fn next_to_arrange(history: History, months: Range, target: Target, budget: Int)
 }
 
 // Those that can change the figures go first, and of those, the cheapest. The rest settles ties.
+// What's at half has no say, or adding to it could take another job's turn and lower the figures.
 fn turn(job: Job, depth: Int, target: Target) -> (Bool, List<Int>) {
   matters = depth > 0 or job.may_be_in(target.wanted) or job.may_be_in(target.ahead)
   ranges = [job.load, job.length, job.start, job.end].flat_map(it => [-it.low, -it.high])
@@ -111,14 +128,14 @@ fn turn(job: Job, depth: Int, target: Target) -> (Bool, List<Int>) {
 
 // Goes from one month where some job may begin or end to the next.
 fn in_steps(history: History, months: Range, target: Target) -> Range {
-  claim 0 <= result.low and result.high <= months.count() * full_month
-  claim holds_every_reading(result, history, months.low, months.high + 1, target)
+  claim 0 <= result.low and result.high <= months.count() * 2 * full_month
+  claim holds_doubled(result, history, months.low, months.high + 1, target)
 
   var total = Range.exactly(0), from = months.low
   while from <= months.high {
     invariant months.low <= from <= months.high + 1
-    invariant 0 <= total.low and total.high <= (from - months.low) * full_month
-    invariant holds_every_reading(total, history, months.low, from, target)
+    invariant 0 <= total.low and total.high <= (from - months.low) * 2 * full_month
+    invariant holds_doubled(total, history, months.low, from, target)
 
     var last = months.high
     for job in history.jobs { last = job.steady_until(from, last) }
@@ -130,20 +147,20 @@ fn in_steps(history: History, months: Range, target: Target) -> Range {
 }
 
 fn steady(history: History, months: Range, target: Target) -> Range {
-  claim 0 <= result.low and result.high <= months.count() * full_month
-  claim holds_every_reading(result, history, months.low, months.high + 1, target)
+  claim 0 <= result.low and result.high <= months.count() * 2 * full_month
+  claim holds_doubled(result, history, months.low, months.high + 1, target)
 
-  each = credit.in_each(history, months, target)
+  each = credit.doubled_in_each(history, months, target)
   prove every reading: List<Stint> {
     if history.allows(reading) {
       each.low * months.count()
-        <= earning.earned(reading, history.tree, months.low, months.high + 1, target)
+        <= earning.doubled(reading, history.tree, months.low, months.high + 1, target)
         <= each.high * months.count()
     }
   } by {
     sum_bounds(
       range_list(months.low, months.high + 1),
-      month => earning.earned_in(reading, history.tree, month, target),
+      month => earning.doubled_in(reading, history.tree, month, target),
       each.low,
       each.high,
     )
@@ -154,11 +171,13 @@ fn steady(history: History, months: Range, target: Target) -> Range {
 
 proof fn earns_nothing_early(history: History, from: Int, to: Int, target: Target) {
   require from == to or every job in history.jobs { to <= job.start.low }
-  claim holds_every_reading(Range.exactly(0), history, from, to, target)
+  claim holds_doubled(Range.exactly(0), history, from, to, target)
 
   prove every reading: List<Stint> {
     every month in from..to {
-      if history.allows(reading) { earning.earned_in(reading, history.tree, month, target) == 0 }
+      if history.allows(reading) {
+        earning.doubled_in(reading, history.tree, month, target) == 0
+      }
     }
   }
 }

@@ -33,6 +33,28 @@ test "with too many sliding jobs to arrange, the bounds are wider but still hold
   expect bounds == in_months(3, 60)  // The five could come to 15 at the most.
 }
 
+const icu_or_half = Target { wanted: [:icu], at_half: [:step_down] }
+
+test "work at half is added up before it's halved, so an odd load loses nothing" {
+  history = side_by_side([exact_job(1, 16, :step_down, load: 375)])
+  expect over(history, Range(1, 30), icu_or_half) == in_months(3, 3)
+}
+
+test "a sliding job has the same start for the wanted work as for the work at half" {
+  // It adds least to the ICU's months if it's early, and least to both units' if it's late.
+  vague = job(Range(1, 12), Range(1, 12), [:icu], length: Range.exactly(6))
+  history = side_by_side([exact_job(1, 4, :icu), exact_job(7, 12, :step_down), vague])
+  expect over(history, Range(1, 12), icu_or_half).low == 9 * full_month
+}
+
+test "sliding jobs at half don't use up a wanted job's arrangements" {
+  wanted = job(Range(1, 60), Range(1, 60), [:icu], length: Range.exactly(20))
+  brief = job(Range(1, 20), Range(1, 20), [:step_down], length: Range.exactly(1))
+  history = side_by_side([brief, brief, wanted])
+  expect over(history, Range(1, 60), icu).low == 20 * full_month
+  expect over(history, Range(1, 60), icu_or_half).low == 20 * full_month
+}
+
 // The rest compares the bounds with a model that tries every reading of a small history.
 type Small = Int where 0 <= it <= 2
 type Units = just_icu | just_emergency | either
@@ -89,8 +111,12 @@ table agencies(layout: Layout) -> List<Int?> {
 
 const span = Range(1, 6)
 
+// What the emergency room is to the ICU.
+type Standing = ignored | ahead | at_half
+
 // Hands out each month's credit, first to the emergency room if that's ahead, and gives the ICU's.
-fn model(stints: [Stint; 3], layout: Layout, is_behind: Bool) -> List<Int> {
+// If it's at half, it adds half of what it gets after the ICU.
+fn model(stints: [Stint; 3], layout: Layout, standing: Standing) -> List<Int> {
   span.values().map(month => {
     is_on = stints.map(it => it.start <= month <= it.end)
     var working = List<Stint>()
@@ -105,34 +131,41 @@ fn model(stints: [Stint; 3], layout: Layout, is_behind: Bool) -> List<Int> {
     if is_on[2] { working.push(stints[2]) }
 
     var left = 1000
-    if is_behind {
+    if standing == :ahead {
       for it in working.filter(it => it.specialty == :emergency) { left -= min(left, it.load) }
     }
 
-    min(left, working.filter(it => it.specialty == :icu).sum(it => it.load))
+    in_icu = min(left, working.filter(it => it.specialty == :icu).sum(it => it.load))
+    related = working.filter(it => standing == :at_half and it.specialty == :emergency)
+    in_icu + min(left - in_icu, related.sum(it => it.load)) / 2
   })
 }
 
 fn extremes(amounts: [Int]) -> Range { Range(amounts.min() else 0, amounts.max() else 0) }
 
 // Gives the page's bounds, and what the model earns in each month of each reading.
-fn compared(sketches: [Sketch; 3], layout: Layout, is_behind: Bool) -> (Range, List<List<Int>>) {
+fn compared(sketches: [Sketch; 3], layout: Layout, standing: Standing) -> (Range, List<List<Int>>) {
   jobs = sketches.map(it => it.job())
   var readings = List<List<Int>>()
   for a in versions(jobs[0]) {
     for b in versions(jobs[1]) {
-      for c in versions(jobs[2]) { readings.push(model([a, b, c], layout, is_behind)) }
+      for c in versions(jobs[2]) { readings.push(model([a, b, c], layout, standing)) }
     }
   }
 
-  target = Target { wanted: [:icu], ahead: if is_behind { [:emergency] } else { [] } }
+  target = Target {
+    wanted: [:icu],
+    ahead: if standing == :ahead { [:emergency] } else { [] },
+    at_half: if standing == :at_half { [:emergency] } else { [] },
+  }
+
   (over(History(jobs, agencies(layout)), span, target), readings)
 }
 
 test "with no vague dates on a placement, the bounds are the lowest and the highest reading" (
   drawn: [Sketch; 3],
   layout: Layout,
-  is_behind: Bool,
+  standing: Standing,
 ) {
   set_time_limit(120s)
   var sketches = drawn
@@ -142,7 +175,7 @@ test "with no vague dates on a placement, the bounds are the lowest and the high
     }
   }
 
-  (bounds, readings) = compared(sketches, layout, is_behind)
+  (bounds, readings) = compared(sketches, layout, standing)
   expect bounds == extremes(readings.map(it => it.sum()))
 }
 
@@ -153,12 +186,27 @@ test "with them, the bounds are no wider than each month's lowest and highest re
   is_behind: Bool,
 ) {
   set_time_limit(120s)
-  (bounds, readings) = compared(sketches, layout, is_behind)
+  (bounds, readings) = compared(sketches, layout, if is_behind { :ahead } else { :ignored })
   expect bounds.hull(extremes(readings.map(it => it.sum()))) == bounds
 
   var widest = Range.exactly(0)
   for at in 0..span.count() { widest = widest.plus(extremes(readings.map(it => it[at]))) }
   expect widest.hull(bounds) == widest
+}
+
+test "with them and work at half, the bounds hold every reading, and are halfway to its being wanted" (
+  sketches: [Sketch; 3],
+  layout: Layout,
+) {
+  set_time_limit(120s)
+  (bounds, readings) = compared(sketches, layout, :at_half)
+  expect bounds.hull(extremes(readings.map(it => it.sum()))) == bounds
+
+  history = History(sketches.map(it => it.job()), agencies(layout))
+  halfway = over(history, span, icu)
+    .plus(over(history, span, Target { wanted: [:icu, :emergency] }))
+    .halved()
+  expect halfway.hull(bounds) == halfway
 }
 
 type Length = Int where 1 <= it <= 6
@@ -179,4 +227,40 @@ test "which sliding jobs get arranged doesn't depend on their order" (
 
   expect over(side_by_side(jobs), Range(1, 12), icu)
     == over(side_by_side(jobs.reversed()), Range(1, 12), icu)
+}
+
+const mixes: List<List<Specialty>> = [
+  [:icu],
+  [:step_down],
+  [:telemetry],
+  [:icu, :step_down],
+  [:step_down, :telemetry],
+]
+
+type Mix = Int where 0 <= it < mixes.size
+
+// There are more sliding jobs here than can be arranged.
+test "adding a specialty at half never lowers the least or the most" (
+  drawn: [(Length, Length, Small, Mix); 5],
+  layout: Layout,
+) {
+  set_time_limit(120s)
+  jobs = drawn.map(
+    ((start, length, hours, mix)) => job(
+      Range(start, 14),
+      Range(start, 14),
+      mixes[mix],
+      load: Range(325 * hours, 350 + 325 * hours),
+      length: Range.exactly(length),
+    )
+  )
+
+  history = History(jobs, agencies(layout) + [none, none])
+  var target = icu, before = over(history, Range(1, 14), icu)
+  for added in [Specialty.step_down, :telemetry] {
+    target.at_half.push(added)
+    after = over(history, Range(1, 14), target)
+    expect before.low <= after.low and before.high <= after.high
+    before = after
+  }
 }

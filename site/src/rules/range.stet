@@ -24,6 +24,8 @@ pub fn Range.values(self) -> List<Int> { List.filled_by(@count(), offset => @low
 
 pub fn Range.plus(self, other: Range) -> Range { Range(@low + other.low, @high + other.high) }
 
+pub fn Range.halved(self) -> Range { Range(@low / 2, @high / 2) }
+
 // The smallest range that holds both.
 pub fn Range.hull(self, other: Range) -> Range {
   Range(min(@low, other.low), max(@high, other.high))
