@@ -24,3 +24,12 @@ test "a most that's rounded up to what's needed isn't given as the reason for No
     expect verdict.explain(judgment, Requirement { months: 24 }, 0) == expected
   }
 }
+
+test "a posting's words name what's at half, unless any nursing will do" {
+  posting = Requirement { months: 24, specialties: [:icu], at_half: [:step_down, :telemetry] }
+  expect verdict.describe(posting) == "24 months of ICU, with Step-down or Telemetry at half"
+  recent = Requirement { ..posting, within_years: 2 }
+  expect verdict.describe(recent)
+    == "24 months of ICU in the last 2 years, with Step-down or Telemetry at half"
+  expect verdict.describe(recent.wanting([])) == "24 months of any nursing in the last 2 years"
+}

@@ -6,12 +6,15 @@ import ../stages/passages { Passage }
 pub const title = "Set aside, with dates and a unit that this posting wants"
 
 pub fn to_quote(all: [Passage], requirement: Requirement, verdict: Verdict) -> List<Passage> {
-  // A Not met passes over nothing that names a wanted unit, and no other verdict quotes any.
-  claim result
-    == all.filter(it => verdict == :not_met and any unit in it.units { requirement.accepts(unit) })
+  // A Not met passes over nothing that names a unit that's wanted or at half, and no other verdict
+  // quotes any.
+  claim result == all.filter(
+    it => verdict == :not_met
+      and any unit in it.units { requirement.accepts(unit) or requirement.halves(unit) }
+  )
 
-  wanted = requirement.wanted()
-  all.filter(it => verdict == :not_met and it.units.any(unit => wanted.has(unit)))
+  counted = requirement.counted()
+  all.filter(it => verdict == :not_met and it.units.any(unit => counted.has(unit)))
 }
 
 // The page speaks to the recruiter, and the summary speaks for her.

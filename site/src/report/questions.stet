@@ -57,11 +57,11 @@ pub fn Question.can_give(self, verdict: Verdict) -> Bool {
 // A placement in another unit matters too, since it takes months from its agency.
 fn jobs_that_matter(history: History, requirement: Requirement, this_month: Month) -> List<Size> {
   months = Range(requirement.first_month(this_month), this_month - 1)
-  wanted = requirement.wanted()
-  is_wanted = history.jobs.map(job => job.may_be_in(wanted) and job.load.high > 0)
+  counted = requirement.counted()
+  may_count = history.jobs.map(job => job.may_be_in(counted) and job.load.high > 0)
   history.in_order(history.employers).filter(job => {
     history.jobs[job].may_cover(months)
-      and (is_wanted[job] or history.tree.above[job].any(agency => is_wanted[agency]))
+      and (may_count[job] or history.tree.above[job].any(agency => may_count[agency]))
   })
 }
 

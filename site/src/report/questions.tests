@@ -1,10 +1,11 @@
+import ../rules/specialty { Specialty }
 import ../stages/conversion
 
 const this_month = 12 * 2027
 
-fn asked(text: Str, months: Int) -> List<(Int, Topic)> {
+fn asked(text: Str, months: Int, at_half: [Specialty] = []) -> List<(Int, Topic)> {
   history = conversion.convert(text, this_month).history
-  find(history, Requirement { months, specialties: [:icu] }, this_month, false)
+  find(history, Requirement { months, specialties: [:icu] }.halving(at_half), this_month, false)
     .map(it => (it.job, it.topic))
 }
 
@@ -31,6 +32,15 @@ test "jobs that hide each other are still asked about" {
   expect asked(text, 1) == [(0, :end), (0, :unit), (1, :end), (1, :unit)]
 }
 
+test "a job at half is asked about, and so is a placement that takes months from one" {
+  text = "ER RN, 2015-2017, PRN\nStep-down RN, summer 2019 - Dec 2019"
+  expect asked(text, 3) == []
+  expect asked(text, 3, at_half: [:step_down]) == [(1, :start)]
+
+  placed = "Step-down RN, Mercy Hospital, Jan-Dec 2020\n  ER RN, summer 2020 - Dec 2020"
+  expect asked(placed, 3, at_half: [:step_down]) == [(1, :start)]
+}
+
 const samples = [
   "ICU RN, 2019-2020",
   "ICU RN, summer 2019 (6 weeks)",
@@ -48,10 +58,13 @@ type Needed = Int where 1 <= it <= 30
 test "however the questions are answered, they go on until it's settled" (
   jobs: [Sample; 2],
   months: Needed,
+  is_er_at_half: Bool,
   picks: [u8; 24],
 ) {
   set_time_limit(120s)
-  requirement = Requirement { months, specialties: [:icu] }
+  requirement = Requirement { months, specialties: [:icu] }.halving(
+    if is_er_at_half { [:emergency] } else { [] }
+  )
   var history = conversion.convert("{samples[jobs[0]]}\n\n{samples[jobs[1]]}", this_month).history
   for pick in picks {
     open = find(history, requirement, this_month, false)

@@ -27,8 +27,7 @@ pub fn of(history: History, requirement: Requirement, this_month: Month) -> Time
   last_worked = min(try history.jobs.map(job => job.end.high).max(), this_month - 1)
   worked = try Range.between(try history.first_month(), last_worked)
   months = Range(worked.low / 12 * 12, worked.high / 12 * 12 + 11)
-  (nursing, wanted) =
-    (Target { wanted: specialty.nursing }, Target { wanted: requirement.wanted() })
+  (nursing, toward) = (Target { wanted: specialty.nursing }, requirement.target())
   first_counted = requirement.first_month(this_month)
 
   Timeline {
@@ -48,7 +47,7 @@ pub fn of(history: History, requirement: Requirement, this_month: Month) -> Time
     toward_posting: runs(worked, month => if month < first_counted {
       Range.exactly(0)
     } else {
-      credit.in_month(history, month, wanted)
+      credit.in_month(history, month, toward)
     }),
     too_early: Range.between(months.low, min(months.high, first_counted - 1)),
   }

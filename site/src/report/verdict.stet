@@ -1,22 +1,24 @@
 // Judges a converted history against a posting, and puts the result in words.
-import ../rules/earning { Target }
 import ../rules/experience
 import ../rules/history { History }
 import ../rules/job { Stint, full_month }
 import ../rules/requirement { Judgment, Month, Requirement, Verdict }
+import ../rules/specialty { Specialty }
 import ../stages/conversion { Undated }
 import ./figures
 
 spec fn might_count(requirement: Requirement, undated: Undated) -> Bool {
-  any work in undated.position.mapping.possible { requirement.accepts(work) }
+  any work in undated.position.mapping.possible {
+    requirement.accepts(work) or requirement.halves(work)
+  }
 }
 
 // The positions with no usable dates that might count toward the requirement.
 pub fn uncounted(requirement: Requirement, undated: [Undated]) -> List<Undated> {
   claim result == undated.filter(it => might_count(requirement, it))
 
-  wanted = requirement.wanted()
-  undated.filter(it => it.position.mapping.possible.any(specialty => wanted.has(specialty)))
+  counted = requirement.counted()
+  undated.filter(it => it.position.mapping.possible.any(specialty => counted.has(specialty)))
 }
 
 pub fn judge(
@@ -30,7 +32,7 @@ pub fn judge(
     history,
     requirement.first_month(this_month),
     this_month,
-    Target { wanted: requirement.wanted() },
+    requirement.target(),
   )
   claim (result.verdict == :met) == (result.credit.low >= requirement.months * full_month)
   claim (result.verdict == :not_met)
@@ -54,10 +56,14 @@ pub table title(verdict: Verdict) -> Str {
   :not_met => "Not met"
 }
 
-// Gives "ICU or PICU", or "any nursing".
-pub fn work(requirement: Requirement) -> Text {
-  if requirement.specialties.is_empty() { return "any nursing" }
-  requirement.specialties.map(it => "{it.label}").join(" or ")
+fn any_of(specialties: [Specialty]) -> Text { specialties.map(it => "{it.label}").join(" or ") }
+
+// Gives "ICU or PICU", "ICU in the last year, with Step-down at half", or "any nursing".
+pub fn work(requirement: Requirement, recency: Str = "") -> Text {
+  if requirement.specialties.is_empty() { return "any nursing{recency}" }
+  in_full = "{any_of(requirement.specialties)}{recency}"
+  if requirement.at_half.is_empty() { return in_full }
+  "{in_full}, with {any_of(requirement.at_half)} at half"
 }
 
 // Gives "24 months of ICU in the last 3 years".
@@ -68,7 +74,7 @@ pub fn describe(requirement: Requirement) -> Text {
     some(years) => " in the last {years} years"
   }
 
-  "{requirement.months.with_noun("month", "months")} of {work(requirement)}{recency}"
+  "{requirement.months.with_noun("month", "months")} of {work(requirement, recency)}"
 }
 
 pub fn explain(judgment: Judgment, requirement: Requirement, uncounted_positions: Int) -> Text {

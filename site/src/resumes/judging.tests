@@ -6,7 +6,7 @@ import ../rules/specialty { Specialty }
 import ../stages/conversion { Conversion }
 import ../stages/finding { Reason }
 
-const this_month = 12 * 2027
+pub const this_month = 12 * 2027
 
 pub fn converted(text: Str) -> Conversion { conversion.convert(text, this_month) }
 

@@ -1,11 +1,13 @@
 // What a Not met says of the lines that were set aside.
 import ../report/summary
+import ../report/verdict
 import ../rules/requirement { Requirement }
-import ./judging { converted, judged, pick, year }
+import ./judging { converted, judged, pick, this_month, year }
 
 fn copied(text: Str, posting: Requirement) -> Text {
-  judgment = judged(text, posting.specialties, posting.months)
-  summary.write(converted(text), posting, judgment, [], [], [])
+  found = converted(text)
+  judgment = verdict.judge(posting, found.history, found.undated, this_month)
+  summary.write(found, posting, judgment, [], [], [])
 }
 
 // Each is a way to be set aside, in a history that has one year in an ICU.
@@ -40,6 +42,7 @@ test "a job that's set aside is quoted just if it's dated, its unit is wanted, a
   for (posting, is_wanted) in [
     (Requirement { months: 24, specialties: [:icu] }, is_icu),
     (Requirement { months: 24, specialties: [:emergency, :pacu] }, not is_icu),
+    (Requirement { months: 24, specialties: [:emergency], at_half: [:pacu] }, not is_icu),
     (Requirement { months: 24 }, true),
     (Requirement { months: 12 }, false),
   ] {

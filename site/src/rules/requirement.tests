@@ -31,3 +31,31 @@ test "work that isn't an RN's doesn't count as any nursing" {
   history = side_by_side([exact_job(1, 50, :not_nursing)])
   expect Requirement { months: 1 }.judge(history, 100, false).verdict == :not_met
 }
+
+const with_step_down = Requirement { months: 9, specialties: [:icu], at_half: [:step_down] }
+
+test "work at half is added to the wanted work, within the look back" {
+  history = side_by_side([exact_job(70, 93, :step_down), exact_job(94, 99, :icu)])
+  expect with_step_down.judge(history, 100, false).credit == Range.exactly(18_000)
+  recent = Requirement { ..with_step_down, within_years: 1 }
+  expect recent.judge(history, 100, false)
+    == Judgment { credit: Range.exactly(9000), verdict: :met }
+}
+
+test "half a thousandth short is Not met" {
+  history = side_by_side([exact_job(1, 17, :step_down), exact_job(18, 18, :step_down, load: 999)])
+  expect with_step_down.judge(history, 100, false).verdict == :not_met
+}
+
+test "what's at half is never wanted or other than an RN's work" {
+  expect with_step_down.halving([:pacu, :icu, :not_nursing, :telemetry]).at_half
+    == [:pacu, :telemetry]
+  expect with_step_down.wanting([:icu, :step_down]).wanting([:icu]).at_half == []
+}
+
+test "while any nursing will do, what's at half is kept and counts in full" {
+  any_nursing = with_step_down.wanting([])
+  history = side_by_side([exact_job(1, 12, :step_down)])
+  expect any_nursing.judge(history, 100, false).credit == Range.exactly(12_000)
+  expect any_nursing.wanting([:icu]) == with_step_down
+}

@@ -85,7 +85,7 @@ view Needs(requirement: Requirement) {
         chosen={requirement.specialties}
         choices={specialty.nursing}
         with_none="Any nursing"
-        on.change={postings.replace_current(Requirement { ..requirement, specialties: value })}
+        on.change={postings.replace_current(requirement.wanting(value))}
       />
     </div>
     <label>
