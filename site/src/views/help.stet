@@ -38,6 +38,10 @@ pub view Help(on.close) {
       <dd>
         "A job that names two units, or none, could be in any that fits. Work as an aide, a PCA, a tech, an LPN, a therapist or a student earns nothing, and nor does a leave. Under a heading such as “LPN Experience”, a job with no title has that one. Any other job with a unit but no title counts as an RN's, and is marked “RN assumed”."
       </dd>
+      <dt>"Counts at half"</dt>
+      <dd>
+        "A posting can give half credit for related specialties. Work in one earns half of what it would if the posting wanted it, so a full-time month earns half a month, and a month at 20 hours a week earns a quarter. Where jobs overlap, the wanted work takes its share of the month first. The look back applies too. A position in one that needs dates, or was set aside, is asked about or quoted as a wanted one is. Nothing in “Months by specialty” is halved. While a posting takes any nursing, its list is kept, but is hidden and has no effect."
+      </dd>
       <dt>"Leaves"</dt>
       <dd>
         "A leave is taken out of the job that it's indented under, or else the one job around it. If it overlaps several jobs, or only the edge of one, or can't be dated, it lowers just the least, and the page asks about each."

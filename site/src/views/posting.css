@@ -1,8 +1,16 @@
 .posting { padding-top: 0.5rem }
 .posting > header { flex-wrap: nowrap }
 .posting :global([role="tablist"]) { flex: 1; min-width: 0; overflow-x: auto }
-.posting :global([role="tab"]) { white-space: nowrap }
 .posting :global([role="tabpanel"]) { padding: 0 }
+
+/* A tab wraps only if it's wider than the whole list, as one with units at half is on a phone. */
+.posting :global([role="tab"]) {
+  flex: none;
+  max-width: 100%;
+  height: auto;
+  white-space: normal;
+  text-align: start;
+}
 
 .verdict-icon { display: inline-flex; color: var(--solid) }
 

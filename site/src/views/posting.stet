@@ -88,6 +88,19 @@ view Needs(requirement: Requirement) {
         on.change={postings.replace_current(requirement.wanting(value))}
       />
     </div>
+    if not requirement.specialties.is_empty() {
+      <div class="units">
+        <label for="at-half">"Counts at half"</label>
+        <UnitPicker
+          id="at-half"
+          chosen={requirement.at_half}
+          choices={specialty.nursing.filter(it => requirement.may_halve(it))}
+          with_none="None"
+          no_match="No other specialty has that name."
+          on.change={postings.replace_current(requirement.halving(value))}
+        />
+      </div>
+    }
     <label>
       "Worked"
       <select

@@ -56,7 +56,8 @@ pub view Questions() {
 
 view Ask(question: Question) {
   position = desk.conversion.positions.get(question.job) else return
-  (likely, others) = asking.split(question, position, postings.current.specialties)
+  named = postings.current.specialties + postings.current.halved()
+  (likely, others) = asking.split(question, position, named)
 
   <li>
     <div>

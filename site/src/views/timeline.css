@@ -80,6 +80,7 @@
 
 .earned { --chroma: 0.07; border-top: 1px solid var(--input) }
 .credit .name { align-self: center; font-weight: 650 }
+.toward .name small { white-space: normal }
 .credit .track { min-height: 2.8rem }
 .credit .bar { top: 0.65rem }
 

@@ -13,6 +13,7 @@ pub view UnitPicker(
   chosen: [Specialty],
   choices: [Specialty],
   with_none: Str,
+  no_match: Str = "No specialty has that name.",
   on.change: List<Specialty>,
 ) {
   var search = ""
@@ -26,7 +27,7 @@ pub view UnitPicker(
     placeholder={if chosen.is_empty() { with_none } else { "Add…" }}
     chosen={chosen.map(option)}
     options={@matches.map(option)}
-    no_options="No specialty has that name."
+    no_options={no_match}
     on.search={@search = value}
     on.change={on.change(value.filter_map(it => Specialty.from_name(it.value)))}
   />
