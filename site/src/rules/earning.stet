@@ -63,3 +63,69 @@ pub spec fn doubled(reading: [Stint], tree: Tree, from: Int, to: Int, target: Ta
 pub spec fn earned(reading: [Stint], tree: Tree, from: Int, to: Int, target: Target) -> Int {
   doubled(reading, tree, from, to, target) / 2
 }
+
+// With nothing at half, a month earns just its wanted work, up to one month.
+pub proof fn earns_in_full(
+  reading: [Stint],
+  tree: Tree,
+  from: Int,
+  to: Int,
+  wanted: List<Specialty>,
+) {
+  claim earned(reading, tree, from, to, Target { wanted })
+    == range_list(from, to).sum(month => min(full_month, load(reading, tree, month, wanted)))
+}
+
+// Work at half earns half of what it would add if it were wanted, over any months.
+pub proof fn earns_halfway(
+  reading: [Stint],
+  tree: Tree,
+  from: Int,
+  to: Int,
+  target: Target,
+  both: List<Specialty>,
+) {
+  require target.ahead.size == 0 and both == target.wanted + target.at_half
+
+  spec without = earned(reading, tree, from, to, Target { wanted: target.wanted })
+  spec if_wanted = earned(reading, tree, from, to, Target { wanted: both })
+  claim earned(reading, tree, from, to, target) == (without + if_wanted) / 2
+
+  earns_in_full(reading, tree, from, to, target.wanted)
+  earns_in_full(reading, tree, from, to, both)
+  prove every month in from..to {
+    doubled_in(reading, tree, month, target)
+      == min(full_month, load(reading, tree, month, target.wanted))
+        + min(full_month, load(reading, tree, month, both))
+  }
+
+  prove doubled(reading, tree, from, to, target) == without + if_wanted
+}
+
+// Nobody loses credit because a posting counts more at half.
+pub proof fn loses_nothing(
+  reading: [Stint],
+  tree: Tree,
+  from: Int,
+  to: Int,
+  target: Target,
+  more: List<Specialty>,
+) {
+  require every stint in reading { stint.load >= 0 }
+  require every work in target.at_half { more.has(work) }
+  claim earned(reading, tree, from, to, target)
+    <= earned(reading, tree, from, to, Target { ..target, at_half: more })
+
+  prove every month in from..to {
+    load(reading, tree, month, target.wanted + target.at_half)
+      <= load(reading, tree, month, target.wanted + more)
+  }
+
+  prove every month in from..to {
+    doubled_in(reading, tree, month, target)
+      <= doubled_in(reading, tree, month, Target { ..target, at_half: more })
+  }
+
+  prove doubled(reading, tree, from, to, target)
+    <= doubled(reading, tree, from, to, Target { ..target, at_half: more })
+}

@@ -154,7 +154,7 @@ test "postings that were saved with no list open with an empty one, and each kee
   tab.store(
     :local,
     "postings",
-    `{"postings":[{"months":24,"specialties":["icu"],"within_years":null},{"months":20,"specialties":["icu"],"within_years":10}]}`,
+    `{"postings":[{"months":24,"specialties":["icu"]},{"months":20,"specialties":["icu"],"within_years":10}]}`,
   )
   tab.visit("/")
   paste_over(tab, icu_then_step_down)
