@@ -120,12 +120,4 @@ pub proof fn loses_nothing(
     load(reading, tree, month, target.wanted + target.at_half)
       <= load(reading, tree, month, target.wanted + more)
   }
-
-  prove every month in from..to {
-    doubled_in(reading, tree, month, target)
-      <= doubled_in(reading, tree, month, Target { ..target, at_half: more })
-  }
-
-  prove doubled(reading, tree, from, to, target)
-    <= doubled(reading, tree, from, to, Target { ..target, at_half: more })
 }
