@@ -4,7 +4,7 @@ import ../report/breakdown
 import ../report/verdict
 import ../rules/range { Range }
 import ../rules/requirement { Judgment, Requirement }
-import ./drawing { now }
+import ./drawing { Career, now }
 import ./judging { converted, pick }
 
 const postings: List<Requirement> = [
@@ -12,7 +12,14 @@ const postings: List<Requirement> = [
   Requirement { months: 12, specialties: [:icu] },
   Requirement { months: 6, specialties: [:icu], within_years: 3 },
   Requirement { months: 6, specialties: [:emergency, :telemetry] },
+  Requirement { months: 12, specialties: [:icu], within_years: 5, at_half: [:emergency] },
 ]
+
+// Work at half earns half of what it would add if it were wanted.
+fn truth_for(posting: Requirement, drawn: Career) -> Int {
+  in_full = drawn.truth(posting.specialties, posting.within_years)
+  in_full + (drawn.truth(posting.specialties + posting.at_half, posting.within_years) - in_full) / 2
+}
 
 fn judgments(text: Str) -> List<Judgment> {
   found = converted(text)
@@ -31,7 +38,7 @@ test "the truth lies between the least and the most, and no verdict is false" (
   drawn = drawing.career(seed)
   text = joined(drawn.blocks(), is_spaced)
   for at, judgment in judgments(text) {
-    truth = drawn.truth(postings[at].specialties, postings[at].within_years)
+    truth = truth_for(postings[at], drawn)
     expect (text, judgment.credit) == (text, judgment.credit.hull(Range.exactly(truth)))
     expect judgment.verdict != if truth >= 1000 * postings[at].months { :not_met } else { :met }
   }
@@ -44,7 +51,7 @@ test "a career that's written with nothing vague gives just the truth" (
   set_time_limit(120s)
   drawn = drawing.career(seed, is_plain: true)
   text = joined(drawn.blocks(), is_spaced)
-  truths = postings.map(it => Range.exactly(drawn.truth(it.specialties, it.within_years)))
+  truths = postings.map(it => Range.exactly(truth_for(it, drawn)))
   expect (text, judgments(text).map(it => it.credit)) == (text, truths)
 
   // The table shares out the total, and gives all of the ICU's months to the ICU.
