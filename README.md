@@ -34,7 +34,7 @@ Where the wording can't settle a reading, the page keeps to a simple rule. These
 
 | Wording | What the page does |
 |-|-|
-| A job that's set aside: under Skills, Education or Volunteering, in a sentence above the first heading, or with no title in Council Bluffs | Still says Not met, and quotes the job beside that if it has dates and a wanted unit |
+| A job that's set aside: under Skills, Education or Volunteering, in a sentence above the first heading, or with no title in Council Bluffs | Still says Not met, and quotes the job beside that if it has dates and a unit that's wanted or at half |
 | "ER code team, 2021" under an ICU job | A spell in the ER |
 | A second job that's indented under an employer with no hospital's word, such as "Kaiser" | Part of that job, so it takes that job's months |
 | "On call" in a job's heading | A per diem job |
@@ -63,6 +63,8 @@ Two rules always hold. A posting with nothing at half is judged by its wanted sp
 - **A shared month goes to the wanted work first, and what's left of it is halved.** So 20 hours of ICU beside full-time step-down earn three quarters of a month, and two full-time step-down jobs earn half.
 - **A position that needs dates, or was set aside,** is asked about or quoted just as one in a wanted specialty is.
 - **"Months by specialty" takes no notice of the list.** Nothing in it is halved or served sooner, so where jobs overlap, a specialty's row may have less than the work that was halved.
+- **The halves are added up before anything is rounded.** An exact figure is still rounded down and a most up, so 0–0.75 shows as "0–0.8", and as "0.7" once another specialty at half makes it exact.
+- **Half credit can leave the range wider than it needs to be,** but never narrower. That happens in a month that may have gone to a placement or to its agency, if one is wanted, the other is at half and their hours differ. It also happens where too many jobs such as "6 months in 2019" overlap for every start to be tried, since one at half gets no earlier a turn than one that earns nothing. The questions close both gaps.
 
 ## Correcting a reading
 
@@ -96,15 +98,16 @@ A leave can be given dates, or the job that it's from, or be left out.
 A *reading* picks one start, end, share of full time and specialty for each position, from those that the page took its wording to allow. The proofs begin once each position has been read, nested and given its ranges of dates, hours and units. They end with the verdict and the text of the least and the most. The verdict's words, and the state that passes all this to the page, are only tested.
 
 1. **No calendar month earns more than one month of total credit.** It's proved that the most for a month is never over one month, and that on any reading the specialties' shares of a month add up to no more than one. The specialties' "Most" figures come from different readings, so that column can add up to more than the total.
-2. **A requirement is marked met only when the lowest reading satisfies it.** It's proved that every reading falls between the least and the most, and that the verdict is Met just when the least is enough. It's Not met just when the most isn't, and no position without usable dates may be in a wanted specialty.
+2. **A requirement is marked met only when the lowest reading satisfies it.** It's proved that every reading falls between the least and the most, and that the verdict is Met just when the least is enough. It's Not met just when the most isn't, and no position without usable dates may be in a specialty that's wanted or at half.
 3. **An agency and its own placements are never counted twice.** On a reading, a job earns nothing in a month that's covered by anything under it, at any depth. It's proved that the least is never more than such a reading earns, and that the most for a month takes the greater of an agency's share and its placements', at every level. Recognizing a placement as its agency's is only tested.
 
 These are proved too:
 
 - **No position is lost once it's been read and corrected.** Each that isn't left out is either counted or listed as needing dates, and each that's counted is in the figures just once. That one which is left out is listed, and that a correction loses no other, is only tested.
 - **An answer reaches just the position that it names,** since no two that are counted have the same key. What's left is just the readings that agree with the answers that were used. If the answers are all true of some reading, that reading is kept, and none whose position is still there is passed over.
-- **What a posting asks for:** which specialties count, and which months a look back covers.
-- **What a Not met quotes.** Of the dated passages that were set aside, it's just those that name a wanted unit, and no other verdict quotes any. Finding those passages and their units is only tested.
+- **What a posting asks for:** which specialties count in full and which at half, and which months a look back covers. A specialty that becomes wanted leaves the list at half, and changing either list changes nothing else in the posting.
+- **Half credit, on any one reading.** It's halfway between what the posting would earn without those specialties and with them wanted, rounded down to a thousandth of a month. With nothing at half, a month earns just its wanted work, and more at half never earns less. The three rules above cover half credit too. That the least and the most never fall when a specialty is added at half is only tested, and so is that no other posting changes.
+- **What a Not met quotes.** Of the dated passages that were set aside, it's just those that name a unit that's wanted or at half, and no other verdict quotes any. Finding those passages and their units is only tested.
 - **Parts of how a correction is followed.** A position that carries a corrected specialty or hours is mapped and weighted by just those, whatever its text and its agency say. The list that the page and the summary show has just the corrections that the positions carry. Making or taking back a correction changes no other, and the form never gives dates that end before they start. Getting each correction to its position, and from there into the figures, is only tested.
 - **The rounding.** The least is rounded down to a tenth of a month and the most up, and an exact figure is rounded down. So the least never seems to reach a requirement that it misses.
 
@@ -119,7 +122,7 @@ These are only tested too:
 - That a job within several agencies' dates counts as if it were indented under the nearest, that days with no year earn nothing, and that a leave means the same beside a job with no title.
 - That every dated line is either a position or listed under "Not counted", whatever is corrected.
 - That the figures follow just the corrections that the summary lists, in any order, that each counts as it says, that a specialty or hours never changes the nesting, and that a position is counted under what it's shown under. The tests in site/src/corrected draw histories and corrections for these, and compare corrected dates, specialties, hours and leavings out with a text that plainly says the same.
-- That the least and the most are no wider than they need to be. Histories of three jobs, nested in every way, are compared with a model that tries every reading. They match it unless a placement's dates are vague, and are then no wider than taking each month's lowest and highest reading.
+- That the least and the most are no wider than they need to be. Histories of three jobs, nested in every way, are compared with a model that tries every reading. They match it unless a placement's dates are vague, and are then no wider than taking each month's lowest and highest reading. With a unit at half, they're then no wider than halfway between the figures without it and with it wanted.
 - That the questions go on until the requirement is settled.
 - That an answer or a correction stays with its position when other lines are edited, and that whatever replaces a history offers it back.
 - Which rows the table of specialties has, the sentences around the figures, and all that the page draws and saves.
@@ -209,7 +212,7 @@ None of the three rules rests on a check at run time.
 ## Other things that it does
 
 - A job whose heading has the same words, dates and hours as an earlier one is counted once, with the notes of both. If it's reworded, it's another job, or a second title.
-- Beside a Not met, and in its copied summary, the page quotes each position or line that was set aside, has dates and names a unit that the posting wants. The verdict stays. It quotes them however long ago they were, and whatever their title. One that names no unit is listed only under "Not counted".
+- Beside a Not met, and in its copied summary, the page quotes each position or line that was set aside, has dates and names a unit that the posting wants or counts at half. The verdict stays. It quotes them however long ago they were, and whatever their title. One that names no unit is listed only under "Not counted".
 - The current month and the future earn nothing. With exact days, a job's length is counted from those, with three days' grace. Dates in figures have the month first.
 - A period is listed as needing dates if each end is a month's name and a bare number up to 31, and nothing else in it gives a year. So "Jan 20 - Dec 21" has to be corrected or rewritten even where years were meant. "Jan '15 - Mar '20", "1/15 - 3/20", "Jan 15 - Mar 2020" and "Jan 15 - present" are months and years, even where days were meant.
 - "Jan or Feb 2020", "spring/summer 2019" and "2019 or 2020" are any month from the first through the second.
@@ -217,7 +220,7 @@ None of the three rules rests on a check at run time.
 - A position with no dates, or with dates that run backward, is left out of the figures. If it might count, the verdict can't be Not met.
 - Placements that give a length but no dates may have overlapped, as far as the page knows. So three of 13 weeks have a least of 3 months until their starts are answered. With many such jobs, or vague placements, the range can be wider than it needs to be, but never narrower.
 - An answer is used only while its position's heading reads as it did, and for a placement with no dates, its agency's too. It's dropped once any of their words is gone from the history. A history lasts as long as its tab, and postings stay in the browser.
-- The figures are worked out again at each key. A long résumé takes about a fifth of a second, ten placements with no dates about half a second, and a contrived one with 25 vague positions two or three seconds.
+- The figures are worked out again at each key. A long résumé takes about a fifth of a second, ten placements with no dates about half a second, and a contrived one with 25 vague positions two or three seconds. A posting with units at half has more jobs to ask about, and can take over twice as long.
 
 ## The code
 
@@ -227,7 +230,7 @@ None of the three rules rests on a check at run time.
 | stages/ | Finds, nests, maps and weights the positions. correcting.stet lays the corrections over them |
 | resumes/ | Tests that go from a pasted résumé to its verdict. drawing.tests draws whole careers |
 | corrected/ | Tests that correct a history |
-| rules/ | Counts the months. earning.stet defines what a reading earns, and the rest is proved against it |
+| rules/ | Counts the months. earning.stet defines what a reading earns, in full and at half, and the rest is proved against it |
 | report/ | Works out the timeline, the questions, the summary and the form for a correction |
 | views/, app.stet, desk.stet, postings.stet | The page and its state |
 
