@@ -106,7 +106,7 @@ These are proved too:
 - **No position is lost once it's been read and corrected.** Each that isn't left out is either counted or listed as needing dates, and each that's counted is in the figures just once. That one which is left out is listed, and that a correction loses no other, is only tested.
 - **An answer reaches just the position that it names,** since no two that are counted have the same key. What's left is just the readings that agree with the answers that were used. If the answers are all true of some reading, that reading is kept, and none whose position is still there is passed over.
 - **What a posting asks for:** which specialties count in full and which at half, and which months a look back covers. A specialty that becomes wanted leaves the list at half, and changing either list changes nothing else in the posting.
-- **Half credit, on any one reading.** It's halfway between what the posting would earn without those specialties and with them wanted, rounded down to a thousandth of a month. With nothing at half, a month earns just its wanted work, and more at half never earns less. The three rules above cover half credit too. That the least and the most never fall when a specialty is added at half is only tested, and so is that no other posting changes.
+- **Half credit, on any one reading.** It's halfway between what the posting would earn without those specialties and with them wanted, rounded down to a thousandth of a month. With nothing at half, a month earns just its wanted work, up to one month, and more at half never earns less. The three rules above cover half credit too. That the least and the most never fall when a specialty is added at half is only tested, and so is that no other posting changes.
 - **What a Not met quotes.** Of the dated passages that were set aside, it's just those that name a unit that's wanted or at half, and no other verdict quotes any. Finding those passages and their units is only tested.
 - **Parts of how a correction is followed.** A position that carries a corrected specialty or hours is mapped and weighted by just those, whatever its text and its agency say. The list that the page and the summary show has just the corrections that the positions carry. Making or taking back a correction changes no other, and the form never gives dates that end before they start. Getting each correction to its position, and from there into the figures, is only tested.
 - **The rounding.** The least is rounded down to a tenth of a month and the most up, and an exact figure is rounded down. So the least never seems to reach a requirement that it misses.

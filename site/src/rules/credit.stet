@@ -15,6 +15,12 @@ pub fn in_month(history: History, month: Int, target: Target) -> Range {
     }
   }
 
+  claim every ceilings: List<Int> {
+    if are_ceilings(ceilings, history, Range.exactly(month)) {
+      result.high <= sum_at(ceilings, history.employers)
+    }
+  }
+
   doubled_in_each(history, Range.exactly(month), target).halved()
 }
 
