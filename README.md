@@ -95,20 +95,22 @@ A leave can be given dates, or the job that it's from, or be left out.
 
 ## The rules, and what's proved
 
-A *reading* picks one start, end, share of full time and specialty for each position, from those that the page took its wording to allow. The proofs begin once each position has been read, nested and given its ranges of dates, hours and units. They end with the verdict and the text of the least and the most. The verdict's words, and the state that passes all this to the page, are only tested.
+A *reading* picks one start, end, share of full time and specialty for each position, from those that the page took its wording to allow. The proofs begin once each position has been read, nested and given its ranges of dates, hours and units. They end with the verdict and the figures for the least and the most. So a line that's misread can give a wrong verdict without breaking any proof, and REVIEWS.md lists some that do.
 
 1. **No calendar month earns more than one month of total credit.** It's proved that the most for a month is never over one month, and that on any reading the specialties' shares of a month add up to no more than one. The specialties' "Most" figures come from different readings, so that column can add up to more than the total.
-2. **A requirement is marked met only when the lowest reading satisfies it.** It's proved that every reading falls between the least and the most, and that the verdict is Met just when the least is enough. It's Not met just when the most isn't, and no position without usable dates may be in a specialty that's wanted or at half.
-3. **An agency and its own placements are never counted twice.** On a reading, a job earns nothing in a month that's covered by anything under it, at any depth. It's proved that the least is never more than such a reading earns, and that the most for a month takes the greater of an agency's share and its placements', at every level. Recognizing a placement as its agency's is only tested.
+2. **A requirement is marked met only when the lowest reading satisfies it.** It's proved that every reading falls between the least and the most, and that the verdict is Met just when the least is enough. It's Not met just when the most falls short, and no position that needs dates might count toward the posting.
+3. **An agency and its own placements are never counted twice.** It's proved that the least, and so a Met, never counts an agency in a month that one of its placements covers, however deeply they're nested. Of the most, it's proved only that no one month gets more than the agency's hours or its placements' hours, whichever is greater. Recognizing a placement as its agency's is only tested.
+
+These proofs cover half credit too. They show that the range is never too narrow, but not that it's as narrow as it could be. So it's only tested that the most isn't too high once the months are added up, or work at half is halved.
 
 These are proved too:
 
-- **No position is lost once it's been read and corrected.** Each that isn't left out is either counted or listed as needing dates, and each that's counted is in the figures just once. That one which is left out is listed, and that a correction loses no other, is only tested.
-- **An answer reaches just the position that it names,** since no two that are counted have the same key. What's left is just the readings that agree with the answers that were used. If the answers are all true of some reading, that reading is kept, and none whose position is still there is passed over.
+- **No position is lost once it's been read and corrected.** Each is either counted or listed as needing dates, unless it's left out. It's only tested that leaving one out lists it and takes nothing else but what's under it, and that a placement which is shown under two spells with its agency earns just once.
+- **An answer narrows just one position,** and rules out only the readings that disagree with it. If one reading fits all the answers, it's kept, and each answer whose position is still there is used.
 - **What a posting asks for:** which specialties count in full and which at half, and which months a look back covers. A specialty that becomes wanted leaves the list at half, and changing either list changes nothing else in the posting.
-- **Half credit, on any one reading.** It's halfway between what the posting would earn without those specialties and with them wanted, rounded down to a thousandth of a month. With nothing at half, a month earns just its wanted work, up to one month, and more at half never earns less. The three rules above cover half credit too. That the least and the most never fall when a specialty is added at half is only tested, and so is that no other posting changes.
+- **Half credit, on any one reading.** The posting earns halfway between what it would without those specialties and with them wanted, rounded down to a thousandth of a month. With nothing at half, a month earns just its wanted work, up to one month. Adding a specialty at half never lowers what a reading earns. That it never lowers the least or the most, and changes no other posting, is only tested.
 - **What a Not met quotes.** Of the dated passages that were set aside, it's just those that name a unit that's wanted or at half, and no other verdict quotes any. Finding those passages and their units is only tested.
-- **Parts of how a correction is followed.** A position that carries a corrected specialty or hours is mapped and weighted by just those, whatever its text and its agency say. The list that the page and the summary show has just the corrections that the positions carry. Making or taking back a correction changes no other, and the form never gives dates that end before they start. Getting each correction to its position, and from there into the figures, is only tested.
+- **Parts of how a correction is followed.** A corrected specialty or hours overrules whatever the position's text and its agency say. The page and the summary list just the corrections that are on a position. Making or taking back a correction changes no other, and the form never gives dates that end before they start. Getting each correction to the right position, and from there into the figures, is only tested.
 - **The rounding.** The least is rounded down to a tenth of a month and the most up, and an exact figure is rounded down. So the least never seems to reach a requirement that it misses.
 
 **Reading the text is only tested.** That covers finding positions, dates, hours and units, and matching a placement with its agency or a leave with its job. It goes by English keywords and layout, so a misread line can give a wrong verdict. The page marks the words that it used, shows how it read each position, and lists the dated lines that it set aside.
@@ -124,8 +126,9 @@ These are only tested too:
 - That the figures follow just the corrections that the summary lists, in any order, that each counts as it says, that a specialty or hours never changes the nesting, and that a position is counted under what it's shown under. The tests in site/src/corrected draw histories and corrections for these, and compare corrected dates, specialties, hours and leavings out with a text that plainly says the same.
 - That the least and the most are no wider than they need to be. Histories of three jobs, nested in every way, are compared with a model that tries every reading. They match it unless a placement's dates are vague, and are then no wider than taking each month's lowest and highest reading. With a unit at half, they're then no wider than halfway between the figures without it and with it wanted.
 - That the questions go on until the requirement is settled.
-- That an answer or a correction stays with its position when other lines are edited, and that whatever replaces a history offers it back.
-- Which rows the table of specialties has, the sentences around the figures, and all that the page draws and saves.
+- That an answer or a correction stays with its position when other lines are edited. Where two positions with no dates are worded alike, editing the first can move its correction to the second.
+- That Clear, an example and Undo each offer back the history that they replace. Typing or pasting over a history doesn't, and Ctrl+Z brings back only its text.
+- Which rows the table of specialties has, the verdict's words, the sentences around the figures, and all that the page draws, saves and passes to the rules.
 
 None of the three rules rests on a check at run time.
 
