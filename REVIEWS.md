@@ -83,3 +83,115 @@ README.md names these gaps, or the rules that lead to them. I tried each, and ea
 - **Other false Mets that README.md lists:** "Dietitian, ICU"; "Critical Care Staffing"; "weekends"; "part-" and "time" on two lines; "Transferred to another unit"; a leave under Education or beside "coverage"; "Memorial Nurse Partners" added to its placement; one half-time job under two titles whose dates are a month apart; and "1/15 - 3/20". "Nurse Aid, ICU" is Met too, without even "RN assumed".
 - **Other false Not mets that it lists:** "on call" in a heading; a job with no title in Council Bluffs; and a job with no unit under Skills or Education, which isn't quoted beside the verdict.
 - **Two undated placements are enough to make the most far too high.** Under `Travel ICU RN, Aya Healthcare, Jan 2020 - Dec 2022`, indent `Mercy Hospital ICU, 13 weeks` and `County Hospital ER, 13 weeks`. No reading has over 3 months of Emergency, but a posting for 24 is Not settled, 0–36.
+
+## 2027-01-09, second review, at 81e2bd2
+
+I looked where the review above didn't: answering the questions, answers beside corrections, the copied summary, and histories that are pasted from forms, profiles, Markdown or PDFs. I tried about 300 wordings and layouts, all on the released page in Chromium.
+
+I found nothing wrong in removing a posting and undoing that, postings that were saved before half credit, blocked storage, a tab left open into the next month, or the timeline in dark mode. Nothing panicked or broke a proved rule. The slowest history, 32 years with two undated leaves, took under a second.
+
+### Bugs
+
+The numbers go on from the review above, whose bugs are still open. Again it's January 2027, and the posting is 24 months of ICU at any time, unless a case says otherwise.
+
+15. **A true answer to the page's own question gives a false verdict.** This nurse had 20 months of ICU and then 16 of ER, so it's Not met. The page asks "Which unit was it, mainly?", and the true answer is ICU. It then says **Met, 36 months**.
+    ```
+    ICU RN, Mercy Hospital, Jan 2020 - Dec 2022
+    • Transferred to ER in Sep 2021
+    ```
+    - With `Jan 2012 - Dec 2021` and `• Transferred to ER in Jan 2016`, she has 48 months of ICU. The true answer, Emergency, gives **Not met, 0 months**, and "No reading of this history reaches the requirement".
+    - Hours go the same way. Ask for 18 months in the last 2 years, of `ICU RN, Mercy Hospital, Jan 2015 - present` over `• Went per diem in Jan 2024`. Two years of per diem are at most 14.4. If it was 8 hours a week, the true answer to "How many hours a week, on average?" is 32, which gives **Met, 19.2 months**.
+16. **A job's unit or hours go to the job beside it.** This is 12 months of ICU, so Not met, 12, as it is with a blank line between the jobs. The page makes County the ICU job, and says **Met, 96–108 months**. It does so too with `Skills: Critical Care` as line 4 and no last line, the way a profile lists jobs.
+    ```
+    Registered Nurse
+    Mercy Hospital
+    Jan 2025 - Dec 2025
+    Unit: ICU
+    Registered Nurse
+    County Hospital
+    Jan 2015 - Dec 2022
+    Unit: Med-surg
+    ```
+    Hours cross even a blank line. This is Met, 36, and the page makes Mercy per diem and says **Not met, 1.8–21.6 months**.
+    ```
+    Status: Full-time
+    Position: ICU RN
+    Facility: Mercy Hospital
+    Dates: Jan 2020 - Dec 2022
+
+    Status: Per diem
+    Position: ER RN
+    Facility: County Hospital
+    Dates: Jan 2023 - Dec 2023
+    ```
+17. **A job that takes five lines or more can lose its hours or its title.** This is Not met, 1.8–21.6, which is what the page says without the town. It says **Met, 36 months**, and that line 1 "names no job".
+    ```
+    Registered Nurse (per diem)
+    Intensive Care Unit
+    Mercy Hospital
+    Portland, Oregon
+    Jan 2020 - Dec 2022
+    ```
+    An aide's work earns nothing, but this gives **Met, 36 months** too.
+    ```
+    Facility: Mercy Hospital
+    City: Portland
+    Unit: ICU
+    Dates: Jan 2020 - Dec 2022
+    Shift: Nights
+    Position: CNA
+    ```
+18. **A late move into the ICU, or into an RN's job, counts from the job's start.** Under `ICU RN, Mercy Hospital, Jan 2020 - Dec 2022`, each of these bullets leaves only 12 months sure, so it can't be Met. The page says **Met, 36 months**, and asks nothing.
+    - `• Transferred to ICU in Jan 2022`
+    - `• Promoted to RN in Jan 2022`
+    - `• Worked as a CNA until Jan 2022`
+    - `• First two years in med-surg`
+
+    A recruiter's note does the same. `She has been at Mercy Hospital since Jan 2015 and moved to the ICU last year.` gives **Met, 144 months**, for at most 12.
+19. **Marks around a heading or a title hide it.** This is Not met, 12, as it is without the stars. The page counts the certificate as a job, and says **Met, 73–84 months**. It does so too with `--- CERTIFICATIONS ---`, and with `Certiﬁcations`, whose "ﬁ" is the one character that a PDF may give.
+    ```
+    ICU RN, Mercy Hospital, Jan 2020 - Dec 2020
+
+    **Certifications**
+    Critical Care Registered Nurse (CCRN), AACN, 2021 - present
+    ```
+    The lines under `**Volunteering**` or `2. Volunteering` count as paid work. And `**CNA**` over `Mercy Hospital ICU` over `Jan 2020 - Dec 2022` gives **Met, 36 months**, for none.
+20. **Two questions can't be told apart, so an answer goes to the wrong job.** The page and the summary both ask "Which unit was it, mainly?" twice, about "RN", with no hospital, dates or line. The first is about County, the second job. Say that only Mercy was ICU, which is Not met, 12, and answer ICU to the first. The page says **Met, 36–48 months**, and lists the answer as "RN: ICU". Two jobs that both read `RN, Mercy Hospital`, and two spells on one line, get questions that are worded alike too.
+    ```
+    Mercy Hospital
+      RN, Jan 2015 - Dec 2015
+    County Hospital
+      RN, Jan 2020 - Dec 2022
+    ```
+21. **A correction turns the answer "No leave" into a leave.** Answer "No leave" from the ICU job, which gives Met, 24. Then correct the leave's start to Jan 2021. It should stay Met, 24, which is what the same two steps give in the other order. The page says **Not met, 22 months**, and the summary lists an answer that nobody gave, "ended Feb 2021".
+    ```
+    ER RN, County Hospital, per diem, Jan 2019 - Dec 2022
+    ICU RN, Mercy Hospital, Jan 2020 - Dec 2021
+    Medical leave, Mar - May 2021
+    ```
+22. **Work that's plainly only part of its dates earns all of them.**
+    - `Travel ICU RN, Aya Healthcare, Jan 2020 - Dec 2022 (three 13-week assignments)` is 9 months, and gives **Met, 36 months**. With "contracts" it's Not settled.
+    - `ICU RN, Mercy Hospital, every summer 2018 - 2023` is 18 months, and gives **Met, 54–67 months**. With "summers" it's Not settled.
+    - `ICU RN, Mercy Hospital, Jan 2020 - Dec 2021 (except Mar - Aug 2021)` is 18 months. It gives **Met, 24 months**, with a second job called "(except)".
+23. **A loose word inside a period cuts the job down to its first date.** `ICU RN, Mercy Hospital, 2018 - sometime in 2022` is Met, 38–60. The page says **Not met, 1–12 months**, and asks nothing. It says the same of `2018 (approx) - 2022`, `2018 or so - 2022` and `2018 - first half of 2022`. `Jan 2020 up to Dec 2022` gives **Not met, 1 month**, and so does `January 2020 to` with `December 2022` on the next line. Bug 6's "still employed" is like these, but here both dates are given.
+24. **A known title or unit inside a longer one gives a sure, wrong answer.** Each has the dates `Jan 2020 - Dec 2022`, and the page asks nothing.
+    - `RN, Intensive Care Nursery, UCSF Medical Center` is a NICU. The page says **Met, 36 months** for ICU, and **Not met, 0 months** for NICU. So it does for `Infant ICU`.
+    - `Assistant Director of Nursing, Mercy Hospital` and `Assistant Clinical Nurse Manager, Mercy Hospital` are RNs' jobs. They're read as "Not RN work", and give **Not met, 0 months** for any nursing.
+    - `- Texas Tech University Medical Center`, as the placement of `Travel ICU RN, Aya Healthcare`, is Met, 36. It's read as "Not RN work", and gives **Not met, 0 months**.
+25. **Some hours are read as surely fewer than they were.** Each goes with `ICU RN, Mercy Hospital, Jan 2020 - Dec 2022`.
+    - `Hours per week: 24-36` on the next line is Not settled, 21.6–36, as `24-36 hours per week` is. The page says **Not met, 21.6 months**.
+    - `Hours: 19:00 - 07:00` on the next line is a night shift, and is read as 19 hours a week: **Not met, 17.1 months**, for 36.
+    - `MICU (50%), SICU (50%)` at the line's end adds up to full time, and is read as half: **Not met, 18 months**, for 36.
+    - `2 days and 1 night a week` there is three shifts, so Not settled. It's read as one: **Not met, 7.2–10.8 months**.
+
+### For the owner to decide
+
+README.md names these gaps, or the rules that lead to them, and the review above doesn't list them.
+
+- **Leaving out an agency's only placement can turn Not met into Met.** Take `Travel ICU RN, Aya Healthcare, Jan 2020 - Dec 2023` over `- Mercy Hospital, Jan - Mar 2020`. Answer that there were no hours between placements, which gives Not met, 3. Leave Mercy out, and it's Met, 48. The answer goes from the page and the summary with no notice.
+- **The copied summary doesn't say what was assumed.** `Dietitian, ICU, Mercy Hospital, Jan 2020 - Dec 2022` is copied as "Met: 36 months. The history gives 36, with 24 needed." Whoever gets it sees neither "RN assumed" nor that full time was assumed.
+- **An undated job just below an agency is held to the agency's dates.** `Travel RN, Aya Healthcare, Jan 2022 - Dec 2022` over `ICU RN, Mercy Hospital` gives Not met, 1–12, and doesn't ask for dates. With a blank line between them, it asks.
+- **Two short leaves take the least to 0, though their lengths are given.** `ICU RN, Mercy Hospital, Jan 2020 - Dec 2023` with `• Maternity leave, 3 months` and `• Medical leave, 2 months` has at least 43 months, and is Not settled, 0–45. One such leave is enough in a long résumé. Ten years of ICU with it are Met, 117 beside eight earlier ER jobs, and Not settled, 0–120 beside nine.
+- **A named month counts in full, which adds a third to a traveler's months.** Six 13-week placements, each written like `Jan - Apr 2020`, are 18 months, and give Met, 24.
+- **The month comes first even where the same period shows that it doesn't.** `01/12/2020 - 28/02/2022` is 15 months, and gives Met, 25–26.
+- **Other false Mets that README.md lists:** `Jan 15 - present` gives Met, 144. "Mercy Ships" after a blank line ends a section on volunteering, and `RN, Critical Care, Mercy Hospital, 2015 - present` under Licenses counts as a job. A placement that's listed below both an ER agency and an ICU agency takes the nearer one's unit, and the page doesn't ask.
