@@ -1,5 +1,6 @@
 // Which jobs within an agency's dates are its work.
-import ./judging { expect_outcome }
+import ../rules/range { Range }
+import ./judging { expect_outcome, judged, pick }
 
 const dates = "Jan 2020 - Dec 2021"
 const aya = "ICU RN, Aya Healthcare, 20 hrs/wk, {dates}"
@@ -8,4 +9,33 @@ test "a staff nurse's travel assignment is its agency's, and any other staff job
   job = "ICU Staff Nurse, Mercy Hospital"
   expect_outcome("{aya}\n{job}, travel assignment, 20 hrs/wk, {dates}", "Not met, 12 months")
   expect_outcome("{aya}\n{job}, 20 hrs/wk, {dates}", "Met, 24 months")
+}
+
+const titles: [Str] = [
+  "ICU RN", "ICU Staff Nurse", "Staff RN, ICU", "Senior Staff Nurse, ICU", "ICU Charge Nurse",
+  "Permanent Charge Nurse, ICU", "ICU Staff Nurse II", "RN First Assistant, ICU",
+]
+
+const assignments: [Str] = [
+  "TITLE, Mercy Hospital, travel assignment, WHEN",
+  "Travel TITLE, Mercy Hospital, WHEN",
+  "TITLE (contract), Banner, WHEN",
+  "Assignment: TITLE, Mercy Hospital, WHEN",
+  "TITLE, traveler\nMercy Hospital\nWHEN",
+  "TITLE, Mercy Hospital, WHEN\n- Travel assignment",
+]
+
+// The assignment fills its agency's dates, so any more than its own half time is the agency's.
+test "whatever RN's title it has, a travel assignment is never added to its own agency" (
+  title: u8,
+  wording: u8,
+  hours: u8,
+  is_first: Bool,
+) {
+  agency = "ICU RN, Aya Healthcare, {pick(["20 hrs/wk, ", "per diem, ", ""], hours)}{dates}"
+  job = pick(assignments, wording)
+    .replace("TITLE", pick(titles, title))
+    .replace("WHEN", "20 hrs/wk, {dates}")
+  text = if is_first { "{job}\n\n{agency}" } else { "{agency}\n\n{job}" }
+  expect (text, judged(text).credit) == (text, Range(judged(job).credit.low, 12_000))
 }
