@@ -120,7 +120,7 @@ These are only tested too:
 - That a career's true months lie between the least and the most, and equal both if nothing is vague. Careers of up to four jobs, with placements, agencies under agencies and leaves, are drawn and written as résumés.
 - That the order of separate jobs changes no posting's figures or verdict, except by which of two agencies is nearer to a job.
 - That an RN's job that names a unit, a hospital or an agency isn't lost under a heading, that a title which isn't an RN's never helps to meet a posting, that a duty, call or weekends never lower the most, and that adding a license, a degree, a membership or a summary that's set aside changes no figure. The tests in site/src/resumes draw these from lists of wordings and layouts, so other wordings may be misread.
-- That a true account of a job's hours, length or dates never gives a false verdict, that an agency and a placement with no indent share no month, that pasting a job again changes nothing, and that a second title never raises the least. These are drawn from lists of wordings too.
+- That a true account of a job's hours, length or dates never gives a false verdict, that an agency and a placement with no indent share no month, whatever RN's title a travel assignment has, that pasting a job again changes nothing, and that a second title never raises the least. These are drawn from lists of wordings too.
 - That a job within several agencies' dates counts as if it were indented under the nearest, that days with no year earn nothing, and that a leave means the same beside a job with no title.
 - That every dated line is either a position or listed under "Not counted", whatever is corrected.
 - That the figures follow just the corrections that the summary lists, in any order, that each counts as it says, that a specialty or hours never changes the nesting, and that a position is counted under what it's shown under. The tests in site/src/corrected draw histories and corrections for these, and compare corrected dates, specialties, hours and leavings out with a text that plainly says the same.
@@ -171,6 +171,7 @@ None of the three rules rests on a check at run time.
 - A name that ends in Agency or Staffing is an agency's, whatever else is in it. A comma, a tab, a bracket or a word such as via parts two names. An agency that has a hospital's word and ends in some other way, such as "Memorial Nurse Partners", is taken for a hospital, unless it has "Regional" and "Staffing".
 - The hospital's dates have to touch the position's, and its line can't be a duty or an award.
 - A job that says "via" or "through" an agency is its placement, even if it runs past the agency's dates.
+- With no indent and no "via", a job that says "staff" stands by itself, unless it calls itself a travel job, an assignment or a contract. That has to be in its heading, or in a note that says nothing else. Such a job is a placement whatever its hours, and whatever RN's title it has.
 - An agency may be under another. A placement takes any title, unit, hours or dates that it lacks from the nearest one that gives them.
 - A job with no indent and no "via", within the dates of two separate agencies, is the placement of the nearest of them above it, or with none above, of the first below. So the order of the list matters, and the other agency is still added to it. Indent it to say whose it is.
 - A placement that runs through two spells with its agency is shown under both, and counted once. One with no dates could be in either, so it's listed as needing dates.

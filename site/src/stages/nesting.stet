@@ -339,13 +339,33 @@ pub fn surrounds(parent: Entry, child: Entry) -> Bool {
 }
 
 fn could_be_placed(agency: Entry, child: Entry) -> Bool {
-  is_side_job = is_part_time(child) and not is_part_time(agency) and not child.has(:placement)
+  is_travel = calls_itself_travel(child)
+  is_side_job =
+    is_part_time(child) and not is_part_time(agency) and not (is_travel or child.has(:placement))
   is_another_agency = child.agency_names().any(name => not agency.agency_names().has(name))
     or (child.lists_hospitals and agency.lists_hospitals)
-  has_other_role = child.has(:other_role)
+  has_other_role = (child.has(:other_role) and not (is_travel and child.has_rn_title()))
     or (child.takes_its_sections_title([])
       and child.heading[0].section_titles != agency.heading[0].section_titles)
-  not (is_side_job or is_another_agency or child.says("staff permanent") or has_other_role)
+
+  // "Staff Nurse" and "Permanent Charge Nurse" are also titles that a traveler may have.
+  is_staff = if is_travel {
+    child.says("permanent") and not child.says("charge")
+  } else {
+    child.says("staff permanent")
+  }
+
+  not (is_side_job or is_another_agency or is_staff or has_other_role)
+}
+
+const travel_words = "travel traveler traveling travelling assignment contract"
+
+// It may say so in a note of its own, but "Oriented travel nurses" is a duty.
+fn calls_itself_travel(job: Entry) -> Bool {
+  job.says(travel_words) or job.notes.any(note => {
+    note.says(travel_words)
+      and note.words.all(word => tokens.is_among(word, "{travel_words} a an week weeks rn nurse"))
+  })
 }
 
 fn is_part_time(entry: Entry) -> Bool {
