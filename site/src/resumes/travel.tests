@@ -1,4 +1,5 @@
 // Which jobs within an agency's dates are its work.
+import ../corrected/sitting { Sitting }
 import ../rules/range { Range }
 import ./judging { expect_outcome, judged, pick }
 
@@ -38,4 +39,17 @@ test "whatever RN's title it has, a travel assignment is never added to its own 
     .replace("WHEN", "20 hrs/wk, {dates}")
   text = if is_first { "{job}\n\n{agency}" } else { "{agency}\n\n{job}" }
   expect (text, judged(text).credit) == (text, Range(judged(job).credit.low, 12_000))
+}
+
+const on_the_side = "Home Health RN, Sunrise Staffing, per diem, Jan 2018 - Dec 2022"
+const mercy = "ICU RN, Mercy Hospital, Jan 2020 - Dec 2022"
+
+test "an agency on the side doesn't turn a hospital nurse down" {
+  expect_outcome("{on_the_side}\n{mercy}", "Not settled, 1.8–36 months")
+  expect_outcome("{mercy}\n{on_the_side}", "Not settled, 1.8–36 months")
+  expect_outcome("{on_the_side}\n  {mercy}", "Not met, 1.8–21.6 months")
+
+  var it = Sitting("{on_the_side}\n{mercy}")
+  it.answer(1, :load(1000))
+  expect it.outcome() == "Met, 36 months"
 }
