@@ -53,3 +53,30 @@ test "an agency on the side doesn't turn a hospital nurse down" {
   it.answer(1, :load(1000))
   expect it.outcome() == "Met, 36 months"
 }
+
+// Each wording, with the least and the most of full time that it can mean.
+const schedules: [(Str, Int, Int)] = [
+  ("per diem", 50, 600), ("part-time", 300, 800), ("0.5 FTE", 500, 500), ("36 hrs/wk", 1000, 1000),
+]
+
+test "a job that may or may not be an agency's has room for either truth, and no more" {
+  (hours, least, most) = schedules[each(0..schedules.size)]
+  agency =
+    "ER RN, {each("Aya", "Sunrise Staffing")}, Jan 2018 - Dec 2022{each(", ", "\n- ")}{hours}"
+  for job in [mercy, "ICU RN\nKaiser\nJan 2020 - Dec 2022", "{mercy}\n- Charge nurse, {dates}"] {
+    for text in ["{agency}\n\n{job}", "{job}\n\n{agency}"] {
+      expect (text, judged(text).credit) == (text, Range(36 * least, 36_000))
+    }
+  }
+
+  // Anything more than its dates settles whose it is, and its own hours are its own.
+  for job in [
+    "- {mercy}",
+    "{mercy}, travel assignment",
+    "{mercy}, via the agency",
+    "{mercy}, {hours}",
+  ] {
+    text = "{agency}\n{job}"
+    expect (text, judged(text).credit) == (text, Range(36 * least, 36 * most))
+  }
+}
