@@ -172,6 +172,7 @@ None of the three rules rests on a check at run time.
 - The hospital's dates have to touch the position's, and its line can't be a duty or an award.
 - A job that says "via" or "through" an agency is its placement, even if it runs past the agency's dates.
 - With no indent and no "via", a job that says "staff" stands by itself, unless it calls itself a travel job, an assignment or a contract. That has to be in its heading, or in a note that says nothing else. Such a job is a placement whatever its hours, and whatever RN's title it has.
+- A job that gives no hours, and that only its dates make a placement, may have had anything from its agency's hours up to full time, and the page asks. One that's indented, names an agency or calls itself travel, an assignment or a contract has its agency's hours. Either way it takes its months from the agency, so an agency on the side earns nothing in them.
 - An agency may be under another. A placement takes any title, unit, hours or dates that it lacks from the nearest one that gives them.
 - A job with no indent and no "via", within the dates of two separate agencies, is the placement of the nearest of them above it, or with none above, of the first below. So the order of the list matters, and the other agency is still added to it. Indent it to say whose it is.
 - A placement that runs through two spells with its agency is shown under both, and counted once. One with no dates could be in either, so it's listed as needing dates.

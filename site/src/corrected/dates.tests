@@ -47,7 +47,7 @@ test "positions nest by their new dates" {
     Mercy Hospital, Jan - Dec 2018
     """)
   it.correct(2, dates(month(2020, 1), month(2020, 12)))
-  expect it.outcome() == "Not met, 6–12 months"
+  expect it.outcome() == "Not met, 6–18 months"
   it.correct(1, dates(month(2022, 1), month(2023, 12)))
   expect it.outcome() == "Not settled, 12–24 months"
 }

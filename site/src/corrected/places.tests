@@ -13,7 +13,7 @@ const lumen = """
 
 test "a position that stands by itself takes nothing from its old agency" {
   var it = Sitting(sunrise)
-  expect it.outcome() == "Not met, 1.2–14.4 months"
+  expect it.outcome() == "Not settled, 1.2–24 months"
   it.correct(2, :alone)
   expect it.outcome() == "Met, 24 months" and it.converted().positions[1].weight.words == []
 }

@@ -307,7 +307,7 @@ const rivals: [Str] = [
   "Trustaff, Tele RN, 0.3 FTE, Jul 2020 - Jun 2023",
 ]
 
-// An indent leaves no doubt whose a placement is.
+// An indent leaves no doubt whose a placement is. With none, its hours may be up to full time.
 test "a job within several agencies' dates counts as if it were indented under the nearest" (
   seed: u32,
   drawn: [(Quarter, u8); 3],
@@ -325,7 +325,9 @@ test "a job within several agencies' dates counts as if it were indented under t
   var flat = copy gaps[0], indented = List<Text>()
   for at, agency in agencies {
     undated: List<Text> = if gaps[at + 1].is_empty() { [] } else { ["RN, Alder Clinic, 13 weeks"] }
-    placements = (if at == 0 { copy gaps[0] } else { [] }) + gaps[at + 1] + undated
+    hours = "at least {agency.split_text(", ").list()[2]}"
+    dated = (if at == 0 { copy gaps[0] } else { [] }) + gaps[at + 1]
+    placements = dated.map(it => "{it}, {hours}") + undated
     flat += ["{agency}"] + gaps[at + 1] + undated
     indented += ["{agency}"] + placements.map(it => "- {it}")
   }
@@ -340,6 +342,7 @@ test "a job within two spells with the nearer agency is added to neither" {
   aya = "Aya, ER RN, 0.5 FTE, Jan 2019 - Dec 2021"
   for spells in ["2019 - 2020 and 2020 - 2021", "2019 - 2020\nAMN, ICU RN, 0.5 FTE, 2020 - 2021"] {
     text = "{aya}\nAMN, ICU RN, 0.5 FTE, {spells}\nMercy Hospital, Jan - Dec 2020"
-    expect_outcome(text, "Not met, 6–18 months")
+    expect_outcome(text, "Not settled, 6–24 months")
+    expect_outcome("{text}, 0.5 FTE", "Not met, 6–18 months")
   }
 }

@@ -6,7 +6,7 @@ import ../rules/tree { Tree }
 import ../wording/clause { Clause }
 import ../wording/lines
 import ../wording/period { Period }
-import ./correcting { Arranged, Corrected }
+import ./correcting { Corrected }
 import ./corrections { Change, Correction, Dates }
 import ./counting { Aside }
 import ./entry { Entry }
@@ -14,7 +14,7 @@ import ./finding { Findings, Reason, Skipped }
 import ./keys
 import ./mapping { Mapping }
 import ./naming
-import ./nesting { Nesting }
+import ./nesting { Arranged, Nesting }
 import ./passages { Passage }
 import ./twins
 import ./weighting { Weight }
@@ -82,9 +82,11 @@ pub type Conversion {
 // another's too. `sources` has its entry's key, and for a copy, that of the entry that it's under.
 data Draft { position: Position, job: Job?, parent: Int?, has_dates: Bool, sources: List<Text> }
 
-// A history as it reads with no corrections. The drafts have their final keys.
+// A history as it reads with no corrections. `findings` has the entries as they were found, and
+// `entries` as they're counted. The drafts have their final keys.
 data Written {
   findings: Findings,
+  entries: List<Entry>,
   asides: List<Aside>,
   drafts: List<Draft>,
   readings: List<Reading>,
@@ -102,8 +104,12 @@ pub fn convert(text: Str, this_month: Int, corrections: [Correction] = []) -> Co
     return as_corrected(written, clauses, corrections, this_month)
   }
 
-  Written { findings, drafts, readings, .. } = take written
-  Conversion { ..assemble(drafts, findings), readings: copy readings, as_read: readings }
+  Written { findings, entries, drafts, readings, .. } = take written
+  Conversion {
+    ..assemble(drafts, Findings { entries, skipped: findings.skipped }),
+    readings: copy readings,
+    as_read: readings,
+  }
 }
 
 spec fn begin_with(drafts: [Draft], entries: [Entry]) -> Bool {
@@ -112,17 +118,18 @@ spec fn begin_with(drafts: [Draft], entries: [Entry]) -> Bool {
 }
 
 fn as_written(clauses: [Clause]) -> Written {
-  claim begin_with(result.drafts, result.findings.entries)
+  claim begin_with(result.drafts, result.entries)
 
   var findings = finding.find(clauses)
   var asides = counting.asides(findings.skipped)
-  nested = nesting.nest(findings.entries)
-  naming.name(edit findings, nested, edit asides)
+  var all = Arranged(findings.entries)
+  naming.name(edit findings, edit all, edit asides)
 
-  named = drafts_of(findings.entries, nested)
+  Arranged { entries, nested } = take all
+  named = drafts_of(entries, nested)
   unique = keys.of(named.map(it => copy it.position.key))
   drafts = List.filled_by(named.size, at => named[at].with_key(unique[at]))
-  Written { readings: readings_of(drafts, findings.entries, nested), findings, asides, drafts }
+  Written { readings: readings_of(drafts, entries, nested), findings, entries, asides, drafts }
 }
 
 fn as_corrected(
@@ -171,7 +178,7 @@ fn as_counted(entries: [Entry], asides: [Aside]) -> List<Reading> {
   reasons = entries.map(entry => asides.first_where(it => it.gives(entry))?.reason)
   if reasons.all(it => it is none) { return [] }
 
-  all = Arranged { entries, nested: nesting.nest(entries) }
+  all = Arranged(entries)
   List.filled_by(entries.size, at => at).filter_map(at => {
     reason = try reasons[at]
     Reading { ..reading_of(at, all), set_aside_as: reason }

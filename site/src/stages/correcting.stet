@@ -7,12 +7,10 @@ import ./entry { Entry }
 import ./finding
 import ./leaving_out
 import ./placing
-import ./nesting { Nesting }
+import ./nesting { Arranged }
 
-// Each entry has the corrections that were used on it.
-pub data Arranged { entries: List<Entry>, nested: Nesting }
-
-// `whole` is how things stood before the entries at `left_out` were taken from it.
+// Each entry has the corrections that were used on it. `whole` is how things stood before the
+// entries at `left_out` were taken from it.
 pub data Corrected { kept: Arranged, whole: Arranged, left_out: List<Int> }
 
 // `entries` has those that were read, and any that have been counted since.
@@ -36,17 +34,19 @@ pub fn apply(
 
 fn arrange(take entries: List<Entry>, as_read: [Entry], all: [Correction]) -> Arranged {
   find_agencies(edit entries, as_read)
-  nested = nesting.nest(entries)
-  for at in placing.picked_agencies(nested.parents, entries) { entries[at].lists_hospitals = true }
+  var arranged = Arranged(entries)
+  for at in placing.picked_agencies(arranged.nested.parents, arranged.entries) {
+    arranged.entries[at].lists_hospitals = true
+  }
 
   // These come after the nesting, so that they never change what's under what.
-  for edit entry in entries {
+  for edit entry in arranged.entries {
     if entry.is_only_a_leave() { continue }
     correct(edit entry, :specialty, all)
     correct(edit entry, :hours, all)
   }
 
-  Arranged { entries, nested }
+  arranged
 }
 
 fn correct(edit entry: Entry, topic: Topic, all: [Correction]) {

@@ -14,10 +14,11 @@ pub data Entry {
   notes: List<Clause> = [],
   possible_notes: List<Clause> = [],  // These follow a leave or a spell, and may be the job's.
   dates: Quote<Period>? = none,
-  lists_hospitals: Bool = false,  // That makes it an agency, whatever its name.
-  skipped_to: Size = 0,           // Lines that were set aside right below it leave no gap.
-  key: Text = "",                 // A correction finds it by this.
-  changes: List<Change> = [],     // The corrections that are in use on it.
+  lists_hospitals: Bool = false,     // That makes it an agency, whatever its name.
+  is_placed_by_dates: Bool = false,  // Nothing else says that it's its agency's.
+  skipped_to: Size = 0,              // Lines that were set aside right below it leave no gap.
+  key: Text = "",                    // A correction finds it by this.
+  changes: List<Change> = [],        // The corrections that are in use on it.
 } where heading.size > 0
 
 // The entry for a heading's first period.

@@ -4,13 +4,16 @@ import ./counting { Aside }
 import ./entry { Entry }
 import ./finding { Findings }
 import ./keys
-import ./nesting { Nesting }
+import ./nesting { Arranged, Nesting }
 
 // The positions are named first, so that a line which repeats one doesn't take its key.
-pub fn name(edit findings: Findings, nested: Nesting, edit asides: List<Aside>) {
-  names = List.filled_by(findings.entries.size, at => name_of(at, findings.entries, nested))
+pub fn name(edit findings: Findings, edit all: Arranged, edit asides: List<Aside>) {
+  names = List.filled_by(findings.entries.size, at => name_of(at, all.entries, all.nested))
   unique = keys.of(names + asides.flat_map(aside => aside.spells.map(_ => copy aside.name)))
-  for at in 0..names.size { findings.entries[at].key = unique[at] }
+  for at in 0..names.size {
+    findings.entries[at].key = copy unique[at]
+    all.entries[at].key = copy unique[at]
+  }
 
   var next = names.size
   for edit aside in asides {

@@ -21,7 +21,12 @@ data Link { sign: Sign, candidates: List<Int> }
 
 // The entries that one is directly under, and those that it only may be. A leave's `named` has the
 // jobs that it's written under or was put under, whether or not it takes anything from them.
-pub data Parents { sure: List<Int> = [], possible: List<Int> = [], named: List<Int> = [] }
+pub data Parents {
+  sure: List<Int> = [],
+  possible: List<Int> = [],
+  named: List<Int> = [],
+  is_by_dates: Bool = false,
+}
 
 pub fn Parents.all(self) -> List<Int> { @sure + @possible }
 
@@ -42,6 +47,20 @@ pub fn Nesting.parents_above(self, child: Int) -> Parents {
     possible: all.possible.filter(it => not @tree.is_within(it, child)),
     named: all.named.filter(it => not @tree.is_within(it, child)),
   }
+}
+
+// Some entries, and how they nest.
+pub data Arranged { entries: List<Entry>, nested: Nesting }
+
+pub fn Arranged.new(take entries: List<Entry>) -> Arranged {
+  nested = nest(entries)
+  for at in 0..entries.size {
+    says_so =
+      calls_itself_travel(entries[at]) or entries[at].has_agency() or entries[at].has(:placement)
+    entries[at].is_placed_by_dates = nested.parents[at].is_by_dates and not says_so
+  }
+
+  Arranged { entries, nested }
 }
 
 pub fn nest(entries: [Entry]) -> Nesting {
@@ -140,7 +159,11 @@ pub fn choose(holders: [Int], sign: Sign, child: Int, entries: [Entry], tree: Tr
     spells = [nearest]
       + holders.filter(at => at != nearest and is_same_agency(entries[at], entries[nearest]))
     is_in_doubt = may_be_a_side_job(entries[child], entries[nearest])
-    return if is_in_doubt { Parents { possible: spells } } else { Parents { sure: spells } }
+    return if is_in_doubt {
+      Parents { possible: spells }
+    } else {
+      Parents { sure: spells, is_by_dates: true }
+    }
   }
 
   // Otherwise they're spells with one agency, and only dates can say which it was in.

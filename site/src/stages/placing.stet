@@ -60,6 +60,7 @@ fn cut_circles(edit parents: List<Parents>, moved: [Int], as_found: [Parents]) {
     }
 
     settled[at].named = parents[at].named
+    settled[at].is_by_dates = parents[at].is_by_dates
     settled[at].possible = parents[at].possible.filter(it => not tree.is_within(it, at))
   }
 

@@ -95,7 +95,11 @@ fn inherited(entry: Entry, above: [Entry]) -> Weight {
   // An agency's work may be on and off while each of its placements is steady.
   is_placement = above[0].has_agency() or entry.has_hospital() or entry.has(:placement)
   employers = if is_placement { above.map(steady) } else { above.list() }
-  weigh(employers[0], employers[1..])
+  var weight = weigh(employers[0], employers[1..])
+
+  // It may be a job of its own, with the agency on the side.
+  if entry.is_placed_by_dates { weight.load = weight.load.hull(hours.full_time) }
+  weight
 }
 
 fn steady(entry: Entry) -> Entry {

@@ -58,7 +58,8 @@ test "a placement is made to stand by itself" {
     Home Health RN, Sunrise Staffing, per diem, Jan 2018 - Dec 2022
     ICU RN, Mercy Hospital, Jan 2020 - Dec 2021
     """)
-  expect outcome(tab) == "Not met 1.2–14.4 months"
+  expect outcome(tab) == "Not settled 1.2–24 months"
+  expect tab.texts(css(".open h3")) == ["How many hours a week, on average?"]
   correct(tab, "ICU RN, Mercy Hospital (line 2)", [("What it's under", "Standing by itself")])
   expect outcome(tab) == "Met 24 months"
   expect last_row(tab)[3] == "full time assumed"
