@@ -1,5 +1,7 @@
 // How long "since" lasts, below a job's heading.
-import ./judging { expect_outcome }
+import ../corrected/sitting { Sitting, dates, month }
+import ../wording/calendar
+import ./judging { converted, expect_outcome, pick }
 
 const job = "ICU RN, Mercy Hospital, Jan 2020 - Jun 2021"
 
@@ -24,4 +26,45 @@ test "another job that says since, and anything that says present, runs to today
   }
 
   expect_outcome("{job}\n• ICU RN since Jan 2022", "Met, 78 months")
+}
+
+const roles: [Str] = [
+  "Charge nurse",
+  "ICU",
+  "ER RN",
+  "Rapid Response Nurse",
+  "Charge Nurse and Preceptor, Cardiac ICU",
+  "Charge nurse at Mercy Hospital",
+  "Clinical instructor",
+  "ER RN, per diem,",
+  "ER code team",
+  "On leave",
+]
+
+const layouts: [Str] = ["JOB\n• LINE", "JOB\n    LINE", "JOB\n- Took ER admissions\n- LINE"]
+
+type Offset = Int where 0 <= it < 18
+
+test "nothing that a job has had since some date lies outside that job" (
+  role: u8,
+  layout: u8,
+  offset: Offset,
+  is_vague: Bool,
+) {
+  (first, last) = (12 * 2020 + 2, 12 * 2021 + 7)
+  date = if is_vague { "{(first + offset) / 12}" } else { calendar.name(first + offset) }
+  text = pick(layouts, layout)
+    .replace("JOB", "ICU RN, Mercy Hospital, Mar 2020 - Aug 2021")
+    .replace("LINE", "{pick(roles, role)} since {date}")
+  found = converted(text)
+  is_within = found.history.jobs.all(it => first <= it.start.low and it.end.high <= last)
+  expect (text, is_within, found.undated.size) == (text, true, 0)
+}
+
+test "it lasts as long as the job's corrected dates" {
+  var it = Sitting("{job}\n• Charge nurse since Jan 2021")
+  it.correct(1, dates(month(2020, 1), month(2021, 3)))
+  expect it.outcome() == "Not met, 15 months"
+  it.correct(2, dates(month(2021, 1), none))
+  expect it.outcome() == "Met, 84 months"
 }
