@@ -206,6 +206,10 @@ None of the three rules rests on a check at run time.
 - A change is known by a word such as then, later, went or switched, or by "since" or "from" with a date.
 - A dated position with these words, in a unit that the job around it doesn't name, may be a job on the side. Indented under a hospital, it's a second job. Within a full-time agency's dates, it stands by itself and the agency has no sure months.
 
+**Since.** In a bullet or an indent, "since" a date that may be within the job lasts only as long as the job, unless the line names another employer. "Present" still means today.
+
+- An employer is known by a hospital's or an agency's word, by "at" or "via", or by a capitalized name that isn't part of a title. It's another if the job's heading lacks one of its words. So "Kaiser ICU RN since 2021" ends with the job above it, and a hospital that's listed under an agency runs to today.
+
 **Baylor.** Next to the word plan, program, shift, shifts, weekend or weekends, "Baylor" means part-time. Otherwise, followed by Scott, University, College, St, Medical, Health or Hospital, it's part of the employer's name. Anywhere else it could be either, so it stays in the name and may lower the least, but never the most.
 
 - A comma or a spaced dash parts two words, so "Baylor, weekends" could be either. "Baylor Medical ICU" is taken for the employer.

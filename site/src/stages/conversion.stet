@@ -16,6 +16,7 @@ import ./mapping { Mapping }
 import ./naming
 import ./nesting { Arranged, Nesting }
 import ./passages { Passage }
+import ./since
 import ./twins
 import ./weighting { Weight }
 
@@ -122,7 +123,7 @@ fn as_written(clauses: [Clause]) -> Written {
 
   var findings = finding.find(clauses)
   var asides = counting.asides(findings.skipped)
-  var all = Arranged(findings.entries)
+  var all = Arranged(since.bound(findings.entries))
   naming.name(edit findings, edit all, edit asides)
 
   Arranged { entries, nested } = take all
@@ -178,7 +179,7 @@ fn as_counted(entries: [Entry], asides: [Aside]) -> List<Reading> {
   reasons = entries.map(entry => asides.first_where(it => it.gives(entry))?.reason)
   if reasons.all(it => it is none) { return [] }
 
-  all = Arranged(entries)
+  all = Arranged(since.bound(entries))
   List.filled_by(entries.size, at => at).filter_map(at => {
     reason = try reasons[at]
     Reading { ..reading_of(at, all), set_aside_as: reason }

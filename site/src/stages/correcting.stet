@@ -7,6 +7,7 @@ import ./entry { Entry }
 import ./finding
 import ./leaving_out
 import ./placing
+import ./since
 import ./nesting { Arranged }
 
 // Each entry has the corrections that were used on it. `whole` is how things stood before the
@@ -25,6 +26,7 @@ pub fn apply(
     correct(edit entry, :leave_out, all)
   }
 
+  entries = since.bound(entries)
   move(edit entries, all)
   whole = arrange(entries, as_read, all)
   left_out = leaving_out.find(whole.entries, whole.nested)

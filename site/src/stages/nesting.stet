@@ -2,6 +2,7 @@
 // under its job in the same way.
 import ../rules/range { Range }
 import ../rules/tree { Tree }
+import ../wording/clause { Clause }
 import ../wording/hours
 import ../wording/names
 import ../wording/period { Period }
@@ -241,6 +242,12 @@ fn indented_under(index: Int, entries: [Entry]) -> List<Int> {
 
 pub fn outdented_from(index: Int, entries: [Entry]) -> Int? {
   entries[..index].find_last_where(it => it.depth() < entries[index].depth())
+}
+
+// A job's heading, with those of all that it's indented under.
+pub fn lines_over(index: Int, entries: [Entry]) -> List<Clause> {
+  above = outdented_from(index, entries) else return entries[index].heading
+  lines_over(above, entries) + entries[index].heading
 }
 
 // Whether a job is a hospital's own. One that names no employer has the one that it's indented

@@ -190,6 +190,11 @@ pub fn Clause.names_a_hospital(self) -> Bool {
   @terms.any(it => it.value == :facility and (not is_lowercase(it.text) or is_lowercase(@text)))
 }
 
+// Whether it names an employer that a job's heading doesn't.
+pub fn Clause.names_another_employer(self, heading: [Clause]) -> Bool {
+  names.of_employers(@title).any(word => not heading.any(it => it.words.has(word)))
+}
+
 // Whether it has a word that a name or a title would have capitalized.
 pub fn Clause.has_lowercase_word(self) -> Bool {
   @unknown_words().any(word => is_lowercase(word) and not is_among(word, schedule_words))

@@ -1,8 +1,8 @@
 // Finds where the names in a line begin and end. Each is given as a span of the line's tokens.
 import ../rules/range { Range }
-import ./clause { is_in }
+import ./clause { is_in, is_lowercase }
 import ./terms
-import ./tokens { Token, is_at }
+import ./tokens { Token, is_among, is_at }
 
 const links = "and at by for from in on through to via with"
 
@@ -41,4 +41,48 @@ pub fn of_agencies(text: Str, line: [Token], taken: [Range]) -> List<Range> {
       or terms.read(line, last + 1)?.value is some(:unit(_))
     if is_its_end and last > run.low { Range(run.low, last) } else { none }
   })
+}
+
+// These describe a unit or a role, even with a capital.
+pub const unit_words = """
+  adult medical surgical cardiac cardiovascular cardiothoracic neuro neuroscience trauma burn level i
+  ii iii iv bed acute unit department dept floor room
+  """
+
+const plain_words = "a an the our day days night nights shift"
+
+pub const role_words = """
+  senior lead relief resource charge preceptor mentor trainer educator supervisor coordinator
+  specialist leader team
+  """
+
+// The words of a line's title that seem to name an employer, in lowercase.
+pub fn of_employers(title: Str) -> List<Text> {
+  line = tokens.of(title)
+  known = tokens.find_all(line, at => terms.read(line, at))
+  has_capitals = title != title.lower_ascii()
+  runs(title, line).flat_map(run => {
+    here = known.filter(it => run.has(it.first))
+    others = here.filter(it => it.value is not (:named_agency(_) | :childrens)).map(it => it.span())
+    unknown = run.values().filter(at => {
+      line[at].kind == :word
+        and not is_in(others, at)
+        and not is_among(line[at].text, "{unit_words} {role_words} {plain_words}")
+    })
+
+    named = unknown.filter(at => not (has_capitals and is_lowercase(title[line[at].start..])))
+    is_a_title = here.any(it => it.value is :nurse | :other_role | :unit(:other_nursing) | :leave)
+      or run.values().any(at => is_at(line, at, role_words))
+    is_a_name = here.any(it => it.value is :facility | :childrens | :named_agency(_) | :agency)
+      or is_at(line, run.low - 1, "at via")
+      or (named == unknown and not is_a_title)
+    if is_a_name { named.map(at => copy line[at].text) } else { [] }
+  })
+}
+
+test "a name is an employer's unless it's part of a title, a unit or a sentence" {
+  expect of_employers("ICU RN, St. Luke's Hospital") == ["st", "luke"]
+  expect of_employers("Charge nurse at Banner after orientation") == ["banner"]
+  expect of_employers("UCSF, Cardiac ICU") == ["ucsf"]
+  expect of_employers("Wound Ostomy Nurse, ECMO specialist for the hospital") == []
 }
