@@ -8,6 +8,7 @@ import ./names
 import ./period { Period }
 import ./terms
 import ./tokens { Found, Token, is_among, is_at }
+import ./transition { Transition }
 import ./vocabulary { Term }
 
 // Where some words are. Lines count from 1, and `start` and `end` are offsets in the line's bytes.
@@ -34,6 +35,7 @@ pub data Clause {
   hours: List<Quote<Hours>>,
   possible_hours: List<Quote<Hours>>,  // These may not be hours, and so stay in the title.
   terms: List<Quote<Term>>,
+  transition: Transition? = none,  // A job's note keeps this only if the change is that job's.
   // These are set once the sections are known.
   listed_under: Listing? = none,
   section_titles: List<Quote<Term>> = [],  // As "LPN" is, under "LPN Experience".
@@ -62,7 +64,7 @@ pub fn read(
   lengths =
     tokens.find_all(part, at => if is_in(weighed, at) { none } else { length.read(part, at) })
 
-  Clause {
+  said = Clause {
     line,
     last_line: line + text.count("\n"),
     start: part.first()?.start else 0,
@@ -77,6 +79,8 @@ pub fn read(
     possible_hours: quotes(call.mark(part, possible, calls), text, line, part),
     terms: quotes(terms_in(text, part, weighed), text, line, part),
   }
+
+  Clause { ..said, transition: transition.read(said, part, this_month) }
 }
 
 // A name that ends in Agency or Staffing is an agency's, even with a hospital's word in it.
@@ -268,7 +272,7 @@ pub fn Clause.has_a_name(self) -> Bool {
 
 fn is_name(word: Str) -> Bool { not is_lowercase(word) and word != word.upper_ascii() }
 
-const schedule_words = """
+pub const schedule_words = """
   i he she it this was is a an the and or but then only mostly mainly of on in at to as for from
   since until till through after before between during about around now currently later first last
   initially originally early mid late spring summer fall winter work worked working works went going

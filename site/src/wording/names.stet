@@ -51,7 +51,7 @@ pub const unit_words = """
 
 const plain_words = "a an the our day days night nights shift"
 
-pub const role_words = """
+const role_words = """
   senior lead relief resource charge preceptor mentor trainer educator supervisor coordinator
   specialist leader team
   """
