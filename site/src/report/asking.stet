@@ -18,8 +18,11 @@ pub fn wording(question: Question, position: Position) -> Str {
     :hours if is_agency => "How many hours a week, between the listed placements?"
     :hours if position.kind == :second_title =>
       "How many hours a week, on top of the other job in that unit?"
+    :hours if position.has_undated_change =>
+      "How many hours a week? The answer goes for the whole job."
     :hours => "How many hours a week, on average?"
     :unit if is_agency => "Which unit was it, between the listed placements?"
+    :unit if position.has_undated_change => "Which unit was it? The answer goes for the whole job."
     :unit => "Which unit was it, mainly?"
   }
 }

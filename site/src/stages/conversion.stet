@@ -10,11 +10,13 @@ import ./correcting { Corrected }
 import ./corrections { Change, Correction, Dates }
 import ./counting { Aside }
 import ./entry { Entry }
+import ./extras
 import ./finding { Findings, Reason, Skipped }
 import ./keys
 import ./mapping { Mapping }
 import ./naming
 import ./nesting { Arranged, Nesting }
+import ./parts
 import ./passages { Passage }
 import ./since
 import ./twins
@@ -41,6 +43,7 @@ pub data Position {
   date_words: List<Text>,
   mapping: Mapping,
   weight: Weight,
+  has_undated_change: Bool,  // Its unit or its hours may not have been the same throughout.
   changes: List<Change>,
 }
 
@@ -126,7 +129,7 @@ fn as_written(clauses: [Clause]) -> Written {
   var all = Arranged(since.bound(findings.entries))
   naming.name(edit findings, edit all, edit asides)
 
-  Arranged { entries, nested } = take all
+  Arranged { entries, nested } = parts.cut(all)
   named = drafts_of(entries, nested)
   unique = keys.of(named.map(it => copy it.position.key))
   drafts = List.filled_by(named.size, at => named[at].with_key(unique[at]))
@@ -143,8 +146,9 @@ fn as_corrected(
   claim result.positions.size + result.undated.size >= result.entries.size
 
   counted = counting.apply(written.findings, written.asides, all, clauses)
-  Corrected { kept, whole, left_out } =
+  Corrected { kept: jobs, whole, left_out } =
     correcting.apply(counted.entries, written.findings.entries, all, this_month)
+  kept = parts.cut(jobs)
   drafts = drafts_of(kept.entries, kept.nested).map(it => it.with_key(it.key_in(written.drafts)))
   Conversion {
     ..assemble(drafts, Findings { entries: kept.entries, skipped: counted.skipped }),
@@ -179,7 +183,7 @@ fn as_counted(entries: [Entry], asides: [Aside]) -> List<Reading> {
   reasons = entries.map(entry => asides.first_where(it => it.gives(entry))?.reason)
   if reasons.all(it => it is none) { return [] }
 
-  all = Arranged(since.bound(entries))
+  all = parts.cut(Arranged(since.bound(entries)))
   List.filled_by(entries.size, at => at).filter_map(at => {
     reason = try reasons[at]
     Reading { ..reading_of(at, all), set_aside_as: reason }
@@ -398,6 +402,7 @@ fn possible_leave(leave: Entry, from: Int, entries: [Entry], tree: Tree) -> Draf
 fn position_of(entry: Entry, kind: Kind, above: [Entry], under: [Entry]) -> Position {
   claim result.line == entry.line()
 
+  versions = entry.as_read_under(above)
   Position {
     key: key_of(entry, above),
     source: entry.key,
@@ -410,14 +415,23 @@ fn position_of(entry: Entry, kind: Kind, above: [Entry], under: [Entry]) -> Posi
     } else {
       [entry.dates?.text, entry.length()?.text].filter_map(it => copy it)
     },
-    mapping: if kind == :job {
-      mapping.map(entry, above)
+    mapping: mapping.either(versions.map(it => if kind == :job {
+      mapping.map(it.entry, it.above)
     } else {
-      mapping.map_agency(entry, above, under)
-    },
-    weight: weighting.weigh(entry, above),
+      mapping.map_agency(it.entry, it.above, under)
+    })),
+    weight: weighting.either(versions.map(it => weighting.weigh(it.entry, it.above))),
+    has_undated_change: entry.has_undated_change or versions.any(it => lists_a_change(it.entry)),
     changes: entry.changes,
   }
+}
+
+// As in "0.8 FTE, then per diem" or "CNA, then RN".
+fn lists_a_change(entry: Entry) -> Bool {
+  entry.heading.any(it => it.words.find("then") is some(1..))
+    or (entry.heading + entry.notes).any(
+      it => not (it.hours + it.possible_hours).is_empty() and extras.is_a_change(it)
+    )
 }
 
 // With no dates, two placements can be worded alike, and only their agencies tell them apart.

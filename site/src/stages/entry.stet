@@ -19,7 +19,19 @@ pub data Entry {
   skipped_to: Size = 0,              // Lines that were set aside right below it leave no gap.
   key: Text = "",                    // A correction finds it by this.
   changes: List<Change> = [],        // The corrections that are in use on it.
+  // These are set once the changes within it have been followed.
+  versions: List<Version> = [],
+  has_undated_change: Bool = false,
 } where heading.size > 0
+
+// One way in which a job that tells of a change could be plainly written, with all that it's then
+// under, the nearest first.
+pub data Version { entry: Entry, above: List<Entry> }
+
+// With no change in it or in what it's under, it has just the one.
+pub fn Entry.as_read_under(self, above: [Entry]) -> List<Version> {
+  if @versions.is_empty() { [Version { entry: self, above }] } else { @versions }
+}
 
 // The entry for a heading's first period.
 pub fn Entry.new(heading: [Clause]) -> Entry {

@@ -48,6 +48,15 @@ fn plain(line: Clause) -> Clause {
   }
 }
 
+// The line with no hours but its extras.
+pub fn only(line: Clause) -> Clause {
+  Clause {
+    ..line,
+    hours: line.hours.filter(is_extra),
+    possible_hours: line.possible_hours.filter(is_extra),
+  }
+}
+
 pub fn are_in(entry: Entry) -> Bool {
   [entry.heading[..], entry.notes, entry.possible_notes].any(lines => lines.any(has_extras))
 }
@@ -81,7 +90,7 @@ fn if_changed(note: Clause) -> Clause {
 }
 
 // Neither "2020 – now" nor "on call after hours" tells of one.
-fn is_a_change(line: Clause) -> Bool {
+pub fn is_a_change(line: Clause) -> Bool {
   var text = copy line.text
   for period in line.periods { text = text.replace(period.text, "") }
   words = tokens.of(text).map(it => copy it.text)

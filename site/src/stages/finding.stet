@@ -9,6 +9,7 @@ import ./leaves
 import ./lookalikes { Lookalike, Setting }
 import ./memberships { is_membership }
 import ./sections { Split }
+import ./transitions
 
 pub type Reason =
   | other_section
@@ -82,12 +83,32 @@ fn Findings.skip(edit self, clauses: [Clause], reason: Reason) {
   }
 }
 
+// How many of the entries are above the next line.
+fn Findings.in_reach(self, repeat: Repeat?) -> Int {
+  if repeat is some(it) { it.last + 1 } else { @entries.size }
+}
+
+// The lines are the notes of the entry at `owner`, and may be those of the one at `job` too.
+fn Findings.add_notes(edit self, lines: [Clause], owner: Int, job: Int?) {
+  notes = lines.map(it => transitions.as_a_note(it, owner, @entries, @skipped))
+  possible =
+    job.map(at => lines.map(it => transitions.as_a_note(it, at, @entries, @skipped))) else []
+  (owner_heading, job_heading) =
+    (copy @entries[owner].heading, job.map(at => copy @entries[at].heading))
+  for edit other in @entries {
+    if other.heading == owner_heading { other.notes.extend(notes) }
+    if other.heading == job_heading { other.possible_notes.extend(possible) }
+  }
+
+  if lines.any(it => it.is_dated()) { @skip(lines, :dated_note) }
+}
+
 fn Findings.add(edit self, heading: [Clause], below: [List<Clause>], edit repeat: Repeat?) {
   entry = Entry(heading)
   if is_credential(entry) { return @skip(heading, :credential) }
 
-  above = @entries[..if repeat is some(it) { it.last + 1 } else { @entries.size }]
-  if is_position(entry, above, below) {
+  above = @entries[..@in_reach(repeat)]
+  if is_position(entry, above, below) and not transitions.is_undated(entry, above, @skipped) {
     // A job that's pasted twice would otherwise double its part-time hours. One leave may well be
     // written under each of two jobs, and an agency may list two placements alike.
     may_repeat = (repeat is some(it) and entry.depth() > it.depth)
@@ -111,15 +132,8 @@ fn Findings.add(edit self, heading: [Clause], below: [List<Clause>], edit repeat
       repeat = none
       @entries.append(added)
     }
-  } else if above.last_where(other => other.depth() <= entry.depth()) is some(owner) {
-    owner_heading = copy owner.heading
-    job_heading = copy job_around(owner, entry, above)?.heading
-    for edit other in @entries {
-      if other.heading == owner_heading { other.notes.extend(heading) }
-      if other.heading == job_heading { other.possible_notes.extend(heading) }
-    }
-
-    if entry.dates is not none { @skip(heading, :dated_note) }
+  } else if above.find_last_where(other => other.depth() <= entry.depth()) is some(owner) {
+    @add_notes(heading, owner, job_around(above[owner], entry, above))
   } else {
     @skip(heading, :no_job)
   }
@@ -138,14 +152,14 @@ fn spells_of(heading: [Clause], below: [List<Clause>], is_under_a_job: Bool) -> 
 
 // A note that's level with the leave or the spell above it may be about the job that those are in.
 // Under an agency, one that follows a placement is the placement's.
-fn job_around(owner: Entry, note: Entry, entries: [Entry]) -> read Entry? {
+pub fn job_around(owner: Entry, note: Entry, entries: [Entry]) -> Int? {
   if note.depth() > owner.depth() { return none }
   if owner.is_only_a_leave() {
-    return entries.last_where(it => it.depth() <= owner.depth() and not it.is_only_a_leave())
+    return entries.find_last_where(it => it.depth() <= owner.depth() and not it.is_only_a_leave())
   }
 
-  job = try entries.last_where(it => it.depth() < owner.depth() and it.line() < owner.line())
-  if job.has_agency() or owner.has_hospital() { none } else { job }
+  job = try entries.find_last_where(it => it.depth() < owner.depth() and it.line() < owner.line())
+  if entries[job].has_agency() or owner.has_hospital() { none } else { job }
 }
 
 // Whether it names no hospital, and has one indented under it with dates that touch its own.

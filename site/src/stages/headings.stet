@@ -134,6 +134,13 @@ fn gather_jobs(run: [Clause]) -> List<List<Clause>> {
   groups
 }
 
+// With no bullet, a line has to open with a word for a change, or else speak only of hours.
+fn reads_as_a_change(line: Clause) -> Bool {
+  line.transition is some(change)
+    and change.employers.is_empty()
+    and (change.opener != :bare or line.is_only_about_hours())
+}
+
 // How many of the lines just above a dated one are part of its heading.
 fn lead_size(above: [Clause], dated: Clause) -> Int {
   var group: List<Clause> = [dated], size = 0
@@ -173,6 +180,7 @@ fn add_undated(edit groups: List<List<Clause>>, clauses: [Clause]) {
   for clause in clauses {
     if edit groups.last() is some(group)
         and fits(group, clause)
+        and not (reads_as_a_change(clause) and group.any(it => it.is_dated()))
         and not (is_a_leave(clause) and group.any(names_a_place))
         and (not is_remark(clause) or is_its_seat(group, clause)) {
       group.push(clause)

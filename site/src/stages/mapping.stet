@@ -107,6 +107,33 @@ pub fn map_agency(entry: Entry, above: [Entry], under: [Entry]) -> Mapping {
   Mapping { ..own, possible }
 }
 
+// The units that a job gives itself, or else takes from what it's under, whatever moves it tells
+// of.
+pub fn own_units(entry: Entry, above: [Entry]) -> List<Specialty> {
+  ([copy entry] + above)
+      .filter_map(it => {
+        stated(Entry { ..it, notes: it.notes.filter(gives_its_size), possible_notes: [] })?.named
+      })
+      .first()
+    else []
+}
+
+// What it is if it may be any of these. Where a change leaves every unit open, none is named.
+pub fn either(all: [Mapping]) -> Mapping {
+  var found = Mapping { possible: [], named: [], words: [] }
+  for it in all {
+    for unit in it.possible { found.possible.push_unique(unit) }
+    for unit in it.named.filter(_ => is_stated(it.named)) { found.named.push_unique(unit) }
+    for word in it.words { found.words.push_unique(word) }
+  }
+
+  Mapping {
+    ..found,
+    is_rn_assumed: all.any(it => it.is_rn_assumed) and not found.possible.has(:not_nursing),
+    is_corrected: all.any(it => it.is_corrected),
+  }
+}
+
 // A job that takes its unit from what it's under may still tell of a move from there.
 fn nearest_stated(entries: [Entry]) -> Mapping? {
   var mapping = try entries.filter_map(stated).first()
@@ -130,7 +157,7 @@ fn moves(entry: Entry) -> List<Quote<Specialty>> {
 fn stated(entry: Entry) -> Mapping? {
   if corrected(entry) is some(given) { return given }
 
-  sized = entry.notes.filter(gives_its_size)
+  sized = entry.notes.filter(it => it.has_unit() and gives_its_size(it))
   if not entry.has_unit() and sized.is_empty() { return none }
   var units = units_in(entry.heading + if entry.has_unit() { [] } else { sized })
   units.append(moves(entry))

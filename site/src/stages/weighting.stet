@@ -1,6 +1,6 @@
 // The fourth stage weights a position by its share of full time.
 import ../rules/range { Range }
-import ../wording/clause { Clause }
+import ../wording/clause { Clause, Quote }
 import ../wording/hours { Hours }
 import ./entry { Entry }
 import ./extras
@@ -32,6 +32,27 @@ pub fn weigh(entry: Entry, above: [Entry]) -> Weight {
   weight.load = Range(min(weight.load.low, doubted.load.low), weight.load.high)
   for word in doubted.words { weight.words.push_unique(word) }
   weight
+}
+
+// What it is if it may be any of these.
+pub fn either(all: [Weight]) -> Weight {
+  var weight = Weight { ..all[0], words: [], is_corrected: all.any(it => it.is_corrected) }
+  for it in all {
+    weight.load = weight.load.hull(it.load)
+    for word in it.words { weight.words.push_unique(word) }
+  }
+
+  weight
+}
+
+// The entry with these hours in place of any that it gives for the whole job.
+pub fn with_hours(entry: Entry, given: [Quote<Hours>]) -> Entry {
+  labels = sort_notes(entry.notes).0.filter(is_label)
+  var heading = entry.heading.map(extras.only)
+  heading[0].hours.extend(given)
+  notes =
+    entry.notes.map(it => if labels.any(one => one.is_at(it)) { extras.only(it) } else { copy it })
+  Entry { ..entry, heading, notes }
 }
 
 fn as_written(entry: Entry, employers: Weight) -> Weight {

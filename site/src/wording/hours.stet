@@ -67,7 +67,7 @@ fn loosely(weekly_hours: Range) -> Hours {
 pub const part_time = loosely(part_time_hours)
 pub const per_diem = loosely(per_diem_hours)
 
-const any_hours = Hours { load: Range(per_diem.load.low, full_month) }
+pub const any_hours = Hours { load: Range(per_diem.load.low, full_month) }
 
 // Whatever the hours were while the work lasted, it may have lasted for little of the period.
 const on_and_off = Hours { load: Range(0, full_month) }

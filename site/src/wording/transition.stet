@@ -65,7 +65,7 @@ pub fn read(said: Clause, line: [Token], this_month: Int) -> Transition? {
 
   employers = names.of_employers(said.title).filter(it => not is_among(it, plain_words))
   var sides = try sides_of(said, line, dates, employers, opener)
-  if sides.before == Work {} and sides.after == Work {} { return none }
+  if sides.before.is_empty() and sides.after.is_empty() { return none }
 
   // In "Transferred to ICU, where she won an award in 2022", the date isn't the move's.
   is_its_date = dates is some(place)
@@ -78,7 +78,7 @@ pub fn read(said: Clause, line: [Token], this_month: Int) -> Transition? {
 
   is_of_the_past =
     own is :until(_) or (own == :undated and (opener == :beginning or says_at_first(line)))
-  if is_of_the_past and sides.before == Work {} {
+  if is_of_the_past and sides.before.is_empty() {
     sides.before = replace(edit sides.after, Work {})
   }
 
@@ -98,7 +98,13 @@ pub fn read(said: Clause, line: [Token], this_month: Int) -> Transition? {
   }
 }
 
-pub fn Work.has(self, term: Term) -> Bool { @terms.any(it => it.value == term) }
+pub fn Work.is_empty(self) -> Bool { @terms.is_empty() and @hours.is_empty() }
+
+pub fn Work.plus(self, other: Work) -> Work {
+  Work { terms: @terms + other.terms, hours: @hours + other.hours }
+}
+
+fn Work.has(self, term: Term) -> Bool { @terms.any(it => it.value == term) }
 
 // The months in which its date may be, which a job has to have for the change to be within it.
 pub table When.months(self) -> Range? {
@@ -218,15 +224,15 @@ fn sides_of(
     } else if is_work and term is some(given) {
       if not is_linked { return none }
       side.terms.push_unique(given)
-    } else if is_among(token.text, later_words) and is_dated and sides.after != Work {} {
+    } else if is_among(token.text, later_words) and is_dated and not sides.after.is_empty() {
       break
     } else if is_among(
       token.text,
       if has_changed { later_words } else { "{later_words} {change_verbs}" },
     ) {
       // In "Started in med-surg, then moved to ICU", what's been read so far came before.
-      if sides.after != Work {} and is_dated { return none }
-      earlier.take_in(replace(edit sides.after, Work {}))
+      if not sides.after.is_empty() and is_dated { return none }
+      earlier = earlier.plus(replace(edit sides.after, Work {}))
       has_changed = is_among(token.text, change_verbs)
     } else if token.kind == :word
         and not (is_plain(line, at, term?.value) or employers.has(token.text)) {
@@ -250,16 +256,11 @@ fn sides_of(
   // Whatever isn't replaced by something of its kind stays a doubt about the whole job.
   earlier.terms.retain(it => sides.after.terms.any(other => is_a_unit(it) == is_a_unit(other)))
   if sides.after.hours.is_empty() { earlier.hours = [] }
-  sides.before.take_in(earlier)
+  sides.before = sides.before.plus(earlier)
   sides
 }
 
 pub fn is_a_unit(term: Quote<Term>) -> Bool { term.value is :unit(_) }
-
-fn Work.take_in(edit self, other: Work) {
-  @terms.extend(other.terms)
-  @hours.extend(other.hours)
-}
 
 fn is_plain(line: [Token], at: Int, term: Term?) -> Bool {
   term is some(:facility | :childrens | :named_agency(_))

@@ -1,0 +1,86 @@
+// Finds the job that a line about a change belongs to.
+import ../wording/clause { Clause }
+import ../wording/hours
+import ../wording/transition { Transition }
+import ./entry { Entry }
+import ./finding { Skipped }
+import ./mapping
+import ./nesting
+
+// "First two years in med-surg" would otherwise be a position that needs dates.
+pub fn is_undated(entry: Entry, jobs: [Entry], skipped: [Skipped]) -> Bool {
+  entry.heading is [line]
+    and not line.is_dated()
+    and line.transition?.opener is some(:change | :beginning)
+    and jobs.find_last_where(it => it.depth() <= line.depth) is some(at)
+    and is_about(line, at, jobs, skipped)
+}
+
+// The line as a note on the job at `at`, with its change only if that's the job's.
+pub fn as_a_note(line: Clause, at: Int, jobs: [Entry], skipped: [Skipped]) -> Clause {
+  if is_about(line, at, jobs, skipped) { line } else { Clause { ..line, transition: none } }
+}
+
+fn is_about(line: Clause, at: Int, jobs: [Entry], skipped: [Skipped]) -> Bool {
+  change = line.transition else return false
+  job = jobs[at]
+  employer = nesting.lines_over(at, jobs)
+  is_indented = line.depth > job.depth() or (line.is_bullet and not job.heading[0].is_bullet)
+
+  // As the second is in "Moved to the ER in 2021, then to the PACU in 2022".
+  goes_on =
+    job.notes.last() is some(note) and note.line == line.line and note.transition is not none
+  is_in_its_place = is_indented or goes_on or change.opener != :bare or line.is_only_about_hours()
+
+  is_in_its_place
+    and not job.is_only_a_leave()
+    and change.employers.all(word => employer.any(it => it.words.has(word)))
+    and not (is_part_of_a_duty(line, job) or is_under_another_line(line, job, skipped))
+    and not (is_only_a_rank(change, job) or may_be_another_position(line, change, job))
+    and not runs_past(change, jobs.filter(it => it.heading == job.heading))
+}
+
+fn is_part_of_a_duty(line: Clause, job: Entry) -> Bool {
+  job.notes.last() is some(note)
+    and note.describes_a_duty()
+    and note.transition is none
+    and (line.continues(note) or line.depth > note.depth > job.depth())
+}
+
+// A degree's "Part-time since 2021" isn't about the job above the degree.
+fn is_under_another_line(line: Clause, job: Entry, skipped: [Skipped]) -> Bool {
+  skipped.any(it => {
+    job.line() < it.line < line.line
+      and it.reason is not (:dated_note | :repeated | :summary)
+      and (it.clause.depth < line.depth or it.clause.depth <= job.depth())
+  })
+}
+
+// "Promoted to charge nurse" changes nothing that's counted.
+fn is_only_a_rank(change: Transition, job: Entry) -> Bool {
+  not (change.is_a_new_rn or job.has(:other_role))
+    and [change.before, change.after].all(
+      side => side.hours.is_empty() and side.terms.all(it => it.value == :nurse)
+    )
+}
+
+// With no word for a change, a line with dates of its own may be a spell, a placement or a job on
+// the side.
+fn may_be_another_position(line: Clause, change: Transition, job: Entry) -> Bool {
+  if change.opener == :change or not line.is_dated() { return false }
+  is_on_the_side = line.hours.any(it => it.value.load != hours.full_time)
+    and mapping.units_named([line]).any(it => not mapping.units_named(job.heading).has(it))
+  if is_on_the_side or change.opener == :beginning { return is_on_the_side }
+
+  if change.after.terms.is_empty() {
+    return job.has_agency() and change.when is :during(_, _) and line.title.is_empty()
+  }
+
+  change.when is :during(_, _) or job.has_agency() or not (job.has_title() or job.has_unit())
+}
+
+// "Moved to the ER, 2021 – present" is more than a change in a job that has ended.
+fn runs_past(change: Transition, spells: [Entry]) -> Bool {
+  change.when is :during(_, end)
+    and spells.all(it => it.period() is some(job) and job.end.high < end.low)
+}
