@@ -188,11 +188,11 @@ None of the three rules rests on a check at run time.
 
 - A dated line that's indented under a job, and shares a month with it, is part of that job. Only under a hospital can it be a second job, which it is if it gives part-time hours that differ from the job's. So a real second job that's indented under "Kaiser" takes its months from that job.
 - "Up to", "at least" and their like leave the other end of the hours, or of a length, open. A rate that the page can't put a figure on, such as "twice a month", lowers the least to 2 hours a week. A bare "12 hours" or less may be a week's or a shift's.
-- Hours that changed, as in "0.8 FTE, then per diem" or "Later went part-time", may have been either for any of the job.
+- Hours that changed with no date, as in "0.8 FTE, then per diem" or "Later went part-time", may have been either for any of the job.
 - A job with no unit in its heading is surely in one that a note gives the size of, as in "24-bed ICU", unless that follows to, from, for or with. After "Started in med-surg" or "Started as a CNA", none of the job is surely in its heading's unit.
 - Hours that follow a blank line and head some jobs, as in "Per Diem Experience" or "Part-time:", lower the least of each one until the next section.
 - A line is about hours alone if all its words are on a short list. So "Worked as needed" makes a job per diem, and "Part-time while in school" lowers only the least.
-- A line that's level with a leave or a spell just above it may be about that or about the whole job. So its hours, or a move that it tells of, lower the job's least too. Under an agency, one that follows a placement is just the placement's.
+- A line that's level with a leave or a spell just above it may be about that or about the whole job. So its hours, or a move that it tells of with no date, lower the job's least too. Under an agency, one that follows a placement is just the placement's.
 - A duty that has dates, or has lost its bullet, is told from a heading by how it opens, as with a verb in the past tense. One that opens with a unit or a title, such as "ER code team, 2021", is read as a spell in that work, and can still lower the most.
 
 **One job under two titles.** Where two part-time jobs have the same hospital, unit and hours, and one's dates lie within the other's, that one counts only toward the most, and the page asks how many hours it added. With equal dates, just one of them does. A leave under it may be from the other too.
@@ -205,6 +205,16 @@ None of the three rules rests on a check at run time.
 - A figure is the call's if it's on the same line, and is joined to "on call" or is a count of hours or shifts that follows it. So "24 hrs/wk, on call" gives the job's hours, and so does a figure on the next line or beside "every other weekend". A count of nights that's short of full time is the call's on either side.
 - A change is known by a word such as then, later, went or switched, or by "since" or "from" with a date.
 - A dated position with these words, in a unit that the job around it doesn't name, may be a job on the side. Indented under a hospital, it's a second job. Within a full-time agency's dates, it stands by itself and the agency has no sure months.
+
+**A change within a job.** A change of unit, title or hours that's dated within a job splits the job there. What's new holds from that month until it changes again or the job ends, and all else carries over. Each part is shown, asked about and corrected by itself. A leave comes off the part that it falls in, and a spell or a placement that runs across the change is split with it.
+
+- The change may be in a bullet or an indent. On any other line below, it has to open with a word such as transferred, moved, promoted or went, or speak only of hours. "Until Dec 2021" includes December.
+- Where a change leads to the heading's own unit or hours, even assumed ones, or to being an RN, the job began with that unknown, and the page asks. Unknown hours are 2 to 40 a week. If the line says what came before, as "from med-surg" does, that's used. So is a heading's title that isn't an RN's. "Returned to full-time" leaves the start unknown too, and "Promoted to ICU charge nurse" doesn't.
+- A change with no date splits nothing, and nor does "Started in med-surg" or "First two years in med-surg". The doubt covers the whole job, and the question says that its answer does. So an answer that's true of only some of the job can give a wrong verdict.
+- A job with no dates of its own isn't split, and nor is one whose length ties its end to a vague start, as in "2020 - 2022 (20 months)", since parts could add months to it. Its changes read as if they had no date, until its dates are corrected.
+- A line isn't a change if it names another employer, may be a duty, is about call or weekends, or is dated outside the job. Each word up to the new unit, title or hours has to be on a short list, so "Accepted a post in the ER in 2021" only puts the unit in doubt. Without a word for a change, "ER, per diem, since 2021" is a job on the side.
+- A line that's level with a placement is the placement's if it's within its dates. One that's level with a spell or a leave is the job's.
+- Two changes whose dates overlap, such as two "in 2021", may have come in either order.
 
 **Since.** In a bullet or an indent, "since" a date that may be within the job lasts only as long as the job, unless the line names another employer. "Present" still means today.
 

@@ -67,8 +67,9 @@ test "what was set aside for being under a membership comes with it" {
 }
 
 test "a dated note is no longer a note on its job, whose other notes stay" {
-  var it =
-    Sitting("ER RN, Mercy, Jan 2020 - Dec 2021\n- Transferred to ICU, Jan - Dec 2021\n- 0.5 FTE")
+  var it = Sitting(
+    "ER RN, Mercy, Jan 2020 - Dec 2021\n- Transferred patients to ICU, Jan - Dec 2021\n- 0.5 FTE"
+  )
   expect it.outcome() == "Not met, 0–12 months"
   it.correct(2, :count)
   expect it.outcome() == "Not met, 6 months"

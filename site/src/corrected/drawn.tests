@@ -10,10 +10,31 @@ import ../wording/lines
 import ./sitting { Sitting, now }
 
 const headings: [Str] = [
-  "Travel RN, Aya", "ICU RN, Aya", "AMN, ER RN", "Summit Staffing", "ICU RN, Lumen", "ICU",
-  "ICU RN, Mercy Hospital", "Mercy Hospital", "ER RN, Bay Hospital via Aya", "CNA, County Hospital",
-  "Staff RN, County Hospital", "Maternity leave", "ICU RN, on leave", "Member, AACN", "BSN",
-  "Transferred to ICU", "Part-time", "On call", "ICU nurse at County.", "SKILLS", "EXPERIENCE",
+  "Travel RN, Aya",
+  "ICU RN, Aya",
+  "AMN, ER RN",
+  "Summit Staffing",
+  "ICU RN, Lumen",
+  "ICU",
+  "ICU RN, Mercy Hospital",
+  "Mercy Hospital",
+  "ER RN, Bay Hospital via Aya",
+  "CNA, County Hospital",
+  "Staff RN, County Hospital",
+  "Maternity leave",
+  "ICU RN, on leave",
+  "Member, AACN",
+  "BSN",
+  "Transferred to ICU",
+  "Moved to ER",
+  "Went per diem",
+  "Part-time",
+  "On call",
+  "ICU nurse at County.",
+  "SKILLS",
+  "EXPERIENCE",
+  "ICU RN, Bay Hospital, Jan 2019 - Dec 2022\n- Moved to ER",
+  "ICU RN, AMN, 2019 - 2022\n- Went per diem",
 ]
 
 const periods: [Str] = [
@@ -58,9 +79,9 @@ fn drawn(seed: u32) -> Sitting {
       _ = it.made.remove(dice.below(it.made.size))
     } else if not found.readings.is_empty() {
       reading = one_of(edit dice, found.readings)
-      position = reading.position.source
+      var position = copy reading.position.source
       var offered = [Change.dates(some_dates(edit dice)), :leave_out].list()
-      places = form.places(position, found)
+      places = form.places(reading.position.job, found)
       if not places.is_empty() { offered.grow_by(2, :under(one_of(edit dice, places))) }
       if not reading.is_leave {
         units: List<Specialty> = one_of(edit dice, [[Specialty.icu].list(), [:pacu, :not_nursing]])
@@ -69,6 +90,7 @@ fn drawn(seed: u32) -> Sitting {
       }
 
       change = one_of(edit dice, offered)
+      if change.topic() == :place { position = reading.position.job }
       it.made = corrections.make(it.made, Correction { position, change })
       expect (it, listed(it).has(Correction { position, change })) == (it, true)
     }
@@ -98,14 +120,16 @@ test "each that's listed counts as it says, on its own position" (seed: u32) {
   for one in listed(it) { expect (it, one, is_followed(one, found)) == (it, one, true) }
 }
 
+// For the whole of a job that's split, that's its first part.
 fn job_for(key: Str, found: Conversion) -> Int? {
   found.positions.find_where(
-    it => it.source == key and it.kind is not (:spillover | :possible_leave(_))
+    it => (it.source == key or it.job == key) and it.kind is not (:spillover | :possible_leave(_))
   )
 }
 
 fn is_followed(one: Correction, found: Conversion) -> Bool {
-  is_left_out = found.left_out.any(it => it.position.source == one.position)
+  is_left_out =
+    found.left_out.any(it => it.position.source == one.position or it.position.job == one.position)
   if one.change is :under(key) and found.reading(one.position)?.is_leave == true {
     return is_left_out or is_taken_only_from(key, one.position, found)
   }
@@ -115,7 +139,20 @@ fn is_followed(one: Correction, found: Conversion) -> Bool {
     else return is_left_out or (is_listed and one.change is not (:dates(_) | :leave_out))
 
   (job, tree, kind) = (found.history.jobs[at], found.history.tree, found.positions[at].kind)
+  position = found.positions[at]
+  is_for_all_parts = position.source != one.position
   match one.change {
+    // A part's own correction comes before the whole job's.
+    _ if is_for_all_parts and position.changes.any(it => it.topic() == one.change.topic()) => true
+    :dates(dates) if is_for_all_parts => found.entries.all(it => {
+      it.part?.job != one.position
+        or (it.part?.as_read.months() is some(months)
+          and dates.start.low <= months.low
+          and months.high <= (dates.end?.high else now) + 1)
+    })
+    // The next part takes over a vague end.
+    :dates(dates) if position.source != position.job =>
+      (job.start.low, job.end.high) == (dates.start.low, dates.end?.high else now)
     :dates(dates) => {
       end = dates.end else Range.exactly(now)
       (job.start.low, job.end.high) == (dates.start.low, end.high)
@@ -130,11 +167,12 @@ fn is_followed(one: Correction, found: Conversion) -> Bool {
     }
     :alone => tree.parent(at) is none
     :under(key) => {
-      parent =
-        job_for(key, found) else return not found.left_out.any(it => it.position.source == key)
-      tree.parent(at) == parent and found.positions[parent].kind != :job
+      parent = job_for(key, found) else return not found.left_out.any(it => it.position.job == key)
+      tree.parent(at) is some(own)
+        and found.positions[own].job == found.positions[parent].job
+        and found.positions[own].kind != :job
     }
-    :count => not is_left_out
+    :count => not found.left_out.any(it => it.position.source == one.position)
     :leave_out => false
   }
 }
@@ -167,7 +205,8 @@ test "a position is counted under all that it's shown under, so the two are neve
       is_its_own = parent == reading.parents[0] and reading.position.depth > 0
       agency = (if is_its_own { nearest_counted(parent, found) } else { job_for(parent, found) })
         else continue
-      is_under = found.history.tree.descendants(agency).any(at => found.positions[at].source == key)
+      is_under = found.history.tree.descendants(agency)
+        .any(at => found.positions[at].job == reading.position.job)
       expect (it, is_under) == (it, true)
     }
   }
@@ -185,9 +224,14 @@ test "a specialty or hours never changes what's under what" (seed: u32) {
     made: it.made.filter(one => one.change is not (:specialty(_) | :hours(_))),
   }
 
-  places = [copy it, rest].map(
-    one => one.converted().readings.map(reading => copy reading.parents + reading.possible_parents)
-  )
+  // They may change whether a placement is split with its agency, so this goes by whole jobs.
+  places = [copy it, rest].map(one => {
+    one.converted().readings
+      .filter(reading => reading.position.source == reading.position.job)
+      .map(reading => (copy reading.position.job, reading.parents + reading.possible_parents))
+      .sorted()
+  })
+
   expect (it, places[0]) == (it, places[1])
 }
 
@@ -196,7 +240,9 @@ test "no dated line is lost, and no answer's key goes to another position" (seed
   it = drawn(seed)
   (found, before) = (it.converted(), Sitting(it.text).converted())
   for line in lines.clauses(it.text, now).filter(one => one.is_dated()) {
-    is_shown = found.entries.any(entry => entry.heading.any(one => one.is_at(line)))
+    is_shown = found.entries.any(
+      entry => (entry.heading + entry.dated_changes).any(one => one.is_at(line))
+    )
       or found.skipped.any(one => one.clause.is_at(line) and one.key is not none)
       or found.left_out.any(one => one.text.contains(line.text))
     expect (it, is_shown) == (it, true)

@@ -168,7 +168,8 @@ fn months_in(typed: Str, given: [Range], this_month: Int) -> Range? {
     else date.month_or_year(typed, this_month / 12)
 }
 
-// What a position may be put under. That's not itself, anything that's under it, or a leave.
+// What a position may be put under. That's a whole job, and not itself, anything that's under it,
+// or a leave.
 pub fn places(key: Str, conversion: Conversion) -> List<Text> {
   var within: List<Text> = [key]
   loop {
@@ -182,6 +183,7 @@ pub fn places(key: Str, conversion: Conversion) -> List<Text> {
   }
 
   conversion.readings
+    .filter(it => it.position.source == it.position.job)
     .filter(it => not (it.is_leave or within.has(it.position.source)))
     .sorted_by(it => it.position.line)
     .map(it => copy it.position.source)

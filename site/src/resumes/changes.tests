@@ -2,8 +2,9 @@
 import ../corrected/sitting { Sitting }
 import ../report/asking
 import ../report/questions
-import ../rules/requirement { Requirement }
-import ./judging { converted, expect_outcome, outcome, this_month }
+import ../rules/range { Range }
+import ../rules/requirement { Judgment, Requirement }
+import ./judging { converted, expect_outcome, judged, outcome, this_month }
 
 const job = "ICU RN, Mercy Hospital, Jan 2020 - Dec 2022"
 const two_years = "ICU RN, Mercy Hospital, Jan 2020 - Dec 2021"
@@ -83,5 +84,126 @@ test "a new rank, a duty or another employer's line isn't a change in the job" {
     "Transferred to ER in Sep 2024",
   ] {
     expect_outcome("{job}\n• {line}", "Not settled, 0–36 months")
+  }
+}
+
+test "a vague change leaves the months around it in doubt, and loses none of them" {
+  text = "{job}\n• Transferred to ER in 2021"
+  expect_outcome(text, "Not met, 12–23 months")
+  expect outcome(text, []) == "Met, 36 months"
+  expect outcome("{job}\n• Transferred to ICU in Jan 2022", []) == "Met, 36 months"
+}
+
+test "what's new holds until it changes again, and all else carries over" {
+  step_down = "Step-down RN, Mercy Hospital, Jan 2020 - Dec 2022"
+  for (text, expected) in [
+    ("{step_down}\nTransferred to ICU in Jan 2022", "Met, 12"),
+    ("{step_down}\n• Transferred to ICU in Jan 2022", "Met, 12"),
+    ("{step_down}\n• Transferred to ICU in Jan 2022\n• Moved to PACU in Oct 2022", "Not met, 9"),
+    ("{step_down}\nMoved to ICU in Jan 2022, then to PACU in Oct 2022", "Not met, 9"),
+    ("{step_down}\n• ICU since Jan 2022\n• Moved to PACU in Oct 2022", "Not met, 9"),
+    ("{step_down}, 0.5 FTE\n• Transferred to ICU in Jan 2022", "Not met, 6"),
+    ("{step_down}\n• Step-down until Jan 2022\n• Moved to ICU in Jan 2022", "Met, 12"),
+    ("{job}\n• Half time, Jan - Jun 2021", "Met, 33"),
+    ("{job}\nHalf time until Dec 2020", "Met, 30"),
+    ("{job}\n• Started in med-surg in Jan 2020\n• Moved to ICU in Jan 2022", "Met, 12–36"),
+    ("CNA, ICU, Mercy Hospital, Jan 2020 - Dec 2022\n• Promoted to RN in Jan 2022", "Met, 12"),
+    ("ER RN, Mercy, Jan - Dec 2019 and Jan - Dec 2021\n• Moved to ICU in Oct 2019", "Met, 15"),
+  ] {
+    expect (text, outcome(text, months: 12)) == (text, "{expected} months")
+  }
+}
+
+test "a leave comes off the part that it falls in" {
+  margin = each("\n• ", "\n", "\n\n")
+  for (leave, icu, emergency) in [
+    ("Mar - Apr 2022", 20, 14), ("Mar - Apr 2020", 18, 16), ("Aug - Oct 2021", 19, 14),
+  ] {
+    text = "{job}\n• Transferred to ER in Sep 2021{margin}Medical leave, {leave}"
+    expect_outcome(text, "Not met, {icu} months")
+    expect outcome(text, [:emergency]) == "Not met, {emergency} months"
+  }
+
+  expect outcome("{job}\n• Transferred to ER in Sep 2021\n• Took 2 months of leave", [])
+    == "Met, 34 months"
+}
+
+test "a look back sees only the hours since the change" {
+  found = converted("ICU RN, Mercy Hospital, Jan 2015 - present\n• Went per diem in Jan 2024")
+  posting = Requirement { months: 18, specialties: [:icu], within_years: 2 }
+  judgment = posting.judge(found.history, this_month, false)
+  expect judgment == Judgment { credit: Range(1200, 14_400), verdict: :not_met }
+}
+
+test "a spell or a placement that runs across a change is split with its job" {
+  aya = "Travel ICU RN, Aya, Jan 2020 - Dec 2022\n• Went half time in Jan 2022"
+  for (text, expected) in [
+    ("{job}\n• Charge nurse since Jan 2021\n• Transferred to ER in Sep 2021", "Not met, 20"),
+    ("{job}\n• ICU charge nurse, Jan 2021 - Dec 2022\n• Moved to ER in Sep 2021", "Not met, 20"),
+    ("{aya}\n• Mercy Hospital, Jan 2020 - Dec 2022", "Met, 30"),
+    ("{aya}\n• Mercy Hospital, Jan 2020 - Dec 2022, 0.25 FTE", "Not met, 9"),
+    ("{aya}\n• Mercy Hospital, Jan - Dec 2022", "Not settled, 6–30"),
+  ] {
+    expect_outcome(text, "{expected} months")
+  }
+}
+
+test "a change never adds a month to its job, or a second job's hours" {
+  dates = each(
+    "Jan 2020 - Dec 2022",
+    "2020 - 2022",
+    "2020 - 2022 (20 months)",
+    "Jun 2021 - Nov 2021",
+    "2021",
+    "Mar 16, 2020 - Oct 15, 2021",
+    "summer 2020 - present",
+  )
+  above = "ICU RN, Mercy Hospital, 0.5 FTE, {dates}"
+  before = judged(above, []).credit
+  for line in [
+    "Transferred to ER in 2021",
+    "Moved to PACU in Sep 2021",
+    "ER since 2021",
+    "Med-surg until Sep 2021",
+    "Moved to ER in 2021\n• Moved to PACU in 2021",
+  ] {
+    text = "{above}\n• {line}"
+    after = judged(text, []).credit
+    expect (text, after) == (text, Range(max(before.low, after.low), before.high))
+  }
+}
+
+test "a change is found below a heading of several lines, and leaves the next job alone" {
+  next =
+    each("", "\nICU RN\nBay Hospital\nJan - Dec 2010", "\nICU RN, Bay Hospital, Jan - Dec 2010")
+  for heading in [
+    "ICU RN\nMercy Hospital\nJan 2020 - Dec 2021",
+    "ICU RN, Jan 2020 - Dec 2021\nMercy Hospital",
+    "Mercy Hospital\n  ICU RN, Jan 2020 - Dec 2021",
+  ] {
+    for line in [
+      "Half time since Jan 2021",
+      "Went to 0.5 FTE in Jan 2021",
+      "Half time until Dec 2020",
+    ] {
+      margin = if heading.contains("  ") { "  " } else { "" }
+      text = "{heading}\n{margin}{line}{next}"
+      expect (text, judged(text).credit)
+        == (text, Range.exactly(if next.is_empty() { 18_000 } else { 30_000 }))
+    }
+  }
+}
+
+test "hours that are another job's, a degree's or a duty's don't split the job above" {
+  for lines in [
+    "ER RN\nBay Hospital\nPer diem since Jun 2020",
+    "\nPer diem since Jun 2020\nER RN\nBay Hospital",
+    "• ER RN, per diem, since Jun 2020",
+    "Went per diem at Bay Hospital in Jun 2020",
+    "• Taught ACLS classes\n    • 4 hrs/wk since Jun 2020",
+    "\nBSN, State University, 2019 - 2022\n• Part-time since Jun 2020",
+  ] {
+    text = "{two_years}\n{lines}"
+    expect (text, judged(text).credit.high >= 24_000) == (text, true)
   }
 }

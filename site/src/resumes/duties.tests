@@ -16,7 +16,7 @@ test "duties aren't read as hours" {
 
 test "a line about hours alone gives the hours, and any other lowers only the least" {
   expect_outcome("{job}\n- Worked as needed", "Not met, 1.2–14.4 months")
-  expect_outcome("{job}\n- Went PT in 2021", "Not settled, 7.2–24 months")
+  expect_outcome("{job}\n- Went PT in 2021", "Not met, 15.6–23.8 months")
   expect_outcome("{job}\n- Relief charge PRN", "Not settled, 1.2–24 months")
 }
 
@@ -112,8 +112,8 @@ test "two duties in a row don't make a placement" {
 test "a job's note isn't lost to the leave or the spell on the line above it" {
   expect_outcome("{job}\n- Maternity leave, Mar - Apr 2021\n- Part-time", "Not met, 6.6–22 months")
   spell = "- Charge nurse, Jan - Dec 2020"
-  expect_outcome("{job}\n{spell}\n- Went part-time in 2021", "Not settled, 7.2–24 months")
-  expect_outcome("{job}\n{spell}\n- Moved to the ER in 2021", "Not settled, 0–24 months")
+  expect_outcome("{job}\n{spell}\n- Went part-time in 2021", "Not met, 15.6–23.8 months")
+  expect_outcome("{job}\n{spell}\n- Moved to the ER in 2021", "Not met, 12–23 months")
 }
 
 test "a leave or a spell that's put above a job's note never raises the least" (heading: u8) {

@@ -143,7 +143,7 @@ test "such a word in a duty takes nothing from its job or the next" (duty: u8, m
 
 test "a job's hours and its sentence are its own, whatever else they mention" {
   went = "- Went part-time in June 2020 to chair the council"
-  expect_nursing("{year}\n{went}", "Not met, 3.6–12 months", [3])
+  expect_nursing("{year}\n{went}", "Not met, 7.1–10.6 months", [])
   seat = "- Emergency Nurses Association, 2018 - present"
   expect_nursing("{year}\n{seat}\n- Part-time", "Not met, 3.6–9.6 months", [3])
   expect_nursing("{year}\nMember, AACN (2016), 4 hours a month", "Not met, 12 months", [3])

@@ -16,7 +16,7 @@ import ./keys
 import ./mapping { Mapping }
 import ./naming
 import ./nesting { Arranged, Nesting }
-import ./parts
+import ./parts { Cut }
 import ./passages { Passage }
 import ./since
 import ./twins
@@ -32,10 +32,11 @@ pub type Kind =
 
 // `key` tells a position from the others, and stays the same when other lines are edited. `source`
 // is its entry's key, which a spillover or a possible leave shares with the position that it
-// copies.
+// copies. `job` is the same as that, except in a part of a job, where it's the whole job's.
 pub data Position {
   key key: Text,
   source: Text,
+  job: Text,
   kind: Kind,
   depth: Size,  // How many positions it's under.
   title: Text,
@@ -51,7 +52,7 @@ pub data Position {
 pub data Undated { position: Position, runs_backward: Bool }
 
 // An entry as a position, with all that a correction can change. `dates` are its own, and `parents`
-// and `possible_parents` have the keys of the entries that it's directly under.
+// and `possible_parents` have the keys of the whole jobs that it's directly under.
 pub data Reading {
   position: Position,
   is_leave: Bool,
@@ -66,7 +67,8 @@ pub data Reading {
 pub data LeftOut { position: Position, text: Text, reason: Reason, passage: Passage? }
 
 // `positions` has one item for each of the history's jobs, in the same order. `readings` has one
-// for each entry, even if it's left out, and `as_read` has the same entries with no corrections.
+// for each entry, even if it's left out, and one for the whole of each job that's split. `as_read`
+// has the same with no corrections.
 pub type Conversion {
   pub readonly history: History,
   pub readonly positions: List<Position>,
@@ -103,14 +105,14 @@ pub fn convert(text: Str, this_month: Int, corrections: [Correction] = []) -> Co
   claim result.positions.size + result.undated.size >= result.entries.size
 
   clauses = lines.clauses(text, this_month)
-  written = as_written(clauses)
+  written = as_written(clauses, this_month)
   if not corrections.is_empty() {
     return as_corrected(written, clauses, corrections, this_month)
   }
 
   Written { findings, entries, drafts, readings, .. } = take written
   Conversion {
-    ..assemble(drafts, Findings { entries, skipped: findings.skipped }),
+    ..assemble(drafts, Findings { skipped: still_skipped(findings.skipped, entries), entries }),
     readings: copy readings,
     as_read: readings,
   }
@@ -121,7 +123,7 @@ spec fn begin_with(drafts: [Draft], entries: [Entry]) -> Bool {
     and every at, entry in entries { drafts[at].position.line == entry.line() }
 }
 
-fn as_written(clauses: [Clause]) -> Written {
+fn as_written(clauses: [Clause], this_month: Int) -> Written {
   claim begin_with(result.drafts, result.entries)
 
   var findings = finding.find(clauses)
@@ -129,11 +131,13 @@ fn as_written(clauses: [Clause]) -> Written {
   var all = Arranged(since.bound(findings.entries))
   naming.name(edit findings, edit all, edit asides)
 
-  Arranged { entries, nested } = parts.cut(all)
+  cut = parts.cut(all, [], this_month)
+  Arranged { entries, nested } = cut.arranged([])
   named = drafts_of(entries, nested)
   unique = keys.of(named.map(it => copy it.position.key))
   drafts = List.filled_by(named.size, at => named[at].with_key(unique[at]))
-  Written { readings: readings_of(drafts, entries, nested), findings, entries, asides, drafts }
+  readings = readings_of(drafts, entries, nested) + whole_readings(cut)
+  Written { readings, findings, entries, asides, drafts }
 }
 
 fn as_corrected(
@@ -148,15 +152,51 @@ fn as_corrected(
   counted = counting.apply(written.findings, written.asides, all, clauses)
   Corrected { kept: jobs, whole, left_out } =
     correcting.apply(counted.entries, written.findings.entries, all, this_month)
-  kept = parts.cut(jobs)
+  cut = parts.cut(jobs, all, this_month)
+  (kept, every_part) = (cut.arranged(cut.left_out), cut.arranged([]))
+  parts_left_out = nesting.places(every_part.entries, it => cut.left_out.has(it.key))
   drafts = drafts_of(kept.entries, kept.nested).map(it => it.with_key(it.key_in(written.drafts)))
   Conversion {
-    ..assemble(drafts, Findings { entries: kept.entries, skipped: counted.skipped }),
-    left_out: left_out.map(at => left_out_of(at, whole)),
+    ..assemble(drafts, Findings {
+      entries: kept.entries,
+      skipped: still_skipped(counted.skipped, cut.jobs.entries),
+    }),
+    left_out: left_out.map(at => left_out_of(at, whole))
+      + parts_left_out.map(at => left_out_of(at, every_part)),
     readings: readings_of(drafts, kept.entries, kept.nested)
-      + left_out.map(at => reading_of(at, whole)),
-    as_read: written.readings + as_counted(counted.entries, written.asides),
+      + whole_readings(cut)
+      + left_out.map(at => reading_of(at, whole))
+      + parts_left_out.map(at => reading_of(at, every_part)),
+    as_read: written.readings
+      + as_counted(counted.entries, written.asides, this_month)
+      + new_parts(every_part, written.entries),
   }
+}
+
+// A change that dates a part of a job has been counted after all.
+fn still_skipped(skipped: [Skipped], entries: [Entry]) -> List<Skipped> {
+  used = entries.flat_map(it => copy it.dated_changes)
+  skipped.filter(it => not used.any(line => line.is_at(it.clause)))
+}
+
+fn whole_readings(cut: Cut) -> List<Reading> {
+  cut.split_jobs().map(at => reading_of(at, cut.jobs))
+}
+
+// How the parts read that a job has only once it's been counted or given dates.
+fn new_parts(take all: Arranged, as_read: [Entry]) -> List<Reading> {
+  found = nesting.places(
+    all.entries,
+    it => it.part is not none and not as_read.any(one => one.key == it.key),
+  )
+  for at in found {
+    edit entry = all.entries[at]
+    entry.changes = []
+    own = entry.part?.as_read else continue
+    if edit entry.dates is some(dates) { dates.value = own }
+  }
+
+  found.map(at => reading_of(at, all))
 }
 
 fn readings_of(drafts: [Draft], entries: [Entry], nested: Nesting) -> List<Reading> {
@@ -173,17 +213,17 @@ fn with_parents(position: Position, at: Int, entries: [Entry], nested: Nesting) 
     position,
     is_leave: entries[at].is_only_a_leave(),
     dates: entries[at].period().map(it => Dates.of(it)),
-    parents: parents.sure.map(it => copy entries[it].key),
-    possible_parents: parents.possible.map(it => copy entries[it].key),
+    parents: parents.sure.map(it => entries[it].job_key()),
+    possible_parents: parents.possible.map(it => entries[it].job_key()),
   }
 }
 
 // How what was set aside reads once it's counted, before anything else is corrected.
-fn as_counted(entries: [Entry], asides: [Aside]) -> List<Reading> {
+fn as_counted(entries: [Entry], asides: [Aside], this_month: Int) -> List<Reading> {
   reasons = entries.map(entry => asides.first_where(it => it.gives(entry))?.reason)
   if reasons.all(it => it is none) { return [] }
 
-  all = parts.cut(Arranged(since.bound(entries)))
+  all = parts.cut(Arranged(since.bound(entries)), [], this_month).jobs
   List.filled_by(entries.size, at => at).filter_map(at => {
     reason = try reasons[at]
     Reading { ..reading_of(at, all), set_aside_as: reason }
@@ -194,7 +234,7 @@ fn left_out_of(index: Int, whole: Arranged) -> LeftOut {
   (entry, position) = (whole.entries[index], reading_of(index, whole).position)
   reason: Reason = if entry.is_corrected_in(:leave_out) { :left_out } else { :under_left_out }
   passage = passages.of_position(entry, position.mapping, reason)
-  LeftOut { position, text: entry.text(), reason, passage }
+  LeftOut { position, text: entry.quoted(), reason, passage }
 }
 
 pub fn Conversion.reading(self, key: Str) -> read Reading? {
@@ -327,15 +367,19 @@ fn draft_of(index: Int, entries: [Entry], nested: Nesting) -> Draft {
 
   (entry, tree) = (entries[index], nested.tree)
   above = tree.above[index].map(at => copy entries[at])
-  under = tree.descendants(index).map(at => copy entries[at])
+  whole = parts.of_its_job(index, entries)
+  under = whole.flat_map(it => tree.descendants(it)).map(at => copy entries[at])
 
   // An agency has no sure months if it so much as may have a placement.
-  kind = kind_of(entry, above, nested.possible_children(index).map(at => copy entries[at]))
-  position = position_of(entry, kind, above, under)
-  job = if period_of(entry, above, under) is some(period) { job_of(period, position) } else { none }
+  children = whole.flat_map(it => nested.possible_children(it))
+  position =
+    position_of(entry, kind_of(entry, above, children.map(at => copy entries[at])), above, under)
+  dates = parts.counted_period(index, entries) else period_of(entry, above, under)
+  job = if dates is some(period) { job_of(period, position) } else { none }
 
   // Whatever can't be counted doesn't come between it and an agency further up.
-  parent = tree.above[index].first_where(at => can_be_counted(at, entries, tree))
+  parent = parts.previous(index, entries)
+    else tree.above[index].first_where(at => can_be_counted(at, entries, tree))
   Draft { position, job, parent, has_dates: not entry.is_undated(), sources: [entry.key] }
 }
 
@@ -406,9 +450,10 @@ fn position_of(entry: Entry, kind: Kind, above: [Entry], under: [Entry]) -> Posi
   Position {
     key: key_of(entry, above),
     source: entry.key,
+    job: entry.job_key(),
     kind,
     depth: above.size,
-    title: entry.title(),
+    title: entry.full_title(),
     line: entry.line(),
     date_words: if entry.is_corrected_in(:dates) {
       []
@@ -436,6 +481,7 @@ fn lists_a_change(entry: Entry) -> Bool {
 
 // With no dates, two placements can be worded alike, and only their agencies tell them apart.
 fn key_of(entry: Entry, above: [Entry]) -> Text {
+  if entry.part is not none { return keys.name(entry.key) }
   if entry.dates is not none { return entry.text() }
   (above.map(it => it.text()) + [entry.text()]).join("\n")
 }
@@ -451,7 +497,7 @@ fn period_of(entry: Entry, above: [Entry], under: [Entry]) -> Period? {
   if entry.dates is not none { return entry.period() }
 
   if above.first_where(it => not it.is_undated()) is some(agency) {
-    months = (try agency.period()).months()
+    months = (try agency.whole_period()).months()
     sometime = Period { shape: :from_to, start: months, end: months }
     return if entry.length() is some(length) { sometime.lasting(length.value) } else { sometime }
   }

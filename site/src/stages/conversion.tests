@@ -23,7 +23,7 @@ test "plain, vague and part-time jobs come to the months worked out by hand" {
   expect months("ICU RN, 2019 (6 months)") == (6.0, 6.0)
   expect months("ICU RN, Jan-Dec 2020, 0.5 FTE") == (6.0, 6.0)
   expect months("ICU RN, Jan-Oct 2020\n- Part-time, nights") == (3.0, 8.0)
-  expect months("ICU RN, Jan-Oct 2020\n- Went down to 20 hours a week in June 2020") == (5.0, 10.0)
+  expect months("ICU RN, Jan-Oct 2020\n- Went down to 20 hours a week in June 2020") == (7.5, 7.5)
   expect months("ICU RN, Oct 2026 - present") == (3.0, 3.0)
   expect months("") == (0.0, 0.0)
 }
@@ -163,6 +163,11 @@ const pieces = [
   "LPN ",
   "Contingent ",
   "0.5 FTE ",
+  "Transferred to ",
+  "Went ",
+  "from ",
+  "until ",
+  "RN, 2019 - 2022",
 ]
 
 type Piece = Int where 0 <= it < pieces.size
@@ -178,7 +183,9 @@ test "no jumble of a history's words breaks the stages" (picks: List<Piece>) {
   expect marked.map(line => line.map(it => copy it.text).join("")).join("\n") == text
 }
 
-test "every dated line is either a position or listed as not counted" (picks: List<Piece>) {
+test "every dated line is a position, dates a change in one, or is listed as not counted" (
+  picks: List<Piece>,
+) {
   text = picks.map(pick => "{pieces[pick]}").join("")
   conversion = convert(text, this_month)
   for line in lines.clauses(text, this_month).filter(it => it.is_dated()) {
@@ -186,7 +193,8 @@ test "every dated line is either a position or listed as not counted" (picks: Li
       entry => entry.heading.any(it => (it.line, it.text[..]) == (line.line, line.text[..]))
     )
     is_listed = conversion.skipped.any(it => (it.line, it.text[..]) == (line.line, line.text[..]))
-    expect is_position or is_listed
+    is_a_change = conversion.entries.any(entry => entry.dated_changes.any(it => it.is_at(line)))
+    expect is_position or is_listed or is_a_change
   }
 }
 

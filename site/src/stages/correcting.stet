@@ -1,7 +1,9 @@
 // Lays the recruiter's corrections over the entries, so that the later stages read them as if the
 // history had plainly said so.
+import ../rules/range { Range }
 import ../rules/tree { Tree }
 import ../wording/clause { Clause, Place, Quote }
+import ../wording/period { Period }
 import ./corrections { Change, Correction, Topic }
 import ./entry { Entry }
 import ./finding
@@ -49,6 +51,39 @@ fn arrange(take entries: List<Entry>, as_read: [Entry], all: [Correction]) -> Ar
   }
 
   arranged
+}
+
+// Each part of a job is corrected by itself. Its start is the date of a change, so the part before
+// it ends there too, and one that's made to last longer puts off the next.
+pub fn apply_to_parts(edit parts: List<Entry>, all: [Correction], this_month: Int) {
+  if all.is_empty() or parts[0].part is none { return }
+  for edit part in parts {
+    redate(edit part, all, this_month)
+    for topic in [Topic.leave_out, :specialty, :hours] { correct(edit part, topic, all) }
+  }
+
+  for at in 1..parts.size {
+    is_corrected = (parts[at - 1].is_corrected_in(:dates), parts[at].is_corrected_in(:dates))
+    (some(earlier), some(later)) =
+      (parts[at - 1].dates?.value, parts[at].dates?.value) else continue
+    if is_corrected == (false, true) and edit parts[at - 1].dates is some(dates) {
+      dates.value.end = later.start.plus(Range.exactly(-1))
+    } else if is_corrected == (true, false)
+        and earlier.end.high + 1 >= later.start.low
+        and edit parts[at].dates is some(dates) {
+      dates.value.start = earlier.end.plus(Range.exactly(1))
+    }
+  }
+
+  if not parts.any(it => it.is_corrected_in(:dates)) { return }
+  dated = parts.filter_map(it => it.period())
+  (some(first), some(last)) =
+    (dated.min_by(it => it.start.low), dated.max_by(it => it.end.high)) else return
+  for edit entry in parts {
+    if edit entry.part is some(part) {
+      part.whole = Period { shape: :from_to, start: first.start, end: last.end }
+    }
+  }
 }
 
 fn correct(edit entry: Entry, topic: Topic, all: [Correction]) {

@@ -20,17 +20,29 @@ pub data Entry {
   key: Text = "",                    // A correction finds it by this.
   changes: List<Change> = [],        // The corrections that are in use on it.
   // These are set once the changes within it have been followed.
+  part: Part? = none,
   versions: List<Version> = [],
+  dated_changes: List<Clause> = [],
   has_undated_change: Bool = false,
 } where heading.size > 0
+
+// What an entry has if it's only one part of a job. `job` is the whole job's key, and `whole` has
+// its dates. `words` and `line` are those of the change that begins the part.
+pub data Part { job: Text, whole: Period, as_read: Period, label: Text, words: Text, line: Size? }
 
 // One way in which a job that tells of a change could be plainly written, with all that it's then
 // under, the nearest first.
 pub data Version { entry: Entry, above: List<Entry> }
 
-// With no change in it or in what it's under, it has just the one.
+// With no change in it or in what it's under, it has just the one. A part's own corrections come
+// before any that were made to the whole job.
 pub fn Entry.as_read_under(self, above: [Entry]) -> List<Version> {
-  if @versions.is_empty() { [Version { entry: self, above }] } else { @versions }
+  if @versions.is_empty() { return [Version { entry: self, above }] }
+  if @part is none { return @versions }
+  @versions.map(it => Version {
+    ..it,
+    entry: Entry { ..it.entry, changes: @changes + it.entry.changes },
+  })
 }
 
 // The entry for a heading's first period.
@@ -44,7 +56,15 @@ pub fn Entry.spells(self) -> List<Entry> {
   if periods.is_empty() { [copy self] } else { periods.map(dates => Entry { ..self, dates }) }
 }
 
-pub fn Entry.line(self) -> Size { @heading[0].line }
+pub fn Entry.line(self) -> Size { @part?.line else @heading[0].line }
+
+pub fn Entry.job_key(self) -> Text { @part?.job else @key }
+
+pub fn Entry.whole_period(self) -> Period? { @part?.whole else @period() }
+
+pub fn Entry.tells_of_a_change(self) -> Bool {
+  [@notes[..], @possible_notes].any(lines => lines.any(it => it.transition is not none))
+}
 
 pub fn Entry.last_line(self) -> Size {
   max(@skipped_to, (@notes.last() else @heading[@heading.size - 1]).last_line)
@@ -54,12 +74,20 @@ pub fn Entry.depth(self) -> Size { @heading[0].depth }
 
 pub fn Entry.text(self) -> Text { @heading.map(it => copy it.text).join(" ") }
 
+pub fn Entry.quoted(self) -> Text {
+  if @part is some(part) { "{@text()}, {part.label}" } else { @text() }
+}
+
 pub fn Entry.title(self) -> Text {
   titles = @heading.map(it => copy it.title).filter(title => not title.is_empty())
-  if titles.is_empty() { return "The job on line {@line()}" }
+  if titles.is_empty() { return "The job on line {@heading[0].line}" }
   title = titles.join(", ")
   initial = title.first_chars(1)
   "{initial.upper_ascii()}{title[initial.size..]}"
+}
+
+pub fn Entry.full_title(self) -> Text {
+  if @part is some(part) { "{@title()}, {part.label}" } else { @title() }
 }
 
 // Whether the headings say the same, whatever their order, their marks and their way with dates.
@@ -129,7 +157,7 @@ pub fn Entry.has_hours(self) -> Bool { @heading.any(it => not it.hours.is_empty(
 pub fn Entry.says(self, choices: Str) -> Bool { @heading.any(it => it.says(choices)) }
 
 pub fn Entry.length(self) -> Quote<Range>? {
-  if @is_corrected_in(:dates) { return none }
+  if @is_corrected_in(:dates) or @part is not none { return none }
   @heading.filter_map(it => copy it.length).first()
 }
 

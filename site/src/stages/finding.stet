@@ -60,6 +60,8 @@ fn Findings.read(edit self, groups: [List<Clause>], block_starts: [Size]) {
 
     if latest is some(above) and above.takes_along(entry, setting) {
       @pass_over(entry, :under_skipped)
+    } else if transitions.job_of(heading, @entries[..@in_reach(repeat)], @skipped) is some(job) {
+      @add_notes(heading, job, none)
     } else if lookalikes.of(entry, setting) is some(lookalike) {
       @pass_over(entry, lookalike.reason)
       latest = lookalike

@@ -115,6 +115,13 @@ fn gather_jobs(run: [Clause]) -> List<List<Clause>> {
   var groups = List<List<Clause>>(), from = 0, usual_lead: Int? = none
   for at, clause in run {
     if not clause.is_dated() { continue }
+    if groups.last() is some(job) and changes_the_job(job, run[from..at], clause) {
+      add_undated(edit groups, run[from..at])
+      groups.push([clause])
+      from = at + 1
+      continue
+    }
+
     is_unusual = (clause.title.is_empty() and not leads_with_dates)
       or (groups.last() is some(before) and needs_the_line_above(clause, run[from..at], before))
     most = if is_unusual { max_lines - 1 } else { usual_lead else (max_lines - 1) }
@@ -132,6 +139,18 @@ fn gather_jobs(run: [Clause]) -> List<List<Clause>> {
 
   add_undated(edit groups, run[from..])
   groups
+}
+
+// Whether a dated line tells of a change in the job above, so that the lines between are that job's
+// and not its own heading's.
+fn changes_the_job(job: [Clause], between: [Clause], line: Clause) -> Bool {
+  months = line.transition?.when.months() else return false
+  has_its_employer = job.any(it => it.names_another_employer([]))
+  reads_as_a_change(line)
+    and job.any(it => it.periods.any(dates => dates.value.months().overlap(months) is not none))
+    and between.all(
+      it => fits(job, it) and not (has_its_employer and it.names_another_employer(job))
+    )
 }
 
 // With no bullet, a line has to open with a word for a change, or else speak only of hours.

@@ -44,15 +44,18 @@ pub fn settled(wanted: [Text]) -> List<Text> {
 // A key that's made of some others. It's unlike any that `of` gives, and has all of their words.
 pub fn joined(parts: [Text]) -> Text {
   counts = parts.map(it => "{it.cut(' ').0}+")
-  "{counts.join("")} {parts.map(it => "{it.cut(' ').1 else ""}").join("\n")}"
+  "{counts.join("")} {parts.map(it => name(it)).join("\n")}"
 }
 
+// A key's words, without its count.
+pub fn name(key: Str) -> Text { key.cut(' ').1 else "" }
+
 // The last line of a key's name, which is its position's own heading.
-pub fn heading(key: Str) -> Text { (key.cut(' ').1 else "").lines().last() else "" }
+pub fn heading(key: Str) -> Text { name(key).lines().last() else "" }
 
 // Whether each word of the key's name is somewhere in the text.
 pub fn is_written_in(key: Str, text: Str) -> Bool {
-  (key.cut(' ').1 else "").words().list().all(word => text.contains(word))
+  name(key).words().list().all(word => text.contains(word))
 }
 
 expect is_written_in("7 Aya\nICU RN, 2019", "- ICU RN,\n2019\nAya")

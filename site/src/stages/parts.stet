@@ -1,26 +1,210 @@
-// The last stage follows each job through the changes that it tells of.
-import ./course
-import ./entry { Entry }
-import ./nesting { Arranged }
+// The last stage cuts each job into parts, at the changes that are dated within it. It comes after
+// the nesting, so that a change never alters what's under what.
+import ../rules/range { Range }
+import ../wording/clause { Clause, Quote }
+import ../wording/period { Period }
+import ../wording/transition { Transition, Work, is_a_unit }
+import ./correcting
+import ./corrections { Correction }
+import ./course { Over, Stage }
+import ./entry { Entry, Part }
+import ./keys
+import ./nesting { Arranged, Nesting, Parents }
 
-// What's under a job takes its work from there, so the jobs are followed from the top down.
-pub fn cut(take all: Arranged) -> Arranged {
-  tree = copy all.nested.tree
-  for at in nesting
-      .places(all.entries, it => not it.is_only_a_leave())
-      .sorted_by(it => tree.depth(it)) {
-    (entry, above) = (all.entries[at], tree.above[at].map(it => copy all.entries[it]))
-    is_steady = (entry.notes + entry.possible_notes).all(it => it.transition is none)
-      and above.first()?.versions.is_empty() != false
-    if is_steady { continue }
+// `parts` has each of the jobs' parts in order, and a job that isn't split is its own one part.
+// `left_out` has the keys of those that the recruiter left out, and of all that went with them.
+pub data Cut { jobs: Arranged, parts: List<List<Entry>>, left_out: List<Text> = [] }
 
-    aboves =
-      above.first()?.as_read_under(above[1..]).map(it => [copy it.entry] + it.above) else [[]]
-    followed = course.of(entry, aboves[0])
-    all.entries[at].versions = followed.versions(aboves)
-    all.entries[at].has_undated_change =
-      followed.has_undated_change or above.first()?.has_undated_change == true
+pub fn cut(take jobs: Arranged, made: [Correction], this_month: Int) -> Cut {
+  var all = Cut { parts: jobs.entries.map(it => [copy it].list()), jobs }
+
+  // What's under a job takes its work from there, so the jobs are cut from the top down.
+  for at in all.order().sorted_by(it => all.jobs.nested.tree.depth(it)) {
+    all.split(at)
+    correcting.apply_to_parts(edit all.parts[at], made, this_month)
+    gone = all.parts[at].filter(it => all.is_left_out(it, at)).map(it => copy it.key)
+    all.left_out.extend(gone)
   }
 
   all
+}
+
+// What's under a part that's left out goes with it, unless it reaches another.
+fn Cut.is_left_out(self, part: Entry, job: Int) -> Bool {
+  if part.part is not none and part.is_corrected_in(:leave_out) { return true }
+  if @left_out.is_empty() { return false }
+  over = @over(job, part.period())
+  not over.is_empty() and over.all(it => @left_out.has(it.key))
+}
+
+fn Cut.order(self) -> List<Int> { List.filled_by(@parts.size, at => at) }
+
+pub fn Cut.split_jobs(self) -> List<Int> { @order().filter(at => @parts[at][0].part is not none) }
+
+// The parts that a job is directly under, at some time in these dates.
+fn Cut.over(self, at: Int, dates: Period?) -> List<Entry> {
+  spells = @jobs.nested.parents_above(at).sure
+  if spells.all(it => @parts[it][0].part is none) {
+    return spells.first_items(1).map(it => copy @parts[it][0])
+  }
+
+  reached(
+    spells.flat_map(it => copy @parts[it]).sorted_by(it => it.period()?.start.low else 0),
+    dates,
+  )
+}
+
+fn Cut.split(edit self, at: Int) {
+  job = @jobs.entries[at]
+  is_under_a_change =
+    @jobs.nested.parents[at].sure.any(it => not @jobs.entries[it].versions.is_empty())
+  if job.is_only_a_leave() or not (job.tells_of_a_change() or is_under_a_change) { return }
+
+  over = @over(at, job.period())
+  above = @jobs.nested.tree.above[at].map(it => copy @jobs.entries[it])
+  handed = if above is [parent, ..] { changes_within(job, parent) } else { [] }
+  followed = course.of(
+    Entry { ..job, possible_notes: job.possible_notes + handed },
+    stretches(job, over, above),
+  )
+
+  stages = followed.stages()
+  whole = Entry {
+    ..job,
+    versions: stages.flat_map(it => copy it.versions),
+    dated_changes: followed.dated_changes,
+    has_undated_change: followed.has_undated_change or over.any(it => it.has_undated_change),
+  }
+
+  @parts[at] = if stages.size == 1 { [copy whole] } else { stages.map(it => part(whole, it)) }
+  @jobs.entries[at] = whole
+}
+
+// Of the parts that it's under, only one that makes a difference to it begins another stretch.
+fn stretches(job: Entry, over: [Entry], above: [Entry]) -> List<Over> {
+  if above.is_empty() { return [Over { aboves: [[]] }] }
+  over
+    .map(it => Over {
+      aboves: it.as_read_under(above[1..]).map(one => [copy one.entry] + one.above),
+      start: it.period()?.start,
+      label: it.part?.label else "",
+      words: it.part?.words else "",
+    })
+    .chunks_by(it => it.aboves.map(one => course.outcome(job, one)))
+    .map(alike => copy alike[0])
+}
+
+// An agency's placement keeps what it says of itself. But a change that comes in the middle of a
+// spell within a job is the spell's too.
+fn changes_within(spell: Entry, job: Entry) -> List<Clause> {
+  dates = spell.period() else return []
+  if job.has_agency() or spell.has_hospital() { return [] }
+  job.dated_changes.filter_map(line => {
+    change = try line.transition
+    months = try change.when.months()
+    if months.low <= dates.start.high or months.high > dates.end.low { return none }
+    own = Transition {
+      ..change,
+      before: as_stated(change.before, spell),
+      after: as_stated(change.after, spell),
+    }
+
+    if own.before.is_empty() and own.after.is_empty() { return none }
+    Clause { ..line, terms: [], hours: [], transition: own }
+  })
+}
+
+// Leaves out whatever the spell takes from its job anyway.
+fn as_stated(work: Work, spell: Entry) -> Work {
+  Work {
+    terms: work.terms.filter(it => if is_a_unit(it) {
+      spell.has_unit()
+    } else {
+      spell.has_title()
+    }),
+    hours: work.hours.filter(_ => spell.has_hours()),
+  }
+}
+
+fn part(job: Entry, stage: Stage) -> Entry {
+  (some(written), some(whole), some(own)) =
+    (job.dates, job.period(), stage.period) else panic("only a job with dates is split")
+  names: List<Text> = if stage.is_first { [stage.name, job.key] } else { [job.key, stage.name] }
+  Entry {
+    ..job,
+    dates: Quote { ..written, value: own },
+    key: keys.joined(names),
+    changes: [],
+    versions: stage.versions,
+    part: Part {
+      job: job.key,
+      whole,
+      as_read: own,
+      label: stage.label,
+      words: keys.name(stage.name),
+      line: stage.line,
+    },
+  }
+}
+
+// The parts that some dates may be in. If they're outside the job, that's the nearest.
+fn reached(parts: [Entry], dates: Period?) -> List<Entry> {
+  dated = parts.filter(it => it.period() is not none)
+  if dated.is_empty() { return parts.first_items(1) }
+  months = dates?.months() else return dated
+  within = dated.filter(it => it.period()?.months().overlap(months) is not none)
+  if not within.is_empty() { return within }
+  [dated.last_where(it => it.period() is some(part) and part.start.low <= months.low) else dated[0]]
+}
+
+// Puts the parts in one list, with the later parts of any job after all the first ones. What's
+// under a job is under the last part that it reaches, and so takes its months from the earlier ones
+// too.
+pub fn Cut.arranged(self, without: [Text]) -> Arranged {
+  if @split_jobs().is_empty() { return @jobs }
+
+  kept = @parts.map(parts => parts.filter(it => not without.has(it.key)))
+  placed = @order().flat_map(job => kept[job].first_items(1).map(it => (job, copy it)))
+    + @order().flat_map(job => kept[job][min(1, kept[job].size)..].map(it => (job, copy it)))
+  entries = placed.map(it => copy it.1)
+  parents = placed.map(((job, entry)) => {
+    (found, dates) = (@jobs.nested.parents_above(job), entry.whole_period())
+    Parents {
+      ..found,
+      sure: last_reached(found.sure, dates, kept, entries),
+      possible: last_reached(found.possible, dates, kept, entries),
+      named: last_reached(found.named, dates, kept, entries),
+    }
+  })
+
+  Arranged { entries, nested: Nesting { tree: nesting.tree_of(parents), parents } }
+}
+
+fn last_reached(jobs: [Int], dates: Period?, parts: [List<Entry>], entries: [Entry]) -> List<Int> {
+  jobs.filter_map(job => {
+    key = try reached(parts[job], dates).last()?.key
+    entries.find_where(it => it.key == key)
+  })
+}
+
+// Where all the parts of an entry's job are, in order.
+pub fn of_its_job(index: Int, entries: [Entry]) -> List<Int> {
+  job = entries[index].part?.job else return [index]
+  nesting.places(entries, it => it.part?.job == job)
+}
+
+// Each part is counted as if it were under the one before, which gives way to it. So no month goes
+// to two of them, wherever a vague date puts the change.
+pub fn previous(index: Int, entries: [Entry]) -> Int? {
+  of_its_job(index, entries).last_where(it => it < index and entries[it].period() is not none)
+}
+
+// A part is counted as lasting for as long as it may have, where the next one surely takes over.
+// So no month between the two is lost either.
+pub fn counted_period(index: Int, entries: [Entry]) -> Period? {
+  own = try entries[index].period()
+  later = of_its_job(index, entries).first_where(it => it > index) else return own
+  next = counted_period(later, entries) else return own
+  if next.start.low > own.end.low + 1 or next.start.high > own.end.high + 1 { return own }
+  Period { ..own, end: Range(next.end.low.clamp(own.end.low, own.end.high), own.end.high) }
 }

@@ -50,11 +50,11 @@ pub fn of(skipped: [Skipped]) -> List<Passage> {
 pub fn of_position(entry: Entry, mapped: Mapping, reason: Reason) -> Passage? {
   if entry.dates is none { return none }
   var units = copy mapped.named
-  if not entry.is_corrected_in(:specialty) {
+  if entry.part is none and not entry.is_corrected_in(:specialty) {
     for unit in mapping.units_named(entry.heading) { units.push_unique(unit) }
   }
 
-  Passage { line: entry.line(), text: entry.text(), reason, units, key: entry.key }
+  Passage { line: entry.line(), text: entry.quoted(), reason, units, key: entry.key }
 }
 
 // Gathers each heading, and each sentence that wraps.

@@ -1,4 +1,5 @@
 // Finds the job that a line about a change belongs to.
+import ../rules/range { Range }
 import ../wording/clause { Clause }
 import ../wording/hours
 import ../wording/transition { Transition }
@@ -6,6 +7,28 @@ import ./entry { Entry }
 import ./finding { Skipped }
 import ./mapping
 import ./nesting
+
+// Where the job is that the lines tell of a change in, if their date may be within it.
+pub fn job_of(lines: [Clause], jobs: [Entry], skipped: [Skipped]) -> Int? {
+  line = lines[0]
+  months = try line.transition?.when.months()
+  nearest = try jobs.find_last_where(it => it.depth() <= line.depth)
+
+  // A date may also be the first line of another job's heading.
+  employer = nesting.lines_over(nearest, jobs)
+  if lines[1..].any(it => it.has_role() or it.names_another_employer(employer)) { return none }
+
+  var owners = [finding.job_around(jobs[nearest], Entry(lines), jobs), nearest].list()
+  if line.depth == jobs[nearest].depth() { owners.push(nesting.outdented_from(nearest, jobs)) }
+  owners.filter_map(it => it).first_where(at => {
+    is_about(line, at, jobs, skipped)
+      and jobs.any(it => it.heading == jobs[at].heading and may_be_within(months, it))
+  })
+}
+
+fn may_be_within(months: Range, job: Entry) -> Bool {
+  job.period()?.months().overlap(months) is not none
+}
 
 // "First two years in med-surg" would otherwise be a position that needs dates.
 pub fn is_undated(entry: Entry, jobs: [Entry], skipped: [Skipped]) -> Bool {

@@ -46,7 +46,7 @@ fn is_work(position: Position) -> Bool {
 // The longest comes first. Of two with the same dates, it's the one that tells more against the
 // least. The words settle a tie, so that the order of the list doesn't.
 fn turn(job: PartTimeJob, tree: Tree) -> (List<Int>, Text) {
-  period = job.entry.period()
+  period = job.entry.whole_period()
   (
     [
       -(period?.months().count() else 0),
@@ -71,10 +71,10 @@ fn may_include(outer: PartTimeJob, inner: PartTimeJob, tree: Tree) -> Bool {
     and has_its_unit
     and outer.employer.is_same_as(inner.employer)
     and not (tree.is_under(inner.at, outer.at) or tree.is_under(outer.at, inner.at))
-    and nesting.holds(
-      outer.entry.period() else return false,
-      inner.entry.period() else return false,
-    )
+    and outer.entry.job_key() != inner.entry.job_key()
+    and inner.entry.period() is some(dates)
+    and nesting.holds(outer.entry.whole_period() else return false, dates)
+    and nesting.shared_months(outer.entry.period() else return false, dates) > 0
 }
 
 // "Mercy Medical Center" has the name "mercy", and the kind "med".

@@ -42,7 +42,7 @@ const rank_words = "senior lead charge clinical supervisor coordinator ii iii iv
 
 const plain_words = """
   {clause.schedule_words} {names.unit_words} {change_verbs} {beginning_words} {later_words}
-  {subject_words} {rank_words} into out within another internally new staff grad permanent my her his
+  {subject_words} {rank_words} into out within another internally new grad permanent my her his
   starting beginning thru served care nursing certified licensed school
   """
 
@@ -62,6 +62,11 @@ pub fn read(said: Clause, line: [Token], this_month: Int) -> Transition? {
   opener = opener_of(said, line, dates)
   is_told = opener != :bare or when != :undated or said.says(later_words) or says_at_first(line)
   if not is_told { return none }
+  if opener == :bare
+      and said.describes_a_duty()
+      and not (said.says("as") or said.is_only_about_hours()) {
+    return none
+  }
 
   employers = names.of_employers(said.title).filter(it => not is_among(it, plain_words))
   var sides = try sides_of(said, line, dates, employers, opener)
@@ -99,6 +104,11 @@ pub fn read(said: Clause, line: [Token], this_month: Int) -> Transition? {
 }
 
 pub fn Work.is_empty(self) -> Bool { @terms.is_empty() and @hours.is_empty() }
+
+pub fn Work.add(edit self, other: Work) {
+  @terms.extend(other.terms)
+  @hours.extend(other.hours)
+}
 
 pub fn Work.plus(self, other: Work) -> Work {
   Work { terms: @terms + other.terms, hours: @hours + other.hours }
@@ -215,6 +225,11 @@ fn sides_of(
     } else if said.length is some(length) and is_within(length.place, token) {
       // It's the span of "First two years in med-surg".
     } else if mention is some(given) {
+      // "Reduced per diem shifts" may be a manager's duty.
+      if not (is_linked or opener == :beginning or said.says("went returned switched last")) {
+        return none
+      }
+
       if is_old and from_one_to_another(given, line, at) is some((old, new)) {
         sides.before.hours.push(old)
         sides.after.hours.push(new)
@@ -232,7 +247,7 @@ fn sides_of(
     ) {
       // In "Started in med-surg, then moved to ICU", what's been read so far came before.
       if not sides.after.is_empty() and is_dated { return none }
-      earlier = earlier.plus(replace(edit sides.after, Work {}))
+      earlier.add(replace(edit sides.after, Work {}))
       has_changed = is_among(token.text, change_verbs)
     } else if token.kind == :word
         and not (is_plain(line, at, term?.value) or employers.has(token.text)) {
@@ -256,7 +271,7 @@ fn sides_of(
   // Whatever isn't replaced by something of its kind stays a doubt about the whole job.
   earlier.terms.retain(it => sides.after.terms.any(other => is_a_unit(it) == is_a_unit(other)))
   if sides.after.hours.is_empty() { earlier.hours = [] }
-  sides.before = sides.before.plus(earlier)
+  sides.before.add(earlier)
   sides
 }
 
@@ -265,6 +280,7 @@ pub fn is_a_unit(term: Quote<Term>) -> Bool { term.value is :unit(_) }
 fn is_plain(line: [Token], at: Int, term: Term?) -> Bool {
   term is some(:facility | :childrens | :named_agency(_))
     or is_at(line, at, plain_words)
+    or (is_at(line, at, "staff") and is_at(line, at + 1, "nurse rn position"))
     or (is_at(line, at, "patient") and is_at(line, at + 1, "care"))
 }
 

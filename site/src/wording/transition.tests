@@ -61,6 +61,8 @@ test "a duty, call, weekends or a stay that's only for a time isn't a change" {
     "Became a clinical instructor in 2021",
     "Taught classes 4 hrs/wk since 2021",
     "Charge nurse PRN since 2021",
+    "Scheduled the part-time staff, Jan 2020 - Dec 2021",
+    "Reduced per diem shifts in 2021",
     "Switched to every other weekend in 2021",
     "Went to weekends only in 2021",
     "On call since 2021",
