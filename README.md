@@ -208,15 +208,17 @@ None of the three rules rests on a check at run time.
 
 **A change within a job.** A change of unit, title or hours that's dated within a job splits the job there. What's new holds from that month until it changes again or the job ends, and all else carries over. Each part is shown, asked about and corrected by itself. A leave comes off the part that it falls in, and a spell or a placement that runs across the change is split with it.
 
-- The change may be in a bullet or an indent. On any other line below, it has to open with a word such as transferred, moved, promoted or went, or speak only of hours. "Until Dec 2021" includes December.
+- The change may be in a bullet, an indent or the heading's brackets. On any other line below, it has to open with a word such as transferred, moved, promoted or went, or speak only of hours. "Until Dec 2021" includes December.
 - Where a change leads to the heading's own unit or hours, even assumed ones, or to being an RN, the job began with that unknown, and the page asks. Unknown hours are 2 to 40 a week. If the line says what came before, as "from med-surg" does, that's used. So is a heading's title that isn't an RN's. "Returned to full-time" leaves the start unknown too, and "Promoted to ICU charge nurse" doesn't.
 - A change with no date splits nothing, and nor does "Started in med-surg" or "First two years in med-surg". The doubt covers the whole job, and the question says that its answer does. So an answer that's true of only some of the job can give a wrong verdict.
 - A job with no dates of its own isn't split, and nor is one whose length ties its end to a vague start, as in "2020 - 2022 (20 months)", since parts could add months to it. Its changes read as if they had no date, until its dates are corrected.
 - A line isn't a change if it names another employer, may be a duty, is about call or weekends, or is dated outside the job. Each word up to the new unit, title or hours has to be on a short list, so "Accepted a post in the ER in 2021" only puts the unit in doubt. Without a word for a change, "ER, per diem, since 2021" is a job on the side.
 - A line that's level with a placement is the placement's if it's within its dates. One that's level with a spell or a leave is the job's.
+- Hours that are listed under a dated change may be the whole job's or not, so they lower only the least.
+- Brackets on a line of the heading that has no other dates are a change only if the lines beside it plainly make one heading. Otherwise they date a job of their own.
 - Two changes whose dates overlap, such as two "in 2021", may have come in either order.
 
-**Since.** In a bullet or an indent, "since" a date that may be within the job lasts only as long as the job, unless the line names another employer. "Present" still means today.
+**Since.** In a bullet, an indent or brackets, "since" a date that may be within the job lasts only as long as the job, unless the line names another employer. "Present" still means today.
 
 - An employer is known by a hospital's or an agency's word, by "at" or "via", or by a capitalized name that isn't part of a title. It's another if the job's heading lacks one of its words. So "Kaiser ICU RN since 2021" ends with the job above it, and a hospital that's listed under an agency runs to today.
 

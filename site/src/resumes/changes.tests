@@ -207,3 +207,56 @@ test "hours that are another job's, a degree's or a duty's don't split the job a
     expect (text, judged(text).credit.high >= 24_000) == (text, true)
   }
 }
+
+test "a change may be in the heading's brackets" {
+  for (text, expected) in [
+    ("{two_years} (per diem since Jun 2020)", "Not met, 5.9–16.4"),
+    ("{two_years} (nights; per diem since Jun 2020)", "Not met, 5.9–16.4"),
+    ("{two_years} (CNA Jan 2020 - Jun 2021)", "Not met, 6"),
+    ("{two_years} (half time, Jan - Jun 2021)", "Not met, 21"),
+    ("{two_years} (CNA until Jun 2021)", "Not met, 6"),
+    ("{two_years} (transferred to ICU)", "Not settled, 0–24"),
+    ("{two_years} (went half time in Jan 2021) (moved to ER in Jul 2021)", "Not met, 15"),
+    ("{two_years} (charge nurse since Jan 2021)\n• Half time", "Not met, 12"),
+  ] {
+    expect_outcome(text, "{expected} months")
+  }
+}
+
+test "brackets mean what a bullet does, wherever in the heading they are" {
+  words = each(
+    "per diem since Jun 2020",
+    "moved to ER in 2021",
+    "promoted to RN",
+    "CNA until Jun 2020",
+    "charge nurse since Jan 2021",
+    "CNA, Jan - Jun 2020",
+  )
+  for heading in [
+    "ICU RN@, Mercy Hospital, Jan 2020 - Dec 2021",
+    "Jan 2020 - Dec 2021: ICU RN, Mercy Hospital@",
+    "ICU RN@\nMercy Hospital\nJan 2020 - Dec 2021",
+    "ICU RN\nMercy Hospital@\nJan 2020 - Dec 2021",
+    "ICU RN\nMercy Hospital\nJan 2020 - Dec 2021@",
+    "Jan 2020 - Dec 2021\nICU RN@\nMercy Hospital",
+  ] {
+    (text, plain) = (heading.replace("@", " ({words})"), "{heading.replace("@", "")}\n• {words}")
+    expect (text, converted(text).history) == (text, converted(plain).history)
+  }
+}
+
+test "brackets that date a job of their own, or name another employer, are still a job's" {
+  other = "ER RN\nBay Hospital\nJan 2019 - Dec 2022"
+  for text in [
+    "ICU RN, Mercy Hospital (half time since Jan 2021)",
+    "{other}\nICU RN, Mercy Hospital (half time since Jan 2021)",
+    "ICU RN, Mercy Hospital (half time since Jan 2021)\n{other}",
+    "ER RN, Bay Hospital, Jan 2019 - Dec 2022 (ICU RN, Mercy Hospital, half time since Jan 2021)",
+  ] {
+    expect_outcome(text, "Met, 36 months")
+  }
+}
+
+test "hours that are listed under a change aren't surely those of the months before it" {
+  expect_outcome("{job}\nTransferred to ER in Jan 2022\n• Per diem", "Not settled, 1.2–24 months")
+}

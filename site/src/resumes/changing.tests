@@ -84,17 +84,20 @@ fn drawn(seed: u32, is_vague: Bool) -> Drawn {
   }
 
   if dice.below(2) == 0 { heading = work }
+  var leave = ""
   if dice.below(3) == 0 {
     from = first + 1 + dice.below(40)
-    lines.push("Medical leave, {calendar.name(from)} - {calendar.name(from + 3)}")
+    margin = one_of(edit dice, ["\n• ", "\n"])
+    leave = "{margin}Medical leave, {calendar.name(from)} - {calendar.name(from + 3)}"
     months[from - first..from - first + 4].fill(none)
   }
 
-  margin = one_of(edit dice, ["\n• ", "\n    ", "\n"])
+  layout = one_of(edit dice, ["\n• LINE", "\n    LINE", "\nLINE", " (LINE)"])
   dice.shuffle(edit lines)
+  below = lines.map(it => layout.replace("LINE", it)).join("") + leave
   hours = if heading.hours == 40 and dice.below(2) == 0 { "" } else { "{heading.hours} hrs/wk, " }
   text = "{heading.unit.label} {title(heading)}, Mercy Hospital, {hours}Jan 2020 - Dec 2023"
-  Drawn { text: text + lines.map(it => "{margin}{it}").join(""), months, starts }
+  Drawn { text: text + below, months, starts }
 }
 
 fn Drawn.earned(self, month: Int, wanted: [Specialty]) -> Int {

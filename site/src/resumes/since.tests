@@ -41,7 +41,12 @@ const roles: [Str] = [
   "On leave",
 ]
 
-const layouts: [Str] = ["JOB\n• LINE", "JOB\n    LINE", "JOB\n- Took ER admissions\n- LINE"]
+const layouts: [Str] = [
+  "JOB\n• LINE",
+  "JOB\n    LINE",
+  "JOB (LINE)",
+  "JOB\n- Took ER admissions\n- LINE",
+]
 
 type Offset = Int where 0 <= it < 18
 

@@ -167,6 +167,8 @@ const pieces = [
   "Went ",
   "from ",
   "until ",
+  " (per diem since 2020)",
+  "; ",
   "RN, 2019 - 2022",
 ]
 

@@ -156,7 +156,12 @@ fn lines_under(aside: Aside, findings: Findings, all: [Aside], clauses: [Clause]
         findings.entries[..place_for(own, findings.entries)],
       ))
 
-  var under = Under {}
+  var under = Under {
+    lines: clauses[..from].filter(
+      it => it.is_in_brackets and it.line >= own.line() and all.any(other => other.has(it))
+    ),
+  }
+
   for at in from..clauses.size {
     line = clauses[at]
     if line.depth < own.depth() { break }

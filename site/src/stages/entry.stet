@@ -67,7 +67,7 @@ pub fn Entry.tells_of_a_change(self) -> Bool {
 }
 
 pub fn Entry.last_line(self) -> Size {
-  max(@skipped_to, (@notes.last() else @heading[@heading.size - 1]).last_line)
+  max(max(@skipped_to, @notes.last()?.last_line else 0), @heading[@heading.size - 1].last_line)
 }
 
 pub fn Entry.depth(self) -> Size { @heading[0].depth }

@@ -97,8 +97,19 @@ fn Findings.add_notes(edit self, lines: [Clause], owner: Int, job: Int?) {
     job.map(at => lines.map(it => transitions.as_a_note(it, at, @entries, @skipped))) else []
   (owner_heading, job_heading) =
     (copy @entries[owner].heading, job.map(at => copy @entries[at].heading))
+
+  // What's listed under a change may be about only the months after it.
+  is_under_a_change = notes[0].transition is none
+    and @entries[owner].notes.last_where(it => it.depth < notes[0].depth)?.transition?.when.months()
+      is not none
   for edit other in @entries {
-    if other.heading == owner_heading { other.notes.extend(notes) }
+    if other.heading == owner_heading and is_under_a_change {
+      other.possible_notes.extend(notes)
+      other.skipped_to = lines[lines.size - 1].last_line
+    } else if other.heading == owner_heading {
+      other.notes.extend(notes)
+    }
+
     if other.heading == job_heading { other.possible_notes.extend(possible) }
   }
 
@@ -160,7 +171,7 @@ pub fn job_around(owner: Entry, note: Entry, entries: [Entry]) -> Int? {
     return entries.find_last_where(it => it.depth() <= owner.depth() and not it.is_only_a_leave())
   }
 
-  job = try entries.find_last_where(it => it.depth() < owner.depth() and it.line() < owner.line())
+  job = try entries.find_last_where(it => it.depth() < owner.depth() and it.line() <= owner.line())
   if entries[job].has_agency() or owner.has_hospital() { none } else { job }
 }
 

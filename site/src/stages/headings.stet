@@ -6,8 +6,17 @@ import ./memberships
 
 pub const max_lines = 4
 
-// Every clause ends up in one group. One that heads nothing is a group by itself.
+// Every clause ends up in one group. One that heads nothing is a group by itself, and what was in a
+// heading's brackets comes after all of that heading.
 pub fn gather(clauses: [Clause]) -> List<List<Clause>> {
+  if not clauses.any(it => it.is_in_brackets) { return gather_lines(clauses) }
+  groups = gather_lines(clauses.filter(it => not it.is_in_brackets))
+  (groups + clauses.filter(it => it.is_in_brackets).map(it => [copy it].list())).sorted_by(
+    it => (it[0].line, it[0].start)
+  )
+}
+
+fn gather_lines(clauses: [Clause]) -> List<List<Clause>> {
   var groups = List<List<Clause>>(), from = 0
   for at in 1..=clauses.size {
     if at < clauses.size and continues(clauses[at - 1], clauses[at]) { continue }

@@ -16,7 +16,7 @@ pub fn bound(take entries: List<Entry>) -> List<Entry> {
 fn within_its_job(at: Int, entries: [Entry]) -> Period? {
   entry = entries[at]
   dates = try entry.dates
-  if not dates.text.lower_ascii().starts_with("since") { return none }
+  if not dates.is_since() { return none }
 
   above = try nesting.outdented_from(at, entries)
   employer = nesting.lines_over(above, entries)

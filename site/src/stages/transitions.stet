@@ -57,7 +57,7 @@ fn is_about(line: Clause, at: Int, jobs: [Entry], skipped: [Skipped]) -> Bool {
 
   is_in_its_place
     and not job.is_only_a_leave()
-    and change.employers.all(word => employer.any(it => it.words.has(word)))
+    and change.is_at_the_employer_of(employer)
     and not (is_part_of_a_duty(line, job) or is_under_another_line(line, job, skipped))
     and not (is_only_a_rank(change, job) or may_be_another_position(line, change, job))
     and not runs_past(change, jobs.filter(it => it.heading == job.heading))

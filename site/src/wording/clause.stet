@@ -18,6 +18,8 @@ pub data Place { line: Size, start: Size, end: Size }
 // Something that was read, with the words that it was read from.
 pub data Quote<T> { value: T, text: Text, place: Place }
 
+pub fn Quote.is_since(self) -> Bool { @text.lower_ascii().starts_with("since") }
+
 // What a heading over a line says that it lists. Certifications go with licenses.
 pub type Listing = licenses | education
 
@@ -27,6 +29,7 @@ pub data Clause {
   start: Size,  // Where it is in its line, which may have several.
   depth: Size,  // How far in its words begin.
   is_bullet: Bool,
+  is_in_brackets: Bool = false,  // It was taken out of the heading on its line.
   text: Text,
   title: Text,  // The text without its dates and hours.
   words: List<Text>,
@@ -115,7 +118,7 @@ fn quotes<T: Copy + Owned>(
 fn title(text: Str, part: [Token], taken: [Range]) -> Text {
   var pieces = List<Text>(), from = 0
   for at in 0..=part.size {
-    if at < part.size and not is_in(taken, at) { continue }
+    if at < part.size and not is_in(taken, at) and part[at].kind != :gap { continue }
     piece = written(text, without_loose_ends(part[from..at]))
     if not piece.is_empty() { pieces.push(piece) }
     from = at + 1

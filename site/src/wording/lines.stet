@@ -1,4 +1,5 @@
 // Cuts a history into clauses, so that each is about one job at most.
+import ./brackets
 import ./clause { Clause }
 import ./period
 import ./terms
@@ -6,10 +7,24 @@ import ./tokens { Token, is_among, is_at, text_at }
 
 const tab_width = 4
 
+// A line, or two that a period is broken over. Its `tokens` leave out any bullet.
+pub data Row { text: Text, number: Size, tokens: List<Token>, depth: Size, is_bullet: Bool }
+
 // Blank lines give no clauses.
 pub fn clauses(text: Str, this_month: Int) -> List<Clause> {
+  rows = rows_of(text, this_month)
+  plain = rows.map(it => it.clauses(it.tokens, this_month))
+  List.filled_by(rows.size, at => at).flat_map(at => brackets.apart(rows, plain, at, this_month))
+}
+
+// Reads the row as if it had only these of its tokens.
+pub fn Row.clauses(self, kept: [Token], this_month: Int) -> List<Clause> {
+  parts(kept, this_month).map(it => clause.read(@text, @number, it, @depth, @is_bullet, this_month))
+}
+
+fn rows_of(text: Str, this_month: Int) -> List<Row> {
   rows = text.split('\n').list()
-  var all = List<Clause>(), next = 0
+  var all = List<Row>(), next = 0
   while next < rows.size {
     index = next
     is_broken = index + 1 < rows.size and splits_a_period(rows[index], rows[index + 1], this_month)
@@ -22,9 +37,13 @@ pub fn clauses(text: Str, this_month: Int) -> List<Clause> {
 
     margin = line[..whole[from].start]
     depth = margin.char_count() + (tab_width - 1) * margin.count("\t")
-    for part in parts(whole[from..], this_month) {
-      all.push(clause.read(line, index + 1, part, depth, from > 0, this_month))
-    }
+    all.push(Row {
+      text: line,
+      number: index + 1,
+      tokens: whole[from..],
+      depth,
+      is_bullet: from > 0,
+    })
   }
 
   all
@@ -60,7 +79,7 @@ fn after_bullet(line: [Token]) -> Int {
 
 // A line with several periods is cut between each two, unless they're both one job's, as in
 // "2015–2017 and 2019–2020".
-fn parts(line: [Token], this_month: Int) -> List<[Token]> {
+pub fn parts(line: [Token], this_month: Int) -> List<[Token]> {
   periods = tokens.find_all(line, at => period.read(line, at, this_month))
   leads_with_dates = periods.first()?.first == 0
   var found = List<[Token]>(), from = 0

@@ -2,7 +2,8 @@
 import unicode
 import ../rules/range { Range }
 
-pub type Kind = word | number | mark
+// A `gap` stands for some tokens that were taken out of a line, and has no text.
+pub type Kind = word | number | mark | gap
 
 // `text` is in lowercase, with every kind of dash and apostrophe made plain. `start` and `end` are
 // offsets in the line's bytes.

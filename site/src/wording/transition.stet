@@ -103,6 +103,10 @@ pub fn read(said: Clause, line: [Token], this_month: Int) -> Transition? {
   }
 }
 
+pub fn Transition.is_at_the_employer_of(self, heading: [Clause]) -> Bool {
+  @employers.all(word => heading.any(it => it.words.has(word)))
+}
+
 pub fn Work.is_empty(self) -> Bool { @terms.is_empty() and @hours.is_empty() }
 
 pub fn Work.add(edit self, other: Work) {
