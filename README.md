@@ -88,6 +88,7 @@ A leave can be given dates, or the job that it's from, or be left out.
 - **A specialty or hours never changes what's under what.** After any other correction, positions nest by the usual rules, except one whose place was corrected. So a position that's picked as an agency also takes the jobs within its dates that stood by themselves, as any agency does. Its placement is under its other spells too, where they share a month.
 - **A position that's left out keeps its other corrections.** What went with it comes back if it's made to stand by itself.
 - **Counting a line reads nothing else again** but what's under it. That's what's indented under it, and any lines with no dates straight below it, unless it's a bullet or a job's duty. A repeat that's counted is another job, so it may be added to the original and to its placements.
+- **Each part of a split job is corrected by itself,** except in what it's under, which goes for the whole job. A part's start is the date of the change, so correcting it moves the end of the part before. A part that's made to last longer puts off the next, and one that's cut short leaves a gap. A correction that was made before the job was split stays the whole job's.
 - **A leave goes with the job that it's shown under,** when that's left out. One that was said to be from an agency stays with the agency.
 - **An answer that a correction rules out isn't used** while that correction stands.
 - **Corrections are kept as answers are.** One is used only while its heading reads as it did, and one that names another position needs both. Anything with no dates also needs the heading that it's written under, and so does a leave that's written twice.

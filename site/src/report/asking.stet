@@ -9,8 +9,10 @@ import ./figures
 import ./questions { Choice, Question }
 import ./verdict
 
-pub fn wording(question: Question, position: Position) -> Str {
+pub fn wording(question: Question, position: Position) -> Text {
   is_agency = position.kind == :agency
+  reach =
+    "The answer goes for {if position.is_a_part() { "all of this part" } else { "the whole job" }}."
   match question.topic {
     :start => "Which was the first month?"
     :end if position.kind is :possible_leave(_) => "Which was the last month away from this job?"
@@ -18,11 +20,10 @@ pub fn wording(question: Question, position: Position) -> Str {
     :hours if is_agency => "How many hours a week, between the listed placements?"
     :hours if position.kind == :second_title =>
       "How many hours a week, on top of the other job in that unit?"
-    :hours if position.has_undated_change =>
-      "How many hours a week? The answer goes for the whole job."
+    :hours if position.has_undated_change => "How many hours a week? {reach}"
     :hours => "How many hours a week, on average?"
     :unit if is_agency => "Which unit was it, between the listed placements?"
-    :unit if position.has_undated_change => "Which unit was it? The answer goes for the whole job."
+    :unit if position.has_undated_change => "Which unit was it? {reach}"
     :unit => "Which unit was it, mainly?"
   }
 }

@@ -78,7 +78,10 @@ pub table title(topic: Topic) -> Str {
 // Gives "ICU RN, Mercy (line 3)". Two that share a line are told apart by their written dates.
 pub fn name(key: Str, conversion: Conversion) -> Text {
   position = conversion.first_reading(key)?.position else return "“{keys.heading(key)}”"
-  is_shared = conversion.as_read.count(it => it.position.line == position.line) > 1
+  is_shared = not position.is_a_part()
+    and conversion.as_read.count(
+      it => it.position.line == position.line and not it.position.is_a_part()
+    ) > 1
   dates = if is_shared { position.date_words.first_items(1) } else { [] }
   "{position.title} (line {position.line}{dates.map(it => ", {it}").join("")})"
 }

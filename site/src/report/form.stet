@@ -2,7 +2,7 @@
 // changed in it becomes a correction.
 import ../rules/range { Range }
 import ../rules/specialty { Specialty }
-import ../stages/conversion { Conversion, Reading }
+import ../stages/conversion { Conversion, LeftOut, Reading }
 import ../stages/corrections { Change, Correction, Dates, Schedule, Specialties, Topic }
 import ../stages/mapping
 import ../wording/date
@@ -31,8 +31,9 @@ pub table explain(refusal: Refusal) -> Str {
 }
 
 // A position as it is `now`, and as it would be without its own corrections of its `dates`, of its
-// `work`, which is its specialty and hours, or of its `place`.
-pub data Subject { now: Reading, dates: Dates?, work: Reading, place: Reading }
+// `work`, which is its specialty and hours, or of its `place`. A job's parts stay together, so the
+// place is that of the whole `job`.
+pub data Subject { now: Reading, job: Reading, dates: Dates?, work: Reading, place: Reading }
 
 // `conversion` is what `text` gives with the corrections that were `made`.
 pub fn subject(
@@ -43,11 +44,13 @@ pub fn subject(
   this_month: Int,
 ) -> Subject? {
   now = try conversion.reading(key)
+  job = try conversion.reading(now.position.job)
   Subject {
     now,
+    job,
     dates: (try conversion.first_reading(key)).dates,
     work: try without([:specialty, :hours], now, text, made, this_month),
-    place: try without([:place], now, text, made, this_month),
+    place: try without([:place], job, text, made, this_month),
   }
 }
 
@@ -79,14 +82,13 @@ pub fn Subject.form(self) -> Form {
     specialties: stated(@now),
     is_confirmed: false,
     hours: none,
-    place: none,
+    place: @job.position.changes.first_where(it => it.topic() == :place),
   }
 
   for change in @now.position.changes {
     match change {
       :specialty(given) => form.is_confirmed = are_alike(given, @usual_specialties())
       :hours(given) => form.hours = given
-      :alone | :under(_) => form.place = change
       else => {}
     }
   }
@@ -121,7 +123,7 @@ pub fn Subject.save(self, form: Form, made: [Correction], this_month: Int) -> Li
     set(edit all, key, :hours, form.hours.map(it => Change.hours(it)))
   }
 
-  if form.place != before.place { set(edit all, key, :place, form.place) }
+  if form.place != before.place { set(edit all, @job.position.source, :place, form.place) }
   all
 }
 
@@ -193,9 +195,11 @@ pub fn places(key: Str, conversion: Conversion) -> List<Text> {
 // left out comes back by standing by itself.
 pub fn count(key: Str, conversion: Conversion, made: [Correction]) -> List<Correction> {
   rest = corrections.take_back(made, key, :leave_out)
-  match conversion.left_out.first_where(it => it.position.source == key)?.reason {
+  gone: read LeftOut? = conversion.left_out.first_where(it => it.position.source == key)
+  match gone?.reason {
     none => corrections.make(rest, Correction { position: key, change: :count })
     some(:left_out) => rest
-    else => corrections.make(rest, Correction { position: key, change: :alone })
+    else =>
+      corrections.make(rest, Correction { position: gone?.position.job else key, change: :alone })
   }
 }

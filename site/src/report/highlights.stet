@@ -29,9 +29,10 @@ fn past(line: Str, place: Place) -> Place? {
 
 fn marks_of(entry: Entry) -> List<(Place, Ink)> {
   (schedule, duties) = weighting.sort_notes(entry.notes)
-  entry.heading.flat_map(heading_marks) + (entry.heading + schedule + duties).flat_map(
-    it => (it.hours + it.possible_hours).map(hours => (hours.place, Ink.hours))
-  )
+  (entry.heading + entry.dated_changes).flat_map(heading_marks)
+    + (entry.heading + schedule + duties).flat_map(
+      it => (it.hours + it.possible_hours).map(hours => (hours.place, Ink.hours))
+    )
 }
 
 fn heading_marks(clause: Clause) -> List<(Place, Ink)> {

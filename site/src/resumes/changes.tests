@@ -37,7 +37,7 @@ fn asked(text: Str) -> List<Text> {
   found = converted(text)
   posting = Requirement { months: 24, specialties: [:icu] }
   questions.find(found.history, posting, this_month, false)
-    .map(it => "{asking.wording(it, found.positions[it.job])}")
+    .map(it => asking.wording(it, found.positions[it.job]))
 }
 
 test "a change with no date splits nothing, and its doubt and its answer go for the whole job" {

@@ -48,6 +48,8 @@ pub data Position {
   changes: List<Change>,
 }
 
+pub fn Position.is_a_part(self) -> Bool { @source != @job }
+
 // A position that can't be counted until its dates are mended.
 pub data Undated { position: Position, runs_backward: Bool }
 
@@ -243,6 +245,16 @@ pub fn Conversion.reading(self, key: Str) -> read Reading? {
 
 pub fn Conversion.first_reading(self, key: Str) -> read Reading? {
   @as_read.first_where(it => it.position.source == key)
+}
+
+// The months in which the job at `at` may have ended. A part is counted as lasting until the next
+// takes over, and so ends just before that starts. `history` may have had some answers since.
+pub fn Conversion.end_of(self, at: Int, history: History) -> Range {
+  end = history.jobs[at].end
+  next = history.placements[at].first_where(it => @positions[it].job == @positions[at].job)
+    else return end
+  start = history.jobs[next].start
+  Range(min(end.low, start.low - 1), min(end.high, start.high - 1))
 }
 
 // All that was set aside or left out and has dates, in the order of its lines.
@@ -457,6 +469,8 @@ fn position_of(entry: Entry, kind: Kind, above: [Entry], under: [Entry]) -> Posi
     line: entry.line(),
     date_words: if entry.is_corrected_in(:dates) {
       []
+    } else if entry.part is some(part) {
+      [entry.dates?.text, part.words].filter_map(it => copy it).filter(it => not it.is_empty())
     } else {
       [entry.dates?.text, entry.length()?.text].filter_map(it => copy it)
     },

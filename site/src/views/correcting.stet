@@ -187,7 +187,7 @@ view HoursField(subject: Subject, edit draft: Form) {
 view PlaceField(subject: Subject, edit draft: Form) {
   live is_leave = subject.now.is_leave
   live choices = (if @is_leave { List<Change>() } else { [Change.alone].list() })
-    + form.places(subject.now.position.source, desk.conversion).map(key => Change.under(key))
+    + form.places(subject.job.position.source, desk.conversion).map(key => Change.under(key))
 
   <div class="field">
     <label for="corrected-place">
@@ -206,7 +206,10 @@ view PlaceField(subject: Subject, edit draft: Form) {
       }
     </select>
     if not @is_leave {
-      <small>"It can't go under one of its own placements, or under a leave."</small>
+      <small>
+        "It can't go under one of its own placements, or under a leave."
+        if subject.now.position.is_a_part() { " This goes for all the parts of the job." }
+      </small>
     }
   </div>
 }

@@ -26,13 +26,17 @@ pub view Help(on.close) {
       <dd>
         "Work is weighted by its share of 40 hours a week, and {full_time_hours} or more is full time. Part-time is {part_time_hours.low} to {part_time_hours.high} hours, and per diem {per_diem_hours.low} to {per_diem_hours.high}. A job that gives no hours is assumed to be full time. If you know better, correct them. Below a heading, hours on a line that speaks of anything else never lower the most. Nor does “every other weekend”, or “on call” below a heading, and they take nothing from a job that says it's full time. “Baylor plan” is part-time, “Baylor Scott & White” is an employer, and “Baylor” alone lowers only the least."
       </dd>
+      <dt>"A change within a job"</dt>
+      <dd>
+        "A dated change of unit, title or hours, such as “Transferred to ER in Sep 2021” or “per diem since 2020”, splits the job there. Each part is shown, asked about and corrected by itself. If the change leads to the heading's own unit or hours, or to being an RN, what came before is unknown unless the line says. A change with no date splits nothing, so its doubt and its answer go for the whole job. In a bullet or brackets, “since” lasts only as long as the job."
+      </dd>
       <dt>"Two titles"</dt>
       <dd>
         "Where two part-time jobs have the same hospital, unit and hours, one that lies within the other's dates counts only toward the most."
       </dd>
       <dt>"Agencies"</dt>
       <dd>
-        "Indent a placement under its agency, or write “via” and the agency's name. A job that names no hospital, with a dated hospital indented under it, is an agency whatever its name. A job within two agencies' dates is the placement of the nearest above it, or else the first below. The months between listed placements count only toward the most. An agency that lists none counts as an ordinary job."
+        "Indent a placement under its agency, or write “via” and the agency's name. A job that names no hospital, with a dated hospital indented under it, is an agency whatever its name. A job within two agencies' dates is the placement of the nearest above it, or else the first below. If only its dates make a job a placement and it gives no hours, it may have had anything from its agency's hours up to full time. The months between listed placements count only toward the most. An agency that lists none counts as an ordinary job."
       </dd>
       <dt>"Units"</dt>
       <dd>

@@ -4,6 +4,7 @@ import extra/data_table
 import ../desk
 import ../report/left_out
 import ../rules/job { Job }
+import ../rules/range { Range }
 import ../stages/conversion { Position }
 import ../stages/corrections { Topic }
 import ../stages/finding { Reason }
@@ -16,6 +17,7 @@ import ./editor
 data Row {
   key: Text,
   source: Text,
+  job: Text,
   line: Int,
   depth: Int,
   is_rn_assumed: Bool,
@@ -40,17 +42,18 @@ const columns = [
 
 const inherited = "follows your correction"
 
-fn row_of(position: Position, job: Job) -> Row {
+fn row_of(position: Position, job: Job, end: Range) -> Row {
   has_hours = position.kind is not (:agency | :heading)
   Row {
     key: position.key,
     source: position.source,
+    job: position.job,
     line: position.line,
     depth: position.depth,
     is_rn_assumed: position.mapping.is_rn_assumed,
     is_a_copy: position.kind is :spillover | :possible_leave(_),
     title: position.title,
-    dates: "{calendar.describe(job.start)} to {calendar.describe(job.end)}",
+    dates: "{calendar.describe(job.start)} to {calendar.describe(end)}",
     unit: if position.kind == :spillover {
       "Counted in its other spell"
     } else {
@@ -81,7 +84,7 @@ fn quoted(words: [Text], otherwise: Str) -> Text {
 
 pub view Positions() {
   live rows = desk.history.in_order(desk.history.employers)
-    .map(at => row_of(desk.conversion.positions[at], desk.history.jobs[at]))
+    .map(at => row_of(desk.conversion.positions[at], desk.history.jobs[at], desk.conversion.end_of(at, desk.history)))
   live table = data_table.table(@rows, it => copy it.key, columns, is_paged: false)
 
   <section class="panel positions" aria-labelledby="positions-title">
@@ -100,7 +103,7 @@ pub view Positions() {
               <small><LineLink number={row.line}/></small><CorrectButton position={row.source}/>
             </div>
             if row.is_rn_assumed { <small class="warning">"RN assumed"</small> }
-            <Marks position={row.source} topics={[:place, :count]}/>
+            <Marks position={row.job} topics={[:place, :count]}/>
           </div>
           "dates" => <Value row={row} topic={:dates} value={row.dates} words={row.date_words}/>
           "unit" => <Value row={row} topic={:specialty} value={row.unit} words={row.unit_words}/>
@@ -140,6 +143,7 @@ view Value(row: Row, topic: Topic, value: Str, words: Str) {
   <div>
     <span>{value}</span>
     if is_mine { <Marks position={row.source} topics={[topic]}/> } else { <small>{words}</small> }
+    if row.job != row.source and not is_mine { <Marks position={row.job} topics={[topic]}/> }
   </div>
 }
 
