@@ -213,7 +213,7 @@ None of the three rules rests on a check at run time.
 - Where a change leads to the heading's own unit or hours, even assumed ones, or to being an RN, the job began with that unknown, and the page asks. Unknown hours are 2 to 40 a week. If the line says what came before, as "from med-surg" does, that's used. So is a heading's title that isn't an RN's. "Returned to full-time" leaves the start unknown too, and "Promoted to ICU charge nurse" doesn't.
 - A change with no date splits nothing, and nor does "Started in med-surg" or "First two years in med-surg". The doubt covers the whole job, and the question says that its answer does. So an answer that's true of only some of the job can give a wrong verdict.
 - A job with no dates of its own isn't split, and nor is one whose length ties its end to a vague start, as in "2020 - 2022 (20 months)", since parts could add months to it. Its changes read as if they had no date, until its dates are corrected.
-- A line isn't a change if it names another employer, may be a duty, is about call or weekends, or is dated outside the job. Each word up to the new unit, title or hours has to be on a short list, so "Accepted a post in the ER in 2021" only puts the unit in doubt. Without a word for a change, "ER, per diem, since 2021" is a job on the side.
+- A line isn't a change if it names another employer, may be a duty, is about call or weekends, or is dated outside the job. Each word up to the new unit, title or hours has to be on a short list, so "Was recruited to the ER in 2021" only puts the unit in doubt. Without a word for a change, "ER, per diem, since 2021" is a job on the side.
 - A line that's level with a placement is the placement's if it's within its dates. One that's level with a spell or a leave is the job's.
 - Hours that are listed under a dated change may be the whole job's or not, so they lower only the least.
 - Brackets on a line of the heading that has no other dates are a change only if the lines beside it plainly make one heading. Otherwise they date a job of their own.

@@ -105,6 +105,8 @@ test "what's new holds until it changes again, and all else carries over" {
     ("{step_down}, 0.5 FTE\n• Transferred to ICU in Jan 2022", "Not met, 6"),
     ("{step_down}\n• Step-down until Jan 2022\n• Moved to ICU in Jan 2022", "Met, 12"),
     ("{job}\n• Half time, Jan - Jun 2021", "Met, 33"),
+    ("{step_down}\n• Transferred to ICU, Jan 2022 - present", "Met, 12"),
+    ("{step_down}\nTransferred to ICU, Jan 2022 - present", "Met, 60"),
     ("{job}\nHalf time until Dec 2020", "Met, 30"),
     ("{job}\n• Started in med-surg in Jan 2020\n• Moved to ICU in Jan 2022", "Met, 12–36"),
     ("CNA, ICU, Mercy Hospital, Jan 2020 - Dec 2022\n• Promoted to RN in Jan 2022", "Met, 12"),

@@ -488,8 +488,8 @@ fn position_of(entry: Entry, kind: Kind, above: [Entry], under: [Entry]) -> Posi
 // As in "0.8 FTE, then per diem" or "CNA, then RN".
 fn lists_a_change(entry: Entry) -> Bool {
   entry.heading.any(it => it.words.find("then") is some(1..))
-    or (entry.heading + entry.notes).any(
-      it => not (it.hours + it.possible_hours).is_empty() and extras.is_a_change(it)
+    or (entry.heading + entry.notes.filter(it => not it.is_dated())).any(
+      it => it.hours.any(one => one.value.topic == :job) and extras.is_a_change(it)
     )
 }
 

@@ -54,13 +54,14 @@ fn is_about(line: Clause, at: Int, jobs: [Entry], skipped: [Skipped]) -> Bool {
   goes_on =
     job.notes.last() is some(note) and note.line == line.line and note.transition is not none
   is_in_its_place = is_indented or goes_on or change.opener != :bare or line.is_only_about_hours()
+  is_never_a_job = is_indented and (line.describes_a_duty() or line.is_only_about_hours())
 
   is_in_its_place
     and not job.is_only_a_leave()
     and change.is_at_the_employer_of(employer)
     and not (is_part_of_a_duty(line, job) or is_under_another_line(line, job, skipped))
     and not (is_only_a_rank(change, job) or may_be_another_position(line, change, job))
-    and not runs_past(change, jobs.filter(it => it.heading == job.heading))
+    and (is_never_a_job or not runs_past(change, jobs.filter(it => it.heading == job.heading)))
 }
 
 fn is_part_of_a_duty(line: Clause, job: Entry) -> Bool {

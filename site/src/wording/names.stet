@@ -49,7 +49,7 @@ pub const unit_words = """
   ii iii iv bed acute unit department dept floor room
   """
 
-const plain_words = "a an the our day days night nights shift"
+const plain_words = "a an the s our day days night nights shift"
 
 const role_words = """
   senior lead relief resource charge preceptor mentor trainer educator supervisor coordinator

@@ -32,7 +32,7 @@ const move_verbs = "transferred transfered moved switched transitioned reassigne
 
 const change_verbs = """
   {move_verbs} went became promoted advanced changed converted dropped reduced decreased cut
-  increased stepped
+  increased stepped left promotion
   """
 
 const beginning_words = "started began hired joined initially originally"
@@ -40,10 +40,15 @@ const later_words = "then later now eventually subsequently"
 const subject_words = "i he she they was were has have had been and in on as of at the effective"
 const rank_words = "senior lead charge clinical supervisor coordinator ii iii iv"
 
+// A change may follow one of these, as in "Passed the NCLEX and was promoted to RN".
+const milestones = "passed earned completed obtained finished graduated"
+const post_words = "position job role post"
+
 const plain_words = """
   {clause.schedule_words} {names.unit_words} {change_verbs} {beginning_words} {later_words}
   {subject_words} {rank_words} into out within another internally new grad permanent my her his
-  starting beginning thru served care nursing certified licensed school
+  starting beginning thru served care nursing certified licensed school {milestones} {post_words}
+  accepted took transfer
   """
 
 // With these a line is about call or weekends, or may be about work on the side.
@@ -55,9 +60,11 @@ const passing_words = """
   coverage help helping assist assisting float floating
   """
 
-// `line` has the clause's own tokens.
-pub fn read(said: Clause, line: [Token], this_month: Int) -> Transition? {
-  if may_be_something_else(said) { return none }
+// `whole` has the clause's own tokens.
+pub fn read(said: Clause, whole: [Token], this_month: Int) -> Transition? {
+  if may_be_something_else(said, whole) { return none }
+  verb_at = whole.find_where(it => is_among(it.text, change_verbs)) else 0
+  line = whole[if is_at(whole, 0, milestones) { verb_at } else { 0 }..]
   (when, dates) = dating(said, line, this_month)
   opener = opener_of(said, line, dates)
   is_told = opener != :bare or when != :undated or said.says(later_words) or says_at_first(line)
@@ -69,7 +76,7 @@ pub fn read(said: Clause, line: [Token], this_month: Int) -> Transition? {
   }
 
   employers = names.of_employers(said.title).filter(it => not is_among(it, plain_words))
-  var sides = try sides_of(said, line, dates, employers, opener)
+  var sides = try sides_of(said, line, dates, ending(said, line, this_month).1, employers, opener)
   if sides.before.is_empty() and sides.after.is_empty() { return none }
 
   // In "Transferred to ICU, where she won an award in 2022", the date isn't the move's.
@@ -126,11 +133,13 @@ pub table When.months(self) -> Range? {
   :from(months) or :until(months) or :during(months, _) => months
 }
 
-fn may_be_something_else(said: Clause) -> Bool {
+// "Went part-time after maternity leave" is a change, but any other line with a leave is the
+// leave's.
+fn may_be_something_else(said: Clause, line: [Token]) -> Bool {
   (said.terms.is_empty() and said.hours.is_empty())
     or said.periods.size > 1
     or said.periods.any(it => it.value.possible_lengths() is none)
-    or said.has(:leave)
+    or said.terms.any(it => it.value == :leave and not comes_after(it.place, line))
     or said.says(side_words)
     or (said.has_unit() and said.says(passing_words))
     or said.hours.any(it => it.value.topic != :job)
@@ -138,6 +147,15 @@ fn may_be_something_else(said: Clause) -> Bool {
 }
 
 fn is_within(place: Place, token: Token) -> Bool { place.start <= token.start < place.end }
+
+fn comes_after(place: Place, line: [Token]) -> Bool {
+  line.any(it => it.text is "after" | "following" and it.start < place.start)
+}
+
+// "Moved to the ER for 3 months" doesn't say when she came back.
+fn is_for_a_time(said: Clause, line: [Token]) -> Bool {
+  said.length is some(length) and not comes_after(length.place, line)
+}
 
 fn opener_of(said: Clause, line: [Token], dates: Place?) -> Opener {
   at = line.find_where(it => {
@@ -150,8 +168,10 @@ fn opener_of(said: Clause, line: [Token], dates: Place?) -> Opener {
   match line[at].text {
     "first" if has_a_span => :beginning
     "last" if has_a_span => :change
-    // "Moved to the ER for 3 months" doesn't say when she came back.
-    _ if said.length is not none => :bare
+    _ if is_for_a_time(said, line) => :bare
+    "accepted" | "took" if said.says(post_words) => :change
+    "transfer" if is_at(line, at + 1, "to") => :change
+    "licensed" if is_at(line, at + 1, "as") => :change
     word if is_among(word, beginning_words) => :beginning
     word if is_among(word, change_verbs) => :change
     else => :bare
@@ -172,14 +192,17 @@ fn has_a_rank(said: Clause, line: [Token]) -> Bool {
 // Also gives where the date is.
 fn dating(said: Clause, line: [Token], this_month: Int) -> (When, Place?) {
   dates = said.periods.first() else return ending(said, line, this_month)
-  at = line.find_where(it => is_within(dates.place, it)) else panic("a period has its words")
+  at = line.find_where(it => is_within(dates.place, it)) else return (:undated, none)
   (period, is_open) = (dates.value, is_at(line, at, "since") or dates.value.shape == :open_ended)
   is_a_start = is_open
-    or said.says("{change_verbs} {beginning_words} {later_words} effective starting beginning")
+    or said.says(
+      "{change_verbs} {beginning_words} {later_words} {post_words} effective starting beginning transfer licensed"
+    )
     or (is_at(line, at - 2, "as") and is_at(line, at - 1, "of"))
 
   when: When = match period.shape {
-    _ if said.length is not none or is_at(line, at - 1, "after by") => :undated
+    _ if is_for_a_time(said, line) or is_at(line, at - 1, "by") => :undated
+    :within if is_at(line, at - 1, "after") => :from(period.start.plus(Range(0, 1)))
     :from_to | :ongoing if not is_open => :during(period.start, period.end)
     _ if is_a_start => :from(period.start)
     // "Part-time in 2021" may have ended at any time.
@@ -189,15 +212,17 @@ fn dating(said: Clause, line: [Token], this_month: Int) -> (When, Place?) {
   (when, dates.place)
 }
 
-// A date with only an end, as in "until Dec 2021", isn't a period.
+// A date with only an end, as in "until Dec 2021" or "left the ICU in 2021", isn't a period.
 fn ending(said: Clause, line: [Token], this_month: Int) -> (When, Place?) {
   for at, token in line {
-    if not is_among(token.text, "until till through thru before") { continue }
+    is_a_leaving = token.text == "in" and said.says("left")
+    if not (is_a_leaving or is_among(token.text, "until till through thru before")) { continue }
+    if said.periods.any(it => is_within(it.place, token)) { continue }
     found = date.read(line, tokens.skip(line, at + 1, "the"), this_month / 12) else continue
     months = found.value.months_in(found.value.year else continue)
     last = if token.text == "before" { months.plus(Range.exactly(-1)) } else { months }
     return (
-      :until(last),
+      if is_a_leaving { :from(months) } else { :until(last) },
       Place { line: said.line, start: token.start, end: line[found.next - 1].end },
     )
   }
@@ -208,23 +233,30 @@ fn ending(said: Clause, line: [Token], this_month: Int) -> (When, Place?) {
 // The words from `next` on aren't part of the change, but give a reason or go on to something else.
 data Sides { before: Work = Work {}, after: Work = Work {}, next: Int = 0 }
 
+// `end` is where the line says until when, which may be beside other `dates`.
 fn sides_of(
   said: Clause,
   line: [Token],
   dates: Place?,
+  end: Place?,
   employers: [Text],
   opener: Opener,
 ) -> Sides? {
   var sides = Sides {}, earlier = Work {}
   var is_old = false, is_dated = false, has_changed = false, follows_work = false
-  var is_linked = opener == :bare or said.says("became joined initially originally")
+  var is_linked = opener == :bare or said.says("became joined left initially originally")
   for at, token in line {
     edit side = if is_old { sides.before } else { sides.after }
     term = said.terms.first_where(it => is_within(it.place, token))
     mention = said.hours.first_where(it => is_within(it.place, token))
     is_work = mention is not none or term?.value is some(:unit(_) | :nurse | :other_role)
 
-    if dates is some(place) and is_within(place, token) {
+    if end is some(place) and is_within(place, token) {
+      // In "Full-time until 2021, then per diem", the rest of the line is about what came next.
+      if token.end == place.end and is_at(line, at + 1, ", ; {later_words}") {
+        sides.before.add(replace(edit sides.after, Work {}))
+      }
+    } else if dates is some(place) and is_within(place, token) {
       is_dated = true
     } else if said.length is some(length) and is_within(length.place, token) {
       // It's the span of "First two years in med-surg".
@@ -262,12 +294,22 @@ fn sides_of(
       break
     }
 
-    if mention is none and is_among(token.text, "from out to into") {
-      is_old = token.text is "from" | "out"
-        and not (dates is some(place) and place.start == line.get(at + 1)?.start)
+    is_a_date_next = dates is some(place) and place.start == line.get(at + 1)?.start
+    match token.text {
+      _ if mention is not none => {}
+      "from" | "out" | "left" | "after" => is_old = not is_a_date_next
+      "to" | "into" => is_old = false
+      "for" if said.says("left") => is_old = false
+      else => {}
     }
 
-    is_linked = is_linked or is_among(token.text, "from out to into in on as")
+    // "Increased hours in the ER" isn't a move there.
+    may_be_in = opener != :change or not sides.after.is_empty() or said.says("{post_words} last")
+    is_linked = is_linked
+      or is_among(
+        token.text,
+        if may_be_in { "from out to into as in on" } else { "from out to into as" },
+      )
     follows_work = is_work or (follows_work and is_among(token.text, names.unit_words))
     sides.next = at + 1
   }

@@ -35,6 +35,14 @@ test "a change is read with what came before it, what came after and when" {
     ("0.5 FTE since May 2021 while in school", "> 20 h a week from May 2021"),
     ("0.5 FTE, May - Jul 2021", "> 20 h a week from May 2021 to Jul 2021"),
     ("Worked as a CNA until Dec 2021", "CNA > until Dec 2021"),
+    ("Full-time until Dec 2021, then 0.5 FTE", "full time > 20 h a week until Dec 2021"),
+    ("Med-surg until Dec 2021, ER since Jan 2022", "Med-surg > ER from Jan 2022"),
+    ("Left the ICU for the ER in Jan 2022", "ICU > ER from Jan 2022"),
+    ("Accepted a position in the ER in Jan 2022", "> ER from Jan 2022"),
+    ("Passed the NCLEX and was promoted to RN in Jan 2022", "> RN from Jan 2022"),
+    ("Moved to ICU in Jan 2022 after 2 years in med-surg", "med-surg > ICU from Jan 2022"),
+    ("Went half time in Jan 2022 after maternity leave", "> 20 h a week from Jan 2022"),
+    ("Half time after Jan 2022", "> 20 h a week from Jan–Feb 2022"),
     ("Transferred to ICU", "> ICU"),
     ("Transferred to ICU, where she won an award in 2022", "> ICU"),
     ("First two years in med-surg", "med-surg >"),
@@ -63,6 +71,9 @@ test "a duty, call, weekends or a stay that's only for a time isn't a change" {
     "Charge nurse PRN since 2021",
     "Scheduled the part-time staff, Jan 2020 - Dec 2021",
     "Reduced per diem shifts in 2021",
+    "Increased hours in the ER in 2021",
+    "Accepted transfers from the ER in 2021",
+    "Went on leave from the ICU in 2021",
     "Switched to every other weekend in 2021",
     "Went to weekends only in 2021",
     "On call since 2021",
