@@ -13,7 +13,7 @@ It's written in Stet, whose pages are experimental. It has been tried only in Ch
 
 ## Limits
 
-Where the wording can't settle a reading, the page keeps to a simple rule. These are the ones most likely to mislead, and "How it reads, and where that stops" has the rest. Most can be put right with a correction.
+Where the wording can't settle a reading, the page keeps to a simple rule. These are the ones most likely to mislead, and "How it reads, and where that stops" has the rest. Most can be put right with a correction. A number in brackets is that of a bug in REVIEWS.md, which has examples. Of its other bugs, 1, 2, 3 and 15 are mended, and so are the four bullets of 18.
 
 **These can give a false Met.**
 
@@ -28,16 +28,38 @@ Where the wording can't settle a reading, the page keeps to a simple rule. These
 | An agency that it doesn't know, with a placement that has no indent and no "via", or one named like a hospital, as "Memorial Nurse Partners" is | An ordinary job, so part-time hours can be added to its placement's |
 | A job within two agencies' dates that's listed nearer to the wrong one | The nearer one's placement, with that one's unit |
 | One part-time job under two titles, with its hospital, unit or hours given differently | Two jobs, added together |
-| "1/15 - 3/20", where days were meant | January 2015 to March 2020 |
+| "1/15 - 3/20" or "Jan 15 - present", where days were meant, and "01/12/2020", where the day was first | January 2015 to March 2020, since January 2015, and January 12 |
+| Short placements such as "Jan - Apr 2020" | Four months for 13 weeks, since a named month counts in full |
+| A change with no date, answered for most of the job | The answer goes for all of it. This can give a false Not met too |
+| A move in the sentence that gives the job: "has been at Mercy since 2015 and moved to the ICU last year" (18) | ICU from the job's start |
+| Placements with a length and no bullet or indent (4) | Lost, so the agency's whole span is sure |
+| "ICU" on the line below a children's hospital (5), "Intensive Care Nursery" or "Infant ICU" (24) | The adults' ICU |
+| "ICU/Neuro" (12), or "Portland OR" with no comma (13) | Just ICU, and the operating room |
+| "Leaves of absence", "Two maternity leaves", or a leave "covered by FMLA" (8) | Takes nothing off, or earns credit |
+| A hospital's hours above several titles (10) | Only the first title has them |
+| "4 hrs/day, 5 days/week" or "48 hours (biweekly)" (11) | Full time, with no "assumed" |
+| A unit or hours on a line of its own, where jobs take several lines (16) | Can go to the job beside it. This can give a false Not met too |
+| A heading of five lines or more (17) | Can lose its hours or its title |
+| Marks around a heading or a title, as in `**CNA**` or "2. Volunteering", or a PDF's "ﬁ" (19) | Not seen, so what follows is RN work |
+| "Three 13-week assignments", "every summer" or "except Mar - Aug" (22) | All of the job's dates count |
+| A dated line that isn't the nurse's job: a reference, "Away from the ICU since 2021", or a certificate above the first heading | A job |
 
 **These can give a false Not met.**
 
 | Wording | What the page does |
 |-|-|
 | A job that's set aside: under Skills, Education or Volunteering, in a sentence above the first heading, or with no title in Council Bluffs | Still says Not met, and quotes the job beside that if it has dates and a unit that's wanted or at half |
-| "ER code team, 2021" under an ICU job | A spell in the ER |
+| A side role with dates under an ICU job: "ER code team, 2021" or "ACLS Instructor, 2021" | A spell in that work, which takes the job's months |
 | A second job that's indented under an employer with no hospital's word, such as "Kaiser" | Part of that job, so it takes that job's months |
 | "On call" in a job's heading | A per diem job |
+| A start and an end in two columns, or "Jan 2020 - still employed" (6) | Single months |
+| A loose word in a period: "2018 - sometime in 2022" or "Jan 2020 up to Dec 2022" (23) | Just its first date |
+| Two jobs that follow one another by exact days (14) | Can lose a month between them |
+| "Peds CVICU" or "Pediatric Cardiac Intensive Care Unit" (7) | Never the PICU |
+| "Assistant Director of Nursing", or a placement at "Texas Tech" (24) | Not RN work |
+| "Hours per week: 24-36", "Hours: 19:00 - 07:00", "MICU (50%), SICU (50%)" or "2 days and 1 night a week" (25) | Surely fewer hours than they were |
+| A job with no dates just below an agency | Held to the agency's dates, with no question about its own |
+| A job on the side that's within an agency's dates | Its placement, which takes the agency's months |
 
 **These are safe, but ask more than they need to.**
 
@@ -45,11 +67,22 @@ Where the wording can't settle a reading, the page keeps to a simple rule. These
 - A health system that lists its hospitals has no sure months between them.
 - A leave with no dates can take a long career's least to 0, until it's given dates.
 - A leave that may be from either of two jobs lowers the least of both, until the questions are answered.
+- Two leaves that give only their lengths, or one in a long résumé, can take the least to 0.
+- Two placements with no dates can make the most far too high.
+
+**Answers and corrections can go astray.**
+
+- Where two positions with no dates are worded alike, editing the first can move its correction to the second (9). A correction can pass in the same way to another nurse's history that's pasted over this one.
+- Editing a heading drops its corrections with no notice, and Ctrl+Z doesn't bring them back.
+- Two jobs whose headings read alike get questions that read alike (20).
+- Correcting a leave's dates after answering "No leave" can turn that answer into a leave (21).
+- Leaving out an agency's only placement makes its whole span sure, and drops the answer about the months between placements.
+- The copied summary doesn't say where an RN's title or full time was assumed.
 
 ## How it counts
 
 - **A named month counts in full,** so Jan–Dec 2020 is 12 months on every reading.
-- **A job that gives no hours is full time,** and the page marks it "assumed". An agency that lists no placements counts as one such job.
+- **A job that gives no hours is full time,** and the page marks it "assumed". An agency that lists no placements counts as one such job. "Agencies" and "A change within a job", below, say where the hours are asked about instead.
 - **A month that two jobs share goes first to the selected posting's specialty.** The others get what's left, the largest first, so the table can change with the posting. Each posting is judged by itself.
 - **Part-time is 12 to 32 hours, and per diem 2 to 24,** of a 40-hour week. 36 or more is full time.
 
@@ -84,7 +117,7 @@ Two rules always hold. The figures follow exactly the corrections that the summa
 A leave can be given dates, or the job that it's from, or be left out.
 
 - **Only a change is a correction.** To vouch for what was only assumed, pick it: "Full time" in place of "As read", or the box under the specialty.
-- **A placement takes its agency's corrected unit and hours,** if it has none of its own. With no title of its own it takes the corrected title too, so under "Not RN work" it earns nothing.
+- **A placement takes its agency's corrected unit and hours,** if it has none of its own. One that only its dates make a placement may still have had up to full time. With no title of its own it takes the corrected title too, so under "Not RN work" it earns nothing.
 - **A specialty or hours never changes what's under what.** After any other correction, positions nest by the usual rules, except one whose place was corrected. So a position that's picked as an agency also takes the jobs within its dates that stood by themselves, as any agency does. Its placement is under its other spells too, where they share a month.
 - **A position that's left out keeps its other corrections.** What went with it comes back if it's made to stand by itself.
 - **Counting a line reads nothing else again** but what's under it. That's what's indented under it, and any lines with no dates straight below it, unless it's a bullet or a job's duty. A repeat that's counted is another job, so it may be added to the original and to its placements.
@@ -96,7 +129,7 @@ A leave can be given dates, or the job that it's from, or be left out.
 
 ## The rules, and what's proved
 
-A *reading* picks one start, end, share of full time and specialty for each position, from those that the page took its wording to allow. The proofs begin once each position has been read, nested and given its ranges of dates, hours and units. They end with the verdict and the figures for the least and the most. So a line that's misread can give a wrong verdict without breaking any proof, and REVIEWS.md lists some that do.
+A *reading* picks one start, end, share of full time and specialty for each position, from those that the page took its wording to allow. The proofs begin once each position has been read, nested, split at its changes and given its ranges of dates, hours and units. They end with the verdict and the figures for the least and the most. So a line that's misread can give a wrong verdict without breaking any proof, and REVIEWS.md lists some that do.
 
 1. **No calendar month earns more than one month of total credit.** It's proved that the most for a month is never over one month, and that on any reading the specialties' shares of a month add up to no more than one. The specialties' "Most" figures come from different readings, so that column can add up to more than the total.
 2. **A requirement is marked met only when the lowest reading satisfies it.** It's proved that every reading falls between the least and the most, and that the verdict is Met just when the least is enough. It's Not met just when the most falls short, and no position that needs dates might count toward the posting.
@@ -106,7 +139,7 @@ These proofs cover half credit too. They show that the range is never too narrow
 
 These are proved too:
 
-- **No position is lost once it's been read and corrected.** Each is either counted or listed as needing dates, unless it's left out. It's only tested that leaving one out lists it and takes nothing else but what's under it, and that a placement which is shown under two spells with its agency earns just once.
+- **No position is lost once it's been read, corrected and split at its changes.** Each is either counted or listed as needing dates, unless it's left out. It's only tested that splitting loses none, that leaving one out lists it and takes nothing else but what's under it, and that a placement which is shown under two spells with its agency earns just once.
 - **An answer narrows just one position,** and rules out only the readings that disagree with it. If one reading fits all the answers, it's kept, and each answer whose position is still there is used.
 - **What a posting asks for:** which specialties count in full and which at half, and which months a look back covers. A specialty that becomes wanted leaves the list at half, and changing either list changes nothing else in the posting.
 - **Half credit, on any one reading.** The posting earns halfway between what it would without those specialties and with them wanted, rounded down to a thousandth of a month. With nothing at half, a month earns just its wanted work, up to one month. Adding a specialty at half never lowers what a reading earns. That it never lowers the least or the most, and changes no other posting, is only tested.
@@ -114,7 +147,7 @@ These are proved too:
 - **Parts of how a correction is followed.** A corrected specialty or hours overrules whatever the position's text and its agency say. The page and the summary list just the corrections that are on a position. Making or taking back a correction changes no other, and the form never gives dates that end before they start. Getting each correction to the right position, and from there into the figures, is only tested.
 - **The rounding.** The least is rounded down to a tenth of a month and the most up, and an exact figure is rounded down. So the least never seems to reach a requirement that it misses.
 
-**Reading the text is only tested.** That covers finding positions, dates, hours and units, and matching a placement with its agency or a leave with its job. It goes by English keywords and layout, so a misread line can give a wrong verdict. The page marks the words that it used, shows how it read each position, and lists the dated lines that it set aside.
+**Reading the text is only tested.** That covers finding positions, dates, hours, units and changes, splitting a job into its parts, and matching a placement with its agency or a leave with its job. It goes by English keywords and layout, so a misread line can give a wrong verdict. The page marks the words that it used, shows how it read each position, and lists the dated lines that it set aside.
 
 These are only tested too:
 
@@ -122,8 +155,9 @@ These are only tested too:
 - That the order of separate jobs changes no posting's figures or verdict, except by which of two agencies is nearer to a job.
 - That an RN's job that names a unit, a hospital or an agency isn't lost under a heading, that a title which isn't an RN's never helps to meet a posting, that a duty, call or weekends never lower the most, and that adding a license, a degree, a membership or a summary that's set aside changes no figure. The tests in site/src/resumes draw these from lists of wordings and layouts, so other wordings may be misread.
 - That a true account of a job's hours, length or dates never gives a false verdict, that an agency and a placement with no indent share no month, whatever RN's title a travel assignment has, that pasting a job again changes nothing, and that a second title never raises the least. These are drawn from lists of wordings too.
-- That a job within several agencies' dates counts as if it were indented under the nearest, that days with no year earn nothing, and that a leave means the same beside a job with no title.
-- That every dated line is either a position or listed under "Not counted", whatever is corrected.
+- That whatever is truly answered, no month is surely credited with a unit, a title or hours from the other side of a dated change, that a change never adds a month to its job, and that "since" stays within its job. The changes and their wordings are drawn from lists too.
+- That a job within several agencies' dates counts as if it were indented under the nearest, apart from its hours, that days with no year earn nothing, and that a leave means the same beside a job with no title.
+- That every dated line is a position, or dates a change in one, or is listed under "Not counted", whatever is corrected.
 - That the figures follow just the corrections that the summary lists, in any order, that each counts as it says, that a specialty or hours never changes the nesting, and that a position is counted under what it's shown under. The tests in site/src/corrected draw histories and corrections for these, and compare corrected dates, specialties, hours and leavings out with a text that plainly says the same.
 - That the least and the most are no wider than they need to be. Histories of three jobs, nested in every way, are compared with a model that tries every reading. They match it unless a placement's dates are vague, and are then no wider than taking each month's lowest and highest reading. With a unit at half, they're then no wider than halfway between the figures without it and with it wanted.
 - That the questions go on until the requirement is settled.
@@ -248,8 +282,8 @@ None of the three rules rests on a check at run time.
 
 | In site/src | |
 |-|-|
-| wording/ | Reads dates, lengths, hours, names and phrases from a line |
-| stages/ | Finds, nests, maps and weights the positions. correcting.stet lays the corrections over them |
+| wording/ | Reads dates, lengths, hours, names, changes and phrases from a line |
+| stages/ | Finds, nests, maps and weights the positions. parts.stet splits a job at its changes, and correcting.stet lays the corrections over them |
 | resumes/ | Tests that go from a pasted résumé to its verdict. drawing.tests draws whole careers |
 | corrected/ | Tests that correct a history |
 | rules/ | Counts the months. earning.stet defines what a reading earns, in full and at half, and the rest is proved against it |
