@@ -46,3 +46,11 @@ test "a part ends just before the next begins, once that's been answered" {
   tab.click(css(".choices > button", text: "Jul 2021"))
   expect outcome(tab) == "Met 24 months" and tab.texts(cells)[1] == "Jul 2019 to Jun 2021"
 }
+
+test "since lasts as long as its job, and another job that says since runs to today" {
+  set_time_limit(120s)
+  finished = "ICU RN, Mercy Hospital, Jan 2020 - Jun 2021"
+  expect outcome(open_for_24("{finished}\n• Charge nurse since Jan 2021")) == "Not met 18 months"
+  expect outcome(open_for_24("{finished}\nICU RN, County Hospital, since Jan 2021"))
+    == "Met 86 months"
+}

@@ -83,8 +83,13 @@ fn quoted(words: [Text], otherwise: Str) -> Text {
 }
 
 pub view Positions() {
-  live rows = desk.history.in_order(desk.history.employers)
-    .map(at => row_of(desk.conversion.positions[at], desk.history.jobs[at], desk.conversion.end_of(at, desk.history)))
+  live rows = desk.history.in_order(desk.history.employers).map(
+    at => row_of(
+      desk.conversion.positions[at],
+      desk.history.jobs[at],
+      desk.conversion.end_of(at, desk.history),
+    )
+  )
   live table = data_table.table(@rows, it => copy it.key, columns, is_paged: false)
 
   <section class="panel positions" aria-labelledby="positions-title">
