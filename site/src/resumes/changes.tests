@@ -262,3 +262,10 @@ test "brackets that date a job of their own, or name another employer, are still
 test "hours that are listed under a change aren't surely those of the months before it" {
   expect_outcome("{job}\nTransferred to ER in Jan 2022\n• Per diem", "Not settled, 1.2–24 months")
 }
+
+test "two changes that may have come in either order still give each part a name of its own" {
+  found = converted("{job}\n• Moved to ER in 2021\n• Went PT in 2021")
+  both = "“Moved to ER in 2021” and “Went PT in 2021”"
+  expect found.positions.map(it => copy it.title)
+    == ["before", "after 1 of", "after"].map(it => "ICU RN, Mercy Hospital, {it} {both}")
+}

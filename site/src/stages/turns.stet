@@ -78,5 +78,6 @@ pub fn label(all: [Turn], count: Int) -> Text {
 
   words = tied.map(it => "“{all[it].words}”").join(" and ")
   earlier = Range(0, all.size - 1).values().count(it => has_come(all, it, rank - 1))
-  if count == 0 { "before {words}" } else { "after {count - earlier} of {words}" }
+  if count == 0 { return "before {words}" }
+  if count - earlier == tied.size { "after {words}" } else { "after {count - earlier} of {words}" }
 }

@@ -7,6 +7,7 @@ import ../desk { Candidate }
 import ../examples
 import ../report/highlights
 import ../wording/hours
+import ../stages/mapping
 
 // Puts the caret at the end of a line, which counts from 1.
 pub fn show_line(number: Size) {
@@ -88,7 +89,10 @@ view Stages() {
     it => it.kind is :job | :agency | :heading | :second_title
   ) + desk.conversion.undated.map(it => copy it.position)
   live nested = @all.count(it => it.depth > 0)
-  live mapped = @all.count(it => it.mapping.is_corrected or not it.mapping.words.is_empty())
+  live mapped = @all.count(
+    it => it.mapping.is_corrected
+      or (not it.mapping.words.is_empty() and mapping.is_stated(it.mapping.possible))
+  )
   live weighted = @all.count(it => it.weight.load != hours.full_time)
 
   <ol class="stages" aria-label="Stages">

@@ -29,6 +29,7 @@ test "the months before a late move are asked about by themselves" {
   set_time_limit(120s)
   tab = open_for_24("{job}\n• Transferred to ICU in Jan 2022")
   expect outcome(tab) == "Not settled 12–36 months"
+  expect tab.texts(css(".stages li"))[2] == "Mapped 1 of 2 units"
   expect tab.texts(css(".open h3")) == ["Which unit was it, mainly?"]
   expect tab.texts(css(".open .about"))
     == ["ICU RN, Mercy Hospital, before “Transferred to ICU in Jan 2022”"]
