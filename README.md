@@ -276,7 +276,7 @@ None of the three rules rests on a check at run time.
 - A position with no dates, or with dates that run backward, is left out of the figures. If it might count, the verdict can't be Not met.
 - Placements that give a length but no dates may have overlapped, as far as the page knows. So three of 13 weeks have a least of 3 months until their starts are answered. With many such jobs, or vague placements, the range can be wider than it needs to be, but never narrower.
 - An answer is used only while its position's heading reads as it did, and for a placement with no dates, its agency's too. It's dropped once any of their words is gone from the history. A history lasts as long as its tab, and postings stay in the browser.
-- The figures are worked out again at each key. A long résumé takes about a fifth of a second, ten placements with no dates about half a second, and a contrived one with 25 vague positions two or three seconds. A posting with units at half has more jobs to ask about, and can take over twice as long.
+- The figures are worked out again at each key. A long résumé takes about a fifth of a second, ten placements with no dates about half a second, a job with 30 changes under a second, and a contrived one with 25 vague positions two or three seconds. A posting with units at half has more jobs to ask about, and can take over twice as long.
 
 ## The code
 
