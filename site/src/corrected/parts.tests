@@ -85,3 +85,9 @@ test "what a part is under is corrected for the whole job" {
   it.made = subject.save(form.Form { ..subject.form(), place: :alone }, [], now)
   expect figures(it) == ["20 months", "16 months"]
 }
+
+test "two parts never share a key, even if the change is worded just as the heading is" {
+  line = "Transferred to ICU, 2021 - present"
+  keys = Sitting("{line}\n{line}").converted().readings.map(one => copy one.position.source)
+  expect keys.size == 3 and Set.of(keys).size == 3
+}

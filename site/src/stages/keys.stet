@@ -47,6 +47,12 @@ pub fn joined(parts: [Text]) -> Text {
   "{counts.join("")} {parts.map(it => name(it)).join("\n")}"
 }
 
+// The key of the part of a job that's before a change, or else after it. The mark keeps the two
+// apart even if the job and the change are worded alike.
+pub fn of_part(job: Text, change: Text, is_before: Bool) -> Text {
+  if is_before { "<{joined([change, job])}" } else { ">{joined([job, change])}" }
+}
+
 // A key's words, without its count.
 pub fn name(key: Str) -> Text { key.cut(' ').1 else "" }
 

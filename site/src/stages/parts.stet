@@ -129,11 +129,10 @@ fn as_stated(work: Work, spell: Entry) -> Work {
 fn part(job: Entry, stage: Stage) -> Entry {
   (some(written), some(whole), some(own)) =
     (job.dates, job.period(), stage.period) else panic("only a job with dates is split")
-  names: List<Text> = if stage.is_first { [stage.name, job.key] } else { [job.key, stage.name] }
   Entry {
     ..job,
     dates: Quote { ..written, value: own },
-    key: keys.joined(names),
+    key: keys.of_part(job.key, stage.name, stage.is_first),
     changes: [],
     versions: stage.versions,
     part: Part {
