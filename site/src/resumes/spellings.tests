@@ -1,5 +1,8 @@
 // How a unit is spelled, in a change or after "since".
-import ./judging { expect_outcome, outcome }
+import ../rules/history { History }
+import ../rules/specialty { Specialty }
+import ../wording/vocabulary
+import ./judging { converted, expect_outcome, outcome }
 
 const job = "ICU RN, Mercy Hospital, Jan 2020 - Dec 2022"
 
@@ -23,4 +26,52 @@ test "a unit that's spelled the usual way doesn't run a finished job on to today
 
 test "another employer's name beside the unit is still another employer's" {
   expect_outcome("{job}\nTransferred to County Hospital Med/Surg in Jan 2021", "Met, 36 months")
+}
+
+fn capitalized(word: Str) -> Text { "{word[..1].upper_ascii()}{word[1..]}" }
+
+// Each way of writing one of the vocabulary's phrases.
+fn spellings(phrase: Str) -> List<Text> {
+  words = phrase.words().list().map(capitalized)
+  joints = if words.size == 1 { [""].list() } else { [" ", "-", "/", " / ", " & ", " and "].list() }
+  joints.map(it => words.join(it)) + [phrase.upper_ascii(), phrase.replace(" ", "/")]
+}
+
+// The page knows these by only some of their words.
+const longer_names: List<Text> = [
+  "Cardiac Cath Lab", "Cardiac Catheterization Lab", "Hematology/Oncology", "Palliative Care",
+  "Post Anesthesia Care Unit", "Med/Surg ICU", "Labor and Delivery Unit",
+]
+
+// The unit that a heading is surely in, if it has this name.
+fn in_a_heading(name: Str) -> Specialty? {
+  [only] =
+    converted("RN, {name}, Mercy Hospital, 2020").positions[0].mapping.possible else return none
+  only
+}
+
+const lines: [Str] = [
+  "JOB\nTransferred to UNIT in Jan 2021",
+  "JOB\n• Moved from UNIT to the PACU in Jan 2021",
+  "JOB (UNIT since Jan 2021)",
+  "JOB\n• UNIT RN, per diem, since Jan 2021",
+  "JOB\n• Kaiser UNIT RN since Jan 2021",
+]
+
+test "a change gives the same figures with any spelling of its unit that a heading may have" {
+  set_time_limit(120s)
+  line = lines[each(0..lines.size)].replace("JOB", job)
+  phrases = vocabulary.terms.filter((_, term) => term is :unit(_)).keys()
+
+  // Other nursing is many kinds of work, and each is one of its phrases.
+  var first = Map<Text, History>()
+  for names in phrases.map(it => spellings(it)) + [longer_names] {
+    for name in names {
+      unit = in_a_heading(name) else continue
+      text = line.replace("UNIT", name)
+      history = converted(text).history
+      kind = if unit == :other_nursing { copy names[0] } else { "{unit.name}" }
+      expect (text, history) == (text, first.get_or_insert(kind, history))
+    }
+  }
 }
