@@ -156,6 +156,7 @@ These are only tested too:
 - That an RN's job that names a unit, a hospital or an agency isn't lost under a heading, that a title which isn't an RN's never helps to meet a posting, that a duty, call or weekends never lower the most, and that adding a license, a degree, a membership or a summary that's set aside changes no figure. The tests in site/src/resumes draw these from lists of wordings and layouts, so other wordings may be misread.
 - That a true account of a job's hours, length or dates never gives a false verdict, that an agency and a placement with no indent share no month, whatever RN's title a travel assignment has, that pasting a job again changes nothing, and that a second title never raises the least. These are drawn from lists of wordings too.
 - That whatever is truly answered, no month is surely credited with a unit, a title or hours from the other side of a dated change, that a change never adds a month to its job, and that "since" stays within its job. The changes and their wordings are drawn from lists too.
+- That a change gives the same figures with any spelling of its unit. Every name that the page knows is tried, with six ways of joining its words.
 - That a job within several agencies' dates counts as if it were indented under the nearest, apart from its hours, that days with no year earn nothing, and that a leave means the same beside a job with no title.
 - That every dated line is a position, or dates a change in one, or is listed under "Not counted", whatever is corrected.
 - That the figures follow just the corrections that the summary lists, in any order, that each counts as it says, that a specialty or hours never changes the nesting, and that a position is counted under what it's shown under. The tests in site/src/corrected draw histories and corrections for these, and compare corrected dates, specialties, hours and leavings out with a text that plainly says the same.
@@ -248,6 +249,7 @@ None of the three rules rests on a check at run time.
 - A change with no date splits nothing, and nor does "Started in med-surg" or "First two years in med-surg". The doubt covers the whole job, and the question says that its answer does. So an answer that's true of only some of the job can give a wrong verdict.
 - A job with no dates of its own isn't split, and nor is one whose length ties its end to a vague start, as in "2020 - 2022 (20 months)", since parts could add months to it. Its changes read as if they had no date, until its dates are corrected.
 - A line isn't a change if it names another employer, may be a duty, is about call or weekends, or is dated outside the job. Each word up to the new unit, title or hours has to be on a short list, so "Was recruited to the ER in 2021" only puts the unit in doubt. Without a word for a change, "ER, per diem, since 2021" is a job on the side.
+- A unit's name is read as it is in a heading, so "Med/Surg", "Labor and Delivery" and "Heme/Onc" are never another employer, here or after "since". A capitalized word beside it that the page doesn't know, as in "Women's Postpartum", is still taken for an employer's name.
 - A line that's level with a placement is the placement's if it's within its dates. One that's level with a spell or a leave is the job's.
 - Hours that are listed under a dated change may be the whole job's or not, so they lower only the least.
 - Brackets on a line of the heading that has no other dates are a change only if the lines beside it plainly make one heading. Otherwise they date a job of their own.

@@ -37,10 +37,18 @@ fn spellings(phrase: Str) -> List<Text> {
   joints.map(it => words.join(it)) + [phrase.upper_ascii(), phrase.replace(" ", "/")]
 }
 
-// The page knows these by only some of their words.
+// These have more words or marks than any one phrase.
 const longer_names: List<Text> = [
-  "Cardiac Cath Lab", "Cardiac Catheterization Lab", "Hematology/Oncology", "Palliative Care",
-  "Post Anesthesia Care Unit", "Med/Surg ICU", "Labor and Delivery Unit",
+  "Cardiac Cath Lab",
+  "Cardiac Catheterization Lab",
+  "Hematology/Oncology",
+  "Palliative Care",
+  "Post Anesthesia Care Unit",
+  "Med/Surg ICU",
+  "Labor and Delivery Unit",
+  "Med. Surg.",
+  "Inpatient Rehab",
+  "Skilled Nursing Facility",
 ]
 
 // The unit that a heading is surely in, if it has this name.
@@ -53,6 +61,7 @@ fn in_a_heading(name: Str) -> Specialty? {
 const lines: [Str] = [
   "JOB\nTransferred to UNIT in Jan 2021",
   "JOB\n• Moved from UNIT to the PACU in Jan 2021",
+  "JOB\n• In Jan 2021 moved to UNIT, in Jan 2022 moved to the PACU",
   "JOB (UNIT since Jan 2021)",
   "JOB\n• UNIT RN, per diem, since Jan 2021",
   "JOB\n• Kaiser UNIT RN since Jan 2021",

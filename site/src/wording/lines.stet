@@ -3,7 +3,8 @@ import ./brackets
 import ./clause { Clause }
 import ./period
 import ./terms
-import ./tokens { Token, is_among, is_at, text_at }
+import ./tokens { Found, Token, is_among, is_at, text_at }
+import ./vocabulary { Term }
 
 const tab_width = 4
 
@@ -112,7 +113,9 @@ fn included_leave(line: [Token], after: Int) -> Int? {
 // the dates after them.
 fn cut_between(line: [Token], after: Int, before: Int, leads_with_dates: Bool) -> Int {
   var stop: Int? = none, turn: Int? = none, pause: Int? = none
+  known = tokens.find_all(line, at => terms.read(line, at))
   for at in after..before {
+    if known.any(it => is_in_a_units_name(line, at, it)) { continue }
     if ends_sentence(line, at) { stop = at + 1 }
     if text_at(line, at) == "then" and turn is none { turn = at }
     is_pause = is_at(line, at, ", : | and") and not is_in_parentheses(line[..at])
@@ -120,6 +123,12 @@ fn cut_between(line: [Token], after: Int, before: Int, leads_with_dates: Bool) -
   }
 
   stop else turn else pause else (if leads_with_dates { before } else { after })
+}
+
+// As the "and" of "Labor and Delivery" is, and each point of "Med. Surg."
+fn is_in_a_units_name(line: [Token], at: Int, term: Found<Term>) -> Bool {
+  is_its_last_point = at == term.next and is_at(line, at, ".") and is_at(line, at - 2, ".")
+  term.value is :unit(_) and (term.span().has(at) or (is_its_last_point and term.first < at - 2))
 }
 
 fn ends_sentence(line: [Token], at: Int) -> Bool {

@@ -6,12 +6,14 @@ import ./tokens { Token, is_among, is_at }
 
 const links = "and at by for from in on through to via with"
 
-// The runs of words that no mark, tab or linking word parts. Any of them may hold a name.
-pub fn runs(text: Str, line: [Token]) -> List<Range> {
+// The runs of words that no mark, tab or linking word parts. Any of them may hold a name. Nothing
+// parts a span that's to be kept `whole`.
+pub fn runs(text: Str, line: [Token], whole: [Range] = []) -> List<Range> {
   var found = List<Range>()
   for at, token in line {
-    if token.kind != :word or is_at(line, at, links) { continue }
-    if edit found.last() is some(run) and are_joined(text, line[run.high], token) {
+    goes_on = whole.any(it => it.low < at <= it.high)
+    if not goes_on and (token.kind != :word or is_at(line, at, links)) { continue }
+    if edit found.last() is some(run) and (goes_on or are_joined(text, line[run.high], token)) {
       run = Range(run.low, at)
     } else {
       found.push(Range.exactly(at))
@@ -46,7 +48,7 @@ pub fn of_agencies(text: Str, line: [Token], taken: [Range]) -> List<Range> {
 // These describe a unit or a role, even with a capital.
 pub const unit_words = """
   adult medical surgical cardiac cardiovascular cardiothoracic neuro neuroscience trauma burn level i
-  ii iii iv bed acute unit department dept floor room
+  ii iii iv bed acute unit department dept floor room ward facility lab care inpatient
   """
 
 const plain_words = "a an the s our day days night nights shift"
@@ -61,7 +63,10 @@ pub fn of_employers(title: Str) -> List<Text> {
   line = tokens.of(title)
   known = tokens.find_all(line, at => terms.read(line, at))
   has_capitals = title != title.lower_ascii()
-  runs(title, line).flat_map(run => {
+
+  // "Surg" and "Delivery" are no names, in "Med/Surg" or "Labor and Delivery".
+  units = known.filter(it => it.value is :unit(_) | :aside(_)).map(it => it.span())
+  runs(title, line, units).flat_map(run => {
     here = known.filter(it => run.has(it.first))
     others = here.filter(it => it.value is not (:named_agency(_) | :childrens)).map(it => it.span())
     unknown = run.values().filter(at => {
@@ -85,4 +90,5 @@ test "a name is an employer's unless it's part of a title, a unit or a sentence"
   expect of_employers("Charge nurse at Banner after orientation") == ["banner"]
   expect of_employers("UCSF, Cardiac ICU") == ["ucsf"]
   expect of_employers("Wound Ostomy Nurse, ECMO specialist for the hospital") == []
+  expect of_employers("Labor and Delivery, County Hospital Med/Surg") == ["county"]
 }

@@ -47,7 +47,7 @@ const post_words = "position job role post"
 const plain_words = """
   {clause.schedule_words} {names.unit_words} {change_verbs} {beginning_words} {later_words}
   {subject_words} {rank_words} into out within another internally new grad permanent my her his
-  starting beginning thru served care nursing certified licensed school {milestones} {post_words}
+  starting beginning thru served nursing certified licensed school {milestones} {post_words}
   accepted took transfer
   """
 
@@ -141,9 +141,14 @@ fn may_be_something_else(said: Clause, line: [Token]) -> Bool {
     or said.periods.any(it => it.value.possible_lengths() is none)
     or said.terms.any(it => it.value == :leave and not comes_after(it.place, line))
     or said.says(side_words)
-    or (said.has_unit() and said.says(passing_words))
+    or (said.has_unit() and line.any(it => is_in_passing(it, said)))
     or said.hours.any(it => it.value.topic != :job)
     or not said.possible_hours.is_empty()
+}
+
+// The "surge" of "Med Surge" is only a spelling.
+fn is_in_passing(word: Token, said: Clause) -> Bool {
+  is_among(word.text, passing_words) and not said.terms.any(it => is_within(it.place, word))
 }
 
 fn is_within(place: Place, token: Token) -> Bool { place.start <= token.start < place.end }

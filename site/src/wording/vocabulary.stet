@@ -53,7 +53,10 @@ fn unit_names(specialty: Specialty) -> Str {
       pediatric cardiac icu, pediatric cicu, pediatric cvicu
       """
     :pediatrics => "peds, pedi, pediatric, pediatrics, paediatric, paediatrics"
-    :oncology => "oncology, onc, hem onc, heme onc, bmt, bone marrow transplant, chemo infusion"
+    :oncology => """
+      oncology, onc, hem onc, heme onc, hematology oncology, bmt, bone marrow transplant,
+      chemo infusion
+      """
     :psychiatry => "psych, psychiatric, psychiatry, behavioral health, mental health"
     :dialysis => "dialysis, hemodialysis, nephrology"
     :rehab => "rehab, rehabilitation"
