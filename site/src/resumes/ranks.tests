@@ -1,6 +1,10 @@
 // A nurse's title within the job of an LPN or an aide.
 import ../corrected/sitting { Sitting }
-import ./judging { outcome }
+import ../rules/credit
+import ../rules/earning { Target }
+import ../rules/range { Range }
+import ../rules/specialty
+import ./judging { converted, outcome, pick }
 
 const lpn = "LPN, Oak Manor, Jan 2020 - Dec 2022"
 
@@ -39,4 +43,56 @@ test "the recruiter may say that she was an RN, by an answer or a correction" {
   answered.answer(1, :specialty(:long_term_care))
   corrected.correct(2, :specialty([:long_term_care]))
   expect answered.outcome([]) == "Met, 24 months" and corrected.outcome([]) == "Met, 24 months"
+}
+
+type Title = other | nurse | rn
+
+table titles(title: Title) -> List<Text> {
+  :other => ["LPN", "CNA", "Licensed Practical Nurse"]
+  :nurse => ["charge nurse", "Staff Nurse", "ICU nurse", "nurse manager", "Wound Care Nurse"]
+  :rn    => ["RN", "Registered Nurse", "charge RN", "R.N.", "RN case manager"]
+}
+
+const headings: [Str] = [
+  "LPN, Oak Manor, DATES",
+  "CNA, ICU, Mercy Hospital, DATES",
+  "Licensed Vocational Nurse\nOak Manor\nDATES",
+  "LPN Experience\nOak Manor, DATES",
+  "LPN, Aya Healthcare, DATES",
+]
+
+// A title is hers for a year, and is written as a change or as a dated role.
+data Step { title: Title, name: u8, is_a_role: Bool }
+
+test "a month of an LPN's job is sure just when the job says that she had become an RN" (
+  heading: u8,
+  steps: [Step; 3],
+  is_reversed: Bool,
+) {
+  var lines = List<Text>()
+  for index, step in steps {
+    (names, year) = (titles(step.title), 2021 + index)
+    name = names[Int(step.name) % names.size]
+    lines.push(
+      if step.is_a_role { "{name}, Jan - Dec {year}" } else { "Promoted to {name} in Jan {year}" }
+    )
+  }
+
+  if is_reversed { lines.reverse() }
+  text = "{pick(headings, heading).replace("DATES", "Jan 2020 - Dec 2023")}\n• {lines.join("\n• ")}"
+  history = converted(text).history
+  in_june = [2020, 2021, 2022, 2023].map(year => credit.in_month(history, 12 * year + 5, Target {
+    wanted: specialty.nursing,
+  }))
+
+  expect (text, in_june[0].low) == (text, 0)
+  for index, step in steps {
+    expected = match step.title {
+      :other => Range.exactly(0)
+      _ if steps[..index + 1].any(it => it.title == :rn) => Range.exactly(1000)
+      else => Range(0, 1000)
+    }
+
+    expect (text, index, in_june[index + 1]) == (text, index, expected)
+  }
 }
