@@ -21,6 +21,7 @@ Where the wording can't settle a reading, the page keeps to a simple rule. These
 |-|-|
 | No hours, or only a word that it doesn't know, such as "weekends", or "part-" and "time" on two lines | Full time, marked "assumed" |
 | A unit with no title that it knows: "Dietitian, ICU" | RN work, marked "RN assumed" |
+| "Charge nurse, 2021 - 2022" below an LPN's job, with no bullet or indent | A job of its own, as an RN |
 | A unit in an employer's name or a remark: "Critical Care Staffing", "wants ICU" | The job's unit |
 | "Transferred to another unit", with none named | No move |
 | A leave in a summary or under Education, or on a line with the word "coverage" | Not a leave, and listed under "Not counted" if it has dates |
@@ -156,6 +157,7 @@ These are only tested too:
 - That an RN's job that names a unit, a hospital or an agency isn't lost under a heading, that a title which isn't an RN's never helps to meet a posting, that a duty, call or weekends never lower the most, and that adding a license, a degree, a membership or a summary that's set aside changes no figure. The tests in site/src/resumes draw these from lists of wordings and layouts, so other wordings may be misread.
 - That a true account of a job's hours, length or dates never gives a false verdict, that an agency and a placement with no indent share no month, whatever RN's title a travel assignment has, that pasting a job again changes nothing, and that a second title never raises the least. These are drawn from lists of wordings too.
 - That whatever is truly answered, no month is surely credited with a unit, a title or hours from the other side of a dated change, that a change never adds a month to its job, and that "since" stays within its job. The changes and their wordings are drawn from lists too.
+- That a month of an LPN's or an aide's job is sure just when the job has said by then that she became an RN. Three titles in a row are drawn, as changes and as dated roles.
 - That a change gives the same figures with any spelling of its unit. Every name that the page knows is tried, with six ways of joining its words.
 - That a job within several agencies' dates counts as if it were indented under the nearest, apart from its hours, that days with no year earn nothing, and that a leave means the same beside a job with no title.
 - That every dated line is a position, or dates a change in one, or is listed under "Not counted", whatever is corrected.
@@ -200,6 +202,8 @@ None of the three rules rests on a check at run time.
 - A title that the page doesn't know, such as "Dietitian", is the same as none, so look at each position that has the mark.
 - Under a section heading with a title that isn't an RN's, such as "LPN Experience", every job with no title of its own has that one, until the next section. One that's under a titled job or agency in that section has that title instead. The heading needs a word for work, such as experience or roles, so a bare "LPN" or "REGISTERED NURSE" neither begins a section nor ends one.
 - A job with both kinds of title, such as "CNA, then RN", "Nurse Intern" or "RN Preceptorship", counts only toward the most. So does one whose only title is a non-RN's, in a bullet or an indent just below the heading.
+- Within a job whose title isn't an RN's, a change or a dated role surely makes her an RN only if it says RN or registered nurse. With just "nurse", as in "Promoted to charge nurse" or "Nurse manager, 2021 - 2022", those months count only toward the most, and the page asks. That goes for "LPN Charge Nurse" too, for a title that comes from the section, and for an LPN's agency's placements, unless only their dates make them so.
+- Once that job has dated her becoming an RN, a later rank takes nothing away. An RN's title in another job doesn't show that, and nor does "Passed the NCLEX". A dated "Charge nurse" with no bullet or indent is a job of its own, and so an RN's.
 
 **Agencies.** A position whose heading names no hospital, and which has a dated hospital indented under it, is an agency, whatever its name.
 

@@ -22,6 +22,27 @@ test "an LPN who's put in charge isn't surely an RN" {
   )
 }
 
+test "nor is she with the same title beside her own, with hours of its own or with no date" {
+  for text in [
+    "LPN Charge Nurse, Oak Manor, Jan 2021 - Dec 2022\n• Promoted to charge nurse in Jan 2022",
+    "{lpn} (charge nurse since Jan 2021)",
+    "LPN, Oak Manor, Jan 2021 - Dec 2022\n• Promoted to charge nurse",
+  ] {
+    expect_months(text, "Not settled, 0–24")
+  }
+
+  expect_months(
+    "LPN, ICU, Mercy Hospital, Jan 2020 - Dec 2022\n• Staff nurse, 0.5 FTE, Jan 2021 - Dec 2022",
+    "Not met, 0–12",
+  )
+}
+
+test "a nurse's job that's beside an LPN's, and not within it, is an RN's" {
+  other = "ICU Nurse, Mercy Hospital, Jan 2021 - Dec 2022"
+  expect_months("{lpn}\n{other}", "Met, 24")
+  expect_months("LPN, Aya Healthcare, Jan 2020 - Dec 2022\n{other}", "Met, 24")
+}
+
 test "once she's an RN, a later rank takes nothing away" {
   for lines in [
     "• Promoted to RN in Jan 2021\n• Promoted to charge nurse in Jan 2022",
@@ -69,17 +90,20 @@ test "a month of an LPN's job is sure just when the job says that she had become
   steps: [Step; 3],
   is_reversed: Bool,
 ) {
+  // An agency's own months are never sure once it lists a placement, so there each step is one.
+  job = pick(headings, heading).replace("DATES", "Jan 2020 - Dec 2023")
   var lines = List<Text>()
   for index, step in steps {
     (names, year) = (titles(step.title), 2021 + index)
     name = names[Int(step.name) % names.size]
+    is_a_role = step.is_a_role or job.contains("Aya")
     lines.push(
-      if step.is_a_role { "{name}, Jan - Dec {year}" } else { "Promoted to {name} in Jan {year}" }
+      if is_a_role { "{name}, Jan - Dec {year}" } else { "Promoted to {name} in Jan {year}" }
     )
   }
 
   if is_reversed { lines.reverse() }
-  text = "{pick(headings, heading).replace("DATES", "Jan 2020 - Dec 2023")}\n• {lines.join("\n• ")}"
+  text = "{job}\n• {lines.join("\n• ")}"
   history = converted(text).history
   in_june = [2020, 2021, 2022, 2023].map(year => credit.in_month(history, 12 * year + 5, Target {
     wanted: specialty.nursing,

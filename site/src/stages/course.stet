@@ -10,6 +10,7 @@ import ../wording/vocabulary { Term }
 import ./entry { Entry, Version }
 import ./keys
 import ./mapping
+import ./ranks
 import ./turns { Turn }
 import ./weighting
 
@@ -76,8 +77,9 @@ pub fn of(entry: Entry, over: [Over]) -> Course {
   var course = Course { job, period: period_to_split(entry), over }
   if course.period is not none { course.turns = over[1..].map(it => turn_above(it, entry)) }
 
+  above = over[0].aboves[0]
   var dated = List<Told>(), undated = List<Told>()
-  for it in joined(told).map(it => it.read_in(entry)) {
+  for it in joined(told).map(it => it.read_in(entry).with_titles(job, above)) {
     if course.period is none or it.change.when == :undated {
       undated.push(it)
     } else {
@@ -85,7 +87,6 @@ pub fn of(entry: Entry, over: [Over]) -> Course {
     }
   }
 
-  above = over[0].aboves[0]
   headed = Headed {
     job,
     units: mapping.own_units(job, above),
@@ -180,6 +181,12 @@ fn Told.read_in(self, job: Entry) -> Told {
     ..self,
     change: Transition { ..@change, before: @change.after, after: Work {}, when: :undated },
   }
+}
+
+fn Told.with_titles(self, job: Entry, above: [Entry]) -> Told {
+  if not ranks.is_in_doubt(job, above) { return self }
+  (before, after) = (ranks.with_its_title(@change.before), ranks.with_its_title(@change.after))
+  Told { ..self, change: Transition { ..@change, before, after } }
 }
 
 fn Course.add_turns(edit self, told: Told) -> Told {
@@ -377,7 +384,7 @@ fn Course.versions(self, count: Int) -> List<Version> {
     choices =
       @holds.filter(it => it.topic == topic and @may_hold(it, count)).map(it => copy it.choice)
     var said = Work {}
-    for choice in choices { said.add(choice.said) }
+    for choice in choices { said.add(@settled(choice.said, count)) }
     jobs = (if choices.any(it => it.is_as_headed) { copy jobs } else { [] })
       + if said.is_empty() { [] } else { jobs.map(it => retold(it, topic, said)) }
   }
@@ -385,6 +392,29 @@ fn Course.versions(self, count: Int) -> List<Version> {
   // Many come to the same, and would multiply with each position that's under this one.
   all = @aboves(count).flat_map(above => jobs.map(entry => Version { entry, above }))
   all.group_by(it => outcome(it.entry, it.above)).values().map(alike => copy alike[0])
+}
+
+// Just "nurse" is an RN's title once she's an RN. Until then it stands beside the heading's title,
+// as it does in "LPN Charge Nurse".
+fn Course.settled(self, work: Work, count: Int) -> Work {
+  if ranks.title_in(work.terms.filter(it => not is_a_unit(it))) != :nurse { return work }
+  value: Term = match ranks.title_of(@job, @over[0].aboves[0]) {
+    _ if @is_an_rn_after(count) => :nurse
+    some(:rn) => :nurse
+    some(:other) => :other_role
+    else => return work
+  }
+
+  work.plus(Work { terms: [Quote { value, text: "", place: work.terms[0].place }] })
+}
+
+fn Course.is_an_rn_after(self, count: Int) -> Bool {
+  start = @period.map(it => turns.part_of(it, @turns, count)?.start) else none
+  @job.was_an_rn_in(start) or @holds.any(it => {
+    ranks.is_surely_an_rns(it.choice.said.terms)
+      and not it.is_undated
+      and (it.start.map(turn => turns.has_come(@turns, turn, count)) else true)
+  })
 }
 
 fn Course.aboves(self, count: Int) -> List<List<Entry>> {

@@ -20,6 +20,7 @@ pub data Entry {
   key: Text = "",                    // A correction finds it by this.
   changes: List<Change> = [],        // The corrections that are in use on it.
   // These are set once the changes within it have been followed.
+  rn_since: Int? = none,             // The month by which its job says that she was an RN.
   part: Part? = none,
   versions: List<Version> = [],
   dated_changes: List<Clause> = [],
@@ -123,6 +124,10 @@ pub fn Entry.has_role(self) -> Bool { @heading.any(it => it.has_role()) }
 pub fn Entry.has_rn_title(self) -> Bool { @heading.any(it => it.has_rn_title()) }
 
 pub fn Entry.has_title(self) -> Bool { @has_role() or @has_rn_title() }
+
+pub fn Entry.was_an_rn_in(self, months: Range?) -> Bool {
+  @rn_since is some(since) and months is some(all) and since <= all.low
+}
 
 // Whether it has no title but its section's, and none of the others in that section has one for it.
 pub fn Entry.takes_its_sections_title(self, others: [Entry]) -> Bool {

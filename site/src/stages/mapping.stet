@@ -5,6 +5,7 @@ import ../wording/terms
 import ../wording/tokens { is_among, is_at }
 import ../wording/vocabulary { Term }
 import ./entry { Entry }
+import ./ranks
 
 // `named` has the specialties that the words point to, and `possible` has all that they leave open.
 pub data Mapping {
@@ -35,7 +36,7 @@ fn corrected(entry: Entry) -> Mapping? {
 }
 
 // The entry with the title and the units that its corrected specialty stands for, and no others.
-fn reworded(entry: Entry) -> Entry {
+pub fn reworded(entry: Entry) -> Entry {
   given = entry.corrected_specialties() else return entry
   said = given.flat_map(it => if it == :not_nursing {
     [Term.other_role].list()
@@ -75,6 +76,7 @@ fn as_written(entry: Entry, above: [Entry]) -> Mapping {
     or (entry.notes + entry.possible_notes).any(
       it => it.has(:other_role) and tells_of_its_start(it)
     )
+    or (role.has_rn_title() and ranks.is_in_doubt(entry, above))
   if not is_nursing or has_other_title or role.has(:other_role) or role.has(:leave) {
     mapping.possible.push_unique(:not_nursing)
   } else {
@@ -85,7 +87,7 @@ fn as_written(entry: Entry, above: [Entry]) -> Mapping {
 }
 
 // As in "PCA" or "Served as a PCA".
-fn opens_with_title(entry: Entry) -> Bool {
+pub fn opens_with_title(entry: Entry) -> Bool {
   note = entry.notes.first() else return false
   note.is_other_title()
     or (note.has(:other_role) and [" as a ", " as an "].any(it => note.text.contains(it)))

@@ -11,6 +11,7 @@ import ./entry { Entry }
 import ./extras
 import ./leaves
 import ./placing
+import ./ranks
 import ./sections
 import ./weighting
 
@@ -272,7 +273,15 @@ fn adopts(parent: Entry, child: Entry, is_a_hospital: Bool) -> Bool {
 // It has part-time hours of its own. The job's own hours, or full time, leave no room for a second.
 fn is_second_job(child: Entry, job: Entry) -> Bool {
   has_own_hours = is_part_time(child) and usual_load(child) != usual_load(job)
-  (has_own_hours or extras.may_be_on_the_side(child, job)) and not child.has(:placement)
+  (has_own_hours or extras.may_be_on_the_side(child, job))
+    and not (child.has(:placement) or is_an_lpns_rank(child, job))
+}
+
+// As a job of its own, it would surely be an RN's.
+fn is_an_lpns_rank(child: Entry, job: Entry) -> Bool {
+  ranks.title_of(child, []) == :nurse
+    and ranks.title_of(job, []) == :other
+    and not child.heading.any(it => it.names_another_employer(job.heading))
 }
 
 fn usual_load(entry: Entry) -> Range { weighting.weigh(extras.without(entry), []).load }

@@ -10,12 +10,14 @@ import ./course { Over, Stage }
 import ./entry { Entry, Part }
 import ./keys
 import ./nesting { Arranged, Nesting, Parents }
+import ./ranks
 
 // `parts` has each of the jobs' parts in order, and a job that isn't split is its own one part.
 // `left_out` has the keys of those that the recruiter left out, and of all that went with them.
 pub data Cut { jobs: Arranged, parts: List<List<Entry>>, left_out: List<Text> = [] }
 
 pub fn cut(take jobs: Arranged, made: [Correction], this_month: Int) -> Cut {
+  ranks.mark(edit jobs)
   var all = Cut { parts: jobs.entries.map(it => [copy it].list()), jobs }
 
   // What's under a job takes its work from there, so the jobs are cut from the top down.

@@ -60,7 +60,7 @@ fn is_about(line: Clause, at: Int, jobs: [Entry], skipped: [Skipped]) -> Bool {
     and not job.is_only_a_leave()
     and change.is_at_the_employer_of(employer)
     and not (is_part_of_a_duty(line, job) or is_under_another_line(line, job, skipped))
-    and not (is_only_a_rank(change, job) or may_be_another_position(line, change, job))
+    and not (is_only_a_rank(change, job, employer) or may_be_another_position(line, change, job))
     and (is_never_a_job or not runs_past(change, jobs.filter(it => it.heading == job.heading)))
 }
 
@@ -80,9 +80,11 @@ fn is_under_another_line(line: Clause, job: Entry, skipped: [Skipped]) -> Bool {
   })
 }
 
-// "Promoted to charge nurse" changes nothing that's counted.
-fn is_only_a_rank(change: Transition, job: Entry) -> Bool {
-  not (change.is_a_new_rn or job.has(:other_role))
+// "Promoted to charge nurse" changes nothing that's counted, in an RN's job.
+fn is_only_a_rank(change: Transition, job: Entry, employer: [Clause]) -> Bool {
+  takes_another_title = not job.has_title()
+    and employer.any(it => it.has(:other_role) or not it.section_titles.is_empty())
+  not (change.is_a_new_rn or job.has(:other_role) or takes_another_title)
     and [change.before, change.after].all(
       side => side.hours.is_empty() and side.terms.all(it => it.value == :nurse)
     )

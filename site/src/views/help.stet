@@ -40,7 +40,7 @@ pub view Help(on.close) {
       </dd>
       <dt>"Units"</dt>
       <dd>
-        "A job that names two units, or none, could be in any that fits. Work as an aide, a PCA, a tech, an LPN, a therapist or a student earns nothing, and nor does a leave. Under a heading such as “LPN Experience”, a job with no title has that one. Any other job with a unit but no title counts as an RN's, and is marked “RN assumed”."
+        "A job that names two units, or none, could be in any that fits. Work as an aide, a PCA, a tech, an LPN, a therapist or a student earns nothing, and nor does a leave. Within such a job, only “RN” or “registered nurse” surely makes her an RN, and “charge nurse” counts only toward the most. Under a heading such as “LPN Experience”, a job with no title has that one. Any other job with a unit but no title counts as an RN's, and is marked “RN assumed”."
       </dd>
       <dt>"Counts at half"</dt>
       <dd>

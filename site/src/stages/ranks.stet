@@ -1,0 +1,87 @@
+// An LPN is a nurse too, so within her job only the words RN and registered nurse make her an RN.
+import ../wording/clause { Quote }
+import ../wording/tokens
+import ../wording/transition { Work }
+import ../wording/vocabulary { Term }
+import ./entry { Entry }
+import ./mapping
+import ./nesting { Arranged }
+
+// What some titles come to. "LPN Charge Nurse" is `other`, and "CNA, then RN" is `rn`.
+pub type Title = other | nurse | rn
+
+pub fn title_in(terms: [Quote<Term>]) -> Title? {
+  if terms.any(says_rn) { return :rn }
+  if terms.any(it => it.value == :other_role) { return :other }
+  if terms.any(it => it.value == :nurse) { :nurse } else { none }
+}
+
+pub fn is_surely_an_rns(terms: [Quote<Term>]) -> Bool {
+  terms.any(says_rn) and not terms.any(it => it.value == :other_role)
+}
+
+// A title with no words was worked out, or comes from a correction.
+fn says_rn(term: Quote<Term>) -> Bool {
+  term.value is :nurse | :unit(_)
+    and (words_of(term) is ["rn"] | ["r", "n"] | ["registered", "nurse"] | ["clinic", "rn"]
+      or (term.value == :nurse and term.text.is_empty()))
+}
+
+fn words_of(term: Quote<Term>) -> List<Text> {
+  tokens.of(term.text).filter(it => it.kind == :word).map(it => copy it.text)
+}
+
+fn terms_of(entry: Entry) -> List<Quote<Term>> { entry.heading.flat_map(it => copy it.terms) }
+
+// Its own title, or else its section's, or one that's on the next line.
+pub fn title_of(entry: Entry, above: [Entry]) -> Title? {
+  if entry.takes_its_sections_title(above) { return title_in(entry.heading[0].section_titles) }
+  if title_in(terms_of(entry)) is some(title) { return title }
+  if entry.has_rn_title() { return :nurse }
+  if mapping.opens_with_title(entry) { :other } else { none }
+}
+
+// Whether it's part of a job that isn't an RN's, and she isn't known to have been one when it
+// began. A job that only its dates make a placement has a heading of its own to go by.
+pub fn is_in_doubt(entry: Entry, above: [Entry]) -> Bool {
+  if entry.was_an_rn_in(entry.period()?.start) { return false }
+  match title_of(entry, above) {
+    some(:rn) => false
+    some(:other) => true
+    some(:nurse) if entry.is_placed_by_dates => false
+    else => not above.is_empty() and is_in_doubt(above[0], above[1..])
+  }
+}
+
+// Gives each entry the month by which its job says that she was an RN, in a role or in a change.
+// Its job is the outermost that isn't an RN's, or else the outermost of all, in each of its spells.
+pub fn mark(edit jobs: Arranged) {
+  entries = jobs.entries.map(mapping.reworded)
+  chains = List.filled_by(entries.size, at => [at] + jobs.nested.tree.above[at])
+  said = List
+    .filled_by(entries.size, at => at)
+    .filter_map(at => (at, try first_month_as_an_rn(entries[at])))
+  for at, chain in chains {
+    top = chain.last_where(it => title_of(entries[it], []) == :other) else chain[chain.size - 1]
+    jobs.entries[at].rn_since = said
+      .filter(it => chains[it.0].any(job => entries[job].heading[0].is_at(entries[top].heading[0])))
+      .map(it => it.1)
+      .min()
+  }
+}
+
+fn first_month_as_an_rn(entry: Entry) -> Int? {
+  if is_surely_an_rns(terms_of(entry)) { return entry.period()?.start.high }
+  entry.notes
+    .filter_map(it => copy it.transition)
+    .filter(it => is_surely_an_rns(it.after.terms))
+    .filter_map(it => it.when.months()?.high)
+    .min()
+}
+
+// "Nurse manager" is read as a unit, but for an LPN it's a new title too.
+pub fn with_its_title(work: Work) -> Work {
+  if title_in(work.terms.filter(it => not transition.is_a_unit(it))) is not none { return work }
+  titles = work.terms.filter(it => words_of(it).any(word => word is "nurse" | "rn"))
+  Work { ..work, terms: work.terms + titles.map(it => Quote { ..it, value: Term.nurse }) }
+}
