@@ -1,5 +1,6 @@
 // A certificate or schooling that a job tells of.
-import ./judging { expect_outcome, outcome }
+import ../rules/specialty { Specialty }
+import ./judging { converted, expect_outcome, judged, outcome, pick }
 
 const job = "ICU RN, Mercy Hospital, Jan 2020 - Dec 2022"
 const step_down = "Step-down RN, Mercy Hospital, Jan 2020 - Dec 2022"
@@ -53,4 +54,90 @@ test "a certified nursing assistant's is still a title, and so is a student's th
   ] {
     expect_outcome("{job}\n• {line}", "Met, 24 months")
   }
+}
+
+const headings: [Str] = [
+  job,
+  step_down,
+  per_diem,
+  lpn,
+  "RN, Kaiser, Jan 2020 - Dec 2022",
+  "Step-down RN\nJan 2020 - Dec 2022\nMercy Hospital",
+  "Travel ICU RN, Aya Healthcare, Jan 2020 - Dec 2022",
+]
+
+const layouts: [Str] = ["JOB\n• LINE", "JOB\n    LINE", "JOB\nLINE", "JOB (LINE)"]
+
+// Each has the wording for a start, and then for a time that goes on.
+const dates: [(Str, Str)] = [
+  (" in Jan 2021", " since Jan 2021"), (" in 2022", " since 2022"), ("", ""),
+  (", Mar 2020", ", 2021 - present"),
+]
+
+const without_hours: [Str] = [
+  "Became certified in UNIT AT",
+  "Became board certified in UNIT nursing and in ACLS AT",
+  "Became a Certified UNIT Nurse AT",
+  "Became UNIT certified AT",
+  "Became a certified EMT AT",
+  "Certified in UNIT ON",
+  "Certified as a nurse educator ON",
+  "Earned UNIT certification AT",
+  "Started a UNIT course AT",
+  "Went back to school for my RN AT",
+  "Returned to school to become a nurse practitioner AT",
+  "Started RN school AT",
+  "Started an LPN-to-RN program AT",
+  "Studying for my RN ON",
+  "Became a nurse practitioner student AT",
+]
+
+const with_hours: [Str] = [
+  "Returned to school HOURS AT",
+  "Returned HOURS to school AT",
+  "Went back to school, HOURS, for my RN AT",
+  "Started graduate school HOURS AT",
+  "Became a HOURS student AT",
+  "In school HOURS ON",
+]
+
+data Choice { heading: u8, layout: u8, wording: u8, date: u8, detail: u8 }
+
+fn Choice.line(self, wordings: [Str]) -> Text {
+  (at, on) = dates[Int(@date) % dates.size]
+  pick(wordings, @wording)
+    .replace("UNIT", pick(["critical care", "Emergency", "Med/Surg"], @detail))
+    .replace("HOURS", pick(["full-time", "part-time", "20 hrs/wk"], @detail))
+    .replace(" AT", at)
+    .replace(" ON", on)
+}
+
+fn Choice.job(self) -> Str { pick(headings, @heading) }
+
+fn Choice.job_over(self, line: Str) -> Text {
+  pick(layouts, @layout).replace("JOB", @job()).replace("LINE", line)
+}
+
+test "a certificate, or schooling that gives no hours, changes no job" (it: Choice) {
+  text = it.job_over(it.line(without_hours))
+  (found, plain) = (converted(text), converted(it.job()))
+  expect (text, found.history, found.undated.size) == (text, plain.history, 0)
+}
+
+test "schooling splits nothing, never raises the least and never lowers the most" (it: Choice) {
+  text = it.job_over(it.line(with_hours))
+  expect (text, converted(text).positions.size) == (text, 1)
+  for wanted in [[Specialty.icu].list(), [Specialty.step_down].list(), []] {
+    (credit, plain) = (judged(text, wanted).credit, judged(it.job(), wanted).credit)
+    expect (text, credit) == (text, credit.hull(plain))
+  }
+}
+
+test "a change means the same beside a certificate or schooling" (it: Choice, is_first: Bool) {
+  change = pick(["transferred to the PACU", "went per diem", "was promoted to RN"], it.heading / 8)
+  study = Choice { ..it, date: 2 }.line(without_hours)
+  line = if is_first { "{study} and {change} in Jan 2021" } else { "{change} in Jan 2021; {study}" }
+  text = "{it.job()}\n• {line}"
+  expect (text, converted(text).history)
+    == (text, converted("{it.job()}\n• {change} in Jan 2021").history)
 }
