@@ -158,6 +158,7 @@ These are only tested too:
 - That a true account of a job's hours, length or dates never gives a false verdict, that an agency and a placement with no indent share no month, whatever RN's title a travel assignment has, that pasting a job again changes nothing, and that a second title never raises the least. These are drawn from lists of wordings too.
 - That whatever is truly answered, no month is surely credited with a unit, a title or hours from the other side of a dated change, that a change never adds a month to its job, and that "since" stays within its job. The changes and their wordings are drawn from lists too.
 - That a month of an LPN's or an aide's job is sure just when the job has said by then that she became an RN. Three titles in a row are drawn, as changes and as dated roles.
+- That a certificate or schooling never raises the least and never lowers the most, and that a change beside one means what it does alone. Their wordings are drawn from lists too.
 - That a change gives the same figures with any spelling of its unit. Every name that the page knows is tried, with six ways of joining its words.
 - That a job within several agencies' dates counts as if it were indented under the nearest, apart from its hours, that days with no year earn nothing, and that a leave means the same beside a job with no title.
 - That every dated line is a position, or dates a change in one, or is listed under "Not counted", whatever is corrected.
@@ -258,6 +259,14 @@ None of the three rules rests on a check at run time.
 - Hours that are listed under a dated change may be the whole job's or not, so they lower only the least.
 - Brackets on a line of the heading that has no other dates are a change only if the lines beside it plainly make one heading. Otherwise they date a job of their own.
 - Two changes whose dates overlap, such as two "in 2021", may have come in either order.
+
+**Certificates and school.** The unit or the title that she's certified in, or is at school for, isn't the job's, and changes no figure. Going to school, or being a student since some date, splits nothing. The school's hours only put the job's in doubt, dated or not. A real change on the same line still counts, as in "Went part-time in 2021 while in school".
+
+- A certificate is known by "certified", "certification", "certificate" or "credentialed", or by "Critical Care Registered Nurse (CCRN)". School is known by a word such as school, student, course, studying or enrolled, or by "RN program". So "ICU training since 2021" is still a spell in the ICU. A line with two dates is read as two, and each needs such a word.
+- "Became a certified nursing assistant" is still a change of title. So is a certified title after as, from or to, as in "Worked as a certified surgical tech". "Student nurse" is a title unless "since" follows it.
+- "Certified ICU Nurse" is a job's title in a heading that has no other, or beside another employer's name. So it is with dates of its own and no bullet or indent, unless it says "since". Under a job with dates it's otherwise a certificate, even where it was a real spell.
+- "Nursing student" may have been her work there, if the job has no RN's title, or if it gives no hours or degree and ends some time after beginning with the job. None of the job is then sure.
+- A line that's set aside as a degree, as "Returned to nursing school part-time" or "Started my BSN part-time" is, leaves the job's hours as they were. Hours after a comma, as in "Returned to school, per diem", are taken for the school's.
 
 **Since.** In a bullet, an indent or brackets, "since" a date that may be within the job lasts only as long as the job, unless the line names another employer. "Present" still means today.
 

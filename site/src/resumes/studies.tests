@@ -43,6 +43,41 @@ test "a real change on the same line still counts" {
 
   expect outcome("{job}\n• Went part-time in Jan 2021 while in school", months: 36)
     == "Not met, 19.2–31.2 months"
+  expect_outcome("{job}\nHalf time since Jan 2021 while in school", "Met, 24 months")
+  expect_outcome("{job}\n• Went part-time for nursing school", "Not settled, 10.8–36 months")
+}
+
+test "a job that speaks of a certificate or of school is still a job" {
+  for heading in [
+    "Certified ICU Nurse, Mercy Hospital, DATES",
+    "Mercy Hospital\n  Certified ICU Nurse, DATES",
+    "ACLS certified ICU RN, Kaiser, DATES",
+    "ICU RN certified in emergency nursing, Mercy Hospital, DATES",
+    "ICU RN, Mercy Hospital, DATES (Certified Emergency Nurse)",
+    "She was a certified ICU nurse at Mercy Hospital from DATES.",
+    "After school she worked in the ICU at Kaiser from DATES.",
+  ] {
+    dated = heading.replace("DATES", "Jan 2020 - Dec 2022")
+    expect_outcome("ER RN, Bay Hospital, 2015 - 2016\n\n{dated}", "Met, 36 months")
+  }
+
+  for title in ["Nursing Student", "CNA certified", "Certified Medical Assistant"] {
+    expect_outcome("{title}, ICU, Mercy Hospital, Jan 2020 - Dec 2022", "Not met, 0 months")
+  }
+}
+
+test "a student may have been what she was there, at the start of a job or with no other title" {
+  for text in [
+    "{job}\n• Nursing student, Jan - Dec 2020",
+    "{job}\n• Nursing student until Dec 2020",
+    "ICU, Mercy Hospital, Jan 2020 - Dec 2022\n• Took ER admissions\n• Student, Jan - Dec 2021",
+  ] {
+    expect_outcome(text, "Not settled, 0–36 months")
+  }
+
+  for line in ["Student since 2020", "BSN student, 2020 - 2021", "Graduate student, 2021 - 2022"] {
+    expect_outcome("{job}\n• {line}", "Met, 36 months")
+  }
 }
 
 test "a certified nursing assistant's is still a title, and so is a student's that she worked as" {
@@ -81,6 +116,7 @@ const without_hours: [Str] = [
   "Became UNIT certified AT",
   "Became a certified EMT AT",
   "Certified in UNIT ON",
+  "Got certified in UNIT AT",
   "Certified as a nurse educator ON",
   "Earned UNIT certification AT",
   "Started a UNIT course AT",

@@ -9,6 +9,7 @@ import ./leaves
 import ./lookalikes { Lookalike, Setting }
 import ./memberships { is_membership }
 import ./sections { Split }
+import ./studies
 import ./transitions
 
 pub type Reason =
@@ -118,10 +119,11 @@ fn Findings.add_notes(edit self, lines: [Clause], owner: Int, job: Int?) {
 
 fn Findings.add(edit self, heading: [Clause], below: [List<Clause>], edit repeat: Repeat?) {
   entry = Entry(heading)
-  if is_credential(entry) { return @skip(heading, :credential) }
-
   above = @entries[..@in_reach(repeat)]
-  if is_position(entry, above, below) and not transitions.is_undated(entry, above, @skipped) {
+  is_a_change = transitions.is_undated(entry, above, @skipped)
+  if is_credential(entry) and not is_a_change { return @skip(heading, :credential) }
+
+  if is_position(entry, above, below) and not is_a_change {
     // A job that's pasted twice would otherwise double its part-time hours. One leave may well be
     // written under each of two jobs, and an agency may list two placements alike.
     may_repeat = (repeat is some(it) and entry.depth() > it.depth)
@@ -159,7 +161,7 @@ pub fn is_indented_under_a_job(entry: Entry, above: [Entry]) -> Bool {
 fn spells_of(heading: [Clause], below: [List<Clause>], is_under_a_job: Bool) -> List<Entry> {
   var entry = Entry(heading)
   entry.lists_hospitals = lists_hospitals(entry, below)
-  entry.heading = extras.read_heading(heading, is_under_a_job)
+  entry.heading = extras.read_heading(studies.read_heading(heading), is_under_a_job)
   entry.spells()
 }
 
@@ -208,6 +210,7 @@ fn is_dated_hospital(entry: Entry) -> Bool {
 
 pub fn is_position(entry: Entry, earlier: [Entry], below: [List<Clause>]) -> Bool {
   if leaves.tells_of_a_leave(entry) { return true }
+  if studies.is_a_note(entry, earlier) { return false }
 
   first = entry.heading[0]
   is_specific = entry.has(:facility) or entry.length() is not none

@@ -150,23 +150,19 @@ fn gather_jobs(run: [Clause]) -> List<List<Clause>> {
   groups
 }
 
-// Whether a dated line tells of a change in the job above, so that the lines between are that job's
-// and not its own heading's.
+// Whether a dated line tells of a change in the job above, or of studies, so that the lines between
+// are that job's and not its own heading's.
 fn changes_the_job(job: [Clause], between: [Clause], line: Clause) -> Bool {
-  months = line.transition?.when.months() else return false
-  has_its_employer = job.any(it => it.names_another_employer([]))
-  reads_as_a_change(line)
+  is_a_change = line.transition?.when.months() is some(months)
+    and reads_as_a_change(line)
     and job.any(it => it.periods.any(dates => dates.value.months().overlap(months) is not none))
-    and between.all(
-      it => fits(job, it) and not (has_its_employer and it.names_another_employer(job))
-    )
+  if not (is_a_change or line.is_plainly_about_studies()) { return false }
+  has_its_employer = job.any(it => it.names_another_employer([]))
+  between.all(it => fits(job, it) and not (has_its_employer and it.names_another_employer(job)))
 }
 
-// With no bullet, a line has to open with a word for a change, or else speak only of hours.
 fn reads_as_a_change(line: Clause) -> Bool {
-  line.transition is some(change)
-    and change.employers.is_empty()
-    and (change.opener != :bare or line.is_only_about_hours())
+  line.is_plainly_a_change() and line.transition?.employers.is_empty() == true
 }
 
 // How many of the lines just above a dated one are part of its heading.
@@ -236,7 +232,7 @@ fn is_its_seat(group: [Clause], clause: Clause) -> Bool {
 // A duty that has lost its bullet isn't part of the heading beside it. Hours on a line of the
 // heading follow an employer or a title, as in "Kaiser (on call)".
 pub fn is_remark(clause: Clause) -> Bool {
-  if clause.describes_a_duty() { return true }
+  if clause.describes_a_duty() or clause.is_plainly_about_studies() { return true }
   if clause.hours.is_empty() or clause.is_only_about_hours() { return false }
   if clause.has_role() or clause.has_agency() or clause.names_a_hospital() { return false }
   is_set_off = [",", "(", "|", ":", " - ", " – "].any(mark => clause.text.contains(mark))

@@ -6,6 +6,7 @@ import ../wording/tokens { is_among, is_at }
 import ../wording/vocabulary { Term }
 import ./entry { Entry }
 import ./ranks
+import ./studies
 
 // `named` has the specialties that the words point to, and `possible` has all that they leave open.
 pub data Mapping {
@@ -76,6 +77,7 @@ fn as_written(entry: Entry, above: [Entry]) -> Mapping {
     or (entry.notes + entry.possible_notes).any(
       it => it.has(:other_role) and tells_of_its_start(it)
     )
+    or entry.notes.any(it => studies.may_be_its_title(it, entry, role.has_rn_title()))
     or (role.has_rn_title() and ranks.is_in_doubt(entry, above))
   if not is_nursing or has_other_title or role.has(:other_role) or role.has(:leave) {
     mapping.possible.push_unique(:not_nursing)
@@ -88,7 +90,8 @@ fn as_written(entry: Entry, above: [Entry]) -> Mapping {
 
 // As in "PCA" or "Served as a PCA".
 pub fn opens_with_title(entry: Entry) -> Bool {
-  note = entry.notes.first() else return false
+  note =
+    entry.notes.first_where(it => not it.is_about_studies or it.has(:other_role)) else return false
   note.is_other_title()
     or (note.has(:other_role) and [" as a ", " as an "].any(it => note.text.contains(it)))
 }

@@ -10,7 +10,7 @@ import ./nesting
 
 // Where the job is that the lines tell of a change in, if their date may be within it.
 pub fn job_of(lines: [Clause], jobs: [Entry], skipped: [Skipped]) -> Int? {
-  line = lines[0]
+  line = lines[0].without_studies()
   months = try line.transition?.when.months()
   nearest = try jobs.find_last_where(it => it.depth() <= line.depth)
 
@@ -36,12 +36,13 @@ pub fn is_undated(entry: Entry, jobs: [Entry], skipped: [Skipped]) -> Bool {
     and not line.is_dated()
     and line.transition?.opener is some(:change | :beginning)
     and jobs.find_last_where(it => it.depth() <= line.depth) is some(at)
-    and is_about(line, at, jobs, skipped)
+    and is_about(line.without_studies(), at, jobs, skipped)
 }
 
 // The line as a note on the job at `at`, with its change only if that's the job's.
 pub fn as_a_note(line: Clause, at: Int, jobs: [Entry], skipped: [Skipped]) -> Clause {
-  if is_about(line, at, jobs, skipped) { line } else { Clause { ..line, transition: none } }
+  note = line.without_studies()
+  if is_about(note, at, jobs, skipped) { note } else { Clause { ..note, transition: none } }
 }
 
 fn is_about(line: Clause, at: Int, jobs: [Entry], skipped: [Skipped]) -> Bool {
@@ -53,7 +54,7 @@ fn is_about(line: Clause, at: Int, jobs: [Entry], skipped: [Skipped]) -> Bool {
   // As the second is in "Moved to the ER in 2021, then to the PACU in 2022".
   goes_on =
     job.notes.last() is some(note) and note.line == line.line and note.transition is not none
-  is_in_its_place = is_indented or goes_on or change.opener != :bare or line.is_only_about_hours()
+  is_in_its_place = is_indented or goes_on or line.is_plainly_a_change()
   is_never_a_job = is_indented and (line.describes_a_duty() or line.is_only_about_hours())
 
   is_in_its_place

@@ -56,6 +56,8 @@ fn pieces(row: Row, this_month: Int) -> List<Piece> {
 
 fn may_be_a_change(said: Clause) -> Bool {
   (said.transition is some(change) and (change.opener != :bare or change.when != :undated))
+    or said.is_plainly_about_studies()
+    or (said.is_about_studies and said.is_dated())
     or (said.periods is [only] and only.is_since() and said.title != "")
 }
 
@@ -70,6 +72,7 @@ fn dates_a_list_item(said: Clause, row: [Clause]) -> Bool {
 }
 
 fn is_within(said: Clause, heading: [Clause]) -> Bool {
+  if said.is_about_studies and heading.any(it => it.is_dated()) { return true }
   is_the_same_employer = if said.transition is some(change) {
     change.is_at_the_employer_of(heading)
   } else {

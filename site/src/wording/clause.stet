@@ -6,6 +6,7 @@ import ./hours { Hours }
 import ./length
 import ./names
 import ./period { Period }
+import ./study { Study }
 import ./terms
 import ./tokens { Found, Token, is_among, is_at }
 import ./transition { Transition }
@@ -14,6 +15,8 @@ import ./vocabulary { Term }
 // Where some words are. Lines count from 1, and `start` and `end` are offsets in the line's bytes.
 // Where a period is broken over two lines, they run on past the first line's end.
 pub data Place { line: Size, start: Size, end: Size }
+
+pub fn Place.has(self, offset: Int) -> Bool { @start <= offset < @end }
 
 // Something that was read, with the words that it was read from.
 pub data Quote<T> { value: T, text: Text, place: Place }
@@ -38,6 +41,8 @@ pub data Clause {
   hours: List<Quote<Hours>>,
   possible_hours: List<Quote<Hours>>,  // These may not be hours, and so stay in the title.
   terms: List<Quote<Term>>,
+  studies: List<Study> = [],
+  is_about_studies: Bool = false,  // It opens with one, and tells of no change.
   transition: Transition? = none,  // A job's note keeps this only if the change is that job's.
   // These are set once the sections are known.
   listed_under: Listing? = none,
@@ -67,7 +72,7 @@ pub fn read(
   lengths =
     tokens.find_all(part, at => if is_in(weighed, at) { none } else { length.read(part, at) })
 
-  said = Clause {
+  var said = Clause {
     line,
     last_line: line + text.count("\n"),
     start: part.first()?.start else 0,
@@ -83,7 +88,10 @@ pub fn read(
     terms: quotes(terms_in(text, part, weighed), text, line, part),
   }
 
-  Clause { ..said, transition: transition.read(said, part, this_month) }
+  said.studies = study.find(said, part)
+  said.transition = transition.read(said.only_the_work(), part, this_month)
+  said.is_about_studies = said.transition is none and study.is_the_subject(said, part)
+  said
 }
 
 // A name that ends in Agency or Staffing is an agency's, even with a hospital's word in it.
@@ -153,6 +161,34 @@ fn without_loose_ends(part: [Token]) -> [Token] {
 // The clause with hours that may lower the least, but never the most.
 pub fn Clause.doubted(self) -> Clause {
   Clause { ..self, hours: [], possible_hours: @hours + @possible_hours }
+}
+
+pub fn Clause.is_studied(self, place: Place) -> Bool {
+  @studies.any(it => it.place.has(place.start))
+}
+
+pub fn Clause.is_plainly_about_studies(self) -> Bool {
+  @is_about_studies and not @studies[0].may_be_a_title
+}
+
+// The clause without the units and titles that she's certified in or at school for. "Student"
+// stays.
+pub fn Clause.without_studies(self) -> Clause {
+  Clause {
+    ..self,
+    terms: @terms.filter(it => {
+      not (@is_studied(it.place) and it.value is :unit(_) | :aside(_) | :nurse | :other_role)
+        or it.text.lower_ascii().contains("student")
+    }),
+  }
+}
+
+fn Clause.only_the_work(self) -> Clause {
+  Clause {
+    ..self,
+    terms: @terms.filter(it => not @is_studied(it.place)),
+    hours: @hours.filter(it => not @is_studied(it.place)),
+  }
 }
 
 // Whether the two are the same words of the text, whatever the stages have marked on them since.
@@ -293,6 +329,15 @@ pub fn Clause.is_only_about_hours(self) -> Bool {
       or is_among(token.text, schedule_words)
       or calendar.offset_named(token.text) is not none
   })
+}
+
+// With no bullet, a change has to open with a word for one, or else speak only of hours. Those may
+// be "while in school".
+pub fn Clause.is_plainly_a_change(self) -> Bool {
+  change = @transition else return false
+  change.opener != :bare
+    or @is_only_about_hours()
+    or (not @studies.is_empty() and change.before.plus(change.after).terms.is_empty())
 }
 
 // Whether it's the rest of the sentence on the line above.

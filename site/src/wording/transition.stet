@@ -30,14 +30,17 @@ pub data Transition {
 
 const move_verbs = "transferred transfered moved switched transitioned reassigned returned joined"
 
-const change_verbs = """
+pub const change_verbs = """
   {move_verbs} went became promoted advanced changed converted dropped reduced decreased cut
   increased stepped left promotion
   """
 
-const beginning_words = "started began hired joined initially originally"
+pub const beginning_words = "started began hired joined initially originally"
 const later_words = "then later now eventually subsequently"
-const subject_words = "i he she they was were has have had been and in on as of at the effective"
+
+const subject_words =
+  "i he she they was were has have had been got and in on as of at the effective"
+
 const rank_words = "senior lead charge clinical supervisor coordinator ii iii iv"
 
 // A change may follow one of these, as in "Passed the NCLEX and was promoted to RN".
@@ -75,7 +78,11 @@ pub fn read(said: Clause, whole: [Token], this_month: Int) -> Transition? {
     return none
   }
 
-  employers = names.of_employers(said.title).filter(it => not is_among(it, plain_words))
+  employers = names.of_employers(said.title).filter(word => {
+    not is_among(word, "{plain_words} while")
+      and whole.any(it => it.text == word and not is_studied(said, it))
+  })
+
   var sides = try sides_of(said, line, dates, ending(said, line, this_month).1, employers, opener)
   if sides.before.is_empty() and sides.after.is_empty() { return none }
 
@@ -151,7 +158,11 @@ fn is_in_passing(word: Token, said: Clause) -> Bool {
   is_among(word.text, passing_words) and not said.terms.any(it => is_within(it.place, word))
 }
 
-fn is_within(place: Place, token: Token) -> Bool { place.start <= token.start < place.end }
+fn is_within(place: Place, token: Token) -> Bool { place.has(token.start) }
+
+fn is_studied(said: Clause, token: Token) -> Bool {
+  said.studies.any(it => is_within(it.place, token))
+}
 
 fn comes_after(place: Place, line: [Token]) -> Bool {
   line.any(it => it.text is "after" | "following" and it.start < place.start)
@@ -167,6 +178,7 @@ fn opener_of(said: Clause, line: [Token], dates: Place?) -> Opener {
     it.kind == :word
       and not is_among(it.text, "{subject_words} {later_words}")
       and not (dates is some(place) and is_within(place, it))
+      and not is_studied(said, it)
   }) else return :bare
 
   has_a_span = said.length is not none or is_at(line, at + 1, "year few several")
@@ -265,6 +277,8 @@ fn sides_of(
       is_dated = true
     } else if said.length is some(length) and is_within(length.place, token) {
       // It's the span of "First two years in med-surg".
+    } else if is_studied(said, token) {
+      // A change may follow it.
     } else if mention is some(given) {
       // "Reduced per diem shifts" may be a manager's duty.
       if not (is_linked or opener == :beginning or said.says("went returned switched last")) {
@@ -301,7 +315,7 @@ fn sides_of(
 
     is_a_date_next = dates is some(place) and place.start == line.get(at + 1)?.start
     match token.text {
-      _ if mention is not none => {}
+      _ if mention is not none or is_studied(said, token) => {}
       "from" | "out" | "left" | "after" => is_old = not is_a_date_next
       "to" | "into" => is_old = false
       "for" if said.says("left") => is_old = false
