@@ -1,6 +1,7 @@
 // A change to a title that counts as Other nursing.
 import ../corrected/sitting { Sitting }
-import ./judging { expect_outcome, outcome }
+import ../rules/specialty { Specialty }
+import ./judging { converted, expect_outcome, outcome, pick }
 
 const job = "ICU RN, Mercy Hospital, Jan 2020 - Dec 2022"
 
@@ -23,4 +24,47 @@ test "a move to other nursing is still a move, and so is a promotion in another 
   ] {
     expect_outcome("{job}\n• {line}", "Not met, 12 months")
   }
+}
+
+const titles: [Str] = [
+  "nurse manager", "Assistant Nurse Manager", "assistant head nurse", "nurse educator",
+  "RN case manager", "nurse practitioner", "wound care nurse",
+]
+
+const promotions: [Str] = [
+  "Promoted to TITLE in WHEN", "Became TITLE in WHEN", "TITLE since WHEN",
+  "Transitioned to a TITLE role in WHEN", "WHEN: accepted a position as TITLE",
+]
+
+// With no unit to move to, it's a promotion.
+data Step { moves_to: Unit?, title: u8, wording: u8 }
+type Unit = emergency | pacu | case_management
+
+table specialty_of(unit: Unit) -> Specialty {
+  :emergency       => :emergency
+  :pacu            => :pacu
+  :case_management => :other_nursing
+}
+
+test "after a promotion the work is Other nursing or the unit that she was last in" (
+  steps: [Step; 3],
+) {
+  var text = "ICU RN, Mercy Hospital, Jan 2020 - Dec 2023"
+  var expected: List<List<Specialty>> = [[:icu]]
+  for index, step in steps {
+    when = "Jan {2021 + index}"
+    if step.moves_to is some(unit) {
+      text.add("\n• Transferred to {unit.name.replace("_", " ")} in {when}")
+      expected.push([specialty_of(unit)])
+    } else {
+      line = pick(promotions, step.wording).replace("TITLE", pick(titles, step.title))
+      text.add("\n• {line.replace("WHEN", when)}")
+      var units = copy expected[index]
+      units.push_unique(:other_nursing)
+      expected.push(units)
+    }
+  }
+
+  found = converted(text).history.jobs.map(it => it.specialties.sorted_by(unit => Int(unit)))
+  expect (text, found) == (text, expected)
 }
