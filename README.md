@@ -50,7 +50,7 @@ Where the wording can't settle a reading, the page keeps to a simple rule. These
 | Wording | What the page does |
 |-|-|
 | A job that's set aside: under Skills, Education or Volunteering, in a sentence above the first heading, or with no title in Council Bluffs | Still says Not met, and quotes the job beside that if it has dates and a unit that's wanted or at half |
-| A side role with dates under an ICU job: "ER code team, 2021" or "ACLS Instructor, 2021" | A spell in that work, which takes the job's months |
+| A side role with dates under an ICU job: "ER code team, 2021", "ACLS Instructor, 2021" or "Nurse educator, 2021 - 2022" | A spell in that work, which takes the job's months |
 | A second job that's indented under an employer with no hospital's word, such as "Kaiser" | Part of that job, so it takes that job's months |
 | "On call" in a job's heading | A per diem job |
 | A start and an end in two columns, or "Jan 2020 - still employed" (6) | Single months |
@@ -159,6 +159,7 @@ These are only tested too:
 - That whatever is truly answered, no month is surely credited with a unit, a title or hours from the other side of a dated change, that a change never adds a month to its job, and that "since" stays within its job. The changes and their wordings are drawn from lists too.
 - That a month of an LPN's or an aide's job is sure just when the job has said by then that she became an RN. Three titles in a row are drawn, as changes and as dated roles.
 - That a certificate or schooling never raises the least and never lowers the most, and that a change beside one means what it does alone. Their wordings are drawn from lists too.
+- That a promotion leaves open just Other nursing and the unit that she was last in.
 - That a change gives the same figures with any spelling of its unit. Every name that the page knows is tried, with six ways of joining its words.
 - That a job within several agencies' dates counts as if it were indented under the nearest, apart from its hours, that days with no year earn nothing, and that a leave means the same beside a job with no title.
 - That every dated line is a position, or dates a change in one, or is listed under "Not counted", whatever is corrected.
@@ -251,6 +252,7 @@ None of the three rules rests on a check at run time.
 
 - The change may be in a bullet, an indent or the heading's brackets. On any other line below, it has to open with a word such as transferred, moved, promoted or went, or speak only of hours. "Until Dec 2021" includes December.
 - Where a change leads to the heading's own unit or hours, even assumed ones, or to being an RN, the job began with that unknown, and the page asks. Unknown hours are 2 to 40 a week. If the line says what came before, as "from med-surg" does, that's used. So is a heading's title that isn't an RN's. "Returned to full-time" leaves the start unknown too, and "Promoted to ICU charge nurse" doesn't.
+- After a change to a title that counts as Other nursing, such as nurse manager, nurse educator or wound care nurse, the work may be that or the unit that she was last in, and the page asks. After "transferred", "moved" or "left" it's a move, even in "Moved up to nurse manager". So is a change that names another unit, or no title, as "Switched to endoscopy" does. "Nurse educator, 2021 - 2022", with no word for a change, is a spell in that work.
 - A change with no date splits nothing, and nor does "Started in med-surg" or "First two years in med-surg". The doubt covers the whole job, and the question says that its answer does. So an answer that's true of only some of the job can give a wrong verdict.
 - A job with no dates of its own isn't split, and nor is one whose length ties its end to a vague start, as in "2020 - 2022 (20 months)", since parts could add months to it. Its changes read as if they had no date, until its dates are corrected.
 - A line isn't a change if it names another employer, may be a duty, is about call or weekends, or is dated outside the job. Each word up to the new unit, title or hours has to be on a short list, so "Was recruited to the ER in 2021" only puts the unit in doubt. Without a word for a change, "ER, per diem, since 2021" is a job on the side.

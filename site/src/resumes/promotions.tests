@@ -6,7 +6,11 @@ import ./judging { converted, expect_outcome, outcome, pick }
 const job = "ICU RN, Mercy Hospital, Jan 2020 - Dec 2022"
 
 test "a promotion may have left her in her unit, and the recruiter can say that it did" {
-  line = each("Promoted to assistant nurse manager", "Became a nurse educator")
+  line = each(
+    "Promoted to assistant nurse manager",
+    "Became a nurse educator",
+    "Promoted from staff nurse to nurse manager",
+  )
   var it = Sitting("{job}\n• {line} in Jan 2021")
   expect_outcome(it.text, "Not settled, 12–36 months")
   expect outcome(it.text, []) == "Met, 36 months"

@@ -20,13 +20,15 @@ type Topic = unit | title | hours
 data Choice { said: Work = Work {}, is_as_headed: Bool = false }
 
 // What may have held on one topic, from the turn at `start` until the one at `end`. With no start,
-// it's how the job began. One that `is_undated` may have held at any time.
+// it's how the job began. One that `is_undated` may have held at any time, and one that `adds` to
+// what held before doesn't end that.
 data Hold {
   topic: Topic,
   choice: Choice,
   start: Int? = none,
   end: Int? = none,
   is_undated: Bool = false,
+  adds: Bool = false,
 }
 
 // A stretch in which what the job is under didn't change. `aboves` has each list of what that may
@@ -183,8 +185,9 @@ fn Told.read_in(self, job: Entry) -> Told {
   }
 }
 
+// "Nurse manager" is read as a unit. It's a title too for an LPN, or where it replaces one.
 fn Told.with_titles(self, job: Entry, above: [Entry]) -> Told {
-  if not ranks.is_in_doubt(job, above) { return self }
+  if @before(:title).is_empty() and not ranks.is_in_doubt(job, above) { return self }
   (before, after) = (ranks.with_its_title(@change.before), ranks.with_its_title(@change.after))
   Told { ..self, change: Transition { ..@change, before, after } }
 }
@@ -233,7 +236,8 @@ fn Course.follow(edit self, topic: Topic, changes: [Told], headed: Headed) {
   for it in changes {
     later = changes.filter(other => other.start != it.start and not @precedes(other, it))
     choice = @choice_after(it, later, topic, headed)
-    @holds.push(Hold { topic, choice, start: it.start, end: it.end })
+    adds = topic == :unit and it.change.is_a_promotion
+    @holds.push(Hold { topic, choice, start: it.start, end: it.end, adds })
   }
 }
 
@@ -370,6 +374,7 @@ fn Course.may_hold(self, hold: Hold, count: Int) -> Bool {
   if hold.end is some(end) and turns.has_come(@turns, end, count) { return false }
   not @holds.any(other => {
     other.topic == hold.topic
+      and not other.adds
       and other.start is some(start)
       and turns.has_come(@turns, start, count)
       and not (other.end is some(end) and turns.may_have_come(@turns, end, count))

@@ -79,7 +79,7 @@ fn first_month_as_an_rn(entry: Entry) -> Int? {
     .min()
 }
 
-// "Nurse manager" is read as a unit, but for an LPN it's a new title too.
+// Adds the title that's in a unit's name, such as "nurse manager", if there's no other.
 pub fn with_its_title(work: Work) -> Work {
   if title_in(work.terms.filter(it => not transition.is_a_unit(it))) is not none { return work }
   titles = work.terms.filter(it => words_of(it).any(word => word is "nurse" | "rn"))

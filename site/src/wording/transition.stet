@@ -23,8 +23,9 @@ pub data Transition {
   after: Work,
   when: When,
   opener: Opener,
-  is_a_move: Bool,    // Its unit is what's new, and isn't just where a new rank or new hours are.
+  is_a_move: Bool,  // Its unit is what's new, and isn't just where a new rank or new hours are.
   is_a_new_rn: Bool,  // Being an RN is what's new.
+  is_a_promotion: Bool,  // Its title counts as Other nursing, but she may have stayed in her unit.
   employers: List<Text>,
 }
 
@@ -107,6 +108,7 @@ pub fn read(said: Clause, whole: [Token], this_month: Int) -> Transition? {
     and (said.says("promoted advanced") or (not said.has_unit() and said.hours.is_empty()))
   Transition {
     is_a_new_rn: sides.after.has(:nurse) and (is_plain_rn or sides.before.has(:other_role)),
+    is_a_promotion: is_a_promotion(sides.after, line),
     before: sides.before,
     after: sides.after,
     when: own,
@@ -204,6 +206,22 @@ fn has_a_rank(said: Clause, line: [Token]) -> Bool {
     or said.has(:unit(:other_nursing))
     or (line.find_where(it => it.text is "rn" | "nurse") is some(at)
       and is_at(line, at + 1, "2 3 4"))
+}
+
+// "Became a nurse educator" is one. "Switched to endoscopy" names only a unit, and "Promoted to ER
+// nurse manager" says which she was in.
+fn is_a_promotion(work: Work, line: [Token]) -> Bool {
+  units = work.terms.filter(is_a_unit)
+  post = units.first() else return false
+  verb = line.last_where(
+    it => it.start < post.place.start and is_among(it.text, change_verbs)
+  )?.text else ""
+  is_a_title = work.has(:nurse)
+    or is_among(verb, "promoted promotion advanced became")
+    or line.any(it => is_within(post.place, it) and it.text is "nurse" | "manager")
+  is_a_title
+    and units.all(it => it.value == :unit(:other_nursing))
+    and not is_among(verb, "transferred transfered moved left")
 }
 
 // Also gives where the date is.
