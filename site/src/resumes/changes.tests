@@ -4,6 +4,7 @@ import ../report/asking
 import ../report/questions
 import ../rules/range { Range }
 import ../rules/requirement { Judgment, Requirement }
+import ../wording/calendar
 import ./judging { converted, expect_outcome, judged, outcome, this_month }
 
 const job = "ICU RN, Mercy Hospital, Jan 2020 - Dec 2022"
@@ -17,6 +18,19 @@ test "a dated move splits the job, so no answer gives all of it to one unit" {
   expect_outcome(text, "Not met, 20 months")
   expect outcome(text, [:emergency]) == "Not met, 16 months"
   expect outcome(text, []) == "Met, 36 months"
+}
+
+test "a change is read in any month, and not just in those that its job's heading names" {
+  before = each(1..24)
+  (first, last) = (calendar.name(12 * 2020 + before), calendar.name(12 * 2020 + before - 1))
+  for line in [
+    "Left the ICU for the ER in {first}",
+    "Transferred to ER in {first}",
+    "ICU until {last}, then ER",
+    "ICU through {last}, then ER",
+  ] {
+    expect (line, judged("{job}\n• {line}").credit) == (line, Range.exactly(1000 * before))
+  }
 }
 
 test "a dated change of hours splits the job" {
