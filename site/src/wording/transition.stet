@@ -79,12 +79,9 @@ pub fn read(said: Clause, whole: [Token], this_month: Int) -> Transition? {
     return none
   }
 
-  employers = names.of_employers(said.title).filter(word => {
-    not is_among(word, "{plain_words} while")
-      and whole.any(it => it.text == word and not is_studied(said, it))
-  })
-
-  var sides = try sides_of(said, line, dates, ending(said, line, this_month).1, employers, opener)
+  end = ending(said, line, this_month).1
+  employers = employers_of(said, whole, end)
+  var sides = try sides_of(said, line, dates, end, employers, opener)
   if sides.before.is_empty() and sides.after.is_empty() { return none }
 
   // In "Transferred to ICU, where she won an award in 2022", the date isn't the move's.
@@ -117,6 +114,13 @@ pub fn read(said: Clause, whole: [Token], this_month: Int) -> Transition? {
       or (said.hours.is_empty() and (said.says(move_verbs) or not has_rank)),
     employers,
   }
+}
+
+// A school is no employer, and nor is the month of an `end`, which stays in the line's title.
+fn employers_of(said: Clause, line: [Token], end: Place?) -> List<Text> {
+  others = line.filter(it => not (is_studied(said, it) or end?.has(it.start) == true))
+  names.of_employers(said.title)
+    .filter(word => others.any(it => it.text == word) and not is_among(word, "{plain_words} while"))
 }
 
 pub fn Transition.is_at_the_employer_of(self, heading: [Clause]) -> Bool {
