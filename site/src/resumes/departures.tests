@@ -1,6 +1,6 @@
 // A line that says what job she left for.
 import ../corrected/sitting { Sitting, dates, month }
-import ./judging { outcome }
+import ./judging { converted, outcome, pick }
 
 const job = "ICU RN, Mercy Hospital, Jan 2020 - Dec 2022"
 
@@ -37,4 +37,47 @@ test "it goes by the job's end as that's been corrected" {
   expect it.outcome() == "Met, 24 months"
   it.correct(1, dates(month(2020, 1), month(2022, 12)))
   expect it.outcome() == "Not met, 23 months"
+}
+
+// Each may end in December 2022. The line goes at the mark.
+const histories: [Str] = [
+  "{job}@",
+  "ICU RN, Mercy Hospital, per diem, 2020 - 2022@",
+  "LPN, Oak Manor, Jan 2020 - Dec 2022@",
+  "ICU RN\nMercy Hospital\nJan 2020 - Dec 2022@\nRN\nBay Hospital\nJan - Dec 2023",
+  "ICU RN, Mercy Hospital, Jan - Jun 2018 and Jan 2020 - Dec 2022@",
+  "Travel ICU RN, Aya Healthcare, Jan 2020 - Dec 2022@",
+  "{job}@\n• Transferred to PACU in Jan 2021\n• Charge nurse, Jan - Dec 2020",
+]
+
+const leavings: [Str] = [
+  "Left WHEN for NEXT",
+  "Left for NEXT WHEN",
+  "She left WHEN to take NEXT",
+  "Left the hospital for NEXT WHEN",
+  "Left my full-time job WHEN for NEXT",
+  "Resigned WHEN for NEXT",
+]
+
+const next_jobs: [Str] = [
+  "an ER position", "a home health job", "a part-time job", "a full-time ICU job", "an RN position",
+  "a per diem job at Kaiser", "a Med/Surg position at County Hospital", "a nurse educator role",
+]
+
+data Choice { history: u8, layout: u8, leaving: u8, next: u8, when: u8 }
+
+test "a line about the job that she left for changes no job, with no date or the last month's" (
+  it: Choice,
+) {
+  line = pick(leavings, it.leaving)
+    .replace("NEXT", pick(next_jobs, it.next))
+    .replace(
+      " WHEN",
+      pick(["", " in 2022", " in Dec 2022", " in late 2022", " (12/2022)"], it.when),
+    )
+  history = pick(histories, it.history)
+  layouts = ["\n• LINE", "\nLINE", "\n    LINE", " (LINE)"]
+  text = history.replace("@", pick(layouts, it.layout).replace("LINE", line))
+  (found, plain) = (converted(text), converted(history.replace("@", "")))
+  expect (text, found.history, found.undated.size) == (text, plain.history, 0)
 }
