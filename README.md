@@ -24,6 +24,7 @@ Where the wording can't settle a reading, the page keeps to a simple rule. These
 | "Charge nurse, 2021 - 2022" below an LPN's job, with no bullet or indent | A job of its own, as an RN |
 | A unit in an employer's name or a remark: "Critical Care Staffing", "wants ICU" | The job's unit |
 | "Transferred to another unit", with none named | No move |
+| "Left for the ER", with no date, where that was within the job's dates | The next job, so no move |
 | A leave in a summary or under Education, or on a line with the word "coverage" | Not a leave, and listed under "Not counted" if it has dates |
 | A charity's name that's laid out like a heading, or a license or a degree that names a unit or a hospital | What follows is paid work |
 | An agency that it doesn't know, with a placement that has no indent and no "via", or one named like a hospital, as "Memorial Nurse Partners" is | An ordinary job, so part-time hours can be added to its placement's |
@@ -160,6 +161,7 @@ These are only tested too:
 - That a month of an LPN's or an aide's job is sure just when the job has said by then that she became an RN. Three titles in a row are drawn, as changes and as dated roles.
 - That a certificate or schooling never raises the least and never lowers the most, and that a change beside one means what it does alone. Their wordings are drawn from lists too.
 - That a promotion leaves open just Other nursing and the unit that she was last in.
+- That a line about the job that she left for changes no job, with no date or the last month's.
 - That a change gives the same figures with any spelling of its unit. Every name that the page knows is tried, with six ways of joining its words.
 - That a job within several agencies' dates counts as if it were indented under the nearest, apart from its hours, that days with no year earn nothing, and that a leave means the same beside a job with no title.
 - That every dated line is a position, or dates a change in one, or is listed under "Not counted", whatever is corrected.
@@ -269,6 +271,12 @@ None of the three rules rests on a check at run time.
 - "Certified ICU Nurse" is a job's title in a heading that has no other, or beside another employer's name. So it is with dates of its own and no bullet or indent, unless it says "since". Under a job with dates it's otherwise a certificate, even where it was a real spell.
 - "Nursing student" may have been her work there, if the job has no RN's title, or if it gives no hours or degree and ends some time after beginning with the job. None of the job is then sure.
 - A line that's set aside as a degree, as "Returned to nursing school part-time" or "Started my BSN part-time" is, leaves the job's hours as they were. Hours after a comma, as in "Returned to school, per diem", are taken for the school's.
+
+**The job that she left for.** A line such as "Left in 2022 for a home health job" changes no figure, if it has no date, or one that may be the job's last month, as that's been corrected. The next job earns nothing from it, even if it's named, unless the line gives a start and an end.
+
+- The line has to open with left, resigned or quit, and go on with "for" or "to". It may be in the heading's brackets. Elsewhere in the heading, its unit and its hours are taken for the job's.
+- With any other date it's read as any other line is, and so may be a change. So it is if it names the unit that she left, as "Left the ICU for the ER" does, or a non-RN's title or part-time hours that the heading lacks, or if it says that she returned.
+- So "Left for the ER", with no date, changes nothing even where the ER was in the same hospital and within the job's dates.
 
 **Since.** In a bullet, an indent or brackets, "since" a date that may be within the job lasts only as long as the job, unless the line names another employer. "Present" still means today.
 

@@ -28,6 +28,15 @@ test "it's a change if it names the unit that she left, or can't be when the job
   expect_months("Left for the ER, then returned to the ICU in 2022", "Not met, 1–12")
 }
 
+test "the next job still counts where the line gives its dates" {
+  for next in [
+    "Left for an ICU job at County Hospital, Jan - Dec 2023",
+    "Left for County Hospital ICU\nJan - Dec 2023",
+  ] {
+    expect (next, outcome("{job}\n{next}")) == (next, "Met, 48 months")
+  }
+}
+
 test "it goes by the job's end as that's been corrected" {
   var it = Sitting("{job}\n• Left for an ER position in Dec 2021")
   expect it.outcome() == "Not met, 23 months"
@@ -57,6 +66,7 @@ const leavings: [Str] = [
   "Left the hospital for NEXT WHEN",
   "Left my full-time job WHEN for NEXT",
   "Resigned WHEN for NEXT",
+  "Dec 2022: left for NEXT",
 ]
 
 const next_jobs: [Str] = [

@@ -18,7 +18,6 @@ import ./naming
 import ./nesting { Arranged, Nesting }
 import ./parts { Cut }
 import ./passages { Passage }
-import ./since
 import ./twins
 import ./weighting { Weight }
 
@@ -130,7 +129,7 @@ fn as_written(clauses: [Clause], this_month: Int) -> Written {
 
   var findings = finding.find(clauses)
   var asides = counting.asides(findings.skipped)
-  var all = Arranged(since.bound(findings.entries))
+  var all = Arranged(correcting.as_dated(findings.entries))
   naming.name(edit findings, edit all, edit asides)
 
   cut = parts.cut(all, [], this_month)
@@ -225,7 +224,7 @@ fn as_counted(entries: [Entry], asides: [Aside], this_month: Int) -> List<Readin
   reasons = entries.map(entry => asides.first_where(it => it.gives(entry))?.reason)
   if reasons.all(it => it is none) { return [] }
 
-  all = parts.cut(Arranged(since.bound(entries)), [], this_month).jobs
+  all = parts.cut(Arranged(correcting.as_dated(entries)), [], this_month).jobs
   List.filled_by(entries.size, at => at).filter_map(at => {
     reason = try reasons[at]
     Reading { ..reading_of(at, all), set_aside_as: reason }

@@ -2,6 +2,7 @@
 import ../wording/clause { Clause }
 import ../wording/hours
 import ./credentials { is_credential }
+import ./departures
 import ./entry { Entry }
 import ./extras
 import ./headings
@@ -61,7 +62,7 @@ fn Findings.read(edit self, groups: [List<Clause>], block_starts: [Size]) {
 
     if latest is some(above) and above.takes_along(entry, setting) {
       @pass_over(entry, :under_skipped)
-    } else if transitions.job_of(heading, @entries[..@in_reach(repeat)], @skipped) is some(job) {
+    } else if @job_told_of(heading, repeat) is some(job) {
       @add_notes(heading, job, none)
     } else if lookalikes.of(entry, setting) is some(lookalike) {
       @pass_over(entry, lookalike.reason)
@@ -71,6 +72,12 @@ fn Findings.read(edit self, groups: [List<Clause>], block_starts: [Size]) {
       latest = none
     }
   }
+}
+
+// The job that the lines tell of a change in, or of the end of.
+fn Findings.job_told_of(self, lines: [Clause], repeat: Repeat?) -> Int? {
+  jobs = @entries[..@in_reach(repeat)]
+  transitions.job_of(lines, jobs, @skipped) else departures.job_of(lines, jobs)
 }
 
 fn Findings.pass_over(edit self, entry: Entry, reason: Reason) {

@@ -1,6 +1,7 @@
 // Gathers the lines that head one job. Its title, employer and dates may each have their own line,
 // in any order.
 import ../wording/clause { Clause }
+import ../wording/departure
 import ./credentials
 import ./memberships
 
@@ -150,13 +151,16 @@ fn gather_jobs(run: [Clause]) -> List<List<Clause>> {
   groups
 }
 
-// Whether a dated line tells of a change in the job above, or of studies, so that the lines between
-// are that job's and not its own heading's.
+// Whether a dated line tells of a change in the job above, of its end or of studies, so that the
+// lines between are that job's and not its own heading's.
 fn changes_the_job(job: [Clause], between: [Clause], line: Clause) -> Bool {
   is_a_change = line.transition?.when.months() is some(months)
     and reads_as_a_change(line)
     and job.any(it => it.periods.any(dates => dates.value.months().overlap(months) is not none))
-  if not (is_a_change or line.is_plainly_about_studies()) { return false }
+  if not (is_a_change or line.is_plainly_about_studies() or departure.ends(line, job)) {
+    return false
+  }
+
   has_its_employer = job.any(it => it.names_another_employer([]))
   between.all(it => fits(job, it) and not (has_its_employer and it.names_another_employer(job)))
 }
@@ -170,6 +174,7 @@ fn lead_size(above: [Clause], dated: Clause) -> Int {
   var group: List<Clause> = [dated], size = 0
   for clause in reverse above {
     if not fits(group, clause) or heads_placements(clause, group) { break }
+    if clause.departure is not none and group.any(names_a_job) { break }
     if is_remark(clause) and group.any(it => it.has_role() or is_remark(it)) { break }
     names_a_seat = memberships.is_title(clause) and not group.any(names_a_job)
     group.push(clause)
@@ -204,7 +209,8 @@ fn add_undated(edit groups: List<List<Clause>>, clauses: [Clause]) {
   for clause in clauses {
     if edit groups.last() is some(group)
         and fits(group, clause)
-        and not (reads_as_a_change(clause) and group.any(it => it.is_dated()))
+        and not ((reads_as_a_change(clause) or departure.ends(clause, group))
+          and group.any(it => it.is_dated()))
         and not (is_a_leave(clause) and group.any(names_a_place))
         and (not is_remark(clause) or is_its_seat(group, clause)) {
       group.push(clause)

@@ -28,7 +28,7 @@ pub view Help(on.close) {
       </dd>
       <dt>"A change within a job"</dt>
       <dd>
-        "A dated change of unit, title or hours, such as “Transferred to ER in Sep 2021” or “per diem since 2020”, splits the job there. Each part is shown, asked about and corrected by itself. If the change leads to the heading's own unit or hours, or to being an RN, what came before is unknown unless the line says. A change with no date splits nothing, so its doubt and its answer go for the whole job. After a promotion to a title such as nurse manager, the work may be Other nursing or her unit. A certificate or a school is no change: its unit and its title aren't the job's, and its hours only put the job's in doubt. In a bullet or brackets, “since” lasts only as long as the job."
+        "A dated change of unit, title or hours, such as “Transferred to ER in Sep 2021” or “per diem since 2020”, splits the job there. Each part is shown, asked about and corrected by itself. If the change leads to the heading's own unit or hours, or to being an RN, what came before is unknown unless the line says. A change with no date splits nothing, so its doubt and its answer go for the whole job. After a promotion to a title such as nurse manager, the work may be Other nursing or her unit. A certificate or a school is no change: its unit and its title aren't the job's, and its hours only put the job's in doubt. “Left for an ER position” changes nothing, with no date or the job's last month. In a bullet or brackets, “since” lasts only as long as the job."
       </dd>
       <dt>"Two titles"</dt>
       <dd>

@@ -2,6 +2,7 @@
 // heading. It's then read as if it were indented below.
 import ../rules/range { Range }
 import ./clause { Clause, is_in }
+import ./departure
 import ./lines { Row }
 import ./tokens { Token, is_at }
 
@@ -56,6 +57,7 @@ fn pieces(row: Row, this_month: Int) -> List<Piece> {
 
 fn may_be_a_change(said: Clause) -> Bool {
   (said.transition is some(change) and (change.opener != :bare or change.when != :undated))
+    or said.departure is not none
     or said.is_plainly_about_studies()
     or (said.is_about_studies and said.is_dated())
     or (said.periods is [only] and only.is_since() and said.title != "")
@@ -73,6 +75,8 @@ fn dates_a_list_item(said: Clause, row: [Clause]) -> Bool {
 
 fn is_within(said: Clause, heading: [Clause]) -> Bool {
   if said.is_about_studies and heading.any(it => it.is_dated()) { return true }
+  if departure.ends(said, heading) { return true }
+  if said.departure is not none and said.transition is none { return false }
   is_the_same_employer = if said.transition is some(change) {
     change.is_at_the_employer_of(heading)
   } else {

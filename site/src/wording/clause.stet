@@ -2,6 +2,7 @@
 import ../rules/range { Range }
 import ./calendar
 import ./call
+import ./departure { Departure }
 import ./hours { Hours }
 import ./length
 import ./names
@@ -41,6 +42,7 @@ pub data Clause {
   hours: List<Quote<Hours>>,
   possible_hours: List<Quote<Hours>>,  // These may not be hours, and so stay in the title.
   terms: List<Quote<Term>>,
+  departure: Departure? = none,
   studies: List<Study> = [],
   is_about_studies: Bool = false,  // It opens with one, and tells of no change.
   transition: Transition? = none,  // A job's note keeps this only if the change is that job's.
@@ -88,6 +90,7 @@ pub fn read(
     terms: quotes(terms_in(text, part, weighed), text, line, part),
   }
 
+  said.departure = departure.read(said, part, this_month)
   said.studies = study.find(said, part)
   said.transition = transition.read(said.only_the_work(), part, this_month)
   said.is_about_studies = said.transition is none and study.is_the_subject(said, part)

@@ -37,9 +37,9 @@ pub const change_verbs = """
   """
 
 pub const beginning_words = "started began hired joined initially originally"
-const later_words = "then later now eventually subsequently"
+pub const later_words = "then later now eventually subsequently"
 
-const subject_words =
+pub const subject_words =
   "i he she they was were has have had been got and in on as of at the effective"
 
 const rank_words = "senior lead charge clinical supervisor coordinator ii iii iv"
