@@ -131,7 +131,7 @@ A leave can be given dates, or the job that it's from, or be left out.
 
 ## The rules, and what's proved
 
-A *reading* picks one start, end, share of full time and specialty for each position, from those that the page took its wording to allow. The proofs begin once each position has been read, nested, split at its changes and given its ranges of dates, hours and units. They end with the verdict and the figures for the least and the most. So a line that's misread can give a wrong verdict without breaking any proof, and REVIEWS.md lists some that do.
+A *reading* picks one start, end, share of full time and specialty for each position, from those that the page took its wording to allow. The proofs of these three rules begin once each position has been read, nested, split at its changes and given its ranges of dates, hours and units. They end with the verdict and the figures for the least and the most. So a line that's misread can give a wrong verdict without breaking any proof, and REVIEWS.md lists some that do.
 
 1. **No calendar month earns more than one month of total credit.** It's proved that the most for a month is never over one month, and that on any reading the specialties' shares of a month add up to no more than one. The specialties' "Most" figures come from different readings, so that column can add up to more than the total.
 2. **A requirement is marked met only when the lowest reading satisfies it.** It's proved that every reading falls between the least and the most, and that the verdict is Met just when the least is enough. It's Not met just when the most falls short, and no position that needs dates might count toward the posting.
@@ -141,7 +141,7 @@ These proofs cover half credit too. They show that the range is never too narrow
 
 These are proved too:
 
-- **No position is lost once it's been read, corrected and split at its changes.** Each is either counted or listed as needing dates, unless it's left out. It's only tested that splitting loses none, that leaving one out lists it and takes nothing else but what's under it, and that a placement which is shown under two spells with its agency earns just once.
+- **No position is lost once it's been read and corrected, even in being split.** Each, whole or in at least one part, is counted or listed as needing dates, unless it's left out. So is every part that it's split into. It's only tested that the parts have all of their job's months, that leaving one out lists it and takes nothing else but what's under it, and that a placement which is shown under two spells with its agency earns just once.
 - **An answer narrows just one position,** and rules out only the readings that disagree with it. If one reading fits all the answers, it's kept, and each answer whose position is still there is used.
 - **What a posting asks for:** which specialties count in full and which at half, and which months a look back covers. A specialty that becomes wanted leaves the list at half, and changing either list changes nothing else in the posting.
 - **Half credit, on any one reading.** The posting earns halfway between what it would without those specialties and with them wanted, rounded down to a thousandth of a month. With nothing at half, a month earns just its wanted work, up to one month. Adding a specialty at half never lowers what a reading earns. That it never lowers the least or the most, and changes no other posting, is only tested.
@@ -149,7 +149,7 @@ These are proved too:
 - **Parts of how a correction is followed.** A corrected specialty or hours overrules whatever the position's text and its agency say. The page and the summary list just the corrections that are on a position. Making or taking back a correction changes no other, and the form never gives dates that end before they start. Getting each correction to the right position, and from there into the figures, is only tested.
 - **The rounding.** The least is rounded down to a tenth of a month and the most up, and an exact figure is rounded down. So the least never seems to reach a requirement that it misses.
 
-**Reading the text is only tested.** That covers finding positions, dates, hours, units and changes, splitting a job into its parts, and matching a placement with its agency or a leave with its job. It goes by English keywords and layout, so a misread line can give a wrong verdict. The page marks the words that it used, shows how it read each position, and lists the dated lines that it set aside.
+**Reading the text is only tested.** That covers finding positions, dates, hours, units and changes, where a job is split and what each part has, and matching a placement with its agency or a leave with its job. It goes by English keywords and layout, so a misread line can give a wrong verdict. The page marks the words that it used, shows how it read each position, and lists the dated lines that it set aside.
 
 These are only tested too:
 
@@ -307,8 +307,8 @@ None of the three rules rests on a check at run time.
 
 | In site/src | |
 |-|-|
-| wording/ | Reads dates, lengths, hours, names, changes and phrases from a line |
-| stages/ | Finds, nests, maps and weights the positions. parts.stet splits a job at its changes, and correcting.stet lays the corrections over them |
+| wording/ | Reads dates, lengths, hours, names, changes, studies, departures and phrases from a line |
+| stages/ | Finds, nests, maps and weights the positions. parts.stet splits a job at its changes, ranks.stet says when an LPN has become an RN, and correcting.stet lays the corrections over them |
 | resumes/ | Tests that go from a pasted résumé to its verdict. drawing.tests draws whole careers |
 | corrected/ | Tests that correct a history |
 | rules/ | Counts the months. earning.stet defines what a reading earns, in full and at half, and the rest is proved against it |

@@ -89,87 +89,141 @@ pub type Conversion {
 // another's too. `sources` has its entry's key, and for a copy, that of the entry that it's under.
 data Draft { position: Position, job: Job?, parent: Int?, has_dates: Bool, sources: List<Text> }
 
-// A history as it reads with no corrections. `findings` has the entries as they were found, and
-// `entries` as they're counted. The drafts have their final keys.
-data Written {
-  findings: Findings,
-  entries: List<Entry>,
-  asides: List<Aside>,
-  drafts: List<Draft>,
-  readings: List<Reading>,
-}
+// A history as it's found, before any job is split or corrected. `findings` has the entries as they
+// were written, and `jobs` has them as they nest.
+data Found { findings: Findings, asides: List<Aside>, jobs: Arranged }
+
+// A history as it's counted with no corrections. The drafts have their final keys.
+data Written { entries: List<Entry>, drafts: List<Draft>, readings: List<Reading> }
 
 pub fn convert(text: Str, this_month: Int, corrections: [Correction] = []) -> Conversion {
+  // No position is lost in being split. Whole or in parts, each that was read or counted is among
+  // the entries, unless it's listed as left out.
+  spec said = lines.clauses(text, this_month)
+  claim if corrections.is_empty() {
+    every job in as_found(said).jobs.entries { has_part_of(result.entries, job) }
+  } else {
+    result.accounts_for(corrected(as_found(said), said, corrections, this_month).1)
+  }
+
   // Every position that was found or counted, and not left out, is in the figures or is listed as
   // needing dates.
   claim every entry in result.entries { result.lists(entry.line()) }
+  claim every entry in result.entries { result.has_position(entry.key, entry.job_key()) }
   claim result.positions.size + result.undated.size >= result.entries.size
 
   clauses = lines.clauses(text, this_month)
-  written = as_written(clauses, this_month)
+  found = as_found(clauses)
+  written = as_written(found, this_month)
   if not corrections.is_empty() {
-    return as_corrected(written, clauses, corrections, this_month)
+    return as_corrected(found, written, clauses, corrections, this_month)
   }
 
-  Written { findings, entries, drafts, readings, .. } = take written
+  Written { entries, drafts, readings } = take written
   Conversion {
-    ..assemble(drafts, Findings { skipped: still_skipped(findings.skipped, entries), entries }),
+    ..assemble(drafts, Findings {
+      skipped: still_skipped(found.findings.skipped, entries),
+      entries,
+    }),
     readings: copy readings,
     as_read: readings,
   }
 }
 
-spec fn begin_with(drafts: [Draft], entries: [Entry]) -> Bool {
-  drafts.size >= entries.size
-    and every at, entry in entries { drafts[at].position.line == entry.line() }
+spec fn has_part_of(entries: [Entry], job: Entry) -> Bool {
+  any it in entries { it.is_of(job) }
 }
 
-fn as_written(clauses: [Clause], this_month: Int) -> Written {
-  claim begin_with(result.drafts, result.entries)
+spec fn Conversion.accounts_for(self, jobs: Corrected) -> Bool {
+  every job in jobs.kept.entries {
+    has_part_of(@entries, job) or any it in @left_out { it.position.job == job.job_key() }
+  }
+}
 
+spec fn Position.is_for(self, entry: Entry) -> Bool {
+  @line == entry.line() and @source == entry.key and @job == entry.job_key()
+}
+
+spec fn begin_with(drafts: [Draft], entries: [Entry]) -> Bool {
+  drafts.size >= entries.size and every at, entry in entries { drafts[at].position.is_for(entry) }
+}
+
+fn as_found(clauses: [Clause]) -> Found {
   var findings = finding.find(clauses)
   var asides = counting.asides(findings.skipped)
-  var all = Arranged(correcting.as_dated(findings.entries))
-  naming.name(edit findings, edit all, edit asides)
+  var jobs = Arranged(correcting.as_dated(findings.entries))
+  naming.name(edit findings, edit jobs, edit asides)
+  Found { findings, asides, jobs }
+}
 
-  cut = parts.cut(all, [], this_month)
+fn as_written(found: Found, this_month: Int) -> Written {
+  claim every job in found.jobs.entries { has_part_of(result.entries, job) }
+  claim begin_with(result.drafts, result.entries)
+
+  cut = parts.cut(found.jobs, [], this_month)
   Arranged { entries, nested } = cut.arranged([])
+  prove every at in 0..cut.parts.size { entries.has(cut.parts[at][0]) }
   named = drafts_of(entries, nested)
   unique = keys.of(named.map(it => copy it.position.key))
   drafts = List.filled_by(named.size, at => named[at].with_key(unique[at]))
   readings = readings_of(drafts, entries, nested) + whole_readings(cut)
-  Written { readings, findings, entries, asides, drafts }
+  Written { readings, entries, drafts }
+}
+
+// Gives the findings with what's been counted since, and the whole jobs as they're corrected.
+fn corrected(
+  found: Found,
+  clauses: [Clause],
+  all: [Correction],
+  this_month: Int,
+) -> (Findings, Corrected) {
+  counted = counting.apply(found.findings, found.asides, all, clauses)
+  (copy counted, correcting.apply(counted.entries, found.findings.entries, all, this_month))
 }
 
 fn as_corrected(
+  found: Found,
   written: Written,
   clauses: [Clause],
   all: [Correction],
   this_month: Int,
 ) -> Conversion {
+  claim result.accounts_for(corrected(found, clauses, all, this_month).1)
   claim every entry in result.entries { result.lists(entry.line()) }
+  claim every entry in result.entries { result.has_position(entry.key, entry.job_key()) }
   claim result.positions.size + result.undated.size >= result.entries.size
 
-  counted = counting.apply(written.findings, written.asides, all, clauses)
-  Corrected { kept: jobs, whole, left_out } =
-    correcting.apply(counted.entries, written.findings.entries, all, this_month)
+  (counted, Corrected { kept: jobs, whole, left_out }) = corrected(found, clauses, all, this_month)
   cut = parts.cut(jobs, all, this_month)
   (kept, every_part) = (cut.arranged(cut.left_out), cut.arranged([]))
   parts_left_out = nesting.places(every_part.entries, it => cut.left_out.has(it.key))
+  gone = parts_left_out.map(at => left_out_of(at, every_part))
+  prove every at, job in cut.jobs.entries {
+    has_part_of(kept.entries, job) or any it in gone { it.position.job == job.job_key() }
+  } by {
+    first = cut.parts[at][0]
+    prove every_part.entries.has(first)
+    if cut.left_out.has(first.key) and every_part.entries.find(first) is some(index) {
+      prove parts_left_out.has(index)
+      if parts_left_out.find(index) is some(place) { prove gone[place].position.is_for(first) }
+    } else {
+      prove kept.entries.has(first)
+    }
+  }
+
   drafts = drafts_of(kept.entries, kept.nested).map(it => it.with_key(it.key_in(written.drafts)))
   Conversion {
     ..assemble(drafts, Findings {
       entries: kept.entries,
       skipped: still_skipped(counted.skipped, cut.jobs.entries),
     }),
-    left_out: left_out.map(at => left_out_of(at, whole))
-      + parts_left_out.map(at => left_out_of(at, every_part)),
+    left_out: left_out.map(at => left_out_of(at, whole)) + gone,
     readings: readings_of(drafts, kept.entries, kept.nested)
       + whole_readings(cut)
       + left_out.map(at => reading_of(at, whole))
       + parts_left_out.map(at => reading_of(at, every_part)),
     as_read: written.readings
-      + as_counted(counted.entries, written.asides, this_month)
+      + as_counted(counted.entries, found.asides, this_month)
       + new_parts(every_part, written.entries),
   }
 }
@@ -232,6 +286,8 @@ fn as_counted(entries: [Entry], asides: [Aside], this_month: Int) -> List<Readin
 }
 
 fn left_out_of(index: Int, whole: Arranged) -> LeftOut {
+  claim result.position.is_for(whole.entries[index])
+
   (entry, position) = (whole.entries[index], reading_of(index, whole).position)
   reason: Reason = if entry.is_corrected_in(:leave_out) { :left_out } else { :under_left_out }
   passage = passages.of_position(entry, position.mapping, reason)
@@ -307,6 +363,11 @@ spec fn Conversion.lists(self, line: Size) -> Bool {
   (any it in @positions { it.line == line }) or (any it in @undated { it.position.line == line })
 }
 
+spec fn Conversion.has_position(self, source: Text, job: Text) -> Bool {
+  (any it in @positions { it.source == source and it.job == job })
+    or (any it in @undated { it.position.source == source and it.position.job == job })
+}
+
 fn assemble(drafts: [Draft], take findings: Findings) -> Conversion {
   // Each position is either counted, beside its own job, or listed as needing dates.
   spec dated = range_list(0, drafts.size).filter(at => drafts[at].job is not none)
@@ -320,6 +381,10 @@ fn assemble(drafts: [Draft], take findings: Findings) -> Conversion {
 
   claim result.positions.size + result.undated.size == drafts.size
   claim every draft in drafts { result.lists(draft.position.line) }
+  claim every draft in drafts {
+    result.has_position(draft.position.source, draft.position.job)
+  }
+
   claim result.entries == old findings.entries
 
   // Leaving out the undated doesn't part a placement from its agency.
@@ -374,7 +439,7 @@ spec fn Draft.became(self, position: Position) -> Bool {
 }
 
 fn draft_of(index: Int, entries: [Entry], nested: Nesting) -> Draft {
-  claim result.position.line == entries[index].line()
+  claim result.position.is_for(entries[index])
 
   (entry, tree) = (entries[index], nested.tree)
   above = tree.above[index].map(at => copy entries[at])
@@ -455,7 +520,7 @@ fn possible_leave(leave: Entry, from: Int, entries: [Entry], tree: Tree) -> Draf
 
 // `above` has all that the entry is under, the nearest first, and `under` has all that's under it.
 fn position_of(entry: Entry, kind: Kind, above: [Entry], under: [Entry]) -> Position {
-  claim result.line == entry.line()
+  claim result.is_for(entry)
 
   versions = entry.as_read_under(above)
   Position {

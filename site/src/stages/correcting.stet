@@ -60,6 +60,8 @@ fn arrange(take entries: List<Entry>, as_read: [Entry], all: [Correction]) -> Ar
 // Each part of a job is corrected by itself. Its start is the date of a change, so the part before
 // it ends there too, and one that's made to last longer puts off the next.
 pub fn apply_to_parts(edit parts: List<Entry>, all: [Correction], this_month: Int) {
+  claim parts.size == old parts.size and every at, it in old parts { parts[at].is_of(it) }
+
   if all.is_empty() or parts[0].part is none { return }
   for edit part in parts {
     redate(edit part, all, this_month)

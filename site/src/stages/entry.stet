@@ -61,6 +61,11 @@ pub fn Entry.line(self) -> Size { @part?.line else @heading[0].line }
 
 pub fn Entry.job_key(self) -> Text { @part?.job else @key }
 
+// Whether it's that job, or one of the parts that it was split into.
+pub spec fn Entry.is_of(self, job: Entry) -> Bool {
+  @job_key() == job.job_key() and @heading == job.heading
+}
+
 pub fn Entry.whole_period(self) -> Period? { @part?.whole else @period() }
 
 pub fn Entry.tells_of_a_change(self) -> Bool {

@@ -16,12 +16,27 @@ import ./ranks
 // `left_out` has the keys of those that the recruiter left out, and of all that went with them.
 pub data Cut { jobs: Arranged, parts: List<List<Entry>>, left_out: List<Text> = [] }
 
+// Each of the jobs has at least one part, and no part is another's.
+pub spec fn Cut.is_of(self, jobs: [Entry]) -> Bool {
+  @parts.size == jobs.size
+    and @jobs.entries.size == jobs.size
+    and every at, job in jobs { @jobs.entries[at].is_of(job) and are_of(@parts[at], job) }
+}
+
+spec fn are_of(parts: [Entry], job: Entry) -> Bool {
+  parts.size > 0 and every it in parts { it.is_of(job) }
+}
+
 pub fn cut(take jobs: Arranged, made: [Correction], this_month: Int) -> Cut {
+  claim result.is_of(old jobs.entries)
+
   ranks.mark(edit jobs)
   var all = Cut { parts: jobs.entries.map(it => [copy it].list()), jobs }
 
   // What's under a job takes its work from there, so the jobs are cut from the top down.
   for at in all.order().sorted_by(it => all.jobs.nested.tree.depth(it)) {
+    invariant all.is_of(old jobs.entries)
+
     all.split(at)
     correcting.apply_to_parts(edit all.parts[at], made, this_month)
     gone = all.parts[at].filter(it => all.is_left_out(it, at)).map(it => copy it.key)
@@ -57,6 +72,8 @@ fn Cut.over(self, at: Int, dates: Period?) -> List<Entry> {
 }
 
 fn Cut.split(edit self, at: Int) {
+  claim if (old self).is_of(old @jobs.entries) { @is_of(old @jobs.entries) }
+
   job = @jobs.entries[at]
   is_under_a_change =
     @jobs.nested.parents[at].sure.any(it => not @jobs.entries[it].versions.is_empty())
@@ -78,7 +95,7 @@ fn Cut.split(edit self, at: Int) {
     has_undated_change: followed.has_undated_change or over.any(it => it.has_undated_change),
   }
 
-  @parts[at] = if stages.size == 1 { [copy whole] } else { stages.map(it => part(whole, it)) }
+  @parts[at] = if stages.size <= 1 { [copy whole] } else { stages.map(it => part(whole, it)) }
   @jobs.entries[at] = whole
 }
 
@@ -129,6 +146,8 @@ fn as_stated(work: Work, spell: Entry) -> Work {
 }
 
 fn part(job: Entry, stage: Stage) -> Entry {
+  claim result.is_of(job)
+
   (some(written), some(whole), some(own)) =
     (job.dates, job.period(), stage.period) else panic("only a job with dates is split")
   Entry {
@@ -138,7 +157,7 @@ fn part(job: Entry, stage: Stage) -> Entry {
     changes: [],
     versions: stage.versions,
     part: Part {
-      job: job.key,
+      job: job.job_key(),
       whole,
       as_read: own,
       label: stage.label,
@@ -162,12 +181,16 @@ fn reached(parts: [Entry], dates: Period?) -> List<Entry> {
 // under a job is under the last part that it reaches, and so takes its months from the earlier ones
 // too.
 pub fn Cut.arranged(self, without: [Text]) -> Arranged {
-  if @split_jobs().is_empty() { return @jobs }
+  // Every part that isn't left out is there.
+  claim every parts in @parts {
+    every it in parts { without.has(it.key) or result.entries.has(it) }
+  }
 
   kept = @parts.map(parts => parts.filter(it => not without.has(it.key)))
-  placed = @order().flat_map(job => kept[job].first_items(1).map(it => (job, copy it)))
-    + @order().flat_map(job => kept[job][min(1, kept[job].size)..].map(it => (job, copy it)))
+  placed = firsts_ahead(kept)
   entries = placed.map(it => copy it.1)
+  if @split_jobs().is_empty() { return Arranged { entries, nested: @jobs.nested } }
+
   parents = placed.map(((job, entry)) => {
     (found, dates) = (@jobs.nested.parents_above(job), entry.whole_period())
     Parents {
@@ -179,6 +202,26 @@ pub fn Cut.arranged(self, without: [Text]) -> Arranged {
   })
 
   Arranged { entries, nested: Nesting { tree: nesting.tree_of(parents), parents } }
+}
+
+// Gives each part with its job's place.
+fn firsts_ahead(all: [List<Entry>]) -> List<(Int, Entry)> {
+  claim every job, parts in all {
+    every it in parts { result.has((job, it)) }
+  }
+
+  var firsts = List<(Int, Entry)>(), later = List<(Int, Entry)>()
+  for job, parts in all {
+    invariant every done in 0..job {
+      every it in all[done] { firsts.has((done, it)) or later.has((done, it)) }
+    }
+
+    if parts.is_empty() { continue }
+    firsts.push((job, parts[0]))
+    later.append(parts[1..].map(it => (job, copy it)))
+  }
+
+  firsts + later
 }
 
 fn last_reached(jobs: [Int], dates: Period?, parts: [List<Entry>], entries: [Entry]) -> List<Int> {

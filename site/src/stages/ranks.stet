@@ -56,6 +56,9 @@ pub fn is_in_doubt(entry: Entry, above: [Entry]) -> Bool {
 // Gives each entry the month by which its job says that she was an RN, in a role or in a change.
 // Its job is the outermost that isn't an RN's, or else the outermost of all, in each of its spells.
 pub fn mark(edit jobs: Arranged) {
+  claim jobs.entries.size == old jobs.entries.size
+  claim every at, job in old jobs.entries { jobs.entries[at].is_of(job) }
+
   entries = jobs.entries.map(mapping.reworded)
   chains = List.filled_by(entries.size, at => [at] + jobs.nested.tree.above[at])
   said = List
