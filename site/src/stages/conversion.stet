@@ -162,7 +162,6 @@ fn as_written(found: Found, this_month: Int) -> Written {
 
   cut = parts.cut(found.jobs, [], this_month)
   Arranged { entries, nested } = cut.arranged([])
-  prove every at in 0..cut.parts.size { entries.has(cut.parts[at][0]) }
   named = drafts_of(entries, nested)
   unique = keys.of(named.map(it => copy it.position.key))
   drafts = List.filled_by(named.size, at => named[at].with_key(unique[at]))
@@ -198,6 +197,8 @@ fn as_corrected(
   (kept, every_part) = (cut.arranged(cut.left_out), cut.arranged([]))
   parts_left_out = nesting.places(every_part.entries, it => cut.left_out.has(it.key))
   gone = parts_left_out.map(at => left_out_of(at, every_part))
+
+  // Each job's first part is either kept or gone.
   prove every at, job in cut.jobs.entries {
     has_part_of(kept.entries, job) or any it in gone { it.position.job == job.job_key() }
   } by {

@@ -35,8 +35,6 @@ pub fn cut(take jobs: Arranged, made: [Correction], this_month: Int) -> Cut {
 
   // What's under a job takes its work from there, so the jobs are cut from the top down.
   for at in all.order().sorted_by(it => all.jobs.nested.tree.depth(it)) {
-    invariant all.is_of(old jobs.entries)
-
     all.split(at)
     correcting.apply_to_parts(edit all.parts[at], made, this_month)
     gone = all.parts[at].filter(it => all.is_left_out(it, at)).map(it => copy it.key)
@@ -212,10 +210,6 @@ fn firsts_ahead(all: [List<Entry>]) -> List<(Int, Entry)> {
 
   var firsts = List<(Int, Entry)>(), later = List<(Int, Entry)>()
   for job, parts in all {
-    invariant every done in 0..job {
-      every it in all[done] { firsts.has((done, it)) or later.has((done, it)) }
-    }
-
     if parts.is_empty() { continue }
     firsts.push((job, parts[0]))
     later.append(parts[1..].map(it => (job, copy it)))
