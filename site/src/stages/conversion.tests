@@ -170,6 +170,14 @@ const pieces = [
   " (per diem since 2020)",
   "; ",
   "RN, 2019 - 2022",
+  "Med/Surg ",
+  "Promoted to nurse manager ",
+  "charge nurse ",
+  "certified ",
+  "school ",
+  "student ",
+  "Left ",
+  "for ",
 ]
 
 type Piece = Int where 0 <= it < pieces.size

@@ -55,3 +55,32 @@ test "since lasts as long as its job, and another job that says since runs to to
   expect outcome(open_for_24("{finished}\nICU RN, County Hospital, since Jan 2021"))
     == "Met 86 months"
 }
+
+test "the page asks whether an LPN in charge was an RN, and whether a manager stayed in her unit" {
+  set_time_limit(120s)
+  lpn = "LPN, ICU, Oak Manor, Jan 2020 - Dec 2022"
+  for (heading, line, before, units, after) in [
+    (lpn, "Promoted to charge nurse in Jan 2021", "0–24", "ICU or Not RN work", "24"),
+    (job, "Became a nurse educator in Jan 2021", "12–36", "ICU or Other nursing", "36"),
+  ] {
+    tab = open_for_24("{heading}\n• {line}")
+    expect outcome(tab) == "Not settled {before} months"
+    expect tab.texts(css(".positions td > div > span"))[6] == units
+    expect tab.texts(css(".open h3")) == ["Which unit was it, mainly?"]
+    expect tab.texts(css(".open .about"))[0].ends_with("“{line}”")
+    tab.click(css(".choices > button", text: "ICU"))
+    expect outcome(tab) == "Met {after} months"
+  }
+}
+
+test "a certificate and the next job leave one row, and a unit's usual spelling splits it" {
+  set_time_limit(120s)
+  lines = "• Became certified in emergency nursing in 2021\n• Left in 2022 for a home health job"
+  tab = open_for_24("{job}\n{lines}")
+  expect outcome(tab) == "Met 36 months" and tab.count(css(".positions tbody tr")) == 1
+  expect tab.texts(css(".sheet mark.ink-unit")) == ["ICU"] and tab.is_visible("Not counted")
+
+  moved = open_for_24("{job}\nTransferred to Med/Surg in Jan 2021")
+  expect outcome(moved) == "Not met 12 months"
+  expect specialties(moved)[..2].sorted() == ["ICU 12 12", "Med-surg 24 24"]
+}
