@@ -43,6 +43,11 @@ test "a nurse's job that's beside an LPN's, and not within it, is an RN's" {
   expect_months("LPN, Aya Healthcare, Jan 2020 - Dec 2022\n{other}", "Met, 24")
 }
 
+test "a placement of an RN's agency is an RN's, whatever its first note speaks of" {
+  agency = "Travel RN, Aya, Jan 2021 - Dec 2022\n  Mercy Hospital, Jan 2021 - Dec 2022"
+  expect_months("{agency}\n    Served as a mentor to a new tech", "Met, 24")
+}
+
 test "once she's an RN, a later rank takes nothing away" {
   for lines in [
     "• Promoted to RN in Jan 2021\n• Promoted to charge nurse in Jan 2022",

@@ -52,6 +52,8 @@ test "a job that speaks of a certificate or of school is still a job" {
     "Certified ICU Nurse, Mercy Hospital, DATES",
     "Mercy Hospital\n  Certified ICU Nurse, DATES",
     "ACLS certified ICU RN, Kaiser, DATES",
+    "Mercy Hospital\nDATES\nCertified in BLS\nICU RN",
+    "ICU RN, Mercy Hospital, DATES\n• Licensed as an RN, active license",
     "ICU RN certified in emergency nursing, Mercy Hospital, DATES",
     "ICU RN, Mercy Hospital, DATES (Certified Emergency Nurse)",
     "She was a certified ICU nurse at Mercy Hospital from DATES.",

@@ -128,7 +128,8 @@ fn Findings.add(edit self, heading: [Clause], below: [List<Clause>], edit repeat
   entry = Entry(heading)
   above = @entries[..@in_reach(repeat)]
   is_a_change = transitions.is_undated(entry, above, @skipped)
-  if is_credential(entry) and not is_a_change { return @skip(heading, :credential) }
+  is_beside_studies = is_a_change and not heading[0].studies.is_empty()
+  if is_credential(entry) and not is_beside_studies { return @skip(heading, :credential) }
 
   if is_position(entry, above, below) and not is_a_change {
     // A job that's pasted twice would otherwise double its part-time hours. One leave may well be

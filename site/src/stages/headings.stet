@@ -2,6 +2,7 @@
 // in any order.
 import ../wording/clause { Clause }
 import ../wording/departure
+import ../wording/transition
 import ./credentials
 import ./memberships
 
@@ -238,7 +239,12 @@ fn is_its_seat(group: [Clause], clause: Clause) -> Bool {
 // A duty that has lost its bullet isn't part of the heading beside it. Hours on a line of the
 // heading follow an employer or a title, as in "Kaiser (on call)".
 pub fn is_remark(clause: Clause) -> Bool {
-  if clause.describes_a_duty() or clause.is_plainly_about_studies() { return true }
+  if clause.describes_a_duty() { return true }
+
+  // Any other line on studies may be inside a heading, and `studies.read_heading` sees to it there.
+  is_told = clause.says("{transition.change_verbs} {transition.beginning_words}")
+  if clause.is_plainly_about_studies() and (is_told or not clause.hours.is_empty()) { return true }
+
   if clause.hours.is_empty() or clause.is_only_about_hours() { return false }
   if clause.has_role() or clause.has_agency() or clause.names_a_hospital() { return false }
   is_set_off = [",", "(", "|", ":", " - ", " – "].any(mark => clause.text.contains(mark))

@@ -78,7 +78,7 @@ fn as_written(entry: Entry, above: [Entry]) -> Mapping {
       it => it.has(:other_role) and tells_of_its_start(it)
     )
     or entry.notes.any(it => studies.may_be_its_title(it, entry, role.has_rn_title()))
-    or (role.has_rn_title() and ranks.is_in_doubt(entry, above))
+    or (ranks.title_of(role, []) == :nurse and ranks.is_in_doubt(entry, above))
   if not is_nursing or has_other_title or role.has(:other_role) or role.has(:leave) {
     mapping.possible.push_unique(:not_nursing)
   } else {
