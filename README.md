@@ -141,7 +141,7 @@ These proofs cover half credit too. They show that the range is never too narrow
 
 These are proved too:
 
-- **No position is lost once it's been read and corrected, even in being split.** Each, whole or in at least one part, is counted or listed as needing dates, unless it's left out. So is every part that it's split into. It's only tested that the parts have all of their job's months, that leaving one out lists it and takes nothing else but what's under it, and that a placement which is shown under two spells with its agency earns just once.
+- **No position is lost once it's been read and corrected, even in being split.** Each, whole or in at least one part, is counted or listed as needing dates, unless it's left out. So is each part that comes out of the split. It's only tested that those parts have all of their job's months, that leaving one out lists it and takes nothing else but what's under it, and that a placement which is shown under two spells with its agency earns just once.
 - **An answer narrows just one position,** and rules out only the readings that disagree with it. If one reading fits all the answers, it's kept, and each answer whose position is still there is used.
 - **What a posting asks for:** which specialties count in full and which at half, and which months a look back covers. A specialty that becomes wanted leaves the list at half, and changing either list changes nothing else in the posting.
 - **Half credit, on any one reading.** The posting earns halfway between what it would without those specialties and with them wanted, rounded down to a thousandth of a month. With nothing at half, a month earns just its wanted work, up to one month. Adding a specialty at half never lowers what a reading earns. That it never lowers the least or the most, and changes no other posting, is only tested.
