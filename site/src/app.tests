@@ -1,5 +1,5 @@
 import test_tabs { css, open_tab }
-import ./reading_back { open_with, specialties }
+import ./testing/reading_back { open_with, specialties }
 
 with test_tabs
 

@@ -1,7 +1,7 @@
 // Histories that go through most of the stages at once, as a recruiter sees them on the page.
 import test_tabs { BrowserTab, css, open_blank_tab, role }
-import ./reading_back {
-  ask_for, correct, in_use, open_for_24, outcome, paste_over, press, specialties,
+import ./testing/reading_back {
+  add, ask_for, correct, in_use, open_for_24, outcome, paste_over, press, specialties,
 }
 
 with test_tabs
@@ -17,12 +17,6 @@ const traveler = """
   """
 
 const job = "ICU RN, Mercy Hospital, Jan 2020 - Dec 2022"
-
-fn count_at_half(tab: BrowserTab, specialty: Str) {
-  tab.type("Counts at half", specialty)
-  tab.click(role(:option, specialty))
-  tab.press("escape")
-}
 
 fn not_counted(tab: BrowserTab) -> List<Text> { tab.texts(css(".skipped .said")) }
 
@@ -40,7 +34,7 @@ test "an answer and three corrections each move the figures in turn" {
   set_time_limit(120s)
   tab = open_for_24(traveler)
   ask_for(tab, "36")
-  count_at_half(tab, "Step-down")
+  add(tab, "Counts at half", "Step-down")
   expect outcome(tab) == "Not settled 35.5–36.5 months"
   expect tab.texts(css(".open h3")) == ["Which was the first month?"]
   expect tab.texts(css(".open .about"))[0].starts_with("Step-down RN, Bay Hospital")
@@ -144,7 +138,7 @@ test "a promotion leaves the unit open, at half credit and after a change of hou
   expect outcome(open_for_24("{promoted}\n• Went half time in Jan 2022"))
     == "Not settled 12–30 months"
   tab = open_for_24(promoted)
-  count_at_half(tab, "Other nursing")
+  add(tab, "Counts at half", "Other nursing")
   expect outcome(tab) == "Met 24–36 months"
 }
 

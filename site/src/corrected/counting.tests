@@ -1,6 +1,6 @@
 // Counting what was set aside.
-import ../resumes/judging { year }
-import ./sitting { Sitting, dates, month, skills }
+import ../testing/judging { year }
+import ../testing/sitting { Sitting, dates, month, skills }
 
 fn listed(it: Sitting) -> List<Int> { it.converted().skipped.map(one => Int(one.line)) }
 

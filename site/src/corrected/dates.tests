@@ -1,5 +1,5 @@
 // Corrections of a position's dates.
-import ./sitting { Sitting, dates, month, year }
+import ../testing/sitting { Sitting, dates, month, year }
 
 test "new dates are asked about as written ones are, and may rule out an answer" {
   var it = Sitting("ICU RN, Mercy Hospital, Jan 20 - Dec 21")

@@ -6,8 +6,10 @@ import ../rules/range { Range }
 import ../rules/specialty { Specialty }
 import ../stages/conversion { Conversion }
 import ../stages/corrections { Change, Correction, Dates, Schedule }
+import ../testing/choosing { one_of }
+import ../testing/sitting { Sitting }
+import ../testing/today { this_month }
 import ../wording/lines
-import ./sitting { Sitting, now }
 
 const headings: [Str] = [
   "Travel RN, Aya",
@@ -44,14 +46,10 @@ const periods: [Str] = [
 
 const margins: [Str] = ["\n", "\n", "\n", "\n\n", "\n- ", "\n- ", "\n    - ", "; "]
 
-fn one_of<T: Copy + Owned>(edit dice: random.Rng, choices: [T]) -> T {
-  choices[dice.below(choices.size)]
-}
-
 fn history(edit dice: random.Rng) -> Text {
   var text = ""
   for _ in 0..2 + dice.below(7) {
-    for choices in [margins, headings, periods] { text.add(choices[dice.below(choices.size)]) }
+    for choices in [margins, headings, periods] { text.add(one_of(edit dice, choices)) }
   }
 
   text
@@ -148,13 +146,13 @@ fn is_followed(one: Correction, found: Conversion) -> Bool {
       it.part?.job != one.position
         or (it.part?.as_read.months() is some(months)
           and dates.start.low <= months.low
-          and months.high <= (dates.end?.high else now) + 1)
+          and months.high <= (dates.end?.high else this_month) + 1)
     })
     // The next part takes over a vague end.
     :dates(dates) if position.source != position.job =>
-      (job.start.low, job.end.high) == (dates.start.low, dates.end?.high else now)
+      (job.start.low, job.end.high) == (dates.start.low, dates.end?.high else this_month)
     :dates(dates) => {
-      end = dates.end else Range.exactly(now)
+      end = dates.end else Range.exactly(this_month)
       (job.start.low, job.end.high) == (dates.start.low, end.high)
         and job.start.high == min(dates.start.high, end.high)
         and job.end.low == max(dates.start.low, end.low)
@@ -239,7 +237,7 @@ test "no dated line is lost, and no answer's key goes to another position" (seed
   set_time_limit(120s)
   it = drawn(seed)
   (found, before) = (it.converted(), Sitting(it.text).converted())
-  for line in lines.clauses(it.text, now).filter(one => one.is_dated()) {
+  for line in lines.clauses(it.text, this_month).filter(one => one.is_dated()) {
     is_shown = found.entries.any(
       entry => (entry.heading + entry.dated_changes).any(one => one.is_at(line))
     )

@@ -1,5 +1,5 @@
 // Leaving a position out.
-import ./sitting { Sitting, dates, month, traveler }
+import ../testing/sitting { Sitting, dates, month, traveler }
 
 fn left_out(it: Sitting) -> List<Int> { it.converted().left_out.map(one => Int(one.position.line)) }
 

@@ -1,7 +1,8 @@
 // Correcting the parts of a job that a change has split.
 import ../report/changes
 import ../report/form
-import ./sitting { Sitting, dates, month, now }
+import ../testing/sitting { Sitting, dates, month }
+import ../testing/today { this_month }
 
 const job = "ICU RN, Mercy Hospital, Jan 2020 - Dec 2022"
 const moved = "{job}\n• Transferred to ER in Sep 2021"
@@ -80,9 +81,9 @@ test "once a change is typed in, a correction stays the whole job's, and an answ
 test "what a part is under is corrected for the whole job" {
   var it = Sitting("Home Health RN, Sunrise Staffing, per diem, Jan 2018 - Dec 2022\n{moved}")
   found = it.converted()
-  subject = form.subject(it.key(3), found, it.text, [], now) else panic("it's a position")
+  subject = form.subject(it.key(3), found, it.text, [], this_month) else panic("it's a position")
   expect form.places(subject.job.position.source, found) == [it.key(1)]
-  it.made = subject.save(form.Form { ..subject.form(), place: :alone }, [], now)
+  it.made = subject.save(form.Form { ..subject.form(), place: :alone }, [], this_month)
   expect figures(it) == ["20 months", "16 months"]
 }
 

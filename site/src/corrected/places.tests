@@ -1,5 +1,5 @@
 // Corrections of what a position is under.
-import ./sitting { Sitting, dates, month, traveler }
+import ../testing/sitting { Sitting, dates, month, traveler }
 
 const sunrise = """
   Home Health RN, Sunrise Staffing, per diem, Jan 2018 - Dec 2022

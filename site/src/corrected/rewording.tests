@@ -1,11 +1,11 @@
-// A corrected history against one that plainly says the same, which is written here from the
-// ticket's words.
+// A corrected history against one that plainly says the same. That one is written here, and owes
+// nothing to the code that follows a correction.
 import random
+import ../rules/range { Range }
 import ../rules/specialty { Specialty }
 import ../stages/corrections { Schedule }
+import ../testing/sitting { Sitting, dates }
 import ../wording/calendar
-import ./sitting { Sitting, dates }
-import ../rules/range { Range }
 
 // A `unit` of not_nursing is written as an aide's title.
 data Line {

@@ -1,6 +1,6 @@
 // What the copied summary says of the corrections.
 import ../report/changes
-import ./sitting { Sitting, dates, dietitian, month, skills, traveler, year }
+import ../testing/sitting { Sitting, dates, dietitian, month, skills, traveler, year }
 
 fn listed(it: Sitting) -> List<Text> {
   changes.in_use(it.converted()).map(one => "{one.name}, {one.text()}")

@@ -1,6 +1,6 @@
 // Corrections of a position's specialty and its hours.
 import ../stages/corrections { Schedule }
-import ./sitting { Sitting, dietitian, traveler }
+import ../testing/sitting { Sitting, dietitian, traveler }
 
 test "a specialty and hours each count as they say, and can be taken back" {
   var it = Sitting(dietitian)

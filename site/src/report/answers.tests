@@ -1,4 +1,4 @@
-import ../resumes/judging { converted }
+import ../testing/judging { converted }
 
 const june_2019 = calendar.month_of(2019, 6)
 

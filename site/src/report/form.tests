@@ -1,7 +1,8 @@
-import ../corrected/sitting { Sitting, dates, dietitian, month, now, traveler, year }
+import ../testing/sitting { Sitting, dates, dietitian, month, traveler, year }
+import ../testing/today { this_month }
 
 fn opened(it: Sitting, line: Int) -> Subject {
-  subject(it.key(line), it.converted(), it.text, it.made, now) else panic("it's a position")
+  subject(it.key(line), it.converted(), it.text, it.made, this_month) else panic("it's a position")
 }
 
 // Fills in the form and saves it, and gives all that's then corrected.
@@ -9,7 +10,7 @@ fn saved(edit it: Sitting, line: Int, fill: fn(edit Form)) -> List<Change> {
   position = opened(it, line)
   var form = position.form()
   fill(edit form)
-  it.made = position.save(form, it.made, now)
+  it.made = position.save(form, it.made, this_month)
   it.made.map(one => copy one.change)
 }
 

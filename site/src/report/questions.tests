@@ -1,7 +1,6 @@
 import ../rules/specialty { Specialty }
 import ../stages/conversion
-
-const this_month = 12 * 2027
+import ../testing/today { this_month }
 
 fn asked(text: Str, months: Int, at_half: [Specialty] = []) -> List<(Int, Topic)> {
   history = conversion.convert(text, this_month).history

@@ -2,7 +2,8 @@
 import random
 import ../rules/range { Range }
 import ../rules/specialty { Specialty }
-import ./judging { converted, expect_outcome, judged, outcome, pick }
+import ../testing/choosing { pick }
+import ../testing/judging { converted, expect_outcome, judged, outcome }
 
 test "the months between an unknown agency's placements count only toward the most" {
   text = """

@@ -1,5 +1,6 @@
 // "Baylor" is both a weekend schedule and an employer.
-import ./judging { converted, expect_nursing, expect_outcome, judged, outcome, pick }
+import ../testing/choosing { pick }
+import ../testing/judging { converted, expect_nursing, expect_outcome, judged, outcome }
 
 const dates = "Jan 2020 - Dec 2021"
 

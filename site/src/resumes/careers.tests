@@ -4,8 +4,10 @@ import ../report/breakdown
 import ../report/verdict
 import ../rules/range { Range }
 import ../rules/requirement { Judgment, Requirement }
-import ./drawing { Career, now }
-import ./judging { converted, pick }
+import ../testing/choosing { pick }
+import ../testing/judging { converted }
+import ../testing/today { this_month, this_year }
+import ./drawing { Career }
 
 const postings: List<Requirement> = [
   Requirement { months: 24 },
@@ -23,7 +25,7 @@ fn truth_for(posting: Requirement, drawn: Career) -> Int {
 
 fn judgments(text: Str) -> List<Judgment> {
   found = converted(text)
-  postings.map(it => verdict.judge(it, found.history, found.undated, now))
+  postings.map(it => verdict.judge(it, found.history, found.undated, this_month))
 }
 
 fn joined(blocks: [Text], is_spaced: Bool) -> Text {
@@ -55,7 +57,7 @@ test "a career that's written with nothing vague gives just the truth" (
   expect (text, judgments(text).map(it => it.credit)) == (text, truths)
 
   // The table shares out the total, and gives all of the ICU's months to the ICU.
-  rows = breakdown.rows(converted(text).history, [:icu], now)
+  rows = breakdown.rows(converted(text).history, [:icu], this_month)
   expect rows[0].credit == truths[1] and rows.sum(it => it.credit.high) == truths[0].high
 }
 
@@ -79,12 +81,12 @@ test "no verdict is false, whichever of its agency's spells a placement was in" 
   text = "{staff}\n\nAya, ER RN, Jan - Dec 2019{later}, 52 weeks"
   found = converted(text)
   for years in [3, 10] {
-    is_staff_counted = staff_in != placed_in and staff_in >= 2027 - years
+    is_staff_counted = staff_in != placed_in and staff_in >= this_year - years
     truth =
-      (if placed_in >= 2027 - years { 12 } else { 0 }) + (if is_staff_counted { 6 } else { 0 })
+      (if placed_in >= this_year - years { 12 } else { 0 }) + (if is_staff_counted { 6 } else { 0 })
     for months in [6, 12, 18] {
       posting = Requirement { months, specialties: [:icu], within_years: years }
-      given = verdict.judge(posting, found.history, found.undated, now).verdict
+      given = verdict.judge(posting, found.history, found.undated, this_month).verdict
       expect given != if truth >= months { :not_met } else { :met }
     }
   }

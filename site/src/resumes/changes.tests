@@ -1,11 +1,12 @@
 // A change of unit, title or hours within a job.
-import ../corrected/sitting { Sitting }
 import ../report/asking
 import ../report/questions
 import ../rules/range { Range }
 import ../rules/requirement { Judgment, Requirement }
+import ../testing/judging { converted, expect_outcome, judged, outcome }
+import ../testing/sitting { Sitting }
+import ../testing/today { this_month }
 import ../wording/calendar
-import ./judging { converted, expect_outcome, judged, outcome, this_month }
 
 const job = "ICU RN, Mercy Hospital, Jan 2020 - Dec 2022"
 const two_years = "ICU RN, Mercy Hospital, Jan 2020 - Dec 2021"

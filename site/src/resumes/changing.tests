@@ -8,8 +8,9 @@ import ../rules/history { History }
 import ../rules/job { Fact }
 import ../rules/range { Range }
 import ../rules/specialty { Specialty }
+import ../testing/choosing { one_of }
+import ../testing/judging { converted }
 import ../wording/calendar
-import ./judging { converted }
 
 const first = 12 * 2020
 const last = 12 * 2023 + 11
@@ -21,8 +22,6 @@ data Work { unit: Specialty, is_rn: Bool, hours: Int }
 data Drawn { text: Text, months: List<Work?>, starts: List<Int> }
 
 const units: [Specialty] = [:icu, :emergency, :pacu, :med_surg]
-
-fn one_of(edit dice: random.Rng, choices: [Str]) -> Text { choices[dice.below(choices.size)] }
 
 fn title(work: Work) -> Str {
   if work.is_rn { "RN" } else { "CNA" }

@@ -1,6 +1,7 @@
 // Licenses and degrees that are written like an RN's job.
 import ../stages/finding { Reason }
-import ./judging { expect_nursing, expect_set_aside, outcome, pick, year }
+import ../testing/choosing { pick }
+import ../testing/judging { expect_nursing, expect_set_aside, outcome, year }
 
 test "a license or a degree isn't a job" {
   lines = [

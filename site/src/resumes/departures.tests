@@ -1,13 +1,9 @@
 // A line that says what job she left for.
-import ../corrected/sitting { Sitting, dates, month }
-import ./judging { converted, outcome, pick }
+import ../testing/choosing { pick }
+import ../testing/judging { converted, expect_outcome, outcome }
+import ../testing/sitting { Sitting, dates, month }
 
 const job = "ICU RN, Mercy Hospital, Jan 2020 - Dec 2022"
-
-// The posting is 36 months of ICU.
-fn expect_months(line: Str, expected: Str) {
-  expect (line, outcome("{job}\n• {line}", months: 36)) == (line, "{expected} months")
-}
 
 test "the job that she left for isn't read into this one" {
   for line in [
@@ -15,17 +11,21 @@ test "the job that she left for isn't read into this one" {
     "Left for a part-time job in 2022",
     "Left for an ER position",
   ] {
-    expect_months(line, "Met, 36")
+    expect_outcome("{job}\n• {line}", "Met, 36 months", months: 36)
   }
 }
 
 test "it's a change if it names the unit that she left, or can't be when the job ended" {
-  expect_months("Left the ICU for the ER in 2022", "Not met, 24–35")
-  expect_months("Left for the ER from the ICU in 2022", "Not met, 24–35")
-  expect_months("Left for an ER position in 2021", "Not met, 12–23")
-  expect_months("Left for an ER position in Nov 2022", "Not met, 34")
-  expect_months("Left a CNA job for an RN position in 2022", "Not met, 1–12")
-  expect_months("Left for the ER, then returned to the ICU in 2022", "Not met, 1–12")
+  for (line, expected) in [
+    ("Left the ICU for the ER in 2022", "Not met, 24–35 months"),
+    ("Left for the ER from the ICU in 2022", "Not met, 24–35 months"),
+    ("Left for an ER position in 2021", "Not met, 12–23 months"),
+    ("Left for an ER position in Nov 2022", "Not met, 34 months"),
+    ("Left a CNA job for an RN position in 2022", "Not met, 1–12 months"),
+    ("Left for the ER, then returned to the ICU in 2022", "Not met, 1–12 months"),
+  ] {
+    expect_outcome("{job}\n• {line}", expected, months: 36)
+  }
 }
 
 test "the next job still counts where the line gives its dates" {

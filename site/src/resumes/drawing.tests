@@ -2,8 +2,7 @@
 // truly earns is worked out here from README.md, with none of the page's code.
 import random
 import ../rules/specialty { Specialty }
-
-pub const now = 12 * 2027
+import ../testing/today { this_month }
 
 // `share` is in thousandths of full time. `under` has an agency's placements, or a job's leave.
 pub data Spell {
@@ -25,8 +24,8 @@ pub fn career(seed: u32, is_plain: Bool = false) -> Career {
   var writer = Writer { dice: random.new(seed), is_plain }
   var drawn = Career { jobs: [], leave: none, left: [] }
   for at in 0..writer.between(1, 4) {
-    first = writer.between(now - 72, now - 2)
-    last = min(now, first + writer.between(0, 40))
+    first = writer.between(this_month - 72, this_month - 2)
+    last = min(this_month, first + writer.between(0, 40))
     is_agency = not is_plain and writer.one_in(3)
     drawn.jobs.push(
       if is_agency {
@@ -96,7 +95,7 @@ fn Writer.agency(edit self, first: Int, last: Int, number: Int, is_outer: Bool) 
   name = (if is_outer { agencies } else { inner_agencies })[number]
   var agency = @spell(first, last, "Travel RN, {name}")
   for at in 0..@between(1, 2) {
-    start = @between(first, min(last, now - 1))
+    start = @between(first, min(last, this_month - 1))
     end = @between(start, last)
     is_agency = is_outer and at == 0 and @one_in(2)
     agency.under.push(
@@ -143,7 +142,7 @@ fn Writer.loosely(edit self, leave: Spell) -> Text {
 }
 
 fn Writer.dates(edit self, first: Int, last: Int) -> Text {
-  if last == now { return "{@date(first)} - present" }
+  if last == this_month { return "{@date(first)} - present" }
   length = if @one_in(6) { " ({last - first + 1} months)" } else { "" }
   "{@date(first)} - {@date(last)}{length}"
 }
@@ -189,7 +188,7 @@ fn Spell.worked(self, month: Int, wanted: [Specialty]) -> Int {
 // In thousandths of a month. With nothing `wanted`, any nursing counts.
 pub fn Career.truth(self, wanted: [Specialty], years: Int?) -> Int {
   var total = 0
-  for month in now - 12 * (years else 10)..now {
+  for month in this_month - 12 * (years else 10)..this_month {
     var worked = 0
     for at, job in @jobs {
       if not (@left.has(at) and @leave?.has(month) == true) { worked += job.worked(month, wanted) }

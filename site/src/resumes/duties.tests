@@ -1,5 +1,6 @@
 // The lines below a job's heading.
-import ./judging { converted, expect_outcome, judged, outcome, pick }
+import ../testing/choosing { pick }
+import ../testing/judging { converted, expect_outcome, judged, outcome }
 
 const job = "ICU RN, Mercy Hospital, Jan 2020 - Dec 2021"
 

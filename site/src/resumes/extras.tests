@@ -1,6 +1,7 @@
 // Call and weekends, which most nurses work on top of their hours.
 import ../rules/range { Range }
-import ./judging { expect_outcome, judged, outcome, pick }
+import ../testing/choosing { pick }
+import ../testing/judging { expect_outcome, judged, outcome }
 
 const dates = "Jan 2020 - Dec 2021"
 const job = "ICU RN, Mercy Hospital, {dates}"

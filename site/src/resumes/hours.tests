@@ -1,6 +1,6 @@
 // A job's hours, from the résumé to the verdict.
 import ../rules/range { Range }
-import ./judging { expect_outcome, judged, outcome }
+import ../testing/judging { expect_outcome, judged, outcome }
 
 const dates = "Jan 2020 - Dec 2021"
 const job = "ICU RN, Mercy Hospital, {dates}"

@@ -1,5 +1,6 @@
 // Which jobs a leave is taken out of.
-import ./judging { converted, expect_outcome, outcome, pick }
+import ../testing/choosing { pick }
+import ../testing/judging { converted, expect_outcome, outcome }
 
 const icu = "ICU RN, Mercy Hospital, Jan 2020 - Dec 2021"
 const side_job = "ER RN, County Hospital, per diem, Jan 2019 - Dec 2022"

@@ -2,7 +2,9 @@
 import ../report/summary
 import ../report/verdict
 import ../rules/requirement { Requirement }
-import ./judging { converted, judged, pick, this_month, year }
+import ../testing/choosing { pick }
+import ../testing/judging { converted, judged, year }
+import ../testing/today { this_month }
 
 fn copied(text: Str, posting: Requirement) -> Text {
   found = converted(text)

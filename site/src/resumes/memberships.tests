@@ -1,6 +1,7 @@
 // Memberships, and seats on committees.
-import ./judging { expect_nursing, expect_outcome, expect_set_aside, outcome, pick, year }
 import ../stages/finding { Reason }
+import ../testing/choosing { pick }
+import ../testing/judging { expect_nursing, expect_outcome, expect_set_aside, outcome, year }
 
 test "a membership or a seat on a council isn't a job, under any heading or none" {
   lines = """

@@ -1,5 +1,7 @@
 // A start and an end that are labeled, or are on two lines.
-import ./judging { converted, expect_outcome, judged, outcome, pick }
+import ../testing/choosing { pick }
+import ../testing/judging { converted, expect_outcome, judged, outcome }
+import ../testing/today { this_month }
 
 const form = "Employer: Mercy Hospital\nTitle: RN\nUnit: ICU"
 
@@ -55,7 +57,7 @@ test "a period means the same however its ends are labeled or its line is broken
 test "a date on the next line is the end only if it's alone or labeled" {
   for next in ["Dec 2021 Daisy Award", "Graduated 2021", "\nDec 2021", "End date:"] {
     history = converted("ICU RN, Mercy Hospital, Jan 2020 -\n{next}").history
-    expect (next, history.jobs[0].end.high) == (next, 12 * 2027)
+    expect (next, history.jobs[0].end.high) == (next, this_month)
   }
 
   expect converted("ICU RN, 2020\n2021\nER RN").positions[0].date_words == ["2020"]

@@ -1,7 +1,8 @@
 // A change to a title that counts as Other nursing.
-import ../corrected/sitting { Sitting }
 import ../rules/specialty { Specialty }
-import ./judging { converted, expect_outcome, outcome, pick }
+import ../testing/choosing { pick }
+import ../testing/judging { converted, expect_outcome, outcome }
+import ../testing/sitting { Sitting }
 
 const job = "ICU RN, Mercy Hospital, Jan 2020 - Dec 2022"
 

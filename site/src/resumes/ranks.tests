@@ -1,24 +1,30 @@
 // A nurse's title within the job of an LPN or an aide.
-import ../corrected/sitting { Sitting }
 import ../rules/credit
 import ../rules/earning { Target }
 import ../rules/range { Range }
-import ../rules/specialty
-import ./judging { converted, outcome, pick }
+import ../rules/specialty { Specialty }
+import ../testing/choosing { pick }
+import ../testing/judging { converted, expect_outcome, outcome }
+import ../testing/sitting { Sitting }
 
 const lpn = "LPN, Oak Manor, Jan 2020 - Dec 2022"
-
-// The posting is 24 months of any nursing.
-fn expect_months(text: Str, expected: Str) {
-  expect (text, outcome(text, [])) == (text, "{expected} months")
-}
+const any_nursing: [Specialty] = []
 
 test "an LPN who's put in charge isn't surely an RN" {
-  expect_months("{lpn}\n• Promoted to charge nurse in Jan 2021", "Not settled, 0–24")
-  expect_months("{lpn}\n• Charge nurse, Jan 2021 - Dec 2022", "Not settled, 0–24")
-  expect_months(
+  expect_outcome(
+    "{lpn}\n• Promoted to charge nurse in Jan 2021",
+    "Not settled, 0–24 months",
+    any_nursing,
+  )
+  expect_outcome(
+    "{lpn}\n• Charge nurse, Jan 2021 - Dec 2022",
+    "Not settled, 0–24 months",
+    any_nursing,
+  )
+  expect_outcome(
     "CNA, Oak Manor, Jan 2019 - Dec 2022\n• Promoted to LPN in Jan 2020\n• Promoted to charge nurse in Jan 2021",
-    "Not settled, 0–24",
+    "Not settled, 0–24 months",
+    any_nursing,
   )
 }
 
@@ -28,24 +34,25 @@ test "nor is she with the same title beside her own, with hours of its own or wi
     "{lpn} (charge nurse since Jan 2021)",
     "LPN, Oak Manor, Jan 2021 - Dec 2022\n• Promoted to charge nurse",
   ] {
-    expect_months(text, "Not settled, 0–24")
+    expect_outcome(text, "Not settled, 0–24 months", any_nursing)
   }
 
-  expect_months(
+  expect_outcome(
     "LPN, ICU, Mercy Hospital, Jan 2020 - Dec 2022\n• Staff nurse, 0.5 FTE, Jan 2021 - Dec 2022",
-    "Not met, 0–12",
+    "Not met, 0–12 months",
+    any_nursing,
   )
 }
 
 test "a nurse's job that's beside an LPN's, and not within it, is an RN's" {
   other = "ICU Nurse, Mercy Hospital, Jan 2021 - Dec 2022"
-  expect_months("{lpn}\n{other}", "Met, 24")
-  expect_months("LPN, Aya Healthcare, Jan 2020 - Dec 2022\n{other}", "Met, 24")
+  expect_outcome("{lpn}\n{other}", "Met, 24 months", any_nursing)
+  expect_outcome("LPN, Aya Healthcare, Jan 2020 - Dec 2022\n{other}", "Met, 24 months", any_nursing)
 }
 
 test "a placement of an RN's agency is an RN's, whatever its first note speaks of" {
   agency = "Travel RN, Aya, Jan 2021 - Dec 2022\n  Mercy Hospital, Jan 2021 - Dec 2022"
-  expect_months("{agency}\n    Served as a mentor to a new tech", "Met, 24")
+  expect_outcome("{agency}\n    Served as a mentor to a new tech", "Met, 24 months", any_nursing)
 }
 
 test "once she's an RN, a later rank takes nothing away" {
@@ -54,10 +61,14 @@ test "once she's an RN, a later rank takes nothing away" {
     "• Promoted to RN in Jan 2021\n• Charge nurse, Jan 2022 - Dec 2022",
     "• RN, Jan 2021 - Dec 2021\n• Charge nurse, Jan 2022 - Dec 2022",
   ] {
-    expect_months("{lpn}\n{lines}", "Met, 24")
+    expect_outcome("{lpn}\n{lines}", "Met, 24 months", any_nursing)
   }
 
-  expect_months("{lpn}\n• Promoted to RN in Jan 2021\n• Promoted to charge nurse", "Met, 24–36")
+  expect_outcome(
+    "{lpn}\n• Promoted to RN in Jan 2021\n• Promoted to charge nurse",
+    "Met, 24–36 months",
+    any_nursing,
+  )
   expect outcome("{lpn}\n• Promoted to RN in 2021\n• Promoted to charge nurse in 2021", [], 12)
     == "Met, 13–24 months"
 }

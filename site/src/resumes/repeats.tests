@@ -1,5 +1,6 @@
 // A job that's in the history twice, as when a profile is pasted below a résumé.
-import ./judging { converted, expect_outcome, pick }
+import ../testing/choosing { pick }
+import ../testing/judging { converted, expect_outcome }
 
 const job = "ICU RN, Mercy Hospital, Jan 2020 - Dec 2021"
 

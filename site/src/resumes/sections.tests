@@ -1,5 +1,6 @@
 // Which parts of a résumé are work.
-import ./judging { converted, expect_outcome, pick }
+import ../testing/choosing { pick }
+import ../testing/judging { converted, expect_outcome }
 
 const summary = "PROFESSIONAL SUMMARY\nICU nurse since 2015."
 const job = "ICU RN, Mercy Hospital, Jan 2020 - Dec 2023"

@@ -1,7 +1,8 @@
 // How long "since" lasts, below a job's heading.
-import ../corrected/sitting { Sitting, dates, month }
+import ../testing/choosing { pick }
+import ../testing/judging { converted, expect_outcome }
+import ../testing/sitting { Sitting, dates, month }
 import ../wording/calendar
-import ./judging { converted, expect_outcome, pick }
 
 const job = "ICU RN, Mercy Hospital, Jan 2020 - Jun 2021"
 

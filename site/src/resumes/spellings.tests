@@ -1,8 +1,8 @@
 // How a unit is spelled, in a change or after "since".
 import ../rules/history { History }
 import ../rules/specialty { Specialty }
+import ../testing/judging { converted, expect_outcome, outcome }
 import ../wording/vocabulary
-import ./judging { converted, expect_outcome, outcome }
 
 const job = "ICU RN, Mercy Hospital, Jan 2020 - Dec 2022"
 

@@ -1,6 +1,7 @@
 // A certificate or schooling that a job tells of.
 import ../rules/specialty { Specialty }
-import ./judging { converted, expect_outcome, judged, outcome, pick }
+import ../testing/choosing { pick }
+import ../testing/judging { converted, expect_outcome, judged, outcome }
 
 const job = "ICU RN, Mercy Hospital, Jan 2020 - Dec 2022"
 const step_down = "Step-down RN, Mercy Hospital, Jan 2020 - Dec 2022"

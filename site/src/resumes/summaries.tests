@@ -1,6 +1,7 @@
 // Sentences that sum up a career, where no "Summary" heading is over them.
 import ../stages/finding { Reason }
-import ./judging { expect_nursing, expect_set_aside, outcome, pick, year }
+import ../testing/choosing { pick }
+import ../testing/judging { expect_nursing, expect_set_aside, outcome, year }
 
 const job = "ICU RN, Mercy Hospital, Jan 2020 - Dec 2020"
 

@@ -1,6 +1,7 @@
 // Whose work a job was.
+import ../testing/choosing { pick }
+import ../testing/judging { converted, expect_outcome, judged }
 import ../wording/vocabulary
-import ./judging { converted, expect_outcome, judged, pick }
 
 test "a therapist's or a PCA's years in an ICU earn nothing" {
   text = """

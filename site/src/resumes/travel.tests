@@ -1,7 +1,8 @@
 // Which jobs within an agency's dates are its work.
-import ../corrected/sitting { Sitting }
 import ../rules/range { Range }
-import ./judging { expect_outcome, judged, pick }
+import ../testing/choosing { pick }
+import ../testing/judging { expect_outcome, judged }
+import ../testing/sitting { Sitting }
 
 const dates = "Jan 2020 - Dec 2021"
 const aya = "ICU RN, Aya Healthcare, 20 hrs/wk, {dates}"

@@ -1,7 +1,8 @@
 // One part-time job that's listed under two titles.
 import random
 import ../rules/range { Range }
-import ./judging { expect_outcome, judged, pick }
+import ../testing/choosing { pick }
+import ../testing/judging { expect_outcome, judged }
 
 const dates = "Jan 2020 - Dec 2021"
 const staff = "ICU RN, Mercy Hospital, 0.5 FTE, {dates}"

@@ -1,5 +1,5 @@
 // Positions that can't be counted, and what they do to a verdict.
-import ./judging { expect_outcome, outcome, year }
+import ../testing/judging { expect_outcome, outcome, year }
 
 test "an undated job that names no unit may have been in the one that's wanted" {
   expect_outcome("{year}\nStaff RN, County Hospital", "Not settled, 12 months")

@@ -2,9 +2,8 @@ import ../report/highlights
 import ../rules/earning { Target }
 import ../rules/experience
 import ../rules/specialty { Specialty }
+import ../testing/today { this_month }
 import ./passages
-
-const this_month = 12 * 2027
 
 // The least and the most, in months.
 fn months(text: Str, wanted: [Specialty] = specialty.nursing) -> (F64, F64) {

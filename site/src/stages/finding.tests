@@ -1,6 +1,7 @@
+import ../testing/today { this_month }
 import ../wording/lines
 
-fn findings(text: Str) -> Findings { find(lines.clauses(text, 12 * 2027)) }
+fn findings(text: Str) -> Findings { find(lines.clauses(text, this_month)) }
 
 fn positions(text: Str) -> List<Text> {
   findings(text).entries.map(it => "{it.title()} | {it.dates?.text else "undated"}")

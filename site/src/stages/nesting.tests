@@ -1,9 +1,10 @@
+import ../testing/today { this_month }
 import ../wording/lines
 import ./finding
 
 // Gives each entry's parent, or -1 for one that stands by itself.
 fn parents(text: Str) -> List<Int> {
-  nest(finding.find(lines.clauses(text, 12 * 2027)).entries).tree.above
+  nest(finding.find(lines.clauses(text, this_month)).entries).tree.above
     .map(it => it.first() else -1)
 }
 

@@ -1,6 +1,8 @@
 // A posting that counts related units at half.
 import test_tabs { BrowserTab, css, open_blank_tab, role }
-import ../reading_back { ask_for, correct, open_for_24, outcome, paste_over, specialties }
+import ../testing/reading_back {
+  add, ask_for, correct, open_for_24, outcome, paste_over, specialties,
+}
 
 with test_tabs
 
@@ -11,12 +13,6 @@ const icu_then_step_down = """
   ICU RN, Mercy Hospital, Jan 2020 - Jun 2021
   Step-down RN, County Hospital, Jan 2022 - Dec 2022
   """
-
-fn add(tab: BrowserTab, list: Str, specialty: Str) {
-  tab.type(list, specialty)
-  tab.click(role(:option, specialty))
-  tab.press("escape")
-}
 
 // The posting is 24 months of ICU, with Step-down at half.
 fn open_with_half(history: Str) -> BrowserTab {

@@ -1,8 +1,8 @@
 import test_tabs { css, open_tab }
-import ../corrected/sitting { dietitian, skills, traveler }
-import ../reading_back {
+import ../testing/reading_back {
   ask_for, correct, in_use, last_row, open_for_24, outcome, paste_over, press,
 }
+import ../testing/sitting { dietitian, skills, traveler }
 
 with test_tabs
 

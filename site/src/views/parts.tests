@@ -1,6 +1,6 @@
 // A job that a change has split, on the page.
 import test_tabs { css }
-import ../reading_back { correct, in_use, open_for_24, outcome, specialties }
+import ../testing/reading_back { correct, in_use, open_for_24, outcome, specialties }
 
 with test_tabs
 

@@ -1,5 +1,5 @@
 import test_tabs { css }
-import ../reading_back { ask_for, open_with, outcome, specialties }
+import ../testing/reading_back { ask_for, open_with, outcome, specialties }
 
 with test_tabs
 

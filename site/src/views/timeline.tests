@@ -1,5 +1,5 @@
 import test_tabs { BrowserTab, css }
-import ../reading_back { open_with }
+import ../testing/reading_back { open_with }
 
 with test_tabs
 

@@ -1,8 +1,9 @@
+import ../testing/today { this_year }
 import ./tokens
 
 fn months(text: Str) -> Text {
   line = tokens.of(text)
-  found = read(line, 0, 2027) else return "none"
+  found = read(line, 0, this_year) else return "none"
   year = found.value.year else return "no year"
   day = found.value.day.map(day => " day {day}") else ""
   rest = if found.next < line.size { " and more" } else { "" }

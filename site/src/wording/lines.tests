@@ -1,4 +1,4 @@
-const this_month = 12 * 2027
+import ../testing/today { this_month }
 
 fn titles(text: Str) -> List<Text> { clauses(text, this_month).map(it => copy it.title) }
 

@@ -1,7 +1,6 @@
+import ../testing/today { this_month }
 import ./calendar
 import ./tokens
-
-const this_month = calendar.month_of(2027, 1)
 
 fn period_in(text: Str) -> Period? {
   line = tokens.of(text)

@@ -1,9 +1,10 @@
+import ../testing/today { this_month }
 import ./calendar
 import ./lines
 
 // Gives "med-surg > ICU from Jan 2022", or "" if the line tells of no change.
 fn told(line: Str) -> Text {
-  change = lines.clauses(line, 12 * 2027)[0].transition else return ""
+  change = lines.clauses(line, this_month)[0].transition else return ""
   when = match change.when {
     :undated => ""
     :from(months) => " from {calendar.describe(months)}"
@@ -94,7 +95,7 @@ test "a new rank is neither a move nor the start of work as an RN" {
     ("Promoted from CNA to charge nurse in 2022", false, true),
     ("Became a per diem ICU nurse in 2022", false, false),
   ] {
-    change = lines.clauses(line, 12 * 2027)[0].transition else panic("it's a change")
+    change = lines.clauses(line, this_month)[0].transition else panic("it's a change")
     expect (line, change.is_a_move, change.is_a_new_rn) == (line, is_a_move, is_a_new_rn)
   }
 }

@@ -1,4 +1,4 @@
-// Helpers for the tests in this folder, which correct a history and look at its verdict.
+// Helpers that answer questions about a history, correct it and look at its verdict.
 import ../report/answers { Answer }
 import ../report/figures
 import ../report/left_out
@@ -6,19 +6,18 @@ import ../report/summary
 import ../report/verdict
 import ../rules/job { Fact }
 import ../rules/range { Range }
-import ../rules/requirement { Months, Requirement }
+import ../rules/requirement { Judgment, Months, Requirement }
 import ../rules/specialty { Specialty }
 import ../stages/conversion { Conversion }
 import ../stages/corrections { Change, Correction, Dates, Topic }
-
-pub const now = 12 * 2027
+import ./today { this_month }
 
 // A history that's being corrected. Its positions are named by the lines that they begin on.
 pub data Sitting { text: Text, made: List<Correction> = [], answers: List<Answer> = [] }
 
 pub fn Sitting.new(text: Str) -> Sitting { Sitting { text } }
 
-pub fn Sitting.converted(self) -> Conversion { conversion.convert(@text, now, @made) }
+pub fn Sitting.converted(self) -> Conversion { conversion.convert(@text, this_month, @made) }
 
 // `spell` picks among the positions on one line.
 pub fn Sitting.key(self, line: Int, spell: Int = 0) -> Text {
@@ -52,18 +51,23 @@ pub fn Sitting.answer(edit self, at: Int, fact: Fact) {
   @answers.push(Answer { position: @converted().positions[at].key, fact })
 }
 
-// Gives "Not settled, 6–24 months".
-pub fn Sitting.outcome(self, specialties: [Specialty] = [:icu], months: Months = 24) -> Text {
+// The posting takes work at any time.
+pub fn Sitting.judged(self, specialties: [Specialty] = [:icu], months: Months = 24) -> Judgment {
   found = @converted()
   history = answers.apply(found, @answers).history
-  judgment = verdict.judge(Requirement { months, specialties }, history, found.undated, now)
+  verdict.judge(Requirement { months, specialties }, history, found.undated, this_month)
+}
+
+// Gives "Not settled, 6–24 months".
+pub fn Sitting.outcome(self, specialties: [Specialty] = [:icu], months: Months = 24) -> Text {
+  judgment = @judged(specialties, months)
   "{verdict.title(judgment.verdict)}, {figures.months(judgment.credit)}"
 }
 
 // For 24 months of ICU, and without the table and the questions.
 pub fn Sitting.summary(self) -> Text {
   (found, posting) = (@converted(), Requirement { months: 24, specialties: [:icu] })
-  judgment = verdict.judge(posting, found.history, found.undated, now)
+  judgment = verdict.judge(posting, found.history, found.undated, this_month)
   summary.write(found, posting, judgment, [], [], [])
 }
 

@@ -64,3 +64,10 @@ pub fn press(tab: BrowserTab, label: Str) {
 
 // What the verdict says of the corrections.
 pub fn in_use(tab: BrowserTab) -> Text { tab.texts(css(".outcome .in-use")).join("") }
+
+// Adds a specialty to the posting's list with that label.
+pub fn add(tab: BrowserTab, list: Str, specialty: Str) {
+  tab.type(list, specialty)
+  tab.click(role(:option, specialty))
+  tab.press("escape")
+}
