@@ -6,7 +6,7 @@ import ./examples
 import ./postings
 import ./report/answers { Answer }
 import ./report/breakdown
-import ./report/changes
+import ./report/fixes
 import ./report/left_out
 import ./report/questions
 import ./report/verdict
@@ -30,7 +30,7 @@ pub live text = @candidate.text
 pub live made = @candidate.corrections
 
 pub live conversion = conversion.convert(@text, @this_month, @made)
-pub live corrected = changes.in_use(@conversion)
+pub live corrected = fixes.in_use(@conversion)
 live answered = answers.apply(@conversion, @candidate.answers)
 pub live history = @answered.history
 pub live answers = @answered.used

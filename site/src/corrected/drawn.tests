@@ -1,11 +1,11 @@
 // The rules that must hold, tried with drawn corrections of drawn histories.
 import random
-import ../report/changes
+import ../report/fixes
 import ../report/form
 import ../rules/range { Range }
 import ../rules/specialty { Specialty }
 import ../stages/conversion { Conversion }
-import ../stages/corrections { Change, Correction, Dates, Schedule }
+import ../stages/corrections { Correction, Dates, Fix, Schedule }
 import ../testing/choosing { one_of }
 import ../testing/sitting { Sitting }
 import ../testing/today { this_month }
@@ -78,7 +78,7 @@ fn drawn(seed: u32) -> Sitting {
     } else if not found.readings.is_empty() {
       reading = one_of(edit dice, found.readings)
       var position = copy reading.position.source
-      var offered = [Change.dates(some_dates(edit dice)), :leave_out].list()
+      var offered = [Fix.dates(some_dates(edit dice)), :leave_out].list()
       places = form.places(reading.position.job, found)
       if not places.is_empty() { offered.grow_by(2, :under(one_of(edit dice, places))) }
       if not reading.is_leave {
@@ -87,10 +87,10 @@ fn drawn(seed: u32) -> Sitting {
         offered.extend([:alone, :specialty(units), :hours(schedule)])
       }
 
-      change = one_of(edit dice, offered)
-      if change.topic() == :place { position = reading.position.job }
-      it.made = corrections.make(it.made, Correction { position, change })
-      expect (it, listed(it).has(Correction { position, change })) == (it, true)
+      fix = one_of(edit dice, offered)
+      if fix.topic() == :place { position = reading.position.job }
+      it.made = corrections.make(it.made, Correction { position, fix })
+      expect (it, listed(it).has(Correction { position, fix })) == (it, true)
     }
   }
 
@@ -98,7 +98,7 @@ fn drawn(seed: u32) -> Sitting {
 }
 
 fn listed(it: Sitting) -> List<Correction> {
-  changes.in_use(it.converted()).map(one => copy one.correction)
+  fixes.in_use(it.converted()).map(one => copy one.correction)
 }
 
 test "the figures follow just the corrections that the summary lists, in any order" (seed: u32) {
@@ -128,20 +128,20 @@ fn job_for(key: Str, found: Conversion) -> Int? {
 fn is_followed(one: Correction, found: Conversion) -> Bool {
   is_left_out =
     found.left_out.any(it => it.position.source == one.position or it.position.job == one.position)
-  if one.change is :under(key) and found.reading(one.position)?.is_leave == true {
+  if one.fix is :under(key) and found.reading(one.position)?.is_leave == true {
     return is_left_out or is_taken_only_from(key, one.position, found)
   }
 
   is_listed = found.undated.any(it => it.position.source == one.position)
   at = job_for(one.position, found)
-    else return is_left_out or (is_listed and one.change is not (:dates(_) | :leave_out))
+    else return is_left_out or (is_listed and one.fix is not (:dates(_) | :leave_out))
 
   (job, tree, kind) = (found.history.jobs[at], found.history.tree, found.positions[at].kind)
   position = found.positions[at]
   is_for_all_parts = position.source != one.position
-  match one.change {
+  match one.fix {
     // A part's own correction comes before the whole job's.
-    _ if is_for_all_parts and position.changes.any(it => it.topic() == one.change.topic()) => true
+    _ if is_for_all_parts and position.fixes.any(it => it.topic() == one.fix.topic()) => true
     :dates(dates) if is_for_all_parts => found.entries.all(it => {
       it.part?.job != one.position
         or (it.part?.as_read.months() is some(months)
@@ -217,10 +217,7 @@ fn nearest_counted(key: Str, found: Conversion) -> Int? {
 test "a specialty or hours never changes what's under what" (seed: u32) {
   set_time_limit(120s)
   it = drawn(seed)
-  rest = Sitting {
-    ..it,
-    made: it.made.filter(one => one.change is not (:specialty(_) | :hours(_))),
-  }
+  rest = Sitting { ..it, made: it.made.filter(one => one.fix is not (:specialty(_) | :hours(_))) }
 
   // They may change whether a placement is split with its agency, so this goes by whole jobs.
   places = [copy it, rest].map(one => {

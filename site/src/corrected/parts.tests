@@ -1,5 +1,5 @@
 // Correcting the parts of a job that a change has split.
-import ../report/changes
+import ../report/fixes
 import ../report/form
 import ../testing/sitting { Sitting, dates, month }
 import ../testing/today { this_month }
@@ -23,15 +23,15 @@ test "a part's specialty and hours are its own" {
 }
 
 test "a part's start is the date of the change, and no month goes to two parts" {
-  for (line, change, expected) in [
+  for (line, fix, expected) in [
     (2, dates(month(2022, 1), month(2022, 12)), ["12 months", "6 months"]),
     (2, dates(month(2021, 1), month(2021, 12)), ["6 months", "6 months"]),
     (1, dates(month(2020, 1), month(2021, 12)), ["12 months", "6 months"]),
     (1, dates(month(2019, 1), month(2020, 12)), ["12 months", "8 months"]),
   ] {
     var it = Sitting(moved.replace("Hospital,", "Hospital, 0.5 FTE,"))
-    it.correct(line, change)
-    expect (change, figures(it)) == (change, expected.map(one => "{one}"))
+    it.correct(line, fix)
+    expect (fix, figures(it)) == (fix, expected.map(one => "{one}"))
   }
 }
 
@@ -62,7 +62,7 @@ test "a job is split once it's given dates, or counted" {
   it.correct(1, dates(month(2020, 1), month(2022, 12)))
   it.correct(2, :hours(:weekly(20)))
   expect figures(it) == ["20 months", "8 months"] and it.converted().skipped == []
-  expect changes.in_use(it.converted()).map(one => copy one.was)
+  expect fixes.in_use(it.converted()).map(one => copy one.was)
     == ["having no usable dates", "full time, assumed"]
 
   it = Sitting("SKILLS\nICU RN, Jan 2020 - Dec 2022 (moved to ER in Sep 2021)")

@@ -33,17 +33,17 @@ test "a correction that names another position needs both headings" {
   var it = Sitting(lumen)
   it.put(2, under: 1)
   it.text = lumen.replace("Lumen", "Kaiser")
-  expect it.outcome() == "Met, 24 months" and it.converted().positions[1].changes == []
+  expect it.outcome() == "Met, 24 months" and it.converted().positions[1].fixes == []
 }
 
 test "nothing goes under itself, under its own placement or under a leave" {
   var it = Sitting("{lumen}\n\nSabbatical, 2010")
   it.put(1, under: each(1, 4))
-  expect it.parents() == [0, 0, 0] and it.converted().positions[0].changes == []
+  expect it.parents() == [0, 0, 0] and it.converted().positions[0].fixes == []
 
   it.put(2, under: 1)
   it.put(1, under: 2)
-  expect it.converted().positions.sum(position => position.changes.size) == 1
+  expect it.converted().positions.sum(position => position.fixes.size) == 1
 }
 
 test "what was said stands when new dates would put the agency under its own placement" {

@@ -1,9 +1,9 @@
 // What the copied summary says of the corrections.
-import ../report/changes
+import ../report/fixes
 import ../testing/sitting { Sitting, dates, dietitian, month, skills, traveler, year }
 
 fn listed(it: Sitting) -> List<Text> {
-  changes.in_use(it.converted()).map(one => "{one.name}, {one.text()}")
+  fixes.in_use(it.converted()).map(one => "{one.name}, {one.text()}")
 }
 
 test "it counts the corrections, and lists each with what was read and what it is now" {

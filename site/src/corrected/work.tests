@@ -114,7 +114,7 @@ test "a correction stays with its own spell, and with its own agency's placement
   it = Sitting("{aya}\n{amn}")
   it.correct(2, :specialty([:icu]))
   it.text = "{amn}\n{aya}"
-  expect it.converted().positions.map(position => position.changes.size) == [0, 0, 0, 1]
+  expect it.converted().positions.map(position => position.fixes.size) == [0, 0, 0, 1]
   it.text = amn
-  expect it.converted().positions.all(position => position.changes.is_empty())
+  expect it.converted().positions.all(position => position.fixes.is_empty())
 }

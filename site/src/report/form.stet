@@ -3,12 +3,12 @@
 import ../rules/range { Range }
 import ../rules/specialty { Specialty }
 import ../stages/conversion { Conversion, LeftOut, Reading }
-import ../stages/corrections { Change, Correction, Dates, Schedule, Specialties, Topic }
+import ../stages/corrections { Correction, Dates, Fix, Schedule, Specialties, Topic }
 import ../stages/mapping
 import ../wording/date
 import ../wording/period
 import ../wording/tokens
-import ./changes
+import ./fixes
 
 // `hours` and `place` are none while they're as read. `is_confirmed` makes a correction of the very
 // specialties that were read.
@@ -18,7 +18,7 @@ pub data Form {
   specialties: List<Specialty>,
   is_confirmed: Bool,
   hours: Schedule?,
-  place: Change?,
+  place: Fix?,
 }
 
 pub type Refusal = bad_start | bad_end | backward | no_specialty
@@ -77,16 +77,16 @@ pub fn Subject.usual_specialties(self) -> List<Specialty> { stated(@work) }
 
 pub fn Subject.form(self) -> Form {
   var form = Form {
-    start: @now.dates.map(it => changes.date(it.start)) else "",
-    end: @now.dates.map(it => changes.end(it)) else "",
+    start: @now.dates.map(it => fixes.date(it.start)) else "",
+    end: @now.dates.map(it => fixes.end(it)) else "",
     specialties: stated(@now),
     is_confirmed: false,
     hours: none,
-    place: @job.position.changes.first_where(it => it.topic() == :place),
+    place: @job.position.fixes.first_where(it => it.topic() == :place),
   }
 
-  for change in @now.position.changes {
-    match change {
+  for fix in @now.position.fixes {
+    match fix {
       :specialty(given) => form.is_confirmed = are_alike(given, @usual_specialties())
       :hours(given) => form.hours = given
       else => {}
@@ -106,12 +106,7 @@ pub fn Subject.save(self, form: Form, made: [Correction], this_month: Int) -> Li
   var all = made.list()
   if (form.start, form.end) != (before.start, before.end) {
     dates = @typed_dates(form, this_month)
-    set(
-      edit all,
-      key,
-      :dates,
-      if dates == @dates { none } else { dates.map(it => Change.dates(it)) },
-    )
+    set(edit all, key, :dates, if dates == @dates { none } else { dates.map(it => Fix.dates(it)) })
   }
 
   if not are_alike(form.specialties, before.specialties)
@@ -120,21 +115,21 @@ pub fn Subject.save(self, form: Form, made: [Correction], this_month: Int) -> Li
   }
 
   if form.hours != before.hours {
-    set(edit all, key, :hours, form.hours.map(it => Change.hours(it)))
+    set(edit all, key, :hours, form.hours.map(it => Fix.hours(it)))
   }
 
   if form.place != before.place { set(edit all, @job.position.source, :place, form.place) }
   all
 }
 
-fn set(edit all: List<Correction>, position: Str, topic: Topic, change: Change?) {
-  all = match change {
-    some(given) => corrections.make(all, Correction { position, change: given })
+fn set(edit all: List<Correction>, position: Str, topic: Topic, fix: Fix?) {
+  all = match fix {
+    some(given) => corrections.make(all, Correction { position, fix: given })
     none => corrections.take_back(all, position, topic)
   }
 }
 
-fn Subject.chosen_specialties(self, form: Form) -> Change? {
+fn Subject.chosen_specialties(self, form: Form) -> Fix? {
   is_usual = are_alike(form.specialties, @usual_specialties())
 
   // If it's moved as well, it may no longer have the usual ones unless it's given them.
@@ -166,7 +161,7 @@ fn Subject.typed_dates(self, form: Form, this_month: Int) -> Dates? {
 }
 
 fn months_in(typed: Str, given: [Range], this_month: Int) -> Range? {
-  given.first_where(it => changes.date(it) == typed.trim())
+  given.first_where(it => fixes.date(it) == typed.trim())
     else date.month_or_year(typed, this_month / 12)
 }
 
@@ -197,9 +192,9 @@ pub fn count(key: Str, conversion: Conversion, made: [Correction]) -> List<Corre
   rest = corrections.take_back(made, key, :leave_out)
   gone: read LeftOut? = conversion.left_out.first_where(it => it.position.source == key)
   match gone?.reason {
-    none => corrections.make(rest, Correction { position: key, change: :count })
+    none => corrections.make(rest, Correction { position: key, fix: :count })
     some(:left_out) => rest
     else =>
-      corrections.make(rest, Correction { position: gone?.position.job else key, change: :alone })
+      corrections.make(rest, Correction { position: gone?.position.job else key, fix: :alone })
   }
 }

@@ -6,15 +6,15 @@ fn opened(it: Sitting, line: Int) -> Subject {
 }
 
 // Fills in the form and saves it, and gives all that's then corrected.
-fn saved(edit it: Sitting, line: Int, fill: fn(edit Form)) -> List<Change> {
+fn saved(edit it: Sitting, line: Int, fill: fn(edit Form)) -> List<Fix> {
   position = opened(it, line)
   var form = position.form()
   fill(edit form)
   it.made = position.save(form, it.made, this_month)
-  it.made.map(one => copy one.change)
+  it.made.map(one => copy one.fix)
 }
 
-fn dated(edit it: Sitting, start: Str, end: Str) -> List<Change> {
+fn dated(edit it: Sitting, start: Str, end: Str) -> List<Fix> {
   saved(edit it, 1, form => (form.start, form.end) = ("{start}", "{end}"))
 }
 

@@ -4,8 +4,8 @@ import ../stages/conversion { Conversion }
 import ./answers { Used }
 import ./asking
 import ./breakdown { Row }
-import ./changes
 import ./figures
+import ./fixes
 import ./left_out
 import ./questions { Question }
 import ./verdict
@@ -19,11 +19,11 @@ pub fn write(
   used: [Used],
 ) -> Text {
   uncounted = verdict.uncounted(requirement, conversion.undated)
-  corrected = changes.in_use(conversion)
+  corrected = fixes.in_use(conversion)
   var outcome: List<Text> = [
     "{verdict.title(judgment.verdict)}: {figures.months(judgment.credit)}. {verdict.explain(judgment, requirement, uncounted.size)}",
   ]
-  if not corrected.is_empty() { outcome.push(changes.count(corrected)) }
+  if not corrected.is_empty() { outcome.push(fixes.count(corrected)) }
 
   about_dates = if judgment.verdict == :open { uncounted } else { [] }
   to_ask = about_dates.map(it => "- {it.position.title}: {asking.about_dates(it)}")

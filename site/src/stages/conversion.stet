@@ -7,7 +7,7 @@ import ../wording/clause { Clause }
 import ../wording/lines
 import ../wording/period { Period }
 import ./correcting { Corrected }
-import ./corrections { Change, Correction, Dates }
+import ./corrections { Correction, Dates, Fix }
 import ./counting { Aside }
 import ./entry { Entry }
 import ./extras
@@ -44,7 +44,7 @@ pub data Position {
   mapping: Mapping,
   weight: Weight,
   has_undated_change: Bool,  // Its unit or its hours may not have been the same throughout.
-  changes: List<Change>,
+  fixes: List<Fix>,
 }
 
 pub fn Position.is_a_part(self) -> Bool { @source != @job }
@@ -247,7 +247,7 @@ fn new_parts(take all: Arranged, as_read: [Entry]) -> List<Reading> {
   )
   for at in found {
     edit entry = all.entries[at]
-    entry.changes = []
+    entry.fixes = []
     own = entry.part?.as_read else continue
     if edit entry.dates is some(dates) { dates.value = own }
   }
@@ -546,7 +546,7 @@ fn position_of(entry: Entry, kind: Kind, above: [Entry], under: [Entry]) -> Posi
     })),
     weight: weighting.either(versions.map(it => weighting.weigh(it.entry, it.above))),
     has_undated_change: entry.has_undated_change or versions.any(it => lists_a_change(it.entry)),
-    changes: entry.changes,
+    fixes: entry.fixes,
   }
 }
 

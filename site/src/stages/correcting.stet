@@ -4,14 +4,14 @@ import ../rules/range { Range }
 import ../rules/tree { Tree }
 import ../wording/clause { Clause, Place, Quote }
 import ../wording/period { Period }
-import ./corrections { Change, Correction, Topic }
+import ./corrections { Correction, Fix, Topic }
 import ./departures
 import ./entry { Entry }
 import ./finding
 import ./leaving_out
+import ./nesting { Arranged }
 import ./placing
 import ./since
-import ./nesting { Arranged }
 
 // Each entry has the corrections that were used on it. `whole` is how things stood before the
 // entries at `left_out` were taken from it.
@@ -93,7 +93,7 @@ pub fn apply_to_parts(edit parts: List<Entry>, all: [Correction], this_month: In
 }
 
 fn correct(edit entry: Entry, topic: Topic, all: [Correction]) {
-  if corrections.find(all, entry.key, topic) is some(change) { entry.changes.push(change) }
+  if corrections.find(all, entry.key, topic) is some(fix) { entry.fixes.push(fix) }
 }
 
 // The heading stays as it is, since that's how the spells of one job know each other.
@@ -101,7 +101,7 @@ fn redate(edit entry: Entry, all: [Correction], this_month: Int) {
   some(:dates(dates)) = corrections.find(all, entry.key, :dates) else return
   place = Place { line: entry.line(), start: 0, end: 0 }
   entry.dates = Quote { value: dates.period(this_month), text: "", place }
-  entry.changes.push(:dates(dates))
+  entry.fixes.push(:dates(dates))
 }
 
 // Edits to the text can bring back a correction that closes a circle. The last one in the text then
@@ -114,7 +114,7 @@ fn move(edit entries: List<Entry>, all: [Correction]) {
 
   tree = Tree(picked)
   for at in 0..entries.size {
-    is_alone = corrections.find(all, entries[at].key, :place) == some(Change.alone)
+    is_alone = corrections.find(all, entries[at].key, :place) == some(Fix.alone)
     if tree.parent(at) is not none or (is_alone and not entries[at].is_only_a_leave()) {
       correct(edit entries[at], :place, all)
     }

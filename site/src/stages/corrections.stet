@@ -37,8 +37,9 @@ pub fn Schedule.load(self) -> Range {
   }
 }
 
-// `under` has the key of a placement's agency, or of the job that a leave is from.
-pub type Change =
+// What a correction says. `under` has the key of a placement's agency, or of the job that a leave
+// is from.
+pub type Fix =
   | dates(Dates)
   | specialty(Specialties)
   | hours(Schedule)
@@ -47,12 +48,12 @@ pub type Change =
   | count
   | leave_out
 
-pub Change is Json
+pub Fix is Json
 
 // A position has at most one correction on each of these.
 pub type Topic = dates | specialty | hours | place | count | leave_out
 
-pub table Change.topic(self) -> Topic {
+pub table Fix.topic(self) -> Topic {
   :dates(_)           => :dates
   :specialty(_)       => :specialty
   :hours(_)           => :hours
@@ -62,31 +63,31 @@ pub table Change.topic(self) -> Topic {
 }
 
 // `position` is an entry's key, so a correction is no longer used once its heading is edited.
-pub data Correction { position: Text, change: Change }
-pub Correction is Json
+pub data Correction { position: Text, fix: Fix }
+pub Correction is Json { fix as "change" }
 
 pub fn Correction.is_about(self, position: Str, topic: Topic) -> Bool {
-  @position == position and @change.topic() == topic
+  @position == position and @fix.topic() == topic
 }
 
 // Whether the words of each heading that it names are still somewhere in the text.
 pub fn Correction.is_written_in(self, text: Str) -> Bool {
   keys.is_written_in(@position, text)
-    and if @change is :under(other) { keys.is_written_in(other, text) } else { true }
+    and if @fix is :under(other) { keys.is_written_in(other, text) } else { true }
 }
 
-pub fn find(all: [Correction], position: Str, topic: Topic) -> Change? {
-  all.first_where(it => it.is_about(position, topic))?.change
+pub fn find(all: [Correction], position: Str, topic: Topic) -> Fix? {
+  all.first_where(it => it.is_about(position, topic))?.fix
 }
 
 // The new one takes the place of any that the position had on the same topic.
 pub fn make(all: [Correction], new: Correction) -> List<Correction> {
   claim every it: Correction {
     result.has(it)
-      == (it == new or (all.has(it) and not it.is_about(new.position, new.change.topic())))
+      == (it == new or (all.has(it) and not it.is_about(new.position, new.fix.topic())))
   }
 
-  take_back(all, new.position, new.change.topic()) + [new]
+  take_back(all, new.position, new.fix.topic()) + [new]
 }
 
 pub fn take_back(all: [Correction], position: Str, topic: Topic) -> List<Correction> {
@@ -99,7 +100,7 @@ pub fn take_back(all: [Correction], position: Str, topic: Topic) -> List<Correct
 
 // Taking a correction back leaves the others just as they'd be if it had never been made.
 pub proof fn leaves_no_trace(all: [Correction], new: Correction) {
-  spec topic = new.change.topic()
+  spec topic = new.fix.topic()
   claim every it: Correction {
     take_back(make(all, new), new.position, topic).has(it)
       == take_back(all, new.position, topic).has(it)

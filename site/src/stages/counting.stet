@@ -73,7 +73,7 @@ pub fn apply(
     // It may have come along with something above it already.
     if not findings.entries.any(it => it.key == key) { count(edit findings, aside, all, clauses) }
     for edit entry in findings.entries {
-      if entry.key == key { entry.changes.push(:count) }
+      if entry.key == key { entry.fixes.push(:count) }
     }
   }
 

@@ -6,7 +6,7 @@ import ../wording/period { Period }
 import ../wording/terms
 import ../wording/tokens { Token }
 import ../wording/vocabulary { Term }
-import ./corrections { Change, Topic }
+import ./corrections { Fix, Topic }
 
 // A heading with two periods gives two entries, which differ in their `dates`.
 pub data Entry {
@@ -18,7 +18,7 @@ pub data Entry {
   is_placed_by_dates: Bool = false,  // Nothing else says that it's its agency's.
   skipped_to: Size = 0,              // Lines that were set aside right below it leave no gap.
   key: Text = "",                    // A correction finds it by this.
-  changes: List<Change> = [],        // The corrections that are in use on it.
+  fixes: List<Fix> = [],             // The corrections that are in use on it.
   // These are set once the changes within it have been followed.
   rn_since: Int? = none,             // The month by which its job says that she was an RN.
   part: Part? = none,
@@ -40,10 +40,7 @@ pub data Version { entry: Entry, above: List<Entry> }
 pub fn Entry.as_read_under(self, above: [Entry]) -> List<Version> {
   if @versions.is_empty() { return [Version { entry: self, above }] }
   if @part is none { return @versions }
-  @versions.map(it => Version {
-    ..it,
-    entry: Entry { ..it.entry, changes: @changes + it.entry.changes },
-  })
+  @versions.map(it => Version { ..it, entry: Entry { ..it.entry, fixes: @fixes + it.entry.fixes } })
 }
 
 // The entry for a heading's first period.
@@ -199,12 +196,12 @@ pub fn Entry.period(self) -> Period? {
   if @length() is some(length) { written.lasting(length.value) } else { written }
 }
 
-pub fn Entry.is_corrected_in(self, topic: Topic) -> Bool { @changes.any(it => it.topic() == topic) }
+pub fn Entry.is_corrected_in(self, topic: Topic) -> Bool { @fixes.any(it => it.topic() == topic) }
 
 // The key of what it was put under.
 pub fn Entry.picked_parent(self) -> Text? {
-  for change in @changes {
-    if change is :under(key) { return key }
+  for fix in @fixes {
+    if fix is :under(key) { return key }
   }
 
   none
@@ -216,16 +213,16 @@ pub fn Entry.nests_as_a_leave(self) -> Bool {
 }
 
 pub fn Entry.corrected_specialties(self) -> List<Specialty>? {
-  for change in @changes {
-    if change is :specialty(given) { return given }
+  for fix in @fixes {
+    if fix is :specialty(given) { return given }
   }
 
   none
 }
 
 pub fn Entry.corrected_load(self) -> Range? {
-  for change in @changes {
-    if change is :hours(schedule) { return schedule.load() }
+  for fix in @fixes {
+    if fix is :hours(schedule) { return schedule.load() }
   }
 
   none

@@ -152,7 +152,7 @@ fn part(job: Entry, stage: Stage) -> Entry {
     ..job,
     dates: Quote { ..written, value: own },
     key: keys.of_part(job.key, stage.name, stage.is_first),
-    changes: [],
+    fixes: [],
     versions: stage.versions,
     part: Part {
       job: job.job_key(),

@@ -9,7 +9,7 @@ import ../rules/range { Range }
 import ../rules/requirement { Judgment, Months, Requirement }
 import ../rules/specialty { Specialty }
 import ../stages/conversion { Conversion }
-import ../stages/corrections { Change, Correction, Dates, Topic }
+import ../stages/corrections { Correction, Dates, Fix, Topic }
 import ./today { this_month }
 
 // A history that's being corrected. Its positions are named by the lines that they begin on.
@@ -30,8 +30,8 @@ pub fn Sitting.key(self, line: Int, spell: Int = 0) -> Text {
   all.filter(it => it.0 == line).sorted()[spell].1
 }
 
-pub fn Sitting.correct(edit self, line: Int, change: Change, spell: Int = 0) {
-  @made = corrections.make(@made, Correction { position: @key(line, spell), change })
+pub fn Sitting.correct(edit self, line: Int, fix: Fix, spell: Int = 0) {
+  @made = corrections.make(@made, Correction { position: @key(line, spell), fix })
 }
 
 pub fn Sitting.put(edit self, line: Int, under: Int) { @correct(line, :under(@key(under))) }
@@ -81,7 +81,7 @@ pub fn month(year: Int, number: Int) -> Range { Range.exactly(12 * year + number
 
 pub fn year(number: Int) -> Range { Range(12 * number, 12 * number + 11) }
 
-pub fn dates(start: Range, end: Range?) -> Change { :dates(Dates { start, end }) }
+pub fn dates(start: Range, end: Range?) -> Fix { :dates(Dates { start, end }) }
 
 pub const dietitian = """
   Dietitian, ICU, Mercy Hospital, Jan 2020 - Dec 2021

@@ -2,10 +2,10 @@
 import icons { Icon }
 import widgets/dialog
 import ../desk
-import ../report/changes
+import ../report/fixes
 import ../report/form { Form, Refusal, Subject }
 import ../rules/specialty { Specialty }
-import ../stages/corrections { Change, Correction, Schedule, WeeklyHours }
+import ../stages/corrections { Correction, Fix, Schedule, WeeklyHours }
 import ./units { UnitPicker }
 
 // The key of the position that's being corrected.
@@ -14,7 +14,7 @@ var chosen: Text? = none
 pub view CorrectButton(position: Str, label: Str = "Correct") {
   <button
     class="ghost small"
-    aria-label="{label} {changes.name(position, desk.conversion)}"
+    aria-label="{label} {fixes.name(position, desk.conversion)}"
     on.click={@chosen = position}
   >
     <Icon name={icons.pencil}/>{label}
@@ -62,7 +62,7 @@ view Correcting(subject: Subject) {
   var draft = subject.form()
   var refusal: Refusal? = none
   live key = subject.now.position.source
-  live is_left_out = subject.now.position.changes.has(:leave_out)
+  live is_left_out = subject.now.position.fixes.has(:leave_out)
 
   fn save(is_leaving_out: Bool) {
     var all = subject.save(@draft, desk.made, desk.this_month) catch e {
@@ -72,7 +72,7 @@ view Correcting(subject: Subject) {
     }
 
     if is_leaving_out {
-      all = corrections.make(all, Correction { position: @key, change: :leave_out })
+      all = corrections.make(all, Correction { position: @key, fix: :leave_out })
     }
 
     (position, before) = (copy @key, listings(@key))
@@ -85,7 +85,7 @@ view Correcting(subject: Subject) {
 
   <dialog.Dialog class="correcting" aria-labelledby="correcting-title" on.close={@chosen = none}>
     <form on.submit={save(false)}>
-      <h2 id="correcting-title">"Correct {changes.name(@key, desk.conversion)}"</h2>
+      <h2 id="correcting-title">"Correct {fixes.name(@key, desk.conversion)}"</h2>
       <DateFields subject={subject} draft={edit @draft} refusal={@refusal}/>
       if not subject.now.is_leave {
         <SpecialtyField subject={subject} draft={edit @draft} refusal={@refusal}/>
@@ -139,7 +139,7 @@ view DateFields(subject: Subject, edit draft: Form, refusal: Refusal?) {
     </label>
     if refusal is some(reason) and reason != :no_specialty { <Refused reason={reason}/> }
     <small id="dates-hint">
-      "Give a month or a year, such as Mar 2020 or 2020. The end may be “present”. Read as {changes.as_read(:dates, read, desk.conversion)}."
+      "Give a month or a year, such as Mar 2020 or 2020. The end may be “present”. Read as {fixes.as_read(:dates, read, desk.conversion)}."
     </small>
   </div>
 }
@@ -158,7 +158,7 @@ view SpecialtyField(subject: Subject, edit draft: Form, refusal: Refusal?) {
     />
     if refusal is some(:no_specialty) { <Refused reason={:no_specialty}/> }
     <small>
-      "Several mean that it was any one of them. Read as {changes.as_read(:specialty, subject.work, desk.conversion)}."
+      "Several mean that it was any one of them. Read as {fixes.as_read(:specialty, subject.work, desk.conversion)}."
     </small>
     if is_usual and not @draft.specialties.is_empty() {
       <label>
@@ -176,9 +176,9 @@ view HoursField(subject: Subject, edit draft: Form) {
       value={schedules.find_where(it => it == @draft.hours)}
       on.change={@draft.hours = value.map(at => schedules[at])}
     >
-      <option value="">"As read: {changes.as_read(:hours, subject.work, desk.conversion)}"</option>
+      <option value="">"As read: {fixes.as_read(:hours, subject.work, desk.conversion)}"</option>
       for at, it in schedules key at {
-        <option value="{at}">{capitalized(changes.schedule(it))}</option>
+        <option value="{at}">{capitalized(fixes.schedule(it))}</option>
       }
     </select>
   </div>
@@ -186,8 +186,8 @@ view HoursField(subject: Subject, edit draft: Form) {
 
 view PlaceField(subject: Subject, edit draft: Form) {
   live is_leave = subject.now.is_leave
-  live choices = (if @is_leave { List<Change>() } else { [Change.alone].list() })
-    + form.places(subject.job.position.source, desk.conversion).map(key => Change.under(key))
+  live choices = (if @is_leave { List<Fix>() } else { [Fix.alone].list() })
+    + form.places(subject.job.position.source, desk.conversion).map(key => Fix.under(key))
 
   <div class="field">
     <label for="corrected-place">
@@ -198,11 +198,9 @@ view PlaceField(subject: Subject, edit draft: Form) {
       value={@choices.find_where(it => it == @draft.place)}
       on.change={@draft.place = value.map(at => copy @choices[at])}
     >
-      <option value="">"As read: {changes.as_read(:place, subject.place, desk.conversion)}"</option>
+      <option value="">"As read: {fixes.as_read(:place, subject.place, desk.conversion)}"</option>
       for at, it in @choices key at {
-        <option value="{at}">
-          {capitalized(changes.describe(it, @is_leave, desk.conversion))}
-        </option>
+        <option value="{at}">{capitalized(fixes.describe(it, @is_leave, desk.conversion))}</option>
       }
     </select>
     if not @is_leave {

@@ -1,12 +1,12 @@
 // The recruiter's corrections, each of which can be taken back.
 import icons { Icon }
 import ../desk
-import ../report/changes
+import ../report/fixes
 import ../stages/corrections { Correction }
 
 fn take_back(correction: Correction) {
   desk.set_corrections(
-    corrections.take_back(desk.made, correction.position, correction.change.topic())
+    corrections.take_back(desk.made, correction.position, correction.fix.topic())
   )
 }
 
@@ -22,16 +22,16 @@ pub view Corrections() {
   >
     <header><h2 id="corrections-title">"Your corrections"</h2></header>
     <ul class="used">
-      for it in desk.corrected key "{it.correction.change.topic().name} {it.correction.position}" {
+      for it in desk.corrected key "{it.correction.fix.topic().name} {it.correction.position}" {
         <Item correction={it.correction} now={it.now}>"Read as {it.was}."</Item>
       }
     </ul>
     if not @unused.is_empty() {
       <h3>"Not in use"</h3>
       <ul class="unused">
-        for it in @unused key "{it.change.topic().name} {it.position}" {
+        for it in @unused key "{it.fix.topic().name} {it.position}" {
           is_leave = desk.conversion.reading(it.position)?.is_leave == true
-          <Item correction={it} now={changes.describe(it.change, is_leave, desk.conversion)}>
+          <Item correction={it} now={fixes.describe(it.fix, is_leave, desk.conversion)}>
             "It doesn't fit the history as that's read now."
           </Item>
         }
@@ -41,7 +41,7 @@ pub view Corrections() {
 }
 
 view Item(correction: Correction, now: Str, children: view()) {
-  name = changes.name(correction.position, desk.conversion)
+  name = fixes.name(correction.position, desk.conversion)
 
   <li>
     <div><span>"{name}: "<b>{now}</b></span>" "<small>children()</small></div>

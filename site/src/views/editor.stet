@@ -6,8 +6,8 @@ import widgets/toasts
 import ../desk { Candidate }
 import ../examples
 import ../report/highlights
-import ../wording/hours
 import ../stages/mapping
+import ../wording/hours
 
 // Puts the caret at the end of a line, which counts from 1.
 pub fn show_line(number: Size) {

@@ -4,8 +4,8 @@ import widgets/tabs
 import widgets/toasts
 import ../desk
 import ../postings
-import ../report/changes
 import ../report/figures
+import ../report/fixes
 import ../report/left_out
 import ../report/verdict
 import ../rules/job { full_month }
@@ -149,7 +149,7 @@ view Outcome() {
           </button>
         }
       </p>
-      if not desk.corrected.is_empty() { <p class="in-use">{changes.count(desk.corrected)}</p> }
+      if not desk.corrected.is_empty() { <p class="in-use">{fixes.count(desk.corrected)}</p> }
     </div>
     <Gauge credit={judgment.credit} months={postings.current.months}/>
     if not desk.set_aside.is_empty() { <SetAside/> }

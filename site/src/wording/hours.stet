@@ -2,7 +2,7 @@
 import ../rules/job { full_month }
 import ../rules/range { Range }
 import ./limits
-import ./tokens { Found, Token, thousandths_at, is_among, is_at, skip, text_at }
+import ./tokens { Found, Token, is_among, is_at, skip, text_at, thousandths_at }
 
 // A week is 40 hours, but three 12-hour shifts are full time for a nurse.
 const load_of_an_hour = full_month / 40

@@ -2,7 +2,7 @@
 import ../rules/range { Range }
 import ./limits
 import ./period { any_length }
-import ./tokens { Found, Token, thousandths_at, is_at, skip }
+import ./tokens { Found, Token, is_at, skip, thousandths_at }
 
 pub fn read(tokens: [Token], at: Int) -> Found<Range>? {
   found = try (if is_at(tokens, at + 1, "- to or") {

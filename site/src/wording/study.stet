@@ -2,8 +2,8 @@
 // job. Each *study* spreads out from one word, such as "certified" or "school".
 import ./clause { Clause, Place }
 import ./tokens { Token, is_among, is_at }
-import ./vocabulary { Term }
 import ./transition
+import ./vocabulary { Term }
 
 // One that `may_be_a_title` could also head a job, as "Certified ICU Nurse" or "Student" could.
 pub data Study { place: Place, may_be_a_title: Bool }

@@ -1,7 +1,7 @@
 // Puts the recruiter's corrections in words, each beside what the page had read.
 import ../rules/range { Range }
 import ../stages/conversion { Conversion, Reading }
-import ../stages/corrections { Change, Correction, Dates, Schedule, Topic }
+import ../stages/corrections { Correction, Dates, Fix, Schedule, Topic }
 import ../stages/keys
 import ../stages/mapping
 import ../wording/calendar
@@ -27,40 +27,40 @@ pub fn in_use(conversion: Conversion) -> List<InUse> {
 
     invariant every one in conversion.readings[..at] { are_listed(one, all) }
 
-    all.append(reading.position.changes.map(change => described(change, reading, conversion)))
+    all.append(reading.position.fixes.map(fix => described(fix, reading, conversion)))
   }
 
-  all.sorted_by(it => (it.line, it.correction.position[..], Int(it.correction.change.topic())))
+  all.sorted_by(it => (it.line, it.correction.position[..], Int(it.correction.fix.topic())))
 }
 
 spec fn carries(reading: Reading, correction: Correction) -> Bool {
-  reading.position.source == correction.position and reading.position.changes.has(correction.change)
+  reading.position.source == correction.position and reading.position.fixes.has(correction.fix)
 }
 
 spec fn are_listed(reading: Reading, all: [InUse]) -> Bool {
-  every change in reading.position.changes {
+  every fix in reading.position.fixes {
     any it in all {
-      it.correction == Correction { position: reading.position.source, change }
+      it.correction == Correction { position: reading.position.source, fix }
     }
   }
 }
 
-fn described(change: Change, reading: Reading, conversion: Conversion) -> InUse {
-  claim result.correction == Correction { position: reading.position.source, change }
+fn described(fix: Fix, reading: Reading, conversion: Conversion) -> InUse {
+  claim result.correction == Correction { position: reading.position.source, fix }
 
   key = reading.position.source
   read = conversion.first_reading(key) else panic("every entry was read")
   InUse {
-    correction: Correction { position: key, change },
+    correction: Correction { position: key, fix },
     line: reading.position.line,
     name: name(key, conversion),
-    was: as_read(change.topic(), read, conversion),
-    now: describe(change, reading.is_leave, conversion),
+    was: as_read(fix.topic(), read, conversion),
+    now: describe(fix, reading.is_leave, conversion),
   }
 }
 
 pub fn InUse.text(self) -> Text {
-  "{title(@correction.change.topic())}: read as {@was}; now {@now}"
+  "{title(@correction.fix.topic())}: read as {@was}; now {@now}"
 }
 
 pub fn count(all: [InUse]) -> Text {
@@ -122,8 +122,8 @@ fn place(reading: Reading, conversion: Conversion) -> Text {
   if reading.is_leave { "from no job" } else { "standing by itself" }
 }
 
-pub fn describe(change: Change, is_leave: Bool, conversion: Conversion) -> Text {
-  match change {
+pub fn describe(fix: Fix, is_leave: Bool, conversion: Conversion) -> Text {
+  match fix {
     :dates(dates) => from_to(dates)
     :specialty(all) => all.map(it => "{it.label}").join(" or ")
     :hours(given) => schedule(given)
