@@ -75,20 +75,20 @@ fn drawn(seed: u32) -> Sitting {
       it.made = form.count(one_of(edit dice, asides), found, it.made)
     } else if not it.made.is_empty() and dice.below(8) == 0 {
       _ = it.made.remove(dice.below(it.made.size))
-    } else if not found.readings.is_empty() {
-      reading = one_of(edit dice, found.readings)
-      var position = copy reading.position.source
+    } else if not found.descriptions.is_empty() {
+      description = one_of(edit dice, found.descriptions)
+      var position = copy description.position.entry_key
       var offered = [Fix.dates(some_dates(edit dice)), :leave_out].list()
-      places = form.places(reading.position.job, found)
+      places = form.places(description.position.job_key, found)
       if not places.is_empty() { offered.grow_by(2, :under(one_of(edit dice, places))) }
-      if not reading.is_leave {
+      if not description.is_leave {
         units: List<Specialty> = one_of(edit dice, [[Specialty.icu].list(), [:pacu, :not_nursing]])
         schedule = one_of(edit dice, [Schedule.full_time, :per_diem, :weekly(20)])
         offered.extend([:alone, :specialty(units), :hours(schedule)])
       }
 
       fix = one_of(edit dice, offered)
-      if fix.topic() == :place { position = reading.position.job }
+      if fix.topic() == :place { position = description.position.job_key }
       it.made = corrections.make(it.made, Correction { position, fix })
       expect (it, listed(it).has(Correction { position, fix })) == (it, true)
     }
@@ -121,35 +121,37 @@ test "each that's listed counts as it says, on its own position" (seed: u32) {
 // For the whole of a job that's split, that's its first part.
 fn job_for(key: Str, found: Conversion) -> Int? {
   found.positions.find_where(
-    it => (it.source == key or it.job == key) and it.kind is not (:spillover | :possible_leave(_))
+    it => (it.entry_key == key or it.job_key == key)
+      and it.kind is not (:spillover | :possible_leave(_))
   )
 }
 
 fn is_followed(one: Correction, found: Conversion) -> Bool {
-  is_left_out =
-    found.left_out.any(it => it.position.source == one.position or it.position.job == one.position)
-  if one.fix is :under(key) and found.reading(one.position)?.is_leave == true {
+  is_left_out = found.left_out.any(
+    it => it.position.entry_key == one.position or it.position.job_key == one.position
+  )
+  if one.fix is :under(key) and found.description(one.position)?.is_leave == true {
     return is_left_out or is_taken_only_from(key, one.position, found)
   }
 
-  is_listed = found.undated.any(it => it.position.source == one.position)
+  is_listed = found.undated.any(it => it.position.entry_key == one.position)
   at = job_for(one.position, found)
     else return is_left_out or (is_listed and one.fix is not (:dates(_) | :leave_out))
 
   (job, tree, kind) = (found.history.jobs[at], found.history.tree, found.positions[at].kind)
   position = found.positions[at]
-  is_for_all_parts = position.source != one.position
+  is_for_all_parts = position.entry_key != one.position
   match one.fix {
     // A part's own correction comes before the whole job's.
     _ if is_for_all_parts and position.fixes.any(it => it.topic() == one.fix.topic()) => true
     :dates(dates) if is_for_all_parts => found.entries.all(it => {
-      it.part?.job != one.position
+      it.part?.job_key != one.position
         or (it.part?.as_read.months() is some(months)
           and dates.start.low <= months.low
           and months.high <= (dates.end?.high else this_month) + 1)
     })
     // The next part takes over a vague end.
-    :dates(dates) if position.source != position.job =>
+    :dates(dates) if position.entry_key != position.job_key =>
       (job.start.low, job.end.high) == (dates.start.low, dates.end?.high else this_month)
     :dates(dates) => {
       end = dates.end else Range.exactly(this_month)
@@ -165,12 +167,13 @@ fn is_followed(one: Correction, found: Conversion) -> Bool {
     }
     :alone => tree.parent(at) is none
     :under(key) => {
-      parent = job_for(key, found) else return not found.left_out.any(it => it.position.job == key)
+      parent =
+        job_for(key, found) else return not found.left_out.any(it => it.position.job_key == key)
       tree.parent(at) is some(own)
-        and found.positions[own].job == found.positions[parent].job
+        and found.positions[own].job_key == found.positions[parent].job_key
         and found.positions[own].kind != :job
     }
-    :count => not found.left_out.any(it => it.position.source == one.position)
+    :count => not found.left_out.any(it => it.position.entry_key == one.position)
     :leave_out => false
   }
 }
@@ -183,9 +186,9 @@ fn is_taken_only_from(job: Str, leave: Str, found: Conversion) -> Bool {
   tree = found.history.tree
   rows = List
     .filled_by(found.positions.size, at => at)
-    .filter(at => found.positions[at].source == leave and tree.parent(at) is not none)
+    .filter(at => found.positions[at].entry_key == leave and tree.parent(at) is not none)
   rows.all(at => tree.is_under(at, from))
-    and not (rows.is_empty() and found.reading(job)?.dates is not none)
+    and not (rows.is_empty() and found.description(job)?.dates is not none)
 }
 
 test "a position is counted under all that it's shown under, so the two are never added" (
@@ -194,24 +197,24 @@ test "a position is counted under all that it's shown under, so the two are neve
   set_time_limit(120s)
   it = drawn(seed)
   found = it.converted()
-  for reading in found.readings {
-    key = reading.position.source
+  for description in found.descriptions {
+    key = description.position.entry_key
     if job_for(key, found) is none { continue }
 
     // It's counted once, and is under its agency's other spells as a spillover.
-    for parent in reading.parents {
-      is_its_own = parent == reading.parents[0] and reading.position.depth > 0
+    for parent in description.parents {
+      is_its_own = parent == description.parents[0] and description.position.depth > 0
       agency = (if is_its_own { nearest_counted(parent, found) } else { job_for(parent, found) })
         else continue
       is_under = found.history.tree.descendants(agency)
-        .any(at => found.positions[at].job == reading.position.job)
+        .any(at => found.positions[at].job_key == description.position.job_key)
       expect (it, is_under) == (it, true)
     }
   }
 }
 
 fn nearest_counted(key: Str, found: Conversion) -> Int? {
-  job_for(key, found) else nearest_counted(try found.reading(key)?.parents.first(), found)
+  job_for(key, found) else nearest_counted(try found.description(key)?.parents.first(), found)
 }
 
 test "a specialty or hours never changes what's under what" (seed: u32) {
@@ -221,9 +224,14 @@ test "a specialty or hours never changes what's under what" (seed: u32) {
 
   // They may change whether a placement is split with its agency, so this goes by whole jobs.
   places = [copy it, rest].map(one => {
-    one.converted().readings
-      .filter(reading => reading.position.source == reading.position.job)
-      .map(reading => (copy reading.position.job, reading.parents + reading.possible_parents))
+    one.converted().descriptions
+      .filter(description => description.position.entry_key == description.position.job_key)
+      .map(
+        description => (
+          copy description.position.job_key,
+          description.parents + description.possible_parents,
+        )
+      )
       .sorted()
   })
 
@@ -245,8 +253,9 @@ test "no dated line is lost, and no answer's key goes to another position" (seed
 
   for position in found.positions {
     was = before.positions.first_where(one => one.key == position.key) else continue
-    expect (it, was.source) == (it, position.source)
+    expect (it, was.entry_key) == (it, position.entry_key)
   }
 
-  expect Set.of(found.readings.map(one => copy one.position.source)).size == found.readings.size
+  expect Set.of(found.descriptions.map(one => copy one.position.entry_key)).size
+    == found.descriptions.size
 }

@@ -82,13 +82,13 @@ test "what a part is under is corrected for the whole job" {
   var it = Sitting("Home Health RN, Sunrise Staffing, per diem, Jan 2018 - Dec 2022\n{moved}")
   found = it.converted()
   subject = form.subject(it.key(3), found, it.text, [], this_month) else panic("it's a position")
-  expect form.places(subject.job.position.source, found) == [it.key(1)]
+  expect form.places(subject.job.position.entry_key, found) == [it.key(1)]
   it.made = subject.save(form.Form { ..subject.form(), place: :alone }, [], this_month)
   expect figures(it) == ["20 months", "16 months"]
 }
 
 test "two parts never share a key, even if the change is worded just as the heading is" {
   line = "Transferred to ICU, 2021 - present"
-  keys = Sitting("{line}\n{line}").converted().readings.map(one => copy one.position.source)
+  keys = Sitting("{line}\n{line}").converted().descriptions.map(one => copy one.position.entry_key)
   expect keys.size == 3 and Set.of(keys).size == 3
 }

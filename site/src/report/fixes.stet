@@ -1,6 +1,6 @@
 // Puts the recruiter's corrections in words, each beside what the page had read.
 import ../rules/range { Range }
-import ../stages/conversion { Conversion, Reading }
+import ../stages/conversion { Conversion, Description }
 import ../stages/corrections { Correction, Dates, Fix, Schedule, Topic }
 import ../stages/keys
 import ../stages/mapping
@@ -14,48 +14,49 @@ pub data InUse { correction: Correction, line: Size, name: Text, was: Text, now:
 // These are read off the positions themselves, so they're just those that the figures follow.
 pub fn in_use(conversion: Conversion) -> List<InUse> {
   claim every it in result {
-    any reading in conversion.readings { carries(reading, it.correction) }
+    any description in conversion.descriptions { carries(description, it.correction) }
   }
 
-  claim every reading in conversion.readings { are_listed(reading, result) }
+  claim every description in conversion.descriptions { are_listed(description, result) }
 
   var all = List<InUse>()
-  for at, reading in conversion.readings {
+  for at, description in conversion.descriptions {
     invariant every it in all {
-      any one in conversion.readings { carries(one, it.correction) }
+      any one in conversion.descriptions { carries(one, it.correction) }
     }
 
-    invariant every one in conversion.readings[..at] { are_listed(one, all) }
+    invariant every one in conversion.descriptions[..at] { are_listed(one, all) }
 
-    all.append(reading.position.fixes.map(fix => described(fix, reading, conversion)))
+    all.append(description.position.fixes.map(fix => in_words(fix, description, conversion)))
   }
 
   all.sorted_by(it => (it.line, it.correction.position[..], Int(it.correction.fix.topic())))
 }
 
-spec fn carries(reading: Reading, correction: Correction) -> Bool {
-  reading.position.source == correction.position and reading.position.fixes.has(correction.fix)
+spec fn carries(description: Description, correction: Correction) -> Bool {
+  description.position.entry_key == correction.position
+    and description.position.fixes.has(correction.fix)
 }
 
-spec fn are_listed(reading: Reading, all: [InUse]) -> Bool {
-  every fix in reading.position.fixes {
+spec fn are_listed(description: Description, all: [InUse]) -> Bool {
+  every fix in description.position.fixes {
     any it in all {
-      it.correction == Correction { position: reading.position.source, fix }
+      it.correction == Correction { position: description.position.entry_key, fix }
     }
   }
 }
 
-fn described(fix: Fix, reading: Reading, conversion: Conversion) -> InUse {
-  claim result.correction == Correction { position: reading.position.source, fix }
+fn in_words(fix: Fix, description: Description, conversion: Conversion) -> InUse {
+  claim result.correction == Correction { position: description.position.entry_key, fix }
 
-  key = reading.position.source
-  read = conversion.first_reading(key) else panic("every entry was read")
+  key = description.position.entry_key
+  read = conversion.description_as_read(key) else panic("every entry was read")
   InUse {
     correction: Correction { position: key, fix },
-    line: reading.position.line,
+    line: description.position.line,
     name: name(key, conversion),
     was: as_read(fix.topic(), read, conversion),
-    now: describe(fix, reading.is_leave, conversion),
+    now: describe(fix, description.is_leave, conversion),
   }
 }
 
@@ -77,7 +78,7 @@ pub table title(topic: Topic) -> Str {
 
 // Gives "ICU RN, Mercy (line 3)". Two that share a line are told apart by their written dates.
 pub fn name(key: Str, conversion: Conversion) -> Text {
-  position = conversion.first_reading(key)?.position else return "“{keys.heading(key)}”"
+  position = conversion.description_as_read(key)?.position else return "“{keys.heading(key)}”"
   is_shared = not position.is_a_part()
     and conversion.as_read.count(
       it => it.position.line == position.line and not it.position.is_a_part()
@@ -86,12 +87,12 @@ pub fn name(key: Str, conversion: Conversion) -> Text {
   "{position.title} (line {position.line}{dates.map(it => ", {it}").join("")})"
 }
 
-pub fn as_read(topic: Topic, reading: Reading, conversion: Conversion) -> Text {
-  position = reading.position
+pub fn as_read(topic: Topic, description: Description, conversion: Conversion) -> Text {
+  position = description.position
   match topic {
     :dates => {
       words = position.date_words.map(it => "“{it}”").join(", ")
-      read = reading.dates.map(it => from_to(it)) else "having no usable dates"
+      read = description.dates.map(it => from_to(it)) else "having no usable dates"
       if words.is_empty() { read } else { "{read} ({words})" }
     }
     :specialty => {
@@ -102,24 +103,24 @@ pub fn as_read(topic: Topic, reading: Reading, conversion: Conversion) -> Text {
       load = hours.describe(position.weight.load)
       if position.weight.is_assumed() { "{load}, assumed" } else { load }
     }
-    :place => place(reading, conversion)
+    :place => place(description, conversion)
     :count => {
-      reason = reading.set_aside_as else panic("only what was set aside can be counted")
+      reason = description.set_aside_as else panic("only what was set aside can be counted")
       "set aside, since it {left_out.explain(reason)}"
     }
-    :leave_out => if reading.is_leave { "a leave" } else { "a position" }
+    :leave_out => if description.is_leave { "a leave" } else { "a position" }
   }
 }
 
-fn place(reading: Reading, conversion: Conversion) -> Text {
-  link = if reading.is_leave { "from" } else { "under" }
+fn place(description: Description, conversion: Conversion) -> Text {
+  link = if description.is_leave { "from" } else { "under" }
   (sure, possible) = (
-    reading.parents.map(it => name(it, conversion)).join(" and "),
-    reading.possible_parents.map(it => name(it, conversion)).join(" or "),
+    description.parents.map(it => name(it, conversion)).join(" and "),
+    description.possible_parents.map(it => name(it, conversion)).join(" or "),
   )
   if not sure.is_empty() { return "{link} {sure}" }
   if not possible.is_empty() { return "possibly {link} {possible}" }
-  if reading.is_leave { "from no job" } else { "standing by itself" }
+  if description.is_leave { "from no job" } else { "standing by itself" }
 }
 
 pub fn describe(fix: Fix, is_leave: Bool, conversion: Conversion) -> Text {

@@ -2,7 +2,7 @@
 // changed in it becomes a correction.
 import ../rules/range { Range }
 import ../rules/specialty { Specialty }
-import ../stages/conversion { Conversion, LeftOut, Reading }
+import ../stages/conversion { Conversion, Description, LeftOut }
 import ../stages/corrections { Correction, Dates, Fix, Schedule, Specialties, Topic }
 import ../stages/mapping
 import ../wording/date
@@ -33,7 +33,13 @@ pub table explain(refusal: Refusal) -> Str {
 // A position as it is `now`, and as it would be without its own corrections of its `dates`, of its
 // `work`, which is its specialty and hours, or of its `place`. A job's parts stay together, so the
 // place is that of the whole `job`.
-pub data Subject { now: Reading, job: Reading, dates: Dates?, work: Reading, place: Reading }
+pub data Subject {
+  now: Description,
+  job: Description,
+  dates: Dates?,
+  work: Description,
+  place: Description,
+}
 
 // `conversion` is what `text` gives with the corrections that were `made`.
 pub fn subject(
@@ -43,12 +49,12 @@ pub fn subject(
   made: [Correction],
   this_month: Int,
 ) -> Subject? {
-  now = try conversion.reading(key)
-  job = try conversion.reading(now.position.job)
+  now = try conversion.description(key)
+  job = try conversion.description(now.position.job_key)
   Subject {
     now,
     job,
-    dates: (try conversion.first_reading(key)).dates,
+    dates: (try conversion.description_as_read(key)).dates,
     work: try without([:specialty, :hours], now, text, made, this_month),
     place: try without([:place], job, text, made, this_month),
   }
@@ -56,20 +62,20 @@ pub fn subject(
 
 fn without(
   topics: [Topic],
-  now: Reading,
+  now: Description,
   text: Str,
   made: [Correction],
   this_month: Int,
-) -> Reading? {
-  key = now.position.source
+) -> Description? {
+  key = now.position.entry_key
   rest = made.filter(it => not topics.any(topic => it.is_about(key, topic)))
   if rest.size == made.size { return now }
-  copy conversion.convert(text, this_month, rest).reading(key)
+  copy conversion.convert(text, this_month, rest).description(key)
 }
 
 // With no unit stated, the form starts with none.
-fn stated(reading: Reading) -> List<Specialty> {
-  mapped = reading.position.mapping
+fn stated(description: Description) -> List<Specialty> {
+  mapped = description.position.mapping
   if mapped.is_corrected or mapping.is_stated(mapped.possible) { mapped.possible } else { [] }
 }
 
@@ -102,7 +108,7 @@ pub fn are_alike(some_of: [Specialty], others: [Specialty]) -> Bool {
 
 // The corrections once the form is saved. Whatever is put back as it was read is taken back.
 pub fn Subject.save(self, form: Form, made: [Correction], this_month: Int) -> List<Correction> {
-  (key, before) = (@now.position.source, @form())
+  (key, before) = (@now.position.entry_key, @form())
   var all = made.list()
   if (form.start, form.end) != (before.start, before.end) {
     dates = @typed_dates(form, this_month)
@@ -118,7 +124,7 @@ pub fn Subject.save(self, form: Form, made: [Correction], this_month: Int) -> Li
     set(edit all, key, :hours, form.hours.map(it => Fix.hours(it)))
   }
 
-  if form.place != before.place { set(edit all, @job.position.source, :place, form.place) }
+  if form.place != before.place { set(edit all, @job.position.entry_key, :place, form.place) }
   all
 }
 
@@ -170,31 +176,31 @@ fn months_in(typed: Str, given: [Range], this_month: Int) -> Range? {
 pub fn places(key: Str, conversion: Conversion) -> List<Text> {
   var within: List<Text> = [key]
   loop {
-    next = conversion.readings.filter(it => {
+    next = conversion.descriptions.filter(it => {
       parents = it.parents + if it.dates is none { it.possible_parents } else { [] }
-      not within.has(it.position.source) and parents.any(parent => within.has(parent))
+      not within.has(it.position.entry_key) and parents.any(parent => within.has(parent))
     })
 
     if next.is_empty() { break }
-    within.extend(next.map(it => copy it.position.source))
+    within.extend(next.map(it => copy it.position.entry_key))
   }
 
-  conversion.readings
-    .filter(it => it.position.source == it.position.job)
-    .filter(it => not (it.is_leave or within.has(it.position.source)))
+  conversion.descriptions
+    .filter(it => it.position.entry_key == it.position.job_key)
+    .filter(it => not (it.is_leave or within.has(it.position.entry_key)))
     .sorted_by(it => it.position.line)
-    .map(it => copy it.position.source)
+    .map(it => copy it.position.entry_key)
 }
 
 // The corrections once something under "Not counted" is counted. What went with a position that was
 // left out comes back by standing by itself.
 pub fn count(key: Str, conversion: Conversion, made: [Correction]) -> List<Correction> {
   rest = corrections.take_back(made, key, :leave_out)
-  gone: read LeftOut? = conversion.left_out.first_where(it => it.position.source == key)
+  gone: read LeftOut? = conversion.left_out.first_where(it => it.position.entry_key == key)
   match gone?.reason {
     none => corrections.make(rest, Correction { position: key, fix: :count })
     some(:left_out) => rest
     else =>
-      corrections.make(rest, Correction { position: gone?.position.job else key, fix: :alone })
+      corrections.make(rest, Correction { position: gone?.position.job_key else key, fix: :alone })
   }
 }

@@ -29,13 +29,14 @@ pub type Kind =
   | second_title  // It may be a job of its own, or only part of another at the same hospital.
   | spillover  // A placement that's counted under another spell with its agency.
 
-// `key` tells a position from the others, and stays the same when other lines are edited. `source`
-// is its entry's key, which a spillover or a possible leave shares with the position that it
-// copies. `job` is the same as that, except in a part of a job, where it's the whole job's.
+// `key` tells a position from the others, and stays the same when other lines are edited.
+// `entry_key` is its entry's key, which a spillover or a possible leave shares with the position
+// that it copies. `job_key` is the same as that, except in a part of a job, where it's the whole
+// job's.
 pub data Position {
   key key: Text,
-  source: Text,
-  job: Text,
+  entry_key: Text,
+  job_key: Text,
   kind: Kind,
   depth: Size,  // How many positions it's under.
   title: Text,
@@ -47,14 +48,14 @@ pub data Position {
   fixes: List<Fix>,
 }
 
-pub fn Position.is_a_part(self) -> Bool { @source != @job }
+pub fn Position.is_a_part(self) -> Bool { @entry_key != @job_key }
 
 // A position that can't be counted until its dates are mended.
 pub data Undated { position: Position, runs_backward: Bool }
 
 // An entry as a position, with all that a correction can change. `dates` are its own, and `parents`
 // and `possible_parents` have the keys of the whole jobs that it's directly under.
-pub data Reading {
+pub data Description {
   position: Position,
   is_leave: Bool,
   dates: Dates?,
@@ -67,9 +68,9 @@ pub data Reading {
 // quote it, and is none if it has no dates.
 pub data LeftOut { position: Position, text: Text, reason: Reason, passage: Passage? }
 
-// `positions` has one item for each of the history's jobs, in the same order. `readings` has one
-// for each entry, even if it's left out, and one for the whole of each job that's split. `as_read`
-// has the same with no corrections.
+// `positions` has one item for each of the history's jobs, in the same order. `descriptions` has
+// one for each entry, even if it's left out, and one for the whole of each job that's split.
+// `as_read` has the same with no corrections.
 pub type Conversion {
   pub readonly history: History,
   pub readonly positions: List<Position>,
@@ -77,8 +78,8 @@ pub type Conversion {
   pub readonly skipped: List<Skipped>,
   pub readonly entries: List<Entry>,
   pub readonly left_out: List<LeftOut> = [],
-  pub readonly readings: List<Reading> = [],
-  pub readonly as_read: List<Reading> = [],
+  pub readonly descriptions: List<Description> = [],
+  pub readonly as_read: List<Description> = [],
 }
   claim @positions.size == @history.jobs.size
   claim every later in 0..@positions.size {
@@ -94,7 +95,7 @@ data Draft { position: Position, job: Job?, parent: Int?, has_dates: Bool, sourc
 data Found { findings: Findings, asides: List<Aside>, jobs: Arranged }
 
 // A history as it's counted with no corrections. The drafts have their final keys.
-data Written { entries: List<Entry>, drafts: List<Draft>, readings: List<Reading> }
+data Written { entries: List<Entry>, drafts: List<Draft>, descriptions: List<Description> }
 
 pub fn convert(text: Str, this_month: Int, corrections: [Correction] = []) -> Conversion {
   // No position is lost in being split. Whole or in parts, each that was read or counted is among
@@ -119,14 +120,14 @@ pub fn convert(text: Str, this_month: Int, corrections: [Correction] = []) -> Co
     return as_corrected(found, written, clauses, corrections, this_month)
   }
 
-  Written { entries, drafts, readings } = take written
+  Written { entries, drafts, descriptions } = take written
   Conversion {
     ..assemble(drafts, Findings {
       skipped: still_skipped(found.findings.skipped, entries),
       entries,
     }),
-    readings: copy readings,
-    as_read: readings,
+    descriptions: copy descriptions,
+    as_read: descriptions,
   }
 }
 
@@ -136,12 +137,12 @@ spec fn has_part_of(entries: [Entry], job: Entry) -> Bool {
 
 spec fn Conversion.accounts_for(self, jobs: Corrected) -> Bool {
   every job in jobs.kept.entries {
-    has_part_of(@entries, job) or any it in @left_out { it.position.job == job.job_key() }
+    has_part_of(@entries, job) or any it in @left_out { it.position.job_key == job.job_key() }
   }
 }
 
 spec fn Position.is_for(self, entry: Entry) -> Bool {
-  @line == entry.line() and @source == entry.key and @job == entry.job_key()
+  @line == entry.line() and @entry_key == entry.key and @job_key == entry.job_key()
 }
 
 spec fn begin_with(drafts: [Draft], entries: [Entry]) -> Bool {
@@ -165,8 +166,8 @@ fn as_written(found: Found, this_month: Int) -> Written {
   named = drafts_of(entries, nested)
   unique = keys.of(named.map(it => copy it.position.key))
   drafts = List.filled_by(named.size, at => named[at].with_key(unique[at]))
-  readings = readings_of(drafts, entries, nested) + whole_readings(cut)
-  Written { readings, entries, drafts }
+  descriptions = descriptions_of(drafts, entries, nested) + whole_descriptions(cut)
+  Written { descriptions, entries, drafts }
 }
 
 // Gives the findings with what's been counted since, and the whole jobs as they're corrected.
@@ -200,7 +201,7 @@ fn as_corrected(
 
   // Each job's first part is either kept or gone.
   prove every at, job in cut.jobs.entries {
-    has_part_of(kept.entries, job) or any it in gone { it.position.job == job.job_key() }
+    has_part_of(kept.entries, job) or any it in gone { it.position.job_key == job.job_key() }
   } by {
     first = cut.parts[at][0]
     prove every_part.entries.has(first)
@@ -219,11 +220,11 @@ fn as_corrected(
       skipped: still_skipped(counted.skipped, cut.jobs.entries),
     }),
     left_out: left_out.map(at => left_out_of(at, whole)) + gone,
-    readings: readings_of(drafts, kept.entries, kept.nested)
-      + whole_readings(cut)
-      + left_out.map(at => reading_of(at, whole))
-      + parts_left_out.map(at => reading_of(at, every_part)),
-    as_read: written.readings
+    descriptions: descriptions_of(drafts, kept.entries, kept.nested)
+      + whole_descriptions(cut)
+      + left_out.map(at => description_of(at, whole))
+      + parts_left_out.map(at => description_of(at, every_part)),
+    as_read: written.descriptions
       + as_counted(counted.entries, found.asides, this_month)
       + new_parts(every_part, written.entries),
   }
@@ -235,12 +236,12 @@ fn still_skipped(skipped: [Skipped], entries: [Entry]) -> List<Skipped> {
   skipped.filter(it => not used.any(line => line.is_at(it.clause)))
 }
 
-fn whole_readings(cut: Cut) -> List<Reading> {
-  cut.split_jobs().map(at => reading_of(at, cut.jobs))
+fn whole_descriptions(cut: Cut) -> List<Description> {
+  cut.split_jobs().map(at => description_of(at, cut.jobs))
 }
 
 // How the parts read that a job has only once it's been counted or given dates.
-fn new_parts(take all: Arranged, as_read: [Entry]) -> List<Reading> {
+fn new_parts(take all: Arranged, as_read: [Entry]) -> List<Description> {
   found = nesting.places(
     all.entries,
     it => it.part is not none and not as_read.any(one => one.key == it.key),
@@ -252,20 +253,20 @@ fn new_parts(take all: Arranged, as_read: [Entry]) -> List<Reading> {
     if edit entry.dates is some(dates) { dates.value = own }
   }
 
-  found.map(at => reading_of(at, all))
+  found.map(at => description_of(at, all))
 }
 
-fn readings_of(drafts: [Draft], entries: [Entry], nested: Nesting) -> List<Reading> {
+fn descriptions_of(drafts: [Draft], entries: [Entry], nested: Nesting) -> List<Description> {
   List.filled_by(entries.size, at => with_parents(drafts[at].position, at, entries, nested))
 }
 
-fn reading_of(at: Int, all: Arranged) -> Reading {
+fn description_of(at: Int, all: Arranged) -> Description {
   with_parents(draft_of(at, all.entries, all.nested).position, at, all.entries, all.nested)
 }
 
-fn with_parents(position: Position, at: Int, entries: [Entry], nested: Nesting) -> Reading {
+fn with_parents(position: Position, at: Int, entries: [Entry], nested: Nesting) -> Description {
   parents = nested.parents_above(at)
-  Reading {
+  Description {
     position,
     is_leave: entries[at].is_only_a_leave(),
     dates: entries[at].period().map(it => Dates.of(it)),
@@ -275,39 +276,39 @@ fn with_parents(position: Position, at: Int, entries: [Entry], nested: Nesting) 
 }
 
 // How what was set aside reads once it's counted, before anything else is corrected.
-fn as_counted(entries: [Entry], asides: [Aside], this_month: Int) -> List<Reading> {
+fn as_counted(entries: [Entry], asides: [Aside], this_month: Int) -> List<Description> {
   reasons = entries.map(entry => asides.first_where(it => it.gives(entry))?.reason)
   if reasons.all(it => it is none) { return [] }
 
   all = parts.cut(Arranged(correcting.as_dated(entries)), [], this_month).jobs
   List.filled_by(entries.size, at => at).filter_map(at => {
     reason = try reasons[at]
-    Reading { ..reading_of(at, all), set_aside_as: reason }
+    Description { ..description_of(at, all), set_aside_as: reason }
   })
 }
 
 fn left_out_of(index: Int, whole: Arranged) -> LeftOut {
   claim result.position.is_for(whole.entries[index])
 
-  (entry, position) = (whole.entries[index], reading_of(index, whole).position)
+  (entry, position) = (whole.entries[index], description_of(index, whole).position)
   reason: Reason = if entry.is_corrected_in(:leave_out) { :left_out } else { :under_left_out }
   passage = passages.of_position(entry, position.mapping, reason)
   LeftOut { position, text: entry.quoted(), reason, passage }
 }
 
-pub fn Conversion.reading(self, key: Str) -> read Reading? {
-  @readings.first_where(it => it.position.source == key)
+pub fn Conversion.description(self, key: Str) -> read Description? {
+  @descriptions.first_where(it => it.position.entry_key == key)
 }
 
-pub fn Conversion.first_reading(self, key: Str) -> read Reading? {
-  @as_read.first_where(it => it.position.source == key)
+pub fn Conversion.description_as_read(self, key: Str) -> read Description? {
+  @as_read.first_where(it => it.position.entry_key == key)
 }
 
 // The months in which the job at `at` may have ended. A part is counted as lasting until the next
 // takes over, and so ends just before that starts. `history` may have had some answers since.
 pub fn Conversion.end_of(self, at: Int, history: History) -> Range {
   end = history.jobs[at].end
-  next = history.placements[at].first_where(it => @positions[it].job == @positions[at].job)
+  next = history.placements[at].first_where(it => @positions[it].job_key == @positions[at].job_key)
     else return end
   start = history.jobs[next].start
   Range(min(end.low, start.low - 1), min(end.high, start.high - 1))
@@ -365,8 +366,10 @@ spec fn Conversion.lists(self, line: Size) -> Bool {
 }
 
 spec fn Conversion.has_position(self, source: Text, job: Text) -> Bool {
-  (any it in @positions { it.source == source and it.job == job })
-    or (any it in @undated { it.position.source == source and it.position.job == job })
+  (any it in @positions { it.entry_key == source and it.job_key == job })
+    or (any it in @undated {
+      it.position.entry_key == source and it.position.job_key == job
+    })
 }
 
 fn assemble(drafts: [Draft], take findings: Findings) -> Conversion {
@@ -383,7 +386,7 @@ fn assemble(drafts: [Draft], take findings: Findings) -> Conversion {
   claim result.positions.size + result.undated.size == drafts.size
   claim every draft in drafts { result.lists(draft.position.line) }
   claim every draft in drafts {
-    result.has_position(draft.position.source, draft.position.job)
+    result.has_position(draft.position.entry_key, draft.position.job_key)
   }
 
   claim result.entries == old findings.entries
@@ -484,7 +487,7 @@ fn spillover(placement: Draft, spell: Int, entries: [Entry], tree: Tree) -> Draf
     job: Job.of(whole.start, whole.end, whole.length, Range.exactly(0), [:not_nursing]),
     parent: spell,
     has_dates: true,
-    sources: [entries[spell].key, placement.position.source],
+    sources: [entries[spell].key, placement.position.entry_key],
   }
 }
 
@@ -526,8 +529,8 @@ fn position_of(entry: Entry, kind: Kind, above: [Entry], under: [Entry]) -> Posi
   versions = entry.as_read_under(above)
   Position {
     key: key_of(entry, above),
-    source: entry.key,
-    job: entry.job_key(),
+    entry_key: entry.key,
+    job_key: entry.job_key(),
     kind,
     depth: above.size,
     title: entry.full_title(),

@@ -53,7 +53,7 @@ pub type Course {
 
 // A time in which the job's work didn't change. `name` tells it from the job's others, and comes
 // from the turn that begins it, or that ends it if it `is_first`.
-pub data Stage {
+pub data Phase {
   period: Period?,
   versions: List<Version>,
   label: Text = "",
@@ -352,12 +352,12 @@ fn Told.unknown(self, topic: Topic) -> Work {
   }
 }
 
-pub fn Course.stages(self) -> List<Stage> {
-  if @turns.is_empty() { return [Stage { period: @period, versions: @versions(0) }] }
+pub fn Course.phases(self) -> List<Phase> {
+  if @turns.is_empty() { return [Phase { period: @period, versions: @versions(0) }] }
 
   in_order = @turns.sorted_by(it => (it.months.low, it.months.high))
   names = keys.of(in_order.map(it => copy it.words))
-  Range(0, @turns.size).values().filter_map(count => Stage {
+  Range(0, @turns.size).values().filter_map(count => Phase {
     period: try turns.part_of(try @period, @turns, count),
     versions: @versions(count),
     label: turns.label(@turns, count),

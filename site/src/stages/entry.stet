@@ -27,9 +27,16 @@ pub data Entry {
   has_undated_change: Bool = false,
 } where heading.size > 0
 
-// What an entry has if it's only one part of a job. `job` is the whole job's key, and `whole` has
+// What an entry has if it's only one part of a job. `job_key` is the whole job's, and `whole` has
 // its dates. `words` and `line` are those of the change that begins the part.
-pub data Part { job: Text, whole: Period, as_read: Period, label: Text, words: Text, line: Size? }
+pub data Part {
+  job_key: Text,
+  whole: Period,
+  as_read: Period,
+  label: Text,
+  words: Text,
+  line: Size?,
+}
 
 // One way in which a job that tells of a change could be plainly written, with all that it's then
 // under, the nearest first.
@@ -56,7 +63,7 @@ pub fn Entry.spells(self) -> List<Entry> {
 
 pub fn Entry.line(self) -> Size { @part?.line else @heading[0].line }
 
-pub fn Entry.job_key(self) -> Text { @part?.job else @key }
+pub fn Entry.job_key(self) -> Text { @part?.job_key else @key }
 
 // Whether it's that job, or one of the parts that it was split into.
 pub spec fn Entry.is_of(self, job: Entry) -> Bool {

@@ -6,7 +6,7 @@ import ../wording/period { Period }
 import ../wording/transition { Transition, Work, is_a_unit }
 import ./correcting
 import ./corrections { Correction }
-import ./course { Over, Stage }
+import ./course { Over, Phase }
 import ./entry { Entry, Part }
 import ./keys
 import ./nesting { Arranged, Nesting, Parents }
@@ -85,15 +85,15 @@ fn Cut.split(edit self, at: Int) {
     stretches(job, over, above),
   )
 
-  stages = followed.stages()
+  phases = followed.phases()
   whole = Entry {
     ..job,
-    versions: stages.flat_map(it => copy it.versions),
+    versions: phases.flat_map(it => copy it.versions),
     dated_changes: followed.dated_changes,
     has_undated_change: followed.has_undated_change or over.any(it => it.has_undated_change),
   }
 
-  @parts[at] = if stages.size <= 1 { [copy whole] } else { stages.map(it => part(whole, it)) }
+  @parts[at] = if phases.size <= 1 { [copy whole] } else { phases.map(it => part(whole, it)) }
   @jobs.entries[at] = whole
 }
 
@@ -143,24 +143,24 @@ fn as_stated(work: Work, spell: Entry) -> Work {
   }
 }
 
-fn part(job: Entry, stage: Stage) -> Entry {
+fn part(job: Entry, phase: Phase) -> Entry {
   claim result.is_of(job)
 
   (some(written), some(whole), some(own)) =
-    (job.dates, job.period(), stage.period) else panic("only a job with dates is split")
+    (job.dates, job.period(), phase.period) else panic("only a job with dates is split")
   Entry {
     ..job,
     dates: Quote { ..written, value: own },
-    key: keys.of_part(job.key, stage.name, stage.is_first),
+    key: keys.of_part(job.key, phase.name, phase.is_first),
     fixes: [],
-    versions: stage.versions,
+    versions: phase.versions,
     part: Part {
-      job: job.job_key(),
+      job_key: job.job_key(),
       whole,
       as_read: own,
-      label: stage.label,
-      words: keys.name(stage.name),
-      line: stage.line,
+      label: phase.label,
+      words: keys.name(phase.name),
+      line: phase.line,
     },
   }
 }
@@ -227,8 +227,8 @@ fn last_reached(jobs: [Int], dates: Period?, parts: [List<Entry>], entries: [Ent
 
 // Where all the parts of an entry's job are, in order.
 pub fn of_its_job(index: Int, entries: [Entry]) -> List<Int> {
-  job = entries[index].part?.job else return [index]
-  nesting.places(entries, it => it.part?.job == job)
+  job = entries[index].part?.job_key else return [index]
+  nesting.places(entries, it => it.part?.job_key == job)
 }
 
 // Each part is counted as if it were under the one before, which gives way to it. So no month goes

@@ -24,7 +24,7 @@ pub fn Sitting.key(self, line: Int, spell: Int = 0) -> Text {
   found = @converted()
   all = (
     found.entries.map(it => (it.line(), copy it.key))
-      + found.left_out.map(it => (it.position.line, copy it.position.source))
+      + found.left_out.map(it => (it.position.line, copy it.position.entry_key))
       + found.skipped.filter_map(it => some((it.line, try copy it.key)))
   )
   all.filter(it => it.0 == line).sorted()[spell].1

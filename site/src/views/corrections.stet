@@ -30,7 +30,7 @@ pub view Corrections() {
       <h3>"Not in use"</h3>
       <ul class="unused">
         for it in @unused key "{it.fix.topic().name} {it.position}" {
-          is_leave = desk.conversion.reading(it.position)?.is_leave == true
+          is_leave = desk.conversion.description(it.position)?.is_leave == true
           <Item correction={it} now={fixes.describe(it.fix, is_leave, desk.conversion)}>
             "It doesn't fit the history as that's read now."
           </Item>

@@ -16,8 +16,8 @@ import ./editor
 
 data Row {
   key: Text,
-  source: Text,
-  job: Text,
+  entry_key: Text,
+  job_key: Text,
   line: Int,
   depth: Int,
   is_rn_assumed: Bool,
@@ -46,8 +46,8 @@ fn row_of(position: Position, job: Job, end: Range) -> Row {
   has_hours = position.kind is not (:agency | :heading)
   Row {
     key: position.key,
-    source: position.source,
-    job: position.job,
+    entry_key: position.entry_key,
+    job_key: position.job_key,
     line: position.line,
     depth: position.depth,
     is_rn_assumed: position.mapping.is_rn_assumed,
@@ -105,10 +105,10 @@ pub view Positions() {
           "title" => <div class.placed={row.depth > 0} style.--depth={row.depth}>
             <span>{row.title}</span>
             <div class="source">
-              <small><LineLink number={row.line}/></small><CorrectButton position={row.source}/>
+              <small><LineLink number={row.line}/></small><CorrectButton position={row.entry_key}/>
             </div>
             if row.is_rn_assumed { <small class="warning">"RN assumed"</small> }
-            <Marks position={row.job} topics={[:place, :count]}/>
+            <Marks position={row.job_key} topics={[:place, :count]}/>
           </div>
           "dates" => <Value row={row} topic={:dates} value={row.dates} words={row.date_words}/>
           "unit" => <Value row={row} topic={:specialty} value={row.unit} words={row.unit_words}/>
@@ -143,12 +143,18 @@ view Marks(position: Str, topics: [Topic]) {
 
 view Value(row: Row, topic: Topic, value: Str, words: Str) {
   is_mine = not (row.is_a_copy and topic != :dates)
-    and desk.corrected.any(it => it.correction.is_about(row.source, topic))
+    and desk.corrected.any(it => it.correction.is_about(row.entry_key, topic))
 
   <div>
     <span>{value}</span>
-    if is_mine { <Marks position={row.source} topics={[topic]}/> } else { <small>{words}</small> }
-    if row.job != row.source and not is_mine { <Marks position={row.job} topics={[topic]}/> }
+    if is_mine {
+      <Marks position={row.entry_key} topics={[topic]}/>
+    } else {
+      <small>{words}</small>
+    }
+    if row.job_key != row.entry_key and not is_mine {
+      <Marks position={row.job_key} topics={[topic]}/>
+    }
   </div>
 }
 
@@ -161,13 +167,13 @@ pub view SkippedLine(number: Int, text: Str, reason: Reason, position: Text?) {
       <span class="muted">"{left_out.explain(reason)}."</span>
     </div>
     if position is some(key) {
-      reading = desk.conversion.reading(key)
+      description = desk.conversion.description(key)
 
       // A leave can't stand by itself, so it comes back only with its job.
-      if not (reason == :under_left_out and reading?.is_leave == true) {
+      if not (reason == :under_left_out and description?.is_leave == true) {
         <CountButton position={key} text="{text} (line {number})"/>
       }
-      if reading is not none and reason is :left_out | :under_left_out {
+      if description is not none and reason is :left_out | :under_left_out {
         <CorrectButton position={key}/>
       }
     }
@@ -189,17 +195,17 @@ pub view SkippedLines() {
             <span class="warning">
               if it.runs_backward { "has dates that run backward." } else { "needs dates." }
             </span>
-            <Marks position={it.position.source} topics={Topic.all}/>
+            <Marks position={it.position.entry_key} topics={Topic.all}/>
           </div>
-          <CorrectButton position={it.position.source}/>
+          <CorrectButton position={it.position.entry_key}/>
         </li>
       }
-      for it in desk.conversion.left_out key it.position.source {
+      for it in desk.conversion.left_out key it.position.entry_key {
         <SkippedLine
           number={it.position.line}
           text={it.text}
           reason={it.reason}
-          position={it.position.source}
+          position={it.position.entry_key}
         />
       }
       for it in skipped key "{it.line} {it.clause.start}" {
