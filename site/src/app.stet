@@ -6,8 +6,8 @@ import ./desk
 import ./examples
 import ./postings
 import ./report/summary
-import ./views/correcting { CorrectionDialog }
-import ./views/corrections { Corrections }
+import ./views/correction_dialog { CorrectionDialog }
+import ./views/correction_list { Corrections }
 import ./views/editor { Editor }
 import ./views/help { Help }
 import ./views/positions { Positions, SkippedLines }

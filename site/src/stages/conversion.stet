@@ -6,9 +6,7 @@ import ../rules/tree { Tree }
 import ../wording/clause { Clause }
 import ../wording/lines
 import ../wording/period { Period }
-import ./correcting { Corrected }
 import ./corrections { Correction, Dates, Fix }
-import ./counting { Aside }
 import ./entry { Entry }
 import ./extras
 import ./finding { Findings, Reason, Skipped }
@@ -16,8 +14,10 @@ import ./keys
 import ./mapping { Mapping }
 import ./naming
 import ./nesting { Arranged, Nesting }
+import ./overruling { Corrected }
 import ./parts { Cut }
 import ./passages { Passage }
+import ./reinstating { Aside }
 import ./twins
 import ./weighting { Weight }
 
@@ -151,8 +151,8 @@ spec fn begin_with(drafts: [Draft], entries: [Entry]) -> Bool {
 
 fn as_found(clauses: [Clause]) -> Found {
   var findings = finding.find(clauses)
-  var asides = counting.asides(findings.skipped)
-  var jobs = Arranged(correcting.as_dated(findings.entries))
+  var asides = reinstating.asides(findings.skipped)
+  var jobs = Arranged(overruling.as_dated(findings.entries))
   naming.name(edit findings, edit jobs, edit asides)
   Found { findings, asides, jobs }
 }
@@ -177,8 +177,8 @@ fn corrected(
   all: [Correction],
   this_month: Int,
 ) -> (Findings, Corrected) {
-  counted = counting.apply(found.findings, found.asides, all, clauses)
-  (copy counted, correcting.apply(counted.entries, found.findings.entries, all, this_month))
+  counted = reinstating.apply(found.findings, found.asides, all, clauses)
+  (copy counted, overruling.apply(counted.entries, found.findings.entries, all, this_month))
 }
 
 fn as_corrected(
@@ -280,7 +280,7 @@ fn as_counted(entries: [Entry], asides: [Aside], this_month: Int) -> List<Descri
   reasons = entries.map(entry => asides.first_where(it => it.gives(entry))?.reason)
   if reasons.all(it => it is none) { return [] }
 
-  all = parts.cut(Arranged(correcting.as_dated(entries)), [], this_month).jobs
+  all = parts.cut(Arranged(overruling.as_dated(entries)), [], this_month).jobs
   List.filled_by(entries.size, at => at).filter_map(at => {
     reason = try reasons[at]
     Description { ..description_of(at, all), set_aside_as: reason }

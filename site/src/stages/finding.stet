@@ -9,8 +9,8 @@ import ./headings
 import ./leaves
 import ./lookalikes { Lookalike, Setting }
 import ./memberships { is_membership }
+import ./schooling
 import ./sections { Split }
-import ./studies
 import ./transitions
 
 pub type Reason =
@@ -169,7 +169,7 @@ pub fn is_indented_under_a_job(entry: Entry, above: [Entry]) -> Bool {
 fn spells_of(heading: [Clause], below: [List<Clause>], is_under_a_job: Bool) -> List<Entry> {
   var entry = Entry(heading)
   entry.lists_hospitals = lists_hospitals(entry, below)
-  entry.heading = extras.read_heading(studies.read_heading(heading), is_under_a_job)
+  entry.heading = extras.read_heading(schooling.read_heading(heading), is_under_a_job)
   entry.spells()
 }
 
@@ -218,7 +218,7 @@ fn is_dated_hospital(entry: Entry) -> Bool {
 
 pub fn is_position(entry: Entry, earlier: [Entry], below: [List<Clause>]) -> Bool {
   if leaves.tells_of_a_leave(entry) { return true }
-  if studies.is_a_note(entry, earlier) { return false }
+  if schooling.is_a_note(entry, earlier) { return false }
 
   first = entry.heading[0]
   is_specific = entry.has(:facility) or entry.length() is not none

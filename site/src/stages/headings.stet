@@ -241,7 +241,8 @@ fn is_its_seat(group: [Clause], clause: Clause) -> Bool {
 pub fn is_remark(clause: Clause) -> Bool {
   if clause.describes_a_duty() { return true }
 
-  // Any other line on studies may be inside a heading, and `studies.read_heading` sees to it there.
+  // Any other line on studies may be inside a heading, and `schooling.read_heading` sees to it
+  // there.
   is_told = clause.says("{transition.change_verbs} {transition.beginning_words}")
   if clause.is_plainly_about_studies() and (is_told or not clause.hours.is_empty()) { return true }
 

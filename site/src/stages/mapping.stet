@@ -6,7 +6,7 @@ import ../wording/tokens { is_among, is_at }
 import ../wording/vocabulary { Term }
 import ./entry { Entry }
 import ./ranks
-import ./studies
+import ./schooling
 
 // `named` has the specialties that the words point to, and `possible` has all that they leave open.
 pub data Mapping {
@@ -77,7 +77,7 @@ fn as_written(entry: Entry, above: [Entry]) -> Mapping {
     or (entry.notes + entry.possible_notes).any(
       it => it.has(:other_role) and tells_of_its_start(it)
     )
-    or entry.notes.any(it => studies.may_be_its_title(it, entry, role.has_rn_title()))
+    or entry.notes.any(it => schooling.may_be_its_title(it, entry, role.has_rn_title()))
     or (ranks.title_of(role, []) == :nurse and ranks.is_in_doubt(entry, above))
   if not is_nursing or has_other_title or role.has(:other_role) or role.has(:leave) {
     mapping.possible.push_unique(:not_nursing)

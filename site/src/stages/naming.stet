@@ -1,10 +1,10 @@
 // Gives each entry the key by which a correction finds it. A key comes from the text alone, so no
 // correction can move another to a different position.
-import ./counting { Aside }
 import ./entry { Entry }
 import ./finding { Findings }
 import ./keys
 import ./nesting { Arranged, Nesting }
+import ./reinstating { Aside }
 
 // The positions are named first, so that a line which repeats one doesn't take its key.
 pub fn name(edit findings: Findings, edit all: Arranged, edit asides: List<Aside>) {
@@ -23,7 +23,7 @@ pub fn name(edit findings: Findings, edit all: Arranged, edit asides: List<Aside
     }
   }
 
-  counting.mark(edit findings.skipped, asides)
+  reinstating.mark(edit findings.skipped, asides)
 }
 
 // Placements with no dates, and leaves, are often worded alike. Only what they're written under

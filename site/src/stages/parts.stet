@@ -4,12 +4,12 @@ import ../rules/range { Range }
 import ../wording/clause { Clause, Quote }
 import ../wording/period { Period }
 import ../wording/transition { Transition, Work, is_a_unit }
-import ./correcting
 import ./corrections { Correction }
 import ./course { Over, Phase }
 import ./entry { Entry, Part }
 import ./keys
 import ./nesting { Arranged, Nesting, Parents }
+import ./overruling
 import ./ranks
 
 // `parts` has each of the jobs' parts in order, and a job that isn't split is its own one part.
@@ -36,7 +36,7 @@ pub fn cut(take jobs: Arranged, made: [Correction], this_month: Int) -> Cut {
   // What's under a job takes its work from there, so the jobs are cut from the top down.
   for at in all.order().sorted_by(it => all.jobs.nested.tree.depth(it)) {
     all.split(at)
-    correcting.apply_to_parts(edit all.parts[at], made, this_month)
+    overruling.apply_to_parts(edit all.parts[at], made, this_month)
     gone = all.parts[at].filter(it => all.is_left_out(it, at)).map(it => copy it.key)
     all.left_out.extend(gone)
   }

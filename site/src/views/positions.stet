@@ -11,7 +11,7 @@ import ../stages/finding { Reason }
 import ../stages/mapping
 import ../wording/calendar
 import ../wording/hours
-import ./correcting { CorrectButton, CountButton }
+import ./correction_dialog { CorrectButton, CountButton }
 import ./editor
 
 data Row {

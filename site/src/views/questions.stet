@@ -9,7 +9,7 @@ import ../report/figures
 import ../report/questions { Choice, Question }
 import ../report/verdict
 import ../stages/conversion { Position }
-import ./correcting { CorrectButton }
+import ./correction_dialog { CorrectButton }
 import ./editor
 import ./posting { VerdictIcon }
 
