@@ -10,6 +10,7 @@ import ./corrections { Correction, Dates, Fix }
 import ./entry { Entry }
 import ./extras
 import ./finding { Findings, Reason, Skipped }
+import ./job_ends
 import ./keys
 import ./mapping { Mapping }
 import ./naming
@@ -152,7 +153,7 @@ spec fn begin_with(drafts: [Draft], entries: [Entry]) -> Bool {
 fn as_found(clauses: [Clause]) -> Found {
   var findings = finding.find(clauses)
   var asides = reinstating.asides(findings.skipped)
-  var jobs = Arranged(overruling.as_dated(findings.entries))
+  var jobs = Arranged(job_ends.apply(findings.entries))
   naming.name(edit findings, edit jobs, edit asides)
   Found { findings, asides, jobs }
 }
@@ -280,7 +281,7 @@ fn as_counted(entries: [Entry], asides: [Aside], this_month: Int) -> List<Descri
   reasons = entries.map(entry => asides.first_where(it => it.gives(entry))?.reason)
   if reasons.all(it => it is none) { return [] }
 
-  all = parts.cut(Arranged(overruling.as_dated(entries)), [], this_month).jobs
+  all = parts.cut(Arranged(job_ends.apply(entries)), [], this_month).jobs
   List.filled_by(entries.size, at => at).filter_map(at => {
     reason = try reasons[at]
     Description { ..description_of(at, all), set_aside_as: reason }

@@ -2,16 +2,15 @@
 import ../wording/clause { Clause }
 import ../wording/hours
 import ./credentials { is_credential }
-import ./departures
 import ./entry { Entry }
 import ./extras
 import ./headings
 import ./leaves
 import ./lookalikes { Lookalike, Setting }
 import ./memberships { is_membership }
+import ./owners
 import ./schooling
 import ./sections { Split }
-import ./transitions
 
 pub type Reason =
   | other_section
@@ -62,7 +61,7 @@ fn Findings.read(edit self, groups: [List<Clause>], block_starts: [Size]) {
 
     if latest is some(above) and above.takes_along(entry, setting) {
       @pass_over(entry, :under_skipped)
-    } else if @job_told_of(heading, repeat) is some(job) {
+    } else if owners.job_told_of(heading, @entries[..@in_reach(repeat)], @skipped) is some(job) {
       @add_notes(heading, job, none)
     } else if lookalikes.of(entry, setting) is some(lookalike) {
       @pass_over(entry, lookalike.reason)
@@ -72,12 +71,6 @@ fn Findings.read(edit self, groups: [List<Clause>], block_starts: [Size]) {
       latest = none
     }
   }
-}
-
-// The job that the lines tell of a change in, or of the end of.
-fn Findings.job_told_of(self, lines: [Clause], repeat: Repeat?) -> Int? {
-  jobs = @entries[..@in_reach(repeat)]
-  transitions.job_of(lines, jobs, @skipped) else departures.job_of(lines, jobs)
 }
 
 fn Findings.pass_over(edit self, entry: Entry, reason: Reason) {
@@ -100,9 +93,8 @@ fn Findings.in_reach(self, repeat: Repeat?) -> Int {
 
 // The lines are the notes of the entry at `owner`, and may be those of the one at `job` too.
 fn Findings.add_notes(edit self, lines: [Clause], owner: Int, job: Int?) {
-  notes = lines.map(it => transitions.as_a_note(it, owner, @entries, @skipped))
-  possible =
-    job.map(at => lines.map(it => transitions.as_a_note(it, at, @entries, @skipped))) else []
+  notes = lines.map(it => owners.as_a_note(it, owner, @entries, @skipped))
+  possible = job.map(at => lines.map(it => owners.as_a_note(it, at, @entries, @skipped))) else []
   (owner_heading, job_heading) =
     (copy @entries[owner].heading, job.map(at => copy @entries[at].heading))
 
@@ -127,7 +119,7 @@ fn Findings.add_notes(edit self, lines: [Clause], owner: Int, job: Int?) {
 fn Findings.add(edit self, heading: [Clause], below: [List<Clause>], edit repeat: Repeat?) {
   entry = Entry(heading)
   above = @entries[..@in_reach(repeat)]
-  is_a_change = transitions.is_undated(entry, above, @skipped)
+  is_a_change = owners.is_an_undated_change(entry, above, @skipped)
   is_beside_studies = is_a_change and not heading[0].studies.is_empty()
   if is_credential(entry) and not is_beside_studies { return @skip(heading, :credential) }
 

@@ -5,13 +5,12 @@ import ../rules/tree { Tree }
 import ../wording/clause { Clause, Place, Quote }
 import ../wording/period { Period }
 import ./corrections { Correction, Fix, Topic }
-import ./departures
 import ./entry { Entry }
 import ./finding
+import ./job_ends
 import ./leaving_out
 import ./nesting { Arranged }
 import ./placing
-import ./since
 
 // Each entry has the corrections that were used on it. `whole` is how things stood before the
 // entries at `left_out` were taken from it.
@@ -29,16 +28,13 @@ pub fn apply(
     correct(edit entry, :leave_out, all)
   }
 
-  entries = as_dated(entries)
+  entries = job_ends.apply(entries)
   move(edit entries, all)
   whole = arrange(entries, as_read, all)
   left_out = leaving_out.find(whole.entries, whole.nested)
   if left_out.is_empty() { return Corrected { kept: copy whole, whole, left_out } }
   Corrected { kept: arrange(leaving_out.without(entries, left_out), as_read, all), whole, left_out }
 }
-
-// Reads what depends on when each job ended, once that's known.
-pub fn as_dated(take entries: List<Entry>) -> List<Entry> { departures.drop(since.bound(entries)) }
 
 fn arrange(take entries: List<Entry>, as_read: [Entry], all: [Correction]) -> Arranged {
   find_agencies(edit entries, as_read)

@@ -1,6 +1,7 @@
-// Finds the job that a line about a change belongs to.
+// Finds the job that a line belongs to, where it tells of a change in that job or of leaving it.
 import ../rules/range { Range }
 import ../wording/clause { Clause }
+import ../wording/departure
 import ../wording/hours
 import ../wording/transition { Transition }
 import ./entry { Entry }
@@ -8,22 +9,53 @@ import ./finding { Skipped }
 import ./mapping
 import ./nesting
 
-// Where the job is that the lines tell of a change in, if their date may be within it.
-pub fn job_of(lines: [Clause], jobs: [Entry], skipped: [Skipped]) -> Int? {
+pub fn job_told_of(lines: [Clause], jobs: [Entry], skipped: [Skipped]) -> Int? {
+  job_changed_by(lines, jobs, skipped) else job_left_by(lines, jobs)
+}
+
+// A change splits its job, so it needs a date that may be within dates that the job has.
+fn job_changed_by(lines: [Clause], jobs: [Entry], skipped: [Skipped]) -> Int? {
   line = lines[0].without_studies()
   months = try line.transition?.when.months()
-  nearest = try jobs.find_last_where(it => it.depth() <= line.depth)
+  nearest = try nearest_above(line, jobs)
 
   // A date may also be the first line of another job's heading.
   employer = nesting.lines_over(nearest, jobs)
   if lines[1..].any(it => it.has_role() or it.names_another_employer(employer)) { return none }
 
-  var owners = [finding.job_around(jobs[nearest], Entry(lines), jobs), nearest].list()
-  if line.depth == jobs[nearest].depth() { owners.push(nesting.outdented_from(nearest, jobs)) }
-  owners.filter_map(it => it).first_where(at => {
+  // A change that's indented under a placement is never its agency's.
+  is_level = line.depth == jobs[nearest].depth()
+  candidates(lines, nearest, jobs, with_its_parent: is_level).first_where(at => {
     is_about(line, at, jobs, skipped)
       and jobs.any(it => it.heading == jobs[at].heading and may_be_within(months, it))
   })
+}
+
+// Leaving splits nothing, so neither the line nor the job needs a date. The job may be given its
+// dates later, by a correction.
+fn job_left_by(lines: [Clause], jobs: [Entry]) -> Int? {
+  line = lines[0]
+  months = (try line.departure).months
+  if lines[1..].any(it => it.is_dated() or it.has_role() or it.has(:facility)) { return none }
+
+  nearest = try nearest_above(line, jobs)
+  job = try candidates(lines, nearest, jobs, with_its_parent: true).first_where(at => {
+    dates = months else return true
+    jobs[at].spells().any(it => it.period() is none or may_be_within(dates, it))
+  })
+
+  if departure.ends(line, jobs[job].heading) { job } else { none }
+}
+
+fn nearest_above(line: Clause, jobs: [Entry]) -> Int? {
+  jobs.find_last_where(it => it.depth() <= line.depth)
+}
+
+// The jobs that the lines may be about, the likeliest first.
+fn candidates(lines: [Clause], nearest: Int, jobs: [Entry], with_its_parent: Bool) -> List<Int> {
+  around = finding.job_around(jobs[nearest], Entry(lines), jobs)
+  parent = if with_its_parent { nesting.outdented_from(nearest, jobs) } else { none }
+  [around, nearest, parent].filter_map(it => it)
 }
 
 fn may_be_within(months: Range, job: Entry) -> Bool {
@@ -31,11 +63,11 @@ fn may_be_within(months: Range, job: Entry) -> Bool {
 }
 
 // "First two years in med-surg" would otherwise be a position that needs dates.
-pub fn is_undated(entry: Entry, jobs: [Entry], skipped: [Skipped]) -> Bool {
+pub fn is_an_undated_change(entry: Entry, jobs: [Entry], skipped: [Skipped]) -> Bool {
   entry.heading is [line]
     and not line.is_dated()
     and line.transition?.opener is some(:change | :beginning)
-    and jobs.find_last_where(it => it.depth() <= line.depth) is some(at)
+    and nearest_above(line, jobs) is some(at)
     and is_about(line.without_studies(), at, jobs, skipped)
 }
 
