@@ -4,11 +4,11 @@ import ../rules/job { Job }
 import ../rules/range { Range }
 import ../rules/tree { Tree }
 import ../wording/clause { Clause }
+import ../wording/cues
 import ../wording/lines
 import ../wording/period { Period }
 import ./corrections { Correction, Dates, Fix }
 import ./entry { Entry }
-import ./extras
 import ./finding { Findings, Reason, Skipped }
 import ./job_ends
 import ./keys
@@ -549,17 +549,10 @@ fn position_of(entry: Entry, kind: Kind, above: [Entry], under: [Entry]) -> Posi
       mapping.map_agency(it.entry, it.above, under)
     })),
     weight: weighting.either(versions.map(it => weighting.weigh(it.entry, it.above))),
-    has_undated_change: entry.has_undated_change or versions.any(it => lists_a_change(it.entry)),
+    has_undated_change: entry.has_undated_change
+      or versions.any(it => cues.hints_at_an_undated_change(it.entry.heading, it.entry.notes)),
     fixes: entry.fixes,
   }
-}
-
-// As in "0.8 FTE, then per diem" or "CNA, then RN".
-fn lists_a_change(entry: Entry) -> Bool {
-  entry.heading.any(it => it.words.find("then") is some(1..))
-    or (entry.heading + entry.notes.filter(it => not it.is_dated())).any(
-      it => it.hours.any(one => one.value.topic == :job) and extras.is_a_change(it)
-    )
 }
 
 // With no dates, two placements can be worded alike, and only their agencies tell them apart.

@@ -72,7 +72,7 @@ pub spec fn Entry.is_of(self, job: Entry) -> Bool {
 
 pub fn Entry.whole_period(self) -> Period? { @part?.whole else @period() }
 
-pub fn Entry.tells_of_a_change(self) -> Bool {
+pub fn Entry.has_a_transition(self) -> Bool {
   [@notes[..], @possible_notes].any(lines => lines.any(it => it.transition is not none))
 }
 

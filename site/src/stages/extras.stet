@@ -1,7 +1,7 @@
 // Call and weekends are *extras*, which most nurses work on top of a job's hours.
 import ../wording/clause { Clause, Quote }
+import ../wording/cues { hints_clearly_at_other_hours }
 import ../wording/hours { Hours }
-import ../wording/tokens
 import ./entry { Entry }
 import ./mapping
 import ./sections
@@ -75,30 +75,18 @@ pub fn in_doubt(entry: Entry, above: [Entry]) -> Entry {
   if not says_full_time([copy entry] + above) { return entry }
   Entry {
     ..entry,
-    heading: entry.heading.map(it => if is_a_change(it) { copy it } else { plain(it) }),
+    heading: entry.heading.map(it => if hints_clearly_at_other_hours(it) {
+      copy it
+    } else {
+      plain(it)
+    }),
     notes: entry.notes.map(if_changed),
     possible_notes: entry.possible_notes.map(if_changed),
   }
 }
 
 fn if_changed(note: Clause) -> Clause {
-  if is_a_change(note) or (note.is_dated() and note.says("since from")) {
-    note
-  } else {
-    plain(note)
-  }
-}
-
-// Neither "2020 – now" nor "on call after hours" tells of one.
-pub fn is_a_change(line: Clause) -> Bool {
-  var text = copy line.text
-  for period in line.periods { text = text.replace(period.text, "") }
-  words = tokens.of(text).map(it => copy it.text)
-  is_after_hours = words.has("after") and words.has("hours") and not line.is_dated()
-  weighting.tells_of_a_change(Clause {
-    ..line,
-    words: words.filter(it => not (is_after_hours and it == "after")),
-  })
+  if cues.note_hints_clearly_at_other_hours(note) { note } else { plain(note) }
 }
 
 // It goes by the first of the entries that gives any hours for the whole job.
@@ -108,7 +96,7 @@ fn says_full_time(entries: [Entry]) -> Bool {
         if entry.corrected_load() is some(load) { return load }
         (schedule, duties) = weighting.sort_notes(entry.notes)
         notes = (schedule + duties.filter(has_extras)).filter(
-          it => not (it.is_dated() or is_a_change(it))
+          it => not (it.is_dated() or hints_clearly_at_other_hours(it))
         )
         hours.combine((entry.heading + notes).flat_map(it => plain(it).hours.map(own => own.value)))
       })

@@ -1,8 +1,8 @@
 // Gathers the lines that head one job. Its title, employer and dates may each have their own line,
 // in any order.
 import ../wording/clause { Clause }
+import ../wording/cues
 import ../wording/departure
-import ../wording/transition
 import ./credentials
 import ./memberships
 
@@ -156,7 +156,7 @@ fn gather_jobs(run: [Clause]) -> List<List<Clause>> {
 // lines between are that job's and not its own heading's.
 fn changes_the_job(job: [Clause], between: [Clause], line: Clause) -> Bool {
   is_a_change = line.transition?.when.months() is some(months)
-    and reads_as_a_change(line)
+    and cues.is_plainly_no_heading(line)
     and job.any(it => it.periods.any(dates => dates.value.months().overlap(months) is not none))
   if not (is_a_change or line.is_plainly_about_studies() or departure.ends(line, job)) {
     return false
@@ -164,10 +164,6 @@ fn changes_the_job(job: [Clause], between: [Clause], line: Clause) -> Bool {
 
   has_its_employer = job.any(it => it.names_another_employer([]))
   between.all(it => fits(job, it) and not (has_its_employer and it.names_another_employer(job)))
-}
-
-fn reads_as_a_change(line: Clause) -> Bool {
-  line.is_plainly_a_change() and line.transition?.employers.is_empty() == true
 }
 
 // How many of the lines just above a dated one are part of its heading.
@@ -210,7 +206,7 @@ fn add_undated(edit groups: List<List<Clause>>, clauses: [Clause]) {
   for clause in clauses {
     if edit groups.last() is some(group)
         and fits(group, clause)
-        and not ((reads_as_a_change(clause) or departure.ends(clause, group))
+        and not ((cues.is_plainly_no_heading(clause) or departure.ends(clause, group))
           and group.any(it => it.is_dated()))
         and not (is_a_leave(clause) and group.any(names_a_place))
         and (not is_remark(clause) or is_its_seat(group, clause)) {
@@ -243,7 +239,7 @@ pub fn is_remark(clause: Clause) -> Bool {
 
   // Any other line on studies may be inside a heading, and `schooling.read_heading` sees to it
   // there.
-  is_told = clause.says("{transition.change_verbs} {transition.beginning_words}")
+  is_told = clause.says("{cues.change_verbs} {cues.beginning_words}")
   if clause.is_plainly_about_studies() and (is_told or not clause.hours.is_empty()) { return true }
 
   if clause.hours.is_empty() or clause.is_only_about_hours() { return false }

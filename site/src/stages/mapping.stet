@@ -1,6 +1,7 @@
 // The third stage maps a position's unit names to the specialties that it could be in.
 import ../rules/specialty { Specialty }
 import ../wording/clause { Clause, Place, Quote }
+import ../wording/cues
 import ../wording/terms
 import ../wording/tokens { is_among, is_at }
 import ../wording/vocabulary { Term }
@@ -75,7 +76,7 @@ fn as_written(entry: Entry, above: [Entry]) -> Mapping {
   has_other_title = (not role.has_rn_title()
       and (opens_with_title(entry) or sources.any(opens_with_title)))
     or (entry.notes + entry.possible_notes).any(
-      it => it.has(:other_role) and tells_of_its_start(it)
+      it => it.has(:other_role) and cues.hints_at_the_start(it)
     )
     or entry.notes.any(it => schooling.may_be_its_title(it, entry, role.has_rn_title()))
     or (ranks.title_of(role, []) == :nurse and ranks.is_in_doubt(entry, above))
@@ -155,7 +156,7 @@ fn nearest_stated(entries: [Entry]) -> Mapping? {
 }
 
 fn moves(entry: Entry) -> List<Quote<Specialty>> {
-  units_in((entry.notes + entry.possible_notes).filter(tells_of_a_move))
+  units_in((entry.notes + entry.possible_notes).filter(cues.hints_at_a_move))
 }
 
 // A note may name the unit by its size, as in "24-bed ICU", or tell of a move to another.
@@ -189,23 +190,6 @@ fn gives_its_size(note: Clause) -> Bool {
   }
 
   false
-}
-
-fn tells_of_a_move(note: Clause) -> Bool {
-  text = note.text.lower_ascii()
-  note.is_dated()
-    or tells_of_its_start(note)
-    or ["transferred to", "moved to", "switched to"].any(it => text.contains(it))
-}
-
-// As in "Started in med-surg" or "Promoted from CNA", and not "Started IVs for the ER".
-fn tells_of_its_start(note: Clause) -> Bool {
-  match note.words {
-    ["initially" | "originally", ..] => true
-    ["started" | "began" | "hired", "in" | "on" | "as" | "into", ..] => true
-    ["promoted" | "transferred" | "moved" | "switched", "from", ..] => true
-    else => false
-  }
 }
 
 // A unit in the notes is only a hint, as in "took admissions from the ER".

@@ -1,6 +1,7 @@
 // Finds the job that a line belongs to, where it tells of a change in that job or of leaving it.
 import ../rules/range { Range }
 import ../wording/clause { Clause }
+import ../wording/cues
 import ../wording/departure
 import ../wording/hours
 import ../wording/transition { Transition }
@@ -86,7 +87,7 @@ fn is_about(line: Clause, at: Int, jobs: [Entry], skipped: [Skipped]) -> Bool {
   // As the second is in "Moved to the ER in 2021, then to the PACU in 2022".
   goes_on =
     job.notes.last() is some(note) and note.line == line.line and note.transition is not none
-  is_in_its_place = is_indented or goes_on or line.is_plainly_a_change()
+  is_in_its_place = is_indented or goes_on or cues.is_plainly_a_change(line)
   is_never_a_job = is_indented and (line.describes_a_duty() or line.is_only_about_hours())
 
   is_in_its_place

@@ -75,7 +75,7 @@ fn Cut.split(edit self, at: Int) {
   job = @jobs.entries[at]
   is_under_a_change =
     @jobs.nested.parents[at].sure.any(it => not @jobs.entries[it].versions.is_empty())
-  if job.is_only_a_leave() or not (job.tells_of_a_change() or is_under_a_change) { return }
+  if job.is_only_a_leave() or not (job.has_a_transition() or is_under_a_change) { return }
 
   over = @over(at, job.period())
   above = @jobs.nested.tree.above[at].map(it => copy @jobs.entries[it])

@@ -1,6 +1,7 @@
 // The fourth stage weights a position by its share of full time.
 import ../rules/range { Range }
 import ../wording/clause { Clause, Quote }
+import ../wording/cues
 import ../wording/hours { Hours }
 import ./entry { Entry }
 import ./extras
@@ -133,23 +134,15 @@ fn without_gaps(clause: Clause) -> Clause {
 
 // Whether a note is about the whole job, as "Part-time, nights" is.
 fn is_label(note: Clause) -> Bool {
-  note.words.size <= 6 and not (note.is_dated() or note.is_prose() or tells_of_a_change(note))
-}
-
-const change_words = """
-  then later initially originally now before after until went became changed switched moved
-  dropped reduced cut increased returned transitioned converted started
-  """
-
-pub fn tells_of_a_change(clause: Clause) -> Bool {
-  clause.says(change_words) or (clause.says("first") and not clause.says("shift"))
+  note.words.size <= 6
+    and not (note.is_dated() or note.is_prose() or cues.hints_at_other_hours(note))
 }
 
 fn stated(clauses: [Clause]) -> Weight? {
   mentions = clauses.flat_map(it => copy it.hours)
 
   // In "0.8 FTE, then per diem", the figure doesn't say what per diem came to.
-  has_changed = clauses.any(it => not it.hours.is_empty() and tells_of_a_change(it))
+  has_changed = clauses.any(it => not it.hours.is_empty() and cues.hints_at_other_hours(it))
   load = try hours.combine(mentions.map(it => Hours {
     ..it.value,
     is_vague: it.value.is_vague and not has_changed,

@@ -2,6 +2,7 @@
 import ../rules/range { Range }
 import ./calendar
 import ./call
+import ./cues
 import ./departure { Departure }
 import ./hours { Hours }
 import ./length
@@ -317,8 +318,8 @@ fn is_name(word: Str) -> Bool { not is_lowercase(word) and word != word.upper_as
 pub const schedule_words = """
   i he she it this was is a an the and or but then only mostly mainly of on in at to as for from
   since until till through after before between during about around now currently later first last
-  initially originally early mid late spring summer fall winter work worked working works went going
-  go became changed switched moved dropped reduced cut increased returned transitioned converted
+  initially originally early mid late spring summer fall winter work worked working works going go
+  {cues.hours_verbs}
   started stayed remained hired employed down up back job position role status type basis employment
   schedule scheduled hours hour hr hrs h fte per week weekly wk month months year years shift shifts
   day days night nights evening evenings weekend weekends weekday weekdays overnight overnights
@@ -332,15 +333,6 @@ pub fn Clause.is_only_about_hours(self) -> Bool {
       or is_among(token.text, schedule_words)
       or calendar.offset_named(token.text) is not none
   })
-}
-
-// With no bullet, a change has to open with a word for one, or else speak only of hours. Those may
-// be "while in school".
-pub fn Clause.is_plainly_a_change(self) -> Bool {
-  change = @transition else return false
-  change.opener != :bare
-    or @is_only_about_hours()
-    or (not @studies.is_empty() and change.before.plus(change.after).terms.is_empty())
 }
 
 // Whether it's the rest of the sentence on the line above.

@@ -1,6 +1,7 @@
 // Reads a line that says what job she left for, as "Left in 2022 for a home health job" does.
 import ../rules/range { Range }
 import ./clause { Clause }
+import ./cues
 import ./date
 import ./hours
 import ./period { Period }
@@ -16,7 +17,7 @@ pub fn read(said: Clause, line: [Token], this_month: Int) -> Departure? {
   aim = verb + try line[verb..].find_where(it => it.text is "for" | "to")
   opens_with_it = line[..verb].all(it => {
     it.kind != :word
-      or is_among(it.text, "{transition.subject_words} {transition.later_words}")
+      or is_among(it.text, "{transition.subject_words} {cues.later_words}")
       or said.periods.any(dates => dates.place.has(it.start))
   })
 

@@ -1,8 +1,8 @@
 // Finds the words of a line that are about a certificate or about schooling, and so not about the
 // job. Each *study* spreads out from one word, such as "certified" or "school".
 import ./clause { Clause, Place }
+import ./cues
 import ./tokens { Token, is_among, is_at }
-import ./transition
 import ./vocabulary { Term }
 
 // One that `may_be_a_title` could also head a job, as "Certified ICU Nurse" or "Student" could.
@@ -161,7 +161,7 @@ fn is_hers(kind: Kind, said: Clause, line: [Token], first: Int, at: Int) -> Bool
     }
     :student => (lead < 0 or is_at(line, lead, student_leads))
       and not (is_at(line, lead, "as")
-        and is_at(line, lead - 1, "worked served {transition.beginning_words}"))
+        and is_at(line, lead - 1, "worked served {cues.beginning_words}"))
     // A unit's own program, or a residency, is work.
     :school
       if is_at(line, at, "program") and not line[first..at].any(it => is_among(it.text, degrees)) =>
@@ -186,7 +186,7 @@ fn ends_at(kind: Kind, said: Clause, line: [Token], at: Int) -> Bool {
           or has_hours(said, line, next))
         and term_at(said, line, at - 1) is none
     }
-    word => is_among(word, "{job_words} {transition.change_verbs} {transition.beginning_words}")
+    word => is_among(word, "{job_words} {cues.change_verbs} {cues.beginning_words}")
       and not is_at(line, at - 1, "in for {articles}")
   }
 }

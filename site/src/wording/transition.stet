@@ -2,6 +2,7 @@
 // Each word up to the change has to be a known one, so that no duty is taken for a change.
 import ../rules/range { Range }
 import ./clause { Clause, Place, Quote }
+import ./cues { beginning_words, change_verbs, later_words }
 import ./date
 import ./hours { Hours }
 import ./names
@@ -29,15 +30,8 @@ pub data Transition {
   employers: List<Text>,
 }
 
+// With these, a unit is where she went.
 const move_verbs = "transferred transfered moved switched transitioned reassigned returned joined"
-
-pub const change_verbs = """
-  {move_verbs} went became promoted advanced changed converted dropped reduced decreased cut
-  increased stepped left promotion
-  """
-
-pub const beginning_words = "started began hired joined initially originally"
-pub const later_words = "then later now eventually subsequently"
 
 pub const subject_words =
   "i he she they was were has have had been got and in on as of at the effective"
