@@ -105,7 +105,7 @@ pub fn Entry.is_same_as(self, other: Entry) -> Bool {
   @periods() == other.periods()
     and @loads() == other.loads()
     and (@dates is not none or @length()?.value == other.length()?.value)
-    and @title_words() == other.title_words()
+    and @sorted_words() == other.sorted_words()
 }
 
 fn Entry.periods(self) -> List<Period> {
@@ -116,7 +116,7 @@ fn Entry.loads(self) -> List<Range> {
   @heading.flat_map(it => it.hours.map(hours => hours.value.load))
 }
 
-fn Entry.title_words(self) -> List<Text> {
+fn Entry.sorted_words(self) -> List<Text> {
   @heading
     .flat_map(it => tokens.of(it.title))
     .filter(it => it.kind != :mark)

@@ -1,6 +1,7 @@
 // Tells the lines about work from a résumé's other sections.
 import ../wording/clause { Clause, Listing, Quote, is_lowercase }
 import ../wording/hours
+import ../wording/title_words
 import ../wording/tokens { is_among }
 import ../wording/vocabulary { Term }
 import ./credentials
@@ -455,12 +456,6 @@ fn near_start(clauses: [Clause]) -> [Clause] {
   near[..near.find_where(it => is_usual_title(it) or summaries.is_labeled(it)) else near.size]
 }
 
-pub const title_words = """
-  the and for from since title position job role employer unit department dates staff senior lead
-  clinical float pool iii day days night nights shift adult medical surgical cardiac experienced
-  dedicated compassionate skilled
-  """
-
 // Any word that isn't part of a title or of a license is taken for an employer's name.
 pub fn names_an_employer(entry: Entry) -> Bool {
   if entry.has(:facility) or entry.has_agency() or entry.says("university college") { return true }
@@ -468,6 +463,8 @@ pub fn names_an_employer(entry: Entry) -> Bool {
   words.any(word => {
     // Two letters may be a state, as in "RN, TX".
     is_name = word.size > 2 or (entry.has_unit() and not is_among(word, "a i ii at in of to"))
-    is_name and not is_among(word, title_words) and not is_among(word, credentials.issuer_words)
+    is_name
+      and not is_among(word, title_words.not_an_employer)
+      and not is_among(word, credentials.issuer_words)
   })
 }

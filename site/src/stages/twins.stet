@@ -4,11 +4,11 @@ import ../wording/clause { Clause, is_in }
 import ../wording/hours
 import ../wording/names
 import ../wording/terms
+import ../wording/title_words
 import ../wording/tokens { is_among }
 import ./conversion { Position }
 import ./entry { Entry }
 import ./nesting
-import ./sections
 
 data PartTimeJob { at: Int, entry: Entry, position: Position, employer: Employer }
 
@@ -91,10 +91,6 @@ fn employer_of(chain: [Entry]) -> Employer? {
   all.first_where(it => not it.kind.is_empty()) else all.first()
 }
 
-const title_words = """
-  {sections.title_words} i ii iv relief resource preceptor supervisor coordinator educator team leader
-  """
-
 fn employers_in(line: Clause) -> List<Employer> {
   all = tokens.of(line.title)
   known = tokens.find_all(all, at => terms.read(all, at))
@@ -109,7 +105,7 @@ fn employers_in(line: Clause) -> List<Employer> {
       if term?.value is some(:facility | :childrens) {
         if term?.first == at { employer.kind.add(word.first_chars(3)) }
       } else if term?.value is none | some(:letters) and all[at].kind == :word {
-        if not is_among(word, title_words) { employer.name.add(word) }
+        if not is_among(word, title_words.not_in_a_name) { employer.name.add(word) }
       }
     }
 

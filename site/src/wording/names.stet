@@ -2,6 +2,7 @@
 import ../rules/range { Range }
 import ./clause { is_in, is_lowercase }
 import ./terms
+import ./title_words
 import ./tokens { Token, is_among, is_at }
 
 const links = "and at by for from in on through to via with"
@@ -53,11 +54,6 @@ pub const unit_words = """
 
 const plain_words = "a an the s our day days night nights shift"
 
-const role_words = """
-  senior lead relief resource charge preceptor mentor trainer educator supervisor coordinator
-  specialist leader team
-  """
-
 // The words of a line's title that seem to name an employer, in lowercase.
 pub fn of_employers(title: Str) -> List<Text> {
   line = tokens.of(title)
@@ -72,12 +68,12 @@ pub fn of_employers(title: Str) -> List<Text> {
     unknown = run.values().filter(at => {
       line[at].kind == :word
         and not is_in(others, at)
-        and not is_among(line[at].text, "{unit_words} {role_words} {plain_words}")
+        and not is_among(line[at].text, "{unit_words} {title_words.roles} {plain_words}")
     })
 
     named = unknown.filter(at => not (has_capitals and is_lowercase(title[line[at].start..])))
     is_a_title = here.any(it => it.value is :nurse | :other_role | :unit(:other_nursing) | :leave)
-      or run.values().any(at => is_at(line, at, role_words))
+      or run.values().any(at => is_at(line, at, title_words.roles))
     is_a_name = here.any(it => it.value is :facility | :childrens | :named_agency(_) | :agency)
       or is_at(line, run.low - 1, "at via")
       or (named == unknown and not is_a_title)

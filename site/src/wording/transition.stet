@@ -6,6 +6,7 @@ import ./cues { beginning_words, change_verbs, later_words }
 import ./date
 import ./hours { Hours }
 import ./names
+import ./title_words
 import ./tokens { Token, is_among, is_at, text_at }
 import ./vocabulary { Term }
 
@@ -36,15 +37,13 @@ const move_verbs = "transferred transfered moved switched transitioned reassigne
 pub const subject_words =
   "i he she they was were has have had been got and in on as of at the effective"
 
-const rank_words = "senior lead charge clinical supervisor coordinator ii iii iv"
-
 // A change may follow one of these, as in "Passed the NCLEX and was promoted to RN".
 const milestones = "passed earned completed obtained finished graduated"
 const post_words = "position job role post"
 
 const plain_words = """
   {clause.schedule_words} {names.unit_words} {change_verbs} {beginning_words} {later_words}
-  {subject_words} {rank_words} into out within another internally new grad permanent my her his
+  {subject_words} {title_words.ranks} into out within another internally new grad permanent my her his
   starting beginning thru served nursing certified licensed school {milestones} {post_words}
   accepted took transfer
   """
@@ -200,7 +199,7 @@ fn says_at_first(line: [Token]) -> Bool {
 }
 
 fn has_a_rank(said: Clause, line: [Token]) -> Bool {
-  said.says(rank_words)
+  said.says(title_words.ranks)
     or said.has(:unit(:other_nursing))
     or (line.find_where(it => it.text is "rn" | "nurse") is some(at)
       and is_at(line, at + 1, "2 3 4"))
