@@ -8,6 +8,7 @@ import ./hours { Hours }
 import ./length
 import ./names
 import ./period { Period }
+import ./scan { Scan }
 import ./study { Study }
 import ./terms
 import ./tokens { Found, Token, is_among, is_at }
@@ -92,9 +93,10 @@ pub fn read(
   }
 
   said.departure = departure.read(said, part, this_month)
-  said.studies = study.find(said, part)
+  said.studies = study.find(Scan { said, tokens: part })
   said.transition = transition.read(said.only_the_work(), part, this_month)
-  said.is_about_studies = said.transition is none and study.is_the_subject(said, part)
+  said.is_about_studies =
+    said.transition is none and study.is_the_subject(Scan { said, tokens: part })
   said
 }
 
