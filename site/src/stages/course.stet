@@ -5,8 +5,9 @@ import ../rules/specialty { Specialty }
 import ../wording/clause { Clause, Place, Quote }
 import ../wording/hours { Hours }
 import ../wording/period { Period }
-import ../wording/transition { Transition, Work, is_a_unit }
+import ../wording/transition { Transition }
 import ../wording/vocabulary { Term }
+import ../wording/work { Work, is_a_unit }
 import ./entry { Entry, Version }
 import ./keys
 import ./mapping

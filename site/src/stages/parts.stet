@@ -3,7 +3,8 @@
 import ../rules/range { Range }
 import ../wording/clause { Clause, Quote }
 import ../wording/period { Period }
-import ../wording/transition { Transition, Work, is_a_unit }
+import ../wording/transition { Transition }
+import ../wording/work { Work, is_a_unit }
 import ./corrections { Correction }
 import ./course { Over, Phase }
 import ./entry { Entry, Part }

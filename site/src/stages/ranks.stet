@@ -1,8 +1,8 @@
 // An LPN is a nurse too, so within her job only the words RN and registered nurse make her an RN.
 import ../wording/clause { Quote }
 import ../wording/tokens
-import ../wording/transition { Work }
 import ../wording/vocabulary { Term }
+import ../wording/work { Work, is_a_unit }
 import ./entry { Entry }
 import ./mapping
 import ./nesting { Arranged }
@@ -84,7 +84,7 @@ fn first_month_as_an_rn(entry: Entry) -> Int? {
 
 // Adds the title that's in a unit's name, such as "nurse manager", if there's no other.
 pub fn with_its_title(work: Work) -> Work {
-  if title_in(work.terms.filter(it => not transition.is_a_unit(it))) is not none { return work }
+  if title_in(work.terms.filter(it => not is_a_unit(it))) is not none { return work }
   titles = work.terms.filter(it => words_of(it).any(word => word is "nurse" | "rn"))
   Work { ..work, terms: work.terms + titles.map(it => Quote { ..it, value: Term.nurse }) }
 }

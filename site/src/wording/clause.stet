@@ -94,7 +94,8 @@ pub fn read(
 
   said.departure = departure.read(said, part, this_month)
   said.studies = study.find(Scan { said, tokens: part })
-  said.transition = transition.read(said.only_the_work(), part, this_month)
+  work = said.only_the_work()
+  said.transition = transition.read(Scan { said: work, tokens: part }, this_month)
   said.is_about_studies =
     said.transition is none and study.is_the_subject(Scan { said, tokens: part })
   said

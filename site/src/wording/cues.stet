@@ -24,6 +24,9 @@ pub const change_verbs = """
 pub const beginning_words = "started began hired joined initially originally"
 pub const later_words = "then later now eventually subsequently"
 
+// As in "Accepted a position in the ER".
+pub const post_words = "position job role post"
+
 // A hint may be anywhere in its line, and nothing checks the words around it. So it goes by fewer
 // verbs than a transition does: the "Advanced" of "Advanced Care Unit" is no change. It also takes
 // "before", "after" and "until", which a transition knows only beside a date.

@@ -6,7 +6,8 @@ import ./date
 import ./hours
 import ./period { Period }
 import ./tokens { Token, is_among }
-import ./transition { Work, is_a_unit }
+import ./transition
+import ./work { Work, is_a_unit }
 
 // `left` has any title or hours that it gives for the job that she left.
 pub data Departure { months: Range?, left: Work }
