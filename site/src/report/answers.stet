@@ -3,7 +3,8 @@ import json { Json }
 import ../rules/history { History }
 import ../rules/job { Fact, Stint }
 import ../rules/range { Range }
-import ../stages/conversion { Conversion, Position }
+import ../stages/conversion { Conversion }
+import ../stages/position { Position }
 import ../wording/calendar
 import ../wording/hours
 

@@ -2,7 +2,7 @@
 import ../rules/range { Range }
 import ../rules/requirement { Verdict }
 import ../rules/specialty { Specialty }
-import ../stages/conversion { Position, Undated }
+import ../stages/position { Position, Undated }
 import ../wording/hours
 import ./answers
 import ./figures

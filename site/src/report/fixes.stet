@@ -1,7 +1,8 @@
 // Puts the recruiter's corrections in words, each beside what the page had read.
 import ../rules/range { Range }
-import ../stages/conversion { Conversion, Description }
+import ../stages/conversion { Conversion }
 import ../stages/corrections { Correction, Dates, Fix, Schedule, Topic }
+import ../stages/describing { Description }
 import ../stages/keys
 import ../stages/mapping
 import ../wording/calendar

@@ -2,8 +2,9 @@
 // changed in it becomes a correction.
 import ../rules/range { Range }
 import ../rules/specialty { Specialty }
-import ../stages/conversion { Conversion, Description, LeftOut }
+import ../stages/conversion { Conversion }
 import ../stages/corrections { Correction, Dates, Fix, Schedule, Specialties, Topic }
+import ../stages/describing { Description, LeftOut }
 import ../stages/mapping
 import ../wording/date
 import ../wording/period

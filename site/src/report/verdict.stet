@@ -4,7 +4,7 @@ import ../rules/history { History }
 import ../rules/job { Stint, full_month }
 import ../rules/requirement { Judgment, Month, Requirement, Verdict }
 import ../rules/specialty { Specialty }
-import ../stages/conversion { Undated }
+import ../stages/position { Undated }
 import ./figures
 
 spec fn might_count(requirement: Requirement, undated: Undated) -> Bool {

@@ -3,6 +3,7 @@ import ../rules/earning { Target }
 import ../rules/experience
 import ../rules/specialty { Specialty }
 import ../testing/today { this_month }
+import ./mapping
 import ./passages
 
 // The least and the most, in months.

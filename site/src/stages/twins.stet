@@ -6,9 +6,9 @@ import ../wording/names
 import ../wording/terms
 import ../wording/title_words
 import ../wording/tokens { is_among }
-import ./conversion { Position }
 import ./entry { Entry }
 import ./nesting
+import ./position { Position }
 
 data PartTimeJob { at: Int, entry: Entry, position: Position, employer: Employer }
 

@@ -5,10 +5,10 @@ import ../desk
 import ../report/left_out
 import ../rules/job { Job }
 import ../rules/range { Range }
-import ../stages/conversion { Position }
 import ../stages/corrections { Topic }
 import ../stages/finding { Reason }
 import ../stages/mapping
+import ../stages/position { Position }
 import ../wording/calendar
 import ../wording/hours
 import ./correction_dialog { CorrectButton, CountButton }

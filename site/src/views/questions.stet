@@ -8,7 +8,7 @@ import ../report/asking
 import ../report/figures
 import ../report/questions { Choice, Question }
 import ../report/verdict
-import ../stages/conversion { Position }
+import ../stages/position { Position }
 import ./correction_dialog { CorrectButton }
 import ./editor
 import ./posting { VerdictIcon }

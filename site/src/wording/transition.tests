@@ -1,7 +1,7 @@
 import ../testing/today { this_month }
 import ./calendar
-import ./lines
 import ./hours
+import ./lines
 
 // Gives "med-surg > ICU from Jan 2022", or "" if the line tells of no change.
 fn told(line: Str) -> Text {

@@ -1,0 +1,86 @@
+// Describes each position for the form in which it's corrected, both as it is and as it was read.
+import ./corrections { Dates }
+import ./drafting { Draft, draft_of }
+import ./entry { Entry }
+import ./finding { Reason }
+import ./job_ends
+import ./nesting { Arranged, Nesting }
+import ./parts { Cut }
+import ./passages { Passage }
+import ./position { Position }
+import ./reinstating { Aside }
+
+// An entry as a position, with all that a correction can change. `dates` are its own, and `parents`
+// and `possible_parents` have the keys of the whole jobs that it's directly under.
+pub data Description {
+  position: Position,
+  is_leave: Bool,
+  dates: Dates?,
+  parents: List<Text>,
+  possible_parents: List<Text>,
+  set_aside_as: Reason? = none,
+}
+
+// A position that the recruiter left out, or that went with one. `passage` is how a Not met would
+// quote it, and is none if it has no dates.
+pub data LeftOut { position: Position, text: Text, reason: Reason, passage: Passage? }
+
+pub fn whole_descriptions(cut: Cut) -> List<Description> {
+  cut.split_jobs().map(at => description_of(at, cut.jobs))
+}
+
+// How the parts read that a job has only once it's been counted or given dates.
+pub fn new_parts(take all: Arranged, as_read: [Entry]) -> List<Description> {
+  found = nesting.places(
+    all.entries,
+    it => it.part is not none and not as_read.any(one => one.key == it.key),
+  )
+  for at in found {
+    edit entry = all.entries[at]
+    entry.fixes = []
+    own = entry.part?.as_read else continue
+    if edit entry.dates is some(dates) { dates.value = own }
+  }
+
+  found.map(at => description_of(at, all))
+}
+
+pub fn descriptions_of(drafts: [Draft], entries: [Entry], nested: Nesting) -> List<Description> {
+  List.filled_by(entries.size, at => with_parents(drafts[at].position, at, entries, nested))
+}
+
+pub fn description_of(at: Int, all: Arranged) -> Description {
+  with_parents(draft_of(at, all.entries, all.nested).position, at, all.entries, all.nested)
+}
+
+fn with_parents(position: Position, at: Int, entries: [Entry], nested: Nesting) -> Description {
+  parents = nested.parents_above(at)
+  Description {
+    position,
+    is_leave: entries[at].is_only_a_leave(),
+    dates: entries[at].period().map(it => Dates.of(it)),
+    parents: parents.sure.map(it => entries[it].job_key()),
+    possible_parents: parents.possible.map(it => entries[it].job_key()),
+  }
+}
+
+// How what was set aside reads once it's counted, before anything else is corrected.
+pub fn as_counted(entries: [Entry], asides: [Aside], this_month: Int) -> List<Description> {
+  reasons = entries.map(entry => asides.first_where(it => it.gives(entry))?.reason)
+  if reasons.all(it => it is none) { return [] }
+
+  all = parts.cut(Arranged(job_ends.apply(entries)), [], this_month).jobs
+  List.filled_by(entries.size, at => at).filter_map(at => {
+    reason = try reasons[at]
+    Description { ..description_of(at, all), set_aside_as: reason }
+  })
+}
+
+pub fn left_out_of(index: Int, whole: Arranged) -> LeftOut {
+  claim result.position.is_for(whole.entries[index])
+
+  (entry, position) = (whole.entries[index], description_of(index, whole).position)
+  reason: Reason = if entry.is_corrected_in(:leave_out) { :left_out } else { :under_left_out }
+  passage = passages.of_position(entry, position.mapping, reason)
+  LeftOut { position, text: entry.quoted(), reason, passage }
+}
