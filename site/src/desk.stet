@@ -12,9 +12,9 @@ import ./report/questions
 import ./report/verdict
 import ./rules/job { Fact }
 import ./rules/requirement { Month, Requirement }
-import ./stages/conversion
 import ./stages/corrections { Correction }
 import ./stages/keys
+import ./stages/pipeline
 import ./wording/calendar
 
 pub data Candidate { text: Text, answers: List<Answer> = [], corrections: List<Correction> = [] }
@@ -29,7 +29,7 @@ pub live candidate = @store.value
 pub live text = @candidate.text
 pub live made = @candidate.corrections
 
-pub live conversion = conversion.convert(@text, @this_month, @made)
+pub live conversion = pipeline.convert(@text, @this_month, @made)
 pub live corrected = fixes.in_use(@conversion)
 live answered = answers.apply(@conversion, @candidate.answers)
 pub live history = @answered.history

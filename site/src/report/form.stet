@@ -6,6 +6,7 @@ import ../stages/conversion { Conversion }
 import ../stages/corrections { Correction, Dates, Fix, Schedule, Specialties, Topic }
 import ../stages/describing { Description, LeftOut }
 import ../stages/mapping
+import ../stages/pipeline
 import ../wording/date
 import ../wording/period
 import ../wording/tokens
@@ -71,7 +72,7 @@ fn without(
   key = now.position.entry_key
   rest = made.filter(it => not topics.any(topic => it.is_about(key, topic)))
   if rest.size == made.size { return now }
-  copy conversion.convert(text, this_month, rest).description(key)
+  copy pipeline.convert(text, this_month, rest).description(key)
 }
 
 // With no unit stated, the form starts with none.

@@ -1,9 +1,9 @@
 import ../rules/specialty { Specialty }
-import ../stages/conversion
+import ../stages/pipeline
 import ../testing/today { this_month }
 
 fn asked(text: Str, months: Int, at_half: [Specialty] = []) -> List<(Int, Topic)> {
-  history = conversion.convert(text, this_month).history
+  history = pipeline.convert(text, this_month).history
   find(history, Requirement { months, specialties: [:icu] }.halving(at_half), this_month, false)
     .map(it => (it.job, it.topic))
 }
@@ -64,7 +64,7 @@ test "however the questions are answered, they go on until it's settled" (
   requirement = Requirement { months, specialties: [:icu] }.halving(
     if is_er_at_half { [:emergency] } else { [] }
   )
-  var history = conversion.convert("{samples[jobs[0]]}\n\n{samples[jobs[1]]}", this_month).history
+  var history = pipeline.convert("{samples[jobs[0]]}\n\n{samples[jobs[1]]}", this_month).history
   for pick in picks {
     open = find(history, requirement, this_month, false)
     expect open.is_empty() == (requirement.judge(history, this_month, false).verdict != :open)

@@ -25,31 +25,59 @@ pub data Description {
 // quote it, and is none if it has no dates.
 pub data LeftOut { position: Position, text: Text, reason: Reason, passage: Passage? }
 
-pub fn whole_descriptions(cut: Cut) -> List<Description> {
+// Some entries, and all that they stood among.
+pub data Selection { among: Arranged, places: List<Int> }
+
+// `drafts` begins with one for each entry.
+pub fn of(drafts: [Draft], all: Arranged) -> List<Description> {
+  List.filled_by(
+    all.entries.size,
+    at => with_parents(drafts[at].position, at, all.entries, all.nested),
+  )
+}
+
+pub fn of_each(selection: Selection?) -> List<Description> {
+  chosen = selection else return []
+  chosen.places.map(at => description_of(at, chosen.among))
+}
+
+// The whole of each job that's split, which a correction may be about too.
+pub fn split_jobs(cut: Cut) -> List<Description> {
   cut.split_jobs().map(at => description_of(at, cut.jobs))
 }
 
+pub fn parts_left_out(cut: Cut) -> Selection? {
+  if cut.left_out.is_empty() { return none }
+  among = cut.arranged([])
+  Selection { places: nesting.places(among.entries, it => cut.left_out.has(it.key)), among }
+}
+
+pub fn left_out(selection: Selection?) -> List<LeftOut> {
+  chosen = selection else return []
+  chosen.places.map(at => left_out_of(at, chosen.among))
+}
+
 // How the parts read that a job has only once it's been counted or given dates.
-pub fn new_parts(take all: Arranged, as_read: [Entry]) -> List<Description> {
-  found = nesting.places(
-    all.entries,
-    it => it.part is not none and not as_read.any(one => one.key == it.key),
-  )
-  for at in found {
-    edit entry = all.entries[at]
+pub fn new_parts(cut: Cut, as_read: [Entry]) -> List<Description> {
+  if not cut.parts.any(parts => parts.any(it => is_new(it, as_read))) { return [] }
+
+  var among = cut.arranged([])
+  places = nesting.places(among.entries, it => is_new(it, as_read))
+  for at in places {
+    edit entry = among.entries[at]
     entry.fixes = []
     own = entry.part?.as_read else continue
     if edit entry.dates is some(dates) { dates.value = own }
   }
 
-  found.map(at => description_of(at, all))
+  of_each(Selection { among, places })
 }
 
-pub fn descriptions_of(drafts: [Draft], entries: [Entry], nested: Nesting) -> List<Description> {
-  List.filled_by(entries.size, at => with_parents(drafts[at].position, at, entries, nested))
+fn is_new(entry: Entry, as_read: [Entry]) -> Bool {
+  entry.part is not none and not as_read.any(it => it.key == entry.key)
 }
 
-pub fn description_of(at: Int, all: Arranged) -> Description {
+fn description_of(at: Int, all: Arranged) -> Description {
   with_parents(draft_of(at, all.entries, all.nested).position, at, all.entries, all.nested)
 }
 
@@ -76,7 +104,7 @@ pub fn as_counted(entries: [Entry], asides: [Aside], this_month: Int) -> List<De
   })
 }
 
-pub fn left_out_of(index: Int, whole: Arranged) -> LeftOut {
+fn left_out_of(index: Int, whole: Arranged) -> LeftOut {
   claim result.position.is_for(whole.entries[index])
 
   (entry, position) = (whole.entries[index], description_of(index, whole).position)

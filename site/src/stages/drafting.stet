@@ -7,7 +7,7 @@ import ../wording/period { Period }
 import ./entry { Entry }
 import ./keys
 import ./mapping { Mapping }
-import ./nesting { Nesting }
+import ./nesting { Arranged, Nesting }
 import ./parts
 import ./position { Kind, Position }
 import ./twins
@@ -24,17 +24,29 @@ pub spec fn begin_with(drafts: [Draft], entries: [Entry]) -> Bool {
   drafts.size >= entries.size and every at, entry in entries { drafts[at].position.is_for(entry) }
 }
 
-// A position keeps the key that it was read with, so that no correction moves an answer.
-pub fn Draft.key_in(self, written: [Draft]) -> Text {
-  written.first_where(it => it.sources == @sources)?.position.key else keys.joined(@sources)
+// A position keeps any key that it has in `keys_from`, so that no correction moves an answer.
+pub fn of(all: Arranged, keys_from: [Draft]?) -> List<Draft> {
+  claim begin_with(result, all.entries)
+
+  named = with_copies(all.entries, all.nested)
+  unique = match keys_from {
+    some(as_read) => named.map(it => it.key_in(as_read))
+    none => keys.of(named.map(it => copy it.position.key))
+  }
+
+  List.filled_by(named.size, at => named[at].with_key(unique[at]))
 }
 
-pub fn Draft.with_key(self, key: Str) -> Draft {
+fn Draft.key_in(self, as_read: [Draft]) -> Text {
+  as_read.first_where(it => it.sources == @sources)?.position.key else keys.joined(@sources)
+}
+
+fn Draft.with_key(self, key: Str) -> Draft {
   Draft { ..self, position: Position { ..@position, key } }
 }
 
 // There's one for each entry, and after those come the copies.
-pub fn drafts_of(entries: [Entry], nested: Nesting) -> List<Draft> {
+fn with_copies(entries: [Entry], nested: Nesting) -> List<Draft> {
   claim begin_with(result, entries)
 
   written = List.filled_by(entries.size, index => draft_of(index, entries, nested))

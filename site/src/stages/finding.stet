@@ -1,4 +1,4 @@
-// The first stage finds the positions, and sets aside the lines that aren't about one.
+// Finds the positions, and sets aside the lines that aren't about one.
 import ../wording/clause { Clause }
 import ../wording/hours
 import ./credentials { is_credential }

@@ -1,4 +1,4 @@
-// The third stage maps a position's unit names to the specialties that it could be in.
+// Maps a position's unit names to the specialties that it could be in.
 import ../rules/specialty { Specialty }
 import ../wording/clause { Clause, Place, Quote }
 import ../wording/cues

@@ -1,5 +1,5 @@
-// The second stage puts each placement under its agency. A spell in another unit, or a leave, goes
-// under its job in the same way.
+// Puts each placement under its agency. A spell in another unit, or a leave, goes under its job in
+// the same way.
 import ../rules/range { Range }
 import ../rules/tree { Tree }
 import ../wording/clause { Clause }

@@ -5,6 +5,7 @@ import ../rules/tree { Tree }
 import ../wording/clause { Clause, Place, Quote }
 import ../wording/period { Period }
 import ./corrections { Correction, Fix, Topic }
+import ./describing { Selection }
 import ./entry { Entry }
 import ./finding
 import ./job_ends
@@ -12,9 +13,9 @@ import ./leaving_out
 import ./nesting { Arranged }
 import ./placing
 
-// Each entry has the corrections that were used on it. `whole` is how things stood before the
-// entries at `left_out` were taken from it.
-pub data Corrected { kept: Arranged, whole: Arranged, left_out: List<Int> }
+// Each entry has the corrections that were used on it. Those that are `left_out` are among the
+// others as they stood before that.
+pub data Corrected { kept: Arranged, left_out: Selection? = none }
 
 // `entries` has those that were read, and any that have been counted since.
 pub fn apply(
@@ -31,9 +32,12 @@ pub fn apply(
   entries = job_ends.apply(entries)
   move(edit entries, all)
   whole = arrange(entries, as_read, all)
-  left_out = leaving_out.find(whole.entries, whole.nested)
-  if left_out.is_empty() { return Corrected { kept: copy whole, whole, left_out } }
-  Corrected { kept: arrange(leaving_out.without(entries, left_out), as_read, all), whole, left_out }
+  places = leaving_out.find(whole.entries, whole.nested)
+  if places.is_empty() { return Corrected { kept: whole } }
+  Corrected {
+    kept: arrange(leaving_out.without(entries, places), as_read, all),
+    left_out: Selection { among: whole, places },
+  }
 }
 
 fn arrange(take entries: List<Entry>, as_read: [Entry], all: [Correction]) -> Arranged {

@@ -1,5 +1,5 @@
-// The last stage cuts each job into parts, at the changes that are dated within it. It comes after
-// the nesting, so that a change never alters what's under what.
+// Cuts each job into parts, at the changes that are dated within it. This comes after the nesting,
+// so that a change never alters what's under what.
 import ../rules/range { Range }
 import ../wording/clause { Clause, Quote }
 import ../wording/period { Period }

@@ -1,4 +1,4 @@
-// The fourth stage weights a position by its share of full time.
+// Weights a position by its share of full time.
 import ../rules/range { Range }
 import ../wording/clause { Clause, Quote }
 import ../wording/cues

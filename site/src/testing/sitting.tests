@@ -10,6 +10,7 @@ import ../rules/requirement { Judgment, Months, Requirement }
 import ../rules/specialty { Specialty }
 import ../stages/conversion { Conversion }
 import ../stages/corrections { Correction, Dates, Fix, Topic }
+import ../stages/pipeline
 import ./today { this_month }
 
 // A history that's being corrected. Its positions are named by the lines that they begin on.
@@ -17,7 +18,7 @@ pub data Sitting { text: Text, made: List<Correction> = [], answers: List<Answer
 
 pub fn Sitting.new(text: Str) -> Sitting { Sitting { text } }
 
-pub fn Sitting.converted(self) -> Conversion { conversion.convert(@text, this_month, @made) }
+pub fn Sitting.converted(self) -> Conversion { pipeline.convert(@text, this_month, @made) }
 
 // `spell` picks among the positions on one line.
 pub fn Sitting.key(self, line: Int, spell: Int = 0) -> Text {

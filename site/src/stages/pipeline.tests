@@ -1,6 +1,7 @@
 import ../report/highlights
 import ../rules/earning { Target }
 import ../rules/experience
+import ../rules/range { Range }
 import ../rules/specialty { Specialty }
 import ../testing/today { this_month }
 import ./mapping
