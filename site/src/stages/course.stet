@@ -2,23 +2,25 @@
 import ../rules/job { Job }
 import ../rules/range { Range }
 import ../rules/specialty { Specialty }
-import ../wording/clause { Clause, Place, Quote }
+import ../wording/clause { Clause }
 import ../wording/hours { Hours }
 import ../wording/period { Period }
 import ../wording/transition { Transition }
 import ../wording/vocabulary { Term }
 import ../wording/work { Work, is_a_unit }
-import ./entry { Entry, Version }
+import ./entry { Entry }
+import ./given { Given, Givens, an_rn, not_an_rn }
 import ./keys
 import ./mapping
 import ./ranks
 import ./turns { Turn }
+import ./version { Chain, Version }
 import ./weighting
 
 type Topic = unit | title | hours
 
 // On one topic, the work may have been any that's `said`, or else what the heading gives.
-data Choice { said: Work = Work {}, is_as_headed: Bool = false }
+data Choice { said: Givens = Givens {}, is_as_headed: Bool = false }
 
 // What may have held on one topic, from the turn at `start` until the one at `end`. With no start,
 // it's how the job began. One that `is_undated` may have held at any time, and one that `adds` to
@@ -35,7 +37,7 @@ data Hold {
 // A stretch in which what the job is under didn't change. `aboves` has each list of what that may
 // have been, the nearest first. The rest is about the change that begins it.
 pub data Over {
-  aboves: List<List<Entry>>,
+  aboves: List<List<Version>>,
   start: Range? = none,
   label: Text = "",
   words: Text = "",
@@ -43,7 +45,7 @@ pub data Over {
 
 // `job` no longer has the words that gave its changes, and `period` is none if it can't be split.
 pub type Course {
-  job: Entry,
+  job: Version,
   period: Period?,
   over: List<Over>,
   turns: List<Turn> = [],  // The first few are those between the stretches in `over`.
@@ -56,7 +58,7 @@ pub type Course {
 // from the turn that begins it, or that ends it if it `is_first`.
 pub data Phase {
   period: Period?,
-  versions: List<Version>,
+  versions: List<Chain>,
   label: Text = "",
   name: Text = "",
   is_first: Bool = true,
@@ -64,18 +66,16 @@ pub data Phase {
 }
 
 // What the job says of itself apart from its changes, or takes from what it's under.
-data Headed { job: Entry, units: List<Specialty>, load: Range }
+data Headed { job: Version, units: List<Specialty>, load: Range }
 
 // `start` and `end` are the turns that it makes.
 data Told { line: Clause, change: Transition, start: Int? = none, end: Int? = none }
 
 pub fn of(entry: Entry, over: [Over]) -> Course {
   told = told_in(entry)
-  job = Entry {
-    ..entry,
-    notes: entry.notes.map(it => without_its_change(it, told)),
-    possible_notes: entry.possible_notes.map(it => without_its_change(it, told)),
-  }
+  var job = Version.of(entry)
+  for edit note in job.notes { drop_its_change(edit note, told) }
+  for edit note in job.possible_notes { drop_its_change(edit note, told) }
 
   var course = Course { job, period: period_to_split(entry), over }
   if course.period is not none { course.turns = over[1..].map(it => turn_above(it, entry)) }
@@ -93,7 +93,7 @@ pub fn of(entry: Entry, over: [Over]) -> Course {
   headed = Headed {
     job,
     units: mapping.own_units(job, above),
-    load: weighting.weigh(job, above).given,
+    load: weighting.weigh(job, above).base_load,
   }
 
   for topic in Topic.all {
@@ -187,7 +187,7 @@ fn Told.read_in(self, job: Entry) -> Told {
 }
 
 // "Nurse manager" is read as a unit. It's a title too for an LPN, or where it replaces one.
-fn Told.with_titles(self, job: Entry, above: [Entry]) -> Told {
+fn Told.with_titles(self, job: Version, above: [Version]) -> Told {
   if @before(:title).is_empty() and not ranks.is_in_doubt(job, above) { return self }
   (before, after) = (ranks.with_its_title(@change.before), ranks.with_its_title(@change.after))
   Told { ..self, change: Transition { ..@change, before, after } }
@@ -258,7 +258,7 @@ fn Course.choice_after(
   headed: Headed,
 ) -> Choice {
   next = later.filter(it => not later.any(other => @precedes(other, it)))
-  var choice = Choice { said: last?.after(topic) else Work {} }
+  var choice = Choice { said: last?.after(topic) else Givens {} }
   is_told = not choice.said.is_empty()
     or (not next.is_empty() and next.all(it => not it.before(topic).is_empty()))
   for it in next { choice.said.add(it.before(topic)) }
@@ -276,31 +276,30 @@ fn Course.choice_after(
   choice
 }
 
-fn without_its_change(note: Clause, told: [Told]) -> Clause {
-  change = told.first_where(it => it.line.is_at(note))?.change else return note
+fn drop_its_change(edit note: Clause, told: [Told]) {
+  change = told.first_where(it => it.line.is_at(note))?.change else return
   used = change.before.plus(change.after)
-  Clause {
-    ..note,
-    terms: note.terms.filter(it => not used.terms.has(it)),
-    hours: note.hours.filter(it => not used.hours.any(one => one.place == it.place)),
-  }
+  note.terms.retain(it => not used.terms.has(it))
+  note.hours.retain(it => not used.hours.any(one => one.place == it.place))
 }
 
 // Several words for the same hours come to one range, as "part-time, 0.5 FTE" does.
-fn on(topic: Topic, work: Work) -> Work {
+fn on(topic: Topic, work: Work) -> Givens {
   match topic {
-    :unit => Work { terms: work.terms.filter(is_a_unit) }
-    :title => Work { terms: work.terms.filter(it => not is_a_unit(it)) }
+    :unit => Givens { terms: given.as_written(work.terms.filter(is_a_unit)) }
+    :title => Givens { terms: given.as_written(work.terms.filter(it => not is_a_unit(it))) }
     :hours => {
-      load = hours.combine(work.hours.map(it => it.value)) else return Work {}
-      Work { hours: work.hours.map(it => Quote { ..it, value: Hours { load } }) }
+      load = hours.combine(work.hours.map(it => it.value)) else return Givens {}
+      Givens {
+        hours: work.hours.map(it => Given { value: Hours { load }, source: :written(it.text) }),
+      }
     }
   }
 }
 
-fn Told.before(self, topic: Topic) -> Work { on(topic, @change.before) }
+fn Told.before(self, topic: Topic) -> Givens { on(topic, @change.before) }
 
-fn Told.after(self, topic: Topic) -> Work { on(topic, @change.after) }
+fn Told.after(self, topic: Topic) -> Givens { on(topic, @change.after) }
 
 fn Told.speaks_of(self, topic: Topic) -> Bool {
   not (@before(topic).is_empty() and @after(topic).is_empty())
@@ -320,7 +319,7 @@ fn Told.leaves_the_heading(self, topic: Topic, headed: Headed) -> Bool {
   (@change.opener == :change or @change.when is :until(_)) and headed.gives(topic, @before(topic))
 }
 
-fn Headed.gives(self, topic: Topic, work: Work) -> Bool {
+fn Headed.gives(self, topic: Topic, work: Givens) -> Bool {
   match topic {
     :unit => work.terms.any(it => it.value is :unit(unit) and @units.has(unit))
     :title => work.terms.any(it => @job.has(it.value))
@@ -337,19 +336,22 @@ fn Told.doubt(self, topic: Topic, headed: Headed) -> Hold {
   (before, after) = (@before(topic), @after(topic))
   is_half_told = (before.is_empty() and @leads_to_the_heading(topic, headed))
     or (after.is_empty() and @leaves_the_heading(topic, headed))
-  choice = Choice { said: if is_half_told { @unknown(topic) } else { before.plus(after) } }
-  Hold { topic, choice, is_undated: is_half_told or not after.is_empty() }
+  if is_half_told {
+    return Hold { topic, choice: Choice { said: @unknown(topic) }, is_undated: true }
+  }
+
+  var said = before
+  said.add(after)
+  Hold { topic, choice: Choice { said }, is_undated: not after.is_empty() }
 }
 
 // All that the work could have been, on the side of the change that it says nothing of.
-fn Told.unknown(self, topic: Topic) -> Work {
-  (text, place) = (@line.text, Place { line: @line.line, start: 0, end: 0 })
+fn Told.unknown(self, topic: Topic) -> Givens {
+  source = given.Source.left_open(@line.text)
   match topic {
-    :unit => Work {
-      terms: specialty.nursing.map(it => Quote { value: Term.unit(it), text, place }),
-    }
-    :title => Work { terms: [Term.nurse, :other_role].map(value => Quote { value, text, place }) }
-    :hours => Work { hours: [Quote { value: hours.any_hours, text, place }] }
+    :unit => Givens { terms: specialty.nursing.map(it => Given { value: Term.unit(it), source }) }
+    :title => Givens { terms: [Term.nurse, :other_role].map(value => Given { value, source }) }
+    :hours => Givens { hours: [Given { value: hours.any_hours, source }] }
   }
 }
 
@@ -384,34 +386,36 @@ fn Course.may_hold(self, hold: Hold, count: Int) -> Bool {
 }
 
 // Each way in which the job could be plainly written, once the first `count` turns have come.
-fn Course.versions(self, count: Int) -> List<Version> {
-  var jobs: List<Entry> = [@job]
+fn Course.versions(self, count: Int) -> List<Chain> {
+  var jobs: List<Version> = [@job]
   for topic in Topic.all {
     choices =
       @holds.filter(it => it.topic == topic and @may_hold(it, count)).map(it => copy it.choice)
-    var said = Work {}
-    for choice in choices { said.add(@settled(choice.said, count)) }
+    var said = Givens {}
+    for choice in choices {
+      said.add(choice.said)
+      if @implied_title(choice.said, count) is some(title) { said.terms.push(title) }
+    }
+
     jobs = (if choices.any(it => it.is_as_headed) { copy jobs } else { [] })
       + if said.is_empty() { [] } else { jobs.map(it => retold(it, topic, said)) }
   }
 
   // Many come to the same, and would multiply with each position that's under this one.
-  all = @aboves(count).flat_map(above => jobs.map(entry => Version { entry, above }))
-  all.group_by(it => outcome(it.entry, it.above)).values().map(alike => copy alike[0])
+  all = @aboves(count).flat_map(above => jobs.map(own => Chain { own, above }))
+  all.group_by(it => outcome(it.own, it.above)).values().map(alike => copy alike[0])
 }
 
 // Just "nurse" is an RN's title once she's an RN. Until then it stands beside the heading's title,
 // as it does in "LPN Charge Nurse".
-fn Course.settled(self, work: Work, count: Int) -> Work {
-  if ranks.title_in(work.terms.filter(it => not is_a_unit(it))) != :nurse { return work }
-  value: Term = match ranks.title_of(@job, @over[0].aboves[0]) {
-    _ if @is_an_rn_after(count) => :nurse
-    some(:rn) => :nurse
-    some(:other) => :other_role
-    else => return work
+fn Course.implied_title(self, said: Givens, count: Int) -> Given<Term>? {
+  if ranks.title_in(said.terms.filter(it => it.value is not :unit(_))) != :nurse { return none }
+  if @is_an_rn_after(count) { return an_rn }
+  match try ranks.title_of(@job, @over[0].aboves[0]) {
+    :rn => an_rn
+    :other => not_an_rn
+    :nurse => none
   }
-
-  work.plus(Work { terms: [Quote { value, text: "", place: work.terms[0].place }] })
 }
 
 fn Course.is_an_rn_after(self, count: Int) -> Bool {
@@ -423,7 +427,7 @@ fn Course.is_an_rn_after(self, count: Int) -> Bool {
   })
 }
 
-fn Course.aboves(self, count: Int) -> List<List<Entry>> {
+fn Course.aboves(self, count: Int) -> List<List<Version>> {
   last = @over.size - 1
   Range(0, last)
     .values()
@@ -435,14 +439,14 @@ fn Course.aboves(self, count: Int) -> List<List<Entry>> {
     .flat_map(at => copy @over[at].aboves)
 }
 
-pub fn outcome(job: Entry, above: [Entry]) -> (List<Specialty>, Range) {
+pub fn outcome(job: Version, above: [Version]) -> (List<Specialty>, Range) {
   (mapping.map(job, above).possible, weighting.weigh(job, above).load)
 }
 
-fn retold(job: Entry, topic: Topic, work: Work) -> Entry {
-  if topic == :hours { return weighting.with_hours(job, work.hours) }
-  var heading = copy job.heading
-  for edit line in heading {
+fn retold(job: Version, topic: Topic, said: Givens) -> Version {
+  if topic == :hours { return weighting.with_hours(job, said.hours) }
+  var version = copy job
+  for edit line in version.heading {
     line.terms.retain(it => match it.value {
       :unit(_) | :aside(_) => topic != :unit
       :nurse | :other_role => topic != :title
@@ -450,6 +454,6 @@ fn retold(job: Entry, topic: Topic, work: Work) -> Entry {
     })
   }
 
-  heading[0].terms.extend(work.terms)
-  Entry { ..job, heading }
+  version.given.add(said)
+  version
 }

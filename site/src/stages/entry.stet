@@ -1,12 +1,12 @@
 // A position as it's written: the lines that head it, and the notes under them.
 import ../rules/range { Range }
-import ../rules/specialty { Specialty }
 import ../wording/clause { Clause, Quote }
 import ../wording/period { Period }
 import ../wording/terms
 import ../wording/tokens { Token }
 import ../wording/vocabulary { Term }
 import ./corrections { Fix, Topic }
+import ./version { Chain, Version }
 
 // A heading with two periods gives two entries, which differ in their `dates`.
 pub data Entry {
@@ -22,7 +22,7 @@ pub data Entry {
   // These are set once the changes within it have been followed.
   rn_since: Int? = none,             // The month by which its job says that she was an RN.
   part: Part? = none,
-  versions: List<Version> = [],
+  versions: List<Chain> = [],
   dated_changes: List<Clause> = [],
   has_undated_change: Bool = false,
 } where heading.size > 0
@@ -38,16 +38,15 @@ pub data Part {
   line: Size?,
 }
 
-// One way in which a job that tells of a change could be plainly written, with all that it's then
-// under, the nearest first.
-pub data Version { entry: Entry, above: List<Entry> }
-
 // With no change in it or in what it's under, it has just the one. A part's own corrections come
 // before any that were made to the whole job.
-pub fn Entry.as_read_under(self, above: [Entry]) -> List<Version> {
-  if @versions.is_empty() { return [Version { entry: self, above }] }
+pub fn Entry.as_read_under(self, above: [Entry]) -> List<Chain> {
+  if @versions.is_empty() {
+    return [Chain { own: Version.of(self), above: above.map(Version.of) }]
+  }
+
   if @part is none { return @versions }
-  @versions.map(it => Version { ..it, entry: Entry { ..it.entry, fixes: @fixes + it.entry.fixes } })
+  @versions.map(it => Chain { ..it, own: Version { ..it.own, fixes: @fixes + it.own.fixes } })
 }
 
 // The entry for a heading's first period.
@@ -134,22 +133,8 @@ pub fn Entry.has_rn_title(self) -> Bool { @heading.any(it => it.has_rn_title()) 
 
 pub fn Entry.has_title(self) -> Bool { @has_role() or @has_rn_title() }
 
-pub fn Entry.was_an_rn_in(self, months: Range?) -> Bool {
-  @rn_since is some(since) and months is some(all) and since <= all.low
-}
-
-// Whether it has no title but its section's, and none of the others in that section has one for it.
-pub fn Entry.takes_its_sections_title(self, others: [Entry]) -> Bool {
-  titles = @heading[0].section_titles
-  not titles.is_empty()
-    and not @has_title()
-    and not others.any(it => it.has_title() and it.heading[0].section_titles == titles)
-}
-
-pub fn Entry.with_its_sections_title(self) -> Entry {
-  var titled = copy self
-  titled.heading[0].terms.extend(@heading[0].section_titles)
-  titled
+pub fn Entry.has_only_its_sections_title(self) -> Bool {
+  not (@heading[0].section_titles.is_empty() or @has_title())
 }
 
 pub fn Entry.has_agency(self) -> Bool { @lists_hospitals or @heading.any(it => it.has_agency()) }
@@ -217,20 +202,4 @@ pub fn Entry.picked_parent(self) -> Text? {
 // With an RN's title too, it's a job once its place has been corrected.
 pub fn Entry.nests_as_a_leave(self) -> Bool {
   @has(:leave) and (@is_only_a_leave() or not @is_corrected_in(:place))
-}
-
-pub fn Entry.corrected_specialties(self) -> List<Specialty>? {
-  for fix in @fixes {
-    if fix is :specialty(given) { return given }
-  }
-
-  none
-}
-
-pub fn Entry.corrected_load(self) -> Range? {
-  for fix in @fixes {
-    if fix is :hours(schedule) { return schedule.load() }
-  }
-
-  none
 }

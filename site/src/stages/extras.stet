@@ -1,10 +1,12 @@
 // Call and weekends are *extras*, which most nurses work on top of a job's hours.
+import ../rules/range { Range }
 import ../wording/clause { Clause, Quote }
-import ../wording/cues { hints_clearly_at_other_hours }
+import ../wording/cues
 import ../wording/hours { Hours }
 import ./entry { Entry }
 import ./mapping
 import ./sections
+import ./version { Version }
 import ./weighting
 
 // In a heading, "on call" gives the job's own hours. That leaves out a line that was only gathered
@@ -40,12 +42,9 @@ fn has_extras(line: Clause) -> Bool {
   line.hours.any(is_extra) or line.possible_hours.any(is_extra)
 }
 
-fn plain(line: Clause) -> Clause {
-  Clause {
-    ..line,
-    hours: line.hours.filter(it => not is_extra(it)),
-    possible_hours: line.possible_hours.filter(it => not is_extra(it)),
-  }
+fn drop_extras(edit line: Clause) {
+  line.hours.retain(it => not is_extra(it))
+  line.possible_hours.retain(it => not is_extra(it))
 }
 
 // The line with no hours but its extras.
@@ -57,55 +56,48 @@ pub fn only(line: Clause) -> Clause {
   }
 }
 
-pub fn are_in(entry: Entry) -> Bool {
-  [entry.heading[..], entry.notes, entry.possible_notes].any(lines => lines.any(has_extras))
+pub fn are_in(job: Version) -> Bool {
+  [job.heading[..], job.notes, job.possible_notes].any(lines => lines.any(has_extras))
 }
 
-pub fn without(entry: Entry) -> Entry {
-  Entry {
-    ..entry,
-    heading: entry.heading.map(plain),
-    notes: entry.notes.map(plain),
-    possible_notes: entry.possible_notes.map(plain),
+pub fn without(take job: Version) -> Version {
+  for edit line in job.heading { drop_extras(edit line) }
+  for edit line in job.notes { drop_extras(edit line) }
+  for edit line in job.possible_notes { drop_extras(edit line) }
+  job
+}
+
+// The job with just the extras that may have been all of its hours for a time.
+pub fn in_doubt(take job: Version, above: [Version]) -> Version {
+  load = whole_load(job) else above.filter_map(whole_load).first()
+  if load != hours.full_time { return job }
+
+  for edit line in job.heading {
+    if not cues.hints_clearly_at_other_hours(line) { drop_extras(edit line) }
   }
+
+  for edit note in job.notes { keep_if_changed(edit note) }
+  for edit note in job.possible_notes { keep_if_changed(edit note) }
+  job
 }
 
-// The entry with just the extras that may have been all of its hours for a time.
-pub fn in_doubt(entry: Entry, above: [Entry]) -> Entry {
-  if not says_full_time([copy entry] + above) { return entry }
-  Entry {
-    ..entry,
-    heading: entry.heading.map(it => if hints_clearly_at_other_hours(it) {
-      copy it
-    } else {
-      plain(it)
-    }),
-    notes: entry.notes.map(if_changed),
-    possible_notes: entry.possible_notes.map(if_changed),
-  }
+fn keep_if_changed(edit note: Clause) {
+  if not cues.note_hints_clearly_at_other_hours(note) { drop_extras(edit note) }
 }
 
-fn if_changed(note: Clause) -> Clause {
-  if cues.note_hints_clearly_at_other_hours(note) { note } else { plain(note) }
-}
-
-// It goes by the first of the entries that gives any hours for the whole job.
-fn says_full_time(entries: [Entry]) -> Bool {
-  entries
-      .filter_map(entry => {
-        if entry.corrected_load() is some(load) { return load }
-        (schedule, duties) = weighting.sort_notes(entry.notes)
-        notes = (schedule + duties.filter(has_extras)).filter(
-          it => not (it.is_dated() or hints_clearly_at_other_hours(it))
-        )
-        hours.combine((entry.heading + notes).flat_map(it => plain(it).hours.map(own => own.value)))
-      })
-      .first()
-    == hours.full_time
+// Any hours that it gives for the whole job, apart from its extras.
+fn whole_load(job: Version) -> Range? {
+  if job.corrected_load() is some(load) { return load }
+  (schedule, duties) = weighting.sort_notes(job.notes)
+  notes = (schedule + duties.filter(has_extras)).filter(
+    it => not (it.is_dated() or cues.hints_clearly_at_other_hours(it))
+  )
+  written = (job.heading + notes).flat_map(line => line.hours.filter(it => not is_extra(it)))
+  hours.combine(written.map(it => it.value) + job.given.hours.map(it => it.value))
 }
 
 // "ER, every other weekend" may be all of a second job, where the first is in another unit.
 pub fn may_be_on_the_side(entry: Entry, job: Entry) -> Bool {
-  in_doubt(entry, []).heading.any(it => it.hours.any(is_extra))
+  in_doubt(Version.of(entry), []).heading.any(it => it.hours.any(is_extra))
     and mapping.units_named(entry.heading).any(it => not mapping.units_named(job.heading).has(it))
 }

@@ -1,13 +1,14 @@
 // Maps a position's unit names to the specialties that it could be in.
 import ../rules/specialty { Specialty }
-import ../wording/clause { Clause, Place, Quote }
+import ../wording/clause { Clause }
 import ../wording/cues
 import ../wording/terms
 import ../wording/tokens { is_among, is_at }
 import ../wording/vocabulary { Term }
-import ./entry { Entry }
+import ./given { Given }
 import ./ranks
 import ./schooling
+import ./version { Version }
 
 // `named` has the specialties that the words point to, and `possible` has all that they leave open.
 pub data Mapping {
@@ -18,68 +19,52 @@ pub data Mapping {
   is_corrected: Bool = false,   // It comes from a correction, its own or its agency's.
 }
 
-// What the entry doesn't say comes from the nearest that does, of those that it's under.
-pub fn map(entry: Entry, above: [Entry]) -> Mapping {
-  claim follows_its_correction(result, entry)
+// What the job doesn't say comes from the nearest that does, of those that it's under.
+pub fn map(job: Version, above: [Version]) -> Mapping {
+  claim follows_its_correction(result, job)
 
-  corrected(entry) else as_written(entry, above.map(reworded))
+  corrected(job) else as_written(job, above.map(it => it.as_corrected()))
 }
 
 // A corrected specialty overrules the unit, the title, the notes and the agency.
-pub spec fn follows_its_correction(mapping: Mapping, entry: Entry) -> Bool {
-  if entry.corrected_specialties() is some(given) {
-    mapping.possible == given and mapping.is_corrected and not mapping.is_rn_assumed
+pub spec fn follows_its_correction(mapping: Mapping, job: Version) -> Bool {
+  if job.corrected_specialties() is some(chosen) {
+    mapping.possible == chosen and mapping.is_corrected and not mapping.is_rn_assumed
   }
 }
 
-fn corrected(entry: Entry) -> Mapping? {
-  given = try entry.corrected_specialties()
-  Mapping { possible: copy given, named: given, words: [], is_corrected: true }
+fn corrected(job: Version) -> Mapping? {
+  chosen = try job.corrected_specialties()
+  Mapping { possible: copy chosen, named: chosen, words: [], is_corrected: true }
 }
 
-// The entry with the title and the units that its corrected specialty stands for, and no others.
-pub fn reworded(entry: Entry) -> Entry {
-  given = entry.corrected_specialties() else return entry
-  said = given.flat_map(it => if it == :not_nursing {
-    [Term.other_role].list()
-  } else {
-    [Term.nurse, :unit(it)].list()
-  })
-
-  place = Place { line: entry.line(), start: 0, end: 0 }
-  line = Clause { ..entry.heading[0], terms: said.map(value => Quote { value, text: "", place }) }
-  Entry { ..entry, heading: [line], notes: [], possible_notes: [] }
-}
-
-fn as_written(entry: Entry, above: [Entry]) -> Mapping {
-  if entry.takes_its_sections_title(above) {
-    return as_written(entry.with_its_sections_title(), above)
-  }
+fn as_written(job: Version, above: [Version]) -> Mapping {
+  if job.takes_its_sections_title(above) { return as_written(job.with_its_sections_title(), above) }
 
   titled = above.find_where(it => it.has_title()) else (above.size - 1)
-  sources = above[..if entry.has_title() { 0 } else { titled + 1 }]
-  role = sources.last() else entry
+  sources = above[..if job.has_title() { 0 } else { titled + 1 }]
+  role = sources.last() else job
   if not role.has(:nurse) and role.has_role() {
-    if corrected(role) is some(given) { return given }
-    words = role.heading.flat_map(it => it.terms.filter(term => term.value is :other_role | :leave))
+    if corrected(role) is some(mapped) { return mapped }
+    titles = role.terms().filter(it => it.value is :other_role | :leave)
     return Mapping {
       possible: [:not_nursing],
       named: [:not_nursing],
-      words: words.map(it => copy it.text),
+      words: titles.filter_map(it => it.words()),
     }
   }
 
-  var mapping = nearest_stated([copy entry] + above) else unstated(entry)
-  is_nursing = role.has(:nurse) or entry.has_unit() or above.any(it => it.has_unit())
+  var mapping = nearest_stated([copy job] + above) else unstated(job)
+  is_nursing = role.has(:nurse) or job.has_unit() or above.any(it => it.has_unit())
 
   // A job with no title in its heading may have it on the next line.
   has_other_title = (not role.has_rn_title()
-      and (opens_with_title(entry) or sources.any(opens_with_title)))
-    or (entry.notes + entry.possible_notes).any(
+      and (opens_with_title(job) or sources.any(opens_with_title)))
+    or (job.notes + job.possible_notes).any(
       it => it.has(:other_role) and cues.hints_at_the_start(it)
     )
-    or entry.notes.any(it => schooling.may_be_its_title(it, entry, role.has_rn_title()))
-    or (ranks.title_of(role, []) == :nurse and ranks.is_in_doubt(entry, above))
+    or job.notes.any(it => schooling.may_be_its_title(it, job.start, role.has_rn_title()))
+    or (ranks.title_of(role, []) == :nurse and ranks.is_in_doubt(job, above))
   if not is_nursing or has_other_title or role.has(:other_role) or role.has(:leave) {
     mapping.possible.push_unique(:not_nursing)
   } else {
@@ -90,35 +75,35 @@ fn as_written(entry: Entry, above: [Entry]) -> Mapping {
 }
 
 // As in "PCA" or "Served as a PCA".
-pub fn opens_with_title(entry: Entry) -> Bool {
+pub fn opens_with_title(job: Version) -> Bool {
   note =
-    entry.notes.first_where(it => not it.is_about_studies or it.has(:other_role)) else return false
+    job.notes.first_where(it => not it.is_about_studies or it.has(:other_role)) else return false
   note.is_other_title()
     or (note.has(:other_role) and [" as a ", " as an "].any(it => note.text.contains(it)))
 }
 
 // An agency that names no unit is taken to have placed the nurse in the units of its listed
 // placements, or in some other that earns only general credit.
-pub fn map_agency(entry: Entry, above: [Entry], under: [Entry]) -> Mapping {
-  claim follows_its_correction(result, entry)
+pub fn map_agency(job: Version, above: [Version], under: [Version]) -> Mapping {
+  claim follows_its_correction(result, job)
 
-  own = map(entry, above)
+  own = map(job, above)
   if own.is_corrected { return own }
 
-  placements = under.map(reworded)
+  placements = under.map(it => it.as_corrected())
   are_units_listed = not placements.is_empty() and placements.all(it => it.has_unit())
   if is_stated(own.possible) or not are_units_listed { return own }
-  var possible = units_named(placements.flat_map(it => copy it.heading) + entry.notes)
+  var possible = distinct(units_among(placements.flat_map(it => it.terms())) + units_in(job.notes))
   possible.push_unique(:other_nursing)
   Mapping { ..own, possible }
 }
 
 // The units that a job gives itself, or else takes from what it's under, whatever moves it tells
 // of.
-pub fn own_units(entry: Entry, above: [Entry]) -> List<Specialty> {
-  ([copy entry] + above)
+pub fn own_units(job: Version, above: [Version]) -> List<Specialty> {
+  ([copy job] + above)
       .filter_map(it => {
-        stated(Entry { ..it, notes: it.notes.filter(gives_its_size), possible_notes: [] })?.named
+        stated(Version { ..it, notes: it.notes.filter(gives_its_size), possible_notes: [] })?.named
       })
       .first()
     else []
@@ -141,36 +126,37 @@ pub fn either(all: [Mapping]) -> Mapping {
 }
 
 // A job that takes its unit from what it's under may still tell of a move from there.
-fn nearest_stated(entries: [Entry]) -> Mapping? {
-  var mapping = try entries.filter_map(stated).first()
-  for entry in entries {
-    if stated(entry) is not none { break }
-    for unit in moves(entry) {
+fn nearest_stated(jobs: [Version]) -> Mapping? {
+  var mapping = try jobs.filter_map(stated).first()
+  for job in jobs {
+    if stated(job) is not none { break }
+    for unit in moves(job) {
       mapping.possible.push_unique(unit.value)
       mapping.named.push_unique(unit.value)
-      mapping.words.push(unit.text)
+      if unit.words() is some(words) { mapping.words.push(words) }
     }
   }
 
   mapping
 }
 
-fn moves(entry: Entry) -> List<Quote<Specialty>> {
-  units_in((entry.notes + entry.possible_notes).filter(cues.hints_at_a_move))
+fn moves(job: Version) -> List<Given<Specialty>> {
+  units_in((job.notes + job.possible_notes).filter(cues.hints_at_a_move))
 }
 
 // A note may name the unit by its size, as in "24-bed ICU", or tell of a move to another.
-fn stated(entry: Entry) -> Mapping? {
-  if corrected(entry) is some(given) { return given }
+fn stated(job: Version) -> Mapping? {
+  if corrected(job) is some(mapped) { return mapped }
 
-  sized = entry.notes.filter(it => it.has_unit() and gives_its_size(it))
-  if not entry.has_unit() and sized.is_empty() { return none }
-  var units = units_in(entry.heading + if entry.has_unit() { [] } else { sized })
-  units.append(moves(entry))
+  sized = job.notes.filter(it => it.has_unit() and gives_its_size(it))
+  if not job.has_unit() and sized.is_empty() { return none }
+  var units = units_among(job.terms())
+  if not job.has_unit() { units.append(units_in(sized)) }
+  units.append(moves(job))
 
   var named = distinct(units)
-  if entry.has(:childrens) and named.has(:icu) { named.push_unique(:picu) }
-  Mapping { possible: copy named, named, words: units.map(it => copy it.text) }
+  if job.has(:childrens) and named.has(:icu) { named.push_unique(:picu) }
+  Mapping { possible: copy named, named, words: units.filter_map(it => it.words()) }
 }
 
 const links = "in on of at to from for with and"
@@ -193,24 +179,28 @@ fn gives_its_size(note: Clause) -> Bool {
 }
 
 // A unit in the notes is only a hint, as in "took admissions from the ER".
-fn unstated(entry: Entry) -> Mapping {
+fn unstated(job: Version) -> Mapping {
   Mapping {
     possible: specialty.nursing,
-    named: units_named(entry.heading + entry.notes),
+    named: distinct(units_among(job.terms()) + units_in(job.notes)),
     words: [],
   }
 }
 
-fn units_in(clauses: [Clause]) -> List<Quote<Specialty>> {
-  clauses.flat_map(clause => clause.terms.filter_map(term => match term.value {
-    :unit(value) | :aside(value) => some(Quote { value, text: term.text, place: term.place })
+fn units_in(clauses: [Clause]) -> List<Given<Specialty>> {
+  clauses.flat_map(it => units_among(given.as_written(it.terms)))
+}
+
+fn units_among(all: [Given<Term>]) -> List<Given<Specialty>> {
+  all.filter_map(term => match term.value {
+    :unit(value) | :aside(value) => some(Given { value, source: term.source })
     else => none
-  }))
+  })
 }
 
 pub fn units_named(clauses: [Clause]) -> List<Specialty> { distinct(units_in(clauses)) }
 
-fn distinct(units: [Quote<Specialty>]) -> List<Specialty> {
+fn distinct(units: [Given<Specialty>]) -> List<Specialty> {
   var found = List<Specialty>()
   for unit in units { found.push_unique(unit.value) }
   found

@@ -13,6 +13,7 @@ import ./leaves
 import ./placing
 import ./ranks
 import ./sections
+import ./version { Version }
 import ./weighting
 
 // What shows that an entry is under another, from the plainest sign to the weakest.
@@ -279,12 +280,12 @@ fn is_second_job(child: Entry, job: Entry) -> Bool {
 
 // As a job of its own, it would surely be an RN's.
 fn is_an_lpns_rank(child: Entry, job: Entry) -> Bool {
-  ranks.title_of(child, []) == :nurse
-    and ranks.title_of(job, []) == :other
+  ranks.title_of(Version.of(child), []) == :nurse
+    and ranks.title_of(Version.of(job), []) == :other
     and not child.heading.any(it => it.names_another_employer(job.heading))
 }
 
-fn usual_load(entry: Entry) -> Range { weighting.weigh(extras.without(entry), []).load }
+fn usual_load(entry: Entry) -> Range { weighting.weigh(extras.without(Version.of(entry)), []).load }
 
 // The child says "via Aya", or repeats the agency's name, and the two share some time.
 fn is_named_by(parent: Entry, child: Entry) -> Bool {
@@ -384,7 +385,7 @@ fn could_be_placed(agency: Entry, child: Entry) -> Bool {
   is_another_agency = child.agency_names().any(name => not agency.agency_names().has(name))
     or (child.lists_hospitals and agency.lists_hospitals)
   has_other_role = (child.has(:other_role) and not (is_travel and child.has_rn_title()))
-    or (child.takes_its_sections_title([])
+    or (child.has_only_its_sections_title()
       and child.heading[0].section_titles != agency.heading[0].section_titles)
 
   // "Staff Nurse" and "Permanent Charge Nurse" are also titles that a traveler may have.

@@ -12,6 +12,7 @@ import ./keys
 import ./nesting { Arranged, Nesting, Parents }
 import ./overruling
 import ./ranks
+import ./version { Version }
 
 // `parts` has each of the jobs' parts in order, and a job that isn't split is its own one part.
 // `left_out` has the keys of those that the recruiter left out, and of all that went with them.
@@ -101,14 +102,15 @@ fn Cut.split(edit self, at: Int) {
 // Of the parts that it's under, only one that makes a difference to it begins another stretch.
 fn stretches(job: Entry, over: [Entry], above: [Entry]) -> List<Over> {
   if above.is_empty() { return [Over { aboves: [[]] }] }
+  plain = Version.of(job)
   over
     .map(it => Over {
-      aboves: it.as_read_under(above[1..]).map(one => [copy one.entry] + one.above),
+      aboves: it.as_read_under(above[1..]).map(one => [copy one.own] + one.above),
       start: it.period()?.start,
       label: it.part?.label else "",
       words: it.part?.words else "",
     })
-    .chunks_by(it => it.aboves.map(one => course.outcome(job, one)))
+    .chunks_by(it => it.aboves.map(one => course.outcome(plain, one)))
     .map(alike => copy alike[0])
 }
 

@@ -1,9 +1,9 @@
 // A position as the page shows it, once its specialties and its hours have been worked out.
-import ../wording/cues
 import ./corrections { Fix }
 import ./entry { Entry }
 import ./keys
 import ./mapping { Mapping }
+import ./version { Version }
 import ./weighting { Weight }
 
 pub type Kind =
@@ -63,13 +63,13 @@ pub fn Position.of(entry: Entry, kind: Kind, above: [Entry], under: [Entry]) -> 
       [entry.dates?.text, entry.length()?.text].filter_map(it => copy it)
     },
     mapping: mapping.either(versions.map(it => if kind == :job {
-      mapping.map(it.entry, it.above)
+      mapping.map(it.own, it.above)
     } else {
-      mapping.map_agency(it.entry, it.above, under)
+      mapping.map_agency(it.own, it.above, under.map(Version.of))
     })),
-    weight: weighting.either(versions.map(it => weighting.weigh(it.entry, it.above))),
+    weight: weighting.either(versions.map(it => weighting.weigh(it.own, it.above))),
     has_undated_change: entry.has_undated_change
-      or versions.any(it => cues.hints_at_an_undated_change(it.entry.heading, it.entry.notes)),
+      or versions.any(it => it.own.hints_at_an_undated_change()),
     fixes: entry.fixes,
   }
 }

@@ -1,4 +1,5 @@
 // What she's certified in, or is at school for, is neither a job nor any job's unit or title.
+import ../rules/range { Range }
 import ../wording/clause { Clause }
 import ../wording/names
 import ../wording/study { Study }
@@ -52,14 +53,13 @@ fn may_be_the_jobs(study: Study, line: Clause) -> Bool {
 }
 
 // Being a student may have been her work, in a job with no RN's title or at the start of one.
-pub fn may_be_its_title(note: Clause, job: Entry, has_rn_title: Bool) -> Bool {
+pub fn may_be_its_title(note: Clause, job_start: Range?, has_rn_title: Bool) -> Bool {
   if not note.terms.any(it => it.value == :other_role and note.is_studied(it.place)) {
     return false
   }
 
   is_from_the_start = note.says("until") or note.periods.any(it => {
-    it.value.shape == :from_to
-      and it.value.start.low <= (job.period()?.start.high else it.value.start.low)
+    it.value.shape == :from_to and it.value.start.low <= (job_start?.high else it.value.start.low)
   })
 
   (note.is_dated() and not has_rn_title)

@@ -63,7 +63,7 @@ fn turn(job: PartTimeJob, tree: Tree) -> (List<Int>, Text) {
 fn may_include(outer: PartTimeJob, inner: PartTimeJob, tree: Tree) -> Bool {
   (one, other) = (outer.position, inner.position)
   has_its_hours = one.weight.load == other.weight.load
-    or (one.weight.given == other.weight.given and one.weight.given != hours.full_time)
+    or (one.weight.base_load == other.weight.base_load and one.weight.base_load != hours.full_time)
   has_its_unit = one.mapping.possible.size == other.mapping.possible.size
     and one.mapping.possible.all(it => other.mapping.possible.has(it))
 
