@@ -36,9 +36,9 @@ test "a leave's dates stay with its own job, though another's leave is worded al
   var it = Sitting("{mercy}{leave}\n{county}{leave}")
   it.correct(2, dates(month(2020, 6), month(2020, 8)))
   it.text = "{county}{leave}\n{mercy}{leave}"
-  expect it.converted().entries.map(entry => entry.fixes.size) == [0, 0, 0, 1]
+  expect it.converted().segments.map(one => one.fixes().size) == [0, 0, 0, 1]
   it.text = "{county}{leave}"
-  expect it.converted().entries.all(entry => entry.fixes.is_empty())
+  expect it.converted().segments.all(one => one.fixes().is_empty())
 }
 
 test "positions nest by their new dates" {

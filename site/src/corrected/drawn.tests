@@ -77,7 +77,7 @@ fn drawn(seed: u32) -> Sitting {
       _ = it.made.remove(dice.below(it.made.size))
     } else if not found.descriptions.is_empty() {
       description = one_of(edit dice, found.descriptions)
-      var position = copy description.position.entry_key
+      var position = copy description.position.segment_key
       var offered = [Fix.dates(some_dates(edit dice)), :leave_out].list()
       places = form.places(description.position.job_key, found)
       if not places.is_empty() { offered.grow_by(2, :under(one_of(edit dice, places))) }
@@ -121,37 +121,38 @@ test "each that's listed counts as it says, on its own position" (seed: u32) {
 // For the whole of a job that's split, that's its first part.
 fn job_for(key: Str, found: Conversion) -> Int? {
   found.positions.find_where(
-    it => (it.entry_key == key or it.job_key == key)
+    it => (it.segment_key == key or it.job_key == key)
       and it.kind is not (:spillover | :possible_leave(_))
   )
 }
 
 fn is_followed(one: Correction, found: Conversion) -> Bool {
   is_left_out = found.left_out.any(
-    it => it.position.entry_key == one.position or it.position.job_key == one.position
+    it => it.position.segment_key == one.position or it.position.job_key == one.position
   )
   if one.fix is :under(key) and found.description(one.position)?.is_leave == true {
     return is_left_out or is_taken_only_from(key, one.position, found)
   }
 
-  is_listed = found.undated.any(it => it.position.entry_key == one.position)
+  is_listed = found.undated.any(it => it.position.segment_key == one.position)
   at = job_for(one.position, found)
     else return is_left_out or (is_listed and one.fix is not (:dates(_) | :leave_out))
 
   (job, tree, kind) = (found.history.jobs[at], found.history.tree, found.positions[at].kind)
   position = found.positions[at]
-  is_for_all_parts = position.entry_key != one.position
+  is_for_all_parts = position.segment_key != one.position
   match one.fix {
     // A part's own correction comes before the whole job's.
     _ if is_for_all_parts and position.fixes.any(it => it.topic() == one.fix.topic()) => true
-    :dates(dates) if is_for_all_parts => found.entries.all(it => {
-      it.part?.job_key != one.position
-        or (it.part?.as_read.months() is some(months)
+    :dates(dates) if is_for_all_parts => found.segments.all(it => {
+      it.part is none
+        or it.entry.key != one.position
+        or (it.part?.dates_as_read.months() is some(months)
           and dates.start.low <= months.low
           and months.high <= (dates.end?.high else this_month) + 1)
     })
     // The next part takes over a vague end.
-    :dates(dates) if position.entry_key != position.job_key =>
+    :dates(dates) if position.segment_key != position.job_key =>
       (job.start.low, job.end.high) == (dates.start.low, dates.end?.high else this_month)
     :dates(dates) => {
       end = dates.end else Range.exactly(this_month)
@@ -173,7 +174,7 @@ fn is_followed(one: Correction, found: Conversion) -> Bool {
         and found.positions[own].job_key == found.positions[parent].job_key
         and found.positions[own].kind != :job
     }
-    :count => not found.left_out.any(it => it.position.entry_key == one.position)
+    :count => not found.left_out.any(it => it.position.segment_key == one.position)
     :leave_out => false
   }
 }
@@ -186,7 +187,7 @@ fn is_taken_only_from(job: Str, leave: Str, found: Conversion) -> Bool {
   tree = found.history.tree
   rows = List
     .filled_by(found.positions.size, at => at)
-    .filter(at => found.positions[at].entry_key == leave and tree.parent(at) is not none)
+    .filter(at => found.positions[at].segment_key == leave and tree.parent(at) is not none)
   rows.all(at => tree.is_under(at, from))
     and not (rows.is_empty() and found.description(job)?.dates is not none)
 }
@@ -198,7 +199,7 @@ test "a position is counted under all that it's shown under, so the two are neve
   it = drawn(seed)
   found = it.converted()
   for description in found.descriptions {
-    key = description.position.entry_key
+    key = description.position.segment_key
     if job_for(key, found) is none { continue }
 
     // It's counted once, and is under its agency's other spells as a spillover.
@@ -225,7 +226,7 @@ test "a specialty or hours never changes what's under what" (seed: u32) {
   // They may change whether a placement is split with its agency, so this goes by whole jobs.
   places = [copy it, rest].map(one => {
     one.converted().descriptions
-      .filter(description => description.position.entry_key == description.position.job_key)
+      .filter(description => description.position.segment_key == description.position.job_key)
       .map(
         description => (
           copy description.position.job_key,
@@ -243,8 +244,8 @@ test "no dated line is lost, and no answer's key goes to another position" (seed
   it = drawn(seed)
   (found, before) = (it.converted(), Sitting(it.text).converted())
   for line in lines.clauses(it.text, this_month).filter(one => one.is_dated()) {
-    is_shown = found.entries.any(
-      entry => (entry.heading + entry.dated_changes).any(one => one.is_at(line))
+    is_shown = found.segments.any(
+      segment => (segment.entry.heading + segment.dated_changes).any(one => one.is_at(line))
     )
       or found.skipped.any(one => one.clause.is_at(line) and one.key is not none)
       or found.left_out.any(one => one.text.contains(line.text))
@@ -253,9 +254,9 @@ test "no dated line is lost, and no answer's key goes to another position" (seed
 
   for position in found.positions {
     was = before.positions.first_where(one => one.key == position.key) else continue
-    expect (it, was.entry_key) == (it, position.entry_key)
+    expect (it, was.segment_key) == (it, position.segment_key)
   }
 
-  expect Set.of(found.descriptions.map(one => copy one.position.entry_key)).size
+  expect Set.of(found.descriptions.map(one => copy one.position.segment_key)).size
     == found.descriptions.size
 }

@@ -82,13 +82,23 @@ test "what a part is under is corrected for the whole job" {
   var it = Sitting("Home Health RN, Sunrise Staffing, per diem, Jan 2018 - Dec 2022\n{moved}")
   found = it.converted()
   subject = form.subject(it.key(3), found, it.text, [], this_month) else panic("it's a position")
-  expect form.places(subject.job.position.entry_key, found) == [it.key(1)]
+  expect form.places(subject.job.position.segment_key, found) == [it.key(1)]
   it.made = subject.save(form.Form { ..subject.form(), place: :alone }, [], this_month)
   expect figures(it) == ["20 months", "16 months"]
 }
 
 test "two parts never share a key, even if the change is worded just as the heading is" {
   line = "Transferred to ICU, 2021 - present"
-  keys = Sitting("{line}\n{line}").converted().descriptions.map(one => copy one.position.entry_key)
+  keys =
+    Sitting("{line}\n{line}").converted().descriptions.map(one => copy one.position.segment_key)
   expect keys.size == 3 and Set.of(keys).size == 3
+}
+
+test "a part that exists only once its job is counted says how it read before it was given dates" {
+  var it = Sitting("SKILLS\n{moved.replace(", Mercy Hospital", "")}")
+  it.correct(2, :count)
+  it.correct(3, dates(month(2022, 1), month(2022, 12)))
+  expect it.summary().contains(
+    "dates: read as Sep 2021 to Dec 2022 (“Transferred to ER in Sep 2021”); now Jan 2022 to Dec 2022"
+  )
 }

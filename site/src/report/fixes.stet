@@ -35,22 +35,22 @@ pub fn in_use(conversion: Conversion) -> List<InUse> {
 }
 
 spec fn carries(description: Description, correction: Correction) -> Bool {
-  description.position.entry_key == correction.position
+  description.position.segment_key == correction.position
     and description.position.fixes.has(correction.fix)
 }
 
 spec fn are_listed(description: Description, all: [InUse]) -> Bool {
   every fix in description.position.fixes {
     any it in all {
-      it.correction == Correction { position: description.position.entry_key, fix }
+      it.correction == Correction { position: description.position.segment_key, fix }
     }
   }
 }
 
 fn in_words(fix: Fix, description: Description, conversion: Conversion) -> InUse {
-  claim result.correction == Correction { position: description.position.entry_key, fix }
+  claim result.correction == Correction { position: description.position.segment_key, fix }
 
-  key = description.position.entry_key
+  key = description.position.segment_key
   read = conversion.description_as_read(key) else panic("every entry was read")
   InUse {
     correction: Correction { position: key, fix },

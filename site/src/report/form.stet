@@ -69,7 +69,7 @@ fn without(
   made: [Correction],
   this_month: Int,
 ) -> Description? {
-  key = now.position.entry_key
+  key = now.position.segment_key
   rest = made.filter(it => not topics.any(topic => it.is_about(key, topic)))
   if rest.size == made.size { return now }
   copy pipeline.convert(text, this_month, rest).description(key)
@@ -110,7 +110,7 @@ pub fn are_alike(some_of: [Specialty], others: [Specialty]) -> Bool {
 
 // The corrections once the form is saved. Whatever is put back as it was read is taken back.
 pub fn Subject.save(self, form: Form, made: [Correction], this_month: Int) -> List<Correction> {
-  (key, before) = (@now.position.entry_key, @form())
+  (key, before) = (@now.position.segment_key, @form())
   var all = made.list()
   if (form.start, form.end) != (before.start, before.end) {
     dates = @typed_dates(form, this_month)
@@ -126,7 +126,7 @@ pub fn Subject.save(self, form: Form, made: [Correction], this_month: Int) -> Li
     set(edit all, key, :hours, form.hours.map(it => Fix.hours(it)))
   }
 
-  if form.place != before.place { set(edit all, @job.position.entry_key, :place, form.place) }
+  if form.place != before.place { set(edit all, @job.position.segment_key, :place, form.place) }
   all
 }
 
@@ -180,25 +180,25 @@ pub fn places(key: Str, conversion: Conversion) -> List<Text> {
   loop {
     next = conversion.descriptions.filter(it => {
       parents = it.parents + if it.dates is none { it.possible_parents } else { [] }
-      not within.has(it.position.entry_key) and parents.any(parent => within.has(parent))
+      not within.has(it.position.segment_key) and parents.any(parent => within.has(parent))
     })
 
     if next.is_empty() { break }
-    within.extend(next.map(it => copy it.position.entry_key))
+    within.extend(next.map(it => copy it.position.segment_key))
   }
 
   conversion.descriptions
-    .filter(it => it.position.entry_key == it.position.job_key)
-    .filter(it => not (it.is_leave or within.has(it.position.entry_key)))
+    .filter(it => it.position.segment_key == it.position.job_key)
+    .filter(it => not (it.is_leave or within.has(it.position.segment_key)))
     .sorted_by(it => it.position.line)
-    .map(it => copy it.position.entry_key)
+    .map(it => copy it.position.segment_key)
 }
 
 // The corrections once something under "Not counted" is counted. What went with a position that was
 // left out comes back by standing by itself.
 pub fn count(key: Str, conversion: Conversion, made: [Correction]) -> List<Correction> {
   rest = corrections.take_back(made, key, :leave_out)
-  gone: read LeftOut? = conversion.left_out.first_where(it => it.position.entry_key == key)
+  gone: read LeftOut? = conversion.left_out.first_where(it => it.position.segment_key == key)
   match gone?.reason {
     none => corrections.make(rest, Correction { position: key, fix: :count })
     some(:left_out) => rest

@@ -1,5 +1,5 @@
 // Marks the words that were read, to show behind the pasted text.
-import ../stages/entry { Entry }
+import ../stages/segment { Segment }
 import ../stages/weighting
 import ../wording/clause { Clause, Place }
 
@@ -8,8 +8,8 @@ pub type Ink = plain | dates | agency | unit | hours
 pub data Piece { text: Text, ink: Ink }
 
 // Gives each line of `text` in pieces.
-pub fn of(text: Str, entries: [Entry]) -> List<List<Piece>> {
-  marks = entries.flat_map(marks_of).group_by(((place, _)) => place.line)
+pub fn of(text: Str, segments: [Segment]) -> List<List<Piece>> {
+  marks = segments.flat_map(marks_of).group_by(((place, _)) => place.line)
   var lines = List<List<Piece>>(), carried = List<(Place, Ink)>()
   for line in text.split('\n') {
     here = carried + (marks.get(lines.size + 1) else [])
@@ -27,9 +27,10 @@ fn past(line: Str, place: Place) -> Place? {
   Place { line: place.line + 1, start: max(0, place.start - size), end: place.end - size }
 }
 
-fn marks_of(entry: Entry) -> List<(Place, Ink)> {
+fn marks_of(segment: Segment) -> List<(Place, Ink)> {
+  entry = segment.entry
   (schedule, duties) = weighting.sort_notes(entry.notes)
-  (entry.heading + entry.dated_changes).flat_map(heading_marks)
+  (entry.heading + segment.dated_changes).flat_map(heading_marks)
     + (entry.heading + schedule + duties).flat_map(
       it => (it.hours + it.possible_hours).map(hours => (hours.place, Ink.hours))
     )

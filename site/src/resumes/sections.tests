@@ -134,7 +134,7 @@ test "nothing is counted under volunteering or rotations" (
 ) {
   section = "{pick(layouts, layout)}\nSkills:\n- Vents\nICU RN, Bay Hospital, 2016 - 2019"
   text = under(opening, pick(unpaid_headings, heading), style, section)
-  expect converted(text).entries == []
+  expect converted(text).segments == []
 }
 
 test "work doesn't begin again without an RN's title, an employer, a start and an end" {

@@ -4,21 +4,21 @@ import ../rules/job { Job }
 import ../rules/range { Range }
 import ./describing { Description, LeftOut }
 import ./drafting { Draft, begin_with }
-import ./entry { Entry }
 import ./finding { Skipped }
 import ./keys
 import ./passages { Passage }
 import ./position { Position, Undated }
+import ./segment { Segment }
 
 // `positions` has one item for each of the history's jobs, in the same order. `descriptions` has
-// one for each entry, even if it's left out, and one for the whole of each job that's split.
+// one for each segment, even if it's left out, and one for the whole of each job that's split.
 // `as_read` has the same with no corrections.
 pub type Conversion {
   pub readonly history: History,
   pub readonly positions: List<Position>,
   pub readonly undated: List<Undated>,
   pub readonly skipped: List<Skipped>,
-  pub readonly entries: List<Entry>,
+  pub readonly segments: List<Segment>,
   pub readonly left_out: List<LeftOut>,
   pub readonly descriptions: List<Description>,
   pub readonly as_read: List<Description>,
@@ -27,18 +27,19 @@ pub type Conversion {
   claim every later in 0..@positions.size {
     every earlier in 0..later { @positions[earlier].key != @positions[later].key }
   }
-  // No entry is lost. Each is in the figures, or is listed as needing dates.
-  claim each_has_its_own(@entries, @positions, @undated)
+  // No segment is lost. Each is in the figures, or is listed as needing dates.
+  claim each_has_its_own(@segments, @positions, @undated)
 
-spec fn each_has_its_own(entries: [Entry], positions: [Position], undated: [Undated]) -> Bool {
-  positions.size + undated.size >= entries.size and every entry in entries {
-    (any it in positions { it.is_for(entry) }) or any it in undated { it.position.is_for(entry) }
+spec fn each_has_its_own(segments: [Segment], positions: [Position], undated: [Undated]) -> Bool {
+  positions.size + undated.size >= segments.size and every segment in segments {
+    (any it in positions { it.is_for(segment) })
+      or any it in undated { it.position.is_for(segment) }
   }
 }
 
 // What the stages before this one give.
 pub data Drafted {
-  entries: List<Entry>,
+  segments: List<Segment>,
   drafts: List<Draft>,
   skipped: List<Skipped>,
   left_out: List<LeftOut>,
@@ -46,20 +47,20 @@ pub data Drafted {
 }
 
 pub fn Conversion.new(take drafted: Drafted, take as_read: List<Description>) -> Conversion {
-  proved require begin_with(drafted.drafts, drafted.entries)
-  claim result.entries == old drafted.entries and result.left_out == old drafted.left_out
+  proved require begin_with(drafted.drafts, drafted.segments)
+  claim result.segments == old drafted.segments and result.left_out == old drafted.left_out
 
-  Drafted { entries, drafts, skipped, left_out, descriptions } = take drafted
+  Drafted { segments, drafts, skipped, left_out, descriptions } = take drafted
   Assembled { history, positions, undated } = assemble(drafts)
-  Conversion { history, positions, undated, skipped, entries, left_out, descriptions, as_read }
+  Conversion { history, positions, undated, skipped, segments, left_out, descriptions, as_read }
 }
 
 pub fn Conversion.description(self, key: Str) -> read Description? {
-  @descriptions.first_where(it => it.position.entry_key == key)
+  @descriptions.first_where(it => it.position.segment_key == key)
 }
 
 pub fn Conversion.description_as_read(self, key: Str) -> read Description? {
-  @as_read.first_where(it => it.position.entry_key == key)
+  @as_read.first_where(it => it.position.segment_key == key)
 }
 
 // The months in which the job at `at` may have ended. A part is counted as lasting until the next

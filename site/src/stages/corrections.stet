@@ -62,7 +62,10 @@ pub table Fix.topic(self) -> Topic {
   :leave_out          => :leave_out
 }
 
-// `position` is an entry's key, so a correction is no longer used once its heading is edited.
+pub fn has(fixes: [Fix], topic: Topic) -> Bool { fixes.any(it => it.topic() == topic) }
+
+// `position` is an entry's or a part's key, so a correction is no longer used once its heading is
+// edited.
 pub data Correction { position: Text, fix: Fix }
 pub Correction is Json { fix as "change" }
 

@@ -71,9 +71,9 @@ data Headed { job: Version, units: List<Specialty>, load: Range }
 // `start` and `end` are the turns that it makes.
 data Told { line: Clause, change: Transition, start: Int? = none, end: Int? = none }
 
-pub fn of(entry: Entry, over: [Over]) -> Course {
+pub fn of(entry: Entry, rn_since: Int?, over: [Over]) -> Course {
   told = told_in(entry)
-  var job = Version.of(entry)
+  var job = Version.of(entry, rn_since: rn_since)
   for edit note in job.notes { drop_its_change(edit note, told) }
   for edit note in job.possible_notes { drop_its_change(edit note, told) }
 

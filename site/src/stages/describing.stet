@@ -9,9 +9,10 @@ import ./parts { Cut }
 import ./passages { Passage }
 import ./position { Position }
 import ./reinstating { Aside }
+import ./segment { Segment, Segmented }
 
-// An entry as a position, with all that a correction can change. `dates` are its own, and `parents`
-// and `possible_parents` have the keys of the whole jobs that it's directly under.
+// A segment as a position, with all that a correction can change. `dates` are its own, and
+// `parents` and `possible_parents` have the keys of the whole jobs that it's directly under.
 pub data Description {
   position: Position,
   is_leave: Bool,
@@ -25,14 +26,14 @@ pub data Description {
 // quote it, and is none if it has no dates.
 pub data LeftOut { position: Position, text: Text, reason: Reason, passage: Passage? }
 
-// Some entries, and all that they stood among.
-pub data Selection { among: Arranged, places: List<Int> }
+// Some segments, and all that they stood among.
+pub data Selection { among: Segmented, places: List<Int> }
 
-// `drafts` begins with one for each entry.
-pub fn of(drafts: [Draft], all: Arranged) -> List<Description> {
+// `drafts` begins with one for each segment.
+pub fn of(drafts: [Draft], all: Segmented) -> List<Description> {
   List.filled_by(
-    all.entries.size,
-    at => with_parents(drafts[at].position, at, all.entries, all.nested),
+    all.segments.size,
+    at => with_parents(drafts[at].position, at, all.segments, all.nested),
   )
 }
 
@@ -49,7 +50,7 @@ pub fn split_jobs(cut: Cut) -> List<Description> {
 pub fn parts_left_out(cut: Cut) -> Selection? {
   if cut.left_out.is_empty() { return none }
   among = cut.arranged([])
-  Selection { places: nesting.places(among.entries, it => cut.left_out.has(it.key)), among }
+  Selection { places: nesting.places(among.segments, it => cut.left_out.has(it.key())), among }
 }
 
 pub fn left_out(selection: Selection?) -> List<LeftOut> {
@@ -58,37 +59,37 @@ pub fn left_out(selection: Selection?) -> List<LeftOut> {
 }
 
 // How the parts read that a job has only once it's been counted or given dates.
-pub fn new_parts(cut: Cut, as_read: [Entry]) -> List<Description> {
+pub fn new_parts(cut: Cut, as_read: [Segment]) -> List<Description> {
   if not cut.parts.any(parts => parts.any(it => is_new(it, as_read))) { return [] }
 
   var among = cut.arranged([])
-  places = nesting.places(among.entries, it => is_new(it, as_read))
+  places = nesting.places(among.segments, it => is_new(it, as_read))
   for at in places {
-    edit entry = among.entries[at]
-    entry.fixes = []
-    own = entry.part?.as_read else continue
-    if edit entry.dates is some(dates) { dates.value = own }
+    if edit among.segments[at].part is some(part) {
+      part.fixes = []
+      part.dates = part.dates_as_read
+    }
   }
 
   of_each(Selection { among, places })
 }
 
-fn is_new(entry: Entry, as_read: [Entry]) -> Bool {
-  entry.part is not none and not as_read.any(it => it.key == entry.key)
+fn is_new(segment: Segment, as_read: [Segment]) -> Bool {
+  segment.part is not none and not as_read.any(it => it.key() == segment.key())
 }
 
-fn description_of(at: Int, all: Arranged) -> Description {
-  with_parents(draft_of(at, all.entries, all.nested).position, at, all.entries, all.nested)
+fn description_of(at: Int, all: Segmented) -> Description {
+  with_parents(draft_of(at, all.segments, all.nested).position, at, all.segments, all.nested)
 }
 
-fn with_parents(position: Position, at: Int, entries: [Entry], nested: Nesting) -> Description {
+fn with_parents(position: Position, at: Int, segments: [Segment], nested: Nesting) -> Description {
   parents = nested.parents_above(at)
   Description {
     position,
-    is_leave: entries[at].is_only_a_leave(),
-    dates: entries[at].period().map(it => Dates.of(it)),
-    parents: parents.sure.map(it => entries[it].job_key()),
-    possible_parents: parents.possible.map(it => entries[it].job_key()),
+    is_leave: segments[at].entry.is_only_a_leave(),
+    dates: segments[at].period().map(it => Dates.of(it)),
+    parents: parents.sure.map(it => copy segments[it].entry.key),
+    possible_parents: parents.possible.map(it => copy segments[it].entry.key),
   }
 }
 
@@ -104,11 +105,11 @@ pub fn as_counted(entries: [Entry], asides: [Aside], this_month: Int) -> List<De
   })
 }
 
-fn left_out_of(index: Int, whole: Arranged) -> LeftOut {
-  claim result.position.is_for(whole.entries[index])
+fn left_out_of(index: Int, whole: Segmented) -> LeftOut {
+  claim result.position.is_for(whole.segments[index])
 
-  (entry, position) = (whole.entries[index], description_of(index, whole).position)
-  reason: Reason = if entry.is_corrected_in(:leave_out) { :left_out } else { :under_left_out }
-  passage = passages.of_position(entry, position.mapping, reason)
-  LeftOut { position, text: entry.quoted(), reason, passage }
+  (segment, position) = (whole.segments[index], description_of(index, whole).position)
+  reason: Reason = if segment.is_corrected_in(:leave_out) { :left_out } else { :under_left_out }
+  passage = passages.of_position(segment, position.mapping, reason)
+  LeftOut { position, text: segment.text(), reason, passage }
 }

@@ -1,4 +1,5 @@
-// A position as it's written: the lines that head it, and the notes under them.
+// A whole position as it's written: the lines that head it, and the notes under them. It becomes a
+// `Segment`, or several, once its changes have been followed.
 import ../rules/range { Range }
 import ../wording/clause { Clause, Quote }
 import ../wording/period { Period }
@@ -6,7 +7,6 @@ import ../wording/terms
 import ../wording/tokens { Token }
 import ../wording/vocabulary { Term }
 import ./corrections { Fix, Topic }
-import ./version { Chain, Version }
 
 // A heading with two periods gives two entries, which differ in their `dates`.
 pub data Entry {
@@ -19,35 +19,7 @@ pub data Entry {
   skipped_to: Size = 0,              // Lines that were set aside right below it leave no gap.
   key: Text = "",                    // A correction finds it by this.
   fixes: List<Fix> = [],             // The corrections that are in use on it.
-  // These are set once the changes within it have been followed.
-  rn_since: Int? = none,             // The month by which its job says that she was an RN.
-  part: Part? = none,
-  versions: List<Chain> = [],
-  dated_changes: List<Clause> = [],
-  has_undated_change: Bool = false,
 } where heading.size > 0
-
-// What an entry has if it's only one part of a job. `job_key` is the whole job's, and `whole` has
-// its dates. `words` and `line` are those of the change that begins the part.
-pub data Part {
-  job_key: Text,
-  whole: Period,
-  as_read: Period,
-  label: Text,
-  words: Text,
-  line: Size?,
-}
-
-// With no change in it or in what it's under, it has just the one. A part's own corrections come
-// before any that were made to the whole job.
-pub fn Entry.as_read_under(self, above: [Entry]) -> List<Chain> {
-  if @versions.is_empty() {
-    return [Chain { own: Version.of(self), above: above.map(Version.of) }]
-  }
-
-  if @part is none { return @versions }
-  @versions.map(it => Chain { ..it, own: Version { ..it.own, fixes: @fixes + it.own.fixes } })
-}
 
 // The entry for a heading's first period.
 pub fn Entry.new(heading: [Clause]) -> Entry {
@@ -60,16 +32,7 @@ pub fn Entry.spells(self) -> List<Entry> {
   if periods.is_empty() { [copy self] } else { periods.map(dates => Entry { ..self, dates }) }
 }
 
-pub fn Entry.line(self) -> Size { @part?.line else @heading[0].line }
-
-pub fn Entry.job_key(self) -> Text { @part?.job_key else @key }
-
-// Whether it's that job, or one of the parts that it was split into.
-pub spec fn Entry.is_of(self, job: Entry) -> Bool {
-  @job_key() == job.job_key() and @heading == job.heading
-}
-
-pub fn Entry.whole_period(self) -> Period? { @part?.whole else @period() }
+pub fn Entry.line(self) -> Size { @heading[0].line }
 
 pub fn Entry.has_a_transition(self) -> Bool {
   [@notes[..], @possible_notes].any(lines => lines.any(it => it.transition is not none))
@@ -83,20 +46,12 @@ pub fn Entry.depth(self) -> Size { @heading[0].depth }
 
 pub fn Entry.text(self) -> Text { @heading.map(it => copy it.text).join(" ") }
 
-pub fn Entry.quoted(self) -> Text {
-  if @part is some(part) { "{@text()}, {part.label}" } else { @text() }
-}
-
 pub fn Entry.title(self) -> Text {
   titles = @heading.map(it => copy it.title).filter(title => not title.is_empty())
   if titles.is_empty() { return "The job on line {@heading[0].line}" }
   title = titles.join(", ")
   initial = title.first_chars(1)
   "{initial.upper_ascii()}{title[initial.size..]}"
-}
-
-pub fn Entry.full_title(self) -> Text {
-  if @part is some(part) { "{@title()}, {part.label}" } else { @title() }
 }
 
 // Whether the headings say the same, whatever their order, their marks and their way with dates.
@@ -156,7 +111,7 @@ pub fn Entry.has_hours(self) -> Bool { @heading.any(it => not it.hours.is_empty(
 pub fn Entry.says(self, choices: Str) -> Bool { @heading.any(it => it.says(choices)) }
 
 pub fn Entry.length(self) -> Quote<Range>? {
-  if @is_corrected_in(:dates) or @part is not none { return none }
+  if @is_corrected_in(:dates) { return none }
   @heading.filter_map(it => copy it.length).first()
 }
 
@@ -188,7 +143,7 @@ pub fn Entry.period(self) -> Period? {
   if @length() is some(length) { written.lasting(length.value) } else { written }
 }
 
-pub fn Entry.is_corrected_in(self, topic: Topic) -> Bool { @fixes.any(it => it.topic() == topic) }
+pub fn Entry.is_corrected_in(self, topic: Topic) -> Bool { corrections.has(@fixes, topic) }
 
 // The key of what it was put under.
 pub fn Entry.picked_parent(self) -> Text? {

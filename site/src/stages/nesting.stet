@@ -129,8 +129,8 @@ fn link_of(index: Int, entries: [Entry], parents: [Int?]) -> Link {
   Link { sign: :dates, candidates: [] }
 }
 
-pub fn places(entries: [Entry], is_wanted: fn(Entry) -> Bool) -> List<Int> {
-  List.filled_by(entries.size, at => at).filter(at => is_wanted(entries[at]))
+pub fn places<T>(all: [T], is_wanted: fn(T) -> Bool) -> List<Int> {
+  List.filled_by(all.size, at => at).filter(at => is_wanted(all[at]))
 }
 
 // All that's above an entry in the list is nearer than anything below it.

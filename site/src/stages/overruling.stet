@@ -12,6 +12,7 @@ import ./job_ends
 import ./leaving_out
 import ./nesting { Arranged }
 import ./placing
+import ./segment { Part, Segmented }
 
 // Each entry has the corrections that were used on it. Those that are `left_out` are among the
 // others as they stood before that.
@@ -36,7 +37,7 @@ pub fn apply(
   if places.is_empty() { return Corrected { kept: whole } }
   Corrected {
     kept: arrange(leaving_out.without(entries, places), as_read, all),
-    left_out: Selection { among: whole, places },
+    left_out: Selection { among: Segmented.unsplit(whole), places },
   }
 }
 
@@ -59,36 +60,37 @@ fn arrange(take entries: List<Entry>, as_read: [Entry], all: [Correction]) -> Ar
 
 // Each part of a job is corrected by itself. Its start is the date of a change, so the part before
 // it ends there too, and one that's made to last longer puts off the next.
-pub fn apply_to_parts(edit parts: List<Entry>, all: [Correction], this_month: Int) {
-  claim parts.size == old parts.size and every at, it in old parts { parts[at].is_of(it) }
+pub fn apply_to_parts(edit parts: List<Part>, all: [Correction], this_month: Int) {
+  claim parts.size == old parts.size
 
-  if all.is_empty() or parts[0].part is none { return }
   for edit part in parts {
-    redate(edit part, all, this_month)
-    for topic in [Topic.leave_out, :specialty, :hours] { correct(edit part, topic, all) }
-  }
-
-  for at in 1..parts.size {
-    is_corrected = (parts[at - 1].is_corrected_in(:dates), parts[at].is_corrected_in(:dates))
-    (some(earlier), some(later)) =
-      (parts[at - 1].dates?.value, parts[at].dates?.value) else continue
-    if is_corrected == (false, true) and edit parts[at - 1].dates is some(dates) {
-      dates.value.end = later.start.plus(Range.exactly(-1))
-    } else if is_corrected == (true, false)
-        and earlier.end.high + 1 >= later.start.low
-        and edit parts[at].dates is some(dates) {
-      dates.value.start = earlier.end.plus(Range.exactly(1))
+    part.fixes = [Topic.dates, :leave_out, :specialty, :hours].filter_map(
+      topic => corrections.find(all, part.key, topic)
+    )
+    if part.fixes.first() is some(:dates(dates)) {
+      part.dates = dates.period(this_month)
+      part.job_date_words = none
     }
   }
 
-  if not parts.any(it => it.is_corrected_in(:dates)) { return }
+  is_redated = parts.map(it => corrections.has(it.fixes, :dates))
+  if not is_redated.has(true) { return }
+
+  for at in 1..parts.size {
+    (earlier, later) = (parts[at - 1].dates, parts[at].dates)
+    match (is_redated[at - 1], is_redated[at]) {
+      (false, true) => parts[at - 1].dates.end = later.start.plus(Range.exactly(-1))
+      (true, false) if earlier.end.high + 1 >= later.start.low =>
+        parts[at].dates.start = earlier.end.plus(Range.exactly(1))
+      else => {}
+    }
+  }
+
   dated = parts.filter_map(it => it.period())
   (some(first), some(last)) =
     (dated.min_by(it => it.start.low), dated.max_by(it => it.end.high)) else return
-  for edit entry in parts {
-    if edit entry.part is some(part) {
-      part.whole = Period { shape: :from_to, start: first.start, end: last.end }
-    }
+  for edit part in parts {
+    part.whole = Period { shape: :from_to, start: first.start, end: last.end }
   }
 }
 

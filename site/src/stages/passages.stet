@@ -7,6 +7,7 @@ import ./finding { Reason, Skipped }
 import ./headings
 import ./mapping { Mapping }
 import ./sections
+import ./segment { Segment }
 import ./summaries
 
 // A position or a line that was set aside and has dates, with the units that it names. A correction
@@ -47,14 +48,14 @@ pub fn of(skipped: [Skipped]) -> List<Passage> {
 }
 
 // A position that was left out has the units that it was counted in, and any that it only names.
-pub fn of_position(entry: Entry, mapped: Mapping, reason: Reason) -> Passage? {
-  if entry.dates is none { return none }
+pub fn of_position(segment: Segment, mapped: Mapping, reason: Reason) -> Passage? {
+  if segment.entry.dates is none { return none }
   var units = copy mapped.named
-  if entry.part is none and not entry.is_corrected_in(:specialty) {
-    for unit in mapping.units_named(entry.heading) { units.push_unique(unit) }
+  if segment.part is none and not segment.is_corrected_in(:specialty) {
+    for unit in mapping.units_named(segment.entry.heading) { units.push_unique(unit) }
   }
 
-  Passage { line: entry.line(), text: entry.quoted(), reason, units, key: entry.key }
+  Passage { line: segment.line(), text: segment.text(), reason, units, key: segment.key() }
 }
 
 // Gathers each heading, and each sentence that wraps.

@@ -22,6 +22,7 @@ import ./nesting { Arranged }
 import ./overruling { Corrected }
 import ./parts { Cut }
 import ./reinstating { Aside }
+import ./segment { Segment }
 
 // A history as it's found, before any job is split or corrected. `findings` has the entries as they
 // were written, and `jobs` has them as they nest.
@@ -33,10 +34,10 @@ pub fn convert(text: Str, this_month: Int, made: [Correction] = []) -> Conversio
   // unless it's listed as left out. `Conversion` says that what's there is listed.
   spec said = lines.clauses(text, this_month)
   claim if made.is_empty() {
-    every job in find_and_nest(said).jobs.entries { has_part_of(result.entries, job) }
+    every job in find_and_nest(said).jobs.entries { has_part_of(result.segments, job) }
   } else {
     every job in correct(find_and_nest(said), said, made, this_month).1.kept.entries {
-      has_part_of(result.entries, job) or lists(result.left_out, job)
+      has_part_of(result.segments, job) or lists(result.left_out, job)
     }
   }
 
@@ -55,16 +56,16 @@ pub fn convert(text: Str, this_month: Int, made: [Correction] = []) -> Conversio
     now,
     as_read.descriptions
       + describing.as_counted(counted.entries, found.asides, this_month)
-      + describing.new_parts(cut, as_read.entries),
+      + describing.new_parts(cut, as_read.segments),
   )
 }
 
-spec fn has_part_of(entries: [Entry], job: Entry) -> Bool {
-  any it in entries { it.is_of(job) }
+spec fn has_part_of(segments: [Segment], job: Entry) -> Bool {
+  any it in segments { it.entry == job }
 }
 
 spec fn lists(left_out: [describing.LeftOut], job: Entry) -> Bool {
-  any it in left_out { it.position.job_key == job.job_key() }
+  any it in left_out { it.position.job_key == job.key }
 }
 
 fn find_and_nest(clauses: [Clause]) -> Found {
@@ -102,14 +103,14 @@ fn draft(
       + describing.of_each(jobs_left_out)
       + describing.of_each(parts_left_out),
     left_out: describing.left_out(jobs_left_out) + describing.left_out(parts_left_out),
-    skipped: still_skipped(skipped, cut.jobs.entries),
+    skipped: still_skipped(skipped, cut.jobs.segments),
     drafts,
-    entries: kept.entries,
+    segments: kept.segments,
   }
 }
 
 // A change that dates a part of a job has been counted after all.
-fn still_skipped(skipped: [Skipped], entries: [Entry]) -> List<Skipped> {
-  used = entries.flat_map(it => copy it.dated_changes)
+fn still_skipped(skipped: [Skipped], segments: [Segment]) -> List<Skipped> {
+  used = segments.flat_map(it => copy it.dated_changes)
   skipped.filter(it => not used.any(line => line.is_at(it.clause)))
 }

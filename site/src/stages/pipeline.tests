@@ -190,7 +190,7 @@ test "no jumble of a history's words breaks the stages" (picks: List<Piece>) {
   expect listed.sorted() == List.filled_by(conversion.positions.size, at => Size(at))
   expect Set.of(conversion.positions.map(it => copy it.key)).size == conversion.positions.size
   expect months(text).0 <= months(text).1
-  marked = highlights.of(text, conversion.entries)
+  marked = highlights.of(text, conversion.segments)
   expect marked.map(line => line.map(it => copy it.text).join("")).join("\n") == text
 }
 
@@ -200,11 +200,14 @@ test "every dated line is a position, dates a change in one, or is listed as not
   text = picks.map(pick => "{pieces[pick]}").join("")
   conversion = convert(text, this_month)
   for line in lines.clauses(text, this_month).filter(it => it.is_dated()) {
-    is_position = conversion.entries.any(
-      entry => entry.heading.any(it => (it.line, it.text[..]) == (line.line, line.text[..]))
+    is_position = conversion.segments.any(
+      segment => segment.entry.heading.any(
+        it => (it.line, it.text[..]) == (line.line, line.text[..])
+      )
     )
     is_listed = conversion.skipped.any(it => (it.line, it.text[..]) == (line.line, line.text[..]))
-    is_a_change = conversion.entries.any(entry => entry.dated_changes.any(it => it.is_at(line)))
+    is_a_change =
+      conversion.segments.any(segment => segment.dated_changes.any(it => it.is_at(line)))
     expect is_position or is_listed or is_a_change
   }
 }

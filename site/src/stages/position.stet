@@ -1,9 +1,8 @@
 // A position as the page shows it, once its specialties and its hours have been worked out.
 import ./corrections { Fix }
-import ./entry { Entry }
 import ./keys
 import ./mapping { Mapping }
-import ./version { Version }
+import ./segment { Segment }
 import ./weighting { Weight }
 
 pub type Kind =
@@ -14,13 +13,12 @@ pub type Kind =
   | second_title  // It may be a job of its own, or only part of another at the same hospital.
   | spillover  // A placement that's counted under another spell with its agency.
 
-// `key` tells a position from the others, and stays the same when other lines are edited.
-// `entry_key` is its entry's key, which a spillover or a possible leave shares with the position
-// that it copies. `job_key` is the same as that, except in a part of a job, where it's the whole
-// job's.
+// `key` tells a position from the others, and stays the same when other lines are edited. A
+// correction finds it by `segment_key`, which a spillover or a possible leave shares with the
+// position that it copies. `job_key` is the same, except in a part, where it's the whole job's.
 pub data Position {
   key key: Text,
-  entry_key: Text,
+  segment_key: Text,
   job_key: Text,
   kind: Kind,
   depth: Size,  // How many positions it's under.
@@ -33,56 +31,64 @@ pub data Position {
   fixes: List<Fix>,
 }
 
-pub fn Position.is_a_part(self) -> Bool { @entry_key != @job_key }
+pub fn Position.is_a_part(self) -> Bool { @segment_key != @job_key }
 
 // A position that can't be counted until its dates are mended.
 pub data Undated { position: Position, runs_backward: Bool }
 
-pub spec fn Position.is_for(self, entry: Entry) -> Bool {
-  @line == entry.line() and @entry_key == entry.key and @job_key == entry.job_key()
+pub spec fn Position.is_for(self, segment: Segment) -> Bool {
+  @line == segment.line() and @segment_key == segment.key() and @job_key == segment.entry.key
 }
 
-// `above` has all that the entry is under, the nearest first, and `under` has all that's under it.
-pub fn Position.of(entry: Entry, kind: Kind, above: [Entry], under: [Entry]) -> Position {
-  claim result.is_for(entry)
+// `above` has all that the segment is under, the nearest first, and `under` has all that's under
+// it.
+pub fn Position.of(segment: Segment, kind: Kind, above: [Segment], under: [Segment]) -> Position {
+  claim result.is_for(segment)
 
-  versions = entry.as_read_under(above)
+  versions = segment.versions_under(above)
+  placements = if kind == :job { [] } else { under.map(it => it.plain_version()) }
   Position {
-    key: key_of(entry, above),
-    entry_key: entry.key,
-    job_key: entry.job_key(),
+    key: key_of(segment, above),
+    segment_key: segment.key(),
+    job_key: segment.entry.key,
     kind,
     depth: above.size,
-    title: entry.full_title(),
-    line: entry.line(),
-    date_words: if entry.is_corrected_in(:dates) {
-      []
-    } else if entry.part is some(part) {
-      [entry.dates?.text, part.words].filter_map(it => copy it).filter(it => not it.is_empty())
-    } else {
-      [entry.dates?.text, entry.length()?.text].filter_map(it => copy it)
-    },
+    title: segment.title(),
+    line: segment.line(),
+    date_words: date_words_of(segment),
     mapping: mapping.either(versions.map(it => if kind == :job {
       mapping.map(it.own, it.above)
     } else {
-      mapping.map_agency(it.own, it.above, under.map(Version.of))
+      mapping.map_agency(it.own, it.above, placements)
     })),
     weight: weighting.either(versions.map(it => weighting.weigh(it.own, it.above))),
-    has_undated_change: entry.has_undated_change
+    has_undated_change: segment.has_undated_change
       or versions.any(it => it.own.hints_at_an_undated_change()),
-    fixes: entry.fixes,
+    fixes: segment.fixes(),
   }
 }
 
 // With no dates, two placements can be worded alike, and only their agencies tell them apart.
-fn key_of(entry: Entry, above: [Entry]) -> Text {
-  if entry.part is not none { return keys.name(entry.key) }
-  if entry.dates is not none { return entry.text() }
-  (above.map(it => it.text()) + [entry.text()]).join("\n")
+fn key_of(segment: Segment, above: [Segment]) -> Text {
+  if segment.part is some(part) { return keys.name(part.key) }
+  if segment.entry.dates is not none { return segment.entry.text() }
+  (above.map(it => it.entry.text()) + [segment.entry.text()]).join("\n")
 }
 
-pub fn Kind.of(entry: Entry, above: [Entry], under: [Entry]) -> Kind {
-  if under.all(it => it.nests_as_a_leave()) { return :job }
-  if entry.dates is none and above.all(it => it.is_undated()) { return :heading }
-  if entry.has_agency() or under.any(it => it.has(:placement)) { :agency } else { :job }
+fn date_words_of(segment: Segment) -> List<Text> {
+  if segment.is_corrected_in(:dates) { return [] }
+  words = match segment.part {
+    some(part) => [part.job_date_words, part.words]
+    none => [segment.entry.dates?.text, segment.entry.length()?.text]
+  }
+
+  // A part has no words if it begins only because its agency's next spell does.
+  words.filter_map(it => copy it).filter(it => not it.is_empty())
+}
+
+pub fn Kind.of(segment: Segment, above: [Segment], under: [Segment]) -> Kind {
+  if under.all(it => it.entry.nests_as_a_leave()) { return :job }
+  if segment.entry.dates is none and above.all(it => it.entry.is_undated()) { return :heading }
+  is_an_agency = segment.entry.has_agency() or under.any(it => it.entry.has(:placement))
+  if is_an_agency { :agency } else { :job }
 }

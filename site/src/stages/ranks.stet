@@ -55,24 +55,21 @@ pub fn is_in_doubt(job: Version, above: [Version]) -> Bool {
   }
 }
 
-// Gives each entry the month by which its job says that she was an RN, in a role or in a change.
-// Its job is the outermost that isn't an RN's, or else the outermost of all, in each of its spells.
-pub fn mark(edit jobs: Arranged) {
-  claim jobs.entries.size == old jobs.entries.size
-  claim every at, job in old jobs.entries { jobs.entries[at].is_of(job) }
-
-  entries = jobs.entries.map(it => Version.of(it).as_corrected())
-  chains = List.filled_by(entries.size, at => [at] + jobs.nested.tree.above[at])
-  said = List
-    .filled_by(entries.size, at => at)
-    .filter_map(at => (at, try first_month_as_an_rn(entries[at])))
-  for at, chain in chains {
-    top = chain.last_where(it => title_of(entries[it], []) == :other) else chain[chain.size - 1]
-    jobs.entries[at].rn_since = said
-      .filter(it => chains[it.0].any(job => entries[job].heading[0].is_at(entries[top].heading[0])))
+// Gives, for each entry, the month by which its job says that she was an RN, in a role or in a
+// change. Its job is the outermost that isn't an RN's, or else the outermost of all, in each of its
+// spells.
+pub fn rn_since(jobs: Arranged) -> List<Int?> {
+  all = jobs.entries.map(it => Version.of(it).as_corrected())
+  chains = List.filled_by(all.size, at => [at] + jobs.nested.tree.above[at])
+  said =
+    List.filled_by(all.size, at => at).filter_map(at => (at, try first_month_as_an_rn(all[at])))
+  chains.map(chain => {
+    top = chain.last_where(it => title_of(all[it], []) == :other) else chain[chain.size - 1]
+    said
+      .filter(it => chains[it.0].any(job => all[job].heading[0].is_at(all[top].heading[0])))
       .map(it => it.1)
       .min()
-  }
+  })
 }
 
 fn first_month_as_an_rn(job: Version) -> Int? {

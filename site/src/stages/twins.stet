@@ -9,21 +9,22 @@ import ../wording/tokens { is_among }
 import ./entry { Entry }
 import ./nesting
 import ./position { Position }
+import ./segment { Segment }
 
-data PartTimeJob { at: Int, entry: Entry, position: Position, employer: Employer }
+data PartTimeJob { at: Int, segment: Segment, position: Position, employer: Employer }
 
-// Gives, for each entry, the job that it may be a part of. `positions` has one for each entry.
-pub fn find(entries: [Entry], positions: [Position], tree: Tree) -> List<Int?> {
-  claim result.size == entries.size
+// Gives, for each segment, the job that it may be a part of. `positions` has one for each segment.
+pub fn find(segments: [Segment], positions: [Position], tree: Tree) -> List<Int?> {
+  claim result.size == segments.size
 
-  part_time = List.filled_by(entries.size, at => at).filter_map(at => {
+  part_time = List.filled_by(segments.size, at => at).filter_map(at => {
     position = positions[at]
     if not is_work(position) or position.weight.load == hours.full_time { return none }
-    chain = ([at] + tree.above[at]).map(it => copy entries[it])
-    PartTimeJob { at, entry: entries[at], position, employer: try employer_of(chain) }
+    chain = ([at] + tree.above[at]).map(it => copy segments[it].entry)
+    PartTimeJob { at, segment: segments[at], position, employer: try employer_of(chain) }
   })
 
-  var originals = List<Int?>.filled(entries.size, none), kept = List<PartTimeJob>()
+  var originals = List<Int?>.filled(segments.size, none), kept = List<PartTimeJob>()
   for job in part_time.sorted_by(it => turn(it, tree)) {
     if originals[job.at] is not none { continue }
     original = kept.first_where(it => may_include(it, job, tree))?.at else {
@@ -46,7 +47,7 @@ fn is_work(position: Position) -> Bool {
 // The longest comes first. Of two with the same dates, it's the one that tells more against the
 // least. The words settle a tie, so that the order of the list doesn't.
 fn turn(job: PartTimeJob, tree: Tree) -> (List<Int>, Text) {
-  period = job.entry.whole_period()
+  period = job.segment.whole_period()
   (
     [
       -(period?.months().count() else 0),
@@ -55,7 +56,7 @@ fn turn(job: PartTimeJob, tree: Tree) -> (List<Int>, Text) {
       job.position.weight.load.low,
       -tree.descendants(job.at).size,
     ],
-    job.entry.text(),
+    job.segment.entry.text(),
   )
 }
 
@@ -71,10 +72,10 @@ fn may_include(outer: PartTimeJob, inner: PartTimeJob, tree: Tree) -> Bool {
     and has_its_unit
     and outer.employer.is_same_as(inner.employer)
     and not (tree.is_under(inner.at, outer.at) or tree.is_under(outer.at, inner.at))
-    and outer.entry.job_key() != inner.entry.job_key()
-    and inner.entry.period() is some(dates)
-    and nesting.holds(outer.entry.whole_period() else return false, dates)
-    and nesting.shared_months(outer.entry.period() else return false, dates) > 0
+    and outer.segment.entry.key != inner.segment.entry.key
+    and inner.segment.period() is some(dates)
+    and nesting.holds(outer.segment.whole_period() else return false, dates)
+    and nesting.shared_months(outer.segment.period() else return false, dates) > 0
 }
 
 // "Mercy Medical Center" has the name "mercy", and the kind "med".

@@ -26,14 +26,14 @@ pub data Version {
 // A version, with one of each position that it's under, the nearest first.
 pub data Chain { own: Version, above: List<Version> }
 
-pub fn Version.of(entry: Entry) -> Version {
+pub fn Version.of(entry: Entry, rn_since: Int? = none) -> Version {
   Version {
     heading: entry.heading,
     notes: entry.notes,
     possible_notes: entry.possible_notes,
     fixes: entry.fixes,
     start: entry.period()?.start,
-    rn_since: entry.rn_since,
+    rn_since,
     has_agency: entry.has_agency(),
     is_placed_by_dates: entry.is_placed_by_dates,
   }

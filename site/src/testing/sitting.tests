@@ -24,8 +24,8 @@ pub fn Sitting.converted(self) -> Conversion { pipeline.convert(@text, this_mont
 pub fn Sitting.key(self, line: Int, spell: Int = 0) -> Text {
   found = @converted()
   all = (
-    found.entries.map(it => (it.line(), copy it.key))
-      + found.left_out.map(it => (it.position.line, copy it.position.entry_key))
+    found.segments.map(it => (it.line(), "{it.key()}"))
+      + found.left_out.map(it => (it.position.line, copy it.position.segment_key))
       + found.skipped.filter_map(it => some((it.line, try copy it.key)))
   )
   all.filter(it => it.0 == line).sorted()[spell].1

@@ -39,7 +39,7 @@ pub view CorrectionDialog() {
   }
 
   if @subject is some(open) {
-    <Correcting key={open.now.position.entry_key} subject={open}/>
+    <Correcting key={open.now.position.segment_key} subject={open}/>
   }
 }
 
@@ -54,14 +54,14 @@ fn capitalized(text: Str) -> Text {
 // The rows that a position has in "How it was read", and those that say it needs dates.
 fn listings(key: Str) -> List<List<Text>> {
   [desk.conversion.positions, desk.conversion.undated.map(it => copy it.position)].map(
-    all => all.filter(it => it.entry_key == key).map(it => copy it.key)
+    all => all.filter(it => it.segment_key == key).map(it => copy it.key)
   )
 }
 
 view Correcting(subject: Subject) {
   var draft = subject.form()
   var refusal: Refusal? = none
-  live key = subject.now.position.entry_key
+  live key = subject.now.position.segment_key
   live is_left_out = subject.now.position.fixes.has(:leave_out)
 
   fn save(is_leaving_out: Bool) {
@@ -114,7 +114,7 @@ view Refused(reason: Refusal) {
 }
 
 view DateFields(subject: Subject, edit draft: Form, refusal: Refusal?) {
-  read = desk.conversion.description_as_read(subject.now.position.entry_key) else return
+  read = desk.conversion.description_as_read(subject.now.position.segment_key) else return
 
   <div class="dates">
     <label>
@@ -187,7 +187,7 @@ view HoursField(subject: Subject, edit draft: Form) {
 view PlaceField(subject: Subject, edit draft: Form) {
   live is_leave = subject.now.is_leave
   live choices = (if @is_leave { List<Fix>() } else { [Fix.alone].list() })
-    + form.places(subject.job.position.entry_key, desk.conversion).map(key => Fix.under(key))
+    + form.places(subject.job.position.segment_key, desk.conversion).map(key => Fix.under(key))
 
   <div class="field">
     <label for="corrected-place">

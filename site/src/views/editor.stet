@@ -35,7 +35,7 @@ pub action replace_history(text: Text) {
 }
 
 pub view Editor() {
-  live lines = highlights.of(desk.text, desk.conversion.entries)
+  live lines = highlights.of(desk.text, desk.conversion.segments)
 
   <section class="panel editor" aria-labelledby="editor-title">
     <header>

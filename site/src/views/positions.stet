@@ -16,7 +16,7 @@ import ./editor
 
 data Row {
   key: Text,
-  entry_key: Text,
+  segment_key: Text,
   job_key: Text,
   line: Int,
   depth: Int,
@@ -46,7 +46,7 @@ fn row_of(position: Position, job: Job, end: Range) -> Row {
   has_hours = position.kind is not (:agency | :heading)
   Row {
     key: position.key,
-    entry_key: position.entry_key,
+    segment_key: position.segment_key,
     job_key: position.job_key,
     line: position.line,
     depth: position.depth,
@@ -105,7 +105,8 @@ pub view Positions() {
           "title" => <div class.placed={row.depth > 0} style.--depth={row.depth}>
             <span>{row.title}</span>
             <div class="source">
-              <small><LineLink number={row.line}/></small><CorrectButton position={row.entry_key}/>
+              <small><LineLink number={row.line}/></small>
+              <CorrectButton position={row.segment_key}/>
             </div>
             if row.is_rn_assumed { <small class="warning">"RN assumed"</small> }
             <Marks position={row.job_key} topics={[:place, :count]}/>
@@ -143,16 +144,16 @@ view Marks(position: Str, topics: [Topic]) {
 
 view Value(row: Row, topic: Topic, value: Str, words: Str) {
   is_mine = not (row.is_a_copy and topic != :dates)
-    and desk.corrected.any(it => it.correction.is_about(row.entry_key, topic))
+    and desk.corrected.any(it => it.correction.is_about(row.segment_key, topic))
 
   <div>
     <span>{value}</span>
     if is_mine {
-      <Marks position={row.entry_key} topics={[topic]}/>
+      <Marks position={row.segment_key} topics={[topic]}/>
     } else {
       <small>{words}</small>
     }
-    if row.job_key != row.entry_key and not is_mine {
+    if row.job_key != row.segment_key and not is_mine {
       <Marks position={row.job_key} topics={[topic]}/>
     }
   </div>
@@ -195,17 +196,17 @@ pub view SkippedLines() {
             <span class="warning">
               if it.runs_backward { "has dates that run backward." } else { "needs dates." }
             </span>
-            <Marks position={it.position.entry_key} topics={Topic.all}/>
+            <Marks position={it.position.segment_key} topics={Topic.all}/>
           </div>
-          <CorrectButton position={it.position.entry_key}/>
+          <CorrectButton position={it.position.segment_key}/>
         </li>
       }
-      for it in desk.conversion.left_out key it.position.entry_key {
+      for it in desk.conversion.left_out key it.position.segment_key {
         <SkippedLine
           number={it.position.line}
           text={it.text}
           reason={it.reason}
-          position={it.position.entry_key}
+          position={it.position.segment_key}
         />
       }
       for it in skipped key "{it.line} {it.clause.start}" {

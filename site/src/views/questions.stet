@@ -41,7 +41,7 @@ pub view Questions() {
               <button class="small" on.click={editor.show_line(undated.position.line)}>
                 "Edit line {undated.position.line}"
               </button>
-              <CorrectButton position={undated.position.entry_key} label="Give dates"/>
+              <CorrectButton position={undated.position.segment_key} label="Give dates"/>
             </div>
           </li>
         }
