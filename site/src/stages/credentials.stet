@@ -3,7 +3,7 @@ import ../wording/clause { Clause }
 import ./entry { Entry }
 
 pub fn is_credential(entry: Entry) -> Bool {
-  is_span = entry.dates is some(dates) and dates.value.shape != :within
+  is_span = entry.dates is some(dates) and dates.period().shape != :within
   if entry.heading.any(it => it.is_prose()) and not entry.heading[0].has(:letters) { return false }
   if entry.has(:paperwork) {
     return not (entry.has_role()
@@ -17,11 +17,17 @@ pub fn is_credential(entry: Entry) -> Bool {
     and not ((entry.has_unit() or entry.has_role()) and is_span)
 }
 
-// In "ICU RN, 2018–2021, CCRN certification", the dates are the job's.
+// In "ICU RN, 2018–2021, CCRN certification", the dates are the job's. Dates that were corrected go
+// with whatever the heading opens with.
 fn has_paperwork_last(entry: Entry) -> Bool {
-  dates = entry.dates?.place else return false
+  dates = match entry.dates {
+    some(:written(quote)) => (quote.place.line, quote.place.start)
+    some(:corrected(_)) => (entry.line(), Size(0))
+    none => return false
+  }
+
   entry.has_unit() and entry.heading.all(clause => clause.terms.all(term => {
-    term.value != :paperwork or (term.place.line, term.place.start) > (dates.line, dates.start)
+    term.value != :paperwork or (term.place.line, term.place.start) > dates
   }))
 }
 

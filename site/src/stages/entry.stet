@@ -13,7 +13,7 @@ pub data Entry {
   heading: List<Clause>,
   notes: List<Clause> = [],
   possible_notes: List<Clause> = [],  // These follow a leave or a spell, and may be the job's.
-  dates: Quote<Period>? = none,
+  dates: Dating? = none,
   lists_hospitals: Bool = false,     // That makes it an agency, whatever its name.
   is_placed_by_dates: Bool = false,  // Nothing else says that it's its agency's.
   skipped_to: Size = 0,              // Lines that were set aside right below it leave no gap.
@@ -21,15 +21,36 @@ pub data Entry {
   fixes: List<Fix> = [],             // The corrections that are in use on it.
 } where heading.size > 0
 
+pub type Dating = written(Quote<Period>) | corrected(Period)
+
+pub fn Dating.period(self) -> Period {
+  match self {
+    :written(quote) => quote.value
+    :corrected(period) => period
+  }
+}
+
+// There's none for dates that were corrected.
+pub fn Dating.quote(self) -> read Quote<Period>? {
+  if self is :written(quote) { quote } else { none }
+}
+
 // The entry for a heading's first period.
 pub fn Entry.new(heading: [Clause]) -> Entry {
-  Entry { heading, dates: heading.flat_map(it => copy it.periods).first() }
+  Entry {
+    heading,
+    dates: heading.flat_map(it => copy it.periods).first().map(it => Dating.written(it)),
+  }
 }
 
 // An entry for each of the heading's periods, or just this one if it has none.
 pub fn Entry.spells(self) -> List<Entry> {
   periods = @heading.flat_map(it => copy it.periods)
-  if periods.is_empty() { [copy self] } else { periods.map(dates => Entry { ..self, dates }) }
+  if periods.is_empty() {
+    [copy self]
+  } else {
+    periods.map(it => Entry { ..self, dates: :written(it) })
+  }
 }
 
 pub fn Entry.line(self) -> Size { @heading[0].line }
@@ -134,11 +155,11 @@ pub fn Entry.agency_names(self) -> List<Text> {
 }
 
 // Days with no year say no more of when it was than no dates do.
-pub fn Entry.is_undated(self) -> Bool { @dates?.value.shape is none | some(:yearless) }
+pub fn Entry.is_undated(self) -> Bool { @dates?.period().shape is none | some(:yearless) }
 
 // What the dates and the length say together, or none if there are no dates that can be counted.
 pub fn Entry.period(self) -> Period? {
-  written = try @dates?.value
+  written = try @dates?.period()
   if written.possible_lengths() is none { return none }
   if @length() is some(length) { written.lasting(length.value) } else { written }
 }

@@ -1,6 +1,7 @@
 // Finds the positions, and sets aside the lines that aren't about one.
 import ../wording/clause { Clause }
 import ../wording/hours
+import ../wording/period { Period }
 import ./credentials { is_credential }
 import ./entry { Entry }
 import ./extras
@@ -179,16 +180,25 @@ pub fn job_around(owner: Entry, note: Entry, entries: [Entry]) -> Int? {
 
 // Whether it names no hospital, and has one indented under it with dates that touch its own.
 pub fn lists_hospitals(entry: Entry, below: [List<Clause>]) -> Bool {
+  periods = entry.heading.flat_map(line => line.periods.map(it => it.value))
+  lists_hospitals_in(entry, periods, below, it => Entry(it))
+}
+
+// The same, for a job with these `periods`. `as_entry` is asked only of what has to be looked at.
+pub fn lists_hospitals_in<T>(
+  entry: Entry,
+  periods: [Period],
+  below: [T],
+  as_entry: fn(T) -> Entry,
+) -> Bool {
   if entry.has_hospital() or entry.has(:leave) { return false }
-  spans = entry.heading
-    .flat_map(it => it.periods.filter(period => period.value.shape != :yearless))
-    .map(period => period.value.months())
-  for heading in below {
-    other = Entry(heading)
+  spans = periods.filter(it => it.shape != :yearless).map(it => it.months())
+  for next in below {
+    other = as_entry(next)
     if other.depth() <= entry.depth() {
       // A label or a sentence may come between an agency and its list.
       is_a_job = other.has_role() or other.has_agency() or other.has_hospital()
-      if other.dates is not none or (is_a_job and not heading[0].is_prose()) { break }
+      if other.dates is not none or (is_a_job and not other.heading[0].is_prose()) { break }
     } else if is_dated_hospital(other) {
       if other.is_undated() { return true }
       months = other.period()?.months() else continue
@@ -200,9 +210,10 @@ pub fn lists_hospitals(entry: Entry, below: [List<Clause>]) -> Bool {
 }
 
 fn is_dated_hospital(entry: Entry) -> Bool {
+  is_redated = entry.dates is some(:corrected(_))
   entry.dates is not none
     and entry.has_hospital()
-    and not (is_credential(entry) or is_membership(entry.heading))
+    and not (is_credential(entry) or is_membership(entry.heading, is_redated: is_redated))
     and not entry.says("wide employee")  // "Hospital-wide project" or "Employee of the month".
     and not is_hours_of_a_duty(entry.heading[0])
     and (entry.has(:placement) or not entry.heading[0].describes_a_duty())
@@ -233,7 +244,7 @@ pub fn is_position(entry: Entry, earlier: [Entry], below: [List<Clause>]) -> Boo
 
   // A lone date with nothing about work beside it, as in "Updated May 2026", isn't a job.
   if entry.dates is some(dates) {
-    return dates.value.shape != :within or names_work or is_specific or entry.has_agency()
+    return dates.period().shape != :within or names_work or is_specific or entry.has_agency()
   }
 
   is_undated_position(entry, below)

@@ -4,7 +4,7 @@ import ../wording/lines
 fn findings(text: Str) -> Findings { find(lines.clauses(text, this_month)) }
 
 fn positions(text: Str) -> List<Text> {
-  findings(text).entries.map(it => "{it.title()} | {it.dates?.text else "undated"}")
+  findings(text).entries.map(it => "{it.title()} | {it.dates?.quote()?.text else "undated"}")
 }
 
 test "a heading may be on several lines, with the dates last, first or beside the title" {

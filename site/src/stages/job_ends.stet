@@ -15,13 +15,13 @@ pub fn apply(take entries: List<Entry>) -> List<Entry> {
 fn bound_since(edit entries: List<Entry>) {
   for at in 0..entries.size {
     period = within_its_job(at, entries) else continue
-    if edit entries[at].dates is some(dates) { dates.value = period }
+    if edit entries[at].dates is some(:written(dates)) { dates.value = period }
   }
 }
 
 fn within_its_job(at: Int, entries: [Entry]) -> Period? {
   entry = entries[at]
-  dates = try entry.dates
+  dates = try entry.dates?.quote()
   if not dates.is_since() { return none }
 
   above = try nesting.outdented_from(at, entries)

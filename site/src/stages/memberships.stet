@@ -8,15 +8,20 @@ pub const seat_words = "member membership committee committees"
 const words = "{seat_words} association associations society societies council councils"
 
 // Whether a heading has one of the words and no RN's title. A duty that has lost its bullet may be
-// the first of its lines, if it `is_after_a_job`, or the last.
-pub fn is_membership(heading: [Clause], is_after_a_job: Bool = false) -> Bool {
+// the first of its lines, if it `is_after_a_job`, or the last. One that `is_redated` has its
+// dates from a correction.
+pub fn is_membership(
+  heading: [Clause],
+  is_after_a_job: Bool = false,
+  is_redated: Bool = false,
+) -> Bool {
   if not heading.any(it => it.says(words)) or heading.any(has_rn_title) { return false }
   dated_at = heading.find_where(it => it.is_dated()) else 0
   job = heading.filter(it => not it.says(words))
   for at, line in heading {
     if not line.says(words) { continue }
     is_duty = if at == dated_at {
-      ends_in_a_duty(line)
+      ends_in_a_duty(line, is_redated)
     } else if at > dated_at {
       job.any(it => it.has_unit() or it.has(:facility) or it.has_agency())
         or (is_worded_as_a_duty(line) and job.any(it => not it.title.is_empty()))
@@ -71,15 +76,16 @@ fn is_worded_as_a_duty(line: Clause) -> Bool {
 }
 
 // As in "She worked in the ICU in 2020, and was a member of the sepsis committee", or "Went
-// part-time in 2020 to chair a council".
-fn ends_in_a_duty(line: Clause) -> Bool {
+// part-time in 2020 to chair a council". Dates that were corrected are taken for the job's.
+fn ends_in_a_duty(line: Clause, is_redated: Bool) -> Bool {
   word = tokens.of(line.text).first_where(it => is_among(it.text, words))?.start else return false
   before = line.text[..word]
   is_after_a_job = line.terms.any(term => {
     between = before.cut_text(term.text).1 else ""
     is_told = line.says("worked") or line.periods.any(it => before.contains(it.text))
     term.value is :unit(_) | :facility
-      and (line.periods.any(it => between.contains(it.text))
+      and (is_redated
+        or line.periods.any(it => between.contains(it.text))
         or (is_told and ["; ", ". ", " and "].any(stop => between.contains(stop))))
   })
 

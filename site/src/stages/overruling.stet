@@ -2,7 +2,7 @@
 // history had plainly said so.
 import ../rules/range { Range }
 import ../rules/tree { Tree }
-import ../wording/clause { Clause, Place, Quote }
+import ../wording/clause { Clause }
 import ../wording/period { Period }
 import ./corrections { Correction, Fix, Topic }
 import ./describing { Selection }
@@ -101,8 +101,7 @@ fn correct(edit entry: Entry, topic: Topic, all: [Correction]) {
 // The heading stays as it is, since that's how the spells of one job know each other.
 fn redate(edit entry: Entry, all: [Correction], this_month: Int) {
   some(:dates(dates)) = corrections.find(all, entry.key, :dates) else return
-  place = Place { line: entry.line(), start: 0, end: 0 }
-  entry.dates = Quote { value: dates.period(this_month), text: "", place }
+  entry.dates = :corrected(dates.period(this_month))
   entry.fixes.push(:dates(dates))
 }
 
@@ -144,13 +143,17 @@ fn lists_hospitals(at: Int, entries: [Entry]) -> Bool {
   })
 
   spells = entries.filter(it => it.heading == entry.heading)
-  headings = below.map(it => with_dates(it, [copy it]))
-  finding.lists_hospitals(Entry(with_dates(entry, spells)), headings)
+  finding.lists_hospitals_in(
+    entry,
+    spells.filter_map(it => it.dates?.period()),
+    below,
+    as_one_spell,
+  )
 }
 
-// The entry's heading, as if it gave the dates that these spells have now.
-fn with_dates(entry: Entry, spells: [Entry]) -> List<Clause> {
+// The entry as if it were a job by itself, with no written dates but its own, on its first line.
+fn as_one_spell(entry: Entry) -> Entry {
   var heading = entry.heading.map(it => Clause { ..it, periods: [] })
-  heading[0].periods = spells.filter_map(it => copy it.dates)
-  heading
+  if entry.dates?.quote() is some(quote) { heading[0].periods.push(quote) }
+  Entry { heading, dates: entry.dates }
 }

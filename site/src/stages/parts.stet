@@ -183,7 +183,7 @@ fn part_of(job: Entry, phase: Phase) -> Part {
     line: phase.line,
     dates: own,
     dates_as_read: own,
-    job_date_words: if job.is_corrected_in(:dates) { none } else { job.dates?.text },
+    job_date_words: job.dates?.quote()?.text,
     whole,
   }
 }

@@ -79,7 +79,7 @@ fn date_words_of(segment: Segment) -> List<Text> {
   if segment.is_corrected_in(:dates) { return [] }
   words = match segment.part {
     some(part) => [part.job_date_words, part.words]
-    none => [segment.entry.dates?.text, segment.entry.length()?.text]
+    none => [segment.entry.dates?.quote()?.text, segment.entry.length()?.text]
   }
 
   // A part has no words if it begins only because its agency's next spell does.

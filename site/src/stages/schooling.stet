@@ -25,7 +25,11 @@ pub fn is_a_note(entry: Entry, earlier: [Entry]) -> Bool {
   names_an_employer = names.of_employers(line.title)
     .any(word => not (is_among(word, credentials.issuer_words) or job?.says(word) == true))
   not names_an_employer
-    and if job is some(above) { above.dates is not none } else { entry.dates?.is_since() == true }
+    and if job is some(above) {
+      above.dates is not none
+    } else {
+      entry.dates?.quote()?.is_since() == true
+    }
 }
 
 // The heading without its studies, whose hours may lower only the least. One that may be a title,

@@ -417,7 +417,7 @@ fn begins_a_job(clauses: [Clause], topic: Topic) -> Bool {
 
 fn is_rn_job(entry: Entry, topic: Topic) -> Bool {
   entry.has_rn_title()
-    and entry.dates?.value.shape is some(:from_to | :ongoing | :yearless)
+    and entry.dates?.period().shape is some(:from_to | :ongoing | :yearless)
     and names_an_employer(entry)
     and not entry.heading[0].is_duty()
     and not belongs_to(topic, entry)
