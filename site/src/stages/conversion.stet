@@ -50,55 +50,26 @@ pub fn Conversion.new(take drafted: Drafted, take as_read: List<Description>) ->
   proved require begin_with(drafted.drafts, drafted.segments)
   claim result.segments == old drafted.segments and result.left_out == old drafted.left_out
 
-  Drafted { segments, drafts, skipped, left_out, descriptions } = take drafted
-  Assembled { history, positions, undated } = assemble(drafts)
-  Conversion { history, positions, undated, skipped, segments, left_out, descriptions, as_read }
-}
-
-pub fn Conversion.description(self, key: Str) -> read Description? {
-  @descriptions.first_where(it => it.position.segment_key == key)
-}
-
-pub fn Conversion.description_as_read(self, key: Str) -> read Description? {
-  @as_read.first_where(it => it.position.segment_key == key)
-}
-
-// The months in which the job at `at` may have ended. A part is counted as lasting until the next
-// takes over, and so ends just before that starts. `history` may have had some answers since.
-pub fn Conversion.end_of(self, at: Int, history: History) -> Range {
-  end = history.jobs[at].end
-  next = history.placements[at].first_where(it => @positions[it].job_key == @positions[at].job_key)
-    else return end
-  start = history.jobs[next].start
-  Range(min(end.low, start.low - 1), min(end.high, start.high - 1))
-}
-
-// All that was set aside or left out and has dates, in the order of its lines.
-pub fn Conversion.passages(self) -> List<Passage> {
-  (passages.of(@skipped) + @left_out.filter_map(it => copy it.passage)).sorted_by(it => it.line)
-}
-
-data Assembled { history: History, positions: List<Position>, undated: List<Undated> }
-
-fn assemble(drafts: [Draft]) -> Assembled {
   // Each position is either counted, beside its own job, or listed as needing dates.
-  spec dated = range_list(0, drafts.size).filter(at => drafts[at].job is not none)
-  spec others = range_list(0, drafts.size).filter(at => drafts[at].job is none)
+  spec all = old drafted.drafts
+  spec dated = range_list(0, all.size).filter(at => all[at].job is not none)
+  spec others = range_list(0, all.size).filter(at => all[at].job is none)
   claim result.positions.size == dated.size and result.undated.size == others.size
   claim every index, at in dated {
-    drafts[at].job == result.history.jobs[index] and drafts[at].became(result.positions[index])
+    all[at].job == result.history.jobs[index] and all[at].became(result.positions[index])
   }
 
-  claim every index, at in others { drafts[at].became(result.undated[index].position) }
+  claim every index, at in others { all[at].became(result.undated[index].position) }
 
   // Leaving out the undated doesn't part a placement from its agency.
   claim every index, at in dated {
     result.history.tree.follows(
       index,
-      if drafts[at].parent is some(agency) { dated.find(agency) } else { none },
+      if all[at].parent is some(agency) { dated.find(agency) } else { none },
     )
   }
 
+  Drafted { segments, drafts, skipped, left_out, descriptions } = take drafted
   unique = keys.settled(drafts.map(it => copy it.position.key))
   var jobs = List<Job>()
   var positions = List<Position>()
@@ -133,6 +104,35 @@ fn assemble(drafts: [Draft]) -> Assembled {
     }
   }
 
+  prove positions.size + undated.size == drafts.size
+  prove every draft in drafts {
+    (any it in positions { draft.became(it) }) or any it in undated { draft.became(it.position) }
+  }
+
   agencies = sources.map(at => sources.find(try drafts[at].parent))
-  Assembled { history: History(jobs, agencies), positions, undated }
+  history = History(jobs, agencies)
+  Conversion { history, positions, undated, skipped, segments, left_out, descriptions, as_read }
+}
+
+pub fn Conversion.description(self, key: Str) -> read Description? {
+  @descriptions.first_where(it => it.position.segment_key == key)
+}
+
+pub fn Conversion.description_as_read(self, key: Str) -> read Description? {
+  @as_read.first_where(it => it.position.segment_key == key)
+}
+
+// The months in which the job at `at` may have ended. A part is counted as lasting until the next
+// takes over, and so ends just before that starts. `history` may have had some answers since.
+pub fn Conversion.end_of(self, at: Int, history: History) -> Range {
+  end = history.jobs[at].end
+  next = history.placements[at].first_where(it => @positions[it].job_key == @positions[at].job_key)
+    else return end
+  start = history.jobs[next].start
+  Range(min(end.low, start.low - 1), min(end.high, start.high - 1))
+}
+
+// All that was set aside or left out and has dates, in the order of its lines.
+pub fn Conversion.passages(self) -> List<Passage> {
+  (passages.of(@skipped) + @left_out.filter_map(it => copy it.passage)).sorted_by(it => it.line)
 }

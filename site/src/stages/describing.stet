@@ -29,6 +29,10 @@ pub data LeftOut { position: Position, text: Text, reason: Reason, passage: Pass
 // Some segments, and all that they stood among.
 pub data Selection { among: Segmented, places: List<Int> }
 
+pub spec fn Selection.has(self, segment: Segment) -> Bool {
+  any at in @places { @among.segments.get(at) == segment }
+}
+
 // `drafts` begins with one for each segment.
 pub fn of(drafts: [Draft], all: Segmented) -> List<Description> {
   List.filled_by(
@@ -48,12 +52,24 @@ pub fn split_jobs(cut: Cut) -> List<Description> {
 }
 
 pub fn parts_left_out(cut: Cut) -> Selection? {
+  claim every parts in cut.parts {
+    every it in parts {
+      if cut.left_out.has(it.key()) { result is some(chosen) and chosen.has(it) }
+    }
+  }
+
   if cut.left_out.is_empty() { return none }
   among = cut.arranged([])
   Selection { places: nesting.places(among.segments, it => cut.left_out.has(it.key())), among }
 }
 
 pub fn left_out(selection: Selection?) -> List<LeftOut> {
+  claim every segment: Segment {
+    if selection is some(chosen) and chosen.has(segment) {
+      any it in result { it.position.is_for(segment) }
+    }
+  }
+
   chosen = selection else return []
   chosen.places.map(at => left_out_of(at, chosen.among))
 }

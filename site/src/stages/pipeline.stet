@@ -13,7 +13,7 @@ import ../wording/lines
 import ./conversion { Conversion, Drafted }
 import ./corrections { Correction }
 import ./describing { Selection }
-import ./drafting { Draft }
+import ./drafting { Draft, begin_with }
 import ./entry { Entry }
 import ./finding { Findings, Skipped }
 import ./job_ends
@@ -94,6 +94,14 @@ fn draft(
   jobs_left_out: Selection? = none,
   keys_from: [Draft]? = none,
 ) -> Drafted {
+  claim begin_with(result.drafts, result.segments)
+  claim every job in cut.jobs.segments {
+    if cut.is_of(cut.jobs.segments.map(it => it.entry)) {
+      has_part_of(result.segments, job.entry)
+        or (not cut.left_out.is_empty() and lists(result.left_out, job.entry))
+    }
+  }
+
   kept = cut.arranged(cut.left_out)
   parts_left_out = describing.parts_left_out(cut)
   drafts = drafting.of(kept, keys_from)
