@@ -33,6 +33,7 @@ pub const subject_words =
 // A change may follow one of these, as in "Passed the NCLEX and was promoted to RN".
 const milestones = "passed earned completed obtained finished graduated"
 
+// A change may have any of these among its words.
 pub const plain_words = """
   {clause.schedule_words} {names.unit_words} {change_verbs} {beginning_words} {later_words}
   {subject_words} {title_words.ranks} into out within another internally new grad permanent my her his
